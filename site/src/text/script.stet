@@ -1,0 +1,107 @@
+// What differs between Arabic and English writing: digits, spelling and direction.
+
+pub type Direction = ltr | rtl
+
+const arabic_digits = ["٠", "١", "٢", "٣", "٤", "٥", "٦", "٧", "٨", "٩"]
+
+// Some Arabic keyboards type the Persian forms of the digits, so those count too.
+pub fn digit_value(char: Char) -> Int? {
+  match char {
+    '0'..='9' => Int(char) - 0x30
+    '٠'..='٩' => Int(char) - 0x660
+    '۰'..='۹' => Int(char) - 0x6f0
+    else => none
+  }
+}
+
+pub fn is_digit(char: Char) -> Bool { digit_value(char) is not none }
+
+pub fn is_arabic_letter(char: Char) -> Bool {
+  char is '\u{621}'..='\u{63f}' | '\u{641}'..='\u{64a}' | '\u{671}'..='\u{6d3}'
+}
+
+fn is_latin_letter(char: Char) -> Bool {
+  char is 'a'..='z' | 'A'..='Z' | 'À'..='Ö' | 'Ø'..='ö' | 'ø'..='ž'
+}
+
+pub fn is_letter(char: Char) -> Bool { is_arabic_letter(char) or is_latin_letter(char) }
+
+pub fn first_char(text: Str) -> Char? {
+  var rest = text
+  rest.next_char()
+}
+
+pub fn last_char(text: Str) -> Char? {
+  var rest = text
+  rest.next_back()
+}
+
+// Cuts the text where `belongs` first fails.
+pub fn cut_while(text: Str, belongs: fn(Char) -> Bool) -> (Str, Str) {
+  var size = 0
+  for char in text.chars {
+    if not belongs(char) { break }
+    size += char.utf8_size()
+  }
+
+  (text[..size], text[size..])
+}
+
+// Reads a number that's nothing but digits, in either script.
+pub fn read_number(text: Str) -> Int? {
+  var digits = ""
+  for char in text.chars { digits.add("{try digit_value(char)}") }
+  digits.to_int()
+}
+
+pub fn write_number(number: Int, direction: Direction) -> Text {
+  var written = "{number}"
+  if direction == :rtl {
+    for value, digit in arabic_digits { written = written.replace("{value}", digit) }
+  }
+
+  written
+}
+
+// Evens out what people spell in several ways: capitals, digits, vowel marks, stretched letters,
+// the hamza on an alef, and the dots on a final yeh or teh.
+pub fn fold(text: Str) -> Text {
+  var folded = ""
+  for char in text.chars {
+    match char {
+      '\u{640}' | '\u{64b}'..='\u{65f}' | '\u{670}' => {}
+      'أ' | 'إ' | 'آ' => folded.add("ا")
+      'ى' => folded.add("ي")
+      'ة' => folded.add("ه")
+      _ if digit_value(char) is some(value) => folded.add("{value}")
+      else => folded.push_char(char.lower_ascii())
+    }
+  }
+
+  folded
+}
+
+// The runs of letters and the runs of digits in a text, folded, with no punctuation.
+pub fn terms(text: Str) -> List<Text> {
+  var spaced = "", was_digit = false
+  for char in fold(text).chars {
+    if is_digit(char) != was_digit { spaced.add(" ") }
+    was_digit = is_digit(char)
+    spaced.push_char(if was_digit or is_letter(char) { char } else { ' ' })
+  }
+
+  spaced.words().list().map(term => Text(term))
+}
+
+// A browser goes by the first letter alone, which turns an Arabic sentence around if it begins
+// with a term such as "DNA". So the question mark decides, and otherwise the words do.
+pub fn direction_of(text: Str) -> Direction {
+  if text.contains("؟") { return :rtl }
+  initials = terms(text).filter_map(term => first_char(term)).filter(is_letter)
+  first = initials.first() else {
+    return if arabic_digits.any(digit => text.contains(digit)) { :rtl } else { :ltr }
+  }
+
+  is_mostly_arabic = initials.count(is_arabic_letter) * 2 > initials.size
+  if is_mostly_arabic or (is_arabic_letter(first) and not text.has('?')) { :rtl } else { :ltr }
+}
