@@ -1,0 +1,110 @@
+// Shuffles questions into practice papers.
+import random { Rng }
+import ./question { Question }
+
+// A question as one paper prints it. `answer` is a position in this item's own `options`.
+pub type Item {
+  pub readonly question: Question,
+  pub readonly options: List<Text>,
+  pub readonly answer: Size,
+}
+  claim is_permutation(@options, @question.options)
+  // Shuffling never changes which answer is correct.
+  claim @answer < @options.size and @options[@answer] == @question.options[@question.answer]
+  claim if @question.keeps_order {
+    @options == @question.options and @answer == @question.answer
+  }
+
+fn Item.new(question: Question, edit rng: Rng) -> Item {
+  claim result.question == question
+
+  var options = copy question.options
+  if not question.keeps_order { rng.shuffle(edit options) }
+  answer = options.find(question.options[question.answer]) else panic("a shuffle loses nothing")
+  Item { question, options, answer }
+}
+
+// What the key says for this item, such as "b" or "ج".
+pub fn Item.answer_symbol(self) -> Text { @question.lettering.symbol(@answer) }
+
+// A passage with its questions, or a question that stands alone.
+pub type Section { pub readonly passage: Text?, pub readonly items: List<Item> }
+  claim @items.size > 0
+  // Passages always travel with their questions.
+  claim every item in @items { item.question.passage == @passage }
+
+spec fn times_asked(sections: [Section], question: Question) -> Int {
+  sections.sum(section => section.items.count(item => item.question == question))
+}
+
+spec fn times_printed(sections: [Section], passage: Text) -> Int {
+  sections.count(section => section.passage == some(passage))
+}
+
+pub fn shuffle(questions: [Question], edit rng: Rng) -> List<Section> {
+  // No question is lost, repeated or made up, and a passage isn't split over two places.
+  claim every question: Question {
+    times_asked(result, question) == questions.count(other => other == question)
+  }
+
+  claim every passage: Text { times_printed(result, passage) <= 1 }
+
+  var sections = List<Section>()
+  for at, question in questions {
+    invariant every asked: Question {
+      times_asked(sections, asked) == questions[..at].count(other => other == asked)
+    }
+
+    invariant every passage: Text { times_printed(sections, passage) <= 1 }
+
+    item = Item(question, edit rng)
+    deal(edit sections, item, edit rng)
+  }
+
+  sections
+}
+
+// Puts the item at a random place under its passage, or in a new section at a random place.
+fn deal(edit sections: List<Section>, take item: Item, edit rng: Rng) {
+  claim every question: Question {
+    times_asked(sections, question)
+      == times_asked(old sections, question) + (if item.question == question { 1 } else { 0 })
+  }
+
+  claim every text: Text {
+    times_printed(sections, text) <= max(1, times_printed(old sections, text))
+  }
+
+  passage = copy item.question.passage
+  if passage is not none
+      and sections.find_where(section => section.passage == passage) is some(at) {
+    var items = copy sections[at].items
+    items.insert(rng.below(items.size + 1), item)
+    sections[at] = Section { passage, items }
+  } else {
+    sections.insert(rng.below(sections.size + 1), Section { passage, items: [item] })
+  }
+}
+
+pub data Paper { key name: Text, sections: List<Section> }
+
+pub fn Paper.items(self) -> List<Item> { @sections.flat_map(section => section.items) }
+
+// The number that's printed on the first question of a section.
+pub fn Paper.first_number(self, section: Size) -> Int {
+  1 + @sections[..section].sum(earlier => earlier.items.size)
+}
+
+// Papers are named from A to Z.
+pub type PaperCount = Int where 1 <= it <= 26, "Choose from 1 to 26 papers."
+
+// Every paper of a set has the same questions, so that none is harder than another. Asking for
+// more papers leaves the earlier ones as they were.
+pub fn make_papers(bank: [Question], length: Size, count: PaperCount, seed: Int) -> List<Paper> {
+  var picker = random.stream(seed, 0)
+  picked = picker.sample(bank, min(length, bank.size))
+  List.filled_by(count, index => {
+    var rng = random.stream(seed, index + 1)
+    Paper { name: "{Char(u32(0x41 + index))}", sections: shuffle(picked, edit rng) }
+  })
+}

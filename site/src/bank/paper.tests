@@ -1,0 +1,42 @@
+import ./fixtures { small_bank }
+
+test "each paper's key names the right answers" (seed: Int) {
+  for paper in make_papers(small_bank(), 4, 3, seed) {
+    keyed = paper.items().map(item => {
+      position = item.question.lettering.position_of(item.answer_symbol()) else panic("no letter")
+      item.options[position]
+    })
+
+    expect keyed.sorted() == ["At dawn", "Cairo", "Mona", "كل ما سبق"]
+  }
+}
+
+test "shorter papers share their questions, and keep their passages" (seed: Int) {
+  [first, second] = make_papers(small_bank(), 2, 2, seed) else panic("two were asked for")
+  stems = first.items().map(item => item.question.stem).sorted()
+  expect stems.size == 2 and stems[0] != stems[1]
+  expect second.items().map(item => item.question.stem).sorted() == stems
+  has_passage = first.sections.any(section => section.passage is not none)
+  expect has_passage == (stems.has("When?") or stems.has("Who fished?"))
+}
+
+test "questions and options do move" {
+  var places = Set<Int>(), answers = Set<Text>()
+  for paper in make_papers(small_bank(), 4, 26, 1) {
+    for place, item in paper.items() {
+      if item.question.stem != "Capital?" { continue }
+      places.add(place)
+      answers.add(item.answer_symbol())
+    }
+  }
+
+  expect places.size == 4 and answers.size == 4
+}
+
+test "asking for another paper leaves the others as they were" (seed: Int) {
+  three = make_papers(small_bank(), 4, 3, seed)
+  expect three[..2] == make_papers(small_bank(), 4, 2, seed)
+  expect three.map(paper => paper.name) == ["A", "B", "C"]
+}
+
+expect make_papers([], 5, 1, 0)[0].sections.is_empty()

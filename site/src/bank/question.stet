@@ -1,0 +1,119 @@
+// The one way into the bank. Papers and exports take only Questions, and only `admit` makes one.
+import ../text/labels { Lettering }
+import ../text/script { Direction, direction_of }
+import ./references { refers_to_others }
+
+pub type Source = key | tick | editor
+
+// One thing that's said about a question's answer. `option` is none if it fits no option.
+pub data Clue { source: Source, quote: Text, option: Size? }
+
+// A question as it was read, which may yet be held back.
+pub data Candidate {
+  stem: Text,
+  options: List<Text>,
+  clues: List<Clue>,
+  lettering: Lettering = :lower,
+  passage: Text? = none,
+  // The editor has asked for the options to keep their order.
+  is_pinned: Bool = false,
+}
+
+pub table Hold     | title: Str {
+  no_stem          | "No question text"
+  too_few_options  | "Fewer than two options"
+  blank_option     | "An option is blank"
+  twin_options     | "Two options are the same"
+  broken_lettering | "Option letters skip or repeat"
+  missing_passage  | "Passage missing"
+  missing_answer   | "No answer"
+  conflicting      | "Conflicting answers"
+  unknown_answer   | "Answer fits no option"
+  shared_number    | "Number used twice"
+  stale_choice     | "Changed since you chose"
+}
+
+pub type Question {
+  pub readonly stem: Text,
+  pub readonly options: List<Text>,
+  pub readonly answer: Size,
+  pub readonly lettering: Lettering,
+  pub readonly passage: Text?,
+  pub readonly keeps_order: Bool,
+}
+  claim @options.size >= 2 and @answer < @options.size
+  // No other option reads the same as the right one.
+  claim every at in 0..@options.size { at == @answer or @options[at] != @options[@answer] }
+
+// Every clue names this option, and there's at least one.
+spec fn is_agreed(clues: [Clue], answer: Int) -> Bool {
+  clues.size > 0 and every clue in clues { clue.option == some(answer) }
+}
+
+spec fn is_well_formed(candidate: Candidate) -> Bool {
+  options = candidate.options
+  not candidate.stem.is_empty()
+    and options.size >= 2
+    and every option in options { not option.is_empty() }
+    and every later in 0..options.size { not options[..later].has(options[later]) }
+}
+
+pub fn admit(candidate: Candidate) -> Question fails Hold {
+  // A sound question is never turned away, and no other is let in.
+  claim every answer in 0..candidate.options.size {
+    if is_well_formed(candidate) and is_agreed(candidate.clues, answer) { succeeds }
+  }
+
+  claim if succeeds {
+    is_well_formed(candidate) and is_agreed(candidate.clues, result.answer)
+  }
+
+  claim if succeeds {
+    result.stem == candidate.stem
+      and result.options == candidate.options
+      and result.lettering == candidate.lettering
+      and result.passage == candidate.passage
+  }
+
+  claim if succeeds {
+    result.keeps_order
+      == (candidate.is_pinned
+        or any option in candidate.options { refers_to_others(option, candidate.lettering) })
+  }
+
+  check_wording(candidate)
+  Question {
+    stem: candidate.stem,
+    options: candidate.options,
+    answer: settle(candidate.clues, candidate.options.size),
+    lettering: candidate.lettering,
+    passage: candidate.passage,
+    keeps_order: candidate.is_pinned or candidate.has_references(),
+  }
+}
+
+pub fn check_wording(candidate: Candidate) fails Hold {
+  options = candidate.options
+  if candidate.stem.is_empty() { fail Hold.no_stem }
+  if options.size < 2 { fail Hold.too_few_options }
+  if options.any(option => option.is_empty()) { fail Hold.blank_option }
+  for at, option in options {
+    if options[..at].has(option) { fail Hold.twin_options }
+  }
+}
+
+fn settle(clues: [Clue], option_count: Size) -> Size fails Hold {
+  first = clues.first() else fail Hold.missing_answer
+  if clues.any(clue => clue.option != first.option) { fail Hold.conflicting }
+  answer = first.option else fail Hold.unknown_answer
+  if answer >= option_count { fail Hold.unknown_answer }
+  answer
+}
+
+pub fn Candidate.has_references(self) -> Bool {
+  @options.any(option => refers_to_others(option, @lettering))
+}
+
+pub fn Question.answer_text(self) -> Str { @options[@answer] }
+
+pub fn Question.direction(self) -> Direction { direction_of(@stem) }

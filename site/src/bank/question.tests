@@ -1,0 +1,33 @@
+fn capital(said: [Size?]) -> Candidate {
+  Candidate {
+    stem: "Which is the capital?",
+    options: ["Giza", "Cairo", "Luxor"],
+    clues: said.map(option => Clue { source: :key, quote: "", option }),
+  }
+}
+
+test "a question is admitted when all that's said agrees" {
+  question = admit(capital([1, 1]))
+  expect question.answer_text() == "Cairo" and not question.keeps_order
+}
+
+test "a missing, conflicting or impossible answer is held back" {
+  expect admit(capital([])) fails Hold.missing_answer
+  expect admit(capital([1, 1, 2])) fails Hold.conflicting
+  expect admit(capital([1, none])) fails Hold.conflicting
+  expect admit(capital([none])) fails Hold.unknown_answer
+  expect admit(capital([3])) fails Hold.unknown_answer
+}
+
+test "a question that a student couldn't answer is held back" {
+  sound = capital([0])
+  expect admit(Candidate { ..sound, stem: "" }) fails Hold.no_stem
+  expect admit(Candidate { ..sound, options: ["Giza"] }) fails Hold.too_few_options
+  expect admit(Candidate { ..sound, options: ["Giza", ""] }) fails Hold.blank_option
+  expect admit(Candidate { ..sound, options: ["Giza", "Suez", "Giza"] }) fails Hold.twin_options
+}
+
+test "options keep their order if one refers to the others, or the editor says so" {
+  expect admit(Candidate { ..capital([0]), options: ["Giza", "Suez", "Neither"] }).keeps_order
+  expect admit(Candidate { ..capital([0]), is_pinned: true }).keeps_order
+}

@@ -1,0 +1,72 @@
+// Finds the options that only make sense where they are, such as "all of the above" and "أ و ب".
+// It leans toward yes, since a needless yes only leaves one question's options unshuffled.
+import ../text/labels { Lettering }
+import ../text/script { read_number, terms }
+
+// These point at other options wherever they appear.
+const pointers = terms("""
+  above aforementioned preceding previous former latter option options choice choices answer
+  answers سبق ماسبق السابق السابقة السابقتان السابقتين السابقان السابقين أعلاه أدناه الإجابة
+  الإجابات الإجابتان الإجابتين إجابة الخيار الخيارات الخياران الخيارين الاختيار الاختيارات
+  البدائل كلاهما كليهما كلتاهما كلتيهما معا جميعها كلها جميعهم كلهم
+  """)
+
+// These do so only together. Each is folded, as terms are.
+const phrases = [
+  "of these", "of them", "of those", "the others", "the below", "the following", "all are",
+  "both are", "none is", "none are", "neither is", "all correct", "all true", "ما ذكر", "مما ذكر",
+  "ما تقدم", "مما تقدم", "ما يلي", "مما يلي", "غير ذلك", "كل ذلك", "شيء منها", "شئ منها",
+]
+
+// An option that has nothing but these, letters and joiners is about the other options.
+const stand_ins = terms("""
+  all both neither either none first second third fourth last الكل الجميع الاثنان الاثنين الأول
+  الأولى الثاني الثانية الثالث الثالثة الرابع الرابعة الأخير الأخيرة
+  """)
+
+const joiners = terms("""
+  and or nor not but only just of the two three same as is are correct true right wrong except
+  together و أو لا ولا ليس كل كلا من فقط عدا إلا مع مثل صحيح صحيحة صحيحان صحيحتان صحيحين
+  """)
+
+pub fn refers_to_others(option: Str, lettering: Lettering) -> Bool {
+  words = terms(option).map(term => without_and(term))
+  spaced = " {words.join(" ")} "
+  if words.any(word => pointers.has(word)) { return true }
+  if phrases.any(phrase => spaced.contains(" {phrase} ")) { return true }
+  if has_bracketed_symbol(option, lettering) { return true }
+
+  // A letter by itself is an answer in its own right, such as a blood group.
+  is_list = words.all(word => {
+    is_symbol(word, lettering) or stand_ins.has(word) or joiners.has(word)
+  })
+
+  names_one = words.size > 1 and words.any(word => is_symbol(word, lettering))
+  (is_list and (names_one or words.any(word => stand_ins.has(word))))
+    or joins_symbols(words, lettering)
+}
+
+// Arabic writes "and" as part of the next word, as in "أ وب".
+fn without_and(term: Str) -> Text {
+  rest = term.strip_prefix("و") else return term
+  if rest.char_count() == 1 or stand_ins.has(rest) { rest } else { term }
+}
+
+fn is_symbol(term: Str, lettering: Lettering) -> Bool {
+  lettering.position_of(term) is not none and (lettering.is_numeric() or read_number(term) is none)
+}
+
+// Finds "a and c" inside a longer sentence.
+fn joins_symbols(words: [Text], lettering: Lettering) -> Bool {
+  named = words.filter(word => not joiners.has(word))
+  for at in 1..named.size {
+    if is_symbol(named[at - 1], lettering) and is_symbol(named[at], lettering) { return true }
+  }
+
+  false
+}
+
+// Finds the "(b)" in "the opposite of (b)".
+fn has_bracketed_symbol(option: Str, lettering: Lettering) -> Bool {
+  option.split('(').list()[1..].any(part => is_symbol(part.cut(')').0.trim(), lettering))
+}

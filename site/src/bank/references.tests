@@ -1,0 +1,59 @@
+test "English options that refer to others" {
+  option = each(
+    "All of the above",
+    "None of these",
+    "Both A and B",
+    "a & c",
+    "(a) and (b)",
+    "A, B and C",
+    "Both",
+    "Neither",
+    "b only",
+    "The first two",
+    "The opposite of (b)",
+    "Statements a and c hold",
+    "No correct answer",
+    "All are correct",
+  )
+  expect refers_to_others(option, :lower)
+}
+
+test "Arabic options that refer to others" {
+  option = each(
+    "كل ما سبق",
+    "جميع ماسبق",
+    "لا شيء مما سبق",
+    "أ و ب معًا",
+    "أ وب",
+    "(أ) ، (جـ)",
+    "الأولى والثانية",
+    "كلاهما",
+    "جميع الإجابات صحيحة",
+    "لا توجد إجابة صحيحة",
+    "غير ذلك",
+    "ب فقط",
+    "كلُّ ما سَبَقَ",
+  )
+  expect refers_to_others(option, :abjad)
+}
+
+test "ordinary options don't" {
+  option = each(
+    "Cairo",
+    "a cat",
+    "A",
+    "salt and water",
+    "Vitamin C",
+    "1 and 2",
+    "القاهرة",
+    "الماء والهواء",
+    "وردة",
+    "د. أحمد زويل",
+    "",
+  )
+  expect not refers_to_others(option, each(Lettering.lower, Lettering.abjad))
+}
+
+test "numbers refer to options where the options are numbered" {
+  expect refers_to_others("1 and 2", :digits) and refers_to_others("١ و ٣", :arabic_digits)
+}
