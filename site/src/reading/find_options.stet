@@ -1,0 +1,123 @@
+// Guesses where the options begin among one question's words.
+import ../text/labels { Lettering, read_label }
+import ../text/script { is_digit, is_letter, last_char }
+import ../text/words { Gap, Word, join }
+
+// `rest` is where the question goes on after its options, as in "He (go - goes) to school."
+pub data Options { starts: List<Size>, rest: Size? = none }
+
+pub fn find_options(words: [Word]) -> Options? {
+  starts = find_lettered(words) else {
+    return find_bracketed(words) else Options { starts: try find_labeled(words, is_numeric: true) }
+  }
+
+  Options { starts }
+}
+
+pub fn find_lettered(words: [Word]) -> List<Size>? { find_labeled(words) }
+
+// Something that looks like an option's label, and may not be one.
+data Sighting { word: Size, position: Size, shape: Text, gap: Gap }
+
+fn Sighting.starts_line(self) -> Bool { @gap is :line | :paragraph }
+
+// A question may itself mention "(a)", so every "a" is tried as the first of the list.
+fn find_labeled(words: [Word], is_numeric: Bool = false) -> List<Size>? {
+  var sightings = List<Sighting>()
+  for at in 1..words.size {
+    if sight(words, at, is_numeric) is some(sighting) { sightings.push(sighting) }
+  }
+
+  var lists = List<List<Sighting>>()
+  for at, first in sightings {
+    if first.position == 0 or first.starts_line() { lists.push(follow(sightings[at..])) }
+    if first.starts_line() { break }
+  }
+
+  best = try lists.filter(list => list.size >= 2).max_by(list => {
+    (list[0].position == 0, list[0].starts_line(), list.size, list[0].word)
+  })
+
+  best.map(sighting => sighting.word)
+}
+
+// A label has at most this many words, as in "( a )", and one more shows that text follows it.
+const label_reach = 4
+
+fn sight(words: [Word], at: Size, is_numeric: Bool) -> Sighting? {
+  word = words[at]
+  if not word.starts_line() and continues(words[at - 1], word) { return none }
+  nearby = join(words[at..min(at + label_reach, words.size)])
+  label = try read_label(nearby.cut('\n').0.trim_prefix("*"))
+  if (label.number() is not none) != is_numeric { return none }
+  if label.rest.is_empty() and not word.starts_line() { return none }
+  position = try Lettering.lower.position_of(label.symbol)
+  Sighting { word: at, position, shape: label.shape, gap: word.gap }
+}
+
+// Whether a word belongs with the one before, as in "( a )", "f(a)" and "U.S.A."
+fn continues(previous: Word, word: Word) -> Bool {
+  if previous.text is "(" | "[" { return true }
+  word.gap == :glued
+    and previous.text.char_count() <= 2
+    and previous.text.char_list().any(is_letter)
+}
+
+// The list that begins with the first sighting.
+fn follow(sightings: [Sighting]) -> List<Sighting> {
+  first = sightings[0]
+  var list: List<Sighting> = [first]
+  for at in 1..sightings.size {
+    sighting = sightings[at]
+    is_next = sighting.position == list[list.size - 1].position + 1
+    is_column = sighting.gap == :wide and sighting.shape == first.shape and sighting.position > 0
+
+    // A label at the start of a line or a column is kept even out of turn, to be checked later.
+    if sighting.starts_line() or is_column or (is_next and is_likeliest(sightings[at..], first)) {
+      list.push(sighting)
+    }
+  }
+
+  list
+}
+
+// In "أ) د. زويل", the "د." is a doctor. A later sighting of that letter will fit the list better.
+fn is_likeliest(sightings: [Sighting], first: Sighting) -> Bool {
+  this = sightings[0]
+  not sightings[1..].any(later => {
+    later.position == this.position
+      and (later.starts_line() or (later.shape == first.shape and this.shape != first.shape))
+  })
+}
+
+// Egyptian schoolbooks list options in brackets, with no letters: "(القاهرة - الجيزة - أسوان)".
+fn find_bracketed(words: [Word]) -> Options? {
+  open = try words.find_last_where(word => word.text.starts_with("("))
+  end = open + 1 + (try words[open..].find_where(word => word.text.ends_with(")")))
+  cuts = find_separators(words[open..end])
+  if open == 0 or cuts.is_empty() { return none }
+
+  // Two numbers are more likely a range or a sum than a choice.
+  if cuts.size == 1 and join(words[open..end]).char_list().any(is_digit) { return none }
+  var starts: List<Size> = [open]
+  for offset in cuts { starts.push(open + offset) }
+  Options { starts, rest: if end < words.size { end } else { none } }
+}
+
+// Where each item after the first begins. A hyphen or a comma only counts if no dash stands alone.
+fn find_separators(words: [Word]) -> List<Size> {
+  var alone = List<Size>(), attached = List<Size>()
+  for at in 1..words.size {
+    before = words[at - 1].text
+    if not is_separator(last_char(before) else continue) { continue }
+    if before.char_count() > 1 {
+      attached.push(at)
+    } else if words[at].gap != :glued {
+      alone.push(at)
+    }
+  }
+
+  if alone.is_empty() and attached.size >= 2 { attached } else { alone }
+}
+
+pub fn is_separator(char: Char) -> Bool { char is '-' | '–' | '—' | '/' | '،' | '\u{640}' }

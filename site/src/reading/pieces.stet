@@ -1,0 +1,54 @@
+// Boundaries cut a worksheet into pieces. Everything else is worked out from those.
+import json { Json }
+import ../text/words { Word, join }
+
+pub table Kind | title: Str {
+  question     | "Question"
+  option       | "Option"
+  rest         | "Rest of question"
+  answer       | "Answer line"
+  passage      | "Passage"
+  key          | "Answer key"
+  note         | "Left out"
+}
+
+pub Kind is Json
+
+pub data Piece { kind: Kind, key start: Size, end: Size }
+
+pub fn Piece.text(self, words: [Word]) -> Text { join(words[@start..@end]) }
+
+// `marks` has an entry for each word, which is the kind of piece that begins there, if one does.
+pub fn cut(marks: [Kind?]) -> List<Piece> {
+  // Wherever the boundaries are, each word is in exactly one piece.
+  claim if marks.is_empty() {
+    result.is_empty()
+  } else {
+    result.size > 0 and result[0].start == 0 and result[result.size - 1].end == marks.size
+  }
+
+  claim every at in 1..result.size { result[at - 1].end == result[at].start }
+  claim every piece in result { piece.start < piece.end }
+
+  var pieces = List<Piece>(), start = 0
+  for last in 0..marks.size {
+    invariant 0 <= start <= last and (last < marks.size or start == last)
+    invariant start == (pieces.last()?.end else 0) and (pieces.first()?.start else 0) == 0
+
+    end = last + 1
+    if end == marks.size or marks[end] is not none {
+      pieces.push(Piece { kind: marks[start] else :note, start, end })
+      start = end
+    }
+  }
+
+  pieces
+}
+
+test "words before the first boundary are left out" {
+  expect cut([none, :question, none, :option]) == [
+    Piece { kind: :note, start: 0, end: 1 },
+    Piece { kind: :question, start: 1, end: 3 },
+    Piece { kind: :option, start: 3, end: 4 },
+  ]
+}
