@@ -1,0 +1,115 @@
+// The wording by which tutors signal a key, a passage or a new section.
+import ../text/labels { cut_letter, without_label }
+import ../text/script { read_number, terms }
+
+const answer_words = terms("answer ans solution الإجابة إجابة الجواب الحل حل")
+const key_words = terms("answers key keys solutions الإجابات إجابات الأجوبة الحلول مفتاح")
+const key_fillers = terms("""
+  the model correct right is to for of quiz test worksheet questions teacher teachers s sheet
+  نموذج النموذجية الصحيحة الصحيح هي هو الأسئلة التدريبات التمارين الاختبار الواجب
+  """)
+
+fn names_answers(text: Str) -> Bool {
+  named = terms(text).filter(term => not key_fillers.has(term))
+  not named.is_empty() and named.all(term => answer_words.has(term) or key_words.has(term))
+}
+
+// "Answer key", or "الإجابات: ١- ب".
+pub fn is_key_heading(line: Str) -> Bool {
+  names_answers(line.cut_in(ascii_set(":(")).0) and not is_answer_line(line)
+}
+
+// "Answer: b", under one question.
+pub fn is_answer_line(line: Str) -> Bool {
+  (heading, some(answer)) = line.cut(':') else return false
+  names_answers(heading)
+    and not answer.is_blank()
+    and not terms(heading).any(term => key_words.has(term))
+    and not is_key_row(answer)
+}
+
+fn is_number(term: Str) -> Bool { read_number(term) is not none }
+
+fn is_option_letter(term: Str) -> Bool { cut_letter(term) is not none }
+
+// "1-b 2-c", which is a key even without a heading.
+pub fn is_key_row(line: Str) -> Bool {
+  all = terms(line)
+  not all.is_empty()
+    and not line.char_list().any(char => char is '?' | '؟' | '…' | '_' | '+')
+    and not line.contains("..")
+    and all.chunks(2)
+      .all(pair => pair.size == 2 and is_number(pair[0]) and is_option_letter(pair[1]))
+}
+
+// The two rows of a key that was a table, each of which may have a title.
+pub fn is_number_row(line: Str) -> Bool { is_row_of(line, term => is_number(term)) }
+
+pub fn is_letter_row(line: Str) -> Bool { is_row_of(line, term => is_option_letter(term)) }
+
+fn is_row_of(line: Str, is_cell: fn(Text) -> Bool) -> Bool {
+  all = terms(line)
+  first = all.find_where(term => is_cell(term)) else return false
+  first <= 2 and all.size - first >= 2 and all[first..].all(term => is_cell(term))
+}
+
+const passage_words = terms(
+  "passage text paragraph story poem dialogue extract القطعة قطعة النص الفقرة الأبيات القصة الحوار"
+)
+
+const reading_words = terms("read study اقرأ اقرئي ادرس")
+const onward_words = terms("following below answer التالي التالية الآتي الآتية يلي أجب")
+
+// "Read the text, then answer questions 4–6", or just "Passage 2".
+pub fn is_passage_heading(line: Str) -> Bool {
+  all = terms(without_label(line))
+  title = terms(without_label(line).cut(':').0)
+  is_title = title.any(term => passage_words.has(term))
+    and title.all(
+      term => passage_words.has(term) or is_number(term) or term is "reading" | "questions"
+    )
+  is_request = all.first_items(4).any(term => reading_words.has(term))
+    and all.first_items(8).any(term => passage_words.has(term) or onward_words.has(term))
+  is_title
+    or is_request
+    or (all.first() == "questions" and all.any(term => passage_words.has(term)))
+}
+
+const passage_mentions = [
+  "the passage", "the text", "the paragraph", "the writer", "القطعه", "بالقطعه", "للقطعه", "النص",
+  "بالنص", "للنص", "الفقره",
+]
+
+// Whether a question can't be answered without a passage.
+pub fn mentions_passage(stem: Str) -> Bool {
+  spaced = " {terms(stem).join(" ")} "
+  passage_mentions.any(mention => spaced.contains(" {mention} "))
+}
+
+const section_words = terms(
+  "section part unit exercise grammar vocabulary أولا ثانيا ثالثا رابعا خامسا القسم الجزء النحو"
+)
+
+const max_heading_terms = 10
+
+// "Section B", or "ثانيًا: النحو". A sentence that only begins that way isn't one.
+pub fn is_section_heading(line: Str) -> Bool {
+  all = terms(without_label(line))
+  first = all.first() else return false
+  section_words.has(first) and all.size <= max_heading_terms and not line.ends_with(".")
+}
+
+const instructions = [
+  "choose the correct answer", "choose the best answer", "choose the right answer",
+  "answer the following", "اختر الاجابه", "تخير الاجابه", "اجب عن",
+]
+
+pub fn is_instruction(line: Str) -> Bool {
+  said = terms(without_label(line)).join(" ")
+  instructions.any(instruction => said.starts_with(instruction))
+}
+
+// Whether a line asks something, or has a blank to fill.
+pub fn is_asking(line: Str) -> Bool {
+  line.ends_with(":") or ["?", "؟", "…", "...", "__"].any(sign => line.contains(sign))
+}

@@ -1,0 +1,36 @@
+test "a key's heading" {
+  expect is_key_heading(each("Answer Key", "** Model answers **", "نموذج الاجابة", "الحل: ١-أ ٢-ب"))
+  expect not is_key_heading(each("Answer the following:", "Key words", "Answer: b", ""))
+}
+
+test "one question's answer" {
+  expect is_answer_line(each("Answer: b", "Ans: Cairo", "الإجابة الصحيحة: (ج)"))
+  expect not is_answer_line(
+    each("Answer:", "Answers: 1) Cairo 2) Giza", "Answer the following: why?")
+  )
+}
+
+test "a row of a key" {
+  expect is_key_row(each("1-b 2-c", "١) أ ، ٢) جـ", "3.d"))
+  expect not is_key_row(each("1. a cat", "1) a) 5 b) 6", "1. A ......", "a) 5 b) 6"))
+  expect is_number_row("السؤال | ١ | ٢") and is_letter_row("Answer b c")
+}
+
+test "a passage's heading" {
+  expect is_passage_heading(
+    each(
+      "B) Read the following:",
+      "أولًا: اقرأ ثم أجب",
+      "Passage 2",
+      "Questions 1-3 refer to the text",
+    )
+  )
+  expect not is_passage_heading(
+    each("I read every day.", "The story", "2. In the passage, who ran?")
+  )
+}
+
+test "a section's heading" {
+  expect is_section_heading(each("Section B", "ثانيًا: النحو"))
+  expect not is_section_heading("Part of the river is dry.")
+}

@@ -1,0 +1,184 @@
+// Guesses where each question, option, passage and key begins. The editor corrects the guesses.
+import ../text/labels { Label, read_label }
+import ../text/script { first_char, is_digit, terms }
+import ../text/words { Word, join, lines_of }
+import ./cues
+import ./find_options { find_lettered, find_options }
+import ./pieces { Kind }
+
+// What a line looks like, before it's known what surrounds it.
+type Look = key | answer | passage_heading | heading | numbered | option | plain
+
+data Line { start: Size, end: Size, text: Text, label: Label?, look: Look, is_after_blank: Bool }
+
+// Unlabeled text is taken for a passage once it has this many words.
+const passage_length = 25
+
+// A line of this many words may have been wrapped.
+const full_line = 8
+
+// Returns the kind of piece that begins at each word, if one does.
+pub fn find_boundaries(words: [Word]) -> List<Kind?> {
+  outline = Outline(words)
+  var marks = List<Kind?>.filled(words.size, none)
+  var block = Block { kind: :note, first_line: 0 }
+  for at, line in outline.lines {
+    kind = outline.begins(at, block) else continue
+    marks[line.start] = kind
+    block = Block { kind, first_line: at }
+  }
+
+  for piece in pieces.cut(marks) {
+    if piece.kind != :question { continue }
+    options = find_options(words[piece.start..piece.end]) else continue
+    for start in options.starts { marks[piece.start + start] = :option }
+    if options.rest is some(rest) { marks[piece.start + rest] = :rest }
+  }
+
+  marks
+}
+
+// The lines that are being gathered into one question, passage, key or note.
+data Block { kind: Kind, first_line: Size }
+
+type Outline { words: [Word], lines: List<Line> }
+
+fn Outline.new(words: [Word]) -> Outline {
+  var outline = Outline { words, lines: [] }
+  for span in lines_of(words) {
+    text = join(words[span.start..span.end])
+    is_after_blank = words[span.start].gap == :paragraph
+    label = read_label(text.trim_prefix("*"))
+    look = look_of(text, label, is_after_blank)
+    outline.lines.push(Line { start: span.start, end: span.end, text, label, look, is_after_blank })
+  }
+
+  for at in 0..outline.lines.size { outline.spot_numbered_options(at) }
+  outline
+}
+
+fn look_of(text: Str, label: Label?, is_after_blank: Bool) -> Look {
+  if cues.is_key_heading(text) or cues.is_key_row(text) { return :key }
+  if cues.is_answer_line(text) { return :answer }
+  if label?.number() is not none { return :numbered }
+
+  // Exams letter their sections too, as in "B) Read the following:".
+  may_be_heading = label is none or is_after_blank or text.ends_with(":")
+  if may_be_heading and cues.is_passage_heading(text) { return :passage_heading }
+  if may_be_heading and (cues.is_section_heading(text) or cues.is_instruction(text)) {
+    return :heading
+  }
+
+  if label is none { :plain } else { :option }
+}
+
+// Lines numbered "(1)", "(2)" under a question numbered "7." are its options, unless they have
+// options of their own.
+fn Outline.spot_numbered_options(edit self, question: Size) {
+  if @lines[question].look != :numbered or cues.is_instruction(@lines[question].text) { return }
+  if cues.is_passage_heading(@lines[question].text) { return }
+  for at in question + 1..@lines.size {
+    label = @lines[at].label else return
+    if label.number() != at - question or label.shape == @lines[question].label?.shape { return }
+    if find_lettered(@words_from(at)) is not none { return }
+    @lines[at].look = :option
+  }
+}
+
+// The kind of block that begins at this line, or none if the line belongs to the one before.
+fn Outline.begins(self, at: Size, block: Block) -> Kind? {
+  line = @lines[at]
+  if block.kind == :key and @continues_key(at) { return none }
+  if @is_table(at) { return :key }
+  match line.look {
+    :key => :key
+    :answer => :answer
+    :numbered => @begins_numbered(at, block)
+    :option => if block.kind is :key | :answer { :note } else { none }
+    _ if block.kind == :question and @continues_question(at, block) => none
+    :passage_heading => if block.kind == :passage
+        and block.first_line == at - 1
+        and @is_short(at - 1) {
+      none
+    } else {
+      :passage
+    }
+    :heading => :note
+    :plain => @begins_plain(at, block)
+  }
+}
+
+fn Outline.begins_numbered(self, at: Size, block: Block) -> Kind? {
+  text = @lines[at].text
+  if find_lettered(@words_from(at)) is not none { return :question }
+  if cues.is_passage_heading(text) { return :passage }
+  if cues.is_instruction(text) { return :note }
+
+  // Paragraphs and verses have numbers too.
+  if block.kind == :passage and not cues.is_asking(text) and not @has_options(at) { return none }
+  :question
+}
+
+fn Outline.begins_plain(self, at: Size, block: Block) -> Kind? {
+  if @is_unnumbered_question(at) { return :question }
+  if block.kind == :passage { return none }
+  if @is_prose(at) { return :passage }
+  if block.kind == :note and at > 0 { none } else { :note }
+}
+
+fn Outline.continues_question(self, at: Size, block: Block) -> Bool {
+  line = @lines[at]
+  is_past_stem = @lines[block.first_line..at].any(earlier => earlier.look == :option)
+    or find_options(@words[@lines[block.first_line].start..line.start]) is not none
+  if not is_past_stem {
+    return @has_options(at) or (line.look == :plain and not line.is_after_blank)
+  }
+
+  if line.look != :plain or @is_unnumbered_question(at) { return false }
+  is_wrapped = not @is_short(at - 1) or first_char(line.text) is some('a'..='z')
+  @lines.get(at + 1)?.look == :option
+    or (is_wrapped and not line.is_after_blank and not @is_prose(at))
+}
+
+fn Outline.continues_key(self, at: Size) -> Bool {
+  line = @lines[at]
+  match line.look {
+    :key | :answer | :option => true
+    :passage_heading => @lines.get(at + 1)?.look == :key
+    :numbered => read_label(line.label?.rest else "") is not none or not @has_options(at)
+    :heading | :plain => {
+      if @is_prose(at) or @is_unnumbered_question(at) { return false }
+      cues.is_letter_row(line.text)
+        or @lines[at..].first_items(2).any(near => near.text.char_list().any(is_digit))
+    }
+  }
+}
+
+fn Outline.is_table(self, at: Size) -> Bool {
+  cues.is_number_row(@lines[at].text) and cues.is_letter_row(@lines.get(at + 1)?.text else "")
+}
+
+fn Outline.is_unnumbered_question(self, at: Size) -> Bool {
+  line = @lines[at]
+  if @lines.get(at + 1) is some(next) and next.look == :option {
+    return labels.Lettering.lower.position_of(next.label?.symbol else "") == 0
+  }
+
+  cues.is_asking(line.text) and find_options(@words[line.start..line.end]) is not none
+}
+
+fn Outline.is_short(self, at: Size) -> Bool { terms(@lines[at].text).size < full_line }
+
+fn Outline.is_prose(self, at: Size) -> Bool {
+  end = @lines[at + 1..].first_where(line => line.look != :plain)?.start else @words.size
+  text = join(@words[@lines[at].start..end].first_items(4 * passage_length))
+  not @is_short(at) and terms(text).size >= passage_length
+}
+
+fn Outline.has_options(self, at: Size) -> Bool { find_options(@words_from(at)) is not none }
+
+// The words that a question would have if it began at this line.
+fn Outline.words_from(self, at: Size) -> [Word] {
+  next = @lines[at + 1..].first_where(line => line.look is not :plain | :option)
+  @words[@lines[at].start..(next?.start else @words.size)]
+}

@@ -1,0 +1,51 @@
+import ../text/words { split_words }
+
+// Each piece's kind, by its initial.
+fn kinds(text: Str) -> Text {
+  found = pieces.cut(find_boundaries(split_words(text)))
+  found.map(piece => piece.kind.name.first_chars(1).upper_ascii()).join("")
+}
+
+const prose = """
+  The Nile flows north through eleven countries before it reaches the sea. For thousands
+  of years its summer flood left black mud on the fields of Egypt.
+  """
+
+test "a title, questions in both scripts, and a key" {
+  expect kinds("Quiz\n1. Why?\na) x\nb) y\n٢- لم؟ أ) س ب) ص\nالإجابات\n1- a\n٢- ص") == "NQOOQOOK"
+}
+
+test "a key needs no heading" {
+  expect kinds("1. Why? a) x b) y\n1-(a) 2-(b)\n3-c") == "QOOK"
+  expect kinds("1. Why? a) x b) y\n\n1 | 2\nb | a\n\nGood luck") == "QOOKN"
+}
+
+test "questions go on after an answer or a key" {
+  expect kinds("1. Why? a) x b) y\nAnswer: a\n2. Explain.") == "QOOAQ"
+  expect kinds("1. Why? a) x b) y\nKey\n1. x\n2. How?\na) x\nb) y") == "QOOKQOO"
+}
+
+test "a passage is found by its heading or its length" {
+  expect kinds("اقرأ ثم أجب:\nجاء الربيع.\n١- متى؟ أ) س ب) ص") == "PQOO"
+  expect kinds("1. Why? a) x b) y\n\n{prose}\n\n{prose}\n2. How? a) x b) y") == "QOOPQOO"
+  expect kinds("Read the text\n(1) It rained.\n(2) We ran.\n1. Why? a) x b) y") == "PQOO"
+}
+
+test "a question and its options may run over several lines" {
+  expect kinds("1. Look:\n\n{prose}\nWhy?\na) for a\nReason\nb) for no\nreason") == "QOO"
+}
+
+test "a lettered heading isn't an option" {
+  expect kinds("1. Why?\na) x\nb) y\nC) Read the following:\n{prose}") == "QOOP"
+  expect kinds("السؤال الأول: اختر الإجابة الصحيحة\n١- هو (ذهب - جاء - نام)") == "NQOOO"
+}
+
+test "options may be numbered, and questions may not be" {
+  expect kinds("1. Why?\n(1) x\n(2) y\n2. How?\n(1) x (2) y") == "QOOQOO"
+  expect kinds("Why?\na) x\nb) y\nHow?\na) x\nb) y") == "QOOQOO"
+}
+
+test "any text can be read" (text: Text) {
+  all = split_words(text)
+  expect find_boundaries(all).size == all.size
+}
