@@ -1,0 +1,161 @@
+// Gathers each question's pieces, and takes the labels and ticks off them.
+import ../text/labels { Lettering, cut_letter, read_label, without_label }
+import ../text/script { cut_while, last_char, terms }
+import ../text/words { Word }
+import ./find_options { is_separator }
+import ./pieces { Piece }
+
+// A question as the tutor wrote it. It's known by `start`, the position of its first word.
+pub data Draft {
+  key start: Size,
+  // The tutor's number, in the tutor's digits. It's empty if there's none.
+  label: Text,
+  stem: Text,
+  options: List<Text>,
+  lettering: Lettering,
+  // False if letters skip or repeat, when a letter in the key can't be trusted.
+  is_lettering_sound: Bool,
+  ticked: List<Size>,
+  answer_lines: List<Text>,
+}
+
+pub fn Draft.number(self) -> Int? { script.read_number(@label) }
+
+pub fn gather(words: [Word], pieces: [Piece]) -> List<Draft> {
+  var drafts = List<Draft>()
+  for at, piece in pieces {
+    if piece.kind != :question { continue }
+    later = pieces[at + 1..]
+    end = later.find_where(other => other.kind == :question) else later.size
+    drafts.push(read_draft(words, piece, later[..end]))
+  }
+
+  drafts
+}
+
+fn read_draft(words: [Word], question: Piece, parts: [Piece]) -> Draft {
+  written = question.text(words)
+  var stem = without_label(written), option_texts = List<Text>(), answer_lines = List<Text>()
+  for part in parts {
+    text = part.text(words)
+    match part.kind {
+      :option => option_texts.push(text.replace("\n", " "))
+      :answer => answer_lines.push(text)
+      :rest => if not terms(text).is_empty() {
+        stem.add(if is_bracketed(option_texts) { " …… {text}" } else { " {text}" })
+      }
+      else => {}
+    }
+  }
+
+  var options = read_options(option_texts)
+  lettering = lettering_of(options, stem)
+
+  // Options in two columns are read across, as a, c, b, d.
+  in_order = options.sorted_by(option => option.position(lettering) else 0)
+  if options.all(option => option.symbol is not none) and is_sound(in_order, lettering) {
+    options = in_order
+  }
+
+  var ticked = List<Size>()
+  for position, option in options {
+    if option.is_ticked { ticked.push(position) }
+  }
+
+  Draft {
+    start: question.start,
+    label: read_label(written)?.symbol else "",
+    stem: stem.trim(),
+    options: options.map(option => option.text),
+    lettering,
+    is_lettering_sound: is_sound(options, lettering),
+    ticked,
+    answer_lines,
+  }
+}
+
+data Option { symbol: Text?, text: Text, is_ticked: Bool }
+
+fn Option.position(self, lettering: Lettering) -> Size? { lettering.position_of(try @symbol) }
+
+fn is_sound(options: [Option], lettering: Lettering) -> Bool {
+  for position, option in options {
+    if option.symbol is not none and option.position(lettering) != position { return false }
+  }
+
+  true
+}
+
+fn lettering_of(options: [Option], stem: Str) -> Lettering {
+  symbols = options.filter_map(option => option.symbol)
+  if not symbols.is_empty() { return Lettering.of(symbols) }
+  if script.direction_of(stem) == :rtl { :abjad } else { :lower }
+}
+
+// Whether the options share one pair of brackets, as in "(go - goes)".
+fn is_bracketed(texts: [Text]) -> Bool {
+  first = texts.first() else return false
+  first.starts_with("(") and not first.has(')')
+}
+
+fn read_options(take texts: List<Text>) -> List<Option> {
+  if texts.is_empty() { return [] }
+  last = texts.size - 1
+  shares_brackets = is_bracketed(texts)
+  if texts[..last].all(text => ends_in_separator(text, shares_brackets)) {
+    for at in 0..last { texts[at] = without_last_char(texts[at]) }
+  }
+
+  if shares_brackets {
+    texts[0] = Text(texts[0].trim_prefix("("))
+    texts[last] = Text(texts[last].trim_suffix(")"))
+    return texts.map(text => untick(text))
+  }
+
+  has_labels = texts.any(text => read_label(text) is not none)
+  List.filled_by(texts.size, position => read_option(texts[position], position, has_labels))
+}
+
+// Between lettered options, a dash has to stand alone, since it's part of "un-" or "Cl-".
+fn ends_in_separator(text: Str, shares_brackets: Bool) -> Bool {
+  end = last_char(text) else return false
+  if without_label(text).char_count() == 1 { return false }
+  end is ',' | '،' or (is_separator(end) and (shares_brackets or text.ends_with(" {end}")))
+}
+
+fn read_option(text: Str, position: Int, has_labels: Bool) -> Option {
+  whole = untick(text)
+  if read_label(whole.text) is some(label) {
+    inner = untick(label.rest)
+    return Option {
+      symbol: label.symbol,
+      text: inner.text,
+      is_ticked: whole.is_ticked or inner.is_ticked,
+    }
+  }
+
+  // The tutor has left out a label's bracket, as in "c Luxor".
+  if has_labels and cut_letter(whole.text) is some((symbol, rest)) and rest.starts_with(" ") {
+    if Lettering.lower.position_of(symbol) == position {
+      return Option { symbol, text: rest.trim(), is_ticked: whole.is_ticked }
+    }
+  }
+
+  whole
+}
+
+fn is_tick(char: Char) -> Bool { char is '*' | '✓' | '✔' | '✅' | '\u{fe0f}' }
+
+// A tick that's left on would give the answer away. One that's the whole option means "true".
+fn untick(text: Str) -> Option {
+  var rest = cut_while(text.trim(), is_tick).1
+  while last_char(rest) is some(end) and is_tick(end) { _ = rest.next_back() }
+  if rest.is_blank() or read_label(rest)?.rest == "" { rest = text.trim() }
+  Option { symbol: none, text: rest.trim(), is_ticked: rest.size < text.trim().size }
+}
+
+fn without_last_char(text: Str) -> Text {
+  var rest = text
+  _ = rest.next_back()
+  rest.trim()
+}

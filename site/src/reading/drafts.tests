@@ -1,0 +1,44 @@
+import ../text/words { split_words }
+import ./find_boundaries { find_boundaries }
+
+fn drafted(text: Str) -> Draft {
+  all = split_words(text)
+  gather(all, pieces.cut(find_boundaries(all)))[0]
+}
+
+test "labels come off, and the tutor's lettering is remembered" {
+  draft = drafted("س٣: ما العاصمة؟\n(أ) الجيزة ، (ب) القاهرة ، (جـ) أسوان")
+  expect draft.label == "٣" and draft.number() == 3 and draft.stem == "ما العاصمة؟"
+  expect draft.options == ["الجيزة", "القاهرة", "أسوان"] and draft.lettering == :abjad
+}
+
+test "options in two columns are put in order" {
+  draft = drafted("1. Why?\na) w\tc) y*\nb) x\td) z")
+  expect draft.options == ["w", "x", "y", "z"] and draft.ticked == [2] and draft.is_lettering_sound
+}
+
+test "letters that skip or repeat aren't sound" {
+  expect not drafted(
+    each("1. Why?\na) x\nb) y\nd) z", "1. Why?\na) x\nb) y\nb) z")
+  ).is_lettering_sound
+}
+
+test "options in the middle of a sentence leave a blank" {
+  draft = drafted("1. He (go - goes - going) to school.")
+  expect draft.stem == "He …… to school." and draft.options == ["go", "goes", "going"]
+}
+
+test "a tick comes off its option" {
+  draft = drafted("1. Why?\na) x\n{each("b) y ✓", "*b) y", "b) *y*", "b) ✔️ y")}")
+  expect draft.options == ["x", "y"] and draft.ticked == [1]
+}
+
+test "a sign that's the whole option stays" {
+  draft = drafted("1. True?\na) ✓\nb) ✗")
+  expect draft.options == ["✓", "✗"] and draft.ticked.is_empty()
+  expect drafted("1. Which?\na) -\nb) /\nc) *").options == ["-", "/", "*"]
+}
+
+test "a prefix keeps its hyphen" {
+  expect drafted("1. Which? a) un- b) dis- c) re-").options == ["un-", "dis-", "re-"]
+}
