@@ -68,11 +68,19 @@ pub fn is_passage_heading(line: Str) -> Bool {
     and title.all(
       term => passage_words.has(term) or is_number(term) or term is "reading" | "questions"
     )
-  is_request = all.first_items(4).any(term => reading_words.has(term))
+  verb = all.first_where(term => not is_preamble(term)) else ""
+  is_request = reading_words.has(verb)
     and all.first_items(8).any(term => passage_words.has(term) or onward_words.has(term))
   is_title
     or is_request
     or (all.first() == "questions" and all.any(term => passage_words.has(term)))
+}
+
+// What may come before "read", as in "Part B: Please read the text".
+fn is_preamble(term: Str) -> Bool {
+  section_words.has(term)
+    or term.char_count() <= 2
+    or term is "now" | "please" | "first" | "questions"
 }
 
 const passage_mentions = [

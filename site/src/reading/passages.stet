@@ -1,0 +1,114 @@
+// Reads the passages, and works out which questions each belongs to.
+import ../text/labels { without_label }
+import ../text/script { read_number, terms }
+import ../text/words { Word }
+import ./cues
+import ./drafts { Draft }
+import ./pieces { Piece }
+
+pub data Passage {
+  key start: Size,
+  // The heading is left off, since its question numbers would be wrong on a shuffled paper.
+  text: Text,
+  // The questions that the heading names, or else those that follow it.
+  questions: List<Size>,
+  is_named: Bool,
+}
+
+pub fn gather(words: [Word], pieces: [Piece], drafts: [Draft]) -> List<Passage> {
+  var passages = List<Passage>()
+  for at, piece in pieces {
+    if piece.kind != :passage { continue }
+    (heading, text) = cut_heading(piece.text(words))
+    following = questions_after(words, pieces[at + 1..])
+    named = find_named(named_numbers(heading), drafts, following, piece.start)
+    is_named = not named.is_empty()
+    questions = if is_named { named } else { following }
+    passages.push(Passage { start: piece.start, text, questions, is_named })
+  }
+
+  passages
+}
+
+// A heading that names a question outranks a passage that only comes before it.
+pub fn passage_for(passages: [Passage], question: Size) -> Size? {
+  claiming = passages.filter(passage => passage.questions.has(question))
+  claiming.max_by(passage => (passage.is_named, passage.start < question, passage.start))?.start
+}
+
+// The questions up to the next passage, key or section.
+fn questions_after(words: [Word], later: [Piece]) -> List<Size> {
+  var questions = List<Size>()
+  for piece in later {
+    match piece.kind {
+      :question => questions.push(piece.start)
+      :passage | :key => break
+      :note if not questions.is_empty() and begins_section(piece.text(words)) => break
+      else => {}
+    }
+  }
+
+  questions
+}
+
+fn begins_section(note: Str) -> Bool { note.lines().any(line => cues.is_section_heading(line)) }
+
+// Where numbers start again in each section, a number means the question under the passage, or
+// else the nearest.
+fn find_named(numbers: [Int], drafts: [Draft], following: [Size], passage: Size) -> List<Size> {
+  numbers.filter_map(number => {
+    starts = drafts.filter(draft => draft.number() == number).map(draft => draft.start)
+    starts.min_by(start => (not following.has(start), (Int(start) - passage).abs()))
+  })
+}
+
+const max_heading_terms = 20
+
+fn cut_heading(passage: Str) -> (Text, Text) {
+  var heading = "", text = passage
+  while cues.is_passage_heading(text.cut('\n').0) {
+    line = text.cut('\n').0
+    said = without_label(line)
+    length = heading_length(said) else break
+    heading.add("{said[..length]} ")
+    text = text[line.size - said.size + length..].trim()
+  }
+
+  (heading, text)
+}
+
+// The passage may begin on its heading's own line, after a colon or a full stop.
+fn heading_length(line: Str) -> Size? {
+  if line.find_in(ascii_set(":.")) is some(stop) { return stop + 1 }
+  if terms(line).size <= max_heading_terms { line.size } else { none }
+}
+
+const question_words = terms("question questions q س الأسئلة للأسئلة السؤال السؤالين للسؤالين")
+const range_words = terms("from to through and q no س من إلى حتى و رقم")
+const mark_words = terms("mark marks points درجة درجات")
+
+// Labels have at most three digits.
+const max_number = 999
+
+// The numbers in "answer questions 4–6" or "أجب عن السؤالين ٤ و٦".
+fn named_numbers(heading: Str) -> List<Int> {
+  all = terms(heading)
+  from = all.find_where(term => question_words.has(term)) else return []
+  var numbers = List<Int>(), is_list = heading.has('&')
+  for term in all[from + 1..] {
+    if read_number(term) is some(number) {
+      numbers.push(min(number, max_number))
+    } else if range_words.has(term) {
+      is_list = is_list or (numbers.size == 1 and term is "and" | "و")
+    } else {
+      if mark_words.has(term) { numbers.pop() }
+      break
+    }
+  }
+
+  [first, last] = numbers else return numbers
+  if is_list { return numbers }
+
+  // A range that was typed right to left may be stored backward.
+  List.filled_by((last - first).abs() + 1, offset => min(first, last) + offset)
+}

@@ -1,0 +1,57 @@
+import ../text/words { split_words }
+import ./find_boundaries { find_boundaries }
+
+// Each question's passage, or "-". A line that's just a number stands for a whole question.
+fn attached(lines: [Str]) -> List<Text> {
+  text =
+    lines.map(line => if line.to_int() is none { Text(line) } else { "{line}. Why? a) x b) y" })
+  all = split_words(text.join("\n\n"))
+  cut = pieces.cut(find_boundaries(all))
+  questions = drafts.gather(all, cut)
+  found = gather(all, cut, questions)
+  questions.map(draft => {
+    found.first_where(passage => passage.start == passage_for(found, draft.start))?.text else "-"
+  })
+}
+
+test "a passage has the questions after it, up to the next section" {
+  expect attached([
+    "1",
+    "Read the text:\nRain.",
+    "Choose the correct answer",
+    "2",
+    "3",
+    "Section B",
+    "4",
+  ]) == ["-", "Rain.", "Rain.", "-"]
+}
+
+test "a page's footer doesn't part a question from its passage" {
+  expect attached(["Passage: Rain.", "1", "Page 1 of 2", "2"]) == ["Rain.", "Rain."]
+}
+
+test "a heading that names its questions gets just those, wherever they are" {
+  expect attached(["1", "2", "Read the text for questions 2-3. Rain.", "3", "4"])
+    == ["-", "Rain.", "Rain.", "-"]
+  expect attached(["1", "2", "3", "اقرأ النص ثم أجب عن السؤالين ١ و٣:\nمطر."])
+    == ["مطر.", "-", "مطر."]
+}
+
+test "where numbers start again, a heading means its own section's" {
+  expect attached(["1", "2", "Read the text for questions 1-2: Rain.", "1", "2"])
+    == ["-", "-", "Rain.", "Rain."]
+}
+
+test "a heading whose numbers were copied from a book still has the questions after it" {
+  expect attached(["Read the text for questions 31-32: Rain.", "1"]) == ["Rain."]
+}
+
+test "the numbers in a heading" {
+  expect named_numbers(each("questions 4 to 6 (3 marks)", "الأسئلة من ٤ إلى ٦", "الأسئلة (٦-٤)"))
+    == [4, 5, 6]
+  expect named_numbers("answer the questions (5 marks)").is_empty()
+}
+
+test "a first sentence that mentions reading isn't cut off as a heading" {
+  expect cut_heading("Children read the story every night. They love it.").0 == ""
+}
