@@ -86,7 +86,7 @@ fn runs_on(symbol: Str, after_closer: Str) -> Bool {
 }
 
 // The stretching stroke, U+0640, is often typed for a dash.
-fn is_closer(char: Char) -> Bool {
+pub fn is_closer(char: Char) -> Bool {
   char is ')' | ']' | '.' | '-' | '–' | '—' | ':' | '/' | '\u{640}'
 }
 

@@ -1,0 +1,100 @@
+// Reads an answer key into entries.
+import ../text/labels
+import ../text/script { cut_while, first_char, is_digit, last_char, read_number, terms }
+import ./cues
+
+// `label` is the number in the tutor's digits, and `answer` is a letter, some words or both.
+pub data Entry { label: Text, answer: Text }
+
+pub fn Entry.number(self) -> Int? { read_number(@label) }
+
+pub fn Entry.quote(self) -> Text { "{@label}) {@answer}" }
+
+pub fn read_key(text: Str) -> List<Entry> {
+  var entries = List<Entry>()
+  lines = text.lines()
+  for at, line in lines {
+    below = lines.get(at + 1) else ""
+    if cues.is_number_row(line) and cues.is_letter_row(below) {
+      entries.append(read_table(line, below))
+    } else {
+      entries.append(
+        read_row(if cues.is_key_heading(line) { line.cut(':').1 else "" } else { line })
+      )
+    }
+  }
+
+  entries
+}
+
+fn read_table(top: Str, bottom: Str) -> List<Entry> {
+  numbers = terms(top).filter(term => read_number(term) is not none)
+  letters = terms(bottom).filter(term => term.char_count() == 1)
+
+  // With a cell missing, there's no telling which letter is under which number.
+  if numbers.size != letters.size { return [] }
+  List.filled_by(numbers.size, at => Entry {
+    label: numbers[at],
+    answer: letters[at].replace("ا", "أ"),
+  })
+}
+
+fn read_row(line: Str) -> List<Entry> {
+  starts = find_entries(line)
+  var entries = List<Entry>()
+  for at, start in starts {
+    var text = line[start..]
+    if starts.get(at + 1) is some(next) {
+      // The next entry's number may be written "Q2" or "س٢".
+      text = line[start..next].trim_suffix(" Q").trim_suffix(" q").trim_suffix(" س")
+    }
+
+    entry = read_entry(text)
+    if not entry.answer.is_empty() { entries.push(entry) }
+  }
+
+  entries
+}
+
+// The offsets at which entries begin. An answer may be a number too, as in "1- 4 - 2- 12", so an
+// entry doesn't end until it has one.
+fn find_entries(line: Str) -> List<Size> {
+  is_compact = cues.is_key_row(line)
+  var starts = List<Size>(), offset: Size = 0
+  for char in line.chars {
+    (before, from_here) = (line[..offset], line[offset..])
+    if is_digit(char) and not is_digit(last_char(before) else ' ') {
+      is_waiting = starts.last() is some(last) and read_entry(before[last..]).answer.is_empty()
+      if is_compact or (not is_waiting and is_entry_number(before, from_here)) {
+        starts.push(offset)
+      }
+    }
+
+    offset += char.utf8_size()
+  }
+
+  starts
+}
+
+fn is_entry_number(before: Str, from_here: Str) -> Bool {
+  previous = last_char(before) else ' '
+  if not is_between_entries(previous) and previous is not 'Q' | 'q' | 'س' { return false }
+  var rest = cut_while(from_here, is_digit).1.trim_start()
+  closer = rest.next_char() else return false
+  is_fraction = closer is '.' | '/' | ':' and is_digit(first_char(rest) else ' ')
+  is_closer(closer) and not is_fraction and not rest.is_empty()
+}
+
+fn read_entry(text: Str) -> Entry {
+  (label, after) = cut_while(text, is_digit)
+  var answer = after.trim_start()
+  if is_closer(first_char(answer) else ' ') { _ = answer.next_char() }
+  while last_char(answer) is some(end) and is_between_entries(end) { _ = answer.next_back() }
+  answer = answer.trim()
+  for dash in [" -", " –", " /"] { answer = answer.trim_suffix(dash) }
+  Entry { label, answer }
+}
+
+fn is_closer(char: Char) -> Bool { labels.is_closer(char) or char is '=' | '→' | '←' }
+
+fn is_between_entries(char: Char) -> Bool { char is ' ' | ',' | '،' | ';' | '؛' | '|' | '(' | '[' }
