@@ -1,0 +1,113 @@
+// Reunites the key's entries with their questions, and their answers with options.
+import ../text/labels { cut_letter }
+import ../text/script { cut_while, fold, is_arabic_letter, read_number, terms }
+import ./drafts { Draft }
+import ./key { Entry }
+
+// The entries for each draft, or none if it shares its number and its own can't be told.
+pub fn match_entries(drafts: [Draft], entries: [Entry]) -> List<List<Entry>?> {
+  sections = split_at_repeats(drafts, draft => draft.number())
+  key_sections = split_at_repeats(entries, entry => entry.number())
+  by_number = entries.group_by(entry => entry.number())
+  numbers = drafts.map(draft => draft.number())
+  var matched = List<List<Entry>?>()
+  for at, section in sections {
+    is_paired = key_sections.size == sections.size and is_key_of(key_sections[at], section)
+    for draft in section {
+      number = draft.number()
+      same = if number is none { List<Entry>() } else { by_number.get(number) else List<Entry>() }
+      if same.is_empty() or numbers.count(other => other == number) == 1 {
+        matched.push(same)
+      } else if is_paired {
+        matched.push(key_sections[at].filter(entry => entry.number() == number))
+      } else {
+        matched.push(none)
+      }
+    }
+  }
+
+  matched
+}
+
+// Numbers often start again in each section, of the questions and of the key alike.
+fn split_at_repeats<T: Copy + Owned>(items: [T], number_of: fn(T) -> Int?) -> List<List<T>> {
+  var sections = List<List<T>>(), seen = Set<Int>()
+  for item in items {
+    number = number_of(item)
+    if sections.is_empty() or (number is some(repeated) and seen.has(repeated)) {
+      sections.push([])
+      seen = Set<Int>()
+    }
+
+    if number is some(new) { seen.add(new) }
+    sections[sections.size - 1].push(item)
+  }
+
+  sections
+}
+
+// The same numbers aren't enough, since a key may list the English section before the Arabic.
+fn is_key_of(entries: [Entry], drafts: [Draft]) -> Bool {
+  entries.size == drafts.size and drafts.all(draft => {
+    entry = entries.first_where(it => it.number() == draft.number()) else return false
+    (letter, _) = cut_letter(entry.answer.trim_prefix("(")) else return true
+    letter.char_list().any(is_arabic_letter) == draft.lettering.is_arabic
+  })
+}
+
+const alternatives = terms("or and أو و")
+const reasons = terms("because since لأن لأنه لأنها بسبب")
+
+// Every option that an answer could mean, with none for a part that fits no option. If those
+// differ, the question is held back.
+pub fn meanings(answer: Str, draft: Draft) -> List<Size?> {
+  worded = find_wording(answer, draft.options)
+  symbols = symbols_in(answer, draft)
+  if worded is not none and symbols.size != 1 { return [worded] }
+  if symbols.is_empty() { return letter_with_words(answer, draft) }
+  var meant = symbols.map(symbol => position(symbol, draft))
+
+  // "A" may be the first option, or the one that says "A".
+  if draft.options.has(answer) { meant.push(worded) }
+  meant
+}
+
+// The letters of an answer that has nothing else, such as "(b)" or "a or c".
+fn symbols_in(answer: Str, draft: Draft) -> List<Text> {
+  var all = terms(answer)
+  if all.size > 1 { all.retain(term => not alternatives.has(term)) }
+  are_symbols = all.all(term => {
+    cut_letter(term) is not none or (draft.lettering.is_numeric() and read_number(term) is not none)
+  })
+
+  if are_symbols { all } else { [] }
+}
+
+// In "b) Cairo", the words are a check on the letter, unless they only give the reason.
+fn letter_with_words(answer: Str, draft: Draft) -> List<Size?> {
+  (letter, after) = cut_letter(answer.trim_prefix("(").trim_start()) else return [none]
+  lettered = position(letter, draft)
+  said = cut_while(after, labels.is_closer).1.trim().trim_prefix(") ").trim_prefix("- ")
+  if find_wording(said, draft.options) is some(worded) { return [lettered, worded] }
+  all = terms(said)
+  reason = all.find_where(term => reasons.has(term)) else return [lettered, none]
+  agrees = reason == 0 or (lettered is some(at) and all[..reason] == terms(draft.options[at]))
+  if agrees { [lettered] } else { [lettered, none] }
+}
+
+fn position(symbol: Str, draft: Draft) -> Size? {
+  at = try draft.lettering.position_of(symbol)
+  if at < draft.options.size { at } else { none }
+}
+
+// Options may differ only in a capital or a vowel mark, so a loose match has to be the only one.
+fn find_wording(answer: Str, options: [Text]) -> Size? {
+  if options.find(answer) is some(exact) { return exact }
+  loose = options.map(option => loosen(option))
+  wanted = loosen(answer)
+  if loose.count(option => option == wanted) == 1 { loose.find(wanted) } else { none }
+}
+
+fn loosen(text: Str) -> Text {
+  fold(text).trim_suffix(".").trim_prefix("(").trim_suffix(")").trim()
+}

@@ -1,0 +1,54 @@
+import ../text/words { split_words }
+import ./find_boundaries { find_boundaries }
+import ./pieces
+
+fn drafted(text: Str) -> List<Draft> {
+  all = split_words(text)
+  drafts.gather(all, pieces.cut(find_boundaries(all)))
+}
+
+fn meant(answer: Str, options: Str = "a) Giza b) Cairo c) a village") -> List<Size?> {
+  var all = meanings(answer, drafted("1. Which? {options}")[0])
+  all.dedup()
+  all
+}
+
+test "an answer may be a letter in either script, the option's words, or both" {
+  answer = each("b", "(B)", "ب", "cairo.", "b) Cairo", "b (Cairo)", "b - because it's big")
+  expect meant(answer) == [1]
+  expect meant("a village") == [2]
+  expect meant("12", options: "أ) ١٠ ب) ١٢") == [1]
+}
+
+test "an answer that points two ways keeps both" {
+  expect meant(each("a or b", "أ ، ب", "a/b", "a) Cairo")) == [0, 1]
+  expect meant("a", options: "a) an b) a c) the") == [0, 1]
+  expect meant("1", options: "(1) 2 (2) 1") == [0, 1]
+}
+
+test "an answer that fits nothing isn't guessed at" {
+  expect meant(each("d", "Suez", "2", "?")) == [none]
+  expect meant("b) Suez") == [1, none]
+  expect meant("5", options: "a) -5 b) 0.5") == [none]
+}
+
+test "vowel marks decide between options that differ only in those" {
+  expect meant("العلمَ", options: "أ) العلمُ ب) العلمَ") == [1]
+  expect meant("العلم", options: "أ) العلمُ ب) العلمَ") == [none]
+}
+
+fn matched(key_text: Str) -> List<Text> {
+  sheet = drafted("1. Q? a) x b) y\n2. Q? a) x b) y\n١- س؟ أ) س ب) ص\n٢- س؟ أ) س ب) ص")
+  match_entries(sheet, key.read_key(key_text)).map(found => {
+    if found is some(entries) { entries.map(entry => entry.answer).join("") } else { "?" }
+  })
+}
+
+test "sections that start again from one are paired with the key's sections" {
+  expect matched("1-a 2-b\n١-ب ٢-أ") == ["a", "b", "ب", "أ"]
+}
+
+test "a shared number isn't matched if the sections don't line up" {
+  expect matched(each("1-a 2-b", "١-ب ٢-أ\n1-a 2-b")) == ["?", "?", "?", "?"]
+  expect matched("1-a 2-b\n١-ب") == ["a", "b", "?", "?"]
+}
