@@ -1,0 +1,137 @@
+// What's saved of a worksheet: the tutor's text, and the editor's corrections to how it's read.
+import json { Json }
+import ../text/words { Span, Word, split_words }
+import ./find_boundaries { find_boundaries }
+import ./find_options { find_options }
+import ./pieces { Kind, Piece }
+
+// An answer that the editor chose. It's kept by its words, since moving a boundary may put another
+// option in its position.
+pub data Choice { stem: Text, answer: Text }
+
+pub type Attachment = automatic | detached | to(Size)
+
+// What the editor has decided about one question.
+pub data Ruling {
+  choice: Choice? = none,
+  passage: Attachment = :automatic,
+  is_pinned: Bool = false,
+}
+
+pub type Correction = begins(Kind) | joins_previous
+
+// Both maps are keyed by a word's position in the text.
+pub data Worksheet {
+  title: Text,
+  text: Text,
+  corrections: Map<Size, Correction> = Map(),
+  rulings: Map<Size, Ruling> = Map(),
+}
+
+pub Worksheet is Json
+
+const max_title_chars = 60
+
+pub fn Worksheet.new(text: Str) -> Worksheet {
+  first_line = words.join(split_words(text)).cut('\n').0.first_chars(max_title_chars)
+  Worksheet { title: first_line, text }
+}
+
+pub fn Worksheet.name(self) -> Text {
+  if @title.is_blank() { "Untitled worksheet" } else { @title }
+}
+
+pub data Layout { words: List<Word>, pieces: List<Piece> }
+
+pub fn Worksheet.layout(self) -> Layout {
+  all = split_words(@text)
+  var marks = find_boundaries(all)
+  for word, correction in @corrections {
+    if word >= marks.size { continue }
+    marks[word] = if correction is :begins(kind) { kind } else { none }
+  }
+
+  Layout { words: all, pieces: pieces.cut(marks) }
+}
+
+// The position in `pieces` of the one that has this word.
+pub fn Layout.piece_at(self, word: Int) -> Size? {
+  @pieces.find_where(piece => piece.start <= word < piece.end)
+}
+
+// The words that the boundary at `start` can move to, without emptying a piece.
+pub fn Layout.reach(self, start: Size) -> Span? {
+  at = try @pieces.find_where(piece => piece.start == start)
+  Span { start: if at == 0 { 0 } else { @pieces[at - 1].start + 1 }, end: @pieces[at].end }
+}
+
+// Adds a boundary, or changes the kind of the one that's there.
+pub fn Worksheet.begin(edit self, word: Size, kind: Kind) {
+  @corrections[word] = :begins(kind)
+  if kind != :question { return }
+
+  // A question that was missed probably had its options missed too.
+  layout = @layout()
+  at = layout.piece_at(word) else return
+  if layout.pieces.get(at + 1)?.kind == :option { return }
+  options = find_options(layout.words[word..layout.pieces[at].end]) else return
+  for start in options.starts { @corrections[word + start] = :begins(:option) }
+  if options.rest is some(rest) { @corrections[word + rest] = :begins(:rest) }
+}
+
+pub fn Worksheet.remove_boundary(edit self, word: Size) { @corrections[word] = :joins_previous }
+
+// Does nothing if `to` is out of the boundary's reach.
+pub fn Worksheet.move_boundary(edit self, from: Size, to: Size) {
+  layout = @layout()
+  reach = layout.reach(from) else return
+  if to == from or not reach.has(to) { return }
+  @corrections[from] = :joins_previous
+  @corrections[to] = :begins(layout.pieces[layout.piece_at(from) else return].kind)
+  @move_rulings(word => if word == from { to } else if word == to { none } else { word })
+}
+
+// Corrections stay with their words, apart from those in the part that changed.
+pub fn Worksheet.rewrite(edit self, text: Str) {
+  change =
+    Change(split_words(@text).map(word => word.text), split_words(text).map(word => word.text))
+  var kept = Map<Size, Correction>()
+  for word, correction in @corrections { kept[change.follow(word) else continue] = correction }
+  @corrections = kept
+  @move_rulings(word => change.follow(word))
+  @text = text
+}
+
+fn Worksheet.move_rulings(edit self, follow: fn(Size) -> Size?) {
+  var kept = Map<Size, Ruling>()
+  for word, ruling in @rulings {
+    var moved = copy ruling
+    if ruling.passage is :to(passage) {
+      moved.passage = if follow(passage) is some(start) { :to(start) } else { :automatic }
+    }
+
+    kept[follow(word) else continue] = moved
+  }
+
+  @rulings = kept
+}
+
+pub fn Worksheet.rule(edit self, question: Size, change: fn(edit Ruling)) {
+  change(edit @rulings.get_or_insert(question, Ruling {}))
+}
+
+// The words from `start` to `old_end` were replaced by those from `start` to `new_end`.
+type Change { start: Size, old_end: Size, new_end: Size }
+
+fn Change.new(before: [Text], after: [Text]) -> Change {
+  start = before.common_prefix(after).size
+  same_after = before[start..].common_suffix(after[start..]).size
+  Change { start, old_end: before.size - same_after, new_end: after.size - same_after }
+}
+
+// Where a word is after the change, or none if it's gone. A word that's respelled stays.
+fn Change.follow(self, word: Size) -> Size? {
+  is_respelled = @old_end == @start + 1 and @new_end > @start
+  if word >= @old_end { return word - @old_end + @new_end }
+  if word < @start or is_respelled { word } else { none }
+}

@@ -1,0 +1,64 @@
+fn shown(sheet: Worksheet) -> Text {
+  layout = sheet.layout()
+  layout.pieces.map(piece => "{piece.kind.name}[{piece.text(layout.words)}]").join(" ")
+}
+
+const city = "1. Which city a) Port Said b) Suez"
+
+test "a boundary is added, moved and removed" {
+  var sheet = Worksheet(city)
+  sheet.begin(5, :option)
+  expect shown(sheet) == "question[1. Which city] option[a) Port] option[Said] option[b) Suez]"
+  sheet.move_boundary(5, 4)
+  expect shown(sheet) == "question[1. Which city] option[a)] option[Port Said] option[b) Suez]"
+  sheet.remove_boundary(4)
+  expect shown(sheet) == shown(Worksheet(city))
+}
+
+test "a boundary can't move onto or past its neighbors" {
+  var sheet = Worksheet(city)
+  sheet.move_boundary(3, each(0, 6, 7, 99))
+  expect sheet == Worksheet(city)
+}
+
+test "a question that's marked by hand has its options found" {
+  var sheet = Worksheet("Pick one a) x b) y")
+  expect shown(sheet) == "note[Pick one a) x b) y]"
+  sheet.begin(0, :question)
+  expect shown(sheet) == "question[Pick one] option[a) x] option[b) y]"
+}
+
+test "rulings follow a boundary that moves" {
+  var sheet = Worksheet(city)
+  sheet.rule(0, ruling => ruling.is_pinned = true)
+  sheet.move_boundary(0, 1)
+  expect sheet.rulings.keys() == [1]
+}
+
+test "corrections stay with their words when the text is edited" {
+  var sheet = Worksheet(city)
+  sheet.begin(5, :option)
+  sheet.rule(0, ruling => ruling.passage = :to(5))
+  sheet.rewrite("My quiz\n{city}")
+  sheet.rewrite(sheet.text.replace("Said", "Fuad"))
+  expect shown(sheet).ends_with("option[a) Port] option[Fuad] option[b) Suez]")
+  expect sheet.rulings.get(2)?.passage == :to(7)
+}
+
+test "a correction goes with the words that are deleted" {
+  var sheet = Worksheet(city)
+  sheet.begin(5, :note)
+  sheet.rewrite(city.replace(" Said", ""))
+  expect sheet.corrections.is_empty()
+}
+
+type Place = Int where 0 <= it < 8
+
+test "moving boundaries never changes the pieces' kinds" (moves: List<(Place, Place)>) {
+  var sheet = Worksheet("Quiz\n1. Which a) x b) y z")
+  for (from, to) in moves {
+    if from > 0 { sheet.move_boundary(from, to) }
+  }
+
+  expect sheet.layout().pieces.map(piece => piece.kind) == [:note, :question, :option, :option]
+}
