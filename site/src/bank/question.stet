@@ -3,7 +3,7 @@ import ../text/labels { Lettering }
 import ../text/script { Direction, direction_of }
 import ./references { refers_to_others }
 
-pub type Source = key | tick | editor
+pub type Source = key | answer_line | tick | editor
 
 // One thing that's said about a question's answer. `option` is none if it fits no option.
 pub data Clue { source: Source, quote: Text, option: Size? }

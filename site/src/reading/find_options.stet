@@ -69,7 +69,11 @@ fn follow(sightings: [Sighting]) -> List<Sighting> {
   var list: List<Sighting> = [first]
   for at in 1..sightings.size {
     sighting = sightings[at]
-    is_next = sighting.position == list[list.size - 1].position + 1
+    due = list[list.size - 1].position + 1
+    is_after_typo = sighting.position == due + 1
+      and sighting.shape == first.shape
+      and sightings[at..].all(later => later.position != due)
+    is_next = sighting.position == due or is_after_typo
     is_column = sighting.gap == :wide and sighting.shape == first.shape and sighting.position > 0
 
     // A label at the start of a line or a column is kept even out of turn, to be checked later.

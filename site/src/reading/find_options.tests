@@ -23,6 +23,7 @@ test "options are found where the bars are" {
     "1. Which?\n|(1) x |(2) y |(3) z",
     "1. Which?\n|a) x\n|*b) y",
     "1. Skipped?\n|a) x\n|b) y\n|d) z",
+    "1. Mistyped? |a) w |b) x c y |d) z",
     "1. He |(go - |goes - |well-known) |to school.",
     "١- الناتج .... |( -٥ – |٥ – |١٠ )",
     "١- العاصمة .... |(القاهرة، |الجيزة، |أسوان)",

@@ -1,0 +1,155 @@
+// Puts a worksheet's questions, passages and key together, and gives each question its verdict.
+import ../bank/question { Candidate, Clue, Hold, Question, admit }
+import ./cues
+import ./drafts { Draft }
+import ./key { Entry, read_key }
+import ./matching { match_entries, meanings }
+import ./passages { Passage }
+import ./worksheet { Choice, Layout, Ruling, Worksheet }
+
+pub type Verdict = ready(Question) | held(Hold)
+
+pub data Finding {
+  key start: Size,
+  // What the page calls it: the tutor's number, or else its place in the worksheet.
+  name: Text,
+  draft: Draft,
+  ruling: Ruling,
+  passage: Size?,
+  // What the tutor says of the answer, which is still shown after the editor has chosen.
+  clues: List<Clue>,
+  verdict: Verdict,
+}
+
+pub fn Finding.hold(self) -> Hold? {
+  if @verdict is :held(hold) { hold } else { none }
+}
+
+pub fn Finding.question(self) -> Question? {
+  if @verdict is :ready(ready) { ready } else { none }
+}
+
+pub data Review {
+  layout: Layout,
+  passages: List<Passage>,
+  findings: List<Finding>,
+  // Entries of the key whose number no question has.
+  strays: List<Entry>,
+}
+
+pub fn Review.ready(self) -> List<Question> { @findings.filter_map(finding => finding.question()) }
+
+pub fn Review.held(self) -> List<Finding> {
+  @findings.filter(finding => finding.verdict is :held(_))
+}
+
+pub fn Review.new(sheet: Worksheet) -> Review {
+  layout = sheet.layout()
+  all_drafts = drafts.gather(layout.words, layout.pieces)
+  all_passages = passages.gather(layout.words, layout.pieces, all_drafts)
+  keys = layout.pieces.filter(piece => piece.kind == :key)
+  entries = keys.flat_map(piece => read_key(piece.text(layout.words)))
+  matched = match_entries(all_drafts, entries)
+
+  var findings = List<Finding>()
+  for at, draft in all_drafts {
+    ruling = sheet.rulings.get(draft.start) else Ruling {}
+    passage = attach(draft, ruling, all_passages)
+    findings.push(Finding {
+      start: draft.start,
+      name: if draft.label.is_empty() { "#{at + 1}" } else { draft.label },
+      draft,
+      ruling,
+      passage: passage?.start,
+      clues: tutors_clues(draft, matched[at] else []),
+      verdict: Verdict.ready(judge(draft, ruling, passage?.text, matched[at])) catch hold {
+        :held(hold)
+      },
+    })
+  }
+
+  numbers = Set.of(all_drafts.map(draft => draft.number()))
+  strays = entries.filter(entry => not numbers.has(entry.number()))
+  Review { layout, passages: all_passages, findings, strays }
+}
+
+fn attach(draft: Draft, ruling: Ruling, all: [Passage]) -> Passage? {
+  start = match ruling.passage {
+    :detached => return none
+    :to(chosen) => chosen
+    :automatic => try passages.passage_for(all, draft.start)
+  }
+
+  all.first_where(passage => passage.start == start)
+}
+
+fn judge(draft: Draft, ruling: Ruling, passage: Text?, entries: List<Entry>?) -> Question
+    fails Hold {
+  // A question that needs a passage never goes without one.
+  claim if succeeds { result.passage == passage }
+  claim if succeeds and needs_passage(draft, ruling) { result.passage is not none }
+
+  candidate = Candidate {
+    stem: draft.stem,
+    options: draft.options,
+    clues: if ruling.choice is some(choice) {
+      [editors_clue(draft, choice)]
+    } else {
+      tutors_clues(draft, entries else [])
+    },
+    lettering: draft.lettering,
+    passage,
+    is_pinned: ruling.is_pinned,
+  }
+
+  question.check_wording(candidate)
+  is_chosen = ruling.choice is not none
+
+  // Papers letter the options afresh, which would change the meaning of "a and d".
+  if not draft.is_lettering_sound and (not is_chosen or candidate.has_references()) {
+    fail Hold.broken_lettering
+  }
+
+  if passage == "" or (passage is none and needs_passage(draft, ruling)) {
+    fail Hold.missing_passage
+  }
+
+  if entries is none and not is_chosen { fail Hold.shared_number }
+  admit(candidate)
+}
+
+fn needs_passage(draft: Draft, ruling: Ruling) -> Bool {
+  match ruling.passage {
+    :automatic => cues.mentions_passage(draft.stem)
+    :to(_) => true
+    :detached => false
+  }
+}
+
+fn editors_clue(draft: Draft, choice: Choice) -> Clue fails Hold {
+  option = draft.options.find(choice.answer) else fail Hold.stale_choice
+  if choice.stem != draft.stem { fail Hold.stale_choice }
+  Clue { source: :editor, quote: choice.answer, option }
+}
+
+fn tutors_clues(draft: Draft, entries: [Entry]) -> List<Clue> {
+  var clues = List<Clue>()
+  for entry in entries {
+    for option in meanings(entry.answer, draft) {
+      clues.push_unique(Clue { source: :key, quote: entry.answer, option })
+    }
+  }
+
+  for line in draft.answer_lines {
+    answer = (line.cut(':').1 else line).trim()
+    for option in meanings(answer, draft) {
+      clues.push_unique(Clue { source: :answer_line, quote: answer, option })
+    }
+  }
+
+  for option in draft.ticked {
+    clues.push(Clue { source: :tick, quote: draft.lettering.symbol(option), option })
+  }
+
+  clues
+}

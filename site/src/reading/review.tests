@@ -1,0 +1,77 @@
+import ../samples/samples
+import ./pieces
+
+// Each question's answer, or why it's held back.
+fn outcomes(sheet: Worksheet) -> List<Text> {
+  Review(sheet).findings.map(finding => match finding.verdict {
+    :ready(ready) => Text(ready.answer_text())
+    :held(hold) => "held: {hold.name}"
+  })
+}
+
+test "the mixed sample" {
+  expect outcomes(Worksheet(samples.revision)) == [
+    "أسوان", "البحر المتوسط", "أ و ب معًا", "الجمالية", "١٩٨٨", "held: broken_lettering",
+    "held: conflicting", "at sunset", "held: missing_answer", "Both a and b",
+  ]
+  ready = Review(Worksheet(samples.revision)).ready()
+  expect ready.map(it => it.keeps_order) == [false, false, true, false, false, false, true]
+  expect ready.map(it => Text(it.passage?.first_chars(4) else ""))
+    == ["", "", "", "وُلد", "وُلد", "Ever", "Ever"]
+}
+
+test "the sample with ticks and answer lines" {
+  expect outcomes(Worksheet(samples.grammar))
+    == ["will stay", "since", "modern", "was built", "held: conflicting", "held: missing_passage"]
+}
+
+test "the sample whose key is a table" {
+  expect outcomes(Worksheet(samples.science)) == ["الماء", "Newton", "-5", "جميع ما سبق", "١٢"]
+}
+
+test "a mistyped number holds back both questions, and leaves a stray in the key" {
+  sheet = Worksheet("1. Q? a) w b) x\n1. R? a) y b) z\nKey: 1-a 2-b")
+  expect outcomes(sheet) == ["held: shared_number", "held: shared_number"]
+  expect Review(sheet).strays.map(entry => entry.quote()) == ["2) b"]
+}
+
+fn chosen(text: Str, answer: Str) -> Worksheet {
+  var sheet = Worksheet(text)
+  sheet.rule(0, ruling => ruling.choice = Choice { stem: "Which?", answer })
+  sheet
+}
+
+test "the editor's choice outranks the key, and stays with its words" {
+  var sheet = chosen("1. Which? (Port Said - Suez - Tanta)\nKey: 1-a", "Suez")
+  expect outcomes(sheet) == ["Suez"]
+  sheet.rewrite(sheet.text.replace("Said -", "Said - Aswan -"))
+  expect outcomes(sheet) == ["Suez"]
+}
+
+test "a choice lapses if its question or option is reworded" {
+  var sheet = chosen("1. Which? a) Giza b) Suez\nKey: 1-a", "Suez")
+  sheet.rewrite(sheet.text.replace(each("Which", "Suez"), "Other"))
+  expect outcomes(sheet) == ["held: stale_choice"]
+}
+
+test "a choice settles skipped letters, unless an option refers to them" {
+  expect outcomes(chosen("1. Which?\na) x\nc) y\nd) z", "z")) == ["z"]
+  expect outcomes(chosen("1. Which?\na) x\nc) y\nd) a and c", "x")) == ["held: broken_lettering"]
+}
+
+test "a question is held back if its passage was left out of the text" {
+  var sheet = Worksheet("Read the passage:\n1. Why? a) x ✓ b) y")
+  expect outcomes(sheet) == ["held: missing_passage"]
+  sheet.rule(3, ruling => ruling.passage = :detached)
+  expect outcomes(sheet) == ["x"]
+}
+
+test "boundaries may be put anywhere" (corrections: List<(u8, pieces.Kind?)>) {
+  var sheet = Worksheet(samples.grammar)
+  for (word, kind) in corrections {
+    sheet.corrections[word] = if kind is some(begun) { :begins(begun) } else { :joins_previous }
+  }
+
+  review = Review(sheet)
+  expect review.findings.size == review.layout.pieces.count(piece => piece.kind == :question)
+}
