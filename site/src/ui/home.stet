@@ -1,0 +1,107 @@
+// The first screen, where a worksheet is pasted and the saved ones are listed.
+import icons { Icon }
+import uploads
+import widgets/toasts
+import ../reading/review { Review }
+import ../reading/worksheet { Worksheet }
+import ../samples/samples
+import ./library
+
+// It's kept here so that it outlasts a look at another screen.
+var pasted = ""
+
+fn open(text: Str) { _ = library.add(text) }
+
+action open_files(files: List<File>) {
+  queue if running
+
+  for file in files {
+    text = await Files.read_text(file) else ""
+    if text.is_blank() or text.has(0) {
+      toasts.show(
+        "That file has no plain UTF-8 text. Open it, and paste its text here.",
+        kind: :error,
+      )
+    } else if files.size == 1 {
+      open(text)
+    } else {
+      _ = library.add(text)
+    }
+  }
+}
+
+pub view Home() {
+  <main class="flow home">
+    <div class="hero">
+      <div class="stack">
+        <p class="motto" lang="ar"><bdi>"من ورقة العمل إلى بنك الأسئلة"</bdi></p>
+        <h1>"Paste a tutor’s quiz. Get questions you can trust."</h1>
+        <p class="lead">
+          "Arabic, English or both at once. Each question is reunited with its options, its passage "
+          "and its answer, and any that’s in doubt is held back for you."
+        </p>
+      </div>
+      <PasteForm/>
+    </div>
+    if not library.ids.is_empty() {
+      <section>
+        <h2>"Your worksheets"</h2>
+        <ul class="list" tabindex="-1">
+          for id in library.ids.reversed() {
+            sheet = library.sheet(id) else continue
+            <SheetRow id={id} sheet={sheet}/>
+          }
+        </ul>
+      </section>
+    }
+  </main>
+}
+
+view PasteForm() {
+  fn submit() {
+    if @pasted.is_blank() { return }
+    open(@pasted)
+    @pasted = ""
+  }
+
+  <uploads.DropZone class="sheet paste" on.files={open_files(value)}>
+    <form class="stack" on.submit={submit()}>
+      <textarea
+        aria-label="Worksheet text"
+        dir="auto"
+        spellcheck="false"
+        placeholder="Paste a worksheet here, or drop a .txt file.\nالصق ورقة الأسئلة هنا"
+        value={edit @pasted}
+      ></textarea>
+      <div class="row">
+        <button class="primary" disabled={@pasted.is_blank()}>
+          <Icon name={icons.scan_text}/>"Find the questions"
+        </button>
+        <uploads.FileButton accept=".txt,text/plain" on.files={open_files(value)}>
+          "Open files"
+        </uploads.FileButton>
+        <small class="muted end">"Nothing leaves this browser."</small>
+      </div>
+    </form>
+    <div class="row samples">
+      <span class="muted">"Or try a sample"</span>
+      <button class="small" on.click={open(samples.revision)}>"Mixed revision"</button>
+      <button class="small" on.click={open(samples.grammar)}>"Grammar quiz"</button>
+      <button class="small" lang="ar" on.click={open(samples.science)}>"علوم ورياضيات"</button>
+    </div>
+  </uploads.DropZone>
+}
+
+view SheetRow(id: Str, sheet: Worksheet) {
+  live review = Review(sheet)
+  live held = @review.held().size
+
+  <li>
+    <div><bdi>{sheet.name()}</bdi></div>
+    <span class="badge success">"{@review.ready().size} ready"</span>
+    if @held > 0 { <span class="badge warning">"{@held} held back"</span> }
+    <button class="ghost icon" aria-label="Delete {sheet.name()}" on.click={library.remove(id)}>
+      <Icon name={icons.trash_2}/>
+    </button>
+  </li>
+}
