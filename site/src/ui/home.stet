@@ -1,5 +1,6 @@
 // The first screen, where a worksheet is pasted and the saved ones are listed.
 import icons { Icon }
+import router
 import uploads
 import widgets/toasts
 import ../reading/review { Review }
@@ -10,7 +11,7 @@ import ./library
 // It's kept here so that it outlasts a look at another screen.
 var pasted = ""
 
-fn open(text: Str) { _ = library.add(text) }
+fn open(text: Str) { router.push("/?sheet={library.add(text)}") }
 
 action open_files(files: List<File>) {
   queue if running
@@ -97,7 +98,7 @@ view SheetRow(id: Str, sheet: Worksheet) {
   live held = @review.held().size
 
   <li>
-    <div><bdi>{sheet.name()}</bdi></div>
+    <div><a href="/?sheet={id}"><bdi>{sheet.name()}</bdi></a></div>
     <span class="badge success">"{@review.ready().size} ready"</span>
     if @held > 0 { <span class="badge warning">"{@held} held back"</span> }
     <button class="ghost icon" aria-label="Delete {sheet.name()}" on.click={library.remove(id)}>

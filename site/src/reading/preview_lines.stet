@@ -1,0 +1,94 @@
+// Lays a worksheet out for the preview, line by line as the tutor typed it. Each piece gets its own
+// direction, so that an English option can't swap places with its neighbor on an Arabic line.
+import ../text/labels { read_label, without_label }
+import ../text/script { Direction, direction_of }
+import ../text/words { Word, join, lines_of }
+import ./pieces { Kind, Piece }
+import ./worksheet { Layout }
+
+pub data PlacedWord { key at: Size, text: Text, is_spaced: Bool }
+
+// The part of a piece that's on one line. The `label` is laid out in the line's direction.
+pub data Run {
+  key start: Size,
+  piece: Piece,
+  direction: Direction,
+  label: List<PlacedWord>,
+  body: List<PlacedWord>,
+}
+
+pub data Line { key start: Size, direction: Direction, is_after_blank: Bool, runs: List<Run> }
+
+pub fn preview_lines(layout: Layout) -> List<Line> {
+  var lines = List<Line>(), question_direction = Direction.ltr
+  for piece in layout.pieces {
+    if piece.kind == :question {
+      question_direction = direction_of(without_label(piece.text(layout.words)))
+    }
+
+    for run in runs_of(piece, layout.words) {
+      first = layout.words[run.start]
+      if first.starts_line() {
+        direction = if is_part_of_question(piece.kind) { question_direction } else { run.direction }
+        lines.push(Line {
+          start: run.start,
+          direction,
+          is_after_blank: first.gap == :paragraph,
+          runs: [],
+        })
+      }
+
+      lines[lines.size - 1].runs.push(run)
+    }
+  }
+
+  lines
+}
+
+fn is_part_of_question(kind: Kind) -> Bool { kind is :question | :option | :rest | :answer }
+
+// A key is cut between its columns too, since its entries mix the scripts most of all.
+fn runs_of(piece: Piece, words: [Word]) -> List<Run> {
+  var runs = List<Run>(), start = piece.start
+  for end in piece.start + 1..=piece.end {
+    if end == piece.end
+        or words[end].starts_line()
+        or (piece.kind == :key and words[end].gap == :wide) {
+      runs.push(make_run(piece, words, start, end))
+      start = end
+    }
+  }
+
+  runs
+}
+
+fn make_run(piece: Piece, words: [Word], start: Size, end: Size) -> Run {
+  placed = List.filled_by(end - start, offset => {
+    word = words[start + offset]
+    PlacedWord { at: start + offset, text: word.text, is_spaced: offset > 0 and word.gap != :glued }
+  })
+
+  size = label_size(words[start..end])
+  direction = direction_of(join(words[start + size..end]))
+  Run { start, piece, direction, label: placed[..size], body: placed[size..] }
+}
+
+// "Question ( 3 ) :" is as long as a label gets.
+const max_label_words = 5
+
+fn label_size(words: [Word]) -> Size {
+  label = read_label(join(words)) else return 0
+  for size in 1..=min(max_label_words, words.size) {
+    if join(words[size..]) == label.rest { return size }
+  }
+
+  0
+}
+
+test "English options stay in order under an Arabic question" {
+  sheet = worksheet.Worksheet("Q1. DNA يوجد في\n(a) the cell (b) -5")
+  [asked, options] = preview_lines(sheet.layout()) else panic("there are two lines")
+  expect asked.direction == :rtl and options.direction == :rtl
+  expect options.runs.map(run => run.direction) == [:ltr, :ltr]
+  expect options.runs.map(run => (run.label.size, run.body.size)) == [(1, 2), (1, 2)]
+}

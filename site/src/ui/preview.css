@@ -1,0 +1,41 @@
+.preview { font-size: 1.03rem; line-height: 2.15; outline: none; overflow-wrap: anywhere }
+p { margin: 0; max-width: none; text-align: start; text-wrap: wrap }
+p.after-blank:not(:first-child) { margin-top: 1rem }
+
+.run {
+  -webkit-box-decoration-break: clone;
+  border-radius: 4px;
+  box-decoration-break: clone;
+  margin-inline-end: .45em;
+  padding-block: .22em;
+  padding-inline-end: .3em;
+  transition: background-color .2s;
+}
+
+.run.lit { background: var(--tint) }
+.run[data-piece="note"] { color: var(--muted-foreground) }
+.opening { white-space: nowrap }
+.label { color: var(--ink); font-weight: 600 }
+
+/* A flag is a slim bar, with room around it for a pointer to catch. */
+.flag {
+  all: unset;
+  cursor: grab;
+  display: inline-block;
+  height: 1.65em;
+  padding-inline: 6px;
+  margin-inline-start: -6px;
+  vertical-align: middle;
+}
+
+.flag::before {
+  background: var(--ink);
+  border-radius: 3px;
+  content: "";
+  display: block;
+  height: 100%;
+  opacity: .3;
+  width: 6px;
+}
+
+.lit .flag::before { opacity: 1 }
