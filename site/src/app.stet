@@ -1,14 +1,34 @@
 import icons { Icon }
+import widgets/shortcuts { Command }
 import widgets/toasts
+import widgets/tooltips
 import ./ui/home { Home }
 import ./ui/library
 import ./ui/steps { Step }
 import ./ui/workspace { Workspace }
 
+type Travel = back | forward
+
+const commands: List<Command<Travel>> = [
+  Command { id: :back, label: "Undo", keys: "mod+z" },
+  Command { id: :forward, label: "Redo", keys: "mod+shift+z" },
+  Command { id: :forward, label: "Redo", keys: "mod+y" },
+]
+
 // The place is kept in the query string, so that Back and a reload work on any static host.
 view Page(sheet: Text = "", edit step: Step = :questions) at "/" {
+  var listener = shortcuts.Listener()
+
+  fn press(event: KeyEvent) {
+    travel = @listener.press(event, commands) else return
+    match travel {
+      :back => library.undo_change(sheet)
+      :forward => library.redo_change(sheet)
+    }
+  }
+
   <title>"Worksheet to Question Bank"</title>
-  <div class="shell">
+  <div class="shell" on.keydown={press(event)}>
     <header>
       <a class="brand" href="/"><Icon name={icons.library_big}/>"Worksheet to Question Bank"</a>
     </header>
@@ -20,5 +40,6 @@ view Page(sheet: Text = "", edit step: Step = :questions) at "/" {
       <Home/>
     }
     <toasts.ToastList/>
+    <tooltips.Tooltips/>
   </div>
 }

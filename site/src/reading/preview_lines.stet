@@ -17,7 +17,14 @@ pub data Run {
   body: List<PlacedWord>,
 }
 
-pub data Line { key start: Size, direction: Direction, is_after_blank: Bool, runs: List<Run> }
+const opening_words = 4
+
+// The first few words, by which a screen reader tells one flag from another.
+pub fn Run.opening(self) -> Text {
+  (@label + @body).first_items(opening_words).map(word => word.text).join(" ")
+}
+
+pub data Line { key start: Size, direction: Direction, is_after_blank: Bool, runs: List<Run> = [] }
 
 pub fn preview_lines(layout: Layout) -> List<Line> {
   var lines = List<Line>(), question_direction = Direction.ltr
@@ -28,17 +35,16 @@ pub fn preview_lines(layout: Layout) -> List<Line> {
 
     for run in runs_of(piece, layout.words) {
       first = layout.words[run.start]
+      direction = if is_part_of_question(piece.kind) { question_direction } else { run.direction }
       if first.starts_line() {
-        direction = if is_part_of_question(piece.kind) { question_direction } else { run.direction }
-        lines.push(Line {
-          start: run.start,
-          direction,
-          is_after_blank: first.gap == :paragraph,
-          runs: [],
-        })
+        lines.push(Line { start: run.start, direction, is_after_blank: first.gap == :paragraph })
       }
 
-      lines[lines.size - 1].runs.push(run)
+      // A piece that begins on the line outranks one that spills onto it. Otherwise the line would
+      // turn around under the editor as she moved a boundary along it.
+      edit line = lines[lines.size - 1]
+      if run.start == piece.start { line.direction = direction }
+      line.runs.push(run)
     }
   }
 

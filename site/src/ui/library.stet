@@ -1,10 +1,19 @@
 // The worksheets that are saved in this browser.
 import page
 import storage
+import extra/undo { History }
 import widgets/toasts
 import ../reading/worksheet { Worksheet }
 
-live saved = storage.records<Worksheet>("worksheets")
+// Undo would erase another tab's work, so its history ends there.
+live saved = storage.records<Worksheet>("worksheets", on.outside_change: forget_history())
+
+var histories = Map<Text, History<Worksheet>>()
+
+// The field that the last change was typed in, since a burst of typing is one step to undo.
+var typing_in: Text? = none
+
+const max_undo_steps = 200
 
 pub live is_loading = @saved.is_loading
 
@@ -32,4 +41,39 @@ pub action remove(id: Text) {
   removed = sheet(id) else return
   @saved.remove(id)
   if await toasts.show_with_button("Worksheet deleted", "Bring it back") { @saved.set(id, removed) }
+}
+
+// Changes a worksheet and saves it. `field` names the field that was typed in, if one was.
+pub fn change(id: Str, make_change: fn(edit Worksheet), field: Str? = none) {
+  before = sheet(id) else return
+  var changed = copy before
+  make_change(edit changed)
+  if changed == before { return }
+  burst = field.map(name => "{id}/{name}")
+  if burst is none or burst != @typing_in {
+    @histories.get_or_insert(id, History<Worksheet>.new(max_steps: max_undo_steps)).record(before)
+  }
+
+  @typing_in = burst
+  @saved.set(id, changed)
+}
+
+pub fn can_undo(id: Str) -> Bool { @histories.get(id)?.can_undo() else false }
+
+pub fn can_redo(id: Str) -> Bool { @histories.get(id)?.can_redo() else false }
+
+pub fn undo_change(id: Str) { travel(id, (history, current) => history.undo(edit current)) }
+
+pub fn redo_change(id: Str) { travel(id, (history, current) => history.redo(edit current)) }
+
+fn travel(id: Str, step: fn(edit History<Worksheet>, edit Worksheet) -> Bool) {
+  var current = sheet(id) else return
+  if edit @histories.get(id) is some(history) { _ = step(edit history, edit current) }
+  @typing_in = none
+  @saved.set(id, current)
+}
+
+fn forget_history() {
+  @histories.clear()
+  @typing_in = none
 }

@@ -25,6 +25,7 @@ p.after-blank:not(:first-child) { margin-top: 1rem }
   height: 1.65em;
   padding-inline: 6px;
   margin-inline-start: -6px;
+  touch-action: none;
   vertical-align: middle;
 }
 
@@ -38,4 +39,12 @@ p.after-blank:not(:first-child) { margin-top: 1rem }
   width: 6px;
 }
 
-.lit .flag::before { opacity: 1 }
+.lit .flag::before, .flag:hover::before, .flag:focus::before { opacity: 1 }
+.flag:hover::before { scale: 1.3 1.15 }
+.flag:focus-visible::before { outline: 2px solid var(--foreground); outline-offset: 1px }
+
+.word { border-radius: 2px; cursor: pointer; scroll-margin-block: 30vh }
+.preview:not(.dragging) .word:hover, .word.crossed { background: color-mix(in oklab, var(--ink) 28%, transparent) }
+.word.aimed { box-shadow: -3px 0 0 var(--foreground) }
+.word.aimed:dir(rtl) { box-shadow: 3px 0 0 var(--foreground) }
+.dragging, .dragging .word { cursor: grabbing; user-select: none }

@@ -1,40 +1,128 @@
 // The worksheet as it was typed, with a flag at each boundary.
-import ../reading/pieces { Kind, Piece }
-import ../reading/preview_lines { Line, PlacedWord, preview_lines }
+import page
+import extra/sortable/dragging { Point }
+import ../reading/preview_lines { Line, PlacedWord, Run, preview_lines }
 import ../reading/worksheet { Layout }
+import ../text/script { Direction }
+import ../text/words { Span }
+import ./boundaries { BoundaryMenu }
 import ./steps { Step, is_lit }
 
-pub view Preview(layout: Layout, step: Step) {
-  live lines = preview_lines(layout)
+// A flag that's being dragged. Nothing changes until it's dropped, so the words hold still.
+data Drag { from: Size, to: Size }
 
-  <div class="preview" role="group" aria-label="Preview" tabindex="-1">
+var held: Drag? = none
+var menu_word: Size? = none
+
+pub view Preview(id: Str, layout: Layout, step: Step) {
+  live lines = preview_lines(layout)
+  live drag = dragging.drag<Size>(
+    on.lift: aim(value),
+    on.follow: if @held?.from is some(from) { aim(from) },
+    on.drop: drop_flag(),
+    on.cancel: @held = none,
+  )
+
+  fn aim(from: Size) {
+    @held = Drag { from, to: nearest_word(layout.reach(from) else return, @drag.pointer) }
+  }
+
+  fn drop_flag() {
+    if @held.take() is some(dropped) { boundaries.move(id, dropped.from, dropped.to) }
+  }
+
+  task give_up_on_escape {
+    run while @held is not none
+
+    await Window.wait_for_key("Escape")
+    @drag.stop()
+    @held = none
+  }
+
+  // Back can leave a worksheet in the middle of a gesture.
+  task start_afresh {
+    @held = none
+    @menu_word = none
+  }
+
+  <div
+    class="preview"
+    class.dragging={@held is not none}
+    role="group"
+    aria-label="Preview"
+    tabindex="-1"
+  >
     for line in @lines {
       <p dir={line.direction.name} class.after-blank={line.is_after_blank}>
         for run in line.runs {
-          <span
-            class="run"
-            data-piece={run.piece.kind.name}
-            class.lit={is_lit(step, run.piece.kind)}
-          >
-            <span class="opening">
-              if run.start == run.piece.start { <Flag piece={run.piece}/> }
-              <bdi class="label" dir={line.direction.name}><Words words={run.label}/></bdi>
-            </span>
-            if not run.label.is_empty() { "\u{a0}" }
-            <bdi dir={run.direction.name}><Words words={run.body}/></bdi>
-          </span>
+          <RunOfWords run={run} direction={line.direction} is_lit={is_lit(step, run.piece.kind)}>
+            <button
+              class="flag"
+              id="flag-{run.start}"
+              aria-label="{run.piece.kind.title}: {run.opening()}"
+              aria-haspopup="menu"
+              data-tip={run.piece.kind.title}
+              on.pointerdown={@drag.begin(run.start, event.handle, on_handle: true)}
+              on.click={@menu_word = run.start}
+              on.keydown={boundaries.press(id, run.start, line.direction, event)}
+            ></button>
+          </RunOfWords>
           " "
         }
       </p>
     }
   </div>
-}
-
-view Words(words: [PlacedWord]) {
-  for index, word in words {
-    if index > 0 and word.is_spaced { " " }
-    <span class="word" id="word-{word.at}">{word.text}</span>
+  if @menu_word is some(word) {
+    <BoundaryMenu
+      key={word}
+      id={id}
+      layout={layout}
+      word={word}
+      step={step}
+      on.close={@menu_word = none}
+    />
   }
 }
 
-view Flag(piece: Piece) { <span class="flag"></span> }
+fn nearest_word(reach: Span, pointer: Point) -> Size {
+  var nearest = reach.start, least: F64? = none
+  for word in reach.start..reach.end {
+    box = page.rect("#word-{word}") else continue
+    across = (pointer.x - pointer.x.clamp(box.x, box.x + box.width)).abs()
+    down = (pointer.y - pointer.y.clamp(box.y, box.y + box.height)).abs()
+
+    // Any word on the pointer's line is nearer than one on another.
+    distance = across + down * 1000.0
+    if least is some(best) and best <= distance { continue }
+    (nearest, least) = (word, distance)
+  }
+
+  nearest
+}
+
+// `children` is the flag, which is drawn if the run begins its piece.
+view RunOfWords(run: Run, direction: Direction, is_lit: Bool, children: view()) {
+  <span class="run" data-piece={run.piece.kind.name} class.lit={is_lit}>
+    <span class="opening">
+      if run.start == run.piece.start { children() }
+      <bdi class="label" dir={direction.name}><Words placed={run.label}/></bdi>
+    </span>
+    if not run.label.is_empty() { "\u{a0}" }
+    <bdi dir={run.direction.name}><Words placed={run.body}/></bdi>
+  </span>
+}
+
+view Words(placed: [PlacedWord]) {
+  for index, word in placed {
+    if index > 0 and word.is_spaced { " " }
+    <span
+      class="word"
+      id="word-{word.at}"
+      class.aimed={@held?.to == word.at or @menu_word == word.at}
+      class.crossed={@held is some(it) and min(it.from, it.to) <= word.at < max(it.from, it.to)}
+      on.click={@menu_word = word.at}
+    >
+      {word.text}
+    </span>
+  }
+}

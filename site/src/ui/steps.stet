@@ -1,12 +1,12 @@
 // The steps that an editor takes through a worksheet.
 import ../reading/pieces { Kind }
 
-pub table Step | title: Str  | heading: Str {
-  text         | "Text"      | "Mend the text"
-  questions    | "Questions" | "Find the questions"
-  options      | "Options"   | "Separate the options"
-  passages     | "Passages"  | "Attach the passages"
-  key          | "Key"       | "Match the key"
+pub table Step | title: Str {
+  text         | "Text"
+  questions    | "Questions"
+  options      | "Options"
+  passages     | "Passages"
+  key          | "Key"
 }
 
 pub fn Step.next(self) -> Step? { Step.all.get(Int(self) + 1) }
@@ -18,4 +18,12 @@ pub table is_lit(step: Step, kind: Kind) -> Bool {
   :passages  | :passage           => true
   :key       | :key or :answer    => true
   _          | _                  => false
+}
+
+pub table hint(step: Step) -> Str {
+  :text      => "Fix a typo, or paste a key that came later. Your boundaries stay with their words."
+  :questions => "Drag a bar to move a boundary, or select it and press ← or →. Click a word to add one."
+  :options   => "If two options have run together, click the word where the second begins."
+  :passages  => "A passage is printed with its questions on every paper. Check which those are."
+  :key       => "To settle or overrule an answer, click the right option."
 }
