@@ -19,18 +19,19 @@ pub data Candidate {
   is_pinned: Bool = false,
 }
 
-pub table Hold     | title: Str {
-  no_stem          | "No question text"
-  too_few_options  | "Fewer than two options"
-  blank_option     | "An option is blank"
-  twin_options     | "Two options are the same"
-  broken_lettering | "Option letters skip or repeat"
-  missing_passage  | "Passage missing"
-  missing_answer   | "No answer"
-  conflicting      | "Conflicting answers"
-  unknown_answer   | "Answer fits no option"
-  shared_number    | "Number used twice"
-  stale_choice     | "Changed since you chose"
+pub table Hold       | title: Str {
+  no_stem            | "No question text"
+  too_few_options    | "Fewer than two options"
+  blank_option       | "An option is blank"
+  twin_options       | "Two options are the same"
+  broken_lettering   | "Option letters skip or repeat"
+  shifted_references | "Options refer to lost letters"
+  missing_passage    | "Passage missing"
+  missing_answer     | "No answer"
+  conflicting        | "Conflicting answers"
+  unknown_answer     | "Answer fits no option"
+  shared_number      | "Number used twice"
+  stale_choice       | "Changed since you chose"
 }
 
 pub type Question {

@@ -12,6 +12,8 @@ pub data Draft {
   label: Text,
   stem: Text,
   options: List<Text>,
+  // The letter that the tutor gave each option, or else the one for its position.
+  symbols: List<Text>,
   lettering: Lettering,
   // False if letters skip or repeat, when a letter in the key can't be trusted.
   is_lettering_sound: Bool,
@@ -67,6 +69,7 @@ fn read_draft(words: [Word], question: Piece, parts: [Piece]) -> Draft {
     label: read_label(written)?.symbol else "",
     stem: stem.trim(),
     options: options.map(option => option.text),
+    symbols: List.filled_by(options.size, at => options[at].symbol else lettering.symbol(at)),
     lettering,
     is_lettering_sound: is_sound(options, lettering),
     ticked,

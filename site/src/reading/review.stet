@@ -43,6 +43,17 @@ pub fn Review.held(self) -> List<Finding> {
   @findings.filter(finding => finding.verdict is :held(_))
 }
 
+// Where the numbering skips, as from 4 to 6, a question may have been missed.
+pub fn Review.jumps(self) -> List<(Int, Int)> {
+  numbers = @findings.filter_map(finding => finding.draft.number())
+  var jumps = List<(Int, Int)>()
+  for at in 1..numbers.size {
+    if numbers[at] > numbers[at - 1] + 1 { jumps.push_unique((numbers[at - 1], numbers[at])) }
+  }
+
+  jumps
+}
+
 pub fn Review.new(sheet: Worksheet) -> Review {
   layout = sheet.layout()
   all_drafts = drafts.gather(layout.words, layout.pieces)
@@ -105,9 +116,11 @@ fn judge(draft: Draft, ruling: Ruling, passage: Text?, entries: List<Entry>?) ->
   question.check_wording(candidate)
   is_chosen = ruling.choice is not none
 
-  // Papers letter the options afresh, which would change the meaning of "a and d".
-  if not draft.is_lettering_sound and (not is_chosen or candidate.has_references()) {
-    fail Hold.broken_lettering
+  if not draft.is_lettering_sound {
+    if not is_chosen { fail Hold.broken_lettering }
+
+    // Papers letter the options afresh, which would change the meaning of "a and d".
+    if candidate.has_references() { fail Hold.shifted_references }
   }
 
   if passage == "" or (passage is none and needs_passage(draft, ruling)) {

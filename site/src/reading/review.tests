@@ -56,7 +56,7 @@ test "a choice lapses if its question or option is reworded" {
 
 test "a choice settles skipped letters, unless an option refers to them" {
   expect outcomes(chosen("1. Which?\na) x\nc) y\nd) z", "z")) == ["z"]
-  expect outcomes(chosen("1. Which?\na) x\nc) y\nd) a and c", "x")) == ["held: broken_lettering"]
+  expect outcomes(chosen("1. Which?\na) x\nc) y\nd) a and c", "x")) == ["held: shifted_references"]
 }
 
 test "a question is held back if its passage was left out of the text" {

@@ -21,3 +21,5 @@ pub fn step(title: Str) -> Text { css("[role=tab]", showing: title) }
 pub fn lit(tab: BrowserTab) -> List<Text> {
   tab.texts(css(".run.lit")).map(text => text.replace("\u{a0}", " "))
 }
+
+pub fn tally(tab: BrowserTab) -> List<Text> { tab.texts(css(".title-bar .badge")) }

@@ -6,6 +6,7 @@ import widgets/toasts
 import ../reading/review { Review }
 import ../reading/worksheet { Worksheet }
 import ../samples/samples
+import ./holds { Tally }
 import ./library
 
 // It's kept here so that it outlasts a look at another screen.
@@ -95,12 +96,10 @@ view PasteForm() {
 
 view SheetRow(id: Str, sheet: Worksheet) {
   live review = Review(sheet)
-  live held = @review.held().size
 
   <li>
     <div><a href="/?sheet={id}"><bdi>{sheet.name()}</bdi></a></div>
-    <span class="badge success">"{@review.ready().size} ready"</span>
-    if @held > 0 { <span class="badge warning">"{@held} held back"</span> }
+    <Tally review={@review}/>
     <button class="ghost icon" aria-label="Delete {sheet.name()}" on.click={library.remove(id)}>
       <Icon name={icons.trash_2}/>
     </button>

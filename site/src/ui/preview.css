@@ -14,6 +14,8 @@ p.after-blank:not(:first-child) { margin-top: 1rem }
 
 .run.lit { background: var(--tint) }
 .run[data-piece="note"] { color: var(--muted-foreground) }
+.run.pointed-out { animation: point-out 1.8s ease-in }
+@keyframes point-out { from { box-shadow: 0 0 0 3px var(--ink) } }
 .opening { white-space: nowrap }
 .label { color: var(--ink); font-weight: 600 }
 

@@ -13,6 +13,13 @@ data Drag { from: Size, to: Size }
 
 var held: Drag? = none
 var menu_word: Size? = none
+var pointed_out: Size? = none
+
+// Scrolls to the piece that begins at this word, and draws the eye to it.
+pub fn point_out(start: Size) {
+  @pointed_out = start
+  Window.scroll_into_view("word-{start}")
+}
 
 pub view Preview(id: Str, layout: Layout, step: Step) {
   live lines = preview_lines(layout)
@@ -43,6 +50,7 @@ pub view Preview(id: Str, layout: Layout, step: Step) {
   task start_afresh {
     @held = none
     @menu_word = none
+    @pointed_out = none
   }
 
   <div
@@ -102,7 +110,12 @@ fn nearest_word(reach: Span, pointer: Point) -> Size {
 
 // `children` is the flag, which is drawn if the run begins its piece.
 view RunOfWords(run: Run, direction: Direction, is_lit: Bool, children: view()) {
-  <span class="run" data-piece={run.piece.kind.name} class.lit={is_lit}>
+  <span
+    class="run"
+    data-piece={run.piece.kind.name}
+    class.lit={is_lit}
+    class.pointed-out={@pointed_out == run.piece.start}
+  >
     <span class="opening">
       if run.start == run.piece.start { children() }
       <bdi class="label" dir={direction.name}><Words placed={run.label}/></bdi>

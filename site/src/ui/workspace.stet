@@ -1,17 +1,53 @@
 // One worksheet, and the steps through it.
 import icons { Icon }
+import extra/panes { Pane, Panes }
 import widgets/tabs
 import ../reading/review { Review }
 import ../reading/worksheet { Worksheet }
+import ./holds
 import ./library
 import ./preview { Preview }
+import ./results { Results }
 import ./steps { Step }
+
+const halves = [
+  Pane { label: "Worksheet", least: 160 },
+  Pane { label: "What was found", least: 160 },
+]
+
+const phone = "(max-width: 48rem)"
 
 pub view Workspace(id: Text, sheet: Worksheet, edit step: Step) {
   live review = Review(sheet)
+  var is_stacked = Window.matches_media(phone)
+
+  task follow_width {
+    loop {
+      await Window.wait_for(["resize"])
+      @is_stacked = Window.matches_media(phone)
+    }
+  }
 
   <main class="workspace">
-    <TitleBar id={id} title={sheet.title}/>
+    <TitleBar id={id} title={sheet.title} review={@review}/>
+    <StepBar review={@review} step={edit @step}/>
+    <p class="muted hint">{steps.hint(@step)}</p>
+    <tabs.Panel id="steps" class="step">
+      <Panes key={@is_stacked} panes={halves} is_stacked={@is_stacked} class="sheet halves">
+        view pane(index) {
+          if index == 0 {
+            <Source id={id} text={sheet.text} review={@review} step={@step}/>
+          } else {
+            <Results key={@step} id={id} review={@review} step={@step}/>
+          }
+        }
+      </Panes>
+    </tabs.Panel>
+  </main>
+}
+
+view StepBar(review: Review, edit step: Step) {
+  <div class="step-bar">
     <tabs.Tabs
       id="steps"
       aria-label="Steps"
@@ -19,16 +55,26 @@ pub view Workspace(id: Text, sheet: Worksheet, edit step: Step) {
       selected={@step}
       on.select={@step = value}
     >
-      view label(item) { {item.title} }
+      view label(item) {
+        held = holds.held_at(review, item).size
+        <span class="ordinal" class.current={item == @step} aria-hidden="true">
+          "{Int(item) + 1}"
+        </span>
+        {item.title}
+        if held > 0 {
+          <span class="badge warning">"{held}"<span class="sr-only">" held back"</span></span>
+        }
+      }
     </tabs.Tabs>
-    <tabs.Panel id="steps" class="step">
-      <p class="muted">{steps.hint(@step)}</p>
-      <Source id={id} text={sheet.text} review={@review} step={@step}/>
-    </tabs.Panel>
-  </main>
+    if @step.next() is some(next) {
+      <button class="primary wide-only" on.click={@step = next}>
+        "Next: {next.title}"<Icon name={icons.arrow_right}/>
+      </button>
+    }
+  </div>
 }
 
-view TitleBar(id: Str, title: Str) {
+view TitleBar(id: Str, title: Str, review: Review) {
   <header class="title-bar">
     <input
       class="title"
@@ -38,6 +84,7 @@ view TitleBar(id: Str, title: Str) {
       value={title}
       on.input={library.change(id, sheet => sheet.title = copy value, field: "title")}
     />
+    <holds.Tally review={review}/>
     <button
       class="ghost icon"
       aria-label="Undo"
@@ -62,13 +109,13 @@ view TitleBar(id: Str, title: Str) {
 view Source(id: Str, text: Str, review: Review, step: Step) {
   if step == :text {
     <textarea
-      class="sheet source"
+      class="source"
       aria-label="Worksheet text"
       spellcheck="false"
       value={text}
       on.input={library.change(id, sheet => sheet.rewrite(value), field: "text")}
     ></textarea>
   } else {
-    <div class="sheet source"><Preview id={id} layout={review.layout} step={step}/></div>
+    <div class="source"><Preview id={id} layout={review.layout} step={step}/></div>
   }
 }

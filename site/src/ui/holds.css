@@ -1,0 +1,8 @@
+.hold {
+  background: var(--warning-soft);
+  border-radius: 6px;
+  max-width: none;
+  padding: .45rem .7rem;
+}
+
+strong { color: var(--warning) }

@@ -1,0 +1,42 @@
+// What the editor is told about a question that's held back.
+import ../bank/question { Hold }
+import ../reading/review { Finding, Review }
+import ./steps { Step }
+
+// The step at which a hold can be put right.
+pub table step_for(hold: Hold) -> Step {
+  :no_stem         => :questions
+  :too_few_options or :blank_option or :twin_options or :broken_lettering => :options
+  :missing_passage => :passages
+  else             => :key
+}
+
+pub fn held_at(review: Review, step: Step) -> List<Finding> {
+  review.findings.filter(finding => finding.hold() is some(hold) and step_for(hold) == step)
+}
+
+pub table advice(hold: Hold) -> Str {
+  :no_stem            => "Move a boundary, or mend the text, so that the question has some words."
+  :too_few_options    => "Click the word where each option begins, or leave the question out."
+  :blank_option       => "Remove its boundary, or fill it in at the Text step."
+  :twin_options       => "Either one could be marked right. Change one at the Text step."
+  :broken_lettering   => "A boundary is probably missing. If the options look right, choose the answer at the Key step."
+  :shifted_references => "An option names others by letter, and the letters skip or repeat. Mend them at the Text step."
+  :missing_passage    => "It seems to need a passage. Attach one, or choose “No passage”."
+  :missing_answer     => "The key doesn’t mention this question. Click the right option."
+  :conflicting        => "The tutor has said different things. Click the right option."
+  :unknown_answer     => "The tutor’s answer isn’t among the options. Click the right one."
+  :shared_number      => "The key could mean another question with this number. Click the right option."
+  :stale_choice       => "The question or your answer has been reworded. Click the right option again."
+}
+
+pub view HoldNotice(hold: Hold) {
+  <p class="hold"><strong>"{hold.title}."</strong> " {advice(hold)}"</p>
+}
+
+pub view Tally(review: Review) {
+  held = review.held().size
+
+  <span class="badge success">"{review.ready().size} ready"</span>
+  if held > 0 { <span class="badge warning">"{held} held back"</span> }
+}
