@@ -161,7 +161,7 @@ fn tutors_clues(draft: Draft, entries: [Entry]) -> List<Clue> {
   }
 
   for option in draft.ticked {
-    clues.push(Clue { source: :tick, quote: draft.lettering.symbol(option), option })
+    clues.push(Clue { source: :tick, quote: draft.symbols[option], option })
   }
 
   clues

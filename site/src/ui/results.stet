@@ -2,10 +2,12 @@
 import ../reading/review { Review }
 import ./cards { Card }
 import ./holds
+import ./rulings { AnswerRuling, OrderRuling, PassageList, PassageRuling }
 import ./steps { Step }
 
 pub view Results(id: Str, review: Review, step: Step) {
   live held = holds.held_at(review, step)
+  live passage_starts = review.passages.map(passage => passage.start)
 
   <div class="results">
     <header class="row">
@@ -29,9 +31,19 @@ pub view Results(id: Str, review: Review, step: Step) {
       </p>
     }
     for warning in warnings(review, step) { <p class="alert warning">{warning}</p> }
+    if step == :passages { <PassageList review={review}/> }
     for finding in review.findings {
       <Card finding={finding} step={step}>
-        if step != :questions { <cards.Options draft={finding.draft}/> }
+        match step {
+          :text => <cards.Options draft={finding.draft}/>
+          :questions => {}
+          :options => {
+            <cards.Options draft={finding.draft}/>
+            <OrderRuling id={id} finding={finding}/>
+          }
+          :passages => <PassageRuling id={id} finding={finding} starts={@passage_starts}/>
+          :key => <AnswerRuling id={id} finding={finding}/>
+        }
       </Card>
     }
   </div>

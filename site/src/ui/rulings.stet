@@ -1,0 +1,124 @@
+// What the editor can decide about a question: its options' order, its passage and its answer.
+import icons { Icon }
+import ../bank/question { Clue, Source }
+import ../bank/references { refers_to_others }
+import ../reading/drafts { Draft }
+import ../reading/review { Finding, Review }
+import ../reading/worksheet { Attachment, Choice, Ruling }
+import ../text/script { direction_of }
+import ./library
+import ./writing { Lettered, Prose, Written }
+
+fn rule(id: Str, finding: Finding, change: fn(edit Ruling)) {
+  library.change(id, sheet => sheet.rule(finding.start, ruling => change(edit ruling)))
+}
+
+pub view OrderRuling(id: Str, finding: Finding) {
+  draft = finding.draft
+
+  if draft.options.first_where(option => refers_to_others(option, draft.lettering))
+      is some(option) {
+    <p class="remark locked">
+      <Icon name={icons.lock}/>
+      <span>"Keeps its order, since “" <Written text={option}/> "” refers to other options."</span>
+    </p>
+  } else {
+    <label class="remark">
+      <input
+        type="checkbox"
+        aria-label="Keep this order in question {finding.name}"
+        checked={finding.ruling.is_pinned}
+        on.change={rule(id, finding, ruling => ruling.is_pinned = checked)}
+      />
+      "Keep this order"
+    </label>
+  }
+}
+
+pub view PassageList(review: Review) {
+  for at, passage in review.passages {
+    attached = review.findings.filter(finding => finding.passage == passage.start)
+    <aside class="passage" data-piece="passage">
+      <p class="row">
+        <strong>"Passage {at + 1}"</strong>
+        <span class="muted">
+          if attached.is_empty() {
+            "has no questions, so it won’t be printed"
+          } else {
+            "travels with"
+          }
+        </span>
+        for finding in attached { <bdi class="badge">{finding.name}</bdi> }
+      </p>
+      <Prose text={passage.text}/>
+    </aside>
+  }
+}
+
+pub view PassageRuling(id: Str, finding: Finding, starts: [Size]) {
+  fn attach(passage: Attachment) { rule(id, finding, ruling => ruling.passage = passage) }
+
+  <div class="segmented" role="group" aria-label="Passage of question {finding.name}">
+    <button
+      aria-pressed={finding.passage is none and finding.hold() != :missing_passage}
+      on.click={attach(:detached)}
+    >
+      "No passage"
+    </button>
+    for at, start in starts key start {
+      <button aria-pressed={finding.passage == start} on.click={attach(:to(start))}>
+        "Passage {at + 1}"
+      </button>
+    }
+  </div>
+}
+
+pub view AnswerRuling(id: Str, finding: Finding) {
+  fn choose(choice: Choice?) { rule(id, finding, ruling => ruling.choice = choice) }
+
+  draft = finding.draft
+
+  <div class="answers" dir={direction_of(draft.stem).name}>
+    for position, option in draft.options key position {
+      <button
+        class="plain"
+        aria-pressed={
+          finding.question()?.answer == position
+            or finding.ruling.choice == Choice { stem: draft.stem, answer: option }
+        }
+        on.click={choose(Choice { stem: draft.stem, answer: option })}
+      >
+        <Lettered symbol={draft.symbols[position]} text={option}/>
+      </button>
+    }
+  </div>
+  if not finding.clues.is_empty() or finding.ruling.choice is not none {
+    <div class="remark">
+      for at, clue in finding.clues key at { <ClueChip clue={clue} draft={draft}/> }
+      if finding.ruling.choice is not none {
+        <span>"You chose the answer."</span>
+        <button class="link" on.click={choose(none)}>"Take it back"</button>
+      }
+    </div>
+  }
+}
+
+table speaker(source: Source) -> Str {
+  :key         => "Key says"
+  :answer_line => "Answer line says"
+  :tick        => "Tick on"
+  :editor      => "You chose"
+}
+
+view ClueChip(clue: Clue, draft: Draft) {
+  <span class="clue" data-piece="key">
+    "{speaker(clue.source)} "
+    <strong><Written text={clue.quote}/></strong>
+    if draft.is_lettering_sound
+        and clue.option is some(option)
+        and draft.symbols[option] != clue.quote {
+      ", so "
+      <strong><bdi>{draft.symbols[option]}</bdi></strong>
+    }
+  </span>
+}
