@@ -2,11 +2,13 @@ import icons { Icon }
 import widgets/shortcuts { Command }
 import widgets/toasts
 import widgets/tooltips
+import ./ui/bank { Bank }
 import ./ui/home { Home }
 import ./ui/library
 import ./ui/steps { Step }
 import ./ui/workspace { Workspace }
 
+type Screen = worksheets | bank
 type Travel = back | forward
 
 const commands: List<Command<Travel>> = [
@@ -16,7 +18,12 @@ const commands: List<Command<Travel>> = [
 ]
 
 // The place is kept in the query string, so that Back and a reload work on any static host.
-view Page(sheet: Text = "", edit step: Step = :questions) at "/" {
+view Page(
+  screen: Screen = :worksheets,
+  sheet: Text = "",
+  edit step: Step = :questions,
+  question: Size? = none,
+) at "/" {
   var listener = shortcuts.Listener()
 
   fn press(event: KeyEvent) {
@@ -31,13 +38,24 @@ view Page(sheet: Text = "", edit step: Step = :questions) at "/" {
   <div class="shell" on.keydown={press(event)}>
     <header>
       <a class="brand" href="/"><Icon name={icons.library_big}/>"Worksheet to Question Bank"</a>
+      <nav>
+        <a href="/" aria-current={if screen == :worksheets { "page" }}>
+          <Icon name={icons.scan_text}/>"Worksheets"
+        </a>
+        <a href="/?screen=bank" aria-current={if screen == :bank { "page" }}>
+          <Icon name={icons.archive}/>"Bank"
+        </a>
+      </nav>
     </header>
     if library.is_loading {
       <main aria-busy="true"></main>
     } else if library.sheet(sheet) is some(open) {
-      <Workspace key={sheet} id={sheet} sheet={open} step={edit @step}/>
+      <Workspace key={sheet} id={sheet} sheet={open} step={edit @step} question={question}/>
     } else {
-      <Home/>
+      match screen {
+        :worksheets => <Home/>
+        :bank => <Bank/>
+      }
     }
     <toasts.ToastList/>
     <tooltips.Tooltips/>

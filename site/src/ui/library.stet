@@ -3,6 +3,8 @@ import page
 import storage
 import extra/undo { History }
 import widgets/toasts
+import ../bank/bank_files { Filed }
+import ../reading/review { Review }
 import ../reading/worksheet { Worksheet }
 
 // Undo would erase another tab's work, so its history ends there.
@@ -21,6 +23,19 @@ pub live is_loading = @saved.is_loading
 pub live ids = @saved.all.keys().sorted()
 
 pub fn sheet(id: Str) -> Worksheet? { @saved.all.get(id) }
+
+pub data Shelved { key id: Text, name: Text, review: Review }
+
+// Every worksheet, read through.
+pub live shelf = @ids.filter_map(id => {
+  sheet(id).map(it => Shelved { id, name: it.name(), review: Review(it) })
+})
+
+pub fn Shelved.filed(self) -> List<Filed> {
+  @review.findings.filter_map(finding => {
+    finding.question().map(question => Filed { worksheet: @name, number: finding.name, question })
+  })
+}
 
 // Returns the worksheet's id. One that's pasted twice is only kept once.
 pub fn add(text: Str) -> Text {

@@ -125,11 +125,13 @@ view RunOfWords(run: Run, direction: Direction, is_lit: Bool, children: view()) 
   </span>
 }
 
+// Words aren't tab stops. By keyboard, a boundary is added from a flag's menu and then moved.
 view Words(placed: [PlacedWord]) {
   for index, word in placed {
     if index > 0 and word.is_spaced { " " }
     <span
       class="word"
+      role="presentation"
       id="word-{word.at}"
       class.aimed={@held?.to == word.at or @menu_word == word.at}
       class.crossed={@held is some(it) and min(it.from, it.to) <= word.at < max(it.from, it.to)}

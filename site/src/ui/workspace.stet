@@ -4,6 +4,7 @@ import extra/panes { Pane, Panes }
 import widgets/tabs
 import ../reading/review { Review }
 import ../reading/worksheet { Worksheet }
+import ./cards
 import ./holds
 import ./library
 import ./preview { Preview }
@@ -17,9 +18,16 @@ const halves = [
 
 const phone = "(max-width: 48rem)"
 
-pub view Workspace(id: Text, sheet: Worksheet, edit step: Step) {
+pub view Workspace(id: Text, sheet: Worksheet, edit step: Step, question: Size?) {
   live review = Review(sheet)
   var is_stacked = Window.matches_media(phone)
+
+  task show_linked_question {
+    if question is some(start) {
+      await next_draw()
+      cards.go_to(start)
+    }
+  }
 
   task follow_width {
     loop {
@@ -70,6 +78,10 @@ view StepBar(review: Review, edit step: Step) {
       <button class="primary wide-only" on.click={@step = next}>
         "Next: {next.title}"<Icon name={icons.arrow_right}/>
       </button>
+    } else {
+      <a class="button primary wide-only" href="/?screen=bank">
+        "See the bank"<Icon name={icons.arrow_right}/>
+      </a>
     }
   </div>
 }

@@ -1,0 +1,24 @@
+import ./fixtures { small_bank }
+
+fn filed_bank() -> List<Filed> {
+  small_bank().map(question => Filed { worksheet: "Quiz", number: "7", question })
+}
+
+test "the JSON has each question's answer, order and passage" {
+  records = json.decode<List<Record>>(to_json(filed_bank()))
+  expect records.map(record => record.options[record.answer_index])
+    == ["Cairo", "Mona", "كل ما سبق", "At dawn"]
+  expect records.map(record => record.answer_letter) == ["b", "a", "ج", "c"]
+  expect records.map(record => record.keep_option_order) == [false, false, true, false]
+  expect records.map(record => record.passage == "Mona fished at dawn.")
+    == [false, true, false, true]
+}
+
+test "the spreadsheet has a row for each question, and a column for each option" {
+  expect to_csv(filed_bank()[..3]).lines() == [
+    "Worksheet,Number,Passage,Question,Answer letter,Answer,Keep option order,Option 1,Option 2,Option 3,Option 4",
+    "Quiz,7,,Capital?,b,Cairo,no,Giza,Cairo,Luxor,Suez",
+    "Quiz,7,Mona fished at dawn.,Who fished?,a,Mona,no,Mona,Ali,Omar,",
+    "Quiz,7,,أيها مدينة؟,ج,كل ما سبق,yes,طنطا,أسوان,كل ما سبق,",
+  ]
+}

@@ -1,0 +1,45 @@
+import test_tabs { css, open_tab }
+import ./helpers { open_sample }
+
+with test_tabs
+
+test "the bank gathers the ready questions of every worksheet" {
+  tab = open_sample(name: "Grammar quiz")
+  tab.click("Worksheets")
+  tab.click("علوم ورياضيات")
+  tab.click("Bank")
+  expect tab.is_visible("9 questions are ready. A download has them all.")
+  expect tab.texts(css("td:nth-child(2) .written"))
+    == ["will stay", "since", "modern", "was built", "الماء", "Newton", "-5", "جميع ما سبق", "١٢"]
+  expect tab.texts(css("td .badge")) == ["Fixed order"]
+}
+
+test "neither download has a question that's held back" {
+  tab = open_sample()
+  tab.click("Bank")
+  tab.click("Download CSV")
+  tab.click("Download JSON")
+  expect tab.downloads().map(file => file.name) == ["question-bank.csv", "question-bank.json"]
+  for file in tab.downloads() {
+    text = file.text()
+    expect text.contains("When do they leave?") and text.count("Every Friday") == 2
+    expect not ["Salma", "Who does Omar help", "bakery"].any(held => text.contains(held))
+  }
+}
+
+test "a held question links to the step that mends it" {
+  tab = open_sample()
+  tab.click("Bank")
+  tab.click("3 questions are held back")
+  expect tab.texts(css(".held-back a"))
+    == ["Option letters skip or repeat", "Conflicting answers", "No answer"]
+  tab.click("No answer")
+  expect tab.is_visible("7 of 10 questions ready")
+  expect tab.has_text(css(".pointed-out"), "Who does Omar help?")
+}
+
+test "an empty bank says how to fill it" {
+  tab = open_tab("/?screen=bank")
+  expect tab.is_visible("Paste a worksheet, and its questions will gather here.")
+  expect tab.is_disabled("Download JSON")
+}
