@@ -1,0 +1,57 @@
+// The words that a paper and its key print, and each as plain text to send back to a tutor.
+import crc
+import ../text/script { Direction, direction_of, write_number }
+import ./paper { Item, Paper, Section }
+
+// A paper and its key both print this, so that a key from another shuffle isn't used by mistake.
+pub fn code(paper: Paper) -> Text {
+  content = paper.items().map(item => "{item.question.stem}{item.options.join("|")}{item.answer}")
+  Int(crc.crc32(0, content.join("\n")) % 10_000).zero_pad(4)
+}
+
+pub fn passage_heading(section: Section, first_number: Int, direction: Direction) -> Text {
+  from = write_number(first_number, direction)
+  to = write_number(first_number + section.items.size - 1, direction)
+  match (direction, section.items.size) {
+    (:ltr, 1) => "Read the passage, then answer question {from}:"
+    (:ltr, _) => "Read the passage, then answer questions {from} to {to}:"
+    (:rtl, 1) => "اقرأ القطعة ثم أجب عن السؤال {from}:"
+    (:rtl, 2) => "اقرأ القطعة ثم أجب عن السؤالين {from} و{to}:"
+    (:rtl, _) => "اقرأ القطعة ثم أجب عن الأسئلة من {from} إلى {to}:"
+  }
+}
+
+// The number in front of an item, in the digits of its own language.
+pub fn numeral(item: Item, number: Int) -> Text { write_number(number, item.question.direction()) }
+
+pub fn write_paper(paper: Paper, title: Str) -> Text {
+  var text = "{title}\nPaper {paper.name}, code {code(paper)}\n"
+  for at, section in paper.sections {
+    first = paper.first_number(at)
+    if section.passage is some(passage) {
+      text.add("\n{passage_heading(section, first, direction_of(passage))}\n{passage}\n")
+    }
+
+    for offset, item in section.items { text.add("\n{write_item(item, first + offset)}") }
+  }
+
+  text
+}
+
+fn write_item(item: Item, number: Int) -> Text {
+  var text = "{numeral(item, number)}) {item.question.stem}\n"
+  for position, option in item.options {
+    text.add("{item.question.lettering.symbol(position)}) {option}\n")
+  }
+
+  text
+}
+
+pub fn write_key(paper: Paper) -> Text {
+  var text = "Answer key (Paper {paper.name}, code {code(paper)})\n"
+  for at, item in paper.items() {
+    text.add("{numeral(item, at + 1)}- {item.answer_symbol()}) {item.options[item.answer]}\n")
+  }
+
+  text
+}

@@ -1,0 +1,36 @@
+import ../reading/review { Review }
+import ../reading/worksheet { Worksheet }
+import ../samples/samples
+import ./fixtures { small_bank }
+import ./paper { make_papers }
+import ./question { Question }
+
+fn essentials(questions: [Question]) -> List<(Text, Text, Text, Text)> {
+  questions
+    .map(it => {
+      fixed_order = if it.keeps_order { it.options.join("|") } else { "" }
+      (copy it.stem, Text(it.answer_text()), Text(it.passage else ""), fixed_order)
+    })
+    .sorted()
+}
+
+test "a paper and its key import as the questions that they were made from" {
+  sheets = [samples.revision, samples.grammar, samples.science]
+  bank = sheets.flat_map(text => Review(Worksheet(text)).ready())
+  expect bank.size == 16
+  for made in make_papers(bank, bank.size, 26, 7) {
+    read_back = Review(Worksheet("{write_paper(made, "Practice")}\n{write_key(made)}"))
+    expect essentials(read_back.ready()) == essentials(bank)
+  }
+}
+
+test "a paper and its key, in full" {
+  made = make_papers(small_bank()[2..3], 1, 1, 0)[0]
+  expect write_paper(made, "Quiz")
+    == "Quiz\nPaper A, code {code(made)}\n\n١) أيها مدينة؟\nأ) طنطا\nب) أسوان\nج) كل ما سبق\n"
+  expect write_key(made) == "Answer key (Paper A, code {code(made)})\n١- ج) كل ما سبق\n"
+}
+
+test "another shuffle has another code" {
+  expect code(make_papers(small_bank(), 4, 1, 0)[0]) != code(make_papers(small_bank(), 4, 1, 1)[0])
+}
