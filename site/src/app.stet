@@ -5,10 +5,11 @@ import widgets/tooltips
 import ./ui/bank { Bank }
 import ./ui/home { Home }
 import ./ui/library
+import ./ui/papers { Papers }
 import ./ui/steps { Step }
 import ./ui/workspace { Workspace }
 
-type Screen = worksheets | bank
+type Screen = worksheets | bank | papers
 type Travel = back | forward
 
 const commands: List<Command<Travel>> = [
@@ -45,6 +46,9 @@ view Page(
         <a href="/?screen=bank" aria-current={if screen == :bank { "page" }}>
           <Icon name={icons.archive}/>"Bank"
         </a>
+        <a href="/?screen=papers" aria-current={if screen == :papers { "page" }}>
+          <Icon name={icons.files}/>"Papers"
+        </a>
       </nav>
     </header>
     if library.is_loading {
@@ -55,6 +59,7 @@ view Page(
       match screen {
         :worksheets => <Home/>
         :bank => <Bank/>
+        :papers => <Papers/>
       }
     }
     <toasts.ToastList/>

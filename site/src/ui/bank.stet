@@ -63,6 +63,9 @@ pub view Bank() {
       >
         <Icon name={icons.download}/>"Download JSON"
       </button>
+      <a class="button primary" href="/?screen=papers">
+        "Make papers"<Icon name={icons.arrow_right}/>
+      </a>
     </header>
     <HeldBack/>
     <div class="sheet questions">

@@ -1,0 +1,56 @@
+header {
+  align-items: center;
+  border-bottom: 3px double;
+  display: flex;
+  gap: 1rem;
+  justify-content: space-between;
+  padding-bottom: .6rem;
+}
+
+h2 { font: 600 1.35rem var(--font-heading); margin: 0 }
+h3 { font-size: .9rem; margin: 0 0 .3rem }
+p { margin: 0; max-width: none }
+ol { list-style: none; margin: 0; padding: 0 }
+li { align-items: baseline; display: flex; gap: .45rem; margin: 0 }
+
+.paper { font-size: .98rem }
+.stamp { display: grid; flex: none; text-align: end }
+
+.name-line {
+  border-bottom: 1px dotted;
+  color: var(--muted-foreground);
+  display: flex;
+  justify-content: space-between;
+  margin-top: 1.2rem;
+}
+
+.passage {
+  border: 1px solid var(--muted-foreground);
+  border-radius: 6px;
+  break-after: avoid;
+  break-inside: avoid;
+  margin-top: 1.5rem;
+  padding: .7rem 1rem;
+}
+
+.item {
+  align-items: baseline;
+  break-inside: avoid;
+  display: grid;
+  grid-template-columns: 2rem minmax(0, 1fr);
+  margin-top: 1.25rem;
+  row-gap: .35rem;
+}
+
+.item ol { display: flex; flex-wrap: wrap; gap: .35rem 1.6rem; grid-column: 2 }
+
+.key { break-inside: avoid }
+.key li { margin-top: .55rem }
+.key .numeral { flex: none; width: 1.6rem }
+
+@media print {
+  .paper + .paper { break-before: page }
+  .key + .key { margin-top: 2rem }
+  .key ol { columns: 2 }
+  .key li { break-inside: avoid; margin: 0; padding-top: .4rem }
+}

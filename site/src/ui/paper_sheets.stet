@@ -1,0 +1,60 @@
+// A paper and its key, as they're shown and printed.
+import ../bank/paper { Item, Paper }
+import ../bank/paper_text { code, numeral, passage_heading }
+import ../text/script { direction_of }
+import ./writing { Lettered, Prose, Written }
+
+pub view PaperSheet(paper: Paper, title: Str) {
+  <article class="paper">
+    <header>
+      <h2><Written text={title}/></h2>
+      <Stamp paper={paper}/>
+    </header>
+    <p class="name-line"><span>"Name"</span><span lang="ar">"الاسم"</span></p>
+    for at, section in paper.sections key at {
+      first = paper.first_number(at)
+      <div class="section">
+        if section.passage is some(passage) {
+          direction = direction_of(passage)
+          <div class="passage">
+            <h3 dir={direction.name}>{passage_heading(section, first, direction)}</h3>
+            <Prose text={passage}/>
+          </div>
+        }
+        for offset, item in section.items key offset {
+          <Asked item={item} number={first + offset}/>
+        }
+      </div>
+    }
+  </article>
+}
+
+view Asked(item: Item, number: Int) {
+  <div class="item" dir={item.question.direction().name}>
+    <strong class="numeral">{numeral(item, number)}</strong>
+    <p class="stem"><Written text={item.question.stem}/></p>
+    <ol>
+      for position, option in item.options key position {
+        <li><Lettered symbol={item.question.lettering.symbol(position)} text={option}/></li>
+      }
+    </ol>
+  </div>
+}
+
+pub view KeySheet(paper: Paper) {
+  <article class="key">
+    <header><h2>"Answer key"</h2><Stamp paper={paper}/></header>
+    <ol>
+      for at, item in paper.items() key at {
+        <li>
+          <strong class="numeral">{numeral(item, at + 1)}</strong>
+          <Lettered symbol={item.answer_symbol()} text={item.options[item.answer]}/>
+        </li>
+      }
+    </ol>
+  </article>
+}
+
+view Stamp(paper: Paper) {
+  <p class="stamp"><strong>"Paper {paper.name}"</strong><small>"Code {code(paper)}"</small></p>
+}

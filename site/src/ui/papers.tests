@@ -1,0 +1,97 @@
+import test_tabs { BrowserTab, css, open_tab }
+import ./helpers { open_sample, step }
+
+with test_tabs
+
+fn open_papers() -> BrowserTab {
+  tab = open_sample()
+  tab.click("Papers")
+  tab
+}
+
+// Marks the paper as a teacher would, by looking up each of the key's letters on the paper.
+fn keyed_answers(tab: BrowserTab) -> List<Text> {
+  letters = tab.texts(css(".key .symbol"))
+  options = tab.texts(css(".item li .written"))
+  var answers = List<Text>(), question = -1
+  for at, symbol in tab.texts(css(".item .symbol")) {
+    if symbol is "a" | "أ" { question += 1 }
+    if symbol == letters[question] { answers.push(options[at]) }
+  }
+
+  answers
+}
+
+test "each paper's key points to the right answers on that paper" {
+  tab = open_papers()
+  var codes = Set<Text>()
+  for name in ["Paper A", "Paper B", "Paper C"] {
+    tab.click(step(name))
+    expect keyed_answers(tab) == tab.texts(css(".key .written"))
+    expect keyed_answers(tab).sorted()
+      == ["Both a and b", "at sunset", "أ و ب معًا", "أسوان", "البحر المتوسط", "الجمالية", "١٩٨٨"]
+    expect tab.texts(css(".item .numeral")) == tab.texts(css(".key .numeral"))
+    for code in tab.texts(css(".stamp small")) { codes.add(code) }
+  }
+
+  expect codes.size == 3 and tab.is_visible("3 questions are held back")
+}
+
+test "a passage is shown once, with its own questions" {
+  tab = open_papers()
+  [section] = tab.texts(css(".section", showing: "Every Friday")) else panic("it's printed once")
+  expect section.contains("When do they leave?") and section.contains("Why do they leave then?")
+  expect section.count("?") == 2 and not section.contains("؟")
+}
+
+test "the papers stay the same until they're shuffled again" {
+  tab = open_papers()
+  first = tab.texts(css(".item"))
+  tab.click("Shuffle again")
+  second = tab.texts(css(".item"))
+  tab.reload()
+  expect second != first and tab.texts(css(".item")) == second
+}
+
+test "there can be fewer papers than the one that's showing, and shorter ones" {
+  tab = open_papers()
+  tab.click(step("Paper C"))
+  tab.type("Number of papers", "2")
+  tab.type("Questions on each", "3")
+  expect tab.texts(css(".stamp strong")) == ["Paper A", "Paper A"]
+  expect tab.is_visible("3 of 7 questions") and keyed_answers(tab).size == 3
+}
+
+test "the downloads are of the paper that's showing" {
+  tab = open_papers()
+  tab.click(step("Paper B"))
+  tab.click("Paper as text")
+  tab.click("Key as text")
+  [paper_file, key_file] = tab.downloads() else panic("two were downloaded")
+  stamp = "Paper B, {tab.texts(css(".stamp small"))[0].lower_ascii()}"
+  expect paper_file.text().contains(stamp) and not paper_file.text().contains("Answer key")
+  expect key_file.text().starts_with("Answer key ({stamp})")
+}
+
+// The headings of the sheets that the printer would get.
+fn printed(tab: BrowserTab) -> List<Text> {
+  tab.set_printing(true)
+  headings = tab.texts(css("h2"))
+  tab.set_printing(false)
+  headings
+}
+
+test "keys are printed apart from the papers, and only when they're asked for" {
+  tab = open_papers()
+  tab.type("Title", "March")
+  tab.click("Print keys")
+  expect printed(tab) == ["Answer key", "Answer key", "Answer key"]
+  expect printed(tab) == ["March", "March", "March"]
+}
+
+test "with no worksheet ticked, there's nothing to print" {
+  tab = open_papers()
+  tab.click(css("input[type=checkbox]"))
+  expect tab.has_text(css(".empty"), "nothing to shuffle") and tab.is_disabled("Print papers")
+  expect open_tab("/?screen=papers", browser: "new").is_disabled("Print keys")
+}
