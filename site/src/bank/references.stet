@@ -8,14 +8,14 @@ const pointers = terms("""
   above aforementioned preceding previous former latter option options choice choices answer
   answers سبق ماسبق السابق السابقة السابقتان السابقتين السابقان السابقين أعلاه أدناه الإجابة
   الإجابات الإجابتان الإجابتين إجابة الخيار الخيارات الخياران الخيارين الاختيار الاختيارات
-  البدائل كلاهما كليهما كلتاهما كلتيهما معا جميعها كلها جميعهم كلهم
+  البدائل كلاهما كليهما كلتاهما كلتيهما معا جميعها كلها جميعهم كلهم منها منهما
   """)
 
 // These do so only together. Each is folded, as terms are.
 const phrases = [
   "of these", "of them", "of those", "the others", "the below", "the following", "all are",
   "both are", "none is", "none are", "neither is", "all correct", "all true", "ما ذكر", "مما ذكر",
-  "ما تقدم", "مما تقدم", "ما يلي", "مما يلي", "غير ذلك", "كل ذلك", "شيء منها", "شئ منها",
+  "ما تقدم", "مما تقدم", "ما يلي", "مما يلي", "غير ذلك", "كل ذلك",
 ]
 
 // An option that has nothing but these, letters and joiners is about the other options.
@@ -30,7 +30,7 @@ const joiners = terms("""
   """)
 
 pub fn refers_to_others(option: Str, lettering: Lettering) -> Bool {
-  words = terms(option).map(term => without_and(term))
+  words = terms(option).flat_map(term => split_at_and(term))
   spaced = " {words.join(" ")} "
   if words.any(word => pointers.has(word)) { return true }
   if phrases.any(phrase => spaced.contains(" {phrase} ")) { return true }
@@ -46,10 +46,11 @@ pub fn refers_to_others(option: Str, lettering: Lettering) -> Bool {
     or joins_symbols(words, lettering)
 }
 
-// Arabic writes "and" as part of the next word, as in "أ وب".
-fn without_and(term: Str) -> Text {
-  rest = term.strip_prefix("و") else return term
-  if rest.char_count() == 1 or stand_ins.has(rest) { rest } else { term }
+// Arabic writes "and" with no space after it, as in "أ وب" or even "أوب".
+fn split_at_and(term: Str) -> List<Text> {
+  (before, some(after)) = term.cut_text("و") else return [term]
+  is_joined = before is "" | "ا" | "ب" | "ج" and (after.char_count() == 1 or stand_ins.has(after))
+  if is_joined { terms("{before} {after}") } else { [term] }
 }
 
 fn is_symbol(term: Str, lettering: Lettering) -> Bool {

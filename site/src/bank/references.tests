@@ -28,6 +28,8 @@ test "Arabic options that refer to others" {
     "(أ) ، (جـ)",
     "الأولى والثانية",
     "كلاهما",
+    "أوب",
+    "ليس أيًّا منها",
     "جميع الإجابات صحيحة",
     "لا توجد إجابة صحيحة",
     "غير ذلك",

@@ -1,6 +1,6 @@
 // The wording by which tutors signal a key, a passage or a new section.
 import ../text/labels { cut_letter, without_label }
-import ../text/script { read_number, terms }
+import ../text/script { cut_while, is_digit, read_number, terms }
 
 const answer_words = terms("answer ans solution الإجابة إجابة الجواب الحل حل")
 const key_words = terms("answers key keys solutions الإجابات إجابات الأجوبة الحلول مفتاح")
@@ -14,9 +14,23 @@ fn names_answers(text: Str) -> Bool {
   not named.is_empty() and named.all(term => answer_words.has(term) or key_words.has(term))
 }
 
-// "Answer key", or "الإجابات: ١- ب".
-pub fn is_key_heading(line: Str) -> Bool {
-  names_answers(line.cut_in(ascii_set(":(")).0) and not is_answer_line(line)
+// "Answer key", "الإجابات: ١- ب" or "Answers 1-b".
+pub fn is_key_heading(line: Str) -> Bool { after_key_heading(line) is not none }
+
+// What's left of a line that begins with a key's heading.
+pub fn after_key_heading(line: Str) -> Str? {
+  if is_answer_line(line) { return none }
+  (opening, from_number) = cut_while(line, char => not is_digit(char))
+  if names_answers(opening) and is_key_row(from_number) { return from_number }
+  if not names_answers(line.cut_in(ascii_set(":(")).0) { return none }
+  line.cut(':').1 else ""
+}
+
+const explanation_words = terms("explanation reason hint التفسير التعليل الشرح السبب")
+
+// A long explanation of one answer mustn't become the next question's passage.
+pub fn is_explanation(line: Str) -> Bool {
+  line.has(':') and terms(line.cut(':').0) is [word] and explanation_words.has(word)
 }
 
 // "Answer: b", under one question.
@@ -72,9 +86,12 @@ pub fn is_passage_heading(line: Str) -> Bool {
   is_request = reading_words.has(verb)
     and all.first_items(8).any(term => passage_words.has(term) or onward_words.has(term))
   is_title
+    or introduces_verse(title)
     or is_request
     or (all.first() == "questions" and all.any(term => passage_words.has(term)))
 }
+
+fn introduces_verse(title: [Text]) -> Bool { title is ["قال" | "يقول", "الشاعر" | "تعالي", ..] }
 
 // What may come before "read", as in "Part B: Please read the text".
 fn is_preamble(term: Str) -> Bool {
@@ -84,8 +101,8 @@ fn is_preamble(term: Str) -> Bool {
 }
 
 const passage_mentions = [
-  "the passage", "the text", "the paragraph", "the writer", "القطعه", "بالقطعه", "للقطعه", "النص",
-  "بالنص", "للنص", "الفقره",
+  "the passage", "the text", "the paragraph", "the writer", "the poem", "the story", "الابيات",
+  "البيت السابق", "القطعه", "بالقطعه", "للقطعه", "النص", "بالنص", "للنص", "الفقره",
 ]
 
 // Whether a question can't be answered without a passage.
@@ -108,8 +125,15 @@ pub fn is_section_heading(line: Str) -> Bool {
 }
 
 const instructions = [
-  "choose the correct answer", "choose the best answer", "choose the right answer",
-  "answer the following", "اختر الاجابه", "تخير الاجابه", "اجب عن",
+  "choose the correct answer",
+  "choose the best answer",
+  "choose the right answer",
+  "answer the following",
+  "answer questions",
+  "answer the questions",
+  "اختر الاجابه",
+  "تخير الاجابه",
+  "اجب عن",
 ]
 
 pub fn is_instruction(line: Str) -> Bool {

@@ -36,7 +36,7 @@ pub fn gather(words: [Word], pieces: [Piece]) -> List<Draft> {
 }
 
 fn read_draft(words: [Word], question: Piece, parts: [Piece]) -> Draft {
-  written = question.text(words)
+  written = without_bold(question.text(words))
   var stem = without_label(written), option_texts = List<Text>(), answer_lines = List<Text>()
   for part in parts {
     text = part.text(words)
@@ -75,6 +75,12 @@ fn read_draft(words: [Word], question: Piece, parts: [Piece]) -> Draft {
     ticked,
     answer_lines,
   }
+}
+
+// WhatsApp marks a bold line with a star at each end.
+fn without_bold(text: Str) -> Text {
+  (bold, some(after)) = (text.strip_prefix("*") else return text).cut_last('*') else return text
+  "{bold}{after}"
 }
 
 data Option { symbol: Text?, text: Text, is_ticked: Bool }
@@ -152,6 +158,7 @@ fn is_tick(char: Char) -> Bool { char is '*' | '✓' | '✔' | '✅' | '\u{fe0f}
 // A tick that's left on would give the answer away. One that's the whole option means "true".
 fn untick(text: Str) -> Option {
   var rest = cut_while(text.trim(), is_tick).1
+  for remark in ["(correct)", "(Correct)", "(الصحيحة)"] { rest = rest.trim_suffix(remark) }
   while last_char(rest) is some(end) and is_tick(end) { _ = rest.next_back() }
   if rest.is_blank() or read_label(rest)?.rest == "" { rest = text.trim() }
   Option { symbol: none, text: rest.trim(), is_ticked: rest.size < text.trim().size }

@@ -30,12 +30,33 @@ pub fn find_boundaries(words: [Word]) -> List<Kind?> {
 
   for piece in pieces.cut(marks) {
     if piece.kind != :question { continue }
-    options = find_options(words[piece.start..piece.end]) else continue
-    for start in options.starts { marks[piece.start + start] = :option }
-    if options.rest is some(rest) { marks[piece.start + rest] = :rest }
+    for (offset, kind) in find_parts(words[piece.start..piece.end]) {
+      marks[piece.start + offset] = kind
+    }
   }
 
   marks
+}
+
+// The boundaries inside one question's words.
+pub fn find_parts(words: [Word]) -> List<(Size, Kind)> {
+  answer = find_inline_answer(words)
+  options = find_options(words[..(answer else words.size)]) else return []
+  var parts = options.starts.map(start => (start, Kind.option))
+  if options.rest is some(rest) { parts.push((rest, :rest)) }
+  if answer is some(start) { parts.push((start, :answer)) }
+  parts
+}
+
+// An answer may follow the options on their own line. Left there, it would be printed with them.
+fn find_inline_answer(words: [Word]) -> Size? {
+  colon = try words.find_last_where(word => word.text.has(':'))
+  for start in max(colon, 1) - 1..=colon {
+    is_answer = cues.is_answer_line(join(words[start..])) and terms(words[start].text).size > 0
+    if is_answer and find_options(words[..start]) is not none { return start }
+  }
+
+  none
 }
 
 // The lines that are being gathered into one question, passage, key or note.
@@ -53,13 +74,14 @@ fn Outline.new(words: [Word]) -> Outline {
     outline.lines.push(Line { start: span.start, end: span.end, text, label, look, is_after_blank })
   }
 
-  for at in 0..outline.lines.size { outline.spot_numbered_options(at) }
+  for at in 0..outline.lines.size { outline.spot_numbered_list(at) }
   outline
 }
 
 fn look_of(text: Str, label: Label?, is_after_blank: Bool) -> Look {
   if cues.is_key_heading(text) or cues.is_key_row(text) { return :key }
   if cues.is_answer_line(text) { return :answer }
+  if cues.is_explanation(text) { return :heading }
   if label?.number() is not none { return :numbered }
 
   // Exams letter their sections too, as in "B) Read the following:".
@@ -72,15 +94,22 @@ fn look_of(text: Str, label: Label?, is_after_blank: Bool) -> Look {
   if label is none { :plain } else { :option }
 }
 
-// Lines numbered "(1)", "(2)" under a question numbered "7." are its options, unless they have
-// options of their own.
-fn Outline.spot_numbered_options(edit self, question: Size) {
-  if @lines[question].look != :numbered or cues.is_instruction(@lines[question].text) { return }
-  if cues.is_passage_heading(@lines[question].text) { return }
+// Lines numbered "(1)", "(2)" under a question numbered "7." are its options. If lettered options
+// come after the last of them, they're statements in the question instead.
+fn Outline.spot_numbered_list(edit self, question: Size) {
+  head = copy @lines[question]
+  if head.look != :numbered or cues.is_instruction(head.text) { return }
+  if cues.is_passage_heading(head.text) or @has_own_options(question) { return }
   for at in question + 1..@lines.size {
-    label = @lines[at].label else return
-    if label.number() != at - question or label.shape == @lines[question].label?.shape { return }
-    if find_lettered(@words_from(at)) is not none { return }
+    label = copy (@lines[at].label else return)
+    is_next = label.number() == at - question and label.shape != head.label?.shape
+    if @lines[at].look != :numbered or not is_next { return }
+    if find_lettered(@words_from(at)) is not none {
+      if at == question + 1 { return }
+      for statement in question + 1..=at { @lines[statement].look = :plain }
+      return
+    }
+
     @lines[at].look = :option
   }
 }
@@ -103,7 +132,7 @@ fn Outline.begins(self, at: Size, block: Block) -> Kind? {
     } else {
       :passage
     }
-    :heading => :note
+    :heading => if block.kind == :passage and @is_mid_passage(at) { none } else { :note }
     :plain => @begins_plain(at, block)
   }
 }
@@ -112,7 +141,7 @@ fn Outline.begins_numbered(self, at: Size, block: Block) -> Kind? {
   text = @lines[at].text
   if find_lettered(@words_from(at)) is not none { return :question }
   if cues.is_passage_heading(text) { return :passage }
-  if cues.is_instruction(text) { return :note }
+  if cues.is_instruction(text) and not @has_own_options(at) { return :note }
 
   // Paragraphs and verses have numbers too.
   if block.kind == :passage and not cues.is_asking(text) and not @has_options(at) { return none }
@@ -128,16 +157,17 @@ fn Outline.begins_plain(self, at: Size, block: Block) -> Kind? {
 
 fn Outline.continues_question(self, at: Size, block: Block) -> Bool {
   line = @lines[at]
-  is_past_stem = @lines[block.first_line..at].any(earlier => earlier.look == :option)
-    or find_options(@words[@lines[block.first_line].start..line.start]) is not none
-  if not is_past_stem {
+  so_far = @words[@lines[block.first_line].start..line.start]
+  last_option = find_options(so_far)?.starts.last()
+  if last_option is none and @lines[block.first_line..at].all(it => it.look != :option) {
     return @has_options(at) or (line.look == :plain and not line.is_after_blank)
   }
 
   if line.look != :plain or @is_unnumbered_question(at) { return false }
-  is_wrapped = not @is_short(at - 1) or first_char(line.text) is some('a'..='z')
-  @lines.get(at + 1)?.look == :option
-    or (is_wrapped and not line.is_after_blank and not @is_prose(at))
+  if @lines.get(at + 1)?.look == :option { return true }
+  is_wrapped =
+    so_far.size - (last_option else 0) >= full_line or first_char(line.text) is some('a'..='z')
+  is_wrapped and not line.is_after_blank and not @is_prose(at)
 }
 
 fn Outline.continues_key(self, at: Size) -> Bool {
@@ -154,6 +184,17 @@ fn Outline.continues_key(self, at: Size) -> Bool {
   }
 }
 
+// A passage may have a line that looks like a heading, such as "أولًا: الزراعة".
+fn Outline.is_mid_passage(self, at: Size) -> Bool {
+  if @lines[at - 1].look == :passage_heading { return true }
+  not cues.is_instruction(@lines[at].text)
+    and (not @lines[at].is_after_blank or @lines.get(at + 1)?.look is some(:plain | :heading))
+}
+
+fn Outline.has_own_options(self, at: Size) -> Bool {
+  find_options(@words[@lines[at].start..@lines[at].end]) is not none
+}
+
 fn Outline.is_table(self, at: Size) -> Bool {
   cues.is_number_row(@lines[at].text) and cues.is_letter_row(@lines.get(at + 1)?.text else "")
 }
@@ -164,7 +205,7 @@ fn Outline.is_unnumbered_question(self, at: Size) -> Bool {
     return labels.Lettering.lower.position_of(next.label?.symbol else "") == 0
   }
 
-  cues.is_asking(line.text) and find_options(@words[line.start..line.end]) is not none
+  cues.is_asking(line.text) and @has_own_options(at)
 }
 
 fn Outline.is_short(self, at: Size) -> Bool { terms(@lines[at].text).size < full_line }

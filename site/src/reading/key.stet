@@ -17,15 +17,17 @@ pub fn read_key(text: Str) -> List<Entry> {
     below = lines.get(at + 1) else ""
     if cues.is_number_row(line) and cues.is_letter_row(below) {
       entries.append(read_table(line, below))
-    } else {
-      entries.append(
-        read_row(if cues.is_key_heading(line) { line.cut(':').1 else "" } else { line })
-      )
+    } else if not is_backward(line) {
+      entries.append(read_row(cues.after_key_heading(line) else line))
     }
   }
 
   entries
 }
+
+// Copying from a PDF can put each letter before its number. Read forward, every answer in that row
+// would go to its neighbor's question.
+fn is_backward(line: Str) -> Bool { cues.is_key_row(terms(line).reversed().join(" ")) }
 
 fn read_table(top: Str, bottom: Str) -> List<Entry> {
   numbers = terms(top).filter(term => read_number(term) is not none)

@@ -66,8 +66,9 @@ const max_heading_terms = 20
 
 fn cut_heading(passage: Str) -> (Text, Text) {
   var heading = "", text = passage
-  while cues.is_passage_heading(text.cut('\n').0) {
+  loop {
     line = text.cut('\n').0
+    if not cues.is_passage_heading(line) and not cues.is_instruction(line) { break }
     said = without_label(line)
     length = heading_length(said) else break
     heading.add("{said[..length]} ")
@@ -79,8 +80,8 @@ fn cut_heading(passage: Str) -> (Text, Text) {
 
 // The passage may begin on its heading's own line, after a colon or a full stop.
 fn heading_length(line: Str) -> Size? {
-  if line.find_in(ascii_set(":.")) is some(stop) { return stop + 1 }
-  if terms(line).size <= max_heading_terms { line.size } else { none }
+  ends = [line.find(':'), line.find('.')].filter_map(stop => stop.map(at => at + 1)) + [line.size]
+  ends.first_where(end => terms(line[..end]).size <= max_heading_terms)
 }
 
 const question_words = terms("question questions q س الأسئلة للأسئلة السؤال السؤالين للسؤالين")

@@ -1,8 +1,7 @@
 // What's saved of a worksheet: the tutor's text, and the editor's corrections to how it's read.
 import json { Json }
 import ../text/words { Span, Word, split_words }
-import ./find_boundaries { find_boundaries }
-import ./find_options { find_options }
+import ./find_boundaries { find_boundaries, find_parts }
 import ./pieces { Kind, Piece }
 
 // An answer that the editor chose. It's kept by its words, since moving a boundary may put another
@@ -74,9 +73,9 @@ pub fn Worksheet.begin(edit self, word: Size, kind: Kind) {
   layout = @layout()
   at = layout.piece_at(word) else return
   if layout.pieces.get(at + 1)?.kind == :option { return }
-  options = find_options(layout.words[word..layout.pieces[at].end]) else return
-  for start in options.starts { @corrections[word + start] = :begins(:option) }
-  if options.rest is some(rest) { @corrections[word + rest] = :begins(:rest) }
+  for (offset, part) in find_parts(layout.words[word..layout.pieces[at].end]) {
+    @corrections[word + offset] = :begins(part)
+  }
 }
 
 pub fn Worksheet.remove_boundary(edit self, word: Size) { @corrections[word] = :joins_previous }

@@ -20,7 +20,9 @@ pub view OrderRuling(id: Str, finding: Finding) {
       is some(option) {
     <p class="remark locked">
       <Icon name={icons.lock}/>
-      <span>"Keeps its order, since “" <Written text={option}/> "” refers to other options."</span>
+      <span>
+        "Keeps its order, since “" <Written text={option}/> "” seems to refer to other options."
+      </span>
     </p>
   } else {
     <label class="remark">
