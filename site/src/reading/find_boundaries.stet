@@ -4,6 +4,7 @@ import ../text/script { first_char, is_digit, terms }
 import ../text/words { Word, join, lines_of }
 import ./cues
 import ./find_options { find_lettered, find_options }
+import ./key { read_key }
 import ./pieces { Kind }
 
 // What a line looks like, before it's known what surrounds it.
@@ -175,7 +176,10 @@ fn Outline.continues_key(self, at: Size) -> Bool {
   match line.look {
     :key | :answer | :option => true
     :passage_heading => @lines.get(at + 1)?.look == :key
-    :numbered => read_label(line.label?.rest else "") is not none or not @has_options(at)
+    :numbered => {
+      is_row = read_key(line.text).size >= 2 and not cues.is_asking(line.text)
+      is_row or read_label(line.label?.rest else "") is not none or not @has_options(at)
+    }
     :heading | :plain => {
       if @is_prose(at) or @is_unnumbered_question(at) { return false }
       cues.is_letter_row(line.text)

@@ -48,3 +48,8 @@ test "a passage is whole, and has none of its heading" {
   expect imported("{heading}\nHe ran\nPart of him was tired\nHe slept\n1. Why? a) x* b) y")
     == ["<He ran\nPart of him was tired\nHe slept> Why? x|y = x"]
 }
+
+test "a row of the key isn't a question with numbered options" {
+  expect imported("1. Why? a) x b) y\n2. How? a) x b) y\nKey\n(1) a (1) b (2) y")
+    == ["How? x|y = y"]
+}
