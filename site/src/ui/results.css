@@ -10,7 +10,16 @@
   position: relative;
 }
 
-header { background: var(--muted); padding-block: .8rem .4rem; position: sticky; top: 0; z-index: 1 }
-header { max-height: 7rem; overflow-y: auto; height: max-content }
+header {
+  background: var(--muted);
+  height: max-content;
+  max-height: 7rem;
+  overflow-y: auto;
+  padding-block: .8rem .4rem;
+  position: sticky;
+  top: 0;
+  z-index: 1;
+}
+
 h2 { font-size: 1.05rem }
-header button { background: var(--warning-soft); color: var(--warning); min-width: 2rem }
+.to-check { background: var(--warning-soft); color: var(--warning); min-width: 2rem }

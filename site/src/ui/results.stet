@@ -1,9 +1,24 @@
 // What each step has found, beside the worksheet.
-import ../reading/review { Review }
+import icons { Icon }
+import widgets/toasts
+import ../reading/review { Finding, Review }
+import ../reading/tutor_note { tutor_note }
 import ./cards { Card }
 import ./holds
+import ./library
 import ./rulings { AnswerRuling, OrderRuling, PassageList, PassageRuling }
 import ./steps { Step }
+
+action copy_note(id: Text, doubtful: List<Finding>) {
+  skip if running
+
+  sheet = library.sheet(id) else return
+  if await Clipboard.write(tutor_note(sheet.name(), doubtful)) {
+    toasts.show("Copied. Paste it into a message to the tutor.", kind: :success)
+  } else {
+    toasts.show("This browser wouldn’t copy the note.", kind: :error)
+  }
+}
 
 pub view Results(id: Str, review: Review, step: Step) {
   live held = holds.held_at(review, step)
@@ -16,11 +31,16 @@ pub view Results(id: Str, review: Review, step: Step) {
         <span class="muted end">"To check"</span>
         for finding in @held {
           <button
-            class="small"
+            class="small to-check"
             aria-label="Check question {finding.name}"
             on.click={cards.go_to(finding.start)}
           >
             {finding.name}
+          </button>
+        }
+        if step == :key {
+          <button class="small ghost" on.click={copy_note(id, @held)}>
+            <Icon name={icons.clipboard_copy}/>"Ask the tutor"
           </button>
         }
       }

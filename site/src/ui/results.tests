@@ -17,7 +17,7 @@ test "each step says what it found, and how many questions it holds back" {
     expect tab.texts(css("h2")) == [summary]
   }
 
-  expect tab.texts(css(".results header button")) == ["7", "٩"]
+  expect tab.texts(css(".to-check")) == ["7", "٩"]
 }
 
 test "splitting two options that ran together releases their question" {
@@ -45,4 +45,24 @@ test "text with no questions gets advice that works" {
   tab.click(word("Pick"))
   tab.click("Question")
   expect tab.texts(css(".stem")) == ["Pick one"]
+}
+
+test "a note for the tutor has just the doubtful questions, each in its own language" {
+  tab = open_pasted("Quiz\n1. Why? a) x b) y\n2. How? a) x ✓ b) y\n٣- أين؟ أ) هنا ب) هناك")
+  tab.click(step("Key"))
+  tab.click("Ask the tutor")
+  expect tab.copied() == """
+    Quiz
+
+    Which is the right answer to question 1?
+    Why?
+    a) x
+    b) y
+
+    ما الإجابة الصحيحة عن السؤال ٣؟
+    أين؟
+    أ) هنا
+    ب) هناك
+
+    """
 }
