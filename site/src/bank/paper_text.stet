@@ -14,6 +14,7 @@ pub fn passage_heading(section: Section, first_number: Int, direction: Direction
   to = write_number(first_number + section.items.size - 1, direction)
   match (direction, section.items.size) {
     (:ltr, 1) => "Read the passage, then answer question {from}:"
+    (:ltr, 2) => "Read the passage, then answer questions {from} and {to}:"
     (:ltr, _) => "Read the passage, then answer questions {from} to {to}:"
     (:rtl, 1) => "اقرأ القطعة ثم أجب عن السؤال {from}:"
     (:rtl, 2) => "اقرأ القطعة ثم أجب عن السؤالين {from} و{to}:"

@@ -8,6 +8,7 @@ import ../reading/worksheet { Worksheet }
 import ../samples/samples
 import ./holds { Tally }
 import ./library
+import ./specimen { Specimen }
 
 // It's kept here so that it outlasts a look at another screen.
 var pasted = ""
@@ -42,6 +43,7 @@ pub view Home() {
           "Arabic, English or both at once. Each question is reunited with its options, its passage "
           "and its answer, and any that’s in doubt is held back for you."
         </p>
+        <Specimen/>
       </div>
       <PasteForm/>
     </div>

@@ -6,6 +6,7 @@ const quiz = "Capitals\n1. Egypt? a) Giza b) Cairo\n2. Sudan? a) Khartoum b) Jub
 
 test "a pasted worksheet is counted, and is there after a reload" {
   tab = open_tab("/")
+  expect tab.texts(css("figure .right .written")) == ["نهر"]
   expect tab.is_disabled("Find the questions")
   tab.paste("Worksheet text", quiz)
   tab.click("Find the questions")

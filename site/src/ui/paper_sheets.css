@@ -24,13 +24,13 @@ li { align-items: baseline; display: flex; gap: .45rem; margin: 0 }
   margin-top: 1.2rem;
 }
 
-.passage {
+/* One box holds a passage and its questions, to show where they end. */
+.boxed {
   border: 1px solid var(--muted-foreground);
   border-radius: 6px;
-  break-after: avoid;
   break-inside: avoid;
-  margin-top: 1.5rem;
-  padding: .7rem 1rem;
+  margin: 1.5rem -.75rem 0;
+  padding: .7rem .75rem 1rem;
 }
 
 .item {
@@ -49,6 +49,7 @@ li { align-items: baseline; display: flex; gap: .45rem; margin: 0 }
 .key .numeral { flex: none; width: 1.6rem }
 
 @media print {
+  .paper { padding-inline: .8rem }
   .paper + .paper { break-before: page }
   .key + .key { margin-top: 2rem }
   .key ol { columns: 2 }

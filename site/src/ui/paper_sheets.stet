@@ -13,7 +13,7 @@ pub view PaperSheet(paper: Paper, title: Str) {
     <p class="name-line"><span>"Name"</span><span lang="ar">"الاسم"</span></p>
     for at, section in paper.sections key at {
       first = paper.first_number(at)
-      <div class="section">
+      <div class="section" class.boxed={section.passage is not none}>
         if section.passage is some(passage) {
           direction = direction_of(passage)
           <div class="passage">

@@ -8,10 +8,13 @@ p.after-blank:not(:first-child) { margin-top: 1rem }
   box-decoration-break: clone;
   margin-inline-end: .45em;
   padding-block: .22em;
-  padding-inline-end: .3em;
+  padding-inline: .3em;
   transition: background-color .2s;
 }
 
+/* An option wraps as a whole, so that its flag isn't left at the end of a line. */
+.run[data-piece="option"] { display: inline-block; line-height: 1.6; padding-block: 0 }
+.run:has(.flag) { padding-inline-start: 0 }
 .run.lit { background: var(--tint) }
 .run[data-piece="note"] { color: var(--muted-foreground) }
 .run.pointed-out { animation: point-out 1.8s ease-in }
@@ -24,7 +27,8 @@ p.after-blank:not(:first-child) { margin-top: 1rem }
   all: unset;
   cursor: grab;
   display: inline-block;
-  height: 1.65em;
+  height: 1.6em;
+  margin-top: -.15em;
   padding-inline: 6px;
   margin-inline-start: -6px;
   touch-action: none;

@@ -1,0 +1,37 @@
+import test_tabs { css, open_tab }
+import ./ui/helpers { open_pasted, open_sample, step, tally }
+
+with test_tabs
+
+test "every screen fits a phone" {
+  tab = open_sample()
+  tab.resize(375, 740)
+  for place in [
+    step("Text"), step("Options"), step("Passages"), step("Key"), "Bank", "Papers", "Worksheets",
+  ] {
+    tab.click(place)
+    expect not tab.overflows_horizontally(css("html"))
+  }
+}
+
+test "a link to a worksheet that's gone opens the first screen" {
+  expect open_tab("/?sheet=gone&step=key&question=9").is_visible("Find the questions")
+}
+
+test "clicking about at random breaks nothing" {
+  set_time_limit(120s)
+  tab = open_sample()
+  tab.click(step(each("Questions", "Key")))
+  tab.run_random_steps(40)
+}
+
+test "a worksheet of two hundred questions can be worked on" {
+  set_time_limit(120s)
+  numbers = List.filled_by(200, at => at + 1)
+  questions =
+    numbers.map(n => "{n}- ما ناتج جمع {n} مع العدد واحد؟\nأ) {n}  ب) {n + 1}  ج) صفر  د) غير ذلك")
+  tab = open_pasted("{questions.join("\n")}\nالإجابات\n{numbers.map(n => "{n}-b").join(" ")}")
+  expect tally(tab) == ["200 ready"]
+  tab.press_in(css("#flag-0"), "left")
+  expect tally(tab) == ["199 ready", "1 held back"]
+}
