@@ -18,6 +18,9 @@ const passage_length = 25
 // A line of this many words may have been wrapped.
 const full_line = 8
 
+// Looking no further than this for a question's options keeps a long essay quick to read.
+const max_question_lines = 40
+
 // Returns the kind of piece that begins at each word, if one does.
 pub fn find_boundaries(words: [Word]) -> List<Kind?> {
   outline = Outline(words)
@@ -157,6 +160,7 @@ fn Outline.begins_plain(self, at: Size, block: Block) -> Kind? {
 }
 
 fn Outline.continues_question(self, at: Size, block: Block) -> Bool {
+  if at - block.first_line >= max_question_lines { return false }
   line = @lines[at]
   so_far = @words[@lines[block.first_line].start..line.start]
   last_option = find_options(so_far)?.starts.last()
@@ -224,6 +228,7 @@ fn Outline.has_options(self, at: Size) -> Bool { find_options(@words_from(at)) i
 
 // The words that a question would have if it began at this line.
 fn Outline.words_from(self, at: Size) -> [Word] {
-  next = @lines[at + 1..].first_where(line => line.look is not :plain | :option)
-  @words[@lines[at].start..(next?.start else @words.size)]
+  ahead = @lines[at + 1..].first_items(max_question_lines - 1)
+  taken = ahead.find_where(line => line.look is not :plain | :option) else ahead.size
+  @words[@lines[at].start..(@lines.get(at + 1 + taken)?.start else @words.size)]
 }

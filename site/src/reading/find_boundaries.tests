@@ -45,6 +45,10 @@ test "options may be numbered, and questions may not be" {
   expect kinds("Why?\na) x\nb) y\nHow?\na) x\nb) y") == "QOOQOO"
 }
 
+test "a long essay under a number is read in good time" {
+  expect kinds("1. History\n{"{prose}\n".repeat(500)}") == "QP"
+}
+
 test "any text can be read" (text: Text) {
   all = split_words(text)
   expect find_boundaries(all).size == all.size

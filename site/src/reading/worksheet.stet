@@ -66,15 +66,25 @@ pub fn Layout.reach(self, start: Size) -> Span? {
 
 // Adds a boundary, or changes the kind of the one that's there.
 pub fn Worksheet.begin(edit self, word: Size, kind: Kind) {
-  @corrections[word] = :begins(kind)
-  if kind != :question { return }
-
-  // A question that was missed probably had its options missed too.
   layout = @layout()
   at = layout.piece_at(word) else return
-  if layout.pieces.get(at + 1)?.kind == :option { return }
-  for (offset, part) in find_parts(layout.words[word..layout.pieces[at].end]) {
-    @corrections[word + offset] = :begins(part)
+  piece = layout.pieces[at]
+  later = layout.pieces[at + 1..]
+  @corrections[word] = :begins(kind)
+
+  // A question that was missed probably had its options missed too.
+  if kind == :question and later.first()?.kind != :option {
+    for (offset, part) in find_parts(layout.words[word..piece.end]) {
+      @corrections[word + offset] = :begins(part)
+    }
+  }
+
+  // A question that's left out takes its options along, or they'd join the question before.
+  if kind == :note and piece.kind == :question and piece.start == word {
+    for part in later {
+      if part.kind is not :option | :rest | :answer { break }
+      @remove_boundary(part.start)
+    }
   }
 }
 

@@ -28,6 +28,14 @@ test "a question that's marked by hand has its options found" {
   expect shown(sheet) == "question[Pick one] option[a) x] option[b) y]"
 }
 
+test "a question that's left out takes its options along, and can be brought back" {
+  var sheet = Worksheet(city)
+  sheet.begin(0, :note)
+  expect shown(sheet) == "note[{city}]"
+  sheet.begin(0, :question)
+  expect shown(sheet) == shown(Worksheet(city))
+}
+
 test "rulings follow a boundary that moves" {
   var sheet = Worksheet(city)
   sheet.rule(0, ruling => ruling.is_pinned = true)
