@@ -13,6 +13,11 @@
   body { background: var(--desk) }
 }
 
+@media print {
+  body, .shell { background: none }
+  .shell > header { display: none }
+}
+
 /* Each kind of piece has one color, wherever it's shown. */
 [data-piece] { --tint: color-mix(in oklab, var(--ink) 14%, transparent) }
 [data-piece="question"], [data-piece="rest"] { --ink: light-dark(#2456b8, #8fb4ff) }
