@@ -101,10 +101,27 @@ pub type PaperCount = Int where 1 <= it <= 26, "Choose from 1 to 26 papers."
 // Every paper of a set has the same questions, so that none is harder than another. Asking for
 // more papers leaves the earlier ones as they were.
 pub fn make_papers(bank: [Question], length: Size, count: PaperCount, seed: Int) -> List<Paper> {
+  claim result.size == count
+  claim every paper in result {
+    every question: Question {
+      times_asked(paper.sections, question) == times_asked(result[0].sections, question)
+    }
+  }
+
   var picker = random.stream(seed, 0)
-  picked = picker.sample(bank, min(length, bank.size))
-  List.filled_by(count, index => {
+  picked = picker.sample(bank, length)
+  var papers = List<Paper>()
+  for index in 0..count {
+    invariant papers.size == index
+    invariant every paper in papers {
+      every question: Question {
+        times_asked(paper.sections, question) == picked.count(other => other == question)
+      }
+    }
+
     var rng = random.stream(seed, index + 1)
-    Paper { name: "{Char(u32(0x41 + index))}", sections: shuffle(picked, edit rng) }
-  })
+    papers.push(Paper { name: "{Char(u32('A' + index))}", sections: shuffle(picked, edit rng) })
+  }
+
+  papers
 }
