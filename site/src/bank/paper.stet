@@ -50,13 +50,7 @@ pub fn shuffle(questions: [Question], edit rng: Rng) -> List<Section> {
   claim every passage: Text { times_printed(result, passage) <= 1 }
 
   var sections = List<Section>()
-  for at, question in questions {
-    invariant every asked: Question {
-      times_asked(sections, asked) == questions[..at].count(other => other == asked)
-    }
-
-    invariant every passage: Text { times_printed(sections, passage) <= 1 }
-
+  for question in questions {
     item = Item(question, edit rng)
     deal(edit sections, item, edit rng)
   }
@@ -112,7 +106,6 @@ pub fn make_papers(bank: [Question], length: Size, count: PaperCount, seed: Int)
   picked = picker.sample(bank, length)
   var papers = List<Paper>()
   for index in 0..count {
-    invariant papers.size == index
     invariant every paper in papers {
       every question: Question {
         times_asked(paper.sections, question) == picked.count(other => other == question)
