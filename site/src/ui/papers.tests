@@ -1,5 +1,5 @@
 import test_tabs { BrowserTab, css, open_tab }
-import ./helpers { open_sample, step }
+import ./helpers { open_pasted, open_sample, step }
 
 with test_tabs
 
@@ -94,4 +94,33 @@ test "with no worksheet ticked, there's nothing to print" {
   tab.click(css("input[type=checkbox]"))
   expect tab.has_text(css(".empty"), "nothing to shuffle") and tab.is_disabled("Print papers")
   expect open_tab("/?screen=papers", browser: "new").is_disabled("Print keys")
+}
+
+test "each passage's heading has the numbers of the questions under it" {
+  asked = "? a) x* b) y"
+  tab = open_pasted(
+    "Passage: Rain.\n1. A{asked}\n2. B{asked}\nPassage: Sun.\n3. C{asked}\n4. D{asked}"
+  )
+  tab.click("Papers")
+  expect tab.texts(css("h3")) == [
+    "Read the passage, then answer questions 1 and 2:",
+    "Read the passage, then answer questions 3 and 4:",
+  ]
+}
+
+test "each question runs in its own direction" {
+  tab = open_papers()
+  expect tab.attribute(css(".item", showing: "Nobel"), "dir") == "rtl"
+  expect tab.attribute(css(".item", showing: "When do they"), "dir") == "ltr"
+}
+
+test "an order that the editor pinned is kept on every paper" {
+  tab = open_pasted("1. How many? a) few b) some* c) many d) lots")
+  tab.click(step("Options"))
+  tab.click("Keep this order in question 1")
+  tab.click("Papers")
+  for name in ["Paper A", "Paper B", "Paper C"] {
+    tab.click(step(name))
+    expect tab.texts(css(".item li .written")) == ["few", "some", "many", "lots"]
+  }
 }
