@@ -44,7 +44,7 @@ A question is also held back if:
 - it shares its number with another, and the key's sections don't line up with the worksheet's
 - it mentions "the passage" or the like, and has none.
 
-A passage has the questions that its heading names, or else those up to the next passage, section or key. Papers replace that heading with one that has their own numbers. A question that refers to another *question* isn't recognized, and is shuffled like any other.
+A passage has the questions that its heading names, or else those up to the next passage, section or key. Papers replace that heading with one that has their own numbers. They move a passage and its questions as one, in the tutor's order. Elsewhere, a question that refers to another *question* isn't recognized, and is shuffled like any other.
 
 ## The code
 

@@ -58,7 +58,8 @@ pub fn shuffle(questions: [Question], edit rng: Rng) -> List<Section> {
   sections
 }
 
-// Puts the item at a random place under its passage, or in a new section at a random place.
+// Puts the item last under its passage, or else in a new section at a random place. A passage's
+// questions keep the tutor's order, since one often builds on the last.
 fn deal(edit sections: List<Section>, take item: Item, edit rng: Rng) {
   claim every question: Question {
     times_asked(sections, question)
@@ -73,7 +74,7 @@ fn deal(edit sections: List<Section>, take item: Item, edit rng: Rng) {
   if passage is not none
       and sections.find_where(section => section.passage == passage) is some(at) {
     var items = copy sections[at].items
-    items.insert(rng.below(items.size + 1), item)
+    items.push(item)
     sections[at] = Section { passage, items }
   } else {
     sections.insert(rng.below(sections.size + 1), Section { passage, items: [item] })
@@ -103,7 +104,8 @@ pub fn make_papers(bank: [Question], length: Size, count: PaperCount, seed: Int)
   }
 
   var picker = random.stream(seed, 0)
-  picked = picker.sample(bank, length)
+  positions = picker.sample(List.filled_by(bank.size, at => at), length).sorted()
+  picked = positions.map(at => bank[at])
   var papers = List<Paper>()
   for index in 0..count {
     invariant every paper in papers {

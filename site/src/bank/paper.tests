@@ -20,6 +20,11 @@ test "shorter papers share their questions, and keep their passages" (seed: Int)
   expect has_passage == (stems.has("When?") or stems.has("Who fished?"))
 }
 
+test "a passage's questions keep the tutor's order" (seed: Int) {
+  stems = make_papers(small_bank(), 4, 1, seed)[0].items().map(item => item.question.stem)
+  expect stems.join(" ").contains("Who fished? When?")
+}
+
 test "questions and options do move" {
   var places = Set<Int>(), answers = Set<Text>()
   for paper in make_papers(small_bank(), 4, 26, 1) {
