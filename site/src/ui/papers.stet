@@ -137,6 +137,7 @@ view PaperTabs(papers: [Paper], title: Str) {
     <div class="row">
       <tabs.Tabs
         id="papers"
+        class="paper-tabs"
         aria-label="Paper to show"
         items={papers.map(made => made.name)}
         selected={@shown.name}
