@@ -1,4 +1,5 @@
 // Worksheets that were once misread, from the text to the bank.
+import ../bank/question { Hold }
 import ./review { Review }
 import ./worksheet { Worksheet }
 
@@ -52,4 +53,53 @@ test "a passage is whole, and has none of its heading" {
 test "a row of the key isn't a question with numbered options" {
   expect imported("1. Why? a) x b) y\n2. How? a) x b) y\nKey\n(1) a (1) b (2) y")
     == ["How? x|y = y"]
+}
+
+fn holds(text: Str) -> List<Hold?> { Review(Worksheet(text)).findings.map(found => found.hold()) }
+
+const ticked_capitals = """
+  1. Capital of Sudan?
+  a) Juba
+  b) Khartoum (✓)
+  c) Cairo
+  2. Capital of Libya?
+  a) Tripoli √
+  b) Tunis
+  c) Cairo
+  """
+
+test "a tick in brackets, or a last √, conflicts with a key that says otherwise" {
+  expect holds("{ticked_capitals}\nAnswers: 1-a 2-b") == [:conflicting, :conflicting]
+}
+
+test "a tick that the key agrees with is taken off" {
+  expect imported("{ticked_capitals}\nAnswers: 1-b 2-a") == [
+    "Capital of Sudan? Juba|Khartoum|Cairo = Khartoum",
+    "Capital of Libya? Tripoli|Tunis|Cairo = Tripoli",
+  ]
+}
+
+test "a tick in brackets is an answer where there's no key" {
+  text = """
+    ١- عاصمة السودان؟
+    أ) جوبا   ب) الخرطوم ( √ )   ج) القاهرة
+    ٢- عاصمة ليبيا؟
+    أ) طرابلس [✔]   ب) تونس   ج) القاهرة
+    """
+  expect imported(text) == [
+    "عاصمة السودان؟ جوبا|الخرطوم|القاهرة = الخرطوم",
+    "عاصمة ليبيا؟ طرابلس|تونس|القاهرة = طرابلس",
+  ]
+}
+
+test "a square root isn't a tick, and nor is a mark that's the whole option" {
+  text = """
+    1. The side of a square of area 4 is
+    a) √2 b) 2√2 c) √ 3 d) 2
+    2. The moon is a star.
+    a) (√) b) (×)
+    Answers: 1-d 2-b
+    """
+  expect imported(text)
+    == ["The side of a square of area 4 is √2|2√2|√ 3|2 = 2", "The moon is a star. (√)|(×) = (×)"]
 }
