@@ -25,6 +25,14 @@ The brief is silent on these, so this is what the page does for now.
 
 It reads numbers such as `3.`, `Q3`, `٣-` and `س٣:`, and options lettered `a b c`, `أ ب ج` or `أ ب ت`, numbered, or listed in one pair of brackets. A key can be a list, a row or a table, and can give a letter in either script or the option's words. A tick or an `Answer:` line counts too.
 
+### Ticks
+
+Any of ✓ ✔ ✅ √ in round or square brackets, with or without spaces inside, is a tick at either end of an option. So is a bare ✓ ✔ ✅ or `*`. A tick is one of the tutor's answers, and is left out of the bank and the papers.
+
+- A bare √ is a tick only when it comes last in its option, after a space. Any other √ is a square root, and stays.
+- A mark that's the whole option, as in true or false, is just that option's text. One in the middle of an option, even before its full stop, is text too.
+- A tick that begins a line is on the option that follows. One that stands between two options on a line is on the first.
+
 ## The rules, and how they're checked
 
 | Rule | Proved | Only tested |

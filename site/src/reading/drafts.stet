@@ -1,9 +1,10 @@
 // Gathers each question's pieces, and takes the labels and ticks off them.
 import ../text/labels { Lettering, cut_letter, read_label, without_label }
-import ../text/script { cut_while, last_char, terms }
+import ../text/script { last_char, terms }
 import ../text/words { Word }
 import ./find_options { is_separator }
 import ./pieces { Piece }
+import ./ticks { after_tick, without_ticks }
 
 // A question as the tutor wrote it. It's known by `start`, the position of its first word.
 pub data Draft {
@@ -41,7 +42,7 @@ fn read_draft(words: [Word], question: Piece, parts: [Piece]) -> Draft {
   for part in parts {
     text = part.text(words)
     match part.kind {
-      :option => option_texts.push(text.replace("\n", " "))
+      :option => option_texts.push(text)
       :answer => answer_lines.push(text)
       :rest => if not terms(text).is_empty() {
         stem.add(if is_bracketed(option_texts) { " …… {text}" } else { " {text}" })
@@ -103,8 +104,9 @@ fn lettering_of(options: [Option], stem: Str) -> Lettering {
 
 // Whether the options share one pair of brackets, as in "(go - goes)".
 fn is_bracketed(texts: [Text]) -> Bool {
-  first = texts.first() else return false
-  first.starts_with("(") and not first.has(')')
+  var first = texts.first()?.strip_prefix("(") else return false
+  if last_char(first) is some(end) and is_separator(end) { _ = first.next_back() }
+  not without_ticks(first).has(')')
 }
 
 fn read_options(take texts: List<Text>) -> List<Option> {
@@ -129,39 +131,32 @@ fn read_options(take texts: List<Text>) -> List<Option> {
 fn ends_in_separator(text: Str, shares_brackets: Bool) -> Bool {
   end = last_char(text) else return false
   if without_label(text).char_count() == 1 { return false }
-  end is ',' | '،' or (is_separator(end) and (shares_brackets or text.ends_with(" {end}")))
+  end is ',' | '،'
+    or (is_separator(end) and (shares_brackets or text.words().list().last() == "{end}"))
 }
 
 fn read_option(text: Str, position: Int, has_labels: Bool) -> Option {
-  whole = untick(text)
-  if read_label(whole.text) is some(label) {
-    inner = untick(label.rest)
-    return Option {
-      symbol: label.symbol,
-      text: inner.text,
-      is_ticked: whole.is_ticked or inner.is_ticked,
-    }
-  }
-
-  // The tutor has left out a label's bracket, as in "c Luxor".
-  if has_labels and cut_letter(whole.text) is some((symbol, rest)) and rest.starts_with(" ") {
-    if Lettering.lower.position_of(symbol) == position {
-      return Option { symbol, text: rest.trim(), is_ticked: whole.is_ticked }
-    }
-  }
-
-  whole
+  // A tick may come before the label, as well as on either side of the option's words.
+  var labeled = text
+  while after_tick(labeled) is some(after) { labeled = after }
+  (symbol, rest) = cut_label(labeled, position, has_labels) else return untick(text)
+  inner = untick(rest)
+  Option { symbol, text: inner.text, is_ticked: inner.is_ticked or labeled.size < text.size }
 }
 
-fn is_tick(char: Char) -> Bool { char is '*' | '✓' | '✔' | '✅' | '\u{fe0f}' }
+fn cut_label(text: Str, position: Int, has_labels: Bool) -> (Text, Text)? {
+  if read_label(text) is some(label) { return (label.symbol, label.rest) }
 
-// A tick that's left on would give the answer away. One that's the whole option means "true".
+  // The tutor has left out a label's bracket, as in "c Luxor".
+  (symbol, rest) = try cut_letter(text)
+  is_due = has_labels and Lettering.lower.position_of(symbol) == position
+  if is_due and rest != rest.trim_start() { (symbol, rest) } else { none }
+}
+
+// A tick that's left on would give the answer away.
 fn untick(text: Str) -> Option {
-  var rest = cut_while(text.trim(), is_tick).1
-  for remark in ["(correct)", "(Correct)", "(الصحيحة)"] { rest = rest.trim_suffix(remark) }
-  while last_char(rest) is some(end) and is_tick(end) { _ = rest.next_back() }
-  if rest.is_blank() or read_label(rest)?.rest == "" { rest = text.trim() }
-  Option { symbol: none, text: rest.trim(), is_ticked: rest.size < text.trim().size }
+  rest = without_ticks(text)
+  Option { symbol: none, text: rest.replace("\n", " "), is_ticked: rest.size < text.trim().size }
 }
 
 fn without_last_char(text: Str) -> Text {

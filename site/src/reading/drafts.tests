@@ -42,3 +42,19 @@ test "a sign that's the whole option stays" {
 test "a prefix keeps its hyphen" {
   expect drafted("1. Which? a) un- b) dis- c) re-").options == ["un-", "dis-", "re-"]
 }
+
+test "a bare √ is a square root, unless it's last and follows a space" {
+  option = each("√2", "2√2", "√ 3", "2 √ 3", "2√", "(√2)", "√(x)", "2 (√ 3)", "x (√) y")
+  draft = drafted("1. Which?\na) {option}\nb) 5")
+  expect draft.options == [option, "5"] and draft.ticked.is_empty()
+}
+
+test "a bare √ that begins a line doesn't tick the option above it" {
+  expect drafted("1. Why?\na) x\n√ b) y").ticked.is_empty()
+}
+
+test "a tick between two options on a line is on the first, unless it's joined to a letter" {
+  expect drafted("1. Why? a) x {each("✓", "(✓)", "√")} b) y").ticked == [0]
+  draft = drafted("1. Why? a) x b) y ✓c) z")
+  expect draft.options == ["x", "y", "z"] and draft.ticked == [2]
+}

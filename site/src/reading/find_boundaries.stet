@@ -6,6 +6,7 @@ import ./cues
 import ./find_options { find_lettered, find_options }
 import ./key { read_key }
 import ./pieces { Kind }
+import ./ticks { after_tick }
 
 // What a line looks like, before it's known what surrounds it.
 type Look = key | answer | passage_heading | heading | numbered | option | plain
@@ -73,7 +74,7 @@ fn Outline.new(words: [Word]) -> Outline {
   for span in lines_of(words) {
     text = join(words[span.start..span.end])
     is_after_blank = words[span.start].gap == :paragraph
-    label = read_label(text.trim_prefix("*"))
+    label = read_label(after_tick(text) else text)
     look = look_of(text, label, is_after_blank)
     outline.lines.push(Line { start: span.start, end: span.end, text, label, look, is_after_blank })
   }

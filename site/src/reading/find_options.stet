@@ -1,7 +1,8 @@
 // Guesses where the options begin among one question's words.
-import ../text/labels { Lettering, read_label }
+import ../text/labels { Label, Lettering, read_label }
 import ../text/script { is_digit, is_letter, last_char }
 import ../text/words { Gap, Word, join }
+import ./ticks { after_tick, before_tick }
 
 // `rest` is where the question goes on after its options, as in "He (go - goes) to school."
 pub data Options { starts: List<Size>, rest: Size? = none }
@@ -44,15 +45,35 @@ fn find_labeled(words: [Word], is_numeric: Bool = false) -> List<Size>? {
 // A label has at most this many words, as in "( a )", and one more shows that text follows it.
 const label_reach = 4
 
+// A tick has at most this many, as in "( ✓ )".
+const tick_reach = 3
+
 fn sight(words: [Word], at: Size, is_numeric: Bool) -> Sighting? {
   word = words[at]
   if not word.starts_line() and continues(words[at - 1], word) { return none }
-  nearby = join(words[at..min(at + label_reach, words.size)])
-  label = try read_label(nearby.cut('\n').0.trim_prefix("*"))
+  label = try label_at(words[at..])
+  if follows_leading_tick(words, at) { return none }
   if (label.number() is not none) != is_numeric { return none }
   if label.rest.is_empty() and not word.starts_line() { return none }
   position = try Lettering.lower.position_of(label.symbol)
   Sighting { word: at, position, shape: label.shape, gap: word.gap }
+}
+
+// A tick that stands between two options on one line is on the first of them.
+fn label_at(words: [Word]) -> Label? {
+  first = words[0]
+  reach = if first.starts_line() { tick_reach + label_reach } else { label_reach }
+  nearby = join(words.first_items(reach))
+  line = nearby.cut('\n').0
+  owns_tick = first.starts_line() or not (after_tick(first.text) else "").is_empty()
+  read_label(if owns_tick { after_tick(line) else line } else { line.trim_prefix("*") })
+}
+
+// The label in a line such as "✓ b) Cairo" has been sighted already, at its tick.
+fn follows_leading_tick(words: [Word], at: Size) -> Bool {
+  before = words[..at].last_items(tick_reach)
+  start = before.find_last_where(word => word.starts_line()) else return false
+  not words[at].starts_line() and after_tick(join(before[start..])) == ""
 }
 
 // Whether a word belongs with the one before, as in "( a )", "f(a)" and "U.S.A."
@@ -96,8 +117,10 @@ fn is_likeliest(sightings: [Sighting], first: Sighting) -> Bool {
 
 // Egyptian schoolbooks list options in brackets, with no letters: "(القاهرة - الجيزة - أسوان)".
 fn find_bracketed(words: [Word]) -> Options? {
-  open = try words.find_last_where(word => word.text.starts_with("("))
-  end = open + 1 + (try words[open..].find_where(word => word.text.ends_with(")")))
+  places = List.filled_by(words.size, at => Size(at))
+  open = try places.last_where(at => opens_bracket(words[at..]))
+  end = (try places[open..].first_where(at => closes_bracket(words[..at + 1]))) + 1
+  if words[end..].any(word => word.text.starts_with("(")) { return none }
   cuts = find_separators(words[open..end])
   if open == 0 or cuts.is_empty() { return none }
 
@@ -108,13 +131,27 @@ fn find_bracketed(words: [Word]) -> Options? {
   Options { starts, rest: if end < words.size { end } else { none } }
 }
 
+// A tick's own brackets don't open or close a list.
+fn opens_bracket(words: [Word]) -> Bool {
+  words[0].text.starts_with("(") and after_tick(join(words.first_items(tick_reach))) is none
+}
+
+fn closes_bracket(words: [Word]) -> Bool {
+  words[words.size - 1].text.ends_with(")") and not ends_in_tick(words)
+}
+
+fn ends_in_tick(words: [Word]) -> Bool {
+  before_tick(join(words.last_items(tick_reach))) is not none
+}
+
 // Where each item after the first begins. A hyphen or a comma only counts if no dash stands alone.
 fn find_separators(words: [Word]) -> List<Size> {
   var alone = List<Size>(), attached = List<Size>()
   for at in 1..words.size {
     before = words[at - 1].text
     if not is_separator(last_char(before) else continue) { continue }
-    if before.char_count() > 1 {
+    is_on_tick = words[at - 1].gap == :glued and ends_in_tick(words[..at - 1])
+    if before.char_count() > 1 or is_on_tick {
       attached.push(at)
     } else if words[at].gap != :glued {
       alone.push(at)
