@@ -6,6 +6,7 @@ import ./drafts { Draft }
 import ./key { Entry, read_key }
 import ./matching { match_entries, meanings }
 import ./passages { Passage }
+import ./saved_rulings { ruling_on }
 import ./worksheet { Choice, Layout, Ruling, Worksheet }
 
 pub type Verdict = ready(Question) | held(Hold)
@@ -65,7 +66,7 @@ pub fn Review.new(sheet: Worksheet) -> Review {
 
   var findings = List<Finding>()
   for at, draft in all_drafts {
-    ruling = sheet.rulings.get(draft.start) else Ruling {}
+    ruling = ruling_on(draft, sheet)
     passage = attach(draft, ruling, all_passages)
     findings.push(Finding {
       start: draft.start,

@@ -54,6 +54,15 @@ test "a choice lapses if its question or option is reworded" {
   expect outcomes(sheet) == ["held: stale_choice"]
 }
 
+test "a choice that was saved with a tick in its words still stands" {
+  option = each("Suez (✓)", "[ ✔ ] Suez", "Suez √")
+  expect outcomes(chosen("1. Which? a) Giza b) {option}\nKey: 1-a", option)) == ["Suez"]
+
+  var sheet = Worksheet("1. Which?\n(✓) a) Giza\nb) Suez")
+  sheet.rule(0, ruling => ruling.choice = Choice { stem: "Which?\n(✓)", answer: "Suez" })
+  expect outcomes(sheet) == ["Suez"]
+}
+
 test "a choice settles skipped letters, unless an option refers to them" {
   expect outcomes(chosen("1. Which?\na) x\nc) y\nd) z", "z")) == ["z"]
   expect outcomes(chosen("1. Which?\na) x\nc) y\nd) a and c", "x")) == ["held: shifted_references"]
