@@ -84,3 +84,17 @@ test "boundaries may be put anywhere" (corrections: List<(u8, pieces.Kind?)>) {
   review = Review(sheet)
   expect review.findings.size == review.layout.pieces.count(piece => piece.kind == :question)
 }
+
+test "a key that may mean a place or a value is held back, in either script's digits" {
+  sums = """
+    س١: ناتج ١+٢؟
+    (١) ٣ (٢) ١ (٣) ٢
+    س٢: ناتج ١+١؟
+    (١) ٣ (٢) ٢ (٣) ٤
+    س٣: ناتج ٤+٤؟
+    (١) ٧ (٢) ٨ (٣) ٩
+    الإجابات
+    """
+  expect outcomes(Worksheet("{sums}\n{each("١- ٣\n٢- ٢\n٣- ٢", "1- 3\n2- 2\n3- 2")}"))
+    == ["held: conflicting", "٢", "٨"]
+}
