@@ -25,6 +25,8 @@ The brief is silent on these, so this is what the page does for now.
 
 It reads numbers such as `3.`, `Q3`, `٣-` and `س٣:`, and options lettered `a b c`, `أ ب ج` or `أ ب ت`, numbered, or listed in one pair of brackets. A key can be a list, a row or a table, and can give a letter in either script or the option's words. A tick or an `Answer:` line counts too.
 
+The script of a key's digits makes no difference, unless two of a question's options differ in nothing else. A number that may mean one option's place or another's value is conflicting.
+
 ### Ticks
 
 Any of ✓ ✔ ✅ √ in round or square brackets, with or without spaces inside, is a tick at either end of an option. So is a bare ✓ ✔ ✅ or `*`. A tick is one of the tutor's answers, and is left out of the bank and the papers.

@@ -1,6 +1,6 @@
 // Reunites the key's entries with their questions, and their answers with options.
 import ../text/labels { cut_letter }
-import ../text/script { cut_while, fold, is_arabic_letter, read_number, terms }
+import ../text/script { cut_while, fold, is_arabic_letter, read_number, terms, with_western_digits }
 import ./drafts { Draft }
 import ./key { Entry }
 
@@ -68,7 +68,7 @@ pub fn meanings(answer: Str, draft: Draft) -> List<Size?> {
   var meant = symbols.map(symbol => position(symbol, draft))
 
   // "A" may be the first option, or the one that says "A".
-  if draft.options.has(answer) { meant.push(worded) }
+  if draft.options.any(option => is_same_wording(option, answer)) { meant.push(worded) }
   meant
 }
 
@@ -100,12 +100,22 @@ fn position(symbol: Str, draft: Draft) -> Size? {
   if at < draft.options.size { at } else { none }
 }
 
-// Options may differ only in a capital or a vowel mark, so a loose match has to be the only one.
+fn is_same_wording(option: Str, answer: Str) -> Bool {
+  with_western_digits(option) == with_western_digits(answer)
+}
+
+// Options may differ only in their digits' script, a capital or a vowel mark, so a match that
+// overlooks those has to be the only one.
 fn find_wording(answer: Str, options: [Text]) -> Size? {
-  if options.find(answer) is some(exact) { return exact }
-  loose = options.map(option => loosen(option))
-  wanted = loosen(answer)
-  if loose.count(option => option == wanted) == 1 { loose.find(wanted) } else { none }
+  loose = loosen(answer)
+  options.find(answer)
+    else find_only(options, option => is_same_wording(option, answer))
+    else find_only(options, option => loosen(option) == loose)
+}
+
+fn find_only(options: [Text], fits: fn(Text) -> Bool) -> Size? {
+  if options.count(option => fits(option)) != 1 { return none }
+  options.find_where(option => fits(option))
 }
 
 fn loosen(text: Str) -> Text {

@@ -37,6 +37,12 @@ test "vowel marks decide between options that differ only in those" {
   expect meant("العلم", options: "أ) العلمُ ب) العلمَ") == [none]
 }
 
+test "the digits' script decides only between options that differ in nothing else" {
+  expect meant("٣", options: "a) 3 b) ٣") == [1] and meant("3", options: "a) 3 b) ٣") == [0]
+  expect meant("۳", options: "a) 3 b) ٣") == [none]
+  expect meant("Co٢", options: "a) CO2 b) Co2") == [1]
+}
+
 fn matched(key_text: Str) -> List<Text> {
   sheet = drafted("1. Q? a) x b) y\n2. Q? a) x b) y\n١- س؟ أ) س ب) ص\n٢- س؟ أ) س ب) ص")
   match_entries(sheet, key.read_key(key_text)).map(found => {

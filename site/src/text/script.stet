@@ -63,6 +63,15 @@ pub fn write_number(number: Int, direction: Direction) -> Text {
   written
 }
 
+pub fn with_western_digits(text: Str) -> Text {
+  var western = ""
+  for char in text.chars {
+    if digit_value(char) is some(value) { western.add("{value}") } else { western.push_char(char) }
+  }
+
+  western
+}
+
 // Evens out what people spell in several ways: capitals, digits, vowel marks, stretched letters,
 // the hamza on an alef, and the dots on a final yeh or teh.
 pub fn fold(text: Str) -> Text {
