@@ -103,3 +103,49 @@ test "a square root isn't a tick, and nor is a mark that's the whole option" {
   expect imported(text)
     == ["The side of a square of area 4 is √2|2√2|√ 3|2 = 2", "The moon is a star. (√)|(×) = (×)"]
 }
+
+test "an exam's heading that asks for a passage to be read is that passage's heading" {
+  text = """
+    Question One: Read the passage, then answer:
+    Mona is twelve. She lives in Aswan with her family.
+    1. How old is Mona? a) 10 b) 11 c) 12
+    Question Two: Choose the correct answer:
+    2. I have lived here ...... 2010. a) for b) since c) ago
+    Answers: 1-c 2-b
+    """
+  expect imported(text) == [
+    "<Mona is twelve. She lives in Aswan with her family.> How old is Mona? 10|11|12 = 12",
+    "I have lived here ...... 2010. for|since|ago = since",
+  ]
+  expect holds(text) == [none, none]
+}
+
+test "a passage stops at an exam's next heading" {
+  text = """
+    السؤال الأول: اقرأ القطعة التالية ثم أجب:
+    النيل شريان الحياة في مصر، وعلى ضفافه قامت أقدم الحضارات.
+    ١- أين قامت الحضارات؟
+    أ) في الصحراء ب) على ضفافه ج) في الجبال
+    السؤال الثاني: اختر الإجابة الصحيحة:
+    ٢- الفاعل دائمًا ......
+    أ) مرفوع ب) منصوب ج) مجرور
+    الإجابات: ١-ب ٢-أ
+    """
+  passage = "النيل شريان الحياة في مصر، وعلى ضفافه قامت أقدم الحضارات."
+  expect imported(text) == [
+    "<{passage}> أين قامت الحضارات؟ في الصحراء|على ضفافه|في الجبال = على ضفافه",
+    "الفاعل دائمًا ...... مرفوع|منصوب|مجرور = مرفوع",
+  ]
+  expect holds(text) == [none, none]
+}
+
+test "an exam's heading that has its own options is a question" {
+  text = """
+    السؤال الأول: ما عاصمة مصر؟
+    أ) الجيزة ب) القاهرة ✓ ج) قنا
+    السؤال الثاني: ما عاصمة ليبيا؟
+    أ) طرابلس ✓ ب) تونس ج) قنا
+    """
+  expect imported(text)
+    == ["ما عاصمة مصر؟ الجيزة|القاهرة|قنا = القاهرة", "ما عاصمة ليبيا؟ طرابلس|تونس|قنا = طرابلس"]
+}
