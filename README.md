@@ -35,6 +35,15 @@ Any of ✓ ✔ ✅ √ in round or square brackets, with or without spaces insid
 - A mark that's the whole option, as in true or false, is just that option's text. One in the middle of an option, even before its full stop, is text too.
 - A tick that begins a line is on the option that follows. One that stands between two options on a line is on the first.
 
+### Sections
+
+`Question One:` to `Question Ten:`, and `السؤال الأول:` to `السؤال العاشر:`, each begin a section, as `Section B` and `ثانيًا:` do. If one goes on to ask for a passage to be read, it's that passage's heading as well.
+
+- One that's followed directly by its own options is a question with that number. So is one that's only the first line of a single question, unless it's an instruction such as "Choose the correct answer".
+- One that has a question mark, and neither options nor numbered questions under it, is a question that's held back.
+- Once such a heading has begun a section, the next one ends that section even if it's a question.
+- A line such as `ثانيًا: الصناعة` directly under a passage's text is read as part of the passage. An exam's heading never is.
+
 ## The rules, and how they're checked
 
 | Rule | Proved | Only tested |
@@ -54,7 +63,7 @@ A question is also held back if:
 - it shares its number with another, and the key's sections don't line up with the worksheet's
 - it mentions "the passage" or the like, and has none.
 
-A passage has the questions that its heading names, or else those up to the next passage, section or key. Papers replace that heading with one that has their own numbers. They move a passage and its questions as one, in the tutor's order. Elsewhere, a question that refers to another *question* isn't recognized, and is shuffled like any other.
+A passage has the questions that its heading names, or else those up to the next passage, section or key. So it reaches past a section's heading only where its own heading names those questions, or the editor attaches it, even if that leaves it with none. Papers replace that heading with one that has their own numbers. They move a passage and its questions as one, in the tutor's order. Elsewhere, a question that refers to another *question* isn't recognized, and is shuffled like any other.
 
 ## The code
 

@@ -1,6 +1,8 @@
 // The wording by which tutors signal a key, a passage or a new section.
-import ../text/labels { cut_letter, without_label }
-import ../text/script { cut_while, is_digit, read_number, terms }
+import ../text/labels { cut_letter, is_closer, read_label, without_label }
+import ../text/script {
+  cut_while, cut_word, first_char, fold, is_digit, is_letter, read_number, terms,
+}
 
 const answer_words = terms("answer ans solution الإجابة إجابة الجواب الحل حل")
 const key_words = terms("answers key keys solutions الإجابات إجابات الأجوبة الحلول مفتاح")
@@ -75,9 +77,34 @@ const reading_words = terms("read study اقرأ اقرئي ادرس")
 const onward_words = terms("following below answer التالي التالية الآتي الآتية يلي أجب")
 
 // "Read the text, then answer questions 4–6", or just "Passage 2".
-pub fn is_passage_heading(line: Str) -> Bool {
-  all = terms(without_label(line))
-  title = terms(without_label(line).cut(':').0)
+pub fn is_passage_heading(line: Str) -> Bool { passage_heading(line) is not none }
+
+// The line from where it begins to introduce a passage. An exam's heading may say something else
+// first, as in "Question One (5 marks): Read the passage".
+pub fn passage_heading(line: Str) -> Text? {
+  said = without_label(line)
+  if introduces_passage(said) { return said }
+  asked = try after_exam_heading(line)
+  if has_question_mark(asked) { return none }
+  var rest = asked[..], may_have_subject = false
+  while not rest.is_empty() {
+    (word, after) = cut_word(rest)
+
+    // "Ali read the story" asks for nothing.
+    is_statement = may_have_subject and first_char(word) is some('a'..='z')
+    is_request = reading_words.has(fold(word)) and not is_statement
+    if is_request and introduces_passage(rest) { return rest }
+    (gap, next) = cut_while(after, char => not is_letter(char))
+    may_have_subject = gap == " " and fold(word) is not "please" | "carefully"
+    rest = next
+  }
+
+  none
+}
+
+fn introduces_passage(said: Str) -> Bool {
+  all = terms(said)
+  title = terms(said.cut(':').0)
   is_title = title.any(term => passage_words.has(term))
     and title.all(
       term => passage_words.has(term) or is_number(term) or term is "reading" | "questions"
@@ -119,9 +146,36 @@ const max_heading_terms = 10
 
 // "Section B", or "ثانيًا: النحو". A sentence that only begins that way isn't one.
 pub fn is_section_heading(line: Str) -> Bool {
+  if is_exam_heading(line) { return true }
   all = terms(without_label(line))
   first = all.first() else return false
   section_words.has(first) and all.size <= max_heading_terms and not line.ends_with(".")
+}
+
+// "Question One:" or "السؤال الأول:". It may head a section, or a single question.
+pub fn is_exam_heading(line: Str) -> Bool { after_exam_heading(line) is not none }
+
+pub fn after_exam_heading(line: Str) -> Text? {
+  bare = cut_while(line.trim(), char => char is '*' | '_' | '#' | '-' | '•' | '(' | '[' | ' ').1
+  label = try read_label(bare)
+  name = bare[..bare.size - label.rest.size].char_list()
+  if label.shape is not "question" | "السؤال" or name.any(is_digit) { return none }
+
+  // "السؤال الأول الذي شغلهم هو الفيضان." is a line of a passage.
+  is_sentence = not name.any(is_closer)
+    and first_char(label.rest) is some(next)
+    and (is_letter(next) or next is ',' | '،')
+    and (line.ends_with(".") or terms(line).size > max_heading_terms)
+    and not (line.ends_with(":") or is_instruction(bare) or introduces_passage(label.rest))
+  if is_sentence { none } else { label.rest }
+}
+
+pub const mark_words = terms("mark marks points درجة درجات")
+
+// Whether the end of a heading says nothing, or only what it's worth, as in "(5 marks)".
+pub fn is_trailer(text: Str) -> Bool {
+  all = terms(text)
+  all.is_empty() or (all is [_, unit] and mark_words.has(unit))
 }
 
 const instructions = [
@@ -140,6 +194,15 @@ pub fn is_instruction(line: Str) -> Bool {
   said = terms(without_label(line)).join(" ")
   instructions.any(instruction => said.starts_with(instruction))
 }
+
+// Whether a heading ends as "Choose from (a), (b) or (c):" does, with letters that aren't options.
+pub fn ends_by_naming_letters(heading: Str) -> Bool {
+  (said, after) = heading.cut(':')
+  last_two = terms(said).filter(term => term is not "or" | "او").last_items(2)
+  is_trailer(after else "") and last_two.size == 2 and last_two.all(term => is_option_letter(term))
+}
+
+pub fn has_question_mark(line: Str) -> Bool { line.has('?') or line.contains("؟") }
 
 // Whether a line asks something, or has a blank to fill.
 pub fn is_asking(line: Str) -> Bool {

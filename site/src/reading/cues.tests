@@ -22,15 +22,41 @@ test "a passage's heading" {
       "B) Read the following:",
       "أولًا: اقرأ ثم أجب",
       "Passage 2",
+      "Question Three: Comprehension - Carefully read the text:",
       "Questions 1-3 refer to the text",
     )
   )
   expect not is_passage_heading(
-    each("I read every day.", "The story", "2. In the passage, who ran?")
+    each(
+      "I read every day.",
+      "The story",
+      "2. In the passage, who ran?",
+      "Question Two: Ali read the story",
+    )
   )
 }
 
 test "a section's heading" {
   expect is_section_heading(each("Section B", "ثانيًا: النحو"))
   expect not is_section_heading("Part of the river is dry.")
+}
+
+test "an exam's heading" {
+  expect is_exam_heading(
+    each(
+      "QUESTION TEN",
+      "**Question two:**",
+      "السـؤال الاول",
+      "السؤال الثاني اختر الإجابة الصحيحة.",
+    )
+  )
+  expect not is_exam_heading(
+    each(
+      "Question 2:",
+      "Question Eleven:",
+      "السؤال الثاني عشر:",
+      "question one might ask",
+      "السؤال الأول الذي شغلهم هو الفيضان.",
+    )
+  )
 }

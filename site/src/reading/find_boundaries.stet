@@ -87,7 +87,7 @@ fn look_of(text: Str, label: Label?, is_after_blank: Bool) -> Look {
   if cues.is_key_heading(text) or cues.is_key_row(text) { return :key }
   if cues.is_answer_line(text) { return :answer }
   if cues.is_explanation(text) { return :heading }
-  if label?.number() is not none { return :numbered }
+  if label?.number() is not none or cues.is_exam_heading(text) { return :numbered }
 
   // Exams letter their sections too, as in "B) Read the following:".
   may_be_heading = label is none or is_after_blank or text.ends_with(":")
@@ -105,10 +105,14 @@ fn Outline.spot_numbered_list(edit self, question: Size) {
   head = copy @lines[question]
   if head.look != :numbered or cues.is_instruction(head.text) { return }
   if cues.is_passage_heading(head.text) or @has_own_options(question) { return }
+  if @heads_numbered_questions(question) { return }
   for at in question + 1..@lines.size {
     label = copy (@lines[at].label else return)
     is_next = label.number() == at - question and label.shape != head.label?.shape
-    if @lines[at].look != :numbered or not is_next { return }
+    if @lines[at].look != :numbered or not is_next or cues.is_exam_heading(@lines[at].text) {
+      return
+    }
+
     if find_lettered(@words_from(at)) is not none {
       if at == question + 1 { return }
       for statement in question + 1..=at { @lines[statement].look = :plain }
@@ -117,6 +121,22 @@ fn Outline.spot_numbered_list(edit self, question: Size) {
 
     @lines[at].look = :option
   }
+}
+
+// Whether this is an exam's heading whose numbered lines are questions, and not its own options.
+fn Outline.heads_numbered_questions(self, heading: Size) -> Bool {
+  asked = cues.after_exam_heading(@lines[heading].text) else return false
+  if cues.is_trailer(asked) { return true }
+  for at in heading + 1..@lines.size {
+    line = @lines[at]
+    if line.label?.number() != at - heading or cues.is_exam_heading(line.text) { break }
+    if @has_own_options(at) { return true }
+    if cues.has_question_mark(asked) { continue }
+    has_list = @lines.get(at + 1) is some(next) and next.label?.number() == 1 and next.look != :key
+    if cues.is_asking(line.text) or @has_options(at) or has_list { return true }
+  }
+
+  false
 }
 
 // The kind of block that begins at this line, or none if the line belongs to the one before.
@@ -144,6 +164,7 @@ fn Outline.begins(self, at: Size, block: Block) -> Kind? {
 
 fn Outline.begins_numbered(self, at: Size, block: Block) -> Kind? {
   text = @lines[at].text
+  if cues.after_exam_heading(text) is some(asked) { return @begins_exam_heading(at, asked) }
   if find_lettered(@words_from(at)) is not none { return :question }
   if cues.is_passage_heading(text) { return :passage }
   if cues.is_instruction(text) and not @has_own_options(at) { return :note }
@@ -151,6 +172,45 @@ fn Outline.begins_numbered(self, at: Size, block: Block) -> Kind? {
   // Paragraphs and verses have numbers too.
   if block.kind == :passage and not cues.is_asking(text) and not @has_options(at) { return none }
   :question
+}
+
+fn Outline.begins_exam_heading(self, at: Size, asked: Str) -> Kind {
+  line = @lines[at]
+  block = @words_from(at)
+  is_passage = cues.is_passage_heading(line.text)
+  if cues.ends_by_naming_letters(asked) {
+    if is_passage { return :passage }
+    if cues.is_instruction(asked) { return :note }
+  }
+
+  // A passage has brackets and numbered lines of its own.
+  may_be_prose = is_passage and (asked.has(':') or not @has_own_options(at))
+  starts = if may_be_prose { find_lettered(block) } else { find_options(block)?.starts }
+  if starts?.first() is some(first) and first <= line.end - line.start { return :question }
+  if is_passage { return :passage }
+  if starts is not none {
+    return if @runs_on_to_options(at, asked) { :question } else { :note }
+  }
+
+  // A question whose options weren't found is held back, where the editor will see it.
+  if cues.has_question_mark(asked) and not @heads_numbered_questions(at) {
+    :question
+  } else {
+    :note
+  }
+}
+
+// Whether an exam's heading is only the first line of one question's words.
+fn Outline.runs_on_to_options(self, heading: Size, asked: Str) -> Bool {
+  is_instruction = cues.is_instruction(asked) and cues.is_trailer(asked.cut(':').1 else "")
+  if is_instruction or @lines[heading].label is none or @is_prose(heading + 1) { return false }
+  var questions = 0
+  for at in heading + 1..@lines.size {
+    if @lines[at].look is not :plain | :option { break }
+    if @lines[at].look == :plain and @is_unnumbered_question(at) { questions += 1 }
+  }
+
+  questions <= 1
 }
 
 fn Outline.begins_plain(self, at: Size, block: Block) -> Kind? {
@@ -183,6 +243,10 @@ fn Outline.continues_key(self, at: Size) -> Bool {
     :passage_heading => @lines.get(at + 1)?.look == :key
     :numbered => {
       is_row = read_key(line.text).size >= 2 and not cues.is_asking(line.text)
+      if cues.is_exam_heading(line.text) and cues.is_passage_heading(line.text) {
+        return is_row or @lines.get(at + 1)?.look is some(:key | :numbered)
+      }
+
       is_row or read_label(line.label?.rest else "") is not none or not @has_options(at)
     }
     :heading | :plain => {

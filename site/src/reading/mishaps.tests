@@ -149,3 +149,52 @@ test "an exam's heading that has its own options is a question" {
   expect imported(text)
     == ["ما عاصمة مصر؟ الجيزة|القاهرة|قنا = القاهرة", "ما عاصمة ليبيا؟ طرابلس|تونس|قنا = طرابلس"]
 }
+
+test "a question that's numbered in words is matched with the key, however it's laid out" {
+  heading = each("Question One:", "السؤال الأول:")
+  question = each(
+    " It is a) x b) y",
+    " It is\na) x\nb) y",
+    "\nIt is\na) x\nb) y",
+    " It\nis\na) x b) y",
+    " It is\n(1) x\n(2) y",
+    " It is\n(1) x (2) y",
+    " It is\n(x - y)",
+  )
+  expect imported("{heading}{question}\n1-b").map(it => it.replace("\n", " ")) == ["It is x|y = y"]
+}
+
+test "a question that's numbered in words may mention reading" {
+  expect imported("Question One: He read a story (x - y ✓)") == ["He read a story x|y = y"]
+}
+
+test "letters that an exam's heading only names aren't its options" {
+  letters = each("(a), (b) or (c)", "(أ - ب - ج)")
+  text = """
+    Question One: Read the passage, then choose {letters}:
+    Rain.
+    1. Why? a) x b) y
+    Question Two: Choose the correct answer from {letters}:
+    2. How? a) x b) y
+    Answers: 1-a 2-b
+    """
+  expect imported(text) == ["<Rain.> Why? x|y = x", "How? x|y = y"]
+}
+
+test "a key may repeat an exam's headings" {
+  (one, two) = each(("Question One:", "Question Two:"), ("السؤال الأول:", "السؤال الثاني:"))
+  exam =
+    "{one} Read the text:\nRain.\n1. Why? a) x b) y\n2. How? a) x b) y\n{two}\n3. Who? a) x b) y"
+  key = each(
+    "{one} 1-a 2-b\n{two} 3-a",
+    "{one}\n1. x\n2. y\n{two}\n3. x",
+    "{one} Passage\n1. x\n2. y\n{two}\n3-a",
+  )
+  expect imported("{exam}\nAnswers\n{key}")
+    == ["<Rain.> Why? x|y = x", "<Rain.> How? x|y = y", "Who? x|y = x"]
+}
+
+test "a section's number isn't given to the first of its unnumbered questions" {
+  expect holds("Question Two: Complete:\nWhy?\na) x b) y\nHow?\na) x b) y\nKey: 1-a 2-b")
+    == [:missing_answer, :missing_answer]
+}

@@ -17,13 +17,17 @@ pub data Passage {
 
 pub fn gather(words: [Word], pieces: [Piece], drafts: [Draft]) -> List<Passage> {
   var passages = List<Passage>()
+  first_exam_section =
+    pieces.find_where(piece => piece.kind is :note | :passage and piece.has_exam_heading(words))
   for at, piece in pieces {
     if piece.kind != :passage { continue }
     (heading, text) = cut_heading(piece.text(words))
-    following = questions_after(words, pieces[at + 1..])
-    named = find_named(named_numbers(heading), drafts, following, piece.start)
+    is_in_exam = first_exam_section is some(first) and first <= at
+    sections = questions_after(words, pieces[at + 1..], is_in_exam)
+    nearest = sections.first_where(section => not section.is_empty()) else sections[0]
+    named = find_named(named_numbers(heading), drafts, nearest, piece.start)
     is_named = not named.is_empty()
-    questions = if is_named { named } else { following }
+    questions = if is_named { named } else { sections[0] }
     passages.push(Passage { start: piece.start, text, questions, is_named })
   }
 
@@ -36,22 +40,27 @@ pub fn passage_for(passages: [Passage], question: Size) -> Size? {
   claiming.max_by(passage => (passage.is_named, passage.start < question, passage.start))?.start
 }
 
-// The questions up to the next passage, key or section.
-fn questions_after(words: [Word], later: [Piece]) -> List<Size> {
-  var questions = List<Size>()
-  for piece in later {
-    match piece.kind {
-      :question => questions.push(piece.start)
-      :passage | :key => break
-      :note if not questions.is_empty() and begins_section(piece.text(words)) => break
-      else => {}
-    }
+// The questions up to the next passage or key, in their sections. The first is the passage's own.
+fn questions_after(words: [Word], later: [Piece], is_in_exam: Bool) -> List<List<Size>> {
+  var sections: List<List<Size>> = [[]]
+  for at, piece in later {
+    if piece.kind is :passage | :key { break }
+    if begins_section(words, later[at..], is_in_exam) { sections.push([]) }
+    if piece.kind == :question { sections[sections.size - 1].push(piece.start) }
   }
 
-  questions
+  sections
 }
 
-fn begins_section(note: Str) -> Bool { note.lines().any(line => cues.is_section_heading(line)) }
+// Once "Question One" has headed a section, "Question Two" is outside it even if it has options.
+fn begins_section(words: [Word], pieces: [Piece], is_in_exam: Bool) -> Bool {
+  piece = pieces[0]
+  match piece.kind {
+    :note => piece.text(words).lines().any(line => cues.is_section_heading(line))
+    :question => (is_in_exam or pieces.get(1)?.kind != :option) and piece.has_exam_heading(words)
+    else => false
+  }
+}
 
 // Where numbers start again in each section, a number means the question under the passage, or
 // else the nearest.
@@ -69,8 +78,9 @@ fn cut_heading(passage: Str) -> (Text, Text) {
   loop {
     line = text.cut('\n').0
     if not cues.is_passage_heading(line) and not cues.is_instruction(line) { break }
-    said = without_label(line)
-    length = heading_length(said) else break
+    said = cues.passage_heading(line) else without_label(line)
+    var length = heading_length(said) else break
+    if cues.is_exam_heading(line) and cues.is_trailer(said[length..]) { length = said.size }
     heading.add("{said[..length]} ")
     text = text[line.size - said.size + length..].trim()
   }
@@ -86,7 +96,6 @@ fn heading_length(line: Str) -> Size? {
 
 const question_words = terms("question questions q س الأسئلة للأسئلة السؤال السؤالين للسؤالين")
 const range_words = terms("from to through and q no س من إلى حتى و رقم")
-const mark_words = terms("mark marks points درجة درجات")
 
 // Labels have at most three digits.
 const max_number = 999
@@ -102,7 +111,7 @@ fn named_numbers(heading: Str) -> List<Int> {
     } else if range_words.has(term) {
       is_list = is_list or (numbers.size == 1 and term is "and" | "و")
     } else {
-      if mark_words.has(term) { numbers.pop() }
+      if cues.mark_words.has(term) { numbers.pop() }
       break
     }
   }

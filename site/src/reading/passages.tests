@@ -55,3 +55,41 @@ test "the numbers in a heading" {
 test "a first sentence that mentions reading isn't cut off as a heading" {
   expect cut_heading("Children read the story every night. They love it.").0 == ""
 }
+
+test "a passage stops at a section's heading even if it has no questions yet" {
+  heading = each("Section B", "ثانيًا: النحو", "Question Two:", "السؤال الثاني: اختر الإجابة")
+  expect attached(["Read the text:\nRain.", heading, "1"]) == ["-"]
+}
+
+test "a passage reaches past a section's heading to the questions that it names" {
+  heading = each(
+    "Question One: Read the text for questions 1-2:",
+    "السؤال الأول: اقرأ النص ثم أجب عن السؤالين ١ و٢:",
+  )
+  expect attached(["{heading}\nRain.", "1", "Question Two:", "2", "3"]) == ["Rain.", "Rain.", "-"]
+  expect attached(["1", "2", "{heading}\nRain.", "Section B", "1", "2"])
+    == ["-", "-", "Rain.", "Rain."]
+}
+
+test "questions that are numbered in words share the passage above them" {
+  questions = each(
+    "Question One: Why? a) x b) y\nQuestion Two: How? a) x b) y",
+    "السؤال الأول:\nلم؟\nأ) س ب) ص\nالسؤال الثاني:\nكيف؟\nأ) س ب) ص",
+  )
+  expect attached(["Read the text:\nRain.", questions]) == ["Rain.", "Rain."]
+}
+
+test "an exam's next section has no passage, however its question is written" {
+  next = each(
+    "Question Two: Why? a) x b) y",
+    "Question Two:\nWhy?\na) x\nb) y",
+    "Question Two: Choose the correct answer:\nWhy?\na) x\nb) y",
+    "السؤال الثاني: ما رأيك؟",
+  )
+  expect attached(["Question One: Read the text:\nRain.", "1", next]) == ["Rain.", "-"]
+}
+
+test "an exam's passage is found after the last section's key" {
+  heading = each("Question Two: Read the text:", "السؤال الثاني: اقرأ النص:")
+  expect attached(["1", "Answers: 1-a", "{heading}\nRain.", "2"]) == ["-", "Rain."]
+}

@@ -1,6 +1,7 @@
 // Boundaries cut a worksheet into pieces. Everything else is worked out from those.
 import json { Json }
 import ../text/words { Word, join }
+import ./cues
 
 pub table Kind | title: Str {
   question     | "Question"
@@ -17,6 +18,10 @@ pub Kind is Json
 pub data Piece { kind: Kind, key start: Size, end: Size }
 
 pub fn Piece.text(self, words: [Word]) -> Text { join(words[@start..@end]) }
+
+pub fn Piece.has_exam_heading(self, words: [Word]) -> Bool {
+  cues.is_exam_heading(@text(words).cut('\n').0)
+}
 
 // `marks` has an entry for each word, which is the kind of piece that begins there, if one does.
 pub fn cut(marks: [Kind?]) -> List<Piece> {

@@ -1,5 +1,5 @@
 // The numbers and letters in front of questions and options, such as "Q3.", "٤-" and "(ب)".
-import ./script { cut_while, first_char, fold, is_digit, is_letter, read_number }
+import ./script { cut_while, cut_word, first_char, fold, is_digit, is_letter, read_number }
 
 // The ways to letter a list of options. Tutors use the abjad order, and Word the alphabet's.
 pub table Lettering | symbols: Str       | is_arabic: Bool {
@@ -45,6 +45,10 @@ const ordinals = [
   "الاول", "الثاني", "الثالث", "الرابع", "الخامس", "السادس", "السابع", "الثامن", "التاسع", "العاشر",
 ]
 
+const english_ordinals = [
+  "one", "two", "three", "four", "five", "six", "seven", "eight", "nine", "ten",
+]
+
 // A longer number is a year or a quantity.
 const max_digits = 3
 
@@ -55,7 +59,7 @@ pub fn without_label(text: Str) -> Text { read_label(text)?.rest else text }
 
 // A label such as "Question 3" or "س٣:" needs no punctuation after it.
 fn read_named_label(text: Str) -> Label? {
-  (word, after_word) = cut_while(text, is_letter)
+  (word, after_word) = cut_word(text)
   name = fold(word)
   if not question_words.has(name) { return none }
   (_, from_number) = cut_while(after_word, char => char is ' ' | '.' | '(')
@@ -96,7 +100,13 @@ fn cut_number(text: Str) -> (Text, Str)? {
 }
 
 fn cut_ordinal(text: Str) -> (Text, Str)? {
-  (word, rest) = cut_while(text, is_letter)
+  (word, rest) = cut_word(text)
+  if english_ordinals.find(fold(word)) is some(position) {
+    // A wrapped sentence may begin "question one might ask".
+    if first_char(rest.trim_prefix(" ")) is some('a'..='z' | '\'' | '’') { return none }
+    return ("{position + 1}", rest)
+  }
+
   if rest.starts_with(" عشر") { return none }
   (script.write_number((try ordinals.find(fold(word))) + 1, :rtl), rest)
 }

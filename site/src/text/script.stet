@@ -26,6 +26,9 @@ fn is_latin_letter(char: Char) -> Bool {
 
 pub fn is_letter(char: Char) -> Bool { is_arabic_letter(char) or is_latin_letter(char) }
 
+// A vowel mark, or the stroke that stretches a letter.
+fn is_ornament(char: Char) -> Bool { char is '\u{640}' | '\u{64b}'..='\u{65f}' | '\u{670}' }
+
 pub fn first_char(text: Str) -> Char? {
   var rest = text
   rest.next_char()
@@ -45,6 +48,10 @@ pub fn cut_while(text: Str, belongs: fn(Char) -> Bool) -> (Str, Str) {
   }
 
   (text[..size], text[size..])
+}
+
+pub fn cut_word(text: Str) -> (Str, Str) {
+  cut_while(text, char => is_letter(char) or is_ornament(char))
 }
 
 // Reads a number that's nothing but digits, in either script.
@@ -78,7 +85,7 @@ pub fn fold(text: Str) -> Text {
   var folded = ""
   for char in text.chars {
     match char {
-      '\u{640}' | '\u{64b}'..='\u{65f}' | '\u{670}' => {}
+      _ if is_ornament(char) => {}
       'أ' | 'إ' | 'آ' => folded.add("ا")
       'ى' => folded.add("ي")
       'ة' => folded.add("ه")
