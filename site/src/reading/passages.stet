@@ -71,6 +71,10 @@ fn find_named(numbers: [Int], drafts: [Draft], following: [Size], passage: Size)
   })
 }
 
+pub fn is_only_heading(passage: Str) -> Bool {
+  cues.after_exam_heading(passage) == "" or cut_heading(passage).1.is_empty()
+}
+
 const max_heading_terms = 20
 
 fn cut_heading(passage: Str) -> (Text, Text) {

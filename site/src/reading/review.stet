@@ -66,7 +66,7 @@ pub fn Review.new(sheet: Worksheet) -> Review {
 
   var findings = List<Finding>()
   for at, draft in all_drafts {
-    ruling = ruling_on(draft, sheet)
+    ruling = ruling_on(draft, sheet, layout)
     passage = attach(draft, ruling, all_passages)
     findings.push(Finding {
       start: draft.start,

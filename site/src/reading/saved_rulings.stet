@@ -1,19 +1,58 @@
 // A ruling is saved by its question's place and words, as some version of the page read them. It
 // has to outlast a better reading of the same text.
+import ./cues
 import ./drafts { Draft }
 import ./ticks { without_ticks }
-import ./worksheet { Choice, Ruling, Worksheet }
+import ./worksheet { Choice, Layout, Ruling, Worksheet }
 
-// The editor's ruling on a question, in the words that the question has now.
-pub fn ruling_on(draft: Draft, sheet: Worksheet) -> Ruling {
-  saved = sheet.rulings.get(draft.start) else return Ruling {}
-  Ruling { ..saved, choice: saved.choice.map(choice => reread(choice, draft)) }
+// The editor's ruling on a question, in the places and words that the worksheet has now.
+pub fn ruling_on(draft: Draft, sheet: Worksheet, layout: Layout) -> Ruling {
+  var ruling = sheet.rulings.get(draft.start)
+    else across_heading(draft, sheet, layout)
+    else Ruling {}
+  ruling.choice = ruling.choice.map(choice => reread(choice, draft))
+  if ruling.passage is :to(word) { ruling.passage = :to(passage_start(word, layout) else word) }
+  ruling
 }
 
-// A choice may have been saved with a tick still in its words.
-fn reread(choice: Choice, draft: Draft) -> Choice {
-  Choice {
-    stem: if without_ticks(choice.stem) == draft.stem { draft.stem } else { choice.stem },
-    answer: if draft.options.has(choice.answer) { choice.answer } else { without_ticks(choice.answer) },
+// A question may have been saved as beginning at its exam heading, or on a line under it.
+fn across_heading(draft: Draft, sheet: Worksheet, layout: Layout) -> Ruling? {
+  if sheet.rulings.is_empty() { return none }
+  at = try layout.piece_at(draft.start)
+  heading = try layout.pieces.get(if draft.label.is_empty() { Int(at) - 1 } else { at })
+  if not heading.has_exam_heading(layout.words) { return none }
+  if heading.kind == :question and heading.start != draft.start { return none }
+  for word in heading.start..heading.end {
+    if sheet.corrections.has(word) { continue }
+    var ruling = sheet.rulings.get(word) else continue
+    if edit ruling.choice is some(choice) and last_line(choice.stem) == last_line(draft.stem) {
+      choice.stem = draft.stem
+    }
+
+    return ruling
   }
+
+  none
+}
+
+fn last_line(text: Str) -> Str { text.cut_last('\n').1 else text }
+
+// A choice may have been saved with a tick or a heading still in its words.
+fn reread(choice: Choice, draft: Draft) -> Choice {
+  stem = without_ticks(choice.stem)
+  is_same = stem == draft.stem or cues.after_exam_heading(stem) == draft.stem
+  Choice {
+    stem: if is_same { draft.stem } else { choice.stem },
+    answer: if draft.options.has(choice.answer) {
+      choice.answer
+    } else {
+      without_ticks(choice.answer)
+    },
+  }
+}
+
+// A passage may have been saved as beginning under its exam heading.
+fn passage_start(word: Size, layout: Layout) -> Size? {
+  piece = layout.pieces[try layout.piece_at(word)]
+  if piece.kind == :passage and piece.has_exam_heading(layout.words) { piece.start } else { none }
 }

@@ -1,7 +1,9 @@
 // What's saved of a worksheet: the tutor's text, and the editor's corrections to how it's read.
 import json { Json }
 import ../text/words { Span, Word, split_words }
+import ./cues
 import ./find_boundaries { find_boundaries, find_parts }
+import ./passages
 import ./pieces { Kind, Piece }
 
 // An answer that the editor chose. It's kept by its words, since moving a boundary may put another
@@ -50,7 +52,25 @@ pub fn Worksheet.layout(self) -> Layout {
     marks[word] = if correction is :begins(kind) { kind } else { none }
   }
 
-  Layout { words: all, pieces: pieces.cut(marks) }
+  var cut = pieces.cut(marks)
+  for at in 1..cut.size {
+    if @corrections.has(cut[at].start) and not @corrections.has(cut[at - 1].start) {
+      cut[at - 1].kind = reconsider(cut[at - 1], cut[at].kind, all)
+    }
+  }
+
+  Layout { words: all, pieces: cut }
+}
+
+// What an exam's heading is depends on what follows it, so the editor's boundary there decides.
+fn reconsider(piece: Piece, next: Kind, all: [Word]) -> Kind {
+  if not piece.has_exam_heading(all) { return piece.kind }
+  match (piece.kind, next) {
+    (:note, :option) => :question
+    (:question, :question) if not cues.has_question_mark(piece.text(all)) => :note
+    (:passage, :passage) if passages.is_only_heading(piece.text(all)) => :note
+    else => piece.kind
+  }
 }
 
 // The position in `pieces` of the one that has this word.

@@ -10,7 +10,11 @@ import ./library
 import ./writing { Lettered, Prose, Written }
 
 fn rule(id: Str, finding: Finding, change: fn(edit Ruling)) {
-  library.change(id, sheet => sheet.rule(finding.start, ruling => change(edit ruling)))
+  library.change(id, sheet => {
+    // What she has decided so far may have been saved at another word.
+    _ = sheet.rulings.get_or_insert(finding.start, finding.ruling)
+    sheet.rule(finding.start, ruling => change(edit ruling))
+  })
 }
 
 pub view OrderRuling(id: Str, finding: Finding) {

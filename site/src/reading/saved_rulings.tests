@@ -1,0 +1,62 @@
+// The places and words here are those that the page saved before it knew an exam's headings.
+import ./review { Review }
+
+const exam = """
+  Question One: Read the passage for question 1:
+  Mona is twelve.
+  1. Why? a) x ✓ b) y
+  Question Two:
+  2. How? a) x ✓ b) y
+  """
+
+const mona = 8
+const second_question = 20
+
+test "a passage that the editor marked under its heading is still the only one" {
+  var sheet = Worksheet(exam)
+  sheet.corrections[each(0, 2, mona)] = :begins(:passage)
+  review = Review(sheet)
+  expect review.passages.size == 1
+  expect review.ready().map(question => copy question.passage) == ["Mona is twelve.", none]
+}
+
+test "a question stays attached to a passage that has gained its heading" {
+  var sheet = Worksheet(exam)
+  sheet.rule(second_question, ruling => ruling.passage = :to(mona))
+  expect Review(sheet).ready()[1].passage == "Mona is twelve."
+}
+
+test "options that the editor marked keep their question" {
+  var sheet = Worksheet("1. Why? a) x* b) y\nالسؤال الثاني: عاصمة ليبيا\nطرابلس* تونس")
+  for word in [10, 11] { sheet.corrections[word] = :begins(:option) }
+  expect Review(sheet).ready().map(it => it.options.join("|")) == ["x|y", "طرابلس|تونس"]
+}
+
+test "a question that the editor marked under a heading is still the only one" {
+  var sheet = Worksheet("Question One:\nPick a) x* b) y")
+  sheet.corrections[2] = :begins(:question)
+  expect Review(sheet).findings.map(found => copy found.draft.stem) == ["Pick"]
+}
+
+test "a choice and a lock stand wherever their question now begins" {
+  (heading, word, stem) = each(
+    ("Question One: ", 0, "Question One: Why?"),
+    ("Question One:\n", 2, "Why?"),
+    ("Question One: Complete:\n", 3, "Why?"),
+    ("السؤال الأول: اختر الإجابة الصحيحة:\n", 0, "اختر الإجابة الصحيحة:\nWhy?"),
+    ("السؤال الأول: اقرأ النص:\nRain.\n", 0, "اقرأ النص:\nRain.\nWhy?"),
+  )
+  var sheet = Worksheet("{heading}Why?\na) x ✓ b) y")
+  sheet.rulings[word] = Ruling { choice: Choice { stem, answer: "y" }, is_pinned: true }
+  expect Review(sheet).ready().map(it => (it.answer, it.keeps_order)) == [(1, true)]
+
+  sheet.rewrite(sheet.text.replace("Why", "How"))
+  expect Review(sheet).findings.map(found => found.hold()) == [:stale_choice]
+}
+
+test "a ruling on a question that's left out isn't handed to the next" {
+  var sheet = Worksheet("Question One: Why? a) x b) y\nHow?\na) x ✓ b) y")
+  sheet.rule(0, ruling => ruling.is_pinned = true)
+  sheet.begin(0, :note)
+  expect Review(sheet).ready().map(it => it.keeps_order) == [false]
+}
