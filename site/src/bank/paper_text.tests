@@ -34,3 +34,21 @@ test "a paper and its key, in full" {
 test "another shuffle has another code" {
   expect code(make_papers(small_bank(), 4, 1, 0)[0]) != code(make_papers(small_bank(), 4, 1, 1)[0])
 }
+
+test "everyday spellings of “all of the above” keep their place on every paper" {
+  text = """
+    ١- من فروع النيل:
+    أ) رشيد ب) دمياط ج) جميع ماذكر
+    ٢- من الكواكب:
+    أ) الشمس ب) القمر ج) لاشيء مماسبق
+    3. Which is a metal?
+    a) iron b) copper c) All of the mentioned
+    Answers: 1-c 2-c 3-c
+    """
+  bank = Review(Worksheet(text)).ready()
+  expect bank.map(question => question.keeps_order) == [true, true, true]
+  for made in make_papers(bank, bank.size, 26, 7) {
+    expect made.items().map(item => item.options.join("|")).sorted()
+      == ["iron|copper|All of the mentioned", "الشمس|القمر|لاشيء مماسبق", "رشيد|دمياط|جميع ماذكر"]
+  }
+}

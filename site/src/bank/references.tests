@@ -59,3 +59,10 @@ test "ordinary options don't" {
 test "numbers refer to options where the options are numbered" {
   expect refers_to_others("1 and 2", :digits) and refers_to_others("١ و ٣", :arabic_digits)
 }
+
+test "other everyday wording that refers to others" {
+  expect refers_to_others(
+    each("كل المذكور", "خلاف ذلك", "All of the mentioned", "None of the mentioned", "Otherwise"),
+    each(Lettering.lower, Lettering.abjad),
+  )
+}
