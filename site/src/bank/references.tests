@@ -66,3 +66,15 @@ test "other everyday wording that refers to others" {
     each(Lettering.lower, Lettering.abjad),
   )
 }
+
+test "a phrase with ما or مما counts whether or not a space follows that word" {
+  opening = each("ما", "مما", "جميع ما", "لاشيء مما", "كلُّ مَا", "ليس ممّا", "وما", "كلما")
+  ending = each("", ".", " صحيح")
+
+  // Every word of the lists is tried, so that a phrase that's added later is covered too.
+  for word in pointers + phrases.flat_map(phrase => terms(phrase)) {
+    if refers_to_others("{opening} {word}{ending}", :abjad) {
+      expect (word, refers_to_others("{opening}{word}{ending}", :abjad)) == (word, true)
+    }
+  }
+}
