@@ -44,6 +44,10 @@ Any of ✓ ✔ ✅ √ in round or square brackets, with or without spaces insid
 - Once such a heading has begun a section, the next one ends that section even if it's a question.
 - A line such as `ثانيًا: الصناعة` directly under a passage's text is read as part of the passage. An exam's heading never is.
 
+### Options that refer to others
+
+Options such as "All of the above", "None of the mentioned", "Otherwise", "أ و ب", "كل المذكور" and "خلاف ذلك" keep their question's order. A recognized phrase with ما or مما counts whether or not a space follows that word. No list can be complete, so **other wording needs the editor's lock,** which is "Keep this order" at the Options step.
+
 ## The rules, and how they're checked
 
 | Rule | Proved | Only tested |

@@ -1,12 +1,12 @@
 // Finds the options that only make sense where they are, such as "all of the above" and "أ و ب".
 // It leans toward yes, since a needless yes only leaves one question's options unshuffled.
 import ../text/labels { Lettering }
-import ../text/script { read_number, terms }
+import ../text/script { fold, read_number, terms }
 
 // These point at other options wherever they appear.
 const pointers = terms("""
   above aforementioned preceding previous former latter option options choice choices answer
-  answers سبق ماسبق السابق السابقة السابقتان السابقتين السابقان السابقين أعلاه أدناه الإجابة
+  answers سبق السابق السابقة السابقتان السابقتين السابقان السابقين أعلاه أدناه الإجابة
   الإجابات الإجابتان الإجابتين إجابة الخيار الخيارات الخياران الخيارين الاختيار الاختيارات
   البدائل كلاهما كليهما كلتاهما كلتيهما معا جميعها كلها جميعهم كلهم منها منهما
   """)
@@ -15,13 +15,14 @@ const pointers = terms("""
 const phrases = [
   "of these", "of them", "of those", "the others", "the below", "the following", "all are",
   "both are", "none is", "none are", "neither is", "all correct", "all true", "ما ذكر", "مما ذكر",
-  "ما تقدم", "مما تقدم", "ما يلي", "مما يلي", "غير ذلك", "كل ذلك",
+  "ما تقدم", "مما تقدم", "ما يلي", "مما يلي", "غير ذلك", "كل ذلك", "خلاف ذلك", "كل المذكور",
+  "of the mentioned",
 ]
 
 // An option that has nothing but these, letters and joiners is about the other options.
 const stand_ins = terms("""
-  all both neither either none first second third fourth last الكل الجميع الاثنان الاثنين الأول
-  الأولى الثاني الثانية الثالث الثالثة الرابع الرابعة الأخير الأخيرة
+  all both neither either none otherwise first second third fourth last الكل الجميع الاثنان الاثنين
+  الأول الأولى الثاني الثانية الثالث الثالثة الرابع الرابعة الأخير الأخيرة
   """)
 
 const joiners = terms("""
@@ -31,9 +32,13 @@ const joiners = terms("""
 
 pub fn refers_to_others(option: Str, lettering: Lettering) -> Bool {
   words = terms(option).flat_map(term => split_at_and(term))
-  spaced = " {words.join(" ")} "
-  if words.any(word => pointers.has(word)) { return true }
-  if phrases.any(phrase => spaced.contains(" {phrase} ")) { return true }
+  if has_pointer(words) { return true }
+
+  // "ما" and "مما" are often typed with no space after them, as in "جميع ماذكر".
+  if words.any(word => word.contains("ما")) {
+    if has_pointer(terms(fold(option).replace("ما", "ما "))) { return true }
+  }
+
   if has_bracketed_symbol(option, lettering) { return true }
 
   // A letter by itself is an answer in its own right, such as a blood group.
@@ -44,6 +49,11 @@ pub fn refers_to_others(option: Str, lettering: Lettering) -> Bool {
   names_one = words.size > 1 and words.any(word => is_symbol(word, lettering))
   (is_list and (names_one or words.any(word => stand_ins.has(word))))
     or joins_symbols(words, lettering)
+}
+
+fn has_pointer(words: [Text]) -> Bool {
+  spaced = " {words.join(" ")} "
+  words.any(word => pointers.has(word)) or phrases.any(phrase => spaced.contains(" {phrase} "))
 }
 
 // Arabic writes "and" with no space after it, as in "أ وب" or even "أوب".

@@ -50,6 +50,9 @@ test "ordinary options don't" {
     "القاهرة",
     "الماء والهواء",
     "وردة",
+    "ماليزيا",
+    "المماليك",
+    "Hurry, otherwise we'll be late",
     "د. أحمد زويل",
     "",
   )
