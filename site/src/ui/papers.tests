@@ -124,3 +124,32 @@ test "an order that the editor pinned is kept on every paper" {
     expect tab.texts(css(".item li .written")) == ["few", "some", "many", "lots"]
   }
 }
+
+test "a school exam reaches the bank and the papers with its passage, its order and no ticks" {
+  tab = open_pasted("""
+    Question One: Read the passage, then answer:
+    Mona lives in Aswan.
+    1. Where is Mona? a) Cairo b) Aswan (✓) c) Suez
+    السؤال الثاني: اختر الإجابة الصحيحة:
+    ٢- من فروع النيل:
+    أ) رشيد ب) دمياط ج) جميع ماذكر √
+    س٣: ناتج ١+٢؟
+    (١) ٣ (٢) ١ (٣) ٢
+    Answers: 1-b 2-c 3-3
+    """)
+  tab.click("Bank")
+  expect tab.texts(css("td:nth-child(2) .written")) == ["Aswan", "جميع ماذكر"]
+  expect tab.texts(css("td .badge")) == ["Passage", "Fixed order"]
+  tab.click("1 question is held back")
+  expect tab.texts(css(".held-back a")) == ["Conflicting answers"]
+  tab.click("Papers")
+  for name in ["Paper A", "Paper B", "Paper C"] {
+    tab.click(step(name))
+    options = tab.texts(css(".item li .written"))
+    expect options.sorted() == ["Aswan", "Cairo", "Suez", "جميع ماذكر", "دمياط", "رشيد"]
+    expect options.join("|").contains("رشيد|دمياط|جميع ماذكر")
+    expect keyed_answers(tab).sorted() == ["Aswan", "جميع ماذكر"]
+    [section] = tab.texts(css(".section", showing: "Mona lives")) else panic("it's printed once")
+    expect section.contains("Where is Mona?") and not section.contains("النيل")
+  }
+}
