@@ -7,13 +7,9 @@ A web page that turns tutors' mixed Arabic and English worksheets into multiple-
     stet prove          # proves the claims
     stet release        # writes the site to site/dist
 
-## Open questions
+## Open question
 
-The brief is silent on these, so this is what the page does for now.
-
-- **May the editor overrule the tutor's key?** Yes. Her choice is shown beside what the tutor said. If the question or the chosen option is reworded later, it's held back until she chooses again.
-- **May she unlock options that seem to refer to others?** No, though she can lock any. So a false alarm, such as the preposition "above", leaves one question's options unshuffled.
-- **Should papers in one set differ in their questions?** They don't, so that none is harder than another.
+**Should a subheading part a passage from all its questions?** A passage stops at any section's heading, so one that's followed by a blank line and then `Part A` or `أولًا:` gets no questions unless its own heading names them. The Passages step says that it has none, but the questions are ready without it unless they mention "the passage".
 
 ## Using it
 
@@ -54,11 +50,17 @@ Options such as "All of the above", "None of the mentioned", "Otherwise", "أ و
 |-|-|-|
 | Shuffling never changes which answer is correct | A shuffled question has the same options, and its answer has the same words, which no other option has | Turning that answer into a letter on the key |
 | Options that refer to others keep their order | A question keeps its order if such an option was recognized in it | Recognizing them, from lists of words and patterns |
-| A missing or conflicting answer is held back | A question enters the bank only if at least one answer was found for it, and all of those name the same option. The editor's choice takes the place of the tutor's answers | Reading the key, and matching its entries to questions and options |
+| A missing or conflicting answer is held back | A question enters the bank only if at least one answer was found for it, and all of those name the same option. The editor's choice takes the place of the tutor's answers | Finding ticks, reading the key, and matching its entries to questions and options |
 | Passages travel with their questions | A question keeps the passage that it was given. On a paper it's under that passage, which appears once | Finding passages and their questions, and writing them in the bank's files |
 | Nothing gets lost | A shuffle neither drops nor repeats a question, and all the papers of a set have the same ones. Wherever the boundaries are, each word is in exactly one piece | Picking the questions for a shorter paper |
 
-Whatever the page draws, prints or downloads is only tested. Reading a worksheet is guesswork, which is why the editor steps through it. The tests import generated worksheets whose answers are known, and import the page's own papers again with their keys.
+Whatever the page draws, prints or downloads is only tested. Reading a worksheet is guesswork, which is why the editor steps through it. The tests import generated worksheets and exams whose answers and passages are known, try each tick in each layout of options, retype keys in each script's digits, and import the page's own papers again with their keys.
+
+These hold too:
+
+- **The editor may overrule the tutor's key.** Her choice is shown beside what the tutor said. If the question or the chosen option is reworded later, it's held back until she chooses again.
+- **She can lock any question's options, but can't unlock those that seem to refer to others.** So a false alarm, such as the preposition "above", leaves one question's options unshuffled.
+- **The papers of a set have the same questions,** so that none is harder than another.
 
 A question is also held back if:
 
@@ -71,7 +73,7 @@ A passage has the questions that its heading names, or else those up to the next
 
 ## The code
 
-In site/src, text/ knows the two scripts, reading/ turns a worksheet into verdicts, bank/ has the questions, papers and exports, and ui/ has the state and the views. What's saved of a worksheet is its text and the editor's corrections, and the rest is worked out from those.
+In site/src, text/ knows the two scripts, reading/ turns a worksheet into verdicts, bank/ has the questions, papers and exports, and ui/ has the state and the views. What's saved of a worksheet is its text and the editor's corrections, and the rest is worked out from those. So a change to the reading has to keep old corrections in force, as reading/saved_rulings.stet does.
 
 It uses Stet's look, icons, tabs, menus, toasts, tooltips, shortcuts, uploads, data table, panes and undo, and the dragging helper of extra/sortable. These might have fitted, and were left out:
 
