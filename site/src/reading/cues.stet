@@ -195,6 +195,15 @@ pub fn is_instruction(line: Str) -> Bool {
   instructions.any(instruction => said.starts_with(instruction))
 }
 
+// "Read and choose the correct answer:" may mean only the questions under it.
+pub fn is_read_and_choose(heading: Str) -> Bool {
+  (said, after) = heading.cut(':')
+  all = terms(said)
+  is_trailer(after else "")
+    and all.any(term => term is "choose" | "اختر" | "تخير")
+    and not all.any(term => passage_words.has(term))
+}
+
 // Whether a heading ends as "Choose from (a), (b) or (c):" does, with letters that aren't options.
 pub fn ends_by_naming_letters(heading: Str) -> Bool {
   (said, after) = heading.cut(':')

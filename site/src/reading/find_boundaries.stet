@@ -177,6 +177,11 @@ fn Outline.begins_numbered(self, at: Size, block: Block) -> Kind? {
 fn Outline.begins_exam_heading(self, at: Size, asked: Str) -> Kind {
   line = @lines[at]
   block = @words_from(at)
+  is_above_question = @lines.get(at + 1)?.look == :numbered and @has_options(at + 1)
+  if is_above_question and cues.is_read_and_choose(asked) and not @has_own_options(at) {
+    return :note
+  }
+
   is_passage = cues.is_passage_heading(line.text)
   if cues.ends_by_naming_letters(asked) {
     if is_passage { return :passage }

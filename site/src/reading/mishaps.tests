@@ -181,6 +181,14 @@ test "letters that an exam's heading only names aren't its options" {
   expect imported(text) == ["<Rain.> Why? x|y = x", "How? x|y = y"]
 }
 
+test "a section that says to read and choose needs no passage, unless it names one" {
+  question = "1. Why? a) x ✓ b) y"
+  heading = "Question Two: Read and choose the correct answer:"
+  expect imported("{heading}\n{question}") == ["Why? x|y = x"]
+  expect imported("{heading}\nRain.\n{question}") == ["<Rain.> Why? x|y = x"]
+  expect holds("Question Two: Read the text and choose:\n{question}") == [:missing_passage]
+}
+
 test "a key may repeat an exam's headings" {
   (one, two) = each(("Question One:", "Question Two:"), ("السؤال الأول:", "السؤال الثاني:"))
   exam =
