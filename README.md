@@ -37,7 +37,7 @@ Any of ✓ ✔ ✅ √ in round or square brackets, with or without spaces insid
 
 - One that's followed directly by its own options is a question with that number. So is one that's only the first line of a single question, unless it's an instruction such as "Choose the correct answer".
 - One that has a question mark, and neither options nor numbered questions under it, is a question that's held back.
-- Once such a heading has begun a section, the next one ends that section even if it's a question.
+- Once such a heading has begun a section, the next one ends that section even if it's a question. One that stands over a single question also ends a passage whose questions are numbered another way.
 - A line such as `ثانيًا: الصناعة` directly under a passage's text is read as part of the passage. An exam's heading never is.
 
 ### Options that refer to others

@@ -42,25 +42,27 @@ pub fn passage_for(passages: [Passage], question: Size) -> Size? {
 
 // The questions up to the next passage or key, in their sections. The first is the passage's own.
 fn questions_after(words: [Word], later: [Piece], is_in_exam: Bool) -> List<List<Size>> {
-  var sections: List<List<Size>> = [[]]
+  var sections: List<List<Size>> = [[]], has_other_questions = false
   for at, piece in later {
-    if piece.kind is :passage | :key { break }
-    if begins_section(words, later[at..], is_in_exam) { sections.push([]) }
+    match piece.kind {
+      :passage | :key => break
+      :note if begins_section(piece.text(words)) => sections.push([])
+      :question if piece.has_exam_heading(words) => {
+        // Once "Question One" has headed a section, "Question Two" is outside it, options or not.
+        is_heading = has_other_questions and piece.text(words).has('\n')
+        if is_in_exam or is_heading or later.get(at + 1)?.kind != :option { sections.push([]) }
+      }
+      :question => has_other_questions = true
+      else => {}
+    }
+
     if piece.kind == :question { sections[sections.size - 1].push(piece.start) }
   }
 
   sections
 }
 
-// Once "Question One" has headed a section, "Question Two" is outside it even if it has options.
-fn begins_section(words: [Word], pieces: [Piece], is_in_exam: Bool) -> Bool {
-  piece = pieces[0]
-  match piece.kind {
-    :note => piece.text(words).lines().any(line => cues.is_section_heading(line))
-    :question => (is_in_exam or pieces.get(1)?.kind != :option) and piece.has_exam_heading(words)
-    else => false
-  }
-}
+fn begins_section(note: Str) -> Bool { note.lines().any(line => cues.is_section_heading(line)) }
 
 // Where numbers start again in each section, a number means the question under the passage, or
 // else the nearest.

@@ -89,6 +89,11 @@ test "an exam's next section has no passage, however its question is written" {
   expect attached(["Question One: Read the text:\nRain.", "1", next]) == ["Rain.", "-"]
 }
 
+test "a heading over a single question ends a passage that has no exam heading" {
+  next = each("Question Two:", "Question Two: Grammar", "السؤال الثاني: أكمل:")
+  expect attached(["Read the text:\nRain.", "1", "{next}\nWhy?\na) x b) y"]) == ["Rain.", "-"]
+}
+
 test "an exam's passage is found after the last section's key" {
   heading = each("Question Two: Read the text:", "السؤال الثاني: اقرأ النص:")
   expect attached(["1", "Answers: 1-a", "{heading}\nRain.", "2"]) == ["-", "Rain."]
