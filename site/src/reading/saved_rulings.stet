@@ -25,7 +25,7 @@ fn across_heading(draft: Draft, sheet: Worksheet, layout: Layout) -> Ruling? {
   for word in heading.start..heading.end {
     if sheet.corrections.has(word) { continue }
     var ruling = sheet.rulings.get(word) else continue
-    if edit ruling.choice is some(choice) and last_line(choice.stem) == last_line(draft.stem) {
+    if edit ruling.choice is some(choice) and differ_only_above(choice.stem, draft.stem) {
       choice.stem = draft.stem
     }
 
@@ -35,7 +35,11 @@ fn across_heading(draft: Draft, sheet: Worksheet, layout: Layout) -> Ruling? {
   none
 }
 
-fn last_line(text: Str) -> Str { text.cut_last('\n').1 else text }
+// Whether one stem is the other with more lines above it.
+fn differ_only_above(saved: Str, stem: Str) -> Bool {
+  before = without_ticks(saved)
+  before.ends_with("\n{stem}") or stem.ends_with("\n{before}")
+}
 
 // A choice may have been saved with a tick or a heading still in its words.
 fn reread(choice: Choice, draft: Draft) -> Choice {

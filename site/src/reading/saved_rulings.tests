@@ -54,6 +54,14 @@ test "a choice and a lock stand wherever their question now begins" {
   expect Review(sheet).findings.map(found => found.hold()) == [:stale_choice]
 }
 
+test "a choice under a heading lapses if any line of its question is reworded" {
+  var sheet = Worksheet("Question One:\nHe ran.\nWhy?\na) x b) y")
+  sheet.rulings[2] = Ruling { choice: Choice { stem: "He ran.\nWhy?", answer: "y" } }
+  expect Review(sheet).ready().size == 1
+  sheet.rewrite(sheet.text.replace("ran", "sat"))
+  expect Review(sheet).findings.map(found => found.hold()) == [:stale_choice]
+}
+
 test "a ruling on a question that's left out isn't handed to the next" {
   var sheet = Worksheet("Question One: Why? a) x b) y\nHow?\na) x ✓ b) y")
   sheet.rule(0, ruling => ruling.is_pinned = true)
