@@ -7,10 +7,6 @@ A web page that turns tutors' mixed Arabic and English worksheets into multiple-
     stet prove          # proves the claims
     stet release        # writes the site to site/dist
 
-## Open question
-
-**Should a subheading part a passage from all its questions?** A passage stops at any section's heading, so one that's followed by a blank line and then `Part A` or `أولًا:` gets no questions unless its own heading names them. The Passages step says that it has none, but the questions are ready without it unless they mention "the passage".
-
 ## Using it
 
 1. Paste a worksheet, open some .txt files, or try a sample.
@@ -39,6 +35,17 @@ Any of ✓ ✔ ✅ √ in round or square brackets, with or without spaces insid
 - One that has a question mark, and neither options nor numbered questions under it, is a question that's held back.
 - Once such a heading has begun a section, the next one ends that section even if it's a question. One that stands over a single question also ends a passage whose questions are numbered another way.
 - A line such as `ثانيًا: الصناعة` directly under a passage's text is read as part of the passage. An exam's heading never is.
+
+### How far a passage reaches
+
+An exam heading is one such as `Question Two:`, and a subheading is any other section's heading. A passage has the questions that follow it, and never reaches past the next passage or key.
+
+- A heading between a passage and its first question doesn't end the passage, except that one that's under an exam heading ends at the next exam heading.
+- If a passage is under an exam heading, and a subheading comes between it and its first question, later subheadings don't end it either.
+- Otherwise the first heading after its questions ends it.
+- A heading such as `Part A: Read the passage and choose:`, with no text under it, means the passage above if that has no questions yet. Otherwise its questions are held back for a missing passage.
+
+A passage's heading that names its questions outranks these rules, and so do the editor's attachments. That's the limit, and **other layouts need the editor,** at the Passages step.
 
 ### Options that refer to others
 
@@ -69,7 +76,7 @@ A question is also held back if:
 - it shares its number with another, and the key's sections don't line up with the worksheet's
 - it mentions "the passage" or the like, and has none.
 
-A passage has the questions that its heading names, or else those up to the next passage, section or key. So it reaches past a section's heading only where its own heading names those questions, or the editor attaches it, even if that leaves it with none. Papers replace that heading with one that has their own numbers. They move a passage and its questions as one, in the tutor's order. Elsewhere, a question that refers to another *question* isn't recognized, and is shuffled like any other.
+Papers replace a passage's heading with one that has their own numbers. They move a passage and its questions as one, in the tutor's order. Elsewhere, a question that refers to another *question* isn't recognized, and is shuffled like any other.
 
 ## The code
 

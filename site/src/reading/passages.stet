@@ -23,11 +23,18 @@ pub fn gather(words: [Word], pieces: [Piece], drafts: [Draft]) -> List<Passage> 
     if piece.kind != :passage { continue }
     (heading, text) = cut_heading(piece.text(words))
     is_in_exam = first_exam_section is some(first) and first <= at
-    sections = questions_after(words, pieces[at + 1..], is_in_exam)
+    sections = questions_after(words, pieces[at + 1..], is_in_exam, has_text: not text.is_empty())
     nearest = sections.first_where(section => not section.is_empty()) else sections[0]
     named = find_named(named_numbers(heading), drafts, nearest, piece.start)
     is_named = not named.is_empty()
     questions = if is_named { named } else { sections[0] }
+
+    // "Part A: Read the passage again" has no text of its own, and means the passage above it.
+    above = passages.last()?.questions else []
+    if text.is_empty() and not questions.is_empty() and questions.all(it => above.has(it)) {
+      continue
+    }
+
     passages.push(Passage { start: piece.start, text, questions, is_named })
   }
 
@@ -40,29 +47,66 @@ pub fn passage_for(passages: [Passage], question: Size) -> Size? {
   claiming.max_by(passage => (passage.is_named, passage.start < question, passage.start))?.start
 }
 
-// The questions up to the next passage or key, in their sections. The first is the passage's own.
-fn questions_after(words: [Word], later: [Piece], is_in_exam: Bool) -> List<List<Size>> {
-  var sections: List<List<Size>> = [[]], has_other_questions = false
+// The questions up to the next passage or key, cut at each heading that would end this passage. So
+// the first list is the passage's own.
+fn questions_after(
+  words: [Word],
+  later: [Piece],
+  is_in_exam: Bool,
+  has_text: Bool,
+) -> List<List<Size>> {
+  var sections: List<List<Size>> = [[]], has_other_questions = false, spans_subheadings = false
   for at, piece in later {
-    match piece.kind {
-      :passage | :key => break
-      :note if begins_section(piece.text(words)) => sections.push([])
-      :question if piece.has_exam_heading(words) => {
-        // Once "Question One" has headed a section, "Question Two" is outside it, options or not.
-        is_heading = has_other_questions and piece.text(words).has('\n')
-        if is_in_exam or is_heading or later.get(at + 1)?.kind != :option { sections.push([]) }
+    awaits_question = has_text and sections.size == 1 and sections[0].is_empty()
+    heading = heading_at(words, later[at..], is_in_exam, has_other_questions)
+    if piece.kind == :key { break }
+    if piece.kind == :passage {
+      if not awaits_question or heading is none or not is_only_heading(piece.text(words)) { break }
+    }
+
+    match heading {
+      some(:exam_heading) => if is_in_exam or not awaits_question {
+        sections.push([])
+        spans_subheadings = false
       }
-      :question => has_other_questions = true
+      some(:subheading) if awaits_question => spans_subheadings = is_in_exam
+      some(:subheading) if not spans_subheadings => sections.push([])
       else => {}
     }
 
-    if piece.kind == :question { sections[sections.size - 1].push(piece.start) }
+    if piece.kind == :question {
+      sections[sections.size - 1].push(piece.start)
+      has_other_questions = has_other_questions or not piece.has_exam_heading(words)
+    }
   }
 
   sections
 }
 
-fn begins_section(note: Str) -> Bool { note.lines().any(line => cues.is_section_heading(line)) }
+type Heading = exam_heading | subheading
+
+// The heading with which the first of these pieces begins a section, if it does.
+fn heading_at(
+  words: [Word],
+  pieces: [Piece],
+  is_in_exam: Bool,
+  has_other_questions: Bool,
+) -> Heading? {
+  piece = pieces[0]
+  match piece.kind {
+    :note | :passage => {
+      text = piece.text(words)
+      if text.lines().any(line => cues.is_exam_heading(line)) { return :exam_heading }
+      if text.lines().any(line => cues.is_section_heading(line)) { :subheading } else { none }
+    }
+    :question if piece.has_exam_heading(words) => {
+      // Once "Question One" has headed a section, "Question Two" is outside it, options or not.
+      is_heading = has_other_questions and piece.text(words).has('\n')
+      if is_in_exam or is_heading or pieces.get(1)?.kind != :option { :exam_heading } else { none }
+    }
+    else => none
+  }
+}
 
 // Where numbers start again in each section, a number means the question under the passage, or
 // else the nearest.

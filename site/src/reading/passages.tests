@@ -56,9 +56,53 @@ test "a first sentence that mentions reading isn't cut off as a heading" {
   expect cut_heading("Children read the story every night. They love it.").0 == ""
 }
 
-test "a passage stops at a section's heading even if it has no questions yet" {
+test "a heading ends a passage only after its first question" {
   heading = each("Section B", "ثانيًا: النحو", "Question Two:", "السؤال الثاني: اختر الإجابة")
-  expect attached(["Read the text:\nRain.", heading, "1"]) == ["-"]
+  expect attached(["Read the text:\nRain.", heading, "1", "2", heading, "3"])
+    == ["Rain.", "Rain.", "-"]
+}
+
+test "a passage under an exam's heading stops at the next even if it has no questions yet" {
+  above = each("Question One: ", "Question One:\n", "السؤال الأول:\nأولًا: ")
+  between = each("", "Part A")
+  expect attached(["{above}Read the text:\nRain.", between, "Question Two:", "Part A", "1"])
+    == ["-"]
+}
+
+test "a passage that lasts through subheadings stops at an exam's heading, a passage or a key" {
+  (end, next) =
+    each(("Question Two:", "-"), ("Passage: Sun.\nWind.", "Sun.\nWind."), ("Answers: 1-a 2-b", "-"))
+  expect attached(["Question One: Read the text:\nRain.", "Part A", "1", "Part B", "2", end, "3"])
+    == ["Rain.", "Rain.", next]
+}
+
+test "a heading that names its questions outranks the subheadings" {
+  heading = "{each("", "Question One: ")}Read the text for questions 2-3:"
+  expect attached(["{heading}\nRain.", "Part A", "1", "2", "Part B", "3", "4"])
+    == ["-", "Rain.", "Rain.", "-"]
+}
+
+test "a heading between a passage and its first question may ask for it to be read" {
+  heading = each(
+    "Part A: Read the text and choose:",
+    "أولًا: اقرأ ثم أجب:",
+    "Question One: Read the text above:",
+  )
+  expect attached(["Read the text:\nRain.", heading, "1"]) == ["Rain."]
+}
+
+test "a later subheading that asks for a passage to be read isn't given the one above" {
+  expect attached([
+    "Question One: Read the text:\nRain.",
+    "Part A",
+    "1",
+    "Part B: Read the poem:",
+    "2",
+  ]) == ["Rain.", ""]
+}
+
+test "a request to read that has no text stops at any heading" {
+  expect attached(["Read the following carefully:", "Question One:", "1"]) == ["-"]
 }
 
 test "a passage reaches past a section's heading to the questions that it names" {
