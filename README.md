@@ -35,6 +35,7 @@ Any of ✓ ✔ ✅ √ in round or square brackets, with or without spaces insid
 - One that has a question mark, and neither options nor numbered questions under it, is a question that's held back.
 - Once such a heading has begun a section, the next one ends that section even if it's a question. One that stands over a single question also ends a passage whose questions are numbered another way.
 - A line such as `ثانيًا: الصناعة` directly under a passage's text is read as part of the passage. An exam's heading never is.
+- Nor is a subheading that goes on to give an instruction, such as `Part A: Choose the correct answer`, or a bare `Part A` with the instruction on the next line. An instruction is known by a verb such as "complete" or "اختر" together with a word such as "sentences" or "التكملة", so other wording needs the editor to mark the boundary.
 
 ### How far a passage reaches
 

@@ -1,5 +1,5 @@
 // The wording by which tutors signal a key, a passage or a new section.
-import ../text/labels { cut_letter, is_closer, read_label, without_label }
+import ../text/labels { cut_letter, is_closer, is_ordinal, read_label, without_label }
 import ../text/script {
   cut_while, cut_word, first_char, fold, is_digit, is_letter, read_number, terms,
 }
@@ -193,6 +193,67 @@ const instructions = [
 pub fn is_instruction(line: Str) -> Bool {
   said = terms(without_label(line)).join(" ")
   instructions.any(instruction => said.starts_with(instruction))
+}
+
+const task_verbs = terms("""
+  choose select pick circle underline tick mark answer complete fill put match write find correct
+  decide read اختر اختاري تخير تخيري أجب أجيبي أكمل أكملي ضع ضعي ظلل حدد صل استخرج هات اقرأ اقرئي
+  """)
+
+const task_fillers = terms("""
+  the and from each these your only one most best right correct suitable appropriate whether
+  مما عما بين الصحيح الصواب المناسب
+  """)
+
+const task_words = terms("""
+  answer answers question questions option options choice choices alternative letter word words
+  sentence sentences statements blanks gaps spaces brackets verb verbs meaning title idea mistakes
+  true odd following below الإجابة الإجابات إجابة الجواب السؤال الأسئلة التكملة البديل البدائل
+  الاختيار الخيار الكلمة كلمة الجمل الجملة العبارة العبارات الفراغ الفراغات القوسين الأقواس علامة
+  دائرة معنى المعنى مرادف المرادف مضاد المضاد المطلوب يلي يأتي الآتي الآتية التالي التالية
+  """)
+
+// "Complete the sentences". The verb isn't enough, since a passage may say "Choose your friends".
+pub fn sets_task(text: Str) -> Bool {
+  all = terms(text).filter(term => term is not "now" | "please" | "then" | "ثم")
+  if not task_verbs.has(all.first() else return false) { return false }
+  object = all.filter(
+    term => term.char_count() > 2 and not task_verbs.has(term) and not task_fillers.has(term)
+  )
+  object.all(term => mark_words.has(term))
+    or object.first_items(2).any(term => task_words.has(term) or passage_words.has(term))
+}
+
+// "Each question has four options", which may be as long as a passage.
+pub fn is_about_task(line: Str) -> Bool { terms(line).count(term => task_words.has(term)) >= 2 }
+
+// The instruction that a subheading goes on to give, as in "Part A: Choose the correct answer".
+pub fn subheading_task(line: Str) -> Text? {
+  said = without_label(line)
+  var rest = cut_while(said, char => not is_letter(char)).1
+  if not section_words.has(fold(cut_word(rest).0)) { return none }
+  for count in 1..=max_heading_terms {
+    (word, after) = cut_word(rest)
+    (gap, next) = cut_while(after, char => not is_letter(char))
+
+    // None is given by "Exercise is good. Choose one." or "Part 2: The Match".
+    if count > 2 and gap.has('.') { break }
+    is_mid_phrase = gap == " " and word != word.upper_ascii() and not is_ordinal(fold(word))
+    if not is_mid_phrase and sets_task(next) { return next }
+    rest = next
+  }
+
+  none
+}
+
+// A subheading that gives an instruction may be as long as a sentence, and end like one.
+pub fn begins_section(line: Str) -> Bool {
+  is_section_heading(line) or subheading_task(line) is not none
+}
+
+// "Part A" or "أولًا:", with no title.
+pub fn is_section_name(line: Str) -> Bool {
+  is_section_heading(line) and terms(line).all(term => is_preamble(term) or is_ordinal(term))
 }
 
 // "Read and choose the correct answer:" may mean only the questions under it.

@@ -41,6 +41,27 @@ test "a section's heading" {
   expect not is_section_heading("Part of the river is dry.")
 }
 
+test "a subheading's instruction" {
+  name =
+    each("Part A: ", "Part II ", "Part one ", "Vocabulary and Structure - ", "أولًا: في ضوء فهمك ")
+  task = each("Fill in the blanks", "choose a, b or c", "ضع علامة (√)", "اختر من بين البدائل:")
+  expect subheading_task("{name}{task}") == task
+}
+
+test "a title or a sentence gives no instruction" {
+  line = each(
+    "ثانيًا: الصناعة",
+    "أولًا: اختر الصديق المناسب",
+    "ثانيًا: حدد العلماء الأسباب التالية:",
+    "Part 2: The Match",
+    "Part 3: Mark Twain",
+    "Section B: Complete metamorphosis",
+    "Exercise helps us answer questions.",
+    "Exercise is good. Choose one.",
+  )
+  expect subheading_task(line) is none
+}
+
 test "an exam's heading" {
   expect is_exam_heading(
     each(

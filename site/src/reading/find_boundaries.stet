@@ -5,6 +5,7 @@ import ../text/words { Word, join, lines_of }
 import ./cues
 import ./find_options { find_lettered, find_options }
 import ./key { read_key }
+import ./passages { is_only_heading }
 import ./pieces { Kind }
 import ./ticks { after_tick }
 
@@ -30,7 +31,9 @@ pub fn find_boundaries(words: [Word]) -> List<Kind?> {
   for at, line in outline.lines {
     kind = outline.begins(at, block) else continue
     marks[line.start] = kind
-    block = Block { kind, first_line: at }
+    is_under_passage =
+      (block.kind == :passage and cues.begins_section(line.text)) or block.is_under_passage
+    block = Block { kind, first_line: at, is_under_passage: kind == :note and is_under_passage }
   }
 
   for piece in pieces.cut(marks) {
@@ -65,7 +68,12 @@ fn find_inline_answer(words: [Word]) -> Size? {
 }
 
 // The lines that are being gathered into one question, passage, key or note.
-data Block { kind: Kind, first_line: Size }
+data Block {
+  kind: Kind,
+  first_line: Size,
+  // Whether it's among the headings between a passage and its first question.
+  is_under_passage: Bool = false,
+}
 
 type Outline { words: [Word], lines: List<Line> }
 
@@ -79,6 +87,7 @@ fn Outline.new(words: [Word]) -> Outline {
     outline.lines.push(Line { start: span.start, end: span.end, text, label, look, is_after_blank })
   }
 
+  for at in reverse 0..outline.lines.size { outline.spot_subheading(at) }
   for at in 0..outline.lines.size { outline.spot_numbered_list(at) }
   outline
 }
@@ -97,6 +106,16 @@ fn look_of(text: Str, label: Label?, is_after_blank: Bool) -> Look {
   }
 
   if label is none { :plain } else { :option }
+}
+
+// "أولًا: أكمل ما يأتي." is a subheading if questions follow it, though it looks like a sentence.
+fn Outline.spot_subheading(edit self, at: Size) {
+  if @lines[at].look is not :plain | :option { return }
+  task = cues.subheading_task(@lines[at].text) else return
+  if @is_unnumbered_question(at) and not cues.ends_by_naming_letters(task) { return }
+  is_above_questions = @lines.get(at + 1) is some(next)
+    and (next.look is :numbered | :heading or @is_unnumbered_question(at + 1))
+  if is_above_questions or cues.is_instruction(task) { @lines[at].look = :heading }
 }
 
 // Lines numbered "(1)", "(2)" under a question numbered "7." are its options. If lettered options
@@ -150,13 +169,7 @@ fn Outline.begins(self, at: Size, block: Block) -> Kind? {
     :numbered => @begins_numbered(at, block)
     :option => if block.kind is :key | :answer { :note } else { none }
     _ if block.kind == :question and @continues_question(at, block) => none
-    :passage_heading => if block.kind == :passage
-        and block.first_line == at - 1
-        and @is_short(at - 1) {
-      none
-    } else {
-      :passage
-    }
+    :passage_heading => if @continues_passage_heading(at, block) { none } else { :passage }
     :heading => if block.kind == :passage and @is_mid_passage(at) { none } else { :note }
     :plain => @begins_plain(at, block)
   }
@@ -221,6 +234,7 @@ fn Outline.runs_on_to_options(self, heading: Size, asked: Str) -> Bool {
 fn Outline.begins_plain(self, at: Size, block: Block) -> Kind? {
   if @is_unnumbered_question(at) { return :question }
   if block.kind == :passage { return none }
+  if block.is_under_passage and cues.is_about_task(@lines[at].text) { return none }
   if @is_prose(at) { return :passage }
   if block.kind == :note and at > 0 { none } else { :note }
 }
@@ -239,6 +253,14 @@ fn Outline.continues_question(self, at: Size, block: Block) -> Bool {
   is_wrapped =
     so_far.size - (last_option else 0) >= full_line or first_char(line.text) is some('a'..='z')
   is_wrapped and not line.is_after_blank and not @is_prose(at)
+}
+
+// A heading may have two lines, such as "Passage 2" and "Read the text:".
+fn Outline.continues_passage_heading(self, at: Size, block: Block) -> Bool {
+  block.kind == :passage
+    and block.first_line == at - 1
+    and @is_short(at - 1)
+    and (cues.subheading_task(@lines[at].text) is none or is_only_heading(@lines[at - 1].text))
 }
 
 fn Outline.continues_key(self, at: Size) -> Bool {
@@ -264,9 +286,29 @@ fn Outline.continues_key(self, at: Size) -> Bool {
 
 // A passage may have a line that looks like a heading, such as "أولًا: الزراعة".
 fn Outline.is_mid_passage(self, at: Size) -> Bool {
-  if @lines[at - 1].look == :passage_heading { return true }
-  not cues.is_instruction(@lines[at].text)
-    and (not @lines[at].is_after_blank or @lines.get(at + 1)?.look is some(:plain | :heading))
+  line = @lines[at]
+  above = @lines[at - 1]
+  if cues.subheading_task(line.text) is not none { return is_only_heading(above.text) }
+  is_subheading = cues.is_section_heading(line.text)
+  if above.look == :passage_heading and (not is_subheading or is_only_heading(above.text)) {
+    return true
+  }
+
+  if cues.is_instruction(line.text) or (is_subheading and @leads_to_questions(at)) { return false }
+  not line.is_after_blank or @lines.get(at + 1)?.look is some(:plain | :heading)
+}
+
+// Whether a subheading stands apart from a passage, with an instruction or a question under it.
+fn Outline.leads_to_questions(self, at: Size) -> Bool {
+  line = @lines[at]
+  next = @lines.get(at + 1) else return false
+  is_apart = line.is_after_blank and @lines[at - 1].look != :heading
+  is_above_task = cues.sets_task(next.text) or cues.subheading_task(next.text) is not none
+  if is_above_task {
+    is_apart or cues.is_section_name(line.text)
+  } else {
+    is_apart and @is_unnumbered_question(at + 1)
+  }
 }
 
 fn Outline.has_own_options(self, at: Size) -> Bool {

@@ -97,7 +97,7 @@ fn heading_at(
     :note | :passage => {
       text = piece.text(words)
       if text.lines().any(line => cues.is_exam_heading(line)) { return :exam_heading }
-      if text.lines().any(line => cues.is_section_heading(line)) { :subheading } else { none }
+      if text.lines().any(line => cues.begins_section(line)) { :subheading } else { none }
     }
     :question if piece.has_exam_heading(words) => {
       // Once "Question One" has headed a section, "Question Two" is outside it, options or not.
@@ -127,10 +127,14 @@ fn cut_heading(passage: Str) -> (Text, Text) {
   var heading = "", text = passage
   loop {
     line = text.cut('\n').0
-    if not cues.is_passage_heading(line) and not cues.is_instruction(line) { break }
-    said = cues.passage_heading(line) else without_label(line)
+    said = cues.passage_heading(line) else cues.subheading_task(line) else {
+      if not cues.is_instruction(line) { break }
+      without_label(line)
+    }
+
     var length = heading_length(said) else break
-    if cues.is_exam_heading(line) and cues.is_trailer(said[length..]) { length = said.size }
+    is_all_heading = cues.is_trailer(said[length..]) or cues.sets_task(said[length..])
+    if is_all_heading and cues.begins_section(line) { length = said.size }
     heading.add("{said[..length]} ")
     text = text[line.size - said.size + length..].trim()
   }

@@ -87,8 +87,40 @@ test "a heading between a passage and its first question may ask for it to be re
     "Part A: Read the text and choose:",
     "أولًا: اقرأ ثم أجب:",
     "Question One: Read the text above:",
+    "Part A: Read the text. Then choose the correct answer.",
+    "Part One: Read the passage again and choose:",
+    "Part A: Read and answer: (5 marks)",
   )
-  expect attached(["Read the text:\nRain.", heading, "1"]) == ["Rain."]
+  expect attached([each("Read the text:\nRain.", "Passage: Rain."), heading, "1"]) == ["Rain."]
+}
+
+test "a subheading's instruction isn't in a passage's text, wherever that begins" {
+  subheading = each("Part A: Choose the correct word", "أولًا: اختر الإجابة الصحيحة.")
+  heading = each("Read the text:", "Question One: Read the text:")
+  passage = each("{heading} Rain.\n{subheading}", "{heading}\n{subheading}\nRain.")
+  expect attached([passage, "1"]) == ["Rain."]
+}
+
+test "a title directly under a passage's text is part of it" {
+  text = each("مطر.\nثانيًا: الصناعة", "أولًا: الزراعة\nمطر.\nثانيًا: الصناعة\nحديد.")
+  below = each("", "\nأولًا: اختر الإجابة الصحيحة:", "\nاختر الإجابة الصحيحة:")
+  expect attached(["اقرأ النص:\n{text}{below}", "1"]) == [text]
+}
+
+test "long directions under a subheading don't take the passage's place" {
+  directions =
+    "Each question has four options, {"and only one of them is right, ".repeat(3)}so take care."
+  expect attached(["Read the text:\nRain.", "Part A: Choose the correct answer\n{directions}", "1"])
+    == ["Rain."]
+}
+
+test "a subheading may stand over a question that has no number" {
+  subheading = each("Part A", "Part A: Complete the sentence.")
+  expect attached(["Read the text:\nRain.", "{subheading}\nWhy?\na) x b) y"]) == ["Rain."]
+}
+
+test "a question may begin as a subheading does" {
+  expect attached(["اقرأ النص:\nمطر.", "أولًا: اختر مرادف كلمة مطر.\nأ) غيث ب) ريح"]) == ["مطر."]
 }
 
 test "a later subheading that asks for a passage to be read isn't given the one above" {

@@ -1,4 +1,4 @@
-// The places and words here are those that the page saved before it knew an exam's headings.
+// The places and words here are those that earlier versions of the page saved.
 import ./review { Review }
 
 const exam = """
@@ -67,4 +67,14 @@ test "a ruling on a question that's left out isn't handed to the next" {
   sheet.rule(0, ruling => ruling.is_pinned = true)
   sheet.begin(0, :note)
   expect Review(sheet).ready().map(it => it.keeps_order) == [false]
+}
+
+test "the editor's attachments outrank the subheadings" {
+  var sheet =
+    Worksheet("Passage: Rain.\n\nPart A: Choose\n1. Why? a) x* b) y\nPart B\n2. How? a) x* b) y")
+  sheet.corrections[2] = :begins(:note)
+  expect Review(sheet).ready().map(question => copy question.passage) == ["Rain.", none]
+  sheet.rulings[5] = Ruling { passage: :detached }
+  sheet.rulings[13] = Ruling { passage: :to(0) }
+  expect Review(sheet).ready().map(question => copy question.passage) == [none, "Rain."]
 }

@@ -49,6 +49,8 @@ const english_ordinals = [
   "one", "two", "three", "four", "five", "six", "seven", "eight", "nine", "ten",
 ]
 
+pub fn is_ordinal(term: Str) -> Bool { ordinals.has(term) or english_ordinals.has(term) }
+
 // A longer number is a year or a quantity.
 const max_digits = 3
 
