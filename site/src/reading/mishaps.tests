@@ -283,3 +283,25 @@ test "a passage ends at the exam's next heading, or at a subheading after its qu
   ]
   expect holds(text) == [none, none, none]
 }
+
+const true_or_false = """
+  ١- القمر نجم.
+  أ) صح (√) ب) خطأ (×)
+  2. The sun is a planet.
+  a) True ✓ b) False ✗
+  3. Ice is hot.
+  a) True b) False (✓)
+  """
+
+test "a tick and a cross that label true and false give no answer" {
+  expect holds(true_or_false) == [:missing_answer, :missing_answer, none]
+  expect imported(true_or_false) == ["Ice is hot. True|False = False"]
+}
+
+test "a tick and a cross that label true and false stay as written, and leave it to the key" {
+  expect imported("{true_or_false}\nAnswers: 1-b 2-b 3-b") == [
+    "القمر نجم. صح (√)|خطأ (×) = خطأ (×)",
+    "The sun is a planet. True ✓|False ✗ = False ✗",
+    "Ice is hot. True|False = False",
+  ]
+}
