@@ -5,6 +5,7 @@ import ../text/words { Word }
 import ./find_options { is_separator }
 import ./pieces { Piece }
 import ./ticks { after_tick, without_ticks }
+import ./true_false
 
 // A question as the tutor wrote it. It's known by `start`, the position of its first word.
 pub data Draft {
@@ -51,7 +52,7 @@ fn read_draft(words: [Word], question: Piece, parts: [Piece]) -> Draft {
     }
   }
 
-  var options = read_options(option_texts)
+  var options = keep_true_false_labels(read_options(option_texts))
   lettering = lettering_of(options, stem)
 
   // Options in two columns are read across, as a, c, b, d.
@@ -84,7 +85,17 @@ fn without_bold(text: Str) -> Text {
   "{bold}{after}"
 }
 
-data Option { symbol: Text?, text: Text, is_ticked: Bool }
+// `written` is the text with its ticks still on.
+data Option { symbol: Text?, text: Text, written: Text, is_ticked: Bool }
+
+fn keep_true_false_labels(take options: List<Option>) -> List<Option> {
+  pair = options.map(option => option.written)
+  if not true_false.are_labeled(pair) { return options }
+  options.map(option => {
+    text = true_false.with_label_only(option.written, pair)
+    Option { ..option, text, is_ticked: text != option.written }
+  })
+}
 
 fn Option.position(self, lettering: Lettering) -> Size? { lettering.position_of(try @symbol) }
 
@@ -137,11 +148,19 @@ fn ends_in_separator(text: Str, shares_brackets: Bool) -> Bool {
 
 fn read_option(text: Str, position: Int, has_labels: Bool) -> Option {
   // A tick may come before the label, as well as on either side of the option's words.
-  var labeled = text
+  crossed = true_false.after_cross(text)
+  var labeled = crossed else text
   while after_tick(labeled) is some(after) { labeled = after }
   (symbol, rest) = cut_label(labeled, position, has_labels) else return untick(text)
+  whole = untick("{text[..text.size - labeled.size].trim()} {rest.trim()}")
+  if crossed is not none { return Option { ..whole, symbol } }
   inner = untick(rest)
-  Option { symbol, text: inner.text, is_ticked: inner.is_ticked or labeled.size < text.size }
+  Option {
+    ..whole,
+    symbol,
+    text: inner.text,
+    is_ticked: inner.is_ticked or labeled.size < text.size,
+  }
 }
 
 fn cut_label(text: Str, position: Int, has_labels: Bool) -> (Text, Text)? {
@@ -156,7 +175,12 @@ fn cut_label(text: Str, position: Int, has_labels: Bool) -> (Text, Text)? {
 // A tick that's left on would give the answer away.
 fn untick(text: Str) -> Option {
   rest = without_ticks(text)
-  Option { symbol: none, text: rest.replace("\n", " "), is_ticked: rest.size < text.trim().size }
+  Option {
+    symbol: none,
+    text: rest.replace("\n", " "),
+    written: text.trim().replace("\n", " "),
+    is_ticked: rest.size < text.trim().size,
+  }
 }
 
 fn without_last_char(text: Str) -> Text {

@@ -8,6 +8,7 @@ import ./key { read_key }
 import ./passages { is_only_heading }
 import ./pieces { Kind }
 import ./ticks { after_tick }
+import ./true_false { after_cross }
 
 // What a line looks like, before it's known what surrounds it.
 type Look = key | answer | passage_heading | heading | numbered | option | plain
@@ -82,7 +83,7 @@ fn Outline.new(words: [Word]) -> Outline {
   for span in lines_of(words) {
     text = join(words[span.start..span.end])
     is_after_blank = words[span.start].gap == :paragraph
-    label = read_label(after_tick(text) else text)
+    label = read_label(after_tick(text) else after_cross(text) else text)
     look = look_of(text, label, is_after_blank)
     outline.lines.push(Line { start: span.start, end: span.end, text, label, look, is_after_blank })
   }

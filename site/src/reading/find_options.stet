@@ -3,6 +3,7 @@ import ../text/labels { Label, Lettering, read_label }
 import ../text/script { is_digit, is_letter, last_char }
 import ../text/words { Gap, Word, join }
 import ./ticks { after_tick, before_tick }
+import ./true_false { after_cross }
 
 // `rest` is where the question goes on after its options, as in "He (go - goes) to school."
 pub data Options { starts: List<Size>, rest: Size? = none }
@@ -52,7 +53,7 @@ fn sight(words: [Word], at: Size, is_numeric: Bool) -> Sighting? {
   word = words[at]
   if not word.starts_line() and continues(words[at - 1], word) { return none }
   label = try label_at(words[at..])
-  if follows_leading_tick(words, at) { return none }
+  if follows_leading_mark(words, at) { return none }
   if (label.number() is not none) != is_numeric { return none }
   if label.rest.is_empty() and not word.starts_line() { return none }
   position = try Lettering.lower.position_of(label.symbol)
@@ -65,15 +66,19 @@ fn label_at(words: [Word]) -> Label? {
   reach = if first.starts_line() { tick_reach + label_reach } else { label_reach }
   nearby = join(words.first_items(reach))
   line = nearby.cut('\n').0
+  if first.starts_line() and after_cross(line) is some(labeled) { return read_label(labeled) }
   owns_tick = first.starts_line() or not (after_tick(first.text) else "").is_empty()
   read_label(if owns_tick { after_tick(line) else line } else { line.trim_prefix("*") })
 }
 
-// The label in a line such as "✓ b) Cairo" has been sighted already, at its tick.
-fn follows_leading_tick(words: [Word], at: Size) -> Bool {
+// The label in a line such as "✓ b) Cairo" or "✗ b) False" has been sighted already, at its mark.
+fn follows_leading_mark(words: [Word], at: Size) -> Bool {
+  if words[at].starts_line() { return false }
   before = words[..at].last_items(tick_reach)
   start = before.find_last_where(word => word.starts_line()) else return false
-  not words[at].starts_line() and after_tick(join(before[start..])) == ""
+  lead = join(before[start..])
+  labeled = join(words[at..].first_items(label_reach)).cut('\n').0
+  after_tick(lead) == "" or after_cross("{lead} {labeled}") == labeled
 }
 
 // Whether a word belongs with the one before, as in "( a )", "f(a)" and "U.S.A."

@@ -3,6 +3,7 @@ import ../text/labels { cut_letter }
 import ../text/script { cut_while, fold, is_arabic_letter, read_number, terms, with_western_digits }
 import ./drafts { Draft }
 import ./key { Entry }
+import ./true_false
 
 // The entries for each draft, or none if it shares its number and its own can't be told.
 pub fn match_entries(drafts: [Draft], entries: [Entry]) -> List<List<Entry>?> {
@@ -111,6 +112,7 @@ fn find_wording(answer: Str, options: [Text]) -> Size? {
   options.find(answer)
     else find_only(options, option => is_same_wording(option, answer))
     else find_only(options, option => loosen(option) == loose)
+    else true_false.find_word(loose, options)
 }
 
 fn find_only(options: [Text], fits: fn(Text) -> Bool) -> Size? {

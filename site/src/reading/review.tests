@@ -63,6 +63,13 @@ test "a choice that was saved with a tick in its words still stands" {
   expect outcomes(sheet) == ["Suez"]
 }
 
+test "a choice of true that was saved without its label still stands" {
+  (saved, option) = each(("صح", "صح (√)"), ("True.", "✓ True."))
+  text = "1. Which? a) {option} b) False ✗"
+  expect outcomes(chosen("{text}\nKey: 1-b", saved)) == [option]
+  expect outcomes(chosen("{text}\nKey: 1-a", "False ✗")) == ["False ✗"]
+}
+
 test "a choice settles skipped letters, unless an option refers to them" {
   expect outcomes(chosen("1. Which?\na) x\nc) y\nd) z", "z")) == ["z"]
   expect outcomes(chosen("1. Which?\na) x\nc) y\nd) a and c", "x")) == ["held: shifted_references"]

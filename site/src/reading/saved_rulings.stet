@@ -3,6 +3,7 @@
 import ./cues
 import ./drafts { Draft }
 import ./ticks { without_ticks }
+import ./true_false
 import ./worksheet { Choice, Layout, Ruling, Worksheet }
 
 // The editor's ruling on a question, in the places and words that the worksheet has now.
@@ -41,7 +42,8 @@ fn differ_only_above(saved: Str, stem: Str) -> Bool {
   before.ends_with("\n{stem}") or stem.ends_with("\n{before}")
 }
 
-// A choice may have been saved with a tick or a heading still in its words.
+// A choice may have been saved with a tick or a heading still in its words, or without the tick
+// that labels "True".
 fn reread(choice: Choice, draft: Draft) -> Choice {
   stem = without_ticks(choice.stem)
   is_same = stem == draft.stem or cues.after_exam_heading(stem) == draft.stem
@@ -49,6 +51,8 @@ fn reread(choice: Choice, draft: Draft) -> Choice {
     stem: if is_same { draft.stem } else { choice.stem },
     answer: if draft.options.has(choice.answer) {
       choice.answer
+    } else if true_false.find_word(choice.answer, draft.options) is some(labeled) {
+      draft.options[labeled]
     } else {
       without_ticks(choice.answer)
     },

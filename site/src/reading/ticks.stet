@@ -3,6 +3,8 @@ import ../text/script { first_char, last_char }
 
 fn is_mark(char: Char) -> Bool { char is '✓' | '✔' | '✅' | '√' }
 
+pub fn has_mark(text: Str) -> Bool { text.char_list().any(is_mark) }
+
 // Tutors type a square root's sign for a tick, so only its brackets or its place make it one.
 const root = "√"
 

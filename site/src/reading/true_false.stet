@@ -1,0 +1,61 @@
+// Tutors label the choices of true or false "صح (√)" and "خطأ (×)". Those marks give no answer.
+import ../text/labels { read_label }
+import ../text/script { cut_while, fold, terms }
+import ./ticks { after_tick, before_tick, has_mark, without_ticks }
+
+const true_words = terms("true صح صواب")
+const false_words = terms("false خطأ")
+
+// Whether these are just true with a tick and false with a cross, in either order.
+pub fn are_labeled(options: [Text]) -> Bool {
+  options.size == 2
+    and options.any(option => is_ticked_true(option))
+    and options.any(option => is_crossed_false(option))
+}
+
+fn is_ticked_true(option: Str) -> Bool {
+  // A star at each end makes an option bold.
+  has_tick = has_mark(option) or option.count("*") == 1
+  has_tick and word_of(option) is some(word) and true_words.has(word)
+}
+
+fn is_crossed_false(option: Str) -> Bool { has_cross(option) and is_false(option) }
+
+fn is_false(option: Str) -> Bool { word_of(option) is some(word) and false_words.has(word) }
+
+fn is_cross(char: Char) -> Bool { char is '×' | '✗' | '✘' | '❌' | 'x' | 'X' }
+
+fn has_cross(text: Str) -> Bool { text.char_list().any(is_cross) }
+
+// The one word that an option has besides its marks.
+fn word_of(option: Str) -> Text? {
+  [word] = terms(fold(without_ticks(option)).replace("x", " ")) else return none
+  word
+}
+
+// One of a labeled pair, without any further tick that the tutor gave it as the answer.
+pub fn with_label_only(option: Str, pair: [Text]) -> Text {
+  if is_false(option) { return without_ticks(option) }
+
+  // Of ticks at both ends, the label is at the same end as the cross.
+  is_label_last = pair.any(it => false_words.any(word => fold(without_ticks(it)).starts_with(word)))
+  var rest = option
+  while is_label_last and after_tick(rest) is some(after) and has_mark(after) { rest = after }
+  while before_tick(rest) is some(before) and has_mark(before) { rest = before }
+  while after_tick(rest) is some(after) and has_mark(after) { rest = after }
+  rest
+}
+
+// The one of a labeled pair that an answer names by its word alone.
+pub fn find_word(answer: Str, options: [Text]) -> Size? {
+  if not are_labeled(options) or has_mark(answer) or has_cross(answer) { return none }
+  options.find_where(option => word_of(option) == word_of(answer))
+}
+
+// What follows the cross in a line such as "✗ b) False".
+pub fn after_cross(line: Str) -> Str? {
+  var after = cut_while(line, char => char is '(' | '[' | ' ').1
+  if not is_cross(try after.next_char()) { return none }
+  labeled = cut_while(after, char => char is ')' | ']' | ' ' | '\u{fe0f}').1
+  if is_false((try read_label(labeled)).rest) { labeled } else { none }
+}
