@@ -305,3 +305,20 @@ test "a tick and a cross that label true and false stay as written, and leave it
     "Ice is hot. True|False = False",
   ]
 }
+
+test "a star between two options is on the first, unless it's joined to the next letter" {
+  text = """
+    1. Capital of Sudan?
+    a) Juba b) Khartoum * c) Cairo
+    ٢- عاصمة ليبيا؟
+    أ) طرابلس *    ب) تونس    ج) القاهرة
+    3. Capital of Egypt?
+    a) Giza b) Qena *c) Cairo
+    """
+  expect imported(text) == [
+    "Capital of Sudan? Juba|Khartoum|Cairo = Khartoum",
+    "عاصمة ليبيا؟ طرابلس|تونس|القاهرة = طرابلس",
+    "Capital of Egypt? Giza|Qena|Cairo = Cairo",
+  ]
+  expect holds("{text}\nAnswers: 1-c 2-a 3-c") == [:conflicting, none, none]
+}
