@@ -20,7 +20,7 @@ fn asked(layout: Str, options: [Text], key: Str) -> Review {
 
 // Each has a # for the option's words.
 fn tickings() -> List<Text> {
-  var all: List<Text> = ["# √"]
+  var all: List<Text> = ["# √", "# *", "#*", "* #", "*#"]
   for mark in ["✓", "✔", "✔\u{fe0f}", "✅", "√"] {
     var ticks: List<Text> = ["({mark})", "[{mark}]", "( {mark} )", "[ {mark} ]", "({mark} )"]
     if mark != "√" { ticks.push(mark) }
@@ -64,8 +64,45 @@ test "a tick that begins a line is on the option that follows it" {
   expect bank == asked(layout, ["x", "y", "z"], "Key: 7-{["a", "b", "c"][answer]}").ready()
 }
 
+const letterings = [
+  ["a)", "b)", "c)"],
+  ["A.", "B.", "C."],
+  ["(a)", "(b)", "(c)"],
+  ["أ-", "ب-", "ج-"],
+  ["( أ )", "( ب )", "( ج )"],
+  ["(1)", "(2)", "(3)"],
+]
+
+test "a tick that stands apart between two options is on the first, whatever the mark and the gaps" {
+  labels = letterings[each(0..letterings.size)]
+  separator = each("", ",", " -")
+  answer = each(0..2)
+  gaps = [" ", "    ", "\t", "\u{a0}"]
+  for tick in ["*", "**", "✓", "✔\u{fe0f}", "✅", "√", "(✓)", "[ √ ]"] {
+    for before in gaps {
+      for after in gaps {
+        var between = List.filled(2, "{separator}{after}")
+        between[answer] = "{separator}{before}{tick}{after}"
+        line = "\n{labels[0]} #{between[0]}{labels[1]} %{between[1]}{labels[2]} &"
+        bank = asked(line, ["x", "y", "z"], "").ready()
+        expect (line, bank.map(it => (it.options.join("|"), it.answer)))
+          == (line, [("x|y|z", answer)])
+      }
+    }
+  }
+}
+
+test "a star that's joined to an option's letter is on that option" {
+  labels = letterings[each(0..letterings.size)]
+  gap = each(" ", "\t", "\n")
+  answer = each(1..3)
+  layout = "\n{labels[0]} #{gap}{labels[1]} %{gap}{labels[2]} &"
+  bank = asked(layout.replace(labels[answer], "*{labels[answer]}"), ["x", "y", "z"], "").ready()
+  expect bank.map(it => (it.options.join("|"), it.answer)) == [("x|y|z", answer)]
+}
+
 test "a mark that's the whole option is its text, and can itself be ticked" {
-  mark = each("✓", "√", "✅", "(√)", "( ✓ )", "[✔\u{fe0f}]")
+  mark = each("*", "✓", "√", "✅", "(√)", "( ✓ )", "[✔\u{fe0f}]")
   tick = each("", " ✓", " (✓)", " [ √ ]", " √")
   for layout in layouts[..8] {
     draft = asked(layout, ["{mark}{tick}", "(×)", "maybe"], "").findings[0].draft
