@@ -4,7 +4,7 @@ import ../text/script { last_char, terms }
 import ../text/words { Word }
 import ./find_options { is_separator }
 import ./pieces { Piece }
-import ./ticks { after_tick, without_ticks }
+import ./ticks { after_tick, before_tick, without_ticks }
 import ./true_false
 
 // A question as the tutor wrote it. It's known by `start`, the position of its first word.
@@ -124,9 +124,9 @@ fn read_options(take texts: List<Text>) -> List<Option> {
   if texts.is_empty() { return [] }
   last = texts.size - 1
   shares_brackets = is_bracketed(texts)
-  if texts[..last].all(text => ends_in_separator(text, shares_brackets)) {
-    for at in 0..last { texts[at] = without_last_char(texts[at]) }
-  }
+  separated =
+    texts[..last].filter_map(text => without_separator(text, shares_brackets: shares_brackets))
+  if separated.size == last { texts = separated + [texts[last]] }
 
   if shares_brackets {
     texts[0] = Text(texts[0].trim_prefix("("))
@@ -136,6 +136,18 @@ fn read_options(take texts: List<Text>) -> List<Option> {
 
   has_labels = texts.any(text => read_label(text) is not none)
   List.filled_by(texts.size, position => read_option(texts[position], position, has_labels))
+}
+
+// An option without the comma or dash that parts it from the next, if it has one. Its tick may come
+// after that.
+pub fn without_separator(text: Str, shares_brackets: Bool = false) -> Text? {
+  var unticked = text
+  while before_tick(unticked) is some(before) and not without_label(before).is_empty() {
+    unticked = before
+  }
+
+  if not ends_in_separator(unticked, shares_brackets) { return none }
+  "{without_last_char(unticked)}{text[unticked.size..]}"
 }
 
 // Between lettered options, a dash has to stand alone, since it's part of "un-" or "Cl-".

@@ -60,15 +60,20 @@ fn sight(words: [Word], at: Size, is_numeric: Bool) -> Sighting? {
   Sighting { word: at, position, shape: label.shape, gap: word.gap }
 }
 
-// A tick that stands between two options on one line is on the first of them.
+// A tick that stands apart between two options on one line is on the first of them.
 fn label_at(words: [Word]) -> Label? {
   first = words[0]
-  reach = if first.starts_line() { tick_reach + label_reach } else { label_reach }
-  nearby = join(words.first_items(reach))
+  owns_tick = first.starts_line() or begins_with_joined_tick(words)
+  nearby = join(words.first_items(if owns_tick { tick_reach + label_reach } else { label_reach }))
   line = nearby.cut('\n').0
   if first.starts_line() and after_cross(line) is some(labeled) { return read_label(labeled) }
-  owns_tick = first.starts_line() or not (after_tick(first.text) else "").is_empty()
-  read_label(if owns_tick { after_tick(line) else line } else { line.trim_prefix("*") })
+  read_label(if owns_tick { after_tick(line) else line } else { line })
+}
+
+// "*c)" is one word, but "*(c)" is two.
+fn begins_with_joined_tick(words: [Word]) -> Bool {
+  if words[0].text == "*" { return words.get(1)?.gap == :glued }
+  after_tick(words[0].text) is some(rest) and not rest.is_empty()
 }
 
 // The label in a line such as "✓ b) Cairo" or "✗ b) False" has been sighted already, at its mark.
