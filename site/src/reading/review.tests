@@ -70,6 +70,11 @@ test "a choice of true that was saved without its label still stands" {
   expect outcomes(chosen("{text}\nKey: 1-a", "False ✗")) == ["False ✗"]
 }
 
+test "a choice that was saved beside a tick between options still stands" {
+  expect outcomes(chosen("1. Which? a) Giza * b) Suez", "Suez")) == ["Suez"]
+  expect outcomes(chosen("1. Which? a) Giza, b) Suez, ✓ c) Qena", "Giza,")) == ["Giza"]
+}
+
 test "a choice settles skipped letters, unless an option refers to them" {
   expect outcomes(chosen("1. Which?\na) x\nc) y\nd) z", "z")) == ["z"]
   expect outcomes(chosen("1. Which?\na) x\nc) y\nd) a and c", "x")) == ["held: shifted_references"]

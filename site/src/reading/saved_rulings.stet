@@ -42,21 +42,21 @@ fn differ_only_above(saved: Str, stem: Str) -> Bool {
   before.ends_with("\n{stem}") or stem.ends_with("\n{before}")
 }
 
-// A choice may have been saved with a tick or a heading still in its words, or without the tick
-// that labels "True".
+// A choice may have been saved with a tick or a heading still in its words.
 fn reread(choice: Choice, draft: Draft) -> Choice {
   stem = without_ticks(choice.stem)
   is_same = stem == draft.stem or cues.after_exam_heading(stem) == draft.stem
   Choice {
     stem: if is_same { draft.stem } else { choice.stem },
-    answer: if draft.options.has(choice.answer) {
-      choice.answer
-    } else if true_false.find_word(choice.answer, draft.options) is some(labeled) {
-      draft.options[labeled]
-    } else {
-      without_ticks(choice.answer)
-    },
+    answer: reread_answer(choice.answer, draft.options),
   }
+}
+
+// It may also have the comma that came before a tick, or lack the tick that labels "True".
+fn reread_answer(answer: Text, options: [Text]) -> Text {
+  if options.has(answer) { return answer }
+  if true_false.find_word(answer, options) is some(labeled) { return options[labeled] }
+  without_ticks(drafts.without_separator(answer) else answer)
 }
 
 // A passage may have been saved as beginning under its exam heading.

@@ -47,6 +47,7 @@ pub data Layout { words: List<Word>, pieces: List<Piece> }
 pub fn Worksheet.layout(self) -> Layout {
   all = split_words(@text)
   var marks = find_boundaries(all)
+  @restore_stars(all, edit marks)
   for word, correction in @corrections {
     if word >= marks.size { continue }
     marks[word] = if correction is :begins(kind) { kind } else { none }
@@ -60,6 +61,41 @@ pub fn Worksheet.layout(self) -> Layout {
   }
 
   Layout { words: all, pieces: cut }
+}
+
+// In "b) x * c) y", the page once began an option at the star. A correction to only one of "*" and
+// "c)" was saved then, so the other is read as she saw it.
+fn Worksheet.restore_stars(self, all: [Word], edit marks: List<Kind?>) {
+  for star in 0..all.size {
+    label = star + 1
+    if not is_lone_star(all, star) or marks[label] != :option { continue }
+    if marks[..star].last_where(mark => mark is not none) is not some(some(:option)) { continue }
+    if @corrections.get(label) == :joins_previous { marks[star] = :option }
+    if @corrections.has(star) and all[label].gap == :space { marks[label] = none }
+  }
+}
+
+fn is_lone_star(all: [Word], word: Int) -> Bool {
+  all.get(word) is some(star)
+    and star.text == "*"
+    and not star.starts_line()
+    and all.get(word + 1)?.gap is some(:space | :wide)
+}
+
+// A star and the word after it are saved together, to tell this correction from those older ones.
+fn Worksheet.correct(edit self, layout: Layout, word: Size, correction: Correction) {
+  for star in max(word, 1) - 1..=word {
+    if not is_lone_star(layout.words, star) { continue }
+    for kept in star..=star + 1 {
+      piece = layout.pieces.first_where(it => it.start == kept)
+      _ = @corrections.get_or_insert(
+        kept,
+        if piece is some(it) { :begins(it.kind) } else { :joins_previous },
+      )
+    }
+  }
+
+  @corrections[word] = correction
 }
 
 // What an exam's heading is depends on what follows it, so the editor's boundary there decides.
@@ -90,12 +126,12 @@ pub fn Worksheet.begin(edit self, word: Size, kind: Kind) {
   at = layout.piece_at(word) else return
   piece = layout.pieces[at]
   later = layout.pieces[at + 1..]
-  @corrections[word] = :begins(kind)
+  @correct(layout, word, :begins(kind))
 
   // A question that was missed probably had its options missed too.
   if kind == :question and later.first()?.kind != :option {
     for (offset, part) in find_parts(layout.words[word..piece.end]) {
-      @corrections[word + offset] = :begins(part)
+      @correct(layout, word + offset, :begins(part))
     }
   }
 
@@ -103,20 +139,22 @@ pub fn Worksheet.begin(edit self, word: Size, kind: Kind) {
   if kind == :note and piece.kind == :question and piece.start == word {
     for part in later {
       if part.kind is not :option | :rest | :answer { break }
-      @remove_boundary(part.start)
+      @correct(layout, part.start, :joins_previous)
     }
   }
 }
 
-pub fn Worksheet.remove_boundary(edit self, word: Size) { @corrections[word] = :joins_previous }
+pub fn Worksheet.remove_boundary(edit self, word: Size) {
+  @correct(@layout(), word, :joins_previous)
+}
 
 // Does nothing if `to` is out of the boundary's reach.
 pub fn Worksheet.move_boundary(edit self, from: Size, to: Size) {
   layout = @layout()
   reach = layout.reach(from) else return
   if to == from or not reach.has(to) { return }
-  @corrections[from] = :joins_previous
-  @corrections[to] = :begins(layout.pieces[layout.piece_at(from) else return].kind)
+  @correct(layout, from, :joins_previous)
+  @correct(layout, to, :begins(layout.pieces[layout.piece_at(from) else return].kind))
   @move_rulings(word => if word == from { to } else if word == to { none } else { word })
 }
 
