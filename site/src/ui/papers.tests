@@ -153,3 +153,57 @@ test "a school exam reaches the bank and the papers with its passage, its order 
     expect section.contains("Where is Mona?") and not section.contains("النيل")
   }
 }
+
+test "every paper has the questions of a passage's subheadings under it, in the tutor's order" {
+  passage = "خرج سامي مع أبيه إلى السوق صباح الجمعة، ثم عاد إلى البيت."
+  exam = """
+    السؤال الأول: اقرأ القطعة التالية ثم أجب:
+    {passage}
+
+    أولًا: اختر الإجابة الصحيحة:
+    ١- متى خرج سامي؟
+    أ) الخميس ب) الجمعة ج) السبت
+
+    ثانيًا: اختر التكملة المناسبة:
+    ٢- عاد سامي إلى ......
+    أ) المدرسة ب) النادي ج) البيت
+
+    السؤال الثاني: اختر الإجابة الصحيحة:
+    ٣- الفاعل دائمًا ......
+    أ) مرفوع ب) منصوب ج) مجرور
+    الإجابات: ١-ب ٢-ج ٣-أ
+    """
+  tab = open_pasted(exam.replace("\n\n", each("\n\n", "\n")))
+  tab.click("Papers")
+  for name in ["Paper A", "Paper B", "Paper C"] {
+    tab.click(step(name))
+    expect keyed_answers(tab).sorted() == ["البيت", "الجمعة", "مرفوع"]
+    [section] = tab.texts(css(".section", showing: passage)) else panic("it's printed once")
+    from_first = section.cut_text(passage).1?.cut_text("متى خرج سامي؟").1
+    expect from_first?.contains("عاد سامي إلى") == true
+    expect not section.contains("اختر") and not section.contains("الفاعل")
+  }
+}
+
+test "true or false waits for an answer and keeps its marks, and a star is left off the papers" {
+  tab = open_pasted("""
+    ١- القمر نجم.
+    أ) صح (√) ب) خطأ (×)
+    2. The sun is a planet.
+    a) True ✓ b) False ✗
+    3. Capital of Sudan?
+    a) Juba b) Khartoum * c) Cairo
+    Answers: 1-b
+    """)
+  tab.click("Bank")
+  expect tab.texts(css("td:nth-child(2) .written")) == ["خطأ (×)", "Khartoum"]
+  tab.click("1 question is held back")
+  expect tab.texts(css(".held-back a")) == ["No answer"]
+  tab.click("Papers")
+  for name in ["Paper A", "Paper B", "Paper C"] {
+    tab.click(step(name))
+    expect tab.texts(css(".item li .written")).sorted()
+      == ["Cairo", "Juba", "Khartoum", "خطأ (×)", "صح (√)"]
+    expect keyed_answers(tab).sorted() == ["Khartoum", "خطأ (×)"]
+  }
+}
