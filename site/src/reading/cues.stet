@@ -196,8 +196,9 @@ pub fn is_instruction(line: Str) -> Bool {
 }
 
 const task_verbs = terms("""
-  choose select pick circle underline tick mark answer complete fill put match write find correct
-  decide read اختر اختاري تخير تخيري أجب أجيبي أكمل أكملي ضع ضعي ظلل حدد صل استخرج هات اقرأ اقرئي
+  choose select pick circle underline tick mark answer complete fill put match write rewrite
+  rearrange find give explain correct decide read اختر اختاري تخير تخيري أجب أجيبي أكمل أكملي ضع
+  ضعي ظلل حدد صل استخرج هات اكتب اذكر رتب علل أعرب اقرأ اقرئي
   """)
 
 const task_fillers = terms("""
@@ -206,11 +207,13 @@ const task_fillers = terms("""
   """)
 
 const task_words = terms("""
-  answer answers question questions option options choice choices alternative letter word words
-  sentence sentences statements blanks gaps spaces brackets verb verbs meaning title idea mistakes
-  true odd following below الإجابة الإجابات إجابة الجواب السؤال الأسئلة التكملة البديل البدائل
-  الاختيار الخيار الكلمة كلمة الجمل الجملة العبارة العبارات الفراغ الفراغات القوسين الأقواس علامة
-  دائرة معنى المعنى مرادف المرادف مضاد المضاد المطلوب يلي يأتي الآتي الآتية التالي التالية
+  answer answers question questions option options choice choices alternative response responses
+  letter word words phrase sentence sentences statement statements blank blanks gap gaps spaces
+  brackets verb verbs form meaning synonym antonym title idea ending mistakes true odd following
+  below الإجابة الإجابات إجابة الجواب السؤال الأسئلة التكملة البديل البدائل الاختيار الاختيارات
+  الخيار الخيارات الكلمة الكلمات كلمة الجمل الجملة العبارة العبارات الفراغ الفراغات القوسين الأقواس
+  علامة دائرة معنى المعنى مرادف المرادف مضاد المضاد العنوان الفكرة المطلوب يلي يأتي الآتي الآتية
+  التالي التالية
   """)
 
 // "Complete the sentences". The verb isn't enough, since a passage may say "Choose your friends".
@@ -224,8 +227,14 @@ pub fn sets_task(text: Str) -> Bool {
     or object.first_items(2).any(term => task_words.has(term) or passage_words.has(term))
 }
 
+const direction_words = terms(
+  "question questions option options choices answer answers السؤال الأسئلة سؤال الإجابة إجابة البدائل"
+)
+
 // "Each question has four options", which may be as long as a passage.
-pub fn is_about_task(line: Str) -> Bool { terms(line).count(term => task_words.has(term)) >= 2 }
+pub fn is_about_task(line: Str) -> Bool {
+  terms(line).count(term => direction_words.has(term)) >= 2
+}
 
 // The instruction that a subheading goes on to give, as in "Part A: Choose the correct answer".
 pub fn subheading_task(line: Str) -> Text? {

@@ -44,7 +44,14 @@ test "a section's heading" {
 test "a subheading's instruction" {
   name =
     each("Part A: ", "Part II ", "Part one ", "Vocabulary and Structure - ", "أولًا: في ضوء فهمك ")
-  task = each("Fill in the blanks", "choose a, b or c", "ضع علامة (√)", "اختر من بين البدائل:")
+  task = each(
+    "Fill in the blanks",
+    "Choose the best ending",
+    "Rewrite the following",
+    "choose a, b or c",
+    "ضع علامة (√)",
+    "اختر من بين البدائل:",
+  )
   expect subheading_task("{name}{task}") == task
 }
 
