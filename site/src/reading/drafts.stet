@@ -89,11 +89,10 @@ fn without_bold(text: Str) -> Text {
 data Option { symbol: Text?, text: Text, written: Text, is_ticked: Bool }
 
 fn keep_true_false_labels(take options: List<Option>) -> List<Option> {
-  pair = options.map(option => option.written)
-  if not true_false.are_labeled(pair) { return options }
-  options.map(option => {
-    text = true_false.with_label_only(option.written, pair)
-    Option { ..option, text, is_ticked: text != option.written }
+  pair = true_false.labeled_pair(options.map(option => option.written)) else return options
+  List.filled_by(pair.size, at => {
+    text = true_false.with_label_only(pair[at], pair)
+    Option { ..options[at], text, is_ticked: text != pair[at] }
   })
 }
 
@@ -164,15 +163,11 @@ fn read_option(text: Str, position: Int, has_labels: Bool) -> Option {
   var labeled = crossed else text
   while after_tick(labeled) is some(after) { labeled = after }
   (symbol, rest) = cut_label(labeled, position, has_labels) else return untick(text)
+  inner = untick(rest)
+  if labeled == text { return Option { ..inner, symbol } }
   whole = untick("{text[..text.size - labeled.size].trim()} {rest.trim()}")
   if crossed is not none { return Option { ..whole, symbol } }
-  inner = untick(rest)
-  Option {
-    ..whole,
-    symbol,
-    text: inner.text,
-    is_ticked: inner.is_ticked or labeled.size < text.size,
-  }
+  Option { ..whole, symbol, text: inner.text, is_ticked: true }
 }
 
 fn cut_label(text: Str, position: Int, has_labels: Bool) -> (Text, Text)? {

@@ -112,7 +112,7 @@ fn look_of(text: Str, label: Label?, is_after_blank: Bool) -> Look {
 // "أولًا: أكمل ما يأتي." is a subheading if questions follow it, though it looks like a sentence.
 fn Outline.spot_subheading(edit self, at: Size) {
   if @lines[at].look is not :plain | :option { return }
-  task = cues.subheading_task(@lines[at].text) else return
+  task = cues.subheading_task(@lines[at].label?.rest else @lines[at].text) else return
   if @is_unnumbered_question(at) and not cues.ends_by_naming_letters(task) { return }
   is_above_questions = @lines.get(at + 1) is some(next)
     and (next.look is :numbered | :heading or @is_unnumbered_question(at + 1))

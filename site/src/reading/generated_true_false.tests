@@ -76,6 +76,8 @@ test "with no cross, a tick on true or false is the answer" (layout: Layout, wor
 test "the marks give no answer before the letters, in one pair of brackets or beside a full stop" {
   (listed, expected) = each(
     ("\n✓ a) True\n✗ b) False", "✓ True|✗ False"),
+    ("\n✓ a) True ✗ b) False", "✓ True|✗ False"),
+    ("\n(×) أ) خطأ (√) ب) صح", "(×) خطأ|(√) صح"),
     ("\n( × ) أ) خطأ\n( √ ) ب) صح", "( × ) خطأ|( √ ) صح"),
     (" (صح √ - خطأ ×)", "صح √|خطأ ×"),
     ("\na) True (✓), b) False (x).", "True (✓)|False (x)."),

@@ -1,13 +1,24 @@
 // Tutors label the choices of true or false "صح (√)" and "خطأ (×)". Those marks give no answer.
 import ../text/labels { read_label }
-import ../text/script { cut_while, fold, terms }
+import ../text/script { cut_while, cut_word, fold, is_letter, terms }
 import ./ticks { after_tick, before_tick, has_mark, without_ticks }
 
 const true_words = terms("true صح صواب")
 const false_words = terms("false خطأ")
 
+// The options, each with its own mark, if they're such a pair.
+pub fn labeled_pair(options: [Text]) -> List<Text>? {
+  [first, second] = options else return none
+  if are_labeled(options) { return [first, second] }
+
+  // In "✓ a) True ✗ b) False", the second's mark comes before its letter.
+  mark = cut_word(cut_while(first, char => is_cross(char) or not is_letter(char)).1).1
+  shifted: List<Text> = [first.trim_suffix(mark), "{mark.trim()} {second}"]
+  if are_labeled(shifted) { shifted } else { none }
+}
+
 // Whether these are just true with a tick and false with a cross, in either order.
-pub fn are_labeled(options: [Text]) -> Bool {
+fn are_labeled(options: [Text]) -> Bool {
   options.size == 2
     and options.any(option => is_ticked_true(option))
     and options.any(option => is_crossed_false(option))
@@ -57,5 +68,6 @@ pub fn after_cross(line: Str) -> Str? {
   var after = cut_while(line, char => char is '(' | '[' | ' ').1
   if not is_cross(try after.next_char()) { return none }
   labeled = cut_while(after, char => char is ')' | ']' | ' ' | '\u{fe0f}').1
-  if is_false((try read_label(labeled)).rest) { labeled } else { none }
+  word = try terms((try read_label(labeled)).rest).first()
+  if false_words.has(word) { labeled } else { none }
 }
