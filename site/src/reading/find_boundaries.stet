@@ -304,7 +304,9 @@ fn Outline.leads_to_questions(self, at: Size) -> Bool {
   line = @lines[at]
   next = @lines.get(at + 1) else return false
   is_apart = line.is_after_blank and @lines[at - 1].look != :heading
-  is_above_task = cues.sets_task(next.text) or cues.subheading_task(next.text) is not none
+  is_above_task = cues.is_instruction(next.text)
+    or (cues.sets_task(next.text) and @is_short(at + 1))
+    or cues.subheading_task(next.text) is not none
   if is_above_task {
     is_apart or cues.is_section_name(line.text)
   } else {

@@ -124,7 +124,7 @@ pub fn is_only_heading(passage: Str) -> Bool {
 const max_heading_terms = 20
 
 fn cut_heading(passage: Str) -> (Text, Text) {
-  var heading = "", text = passage
+  var heading = "", text = passage, heads_section = false
   loop {
     line = text.cut('\n').0
     said = cues.passage_heading(line) else cues.subheading_task(line) else {
@@ -133,8 +133,9 @@ fn cut_heading(passage: Str) -> (Text, Text) {
     }
 
     var length = heading_length(said) else break
-    is_all_heading = cues.is_trailer(said[length..]) or cues.sets_task(said[length..])
-    if is_all_heading and cues.begins_section(line) { length = said.size }
+    goes_on = said[..length].ends_with(".") and cues.sets_task(said[length..])
+    heads_section = heads_section or cues.begins_section(line)
+    if heads_section and (goes_on or cues.is_trailer(said[length..])) { length = said.size }
     heading.add("{said[..length]} ")
     text = text[line.size - said.size + length..].trim()
   }

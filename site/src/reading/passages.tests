@@ -107,6 +107,13 @@ test "a title directly under a passage's text is part of it" {
   expect attached(["اقرأ النص:\n{text}{below}", "1"]) == [text]
 }
 
+test "a passage's sentence may begin as an instruction does" {
+  sentence = "Mark has an idea for the school's garden."
+  expect attached(["Question One: Read the text: {sentence}", "1"]) == [sentence]
+  expect attached(["Read the text:\nRain.", "Part Two\n{sentence}", "1"])
+    == ["Rain.\nPart Two\n{sentence}"]
+}
+
 test "long directions under a subheading don't take the passage's place" {
   directions =
     "Each question has four options, {"and only one of them is right, ".repeat(3)}so take care."
