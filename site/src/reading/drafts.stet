@@ -123,8 +123,11 @@ fn read_options(take texts: List<Text>) -> List<Option> {
   if texts.is_empty() { return [] }
   last = texts.size - 1
   shares_brackets = is_bracketed(texts)
-  separated =
-    texts[..last].filter_map(text => without_separator(text, shares_brackets: shares_brackets))
+  var separated = List<Text>()
+  for text in texts[..last] {
+    separated.push(without_separator(text, shares_brackets: shares_brackets) else break)
+  }
+
   if separated.size == last { texts = separated + [texts[last]] }
 
   if shares_brackets {
