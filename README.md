@@ -7,6 +7,11 @@ A web page that turns tutors' mixed Arabic and English worksheets into multiple-
     stet prove          # proves the claims
     stet release        # writes the site to site/dist
 
+## Open questions
+
+- **Is a passage that comes just before `Question Two:` under `Question One:`?** It's taken to be, even if it follows all of that section's questions. So it ends at `Question Two:`, whose questions are ready without it.
+- **Is a bare `Part A` directly under a passage's text a subheading?** With no blank line and no instruction, it's read as a line of the passage, as `ثانيًا: الصناعة` is. Its questions have the passage, but `Part B` then ends it, even under an exam heading.
+
 ## Using it
 
 1. Paste a worksheet, open some .txt files, or try a sample.
@@ -45,7 +50,7 @@ An exam heading is one such as `Question Two:`, and a subheading is any other se
 - A heading between a passage and its first question doesn't end the passage, except that one that's under an exam heading ends at the next exam heading.
 - If a passage is under an exam heading, and a subheading comes between it and its first question, later subheadings don't end it either.
 - Otherwise the first heading after its questions ends it.
-- A heading such as `Part A: Read the passage and choose:`, with no text under it, means the passage above if that has no questions yet. Otherwise its questions are held back for a missing passage.
+- A heading such as `Part A: Read the passage and choose:`, with no text under it, means the passage above if that has no questions yet. If there's no such passage, its questions are held back.
 
 A passage's heading that names its questions outranks these rules, and so do the editor's attachments. That's the limit, and **other layouts need the editor,** at the Passages step.
 
@@ -63,7 +68,7 @@ Options such as "All of the above", "None of the mentioned", "Otherwise", "أ و
 | Passages travel with their questions | A question keeps the passage that it was given. On a paper it's under that passage, which appears once | Finding passages and their questions, and writing them in the bank's files |
 | Nothing gets lost | A shuffle neither drops nor repeats a question, and all the papers of a set have the same ones. Wherever the boundaries are, each word is in exactly one piece | Picking the questions for a shorter paper |
 
-Whatever the page draws, prints or downloads is only tested. Reading a worksheet is guesswork, which is why the editor steps through it. The tests import generated worksheets and exams whose answers and passages are known, try each tick in each layout of options, retype keys in each script's digits, and import the page's own papers again with their keys.
+Whatever the page draws, prints or downloads is only tested. Reading a worksheet is guesswork, which is why the editor steps through it. The tests import generated worksheets and exams whose answers and passages are known, with and without subheadings, try each tick in each layout of options and with gaps of each width, label true and false with ticks and crosses, retype keys in each script's digits, and import the page's own papers again with their keys.
 
 These hold too:
 
