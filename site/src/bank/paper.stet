@@ -41,6 +41,20 @@ spec fn times_printed(sections: [Section], passage: Text) -> Int {
   sections.count(section => section.passage == some(passage))
 }
 
+spec fn question_count(sections: [Section]) -> Int { sections.sum(section => section.items.size) }
+
+spec fn asked_under(sections: [Section], passage: Text) -> [Question] {
+  section = sections.first_where(it => it.passage == some(passage)) else return []
+  section.items.map(item => item.question)
+}
+
+// Under each passage are all of its questions, in the order that they have in `questions`.
+spec fn keeps_passages_in_order(sections: [Section], questions: [Question]) -> Bool {
+  every passage: Text {
+    asked_under(sections, passage) == questions.filter(it => it.passage == some(passage))
+  }
+}
+
 pub fn shuffle(questions: [Question], edit rng: Rng) -> List<Section> {
   // No question is lost, repeated or made up, and a passage isn't split over two places.
   claim every question: Question {
@@ -48,9 +62,15 @@ pub fn shuffle(questions: [Question], edit rng: Rng) -> List<Section> {
   }
 
   claim every passage: Text { times_printed(result, passage) <= 1 }
+  claim question_count(result) == questions.size
+  claim keeps_passages_in_order(result, questions)
 
   var sections = List<Section>()
-  for question in questions {
+  for at, question in questions {
+    invariant every passage: Text {
+      asked_under(sections, passage) == questions[..at].filter(it => it.passage == some(passage))
+    }
+
     item = Item(question, edit rng)
     deal(edit sections, item, edit rng)
   }
@@ -68,6 +88,16 @@ fn deal(edit sections: List<Section>, take item: Item, edit rng: Rng) {
 
   claim every text: Text {
     times_printed(sections, text) <= max(1, times_printed(old sections, text))
+  }
+
+  claim question_count(sections) == question_count(old sections) + 1
+  claim every text: Text {
+    asked_under(sections, text)
+      == if item.question.passage == some(text) {
+        asked_under(old sections, text) + [item.question]
+      } else {
+        asked_under(old sections, text)
+      }
   }
 
   passage = copy item.question.passage
@@ -93,6 +123,22 @@ pub fn Paper.first_number(self, section: Size) -> Int {
 // Papers are named from A to Z.
 pub type PaperCount = Int where 1 <= it <= 26, "Choose from 1 to 26 papers."
 
+spec fn ascends(positions: [Size]) -> Bool {
+  every later in 0..positions.size {
+    every earlier in 0..later { positions[earlier] < positions[later] }
+  }
+}
+
+// Where in the bank a set's questions are. They stay in the bank's order.
+fn pick(bank_size: Size, length: Size, seed: Int) -> List<Size> {
+  claim result.size == min(length, bank_size)
+  claim every position in result { position < bank_size }
+  claim ascends(result)
+
+  var picker = random.stream(seed, 0)
+  picker.sample(List.filled_by(bank_size, at => Size(at)), length).sorted()
+}
+
 // Every paper of a set has the same questions, so that none is harder than another. Asking for
 // more papers leaves the earlier ones as they were.
 pub fn make_papers(bank: [Question], length: Size, count: PaperCount, seed: Int) -> List<Paper> {
@@ -103,9 +149,33 @@ pub fn make_papers(bank: [Question], length: Size, count: PaperCount, seed: Int)
     }
   }
 
-  var picker = random.stream(seed, 0)
-  positions = picker.sample(List.filled_by(bank.size, at => at), length).sorted()
+  // Each has as many questions as were asked for, or else the whole bank.
+  claim every paper in result { question_count(paper.sections) == min(length, bank.size) }
+
+  // No question is made up, or asked more often than the bank has it.
+  claim every paper in result {
+    every question: Question {
+      times_asked(paper.sections, question) <= bank.count(other => other == question)
+    }
+  }
+
+  // A passage is printed once, and its questions are in the bank's order.
+  claim every paper in result {
+    every passage: Text { times_printed(paper.sections, passage) <= 1 }
+  }
+
+  claim every paper in result {
+    keeps_passages_in_order(paper.sections, pick(bank.size, length, seed).map(at => bank[at]))
+  }
+
+  positions = pick(bank.size, length, seed)
   picked = positions.map(at => bank[at])
+  prove every question: Question {
+    picked.count(other => other == question) <= bank.count(other => other == question)
+  } by {
+    picks_none_twice(bank, positions, bank.size, question)
+  }
+
   var papers = List<Paper>()
   for index in 0..count {
     invariant every paper in papers {
@@ -114,9 +184,21 @@ pub fn make_papers(bank: [Question], length: Size, count: PaperCount, seed: Int)
       }
     }
 
+    invariant every paper in papers { keeps_passages_in_order(paper.sections, picked) }
+
     var rng = random.stream(seed, index + 1)
     papers.push(Paper { name: "{Char(u32('A' + index))}", sections: shuffle(picked, edit rng) })
   }
 
   papers
+}
+
+proof fn picks_none_twice(bank: [Question], positions: [Size], end: Size, question: Question) {
+  require end <= bank.size and ascends(positions) and every at in positions { at < end }
+  claim positions.map(at => bank[at]).count(other => other == question)
+    <= bank[..end].count(other => other == question)
+
+  if positions.last() is some(last) {
+    picks_none_twice(bank, positions[..positions.size - 1], last, question)
+  }
 }

@@ -20,6 +20,12 @@ test "shorter papers share their questions, and keep their passages" (seed: Int)
   expect has_passage == (stems.has("When?") or stems.has("Who fished?"))
 }
 
+test "any question may be picked for a shorter paper" {
+  stems =
+    List.filled_by(40, seed => make_papers(small_bank(), 1, 1, seed)[0].items()[0].question.stem)
+  expect Set.of(stems).size == small_bank().size
+}
+
 test "a passage's questions keep the tutor's order" (seed: Int) {
   stems = make_papers(small_bank(), 4, 1, seed)[0].items().map(item => item.question.stem)
   expect stems.join(" ").contains("Who fished? When?")
