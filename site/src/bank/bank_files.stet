@@ -22,6 +22,13 @@ data Record {
 Record is Json { writes_null = true }
 
 fn Record.new(filed: Filed) -> Record {
+  // A record has its question's own answer, passage and lock.
+  claim result.question == filed.question.stem and result.options == filed.question.options
+  claim result.answer_index == filed.question.answer
+  claim result.answer_letter == filed.question.lettering.symbol(result.answer_index)
+  claim result.passage == filed.question.passage
+  claim result.keep_option_order == filed.question.keeps_order
+
   question = filed.question
   Record {
     worksheet: filed.worksheet,

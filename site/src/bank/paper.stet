@@ -1,5 +1,6 @@
 // Shuffles questions into practice papers.
 import random { Rng }
+import ../text/labels
 import ./question { Question }
 
 // A question as one paper prints it. `answer` is a position in this item's own `options`.
@@ -24,8 +25,23 @@ fn Item.new(question: Question, edit rng: Rng) -> Item {
   Item { question, options, answer }
 }
 
-// What the key says for this item, such as "b" or "ج".
-pub fn Item.answer_symbol(self) -> Text { @question.lettering.symbol(@answer) }
+// What a paper prints before the option at this position, such as "b" or "ج".
+pub fn Item.symbol(self, position: Size) -> Text { @question.lettering.symbol(position) }
+
+// What the key says for this item.
+pub fn Item.answer_symbol(self) -> Text {
+  // It's the symbol of exactly one option, and only that one has the right answer's words.
+  claim every at in 0..@options.size { (@symbol(at) == result) == (at == @answer) }
+  claim every at in 0..@options.size {
+    (@symbol(at) == result) == (@options[at] == @question.options[@question.answer])
+  }
+
+  prove every at in 0..@options.size { (@symbol(at) == @symbol(@answer)) == (at == @answer) } by {
+    labels.symbols_differ(@question.lettering, at, @answer)
+  }
+
+  @symbol(@answer)
+}
 
 // A passage with its questions, or a question that stands alone.
 pub type Section { pub readonly passage: Text?, pub readonly items: List<Item> }
@@ -117,6 +133,12 @@ pub fn Paper.items(self) -> List<Item> { @sections.flat_map(section => section.i
 
 // The number that's printed on the first question of a section.
 pub fn Paper.first_number(self, section: Size) -> Int {
+  // The key numbers `items` from 1, so each number means the same question on both.
+  claim if @sections.get(section) is some(printed) {
+    every offset, item in printed.items { @items().get(result + offset - 1) == item }
+  }
+
+  proof items_line_up(@sections, section)
   1 + @sections[..section].sum(earlier => earlier.items.size)
 }
 
@@ -201,4 +223,16 @@ proof fn picks_none_twice(bank: [Question], positions: [Size], end: Size, questi
   if positions.last() is some(last) {
     picks_none_twice(bank, positions[..positions.size - 1], last, question)
   }
+}
+
+proof fn items_line_up(sections: [Section], at: Size) {
+  spec all = sections.flat_map(section => section.items)
+  claim all.size == sections.sum(section => section.items.size)
+  claim if sections.get(at) is some(printed) {
+    every offset, item in printed.items {
+      all.get(sections[..at].sum(earlier => earlier.items.size) + offset) == item
+    }
+  }
+
+  if sections.size > 0 { items_line_up(sections[..sections.size - 1], at) }
 }

@@ -41,9 +41,7 @@ pub fn write_paper(paper: Paper, title: Str) -> Text {
 
 fn write_item(item: Item, number: Int) -> Text {
   var text = "{numeral(item, number)}) {item.question.stem}\n"
-  for position, option in item.options {
-    text.add("{item.question.lettering.symbol(position)}) {option}\n")
-  }
+  for position, option in item.options { text.add("{item.symbol(position)}) {option}\n") }
 
   text
 }

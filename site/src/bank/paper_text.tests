@@ -1,9 +1,10 @@
 import ../reading/review { Review }
 import ../reading/worksheet { Worksheet }
 import ../samples/samples
+import ../text/labels { Lettering }
 import ./fixtures { small_bank }
 import ./paper { make_papers }
-import ./question { Question }
+import ./question { Candidate, Clue, Question, admit }
 
 fn essentials(questions: [Question]) -> List<(Text, Text, Text, Text)> {
   questions
@@ -29,6 +30,19 @@ test "a paper and its key, in full" {
   expect write_paper(made, "Quiz")
     == "Quiz\nPaper A, code {code(made)}\n\n١) أيها مدينة؟\nأ) طنطا\nب) أسوان\nج) كل ما سبق\n"
   expect write_key(made) == "Answer key (Paper A, code {code(made)})\n١- ج) كل ما سبق\n"
+}
+
+test "a key's letter is on one printed option, even past the last letter" (
+  lettering: Lettering,
+  seed: Int,
+) {
+  options = List.filled_by(12, at => "option {at}")
+  clues: List<Clue> = [Clue { source: :key, quote: "", option: 10 }]
+  made =
+    make_papers([admit(Candidate { stem: "Which?", options, clues, lettering })], 1, 1, seed)[0]
+  letter = write_key(made).lines()[1].trim_prefix("1- ").cut(')').0
+  expect write_paper(made, "Quiz").lines()[4..].filter(line => line.starts_with("{letter}) "))
+    == ["{letter}) option 10"]
 }
 
 test "another shuffle has another code" {

@@ -15,7 +15,15 @@ pub fn Lettering.is_numeric(self) -> Bool { self is :digits | :arabic_digits }
 
 // What's printed before the option at this position. Past the last letter, it's a number.
 pub fn Lettering.symbol(self, position: Size) -> Text {
-  @symbols.words().list().get(position) else "{position + 1}"
+  alphabets[Int(self)].get(position) else "{position + 1}"
+}
+
+const alphabets: List<List<Text>> =
+  Lettering.all.map(lettering => lettering.symbols.words().list().map(symbol => Text(symbol)))
+
+// No two options of a question are printed with the same symbol, however many there are.
+pub proof fn symbols_differ(lettering: Lettering, one: Size, other: Size) {
+  claim (lettering.symbol(one) == lettering.symbol(other)) == (one == other)
 }
 
 // The position that a symbol stands for. One from another lettering counts too, so "c" and "ج"

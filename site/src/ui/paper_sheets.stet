@@ -35,7 +35,7 @@ view Asked(item: Item, number: Int) {
     <p class="stem"><Written text={item.question.stem}/></p>
     <ol>
       for position, option in item.options key position {
-        <li><Lettered symbol={item.question.lettering.symbol(position)} text={option}/></li>
+        <li><Lettered symbol={item.symbol(position)} text={option}/></li>
       }
     </ol>
   </div>
