@@ -73,6 +73,16 @@ pub fn meanings(answer: Str, draft: Draft) -> List<Size?> {
   meant
 }
 
+const dotted_lines = ["..", "…", "__", "--", "ــ"]
+
+// Whether what follows "Answer:" is a space for the student, such as "......". A sign such as ">"
+// has no letter or digit either, and may be the answer.
+pub fn is_left_blank(answer: Str, draft: Draft) -> Bool {
+  if not terms(answer).is_empty() { return false }
+  if dotted_lines.any(line => answer.contains(line)) { return true }
+  find_wording(answer, draft.options) is none and not true_false.has_tick_or_cross(answer)
+}
+
 // The letters of an answer that has nothing else, such as "(b)" or "a or c".
 fn symbols_in(answer: Str, draft: Draft) -> List<Text> {
   var all = terms(answer)

@@ -1,10 +1,9 @@
 // Puts a worksheet's questions, passages and key together, and gives each question its verdict.
 import ../bank/question { Candidate, Clue, Hold, Question, admit }
-import ../text/script { terms }
 import ./cues
 import ./drafts { Draft }
 import ./key { Entry, read_key }
-import ./matching { match_entries, meanings }
+import ./matching { is_left_blank, match_entries, meanings }
 import ./passages { Passage }
 import ./saved_rulings { ruling_on }
 import ./worksheet { Choice, Layout, Ruling, Worksheet }
@@ -157,9 +156,7 @@ fn tutors_clues(draft: Draft, entries: [Entry]) -> List<Clue> {
 
   for line in draft.answer_lines {
     answer = (line.cut(':').1 else line).trim()
-
-    // "Answer: ......" is a space for the student.
-    if terms(answer).is_empty() { continue }
+    if is_left_blank(answer, draft) { continue }
     for option in meanings(answer, draft) {
       clues.push_unique(Clue { source: :answer_line, quote: answer, option })
     }

@@ -29,6 +29,26 @@ test "the sample whose key is a table" {
   expect outcomes(Worksheet(samples.science)) == ["الماء", "Newton", "-5", "جميع ما سبق", "١٢"]
 }
 
+test "an answer line that's only a sign is one of the tutor's answers" {
+  (right, wrong) = each((">", "<"), ("-", "+"), ("∈", "⊂"), ("✓", "✗"))
+  text = "1. Which?\na) {right}\nb) {wrong}\nAnswer: {each(right, "({right})")}"
+  expect outcomes(Worksheet("{text}{each("", "\nKey: 1-a")}")) == [right]
+  expect outcomes(Worksheet("{text}\nKey: 1-b")) == ["held: conflicting"]
+}
+
+test "a tick or a cross on an answer line isn't overruled by the key" {
+  (mark, letter) = each(("(✓)", "b"), ("×", "a"))
+  expect outcomes(Worksheet("1. Hot?\na) True\nb) False\nAnswer: {mark}\nKey: 1-{letter}"))
+    == ["held: conflicting"]
+}
+
+test "a space for the student is no answer, even if an option looks like it" {
+  blank = each("......", "…", "____", "---", "ــــ", "(   )", "[ ]", "☐", "؟")
+  text = "1. I like ... tea.\na) the\nb) ......\nc) ---\nAnswer: {blank}"
+  expect outcomes(Worksheet(text)) == ["held: missing_answer"]
+  expect outcomes(Worksheet("{text}\nKey: 1-a")) == ["the"]
+}
+
 test "a mistyped number holds back both questions, and leaves a stray in the key" {
   sheet = Worksheet("1. Q? a) w b) x\n1. R? a) y b) z\nKey: 1-a 2-b")
   expect outcomes(sheet) == ["held: shared_number", "held: shared_number"]

@@ -38,6 +38,8 @@ fn is_cross(char: Char) -> Bool { char is '×' | '✗' | '✘' | '❌' | 'x' | '
 
 fn has_cross(text: Str) -> Bool { text.char_list().any(is_cross) }
 
+pub fn has_tick_or_cross(text: Str) -> Bool { has_mark(text) or has_cross(text) }
+
 // The one word that an option has besides its marks.
 fn word_of(option: Str) -> Text? {
   [word] = terms(fold(without_ticks(option)).replace("x", " ")) else return none
@@ -59,7 +61,7 @@ pub fn with_label_only(option: Str, pair: [Text]) -> Text {
 
 // The one of a labeled pair that an answer names by its word alone.
 pub fn find_word(answer: Str, options: [Text]) -> Size? {
-  if not are_labeled(options) or has_mark(answer) or has_cross(answer) { return none }
+  if not are_labeled(options) or has_tick_or_cross(answer) { return none }
   options.find_where(option => word_of(option) == word_of(answer))
 }
 
