@@ -51,9 +51,8 @@ spec fn is_agreed(clues: [Clue], answer: Int) -> Bool {
   clues.size > 0 and every clue in clues { clue.option == some(answer) }
 }
 
-spec fn is_well_formed(candidate: Candidate) -> Bool {
-  options = candidate.options
-  not candidate.stem.is_empty()
+pub spec fn is_well_formed(stem: Str, options: [Text]) -> Bool {
+  not stem.is_empty()
     and options.size >= 2
     and every option in options { not option.is_empty() }
     and every later in 0..options.size { not options[..later].has(options[later]) }
@@ -62,11 +61,13 @@ spec fn is_well_formed(candidate: Candidate) -> Bool {
 pub fn admit(candidate: Candidate) -> Question fails Hold {
   // A sound question is never turned away, and no other is let in.
   claim every answer in 0..candidate.options.size {
-    if is_well_formed(candidate) and is_agreed(candidate.clues, answer) { succeeds }
+    if is_well_formed(candidate.stem, candidate.options) and is_agreed(candidate.clues, answer) {
+      succeeds
+    }
   }
 
   claim if succeeds {
-    is_well_formed(candidate) and is_agreed(candidate.clues, result.answer)
+    is_well_formed(candidate.stem, candidate.options) and is_agreed(candidate.clues, result.answer)
   }
 
   claim if succeeds {

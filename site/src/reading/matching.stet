@@ -62,6 +62,9 @@ const reasons = terms("because since لأن لأنه لأنها بسبب")
 // Every option that an answer could mean, with none for a part that fits no option. If those
 // differ, the question is held back.
 pub fn meanings(answer: Str, draft: Draft) -> List<Size?> {
+  // An answer that can't be understood isn't passed over.
+  claim result.size > 0
+
   worded = find_wording(answer, draft.options)
   symbols = symbols_in(answer, draft)
   if worded is not none and symbols.size != 1 { return [worded] }

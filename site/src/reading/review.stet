@@ -1,9 +1,11 @@
 // Puts a worksheet's questions, passages and key together, and gives each question its verdict.
-import ../bank/question { Candidate, Clue, Hold, Question, admit }
+import ../bank/question { Candidate, Clue, Hold, Question, admit, is_well_formed }
+import ../bank/references { refers_to_others }
+import ./answers { tutor_agrees, tutor_answers, tutors_clues }
 import ./cues
 import ./drafts { Draft }
 import ./key { Entry, read_key }
-import ./matching { is_left_blank, match_entries, meanings }
+import ./matching { match_entries }
 import ./passages { Passage }
 import ./saved_rulings { ruling_on }
 import ./worksheet { Choice, Layout, Ruling, Worksheet }
@@ -95,8 +97,50 @@ fn attach(draft: Draft, ruling: Ruling, all: [Passage]) -> Passage? {
   all.first_where(passage => passage.start == start)
 }
 
+// The editor chose this option, or else the tutor gave it and no other. `entries` is none if the
+// key's can't be told from another question's.
+spec fn is_the_answer(option: Size, draft: Draft, ruling: Ruling, entries: List<Entry>?) -> Bool {
+  if ruling.choice is some(choice) {
+    choice.stem == draft.stem and draft.options.get(option) == some(choice.answer)
+  } else {
+    entries is some(own) and tutor_answers(draft, own) and tutor_agrees(draft, own, option)
+  }
+}
+
+// The question has the draft's words, its answer, and a lock if the editor or an option asks for
+// one.
+spec fn is_as_decided(
+  ready: Question,
+  draft: Draft,
+  ruling: Ruling,
+  entries: List<Entry>?,
+) -> Bool {
+  refers = any option in draft.options { refers_to_others(option, draft.lettering) }
+  ready.stem == draft.stem
+    and ready.options == draft.options
+    and ready.lettering == draft.lettering
+    and is_the_answer(ready.answer, draft, ruling, entries)
+    and (draft.is_lettering_sound or ruling.choice is not none)
+    and ready.keeps_order == (ruling.is_pinned or refers)
+}
+
+spec fn is_sound(draft: Draft, ruling: Ruling, entries: List<Entry>?) -> Bool {
+  is_well_formed(draft.stem, draft.options)
+    and draft.is_lettering_sound
+    and any option in 0..draft.options.size { is_the_answer(option, draft, ruling, entries) }
+}
+
 fn judge(draft: Draft, ruling: Ruling, passage: Text?, entries: List<Entry>?) -> Question
     fails Hold {
+  claim if succeeds { is_as_decided(result, draft, ruling, entries) }
+
+  // Nothing is held back without a reason.
+  claim if is_sound(draft, ruling, entries)
+      and passage != ""
+      and (passage is not none or not needs_passage(draft, ruling)) {
+    succeeds
+  }
+
   // A question that needs a passage never goes without one.
   claim if succeeds { result.passage == passage }
   claim if succeeds and needs_passage(draft, ruling) { result.passage is not none }
@@ -144,27 +188,4 @@ fn editors_clue(draft: Draft, choice: Choice) -> Clue fails Hold {
   option = draft.options.find(choice.answer) else fail Hold.stale_choice
   if choice.stem != draft.stem { fail Hold.stale_choice }
   Clue { source: :editor, quote: choice.answer, option }
-}
-
-fn tutors_clues(draft: Draft, entries: [Entry]) -> List<Clue> {
-  var clues = List<Clue>()
-  for entry in entries {
-    for option in meanings(entry.answer, draft) {
-      clues.push_unique(Clue { source: :key, quote: entry.answer, option })
-    }
-  }
-
-  for line in draft.answer_lines {
-    answer = (line.cut(':').1 else line).trim()
-    if is_left_blank(answer, draft) { continue }
-    for option in meanings(answer, draft) {
-      clues.push_unique(Clue { source: :answer_line, quote: answer, option })
-    }
-  }
-
-  for option in draft.ticked {
-    clues.push(Clue { source: :tick, quote: draft.symbols[option], option })
-  }
-
-  clues
 }
