@@ -5,33 +5,78 @@ import ./drafts { Draft }
 import ./key { Entry }
 import ./true_false
 
+spec fn numbered_as(draft: Draft, entries: [Entry]) -> [Entry] {
+  if draft.number() is none {
+    []
+  } else {
+    entries.filter(entry => entry.number() == draft.number())
+  }
+}
+
+// A question has all the entries with its number. If another question has that number too, it may
+// have just some of them, or none can be told to be its own.
+spec fn are_its_own(own: List<Entry>?, draft: Draft, drafts: [Draft], entries: [Entry]) -> Bool {
+  same = numbered_as(draft, entries)
+  if same.is_empty() or drafts.count(other => other.number() == draft.number()) == 1 {
+    own is some(all) and all == same
+  } else {
+    every entry in own else [] { same.has(entry) }
+  }
+}
+
 // The entries for each draft, or none if it shares its number and its own can't be told.
 pub fn match_entries(drafts: [Draft], entries: [Entry]) -> List<List<Entry>?> {
-  sections = split_at_repeats(drafts, draft => draft.number())
+  claim result.size == drafts.size
+  claim every at, draft in drafts { are_its_own(result[at], draft, drafts, entries) }
+
   key_sections = split_at_repeats(entries, entry => entry.number())
+  paired = pair_sections(drafts, key_sections)
   by_number = entries.group_by(entry => entry.number())
   numbers = drafts.map(draft => draft.number())
   var matched = List<List<Entry>?>()
-  for at, section in sections {
-    is_paired = key_sections.size == sections.size and is_key_of(key_sections[at], section)
-    for draft in section {
-      number = draft.number()
-      same = if number is none { List<Entry>() } else { by_number.get(number) else List<Entry>() }
-      if same.is_empty() or numbers.count(other => other == number) == 1 {
-        matched.push(same)
-      } else if is_paired {
-        matched.push(key_sections[at].filter(entry => entry.number() == number))
-      } else {
-        matched.push(none)
-      }
+  for at, draft in drafts {
+    invariant matched.size == at
+    invariant every done in 0..at { are_its_own(matched[done], drafts[done], drafts, entries) }
+
+    number = draft.number()
+    same = if number is none { List<Entry>() } else { by_number.get(number) else List<Entry>() }
+    prove same == numbered_as(draft, entries)
+    prove numbers.count(other => other == number) == drafts.count(other => other.number() == number)
+    own = if same.is_empty() or numbers.count(other => other == number) == 1 {
+      some(same)
+    } else {
+      paired.get(draft.start)
+        .map(section => key_sections[section].filter(entry => entry.number() == number))
     }
+
+    prove are_its_own(own, draft, drafts, entries)
+    matched.push(own)
   }
 
   matched
 }
 
+// Which of the key's sections is that of the question at each start, where the two line up.
+fn pair_sections(drafts: [Draft], key_sections: [List<Entry>]) -> Map<Size, Size> {
+  sections = split_at_repeats(drafts, draft => draft.number())
+  var paired = Map<Size, Size>()
+  for at, section in sections {
+    if key_sections.size != sections.size or not is_key_of(key_sections[at], section) { continue }
+    for draft in section { paired[draft.start] = at }
+  }
+
+  paired
+}
+
 // Numbers often start again in each section, of the questions and of the key alike.
-fn split_at_repeats<T: Copy + Owned>(items: [T], number_of: fn(T) -> Int?) -> List<List<T>> {
+fn split_at_repeats<T: Copy + Owned + Equal>(
+  items: [T],
+  number_of: fn(T) -> Int?,
+) -> List<List<T>> {
+  claim every section in result {
+    every item in section { items.has(item) }
+  }
+
   var sections = List<List<T>>(), seen = Set<Int>()
   for item in items {
     number = number_of(item)
