@@ -41,8 +41,23 @@ pub fn gather(words: [Word], pieces: [Piece], drafts: [Draft]) -> List<Passage> 
   passages
 }
 
-// A heading that names a question outranks a passage that only comes before it.
+// A heading that names a question outranks a passage that only comes before it. Of two that are
+// alike in that, the nearer one above the question wins.
+spec fn outranks(one: Passage, other: Passage, question: Size) -> Bool {
+  if one.is_named != other.is_named { return one.is_named }
+  one.start < question and not one.start <= other.start < question
+}
+
 pub fn passage_for(passages: [Passage], question: Size) -> Size? {
+  claim (result is none) == every passage in passages { not passage.questions.has(question) }
+  claim if result is some(start) {
+    any chosen in passages {
+      chosen.start == start and chosen.questions.has(question) and every other in passages {
+        if other.questions.has(question) { not outranks(other, chosen, question) }
+      }
+    }
+  }
+
   claiming = passages.filter(passage => passage.questions.has(question))
   claiming.max_by(passage => (passage.is_named, passage.start < question, passage.start))?.start
 }

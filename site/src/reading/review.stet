@@ -40,7 +40,13 @@ pub data Review {
   strays: List<Entry>,
 }
 
-pub fn Review.ready(self) -> List<Question> { @findings.filter_map(finding => finding.question()) }
+pub fn Review.ready(self) -> List<Question> {
+  // These are the ready questions, in the tutor's order.
+  claim result.map(ready => Verdict.ready(ready))
+    == @findings.map(finding => finding.verdict).filter(verdict => verdict is :ready(_))
+
+  @findings.filter_map(finding => finding.question())
+}
 
 pub fn Review.held(self) -> List<Finding> {
   @findings.filter(finding => finding.verdict is :held(_))
@@ -57,29 +63,80 @@ pub fn Review.jumps(self) -> List<(Int, Int)> {
   jumps
 }
 
+// Where a question's passage begins: where the editor says, or else where it was found.
+spec fn due_passage(draft: Draft, ruling: Ruling, all: [Passage]) -> Size? {
+  match ruling.passage {
+    :detached => none
+    :to(chosen) => some(chosen)
+    :automatic => passages.passage_for(all, draft.start)
+  }
+}
+
+spec fn text_at(start: Size?, all: [Passage]) -> Text? {
+  all.first_where(passage => some(passage.start) == start)?.text
+}
+
+spec fn lacks_passage(draft: Draft, ruling: Ruling, all: [Passage]) -> Bool {
+  due = due_passage(draft, ruling, all)
+  if due is none {
+    ruling.passage is :automatic and cues.mentions_passage(draft.stem)
+  } else {
+    text_at(due, all) is none or text_at(due, all) == ""
+  }
+}
+
+// A question is ready if it's sound and has any passage that it needs, and then it's as was
+// decided.
+spec fn is_judged(finding: Finding, entries: List<Entry>?, all: [Passage]) -> Bool {
+  opaque
+
+  (draft, ruling) = (finding.draft, finding.ruling)
+  match finding.verdict {
+    :ready(ready) => is_as_decided(ready, draft, ruling, entries)
+      and ready.passage == text_at(due_passage(draft, ruling, all), all)
+      and not lacks_passage(draft, ruling, all)
+    :held(_) => not is_sound(draft, ruling, entries) or lacks_passage(draft, ruling, all)
+  }
+}
+
 pub fn Review.new(sheet: Worksheet) -> Review {
+  // Each question has one finding, with the editor's ruling on that question.
+  claim result.layout == sheet.layout()
+  claim result.findings.map(finding => finding.draft) == result.layout.drafts()
+  claim every finding in result.findings {
+    finding.start == finding.draft.start
+      and finding.ruling == ruling_on(finding.draft, sheet, result.layout)
+  }
+
+  // Its verdict follows from that ruling, its own entries of the key and the worksheet's passages.
+  claim result.passages
+    == passages.gather(result.layout.words, result.layout.pieces, result.layout.drafts())
+  claim every at, finding in result.findings {
+    is_judged(
+      finding,
+      match_entries(result.layout.drafts(), key_entries(result.layout))[at],
+      result.passages,
+    )
+  }
+
   layout = sheet.layout()
-  all_drafts = drafts.gather(layout.words, layout.pieces)
+  all_drafts = layout.drafts()
   all_passages = passages.gather(layout.words, layout.pieces, all_drafts)
-  keys = layout.pieces.filter(piece => piece.kind == :key)
-  entries = keys.flat_map(piece => read_key(piece.text(layout.words)))
+  entries = key_entries(layout)
   matched = match_entries(all_drafts, entries)
 
   var findings = List<Finding>()
   for at, draft in all_drafts {
-    ruling = ruling_on(draft, sheet, layout)
-    passage = attach(draft, ruling, all_passages)
-    findings.push(Finding {
-      start: draft.start,
-      name: if draft.label.is_empty() { "#{at + 1}" } else { draft.label },
-      draft,
-      ruling,
-      passage: passage?.start,
-      clues: tutors_clues(draft, matched[at] else []),
-      verdict: Verdict.ready(judge(draft, ruling, passage?.text, matched[at])) catch hold {
-        :held(hold)
-      },
-    })
+    invariant findings.size == at
+    invariant every done, finding in findings {
+      finding.draft == all_drafts[done]
+        and finding.start == finding.draft.start
+        and finding.ruling == ruling_on(finding.draft, sheet, layout)
+    }
+
+    invariant every done, finding in findings { is_judged(finding, matched[done], all_passages) }
+
+    findings.push(Finding(draft, at, ruling_on(draft, sheet, layout), matched[at], all_passages))
   }
 
   numbers = Set.of(all_drafts.map(draft => draft.number()))
@@ -87,7 +144,37 @@ pub fn Review.new(sheet: Worksheet) -> Review {
   Review { layout, passages: all_passages, findings, strays }
 }
 
+fn Finding.new(
+  draft: Draft,
+  place: Size,
+  ruling: Ruling,
+  entries: List<Entry>?,
+  all: [Passage],
+) -> Finding {
+  claim result.start == draft.start and result.draft == draft and result.ruling == ruling
+  claim is_judged(result, entries, all)
+
+  passage = attach(draft, ruling, all)
+  Finding {
+    start: draft.start,
+    name: if draft.label.is_empty() { "#{place + 1}" } else { draft.label },
+    draft,
+    ruling,
+    passage: passage?.start,
+    clues: tutors_clues(draft, entries else []),
+    verdict: Verdict.ready(judge(draft, ruling, passage?.text, entries)) catch hold { :held(hold) },
+  }
+}
+
+fn key_entries(layout: Layout) -> List<Entry> {
+  keys = layout.pieces.filter(piece => piece.kind == :key)
+  keys.flat_map(piece => read_key(piece.text(layout.words)))
+}
+
 fn attach(draft: Draft, ruling: Ruling, all: [Passage]) -> Passage? {
+  claim result?.text == text_at(due_passage(draft, ruling, all), all)
+  claim (due_passage(draft, ruling, all) is none) == (result is none) or ruling.passage is :to(_)
+
   start = match ruling.passage {
     :detached => return none
     :to(chosen) => chosen
@@ -142,7 +229,7 @@ fn judge(draft: Draft, ruling: Ruling, passage: Text?, entries: List<Entry>?) ->
   }
 
   // A question that needs a passage never goes without one.
-  claim if succeeds { result.passage == passage }
+  claim if succeeds { result.passage == passage and passage != "" }
   claim if succeeds and needs_passage(draft, ruling) { result.passage is not none }
 
   candidate = Candidate {

@@ -2,6 +2,7 @@
 import json { Json }
 import ../text/words { Span, Word, split_words }
 import ./cues
+import ./drafts { Draft }
 import ./find_boundaries { find_boundaries, find_parts }
 import ./passages
 import ./pieces { Kind, Piece }
@@ -108,6 +109,8 @@ fn reconsider(piece: Piece, next: Kind, all: [Word]) -> Kind {
     else => piece.kind
   }
 }
+
+pub fn Layout.drafts(self) -> List<Draft> { drafts.gather(@words, @pieces) }
 
 // The position in `pieces` of the one that has this word.
 pub fn Layout.piece_at(self, word: Int) -> Size? {
