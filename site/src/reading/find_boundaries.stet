@@ -26,6 +26,8 @@ const max_question_lines = 40
 
 // Returns the kind of piece that begins at each word, if one does.
 pub fn find_boundaries(words: [Word]) -> List<Kind?> {
+  claim result.size == words.size
+
   outline = Outline(words)
   var marks = List<Kind?>.filled(words.size, none)
   var block = Block { kind: :note, first_line: 0 }

@@ -15,11 +15,78 @@ pub data Passage {
   is_named: Bool,
 }
 
+// A passage's words, without its heading.
+pub spec fn text_of(piece: Piece, words: [Word]) -> Text { cut_heading(piece.text(words)).1 }
+
+spec fn names_questions(piece: Piece, words: [Word]) -> Bool {
+  not named_numbers(cut_heading(piece.text(words)).0).is_empty()
+}
+
+// A subheading, even one that asks for the passage to be read, or anything else that's left out.
+spec fn is_passed_over(piece: Piece, words: [Word]) -> Bool {
+  lines = piece.text(words).lines()
+  is_subheading = any line in lines { cues.begins_section(line) }
+  (piece.kind == :note
+      or (piece.kind == :passage and is_subheading and text_of(piece, words) == ""))
+    and every line in lines { not cues.is_exam_heading(line) }
+}
+
+// The piece at `question` is a question, with no exam heading of its own or among those before it.
+spec fn is_first_question(pieces: [Piece], question: Int, words: [Word]) -> Bool {
+  0 <= question < pieces.size
+    and pieces[question].kind == :question
+    and not pieces[question].has_exam_heading(words)
+    and every at in 0..question { is_passed_over(pieces[at], words) }
+}
+
+// Only subheadings stand between these two pieces, a passage and a question. The passage has some
+// text, and its heading names no questions.
+pub spec fn leads_to(passage: Int, question: Int, words: [Word], pieces: [Piece]) -> Bool {
+  0 <= passage < question < pieces.size
+    and pieces[passage].kind == :passage
+    and text_of(pieces[passage], words) != ""
+    and not names_questions(pieces[passage], words)
+    and is_first_question(pieces[passage + 1..], question - passage - 1, words)
+}
+
+pub spec fn is_read_from(passage: Passage, words: [Word], pieces: [Piece]) -> Bool {
+  any piece in pieces {
+    piece.kind == :passage
+      and piece.start == passage.start
+      and text_of(piece, words) == passage.text
+      and (names_questions(piece, words) or not passage.is_named)
+  }
+}
+
+pub spec fn lists(passages: [Passage], start: Size, question: Size) -> Bool {
+  any passage in passages { passage.start == start and passage.questions.has(question) }
+}
+
 pub fn gather(words: [Word], pieces: [Piece], drafts: [Draft]) -> List<Passage> {
+  claim every passage in result { is_read_from(passage, words, pieces) }
+
+  // No subheading parts a passage from its first question.
+  claim every passage in 0..pieces.size {
+    every question in 0..pieces.size {
+      if leads_to(passage, question, words, pieces) {
+        lists(result, pieces[passage].start, pieces[question].start)
+      }
+    }
+  }
+
   var passages = List<Passage>()
   first_exam_section =
     pieces.find_where(piece => piece.kind is :note | :passage and piece.has_exam_heading(words))
   for at, piece in pieces {
+    invariant every passage in passages { is_read_from(passage, words, pieces) }
+    invariant every passage in 0..at {
+      every question in 0..pieces.size {
+        if leads_to(passage, question, words, pieces) {
+          lists(passages, pieces[passage].start, pieces[question].start)
+        }
+      }
+    }
+
     if piece.kind != :passage { continue }
     (heading, text) = cut_heading(piece.text(words))
     is_in_exam = first_exam_section is some(first) and first <= at
@@ -70,8 +137,26 @@ fn questions_after(
   is_in_exam: Bool,
   has_text: Bool,
 ) -> List<List<Size>> {
+  claim result.size > 0
+  claim every question in 0..later.size {
+    if has_text and is_first_question(later, question, words) {
+      result[0].has(later[question].start)
+    }
+  }
+
   var sections: List<List<Size>> = [[]], has_other_questions = false, spans_subheadings = false
   for at, piece in later {
+    invariant sections.size > 0
+    invariant every question in 0..later.size {
+      if has_text and is_first_question(later, question, words) {
+        if at <= question {
+          sections.size == 1 and sections[0].is_empty()
+        } else {
+          sections[0].has(later[question].start)
+        }
+      }
+    }
+
     awaits_question = has_text and sections.size == 1 and sections[0].is_empty()
     heading = heading_at(words, later[at..], is_in_exam, has_other_questions)
     if piece.kind == :key { break }

@@ -23,6 +23,13 @@ pub fn Piece.has_exam_heading(self, words: [Word]) -> Bool {
   cues.is_exam_heading(@text(words).cut('\n').0)
 }
 
+// No piece is empty, and each comes after those before it.
+pub spec fn are_in_order(pieces: [Piece]) -> Bool {
+  every later, piece in pieces {
+    piece.start < piece.end and every earlier in 0..later { pieces[earlier].end <= piece.start }
+  }
+}
+
 // `marks` has an entry for each word, which is the kind of piece that begins there, if one does.
 pub fn cut(marks: [Kind?]) -> List<Piece> {
   // Wherever the boundaries are, each word is in exactly one piece.
@@ -34,6 +41,7 @@ pub fn cut(marks: [Kind?]) -> List<Piece> {
 
   claim every at in 1..result.size { result[at - 1].end == result[at].start }
   claim every piece in result { piece.start < piece.end }
+  claim are_in_order(result)
 
   var pieces = List<Piece>(), start = 0
   for last in 0..marks.size {

@@ -99,6 +99,25 @@ spec fn is_judged(finding: Finding, entries: List<Entry>?, all: [Passage]) -> Bo
   }
 }
 
+// If these pieces are a passage and the finding's question, with only subheadings between them, the
+// question is never ready without that passage. The editor, or a heading that names it, may
+// overrule that.
+spec fn stays_with(
+  finding: Finding,
+  passage: Int,
+  question: Int,
+  layout: Layout,
+  all: [Passage],
+) -> Bool {
+  if passages.leads_to(passage, question, layout.words, layout.pieces)
+      and layout.pieces[question].start == finding.draft.start
+      and finding.ruling.passage is :automatic
+      and finding.verdict is :ready(ready)
+      and not any other in all { other.is_named and other.questions.has(finding.draft.start) } {
+    ready.passage == some(passages.text_of(layout.pieces[passage], layout.words))
+  }
+}
+
 pub fn Review.new(sheet: Worksheet) -> Review {
   // Each question has one finding, with the editor's ruling on that question.
   claim result.layout == sheet.layout()
@@ -119,6 +138,15 @@ pub fn Review.new(sheet: Worksheet) -> Review {
     )
   }
 
+  // No subheading parts a passage from its first question.
+  claim every finding in result.findings {
+    every passage in 0..result.layout.pieces.size {
+      every question in 0..result.layout.pieces.size {
+        stays_with(finding, passage, question, result.layout, result.passages)
+      }
+    }
+  }
+
   layout = sheet.layout()
   all_drafts = layout.drafts()
   all_passages = passages.gather(layout.words, layout.pieces, all_drafts)
@@ -137,6 +165,16 @@ pub fn Review.new(sheet: Worksheet) -> Review {
     invariant every done, finding in findings { is_judged(finding, matched[done], all_passages) }
 
     findings.push(Finding(draft, at, ruling_on(draft, sheet, layout), matched[at], all_passages))
+  }
+
+  prove every at, finding in findings {
+    every passage in 0..layout.pieces.size {
+      every question in 0..layout.pieces.size {
+        stays_with(finding, passage, question, layout, all_passages)
+      }
+    }
+  } by {
+    nearest_passage_wins(finding, matched[at], passage, question, layout, all_passages)
   }
 
   numbers = Set.of(all_drafts.map(draft => draft.number()))
@@ -275,4 +313,24 @@ fn editors_clue(draft: Draft, choice: Choice) -> Clue fails Hold {
   option = draft.options.find(choice.answer) else fail Hold.stale_choice
   if choice.stem != draft.stem { fail Hold.stale_choice }
   Clue { source: :editor, quote: choice.answer, option }
+}
+
+proof fn nearest_passage_wins(
+  finding: Finding,
+  entries: List<Entry>?,
+  passage: Int,
+  question: Int,
+  layout: Layout,
+  all: [Passage],
+) {
+  spec words = layout.words
+  spec pieces = layout.pieces
+
+  require is_judged(finding, entries, all)
+  require every found in all { passages.is_read_from(found, words, pieces) }
+  require if passages.leads_to(passage, question, words, pieces) {
+    passages.lists(all, pieces[passage].start, pieces[question].start)
+  }
+
+  claim stays_with(finding, passage, question, layout, all)
 }

@@ -43,7 +43,11 @@ pub fn Worksheet.name(self) -> Text {
   if @title.is_blank() { "Untitled worksheet" } else { @title }
 }
 
-pub data Layout { words: List<Word>, pieces: List<Piece> }
+pub type Layout { pub readonly words: List<Word>, pub readonly pieces: List<Piece> }
+  // Whatever the editor has corrected, each word is in exactly one piece.
+  claim pieces.are_in_order(@pieces)
+  claim (@pieces.first()?.start else 0) == 0 and (@pieces.last()?.end else 0) == @words.size
+  claim every at in 1..@pieces.size { @pieces[at - 1].end == @pieces[at].start }
 
 pub fn Worksheet.layout(self) -> Layout {
   all = split_words(@text)
