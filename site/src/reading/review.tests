@@ -95,6 +95,13 @@ test "a choice that was saved beside a tick between options still stands" {
   expect outcomes(chosen("1. Which? a) Giza, b) Suez, ✓ c) Qena", "Giza,")) == ["Giza"]
 }
 
+test "a choice isn't handed to another option when its comma is changed" {
+  var sheet = chosen("1. Which?\na) Yes\nb) Yes,\nc) Yes, sir\nKey: 1-c", "Yes,")
+  expect outcomes(sheet) == ["Yes,"]
+  sheet.rewrite(sheet.text.replace("b) Yes,", "b) Yes!"))
+  expect outcomes(sheet) == ["held: stale_choice"]
+}
+
 test "a choice settles skipped letters, unless an option refers to them" {
   expect outcomes(chosen("1. Which?\na) x\nc) y\nd) z", "z")) == ["z"]
   expect outcomes(chosen("1. Which?\na) x\nc) y\nd) a and c", "x")) == ["held: shifted_references"]
