@@ -7,31 +7,85 @@ import ./ticks { without_ticks }
 import ./true_false
 import ./worksheet { Choice, Layout, Ruling, Worksheet }
 
+// The question that a word belongs to: the one whose first piece has it, or else the one that
+// directly follows its piece. So no word belongs to two.
+spec fn owner_of(word: Size, layout: Layout) -> Size? {
+  at = try layout.pieces.find_where(piece => piece.start <= word < piece.end)
+  owner = try layout.pieces.get(if layout.pieces[at].kind == :question { at } else { at + 1 })
+  if owner.kind == :question { owner.start } else { none }
+}
+
+// The same words, apart from ticks and a heading or other lines above them. Those lines only count
+// as the same if the question was saved as beginning elsewhere.
+spec fn is_same_stem(saved: Text, stem: Text, has_moved: Bool) -> Bool {
+  saved == stem
+    or without_ticks(saved) == stem
+    or cues.after_exam_heading(without_ticks(saved)) == stem
+    or (has_moved and differ_only_above(saved, stem))
+}
+
+// An option with the very words that she chose, or if there's none, one that differs from them only
+// by ticks, by the mark on true or false, or by a comma that the worksheet still has.
+spec fn is_same_option(saved: Text, option: Text, draft: Draft, layout: Layout) -> Bool {
+  if draft.options.has(saved) { return option == saved }
+  option == without_ticks(saved)
+    or (draft.options.size == 2 and true_false.have_same_word(option, saved))
+    or (drafts.without_separator(saved) is some(bare)
+      and option == without_ticks(bare)
+      and is_still_written(saved, draft, layout))
+}
+
 // The editor's ruling on a question, in the places and words that the worksheet has now.
 pub fn ruling_on(draft: Draft, sheet: Worksheet, layout: Layout) -> Ruling {
-  var ruling = sheet.rulings.get(draft.start)
-    else across_heading(draft, sheet, layout)
-    else Ruling {}
-  ruling.choice = ruling.choice.map(choice => reread(choice, draft, layout))
+  spec place = saved_at(draft, sheet, layout)
+  spec saved = if place is some(word) { sheet.rulings.get(word) else Ruling {} } else { Ruling {} }
+  claim result.is_pinned == saved.is_pinned
+
+  // A choice is never dropped or made up, and only ever means the question and option that she saw.
+  claim (result.choice is none) == (saved.choice is none)
+  claim if result.choice is some(now) and saved.choice is some(was) {
+    is_same_option(was.answer, now.answer, draft, layout)
+      and (now.stem == draft.stem) == is_same_stem(was.stem, draft.stem, place != some(draft.start))
+  }
+
+  // An attachment only ever moves to the start of the passage that has its word.
+  claim result.passage == saved.passage
+    or (saved.passage is :to(word) and any piece in layout.pieces {
+      piece.kind == :passage
+        and piece.start <= word < piece.end
+        and result.passage == :to(piece.start)
+    })
+
+  start = saved_at(draft, sheet, layout) else return Ruling {}
+  var ruling = copy sheet.rulings[start]
+  ruling.choice = ruling.choice.map(choice => Choice {
+    stem: reread_stem(choice.stem, draft, has_moved: start != draft.start),
+    answer: reread_answer(choice.answer, draft, layout),
+  })
+
   if ruling.passage is :to(word) { ruling.passage = :to(passage_start(word, layout) else word) }
   ruling
 }
 
-// A question may have been saved as beginning at its exam heading, or on a line under it.
-fn across_heading(draft: Draft, sheet: Worksheet, layout: Layout) -> Ruling? {
+// The word at which a question's ruling is saved, if it has one. An earlier page may have read the
+// question as beginning at its exam heading, or on a line under it.
+pub fn saved_at(draft: Draft, sheet: Worksheet, layout: Layout) -> Size? {
+  claim if sheet.rulings.has(draft.start) { result == some(draft.start) }
+  claim if result is some(word) { sheet.rulings.has(word) }
+
+  // A question never takes another's ruling.
+  claim if result is some(word) and layout.has_question_at(draft.start) {
+    owner_of(word, layout) == some(draft.start)
+  }
+
+  if sheet.rulings.has(draft.start) { return draft.start }
   if sheet.rulings.is_empty() { return none }
   at = try layout.piece_at(draft.start)
   heading = try layout.pieces.get(if draft.label.is_empty() { Int(at) - 1 } else { at })
   if not heading.has_exam_heading(layout.words) { return none }
   if heading.kind == :question and heading.start != draft.start { return none }
   for word in heading.start..heading.end {
-    if sheet.corrections.has(word) { continue }
-    var ruling = sheet.rulings.get(word) else continue
-    if edit ruling.choice is some(choice) and differ_only_above(choice.stem, draft.stem) {
-      choice.stem = draft.stem
-    }
-
-    return ruling
+    if sheet.rulings.has(word) and not sheet.corrections.has(word) { return word }
   }
 
   none
@@ -44,13 +98,12 @@ fn differ_only_above(saved: Str, stem: Str) -> Bool {
 }
 
 // A choice may have been saved with a tick or a heading still in its words.
-fn reread(choice: Choice, draft: Draft, layout: Layout) -> Choice {
-  stem = without_ticks(choice.stem)
-  is_same = stem == draft.stem or cues.after_exam_heading(stem) == draft.stem
-  Choice {
-    stem: if is_same { draft.stem } else { choice.stem },
-    answer: reread_answer(choice.answer, draft, layout),
-  }
+fn reread_stem(saved: Text, draft: Draft, has_moved: Bool) -> Text {
+  stem = without_ticks(saved)
+  is_same = stem == draft.stem
+    or cues.after_exam_heading(stem) == draft.stem
+    or (has_moved and differ_only_above(saved, draft.stem))
+  if is_same { draft.stem } else { saved }
 }
 
 // It may also have the comma that came before a tick, or lack the tick that labels "True".

@@ -59,8 +59,16 @@ pub fn with_label_only(option: Str, pair: [Text]) -> Text {
   rest
 }
 
+pub spec fn have_same_word(one: Str, other: Str) -> Bool {
+  word_of(one) is some(word) and word_of(other) == word
+}
+
 // The one of a labeled pair that an answer names by its word alone.
 pub fn find_word(answer: Str, options: [Text]) -> Size? {
+  claim if result is some(at) {
+    at < options.size and options.size == 2 and have_same_word(options[at], answer)
+  }
+
   if not are_labeled(options) or has_tick_or_cross(answer) { return none }
   options.find_where(option => word_of(option) == word_of(answer))
 }

@@ -114,7 +114,21 @@ fn reconsider(piece: Piece, next: Kind, all: [Word]) -> Kind {
   }
 }
 
-pub fn Layout.drafts(self) -> List<Draft> { drafts.gather(@words, @pieces) }
+pub spec fn Layout.has_question_at(self, word: Size) -> Bool {
+  any piece in @pieces { piece.kind == :question and piece.start == word }
+}
+
+pub fn Layout.drafts(self) -> List<Draft> {
+  // There's one for each question, in order.
+  claim result.map(draft => draft.start)
+    == @pieces.filter(piece => piece.kind == :question).map(piece => piece.start)
+  claim every draft in result { @has_question_at(draft.start) }
+  claim every later in 0..result.size {
+    every earlier in 0..later { result[earlier].start < result[later].start }
+  }
+
+  drafts.gather(@words, @pieces)
+}
 
 // The position in `pieces` of the one that has this word.
 pub fn Layout.piece_at(self, word: Int) -> Size? {
