@@ -67,9 +67,40 @@ pub fn ruling_on(draft: Draft, sheet: Worksheet, layout: Layout) -> Ruling {
   ruling
 }
 
+// The ruling on a question, or none if the editor has made none.
+pub spec fn in_force(draft: Draft, sheet: Worksheet, layout: Layout) -> Ruling? {
+  if saved_at(draft, sheet, layout) is none { none } else { ruling_on(draft, sheet, layout) }
+}
+
+// The saved rulings, with each question's at its own first word and in today's words. A change to
+// the worksheet starts from these, since it may take away what an older one is known by.
+pub fn up_to_date(sheet: Worksheet, layout: Layout) -> Map<Size, Ruling> {
+  claim every draft in layout.drafts() { result.get(draft.start) == in_force(draft, sheet, layout) }
+
+  var rulings = copy sheet.rulings
+  if rulings.is_empty() { return rulings }
+  all = layout.drafts()
+  for at, draft in all {
+    invariant every done in 0..at {
+      rulings.get(all[done].start) == in_force(all[done], sheet, layout)
+    }
+
+    invariant every later in at..all.size {
+      rulings.get(all[later].start) == sheet.rulings.get(all[later].start)
+    }
+
+    word = saved_at(draft, sheet, layout) else continue
+    prove every other in all { owner_of(other.start, layout) == some(other.start) }
+    _ = rulings.swap_remove(word)
+    rulings[draft.start] = ruling_on(draft, sheet, layout)
+  }
+
+  rulings
+}
+
 // The word at which a question's ruling is saved, if it has one. An earlier page may have read the
 // question as beginning at its exam heading, or on a line under it.
-pub fn saved_at(draft: Draft, sheet: Worksheet, layout: Layout) -> Size? {
+fn saved_at(draft: Draft, sheet: Worksheet, layout: Layout) -> Size? {
   claim if sheet.rulings.has(draft.start) { result == some(draft.start) }
   claim if result is some(word) { sheet.rulings.has(word) }
 

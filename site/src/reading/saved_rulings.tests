@@ -78,3 +78,23 @@ test "the editor's attachments outrank the subheadings" {
   sheet.rulings[13] = Ruling { passage: :to(0) }
   expect Review(sheet).ready().map(question => copy question.passage) == [none, "Rain."]
 }
+
+test "a choice that was saved across a heading outlasts a boundary's move" {
+  (heading, word, from, to) = each(
+    ("Question One:\n", 2, 0, 2),
+    ("Question One:\n", 2, 0, 1),
+    ("السؤال الأول: اختر الإجابة الصحيحة:\n", 0, 0, 1),
+  )
+  var sheet = Worksheet("{heading}Why?\na) x ✓ b) y")
+  sheet.rulings[word] = Ruling { choice: Choice { stem: "Why?", answer: "y" }, is_pinned: true }
+  sheet.move_boundary(from, to)
+  [found] = Review(sheet).findings else panic("there's one question")
+  expect found.ruling == Ruling { choice: Choice { stem: "Why?", answer: "y" }, is_pinned: true }
+}
+
+test "an attachment that was saved under a heading outlasts the passage's move to there" {
+  var sheet = Worksheet(exam)
+  sheet.rule(second_question, ruling => ruling.passage = :to(mona))
+  sheet.move_boundary(0, mona)
+  expect Review(sheet).ready()[1].passage == "Mona is twelve."
+}

@@ -6,6 +6,7 @@ import ./drafts { Draft }
 import ./find_boundaries { find_boundaries, find_parts }
 import ./passages
 import ./pieces { Kind, Piece }
+import ./saved_rulings { in_force, up_to_date }
 
 // An answer that the editor chose. It's kept by its words, since moving a boundary may put another
 // option in its position.
@@ -89,6 +90,13 @@ fn is_lone_star(all: [Word], word: Int) -> Bool {
 
 // A star and the word after it are saved together, to tell this correction from those older ones.
 fn Worksheet.correct(edit self, layout: Layout, word: Size, correction: Correction) {
+  claim @corrections.get(word) == correction
+  claim every other, earlier in old @corrections {
+    other == word or @corrections.get(other) == earlier
+  }
+
+  claim @text == old @text and identical(@rulings, old @rulings)
+
   for star in max(word, 1) - 1..=word {
     if not is_lone_star(layout.words, star) { continue }
     for kept in star..=star + 1 {
@@ -137,6 +145,11 @@ pub fn Layout.piece_at(self, word: Int) -> Size? {
 
 // The words that the boundary at `start` can move to, without emptying a piece.
 pub fn Layout.reach(self, start: Size) -> Span? {
+  claim (result is none) == every piece in @pieces { piece.start != start }
+  claim if result is some(span) {
+    every piece in @pieces { span.has(piece.start) == (piece.start == start) }
+  }
+
   at = try @pieces.find_where(piece => piece.start == start)
   Span { start: if at == 0 { 0 } else { @pieces[at - 1].start + 1 }, end: @pieces[at].end }
 }
@@ -169,14 +182,68 @@ pub fn Worksheet.remove_boundary(edit self, word: Size) {
   @correct(@layout(), word, :joins_previous)
 }
 
+spec fn after_move(ruling: Ruling?, from: Size, to: Size) -> Ruling? {
+  if ruling is some(it) and it.passage == :to(from) {
+    Ruling { ..it, passage: :to(to) }
+  } else {
+    ruling
+  }
+}
+
 // Does nothing if `to` is out of the boundary's reach.
 pub fn Worksheet.move_boundary(edit self, from: Size, to: Size) {
+  spec before = (old self).layout()
+  spec moves = to != from and before.reach(from) is some(span) and span.has(to)
+  claim if not moves { identical(self, old self) }
+
+  // Each question has the ruling that it had, or still has none. An attachment follows its passage.
+  claim if moves {
+    every draft in before.drafts() {
+      @rulings.get(if draft.start == from { to } else { draft.start })
+        == after_move(in_force(draft, old self, before), from, to)
+    }
+  }
+
+  // The same kind of piece is to begin at the new place, and the text is as it was.
+  claim if moves {
+    every piece in before.pieces {
+      if piece.start == from { @corrections.get(to) == :begins(piece.kind) }
+    }
+      and @corrections.get(from) == :joins_previous
+      and @text == old @text
+  }
+
   layout = @layout()
   reach = layout.reach(from) else return
   if to == from or not reach.has(to) { return }
+  @rulings = move_rulings(up_to_date(self, layout), from, to)
   @correct(layout, from, :joins_previous)
   @correct(layout, to, :begins(layout.pieces[layout.piece_at(from) else return].kind))
-  @move_rulings(word => if word == from { to } else if word == to { none } else { word })
+}
+
+// A ruling that's at `to` already is on no question, and mustn't become this one's.
+fn move_rulings(rulings: Map<Size, Ruling>, from: Size, to: Size) -> Map<Size, Ruling> {
+  claim every word: Size {
+    if word != to {
+      result.get(if word == from { to } else { word }) == after_move(rulings.get(word), from, to)
+    }
+  }
+
+  var kept = Map<Size, Ruling>()
+  for word, ruling in rulings {
+    invariant every other: Size {
+      if other != to {
+        kept.get(if other == from { to } else { other })
+          == if _rest.has(other) { none } else { after_move(rulings.get(other), from, to) }
+      }
+    }
+
+    if word == to { continue }
+    passage = if ruling.passage == :to(from) { Attachment.to(to) } else { ruling.passage }
+    kept[if word == from { to } else { word }] = Ruling { ..ruling, passage }
+  }
+
+  kept
 }
 
 // Corrections stay with their words, apart from those in the part that changed.
@@ -186,11 +253,11 @@ pub fn Worksheet.rewrite(edit self, text: Str) {
   var kept = Map<Size, Correction>()
   for word, correction in @corrections { kept[change.follow(word) else continue] = correction }
   @corrections = kept
-  @move_rulings(word => change.follow(word))
+  @follow_rulings(word => change.follow(word))
   @text = text
 }
 
-fn Worksheet.move_rulings(edit self, follow: fn(Size) -> Size?) {
+fn Worksheet.follow_rulings(edit self, follow: fn(Size) -> Size?) {
   var kept = Map<Size, Ruling>()
   for word, ruling in @rulings {
     var moved = copy ruling
