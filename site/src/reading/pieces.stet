@@ -43,10 +43,26 @@ pub fn cut(marks: [Kind?]) -> List<Piece> {
   claim every piece in result { piece.start < piece.end }
   claim are_in_order(result)
 
+  // A piece begins at each mark, and at no other word but the first.
+  claim every piece in result {
+    marks.get(piece.start) is some(mark)
+      and (mark is not none or piece.start == 0)
+      and piece.kind == (mark else :note)
+  }
+
+  claim every word, mark in marks {
+    mark is none or any piece in result { piece.start == word }
+  }
+
   var pieces = List<Piece>(), start = 0
   for last in 0..marks.size {
     invariant 0 <= start <= last and (last < marks.size or start == last)
     invariant start == (pieces.last()?.end else 0) and (pieces.first()?.start else 0) == 0
+    invariant every word in 0..start {
+      marks[word] is none or any piece in pieces { piece.start == word }
+    }
+
+    invariant every word in start + 1..min(last + 1, marks.size) { marks[word] is none }
 
     end = last + 1
     if end == marks.size or marks[end] is not none {

@@ -23,6 +23,10 @@ pub data Ruling {
 
 pub type Correction = begins(Kind) | joins_previous
 
+fn Correction.mark(self) -> Kind? {
+  if self is :begins(kind) { kind } else { none }
+}
+
 // Both maps are keyed by a word's position in the text.
 pub data Worksheet {
   title: Text,
@@ -50,18 +54,44 @@ pub type Layout { pub readonly words: List<Word>, pub readonly pieces: List<Piec
   claim (@pieces.first()?.start else 0) == 0 and (@pieces.last()?.end else 0) == @words.size
   claim every at in 1..@pieces.size { @pieces[at - 1].end == @pieces[at].start }
 
-pub fn Worksheet.layout(self) -> Layout {
-  all = split_words(@text)
+pub fn Worksheet.layout(self) -> Layout { Layout(@text, @corrections) }
+
+fn Layout.new(text: Str, corrections: Map<Size, Correction>) -> Layout {
+  claim result.words == split_words(text)
+
+  // The editor's boundaries outrank the guesses. The first word always begins a piece.
+  claim every word, correction in corrections {
+    if word < result.words.size {
+      match correction {
+        :begins(kind) => any piece in result.pieces { piece.start == word and piece.kind == kind }
+        :joins_previous => word == 0 or every piece in result.pieces { piece.start != word }
+      }
+    }
+  }
+
+  all = split_words(text)
   var marks = find_boundaries(all)
-  @restore_stars(all, edit marks)
-  for word, correction in @corrections {
-    if word >= marks.size { continue }
-    marks[word] = if correction is :begins(kind) { kind } else { none }
+  restore_stars(all, corrections, edit marks)
+  for word, correction in corrections {
+    invariant marks.size == all.size
+    invariant every done, earlier in corrections {
+      if done < marks.size and not _rest.has(done) { marks[done] == earlier.mark() }
+    }
+
+    if word < marks.size { marks[word] = correction.mark() }
   }
 
   var cut = pieces.cut(marks)
+  spec guessed = cut
   for at in 1..cut.size {
-    if @corrections.has(cut[at].start) and not @corrections.has(cut[at - 1].start) {
+    invariant cut.size == guessed.size
+    invariant every place, piece in guessed {
+      cut[place].start == piece.start
+        and cut[place].end == piece.end
+        and (cut[place].kind == piece.kind or not corrections.has(piece.start))
+    }
+
+    if corrections.has(cut[at].start) and not corrections.has(cut[at - 1].start) {
       cut[at - 1].kind = reconsider(cut[at - 1], cut[at].kind, all)
     }
   }
@@ -71,13 +101,13 @@ pub fn Worksheet.layout(self) -> Layout {
 
 // In "b) x * c) y", the page once began an option at the star. A correction to only one of "*" and
 // "c)" was saved then, so the other is read as she saw it.
-fn Worksheet.restore_stars(self, all: [Word], edit marks: List<Kind?>) {
+fn restore_stars(all: [Word], corrections: Map<Size, Correction>, edit marks: List<Kind?>) {
   for star in 0..all.size {
     label = star + 1
     if not is_lone_star(all, star) or marks[label] != :option { continue }
     if marks[..star].last_where(mark => mark is not none) is not some(some(:option)) { continue }
-    if @corrections.get(label) == :joins_previous { marks[star] = :option }
-    if @corrections.has(star) and all[label].gap == :space { marks[label] = none }
+    if corrections.get(label) == :joins_previous { marks[star] = :option }
+    if corrections.has(star) and all[label].gap == :space { marks[label] = none }
   }
 }
 
