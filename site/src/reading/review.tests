@@ -74,6 +74,45 @@ test "a choice lapses if its question or option is reworded" {
   expect outcomes(sheet) == ["held: stale_choice"]
 }
 
+test "a choice outlasts the retyping of its question's number" {
+  (rest, stages) =
+    each((" - Which?", "1||2"), ("Which?", "1. |1.|1||2|2.|2. "), (": Which?", "Question 1|Q|Q2"))
+  texts = stages.split('|').list().map(number => "{number}{rest}\na) Giza ✓ b) Suez")
+  var sheet = chosen(texts[0], "Suez")
+  for text in texts { sheet.rewrite(text) }
+  expect outcomes(sheet) == ["Suez"]
+}
+
+test "a choice stays with its question when a corrected worksheet is pasted over it" {
+  var sheet = chosen("1. Which? a) Giza ✓ b) Suez", "Suez")
+  sheet.rewrite("Quiz\n{sheet.text}\n2. Why? a) x ✓ b) y")
+  expect outcomes(sheet) == ["Suez", "x"]
+  sheet.rewrite("Test\n1) What? a) Giza ✓ b) Suez\n2) Why? a) x ✓ b) z")
+  expect outcomes(sheet) == ["held: stale_choice", "x"]
+}
+
+test "a deleted question's choice doesn't go to its twin" {
+  twin = "Which? a) Giza ✓ b) Suez"
+  var sheet = chosen("Question 1: {twin}\nQuestion 2: {twin}", "Suez")
+  sheet.rewrite("Question 2: {twin}")
+  expect outcomes(sheet) == ["Giza"]
+}
+
+test "an attachment stays with its passage, and holds its question back if that's deleted" {
+  (rain, sun) = ("Read the text:\nRain.\n", "Read the text:\nSun.\n")
+  (first, last) = ("1. Why? a) x ✓ b) y\n", "2. How? a) x ✓ b) y\n")
+  var sheet = Worksheet("{rain}{first}{sun}{last}")
+  sheet.rule(Review(sheet).findings[1].start, ruling => ruling.passage = :to(0))
+  sheet.rewrite("Read the text:\nWind.\n{sheet.text}")
+  expect Review(sheet).ready()[1].passage == "Rain."
+  sheet.rewrite(sheet.text.replace(rain, "Passage: Rain!\n"))
+  expect Review(sheet).ready()[1].passage == "Rain!"
+  sheet.rewrite("{sun}{last}")
+  expect outcomes(sheet) == ["held: missing_passage"]
+  sheet.rewrite("{sheet.text}{rain}")
+  expect outcomes(sheet) == ["held: missing_passage"]
+}
+
 test "a choice that was saved with a tick in its words still stands" {
   option = each("Suez (✓)", "[ ✔ ] Suez", "Suez √")
   expect outcomes(chosen("1. Which? a) Giza b) {option}\nKey: 1-a", option)) == ["Suez"]

@@ -1,8 +1,10 @@
 // What's saved of a worksheet: the tutor's text, and the editor's corrections to how it's read.
 import json { Json }
 import ../text/words { Span, Word, split_words }
+import ./carried_rulings { carry_rulings }
 import ./cues
 import ./drafts { Draft }
+import ./edits { Change }
 import ./find_boundaries { find_boundaries, find_parts }
 import ./passages
 import ./pieces { Kind, Piece }
@@ -276,47 +278,22 @@ fn move_rulings(rulings: Map<Size, Ruling>, from: Size, to: Size) -> Map<Size, R
   kept
 }
 
-// Corrections stay with their words, apart from those in the part that changed.
+// Corrections stay with their words, apart from those in the part that changed. Rulings stay with
+// their questions.
 pub fn Worksheet.rewrite(edit self, text: Str) {
-  change =
-    Change(split_words(@text).map(word => word.text), split_words(text).map(word => word.text))
-  var kept = Map<Size, Correction>()
-  for word, correction in @corrections { kept[change.follow(word) else continue] = correction }
-  @corrections = kept
-  @follow_rulings(word => change.follow(word))
-  @text = text
-}
-
-fn Worksheet.follow_rulings(edit self, follow: fn(Size) -> Size?) {
-  var kept = Map<Size, Ruling>()
-  for word, ruling in @rulings {
-    var moved = copy ruling
-    if ruling.passage is :to(passage) {
-      moved.passage = if follow(passage) is some(start) { :to(start) } else { :automatic }
-    }
-
-    kept[follow(word) else continue] = moved
+  after = spellings(text)
+  change = Change(spellings(@text), after)
+  var edited = Worksheet { title: @title, text }
+  for word, correction in @corrections {
+    edited.corrections[change.follow(word) else continue] = correction
   }
 
-  @rulings = kept
+  edited.rulings = carry_rulings(self, edited, change, after.size)
+  self = edited
 }
+
+fn spellings(text: Str) -> List<Text> { split_words(text).map(word => word.text) }
 
 pub fn Worksheet.rule(edit self, question: Size, change: fn(edit Ruling)) {
   change(edit @rulings.get_or_insert(question, Ruling {}))
-}
-
-// The words from `start` to `old_end` were replaced by those from `start` to `new_end`.
-type Change { start: Size, old_end: Size, new_end: Size }
-
-fn Change.new(before: [Text], after: [Text]) -> Change {
-  start = before.common_prefix(after).size
-  same_after = before[start..].common_suffix(after[start..]).size
-  Change { start, old_end: before.size - same_after, new_end: after.size - same_after }
-}
-
-// Where a word is after the change, or none if it's gone. A word that's respelled stays.
-fn Change.follow(self, word: Size) -> Size? {
-  is_respelled = @old_end == @start + 1 and @new_end > @start
-  if word >= @old_end { return word - @old_end + @new_end }
-  if word < @start or is_respelled { word } else { none }
 }
