@@ -1,7 +1,7 @@
 // What's saved of a worksheet: the tutor's text, and the editor's corrections to how it's read.
 import json { Json }
 import ../text/words { Span, Word, split_words }
-import ./carried_rulings { carry_rulings }
+import ./carried_rulings { carry_rulings, is_clear_of_rulings, questions_keep, words_keep }
 import ./cues
 import ./drafts { Draft }
 import ./edits { Change }
@@ -162,7 +162,7 @@ pub fn Layout.drafts(self) -> List<Draft> {
   // There's one for each question, in order.
   claim result.map(draft => draft.start)
     == @pieces.filter(piece => piece.kind == :question).map(piece => piece.start)
-  claim every draft in result { @has_question_at(draft.start) }
+  claim every draft in result { @has_question_at(draft.start) and draft.start < @words.size }
   claim every later in 0..result.size {
     every earlier in 0..later { result[earlier].start < result[later].start }
   }
@@ -281,6 +281,14 @@ fn move_rulings(rulings: Map<Size, Ruling>, from: Size, to: Size) -> Map<Size, R
 // Corrections stay with their words, apart from those in the part that changed. Rulings stay with
 // their questions.
 pub fn Worksheet.rewrite(edit self, text: Str) {
+  spec edit_made = Change(spellings(old @text), spellings(text))
+  claim @text == text and @title == old @title
+  claim if is_clear_of_rulings(edit_made, old self) {
+    words_keep(@rulings, old self, edit_made, spellings(text).size)
+  } else {
+    questions_keep(@rulings, old self, @layout())
+  }
+
   after = spellings(text)
   change = Change(spellings(@text), after)
   var edited = Worksheet { title: @title, text }
