@@ -1,5 +1,7 @@
 // Tells where a word, a question or a passage has gone when a worksheet's text is edited.
 
+part proofs/edits
+
 // The words from `start` to `old_end` were replaced by those from `start` to `new_end`.
 pub type Change { pub readonly start: Size, old_end: Size, new_end: Size }
   claim @start <= @old_end and @start <= @new_end
@@ -104,7 +106,7 @@ pub spec fn are_apart(marks: [Landmark]) -> Bool {
 pub type Trail { change: Change, pairs: Map<Size, Size>, taken: Set<Size> }
 
 pub fn Trail.new(change: Change, here: [Landmark], there: [Landmark]) -> Trail {
-  proved require are_apart(here)
+  proved require are_apart(here) and are_apart(there)
   claim if here.is_empty() {
     every word: Size { result.follow(word) == change.follow(word) }
   }
@@ -112,6 +114,18 @@ pub fn Trail.new(change: Change, here: [Landmark], there: [Landmark]) -> Trail {
   claim every one in here {
     every other in there {
       if are_the_same(one, other, here, there) { result.follow(one.start) == some(other.start) }
+    }
+  }
+
+  // Nothing else leads there, so a new question can't take the ruling of one that's still in the
+  // text.
+  claim every one in here {
+    every other in there {
+      if are_the_same(one, other, here, there) {
+        every word: Size {
+          result.follow(word) != some(other.start) or word == one.start
+        }
+      }
     }
   }
 
@@ -126,6 +140,8 @@ pub fn Trail.new(change: Change, here: [Landmark], there: [Landmark]) -> Trail {
       }
     }
 
+    invariant every from, to in pairs { is_unrivaled(from, to, here, there) }
+
     alike = there.filter(it => it.reads_as(mark))
     found = if alike.is_empty() {
       counterpart(mark, reworded_here, reworded_there)
@@ -137,7 +153,19 @@ pub fn Trail.new(change: Change, here: [Landmark], there: [Landmark]) -> Trail {
       if are_the_same(mark, other, here, there) { found == some(other.start) }
     }
 
-    if found is some(start) { pairs[mark.start] = start }
+    if found is some(start) {
+      prove every one in here {
+        every other in there {
+          if are_the_same(one, other, here, there) and other.start == start {
+            one.start == mark.start
+          }
+        }
+      } by {
+        no_rival(mark, one, other, here, there)
+      }
+
+      pairs[mark.start] = start
+    }
   }
 
   Trail { change, pairs, taken: Set.of(pairs.values()) }
@@ -145,6 +173,10 @@ pub fn Trail.new(change: Change, here: [Landmark], there: [Landmark]) -> Trail {
 
 // Where the one of `there` begins that `mark`, which is one of `here`, has to be.
 fn counterpart(mark: Landmark, here: [Landmark], there: [Landmark]) -> Size? {
+  claim if result is some(start) {
+    any other in there { other.start == start and may_be(mark, other, here) }
+  }
+
   claim every other in there {
     if alone_share_label(mark, other, here, there)
         or (here.size == 1 and there.size == 1 and other.options == mark.options) {
