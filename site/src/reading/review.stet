@@ -245,7 +245,7 @@ spec fn is_as_decided(
     and ready.options == draft.options
     and ready.lettering == draft.lettering
     and is_the_answer(ready.answer, draft, ruling, entries)
-    and (draft.is_lettering_sound or ruling.choice is not none)
+    and (draft.is_lettering_sound or (ruling.choice is not none and not refers))
     and ready.keeps_order == (ruling.is_pinned or refers)
 }
 

@@ -188,6 +188,8 @@ pub fn Layout.reach(self, start: Size) -> Span? {
 
 // Adds a boundary, or changes the kind of the one that's there.
 pub fn Worksheet.begin(edit self, word: Size, kind: Kind) {
+  claim @text == old @text and identical(@rulings, old @rulings)
+
   layout = @layout()
   at = layout.piece_at(word) else return
   piece = layout.pieces[at]
@@ -211,6 +213,9 @@ pub fn Worksheet.begin(edit self, word: Size, kind: Kind) {
 }
 
 pub fn Worksheet.remove_boundary(edit self, word: Size) {
+  claim @corrections.get(word) == :joins_previous
+  claim @text == old @text and identical(@rulings, old @rulings)
+
   @correct(@layout(), word, :joins_previous)
 }
 
