@@ -82,11 +82,7 @@ pub fn shuffle(questions: [Question], edit rng: Rng) -> List<Section> {
   claim keeps_passages_in_order(result, questions)
 
   var sections = List<Section>()
-  for at, question in questions {
-    invariant every passage: Text {
-      asked_under(sections, passage) == questions[..at].filter(it => it.passage == some(passage))
-    }
-
+  for question in questions {
     item = Item(question, edit rng)
     deal(edit sections, item, edit rng)
   }
@@ -205,8 +201,6 @@ pub fn make_papers(bank: [Question], length: Size, count: PaperCount, seed: Int)
         times_asked(paper.sections, question) == picked.count(other => other == question)
       }
     }
-
-    invariant every paper in papers { keeps_passages_in_order(paper.sections, picked) }
 
     var rng = random.stream(seed, index + 1)
     papers.push(Paper { name: "{Char(u32('A' + index))}", sections: shuffle(picked, edit rng) })

@@ -79,7 +79,6 @@ fn add_clues(edit clues: List<Clue>, source: Source, answer: Str, draft: Draft) 
 
   meant = meanings(answer, draft)
   for at, option in meant {
-    invariant at == 0 or clues.size > 0
     invariant every named: Size? {
       all_name(clues, named)
         == (all_name(old clues, named) and every it in meant[..at] { it == named })

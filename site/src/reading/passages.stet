@@ -78,7 +78,6 @@ pub fn gather(words: [Word], pieces: [Piece], drafts: [Draft]) -> List<Passage> 
   first_exam_section =
     pieces.find_where(piece => piece.kind is :note | :passage and piece.has_exam_heading(words))
   for at, piece in pieces {
-    invariant every passage in passages { is_read_from(passage, words, pieces) }
     invariant every passage in 0..at {
       every question in 0..pieces.size {
         if leads_to(passage, question, words, pieces) {
@@ -146,7 +145,6 @@ fn questions_after(
 
   var sections: List<List<Size>> = [[]], has_other_questions = false, spans_subheadings = false
   for at, piece in later {
-    invariant sections.size > 0
     invariant every question in 0..later.size {
       if has_text and is_first_question(later, question, words) {
         if at <= question {

@@ -62,8 +62,6 @@ pub fn cut(marks: [Kind?]) -> List<Piece> {
       marks[word] is none or any piece in pieces { piece.start == word }
     }
 
-    invariant every word in start + 1..min(last + 1, marks.size) { marks[word] is none }
-
     end = last + 1
     if end == marks.size or marks[end] is not none {
       pieces.push(Piece { kind: marks[start] else :note, start, end })

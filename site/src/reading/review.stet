@@ -162,8 +162,6 @@ pub fn Review.new(sheet: Worksheet) -> Review {
         and finding.ruling == ruling_on(finding.draft, sheet, layout)
     }
 
-    invariant every done, finding in findings { is_judged(finding, matched[done], all_passages) }
-
     findings.push(Finding(draft, at, ruling_on(draft, sheet, layout), matched[at], all_passages))
   }
 

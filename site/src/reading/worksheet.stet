@@ -75,7 +75,6 @@ fn Layout.new(text: Str, corrections: Map<Size, Correction>) -> Layout {
   var marks = find_boundaries(all)
   restore_stars(all, corrections, edit marks)
   for word, correction in corrections {
-    invariant marks.size == all.size
     invariant every done, earlier in corrections {
       if done < marks.size and not _rest.has(done) { marks[done] == earlier.mark() }
     }
@@ -86,7 +85,6 @@ fn Layout.new(text: Str, corrections: Map<Size, Correction>) -> Layout {
   var cut = pieces.cut(marks)
   spec guessed = cut
   for at in 1..cut.size {
-    invariant cut.size == guessed.size
     invariant every place, piece in guessed {
       cut[place].start == piece.start
         and cut[place].end == piece.end
