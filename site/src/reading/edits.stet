@@ -14,6 +14,11 @@ pub fn Change.new(before: [Text], after: [Text]) -> Change {
     }
   }
 
+  // A keystroke never takes away a word that it's clear of.
+  claim every word in 0..before.size {
+    if result.is_keystroke_clear_of(word) { result.follow(word) is not none }
+  }
+
   start = before.common_prefix(after).size
   same_after = before[start..].common_suffix(after[start..]).size
   Change { start, old_end: before.size - same_after, new_end: after.size - same_after }

@@ -36,6 +36,18 @@ test "a key that's pasted later is matched" {
   expect answers(tab) == ["y"]
 }
 
+test "a choice reaches the key after the question above it is deleted and it's renumbered" {
+  tab = open_pasted("Question 1: Why? a) x ✓ b) y\nQuestion 2: How? a) x ✓ b) y")
+  tab.click(step("Key"))
+  tab.click(in_card("2", "button", showing: "y"))
+  tab.click(step("Text"))
+  tab.press_in("Worksheet text", "ctrl+a")
+  tab.paste("Worksheet text", "Question 1: How? a) x ✓ b) y")
+  tab.reload()
+  tab.click("Papers")
+  expect tab.texts(css(".key .written")) == ["y"]
+}
+
 test "options that refer to others are locked, and any others can be" {
   tab = open_sample()
   tab.click(step("Options"))
