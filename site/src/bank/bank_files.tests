@@ -1,4 +1,4 @@
-import ./fixtures { small_bank }
+import ./fixtures { asked, small_bank }
 
 fn filed_bank() -> List<Filed> {
   small_bank().map(question => Filed { worksheet: "Quiz", number: "7", question })
@@ -21,4 +21,11 @@ test "the spreadsheet has a row for each question, and a column for each option"
     "Quiz,7,Mona fished at dawn.,Who fished?,a,Mona,no,Mona,Ali,Omar,",
     "Quiz,7,,أيها مدينة؟,ج,كل ما سبق,yes,طنطا,أسوان,كل ما سبق,",
   ]
+}
+
+test "the spreadsheet gives the answer's letter and words, wherever it is" {
+  (answer, cells) = each((0, "a,red"), (1, "b,green"), (2, "c,blue"), (3, "d,pink"), (4, "e,gray"))
+  question = asked("Which?", ["red", "green", "blue", "pink", "gray"], answer)
+  expect to_csv([Filed { worksheet: "Quiz", number: "7", question }]).lines()[1]
+    == "Quiz,7,,Which?,{cells},no,red,green,blue,pink,gray"
 }

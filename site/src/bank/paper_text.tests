@@ -2,7 +2,7 @@ import ../reading/review { Review }
 import ../reading/worksheet { Worksheet }
 import ../samples/samples
 import ../text/labels { Lettering }
-import ./fixtures { small_bank }
+import ./fixtures { asked, small_bank }
 import ./paper { make_papers }
 import ./question { Candidate, Clue, Question, admit }
 
@@ -47,6 +47,16 @@ test "a key's letter is on one printed option, even past the last letter" (
 
 test "another shuffle has another code" {
   expect code(make_papers(small_bank(), 4, 1, 0)[0]) != code(make_papers(small_bank(), 4, 1, 1)[0])
+}
+
+test "a paper's code changes with its answer or the order of its options" {
+  codes = [(["x", "y", "none"], 0), (["x", "y", "none"], 1), (["y", "x", "none"], 0)].map(
+    ((options, answer)) => {
+      code(make_papers([asked("Which?", options.map(it => Text(it)), answer)], 1, 1, 0)[0])
+    }
+  )
+
+  expect Set.of(codes).size == 3
 }
 
 test "everyday spellings of “all of the above” keep their place on every paper" {

@@ -113,6 +113,14 @@ test "an attachment stays with its passage, and holds its question back if that'
   expect outcomes(sheet) == ["held: missing_passage"]
 }
 
+test "an attachment outlasts a keystroke at its passage's first word" {
+  var sheet =
+    Worksheet("Now read the text:\nRain.\n1. Why? a) x ✓ b) y\nPart B\n2. How? a) x ✓ b) y")
+  sheet.rule(Review(sheet).findings[1].start, ruling => ruling.passage = :to(0))
+  sheet.rewrite(sheet.text.replace("Now ", each("", "Please now ")))
+  expect Review(sheet).ready().map(question => copy question.passage) == ["Rain.", "Rain."]
+}
+
 test "a choice that was saved with a tick in its words still stands" {
   option = each("Suez (✓)", "[ ✔ ] Suez", "Suez √")
   expect outcomes(chosen("1. Which? a) Giza b) {option}\nKey: 1-a", option)) == ["Suez"]
