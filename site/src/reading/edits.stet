@@ -14,11 +14,6 @@ pub fn Change.new(before: [Text], after: [Text]) -> Change {
     }
   }
 
-  // A keystroke never takes away a word that it's clear of.
-  claim every word in 0..before.size {
-    if result.is_keystroke_clear_of(word) { result.follow(word) is not none }
-  }
-
   start = before.common_prefix(after).size
   same_after = before[start..].common_suffix(after[start..]).size
   Change { start, old_end: before.size - same_after, new_end: after.size - same_after }
@@ -46,6 +41,9 @@ const keystroke_words = 2
 // Whether the change is as small as a keystroke, and either moves no word or is well away from this
 // one.
 pub fn Change.is_keystroke_clear_of(self, word: Size) -> Bool {
+  // Such a change never takes the word away.
+  claim if result and word < @old_end { @follow(word) == some(word) }
+
   is_near = @start - keystroke_words <= word <= @old_end
   max(@old_end, @new_end) - @start <= keystroke_words
     and (not is_near or @old_end == @new_end == @start + 1)
