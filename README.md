@@ -20,7 +20,7 @@ A web page that turns tutors' mixed Arabic and English worksheets into multiple-
 4. **Bank** has every worksheet's ready questions, and downloads them as CSV or JSON, whose `answer_index` counts from 0.
 5. **Papers** makes up to 26 shuffles, to print or download as text. A paper and its key share a code. Changing the bank changes the papers, so check that the codes match before marking.
 
-It reads numbers such as `3.`, `Q3`, `٣-` and `س٣:`, and options lettered `a b c`, `أ ب ج` or `أ ب ت`, numbered, or listed in one pair of brackets. A key can be a list, a row or a table, and can give a letter in either script or the option's words. A tick or an `Answer:` line counts too.
+It reads numbers such as `3.`, `Q3`, `٣-` and `س٣:`, and options lettered `a b c`, `أ ب ج` or `أ ب ت`, numbered, or listed in one pair of brackets. A key can be a list, a row or a table, and can give a letter in either script or the option's words. A tick or an `Answer:` line counts too. A line with no letter or digit is a space for the student, unless it's a tick, a cross or an option's own sign, as in `Answer: >`. A row of dots or dashes is always a space.
 
 The script of a key's digits makes no difference, unless two of a question's options differ in nothing else. A number that may mean one option's place or another's value is conflicting.
 
@@ -58,17 +58,31 @@ A passage's heading that names its questions outranks these rules, and so do the
 
 Options such as "All of the above", "None of the mentioned", "Otherwise", "أ و ب", "كل المذكور" and "خلاف ذلك" keep their question's order. A recognized phrase with ما or مما counts whether or not a space follows that word. No list can be complete, so **other wording needs the editor's lock,** which is "Keep this order" at the Options step.
 
+### Editing the text
+
+The editor's *ruling* on a question is her choice of answer, her lock on its options and the passage that she attached. It stays with its question when a boundary moves or the text is edited, even if a corrected worksheet is pasted over the old one.
+
+- A question is known by its words and options. If those were changed, or another question has the same ones, it's known by its number, and failing that by the place of its first word. A passage is known by its text, or by being the only one that was reworded.
+- A question whose attached passage is deleted is held back.
+- That's the limit: **a question that's deleted loses its ruling,** even if it's typed or pasted back, and the tutor's answer then applies again. So may one that gets new words and a new number in one edit, or has a new question typed in front of it on its own line. Undo brings the ruling back.
+- A paste, or typing that adds or removes a word at the start of a ruled question or an attached passage, reads the worksheet twice more. So it takes about three times as long as other typing.
+
 ## The rules, and how they're checked
 
 | Rule | Proved | Only tested |
 |-|-|-|
-| Shuffling never changes which answer is correct | A shuffled question has the same options, and its answer has the same words, which no other option has | Turning that answer into a letter on the key |
-| Options that refer to others keep their order | A question keeps its order if such an option was recognized in it | Recognizing them, from lists of words and patterns |
-| A missing or conflicting answer is held back | A question enters the bank only if at least one answer was found for it, and all of those name the same option. The editor's choice takes the place of the tutor's answers | Finding ticks, reading the key, and matching its entries to questions and options |
-| Passages travel with their questions | A question keeps the passage that it was given. On a paper it's under that passage, which appears once | Finding passages and their questions, and writing them in the bank's files |
-| Nothing gets lost | A shuffle neither drops nor repeats a question, and all the papers of a set have the same ones. Wherever the boundaries are, each word is in exactly one piece | Picking the questions for a shorter paper |
+| Shuffling never changes which answer is correct | A shuffled question has the same options, and its answer has the same words, which no other option has. The key's letter is that of this option and no other, and a question has the same number on the paper and the key | Writing those letters and numbers on the page and in the downloads |
+| Options that refer to others keep their order | A question keeps its order if such an option was recognized in it, or the editor locked it | Recognizing them, from lists of words and patterns |
+| A missing or conflicting answer is held back | A question is ready only if the tutor gave an answer, and each of its ticks, answer lines and entries in the key means that same option. It gets every entry with its number, unless another question has that number too. The editor's choice takes the place of them all | Finding ticks and answer lines, reading the key, telling which option an answer means or that it's blank, and sharing out entries where numbers repeat |
+| A sound question isn't held back | One that has such an answer, words, distinct options with unbroken letters, and any passage that it needs is ready | Reading its words and letters, and telling that it mentions a passage |
+| Passages travel with their questions | A ready question has the passage that the editor attached, none if she said so, and otherwise the one that was found for it. On a paper it's under that passage, which appears once, with its questions in the tutor's order. Its record for the bank's files has the passage too | Finding passages, how far each reaches, and writing the files |
+| No subheading parts a passage from its first question | If only subheadings and other left-out lines come between them, that question is never ready without that passage. This leaves out exam headings, headings that name their questions, and the editor's attachments | Telling a subheading from a passage's text or an exam heading, and the questions after the first |
+| A ruling stays on its question when a boundary moves | Each question's ruling is at its first word afterward, and an attachment follows its passage. Adding or removing a boundary changes no saved ruling | That the other boundaries stay as they were |
+| A ruling stays on its question when the text is edited | After a keystroke that's clear of the rulings, each is on the word that it was on. After any other edit, a question that's known by its words or its number has the ruling that it had, or still has none, and its attachment follows a passage that's known by its text | Which edits count as keystrokes, questions that are known only by their place or their options, and holding one back when its passage is deleted |
+| A saved ruling outlasts a newer reading | A question reads only a ruling that's saved in its own words or in the piece just above, and never in another question's words. Its lock is unchanged. A choice counts only for the question's words and the option that she saw, apart from ticks, a heading, a comma between options and the mark on true or false | That an old ruling is found under an exam heading, and recognizing those marks and headings |
+| Nothing gets lost or made up | A paper has as many questions as were asked for, or the whole bank, and none more often than the bank has it. All the papers of a set have the same ones. Each word is in exactly one piece, and the editor's boundaries outrank the guesses | That any question may be picked for a shorter paper, and gathering the worksheets' ready questions into the bank |
 
-Whatever the page draws, prints or downloads is only tested. Reading a worksheet is guesswork, which is why the editor steps through it. The tests import generated worksheets and exams whose answers and passages are known, with and without subheadings, try each tick in each layout of options and with gaps of each width, label true and false with ticks and crosses, retype keys in each script's digits, and import the page's own papers again with their keys.
+The proofs are about calls that return, so none rules out a crash. Whatever the page draws, prints, downloads or saves is only tested. Reading a worksheet is guesswork, which is why the editor steps through it. The tests import generated worksheets and exams whose answers and passages are known, with and without subheadings, try each tick in each layout of options and with gaps of each width, label true and false with ticks and crosses, retype keys in each script's digits, give an answer several times over, add, delete, swap and renumber questions that the editor has ruled on, and import the page's own papers again with their keys.
 
 These hold too:
 
@@ -87,7 +101,7 @@ Papers replace a passage's heading with one that has their own numbers. They mov
 
 ## The code
 
-In site/src, text/ knows the two scripts, reading/ turns a worksheet into verdicts, bank/ has the questions, papers and exports, and ui/ has the state and the views. What's saved of a worksheet is its text and the editor's corrections, and the rest is worked out from those. So a change to the reading has to keep old corrections in force, as reading/saved_rulings.stet and `Worksheet.layout` do.
+In site/src, text/ knows the two scripts, reading/ turns a worksheet into verdicts, bank/ has the questions, papers and exports, and ui/ has the state and the views. What's saved of a worksheet is its text and the editor's corrections, and the rest is worked out from those. So a change to the reading has to keep old corrections in force, as reading/saved_rulings.stet and `Layout.new` do. reading/carried_rulings.stet takes her rulings through an edit of the text. The claims that tie a worksheet to its verdicts are on `Review.new`, and `stet prove --list-claims` lists them all.
 
 It uses Stet's look, icons, tabs, menus, toasts, tooltips, shortcuts, uploads, data table, panes and undo, and the dragging helper of extra/sortable. These might have fitted, and were left out:
 
