@@ -64,7 +64,7 @@ The editor's *ruling* on a question is her choice of answer, her lock on its opt
 
 - A question is known by its words and options. If those were changed, or another question has the same ones, it's known by its number, and failing that by the place of its first word. A passage is known by its text, or by being the only one that was reworded.
 - A question whose attached passage is deleted is held back.
-- That's the limit: **a question that's deleted loses its ruling,** even if it's typed or pasted back, and the tutor's answer then applies again. So may one that gets new words and a new number in one edit, or has a new question typed in front of it on its own line. Undo brings the ruling back.
+- That's the limit: **a question that's deleted loses its ruling,** even if it's typed or pasted back, and the tutor's answer then applies again. So may one that gets new words and a new number in one edit, that has a new question typed in front of it on the same line, or whose boundary is removed and added at another word in place of being moved. Undo brings the ruling back.
 - A paste, or typing that adds or removes a word at the start of a ruled question or an attached passage, reads the worksheet twice more. So it takes about three times as long as other typing.
 
 ## The rules, and how they're checked
@@ -78,8 +78,8 @@ The editor's *ruling* on a question is her choice of answer, her lock on its opt
 | Passages travel with their questions | A ready question has the passage that the editor attached, none if she said so, and otherwise the one that was found for it. On a paper it's under that passage, which appears once, with its questions in the tutor's order. Its record for the bank's files has the passage too | Finding passages, how far each reaches, and writing the files |
 | No subheading parts a passage from its first question | If only subheadings and other left-out lines come between them, that question is never ready without that passage. This leaves out exam headings, headings that name their questions, and the editor's attachments | Telling a subheading from a passage's text or an exam heading, and the questions after the first |
 | A ruling stays on its question when a boundary moves | Each question's ruling is at its first word afterward, and an attachment follows its passage. Adding or removing a boundary changes no saved ruling | That the other boundaries stay as they were |
-| A ruling stays on its question when the text is edited | After a keystroke that's clear of the rulings, each is on the word that it was on. After any other edit, a question that's known by its words or its number has the ruling that it had, or still has none, and its attachment follows a passage that's known by its text | Which edits count as keystrokes, questions that are known only by their place or their options, and holding one back when its passage is deleted |
-| A saved ruling outlasts a newer reading | A question reads only a ruling that's saved in its own words or in the piece just above, and never in another question's words. Its lock is unchanged. A choice counts only for the question's words and the option that she saw, apart from ticks, a heading, a comma between options and the mark on true or false | That an old ruling is found under an exam heading, and recognizing those marks and headings |
+| A ruling stays on its question when the text is edited | After a keystroke that's clear of the rulings, each is on the word that it was on. After any other edit, a question that's known by its words or its number has at its first word the ruling that it had, or still none, and its attachment follows a passage that's known by its text | Which edits count as keystrokes, questions that are known only by their place or their options, and holding one back when its passage is deleted |
+| A saved ruling outlasts a newer reading | A question reads only a ruling that's saved in its own first piece or the one just above, and no two questions read the same one. Its lock is unchanged. A choice counts only for the question's words and the option that she saw, apart from ticks, a heading or lines above an older page's question, a comma between options and the mark on true or false | That an old ruling is found under an exam heading, and recognizing those marks and headings |
 | Nothing gets lost or made up | A paper has as many questions as were asked for, or the whole bank, and none more often than the bank has it. All the papers of a set have the same ones. Each word is in exactly one piece, and the editor's boundaries outrank the guesses | That any question may be picked for a shorter paper, and gathering the worksheets' ready questions into the bank |
 
 The proofs are about calls that return, so none rules out a crash. Whatever the page draws, prints, downloads or saves is only tested. Reading a worksheet is guesswork, which is why the editor steps through it. The tests import generated worksheets and exams whose answers and passages are known, with and without subheadings, try each tick in each layout of options and with gaps of each width, label true and false with ticks and crosses, retype keys in each script's digits, give an answer several times over, add, delete, swap and renumber questions that the editor has ruled on, and import the page's own papers again with their keys.
