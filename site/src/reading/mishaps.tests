@@ -57,6 +57,10 @@ test "a row of the key isn't a question with numbered options" {
 
 fn holds(text: Str) -> List<Hold?> { Review(Worksheet(text)).findings.map(found => found.hold()) }
 
+fn answers(text: Str) -> List<Text> {
+  Review(Worksheet(text)).ready().map(question => Text(question.answer_text()))
+}
+
 const ticked_capitals = """
   1. Capital of Sudan?
   a) Juba
@@ -321,4 +325,75 @@ test "a star between two options is on the first, unless it's joined to the next
     "Capital of Egypt? Giza|Qena|Cairo = Cairo",
   ]
   expect holds("{text}\nAnswers: 1-c 2-a 3-c") == [:conflicting, none, none]
+}
+
+test "a question that compares numbers is found among the others" {
+  text = """
+    Math Quiz - Primary 4
+    Choose the correct answer:
+    1. 5 + 3 = ......
+    a) 8 b) 7 c) 6
+    2. 354 ...... 345
+    a) < b) > c) =
+    3. 6 × 7 = ......
+    a) 42 b) 48 c) 36
+    4. 0.5 ...... 0.75
+    a) < b) > c) =
+    5. 1 m = ...... cm
+    a) 10 b) 100 c) 1000
+
+    Answers: 1-a 2-b 3-a 4-a 5-b
+    """
+  expect answers(text) == ["8", ">", "42", "<", "100"]
+}
+
+test "a question that compares numbers gives no answers to the others" {
+  text = """
+    1. 2 ...... 3
+    a) < b) > c) =
+    2. What is 6 × 7?
+    a) 42 b) 48 c) 36
+    3. What is 5 + 3?
+    a) 8 b) 7 c) 6
+    """
+  expect holds(text) == [:missing_answer, :missing_answer, :missing_answer]
+  expect answers("{text}\nKey: 1-a 2-a 3-a") == ["<", "42", "8"]
+}
+
+test "a question's options may be operations, or the signs of sets" {
+  text = """
+    1. 5 ...... 3 = 15
+    a) + b) - c) × d) ÷
+    2. 354 ...... 345
+    (a) < (b) > ✓ (c) =
+    3. 3 ...... \{1, 2, 3}
+    a) ∈ b) ∉
+    c) ⊂ d) ⊄
+
+    Key: 1-c 3-a
+    """
+  expect answers(text) == ["×", ">", "∈"]
+}
+
+test "a key's table is told from a question that compares numbers" {
+  questions = """
+    1. 2 ...... 3
+    a) < b) > c) =
+    2. What is 6 × 7?
+    a) 48 b) 42 c) 36
+    3. What is 9 - 3?
+    a) 8 b) 7 c) 6
+    """
+  rows = each("| 1 | 2 | 3 |\n| a | b | c |", "1 - 2 - 3\na - b - c", "(1) (2) (3)\n(a) (b) (c)")
+  expect answers("{questions}\n\n{rows}") == ["<", "42", "6"]
+}
+
+test "a sum that follows a key isn't more of that key" {
+  (sum, answer) = each(
+    ("5 - 3 = ......\na) 2 ✓ b) 3", "2"),
+    ("5 - 3 = ...... a) 2 ✓ b) 3", "2"),
+    ("10 - 4 ☐ 8 - 2\na) < b) > c) = ✓", "="),
+    ("10 - 4 ☐ 8 - 2 a) < b) > c) = ✓", "="),
+  )
+  expect answers("1. Why? a) x b) y\nKey: 1-b\n2. {sum}\n8. How? a) 1 ✓ b) 2") == ["y", answer, "1"]
 }
