@@ -1,7 +1,7 @@
 // The wording by which tutors signal a key, a passage or a new section.
 import ../text/labels { cut_letter, is_closer, is_ordinal, read_label, without_label }
 import ../text/script {
-  cut_while, cut_word, first_char, fold, is_digit, is_letter, read_number, terms,
+  cut_while, cut_word, first_char, fold, is_digit, is_letter, is_sign, read_number, terms,
 }
 
 const answer_words = terms("answer ans solution الإجابة إجابة الجواب الحل حل")
@@ -61,7 +61,16 @@ pub fn is_key_row(line: Str) -> Bool {
 // The two rows of a key that was a table, each of which may have a title.
 pub fn is_number_row(line: Str) -> Bool { is_row_of(line, term => is_number(term)) }
 
-pub fn is_letter_row(line: Str) -> Bool { is_row_of(line, term => is_option_letter(term)) }
+pub fn is_letter_row(line: Str) -> Bool {
+  is_row_of(line, term => is_option_letter(term)) and not has_sign_after_letter(line)
+}
+
+// The terms of "a) < b) >" are only letters too, but those are a question's options.
+fn has_sign_after_letter(line: Str) -> Bool {
+  var before = line
+  while before.next_back() is some(char) and not is_sign(char) {}
+  terms(before).any(term => is_option_letter(term))
+}
 
 fn is_row_of(line: Str, is_cell: fn(Text) -> Bool) -> Bool {
   all = terms(line)

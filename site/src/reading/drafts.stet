@@ -119,6 +119,13 @@ fn is_bracketed(texts: [Text]) -> Bool {
   not without_ticks(first).has(')')
 }
 
+// Whether these options are all different, and none has a letter or a digit.
+pub fn are_signs(texts: List<Text>) -> Bool {
+  options = read_options(texts).map(option => option.text)
+  Set.of(options).size == options.size
+    and options.all(option => not option.is_empty() and terms(option).is_empty())
+}
+
 fn read_options(take texts: List<Text>) -> List<Option> {
   if texts.is_empty() { return [] }
   last = texts.size - 1

@@ -1,8 +1,9 @@
 // Guesses where each question, option, passage and key begins. The editor corrects the guesses.
-import ../text/labels { Label, read_label }
-import ../text/script { first_char, is_digit, terms }
+import ../text/labels { Label, cut_letter, read_label, without_label }
+import ../text/script { first_char, is_digit, is_sign, terms }
 import ../text/words { Word, join, lines_of }
 import ./cues
+import ./drafts
 import ./find_options { find_lettered, find_options }
 import ./key { read_key }
 import ./passages { is_only_heading }
@@ -277,6 +278,7 @@ fn Outline.continues_key(self, at: Size) -> Bool {
         return is_row or @lines.get(at + 1)?.look is some(:key | :numbered)
       }
 
+      if @is_sum(at) { return false }
       is_row or read_label(line.label?.rest else "") is not none or not @has_options(at)
     }
     :heading | :plain => {
@@ -285,6 +287,13 @@ fn Outline.continues_key(self, at: Size) -> Bool {
         or @lines[at..].first_items(2).any(near => near.text.char_list().any(is_digit))
     }
   }
+}
+
+// A question such as "2. 5 - 3 = ......" reads as entries of a key too, so its options decide.
+fn Outline.is_sum(self, at: Size) -> Bool {
+  if @asks_for_sign(at) { return true }
+  begins_with_letter = cut_letter(@lines[at].label?.rest.trim_prefix("(") else "") is not none
+  @is_unnumbered_question(at) and @has_options(at) and not begins_with_letter and not @is_table(at)
 }
 
 // A passage may have a line that looks like a heading, such as "أولًا: الزراعة".
@@ -321,10 +330,30 @@ fn Outline.has_own_options(self, at: Size) -> Bool {
 }
 
 fn Outline.is_table(self, at: Size) -> Bool {
-  cues.is_number_row(@lines[at].text) and cues.is_letter_row(@lines.get(at + 1)?.text else "")
+  cues.is_number_row(@lines[at].text)
+    and cues.is_letter_row(@lines.get(at + 1)?.text else "")
+    and not @asks_for_sign(at)
 }
 
+// Whether a question begins here whose options are only signs, and begin on this line or the next.
+// Its blank may be a box, and its options may be dashes and slashes, such as a table has.
+fn Outline.asks_for_sign(self, at: Size) -> Bool {
+  line = @lines[at]
+  if not cues.is_asking(line.text) and not line.text.char_list().any(is_sign) { return false }
+  end = @lines[at + 1..].first_where(below => below.look != :option)?.start else @words.size
+  block = @words[line.start..end]
+  words = block[..(find_inline_answer(block) else block.size)]
+  starts = find_lettered(words) else return false
+  texts = List.filled_by(starts.size, option => {
+    join(words[starts[option]..(starts.get(option + 1) else words.size)])
+  })
+
+  not without_label(join(words[..starts[0]])).is_empty() and drafts.are_signs(texts)
+}
+
+// Whether the line reads as a question, with no number to say so.
 fn Outline.is_unnumbered_question(self, at: Size) -> Bool {
+  if @asks_for_sign(at) { return true }
   line = @lines[at]
   if @lines.get(at + 1) is some(next) and next.look == :option {
     return labels.Lettering.lower.position_of(next.label?.symbol else "") == 0

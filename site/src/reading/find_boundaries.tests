@@ -53,3 +53,23 @@ test "any text can be read" (text: Text) {
   all = split_words(text)
   expect find_boundaries(all).size == all.size
 }
+
+test "a key goes on through lines that look a little like questions" {
+  rest = each(
+    "1- a) <\n2- b) >",
+    "1- a) + 2- b) ×",
+    "1- a) Why? 2- b) How?",
+    "1. a) < b) >",
+    "Part A: 1- a) < 2- b) >",
+    "1 = a) 5, 2 = b) 6",
+    "1. Giza\nA) Grammar\n2. went",
+    "1 - 2 - 3\na - b - c",
+  )
+  expect kinds("1. Why? a) x b) y\nAnswers\n{rest}") == "QOOK"
+}
+
+test "a sign, a tick or a cross after a letter rules out a table, even if it's the only one" {
+  sign = each("<", "=", "≥", "+", "×", "∈", "⊥", "✓", "√", "✗", "❌", "x")
+  rows = each("1 2 3\na {sign} b c", "| 1 | 2 |\n| أ | ب {sign} |")
+  expect not kinds(rows).has('K') and read_key(rows).is_empty()
+}

@@ -1,4 +1,5 @@
 // What differs between Arabic and English writing: digits, spelling and direction.
+import unicode
 
 pub type Direction = ltr | rtl
 
@@ -25,6 +26,12 @@ fn is_latin_letter(char: Char) -> Bool {
 }
 
 pub fn is_letter(char: Char) -> Bool { is_arabic_letter(char) or is_latin_letter(char) }
+
+// A mathematical sign, a tick, a cross or another symbol, but not one that only parts a table's cells.
+pub fn is_sign(char: Char) -> Bool {
+  is_divider = char is '|' | '¦' | '｜' | '─'..='╿' | '~' | '★' | '☆' | '⭐'
+  not is_divider and unicode.category(char) is :math_symbol | :other_symbol
+}
 
 // A vowel mark, or the stroke that stretches a letter.
 fn is_ornament(char: Char) -> Bool { char is '\u{640}' | '\u{64b}'..='\u{65f}' | '\u{670}' }
