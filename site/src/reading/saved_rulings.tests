@@ -98,3 +98,33 @@ test "an attachment that was saved under a heading outlasts the passage's move t
   sheet.move_boundary(0, mona)
   expect Review(sheet).ready()[1].passage == "Mona is twelve."
 }
+
+const comparing = """
+  1. Why? a) x ✓ b) y
+  Part B
+  2. 3 ...... 5
+  a) < b) > c) =
+  3. How? a) x ✓ b) y
+  """
+
+const comparison = 9
+
+test "a question that was taken for a key stays left out, with its options, if the editor left it out" {
+  var sheet = Worksheet(comparing)
+  sheet.corrections[comparison] = each(:begins(:note), :joins_previous)
+  expect Review(sheet).findings.map(found => found.question()?.options.join("|")) == ["x|y", "x|y"]
+}
+
+test "a question that was taken for a key keeps the editor's boundaries and her choice" {
+  var sheet = Worksheet(comparing)
+  sheet.corrections[comparison] = :begins(:question)
+  for word in [13, 15, 17] { sheet.corrections[word] = :begins(:option) }
+  sheet.rulings[comparison] = Ruling { choice: Choice { stem: "3 ...... 5", answer: "<" } }
+  expect Review(sheet).ready().map(it => Text(it.answer_text())) == ["x", "<", "x"]
+}
+
+test "a question that compares numbers keeps its options when its boundary moves" {
+  var sheet = Worksheet(comparing)
+  sheet.move_boundary(comparison, comparison + each(-1, 1))
+  expect Review(sheet).findings.map(found => found.draft.options.size) == [2, 3, 2]
+}

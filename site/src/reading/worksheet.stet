@@ -74,6 +74,7 @@ fn Layout.new(text: Str, corrections: Map<Size, Correction>) -> Layout {
   all = split_words(text)
   var marks = find_boundaries(all)
   restore_stars(all, corrections, edit marks)
+  keep_left_out(all, corrections, edit marks)
   for word, correction in corrections {
     invariant every done, earlier in corrections {
       if done < marks.size and not _rest.has(done) { marks[done] == earlier.mark() }
@@ -109,6 +110,28 @@ fn restore_stars(all: [Word], corrections: Map<Size, Correction>, edit marks: Li
     if corrections.get(label) == :joins_previous { marks[star] = :option }
     if corrections.has(star) and all[label].gap == :space { marks[label] = none }
   }
+}
+
+// The page once took "2 ...... 3" and its options for a key's table. If the editor left that out,
+// she saved nothing about the options, which mustn't now join the question before.
+fn keep_left_out(all: [Word], corrections: Map<Size, Correction>, edit marks: List<Kind?>) {
+  var kind = Kind.note, was_table = false
+  for word in 0..all.size {
+    if marks[word] == :question {
+      was_table = corrections.has(word) and cues.is_number_row(first_line(all[word..]))
+    }
+
+    if was_table and kind == :note and marks[word] is some(:option | :rest | :answer) {
+      marks[word] = none
+    }
+
+    mark = if corrections.get(word) is some(correction) { correction.mark() } else { marks[word] }
+    kind = mark else kind
+  }
+}
+
+fn first_line(all: [Word]) -> Text {
+  words.join(all[..(all[1..].find_where(word => word.starts_line()) else all.size - 1) + 1])
 }
 
 fn is_lone_star(all: [Word], word: Int) -> Bool {
