@@ -397,3 +397,8 @@ test "a sum that follows a key isn't more of that key" {
   )
   expect answers("1. Why? a) x b) y\nKey: 1-b\n2. {sum}\n8. How? a) 1 ✓ b) 2") == ["y", answer, "1"]
 }
+
+test "an answer whose letter and sign disagree is held back" {
+  answer = each("Key: 1- a) >", "Answer: (a) >", "الإجابة: أ >")
+  expect holds("1. 5 ...... 3\na) < b) > c) =\n{answer}") == [:conflicting]
+}
