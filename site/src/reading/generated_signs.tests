@@ -129,6 +129,22 @@ test "no stem and signs are lost, or taken for a key, before a key or after one"
   check_worksheet([plan, unanswered, unanswered, Plan { ..plan, is_numbered: false }])
 }
 
+test "an answer that gives a letter and a sign counts only if they're the same option" (
+  drawn: Plan,
+  said: u8,
+) {
+  plan = Plan { ..drawn, is_numbered: true }
+  sign = plan.options()[Int(said) % plan.options().size]
+  answer = "{plan.style.pattern.replace("#", plan.letter(plan.position()))}{sign}"
+  [found] = Review(Worksheet("{plan.question_text(1)}Answer: {answer}")).findings
+    else panic("there's one question")
+  if sign == plan.options()[plan.position()] {
+    expect found.question()?.answer_text() == sign
+  } else {
+    expect found.hold() == :conflicting
+  }
+}
+
 // The cells go at #.
 table Row | pattern: Str | cell: Str | between: Str {
   spaces  | "#"          | "#"       | " "
