@@ -1,5 +1,5 @@
 // Reunites the key's entries with their questions, and their answers with options.
-import ../text/labels { cut_letter }
+import ../text/labels { cut_letter, read_label }
 import ../text/script { cut_while, fold, is_arabic_letter, read_number, terms, with_western_digits }
 import ./drafts { Draft }
 import ./key { Entry }
@@ -118,6 +118,13 @@ pub fn meanings(answer: Str, draft: Draft) -> List<Size?> {
 
   // "A" may be the first option, or the one that says "A".
   if draft.options.any(option => is_same_wording(option, answer)) { meant.push(worded) }
+
+  // In "a) >", the sign is a check on the letter.
+  sign = read_label(answer)?.rest else cut_letter(answer)?.1.trim() else ""
+  if symbols.size == 1 and not sign.is_empty() and find_wording(sign, draft.options) is some(at) {
+    meant.push(at)
+  }
+
   meant
 }
 
