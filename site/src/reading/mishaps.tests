@@ -402,3 +402,8 @@ test "an answer whose letter and sign disagree is held back" {
   answer = each("Key: 1- a) >", "Answer: (a) >", "الإجابة: أ >")
   expect holds("1. 5 ...... 3\na) < b) > c) =\n{answer}") == [:conflicting]
 }
+
+test "a minus in a bracketed list is an option" {
+  options = each("(+ ، - ، × ، ÷)", "(+، -، ×، ÷)", "( + - - - × - ÷ )")
+  expect imported("١- ٥ ...... ٣ = ١٥ {options}\nالإجابات: ١- ج") == ["٥ ...... ٣ = ١٥ +|-|×|÷ = ×"]
+}
