@@ -145,6 +145,20 @@ test "an answer that gives a letter and a sign counts only if they're the same o
   }
 }
 
+test "a list in brackets has just its own signs, whichever comes first and whatever parts them" {
+  signs = Signs.all[each(0..Signs.all.size)].options.words().list().map(sign => Text(sign))
+  between = each(" ، ", "، ", " - ", " – ", " / ")
+  padding = each("", " ")
+
+  // Brackets inside brackets are left to the editor, and so is one comma that's joined to a word.
+  if signs[0].starts_with("(") or (signs.size == 2 and between == "، ") { return }
+  for first in 0..signs.size {
+    options = signs[first..] + signs[..first]
+    text = "1. 5 ...... 3 ({padding}{options.join(between)}{padding})"
+    expect Review(Worksheet(text)).findings.map(found => copy found.draft.options) == [options]
+  }
+}
+
 // The cells go at #.
 table Row | pattern: Str | cell: Str | between: Str {
   spaces  | "#"          | "#"       | " "
