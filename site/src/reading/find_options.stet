@@ -156,19 +156,26 @@ fn ends_in_tick(words: [Word]) -> Bool {
 
 // Where each item after the first begins. A hyphen or a comma only counts if no dash stands alone.
 fn find_separators(words: [Word]) -> List<Size> {
-  var alone = List<Size>(), attached = List<Size>()
+  var alone = List<Size>(), attached = List<Size>(), item = if words[0].text == "(" { 1 } else { 0 }
   for at in 1..words.size {
     before = words[at - 1].text
     if not is_separator(last_char(before) else continue) { continue }
-    is_on_tick = words[at - 1].gap == :glued and ends_in_tick(words[..at - 1])
-    if before.char_count() > 1 or is_on_tick {
+
+    // A dash or a slash that begins an item is part of it, as in "(+ ، - ، ×)".
+    if at - 1 == item and before.trim_prefix("(").char_list().all(is_separator) { continue }
+    is_glued = words[at - 1].gap == :glued
+    if before.char_count() > 1 or (is_glued and ends_in_tick(words[..at - 1])) {
       attached.push(at)
+      if before.ends_with("،") { item = at }
     } else if words[at].gap != :glued {
+      // In "-،" the comma is a word of its own, and goes with either kind.
+      if is_glued { attached.push(at) }
       alone.push(at)
+      item = at
     }
   }
 
-  if alone.is_empty() and attached.size >= 2 { attached } else { alone }
+  if attached.size >= 2 and alone.all(at => attached.has(at)) { attached } else { alone }
 }
 
 pub fn is_separator(char: Char) -> Bool { char is '-' | '–' | '—' | '/' | '،' | '\u{640}' }
