@@ -1,6 +1,7 @@
 // A browser mirrors a sign such as "<" in right-to-left text, so its direction is its meaning.
 import test_tabs { BrowserTab, css }
-import ./helpers { open_pasted, step }
+import ../text/script { Direction }
+import ./helpers { open_pasted, step, word }
 
 with test_tabs
 
@@ -45,4 +46,81 @@ test "less-than points at the smaller number in the preview, on every paper and 
 
   tab.click("Key as text")
   expect tab.downloads()[1].text().count(") <\n") == 3
+}
+
+table Asked   | stem: Str             | letters: Str | direction: Direction {
+  arabic      | "٣ ...... ٥"          | "أ ب"        | :rtl
+  arabic_word | "قارن: 3 ...... 5"    | "a b"        | :rtl
+  english     | "3 ...... 5"          | "a b"        | :ltr
+  mixed       | "Compare: ٣ ...... ٥" | "أ ب"        | :ltr
+}
+
+// The letters go at A and B, and the sign at #. `quotes` is how often the tutor's answer repeats
+// it.
+table Typed   | pattern: Str                | quotes: Size {
+  keyed       | "A) # B) ⊥\nKey: 1-A"       | 0
+  key_sign    | "A) #\nB) ⊥\nKey\n1- #"     | 1
+  arabic_key  | "A) # B) ⊥\nالإجابات: ١- #" | 1
+  answer_line | "A) # B) ⊥\nAnswer: #"      | 1
+  arabic_line | "A) # B) ⊥\nالإجابة: #"     | 1
+  tick_first  | "✓ A) #\nB) ⊥"              | 0
+  remark      | "A) # (correct) B) ⊥"       | 0
+  bracketed   | "( # ✓ - ⊥ )"               | 0
+}
+
+fn Asked.write(self, pattern: Str) -> Text {
+  (first, second) = @letters.cut(' ')
+  options = pattern.replace("A)", "{first})").replace("-A", "-{first}")
+  "1. {@stem}\n{options.replace("B)", "{second else ""})")}"
+}
+
+// Whatever shows just this text is counted, so a view that's added later is checked too.
+fn expect_drawn(tab: BrowserTab, text: Str, direction: Direction, times: Size) {
+  expect drawn(tab, ":not(:has(*))", text)
+    == if direction == :ltr { (times, 0) } else { (0, times) }
+}
+
+test "wherever the page shows or prints an option that's only a sign, it faces its question's way" {
+  set_time_limit(120s)
+  (asked, typed) = (Asked.all[each(0..Asked.all.size)], Typed.all[each(0..Typed.all.size)])
+  sign = ["<", "≥", "∈", "⊂"][(Int(asked) + Int(typed)) % 4]
+  tab = open_pasted(asked.write(typed.pattern).replace("#", sign))
+  in_preview = 1 + typed.quotes
+  for (place, times) in [
+    (step("Text"), 1),
+    (step("Questions"), in_preview),
+    (step("Options"), in_preview + 1),
+    (step("Passages"), in_preview),
+    (step("Key"), in_preview + 1 + typed.quotes),
+    ("Bank", 1),
+    ("Papers", 2),
+  ] {
+    tab.click(place)
+    expect_drawn(tab, sign, asked.direction, times)
+  }
+
+  tab.set_printing(true)
+  expect_drawn(tab, sign, asked.direction, 3)
+}
+
+test "a sign faces its question's way in a boundary's menu, and after a letter in the key" {
+  asked = Asked.all[each(0..Asked.all.size)]
+  tab = open_pasted(asked.write("A) < B) ⊥\nKey: 1- B) ⊥"))
+  tab.click(step("Key"))
+  expect tab.attribute(css(".clue .written"), "dir") == asked.direction.name
+  tab.click(word("<"))
+  expect_drawn(tab, "<", asked.direction, 3)
+}
+
+test "an option with a letter or a digit of any script keeps its own direction" {
+  (stem, option, direction) = each(
+    ("كم؟", "-5", Direction.ltr),
+    ("كم؟", "-π", Direction.ltr),
+    ("كم؟", "<x", Direction.ltr),
+    ("How many?", "<٥", Direction.rtl),
+  )
+  tab = open_pasted("1. {stem}\na) {option} ✓ b) ⊥")
+  expect tab.attribute(css(".run[data-piece=option] > bdi", showing: "✓"), "dir") == direction.name
+  tab.click("Papers")
+  expect_drawn(tab, option, direction, 2)
 }
