@@ -1,6 +1,6 @@
 // Gathers each question's pieces, and takes the labels and ticks off them.
 import ../text/labels { Lettering, cut_letter, read_label, without_label }
-import ../text/script { last_char, terms }
+import ../text/script { is_only_signs, last_char, terms }
 import ../text/words { Word }
 import ./find_options { is_separator }
 import ./pieces { Piece }
@@ -21,6 +21,8 @@ pub data Draft {
   is_lettering_sound: Bool,
   ticked: List<Size>,
   answer_lines: List<Text>,
+  // The first word of each option that has no letter or digit.
+  sign_starts: List<Size>,
 }
 
 pub fn Draft.number(self) -> Int? { script.read_number(@label) }
@@ -54,6 +56,10 @@ fn read_draft(words: [Word], question: Piece, parts: [Piece]) -> Draft {
 
   var options = keep_true_false_labels(read_options(option_texts))
   lettering = lettering_of(options, stem)
+  var sign_starts = List<Size>()
+  for position, part in parts.filter(part => part.kind == :option) {
+    if is_only_signs(options[position].text) { sign_starts.push(part.start) }
+  }
 
   // Options in two columns are read across, as a, c, b, d.
   in_order = options.sorted_by(option => option.position(lettering) else 0)
@@ -76,6 +82,7 @@ fn read_draft(words: [Word], question: Piece, parts: [Piece]) -> Draft {
     is_lettering_sound: is_sound(options, lettering),
     ticked,
     answer_lines,
+    sign_starts,
   }
 }
 

@@ -6,7 +6,8 @@ import ../text/words { Word, join, lines_of }
 import ./pieces { Kind, Piece }
 import ./worksheet { Layout }
 
-pub data PlacedWord { key at: Size, text: Text, is_spaced: Bool }
+// A word has a `direction` of its own only if it's a sign.
+pub data PlacedWord { key at: Size, text: Text, is_spaced: Bool, direction: Direction? }
 
 // The part of a piece that's on one line. The `label` is laid out in the line's direction.
 pub data Run {
@@ -26,14 +27,15 @@ pub fn Run.opening(self) -> Text {
 
 pub data Line { key start: Size, direction: Direction, is_after_blank: Bool, runs: List<Run> = [] }
 
-pub fn preview_lines(layout: Layout) -> List<Line> {
+// `signs` has the direction of each word that's drawn as its question is.
+pub fn preview_lines(layout: Layout, signs: Map<Size, Direction>) -> List<Line> {
   var lines = List<Line>(), question_direction = Direction.ltr
   for piece in layout.pieces {
     if piece.kind == :question {
       question_direction = direction_of(without_label(piece.text(layout.words)))
     }
 
-    for run in runs_of(piece, layout.words) {
+    for run in runs_of(piece, layout.words, signs) {
       first = layout.words[run.start]
       direction = if is_part_of_question(piece.kind) { question_direction } else { run.direction }
       if first.starts_line() {
@@ -54,13 +56,13 @@ pub fn preview_lines(layout: Layout) -> List<Line> {
 fn is_part_of_question(kind: Kind) -> Bool { kind is :question | :option | :rest | :answer }
 
 // A key is cut between its columns too, since its entries mix the scripts most of all.
-fn runs_of(piece: Piece, words: [Word]) -> List<Run> {
+fn runs_of(piece: Piece, words: [Word], signs: Map<Size, Direction>) -> List<Run> {
   var runs = List<Run>(), start = piece.start
   for end in piece.start + 1..=piece.end {
     if end == piece.end
         or words[end].starts_line()
         or (piece.kind == :key and words[end].gap == :wide) {
-      runs.push(make_run(piece, words, start, end))
+      runs.push(make_run(piece, words, start, end, signs))
       start = end
     }
   }
@@ -68,15 +70,29 @@ fn runs_of(piece: Piece, words: [Word]) -> List<Run> {
   runs
 }
 
-fn make_run(piece: Piece, words: [Word], start: Size, end: Size) -> Run {
+fn make_run(
+  piece: Piece,
+  words: [Word],
+  start: Size,
+  end: Size,
+  signs: Map<Size, Direction>,
+) -> Run {
   placed = List.filled_by(end - start, offset => {
-    word = words[start + offset]
-    PlacedWord { at: start + offset, text: word.text, is_spaced: offset > 0 and word.gap != :glued }
+    at = start + offset
+    is_spaced = offset > 0 and words[at].gap != :glued
+    PlacedWord { at, text: words[at].text, is_spaced, direction: signs.get(at) }
   })
 
   size = label_size(words[start..end])
-  direction = direction_of(join(words[start + size..end]))
-  Run { start, piece, direction, label: placed[..size], body: placed[size..] }
+  (label, body) = (placed[..size], placed[size..])
+  of_sign = if piece.kind == :option {
+    body.filter_map(word => word.direction).first()
+  } else {
+    none
+  }
+
+  direction = of_sign else direction_of(join(words[start + size..end]))
+  Run { start, piece, direction, label, body }
 }
 
 // "Question ( 3 ) :" is as long as a label gets.
@@ -93,7 +109,7 @@ fn label_size(words: [Word]) -> Size {
 
 test "English options stay in order under an Arabic question" {
   sheet = worksheet.Worksheet("Q1. DNA يوجد في\n(a) the cell (b) -5")
-  [asked, options] = preview_lines(sheet.layout()) else panic("there are two lines")
+  [asked, options] = preview_lines(sheet.layout(), Map()) else panic("there are two lines")
   expect asked.direction == :rtl and options.direction == :rtl
   expect options.runs.map(run => run.direction) == [:ltr, :ltr]
   expect options.runs.map(run => (run.label.size, run.body.size)) == [(1, 2), (1, 2)]

@@ -27,7 +27,8 @@ fn is_latin_letter(char: Char) -> Bool {
 
 pub fn is_letter(char: Char) -> Bool { is_arabic_letter(char) or is_latin_letter(char) }
 
-// A mathematical sign, a tick, a cross or another symbol, but not one that only parts a table's cells.
+// A mathematical sign, a tick, a cross or another symbol, but not one that only parts a table's
+// cells.
 pub fn is_sign(char: Char) -> Bool {
   is_divider = char is '|' | '¦' | '｜' | '─'..='╿' | '~' | '★' | '☆' | '⭐'
   not is_divider and unicode.category(char) is :math_symbol | :other_symbol
@@ -127,4 +128,20 @@ pub fn direction_of(text: Str) -> Direction {
 
   is_mostly_arabic = initials.count(is_arabic_letter) * 2 > initials.size
   if is_mostly_arabic or (is_arabic_letter(first) and not text.has('?')) { :rtl } else { :ltr }
+}
+
+// Whether a text has no letter or digit, in any script.
+pub fn is_only_signs(text: Str) -> Bool {
+  for char in text.chars {
+    is_number = unicode.category(char) is :decimal_number | :letter_number | :other_number
+    if is_number or unicode.is_letter(char) { return false }
+  }
+
+  true
+}
+
+// A browser mirrors "<" in right-to-left text, so a sign by itself only means what the tutor meant
+// if it's drawn in its question's direction.
+pub fn option_direction(option: Str, question: Direction) -> Direction {
+  if is_only_signs(option) { question } else { direction_of(option) }
 }

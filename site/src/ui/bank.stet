@@ -4,6 +4,7 @@ import fields
 import icons { Icon }
 import extra/data_table { DataTable, column }
 import ../bank/bank_files { Filed }
+import ../text/script { Direction, option_direction }
 import ./holds
 import ./library
 import ./writing { Written }
@@ -12,6 +13,7 @@ data Row {
   id: Text,
   question: Text,
   answer: Text,
+  answer_direction: Direction,
   has_passage: Bool,
   keeps_order: Bool,
   worksheet: Text,
@@ -25,6 +27,7 @@ fn Row.new(position: Int, filed: Filed) -> Row {
     id: "{position}",
     question: filed.question.stem,
     answer: filed.question.answer_text(),
+    answer_direction: option_direction(filed.question.answer_text(), filed.question.direction()),
     has_passage: filed.question.passage is not none,
     keeps_order: filed.question.keeps_order,
     worksheet: filed.worksheet,
@@ -83,7 +86,7 @@ pub view Bank() {
 view Cell(row: Row, field: Str) {
   match field {
     "question" => <Written text={row.question}/>
-    "answer" => <Written text={row.answer}/>
+    "answer" => <Written text={row.answer} direction={row.answer_direction}/>
     "worksheet" => <small class="muted">
       <bdi>{row.worksheet}</bdi>", no. "<bdi>{row.number}</bdi>
     </small>

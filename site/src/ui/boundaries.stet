@@ -37,14 +37,23 @@ pub fn press(id: Str, word: Size, direction: Direction, event: KeyEvent) {
   event.prevent_default()
 }
 
-// The menu of a word, or of the flag in front of it.
-pub view BoundaryMenu(id: Str, layout: Layout, word: Size, step: Step, on.close) {
+// The menu of a word, or of the flag in front of it. The word has a `direction` if it's a sign.
+pub view BoundaryMenu(
+  id: Str,
+  layout: Layout,
+  word: Size,
+  direction: Direction?,
+  step: Step,
+  on.close,
+) {
   at = layout.piece_at(word) else return
   piece = layout.pieces[at]
   is_boundary = piece.start == word
 
   <menus.ContextMenu anchor={:element("#word-{word}")} popup_label="Boundary" on.close={on.close()}>
-    <small class="caption">"What begins at “" <bdi>{layout.words[word].text}</bdi> "”?"</small>
+    <small class="caption">
+      "What begins at “" <bdi dir={direction?.name}>{layout.words[word].text}</bdi> "”?"
+    </small>
     for kind in Kind.all.sorted_by(kind => not is_lit(step, kind)) {
       <menus.RadioItem
         checked={is_boundary and kind == piece.kind}

@@ -42,9 +42,11 @@ pub view Card(finding: Finding, step: Step, children: view()) {
 }
 
 pub view Options(draft: Draft) {
-  <ol class="options" dir={direction_of(draft.stem).name}>
+  direction = direction_of(draft.stem)
+
+  <ol class="options" dir={direction.name}>
     for position, option in draft.options key position {
-      <li><Lettered symbol={draft.symbols[position]} text={option}/></li>
+      <li><Lettered symbol={draft.symbols[position]} text={option} asked={direction}/></li>
     }
   </ol>
 }

@@ -30,12 +30,14 @@ pub view PaperSheet(paper: Paper, title: Str) {
 }
 
 view Asked(item: Item, number: Int) {
-  <div class="item" dir={item.question.direction().name}>
+  direction = item.question.direction()
+
+  <div class="item" dir={direction.name}>
     <strong class="numeral">{numeral(item, number)}</strong>
     <p class="stem"><Written text={item.question.stem}/></p>
     <ol>
       for position, option in item.options key position {
-        <li><Lettered symbol={item.symbol(position)} text={option}/></li>
+        <li><Lettered symbol={item.symbol(position)} text={option} asked={direction}/></li>
       }
     </ol>
   </div>
@@ -48,7 +50,11 @@ pub view KeySheet(paper: Paper) {
       for at, item in paper.items() key at {
         <li>
           <strong class="numeral">{numeral(item, at + 1)}</strong>
-          <Lettered symbol={item.answer_symbol()} text={item.options[item.answer]}/>
+          <Lettered
+            symbol={item.answer_symbol()}
+            text={item.options[item.answer]}
+            asked={item.question.direction()}
+          />
         </li>
       }
     </ol>

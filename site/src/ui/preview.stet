@@ -2,7 +2,8 @@
 import page
 import extra/sortable/dragging { Point }
 import ../reading/preview_lines { Line, PlacedWord, Run, preview_lines }
-import ../reading/worksheet { Layout }
+import ../reading/review { Review }
+import ../reading/sign_directions { sign_directions }
 import ../text/script { Direction }
 import ../text/words { Span }
 import ./boundaries { BoundaryMenu }
@@ -21,8 +22,9 @@ pub fn point_out(start: Size) {
   Window.scroll_into_view("word-{start}")
 }
 
-pub view Preview(id: Str, layout: Layout, step: Step) {
-  live lines = preview_lines(layout)
+pub view Preview(id: Str, review: Review, step: Step) {
+  live signs = sign_directions(review)
+  live lines = preview_lines(review.layout, @signs)
   live drag = dragging.drag<Size>(
     on.lift: aim(value),
     on.follow: if @held?.from is some(from) { aim(from) },
@@ -31,7 +33,7 @@ pub view Preview(id: Str, layout: Layout, step: Step) {
   )
 
   fn aim(from: Size) {
-    @held = Drag { from, to: nearest_word(layout.reach(from) else return, @drag.pointer) }
+    @held = Drag { from, to: nearest_word(review.layout.reach(from) else return, @drag.pointer) }
   }
 
   fn drop_flag() {
@@ -84,8 +86,9 @@ pub view Preview(id: Str, layout: Layout, step: Step) {
     <BoundaryMenu
       key={word}
       id={id}
-      layout={layout}
+      layout={review.layout}
       word={word}
+      direction={@signs.get(word)}
       step={step}
       on.close={@menu_word = none}
     />
@@ -133,6 +136,7 @@ view Words(placed: [PlacedWord]) {
       class="word"
       role="presentation"
       id="word-{word.at}"
+      dir={word.direction?.name}
       class.aimed={@held?.to == word.at or @menu_word == word.at}
       class.crossed={@held is some(it) and min(it.from, it.to) <= word.at < max(it.from, it.to)}
       on.click={@menu_word = word.at}

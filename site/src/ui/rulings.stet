@@ -5,7 +5,7 @@ import ../bank/references { refers_to_others }
 import ../reading/drafts { Draft }
 import ../reading/review { Finding, Review }
 import ../reading/worksheet { Attachment, Choice, Ruling }
-import ../text/script { direction_of }
+import ../text/script { direction_of, is_only_signs }
 import ./library
 import ./writing { Lettered, Prose, Written }
 
@@ -83,8 +83,9 @@ pub view AnswerRuling(id: Str, finding: Finding) {
   fn choose(choice: Choice?) { rule(id, finding, ruling => ruling.choice = choice) }
 
   draft = finding.draft
+  direction = direction_of(draft.stem)
 
-  <div class="answers" dir={direction_of(draft.stem).name}>
+  <div class="answers" dir={direction.name}>
     for position, option in draft.options key position {
       <button
         class="plain"
@@ -94,7 +95,7 @@ pub view AnswerRuling(id: Str, finding: Finding) {
         }
         on.click={choose(Choice { stem: draft.stem, answer: option })}
       >
-        <Lettered symbol={draft.symbols[position]} text={option}/>
+        <Lettered symbol={draft.symbols[position]} text={option} asked={direction}/>
       </button>
     }
   </div>
@@ -117,9 +118,14 @@ table speaker(source: Source) -> Str {
 }
 
 view ClueChip(clue: Clue, draft: Draft) {
+  // The sign in "a) <" faces the same way as the option's.
+  has_sign =
+    is_only_signs(clue.quote) or (clue.option is some(at) and is_only_signs(draft.options[at]))
+  direction = direction_of(if has_sign { draft.stem } else { clue.quote })
+
   <span class="clue" data-piece="key">
     "{speaker(clue.source)} "
-    <strong><Written text={clue.quote}/></strong>
+    <strong><Written text={clue.quote} direction={direction}/></strong>
     if draft.is_lettering_sound
         and clue.option is some(option)
         and draft.symbols[option] != clue.quote {

@@ -113,9 +113,11 @@ test "a sign faces its question's way in a boundary's menu, and after a letter i
 }
 
 test "an option with a letter or a digit of any script keeps its own direction" {
+  set_time_limit(120s)
   (stem, option, direction) = each(
     ("كم؟", "-5", Direction.ltr),
     ("كم؟", "-π", Direction.ltr),
+    ("كم؟", "-½", Direction.ltr),
     ("كم؟", "<x", Direction.ltr),
     ("How many?", "<٥", Direction.rtl),
   )

@@ -17,7 +17,11 @@ pub view Specimen() {
       <ol>
         for at, option in @question.options key at {
           <li class.right={at == @question.answer}>
-            <Lettered symbol={@question.lettering.symbol(at)} text={option}/>
+            <Lettered
+              symbol={@question.lettering.symbol(at)}
+              text={option}
+              asked={@question.direction()}
+            />
           </li>
         }
       </ol>

@@ -128,6 +128,6 @@ view Source(id: Str, text: Str, review: Review, step: Step) {
       on.input={library.change(id, sheet => sheet.rewrite(value), field: "text")}
     ></textarea>
   } else {
-    <div class="source"><Preview id={id} layout={review.layout} step={step}/></div>
+    <div class="source"><Preview id={id} review={review} step={step}/></div>
   }
 }
