@@ -407,3 +407,41 @@ test "a minus in a bracketed list is an option" {
   options = each("(+ ، - ، × ، ÷)", "(+، -، ×، ÷)", "( + - - - × - ÷ )")
   expect imported("١- ٥ ...... ٣ = ١٥ {options}\nالإجابات: ١- ج") == ["٥ ...... ٣ = ١٥ +|-|×|÷ = ×"]
 }
+
+test "a passage that follows its section's questions belongs to the next section" {
+  text = """
+    Question One: Choose the correct answer:
+    1. She ...... to school every day. a) go b) goes c) going
+
+    Read the following passage, then answer the questions:
+    {mona}
+
+    Question Two: Choose the correct answer:
+    2. How old is Mona? a) 10 b) 11 c) 12
+
+    Question Three: Choose the correct answer:
+    3. I have lived here ...... 2010. a) for b) since c) ago
+    Answers: 1-b 2-c 3-b
+    """
+  expect imported(text) == [
+    "She ...... to school every day. go|goes|going = goes",
+    "<{mona}> How old is Mona? 10|11|12 = 12",
+    "I have lived here ...... 2010. for|since|ago = since",
+  ]
+}
+
+test "a section's name between a passage and a question is a subheading" {
+  text = """
+    Question One: Read the passage, then answer:
+    {mona}
+    Part A
+    1. How old is Mona? a) 10 b) 11 c) 12
+    Part B
+    2. Where does she live? a) Aswan b) Luxor c) Qena
+    Answers: 1-c 2-a
+    """
+  expect imported(text) == [
+    "<{mona}> How old is Mona? 10|11|12 = 12",
+    "<{mona}> Where does she live? Aswan|Luxor|Qena = Aswan",
+  ]
+}
