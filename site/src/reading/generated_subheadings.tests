@@ -2,10 +2,12 @@
 import ./review { Review }
 import ./worksheet { Worksheet }
 
-// One that gives no instruction needs a blank line between it and a passage.
-table Subheading           | text: Str                             | instructs: Bool {
-  bare                     | "Part A"                              | false
-  bare_arabic              | "أولًا:"                               | false
+// One that has only a title needs a blank line between it and a passage.
+table Subheading           | text: Str                             | needs_no_gap: Bool {
+  bare                     | "Part A"                              | true
+  bare_arabic              | "أولًا:"                               | true
+  bare_ordinal             | "*القسم الثاني*"                      | true
+  bare_roman               | "Section III:"                        | true
   titled                   | "Section B: Comprehension"            | false
   titled_arabic            | "ثانيًا: المفردات"                     | false
   titled_above_instruction | "Part A: Comprehension\nChoose the correct answer:" | false
@@ -29,7 +31,13 @@ data Part { subheading: Subheading, questions: QuestionCount, is_spaced: Bool }
 
 type Parts = List<Part> where it.size <= 3
 
-data Section { has_passage: Bool, has_question_before_parts: Bool, parts: Parts }
+data Section {
+  has_passage: Bool,
+  has_question_before_parts: Bool,
+  parts: Parts,
+  // The passage is above the section's heading, if a question is there for it to follow.
+  is_passage_early: Bool = false,
+}
 
 const exam_headings = ["Question One:", "السؤال الثاني:", "Question Three:", "السؤال الرابع:"]
 
@@ -44,7 +52,7 @@ fn Written.ask(edit self, passage: Text?) {
 }
 
 fn write_worksheet(sections: [Section], is_exam: Bool) -> Written {
-  var written = Written {}
+  var written = Written {}, follows_question = false
   for at, section in sections {
     // Without an exam's headings, only a passage can begin a section.
     var passage: Text? = if section.has_passage or not is_exam {
@@ -53,15 +61,18 @@ fn write_worksheet(sections: [Section], is_exam: Bool) -> Written {
       none
     }
 
-    if is_exam { written.text.add("{exam_headings[at]} ") }
-    written.text.add(if passage is some(text) { "Read the passage:\n{text}\n" } else { "\n" })
+    heading = if is_exam { exam_headings[at] } else { "" }
+    reading = if passage is some(text) { "Read the passage:\n{text}" } else { "" }
+    is_early = section.is_passage_early and follows_question
+    written.text.add(if is_early { "{reading}\n{heading}\n" } else { "{heading} {reading}\n" })
+    follows_question = section.has_question_before_parts or not section.parts.is_empty()
     if section.has_question_before_parts {
       written.ask(passage)
       passage = none
     }
 
     for part in section.parts {
-      if part.is_spaced or not part.subheading.instructs { written.text.add("\n") }
+      if part.is_spaced or not part.subheading.needs_no_gap { written.text.add("\n") }
       written.text.add("{part.subheading.text}\n")
       for _ in 0..part.questions { written.ask(passage) }
       if not is_exam { passage = none }
@@ -95,4 +106,22 @@ test "no subheading parts a passage from its first question, or joins its text" 
 
   reading = Section { has_passage: true, has_question_before_parts: false, parts: [part, part] }
   check_worksheet([reading, Section { ..reading, has_passage: false }], each(true, false))
+}
+
+test "a passage that follows a question counts as under the next exam heading, and no later one" {
+  part = Part {
+    subheading: each(Subheading.bare, Subheading.choose),
+    questions: 1,
+    is_spaced: false,
+  }
+
+  plain = Section { has_passage: false, has_question_before_parts: true, parts: [] }
+  early = Section {
+    has_passage: true,
+    has_question_before_parts: each(true, false),
+    parts: if each(true, false) { [part, part] } else { [] },
+    is_passage_early: true,
+  }
+
+  check_worksheet([Section { ..plain, has_passage: each(true, false) }, early, plain], true)
 }
