@@ -74,7 +74,7 @@ pub fn gather(words: [Word], pieces: [Piece], drafts: [Draft]) -> List<Passage> 
     }
   }
 
-  var passages = List<Passage>()
+  var passages = List<Passage>(), follows_question = false
   first_exam_section =
     pieces.find_where(piece => piece.kind is :note | :passage and piece.has_exam_heading(words))
   for at, piece in pieces {
@@ -86,10 +86,18 @@ pub fn gather(words: [Word], pieces: [Piece], drafts: [Draft]) -> List<Passage> 
       }
     }
 
+    follows_question =
+      piece.kind == :question or (follows_question and not has_exam_heading(piece.text(words)))
     if piece.kind != :passage { continue }
     (heading, text) = cut_heading(piece.text(words))
     is_in_exam = first_exam_section is some(first) and first <= at
-    sections = questions_after(words, pieces[at + 1..], is_in_exam, has_text: not text.is_empty())
+    sections = questions_after(
+      words,
+      pieces[at + 1..],
+      is_in_exam,
+      follows_question,
+      has_text: not text.is_empty(),
+    )
     nearest = sections.first_where(section => not section.is_empty()) else sections[0]
     named = find_named(named_numbers(heading), drafts, nearest, piece.start)
     is_named = not named.is_empty()
@@ -129,11 +137,13 @@ pub fn passage_for(passages: [Passage], question: Size) -> Size? {
 }
 
 // The questions up to the next passage or key, cut at each heading that would end this passage. So
-// the first list is the passage's own.
+// the first list is the passage's own. `follows_question` says that a question comes between the
+// passage and any exam heading above it.
 fn questions_after(
   words: [Word],
   later: [Piece],
   is_in_exam: Bool,
+  follows_question: Bool,
   has_text: Bool,
 ) -> List<List<Size>> {
   claim result.size > 0
@@ -144,6 +154,7 @@ fn questions_after(
   }
 
   var sections: List<List<Size>> = [[]], has_other_questions = false, spans_subheadings = false
+  var is_under_exam_heading = is_in_exam, may_join_next = follows_question
   for at, piece in later {
     invariant every question in 0..later.size {
       if has_text and is_first_question(later, question, words) {
@@ -156,18 +167,22 @@ fn questions_after(
     }
 
     awaits_question = has_text and sections.size == 1 and sections[0].is_empty()
-    heading = heading_at(words, later[at..], is_in_exam, has_other_questions)
+    heading = heading_at(words, later[at..], is_under_exam_heading, has_other_questions)
     if piece.kind == :key { break }
     if piece.kind == :passage {
       if not awaits_question or heading is none or not is_only_heading(piece.text(words)) { break }
     }
 
     match heading {
-      some(:exam_heading) => if is_in_exam or not awaits_question {
+      some(:exam_heading) if awaits_question and may_join_next => {
+        may_join_next = false
+        if piece.kind != :question { is_under_exam_heading = true }
+      }
+      some(:exam_heading) => if is_under_exam_heading or not awaits_question {
         sections.push([])
         spans_subheadings = false
       }
-      some(:subheading) if awaits_question => spans_subheadings = is_in_exam
+      some(:subheading) if awaits_question => spans_subheadings = is_under_exam_heading
       some(:subheading) if not spans_subheadings => sections.push([])
       else => {}
     }
@@ -194,7 +209,7 @@ fn heading_at(
   match piece.kind {
     :note | :passage => {
       text = piece.text(words)
-      if text.lines().any(line => cues.is_exam_heading(line)) { return :exam_heading }
+      if has_exam_heading(text) { return :exam_heading }
       if text.lines().any(line => cues.begins_section(line)) { :subheading } else { none }
     }
     :question if piece.has_exam_heading(words) => {
@@ -205,6 +220,8 @@ fn heading_at(
     else => none
   }
 }
+
+fn has_exam_heading(text: Str) -> Bool { text.lines().any(line => cues.is_exam_heading(line)) }
 
 // Where numbers start again in each section, a number means the question under the passage, or
 // else the nearest.

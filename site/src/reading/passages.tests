@@ -181,3 +181,49 @@ test "an exam's passage is found after the last section's key" {
   heading = each("Question Two: Read the text:", "السؤال الثاني: اقرأ النص:")
   expect attached(["1", "Answers: 1-a", "{heading}\nRain.", "2"]) == ["-", "Rain."]
 }
+
+test "a passage that follows a question joins the next section, however that begins" {
+  above = each("Question One:\n1. Why? a) x b) y", "Part A\n1. Why? a) x b) y")
+  next = each("Question Two:", "السؤال الثاني: اقرأ القطعة السابقة ثم أجب:")
+  expect attached([
+    above,
+    "Passage: Rain.",
+    next,
+    "Part A",
+    "2",
+    "Part B",
+    "3",
+    "Question Three:",
+    "4",
+  ]) == ["-", "Rain.", "Rain.", "-"]
+}
+
+test "a passage that follows a question joins a section that's a single question" {
+  (second, third) = ("Question Two: Why? a) x b) y", "Question Three: How? a) x b) y")
+  expect attached(["Question One:", "1", "Passage: Rain.", second, third]) == ["-", "Rain.", "-"]
+}
+
+test "a passage doesn't join the next section if it has questions, or that has a passage" {
+  expect attached(["Question One:", "1", "Passage: Rain.", "2", "Question Two:", "3"])
+    == ["-", "Rain.", "-"]
+  expect attached([
+    "Question One:",
+    "1",
+    "Read the text for question 1: Rain.",
+    "Question Two:",
+    "2",
+  ]) == ["Rain.", "-"]
+  expect attached([
+    "Question One:",
+    "1",
+    "Passage: Rain.",
+    "Question Two: Read the text: Sun.",
+    "2",
+  ]) == ["-", "Sun."]
+}
+
+test "an earlier section's questions don't send a passage on to the next" {
+  heading = each("Question Two:", "Answers: 1-a\nQuestion Two:")
+  expect attached(["Question One:", "1", heading, "Read the text:\nRain.", "Question Three:", "2"])
+    == ["-", "-"]
+}
