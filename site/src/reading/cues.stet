@@ -269,9 +269,14 @@ pub fn begins_section(line: Str) -> Bool {
   is_section_heading(line) or subheading_task(line) is not none
 }
 
-// "Part A" or "أولًا:", with no title.
+const name_words = terms("first no questions ii iii iv vi vii viii ix")
+
+// "Part A" or "أولًا:", with no title. "Part of me" is a line of a poem.
 pub fn is_section_name(line: Str) -> Bool {
-  is_section_heading(line) and terms(line).all(term => is_preamble(term) or is_ordinal(term))
+  is_section_heading(line) and terms(line).all(term => {
+    is_numeral = term.char_count() == 1 or is_number(term) or is_ordinal(term)
+    is_numeral or section_words.has(term) or name_words.has(term)
+  })
 }
 
 // "Read and choose the correct answer:" may mean only the questions under it.

@@ -174,7 +174,7 @@ fn Outline.begins(self, at: Size, block: Block) -> Kind? {
     :option => if block.kind is :key | :answer { :note } else { none }
     _ if block.kind == :question and @continues_question(at, block) => none
     :passage_heading => if @continues_passage_heading(at, block) { none } else { :passage }
-    :heading => if block.kind == :passage and @is_mid_passage(at) { none } else { :note }
+    :heading => if block.kind == :passage and @is_mid_passage(at, block) { none } else { :note }
     :plain => @begins_plain(at, block)
   }
 }
@@ -297,9 +297,10 @@ fn Outline.is_sum(self, at: Size) -> Bool {
 }
 
 // A passage may have a line that looks like a heading, such as "أولًا: الزراعة".
-fn Outline.is_mid_passage(self, at: Size) -> Bool {
+fn Outline.is_mid_passage(self, at: Size, block: Block) -> Bool {
   line = @lines[at]
   above = @lines[at - 1]
+  if @is_bare_subheading(at, block) { return false }
   if cues.subheading_task(line.text) is not none { return is_only_heading(above.text) }
   is_subheading = cues.is_section_heading(line.text)
   if above.look == :passage_heading and (not is_subheading or is_only_heading(above.text)) {
@@ -308,6 +309,21 @@ fn Outline.is_mid_passage(self, at: Size) -> Bool {
 
   if cues.is_instruction(line.text) or (is_subheading and @leads_to_questions(at)) { return false }
   not line.is_after_blank or @lines.get(at + 1)?.look is some(:plain | :heading)
+}
+
+// Whether this is only a section's name, between a passage's text and a question.
+fn Outline.is_bare_subheading(self, at: Size, passage: Block) -> Bool {
+  next = @lines.get(at + 1) else return false
+  if not cues.is_section_name(@lines[at].text) or @is_table(at + 1) { return false }
+  if is_only_heading(join(@words[@lines[passage.first_line].start..@lines[at].start])) {
+    return false
+  }
+
+  match next.look {
+    :numbered => @begins_numbered(at + 1, passage) == :question
+    :plain => @is_unnumbered_question(at + 1)
+    else => false
+  }
 }
 
 // Whether a subheading stands apart from a passage, with an instruction or a question under it.

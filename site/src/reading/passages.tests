@@ -227,3 +227,21 @@ test "an earlier section's questions don't send a passage on to the next" {
   expect attached(["Question One:", "1", heading, "Read the text:\nRain.", "Question Three:", "2"])
     == ["-", "-"]
 }
+
+test "a section's name under a passage's text is a subheading if a question comes next" {
+  name = each("Part A", "أولًا:", "Section 2", "Part III", "الجزء (ب)")
+  question =
+    each("1. Why? a) x b) y", "Why?\na) x b) y", "١- لم؟\n(١) س\n(٢) ص", "2 ...... 3\na) < b) >")
+  expect attached(["{each("Read the text:\n", "Passage: ")}Rain.\n{name}\n{question}"]) == ["Rain."]
+}
+
+test "a line stays in its passage if it's more than a name, or no question comes next" {
+  end = each(
+    "Part of me",
+    "Part 2: Go",
+    "ثانيًا: الصناعة",
+    "Part B\nSun.",
+    "أولًا:\n١- الزراعة مهمة.",
+  )
+  expect attached(["Read the text:\nRain.\n{end}\n2. Why? a) x b) y"]) == ["Rain.\n{end}"]
+}

@@ -8,10 +8,11 @@ import ./true_false
 import ./worksheet { Choice, Layout, Ruling, Worksheet }
 
 // The question that a word belongs to: the one whose first piece has it, or else the one that
-// directly follows its piece. So no word belongs to two.
+// directly follows its piece, or a bare subheading under it. So no word belongs to two.
 spec fn owner_of(word: Size, layout: Layout) -> Size? {
   at = try layout.pieces.find_where(piece => piece.start <= word < piece.end)
-  owner = try layout.pieces.get(if layout.pieces[at].kind == :question { at } else { at + 1 })
+  below = if is_name_under_passage(at + 1, layout) { at + 2 } else { at + 1 }
+  owner = try layout.pieces.get(if layout.pieces[at].kind == :question { at } else { below })
   if owner.kind == :question { owner.start } else { none }
 }
 
@@ -112,7 +113,8 @@ fn saved_at(draft: Draft, sheet: Worksheet, layout: Layout) -> Size? {
   if sheet.rulings.has(draft.start) { return draft.start }
   if sheet.rulings.is_empty() { return none }
   at = try layout.piece_at(draft.start)
-  heading = try layout.pieces.get(if draft.label.is_empty() { Int(at) - 1 } else { at })
+  above = if is_name_under_passage(Int(at) - 1, layout) { Int(at) - 2 } else { Int(at) - 1 }
+  heading = try layout.pieces.get(if draft.label.is_empty() { above } else { at })
   if not heading.has_exam_heading(layout.words) { return none }
   if heading.kind == :question and heading.start != draft.start { return none }
   for word in heading.start..heading.end {
@@ -120,6 +122,12 @@ fn saved_at(draft: Draft, sheet: Worksheet, layout: Layout) -> Size? {
   }
 
   none
+}
+
+// Whether this piece is a bare "Part A", which an earlier page read as the passage's last line.
+fn is_name_under_passage(at: Int, layout: Layout) -> Bool {
+  (some(above), some(piece)) = (layout.pieces.get(at - 1), layout.pieces.get(at)) else return false
+  above.kind == :passage and piece.kind == :note and cues.is_section_name(piece.text(layout.words))
 }
 
 // Whether one stem is the other with more lines above it.

@@ -45,6 +45,7 @@ test "a choice and a lock stand wherever their question now begins" {
     ("Question One: Complete:\n", 3, "Why?"),
     ("السؤال الأول: اختر الإجابة الصحيحة:\n", 0, "اختر الإجابة الصحيحة:\nWhy?"),
     ("السؤال الأول: اقرأ النص:\nRain.\n", 0, "اقرأ النص:\nRain.\nWhy?"),
+    ("السؤال الأول: اقرأ النص:\nRain.\nأولًا:\n", 0, "اقرأ النص:\nRain.\nأولًا:\nWhy?"),
   )
   var sheet = Worksheet("{heading}Why?\na) x ✓ b) y")
   sheet.rulings[word] = Ruling { choice: Choice { stem, answer: "y" }, is_pinned: true }
