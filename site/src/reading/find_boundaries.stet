@@ -292,8 +292,12 @@ fn Outline.continues_key(self, at: Size) -> Bool {
 // A question such as "2. 5 - 3 = ......" reads as entries of a key too, so its options decide.
 fn Outline.is_sum(self, at: Size) -> Bool {
   if @asks_for_sign(at) { return true }
-  begins_with_letter = cut_letter(@lines[at].label?.rest.trim_prefix("(") else "") is not none
-  @is_unnumbered_question(at) and @has_options(at) and not begins_with_letter and not @is_table(at)
+  line = @lines[at]
+  begins_with_letter = cut_letter(line.label?.rest.trim_prefix("(") else "") is not none
+  if begins_with_letter or not @is_unnumbered_question(at) or @is_table(at) { return false }
+
+  // Numbered lines under a key's row may be its next section.
+  find_lettered(@words_from(at)) is not none or (cues.is_asking(line.text) and @has_options(at))
 }
 
 // A passage may have a line that looks like a heading, such as "أولًا: الزراعة".

@@ -63,6 +63,7 @@ test "a key goes on through lines that look a little like questions" {
     "Part A: 1- a) < 2- b) >",
     "1 = a) 5, 2 = b) 6",
     "1. Giza\nA) Grammar\n2. went",
+    "1- 4 2- 5\n1) Giza\n2) Suez",
     "1 - 2 - 3\na - b - c",
   )
   expect kinds("1. Why? a) x b) y\nAnswers\n{rest}") == "QOOK"

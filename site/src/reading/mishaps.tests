@@ -391,6 +391,7 @@ test "a key's table is told from a question that compares numbers" {
 test "a sum that follows a key isn't more of that key" {
   (sum, answer) = each(
     ("5 - 3 = ......\na) 2 ✓ b) 3", "2"),
+    ("5 - 3 = ......\n(1) 2 ✓\n(2) 3", "2"),
     ("5 - 3 = ...... a) 2 ✓ b) 3", "2"),
     ("10 - 4 ☐ 8 - 2\na) < b) > c) = ✓", "="),
     ("10 - 4 ☐ 8 - 2 a) < b) > c) = ✓", "="),
