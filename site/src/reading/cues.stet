@@ -269,13 +269,20 @@ pub fn begins_section(line: Str) -> Bool {
   is_section_heading(line) or subheading_task(line) is not none
 }
 
-const name_words = terms("first no questions ii iii iv vi vii viii ix")
-
-// "Part A" or "أولًا:", with no title. "Part of me" is a line of a poem.
+// "Part A" or "أولًا:", with no title.
 pub fn is_section_name(line: Str) -> Bool {
-  is_section_heading(line) and terms(line).all(term => {
-    is_numeral = term.char_count() == 1 or is_number(term) or is_ordinal(term)
-    is_numeral or section_words.has(term) or name_words.has(term)
+  is_section_heading(line) and terms(line).all(term => is_preamble(term) or is_ordinal(term))
+}
+
+const numerals = terms("ii iii iv vi vii viii ix")
+const subjects = terms("grammar vocabulary النحو")
+
+// A name with no other word at all, however short. "Part of me" may be a poem's last line, and
+// "Part B: Grammar" has a title.
+pub fn is_bare_name(line: Str) -> Bool {
+  is_section_heading(line) and not is_exam_heading(line) and terms(line)[1..].all(term => {
+    is_numeral = term.char_count() == 1 or is_number(term) or is_ordinal(term) or numerals.has(term)
+    is_numeral or (section_words.has(term) and not subjects.has(term))
   })
 }
 

@@ -41,6 +41,11 @@ test "a section's heading" {
   expect not is_section_heading("Part of the river is dry.")
 }
 
+test "a section's name with nothing else" {
+  expect is_bare_name(each("Part A", "أولًا:", "Grammar", "Unit 3, Part II"))
+  expect not is_bare_name(each("ثانيًا: النحو", "Part of me", "Question Two:", "A", ""))
+}
+
 test "a subheading's instruction" {
   name =
     each("Part A: ", "Part II ", "Part one ", "Vocabulary and Structure - ", "أولًا: في ضوء فهمك ")

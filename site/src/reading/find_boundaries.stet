@@ -318,7 +318,7 @@ fn Outline.is_mid_passage(self, at: Size, block: Block) -> Bool {
 // Whether this is only a section's name, between a passage's text and a question.
 fn Outline.is_bare_subheading(self, at: Size, passage: Block) -> Bool {
   next = @lines.get(at + 1) else return false
-  if not cues.is_section_name(@lines[at].text) or @is_table(at + 1) { return false }
+  if not cues.is_bare_name(@lines[at].text) or @is_table(at + 1) { return false }
   if is_only_heading(join(@words[@lines[passage.first_line].start..@lines[at].start])) {
     return false
   }

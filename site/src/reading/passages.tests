@@ -239,6 +239,7 @@ test "a line stays in its passage if it's more than a name, or no question comes
   end = each(
     "Part of me",
     "Part 2: Go",
+    "Part B: Grammar",
     "ثانيًا: الصناعة",
     "Part B\nSun.",
     "أولًا:\n١- الزراعة مهمة.",

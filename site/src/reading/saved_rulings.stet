@@ -127,7 +127,7 @@ fn saved_at(draft: Draft, sheet: Worksheet, layout: Layout) -> Size? {
 // Whether this piece is a bare "Part A", which an earlier page read as the passage's last line.
 fn is_name_under_passage(at: Int, layout: Layout) -> Bool {
   (some(above), some(piece)) = (layout.pieces.get(at - 1), layout.pieces.get(at)) else return false
-  above.kind == :passage and piece.kind == :note and cues.is_section_name(piece.text(layout.words))
+  above.kind == :passage and piece.kind == :note and cues.is_bare_name(piece.text(layout.words))
 }
 
 // Whether one stem is the other with more lines above it.
