@@ -9,8 +9,7 @@ A web page that turns tutors' mixed Arabic and English worksheets into multiple-
 
 ## Open questions
 
-- **Is a passage that comes just before `Question Two:` under `Question One:`?** It's taken to be, even if it follows all of that section's questions. So it ends at `Question Two:`, whose questions are ready without it.
-- **Is a bare `Part A` directly under a passage's text a subheading?** With no blank line and no instruction, it's read as a line of the passage, as `ثانيًا: الصناعة` is. Its questions have the passage, but `Part B` then ends it, even under an exam heading.
+- **Is `5 - 3 = ......`, with no number in front, a subtraction or question 5?** It's taken for question 5, whose words are `3 = ......`, since tutors also number with a spaced dash. So is one that begins `5 /` or `5 :`. The editor has to type a number in front of it.
 
 ## Using it
 
@@ -23,6 +22,19 @@ A web page that turns tutors' mixed Arabic and English worksheets into multiple-
 It reads numbers such as `3.`, `Q3`, `٣-` and `س٣:`, and options lettered `a b c`, `أ ب ج` or `أ ب ت`, numbered, or listed in one pair of brackets. A key can be a list, a row or a table, and can give a letter in either script or the option's words. A tick or an `Answer:` line counts too. A line with no letter or digit is a space for the student, unless it's a tick, a cross or an option's own sign, as in `Answer: >`. A row of dots or dashes is always a space.
 
 The script of a key's digits makes no difference, unless two of a question's options differ in nothing else. A number that may mean one option's place or another's value is conflicting.
+
+### Numbers and signs
+
+A question may have only numbers and signs, as `2 ...... 3` over `a) < b) > c) =` does. It's found and judged like any other, numbered or not, however its options share their lines, and in a bracketed list such as `(+ ، - ، × ، ÷)`. An answer such as `a) >` is conflicting if that sign is another option.
+
+- A key's table is a row of numbers over a row of letters. A line with a mathematical sign, a tick, a cross or another symbol after an option's letter is never one of its rows.
+- That's the limit: **a table may have only spaces, bars, dashes, slashes, stars, brackets or punctuation among its letters.** Options that are only those, as in `a) - b) /`, are read as a table too, unless they all differ and the line above has a blank or a sign.
+- Directly after a key, a sum whose options are numbers on its own line needs a blank or a question mark. `2. 5 + 3 = a) 8 b) 7` is read as more of the key.
+
+A browser mirrors a sign such as `<` in right-to-left text. So an option with no letter or digit is drawn in its question's direction: in the preview, at each step, in the bank, and on the papers and keys. So is that sign where an answer line or the tutor's key repeats it, unless questions of both directions share its number.
+
+- That's the limit: **any other option, such as `< 5`, has its own direction, and a question's direction comes from its words alone.** It reads right to left if it has `؟`, is mostly Arabic, begins in Arabic and has no `?`, or has no letters and has Arabic digits. So `3 ...... 5` reads left to right, even with an Arabic number and option letters.
+- The bank's files and the text downloads have the characters that the tutor typed, and the program that opens them decides which way they face. So does the browser in the Text step's box. The CSV puts `'` before a cell such as `=` or `+`, so that a spreadsheet doesn't run it.
 
 ### Ticks
 
@@ -42,12 +54,14 @@ Any of ✓ ✔ ✅ √ in round or square brackets, with or without spaces insid
 - Once such a heading has begun a section, the next one ends that section even if it's a question. One that stands over a single question also ends a passage whose questions are numbered another way.
 - A line such as `ثانيًا: الصناعة` directly under a passage's text is read as part of the passage. An exam's heading never is.
 - Nor is a subheading that goes on to give an instruction, such as `Part A: Choose the correct answer`, or a bare `Part A` with the instruction on the next line. An instruction is known by a verb such as "complete" or "اختر" together with a word such as "sentences" or "التكملة", so other wording needs the editor to mark the boundary.
+- Nor is a line with only a section's name, such as `Part A` or `أولًا:`, if the next line begins a question. It's a subheading.
 
 ### How far a passage reaches
 
 An exam heading is one such as `Question Two:`, and a subheading is any other section's heading. A passage has the questions that follow it, and never reaches past the next passage or key.
 
 - A heading between a passage and its first question doesn't end the passage, except that one that's under an exam heading ends at the next exam heading.
+- If a passage comes after some of its section's questions, and has none of its own when the next exam heading comes, it counts as under that heading. One with no question between it and the exam heading above doesn't.
 - If a passage is under an exam heading, and a subheading comes between it and its first question, later subheadings don't end it either.
 - Otherwise the first heading after its questions ends it.
 - A heading such as `Part A: Read the passage and choose:`, with no text under it, means the passage above if that has no questions yet. If there's no such passage, its questions are held back.
@@ -75,14 +89,16 @@ The editor's *ruling* on a question is her choice of answer, her lock on its opt
 | Options that refer to others keep their order | A question keeps its order if such an option was recognized in it, or the editor locked it | Recognizing them, from lists of words and patterns |
 | A missing or conflicting answer is held back | A question is ready only if the tutor gave an answer, and each of its ticks, answer lines and entries in the key means that same option. It gets every entry with its number, unless another question has that number too. The editor's choice takes the place of them all | Finding ticks and answer lines, reading the key, telling which option an answer means or that it's blank, and sharing out entries where numbers repeat |
 | A sound question isn't held back | One that has such an answer, words, distinct options with unbroken letters, and any passage that it needs is ready | Reading its words and letters, and telling that it mentions a passage |
+| A question of numbers and signs is never lost, and gives no other an answer | Nothing | All of it |
+| A sign faces the way that its question reads | Nothing | All of it, on every screen and in print |
 | Passages travel with their questions | A ready question has the passage that the editor attached, none if she said so, and otherwise the one that was found for it. On a paper it's under that passage, which appears once, with its questions in the tutor's order. Its record for the bank's files has the passage too | Finding passages, how far each reaches, and writing the files |
 | No subheading parts a passage from its first question | If only subheadings and other left-out lines come between them, that question is never ready without that passage. This leaves out exam headings, headings that name their questions, and the editor's attachments | Telling a subheading from a passage's text or an exam heading, and the questions after the first |
 | A ruling stays on its question when a boundary moves | Each question's ruling is at its first word afterward, and an attachment follows its passage. Adding or removing a boundary changes no saved ruling | That the other boundaries stay as they were |
 | A ruling stays on its question when the text is edited | After a keystroke that's clear of the rulings, each is on the word that it was on. After any other edit, a question that's known by its words or its number has at its first word the ruling that it had, or still none, and its attachment follows a passage that's known by its text | Which edits count as keystrokes, questions that are known only by their place or their options, and holding one back when its passage is deleted |
-| A saved ruling outlasts a newer reading | A question reads only a ruling that's saved in its own first piece or the one just above, and no two questions read the same one. Its lock is unchanged. A choice counts only for the question's words and the option that she saw, apart from ticks, a heading or lines above an older page's question, a comma between options and the mark on true or false | That an old ruling is found under an exam heading, and recognizing those marks and headings |
+| A saved ruling outlasts a newer reading | A question reads only a ruling that's saved in its own first piece or the one just above, or in a passage whose bare subheading is just above, and no two questions read the same one. Its lock is unchanged. A choice counts only for the question's words and the option that she saw, apart from ticks, a heading or lines above an older page's question, a comma between options and the mark on true or false | That an old ruling is found under an exam heading, and recognizing those marks and headings |
 | Nothing gets lost or made up | A paper has as many questions as were asked for, or the whole bank, and none more often than the bank has it. All the papers of a set have the same ones. Each word is in exactly one piece, and the editor's boundaries outrank the guesses | That any question may be picked for a shorter paper, and gathering the worksheets' ready questions into the bank |
 
-The proofs are about calls that return, so none rules out a crash. Whatever the page draws, prints, downloads or saves is only tested. Reading a worksheet is guesswork, which is why the editor steps through it. The tests import generated worksheets and exams whose answers and passages are known, with and without subheadings, try each tick in each layout of options and with gaps of each width, label true and false with ticks and crosses, retype keys in each script's digits, give an answer several times over, add, delete, swap and renumber questions that the editor has ruled on, and import the page's own papers again with their keys.
+The proofs are about calls that return, so none rules out a crash. Whatever the page draws, prints, downloads or saves is only tested. Reading a worksheet is guesswork, which is why the editor steps through it. The tests import generated worksheets and exams whose answers and passages are known, with and without subheadings and with passages above their sections, import questions of numbers and signs among keys and tables, try each tick in each layout of options and with gaps of each width, label true and false with ticks and crosses, retype keys in each script's digits, give an answer several times over, add, delete, swap and renumber questions that the editor has ruled on, and import the page's own papers again with their keys.
 
 These hold too:
 

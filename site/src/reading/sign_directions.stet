@@ -31,7 +31,10 @@ pub fn sign_directions(review: Review) -> Map<Size, Direction> {
     for at in piece.start..piece.end {
       word = review.layout.words[at].text
       if not is_only_signs(word) {
-        if piece.kind == :key { number = terms(word).filter_map(read_number).last() else number }
+        if piece.kind == :key {
+          number = terms(word).filter_map(read_number).last() else number
+        }
+
         continue
       }
 
