@@ -13,6 +13,8 @@ table Stem   | pattern: Str {
   fractions  | "#/4 ...... %/4"
   equation   | "# ...... % = 6"
   sums       | "(# + 4) - 1 □ % - 1"
+  halves     | "½ ☐ ¼"
+  root       | "√# ☐ ℕ"
   set        | "# ...... \{1, 2, %}"
 }
 

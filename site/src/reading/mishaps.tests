@@ -446,3 +446,8 @@ test "a section's name between a passage and a question is a subheading" {
     "<{mona}> Where does she live? Aswan|Luxor|Qena = Aswan",
   ]
 }
+
+test "a question with one number and one option on its line isn't a row of a key" {
+  question = each("1. ½ ☐ ¼ a) <\nb) >", "√2 ☐ ℕ a) ∈\nb) ∉")
+  expect holds("{question}\n2. Why? a) x b) y") == [:missing_answer, :missing_answer]
+}
