@@ -29,7 +29,7 @@ A question may have only numbers and signs, as `2 ...... 3` over `a) < b) > c) =
 
 - A key's table is a row of numbers over a row of letters. A line with a mathematical sign, a tick, a cross or another symbol after an option's letter is never one of its rows.
 - That's the limit: **a table may have only spaces, bars, dashes, slashes, stars, brackets or punctuation among its letters.** Options that are only those, as in `a) - b) /`, are read as a table too, unless they all differ and the line above has a blank or a sign.
-- Directly after a key, a sum whose options are numbers on its own line needs a blank or a question mark. `2. 5 + 3 = a) 8 b) 7` is read as more of the key.
+- Directly after a key, a sum with no blank or question mark, and numbers for options on the same line, may be read as more of that key. `2. 5 + 3 = a) 8 b) 7` is.
 
 A browser mirrors a sign such as `<` in right-to-left text. So an option with no letter or digit is drawn in its question's direction: in the preview, at each step, in the bank, and on the papers and keys. So is that sign where an answer line or the tutor's key repeats it, unless questions of both directions share its number.
 

@@ -91,6 +91,7 @@ fn Outline.new(words: [Word]) -> Outline {
     outline.lines.push(Line { start: span.start, end: span.end, text, label, look, is_after_blank })
   }
 
+  for at in 0..outline.lines.size { outline.spot_sign_question(at) }
   for at in reverse 0..outline.lines.size { outline.spot_subheading(at) }
   for at in 0..outline.lines.size { outline.spot_numbered_list(at) }
   outline
@@ -110,6 +111,14 @@ fn look_of(text: Str, label: Label?, is_after_blank: Bool) -> Look {
   }
 
   if label is none { :plain } else { :option }
+}
+
+// "1. ½ ☐ ¼ a) <" has the terms of a key's row, but the rest of its options are under it.
+fn Outline.spot_sign_question(edit self, at: Size) {
+  if @lines[at].look != :key or not cues.is_key_row(@lines[at].text) { return }
+  if @asks_for_sign(at) {
+    @lines[at].look = if @lines[at].label is none { :plain } else { :numbered }
+  }
 }
 
 // "أولًا: أكمل ما يأتي." is a subheading if questions follow it, though it looks like a sentence.
