@@ -451,3 +451,9 @@ test "a question with one number and one option on its line isn't a row of a key
   question = each("1. ½ ☐ ¼ a) <\nb) >", "√2 ☐ ℕ a) ∈\nb) ∉")
   expect holds("{question}\n2. Why? a) x b) y") == [:missing_answer, :missing_answer]
 }
+
+test "“Answer the questions” under a passage doesn't part it from them" {
+  line = each("Answer the questions:", "حل الأسئلة:", "Answer:")
+  expect imported("Read the passage:\n{mona}\n{line}\n1. How old is Mona? a) 11 b) 12 ✓")
+    == ["<{mona}> How old is Mona? 11|12 = 12"]
+}
