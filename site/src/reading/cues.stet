@@ -11,9 +11,13 @@ const key_fillers = terms("""
   نموذج النموذجية الصحيحة الصحيح هي هو الأسئلة التدريبات التمارين الاختبار الواجب
   """)
 
-fn names_answers(text: Str) -> Bool {
+// Whether a text says "answers" in some way, and nothing else. "Answer the questions" asks for
+// them.
+pub fn names_answers(text: Str) -> Bool {
   named = terms(text).filter(term => not key_fillers.has(term))
-  not named.is_empty() and named.all(term => answer_words.has(term) or key_words.has(term))
+  not named.is_empty()
+    and named.all(term => answer_words.has(term) or key_words.has(term))
+    and not is_instruction(text)
 }
 
 // "Answer key", "الإجابات: ١- ب" or "Answers 1-b".

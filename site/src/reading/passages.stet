@@ -22,11 +22,18 @@ spec fn names_questions(piece: Piece, words: [Word]) -> Bool {
   not named_numbers(cut_heading(piece.text(words)).0).is_empty()
 }
 
-// A subheading, even one that asks for the passage to be read, or anything else that's left out.
+// A heading such as "Answer:" with nothing under it is for the student, and ends no passage.
+fn is_blank_key(piece: Piece, words: [Word]) -> Bool {
+  piece.kind == :key and cues.names_answers(piece.text(words))
+}
+
+// A subheading, even one that asks for the passage to be read, a blank key, or anything that's left
+// out.
 spec fn is_passed_over(piece: Piece, words: [Word]) -> Bool {
   lines = piece.text(words).lines()
   is_subheading = any line in lines { cues.begins_section(line) }
   (piece.kind == :note
+      or is_blank_key(piece, words)
       or (piece.kind == :passage and is_subheading and text_of(piece, words) == ""))
     and every line in lines { not cues.is_exam_heading(line) }
 }
@@ -168,7 +175,7 @@ fn questions_after(
 
     awaits_question = has_text and sections.size == 1 and sections[0].is_empty()
     heading = heading_at(words, later[at..], is_under_exam_heading, has_other_questions)
-    if piece.kind == :key { break }
+    if piece.kind == :key and not is_blank_key(piece, words) { break }
     if piece.kind == :passage {
       if not awaits_question or heading is none or not is_only_heading(piece.text(words)) { break }
     }
