@@ -457,3 +457,12 @@ test "“Answer the questions” under a passage doesn't part it from them" {
   expect imported("Read the passage:\n{mona}\n{line}\n1. How old is Mona? a) 11 b) 12 ✓")
     == ["<{mona}> How old is Mona? 11|12 = 12"]
 }
+
+test "a passage keeps a verse that it quotes, a line about a solution, and a time of day" {
+  (heading, passage) = each(
+    ("اقرأ القطعة ثم أجب:\n", "العلم نور.\nقال الشاعر:\nالعلم يرفع بيتا لا عماد له"),
+    ("Read the passage:\n", "The Nile floods.\nSolution: a dam was built.\nIt opened in 1970."),
+    ("Read the passage. ", "Ali woke at 7:30 and ran."),
+  )
+  expect imported("{heading}{passage}\n1. Why? a) x ✓ b) y") == ["<{passage}> Why? x|y = x"]
+}
