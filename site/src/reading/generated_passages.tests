@@ -37,3 +37,52 @@ test "a line that gives no answer never parts a passage from a question" (
 
   expect passages_of(text) == prompts.map(_ => Text("It rained."))
 }
+
+table Opening   | text: Str {
+  own_line      | "Read the passage:\n"
+  colon         | "Read the passage: "
+  full_stop     | "Read the passage. "
+  two_sentences | "Read the passage. Then answer the questions: "
+  about_someone | "Read the text about Mr. Ali:\n"
+  unpunctuated  | "Read the text about Dr. Mona\n"
+  marks         | "Read the passage (2.5 marks)\n"
+  exam          | "Question One: Read the passage. "
+  arabic        | "اقرأ القطعة ثم أجب:\n"
+  arabic_range  | "اقرأ القطعة ثم أجب عن الأسئلة (١ : ٢):\n"
+  arabic_stop   | "اقرأ القطعة التالية. "
+}
+
+table FirstLine | text: Str {
+  plain         | "It rained."
+  time          | "Ali woke at 7:30 and ran."
+  speech        | "Ali said: it is cold."
+  before_speech | "قال المعلم:"
+}
+
+// Lines of a passage that could be taken for something else.
+table Sentence    | text: Str {
+  plain           | "The sun came out."
+  poet            | "قال الشاعر:\nالعلم يرفع بيتا لا عماد له"
+  scripture       | "قال تعالى: وقل رب زدني علما"
+  solution        | "Solution: a dam was built."
+  solution_arabic | "الحل: بناء السد العالي."
+  solution_above  | "Solutions\nWe can save water."
+  reason          | "Reason: the river floods."
+}
+
+type Sentences = List<(Sentence, Bool)> where it.size <= 4
+
+test "a passage has all of its own words, and none of its heading's" (
+  opening: Opening,
+  first: FirstLine,
+  sentences: Sentences,
+) {
+  var typed = Text(first.text)
+  for (sentence, is_spaced) in sentences {
+    typed.add("{if is_spaced { "\n" } else { "" }}\n{sentence.text}")
+  }
+
+  typed.add("\nThe end.")
+  passage = typed.replace("\n\n", "\n")
+  expect passages_of("{opening.text}{typed}\n{asked(1)}\n{asked(2)}") == [passage, passage]
+}
