@@ -126,12 +126,14 @@ fn introduces_passage(said: Str) -> Bool {
   is_request = reading_words.has(verb)
     and all.first_items(8).any(term => passage_words.has(term) or onward_words.has(term))
   is_title
-    or introduces_verse(title)
+    or introduces_verse(said)
     or is_request
     or (all.first() == "questions" and all.any(term => passage_words.has(term)))
 }
 
-fn introduces_verse(title: [Text]) -> Bool { title is ["قال" | "يقول", "الشاعر" | "تعالي", ..] }
+pub fn introduces_verse(line: Str) -> Bool {
+  terms(line.cut(':').0) is ["قال" | "يقول", "الشاعر" | "تعالي", ..]
+}
 
 // What may come before "read", as in "Part B: Please read the text".
 fn is_preamble(term: Str) -> Bool {

@@ -176,6 +176,7 @@ fn Outline.begins(self, at: Size, block: Block) -> Kind? {
   line = @lines[at]
   if block.kind == :key and @continues_key(at) { return none }
   if @is_table(at) { return :key }
+  if block.kind == :passage and @is_aside(at, block) { return none }
   match line.look {
     :key => :key
     :answer => :answer
@@ -309,6 +310,24 @@ fn Outline.is_sum(self, at: Size) -> Bool {
   find_lettered(@words_from(at)) is not none or (cues.is_asking(line.text) and @has_options(at))
 }
 
+// Whether a line under a passage is more of it, though it quotes a verse or speaks of a solution.
+fn Outline.is_aside(self, at: Size, passage: Block) -> Bool {
+  line = @lines.get(at) else return false
+  match line.look {
+    :passage_heading => cues.introduces_verse(line.text)
+      and (@lines[passage.first_line].look != :plain or not line.is_after_blank)
+    :answer => terms(line.text.cut(':').1 else "").size > 1
+    :key => cues.names_answers(line.text)
+      and @lines.get(at + 1) is some(next)
+      and next.look == :plain
+      and not terms(next.text).is_empty()
+      and (next.text.ends_with(".") or not @is_short(at + 1))
+      and read_key(next.text).is_empty()
+      and not (@is_table(at + 1) or @is_unnumbered_question(at + 1))
+    else => false
+  }
+}
+
 // A passage may have a line that looks like a heading, such as "أولًا: الزراعة".
 fn Outline.is_mid_passage(self, at: Size, block: Block) -> Bool {
   line = @lines[at]
@@ -321,7 +340,9 @@ fn Outline.is_mid_passage(self, at: Size, block: Block) -> Bool {
   }
 
   if cues.is_instruction(line.text) or (is_subheading and @leads_to_questions(at)) { return false }
-  not line.is_after_blank or @lines.get(at + 1)?.look is some(:plain | :heading)
+  not line.is_after_blank
+    or @lines.get(at + 1)?.look is some(:plain | :heading)
+    or @is_aside(at + 1, block)
 }
 
 // Whether this is only a section's name, between a passage's text and a question.

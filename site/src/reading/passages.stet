@@ -1,6 +1,6 @@
 // Reads the passages, and works out which questions each belongs to.
 import ../text/labels { without_label }
-import ../text/script { read_number, terms }
+import ../text/script { first_char, is_digit, last_char, read_number, terms }
 import ../text/words { Word }
 import ./cues
 import ./drafts { Draft }
@@ -267,8 +267,33 @@ fn cut_heading(passage: Str) -> (Text, Text) {
 
 // The passage may begin on its heading's own line, after a colon or a full stop.
 fn heading_length(line: Str) -> Size? {
-  ends = [line.find(':'), line.find('.')].filter_map(stop => stop.map(at => at + 1)) + [line.size]
+  (colon, stop) = (end_after(':', line), end_after('.', line))
+
+  // A colon in a later sentence is the passage's own, unless that sentence is about the questions.
+  is_in_passage = stop is some(from)
+    and colon is some(to)
+    and from < to
+    and not cues.sets_task(line[from..to])
+    and not terms(line[from..to]).any(term => question_words.has(term))
+  ends = [if is_in_passage { none } else { colon }, stop].filter_map(end => end) + [line.size]
   ends.first_where(end => terms(line[..end]).size <= max_heading_terms)
+}
+
+const abbreviations = terms("mr mrs ms dr prof st no q د")
+
+// Where the first such mark ends, leaving out those in "7:30", "2.5", "(١ : ٣)" and "Mr. Ali".
+fn end_after(mark: u8, line: Str) -> Size? {
+  for at, byte in line.bytes {
+    if byte != mark { continue }
+    (before, after) = (line[..at], line[at + 1..])
+    is_between_numbers = is_digit(last_char(before.trim_end()) else ' ')
+      and is_digit(first_char(after.trim_start()) else ' ')
+      and (not after.starts_with(" ") or terms(after.cut(':').0).size == 1)
+    is_abbreviation = mark == '.' and abbreviations.has(terms(before).last() else "")
+    if not is_between_numbers and not is_abbreviation { return at + 1 }
+  }
+
+  none
 }
 
 const question_words = terms("question questions q س الأسئلة للأسئلة السؤال السؤالين للسؤالين")

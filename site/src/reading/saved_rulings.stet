@@ -1,6 +1,7 @@
 // A ruling is saved by its question's place and words, as some version of the page read them. It
 // has to outlast a better reading of the same text.
 import ../text/labels { without_label }
+import ../text/words { join }
 import ./cues
 import ./drafts { Draft }
 import ./ticks { without_ticks }
@@ -170,8 +171,10 @@ fn is_still_written(answer: Str, draft: Draft, layout: Layout) -> Bool {
   false
 }
 
-// A passage may have been saved as beginning under its exam heading.
+// A passage may have been saved as beginning under its exam heading, or at a verse that it quotes.
 fn passage_start(word: Size, layout: Layout) -> Size? {
   piece = layout.pieces[try layout.piece_at(word)]
-  if piece.kind == :passage and piece.has_exam_heading(layout.words) { piece.start } else { none }
+  if piece.kind != :passage { return none }
+  is_at_verse = cues.introduces_verse(join(layout.words[word..piece.end]))
+  if is_at_verse or piece.has_exam_heading(layout.words) { piece.start } else { none }
 }

@@ -129,3 +129,10 @@ test "a question that compares numbers keeps its options when its boundary moves
   sheet.move_boundary(comparison, comparison + each(-1, 1))
   expect Review(sheet).findings.map(found => found.draft.options.size) == [2, 3, 2]
 }
+
+test "a question stays attached to a verse that has gained the passage above it" {
+  var sheet = Worksheet("1. Why? a) x ✓ b) y\nاقرأ النص:\nمطر.\nقال الشاعر:\nغيث")
+  sheet.rule(0, ruling => ruling.passage = :to(10))
+  expect sheet.layout().words[10].text == "قال"
+  expect Review(sheet).ready()[0].passage == "مطر.\nقال الشاعر:\nغيث"
+}
