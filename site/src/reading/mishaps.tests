@@ -466,3 +466,10 @@ test "a passage keeps a verse that it quotes, a line about a solution, and a tim
   )
   expect imported("{heading}{passage}\n1. Why? a) x ✓ b) y") == ["<{passage}> Why? x|y = x"]
 }
+
+test "a heading's marks aren't questions' numbers, and a range has all of its questions" {
+  named = each("the questions (2.5 marks)", "the questions (3 pts)", "questions 1-3 and 4")
+  questions = [1, 2, 3, 4].map(number => "{number}. Why? a) x ✓ b) y").join("\n")
+  expect imported("Read the passage and answer {named}:\nRain.\n{questions}")
+    == List.filled(4, Text("<Rain.> Why? x|y = x"))
+}
