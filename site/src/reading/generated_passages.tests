@@ -86,3 +86,39 @@ test "a passage has all of its own words, and none of its heading's" (
   passage = typed.replace("\n\n", "\n")
   expect passages_of("{opening.text}{typed}\n{asked(1)}\n{asked(2)}") == [passage, passage]
 }
+
+// Ways to name some of five questions, and a 1 for each question that's meant.
+table Naming      | text: Str                                | meant: Str {
+  no_numbers      | "Read the text and answer the questions" | "11111"
+  one             | "Read the text and answer question 2"    | "01000"
+  two             | "Read the text for questions 2 and 4"    | "01010"
+  ampersand       | "Read the text for questions 2 & 4"      | "01010"
+  list            | "Read the text for questions 1, 3 and 5" | "10101"
+  dash            | "Read the text for questions 2-4"        | "01110"
+  bracketed       | "Read the text for questions (2 – 4)"    | "01110"
+  till            | "Read the text for questions 1 till 3"   | "11100"
+  range_then_one  | "Read the text for questions 1-3 and 5"  | "11101"
+  one_then_range  | "Read the text for questions 1, 3 to 5"  | "10111"
+  arabic          | "اقرأ النص ثم أجب عن الأسئلة"            | "11111"
+  arabic_range    | "اقرأ النص ثم أجب عن الأسئلة من ٢ إلى ٤" | "01110"
+  arabic_colon    | "اقرأ النص ثم أجب عن الأسئلة (١ : ٣)"    | "11100"
+  arabic_and_more | "اقرأ النص ثم أجب عن الأسئلة ١ - ٣ و٥"   | "11101"
+}
+
+test "a heading's passage has the questions that it names, whatever else it says of them" {
+  naming = Naming.all[each(0..Naming.all.size)]
+  remark = each(
+    "",
+    " (4 marks)",
+    " 4 marks",
+    " (2.5 marks)",
+    " [3 pts]",
+    " (5 minutes)",
+    " (5 × 1)",
+    " (٤ درجات)",
+    " (٢ درجتان)",
+  )
+  questions = [1, 2, 3, 4, 5].map(number => asked(number)).join("\n")
+  found = passages_of("{naming.text}{remark}:\nRain.\n{questions}")
+  expect found.map(passage => if passage == "Rain." { "1" } else { "0" }).join("") == naming.meant
+}
