@@ -288,7 +288,7 @@ fn end_after(mark: u8, line: Str) -> Size? {
     (before, after) = (line[..at], line[at + 1..])
     is_between_numbers = is_digit(last_char(before.trim_end()) else ' ')
       and is_digit(first_char(after.trim_start()) else ' ')
-      and (not after.starts_with(" ") or terms(after.cut(':').0).size == 1)
+      and (not after.starts_with(" ") or terms(after.cut_in(ascii_set(":)")).0).size == 1)
     is_abbreviation = mark == '.' and abbreviations.has(terms(before).last() else "")
     if not is_between_numbers and not is_abbreviation { return at + 1 }
   }
@@ -297,30 +297,49 @@ fn end_after(mark: u8, line: Str) -> Size? {
 }
 
 const question_words = terms("question questions q س الأسئلة للأسئلة السؤال السؤالين للسؤالين")
-const range_words = terms("from to through and q no س من إلى حتى و رقم")
+const range_words = terms("from to till until through and q no س من إلى حتى و رقم")
 
 // Labels have at most three digits.
 const max_number = 999
 
-// The numbers in "answer questions 4–6" or "أجب عن السؤالين ٤ و٦".
+// The numbers in "answer questions 4–6 and 8" or "أجب عن السؤالين ٤ و٦".
 fn named_numbers(heading: Str) -> List<Int> {
-  all = terms(heading)
+  var said = without_remarks(heading)
+  for joiner in ["&", ",", "،"] { said = said.replace(joiner, " and ") }
+  all = terms(said)
   from = all.find_where(term => question_words.has(term)) else return []
-  var numbers = List<Int>(), is_list = heading.has('&')
-  for term in all[from + 1..] {
-    if read_number(term) is some(number) {
-      numbers.push(min(number, max_number))
-    } else if range_words.has(term) {
-      is_list = is_list or (numbers.size == 1 and term is "and" | "و")
-    } else {
-      if cues.mark_words.has(term) { numbers.pop() }
-      break
-    }
+  var numbers = List<Int>(), previous: Int? = none
+  for at in from + 1..all.size {
+    term = all[at]
+    if term is "and" | "و" { previous = none }
+    if range_words.has(term) { continue }
+    number = min(read_number(term) else break, max_number)
+    if cues.mark_words.has(all.get(at + 1) else "") { break }
+
+    // A range that was typed right to left may be stored backward.
+    other_end = previous else number
+    for named in min(other_end, number)..=max(other_end, number) { numbers.push(named) }
+    previous = number
   }
 
-  [first, last] = numbers else return numbers
-  if is_list { return numbers }
+  numbers.sort()
+  numbers.dedup()
+  numbers
+}
 
-  // A range that was typed right to left may be stored backward.
-  List.filled_by((last - first).abs() + 1, offset => min(first, last) + offset)
+// A heading without what it says in brackets of marks or time, such as "(2.5 pts)" or "(5 × 1)".
+fn without_remarks(heading: Str) -> Text {
+  bracketed = heading.replace("[", "(").replace("]", ")")
+  (opening, some(rest)) = bracketed.cut('(') else return heading
+  var kept = Text(opening)
+  for part in rest.split('(') {
+    (inside, after) = part.cut(')')
+    all = terms(inside)
+    are_numbers = all.all(term => read_number(term) is not none or range_words.has(term))
+    is_naming =
+      all.any(term => question_words.has(term)) or (are_numbers and not inside.contains("×"))
+    kept.add(" {if is_naming { inside } else { "" }} {after else ""}")
+  }
+
+  kept
 }
