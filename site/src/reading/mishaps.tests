@@ -473,3 +473,7 @@ test "a heading's marks aren't questions' numbers, and a range has all of its qu
   expect imported("Read the passage and answer {named}:\nRain.\n{questions}")
     == List.filled(4, Text("<Rain.> Why? x|y = x"))
 }
+
+test "a section's name isn't the text of a passage that's missing" {
+  expect holds("Read the passage:\nPart A\n1. Who ran? a) x ✓ b) y") == [:missing_passage]
+}
