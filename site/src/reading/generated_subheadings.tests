@@ -125,3 +125,11 @@ test "a passage that follows a question counts as under the next exam heading, a
 
   check_worksheet([Section { ..plain, has_passage: each(true, false) }, early, plain], true)
 }
+
+test "a passage with no text holds back its first question, whatever subheading follows it" {
+  subheading = Subheading.all[each(0..Subheading.all.size)]
+  gap = if subheading.needs_no_gap { each("\n", "\n\n") } else { "\n\n" }
+  heading = each("Read the passage:", "Question One: Read the passage:", "اقرأ القطعة ثم أجب:")
+  found = Review(Worksheet("{heading}{gap}{subheading.text}\n1. Why? a) x b) y ✓")).findings
+  expect found.map(it => it.hold()) == [:missing_passage]
+}
