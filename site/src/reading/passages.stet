@@ -16,7 +16,9 @@ pub data Passage {
 }
 
 // A passage's words, without its heading.
-pub spec fn text_of(piece: Piece, words: [Word]) -> Text { cut_heading(piece.text(words)).1 }
+pub spec fn text_of(piece: Piece, words: [Word]) -> Text {
+  unless_only_subheadings(cut_heading(piece.text(words)).1)
+}
 
 spec fn names_questions(piece: Piece, words: [Word]) -> Bool {
   not named_numbers(cut_heading(piece.text(words)).0).is_empty()
@@ -96,7 +98,8 @@ pub fn gather(words: [Word], pieces: [Piece], drafts: [Draft]) -> List<Passage> 
     follows_question =
       piece.kind == :question or (follows_question and not has_exam_heading(piece.text(words)))
     if piece.kind != :passage { continue }
-    (heading, text) = cut_heading(piece.text(words))
+    (heading, below) = cut_heading(piece.text(words))
+    text = unless_only_subheadings(below)
     is_in_exam = first_exam_section is some(first) and first <= at
     sections = questions_after(
       words,
@@ -173,7 +176,8 @@ fn questions_after(
       }
     }
 
-    awaits_question = has_text and sections.size == 1 and sections[0].is_empty()
+    has_no_question = sections.size == 1 and sections[0].is_empty()
+    awaits_question = has_text and has_no_question
     heading = heading_at(words, later[at..], is_under_exam_heading, has_other_questions)
     if piece.kind == :key and not is_blank_key(piece, words) { break }
     if piece.kind == :passage {
@@ -189,7 +193,7 @@ fn questions_after(
         sections.push([])
         spans_subheadings = false
       }
-      some(:subheading) if awaits_question => spans_subheadings = is_under_exam_heading
+      some(:subheading) if has_no_question => spans_subheadings = is_under_exam_heading
       some(:subheading) if not spans_subheadings => sections.push([])
       else => {}
     }
@@ -263,6 +267,17 @@ fn cut_heading(passage: Str) -> (Text, Text) {
   }
 
   (heading, text)
+}
+
+// "Part A" or "Part B: Grammar" may be a line of a passage, but is never the whole of one.
+fn unless_only_subheadings(text: Str) -> Text {
+  has_own_line = text.lines().any(line => {
+    not (cues.is_instruction(line)
+      or cues.subheading_task(line) is not none
+      or (cues.is_section_heading(line) and cues.is_bare_name(line.cut(':').0)))
+  })
+
+  if has_own_line { text } else { "" }
 }
 
 // The passage may begin on its heading's own line, after a colon or a full stop.

@@ -246,3 +246,8 @@ test "a line stays in its passage if it's more than a name, or no question comes
   )
   expect attached(["Read the text:\nRain.\n{end}\n2. Why? a) x b) y"]) == ["Rain.\n{end}"]
 }
+
+test "a passage's paragraphs may each begin with a section's name" {
+  text = "أولًا: الزراعة مهمة.\nثانيًا: الصناعة أهم."
+  expect attached(["اقرأ النص:\n{text}", "1"]) == [text]
+}
