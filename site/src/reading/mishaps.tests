@@ -477,3 +477,17 @@ test "a heading's marks aren't questions' numbers, and a range has all of its qu
 test "a section's name isn't the text of a passage that's missing" {
   expect holds("Read the passage:\nPart A\n1. Who ran? a) x ✓ b) y") == [:missing_passage]
 }
+
+test "an answer line conflicts with the key even if it has no colon" {
+  line = each("Answer (b)", "Ans. b", "The correct answer is b", "الإجابة (ب)", "Answer:\nb")
+  expect holds("1. Capital?\na) Giza\nb) Cairo\n{line}\nKey: 1-a") == [:conflicting]
+}
+
+test "an answer isn't left in a question's words, or in its last option" {
+  question = each(
+    "1. Capital? (Answer: b)\na) Giza\nb) Cairo",
+    "1. Capital? a) Giza b) Cairo The correct answer is: b",
+    "1. Capital? a) Giza b) Cairo Answer: b Explanation: it is",
+  )
+  expect imported(question) == ["Capital? Giza|Cairo = Cairo"]
+}
