@@ -56,3 +56,72 @@ test "sections that each start from one get their own section of the key" (
   expect ready.map(it => Text(it.answer_text()))
     == sections.flat_map(((one, two)) => [Text(one.words), Text(two.words)])
 }
+
+// Ways to write an answer line, with # for the answer.
+table Wording   | pattern: Str                      | takes_words: Bool {
+  colon         | "Answer: #"                       | true
+  bracketed     | "(Answer: #)"                     | true
+  sentence      | "The correct answer is: #"        | true
+  explained     | "Answer: # Explanation: it is so" | true
+  in_brackets   | "Answer (#)"                      | false
+  dash          | "Answer - #"                      | true
+  equals        | "Answer = #"                      | true
+  short         | "Ans. #"                          | false
+  bare_sentence | "The correct answer is #"         | false
+  option        | "Correct option: #"               | false
+  key           | "Key: #"                          | false
+  arabic        | "الإجابة الصحيحة هي: #"           | true
+  arabic_slash  | "الإجابة/ #"                      | true
+  arabic_bare   | "الإجابة الصحيحة (#)"             | false
+}
+
+// Questions of either layout, with # where the answer line goes.
+const answered_questions = [
+  "Which?\na) red\nb) green\nc) blue\n#",
+  "Which?\na) red b) green c) blue\n\n#",
+  "Which? a) red b) green c) blue #",
+  "Which?\na) red\nb) green\nc) blue #",
+]
+
+test "however an answer line is worded, it counts, and none of it is printed" {
+  wording = Wording.all[each(0..Wording.all.size)]
+  answer = if wording.takes_words { each("b", "ب", "b) green", "green") } else { each("b", "ب") }
+  question = answered_questions[each(0..answered_questions.size)].replace(
+    "#",
+    wording.pattern.replace("#", answer),
+  )
+  found = Review(Worksheet("1. {question}\n2. {question}\nAnswers: 2-c")).findings
+  expect found.map(it => it.hold()) == [none, :conflicting]
+  expect found[0].question()?.answer_text() == "green"
+  expect found.all(it => it.draft.stem == "Which?" and it.draft.options == ["red", "green", "blue"])
+}
+
+test "an answer in brackets after a question's words counts, and isn't printed" {
+  line = each("(Answer: b)", "[Ans: green]", "(الإجابة: ب)", "(Answer b)")
+  question = "Which? {line}{each(" ", "\n")}a) red b) green"
+  found = Review(Worksheet("1. {question}\n2. {question}\nAnswers: 2-a")).findings
+  expect found.map(it => it.hold()) == [none, :conflicting]
+  expect found[0].question()?.answer_text() == "green" and found[0].draft.stem == "Which?"
+}
+
+test "an answer counts on the line under its heading" {
+  answer = "{each("Answer:", "الإجابة الصحيحة:")}\n{each("b", "(ب)", "b) green")}"
+  question = "Which?\na) red\nb) green\n{answer}"
+  found = Review(Worksheet("1. {question}\n2. {question}\nAnswers: 2-a")).findings
+  expect found.map(it => it.hold()) == [none, :conflicting]
+  expect found[0].question()?.answer_text() == "green"
+}
+
+test "an answer on the options' line takes no word from the last of them" {
+  last = each("is", "to", "of", "the", "right", "in the", "turn right", "هي", "الصحيح")
+  line = each("Answer: c", "The correct answer is c", "الإجابة: ج")
+  expect Review(Worksheet("1. Which? a) red b) green c) {last} {line}")).ready()[0].options
+    == ["red", "green", last]
+}
+
+test "an option or a key's heading that names a letter is no answer line" {
+  last = each("Answer a", "same as answer a", "الإجابة (أ)", "نفس الإجابة أ", "blue")
+  heading = each("Answer key (A)", "Model answer (A)", "نموذج الإجابة (أ)", "Answer / الإجابة")
+  ready = Review(Worksheet("1. Which? a) red b) green c) {last}\n{heading}\n1. green")).ready()
+  expect ready.map(it => it.options.join("|")) == ["red|green|{last}"]
+}
