@@ -1,6 +1,7 @@
 // Gathers all that the tutor says of a question's answer: in the key, on an answer line or by a
 // tick.
 import ../bank/question { Clue, Source }
+import ./cues
 import ./drafts { Draft }
 import ./key { Entry }
 import ./matching { is_left_blank, meanings }
@@ -88,4 +89,8 @@ fn add_clues(edit clues: List<Clue>, source: Source, answer: Str, draft: Draft) 
   }
 }
 
-fn answer_on(line: Str) -> Str { (line.cut(':').1 else line).trim() }
+// The editor may have marked a line that has another heading, or none.
+fn answer_on(line: Str) -> Str {
+  said = cues.after_answer_heading(line) else (line.cut(':').1 else line).trim()
+  cues.without_explanation(if line.starts_with("[") { said.trim_suffix("]") } else { said })
+}

@@ -1,7 +1,8 @@
 // The wording by which tutors signal a key, a passage or a new section.
 import ../text/labels { cut_letter, is_closer, is_ordinal, read_label, without_label }
 import ../text/script {
-  cut_while, cut_word, first_char, fold, is_digit, is_letter, is_sign, read_number, terms,
+  cut_while, cut_word, first_char, fold, is_digit, is_letter, is_sign, last_char, read_number,
+  terms,
 }
 
 const answer_words = terms("answer ans solution الإجابة إجابة الجواب الحل حل")
@@ -41,11 +42,64 @@ pub fn is_explanation(line: Str) -> Bool {
 
 // "Answer: b", under one question.
 pub fn is_answer_line(line: Str) -> Bool {
-  (heading, some(answer)) = line.cut(':') else return false
-  names_answers(heading)
-    and not answer.is_blank()
-    and not terms(heading).any(term => key_words.has(term))
-    and not is_key_row(answer)
+  after_answer_heading(line) is some(answer) and not is_key_row(answer)
+}
+
+// What's left of a line that begins as an answer line does.
+pub fn after_answer_heading(line: Str) -> Str? {
+  answer = (try (after_heading_with_colon(line) else after_heading_alone(line))).trim()
+  if answer.is_empty() { none } else { answer }
+}
+
+fn after_heading_with_colon(line: Str) -> Str? {
+  (heading, some(answer)) = line.cut(':') else return none
+  named = terms(heading)
+  is_of_one = names_answers(heading) and not named.any(term => key_words.has(term))
+  is_terse = named is ["key" | "correct"] | ["correct", "option" | "choice"]
+  if is_of_one or (is_terse and is_lone_letter(answer)) { answer } else { none }
+}
+
+// "Solution" and "model answer" head other things too, so they need their colon.
+const one_answer_words = terms("answer ans الإجابة الجواب")
+const one_answer_fillers = terms("the correct right is الصحيحة الصحيح هي هو")
+
+// "Answer (b)", "Ans. b" or "Answer - Cairo".
+fn after_heading_alone(line: Str) -> Str? {
+  var rest = cut_while(line, char => char is '*' | '(' | '[').1, is_named = false
+  loop {
+    (word, after) = cut_word(rest.trim_start())
+    term = fold(word)
+    if not one_answer_words.has(term) and not one_answer_fillers.has(term) { break }
+    is_named = is_named or one_answer_words.has(term)
+    rest = after
+  }
+
+  if not is_named or is_asking(line) or names_answers(line) { return none }
+  (parting, answer) = cut_while(rest.trim_start(), char => char is '-' | '–' | '=' | '/')
+  if parting.char_count() == 1 or is_lone_letter(answer) { answer } else { none }
+}
+
+// Whether an answer line that follows an option might begin with this word.
+pub fn may_begin_answer(word: Str) -> Bool {
+  term = fold(cut_word(cut_while(word, char => char is '*' | '(' | '[').1).0)
+  answer_words.has(term) or term is "the" | "correct" | "right" | "key"
+}
+
+// "(Answer: b)", which may stand between a question's words and its options.
+pub fn is_bracketed_answer(text: Str) -> Bool {
+  first_char(text) is some('(' | '[')
+    and last_char(text) is some(')' | ']')
+    and terms(text).any(term => one_answer_words.has(term))
+    and is_answer_line(text)
+}
+
+pub fn is_lone_letter(text: Str) -> Bool { terms(text) is [term] and is_option_letter(term) }
+
+// An answer without the explanation that follows it on its line.
+pub fn without_explanation(answer: Str) -> Str {
+  (said, some(_)) = answer.cut(':') else return answer
+  (before, some(last)) = said.trim_end().cut_last(' ') else return answer
+  if is_explanation("{last}:") { before } else { answer }
 }
 
 fn is_number(term: Str) -> Bool { read_number(term) is not none }

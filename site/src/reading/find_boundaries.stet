@@ -1,7 +1,7 @@
 // Guesses where each question, option, passage and key begins. The editor corrects the guesses.
 import ../text/labels { Label, cut_letter, read_label, without_label }
-import ../text/script { first_char, is_digit, is_sign, terms }
-import ../text/words { Word, join, lines_of }
+import ../text/script { first_char, is_arabic_letter, is_digit, is_sign, terms }
+import ../text/words { Span, Word, join, lines_of }
 import ./cues
 import ./drafts
 import ./find_options { find_lettered, find_options }
@@ -56,16 +56,48 @@ pub fn find_parts(words: [Word]) -> List<(Size, Kind)> {
   options = find_options(words[..(answer else words.size)]) else return []
   var parts = options.starts.map(start => (start, Kind.option))
   if options.rest is some(rest) { parts.push((rest, :rest)) }
-  if answer is some(start) { parts.push((start, :answer)) }
+  for start in [find_bracketed_answer(words[..options.starts[0]]), answer].filter_map(it => it) {
+    parts.push((start, :answer))
+  }
+
   parts
 }
 
+// An answer that has more words than this is known by its first ones.
+const answer_reach = 12
+
 // An answer may follow the options on their own line. Left there, it would be printed with them.
 fn find_inline_answer(words: [Word]) -> Size? {
-  colon = try words.find_last_where(word => word.text.has(':'))
-  for start in max(colon, 1) - 1..=colon {
-    is_answer = cues.is_answer_line(join(words[start..])) and terms(words[start].text).size > 0
-    if is_answer and find_options(words[..start]) is not none { return start }
+  for start in 1..words.size {
+    if not cues.may_begin_answer(words[start].text) { continue }
+    text = join(words[start..].first_items(answer_reach))
+    answer = cues.after_answer_heading(text) else continue
+    heading = text[..text.size - answer.size]
+    if may_end_option(heading) and words[start].gap == :space { continue }
+
+    // "c) Answer a" is an option.
+    is_option = not heading.has(':') and read_label(words[start - 1].text)?.rest == ""
+    if not is_option and find_options(words[..start]) is not none { return start }
+  }
+
+  none
+}
+
+// Whether a heading may begin with an option's words, as in "turn right Answer: b" and "the same as
+// answer a".
+fn may_end_option(heading: Str) -> Bool {
+  if first_char(heading) is some('A'..='Z' | '(' | '[' | '*') { return false }
+  is_bare = terms(heading).size == 1 and not heading.has(':') and not heading.has('/')
+  is_another_word = first_char(heading) is some('a'..='z')
+    and heading.char_list().any(char => char is 'A'..='Z' or is_arabic_letter(char))
+  is_bare or is_another_word
+}
+
+// The answer in "1. Why? (Answer: b)", given the words before a question's options.
+fn find_bracketed_answer(stem: [Word]) -> Size? {
+  for start in max(Int(stem.size) - answer_reach, 1)..stem.size {
+    if first_char(stem[start].text) is not some('(' | '[') { continue }
+    if cues.is_bracketed_answer(join(stem[start..])) { return Size.of(start) }
   }
 
   none
@@ -83,7 +115,7 @@ type Outline { words: [Word], lines: List<Line> }
 
 fn Outline.new(words: [Word]) -> Outline {
   var outline = Outline { words, lines: [] }
-  for span in lines_of(words) {
+  for span in with_answers_joined(lines_of(words), words) {
     text = join(words[span.start..span.end])
     is_after_blank = words[span.start].gap == :paragraph
     label = read_label(after_tick(text) else after_cross(text) else text)
@@ -95,6 +127,28 @@ fn Outline.new(words: [Word]) -> Outline {
   for at in reverse 0..outline.lines.size { outline.spot_subheading(at) }
   for at in 0..outline.lines.size { outline.spot_numbered_list(at) }
   outline
+}
+
+// "Answer:" over one option's letter is read as one line. Over several, it heads a list.
+fn with_answers_joined(lines: [Span], words: [Word]) -> List<Span> {
+  texts = lines.map(line => join(words[line.start..line.end]))
+  var joined = List<Span>()
+  for at, line in lines {
+    is_answer = at > 0
+      and texts[at - 1].ends_with(":")
+      and cues.names_answers(texts[at - 1])
+      and cues.is_answer_line("{texts[at - 1]} {texts[at]}")
+      and is_lettered(texts[at])
+      and not is_lettered(texts.get(at + 1) else "")
+      and find_lettered(words[lines[at - 1].start..line.end]) is none
+    if is_answer { joined[joined.size - 1].end = line.end } else { joined.push(line) }
+  }
+
+  joined
+}
+
+fn is_lettered(line: Str) -> Bool {
+  cues.is_lone_letter(line) or (read_label(line) is some(label) and label.number() is none)
 }
 
 fn look_of(text: Str, label: Label?, is_after_blank: Bool) -> Look {
@@ -316,7 +370,7 @@ fn Outline.is_aside(self, at: Size, passage: Block) -> Bool {
   match line.look {
     :passage_heading => cues.introduces_verse(line.text)
       and (@lines[passage.first_line].look != :plain or not line.is_after_blank)
-    :answer => terms(line.text.cut(':').1 else "").size > 1
+    :answer => terms(cues.after_answer_heading(line.text) else "").size > 1
     :key => cues.names_answers(line.text)
       and @lines.get(at + 1) is some(next)
       and next.look == :plain

@@ -119,6 +119,12 @@ test "an answer on the options' line takes no word from the last of them" {
     == ["red", "green", last]
 }
 
+test "an answer follows an option that ends as a label does" {
+  last = each("both (a) and (b)", "Vitamin C.", "12.")
+  expect Review(Worksheet("1. Which? a) red b) green c) {last} Answer: c")).ready()[0].answer_text()
+    == last
+}
+
 test "an option or a key's heading that names a letter is no answer line" {
   last = each("Answer a", "same as answer a", "الإجابة (أ)", "نفس الإجابة أ", "blue")
   heading = each("Answer key (A)", "Model answer (A)", "نموذج الإجابة (أ)", "Answer / الإجابة")
