@@ -491,3 +491,27 @@ test "an answer isn't left in a question's words, or in its last option" {
   )
   expect imported(question) == ["Capital? Giza|Cairo = Cairo"]
 }
+
+test "an answer such as “2a” isn't the key's entry for question 2" {
+  (question, answer) = each(
+    ("1. Simplify a + a\na) 2a b) 3a\nAnswer: 2a", "2a"),
+    ("١- ما الثمن؟\nأ) ٢ ج ب) ٥ ج\nالإجابة: ٢ ج", "٢ ج"),
+  )
+  text = "{question}\n2. Capital? a) Giza b) Cairo c) Qena"
+  expect answers(text) == [answer] and holds(text) == [none, :missing_answer]
+}
+
+test "a question of algebra isn't a row of a key" {
+  expect holds("1. a × 2b =\na) 2ab b) 3ab\n2. Capital? a) Cairo b) Giza")
+    == [:missing_answer, :missing_answer]
+}
+
+test "a sum with no blank is a question, even directly after a key" {
+  expect holds("1. Why? a) x b) y\nKey: 1-a\n2. 5 + 3 = a) 8 b) 7\n3. How? a) x b) y")
+    == [none, :missing_answer, :missing_answer]
+}
+
+test "a question with no number and no blank keeps its own answer line" {
+  expect holds("1. Capital? a) Giza b) Cairo\n\nThe longest river is a) Nile b) Congo\nAnswer: a")
+    == [:missing_answer, none]
+}
