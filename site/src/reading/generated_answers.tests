@@ -131,3 +131,25 @@ test "an option or a key's heading that names a letter is no answer line" {
   ready = Review(Worksheet("1. Which? a) red b) green c) {last}\n{heading}\n1. green")).ready()
   expect ready.map(it => it.options.join("|")) == ["red|green|{last}"]
 }
+
+// Stems and answers that have the numbers and letters of a key's entries.
+const stems = ["Which?", "Simplify it", "a × 2b =", "a ÷ 3b", "5 + 3 =", "9 - 3 ="]
+const values = ["2a", "3 g", "3 A", "٣ ج", "2a - 3b", "3/a", "8"]
+
+test "nothing in a question or its answer line gives another question an answer" {
+  stem = stems[each(0..stems.size)]
+  value = values[each(0..values.size)]
+  options = "{each(" ", "\n")}a) 70 b) {value}"
+  line = each("\nAnswer: ", "\nExplanation: it is so\nالإجابة: ", " Answer: ")
+  above = "4. Why? a) red b) green{each(" ✓", "\nKey: 4-b")}"
+  below = "2. Why? a) red b) green c) blue\n3. Why? a) red b) green c) blue"
+  found = Review(Worksheet("{above}\n1. {stem}{options}{line}{value}\n{below}")).findings
+  expect found.map(it => Text(it.question()?.answer_text() else it.hold()?.name else ""))
+    == ["green", Text(value), "missing_answer", "missing_answer"]
+}
+
+test "an answer line is its own question's, whether or not that has a number" {
+  question = "{each("", "2. ")}{each("Which?", "It is")}{each(" ", "\n")}a) red b) green"
+  found = Review(Worksheet("1. Why? a) x b) y{each("\n", "\n\n")}{question}\nAnswer: b")).findings
+  expect found.map(it => it.hold()) == [:missing_answer, none]
+}
