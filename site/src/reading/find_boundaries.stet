@@ -126,6 +126,7 @@ fn Outline.new(words: [Word]) -> Outline {
   for at in 0..outline.lines.size { outline.spot_sign_question(at) }
   for at in reverse 0..outline.lines.size { outline.spot_subheading(at) }
   for at in 0..outline.lines.size { outline.spot_numbered_list(at) }
+  for at in 0..outline.lines.size { outline.spot_answer(at) }
   outline
 }
 
@@ -167,12 +168,31 @@ fn look_of(text: Str, label: Label?, is_after_blank: Bool) -> Look {
   if label is none { :plain } else { :option }
 }
 
-// "1. ½ ☐ ¼ a) <" has the terms of a key's row, but the rest of its options are under it.
+// "1. ½ ☐ ¼ a) <" and "1. a × 2b =" have the terms of a key's row, but options are under them.
 fn Outline.spot_sign_question(edit self, at: Size) {
   if @lines[at].look != :key or not cues.is_key_row(@lines[at].text) { return }
-  if @asks_for_sign(at) {
+  if @asks_for_sign(at) or @is_formula_above_options(at) {
     @lines[at].look = if @lines[at].label is none { :plain } else { :numbered }
   }
+}
+
+// "Answer: 2a" is no entry of a key if "2a" is an option of the question above it.
+fn Outline.spot_answer(edit self, at: Size) {
+  if @lines[at].look != :key { return }
+  answer = terms(cues.after_answer_heading(@lines[at].text) else return)
+  for above in reverse max(Int(at) - max_question_lines, 0)..at {
+    if @lines[above].look is not :numbered | :plain { continue }
+    words = @words_from(above)
+    options = find_options(words) else continue
+    texts = texts_from(options.starts, words[..(options.rest else words.size)])
+    if texts.any(text => terms(without_label(text)) == answer) { @lines[at].look = :answer }
+    return
+  }
+}
+
+// The text from each of these words up to the next.
+fn texts_from(starts: [Size], words: [Word]) -> List<Text> {
+  List.filled_by(starts.size, at => join(words[starts[at]..(starts.get(at + 1) else words.size)]))
 }
 
 // "أولًا: أكمل ما يأتي." is a subheading if questions follow it, though it looks like a sentence.
@@ -355,7 +375,10 @@ fn Outline.continues_key(self, at: Size) -> Bool {
 
 // A question such as "2. 5 - 3 = ......" reads as entries of a key too, so its options decide.
 fn Outline.is_sum(self, at: Size) -> Bool {
-  if @asks_for_sign(at) { return true }
+  if @asks_for_sign(at) or @is_formula_above_options(at) or @has_stem_and_options(at) {
+    return true
+  }
+
   line = @lines[at]
   begins_with_letter = cut_letter(line.label?.rest.trim_prefix("(") else "") is not none
   if begins_with_letter or not @is_unnumbered_question(at) or @is_table(at) { return false }
@@ -448,11 +471,22 @@ fn Outline.asks_for_sign(self, at: Size) -> Bool {
   block = @words[line.start..end]
   words = block[..(find_inline_answer(block) else block.size)]
   starts = find_lettered(words) else return false
-  texts = List.filled_by(starts.size, option => {
-    join(words[starts[option]..(starts.get(option + 1) else words.size)])
-  })
+  not without_label(join(words[..starts[0]])).is_empty()
+    and drafts.are_signs(texts_from(starts, words))
+}
 
-  not without_label(join(words[..starts[0]])).is_empty() and drafts.are_signs(texts)
+fn Outline.is_formula_above_options(self, at: Size) -> Bool {
+  line = @lines[at]
+  line.text.char_list().any(is_sign)
+    and find_lettered(@words_from(at))?.first() == line.end - line.start
+}
+
+// A key's row may have "a) 8" and "b) 7" too, but with an entry's number between them.
+fn Outline.has_stem_and_options(self, at: Size) -> Bool {
+  words = @words[@lines[at].start..@lines[at].end]
+  starts = find_lettered(words) else return false
+  not without_label(join(words[..starts[0]])).is_empty()
+    and read_key(join(words[starts[0]..=starts[starts.size - 1]])).is_empty()
 }
 
 // Whether the line reads as a question, with no number to say so.
@@ -463,7 +497,8 @@ fn Outline.is_unnumbered_question(self, at: Size) -> Bool {
     return labels.Lettering.lower.position_of(next.label?.symbol else "") == 0
   }
 
-  cues.is_asking(line.text) and @has_own_options(at)
+  if cues.is_asking(line.text) { return @has_own_options(at) }
+  @lines.get(at + 1)?.look == :answer and @has_stem_and_options(at)
 }
 
 fn Outline.is_short(self, at: Size) -> Bool { terms(@lines[at].text).size < full_line }
