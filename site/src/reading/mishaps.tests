@@ -515,3 +515,9 @@ test "a question with no number and no blank keeps its own answer line" {
   expect holds("1. Capital? a) Giza b) Cairo\n\nThe longest river is a) Nile b) Congo\nAnswer: a")
     == [:missing_answer, none]
 }
+
+test "a key gives no question its neighbor's answer" {
+  questions = [1, 2, 3].map(number => "{number}. Why? a) x b) y c) z").join("\n")
+  key = each("الإجابات: أ 1- ب 2- ج 3-", "Q\t1\t2\t3\nA\tb\t\tc")
+  expect answers("{questions}\n{key}").is_empty()
+}
