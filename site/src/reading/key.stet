@@ -1,6 +1,6 @@
 // Reads an answer key into entries.
 import ../text/labels
-import ../text/script { cut_while, first_char, is_digit, last_char, read_number, terms }
+import ../text/script { cut_while, first_char, is_digit, is_letter, last_char, read_number, terms }
 import ./cues
 
 // `label` is the number in the tutor's digits, and `answer` is a letter, some words or both.
@@ -27,11 +27,15 @@ pub fn read_key(text: Str) -> List<Entry> {
 
 // Copying from a PDF can put each letter before its number. Read forward, every answer in that row
 // would go to its neighbor's question.
-fn is_backward(line: Str) -> Bool { cues.is_key_row(terms(line).reversed().join(" ")) }
+fn is_backward(line: Str) -> Bool {
+  all = terms(line)
+  after_heading = all.find_where(term => term.char_count() == 1 or read_number(term) is not none)
+  cues.is_key_row(all[(after_heading else return false)..].reversed().join(" "))
+}
 
 fn read_table(top: Str, bottom: Str) -> List<Entry> {
   numbers = terms(top).filter(term => read_number(term) is not none)
-  letters = terms(bottom).filter(term => term.char_count() == 1)
+  letters = terms(without_title(bottom, top)).filter(term => term.char_count() == 1)
 
   // With a cell missing, there's no telling which letter is under which number.
   if numbers.size != letters.size { return [] }
@@ -39,6 +43,16 @@ fn read_table(top: Str, bottom: Str) -> List<Entry> {
     label: numbers[at],
     answer: letters[at].replace("ا", "أ"),
   })
+}
+
+// Under "Q" or "س", a first "A" or "ج" is the row's title, and no answer.
+fn without_title(bottom: Str, top: Str) -> Str {
+  cells = cut_while(bottom, char => not is_letter(char)).1
+  match terms(top).first() else "" {
+    "q" => cells.trim_prefix("A")
+    "س" => cells.trim_prefix("ج")
+    else => cells
+  }
 }
 
 fn read_row(line: Str) -> List<Entry> {
