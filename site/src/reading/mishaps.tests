@@ -521,3 +521,19 @@ test "a key gives no question its neighbor's answer" {
   key = each("الإجابات: أ 1- ب 2- ج 3-", "Q\t1\t2\t3\nA\tb\t\tc")
   expect answers("{questions}\n{key}").is_empty()
 }
+
+test "options that have run together, or been cut in two, are held back" {
+  text = each(
+    "1. Which? a) x b) y c) z c) w\nKey: 1-c",
+    "1. Which? a) x c) z b) y\nKey: 1-a",
+    "1. Capital? a) Giza b) Cairo 2. River? a) Nile b) Congo\nKey: 1-b",
+    "١- العاصمة (قنا -القاهرة - أسوان)\n١-ب",
+    "١- العامل هو (س - ١ ، س + ١ ، ٢س)\n١-ب",
+  )
+  expect holds(text) == [:broken_lettering]
+}
+
+test "a fifth option is found in the alphabet's order too" {
+  expect imported("١- أين؟ أ- قنا ب- طنطا ت- بنها ث- دمياط ج- أسوان\n١-ث")
+    == ["أين؟ قنا|طنطا|بنها|دمياط|أسوان = دمياط"]
+}
