@@ -3,6 +3,7 @@ import ../text/labels { Lettering, cut_letter, read_label, without_label }
 import ../text/script { is_only_signs, last_char, terms }
 import ../text/words { Word }
 import ./find_options { is_separator }
+import ./miscuts
 import ./pieces { Piece }
 import ./ticks { after_tick, before_tick, without_ticks }
 import ./true_false
@@ -17,7 +18,8 @@ pub data Draft {
   // The letter that the tutor gave each option, or else the one for its position.
   symbols: List<Text>,
   lettering: Lettering,
-  // False if letters skip or repeat, when a letter in the key can't be trusted.
+  // False if letters skip or repeat, or the options seem to be cut in the wrong places. A letter in
+  // the key can't be trusted then.
   is_lettering_sound: Bool,
   ticked: List<Size>,
   answer_lines: List<Text>,
@@ -57,8 +59,16 @@ fn read_draft(words: [Word], question: Piece, parts: [Piece]) -> Draft {
   var options = keep_true_false_labels(read_options(option_texts))
   lettering = lettering_of(options, stem)
   var sign_starts = List<Size>()
-  for position, part in parts.filter(part => part.kind == :option) {
+  option_pieces = parts.filter(part => part.kind == :option)
+  for position, part in option_pieces {
     if is_only_signs(options[position].text) { sign_starts.push(part.start) }
+  }
+
+  is_miscut = if is_bracketed(option_texts) {
+    miscuts.is_unevenly_parted(words, option_pieces, options.map(option => option.text))
+  } else {
+    miscuts.has_stray_label(words, option_pieces, lettering)
+      or miscuts.has_next_question(words[question.start..question.end])
   }
 
   // Options in two columns are read across, as a, c, b, d.
@@ -79,7 +89,7 @@ fn read_draft(words: [Word], question: Piece, parts: [Piece]) -> Draft {
     options: options.map(option => option.text),
     symbols: List.filled_by(options.size, at => options[at].symbol else lettering.symbol(at)),
     lettering,
-    is_lettering_sound: is_sound(options, lettering),
+    is_lettering_sound: is_sound(options, lettering) and not is_miscut,
     ticked,
     answer_lines,
     sign_starts,

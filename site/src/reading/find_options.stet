@@ -19,7 +19,7 @@ pub fn find_options(words: [Word]) -> Options? {
 pub fn find_lettered(words: [Word]) -> List<Size>? { find_labeled(words) }
 
 // Something that looks like an option's label, and may not be one.
-data Sighting { word: Size, position: Size, shape: Text, gap: Gap }
+data Sighting { word: Size, symbol: Text, position: Size, shape: Text, gap: Gap }
 
 fn Sighting.starts_line(self) -> Bool { @gap is :line | :paragraph }
 
@@ -28,6 +28,13 @@ fn find_labeled(words: [Word], is_numeric: Bool = false) -> List<Size>? {
   var sightings = List<Sighting>()
   for at in 1..words.size {
     if sight(words, at, is_numeric) is some(sighting) { sightings.push(sighting) }
+  }
+
+  // After "ث", the letters go on in the alphabet's order, so "ج" is the fifth.
+  if sightings.find_where(sighting => sighting.symbol == "ث") is some(fourth) {
+    for edit sighting in sightings[fourth..] {
+      sighting.position = Lettering.alphabet.position_of(sighting.symbol) else sighting.position
+    }
   }
 
   var lists = List<List<Sighting>>()
@@ -44,7 +51,7 @@ fn find_labeled(words: [Word], is_numeric: Bool = false) -> List<Size>? {
 }
 
 // A label has at most this many words, as in "( a )", and one more shows that text follows it.
-const label_reach = 4
+pub const label_reach = 4
 
 // A tick has at most this many, as in "( ✓ )".
 const tick_reach = 3
@@ -57,7 +64,7 @@ fn sight(words: [Word], at: Size, is_numeric: Bool) -> Sighting? {
   if (label.number() is not none) != is_numeric { return none }
   if label.rest.is_empty() and not word.starts_line() { return none }
   position = try Lettering.lower.position_of(label.symbol)
-  Sighting { word: at, position, shape: label.shape, gap: word.gap }
+  Sighting { word: at, symbol: label.symbol, position, shape: label.shape, gap: word.gap }
 }
 
 // A tick that stands apart between two options on one line is on the first of them.

@@ -58,13 +58,13 @@ test "a list in brackets is ready with just the tutor's options, or else it's he
 }
 
 test "an option may have a letter or a bracket of its own" {
-  option = each(
-    "Vitamin C.",
-    "Plan (B) only",
-    "(x + c) y",
-    "f(c) only",
-    "both a) and b) of them",
-  )
+  option = each("Vitamin C.", "Plan (B) only", "(x + c) y", "f(c) only", "both a) and b) of them")
   found = Review(Worksheet("1. Which?\na) x\nb) y\nc) {option}\nKey: 1-c")).ready()
   expect found.map(it => Text(it.answer_text())) == [Text(option)]
+}
+
+test "a list that was cut wrongly is ready once the editor has mended it" {
+  var sheet = Worksheet("1. It is (x - 1 ، x + 1 ، 2x)\nKey: 1-b")
+  sheet.remove_boundary(5)
+  expect Review(sheet).ready().map(it => Text(it.answer_text())) == ["x + 1"]
 }

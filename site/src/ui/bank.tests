@@ -32,7 +32,7 @@ test "a held question links to the step that mends it" {
   tab.click("Bank")
   tab.click("3 questions are held back")
   expect tab.texts(css(".held-back a"))
-    == ["Option letters skip or repeat", "Conflicting answers", "No answer"]
+    == ["Options may be misread", "Conflicting answers", "No answer"]
   tab.click("No answer")
   expect tab.is_visible("7 of 10 questions ready")
   expect tab.has_text(css(".pointed-out"), "Who does Omar help?")

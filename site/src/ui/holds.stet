@@ -20,8 +20,8 @@ pub table advice(hold: Hold) -> Str {
   :too_few_options    => "Click the word where each option begins, or leave the question out."
   :blank_option       => "Remove its boundary, or fill it in at the Text step."
   :twin_options       => "Either one could be marked right. Change one at the Text step."
-  :broken_lettering   => "A boundary is probably missing. If the options look right, choose the answer at the Key step."
-  :shifted_references => "An option names others by letter, and the letters skip or repeat. Mend them at the Text step."
+  :broken_lettering   => "Their letters skip or repeat, or a boundary is out of place. If the options look right, choose the answer at the Key step."
+  :shifted_references => "An option refers to others, which may be misread. Mend their boundaries, or their letters at the Text step."
   :missing_passage    => "It seems to need a passage. Attach one, or choose “No passage”."
   :missing_answer     => "The key doesn’t mention this question. Click the right option."
   :conflicting        => "The tutor has said different things. Click the right option."

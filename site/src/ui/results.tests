@@ -23,7 +23,7 @@ test "each step says what it found, and how many questions it holds back" {
 test "splitting two options that ran together releases their question" {
   tab = open_pasted("1. Where? a) shop b) bakery c factory d) station\nKey: 1-d")
   tab.click(step("Options"))
-  expect tab.texts(css(".hold strong")) == ["Option letters skip or repeat."]
+  expect tab.texts(css(".hold strong")) == ["Options may be misread."]
   expect tab.texts(css(".symbol")) == ["a", "b", "d"]
   tab.click(word("c"))
   tab.click("Option")
