@@ -537,3 +537,11 @@ test "a fifth option is found in the alphabet's order too" {
   expect imported("١- أين؟ أ- قنا ب- طنطا ت- بنها ث- دمياط ج- أسوان\n١-ث")
     == ["أين؟ قنا|طنطا|بنها|دمياط|أسوان = دمياط"]
 }
+
+test "an answer such as “c++” isn't taken for the third option" {
+  text = each(
+    "1. Which? a) C++ b) Java c) Go\nAnswer: c++",
+    "1. Which group? a) O+ b) A + c) B\nAnswer: A+",
+  )
+  expect holds(text) == [:conflicting]
+}
