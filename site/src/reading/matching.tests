@@ -58,3 +58,12 @@ test "a shared number isn't matched if the sections don't line up" {
   expect matched(each("1-a 2-b", "١-ب ٢-أ\n1-a 2-b")) == ["?", "?", "?", "?"]
   expect matched("1-a 2-b\n١-ب") == ["a", "b", "?", "?"]
 }
+
+test "a letter with a sign of its own is never taken for just that letter" {
+  answer = each("#+", "#++", "#²", "√#", "#°", "|#| > ∞", "#) ≠").replace("#", each("a", "B", "أ"))
+  expect meant(answer).has(none)
+}
+
+test "a letter is still one among marks that only set it off" {
+  expect meant(each("b ✓", "b √", "*b*", "→ b", "=> b", "[b].", "b 👍", "| b |")) == [1]
+}
