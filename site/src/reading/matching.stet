@@ -1,8 +1,10 @@
 // Reunites the key's entries with their questions, and their answers with options.
+import unicode
 import ../text/labels { cut_letter, read_label }
 import ../text/script { cut_while, fold, is_arabic_letter, read_number, terms, with_western_digits }
 import ./drafts { Draft }
 import ./key { Entry }
+import ./ticks { without_ticks }
 import ./true_false
 
 spec fn numbered_as(draft: Draft, entries: [Entry]) -> [Entry] {
@@ -123,9 +125,19 @@ pub fn meanings(answer: Str, draft: Draft) -> List<Size?> {
   sign = read_label(answer)?.rest else cut_letter(answer)?.1.trim() else ""
   if symbols.size == 1 and not sign.is_empty() and find_wording(sign, draft.options) is some(at) {
     meant.push(at)
+  } else if has_own_sign(answer) {
+    meant.push(worded)
   }
 
   meant
+}
+
+// "A+" and "b²" are more than letters. An arrow or a tick only sets a letter off.
+fn has_own_sign(answer: Str) -> Bool {
+  without_ticks(answer).replace("=>", "").replace("->", "").char_list().any(char => {
+    is_pointer = char is '=' | '|' | '~' | '←'..='⇿'
+    char == '°' or (not is_pointer and unicode.category(char) is :math_symbol | :other_number)
+  })
 }
 
 const dotted_lines = ["..", "…", "__", "--", "ــ"]
