@@ -545,3 +545,9 @@ test "an answer such as “c++” isn't taken for the third option" {
   )
   expect holds(text) == [:conflicting]
 }
+
+test "Arabic from a PDF or another keyboard is read as any other is" {
+  expect holds("١- العاصمة؟\nأ) قنا\nب) القاهرة\nا\u{fef9}جابة: ب\nالإجابات: ١-أ") == [:conflicting]
+  option = each("ﺟﻤﻴﻊ ﻣﺎ ﺳﺒﻖ", "کل ما ذکر")
+  expect Review(Worksheet("1. أي؟ a) قنا b) طنطا c) {option} ✓")).ready()[0].keeps_order
+}
