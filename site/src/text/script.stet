@@ -18,7 +18,30 @@ pub fn digit_value(char: Char) -> Int? {
 pub fn is_digit(char: Char) -> Bool { digit_value(char) is not none }
 
 pub fn is_arabic_letter(char: Char) -> Bool {
-  char is '\u{621}'..='\u{63f}' | '\u{641}'..='\u{64a}' | '\u{671}'..='\u{6d3}'
+  char is '\u{621}'..='\u{63f}' | '\u{641}'..='\u{64a}' | '\u{671}'..='\u{6d3}' or is_shaped(char)
+}
+
+// A PDF stores the shape that a letter has in its word, and some keyboards type "لا" as one of
+// these.
+fn is_shaped(char: Char) -> Bool { char is '\u{fb50}'..='\u{fbff}' | '\u{fe80}'..='\u{fefc}' }
+
+// The text with Arabic's usual characters in place of others that draw the same letters.
+pub fn with_usual_letters(text: Str) -> Text {
+  if not has_unusual_letter(text) { return text }
+  var usual = ""
+  for char in text.chars {
+    if is_shaped(char) { usual.add(unicode.nfkc("{char}")) } else { usual.push_char(char) }
+  }
+
+  usual.replace("ی", "ي").replace("ک", "ك").replace("ھ", "ه")
+}
+
+fn has_unusual_letter(text: Str) -> Bool {
+  for char in text.chars {
+    if is_shaped(char) or char is 'ی' | 'ک' | 'ھ' { return true }
+  }
+
+  false
 }
 
 fn is_latin_letter(char: Char) -> Bool {
@@ -88,10 +111,11 @@ pub fn with_western_digits(text: Str) -> Text {
 }
 
 // Evens out what people spell in several ways: capitals, digits, vowel marks, stretched letters,
-// the hamza on an alef, and the dots on a final yeh or teh.
+// the hamza on an alef, the dots on a final yeh or teh, and the characters that a letter is typed
+// in.
 pub fn fold(text: Str) -> Text {
   var folded = ""
-  for char in text.chars {
+  for char in with_usual_letters(text).chars {
     match char {
       _ if is_ornament(char) => {}
       'أ' | 'إ' | 'آ' => folded.add("ا")
