@@ -81,3 +81,8 @@ test "a phrase with ما or مما counts whether or not a space follows that wo
     }
   }
 }
+
+test "options that name others by number, or call them all wrong" {
+  option = each("Both 1 and 2", "الاختياران الأول والثاني", "الكل خطأ", "All false", "All mentioned")
+  expect refers_to_others(option, each(Lettering.lower, Lettering.abjad))
+}
