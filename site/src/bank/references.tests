@@ -83,6 +83,20 @@ test "a phrase with ما or مما counts whether or not a space follows that wo
 }
 
 test "options that name others by number, or call them all wrong" {
-  option = each("Both 1 and 2", "الاختياران الأول والثاني", "الكل خطأ", "All false", "All mentioned")
+  option =
+    each("Both 1 and 2", "الاختياران الأول والثاني", "الكل خطأ", "All false", "All mentioned")
   expect refers_to_others(option, each(Lettering.lower, Lettering.abjad))
+}
+
+test "any way to point at options counts with any verdict on them" {
+  english = each("All", "Both", "Neither", "a and b", "Both 1 and 2", "1st and 2nd", "All listed")
+  verdict = each("", " correct", " are true", " false", " are incorrect", " are possible")
+  expect refers_to_others("{english}{verdict}", :lower)
+}
+
+test "any Arabic way to point at options counts with any verdict on them" {
+  noun = each("", "الاختياران ", "الاختيارين ", "البديلان ", "الإجابتان ")
+  named =
+    each("{noun}الأول والثاني", "{noun}أ و ب", "الكل", "الاتنين", "جميع ما تم ذكره", "كل ما ورد")
+  expect refers_to_others("{named}{each("", " صحيح", " صح", " خطأ", " خاطئان")}", :abjad)
 }
