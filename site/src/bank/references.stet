@@ -8,7 +8,8 @@ const pointers = terms("""
   above aforementioned preceding previous former latter option options choice choices answer
   answers سبق السابق السابقة السابقتان السابقتين السابقان السابقين أعلاه أدناه الإجابة
   الإجابات الإجابتان الإجابتين إجابة الخيار الخيارات الخياران الخيارين الاختيار الاختيارات
-  البدائل كلاهما كليهما كلتاهما كلتيهما معا جميعها كلها جميعهم كلهم منها منهما
+  الاختياران الاختيارين البديلان البديلين البدائل
+  كلاهما كليهما كلتاهما كلتيهما معا جميعها كلها جميعهم كلهم منها منهما
   """)
 
 // These do so only together. Each is folded, as terms are.
@@ -16,22 +17,23 @@ const phrases = [
   "of these", "of them", "of those", "the others", "the below", "the following", "all are",
   "both are", "none is", "none are", "neither is", "all correct", "all true", "ما ذكر", "مما ذكر",
   "ما تقدم", "مما تقدم", "ما يلي", "مما يلي", "غير ذلك", "كل ذلك", "خلاف ذلك", "كل المذكور",
-  "of the mentioned",
+  "of the mentioned", "ما تم ذكره", "مما تم ذكره", "ما ورد", "مما ورد",
 ]
 
 // An option that has nothing but these, letters and joiners is about the other options.
 const stand_ins = terms("""
   all both neither either none otherwise first second third fourth last الكل الجميع الاثنان الاثنين
-  الأول الأولى الثاني الثانية الثالث الثالثة الرابع الرابعة الأخير الأخيرة
+  الأول الأولى الثاني الثانية الثالث الثالثة الرابع الرابعة الأخير الأخيرة الاتنين
   """)
 
 const joiners = terms("""
   and or nor not but only just of the two three same as is are correct true right wrong except
   together و أو لا ولا ليس كل كلا من فقط عدا إلا مع مثل صحيح صحيحة صحيحان صحيحتان صحيحين
+  false incorrect possible mentioned listed صح خطأ خاطئ خاطئة خاطئان خاطئتان
   """)
 
 pub fn refers_to_others(option: Str, lettering: Lettering) -> Bool {
-  words = terms(option).flat_map(term => split_at_and(term))
+  words = terms(with_ordinals_spelled(option)).flat_map(term => split_at_and(term))
   if has_pointer(words) { return true }
 
   // "ما" and "مما" are often typed with no space after them, as in "جميع ماذكر".
@@ -41,14 +43,22 @@ pub fn refers_to_others(option: Str, lettering: Lettering) -> Bool {
 
   if has_bracketed_symbol(option, lettering) { return true }
 
-  // A letter by itself is an answer in its own right, such as a blood group.
+  // A letter by itself is an answer in its own right, such as a blood group. So is "1 and 2" among
+  // lettered options, but not "both 1 and 2".
+  has_stand_in = words.any(word => stand_ins.has(word))
   is_list = words.all(word => {
-    is_symbol(word, lettering) or stand_ins.has(word) or joiners.has(word)
+    is_symbol(word, lettering)
+      or stand_ins.has(word)
+      or joiners.has(word)
+      or (has_stand_in and is_symbol(word, :digits))
   })
 
   names_one = words.size > 1 and words.any(word => is_symbol(word, lettering))
-  (is_list and (names_one or words.any(word => stand_ins.has(word))))
-    or joins_symbols(words, lettering)
+  (is_list and (names_one or has_stand_in)) or joins_symbols(words, lettering)
+}
+
+fn with_ordinals_spelled(option: Str) -> Text {
+  fold(option).replace("1st", "first").replace("2nd", "second").replace("3rd", "third")
 }
 
 fn has_pointer(words: [Text]) -> Bool {

@@ -47,6 +47,10 @@ test "ordinary options don't" {
     "salt and water",
     "Vitamin C",
     "1 and 2",
+    "2a",
+    "5 g",
+    "False",
+    "خطأ",
     "القاهرة",
     "الماء والهواء",
     "وردة",
