@@ -551,3 +551,8 @@ test "Arabic from a PDF or another keyboard is read as any other is" {
   option = each("ﺟﻤﻴﻊ ﻣﺎ ﺳﺒﻖ", "کل ما ذکر")
   expect Review(Worksheet("1. أي؟ a) قنا b) طنطا c) {option} ✓")).ready()[0].keeps_order
 }
+
+test "a ticked box, or a remark that an option is right, conflicts with the key" {
+  mark = each("☑", "(correct answer)", "(الإجابة الصحيحة)")
+  expect holds("1. Capital?\na) Giza {mark}\nb) Cairo\nKey: 1-b") == [:conflicting]
+}
