@@ -21,7 +21,7 @@ fn asked(layout: Str, options: [Text], key: Str) -> Review {
 // Each has a # for the option's words.
 fn tickings() -> List<Text> {
   var all: List<Text> = ["# √", "# *", "#*", "* #", "*#"]
-  for mark in ["✓", "✔", "✔\u{fe0f}", "✅", "√"] {
+  for mark in ["✓", "✔", "✔\u{fe0f}", "✅", "☑", "√"] {
     var ticks: List<Text> = ["({mark})", "[{mark}]", "( {mark} )", "[ {mark} ]", "({mark} )"]
     if mark != "√" { ticks.push(mark) }
     for tick in ticks {
@@ -109,4 +109,20 @@ test "a mark that's the whole option is its text, and can itself be ticked" {
     expect draft.options == [mark, "(×)", "maybe"]
     expect draft.ticked.size == (if tick.is_empty() { 0 } else { 1 })
   }
+}
+
+test "a remark that an option is right is a tick, however it's spelled" {
+  remark = each(
+    "correct",
+    "CORRECT",
+    "Correct Answer",
+    "the right answer",
+    "answer",
+    "الصحيحة",
+    "الإجابة الصحيحة",
+    "الاجابه الصحيحه",
+  )
+  options: List<Text> = ["Juba ({remark})", "turn (right)", ">"]
+  ready = asked(layouts[each(0..6)], options, "").ready()
+  expect ready.map(it => (it.options.join("|"), it.answer)) == [("Juba|turn (right)|>", 0)]
 }
