@@ -74,7 +74,8 @@ fn after_heading_alone(line: Str) -> Str? {
     rest = after
   }
 
-  if not is_named or is_asking(line) or names_answers(line) { return none }
+  // "(correct answer)" is a tick on the option before it.
+  if not is_named or rest.starts_with(")") or is_asking(line) or names_answers(line) { return none }
   (parting, answer) = cut_while(rest.trim_start(), char => char is '-' | '–' | '=' | '/')
   if parting.char_count() == 1 or is_lone_letter(answer) { answer } else { none }
 }

@@ -1,7 +1,7 @@
 // The marks that tutors put on the right option, such as "✓", "(✓)" and "*".
-import ../text/script { first_char, last_char }
+import ../text/script { first_char, fold, last_char }
 
-fn is_mark(char: Char) -> Bool { char is '✓' | '✔' | '✅' | '√' }
+fn is_mark(char: Char) -> Bool { char is '✓' | '✔' | '✅' | '☑' | '√' }
 
 pub fn has_mark(text: Str) -> Bool { text.char_list().any(is_mark) }
 
@@ -11,7 +11,10 @@ const root = "√"
 // Phones put this after a mark, to draw it in color.
 const emoji_selector = "\u{fe0f}"
 
-const remarks = ["(correct)", "(Correct)", "(الصحيحة)"]
+// What a tutor may write in brackets after the right option. Each is folded.
+const remarks = [
+  "correct", "answer", "correct answer", "right answer", "الصحيحه", "الاجابه الصحيحه",
+]
 
 // An option's text with no tick at either end. A mark that's the whole option means "true", so
 // the last one standing stays.
@@ -41,8 +44,9 @@ pub fn after_tick(text: Str) -> Str? {
 // What comes before the tick that a text ends with, if it ends with one.
 pub fn before_tick(text: Str) -> Str? {
   if text.ends_with(root) { return text.strip_suffix(" {root}") }
-  if remarks.first_where(it => text.ends_with(it)) is some(remark) {
-    return text.trim_suffix(remark).trim_end()
+  if text.strip_suffix(")")?.cut_last('(') is some((before, some(remark)))
+      and remarks.has(fold(remark).trim_prefix("the ")) {
+    return before.trim_end()
   }
 
   rest = match try last_char(text) {
