@@ -105,3 +105,15 @@ test "moving boundaries never changes the pieces' kinds" (moves: List<(Place, Pl
 
   expect sheet.layout().pieces.map(piece => piece.kind) == [:note, :question, :option, :option]
 }
+
+test "a question that turns out to be a passage gives the one above none of its options" {
+  var sheet = Worksheet("1. He (go - goes)\n2. Ali saw (Cairo - Giza)")
+  sheet.begin(5, :passage)
+  expect shown(sheet).ends_with("option[goes)] passage[2. Ali saw (Cairo - Giza)]")
+}
+
+test "a question that's left out gives the one above no answer" {
+  var sheet = Worksheet("1. Why? a) x b) y\n2. How? a) x b) y\nExplanation: so\nAnswer: b")
+  sheet.begin(6, :note)
+  expect sheet.layout().drafts().map(draft => draft.answer_lines.size) == [0]
+}
