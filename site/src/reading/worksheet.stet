@@ -224,11 +224,16 @@ pub fn Worksheet.begin(edit self, word: Size, kind: Kind) {
     }
   }
 
-  // A question that's left out takes its options along, or they'd join the question before.
-  if kind == :note and piece.kind == :question and piece.start == word {
+  // A question that's taken out takes its parts along, or they'd join the question before.
+  if kind is :note | :passage | :key and piece.kind == :question and piece.start == word {
+    var is_adjoining = true
     for part in later {
-      if part.kind is not :option | :rest | :answer { break }
-      @correct(layout, part.start, :joins_previous)
+      if part.kind == :question { break }
+      if part.kind is :option | :rest | :answer {
+        @correct(layout, part.start, if is_adjoining { :joins_previous } else { :begins(:note) })
+      } else {
+        is_adjoining = false
+      }
     }
   }
 }
