@@ -117,3 +117,10 @@ test "a question that's left out gives the one above no answer" {
   sheet.begin(6, :note)
   expect sheet.layout().drafts().map(draft => draft.answer_lines.size) == [0]
 }
+
+test "corrections outlast a paste that mends a word on each side of them" {
+  var sheet = Worksheet("Quizz\n{city}\nGood lick")
+  sheet.begin(1, :note)
+  sheet.rewrite("Quiz\n{city}\nGood luck")
+  expect shown(sheet) == "note[Quiz] note[{city}] note[Good luck]"
+}
