@@ -72,3 +72,13 @@ test "pasting another worksheet brings none of the old one's corrections" (
   sheet.rewrite("Test\n1. Who ran? a) Ali b) Mona\n2. She (is - are) here\nAnswer: a\nThe end")
   expect sheet.corrections.is_empty()
 }
+
+test "a question stays left out when a paste moves it among others that begin alike" {
+  [one, two, added] = ["red", "blue", "new"].map(it => "Which of these is {it}?\na) x\nb) y")
+    else panic("there are three")
+  var sheet = corrected("Quizz\n1. {one}\n2. {two}\nThe ned", [:leave_out(1)])
+  pasted = each("1. {one}\n2. {added}\n3. {two}", "1. {two}\n2. {added}\n3. {one}")
+  sheet.rewrite("Quiz\n{pasted}\nThe end")
+  expect sheet.layout().drafts().map(it => "{it.stem} {it.options.size}").sorted()
+    == ["Which of these is new? 2", "Which of these is red? 2"]
+}

@@ -1,6 +1,7 @@
 // What's saved of a worksheet: the tutor's text, and the editor's corrections to how it's read.
 import json { Json }
 import ../text/words { Span, Word, split_words }
+import ./carried_corrections { carry_corrections }
 import ./carried_rulings { carry_rulings, is_clear_of_rulings, questions_keep, words_keep }
 import ./cues
 import ./drafts { Draft }
@@ -309,7 +310,7 @@ fn move_rulings(rulings: Map<Size, Ruling>, from: Size, to: Size) -> Map<Size, R
   kept
 }
 
-// Corrections stay with their words, apart from those in the part that changed. Rulings stay with
+// Corrections stay with their words, unless those were deleted or reworded. Rulings stay with
 // their questions.
 pub fn Worksheet.rewrite(edit self, text: Str) {
   spec edit_made = Change(spellings(old @text), spellings(text))
@@ -320,13 +321,10 @@ pub fn Worksheet.rewrite(edit self, text: Str) {
     questions_keep(@rulings, old self, @layout())
   }
 
-  after = spellings(text)
-  change = Change(spellings(@text), after)
-  var edited = Worksheet { title: @title, text }
-  for word, correction in @corrections {
-    edited.corrections[change.follow(word) else continue] = correction
-  }
-
+  (before, after) = (spellings(@text), spellings(text))
+  change = Change(before, after)
+  corrections = carry_corrections(@corrections, change, before, after)
+  var edited = Worksheet { title: @title, text, corrections }
   edited.rulings = carry_rulings(self, edited, change, after.size)
   self = edited
 }
