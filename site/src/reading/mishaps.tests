@@ -556,3 +556,12 @@ test "a ticked box, or a remark that an option is right, conflicts with the key"
   mark = each("☑", "(correct answer)", "(الإجابة الصحيحة)")
   expect holds("1. Capital?\na) Giza {mark}\nb) Cairo\nKey: 1-b") == [:conflicting]
 }
+
+test "a section doesn't get another's key because their numbers are the same" {
+  two = "1. Why? a) x b) y\n2. How? a) x b) y"
+  text = each(
+    "Section A\n{two}\nSection B\n{two}\nAnswers\nSection B: 1-a 2-a\nSection A: 1-b 2-b",
+    "Section A\n{two}\nAnswers: 1-a 2-a\nCorrection: 1-b 2-b\nSection B\n{two}",
+  )
+  expect holds(text).all(hold => hold == :shared_number)
+}
