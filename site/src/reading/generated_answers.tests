@@ -153,3 +153,31 @@ test "an answer line is its own question's, whether or not that has a number" {
   found = Review(Worksheet("1. Why? a) x b) y{each("\n", "\n\n")}{question}\nAnswer: b")).findings
   expect found.map(it => it.hold()) == [:missing_answer, none]
 }
+
+const section_names = [
+  ["Section A", "Section B", "Section C"],
+  ["Part 1: Grammar", "Part 2: Grammar", "Part 3: Words"],
+  ["أولًا: النحو", "ثانيًا: القراءة", "ثالثًا: النصوص"],
+  ["Question One:", "Question Two:", "Question Three:"],
+]
+
+test "a key's named section never answers another, whatever order they're in" {
+  names = section_names[each(0..section_names.size)]
+  order = each([0, 1, 2], [0, 2, 1], [1, 0, 2], [1, 2, 0], [2, 1, 0])
+  gap = each("\n", " ")
+  questions = "1. Which? a) red b) green c) blue\n2. Which? a) red b) green c) blue"
+  sheet = names.map(name => "{name}\n{questions}\n").join("")
+  rows = order.map(at => "{names[at]}{gap}1-{Letter.all[at].name} 2-{Letter.all[at].name}\n")
+  found = Review(Worksheet("{sheet}Answers\n{rows.join("")}")).findings
+  expect found.size == 6
+  for at, finding in found {
+    expect finding.question()?.answer == at / 2 or finding.hold() is not none
+    expect finding.hold() is none or order != [0, 1, 2] or gap == " "
+  }
+}
+
+test "a section's second key is never the next section's first" {
+  (question, key) = ("1. Which? a) red b) green\n", "Answers: 1-a\n")
+  text = each("QKKQ", "QKKQQK", "QKQKKQ").replace("Q", "#").replace("K", key).replace("#", question)
+  expect Review(Worksheet(text)).ready().is_empty()
+}
