@@ -342,9 +342,20 @@ const subjects = terms("grammar vocabulary النحو")
 // "Part B: Grammar" has a title.
 pub fn is_bare_name(line: Str) -> Bool {
   is_section_heading(line) and not is_exam_heading(line) and terms(line)[1..].all(term => {
-    is_numeral = term.char_count() == 1 or is_number(term) or is_ordinal(term) or numerals.has(term)
-    is_numeral or (section_words.has(term) and not subjects.has(term))
+    is_numeral(term) or (section_words.has(term) and not subjects.has(term))
   })
+}
+
+fn is_numeral(term: Str) -> Bool {
+  term.char_count() == 1 or is_number(term) or is_ordinal(term) or numerals.has(term)
+}
+
+// What a line calls the section that it begins, such as "part b", by which a key may name it too.
+pub fn section_name(line: Str) -> Text? {
+  all = terms(line.cut(':').0)
+  first = try all.first()
+  if not section_words.has(first) and not is_exam_heading(line) { return none }
+  if all.get(1) is some(second) and is_numeral(second) { "{first} {second}" } else { first }
 }
 
 // "Read and choose the correct answer:" may mean only the questions under it.

@@ -2,6 +2,7 @@
 import ../text/labels { Lettering, cut_letter, read_label, without_label }
 import ../text/script { is_only_signs, last_char, terms }
 import ../text/words { Word }
+import ./cues { section_name }
 import ./find_options { is_separator }
 import ./miscuts
 import ./pieces { Piece }
@@ -13,6 +14,8 @@ pub data Draft {
   key start: Size,
   // The tutor's number, in the tutor's digits. It's empty if there's none.
   label: Text,
+  // The name of the last section that began above it.
+  section: Text?,
   stem: Text,
   options: List<Text>,
   // The letter that the tutor gave each option, or else the one for its position.
@@ -30,18 +33,22 @@ pub data Draft {
 pub fn Draft.number(self) -> Int? { script.read_number(@label) }
 
 pub fn gather(words: [Word], pieces: [Piece]) -> List<Draft> {
-  var drafts = List<Draft>()
+  var drafts = List<Draft>(), section: Text? = none
   for at, piece in pieces {
+    if piece.kind is :note | :passage | :key {
+      section = piece.text(words).lines().filter_map(line => section_name(line)).last() else section
+    }
+
     if piece.kind != :question { continue }
     later = pieces[at + 1..]
     end = later.find_where(other => other.kind == :question) else later.size
-    drafts.push(read_draft(words, piece, later[..end]))
+    drafts.push(read_draft(words, piece, later[..end], section))
   }
 
   drafts
 }
 
-fn read_draft(words: [Word], question: Piece, parts: [Piece]) -> Draft {
+fn read_draft(words: [Word], question: Piece, parts: [Piece], section: Text?) -> Draft {
   written = without_bold(question.text(words))
   var stem = without_label(written), option_texts = List<Text>(), answer_lines = List<Text>()
   for part in parts {
@@ -85,6 +92,7 @@ fn read_draft(words: [Word], question: Piece, parts: [Piece]) -> Draft {
   Draft {
     start: question.start,
     label: read_label(written)?.symbol else "",
+    section,
     stem: stem.trim(),
     options: options.map(option => option.text),
     symbols: List.filled_by(options.size, at => options[at].symbol else lettering.symbol(at)),

@@ -4,25 +4,46 @@ import ../text/script { cut_while, first_char, is_digit, is_letter, last_char, r
 import ./cues
 
 // `label` is the number in the tutor's digits, and `answer` is a letter, some words or both.
-pub data Entry { label: Text, answer: Text }
+pub data Entry {
+  label: Text,
+  answer: Text,
+  // The first word of the key that it's in.
+  key_start: Size = 0,
+  // The name of the section that it's the first entry of, if the key gives one.
+  section: Text? = none,
+}
 
 pub fn Entry.number(self) -> Int? { read_number(@label) }
 
 pub fn Entry.quote(self) -> Text { "{@label}) {@answer}" }
 
-pub fn read_key(text: Str) -> List<Entry> {
-  var entries = List<Entry>()
+pub fn read_key(text: Str, key_start: Size = 0) -> List<Entry> {
+  var entries = List<Entry>(), section: Text? = none
   lines = text.lines()
   for at, line in lines {
-    below = lines.get(at + 1) else ""
-    if cues.is_number_row(line) and cues.is_letter_row(below) {
-      entries.append(read_table(line, below))
-    } else if not is_backward(line) {
-      entries.append(read_row(cues.after_key_heading(line) else line))
+    section = cues.section_name(line) else section
+    for entry in read_line(line, lines.get(at + 1) else "") {
+      entries.push(Entry { ..entry, key_start, section: section.take() })
     }
   }
 
   entries
+}
+
+fn read_line(line: Str, below: Str) -> List<Entry> {
+  if cues.is_number_row(line) and cues.is_letter_row(below) { return read_table(line, below) }
+  if is_backward(line) { return [] }
+  read_row(cues.after_key_heading(line) else after_section_name(line) else line)
+}
+
+// The number in "Part 1: Grammar" is no question's, unless just a letter follows it.
+fn after_section_name(line: Str) -> Str? {
+  (name, some(rest)) = line.cut(':') else return none
+  if cues.is_bare_name(name) and terms(name).size == 2 and not cues.is_lone_letter(rest) {
+    rest
+  } else {
+    none
+  }
 }
 
 // Copying from a PDF can put each letter before its number. Read forward, every answer in that row

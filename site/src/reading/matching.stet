@@ -62,8 +62,17 @@ pub fn match_entries(drafts: [Draft], entries: [Entry]) -> List<List<Entry>?> {
 fn pair_sections(drafts: [Draft], key_sections: [List<Entry>]) -> Map<Size, Size> {
   sections = split_at_repeats(drafts, draft => draft.number())
   var paired = Map<Size, Size>()
+  if key_sections.size != sections.size { return paired }
+
+  // If only some keys are above their questions, those are more likely the section before's again.
+  are_above = List.filled_by(sections.size, at => {
+    key_sections[at].any(entry => sections[at].all(draft => entry.key_start <= draft.start))
+  })
+
+  if are_above.has(true) and are_above.has(false) { return paired }
+  names = Set.of(drafts.filter_map(draft => copy draft.section))
   for at, section in sections {
-    if key_sections.size != sections.size or not is_key_of(key_sections[at], section) { continue }
+    if not is_key_of(key_sections[at], section, names) { continue }
     for draft in section { paired[draft.start] = at }
   }
 
@@ -94,10 +103,12 @@ fn split_at_repeats<T: Copy + Owned + Equal>(
   sections
 }
 
-// The same numbers aren't enough, since a key may list the English section before the Arabic.
-fn is_key_of(entries: [Entry], drafts: [Draft]) -> Bool {
+// The same numbers aren't enough, since a key may list Section B before Section A, or the English
+// section before the Arabic. `names` are those of the worksheet's sections.
+fn is_key_of(entries: [Entry], drafts: [Draft], names: Set<Text>) -> Bool {
   entries.size == drafts.size and drafts.all(draft => {
     entry = entries.first_where(it => it.number() == draft.number()) else return false
+    if entry.section is some(name) and names.has(name) and draft.section != name { return false }
     (letter, _) = cut_letter(entry.answer.trim_prefix("(")) else return true
     letter.char_list().any(is_arabic_letter) == draft.lettering.is_arabic
   })

@@ -204,7 +204,7 @@ fn Finding.new(
 
 fn key_entries(layout: Layout) -> List<Entry> {
   keys = layout.pieces.filter(piece => piece.kind == :key)
-  keys.flat_map(piece => read_key(piece.text(layout.words)))
+  keys.flat_map(piece => read_key(piece.text(layout.words), key_start: piece.start))
 }
 
 fn attach(draft: Draft, ruling: Ruling, all: [Passage]) -> Passage? {
