@@ -77,10 +77,19 @@ fn find_inline_answer(words: [Word]) -> Size? {
 
     // "c) Answer a" is an option.
     is_option = not heading.has(':') and read_label(words[start - 1].text)?.rest == ""
-    if not is_option and find_options(words[..start]) is not none { return start }
+    if is_option or has_option_after(start, words) { continue }
+    if find_options(words[..start]) is not none { return start }
   }
 
   none
+}
+
+// Whether the options' letters run on past this word, as they do in "c) a solution: salt d) air".
+fn has_option_after(word: Size, words: [Word]) -> Bool {
+  starts = find_lettered(words) else return false
+  last = starts[starts.size - 1]
+  label = read_label(join(words[last..])) else return false
+  last > word and labels.Lettering.lower.position_of(label.symbol) == starts.size - 1
 }
 
 // Whether a heading may begin with an option's words, as in "turn right Answer: b" and "the same as
@@ -126,6 +135,7 @@ fn Outline.new(words: [Word]) -> Outline {
   for at in 0..outline.lines.size { outline.spot_sign_question(at) }
   for at in reverse 0..outline.lines.size { outline.spot_subheading(at) }
   for at in 0..outline.lines.size { outline.spot_numbered_list(at) }
+  for at in 0..outline.lines.size { outline.spot_lettered_key(at) }
   for at in 0..outline.lines.size { outline.spot_answer(at) }
   outline
 }
@@ -174,6 +184,16 @@ fn Outline.spot_sign_question(edit self, at: Size) {
   if @asks_for_sign(at) or @is_formula_above_options(at) {
     @lines[at].look = if @lines[at].label is none { :plain } else { :numbered }
   }
+}
+
+// "الإجابة (أ)" heads the key of paper أ if a first entry is under it.
+fn Outline.spot_lettered_key(edit self, at: Size) {
+  if @lines[at].look != :answer or @lines[at].text.has(':') { return }
+  is_above_entry = @lines.get(at + 1) is some(next)
+    and next.look == :numbered
+    and next.label?.number() == 1
+    and not @has_options(at + 1)
+  if is_above_entry { @lines[at].look = :key }
 }
 
 // "Answer: 2a" is no entry of a key if "2a" is an option of the question above it.
@@ -278,7 +298,8 @@ fn Outline.begins_numbered(self, at: Size, block: Block) -> Kind? {
 fn Outline.begins_exam_heading(self, at: Size, asked: Str) -> Kind {
   line = @lines[at]
   block = @words_from(at)
-  is_above_question = @lines.get(at + 1)?.look == :numbered and @has_options(at + 1)
+  below = if @lines.get(at + 1)?.look == :heading { at + 2 } else { at + 1 }
+  is_above_question = @lines.get(below)?.look == :numbered and @has_options(below)
   if is_above_question and cues.is_read_and_choose(asked) and not @has_own_options(at) {
     return :note
   }
@@ -394,7 +415,7 @@ fn Outline.is_aside(self, at: Size, passage: Block) -> Bool {
     :passage_heading => cues.introduces_verse(line.text)
       and (@lines[passage.first_line].look != :plain or not line.is_after_blank)
     :answer => terms(cues.after_answer_heading(line.text) else "").size > 1
-    :key => cues.names_answers(line.text)
+    :key => terms(line.text) is ["solution" | "solutions" | "الحل" | "الحلول"]
       and @lines.get(at + 1) is some(next)
       and next.look == :plain
       and not terms(next.text).is_empty()

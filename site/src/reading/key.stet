@@ -36,14 +36,11 @@ fn read_line(line: Str, below: Str) -> List<Entry> {
   read_row(cues.after_key_heading(line) else after_section_name(line) else line)
 }
 
-// The number in "Part 1: Grammar" is no question's, unless just a letter follows it.
+// The number in "Part 1: Grammar" is no question's. That in "Exercise 1: Cairo" may be.
 fn after_section_name(line: Str) -> Str? {
   (name, some(rest)) = line.cut(':') else return none
-  if cues.is_bare_name(name) and terms(name).size == 2 and not cues.is_lone_letter(rest) {
-    rest
-  } else {
-    none
-  }
+  is_section = cues.is_bare_name(name) and terms(name) is [word, _] and word != "exercise"
+  if is_section and not cues.is_lone_letter(rest) { rest } else { none }
 }
 
 // Copying from a PDF can put each letter before its number. Read forward, every answer in that row

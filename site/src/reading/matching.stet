@@ -143,10 +143,10 @@ pub fn meanings(answer: Str, draft: Draft) -> List<Size?> {
   meant
 }
 
-// "A+" and "b²" are more than letters. An arrow or a tick only sets a letter off.
+// "A+" and "b²" are more than letters. An arrow, a tick or a cross only sets a letter off.
 fn has_own_sign(answer: Str) -> Bool {
-  without_ticks(answer).replace("=>", "").replace("->", "").char_list().any(char => {
-    is_pointer = char is '=' | '|' | '~' | '←'..='⇿'
+  without_ticks(answer).char_list().any(char => {
+    is_pointer = char is '=' | '<' | '>' | '×' | '|' | '~' | '←'..='⇿'
     char == '°' or (not is_pointer and unicode.category(char) is :math_symbol | :other_number)
   })
 }

@@ -65,5 +65,6 @@ test "a letter with a sign of its own is never taken for just that letter" {
 }
 
 test "a letter is still one among marks that only set it off" {
-  expect meant(each("b ✓", "b √", "*b*", "→ b", "=> b", "[b].", "b 👍", "| b |")) == [1]
+  expect meant(each("b ✓", "b √", "*b*", "→ b", "=> b", "> b", "b (×)", "[b].", "b 👍", "| b |"))
+    == [1]
 }

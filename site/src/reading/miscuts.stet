@@ -25,8 +25,12 @@ pub fn has_next_question(stem: [Word]) -> Bool {
 
 // Whether one of these lettered options has another inside it, as "c) z c) w" does.
 pub fn has_stray_label(words: [Word], options: [Piece], lettering: Lettering) -> Bool {
+  have_own_lines = options.all(option => words[option.start].starts_line())
   options.any(option => {
     own = read_label(option.text(words)) else return false
+
+    // On a line of its own, "(a) the point (a) only" is just what it seems.
+    if have_own_lines and own.shape != ")" { return false }
     inside = words[option.start..option.end]
     for at in 1..inside.size {
       label = label_at(inside, at) else continue

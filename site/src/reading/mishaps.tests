@@ -565,3 +565,28 @@ test "a section doesn't get another's key because their numbers are the same" {
   )
   expect holds(text).all(hold => hold == :shared_number)
 }
+
+test "a question's own words may look like an answer line, or like another option" {
+  question = each(
+    "Which? a) x b) a mixture: sand c) a solution: sugar d) a gas: air",
+    "Points (a) and (b) are near. Choose the correct answer:\na) x\nb) y",
+    "Which?\n(a) x\n(b) the point (b) only",
+  )
+  expect answers("1. {question}\nKey: 1-a") == ["x"]
+}
+
+test "a key's heading may name its paper, and its entries may be exercises" {
+  key = each("الإجابة (أ)\n١- x\n٢- y", "Key\nExercise 1: x\nExercise 2: y")
+  expect answers("1. Why? a) x b) y\n2. How? a) x b) y\n{key}") == ["x", "y"]
+}
+
+test "a section that says to read and choose needs no passage above its subheading either" {
+  heading = "Question One: Read and choose the correct answer:{each("\n", "\n\n")}Part A"
+  expect imported("{heading}\n1. Why? a) x ✓ b) y") == ["Why? x|y = x"]
+}
+
+test "a key that follows a passage isn't part of it" {
+  passage = "Read the text (it's short. Take care) for question 1 and say yes or no. Rain."
+  expect imported("1. Why? a) x b) y\n{passage}\nAnswers\nMr Hany wishes you luck.\n1. y")
+    == ["<Rain.> Why? x|y = y"]
+}

@@ -1,6 +1,6 @@
 // Reads the passages, and works out which questions each belongs to.
 import ../text/labels { without_label }
-import ../text/script { first_char, is_digit, last_char, read_number, terms }
+import ../text/script { first_char, is_digit, read_number, terms }
 import ../text/words { Word }
 import ./cues
 import ./drafts { Draft }
@@ -294,18 +294,20 @@ fn heading_length(line: Str) -> Size? {
   ends.first_where(end => terms(line[..end]).size <= max_heading_terms)
 }
 
-const abbreviations = terms("mr mrs ms dr prof st no q د")
+const titles = terms("mr mrs ms dr prof st د")
 
-// Where the first such mark ends, leaving out those in "7:30", "2.5", "(١ : ٣)" and "Mr. Ali".
+// Where the first such mark ends, leaving out any in brackets, or in "7:30", "No. 2" or "Mr. Ali".
 fn end_after(mark: u8, line: Str) -> Size? {
   for at, byte in line.bytes {
     if byte != mark { continue }
     (before, after) = (line[..at], line[at + 1..])
-    is_between_numbers = is_digit(last_char(before.trim_end()) else ' ')
-      and is_digit(first_char(after.trim_start()) else ' ')
-      and (not after.starts_with(" ") or terms(after.cut_in(ascii_set(":)")).0).size == 1)
-    is_abbreviation = mark == '.' and abbreviations.has(terms(before).last() else "")
-    if not is_between_numbers and not is_abbreviation { return at + 1 }
+    word = terms(before).last() else ""
+    is_bracketed = before.count("(") > before.count(")") and after.has(')')
+    is_between_numbers =
+      read_number(word) is not none and before.ends_with(" ") == after.starts_with(" ")
+    is_in_number = is_digit(first_char(after.trim_start()) else ' ')
+      and (is_between_numbers or (mark == '.' and word is "no" | "q"))
+    if not (is_bracketed or is_in_number or (mark == '.' and titles.has(word))) { return at + 1 }
   }
 
   none
