@@ -17,6 +17,8 @@ pub data Passage {
 
 // A passage's words, without its heading.
 pub spec fn text_of(piece: Piece, words: [Word]) -> Text {
+  opaque
+
   unless_only_subheadings(cut_heading(piece.text(words)).1)
 }
 
@@ -181,7 +183,7 @@ fn questions_after(
     heading = heading_at(words, later[at..], is_under_exam_heading, has_other_questions)
     if piece.kind == :key and not is_blank_key(piece, words) { break }
     if piece.kind == :passage {
-      if not awaits_question or heading is none or not is_only_heading(piece.text(words)) { break }
+      if not awaits_question or heading is none or not lacks_text(piece.text(words)) { break }
     }
 
     match heading {
@@ -245,6 +247,10 @@ fn find_named(numbers: [Int], drafts: [Draft], following: [Size], passage: Size)
 
 pub fn is_only_heading(passage: Str) -> Bool {
   cues.after_exam_heading(passage) == "" or cut_heading(passage).1.is_empty()
+}
+
+fn lacks_text(passage: Str) -> Bool {
+  is_only_heading(passage) or unless_only_subheadings(cut_heading(passage).1).is_empty()
 }
 
 const max_heading_terms = 20

@@ -251,3 +251,8 @@ test "a passage's paragraphs may each begin with a section's name" {
   text = "أولًا: الزراعة مهمة.\nثانيًا: الصناعة أهم."
   expect attached(["اقرأ النص:\n{text}", "1"]) == [text]
 }
+
+test "a request to read that has only a section's name under it means the passage above" {
+  expect attached(["Read the text:\nRain.", "Part One: Read the text again:\nPart A", "1"])
+    == ["Rain."]
+}
