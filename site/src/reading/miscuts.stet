@@ -8,6 +8,9 @@ import ./find_options { find_lettered, is_separator, label_reach }
 import ./pieces { Piece }
 import ./ticks { without_ticks }
 
+// "(هـ)" is as long as an option's label gets.
+const label_size = 4
+
 fn label_at(words: [Word], at: Size) -> Label? {
   read_label(join(words[at..].first_items(label_reach)))
 }
@@ -33,8 +36,9 @@ pub fn has_stray_label(words: [Word], options: [Piece], lettering: Lettering) ->
     if have_own_lines and own.shape != ")" { return false }
     inside = words[option.start..option.end]
     for at in 1..inside.size {
+      if inside[at].gap == :glued or inside[at].text.char_count() > label_size { continue }
       label = label_at(inside, at) else continue
-      if inside[at].gap == :glued or label.rest.is_empty() { continue }
+      if label.rest.is_empty() { continue }
       if label.shape != own.shape or not lettering.symbols.contains(label.symbol) { continue }
       position = lettering.position_of(label.symbol) else continue
       if position > options.size { continue }

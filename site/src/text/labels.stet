@@ -124,8 +124,8 @@ fn cut_ordinal(text: Str) -> (Text, Str)? {
 // Cuts off an option's letter, if the text begins with one that stands alone.
 pub fn cut_letter(text: Str) -> (Text, Str)? {
   (typed, rest) = cut_while(text, is_letter)
+  if typed.char_count() != 1 or Lettering.lower.position_of(typed) is none { return none }
   letter = script.with_usual_letters(typed)
-  if letter.char_count() != 1 or Lettering.lower.position_of(letter) is none { return none }
 
   // These two are written with a tail, which isn't a dash.
   (letter, if letter is "ه" | "ج" { rest.trim_prefix("\u{640}") } else { rest })

@@ -25,23 +25,20 @@ pub fn is_arabic_letter(char: Char) -> Bool {
 // these.
 fn is_shaped(char: Char) -> Bool { char is '\u{fb50}'..='\u{fbff}' | '\u{fe80}'..='\u{fefc}' }
 
+fn is_unusual(char: Char) -> Bool { char >= 'ک' and (is_shaped(char) or char is 'ی' | 'ک' | 'ھ') }
+
 // The text with Arabic's usual characters in place of others that draw the same letters.
 pub fn with_usual_letters(text: Str) -> Text {
-  if not has_unusual_letter(text) { return text }
   var usual = ""
   for char in text.chars {
-    if is_shaped(char) { usual.add(unicode.nfkc("{char}")) } else { usual.push_char(char) }
+    if is_unusual(char) {
+      usual.add(unicode.nfkc("{char}").replace("ی", "ي").replace("ک", "ك").replace("ھ", "ه"))
+    } else {
+      usual.push_char(char)
+    }
   }
 
-  usual.replace("ی", "ي").replace("ک", "ك").replace("ھ", "ه")
-}
-
-fn has_unusual_letter(text: Str) -> Bool {
-  for char in text.chars {
-    if is_shaped(char) or char is 'ی' | 'ک' | 'ھ' { return true }
-  }
-
-  false
+  usual
 }
 
 fn is_latin_letter(char: Char) -> Bool {
@@ -115,8 +112,10 @@ pub fn with_western_digits(text: Str) -> Text {
 // in.
 pub fn fold(text: Str) -> Text {
   var folded = ""
-  for char in with_usual_letters(text).chars {
+  for char in text.chars {
     match char {
+      'a'..='z' | ' ' => folded.push_char(char)
+      _ if is_unusual(char) => folded.add(fold_unusual(char))
       _ if is_ornament(char) => {}
       'أ' | 'إ' | 'آ' => folded.add("ا")
       'ى' => folded.add("ي")
@@ -127,6 +126,13 @@ pub fn fold(text: Str) -> Text {
   }
 
   folded
+}
+
+fn fold_unusual(char: Char) -> Text {
+  usual = with_usual_letters("{char}")
+
+  // A few shapes stand for no other letter.
+  if usual == "{char}" { usual } else { fold(usual) }
 }
 
 // The runs of letters and the runs of digits in a text, folded, with no punctuation.

@@ -18,3 +18,8 @@ test "a sentence keeps its direction when it quotes the other language" {
   expect direction_of(each("DNA هو اختصار لكلمة", "معنى raining cats and dogs", "٣ + ٤")) == :rtl
   expect direction_of(each("The word كتاب means", "كتاب means what?", "3 - 4", "")) == :ltr
 }
+
+test "folding any text twice changes nothing more" (text: Text, offset: u16) {
+  folded = fold("{text}{Char(u32(0xfb50 + Int(offset) % 0x3b0))}")
+  expect fold(folded) == folded
+}
