@@ -590,3 +590,8 @@ test "a key that follows a passage isn't part of it" {
   expect imported("1. Why? a) x b) y\n{passage}\nAnswers\nMr Hany wishes you luck.\n1. y")
     == ["<Rain.> Why? x|y = y"]
 }
+
+test "an answer such as “2a” isn't question 2's even if it's none of the options" {
+  expect holds("1. Simplify a + a\na) 4a b) 3a\nAnswer: 2a\n2. How? a) x b) y\nAnswer: 2b")
+    == [:unknown_answer, none]
+}
