@@ -1,6 +1,6 @@
 // Guesses where each question, option, passage and key begins. The editor corrects the guesses.
 import ../text/labels { Label, cut_letter, read_label, without_label }
-import ../text/script { first_char, is_arabic_letter, is_digit, is_sign, terms }
+import ../text/script { first_char, is_arabic_letter, is_digit, is_sign, read_number, terms }
 import ../text/words { Span, Word, join, lines_of }
 import ./cues
 import ./drafts
@@ -196,16 +196,22 @@ fn Outline.spot_lettered_key(edit self, at: Size) {
   if is_above_entry { @lines[at].look = :key }
 }
 
-// "Answer: 2a" is no entry of a key if "2a" is an option of the question above it.
+// "Answer: 2a" is no entry of a key if "2a" is an option of the question above it, or if that isn't
+// question 2. An entry for another question has punctuation, as "2-a" does.
 fn Outline.spot_answer(edit self, at: Size) {
   if @lines[at].look != :key { return }
-  answer = terms(cues.after_answer_heading(@lines[at].text) else return)
+  said = cues.after_answer_heading(@lines[at].text) else return
+  answer = terms(said)
   for above in reverse max(Int(at) - max_question_lines, 0)..at {
     if @lines[above].look is not :numbered | :plain { continue }
     words = @words_from(above)
     options = find_options(words) else continue
     texts = texts_from(options.starts, words[..(options.rest else words.size)])
-    if texts.any(text => terms(without_label(text)) == answer) { @lines[at].look = :answer }
+    is_option = texts.any(text => terms(without_label(text)) == answer)
+    is_stray = answer is [number, _]
+      and read_label(said) is none
+      and read_number(number) != @lines[above].label?.number()
+    if is_option or is_stray { @lines[at].look = :answer }
     return
   }
 }
