@@ -9,7 +9,12 @@ A web page that turns tutors' mixed Arabic and English worksheets into multiple-
 
 ## Open questions
 
-- **Is `5 - 3 = ......`, with no number in front, a subtraction or question 5?** It's taken for question 5, whose words are `3 = ......`, since tutors also number with a spaced dash. So is one that begins `5 /` or `5 :`. The editor has to type a number in front of it.
+- **Is `5 - 3 = ......`, with no number in front, a subtraction or question 5?** It's taken for question 5, whose words are `3 = ......`, since tutors also number with a spaced dash. So is one that begins `5 /` or `5 :`. It's ready with those words if it has an answer, so the editor has to type a number in front of it. The alternative is to hold back every such question.
+- **May a key's entry answer another section's question?** A number that only one question has gets every entry with that number. So if Section A's question 2 was missed or left out, and Section B has no key, B's question 2 is ready with A's answer. The alternative is to hold it back wherever numbers start again and the sections don't line up.
+- **Do two passages in a row both go with the questions under them?** Only the second does, and the Passages step says that the first has no questions. The editor can remove the boundary between them.
+- **Is a tick before an option's full stop, as in `Giza (✓).`, an answer?** It's text, so it's printed, and a key that differs is trusted.
+- **Should a question that refers to another *question* stay with it?** "In the previous question…" isn't recognized, and is shuffled like any other. The alternatives are to hold it back, or to move the two as one.
+- **Is it a conflict if two worksheets give one question different answers?** Each is judged alone, so both are ready, and may be on the same paper.
 
 ## Using it
 
@@ -19,9 +24,17 @@ A web page that turns tutors' mixed Arabic and English worksheets into multiple-
 4. **Bank** has every worksheet's ready questions, and downloads them as CSV or JSON, whose `answer_index` counts from 0.
 5. **Papers** makes up to 26 shuffles, to print or download as text. A paper and its key share a code. Changing the bank changes the papers, so check that the codes match before marking.
 
-It reads numbers such as `3.`, `Q3`, `٣-` and `س٣:`, and options lettered `a b c`, `أ ب ج` or `أ ب ت`, numbered, or listed in one pair of brackets. A key can be a list, a row or a table, and can give a letter in either script or the option's words. A tick or an `Answer:` line counts too. A line with no letter or digit is a space for the student, unless it's a tick, a cross or an option's own sign, as in `Answer: >`. A row of dots or dashes is always a space.
+It reads numbers such as `3.`, `Q3`, `٣-` and `س٣:`, and options lettered `a b c`, `أ ب ج` or `أ ب ت`, numbered, or listed in one pair of brackets. A key can be a list, a row or a table, and can give a letter in either script or the option's words. A tick or an answer line counts too. An answer line with no letter or digit is a space for the student, unless it's a tick, a cross or an option's own sign, as in `Answer: >`. A row of dots or dashes is always a space.
 
-The script of a key's digits makes no difference, unless two of a question's options differ in nothing else. A number that may mean one option's place or another's value is conflicting.
+The script of a key's digits makes no difference, unless two of a question's options differ in nothing else. A number that may mean one option's place or another's value is conflicting. So is a letter with a sign of its own, such as `A+`, unless that's the very option that has the letter. Arabic is read in the same way whether it has the usual letters, a PDF's shapes of them or the Persian ی and ک, and the bank keeps the tutor's characters.
+
+### Answer lines and keys
+
+An answer line may be under its question, after its last option, or in brackets before its first. It's written as `Answer: Cairo`, `Answer - Cairo` or `الإجابة/ القاهرة`. One that gives just a letter may also be `Answer (b)`, `Ans. b`, `The correct answer is b` or `Key: b`, or have that letter under `Answer:`.
+
+- That's the limit: **an answer that's worded in another way isn't seen,** so it can't conflict with the key. Nor is one on a second row of a table's letters, or the part of an entry that runs on to the next line.
+- `Answer: 2a` is the answer of the question above it. `Answer: 2-a` is the key's entry for question 2, unless it repeats an option just above it.
+- Where numbers start again, the key's sections are paired with the worksheet's in order. They aren't if their numbers, scripts or names differ, or if only some of them are above their questions.
 
 ### Numbers and signs
 
@@ -29,7 +42,7 @@ A question may have only numbers and signs, as `2 ...... 3` over `a) < b) > c) =
 
 - A key's table is a row of numbers over a row of letters. A line with a mathematical sign, a tick, a cross or another symbol after an option's letter is never one of its rows.
 - That's the limit: **a table may have only spaces, bars, dashes, slashes, stars, brackets or punctuation among its letters.** Options that are only those, as in `a) - b) /`, are read as a table too, unless they all differ and the line above has a blank or a sign.
-- Directly after a key, a sum with no blank or question mark, and numbers for options on the same line, may be read as more of that key. `2. 5 + 3 = a) 8 b) 7` is.
+- Directly after a key, a sum with no blank or question mark may be read as more of that key, if its options are on the same line and look like entries, as in `2. 5 + 3 = a) 9 - 1 b) 7`.
 
 A browser mirrors a sign such as `<` in right-to-left text. So an option with no letter or digit is drawn in its question's direction: in the preview, at each step, in the bank, and on the papers and keys. So is that sign where an answer line or the tutor's key repeats it, unless questions of both directions share its number.
 
@@ -38,7 +51,7 @@ A browser mirrors a sign such as `<` in right-to-left text. So an option with no
 
 ### Ticks
 
-Any of ✓ ✔ ✅ √ in round or square brackets, with or without spaces inside, is a tick at either end of an option. So is a bare ✓ ✔ ✅ or `*`. A tick is one of the tutor's answers, and is left out of the bank and the papers.
+Any of ✓ ✔ ✅ ☑ √ in round or square brackets, with or without spaces inside, is a tick at either end of an option. So is a bare ✓ ✔ ✅ ☑ or `*`, and a last remark such as `(correct answer)` or `(الإجابة الصحيحة)`. A tick is one of the tutor's answers, and is left out of the bank and the papers.
 
 - A bare √ is a tick only when it comes last in its option, after a space. Any other √ is a square root, and stays.
 - A mark that's the whole option, as in true or false, is just that option's text. One in the middle of an option, even before its full stop, is text too.
@@ -58,15 +71,17 @@ Any of ✓ ✔ ✅ √ in round or square brackets, with or without spaces insid
 
 ### How far a passage reaches
 
-An exam heading is one such as `Question Two:`, and a subheading is any other section's heading. A passage has the questions that follow it, and never reaches past the next passage or key.
+An exam heading is one such as `Question Two:`, and a subheading is any other section's heading. A passage has the questions that follow it, and never reaches past the next passage or key. A heading such as `Answer:` with nothing under it is no key.
 
 - A heading between a passage and its first question doesn't end the passage, except that one that's under an exam heading ends at the next exam heading.
 - If a passage comes after some of its section's questions, and has none of its own when the next exam heading comes, it counts as under that heading. One with no question between it and the exam heading above doesn't.
 - If a passage is under an exam heading, and a subheading comes between it and its first question, later subheadings don't end it either.
 - Otherwise the first heading after its questions ends it.
-- A heading such as `Part A: Read the passage and choose:`, with no text under it, means the passage above if that has no questions yet. If there's no such passage, its questions are held back.
+- A heading such as `Part A: Read the passage and choose:`, with no text under it or only subheadings, means the passage above if that has no questions yet. If there's no such passage, its questions are held back.
 
-A passage's heading that names its questions outranks these rules, and so do the editor's attachments. That's the limit, and **other layouts need the editor,** at the Passages step.
+A passage keeps a verse that it quotes after `قال الشاعر:`, and a line such as `Solution: a dam was built.` Text with no heading is only a passage if it has 25 words or more.
+
+A passage's heading that names its questions, as `questions 1-3 and 5` does, outranks these rules, and so do the editor's attachments. That's the limit, and **other layouts need the editor,** at the Passages step.
 
 ### Options that refer to others
 
@@ -78,6 +93,7 @@ The editor's *ruling* on a question is her choice of answer, her lock on its opt
 
 - A question is known by its words and options. If those were changed, or another question has the same ones, it's known by its number, and failing that by the place of its first word. A passage is known by its text, or by being the only one that was reworded.
 - A question whose attached passage is deleted is held back.
+- Her boundaries stay too. One that's between two changes of a paste is known by the words beside it, so **it's lost if those were changed, or if they occur twice.**
 - That's the limit: **a question that's deleted loses its ruling,** even if it's typed or pasted back, and the tutor's answer then applies again. So may one that gets new words and a new number in one edit, that has a new question typed in front of it on the same line, or whose boundary is removed and added at another word in place of being moved. Undo brings the ruling back.
 - A paste, or typing that adds or removes a word at the start of a ruled question or an attached passage, reads the worksheet twice more. So it takes about three times as long as other typing.
 
@@ -88,36 +104,36 @@ The editor's *ruling* on a question is her choice of answer, her lock on its opt
 | Shuffling never changes which answer is correct | A shuffled question has the same options, and its answer has the same words, which no other option has. The key's letter is that of this option and no other, and a question has the same number on the paper and the key | Writing those letters and numbers on the page and in the downloads |
 | Options that refer to others keep their order | A question keeps its order if such an option was recognized in it, or the editor locked it | Recognizing them, from lists of words and patterns |
 | A missing or conflicting answer is held back | A question is ready only if the tutor gave an answer, and each of its ticks, answer lines and entries in the key means that same option. It gets every entry with its number, unless another question has that number too. The editor's choice takes the place of them all | Finding ticks and answer lines, reading the key, telling which option an answer means or that it's blank, and sharing out entries where numbers repeat |
-| A sound question isn't held back | One that has such an answer, words, distinct options with unbroken letters, and any passage that it needs is ready | Reading its words and letters, and telling that it mentions a passage |
+| A sound question isn't held back | One that has such an answer, words, distinct options with unbroken letters that don't seem to be cut wrongly, and any passage that it needs is ready | Reading its words and letters, noticing a wrong cut, and telling that it mentions a passage |
 | A question of numbers and signs is never lost, and gives no other an answer | Nothing | All of it |
 | A sign faces the way that its question reads | Nothing | All of it, on every screen and in print |
 | Passages travel with their questions | A ready question has the passage that the editor attached, none if she said so, and otherwise the one that was found for it. On a paper it's under that passage, which appears once, with its questions in the tutor's order. Its record for the bank's files has the passage too | Finding passages, how far each reaches, and writing the files |
-| No subheading parts a passage from its first question | If only subheadings and other left-out lines come between them, that question is never ready without that passage. This leaves out exam headings, headings that name their questions, and the editor's attachments | Telling a subheading from a passage's text or an exam heading, and the questions after the first |
+| No subheading parts a passage from its first question | If only subheadings, blank keys and left-out lines come between them, that question is never ready without that passage. This leaves out exam headings, headings that name their questions, and the editor's attachments | Telling a subheading from a passage's text or an exam heading, telling that a key is blank, and the questions after the first |
 | A ruling stays on its question when a boundary moves | Each question's ruling is at its first word afterward, and an attachment follows its passage. Adding or removing a boundary changes no saved ruling | That the other boundaries stay as they were |
-| A ruling stays on its question when the text is edited | After a keystroke that's clear of the rulings, each is on the word that it was on. After any other edit, a question that's known by its words or its number has at its first word the ruling that it had, or still none, and its attachment follows a passage that's known by its text | Which edits count as keystrokes, questions that are known only by their place or their options, and holding one back when its passage is deleted |
+| A ruling stays on its question when the text is edited | After a keystroke that's clear of the rulings, each is on the word that it was on. After any other edit, a question that's known by its words or its number has at its first word the ruling that it had, or still none, and its attachment follows a passage that's known by its text | Which edits count as keystrokes, questions that are known only by their place or their options, holding one back when its passage is deleted, and carrying her boundaries |
 | A saved ruling outlasts a newer reading | A question reads only a ruling that's saved in its own first piece or the one just above, or in a passage whose bare subheading is just above, and no two questions read the same one. Its lock is unchanged. A choice counts only for the question's words and the option that she saw, apart from ticks, a heading or lines above an older page's question, a comma between options and the mark on true or false | That an old ruling is found under an exam heading, and recognizing those marks and headings |
 | Nothing gets lost or made up | A paper has as many questions as were asked for, or the whole bank, and none more often than the bank has it. All the papers of a set have the same ones. Each word is in exactly one piece, and the editor's boundaries outrank the guesses | That any question may be picked for a shorter paper, and gathering the worksheets' ready questions into the bank |
 
-The proofs are about calls that return, so none rules out a crash. Whatever the page draws, prints, downloads or saves is only tested. Reading a worksheet is guesswork, which is why the editor steps through it. The tests import generated worksheets and exams whose answers and passages are known, with and without subheadings and with passages above their sections, import questions of numbers and signs among keys and tables, try each tick in each layout of options and with gaps of each width, label true and false with ticks and crosses, retype keys in each script's digits, give an answer several times over, add, delete, swap and renumber questions that the editor has ruled on, and import the page's own papers again with their keys.
+The proofs are about calls that return, so none rules out a crash. Whatever the page draws, prints, downloads or saves is only tested. Reading a worksheet is guesswork, which is why the editor steps through it. The tests import generated worksheets and exams whose answers and passages are known, with and without subheadings and with passages above their sections, import questions of numbers and signs among keys and tables, try each tick in each layout of options and with gaps of each width, label true and false with ticks and crosses, retype keys in each script's digits, give an answer several times over and in each wording, put slips in options' letters and separators, retype the samples in other forms of the Arabic letters, paste over corrected boundaries, add, delete, swap and renumber questions that the editor has ruled on, and import the page's own papers again with their keys.
 
 These hold too:
 
-- **The editor may overrule the tutor's key.** Her choice is shown beside what the tutor said. If the question or the chosen option is reworded later, it's held back until she chooses again.
+- **The editor may overrule the tutor's key.** Her choice is shown beside what the tutor said. If the question or the chosen option is reworded later, it's held back until she chooses again. So is one that she chose while an answer line was still read as part of those words.
 - **She can lock any question's options, but can't unlock those that seem to refer to others.** So a false alarm, such as the preposition "above", leaves one question's options unshuffled.
 - **The papers of a set have the same questions,** so that none is harder than another.
 
 A question is also held back if:
 
 - it has no words, or fewer than two options, or a blank or repeated one
-- its option letters skip or repeat
+- its option letters skip or repeat, or its options seem to be cut wrongly: one has another's letter inside it, the next question is on its line, or a list in brackets is parted unevenly, as `(x - 1 ، x + 1)` and `(go -goes - went)` are
 - it shares its number with another, and the key's sections don't line up with the worksheet's
 - it mentions "the passage" or the like, and has none.
 
-Papers replace a passage's heading with one that has their own numbers. They move a passage and its questions as one, in the tutor's order. Elsewhere, a question that refers to another *question* isn't recognized, and is shuffled like any other.
+Papers replace a passage's heading with one that has their own numbers. They move a passage and its questions as one, in the tutor's order.
 
 ## The code
 
-In site/src, text/ knows the two scripts, reading/ turns a worksheet into verdicts, bank/ has the questions, papers and exports, and ui/ has the state and the views. What's saved of a worksheet is its text and the editor's corrections, and the rest is worked out from those. So a change to the reading has to keep old corrections in force, as reading/saved_rulings.stet and `Layout.new` do. reading/carried_rulings.stet takes her rulings through an edit of the text. The claims that tie a worksheet to its verdicts are on `Review.new`, and `stet prove --list-claims` lists them all.
+In site/src, text/ knows the two scripts, reading/ turns a worksheet into verdicts, bank/ has the questions, papers and exports, and ui/ has the state and the views. What's saved of a worksheet is its text and the editor's corrections, and the rest is worked out from those. So a change to the reading has to keep old corrections in force, as reading/saved_rulings.stet and `Layout.new` do. reading/carried_rulings.stet and reading/carried_corrections.stet take her rulings and boundaries through an edit of the text. The claims that tie a worksheet to its verdicts are on `Review.new`, and `stet prove --list-claims` lists them all.
 
 It uses Stet's look, icons, tabs, menus, toasts, tooltips, shortcuts, uploads, data table, panes and undo, and the dragging helper of extra/sortable. These might have fitted, and were left out:
 
