@@ -4,7 +4,7 @@ import ../text/script { first_char, is_digit, read_number, terms }
 import ../text/words { Word }
 import ./cues
 import ./drafts { Draft }
-import ./pieces { Piece }
+import ./pieces { Piece, are_in_order }
 
 pub data Passage {
   key start: Size,
@@ -365,4 +365,22 @@ fn without_remarks(heading: Str) -> Text {
   }
 
   kept
+}
+
+pub proof fn nearer_has_no_text(
+  found: Passage,
+  passage: Int,
+  question: Int,
+  words: [Word],
+  pieces: [Piece],
+) {
+  require are_in_order(pieces) and is_read_from(found, words, pieces)
+  require leads_to(passage, question, words, pieces)
+  claim if pieces[passage].start <= found.start < pieces[question].start {
+    found.text == text_of(pieces[passage], words) or found.text == ""
+  }
+
+  prove every at in passage + 1..question {
+    pieces[at] == pieces[passage + 1..][at - passage - 1] and is_passed_over(pieces[at], words)
+  }
 }

@@ -331,4 +331,15 @@ proof fn nearest_passage_wins(
   }
 
   claim stays_with(finding, passage, question, layout, all)
+
+  // Any passage that's nearer the question has no text, and would hold it back.
+  if passages.leads_to(passage, question, words, pieces) {
+    prove every found in all {
+      if pieces[passage].start <= found.start < pieces[question].start {
+        found.text == passages.text_of(pieces[passage], words) or found.text == ""
+      }
+    } by {
+      passages.nearer_has_no_text(found, passage, question, words, pieces)
+    }
+  }
 }
