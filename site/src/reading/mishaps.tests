@@ -595,3 +595,16 @@ test "an answer such as “2a” isn't question 2's even if it's none of the opt
   expect holds("1. Simplify a + a\na) 4a b) 3a\nAnswer: 2a\n2. How? a) x b) y\nAnswer: 2b")
     == [:unknown_answer, none]
 }
+
+test "a number that only one question has isn't answered by another section's key" {
+  text = """
+    Section A
+    1. The capital of Egypt is a) Cairo b) Giza
+    Section B
+    1. 2 + 2 = ...... a) 3 b) 4
+    2. 3 + 3 = ...... a) 6 b) 7
+    Answers:
+    """
+  expect holds("{text}\nSection A: 1-a 2-b") == [:shared_number, :shared_number, :shared_number]
+  expect answers("{text}\nSection A: 1-a\nSection B: 1-b 2-a") == ["Cairo", "4", "6"]
+}
