@@ -10,7 +10,6 @@ A web page that turns tutors' mixed Arabic and English worksheets into multiple-
 ## Open questions
 
 - **Is `5 - 3 = ......`, with no number in front, a subtraction or question 5?** It's taken for question 5, whose words are `3 = ......`, since tutors also number with a spaced dash. So is one that begins `5 /` or `5 :`. It's ready with those words if it has an answer, so the editor has to type a number in front of it. The alternative is to hold back every such question.
-- **May a key's entry answer another section's question?** A number that only one question has gets every entry with that number. So if Section A's question 2 was missed or left out, and Section B has no key, B's question 2 is ready with A's answer. The alternative is to hold it back wherever numbers start again and the sections don't line up.
 - **Do two passages in a row both go with the questions under them?** Only the second does, and the Passages step says that the first has no questions. The editor can remove the boundary between them.
 - **Is a tick before an option's full stop, as in `Giza (✓).`, an answer?** It's text, so it's printed, and a key that differs is trusted.
 - **Should a question that refers to another *question* stay with it?** "In the previous question…" isn't recognized, and is shuffled like any other. The alternatives are to hold it back, or to move the two as one.
@@ -35,6 +34,8 @@ An answer line may be under its question, after its last option, or in brackets 
 - That's the limit: **an answer that's worded in another way isn't seen,** so it can't conflict with the key. Nor is one on a second row of a table's letters, or the part of an entry that runs on to the next line.
 - `Answer: 2a` is the answer of the question above it. `Answer: 2-a` is the key's entry for question 2, unless it repeats an option just above it.
 - Where numbers start again, the key's sections are paired with the worksheet's in order. They aren't if their numbers, scripts or names differ, or if only some of them are above their questions.
+- Where the questions' numbers go back to 1, a question takes entries only from the key's section that's paired with its own. If none is, and the key has its number, it's held back, even if no other question has that number. Any other number that's doubled holds back only its two questions.
+- That's the limit: **numbers that never go back to 1 count as one series,** whatever the sections are called. So if a section's question 1 wasn't found, a number that only one question has still gets every entry with it.
 
 ### Numbers and signs
 
@@ -126,7 +127,7 @@ A question is also held back if:
 
 - it has no words, or fewer than two options, or a blank or repeated one
 - its option letters skip or repeat, or its options seem to be cut wrongly: one has another's letter inside it, the next question is on its line, or a list in brackets is parted unevenly, as `(x - 1 ، x + 1)` and `(go -goes - went)` are
-- it shares its number with another, and the key's sections don't line up with the worksheet's
+- the key has its number, but no section that's paired with its own, and either it shares that number or the numbers go back to 1
 - it mentions "the passage" or the like, and has none.
 
 Papers replace a passage's heading with one that has their own numbers. They move a passage and its questions as one, in the tutor's order.

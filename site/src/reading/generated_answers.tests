@@ -141,9 +141,9 @@ test "nothing in a question or its answer line gives another question an answer"
   value = values[each(0..values.size)]
   options = "{each(" ", "\n")}a) 70 b) {value}"
   line = each("\nAnswer: ", "\nExplanation: it is so\nالإجابة: ", " Answer: ")
-  above = "4. Why? a) red b) green{each(" ✓", "\nKey: 4-b")}"
+  above = "1. Why? a) red b) green{each(" ✓", "\nKey: 1-b")}"
   below = "2. Why? a) red b) green c) blue\n3. Why? a) red b) green c) blue"
-  found = Review(Worksheet("{above}\n1. {stem}{options}{line}{value}\n{below}")).findings
+  found = Review(Worksheet("{above}\n4. {stem}{options}{line}{value}\n{below}")).findings
   expect found.map(it => Text(it.question()?.answer_text() else it.hold()?.name else ""))
     == ["green", Text(value), "missing_answer", "missing_answer"]
 }

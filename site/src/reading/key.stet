@@ -11,6 +11,8 @@ pub data Entry {
   key_start: Size = 0,
   // The name of the section that it's the first entry of, if the key gives one.
   section: Text? = none,
+  // Its row runs backward, as one that's copied from right to left may.
+  counts_down: Bool = false,
 }
 
 pub fn Entry.number(self) -> Int? { read_number(@label) }
@@ -22,8 +24,10 @@ pub fn read_key(text: Str, key_start: Size = 0) -> List<Entry> {
   lines = text.lines()
   for at, line in lines {
     section = cues.section_name(line) else section
-    for entry in read_line(line, lines.get(at + 1) else "") {
-      entries.push(Entry { ..entry, key_start, section: section.take() })
+    row = read_line(line, lines.get(at + 1) else "")
+    for place, entry in row {
+      counts_down = place > 0 and row[place - 1].number() == entry.number().map(it => it + 1)
+      entries.push(Entry { ..entry, key_start, section: section.take(), counts_down })
     }
   }
 

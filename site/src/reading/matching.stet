@@ -15,26 +15,51 @@ spec fn numbered_as(draft: Draft, entries: [Entry]) -> [Entry] {
   }
 }
 
-// A question has all the entries with its number. If another question has that number too, it may
-// have just some of them, or none can be told to be its own.
-spec fn are_its_own(own: List<Entry>?, draft: Draft, drafts: [Draft], entries: [Entry]) -> Bool {
-  same = numbered_as(draft, entries)
-  if same.is_empty() or drafts.count(other => other.number() == draft.number()) == 1 {
-    own is some(all) and all == same
-  } else {
-    every entry in own else [] { same.has(entry) }
+// A question numbered 1 comes after another that has a number.
+spec fn goes_back_to_one(drafts: [Draft]) -> Bool {
+  any later, draft in drafts {
+    draft.number() == 1 and any earlier in 0..later { drafts[earlier].number() is not none }
   }
 }
 
-// The entries for each draft, or none if it shares its number and its own can't be told.
+// The key has as many sections as the worksheet, and these are the question's entries in the one
+// that's in the same place as its own.
+spec fn are_from_its_section(
+  own: [Entry],
+  draft: Draft,
+  sections: [List<Draft>],
+  key_sections: [List<Entry>],
+) -> Bool {
+  sections.size == key_sections.size and any at, section in sections {
+    section.any(it => it.start == draft.start) and own == numbered_as(draft, key_sections[at])
+  }
+}
+
+// A question has all the entries with its number. If the numbers go back to 1, or another question
+// has that number too, it has just those of its own section, or none can be told to be its own.
+spec fn are_its_own(own: List<Entry>?, draft: Draft, drafts: [Draft], entries: [Entry]) -> Bool {
+  same = numbered_as(draft, entries)
+  is_unique = drafts.count(other => other.number() == draft.number()) == 1
+  if same.is_empty() or (is_unique and not goes_back_to_one(drafts)) {
+    own is some(all) and all == same
+  } else if own is some(taken) {
+    are_from_its_section(taken, draft, sections_of(drafts), sections_of_key(entries))
+      and every entry in taken { same.has(entry) }
+  } else {
+    true
+  }
+}
+
+// The entries for each draft, or none if its own can't be told from another question's.
 pub fn match_entries(drafts: [Draft], entries: [Entry]) -> List<List<Entry>?> {
   claim result.size == drafts.size
   claim every at, draft in drafts { are_its_own(result[at], draft, drafts, entries) }
 
-  key_sections = split_at_repeats(entries, entry => entry.number())
-  paired = pair_sections(drafts, key_sections)
+  key_sections = sections_of_key(entries)
+  paired = pair_sections(sections_of(drafts), key_sections)
   by_number = entries.group_by(entry => entry.number())
   numbers = drafts.map(draft => draft.number())
+  starts_again = has_later_one(numbers)
   var matched = List<List<Entry>?>()
   for at, draft in drafts {
     invariant matched.size == at
@@ -44,7 +69,8 @@ pub fn match_entries(drafts: [Draft], entries: [Entry]) -> List<List<Entry>?> {
     same = if number is none { List<Entry>() } else { by_number.get(number) else List<Entry>() }
     prove same == numbered_as(draft, entries)
     prove numbers.count(other => other == number) == drafts.count(other => other.number() == number)
-    own = if same.is_empty() or numbers.count(other => other == number) == 1 {
+    is_only_one = not starts_again and numbers.count(other => other == number) == 1
+    own = if same.is_empty() or is_only_one {
       some(same)
     } else {
       paired.get(draft.start)
@@ -58,9 +84,13 @@ pub fn match_entries(drafts: [Draft], entries: [Entry]) -> List<List<Entry>?> {
   matched
 }
 
+fn has_later_one(numbers: [Int?]) -> Bool {
+  first = numbers.find_where(number => number is not none) else return false
+  numbers[first + 1..].has(1)
+}
+
 // Which of the key's sections is that of the question at each start, where the two line up.
-fn pair_sections(drafts: [Draft], key_sections: [List<Entry>]) -> Map<Size, Size> {
-  sections = split_at_repeats(drafts, draft => draft.number())
+fn pair_sections(sections: [List<Draft>], key_sections: [List<Entry>]) -> Map<Size, Size> {
   var paired = Map<Size, Size>()
   if key_sections.size != sections.size { return paired }
 
@@ -70,7 +100,7 @@ fn pair_sections(drafts: [Draft], key_sections: [List<Entry>]) -> Map<Size, Size
   })
 
   if are_above.has(true) and are_above.has(false) { return paired }
-  names = Set.of(drafts.filter_map(draft => copy draft.section))
+  names = comparable_names(sections.flatten(), key_sections.flatten())
   for at, section in sections {
     if not is_key_of(key_sections[at], section, names) { continue }
     for draft in section { paired[draft.start] = at }
@@ -79,10 +109,24 @@ fn pair_sections(drafts: [Draft], key_sections: [List<Entry>]) -> Map<Size, Size
   paired
 }
 
-// Numbers often start again in each section, of the questions and of the key alike.
-fn split_at_repeats<T: Copy + Owned + Equal>(
+fn sections_of(drafts: [Draft]) -> List<List<Draft>> {
+  split_sections(drafts, draft => draft.number(), draft => draft.number() == 1)
+}
+
+fn sections_of_key(entries: [Entry]) -> List<List<Entry>> {
+  split_sections(
+    entries,
+    entry => entry.number(),
+    entry => entry.number() == 1 and not entry.counts_down,
+  )
+}
+
+// Numbers often start again in each section, of the questions and of the key alike. Either end of a
+// section may be missing, so one begins at a first number as well as at a repeated one.
+fn split_sections<T: Copy + Owned + Equal>(
   items: [T],
   number_of: fn(T) -> Int?,
+  is_first: fn(T) -> Bool,
 ) -> List<List<T>> {
   claim every section in result {
     every item in section { items.has(item) }
@@ -91,7 +135,8 @@ fn split_at_repeats<T: Copy + Owned + Equal>(
   var sections = List<List<T>>(), seen = Set<Int>()
   for item in items {
     number = number_of(item)
-    if sections.is_empty() or (number is some(repeated) and seen.has(repeated)) {
+    is_repeat = number is some(repeated) and seen.has(repeated)
+    if sections.is_empty() or is_repeat or (is_first(item) and not seen.is_empty()) {
       sections.push([])
       seen = Set<Int>()
     }
@@ -103,8 +148,26 @@ fn split_at_repeats<T: Copy + Owned + Equal>(
   sections
 }
 
+// The names that mean just the section that has them. A key may say "Part 2" for Section B, but one
+// that has the worksheet's "Section A" doesn't say "Section C" for it.
+fn comparable_names(drafts: [Draft], entries: [Entry]) -> Set<Text> {
+  var names = Set.of(drafts.filter_map(draft => copy draft.section))
+  in_key = entries.filter_map(entry => copy entry.section)
+  series = Set.of(in_key.filter(name => names.has(name)).map(name => series_of(name)))
+  for name in in_key {
+    if series.has(series_of(name)) { names.add(name) }
+  }
+
+  names
+}
+
+// "section" for "section b", and nothing for "ثانيا".
+fn series_of(name: Str) -> Text {
+  if name.cut(' ') is (word, some(_)) { word } else { "" }
+}
+
 // The same numbers aren't enough, since a key may list Section B before Section A, or the English
-// section before the Arabic. `names` are those of the worksheet's sections.
+// section before the Arabic.
 fn is_key_of(entries: [Entry], drafts: [Draft], names: Set<Text>) -> Bool {
   entries.size == drafts.size and drafts.all(draft => {
     entry = entries.first_where(it => it.number() == draft.number()) else return false

@@ -26,7 +26,7 @@ pub table advice(hold: Hold) -> Str {
   :missing_answer     => "The key doesn’t mention this question. Click the right option."
   :conflicting        => "The tutor has said different things. Click the right option."
   :unknown_answer     => "The tutor’s answer isn’t among the options. Click the right one."
-  :shared_number      => "The key could mean another question with this number. Click the right option."
+  :shared_number      => "The key could mean another question with this number, even one that’s missing from another section. Click the right option."
   :stale_choice       => "The question or your answer has been reworded. Click the right option again."
 }
 
