@@ -9,7 +9,6 @@ A web page that turns tutors' mixed Arabic and English worksheets into multiple-
 
 ## Open questions
 
-- **Is `5 - 3 = ......`, with no number in front, a subtraction or question 5?** It's taken for question 5, whose words are `3 = ......`, since tutors also number with a spaced dash. So is one that begins `5 /` or `5 :`. It's ready with those words if it has an answer, so the editor has to type a number in front of it. The alternative is to hold back every such question.
 - **Do two passages in a row both go with the questions under them?** Only the second does, and the Passages step says that the first has no questions. The editor can remove the boundary between them.
 - **Is a tick before an option's full stop, as in `Giza (✓).`, an answer?** It's text, so it's printed, and a key that differs is trusted.
 - **Should a question that refers to another *question* stay with it?** "In the previous question…" isn't recognized, and is shuffled like any other. The alternatives are to hold it back, or to move the two as one.
@@ -44,6 +43,10 @@ A question may have only numbers and signs, as `2 ...... 3` over `a) < b) > c) =
 - A key's table is a row of numbers over a row of letters. A line with a mathematical sign, a tick, a cross or another symbol after an option's letter is never one of its rows.
 - That's the limit: **a table may have only spaces, bars, dashes, slashes, stars, brackets or punctuation among its letters.** Options that are only those, as in `a) - b) /`, are read as a table too, unless they all differ and the line above has a blank or a sign.
 - Directly after a key, a sum with no blank or question mark may be read as more of that key, if its options are on the same line and look like entries, as in `2. 5 + 3 = a) 9 - 1 b) 7`.
+
+A question that begins with a number, a `-`, `/` or `:` with a space on each side, and then a digit, as `5 - 3 = ......` does, keeps that number in its words and has none of its own. A longer dash counts too.
+
+- That's the limit: **in a run of two or more questions that are numbered one by one with the same sign, the numbers are labels if the run starts at 1, or if one question's words begin with a letter.** So `1 - 1 = ......` over `2 - 1 = ......` are questions 1 and 2, and `11 - 3 + 4` over `12 - 9 - 4` are sums. The editor settles either by typing a number such as `11.` in front. `5- 3` and `5 - x` are always question 5.
 
 A browser mirrors a sign such as `<` in right-to-left text. So an option with no letter or digit is drawn in its question's direction: in the preview, at each step, in the bank, and on the papers and keys. So is that sign where an answer line or the tutor's key repeats it, unless questions of both directions share its number.
 

@@ -6,6 +6,7 @@ import ./cues { section_name }
 import ./find_options { is_separator }
 import ./miscuts
 import ./pieces { Piece }
+import ./sums { find_sums }
 import ./ticks { after_tick, before_tick, without_ticks }
 import ./true_false
 
@@ -34,6 +35,7 @@ pub fn Draft.number(self) -> Int? { script.read_number(@label) }
 
 pub fn gather(words: [Word], pieces: [Piece]) -> List<Draft> {
   var drafts = List<Draft>(), section: Text? = none
+  sums = find_sums(words, pieces)
   for at, piece in pieces {
     if piece.kind is :note | :passage | :key {
       section = piece.text(words).lines().filter_map(line => section_name(line)).last() else section
@@ -42,15 +44,22 @@ pub fn gather(words: [Word], pieces: [Piece]) -> List<Draft> {
     if piece.kind != :question { continue }
     later = pieces[at + 1..]
     end = later.find_where(other => other.kind == :question) else later.size
-    drafts.push(read_draft(words, piece, later[..end], section))
+    drafts.push(read_draft(words, piece, later[..end], section, sums.has(piece.start)))
   }
 
   drafts
 }
 
-fn read_draft(words: [Word], question: Piece, parts: [Piece], section: Text?) -> Draft {
+fn read_draft(
+  words: [Word],
+  question: Piece,
+  parts: [Piece],
+  section: Text?,
+  is_sum: Bool,
+) -> Draft {
   written = without_bold(question.text(words))
-  var stem = without_label(written), option_texts = List<Text>(), answer_lines = List<Text>()
+  label = if is_sum { none } else { read_label(written) }
+  var stem = copy label?.rest else written, option_texts = List<Text>(), answer_lines = List<Text>()
   for part in parts {
     text = part.text(words)
     match part.kind {
@@ -91,7 +100,7 @@ fn read_draft(words: [Word], question: Piece, parts: [Piece], section: Text?) ->
 
   Draft {
     start: question.start,
-    label: read_label(written)?.symbol else "",
+    label: label?.symbol else "",
     section,
     stem: stem.trim(),
     options: options.map(option => option.text),
@@ -105,7 +114,7 @@ fn read_draft(words: [Word], question: Piece, parts: [Piece], section: Text?) ->
 }
 
 // WhatsApp marks a bold line with a star at each end.
-fn without_bold(text: Str) -> Text {
+pub fn without_bold(text: Str) -> Text {
   (bold, some(after)) = (text.strip_prefix("*") else return text).cut_last('*') else return text
   "{bold}{after}"
 }

@@ -77,3 +77,14 @@ test "a sum is whole in any script and layout, and takes no entry from the key" 
     }
   }
 }
+
+test "a question that the editor leaves out doesn't make sums of the rest of its run" {
+  var sheet = Worksheet([1, 2, 3].map(number => "{number} - 9 - 4\na) 5 ✓ b) 6\n").join(""))
+  sheet.begin(Review(sheet).findings[each(0..3)].start, :note)
+  expect Review(sheet).ready().map(question => copy question.stem) == ["9 - 4", "9 - 4"]
+}
+
+test "a numbered instruction is no question of a run" {
+  sheet = Worksheet("1 - Choose the correct answer:\n2 - 1 = ......\na) 1 ✓ b) 3")
+  expect Review(sheet).ready().map(question => copy question.stem) == ["2 - 1 = ......"]
+}

@@ -4,6 +4,7 @@ import ../text/labels { read_label, without_label }
 import ../text/script { Direction, direction_of }
 import ../text/words { Word, join, lines_of }
 import ./pieces { Kind, Piece }
+import ./sums { find_sums }
 import ./worksheet { Layout }
 
 // A word has a `direction` of its own only if it's a sign.
@@ -30,12 +31,15 @@ pub data Line { key start: Size, direction: Direction, is_after_blank: Bool, run
 // `signs` has the direction of each word that's drawn as its question is.
 pub fn preview_lines(layout: Layout, signs: Map<Size, Direction>) -> List<Line> {
   var lines = List<Line>(), question_direction = Direction.ltr
+  sums = find_sums(layout.words, layout.pieces)
   for piece in layout.pieces {
+    is_sum = sums.has(piece.start)
     if piece.kind == :question {
-      question_direction = direction_of(without_label(piece.text(layout.words)))
+      text = piece.text(layout.words)
+      question_direction = direction_of(if is_sum { text } else { without_label(text) })
     }
 
-    for run in runs_of(piece, layout.words, signs) {
+    for run in runs_of(piece, layout.words, signs, is_sum) {
       first = layout.words[run.start]
       direction = if is_part_of_question(piece.kind) { question_direction } else { run.direction }
       if first.starts_line() {
@@ -56,13 +60,13 @@ pub fn preview_lines(layout: Layout, signs: Map<Size, Direction>) -> List<Line> 
 fn is_part_of_question(kind: Kind) -> Bool { kind is :question | :option | :rest | :answer }
 
 // A key is cut between its columns too, since its entries mix the scripts most of all.
-fn runs_of(piece: Piece, words: [Word], signs: Map<Size, Direction>) -> List<Run> {
+fn runs_of(piece: Piece, words: [Word], signs: Map<Size, Direction>, is_sum: Bool) -> List<Run> {
   var runs = List<Run>(), start = piece.start
   for end in piece.start + 1..=piece.end {
     if end == piece.end
         or words[end].starts_line()
         or (piece.kind == :key and words[end].gap == :wide) {
-      runs.push(make_run(piece, words, start, end, signs))
+      runs.push(make_run(piece, words, start, end, signs, is_sum))
       start = end
     }
   }
@@ -76,6 +80,7 @@ fn make_run(
   start: Size,
   end: Size,
   signs: Map<Size, Direction>,
+  is_sum: Bool,
 ) -> Run {
   placed = List.filled_by(end - start, offset => {
     at = start + offset
@@ -83,7 +88,7 @@ fn make_run(
     PlacedWord { at, text: words[at].text, is_spaced, direction: signs.get(at) }
   })
 
-  size = label_size(words[start..end])
+  size = if is_sum { 0 } else { label_size(words[start..end]) }
   (label, body) = (placed[..size], placed[size..])
   of_sign = if piece.kind == :option {
     body.filter_map(word => word.direction).first()
@@ -113,4 +118,10 @@ test "English options stay in order under an Arabic question" {
   expect asked.direction == :rtl and options.direction == :rtl
   expect options.runs.map(run => run.direction) == [:ltr, :ltr]
   expect options.runs.map(run => (run.label.size, run.body.size)) == [(1, 2), (1, 2)]
+}
+
+test "a sum's first number isn't drawn as a label" {
+  sheet = worksheet.Worksheet("٩ - 4 = ......\na) 5 b) 3")
+  asked = preview_lines(sheet.layout(), Map())[0]
+  expect asked.runs[0].label.is_empty() and asked.direction == :rtl
 }

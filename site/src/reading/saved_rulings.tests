@@ -136,3 +136,10 @@ test "a question stays attached to a verse that has gained the passage above it"
   expect sheet.layout().words[10].text == "قال"
   expect Review(sheet).ready()[0].passage == "مطر.\nقال الشاعر:\nغيث"
 }
+
+test "a choice that was made for a sum without its first number needs making again" {
+  var sheet = Worksheet("5 - 3 = ......\na) 2 ✓ b) 3")
+  sheet.rulings[0] = Ruling { choice: Choice { stem: "3 = ......", answer: "3" }, is_pinned: true }
+  expect Review(sheet).findings.map(it => (it.hold(), it.ruling.is_pinned))
+    == [(:stale_choice, true)]
+}
