@@ -1,5 +1,6 @@
+import json
 import test_tabs { css, open_tab }
-import ./helpers { open_sample }
+import ./helpers { open_pasted, open_sample }
 
 with test_tabs
 
@@ -42,4 +43,34 @@ test "an empty bank says how to fill it" {
   tab = open_tab("/?screen=bank")
   expect tab.is_visible("Paste a worksheet, and its questions will gather here.")
   expect tab.is_disabled("Download JSON")
+}
+
+data Exported { number: Text, question: Text }
+
+Exported is json.Json
+
+test "both downloads number an unnumbered question by its place, from #1" {
+  tab = open_pasted("""
+    5 - 3 = ......
+    a) 2 ✓ b) 3 c) 8
+    6 - 2 = ......
+    a) 3 b) 4 ✓ c) 8
+    8 / 2 = ......
+    a) 4 ✓ b) 2 c) 6
+    ٩ - ٤ = ......
+    أ) ٥ ✓ ب) ٣ ج) ٨
+    """)
+  tab.click("Bank")
+  tab.click("Download CSV")
+  tab.click("Download JSON")
+  [csv_file, json_file] = tab.downloads() else panic("two were downloaded")
+  expected: List<Text> = [
+    "#1 5 - 3 = ......", "#2 6 - 2 = ......", "#3 8 / 2 = ......", "#4 ٩ - ٤ = ......",
+  ]
+  rows = csv_file.text()
+    .lines()[1..]
+    .map(line => line.split(',').list().map(cell => cell.replace(`"`, "")))
+  expect rows.map(cells => "{cells[1]} {cells[3]}") == expected
+  records = json.decode<List<Exported>>(json_file.text())
+  expect records.map(record => "{record.number} {record.question}") == expected
 }
