@@ -640,3 +640,24 @@ test "questions that are numbered with a spaced dash may begin with a digit" {
     """
   expect imported(text) == ["25% of 80 is 20|25 = 20", "The capital of Egypt is Cairo|Giza = Cairo"]
 }
+
+test "a tick before a full stop is an answer, and isn't printed" {
+  text = """
+    1. The pyramids are in
+    a) Luxor.
+    b) Giza (✓).
+    c) Aswan.
+    2. يقع السد العالي في
+    أ) الأقصر.
+    ب) أسوان ✓.
+    3. The Nile is in Asia.
+    a) True (✓).
+    b) False (×).
+    Answers: 1-a 3-b
+    """
+  expect holds(text) == [:conflicting, none, none]
+  expect imported(text) == [
+    "يقع السد العالي في الأقصر.|أسوان. = أسوان.",
+    "The Nile is in Asia. True (✓).|False (×). = False (×).",
+  ]
+}
