@@ -126,3 +126,23 @@ test "a remark that an option is right is a tick, however it's spelled" {
   ready = asked(layouts[each(0..6)], options, "").ready()
   expect ready.map(it => (it.options.join("|"), it.answer)) == [("Juba|turn (right)|>", 0)]
 }
+
+test "whatever is read at an option's end is read the same just before its final full stop" {
+  layout = layouts[each(0..layouts.size)]
+  stop = each(".", " .")
+  answer = each(0..3)
+  for ticking in tickings() + ["# (correct answer)", "# (الإجابة الصحيحة)", "#√", "# (✓) too"] {
+    var options = wordings[0].map(option => Text(option))
+    options[answer] = ticking.replace("#", options[answer])
+    plain = asked(layout, options, "").findings[0].draft
+    stopped = asked(layout, options.map(option => "{option}{stop}"), "").findings[0].draft
+    expect (ticking, stopped.options, stopped.ticked)
+      == (ticking, plain.options.map(option => "{option}{stop}"), plain.ticked)
+  }
+}
+
+test "a mark that's the whole option but for its full stop is its text" {
+  mark = each("✓", "*", "(√)")
+  draft = asked(layouts[each(0..2)], ["{mark}.", "✗.", "maybe."], "").findings[0].draft
+  expect draft.options == ["{mark}.", "✗.", "maybe."] and draft.ticked.is_empty()
+}

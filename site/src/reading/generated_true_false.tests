@@ -106,3 +106,16 @@ test "a tick is still the answer beside a cross on any other options" {
   ready = asked(listed, ["", ""]).question()
   expect ready?.answer == 0 and ready?.answer_text().contains("✓") == false
 }
+
+test "before full stops, the two marks are still labels, and one more tick is an answer" {
+  layout = Layout.all[each(0..Layout.all.size)].pattern
+  labeled = each(["True (✓)", "False (×)"], ["صح ✓", "خطأ ✗"], ["✓ True", "✗ False"])
+  stopped = labeled.map(option => "{option}.")
+  expect asked(layout, stopped).hold() == :missing_answer
+  for answer in 0..2 {
+    var options = copy stopped
+    options[answer] = "{labeled[answer]} [✔]."
+    ready = asked(layout, options).question()
+    expect ready?.options == stopped and ready?.answer == answer
+  }
+}
