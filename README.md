@@ -10,7 +10,6 @@ A web page that turns tutors' mixed Arabic and English worksheets into multiple-
 ## Open questions
 
 - **Do two passages in a row both go with the questions under them?** Only the second does, and the Passages step says that the first has no questions. The editor can remove the boundary between them.
-- **Is a tick before an option's full stop, as in `Giza (✓).`, an answer?** It's text, so it's printed, and a key that differs is trusted.
 - **Should a question that refers to another *question* stay with it?** "In the previous question…" isn't recognized, and is shuffled like any other. The alternatives are to hold it back, or to move the two as one.
 - **Is it a conflict if two worksheets give one question different answers?** Each is judged alone, so both are ready, and may be on the same paper.
 
@@ -57,8 +56,9 @@ A browser mirrors a sign such as `<` in right-to-left text. So an option with no
 
 Any of ✓ ✔ ✅ ☑ √ in round or square brackets, with or without spaces inside, is a tick at either end of an option. So is a bare ✓ ✔ ✅ ☑ or `*`, and a last remark such as `(correct answer)` or `(الإجابة الصحيحة)`. A tick is one of the tutor's answers, and is left out of the bank and the papers.
 
+- Whatever is a tick at an option's end is also one just before its final full stop, as in `Giza (✓).` The full stop stays.
 - A bare √ is a tick only when it comes last in its option, after a space. Any other √ is a square root, and stays.
-- A mark that's the whole option, as in true or false, is just that option's text. One in the middle of an option, even before its full stop, is text too.
+- A mark that's the whole option, as in true or false, is just that option's text. One in the middle of an option is text too.
 - Where a question has just two options, one being True, صح or صواب with a tick, and the other False or خطأ with a cross, both marks are only text. They stay as written and give no answer, and a key may give just the word. A cross is × ✗ ✘ ❌ x or X. Either mark may be bare or in brackets, at either end or before the letter, and capitals don't matter. That's the limit: **with other words, a third option or no such cross, a tick is an answer.** So is one more tick besides those two marks. A list with brackets inside its brackets, as in `(صح (√) - خطأ (×))`, is held back until the editor marks its options.
 - A tick that begins a line is on the option that follows. One that stands apart between two options on a line is on the first, however wide the gaps. A star that's joined to the next letter, as in `*c) Cairo`, is on that option.
 

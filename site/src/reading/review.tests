@@ -123,6 +123,7 @@ test "an attachment outlasts a keystroke at its passage's first word" {
 
 test "a choice that was saved with a tick in its words still stands" {
   option = each("Suez (✓)", "[ ✔ ] Suez", "Suez √")
+  expect outcomes(chosen("1. Which? a) Giza. b) {option}.\nKey: 1-a", "{option}.")) == ["Suez."]
   expect outcomes(chosen("1. Which? a) Giza b) {option}\nKey: 1-a", option)) == ["Suez"]
 
   var sheet = Worksheet("1. Which?\n(✓) a) Giza\nb) Suez")

@@ -16,14 +16,25 @@ const remarks = [
   "correct", "answer", "correct answer", "right answer", "الصحيحه", "الاجابه الصحيحه",
 ]
 
-// An option's text with no tick at either end. A mark that's the whole option means "true", so
-// the last one standing stays.
-pub fn without_ticks(option: Str) -> Str {
+// An option's text with no tick at either end, or just before its final full stop.
+pub fn without_ticks(option: Str) -> Text {
+  (words, stop) = cut_full_stop(trim_ticks(option))
+  "{trim_ticks(words)}{stop}"
+}
+
+// The stop, which may be empty, has any space that comes before it.
+pub fn cut_full_stop(option: Str) -> (Str, Str) {
+  words = option.strip_suffix(".")?.trim_end() else option
+  (words, option[words.size..])
+}
+
+// A mark that's the whole option means "true", so the last one standing stays.
+fn trim_ticks(option: Str) -> Str {
   var rest = option.trim()
   loop {
     size = rest.size
     if before_tick(rest) is some(before) and not before.is_empty() { rest = before }
-    if after_tick(rest) is some(after) and not after.is_empty() { rest = after }
+    if after_tick(rest) is some(after) and after is not "" | "." { rest = after }
     if rest.size == size { return rest }
   }
 }

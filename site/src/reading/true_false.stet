@@ -1,7 +1,7 @@
 // Tutors label the choices of true or false "صح (√)" and "خطأ (×)". Those marks give no answer.
 import ../text/labels { read_label }
 import ../text/script { cut_while, cut_word, fold, is_letter, terms }
-import ./ticks { after_tick, before_tick, has_mark, without_ticks }
+import ./ticks { after_tick, before_tick, cut_full_stop, has_mark, without_ticks }
 
 const true_words = terms("true صح صواب")
 const false_words = terms("false خطأ")
@@ -54,8 +54,16 @@ pub fn with_label_only(option: Str, pair: [Text]) -> Text {
   is_label_last = pair.any(it => false_words.any(word => fold(without_ticks(it)).starts_with(word)))
   var rest = option
   while is_label_last and after_tick(rest) is some(after) and has_mark(after) { rest = after }
-  while before_tick(rest) is some(before) and has_mark(before) { rest = before }
+  (words, stop) = cut_full_stop(without_last_ticks(rest))
+  rest = without_last_ticks(words)
   while after_tick(rest) is some(after) and has_mark(after) { rest = after }
+  "{rest}{stop}"
+}
+
+// The one mark that's left is the label.
+fn without_last_ticks(option: Str) -> Str {
+  var rest = option
+  while before_tick(rest) is some(before) and has_mark(before) { rest = before }
   rest
 }
 
