@@ -661,3 +661,9 @@ test "a tick before a full stop is an answer, and isn't printed" {
     "The Nile is in Asia. True (✓).|False (×). = False (×).",
   ]
 }
+
+test "a remark that an option is right doesn't begin a bracketed list" {
+  question = "1. Capital? (Giza - Cairo (correct answer) - Qena)"
+  expect imported(question) == ["Capital? Giza|Cairo|Qena = Cairo"]
+  expect holds("{question}\nKey: 1-a") == [:conflicting]
+}
