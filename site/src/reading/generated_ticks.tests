@@ -125,6 +125,14 @@ test "a remark that an option is right is a tick, however it's spelled" {
   options: List<Text> = ["Juba ({remark})", "turn (right)", ">"]
   ready = asked(layouts[each(0..6)], options, "").ready()
   expect ready.map(it => (it.options.join("|"), it.answer)) == [("Juba|turn (right)|>", 0)]
+  for layout in layouts {
+    for answer in 0..3 {
+      var remarked: List<Text> = ["x", "y", "z"]
+      remarked[answer].add(" ({remark})")
+      expect asked(layout, remarked, "").ready().map(it => (it.options.join("|"), it.answer))
+        == [("x|y|z", answer)]
+    }
+  }
 }
 
 test "whatever is read at an option's end is read the same just before its final full stop" {
