@@ -150,7 +150,10 @@ fn find_bracketed(words: [Word]) -> Options? {
 
 // A tick's own brackets don't open or close a list.
 fn opens_bracket(words: [Word]) -> Bool {
-  words[0].text.starts_with("(") and after_tick(join(words.first_items(tick_reach))) is none
+  if not words[0].text.starts_with("(") { return false }
+  nearby = join(words.first_items(tick_reach))
+  is_remark = nearby.cut(')') is (inside, some(_)) and before_tick("{inside})") == ""
+  after_tick(nearby) is none and not is_remark
 }
 
 fn closes_bracket(words: [Word]) -> Bool {

@@ -139,7 +139,7 @@ test "whatever is read at an option's end is read the same just before its final
   layout = layouts[each(0..layouts.size)]
   stop = each(".", " .")
   answer = each(0..3)
-  for ticking in tickings() + ["# (correct answer)", "# (الإجابة الصحيحة)", "#√", "# (✓) too"] {
+  for ticking in tickings() + ["# (correct answer)", "# (الإجابة الصحيحة)", "#√", "# ✓ too"] {
     var options = wordings[0].map(option => Text(option))
     options[answer] = ticking.replace("#", options[answer])
     plain = asked(layout, options, "").findings[0].draft
