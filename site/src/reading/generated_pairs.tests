@@ -1,0 +1,119 @@
+// Writes worksheets that have several passages in a row, and imports them.
+import ./review { Review }
+import ./worksheet { Worksheet }
+
+// A passage's number goes at #, and its ordinal at %.
+table Heading     | pattern: Str                   | name: Str {
+  numbered        | "Passage #:"                   | "Passage #:"
+  bare            | "Text #"                       | "Text #"
+  arabic          | "النص %:"                      | "النص %:"
+  request         | "Read the following passage:"  | ""
+  named_request   | "Passage #:\nRead the text:"   | "Passage #:"
+  request_of_name | "Read passage #, then answer:" | "Read passage #, then answer:"
+}
+
+// What comes under a passage.
+table Follower | text: Str                      | parts_passages: Bool {
+  nothing      | ""                             | false
+  instruction  | "\nChoose the correct answer:" | false
+  blank_key    | "Answer:"                      | false
+  question     | "7. Why? a) x ✓ b) y"          | true
+  key          | "Answers: 9-a"                 | true
+  exam_heading | "Question Two:"                | true
+}
+
+data Block { heading: Heading, follower: Follower, is_spaced: Bool }
+
+const ordinals = ["الأول", "الثاني", "الثالث", "الرابع"]
+
+type Blocks = List<Block> where it.size < ordinals.size
+
+fn filled(pattern: Str, at: Size) -> Text {
+  pattern.replace("#", "{at + 1}").replace("%", ordinals[at])
+}
+
+fn passages_of(sheet: Worksheet) -> List<Text> {
+  Review(sheet).findings
+    .map(found => Text(found.question()?.passage else found.hold()?.name else "-"))
+}
+
+fn check_blocks(blocks: [Block]) {
+  var text = "", row = List<Size>(), expected = List<Text>()
+  for at, block in blocks {
+    text.add("{filled(block.heading.pattern, at)}\nIt rained {at} times.\n{block.follower.text}")
+    text.add(if block.is_spaced { "\n\n" } else { "\n" })
+    row.push(at)
+    if block.follower == :question {
+      expected.push(
+        row
+          .map(member => {
+            name = if row.size > 1 { filled(blocks[member].heading.name, member) } else { "" }
+            Text("{name}\nIt rained {member} times.".trim())
+          })
+          .join("\n")
+      )
+    }
+
+    if block.follower.parts_passages { row.clear() }
+  }
+
+  expect (text, passages_of(Worksheet(text))) == (text, expected)
+}
+
+test "a question has each passage of the row above it, in order, and no other" (
+  blocks: Blocks,
+  last: Heading,
+) {
+  check_blocks(blocks + [Block { heading: last, follower: :question, is_spaced: false }])
+}
+
+test "only a question, a key or an exam heading parts two passages, whatever their headings" {
+  first = Heading.all[each(0..Heading.all.size)]
+  follower = Follower.all[each(0..Follower.all.size)]
+  is_spaced = each(true, false)
+  for heading in Heading.all {
+    check_blocks([
+      Block { heading: first, follower, is_spaced },
+      Block { heading, follower: :question, is_spaced },
+    ])
+  }
+}
+
+const names = [("Passage 1:", "Passage 2:"), ("النص الأول:", "النص الثاني:")]
+const questions = "1. Why? a) x ✓ b) y\n2. How? a) x ✓ b) y"
+
+test "a request to read that stands above the names is about both passages" {
+  (one, two) = names[each(0..names.size)]
+  request = each(
+    "Read and answer:",
+    "Read and answer questions 1-2:",
+    "Read the two passages below, then answer the questions that follow:",
+    "Read the two passages below, then answer questions 1 and 2:",
+    "السؤال الأول: اقرأ النصين التاليين ثم أجب عن السؤالين ١ و٢:",
+  )
+  both = "{one}\nRain.\n{two}\nSun."
+  expect passages_of(Worksheet("{request}\n{both}\n{questions}")) == [both, both]
+}
+
+test "each text keeps its name when it's on that name's line" {
+  (one, two) = names[each(0..names.size)]
+  text = each("Rain.", "It rained all day and all night in the town.")
+  found = passages_of(Worksheet("{one} {text}\n{two} Sun.\n{questions}"))
+  expect found[0].replace("\n", " ") == "{one} {text} {two} Sun."
+}
+
+test "a heading that names its questions keeps its passage to those" {
+  (one, two, expected) = each(
+    ("Read the text for question 1:", "Read the text for question 2:", "Rain. Sun."),
+    ("Read the text for question 1:", "Passage 2:", "Rain. Sun."),
+    ("Passage 1 (questions 2):", "النص الثاني:", "Sun. Rain."),
+    ("Passage 1:", "Read the text for question 2:", "Rain. Sun."),
+  )
+  expect passages_of(Worksheet("{one}\nRain.\n{two}\nSun.\n{questions}")).join(" ") == expected
+}
+
+test "a question is held back if the last passage of its row has no text" {
+  (one, two) = names[each(0..names.size)]
+  expect passages_of(Worksheet("{one}\nRain.\n\n{two}\n{questions}"))
+    == ["missing_passage", "missing_passage"]
+}
