@@ -9,7 +9,6 @@ A web page that turns tutors' mixed Arabic and English worksheets into multiple-
 
 ## Open questions
 
-- **Do two passages in a row both go with the questions under them?** Only the second does, and the Passages step says that the first has no questions. The editor can remove the boundary between them.
 - **Should a question that refers to another *question* stay with it?** "In the previous question…" isn't recognized, and is shuffled like any other. The alternatives are to hold it back, or to move the two as one.
 - **Is it a conflict if two worksheets give one question different answers?** Each is judged alone, so both are ready, and may be on the same paper.
 
@@ -75,7 +74,7 @@ Any of ✓ ✔ ✅ ☑ √ in round or square brackets, with or without spaces i
 
 ### How far a passage reaches
 
-An exam heading is one such as `Question Two:`, and a subheading is any other section's heading. A passage has the questions that follow it, and never reaches past the next passage or key. A heading such as `Answer:` with nothing under it is no key.
+An exam heading is one such as `Question Two:`, and a subheading is any other section's heading. A passage has the questions that follow it, and never reaches past a key, or past the next passage unless the two are in a row. A heading such as `Answer:` with nothing under it is no key.
 
 - A heading between a passage and its first question doesn't end the passage, except that one that's under an exam heading ends at the next exam heading.
 - If a passage comes after some of its section's questions, and has none of its own when the next exam heading comes, it counts as under that heading. One with no question between it and the exam heading above doesn't.
@@ -86,6 +85,14 @@ An exam heading is one such as `Question Two:`, and a subheading is any other se
 A passage keeps a verse that it quotes after `قال الشاعر:`, and a line such as `Solution: a dam was built.` Text with no heading is only a passage if it has 25 words or more.
 
 A passage's heading that names its questions, as `questions 1-3 and 5` does, outranks these rules, and so do the editor's attachments. That's the limit, and **other layouts need the editor,** at the Passages step.
+
+### Passages in a row
+
+Passages that each have a heading, with no question, key or exam heading between them, travel as one, in order. A name such as `Passage 2:` then stays above its text, though a passage that travels alone has none. `النص الأول:` and `النص الثاني:` are headings like `Passage 1:`.
+
+- A heading that names its questions gives them just its own passage, and that passage no others. If it stands directly above a name, as `Read and answer questions 1-3:` over `Passage 1:` does, it's about the named passages that follow too.
+- If the last passage of a row has no text, its questions are held back.
+- That's the limit: **text with no heading joins no row,** and `Text A:` and `القطعة الأولى:` aren't headings. The editor can remove the boundary between two such passages.
 
 ### Options that refer to others
 

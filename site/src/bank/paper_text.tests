@@ -76,3 +76,15 @@ test "everyday spellings of “all of the above” keep their place on every pap
       == ["iron|copper|All of the mentioned", "الشمس|القمر|لاشيء مماسبق", "رشيد|دمياط|جميع ماذكر"]
   }
 }
+
+test "two passages in a row are printed once above their questions, and import again as they were" {
+  both = "Passage 1:\nMona walks.\nPassage 2:\nOmar rides."
+  bank = Review(
+    Worksheet("{both}\n1. Who walks? a) Mona ✓ b) Omar\n2. Who rides? a) Mona b) Omar ✓")
+  ).ready()
+  made = make_papers(bank, 2, 1, 0)[0]
+  printed = write_paper(made, "Quiz")
+  expect printed.contains("answer questions 1 and 2:\n{both}\n\n1) Who walks?")
+  expect printed.count("Mona walks.") == 1
+  expect essentials(Review(Worksheet("{printed}\n{write_key(made)}")).ready()) == essentials(bank)
+}

@@ -152,6 +152,9 @@ pub fn is_passage_heading(line: Str) -> Bool { passage_heading(line) is not none
 pub fn passage_heading(line: Str) -> Text? {
   said = without_label(line)
   if introduces_passage(said) { return said }
+
+  // "أ) النص الأول" is an option.
+  if has_ordinal_name(said) and (said == line or said.ends_with(":")) { return said }
   asked = try after_exam_heading(line)
   if has_question_mark(asked) { return none }
   var rest = asked[..], may_have_subject = false
@@ -184,6 +187,24 @@ fn introduces_passage(said: Str) -> Bool {
     or introduces_verse(said)
     or is_request
     or (all.first() == "questions" and all.any(term => passage_words.has(term)))
+}
+
+// "النص الثاني:". Other words aren't enough, since "القطعة الثانية:" may be a length of cloth.
+pub fn has_ordinal_name(line: Str) -> Bool {
+  terms(line.cut(':').0) is ["النص", second] and is_ordinal(second)
+}
+
+// Whether a heading has something for questions to call its passage by, as "Passage 2" and "Poem:"
+// do.
+pub fn names_passage(heading: Str) -> Bool {
+  all = terms(heading)
+  for at in 1..all.size {
+    if passage_words.has(all[at - 1]) and (is_number(all[at]) or is_ordinal(all[at])) {
+      return true
+    }
+  }
+
+  all is [word] and passage_words.has(word)
 }
 
 pub fn introduces_verse(line: Str) -> Bool {

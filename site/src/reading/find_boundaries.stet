@@ -312,7 +312,7 @@ fn Outline.continues_key(self, at: Size) -> Bool {
   line = @lines[at]
   match line.look {
     :key | :answer | :option => true
-    :passage_heading => @lines.get(at + 1)?.look == :key
+    :passage_heading => @lines.get(at + 1)?.look == :key or @names_part_of_key(at)
     :numbered => {
       is_row = read_key(line.text).size >= 2 and not cues.is_asking(line.text)
       if cues.is_exam_heading(line.text) and cues.is_passage_heading(line.text) {
@@ -328,6 +328,17 @@ fn Outline.continues_key(self, at: Size) -> Bool {
         or @lines[at..].first_items(2).any(near => near.text.char_list().any(is_digit))
     }
   }
+}
+
+// "النص الأول:" may head that passage's entries, on its own line or the next.
+fn Outline.names_part_of_key(self, at: Size) -> Bool {
+  line = @lines[at]
+  if not cues.has_ordinal_name(line.text) or @is_prose(at) { return false }
+  if not read_key(line.text).is_empty() or (at + 1 < @lines.size and @is_table(at + 1)) {
+    return true
+  }
+
+  @lines.get(at + 1)?.look == :numbered and @continues_key(at + 1)
 }
 
 // A question such as "2. 5 - 3 = ......" reads as entries of a key too, so its options decide.

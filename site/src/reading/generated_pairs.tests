@@ -117,3 +117,19 @@ test "a question is held back if the last passage of its row has no text" {
   expect passages_of(Worksheet("{one}\nRain.\n\n{two}\n{questions}"))
     == ["missing_passage", "missing_passage"]
 }
+
+test "a key may repeat the passages' names" {
+  key = each(
+    "النص الأول: ١-أ\nالنص الثاني: ٢-ب",
+    "النص الأول:\n١- x\nالنص الثاني:\n٢- y",
+    "النص الأول\n1 2\na b",
+  )
+  review = Review(Worksheet("1. Why? a) x b) y\n2. How? a) x b) y\nالإجابات\n{key}"))
+  expect review.ready().map(question => question.answer) == [0, 1] and review.passages.is_empty()
+}
+
+test "an option may be a passage's name" {
+  text = "١- أيهما أطول؟\nأ) النص الأول ✓\nب) النص الثاني".replace("\n", each("\n", "\n\n"))
+  expect Review(Worksheet(text)).ready().map(it => it.options.join("|"))
+    == ["النص الأول|النص الثاني"]
+}

@@ -52,7 +52,7 @@ fn Written.ask(edit self, passage: Text?) {
 }
 
 fn write_worksheet(sections: [Section], is_exam: Bool) -> Written {
-  var written = Written {}, follows_question = false
+  var written = Written {}, follows_question = false, unasked: Text? = none
   for at, section in sections {
     // Without an exam's headings, only a passage can begin a section.
     var passage: Text? = if section.has_passage or not is_exam {
@@ -66,6 +66,10 @@ fn write_worksheet(sections: [Section], is_exam: Bool) -> Written {
     is_early = section.is_passage_early and follows_question
     written.text.add(if is_early { "{reading}\n{heading}\n" } else { "{heading} {reading}\n" })
     follows_question = section.has_question_before_parts or not section.parts.is_empty()
+
+    // A passage that has no questions goes with the next, unless an exam's heading parts them.
+    if unasked is some(above) and passage is some(text) { passage = "{above}\n{text}" }
+    unasked = if is_exam or follows_question { none } else { passage }
     if section.has_question_before_parts {
       written.ask(passage)
       passage = none

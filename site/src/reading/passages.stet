@@ -13,17 +13,21 @@ pub data Passage {
   // The questions that the heading names, or else those that follow it.
   questions: List<Size>,
   is_named: Bool,
+  // What its heading calls it, such as "Passage 2:". It may be empty.
+  name: Text,
+  // Where the first of the passages that it travels with begins.
+  row: Size,
 }
 
 // A passage's words, without its heading.
 pub spec fn text_of(piece: Piece, words: [Word]) -> Text {
   opaque
 
-  unless_only_subheadings(cut_heading(piece.text(words)).1)
+  read_passage(piece.text(words)).text
 }
 
 spec fn names_questions(piece: Piece, words: [Word]) -> Bool {
-  not named_numbers(cut_heading(piece.text(words)).0).is_empty()
+  not named_numbers(read_passage(piece.text(words)).heading).is_empty()
 }
 
 // A heading such as "Answer:" with nothing under it is for the student, and ends no passage.
@@ -85,7 +89,7 @@ pub fn gather(words: [Word], pieces: [Piece], drafts: [Draft]) -> List<Passage> 
     }
   }
 
-  var passages = List<Passage>(), follows_question = false
+  var passages = List<Passage>(), follows_question = false, rows = Rows {}
   first_exam_section =
     pieces.find_where(piece => piece.kind is :note | :passage and piece.has_exam_heading(words))
   for at, piece in pieces {
@@ -99,9 +103,11 @@ pub fn gather(words: [Word], pieces: [Piece], drafts: [Draft]) -> List<Passage> 
 
     follows_question =
       piece.kind == :question or (follows_question and not has_exam_heading(piece.text(words)))
+    if rows != Rows {} and ends_row(piece, words) { rows = Rows {} }
     if piece.kind != :passage { continue }
-    (heading, below) = cut_heading(piece.text(words))
-    text = unless_only_subheadings(below)
+    Parts { heading, name, text } = read_passage(piece.text(words))
+    numbers = named_numbers(heading)
+    is_headed = has_heading(piece, words) or (at > 0 and ends_in_heading(pieces[at - 1], words))
     is_in_exam = first_exam_section is some(first) and first <= at
     sections = questions_after(
       words,
@@ -109,9 +115,10 @@ pub fn gather(words: [Word], pieces: [Piece], drafts: [Draft]) -> List<Passage> 
       is_in_exam,
       follows_question,
       has_text: not text.is_empty(),
+      begins_row: is_headed and not (text.is_empty() and numbers.is_empty()),
     )
     nearest = sections.first_where(section => not section.is_empty()) else sections[0]
-    named = find_named(named_numbers(heading), drafts, nearest, piece.start)
+    named = find_named(numbers, drafts, nearest, piece.start)
     is_named = not named.is_empty()
     questions = if is_named { named } else { sections[0] }
 
@@ -121,10 +128,55 @@ pub fn gather(words: [Word], pieces: [Piece], drafts: [Draft]) -> List<Passage> 
       continue
     }
 
-    passages.push(Passage { start: piece.start, text, questions, is_named })
+    if not is_headed { rows = Rows {} }
+    row = if is_named {
+      rows.add_named(piece.start, stands_over_names: text.is_empty() or ends_in_name(heading))
+    } else if is_headed {
+      rows.add(piece.start, has_name: not name.is_empty())
+    } else {
+      piece.start
+    }
+
+    passages.push(Passage { start: piece.start, text, questions, is_named, name, row })
   }
 
   passages
+}
+
+// Where the rows begin that the next passage may join. `requested` is that of a heading such as
+// "Read the texts and answer questions 1-3:", which is about all the names under it.
+data Rows { unnamed: Size? = none, requested: Size? = none }
+
+// Each of these returns the row of the passage at `start`.
+fn Rows.add(edit self, start: Size, has_name: Bool) -> Size {
+  if has_name and @requested is some(row) { return row }
+  row = @unnamed else start
+  self = Rows { unnamed: row }
+  row
+}
+
+fn Rows.add_named(edit self, start: Size, stands_over_names: Bool) -> Size {
+  @requested = if stands_over_names { start } else { none }
+  start
+}
+
+fn ends_row(piece: Piece, words: [Word]) -> Bool {
+  match piece.kind {
+    :question => true
+    :key => not is_blank_key(piece, words)
+    else => has_exam_heading(piece.text(words))
+  }
+}
+
+fn has_heading(piece: Piece, words: [Word]) -> Bool {
+  cues.is_passage_heading(piece.text(words).cut('\n').0)
+}
+
+// The editor may have begun a passage just under its heading.
+fn ends_in_heading(piece: Piece, words: [Word]) -> Bool {
+  piece.text(words).lines().last() is some(line)
+    and cues.is_passage_heading(line)
+    and is_only_heading(line)
 }
 
 // A heading that names a question outranks a passage that only comes before it. Of two that are
@@ -150,13 +202,15 @@ pub fn passage_for(passages: [Passage], question: Size) -> Size? {
 
 // The questions up to the next passage or key, cut at each heading that would end this passage. So
 // the first list is the passage's own. `follows_question` says that a question comes between the
-// passage and any exam heading above it.
+// passage and any exam heading above it. If it `begins_row`, the other passages of that row don't
+// count as the next.
 fn questions_after(
   words: [Word],
   later: [Piece],
   is_in_exam: Bool,
   follows_question: Bool,
   has_text: Bool,
+  begins_row: Bool,
 ) -> List<List<Size>> {
   claim result.size > 0
   claim every question in 0..later.size {
@@ -166,7 +220,7 @@ fn questions_after(
   }
 
   var sections: List<List<Size>> = [[]], has_other_questions = false, spans_subheadings = false
-  var is_under_exam_heading = is_in_exam, may_join_next = follows_question
+  var is_under_exam_heading = is_in_exam, may_join_next = follows_question, is_in_row = begins_row
   for at, piece in later {
     invariant every question in 0..later.size {
       if has_text and is_first_question(later, question, words) {
@@ -182,8 +236,15 @@ fn questions_after(
     awaits_question = has_text and has_no_question
     heading = heading_at(words, later[at..], is_under_exam_heading, has_other_questions)
     if piece.kind == :key and not is_blank_key(piece, words) { break }
+    is_in_row = is_in_row and not ends_row(piece, words)
     if piece.kind == :passage {
-      if not awaits_question or heading is none or not lacks_text(piece.text(words)) { break }
+      is_passed = if lacks_text(piece.text(words)) {
+        awaits_question and heading is not none
+      } else {
+        is_in_row and has_heading(piece, words)
+      }
+
+      if not is_passed { break }
     }
 
     match heading {
@@ -253,6 +314,30 @@ fn lacks_text(passage: Str) -> Bool {
   is_only_heading(passage) or unless_only_subheadings(cut_heading(passage).1).is_empty()
 }
 
+// `heading` has a line for each of its parts.
+data Parts { heading: Text, name: Text, text: Text }
+
+fn read_passage(passage: Str) -> Parts {
+  (heading, below) = cut_heading(passage)
+  (name, text) = (name_in(heading), unless_only_subheadings(below))
+
+  // If two passages are in one piece, the second's name is in its text, and so is the first's.
+  if not name.is_empty() and text.lines().any(line => not name_in(cut_heading(line).0).is_empty()) {
+    return Parts { heading, name: "", text: "{name}\n{text}" }
+  }
+
+  Parts { heading, name, text }
+}
+
+fn name_in(heading: Str) -> Text { heading.lines().filter(line => is_name(line)).join("\n") }
+
+fn ends_in_name(heading: Str) -> Bool { is_name(heading.lines().last() else "") }
+
+// Questions' numbers would be wrong on a paper.
+fn is_name(line: Str) -> Bool {
+  cues.names_passage(without_remarks(line)) and named_numbers(line).is_empty()
+}
+
 const max_heading_terms = 20
 
 fn cut_heading(passage: Str) -> (Text, Text) {
@@ -268,7 +353,7 @@ fn cut_heading(passage: Str) -> (Text, Text) {
     goes_on = said[..length].ends_with(".") and cues.sets_task(said[length..])
     heads_section = heads_section or cues.begins_section(line)
     if heads_section and (goes_on or cues.is_trailer(said[length..])) { length = said.size }
-    heading.add("{said[..length]} ")
+    heading.add("{said[..length]}\n")
     text = text[line.size - said.size + length..].trim()
   }
 

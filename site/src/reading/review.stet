@@ -6,6 +6,7 @@ import ./cues
 import ./drafts { Draft }
 import ./key { Entry, read_key }
 import ./matching { match_entries }
+import ./passage_rows { attached_at, joined, row_at }
 import ./passages { Passage }
 import ./saved_rulings { ruling_on }
 import ./worksheet { Choice, Layout, Ruling, Worksheet }
@@ -18,7 +19,8 @@ pub data Finding {
   name: Text,
   draft: Draft,
   ruling: Ruling,
-  passage: Size?,
+  // Where each of its passages begins.
+  passages: List<Size>,
   // What the tutor says of the answer, which is still shown after the editor has chosen.
   clues: List<Clue>,
   verdict: Verdict,
@@ -63,26 +65,24 @@ pub fn Review.jumps(self) -> List<(Int, Int)> {
   jumps
 }
 
-// Where a question's passage begins: where the editor says, or else where it was found.
-spec fn due_passage(draft: Draft, ruling: Ruling, all: [Passage]) -> Size? {
+// A question's passages: the one that the editor says, or else the row that was found.
+spec fn due_passages(draft: Draft, ruling: Ruling, all: [Passage]) -> [Passage] {
   match ruling.passage {
-    :detached => none
-    :to(chosen) => some(chosen)
-    :automatic => passages.passage_for(all, draft.start)
+    :detached => []
+    :to(chosen) => attached_at(all, chosen)
+    :automatic if passages.passage_for(all, draft.start) is some(found) => row_at(all, found)
+    :automatic => []
   }
 }
 
-spec fn text_at(start: Size?, all: [Passage]) -> Text? {
-  all.first_where(passage => some(passage.start) == start)?.text
+spec fn due_text(draft: Draft, ruling: Ruling, all: [Passage]) -> Text? {
+  due = due_passages(draft, ruling, all)
+  if due.is_empty() { none } else { joined(due) }
 }
 
 spec fn lacks_passage(draft: Draft, ruling: Ruling, all: [Passage]) -> Bool {
-  due = due_passage(draft, ruling, all)
-  if due is none {
-    ruling.passage is :automatic and cues.mentions_passage(draft.stem)
-  } else {
-    text_at(due, all) is none or text_at(due, all) == ""
-  }
+  if due_text(draft, ruling, all) is some(text) { return text == "" }
+  ruling.passage is :to(_) or (ruling.passage is :automatic and cues.mentions_passage(draft.stem))
 }
 
 // A question is ready if it's sound and has any passage that it needs, and then it's as was
@@ -93,7 +93,7 @@ spec fn is_judged(finding: Finding, entries: List<Entry>?, all: [Passage]) -> Bo
   (draft, ruling) = (finding.draft, finding.ruling)
   match finding.verdict {
     :ready(ready) => is_as_decided(ready, draft, ruling, entries)
-      and ready.passage == text_at(due_passage(draft, ruling, all), all)
+      and ready.passage == due_text(draft, ruling, all)
       and not lacks_passage(draft, ruling, all)
     :held(_) => not is_sound(draft, ruling, entries) or lacks_passage(draft, ruling, all)
   }
@@ -114,7 +114,8 @@ spec fn stays_with(
       and finding.ruling.passage is :automatic
       and finding.verdict is :ready(ready)
       and not any other in all { other.is_named and other.questions.has(finding.draft.start) } {
-    ready.passage == some(passages.text_of(layout.pieces[passage], layout.words))
+    ready.passage is some(text)
+      and text.contains(passages.text_of(layout.pieces[passage], layout.words))
   }
 }
 
@@ -190,15 +191,16 @@ fn Finding.new(
   claim result.start == draft.start and result.draft == draft and result.ruling == ruling
   claim is_judged(result, entries, all)
 
-  passage = attach(draft, ruling, all)
+  row = attach(draft, ruling, all)
+  passage: Text? = if row.is_empty() { none } else { joined(row) }
   Finding {
     start: draft.start,
     name: if draft.label.is_empty() { "#{place + 1}" } else { draft.label },
     draft,
     ruling,
-    passage: passage?.start,
+    passages: row.map(member => member.start),
     clues: tutors_clues(draft, entries else []),
-    verdict: Verdict.ready(judge(draft, ruling, passage?.text, entries)) catch hold { :held(hold) },
+    verdict: Verdict.ready(judge(draft, ruling, passage, entries)) catch hold { :held(hold) },
   }
 }
 
@@ -207,17 +209,14 @@ fn key_entries(layout: Layout) -> List<Entry> {
   keys.flat_map(piece => read_key(piece.text(layout.words), key_start: piece.start))
 }
 
-fn attach(draft: Draft, ruling: Ruling, all: [Passage]) -> Passage? {
-  claim result?.text == text_at(due_passage(draft, ruling, all), all)
-  claim (due_passage(draft, ruling, all) is none) == (result is none) or ruling.passage is :to(_)
+fn attach(draft: Draft, ruling: Ruling, all: [Passage]) -> List<Passage> {
+  claim result == due_passages(draft, ruling, all)
 
-  start = match ruling.passage {
-    :detached => return none
-    :to(chosen) => chosen
-    :automatic => try passages.passage_for(all, draft.start)
+  match ruling.passage {
+    :detached => []
+    :to(chosen) => attached_at(all, chosen)
+    :automatic => row_at(all, passages.passage_for(all, draft.start) else return [])
   }
-
-  all.first_where(passage => passage.start == start)
 }
 
 // The editor chose this option, or else the tutor gave it and no other. `entries` is none if the

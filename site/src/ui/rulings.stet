@@ -43,7 +43,7 @@ pub view OrderRuling(id: Str, finding: Finding) {
 
 pub view PassageList(review: Review) {
   for at, passage in review.passages {
-    attached = review.findings.filter(finding => finding.passage == passage.start)
+    attached = review.findings.filter(finding => finding.passages.has(passage.start))
     <aside class="passage" data-piece="passage">
       <p class="row">
         <strong>"Passage {at + 1}"</strong>
@@ -66,13 +66,13 @@ pub view PassageRuling(id: Str, finding: Finding, starts: [Size]) {
 
   <div class="segmented" role="group" aria-label="Passage of question {finding.name}">
     <button
-      aria-pressed={finding.passage is none and finding.hold() != :missing_passage}
+      aria-pressed={finding.passages.is_empty() and finding.hold() != :missing_passage}
       on.click={attach(:detached)}
     >
       "No passage"
     </button>
     for at, start in starts key start {
-      <button aria-pressed={finding.passage == start} on.click={attach(:to(start))}>
+      <button aria-pressed={finding.passages.has(start)} on.click={attach(:to(start))}>
         "Passage {at + 1}"
       </button>
     }
