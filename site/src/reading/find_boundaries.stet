@@ -302,10 +302,10 @@ fn Outline.continues_question(self, at: Size, block: Block) -> Bool {
 
 // A heading may have two lines, such as "Passage 2" and "Read the text:".
 fn Outline.continues_passage_heading(self, at: Size, block: Block) -> Bool {
-  block.kind == :passage
-    and block.first_line == at - 1
-    and @is_short(at - 1)
-    and (cues.subheading_task(@lines[at].text) is none or is_only_heading(@lines[at - 1].text))
+  if block.kind != :passage or block.first_line != at - 1 { return false }
+  (above, line) = (@lines[at - 1].text, @lines[at].text)
+  if cues.has_ordinal_name(line) { return is_only_heading(above) }
+  @is_short(at - 1) and (cues.subheading_task(line) is none or is_only_heading(above))
 }
 
 fn Outline.continues_key(self, at: Size) -> Bool {

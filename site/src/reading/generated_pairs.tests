@@ -133,3 +133,15 @@ test "an option may be a passage's name" {
   expect Review(Worksheet(text)).ready().map(it => it.options.join("|"))
     == ["النص الأول|النص الثاني"]
 }
+
+test "the editor may give a question any one passage of a row" {
+  heading = each(Heading.numbered, Heading.arabic).pattern
+  texts = List.filled_by(3, at => "{filled(heading, at)}\nRain {at}.\n")
+  var sheet = Worksheet("{texts.join("")}{questions}")
+  found = Review(sheet)
+  (first, second) = (each(0..3), each(0..3))
+  sheet.attach(found.findings[0].start, :to(found.passages[first].start))
+  expect passages_of(sheet) == ["Rain {first}.", texts.join("").trim()]
+  sheet.attach(found.findings[1].start, :to(found.passages[second].start))
+  expect passages_of(sheet) == ["Rain {first}.", "Rain {second}."]
+}

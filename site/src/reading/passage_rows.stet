@@ -11,9 +11,10 @@ pub fn row_at(all: [Passage], start: Size) -> List<Passage> {
   all.filter(passage => passage.row == found.row)
 }
 
-// The passages of a question to which the editor attached the one at `start`.
+// The passages of a question to which the editor attached the one at `start`. That's just one,
+// unless she saw several as one.
 pub fn attached_at(all: [Passage], start: Size) -> List<Passage> {
-  all.filter(passage => passage.start == start)
+  all.filter(passage => passage.start == start or passage.once_part_of == start)
 }
 
 // The texts in order, each under its name if there's more than one.

@@ -17,6 +17,8 @@ pub data Passage {
   name: Text,
   // Where the first of the passages that it travels with begins.
   row: Size,
+  // Where the passage begins that an earlier page read it as part of, or else its own start.
+  once_part_of: Size,
 }
 
 // A passage's words, without its heading.
@@ -77,7 +79,13 @@ pub spec fn lists(passages: [Passage], start: Size, question: Size) -> Bool {
   any passage in passages { passage.start == start and passage.questions.has(question) }
 }
 
-pub fn gather(words: [Word], pieces: [Piece], drafts: [Draft]) -> List<Passage> {
+// `corrected` has the words at which the editor has corrected a boundary.
+pub fn gather(
+  words: [Word],
+  pieces: [Piece],
+  drafts: [Draft],
+  corrected: [Size] = [],
+) -> List<Passage> {
   claim every passage in result { is_read_from(passage, words, pieces) }
 
   // No subheading parts a passage from its first question.
@@ -137,10 +145,35 @@ pub fn gather(words: [Word], pieces: [Piece], drafts: [Draft]) -> List<Passage> 
       piece.start
     }
 
-    passages.push(Passage { start: piece.start, text, questions, is_named, name, row })
+    was_inside = may_have_been_inside(pieces, at, words) and not corrected.has(piece.start)
+    once_part_of = if was_inside and passages.last() is some(last) {
+      last.once_part_of
+    } else {
+      piece.start
+    }
+
+    passages.push(Passage {
+      start: piece.start,
+      text,
+      questions,
+      is_named,
+      name,
+      row,
+      once_part_of,
+    })
   }
 
   passages
+}
+
+// An earlier page read "النص الثاني:" as a line of the passage above it.
+pub fn may_have_been_inside(pieces: [Piece], at: Int, words: [Word]) -> Bool {
+  (some(above), some(piece)) = (pieces.get(at - 1), pieces.get(at)) else return false
+  above.kind == :passage and piece.kind == :passage and has_ordinal_name(piece, words)
+}
+
+pub fn has_ordinal_name(piece: Piece, words: [Word]) -> Bool {
+  cues.has_ordinal_name(without_label(piece.text(words).cut('\n').0))
 }
 
 // Where the rows begin that the next passage may join. `requested` is that of a heading such as

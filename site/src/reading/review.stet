@@ -129,8 +129,12 @@ pub fn Review.new(sheet: Worksheet) -> Review {
   }
 
   // Its verdict follows from that ruling, its own entries of the key and the worksheet's passages.
-  claim result.passages
-    == passages.gather(result.layout.words, result.layout.pieces, result.layout.drafts())
+  claim result.passages == passages.gather(
+    result.layout.words,
+    result.layout.pieces,
+    result.layout.drafts(),
+    corrected: sheet.corrections.keys(),
+  )
   claim every at, finding in result.findings {
     is_judged(
       finding,
@@ -150,7 +154,8 @@ pub fn Review.new(sheet: Worksheet) -> Review {
 
   layout = sheet.layout()
   all_drafts = layout.drafts()
-  all_passages = passages.gather(layout.words, layout.pieces, all_drafts)
+  all_passages =
+    passages.gather(layout.words, layout.pieces, all_drafts, corrected: sheet.corrections.keys())
   entries = key_entries(layout)
   matched = match_entries(all_drafts, entries)
 

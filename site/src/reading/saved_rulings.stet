@@ -4,6 +4,7 @@ import ../text/labels { without_label }
 import ../text/words { join }
 import ./cues
 import ./drafts { Draft }
+import ./passages { has_ordinal_name }
 import ./ticks { without_ticks }
 import ./true_false
 import ./worksheet { Choice, Layout, Ruling, Worksheet }
@@ -171,10 +172,12 @@ fn is_still_written(answer: Str, draft: Draft, layout: Layout) -> Bool {
   false
 }
 
-// A passage may have been saved as beginning under its exam heading, or at a verse that it quotes.
+// A passage may have been saved as beginning under its exam heading or its name, or at a verse that
+// it quotes.
 fn passage_start(word: Size, layout: Layout) -> Size? {
   piece = layout.pieces[try layout.piece_at(word)]
   if piece.kind != :passage { return none }
   is_at_verse = cues.introduces_verse(join(layout.words[word..piece.end]))
-  if is_at_verse or piece.has_exam_heading(layout.words) { piece.start } else { none }
+  is_under_heading = piece.has_exam_heading(layout.words) or has_ordinal_name(piece, layout.words)
+  if is_at_verse or is_under_heading { piece.start } else { none }
 }

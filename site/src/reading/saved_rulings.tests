@@ -143,3 +143,26 @@ test "a choice that was made for a sum without its first number needs making aga
   expect Review(sheet).findings.map(it => (it.hold(), it.ruling.is_pinned))
     == [(:stale_choice, true)]
 }
+
+test "an attachment to one of two passages in a row is still to just that one" {
+  var sheet = Worksheet("Passage 1:\nRain.\nPassage 2:\nSun.\n1. Why? a) x ✓ b) y")
+  (start, text) = each((0, "Rain."), (3, "Sun."))
+  sheet.rulings[6] = Ruling { passage: :to(start) }
+  expect Review(sheet).ready()[0].passage == text
+}
+
+test "two Arabic texts that the editor saw as one passage still go together" {
+  (request, start, is_marked) = each(
+    ("", 0, true),
+    ("", 2, true),
+    ("", 2, false),
+    ("اقرأ ثم أجب:\n", 0, false),
+    ("اقرأ النصين التاليين قراءة جيدة ثم أجب عن الأسئلة:\n", 0, false),
+  )
+  text = "{request}النص الأول:\n{"مطر ".repeat(25)}\nالنص الثاني:\nشمس.\n1. Why? a) x ✓ b) y"
+  var sheet = Worksheet("{text}\nQuestion Two:\n2. How? a) x ✓ b) y")
+  if is_marked { sheet.corrections[start] = :begins(:passage) }
+  sheet.rulings[Review(sheet).findings[1].start] = Ruling { passage: :to(start) }
+  expect Review(sheet).ready().map(it => it.passage?.ends_with("مطر\nالنص الثاني:\nشمس."))
+    == [true, true]
+}

@@ -334,3 +334,15 @@ fn spellings(text: Str) -> List<Text> { split_words(text).map(word => word.text)
 pub fn Worksheet.rule(edit self, question: Size, change: fn(edit Ruling)) {
   change(edit @rulings.get_or_insert(question, Ruling {}))
 }
+
+// The passage's end is saved with a new attachment, to tell it from one that was made when the next
+// passage was read as part of this one.
+pub fn Worksheet.attach(edit self, question: Size, passage: Attachment) {
+  @rule(question, ruling => ruling.passage = passage)
+  :to(start) = passage else return
+  layout = @layout()
+  next = (layout.piece_at(start) else return) + 1
+  if passages.may_have_been_inside(layout.pieces, next, layout.words) {
+    @correct(layout, layout.pieces[next].start, :begins(:passage))
+  }
+}

@@ -4,17 +4,21 @@ import ../bank/question { Clue, Source }
 import ../bank/references { refers_to_others }
 import ../reading/drafts { Draft }
 import ../reading/review { Finding, Review }
-import ../reading/worksheet { Attachment, Choice, Ruling }
+import ../reading/worksheet { Attachment, Choice, Ruling, Worksheet }
 import ../text/script { direction_of, is_only_signs }
 import ./library
 import ./writing { Lettered, Prose, Written }
 
-fn rule(id: Str, finding: Finding, change: fn(edit Ruling)) {
+fn decide(id: Str, finding: Finding, change: fn(edit Worksheet)) {
   library.change(id, sheet => {
     // What she has decided so far may have been saved at another word.
     _ = sheet.rulings.get_or_insert(finding.start, finding.ruling)
-    sheet.rule(finding.start, ruling => change(edit ruling))
+    change(edit sheet)
   })
+}
+
+fn rule(id: Str, finding: Finding, change: fn(edit Ruling)) {
+  decide(id, finding, sheet => sheet.rule(finding.start, ruling => change(edit ruling)))
 }
 
 pub view OrderRuling(id: Str, finding: Finding) {
@@ -62,7 +66,9 @@ pub view PassageList(review: Review) {
 }
 
 pub view PassageRuling(id: Str, finding: Finding, starts: [Size]) {
-  fn attach(passage: Attachment) { rule(id, finding, ruling => ruling.passage = passage) }
+  fn attach(passage: Attachment) {
+    decide(id, finding, sheet => sheet.attach(finding.start, passage))
+  }
 
   <div class="segmented" role="group" aria-label="Passage of question {finding.name}">
     <button
@@ -77,6 +83,14 @@ pub view PassageRuling(id: Str, finding: Finding, starts: [Size]) {
       </button>
     }
   </div>
+
+  // No one button gives a question both of two passages again.
+  if finding.ruling.passage != :automatic {
+    <div class="remark">
+      <span>"You chose this."</span>
+      <button class="link" on.click={attach(:automatic)}>"Take it back"</button>
+    </div>
+  }
 }
 
 pub view AnswerRuling(id: Str, finding: Finding) {

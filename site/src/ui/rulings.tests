@@ -91,3 +91,18 @@ test "a worksheet that an earlier page saved keeps its choice, even as more is d
   tab.click("Take it back")
   expect tab.texts(css(".hold strong")) == ["Conflicting answers."]
 }
+
+test "a question has both of two passages, unless the editor gives it one" {
+  (one, two) = each(("Passage 1:", "Passage 2:"), ("النص الأول:", "النص الثاني:"))
+  tab = open_pasted("{one}\nRain.\n{two}\nSun.\n1. Why? a) x ✓ b) y")
+  tab.click(step("Passages"))
+  pressed = css(".segmented [aria-pressed=true]")
+  expect tab.texts(pressed) == ["Passage 1", "Passage 2"]
+  expect tab.texts(css(".passage .badge")) == ["1", "1"]
+  tab.click(in_card("1", "button", showing: "Passage 1"))
+  tab.reload()
+  expect tab.texts(pressed) == ["Passage 1"]
+  tab.click("Take it back")
+  tab.click("Papers")
+  expect tab.texts(css(".page .passage .written")) == [one, "Rain.", two, "Sun."]
+}
