@@ -9,7 +9,6 @@ A web page that turns tutors' mixed Arabic and English worksheets into multiple-
 
 ## Open questions
 
-- **Should a question that refers to another *question* stay with it?** "In the previous question…" isn't recognized, and is shuffled like any other. The alternatives are to hold it back, or to move the two as one.
 - **Is it a conflict if two worksheets give one question different answers?** Each is judged alone, so both are ready, and may be on the same paper.
 
 ## Using it
@@ -99,6 +98,12 @@ Passages that each have a heading, with no question, key or exam heading between
 
 Options such as "All of the above", "None of the mentioned", "Otherwise", "أ و ب", "كل المذكور" and "خلاف ذلك" keep their question's order. A recognized phrase with ما or مما counts whether or not a space follows that word. No list can be complete, so **other wording needs the editor's lock,** which is "Keep this order" at the Options step.
 
+### Questions that point at another
+
+A question is held back if its words say "the previous question", "the question above" or `السؤال السابق`, or give another question's number, as "question 1", "question one" and `السؤال رقم ١` do. Its own label doesn't count, and nor does its own number if no other question has it. Choosing an answer doesn't free it, so the editor rewords it at the Text step, even after a false alarm.
+
+That's the limit: **other wording isn't seen,** such as "the last question", "Q1" or "the same car", and nor is any in an option.
+
 ### Editing the text
 
 The editor's *ruling* on a question is her choice of answer, her lock on its options and the passage that she attached. It stays with its question when a boundary moves or the text is edited, even if a corrected worksheet is pasted over the old one.
@@ -139,6 +144,7 @@ A question is also held back if:
 - it has no words, or fewer than two options, or a blank or repeated one
 - its option letters skip or repeat, or its options seem to be cut wrongly: one has another's letter inside it, the next question is on its line, or a list in brackets is parted unevenly, as `(x - 1 ، x + 1)` and `(go -goes - went)` are
 - the key has its number, but no section that's paired with its own, and either it shares that number or the numbers go back to 1
+- its words point at another question
 - it mentions "the passage" or the like, and has none.
 
 Papers replace a passage's heading with one that has their own numbers. They move a passage and its questions as one, in the tutor's order.

@@ -24,6 +24,7 @@ pub table Hold       | title: Str {
   too_few_options    | "Fewer than two options"
   blank_option       | "An option is blank"
   twin_options       | "Two options are the same"
+  points_at_another  | "Points at another question"
   broken_lettering   | "Options may be misread"
   shifted_references | "Options refer to lost letters"
   missing_passage    | "Passage missing"

@@ -6,6 +6,7 @@ import ./cues { section_name }
 import ./find_options { is_separator }
 import ./miscuts
 import ./pieces { Piece }
+import ./pointers { points_at_another }
 import ./sums { find_sums }
 import ./ticks { after_tick, before_tick, without_ticks }
 import ./true_false
@@ -29,6 +30,8 @@ pub data Draft {
   answer_lines: List<Text>,
   // The first word of each option that has no letter or digit.
   sign_starts: List<Size>,
+  // Its words say "the previous question" or the like.
+  points_at_another: Bool = false,
 }
 
 pub fn Draft.number(self) -> Int? { script.read_number(@label) }
@@ -47,7 +50,14 @@ pub fn gather(words: [Word], pieces: [Piece]) -> List<Draft> {
     drafts.push(read_draft(words, piece, later[..end], section, sums.has(piece.start)))
   }
 
-  drafts
+  numbered = drafts.map(draft => draft.number()).group_by(number => number)
+  drafts.map(draft => {
+    own = if numbered.get(draft.number())?.size == 1 { draft.number() } else { none }
+    Draft {
+      ..draft,
+      points_at_another: points_at_another(draft.stem, own, not draft.label.is_empty()),
+    }
+  })
 }
 
 fn read_draft(

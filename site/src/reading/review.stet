@@ -234,8 +234,8 @@ spec fn is_the_answer(option: Size, draft: Draft, ruling: Ruling, entries: List<
   }
 }
 
-// The question has the draft's words, its answer, and a lock if the editor or an option asks for
-// one.
+// The question has the draft's words, which point at no other, its answer, and a lock if the editor
+// or an option asks for one.
 spec fn is_as_decided(
   ready: Question,
   draft: Draft,
@@ -243,7 +243,8 @@ spec fn is_as_decided(
   entries: List<Entry>?,
 ) -> Bool {
   refers = any option in draft.options { refers_to_others(option, draft.lettering) }
-  ready.stem == draft.stem
+  not draft.points_at_another
+    and ready.stem == draft.stem
     and ready.options == draft.options
     and ready.lettering == draft.lettering
     and is_the_answer(ready.answer, draft, ruling, entries)
@@ -253,6 +254,7 @@ spec fn is_as_decided(
 
 spec fn is_sound(draft: Draft, ruling: Ruling, entries: List<Entry>?) -> Bool {
   is_well_formed(draft.stem, draft.options)
+    and not draft.points_at_another
     and draft.is_lettering_sound
     and any option in 0..draft.options.size { is_the_answer(option, draft, ruling, entries) }
 }
@@ -286,6 +288,7 @@ fn judge(draft: Draft, ruling: Ruling, passage: Text?, entries: List<Entry>?) ->
   }
 
   question.check_wording(candidate)
+  if draft.points_at_another { fail Hold.points_at_another }
   is_chosen = ruling.choice is not none
 
   if not draft.is_lettering_sound {

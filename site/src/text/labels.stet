@@ -57,7 +57,11 @@ const english_ordinals = [
   "one", "two", "three", "four", "five", "six", "seven", "eight", "nine", "ten",
 ]
 
-pub fn is_ordinal(term: Str) -> Bool { ordinals.has(term) or english_ordinals.has(term) }
+pub fn is_ordinal(term: Str) -> Bool { ordinal_value(term) is not none }
+
+pub fn ordinal_value(term: Str) -> Int? {
+  (try (ordinals.find(term) else english_ordinals.find(term))) + 1
+}
 
 // A longer number is a year or a quantity.
 const max_digits = 3

@@ -66,3 +66,13 @@ test "a note for the tutor has just the doubtful questions, each in its own lang
 
     """
 }
+
+test "a question that points at another is freed by rewording it" {
+  text = "1. Why? a) x ✓ b) y\n2. In the previous question, how? a) x ✓ b) y"
+  tab = open_pasted(text)
+  expect tab.name_of(step("Text")) == "Text 1 held back"
+  tab.click(step("Text"))
+  expect tab.texts(css(".hold strong")) == ["Points at another question."]
+  tab.type("Worksheet text", text.replace("In the previous question, how", "How"))
+  expect tally(tab) == ["2 ready"]
+}
