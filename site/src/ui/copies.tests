@@ -1,4 +1,6 @@
-import test_tabs { BrowserTab, css }
+import json
+import test_tabs { BrowserTab, css, open_tab }
+import ../reading/worksheet { Choice, Worksheet }
 import ./helpers { open_pasted, step, tally }
 
 with test_tabs
@@ -77,4 +79,77 @@ test "the same words under different passages are different questions" {
     "Hoda lives in Tanta. She takes the bus to school.",
     "Mona lives in Aswan. She walks to school every day.",
   ]
+}
+
+type Color = red | green
+
+// A question that differs from the usual one in no way that counts, or in just one that does.
+table Variant   | passage: Str              | stem: Str         | options: Str     | question: Int {
+  usual         | ""                        | "Which is it?"    | "red green"      | 0
+  reordered     | ""                        | "Which is it?"    | "green red"      | 0
+  wrapped       | ""                        | "Which\nis it?"   | "red green"      | 0
+  other_words   | ""                        | "Which isn't it?" | "red green"      | 1
+  other_options | ""                        | "Which is it?"    | "red green blue" | 2
+  under_passage | "Read the text:\nRain.\n" | "Which is it?"    | "red green"      | 3
+}
+
+data Drawn { variant: Variant, is_in_second: Bool, ticked: Color?, chosen: Color? }
+
+fn Drawn.answer(self) -> Color? { @chosen else @ticked }
+
+fn Drawn.text(self, number: Int) -> Text {
+  var text = "Question One:\n{@variant.passage}{number}. {@variant.stem}\n"
+  for at, option in @variant.options.words().list() {
+    text.add("{["a", "b", "c"][at]}) {option}{if option == @ticked?.name { " ✓" } else { "" }}\n")
+  }
+
+  text
+}
+
+fn written(all: [Drawn]) -> Worksheet {
+  var sheet = Worksheet(List.filled_by(all.size, at => all[at].text(at + 1)).join(""))
+  for at, draft in sheet.layout().drafts() {
+    answer = all[at].chosen?.name else continue
+    sheet.rule(draft.start, ruling => ruling.choice = Choice { stem: draft.stem, answer })
+  }
+
+  sheet
+}
+
+fn check_bank(all: [Drawn]) {
+  tab = open_tab("/")
+  (one, two) = (all.filter(it => not it.is_in_second), all.filter(it => it.is_in_second))
+  tab.store_file("worksheets/1", json.encode(written(one)).bytes)
+  tab.store_file("worksheets/2", json.encode(written(two)).bytes)
+  tab.reload()
+  expected = (one + two).filter_map(drawn => {
+    answer = try drawn.answer()
+    is_disputed = all.any(other => {
+      other.variant.question == drawn.variant.question and (other.answer() else answer) != answer
+    })
+
+    if is_disputed and drawn.chosen is none { none } else { Text(answer.name) }
+  })
+
+  expect banked(tab) == expected
+}
+
+type FewDrawn = List<Drawn> where it.size <= 5
+
+test "a question is in the bank if no copy has another answer, or if she chose its own" (
+  all: FewDrawn,
+) {
+  check_bank(all)
+}
+
+test "only the same words, passage and options make a copy, in one worksheet or two" {
+  check_bank([
+    Drawn { variant: :usual, is_in_second: false, ticked: :red, chosen: none },
+    Drawn {
+      variant: Variant.all[each(0..Variant.all.size)],
+      is_in_second: each(false, true),
+      ticked: :green,
+      chosen: none,
+    },
+  ])
 }
