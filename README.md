@@ -7,10 +7,6 @@ A web page that turns tutors' mixed Arabic and English worksheets into multiple-
     stet prove          # proves the claims
     stet release        # writes the site to site/dist
 
-## Open questions
-
-- **Is it a conflict if two worksheets give one question different answers?** Each is judged alone, so both are ready, and may be on the same paper.
-
 ## Using it
 
 1. Paste a worksheet, open some .txt files, or try a sample.
@@ -104,6 +100,14 @@ A question is held back if its words say "the previous question", "the question 
 
 That's the limit: **other wording isn't seen,** such as "the last question", "Q1" or "the same car", and nor is any in an option.
 
+### Copies of a question
+
+Questions are the same if they have the same words, passage and options, in any order. If two that would be ready have different answers, both are held back as conflicting, in one worksheet or two, and whichever worksheets a paper draws on. Each shows where the other is, and its answer. With more than five such copies, it lists five and counts the rest.
+
+- The editor's choice frees the one that she chose for. The other is freed when she chooses for it too, or no copy differs any more. Copies that agree all stay.
+- Line breaks, the digits' script and the forms of Arabic letters make no difference. That's the limit: **any other difference, even a capital, a vowel mark or a full stop, makes another question.**
+- A worksheet's verdicts depend on the others, so reloading the page on one reads them all, as the first screen does. That takes about four seconds for 4,000 questions.
+
 ### Editing the text
 
 The editor's *ruling* on a question is her choice of answer, her lock on its options and the passage that she attached. It stays with its question when a boundary moves or the text is edited, even if a corrected worksheet is pasted over the old one.
@@ -145,6 +149,7 @@ A question is also held back if:
 - its option letters skip or repeat, or its options seem to be cut wrongly: one has another's letter inside it, the next question is on its line, or a list in brackets is parted unevenly, as `(x - 1 ، x + 1)` and `(go -goes - went)` are
 - the key has its number, but no section that's paired with its own, and either it shares that number or the numbers go back to 1
 - its words point at another question
+- a copy of it has another answer
 - it mentions "the passage" or the like, and has none.
 
 Papers replace a passage's heading with one that has their own numbers. They move a passage and its questions as one, in the tutor's order.

@@ -35,6 +35,14 @@ view Page(
     }
   }
 
+  // Every screen but a worksheet's own has just read them all.
+  task keep_readings {
+    run while sheet.is_empty()
+    restart on library.ids
+
+    library.remember_readings()
+  }
+
   <title>"Worksheet to Question Bank"</title>
   <div class="shell" on.keydown={press(event)}>
     <header>

@@ -1,6 +1,6 @@
 // The one way into the bank. Papers and exports take only Questions, and only `admit` makes one.
 import ../text/labels { Lettering }
-import ../text/script { Direction, direction_of }
+import ../text/script { Direction, direction_of, with_usual_letters, with_western_digits }
 import ./references { refers_to_others }
 
 pub type Source = key | answer_line | tick | editor
@@ -42,6 +42,8 @@ pub type Question {
   pub readonly lettering: Lettering,
   pub readonly passage: Text?,
   pub readonly keeps_order: Bool,
+  // What its copies have in common: its words, its passage, and its options in any order.
+  pub readonly wording: Text,
 }
   claim @options.size >= 2 and @answer < @options.size
   // No other option reads the same as the right one.
@@ -92,7 +94,19 @@ pub fn admit(candidate: Candidate) -> Question fails Hold {
     lettering: candidate.lettering,
     passage: candidate.passage,
     keeps_order: candidate.is_pinned or candidate.has_references(),
+    wording: wording_of(candidate.stem, candidate.passage, candidate.options),
   }
+}
+
+fn wording_of(stem: Str, passage: Text?, options: [Text]) -> Text {
+  sorted = options.map(option => plain(option)).sorted()
+  "{plain(stem)}\n{plain(passage else "")}\n{sorted.join("\n")}"
+}
+
+// A text on one line, whichever characters its letters and digits were typed in. Capitals and vowel
+// marks stay, since a question may be about those.
+fn plain(text: Str) -> Text {
+  with_western_digits(with_usual_letters(text)).replace("\n", " ")
 }
 
 pub fn check_wording(candidate: Candidate) fails Hold {
@@ -120,3 +134,10 @@ pub fn Candidate.has_references(self) -> Bool {
 pub fn Question.answer_text(self) -> Str { @options[@answer] }
 
 pub fn Question.direction(self) -> Direction { direction_of(@stem) }
+
+// Whether a copy of this question has another answer. "3" and "٣" are the same one, unless both are
+// options.
+pub fn Question.disagrees_with(self, other: Question) -> Bool {
+  (own, theirs) = (@answer_text(), other.answer_text())
+  own != theirs and (@options.has(theirs) or plain(own) != plain(theirs))
+}

@@ -31,3 +31,21 @@ test "options keep their order if one refers to the others, or the editor says s
   expect admit(Candidate { ..capital([0]), options: ["Giza", "Suez", "Neither"] }).keeps_order
   expect admit(Candidate { ..capital([0]), is_pinned: true }).keeps_order
 }
+
+fn answered(stem: Str, take options: List<Text>, option: Size) -> Question {
+  admit(Candidate { stem, options, clues: [Clue { source: :key, quote: "", option }] }) catch hold {
+    panic("it was held back: {hold.title}")
+  }
+}
+
+test "a copy may be typed in other characters, but not with other capitals or vowel marks" {
+  usual = answered("كم 3؟", ["3", "كلب", "Co"], 0)
+  retyped = answered("کم ٣؟", ["Co", "کلب", "٣"], 2)
+  expect retyped.wording == usual.wording and not usual.disagrees_with(retyped)
+  expect answered("كم 3؟", ["3", "كلب", "CO"], 0).wording != usual.wording
+  expect answered("كم 3؟", ["3", "كلبٌ", "Co"], 0).wording != usual.wording
+}
+
+test "options that differ only in their digits' script are different answers" {
+  expect answered("Which?", ["3", "٣"], 0).disagrees_with(answered("Which?", ["٣", "3"], 0))
+}

@@ -24,7 +24,9 @@ pub fn joined(row: [Passage]) -> Text {
   var whole = ""
   for passage in row {
     for part in [passage.name, passage.text] {
-      if not part.is_empty() { whole.add(if whole.is_empty() { part } else { "\n{part}" }) }
+      if not part.is_empty() {
+        whole.add(if whole.is_empty() { part } else { "\n{part}" })
+      }
     }
   }
 

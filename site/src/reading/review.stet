@@ -9,6 +9,7 @@ import ./matching { match_entries }
 import ./passage_rows { attached_at, joined, row_at }
 import ./passages { Passage }
 import ./saved_rulings { ruling_on }
+import ./shelf { Instance }
 import ./worksheet { Choice, Layout, Ruling, Worksheet }
 
 pub type Verdict = ready(Question) | held(Hold)
@@ -23,6 +24,8 @@ pub data Finding {
   passages: List<Size>,
   // What the tutor says of the answer, which is still shown after the editor has chosen.
   clues: List<Clue>,
+  // The copies of it that have another answer, once the worksheets have been compared.
+  rivals: List<Instance> = [],
   verdict: Verdict,
 }
 
@@ -119,6 +122,7 @@ spec fn stays_with(
   }
 }
 
+// A worksheet as it reads alone. `shelf.compare_copies` may yet hold back a question that's ready.
 pub fn Review.new(sheet: Worksheet) -> Review {
   // Each question has one finding, with the editor's ruling on that question.
   claim result.layout == sheet.layout()

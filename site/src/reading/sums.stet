@@ -50,7 +50,9 @@ fn begins_as_sum(text: Str) -> Bool {
 // A 1 always begins a run.
 fn follows(next: Opening, previous: Opening) -> Bool {
   number = next.label?.number() else return false
-  number > 1 and previous.label?.number() == number - 1 and previous.label?.shape == next.label?.shape
+  number > 1
+    and previous.label?.number() == number - 1
+    and previous.label?.shape == next.label?.shape
 }
 
 fn is_numbering(run: [Opening]) -> Bool {

@@ -36,7 +36,7 @@ fn Row.new(position: Int, filed: Filed) -> Row {
 }
 
 pub view Bank() {
-  live bank = library.shelf.flat_map(shelved => shelved.filed())
+  live bank = library.shelf.flat_map(shelved => library.filed(shelved))
   live rows = List.filled_by(@bank.size, at => Row(at, @bank[at]))
   live columns = [
     column("question", "Question", cell_class: "wrap"),
@@ -111,6 +111,7 @@ view HeldBack() {
               <div>
                 <Written text={finding.draft.stem}/>
                 <small><bdi>{shelved.name}</bdi>", no. "<bdi>{finding.name}</bdi></small>
+                <holds.Rivals finding={finding}/>
               </div>
               <a href="/?sheet={shelved.id}&step={holds.step_for(hold).name}&question={finding.start}">
                 {hold.title}

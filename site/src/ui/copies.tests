@@ -1,5 +1,5 @@
 import json
-import test_tabs { BrowserTab, css, open_tab }
+import test_tabs { BrowserTab, becomes_true, css, open_tab }
 import ../reading/worksheet { Choice, Worksheet }
 import ./helpers { open_pasted, step, tally }
 
@@ -152,4 +152,49 @@ test "only the same words, passage and options make a copy, in one worksheet or 
       chosen: none,
     },
   ])
+}
+
+test "each copy shows where the other is and its answer, and leads there" {
+  tab = open_both()
+  tab.click(step("Key"))
+  (in_first, in_second) = (
+    "The same question in Rivers, week 1, no. 1 has the answer the Nile",
+    "The same question in Rivers, revision, no. 1 has the answer the Congo",
+  )
+  expect tab.texts(css(".hold strong")) == ["Conflicting answers."]
+  expect tab.texts(css(".rival")) == [in_first]
+  tab.click(css(".rival a"))
+  expect tab.value("Worksheet title") == "Rivers, week 1"
+    and tab.texts(css(".rival")) == [in_second]
+  tab.click("Bank")
+  tab.click("2 questions are held back")
+  expect tab.texts(css(".rival")) == [in_second, in_first]
+}
+
+test "mending a key frees both copies, and undoing that holds them back again" {
+  tab = open_both()
+  tab.click(step("Text"))
+  tab.type("Worksheet text", second.replace("1-a", "1-b"))
+  expect tally(tab) == ["2 ready"]
+  tab.click("Undo")
+  expect tally(tab) == ["1 ready", "1 held back"]
+  tab.click("Redo")
+  expect banked(tab) == ["the Nile", "Cairo", "the Nile", "Cairo"]
+}
+
+test "a choice in another tab frees the copy in this one" {
+  tab = open_both()
+  other = open_tab(tab.address())
+  tab.click("Bank")
+  other.click(step("Key"))
+  other.click(css(".answers button", showing: "the Nile"))
+  expect becomes_true(5s, () => tab.is_visible("4 questions are ready. A download has them all."))
+}
+
+test "a question with many copies lists five, and counts the rest" {
+  others = [2, 3, 4, 5, 6, 7, 8].map(number => "\n{number}. Why? a) x b) y ✓").join("")
+  tab = open_pasted("Quiz\n1. Why? a) x ✓ b) y{others}")
+  tab.click(step("Key"))
+  expect tab.texts(css("[aria-label='Question 1'] .rival"))[4..]
+    == ["The same question in Quiz, no. 6 has the answer y", "And 2 more with another answer"]
 }

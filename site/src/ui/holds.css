@@ -6,3 +6,5 @@
 }
 
 strong { color: var(--warning) }
+
+.rival { color: var(--muted-foreground); display: block; white-space: normal }

@@ -1,15 +1,17 @@
 // What the editor is told about a question that's held back.
 import ../bank/question { Hold }
 import ../reading/review { Finding, Review }
+import ../text/script { option_direction }
 import ./steps { Step }
+import ./writing { Written }
 
 // The step at which a hold can be put right.
 pub table step_for(hold: Hold) -> Step {
   :points_at_another => :text
-  :no_stem         => :questions
+  :no_stem           => :questions
   :too_few_options or :blank_option or :twin_options or :broken_lettering => :options
-  :missing_passage => :passages
-  else             => :key
+  :missing_passage   => :passages
+  else               => :key
 }
 
 pub fn held_at(review: Review, step: Step) -> List<Finding> {
@@ -34,6 +36,30 @@ pub table advice(hold: Hold) -> Str {
 
 pub view HoldNotice(hold: Hold) {
   <p class="hold"><strong>"{hold.title}."</strong> " {advice(hold)}"</p>
+}
+
+// Two hundred copies that each listed the rest would take seconds to draw.
+const shown_rivals = 5
+
+// Where a question's copies are that have another answer, and what that is.
+pub view Rivals(finding: Finding) {
+  for at, rival in finding.rivals.first_items(shown_rivals) key at {
+    answer = rival.question.answer_text()
+    <small class="rival">
+      "The same question in "
+      <a href="/?sheet={rival.sheet_id}&step=key&question={rival.start}">
+        <bdi>{rival.sheet_name}</bdi>", no. "<bdi>{rival.number}</bdi>
+      </a>
+      " has the answer "
+      <b>
+        <Written text={answer} direction={option_direction(answer, rival.question.direction())}/>
+      </b>
+    </small>
+  }
+
+  if finding.rivals.size > shown_rivals {
+    <small class="rival">"And {finding.rivals.size - shown_rivals} more with another answer"</small>
+  }
 }
 
 pub view Tally(review: Review) {

@@ -3,8 +3,7 @@ import icons { Icon }
 import router
 import uploads
 import widgets/toasts
-import ../reading/review { Review }
-import ../reading/worksheet { Worksheet }
+import ../reading/shelf { Shelved }
 import ../samples/samples
 import ./holds { Tally }
 import ./library
@@ -51,10 +50,7 @@ pub view Home() {
       <section>
         <h2>"Your worksheets"</h2>
         <ul class="list" tabindex="-1">
-          for id in library.ids.reversed() {
-            sheet = library.sheet(id) else continue
-            <SheetRow id={id} sheet={sheet}/>
-          }
+          for shelved in library.shelf.reversed() { <SheetRow shelved={shelved}/> }
         </ul>
       </section>
     }
@@ -96,13 +92,15 @@ view PasteForm() {
   </uploads.DropZone>
 }
 
-view SheetRow(id: Str, sheet: Worksheet) {
-  live review = Review(sheet)
-
+view SheetRow(shelved: Shelved) {
   <li>
-    <div><a href="/?sheet={id}"><bdi>{sheet.name()}</bdi></a></div>
-    <Tally review={@review}/>
-    <button class="ghost icon" aria-label="Delete {sheet.name()}" on.click={library.remove(id)}>
+    <div><a href="/?sheet={shelved.id}"><bdi>{shelved.name}</bdi></a></div>
+    <Tally review={shelved.review}/>
+    <button
+      class="ghost icon"
+      aria-label="Delete {shelved.name}"
+      on.click={library.remove(shelved.id)}
+    >
       <Icon name={icons.trash_2}/>
     </button>
   </li>

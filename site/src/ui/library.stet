@@ -5,6 +5,7 @@ import extra/undo { History }
 import widgets/toasts
 import ../bank/bank_files { Filed }
 import ../reading/review { Review }
+import ../reading/shelf { Shelved, compare_copies }
 import ../reading/worksheet { Worksheet }
 
 // Undo would erase another tab's work, so its history ends there.
@@ -24,16 +25,41 @@ pub live ids = @saved.all.keys().sorted()
 
 pub fn sheet(id: Str) -> Worksheet? { @saved.all.get(id) }
 
-pub data Shelved { key id: Text, name: Text, review: Review }
+pub fn sheets_other_than(id: Str) -> List<(Text, Worksheet)> {
+  all = @saved.all
+  @ids.filter(other => other != id).map(other => (other, all[other]))
+}
 
-// Every worksheet, read through.
-pub live shelf = @ids.filter_map(id => {
-  sheet(id).map(it => Shelved { id, name: it.name(), review: Review(it) })
-})
+data Reading { sheet: Worksheet, review: Review }
 
-pub fn Shelved.filed(self) -> List<Filed> {
-  @review.findings.filter_map(finding => {
-    finding.question().map(question => Filed { worksheet: @name, number: finding.name, question })
+// Each worksheet bears on the others, and reading them all again after a change would be slow.
+var remembered = Map<Text, Reading>()
+
+// A worksheet as it reads alone.
+pub fn read_alone(id: Str, current: Worksheet) -> Shelved {
+  review = if @remembered.get(id) is some(known) and known.sheet == current {
+    known.review
+  } else {
+    Review(current)
+  }
+
+  Shelved { id, name: current.name(), review }
+}
+
+live each_alone = @ids.map(id => read_alone(id, @saved.all[id]))
+
+// Every worksheet, read through and compared with the others.
+pub live shelf = compare_copies(@each_alone)
+
+pub fn remember_readings() {
+  @remembered =
+    Map.of(@each_alone, it => (it.id, Reading { sheet: @saved.all[it.id], review: it.review }))
+}
+
+pub fn filed(source: Shelved) -> List<Filed> {
+  source.review.findings.filter_map(finding => {
+    finding.question()
+      .map(question => Filed { worksheet: source.name, number: finding.name, question })
   })
 }
 

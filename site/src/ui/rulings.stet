@@ -6,6 +6,7 @@ import ../reading/drafts { Draft }
 import ../reading/review { Finding, Review }
 import ../reading/worksheet { Attachment, Choice, Ruling, Worksheet }
 import ../text/script { direction_of, is_only_signs }
+import ./holds { Rivals }
 import ./library
 import ./writing { Lettered, Prose, Written }
 
@@ -122,6 +123,8 @@ pub view AnswerRuling(id: Str, finding: Finding) {
       }
     </div>
   }
+
+  <Rivals finding={finding}/>
 }
 
 table speaker(source: Source) -> Str {

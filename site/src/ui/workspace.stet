@@ -3,6 +3,7 @@ import icons { Icon }
 import extra/panes { Pane, Panes }
 import widgets/tabs
 import ../reading/review { Review }
+import ../reading/shelf { compare_copies, index_of }
 import ../reading/worksheet { Worksheet }
 import ./cards
 import ./holds
@@ -19,10 +20,15 @@ const halves = [
 const phone = "(max-width: 48rem)"
 
 pub view Workspace(id: Text, sheet: Worksheet, edit step: Step, question: Size?) {
-  live review = Review(sheet)
+  // Typing changes only this worksheet, so the others are indexed just once.
+  live others = library.sheets_other_than(id)
+  live elsewhere = index_of(@others.map(((other_id, other)) => library.read_alone(other_id, other)))
+  live review = compare_copies([library.read_alone(id, sheet)], elsewhere: @elsewhere)[0].review
   var is_stacked = Window.matches_media(phone)
 
   task show_linked_question {
+    restart on question
+
     if question is some(start) {
       await next_draw()
       cards.go_to(start)
