@@ -48,6 +48,7 @@ pub type Question {
   claim @options.size >= 2 and @answer < @options.size
   // No other option reads the same as the right one.
   claim every at in 0..@options.size { at == @answer or @options[at] != @options[@answer] }
+  claim @wording == wording_of(@stem, @passage, @options)
 
 // Every clue names this option, and there's at least one.
 spec fn is_agreed(clues: [Clue], answer: Int) -> Bool {
@@ -140,4 +141,21 @@ pub fn Question.direction(self) -> Direction { direction_of(@stem) }
 pub fn Question.disagrees_with(self, other: Question) -> Bool {
   (own, theirs) = (@answer_text(), other.answer_text())
   own != theirs and (@options.has(theirs) or plain(own) != plain(theirs))
+}
+
+// The same words, passage and options, in any order, always make a copy.
+pub proof fn copies_are_known(one: Question, other: Question) {
+  require one.stem == other.stem and one.passage == other.passage
+  require is_permutation(one.options, other.options)
+  claim if wording_of(one.stem, one.passage, one.options) returns _
+      and wording_of(other.stem, other.passage, other.options) returns _ {
+    one.wording == other.wording
+  }
+
+  claim one.disagrees_with(other) == (one.options[one.answer] != other.options[other.answer])
+
+  spec own = one.options.map(option => plain(option))
+  spec theirs = other.options.map(option => plain(option))
+  prove is_permutation(own, theirs)
+  prove own.sorted() == theirs.sorted()
 }

@@ -85,12 +85,22 @@ pub fn match_entries(drafts: [Draft], entries: [Entry]) -> List<List<Entry>?> {
 }
 
 fn has_later_one(numbers: [Int?]) -> Bool {
+  claim result == any later, number in numbers {
+    number == 1 and any earlier in 0..later { numbers[earlier] is not none }
+  }
+
   first = numbers.find_where(number => number is not none) else return false
   numbers[first + 1..].has(1)
 }
 
 // Which of the key's sections is that of the question at each start, where the two line up.
 fn pair_sections(sections: [List<Draft>], key_sections: [List<Entry>]) -> Map<Size, Size> {
+  claim every start, at in result {
+    sections.size == key_sections.size
+      and at < sections.size
+      and sections[at].any(it => it.start == start)
+  }
+
   var paired = Map<Size, Size>()
   if key_sections.size != sections.size { return paired }
 

@@ -1,10 +1,21 @@
 // Passages that stand in a row travel as one. Each is still a passage of its own, so that a heading
 // or the editor can give a question just that one.
-import ./passages { Passage }
+import ./passages { Passage, passage_for }
 
-// The passages of a question for which the one at `start` was found.
-pub fn row_at(all: [Passage], start: Size) -> List<Passage> {
-  found = all.first_where(passage => passage.start == start) else return []
+// The row of the passage that was found for a question, if one was.
+pub fn row_for(all: [Passage], question: Size) -> List<Passage> {
+  claim result.is_empty() == (passage_for(all, question) is none)
+  claim if passage_for(all, question) is some(start) {
+    any found in result { found.start == start }
+  }
+
+  // A question never has only part of a row, unless that's one passage with no text.
+  claim (result is [only] and only.text == "")
+    or every member in result { result == all.filter(passage => passage.row == member.row) }
+
+  start = passage_for(all, question) else return []
+  found = all.first_where(it => it.start == start and it.questions.has(question))
+    else panic("it was found among them")
 
   // A text that's missing isn't made up for by the one before it.
   if found.text.is_empty() and not found.is_named { return [found] }
@@ -19,16 +30,27 @@ pub fn attached_at(all: [Passage], start: Size) -> List<Passage> {
 
 // The texts in order, each under its name if there's more than one.
 pub fn joined(row: [Passage]) -> Text {
+  claim every passage in row { result.contains(passage.text) }
+  claim (result == "") == every passage in row { passage.text == "" }
+  claim if row is [only] { result == only.text }
+
   texts = row.map(passage => passage.text).filter(text => not text.is_empty())
   if texts.size <= 1 { return texts.first() else "" }
   var whole = ""
-  for passage in row {
-    for part in [passage.name, passage.text] {
-      if not part.is_empty() {
-        whole.add(if whole.is_empty() { part } else { "\n{part}" })
-      }
-    }
+  for at, passage in row {
+    invariant every done in row[..at] { whole.contains(done.text) }
+
+    whole = with_line(with_line(whole, passage.name), passage.text)
   }
 
   whole
+}
+
+fn with_line(text: Str, line: Str) -> Text {
+  claim result.contains(line)
+  claim every part: Text {
+    if text.contains(part) { result.contains(part) }
+  }
+
+  if text.is_empty() or line.is_empty() { "{text}{line}" } else { "{text}\n{line}" }
 }

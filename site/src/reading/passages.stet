@@ -344,7 +344,7 @@ pub fn is_only_heading(passage: Str) -> Bool {
 }
 
 fn lacks_text(passage: Str) -> Bool {
-  is_only_heading(passage) or unless_only_subheadings(cut_heading(passage).1).is_empty()
+  is_only_heading(passage) or read_passage(passage).text.is_empty()
 }
 
 // `heading` has a line for each of its parts.

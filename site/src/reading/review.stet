@@ -6,7 +6,7 @@ import ./cues
 import ./drafts { Draft }
 import ./key { Entry, read_key }
 import ./matching { match_entries }
-import ./passage_rows { attached_at, joined, row_at }
+import ./passage_rows { attached_at, joined, row_for }
 import ./passages { Passage }
 import ./saved_rulings { ruling_on }
 import ./shelf { Instance }
@@ -73,8 +73,7 @@ spec fn due_passages(draft: Draft, ruling: Ruling, all: [Passage]) -> [Passage] 
   match ruling.passage {
     :detached => []
     :to(chosen) => attached_at(all, chosen)
-    :automatic if passages.passage_for(all, draft.start) is some(found) => row_at(all, found)
-    :automatic => []
+    :automatic => row_for(all, draft.start)
   }
 }
 
@@ -224,7 +223,7 @@ fn attach(draft: Draft, ruling: Ruling, all: [Passage]) -> List<Passage> {
   match ruling.passage {
     :detached => []
     :to(chosen) => attached_at(all, chosen)
-    :automatic => row_at(all, passages.passage_for(all, draft.start) else return [])
+    :automatic => row_for(all, draft.start)
   }
 }
 
