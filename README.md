@@ -85,7 +85,7 @@ A passage's heading that names its questions, as `questions 1-3 and 5` does, out
 
 Passages that each have a heading, with no question, key or exam heading between them, travel as one, in order. A name such as `Passage 2:` then stays above its text, though a passage that travels alone has none. `النص الأول:` and `النص الثاني:` are headings like `Passage 1:`.
 
-- A heading that names its questions gives them just its own passage, and that passage no others. If it stands directly above a name, as `Read and answer questions 1-3:` over `Passage 1:` does, it's about the named passages that follow too.
+- A heading that names its questions gives them just its own passage, and that passage no others. If it stands directly above a name, as `Read and answer questions 1-3:` over `Passage 1:` does, or says "passages" or `النصين`, it's about the named passages that follow too.
 - The editor's attachment gives a question just the passage that she clicks, until she takes it back. A paper prints that text apart from its row, so it may appear twice. An attachment that she made when `النص الثاني:` was still read as part of a passage has both texts, until she attaches that passage to a question again.
 - If the last passage of a row has no text, its questions are held back.
 - That's the limit: **text with no heading joins no row,** and `Text A:` and `القطعة الأولى:` aren't headings. The editor can remove the boundary between two such passages.

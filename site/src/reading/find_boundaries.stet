@@ -17,6 +17,9 @@ type Look = key | answer | passage_heading | heading | numbered | option | plain
 
 data Line { start: Size, end: Size, text: Text, label: Label?, look: Look, is_after_blank: Bool }
 
+// A question's own words may quote "النص الأول:" and "النص الثاني:".
+fn Line.may_be_quoted(self) -> Bool { @look == :passage_heading and cues.has_ordinal_name(@text) }
+
 // Unlabeled text is taken for a passage once it has this many words.
 const passage_length = 25
 
@@ -482,6 +485,7 @@ fn Outline.has_options(self, at: Size) -> Bool { find_options(@words_from(at)) i
 // The words that a question would have if it began at this line.
 fn Outline.words_from(self, at: Size) -> [Word] {
   ahead = @lines[at + 1..].first_items(max_question_lines - 1)
-  taken = ahead.find_where(line => line.look is not :plain | :option) else ahead.size
+  taken = ahead.find_where(line => line.look is not :plain | :option and not line.may_be_quoted())
+    else ahead.size
   @words[@lines[at].start..(@lines.get(at + 1 + taken)?.start else @words.size)]
 }

@@ -145,3 +145,22 @@ test "the editor may give a question any one passage of a row" {
   sheet.attach(found.findings[1].start, :to(found.passages[second].start))
   expect passages_of(sheet) == ["Rain {first}.", "Rain {second}."]
 }
+
+test "a heading that speaks of two passages is about both, though the first has no name" {
+  request = each("Read the following texts for questions 1-2:", "اقرأ النصين ثم أجب عن السؤالين ١ و٢:")
+  both = "Rain.\n{names[each(0..names.size)].1}\nSun."
+  expect passages_of(Worksheet("{request}\n{both}\n{questions}")) == [both, both]
+}
+
+test "a bold name leaves no star in the passage" {
+  (one, two) = names[each(0..names.size)]
+  expect passages_of(Worksheet("*{one}*\nRain.\n*{two}*\nSun.\n{questions}"))[0]
+    == "{one}\nRain.\n{two}\nSun."
+}
+
+test "a question's own words may quote two texts by their Arabic names" {
+  stem = "قارن بين:\nالنص الأول: مطر\nالنص الثاني: شمس"
+  text = "١- {stem}\nأ) س ✓ ب) ص".replace("\n", each("\n", "\n\n"))
+  expect Review(Worksheet(text)).findings.map(it => (copy it.draft.stem, it.draft.options.size))
+    == [(stem, 2)]
+}

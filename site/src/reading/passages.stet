@@ -3,7 +3,7 @@ import ../text/labels { without_label }
 import ../text/script { first_char, is_digit, read_number, terms }
 import ../text/words { Word }
 import ./cues
-import ./drafts { Draft }
+import ./drafts { Draft, without_bold }
 import ./pieces { Piece, are_in_order }
 
 pub data Passage {
@@ -138,7 +138,7 @@ pub fn gather(
 
     if not is_headed { rows = Rows {} }
     row = if is_named {
-      rows.add_named(piece.start, stands_over_names: text.is_empty() or ends_in_name(heading))
+      rows.add_named(piece.start, stands_over_names: text.is_empty() or is_about_several(heading))
     } else if is_headed {
       rows.add(piece.start, has_name: not name.is_empty())
     } else {
@@ -362,9 +362,16 @@ fn read_passage(passage: Str) -> Parts {
   Parts { heading, name, text }
 }
 
-fn name_in(heading: Str) -> Text { heading.lines().filter(line => is_name(line)).join("\n") }
+fn name_in(heading: Str) -> Text {
+  heading.lines().filter(line => is_name(line)).map(line => without_bold(line)).join("\n")
+}
 
-fn ends_in_name(heading: Str) -> Bool { is_name(heading.lines().last() else "") }
+const several_passages = terms("passages texts النصين النصوص")
+
+// Whether a heading stands above a passage's own name, or says that there's more than one.
+fn is_about_several(heading: Str) -> Bool {
+  is_name(heading.lines().last() else "") or terms(heading).any(term => several_passages.has(term))
+}
 
 // Questions' numbers would be wrong on a paper.
 fn is_name(line: Str) -> Bool {
@@ -386,6 +393,9 @@ fn cut_heading(passage: Str) -> (Text, Text) {
     goes_on = said[..length].ends_with(".") and cues.sets_task(said[length..])
     heads_section = heads_section or cues.begins_section(line)
     if heads_section and (goes_on or cues.is_trailer(said[length..])) { length = said.size }
+
+    // The star that ends a bold heading isn't the passage's text.
+    if said[length..] == "*" { length = said.size }
     heading.add("{said[..length]}\n")
     text = text[line.size - said.size + length..].trim()
   }
