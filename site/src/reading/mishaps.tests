@@ -707,3 +707,9 @@ test "a question that points at another is held back until it's reworded" {
   )
   expect answers(reworded) == ["50 km/h", "150 km", "Where"]
 }
+
+test "a key that names one section doesn't answer another whose first question is missing" {
+  text = "Section A\n1. Why? a) x b) y\nSection B\n2. How? a) x b) y\nAnswers:\nSection A: 1-a"
+  expect holds("{text} 2-b") == [none, :shared_number]
+  expect answers("{text}\nSection B: 2-b") == ["x", "y"]
+}
