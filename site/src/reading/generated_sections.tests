@@ -78,3 +78,24 @@ test "a number that's merely doubled holds back only its two questions" {
   expect found.map(((answer, _)) => answer is none)
     == numbers.map(number => numbers.count(other => other == number) == 2)
 }
+
+test "an entry under one section's name answers no other, even if the numbers don't go back to 1" {
+  first = gapped[each(1..gapped.size)]
+  second: List<Int> = each([2], [3], [2, 3], [3, 4])
+  for first_key in gapped {
+    for second_key in gapped {
+      sections = [
+        Section { asked: first, keyed: first_key },
+        Section { asked: second, keyed: second_key },
+      ]
+      for (answer, section) in answers(sections, true) {
+        expect (sections, answer else section) == (sections, section)
+      }
+    }
+  }
+}
+
+test "a key's section may have the questions of its subsections" {
+  text = "Question One:\n{asked(1)}Part B\n{asked(2)}Answers\nQuestion One: 1-a 2-b"
+  expect Review(Worksheet(text)).ready().map(question => question.answer) == [0, 1]
+}
