@@ -27,7 +27,8 @@ An answer line may be under its question, after its last option, or in brackets 
 - `Answer: 2a` is the answer of the question above it. `Answer: 2-a` is the key's entry for question 2, unless it repeats an option just above it.
 - Where numbers start again, the key's sections are paired with the worksheet's in order. They aren't if their numbers, scripts or names differ, or if only some of them are above their questions.
 - Where the questions' numbers go back to 1, a question takes entries only from the key's section that's paired with its own. If none is, and the key has its number, it's held back, even if no other question has that number. Any other number that's doubled holds back only its two questions.
-- That's the limit: **numbers that never go back to 1 count as one series,** whatever the sections are called. So if a section's question 1 wasn't found, a number that only one question has still gets every entry with it.
+- A question is held back too if the key has its number only under the name of another of the worksheet's sections.
+- That's the limit: **otherwise numbers that never go back to 1 count as one series.** So if a section's question 1 wasn't found, and the key has no such names, a number that only one question has gets every entry with it.
 
 ### Numbers and signs
 
@@ -148,6 +149,7 @@ A question is also held back if:
 - it has no words, or fewer than two options, or a blank or repeated one
 - its option letters skip or repeat, or its options seem to be cut wrongly: one has another's letter inside it, the next question is on its line, or a list in brackets is parted unevenly, as `(x - 1 ، x + 1)` and `(go -goes - went)` are
 - the key has its number, but no section that's paired with its own, and either it shares that number or the numbers go back to 1
+- the key has its number only under another section's name
 - its words point at another question
 - a copy of it has another answer
 - it mentions "the passage" or the like, and has none.

@@ -147,7 +147,8 @@ test "the editor may give a question any one passage of a row" {
 }
 
 test "a heading that speaks of two passages is about both, though the first has no name" {
-  request = each("Read the following texts for questions 1-2:", "اقرأ النصين ثم أجب عن السؤالين ١ و٢:")
+  request =
+    each("Read the following texts for questions 1-2:", "اقرأ النصين ثم أجب عن السؤالين ١ و٢:")
   both = "Rain.\n{names[each(0..names.size)].1}\nSun."
   expect passages_of(Worksheet("{request}\n{both}\n{questions}")) == [both, both]
 }

@@ -11,6 +11,8 @@ pub data Entry {
   key_start: Size = 0,
   // The name of the section that it's the first entry of, if the key gives one.
   section: Text? = none,
+  // The last such name above it in its key.
+  heading: Text? = none,
   // Its row runs backward, as one that's copied from right to left may.
   counts_down: Bool = false,
 }
@@ -20,14 +22,15 @@ pub fn Entry.number(self) -> Int? { read_number(@label) }
 pub fn Entry.quote(self) -> Text { "{@label}) {@answer}" }
 
 pub fn read_key(text: Str, key_start: Size = 0) -> List<Entry> {
-  var entries = List<Entry>(), section: Text? = none
+  var entries = List<Entry>(), section: Text? = none, heading: Text? = none
   lines = text.lines()
   for at, line in lines {
     section = cues.section_name(line) else section
+    heading = section else heading
     row = read_line(line, lines.get(at + 1) else "")
     for place, entry in row {
       counts_down = place > 0 and row[place - 1].number() == entry.number().map(it => it + 1)
-      entries.push(Entry { ..entry, key_start, section: section.take(), counts_down })
+      entries.push(Entry { ..entry, key_start, section: section.take(), heading, counts_down })
     }
   }
 

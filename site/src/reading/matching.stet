@@ -35,12 +35,15 @@ spec fn are_from_its_section(
   }
 }
 
-// A question has all the entries with its number. If the numbers go back to 1, or another question
-// has that number too, it has just those of its own section, or none can be told to be its own.
+// A question has all the entries with its number, unless they're under another section's name. If
+// the numbers go back to 1, or another question has that number too, it has just those of its own
+// section, or none can be told to be its own.
 spec fn are_its_own(own: List<Entry>?, draft: Draft, drafts: [Draft], entries: [Entry]) -> Bool {
   same = numbered_as(draft, entries)
   is_unique = drafts.count(other => other.number() == draft.number()) == 1
-  if same.is_empty() or (is_unique and not goes_back_to_one(drafts)) {
+  if are_under_another_name(same, draft, section_names(drafts)) {
+    own is none
+  } else if same.is_empty() or (is_unique and not goes_back_to_one(drafts)) {
     own is some(all) and all == same
   } else if own is some(taken) {
     are_from_its_section(taken, draft, sections_of(drafts), sections_of_key(entries))
@@ -60,6 +63,7 @@ pub fn match_entries(drafts: [Draft], entries: [Entry]) -> List<List<Entry>?> {
   by_number = entries.group_by(entry => entry.number())
   numbers = drafts.map(draft => draft.number())
   starts_again = has_later_one(numbers)
+  names = section_names(drafts)
   var matched = List<List<Entry>?>()
   for at, draft in drafts {
     invariant matched.size == at
@@ -70,7 +74,9 @@ pub fn match_entries(drafts: [Draft], entries: [Entry]) -> List<List<Entry>?> {
     prove same == numbered_as(draft, entries)
     prove numbers.count(other => other == number) == drafts.count(other => other.number() == number)
     is_only_one = not starts_again and numbers.count(other => other == number) == 1
-    own = if same.is_empty() or is_only_one {
+    own: List<Entry>? = if are_under_another_name(same, draft, names) {
+      none
+    } else if same.is_empty() or is_only_one {
       some(same)
     } else {
       paired.get(draft.start)
@@ -91,6 +97,21 @@ fn has_later_one(numbers: [Int?]) -> Bool {
 
   first = numbers.find_where(number => number is not none) else return false
   numbers[first + 1..].has(1)
+}
+
+fn section_names(drafts: [Draft]) -> Set<Text> {
+  Set.of(drafts.filter_map(draft => copy draft.section))
+}
+
+// "Section A" is another section than "Section B", but "Question One" may have a "Part B" in it.
+fn are_under_another_name(entries: [Entry], draft: Draft, names: Set<Text>) -> Bool {
+  own = draft.section else return false
+  not entries.is_empty() and entries.all(entry => {
+    entry.heading is some(name)
+      and name != own
+      and names.has(name)
+      and series_of(name) == series_of(own)
+  })
 }
 
 // Which of the key's sections is that of the question at each start, where the two line up.
@@ -161,7 +182,7 @@ fn split_sections<T: Copy + Owned + Equal>(
 // The names that mean just the section that has them. A key may say "Part 2" for Section B, but one
 // that has the worksheet's "Section A" doesn't say "Section C" for it.
 fn comparable_names(drafts: [Draft], entries: [Entry]) -> Set<Text> {
-  var names = Set.of(drafts.filter_map(draft => copy draft.section))
+  var names = section_names(drafts)
   in_key = entries.filter_map(entry => copy entry.section)
   series = Set.of(in_key.filter(name => names.has(name)).map(name => series_of(name)))
   for name in in_key {
