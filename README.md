@@ -7,6 +7,11 @@ A web page that turns tutors' mixed Arabic and English worksheets into multiple-
     stet prove          # proves the claims
     stet release        # writes the site to site/dist
 
+## Open questions
+
+- **Is 1, 1, 3 a doubled number, or two sections?** It's taken for numbers that go back to 1, so a key of 1, 2, 3 answers none of the three. The alternative is to trust the key for question 3 if no heading comes between the two 1s.
+- **Does a long text with no heading travel with a headed passage just below it?** It doesn't, since it's often the worksheet's directions, so the questions get only the second. The alternative is to hold them back.
+
 ## Using it
 
 1. Paste a worksheet, open some .txt files, or try a sample.
@@ -125,22 +130,25 @@ The editor's *ruling* on a question is her choice of answer, her lock on its opt
 |-|-|-|
 | Shuffling never changes which answer is correct | A shuffled question has the same options, and its answer has the same words, which no other option has. The key's letter is that of this option and no other, and a question has the same number on the paper and the key | Writing those letters and numbers on the page and in the downloads |
 | Options that refer to others keep their order | A question keeps its order if such an option was recognized in it, or the editor locked it | Recognizing them, from lists of words and patterns |
-| A missing or conflicting answer is held back | A question is ready only if the tutor gave an answer, and each of its ticks, answer lines and entries in the key means that same option. It gets every entry with its number, unless another question has that number too. The editor's choice takes the place of them all | Finding ticks and answer lines, reading the key, telling which option an answer means or that it's blank, and sharing out entries where numbers repeat |
-| A sound question isn't held back | One that has such an answer, words, distinct options with unbroken letters that don't seem to be cut wrongly, and any passage that it needs is ready | Reading its words and letters, noticing a wrong cut, and telling that it mentions a passage |
+| A missing or conflicting answer is held back | A question is ready only if the tutor gave an answer, and each of its ticks, answer lines and entries in the key means that same option. It gets every entry with its number, except as the next row says. The editor's choice takes the place of them all | Finding ticks and answer lines, reading the key, and telling which option an answer means or that it's blank |
+| No question is ready on the strength of another section's key | Where the numbers go back to 1, or a question shares its number, it gets just its entries in the key's section that's in the same place as its own, and only if the key has as many sections as the worksheet. Otherwise, if the key has its number, only the editor's choice makes it ready | Where each section begins, comparing their numbers, scripts and names, and that sections which line up are ready |
+| A question that points at another is held back | One in which such words were recognized is never ready, even if the editor chose its answer | Recognizing them |
+| The bank never has two answers to one question, unless the editor chose both | When worksheets are compared, a ready question is held back exactly if she didn't choose its answer and a ready copy has another. Questions with the very same words, passage and options, in any order, count as copies, and disagree exactly if their answers' words differ | That no other questions count as copies, showing where each copy is, and that every screen, file and paper uses the compared worksheets |
+| A sound question isn't held back | One that has such an answer, words, distinct options with unbroken letters that don't seem to be cut wrongly, and any passage that it needs is ready, unless it seems to point at another or a copy disagrees | Reading its words and letters, telling a sum's first number from a label, noticing a wrong cut, and telling that it mentions a passage |
 | A question of numbers and signs is never lost, and gives no other an answer | Nothing | All of it |
 | A sign faces the way that its question reads | Nothing | All of it, on every screen and in print |
-| Passages travel with their questions | A ready question has the passage that the editor attached, none if she said so, and otherwise the one that was found for it. On a paper it's under that passage, which appears once, with its questions in the tutor's order. Its record for the bank's files has the passage too | Finding passages, how far each reaches, and writing the files |
-| No subheading parts a passage from its first question | If only subheadings, blank keys and left-out lines come between them, that question is never ready without that passage. This leaves out exam headings, headings that name their questions, and the editor's attachments | Telling a subheading from a passage's text or an exam heading, telling that a key is blank, and the questions after the first |
+| Passages travel with their questions | A ready question has the passage that the editor attached, none if she said so, and otherwise every text in the row that was found for it. On a paper it's under that passage or row, which appears once, with its questions in the tutor's order. Its record for the bank's files has the passage too | Finding passages, how far each reaches, which are in a row, their names and order there, which texts an older page's attachment means, and writing the files |
+| No subheading parts a passage from its first question | If only subheadings, blank keys and left-out lines come between them, that question is never ready without that passage's text. This leaves out exam headings, headings that name their questions, and the editor's attachments | Telling a subheading from a passage's text or an exam heading, telling that a key is blank, and the questions after the first |
 | A ruling stays on its question when a boundary moves | Each question's ruling is at its first word afterward, and an attachment follows its passage. Adding or removing a boundary changes no saved ruling | That the other boundaries stay as they were |
 | A ruling stays on its question when the text is edited | After a keystroke that's clear of the rulings, each is on the word that it was on. After any other edit, a question that's known by its words or its number has at its first word the ruling that it had, or still none, and its attachment follows a passage that's known by its text | Which edits count as keystrokes, questions that are known only by their place or their options, holding one back when its passage is deleted, and carrying her boundaries |
 | A saved ruling outlasts a newer reading | A question reads only a ruling that's saved in its own first piece or the one just above, or in a passage whose bare subheading is just above, and no two questions read the same one. Its lock is unchanged. A choice counts only for the question's words and the option that she saw, apart from ticks, a heading or lines above an older page's question, a comma between options and the mark on true or false | That an old ruling is found under an exam heading, and recognizing those marks and headings |
 | Nothing gets lost or made up | A paper has as many questions as were asked for, or the whole bank, and none more often than the bank has it. All the papers of a set have the same ones. Each word is in exactly one piece, and the editor's boundaries outrank the guesses | That any question may be picked for a shorter paper, and gathering the worksheets' ready questions into the bank |
 
-The proofs are about calls that return, so none rules out a crash. Whatever the page draws, prints, downloads or saves is only tested. Reading a worksheet is guesswork, which is why the editor steps through it. The tests import generated worksheets and exams whose answers and passages are known, with and without subheadings and with passages above their sections, import questions of numbers and signs among keys and tables, try each tick in each layout of options and with gaps of each width, label true and false with ticks and crosses, retype keys in each script's digits, give an answer several times over and in each wording, put slips in options' letters and separators, retype the samples in other forms of the Arabic letters, paste over corrected boundaries, add, delete, swap and renumber questions that the editor has ruled on, and import the page's own papers again with their keys.
+The proofs are about calls that return, so none rules out a crash. Whatever the page draws, prints, downloads or saves is only tested. Reading a worksheet is guesswork, which is why the editor steps through it. The tests import generated worksheets and exams whose answers and passages are known, with and without subheadings and with passages above their sections, import questions of numbers and signs among keys and tables, try each tick in each layout of options and with gaps of each width, label true and false with ticks and crosses, retype keys in each script's digits, give an answer several times over and in each wording, put slips in options' letters and separators, retype the samples in other forms of the Arabic letters, leave gaps in sections and their keys, number sums in and out of runs, stack passages under each heading, point at questions in each wording, tick and choose copies in two worksheets, paste over corrected boundaries, add, delete, swap and renumber questions that the editor has ruled on, and import the page's own papers again with their keys.
 
 These hold too:
 
-- **The editor may overrule the tutor's key.** Her choice is shown beside what the tutor said. If the question or the chosen option is reworded later, it's held back until she chooses again. So is one that she chose while an answer line was still read as part of those words.
+- **The editor may overrule the tutor's key.** Her choice is shown beside what the tutor said. If the question or the chosen option is reworded later, it's held back until she chooses again. So is one that she chose while an answer line was still read as part of those words, or while a sum was read without its first number.
 - **She can lock any question's options, but can't unlock those that seem to refer to others.** So a false alarm, such as the preposition "above", leaves one question's options unshuffled.
 - **The papers of a set have the same questions,** so that none is harder than another.
 
@@ -158,7 +166,7 @@ Papers replace a passage's heading with one that has their own numbers. They mov
 
 ## The code
 
-In site/src, text/ knows the two scripts, reading/ turns a worksheet into verdicts, bank/ has the questions, papers and exports, and ui/ has the state and the views. What's saved of a worksheet is its text and the editor's corrections, and the rest is worked out from those. So a change to the reading has to keep old corrections in force, as reading/saved_rulings.stet and `Layout.new` do. reading/carried_rulings.stet and reading/carried_corrections.stet take her rulings and boundaries through an edit of the text. The claims that tie a worksheet to its verdicts are on `Review.new`, and `stet prove --list-claims` lists them all.
+In site/src, text/ knows the two scripts, reading/ turns a worksheet into verdicts, bank/ has the questions, papers and exports, and ui/ has the state and the views. What's saved of a worksheet is its text and the editor's corrections, and the rest is worked out from those. So a change to the reading has to keep old corrections in force, as reading/saved_rulings.stet and `Layout.new` do. reading/carried_rulings.stet and reading/carried_corrections.stet take her rulings and boundaries through an edit of the text. The claims that tie a worksheet to its verdicts are on `Review.new`, which reads it alone. A screen, a file or a paper has to take its verdicts from `compare_copies` in reading/shelf.stet, which compares the worksheets. `stet prove --list-claims` lists them all.
 
 It uses Stet's look, icons, tabs, menus, toasts, tooltips, shortcuts, uploads, data table, panes and undo, and the dragging helper of extra/sortable. These might have fitted, and were left out:
 
