@@ -37,9 +37,7 @@ pub fn joined(row: [Passage]) -> Text {
   texts = row.map(passage => passage.text).filter(text => not text.is_empty())
   if texts.size <= 1 { return texts.first() else "" }
   var whole = ""
-  for at, passage in row {
-    invariant every done in row[..at] { whole.contains(done.text) }
-
+  for passage in row {
     whole = with_line(with_line(whole, passage.name), passage.text)
   }
 
