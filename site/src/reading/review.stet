@@ -72,7 +72,7 @@ pub fn Review.jumps(self) -> List<(Int, Int)> {
 spec fn due_passages(draft: Draft, ruling: Ruling, all: [Passage]) -> [Passage] {
   match ruling.passage {
     :detached => []
-    :to(chosen) => attached_at(all, chosen)
+    :to(chosen) => all.filter(it => it.start == chosen or it.once_part_of == chosen)
     :automatic => row_for(all, draft.start)
   }
 }
