@@ -28,7 +28,7 @@ pub spec fn text_of(piece: Piece, words: [Word]) -> Text {
   read_passage(piece.text(words)).text
 }
 
-spec fn names_questions(piece: Piece, words: [Word]) -> Bool {
+fn names_questions(piece: Piece, words: [Word]) -> Bool {
   not named_numbers(read_passage(piece.text(words)).heading).is_empty()
 }
 
@@ -124,6 +124,7 @@ pub fn gather(
       follows_question,
       has_text: not text.is_empty(),
       begins_row: is_headed and not (text.is_empty() and numbers.is_empty()),
+      has_numbers: not numbers.is_empty(),
     )
     nearest = sections.first_where(section => not section.is_empty()) else sections[0]
     named = find_named(numbers, drafts, nearest, piece.start)
@@ -235,8 +236,9 @@ pub fn passage_for(passages: [Passage], question: Size) -> Size? {
 
 // The questions up to the next passage or key, cut at each heading that would end this passage. So
 // the first list is the passage's own. `follows_question` says that a question comes between the
-// passage and any exam heading above it. If it `begins_row`, the other passages of that row don't
-// count as the next.
+// passage and any exam heading above it. If it `begins_row`, it reaches past the next in that row
+// where just one of the two `has_numbers` of questions in its heading. Otherwise that one has the
+// questions for both.
 fn questions_after(
   words: [Word],
   later: [Piece],
@@ -244,6 +246,7 @@ fn questions_after(
   follows_question: Bool,
   has_text: Bool,
   begins_row: Bool,
+  has_numbers: Bool,
 ) -> List<List<Size>> {
   claim result.size > 0
   claim every question in 0..later.size {
@@ -274,7 +277,7 @@ fn questions_after(
       is_passed = if lacks_text(piece.text(words)) {
         awaits_question and heading is not none
       } else {
-        is_in_row and has_heading(piece, words)
+        is_in_row and has_heading(piece, words) and names_questions(piece, words) != has_numbers
       }
 
       if not is_passed { break }
