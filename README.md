@@ -7,11 +7,6 @@ A web page that turns tutors' mixed Arabic and English worksheets into multiple-
     stet prove          # proves the claims
     stet release        # writes the site to site/dist
 
-## Open questions
-
-- **Is 1, 1, 3 a doubled number, or two sections?** It's taken for numbers that go back to 1, so a key of 1, 2, 3 answers none of the three. The alternative is to trust the key for question 3 if no heading comes between the two 1s.
-- **Does a long text with no heading travel with a headed passage just below it?** It doesn't, since it's often the worksheet's directions, so the questions get only the second. The alternative is to hold them back.
-
 ## Using it
 
 1. Paste a worksheet, open some .txt files, or try a sample.
@@ -32,6 +27,7 @@ An answer line may be under its question, after its last option, or in brackets 
 - `Answer: 2a` is the answer of the question above it. `Answer: 2-a` is the key's entry for question 2, unless it repeats an option just above it.
 - Where numbers start again, the key's sections are paired with the worksheet's in order. They aren't if their numbers, scripts or names differ, or if only some of them are above their questions.
 - Where the questions' numbers go back to 1, a question takes entries only from the key's section that's paired with its own. If none is, and the key has its number, it's held back, even if no other question has that number. Any other number that's doubled holds back only its two questions.
+- That's the limit: **a doubled 1, as in 1, 1, 3, counts as going back to 1,** so a key of 1, 2, 3 answers none of the three.
 - A question is held back too if the key has its number only under the name of another of the worksheet's sections.
 - That's the limit: **otherwise numbers that never go back to 1 count as one series.** So if a section's question 1 wasn't found, and the key has no such names, a number that only one question has gets every entry with it.
 
@@ -66,6 +62,7 @@ Any of ✓ ✔ ✅ ☑ √ in round or square brackets, with or without spaces i
 
 `Question One:` to `Question Ten:`, and `السؤال الأول:` to `السؤال العاشر:`, each begin a section, as `Section B` and `ثانيًا:` do. If one goes on to ask for a passage to be read, it's that passage's heading as well.
 
+- `Question 2:` or `س٢:` is such a heading too, if it gives an instruction or heads a passage, and has numbered questions in place of its own options. A key may name sections that way.
 - One that's followed directly by its own options is a question with that number. So is one that's only the first line of a single question, unless it's an instruction such as "Choose the correct answer".
 - One that has a question mark, and neither options nor numbered questions under it, is a question that's held back.
 - Once such a heading has begun a section, the next one ends that section even if it's a question. One that stands over a single question also ends a passage whose questions are numbered another way.
@@ -94,7 +91,22 @@ Passages that each have a heading, with no question, key or exam heading between
 - A heading that names its questions gives them just its own passage, and that passage no others. If it stands directly above a name, as `Read and answer questions 1-3:` over `Passage 1:` does, or says "passages" or `النصين`, it's about the named passages that follow too.
 - The editor's attachment gives a question just the passage that she clicks, until she takes it back. A paper prints that text apart from its row, so it may appear twice. An attachment that she made when `النص الثاني:` was still read as part of a passage has both texts, until she attaches that passage to a question again.
 - If the last passage of a row has no text, its questions are held back.
-- That's the limit: **text with no heading joins no row,** and `Text A:` and `القطعة الأولى:` aren't headings. The editor can remove the boundary between two such passages.
+- That's the limit: **text with no heading joins no row,** since it's often the worksheet's directions. So if a headed passage is just below it, the questions get only that one. `Text A:` and `القطعة الأولى:` aren't headings. The editor can remove the boundary between two such passages.
+
+### Tasks
+
+A *task* is an instruction that a tutor wrote once over several questions, such as "Choose the opposite of each word:". It's a line above questions that begins with a command, without any heading's name in front. An instruction only to choose the correct answer, or to answer the questions, is no task. Nor is a passage's heading, or a question's own words.
+
+- A task has the questions that follow it, until the next instruction, section heading, passage or key. One that names its questions has just those, and drops their numbers.
+- A question may have both a passage and a task. An instruction that ends in a colon, directly under a passage, is no part of its text. Being a task doesn't make a line end a passage.
+- Under a task, a question needs no words of its own. If a task mentions "the passage", its questions need one.
+- At the Passages step the editor can give a question any of its worksheet's tasks, or none. If that task is deleted, the question is held back.
+- If a question's task changes after she chose its answer, it's held back until she chooses again. A choice from before there were tasks stands when its question gains one.
+- On a paper, questions with the same task and no passage come together, shuffled among themselves. Under a passage the tutor's order holds. Either way the task is above them, with the paper's numbers for them.
+
+### True or false
+
+If a task asks for true or false, in words or by a tick and a cross, a numbered statement with no options gets `True` and `False`, or `صح` and `خطأ` if it reads right to left. They keep that order. Its answer is one of those words, T, F, a tick or a cross, in the key or in brackets that end it. Such brackets, or empty ones, are left out of its words.
 
 ### Options that refer to others
 
@@ -108,7 +120,7 @@ That's the limit: **other wording isn't seen,** such as "the last question", "Q1
 
 ### Copies of a question
 
-Questions are the same if they have the same words, passage and options, in any order. If two that would be ready have different answers, both are held back as conflicting, in one worksheet or two, and whichever worksheets a paper draws on. Each shows where the other is, and its answer. With more than five such copies, it lists five and counts the rest.
+Questions are the same if they have the same words, passage, task and options, in any order. If two that would be ready have different answers, both are held back as conflicting, in one worksheet or two, and whichever worksheets a paper draws on. Each shows where the other is, and its answer. With more than five such copies, it lists five and counts the rest.
 
 - The editor's choice frees the one that she chose for. The other is freed when she chooses for it too, or no copy differs any more. Copies that agree all stay.
 - Line breaks, the digits' script and the forms of Arabic letters make no difference. That's the limit: **any other difference, even a capital, a vowel mark or a full stop, makes another question.**
