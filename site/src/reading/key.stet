@@ -99,7 +99,7 @@ fn read_row(line: Str) -> List<Entry> {
 
 // The offsets at which entries begin. An answer may be a number too, as in "1- 4 - 2- 12", so an
 // entry doesn't end until it has one.
-fn find_entries(line: Str) -> List<Size> {
+pub fn find_entries(line: Str) -> List<Size> {
   is_compact = cues.is_key_row(line)
   var starts = List<Size>(), offset: Size = 0
   for char in line.chars {

@@ -1,8 +1,9 @@
 // Lays a worksheet out for the preview, line by line as the tutor typed it. Each piece gets its own
 // direction, so that an English option can't swap places with its neighbor on an Arabic line.
 import ../text/labels { read_label, without_label }
-import ../text/script { Direction, direction_of }
-import ../text/words { Word, join, lines_of }
+import ../text/script { Direction, cut_while, direction_of, is_letter, last_char }
+import ../text/words { Span, Word, join, lines_of }
+import ./key { find_entries }
 import ./pieces { Kind, Piece }
 import ./sums { find_sums }
 import ./worksheet { Layout }
@@ -39,7 +40,8 @@ pub fn preview_lines(layout: Layout, signs: Map<Size, Direction>) -> List<Line> 
       question_direction = direction_of(if is_sum { text } else { without_label(text) })
     }
 
-    for run in runs_of(piece, layout.words, signs, is_sum) {
+    for column in columns_of(piece, layout.words) {
+      run = make_run(piece, layout.words, column, signs, is_sum)
       first = layout.words[run.start]
       direction = if is_part_of_question(piece.kind) { question_direction } else { run.direction }
       if first.starts_line() {
@@ -50,7 +52,14 @@ pub fn preview_lines(layout: Layout, signs: Map<Size, Direction>) -> List<Line> 
       // turn around under the editor as she moved a boundary along it.
       edit line = lines[lines.size - 1]
       if run.start == piece.start { line.direction = direction }
-      line.runs.push(run)
+      if piece.kind != :key {
+        line.runs.push(run)
+        continue
+      }
+
+      for entry in entries_of(column, layout.words) {
+        line.runs.push(with_entries_parted(make_run(piece, layout.words, entry, signs, is_sum)))
+      }
     }
   }
 
@@ -60,28 +69,69 @@ pub fn preview_lines(layout: Layout, signs: Map<Size, Direction>) -> List<Line> 
 fn is_part_of_question(kind: Kind) -> Bool { kind is :question | :option | :rest | :answer }
 
 // A key is cut between its columns too, since its entries mix the scripts most of all.
-fn runs_of(piece: Piece, words: [Word], signs: Map<Size, Direction>, is_sum: Bool) -> List<Run> {
-  var runs = List<Run>(), start = piece.start
+fn columns_of(piece: Piece, words: [Word]) -> List<Span> {
+  var columns = List<Span>(), start = piece.start
   for end in piece.start + 1..=piece.end {
     if end == piece.end
         or words[end].starts_line()
         or (piece.kind == :key and words[end].gap == :wide) {
-      runs.push(make_run(piece, words, start, end, signs, is_sum))
+      columns.push(Span { start, end })
       start = end
     }
   }
 
-  runs
+  columns
+}
+
+// Drawn as one run, "1-a 2-أ 3-b" would have "2-3" in the middle.
+fn entries_of(column: Span, words: [Word]) -> List<Span> {
+  offsets = find_entries(join(words[column.start..column.end]))
+  var entries: List<Span> = [column], offset = words[column.start].text.size
+  for at in column.start + 1..column.end {
+    offset += words[at].gap.text.size
+    opener = cut_while(words[at].text, char => char is '(' | '[' | 'Q' | 'q' | 'س').0
+    start = if words[at - 1].text is "(" | "[" { at - 1 } else { at }
+    if offsets.has(Size(offset + opener.size)) and start > entries[entries.size - 1].start {
+      entries[entries.size - 1].end = start
+      entries.push(Span { start, end: column.end })
+    }
+
+    offset += words[at].text.size
+  }
+
+  entries
+}
+
+table direction_mark(direction: Direction) -> Str {
+  :ltr => "\u{200e}"
+  :rtl => "\u{200f}"
+}
+
+// In "2-أ,3-b" an entry begins inside a word, where no run can. An unseen mark keeps its number
+// from turning around with the letter before it.
+fn with_entries_parted(take run: Run) -> Run {
+  mark = direction_mark(run.direction)
+  for edit word in run.body {
+    for parting in [",", ";", "؛", "|"] {
+      if word.text.cut_text(parting) is (before, some(after))
+          and is_letter(last_char(before) else ' ')
+          and not after.is_empty() {
+        word.text = word.text.replace(parting, "{parting}{mark}")
+      }
+    }
+  }
+
+  run
 }
 
 fn make_run(
   piece: Piece,
   words: [Word],
-  start: Size,
-  end: Size,
+  span: Span,
   signs: Map<Size, Direction>,
   is_sum: Bool,
 ) -> Run {
+  Span { start, end } = span
   placed = List.filled_by(end - start, offset => {
     at = start + offset
     is_spaced = offset > 0 and words[at].gap != :glued
@@ -124,4 +174,16 @@ test "a sum's first number isn't drawn as a label" {
   sheet = worksheet.Worksheet("٩ - 4 = ......\na) 5 b) 3")
   asked = preview_lines(sheet.layout(), Map())[0]
   expect asked.runs[0].label.is_empty() and asked.direction == :rtl
+}
+
+test "each entry of a key is a run, with its number for a label" {
+  key = each("1-a 2-أ 3-b", "(1) a (2) أ (3) b", "( 1 ) a ( 2 ) أ ( 3 ) b", "Q1: a Q2: أ Q3: b")
+  line = preview_lines(worksheet.Worksheet("Answers: {key}").layout(), Map())[0]
+  expect line.runs.map(run => run.body.map(word => copy word.text).join(" "))
+    == ["Answers:", "a", "أ", "b"]
+}
+
+test "an entry that begins inside a word is set off from the answer before it" {
+  line = preview_lines(worksheet.Worksheet("Answers: 1-a,2-أ,3-b").layout(), Map())[0]
+  expect line.runs[1].body.map(word => copy word.text) == ["a,\u{200e}2-", "أ,\u{200e}3-", "b"]
 }

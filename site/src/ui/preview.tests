@@ -91,3 +91,10 @@ test "two tabs share a worksheet, and neither can undo over the other's work" {
   expect lit(second) == ["Which city"] and first.value("Worksheet title") == "Canal"
   expect first.is_disabled("Undo")
 }
+
+test "each of a key's numbers is drawn beside its own answer, whatever their scripts" {
+  (key, sign) = each(("Answers: 1-a 2-أ 3-b", 1.0), ("الإجابات: 1-a 2-أ 3-b", -1.0))
+  tab = open_pasted(key)
+  places = ["1-", "a", "2-", "أ", "3-", "b"].map(text => sign * tab.bounding_box(word(text)).x)
+  for at in 1..places.size { expect places[at - 1] < places[at] }
+}
