@@ -6,12 +6,14 @@ import ./question { Question }
 // A question, with the worksheet that it came from and its number there.
 pub data Filed { worksheet: Text, number: Text, question: Question }
 
-// Each record has its passage in full, so that no way of picking from the file can part them.
+// Each record has its passage and task in full, so that no way of picking from the file can part
+// them.
 data Record {
   worksheet: Text,
   number: Text,
   direction: Text,
   passage: Text?,
+  task: Text?,
   question: Text,
   options: List<Text>,
   answer_index: Size,
@@ -22,11 +24,11 @@ data Record {
 Record is Json { writes_null = true }
 
 fn Record.new(filed: Filed) -> Record {
-  // A record has its question's own answer, passage and lock.
+  // A record has its question's own answer, passage, task and lock.
   claim result.question == filed.question.stem and result.options == filed.question.options
   claim result.answer_index == filed.question.answer
   claim result.answer_letter == filed.question.lettering.symbol(result.answer_index)
-  claim result.passage == filed.question.passage
+  claim result.passage == filed.question.passage and result.task == filed.question.task
   claim result.keep_option_order == filed.question.keeps_order
 
   question = filed.question
@@ -35,6 +37,7 @@ fn Record.new(filed: Filed) -> Record {
     number: filed.number,
     direction: question.direction().name,
     passage: question.passage,
+    task: question.task,
     question: question.stem,
     options: question.options,
     answer_index: question.answer,
@@ -46,7 +49,8 @@ fn Record.new(filed: Filed) -> Record {
 pub fn to_json(bank: [Filed]) -> Text { json.pretty(json.encode(bank.map(filed => Record(filed)))) }
 
 const headings: List<Text> = [
-  "Worksheet", "Number", "Passage", "Question", "Answer letter", "Answer", "Keep option order",
+  "Worksheet", "Number", "Passage", "Task", "Question", "Answer letter", "Answer",
+  "Keep option order",
 ]
 
 pub fn to_csv(bank: [Filed]) -> Text {
@@ -61,6 +65,7 @@ pub fn to_csv(bank: [Filed]) -> Text {
       record.worksheet,
       record.number,
       record.passage else "",
+      record.task else "",
       record.question,
       record.answer_letter,
       record.options[record.answer_index],

@@ -1,8 +1,14 @@
 import ./question { Candidate, Clue, Question, admit }
 
-pub fn asked(stem: Str, take options: List<Text>, answer: Size, passage: Text? = none) -> Question {
+pub fn asked(
+  stem: Str,
+  take options: List<Text>,
+  answer: Size,
+  passage: Text? = none,
+  task: Text? = none,
+) -> Question {
   clues: List<Clue> = [Clue { source: :key, quote: "", option: answer }]
-  var candidate = Candidate { stem, options, clues, passage }
+  var candidate = Candidate { stem, options, clues, passage, task }
   if stem.contains("؟") { candidate.lettering = :abjad }
   admit(candidate) catch hold { panic("a fixture was held back: {hold.title}") }
 }

@@ -1,6 +1,6 @@
 // The one way into the bank. Papers and exports take only Questions, and only `admit` makes one.
 import ../text/labels { Lettering }
-import ../text/script { Direction, direction_of, with_usual_letters, with_western_digits }
+import ../text/script { Direction, question_direction, with_usual_letters, with_western_digits }
 import ./references { refers_to_others }
 
 pub type Source = key | answer_line | tick | editor
@@ -15,6 +15,7 @@ pub data Candidate {
   clues: List<Clue>,
   lettering: Lettering = :lower,
   passage: Text? = none,
+  task: Text? = none,
   // The editor has asked for the options to keep their order.
   is_pinned: Bool = false,
 }
@@ -41,22 +42,24 @@ pub type Question {
   pub readonly answer: Size,
   pub readonly lettering: Lettering,
   pub readonly passage: Text?,
+  // The instruction that it shares with others, such as "Choose the opposite of each word:".
+  pub readonly task: Text?,
   pub readonly keeps_order: Bool,
-  // What its copies have in common: its words, its passage, and its options in any order.
+  // What its copies have in common: its words, passage and task, and its options in any order.
   pub readonly wording: Text,
 }
   claim @options.size >= 2 and @answer < @options.size
   // No other option reads the same as the right one.
   claim every at in 0..@options.size { at == @answer or @options[at] != @options[@answer] }
-  claim @wording == wording_of(@stem, @passage, @options)
+  claim @wording == wording_of(@stem, @passage, @task, @options)
 
 // Every clue names this option, and there's at least one.
 spec fn is_agreed(clues: [Clue], answer: Int) -> Bool {
   clues.size > 0 and every clue in clues { clue.option == some(answer) }
 }
 
-pub spec fn is_well_formed(stem: Str, options: [Text]) -> Bool {
-  not stem.is_empty()
+pub spec fn is_well_formed(stem: Str, task: Text?, options: [Text]) -> Bool {
+  (not stem.is_empty() or task is not none)
     and options.size >= 2
     and every option in options { not option.is_empty() }
     and every later in 0..options.size { not options[..later].has(options[later]) }
@@ -65,13 +68,15 @@ pub spec fn is_well_formed(stem: Str, options: [Text]) -> Bool {
 pub fn admit(candidate: Candidate) -> Question fails Hold {
   // A sound question is never turned away, and no other is let in.
   claim every answer in 0..candidate.options.size {
-    if is_well_formed(candidate.stem, candidate.options) and is_agreed(candidate.clues, answer) {
+    if is_well_formed(candidate.stem, candidate.task, candidate.options)
+        and is_agreed(candidate.clues, answer) {
       succeeds
     }
   }
 
   claim if succeeds {
-    is_well_formed(candidate.stem, candidate.options) and is_agreed(candidate.clues, result.answer)
+    is_well_formed(candidate.stem, candidate.task, candidate.options)
+      and is_agreed(candidate.clues, result.answer)
   }
 
   claim if succeeds {
@@ -79,6 +84,7 @@ pub fn admit(candidate: Candidate) -> Question fails Hold {
       and result.options == candidate.options
       and result.lettering == candidate.lettering
       and result.passage == candidate.passage
+      and result.task == candidate.task
   }
 
   claim if succeeds {
@@ -94,14 +100,15 @@ pub fn admit(candidate: Candidate) -> Question fails Hold {
     answer: settle(candidate.clues, candidate.options.size),
     lettering: candidate.lettering,
     passage: candidate.passage,
+    task: candidate.task,
     keeps_order: candidate.is_pinned or candidate.has_references(),
-    wording: wording_of(candidate.stem, candidate.passage, candidate.options),
+    wording: wording_of(candidate.stem, candidate.passage, candidate.task, candidate.options),
   }
 }
 
-fn wording_of(stem: Str, passage: Text?, options: [Text]) -> Text {
+fn wording_of(stem: Str, passage: Text?, task: Text?, options: [Text]) -> Text {
   sorted = options.map(option => plain(option)).sorted()
-  "{plain(stem)}\n{plain(passage else "")}\n{sorted.join("\n")}"
+  "{plain(stem)}\n{plain(passage else "")}\n{plain(task else "")}\n{sorted.join("\n")}"
 }
 
 // A text on one line, whichever characters its letters and digits were typed in. Capitals and vowel
@@ -112,7 +119,7 @@ fn plain(text: Str) -> Text {
 
 pub fn check_wording(candidate: Candidate) fails Hold {
   options = candidate.options
-  if candidate.stem.is_empty() { fail Hold.no_stem }
+  if candidate.stem.is_empty() and candidate.task is none { fail Hold.no_stem }
   if options.size < 2 { fail Hold.too_few_options }
   if options.any(option => option.is_empty()) { fail Hold.blank_option }
   for at, option in options {
@@ -134,7 +141,7 @@ pub fn Candidate.has_references(self) -> Bool {
 
 pub fn Question.answer_text(self) -> Str { @options[@answer] }
 
-pub fn Question.direction(self) -> Direction { direction_of(@stem) }
+pub fn Question.direction(self) -> Direction { question_direction(@stem, @options) }
 
 // Whether a copy of this question has another answer. "3" and "٣" are the same one, unless both are
 // options.
@@ -143,12 +150,12 @@ pub fn Question.disagrees_with(self, other: Question) -> Bool {
   own != theirs and (@options.has(theirs) or plain(own) != plain(theirs))
 }
 
-// The same words, passage and options, in any order, always make a copy.
+// The same words, passage, task and options, in any order, always make a copy.
 pub proof fn copies_are_known(one: Question, other: Question) {
-  require one.stem == other.stem and one.passage == other.passage
+  require one.stem == other.stem and one.passage == other.passage and one.task == other.task
   require is_permutation(one.options, other.options)
-  claim if wording_of(one.stem, one.passage, one.options) returns _
-      and wording_of(other.stem, other.passage, other.options) returns _ {
+  claim if wording_of(one.stem, one.passage, one.task, one.options) returns _
+      and wording_of(other.stem, other.passage, other.task, other.options) returns _ {
     one.wording == other.wording
   }
 

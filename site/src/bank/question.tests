@@ -49,3 +49,14 @@ test "a copy may be typed in other characters, but not with other capitals or vo
 test "options that differ only in their digits' script are different answers" {
   expect answered("Which?", ["3", "٣"], 0).disagrees_with(answered("Which?", ["٣", "3"], 0))
 }
+
+test "a question needs no words if it has a task, and is no copy of one with another task" {
+  clues: List<Clue> = [Clue { source: :key, quote: "", option: 0 }]
+  bare = Candidate { stem: "", options: ["cold", "warm"], clues }
+  expect admit(bare) fails Hold.no_stem
+  wordings = ["Choose the opposite:", "Choose the synonym:"].map(task => {
+    admit(Candidate { ..bare, task: Text(task) }).wording
+  })
+
+  expect wordings[0] != wordings[1]
+}

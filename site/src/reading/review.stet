@@ -256,7 +256,7 @@ spec fn is_as_decided(
 }
 
 spec fn is_sound(draft: Draft, ruling: Ruling, entries: List<Entry>?) -> Bool {
-  is_well_formed(draft.stem, draft.options)
+  is_well_formed(draft.stem, none, draft.options)
     and not draft.points_at_another
     and draft.is_lettering_sound
     and any option in 0..draft.options.size { is_the_answer(option, draft, ruling, entries) }

@@ -160,6 +160,11 @@ pub fn direction_of(text: Str) -> Direction {
   if is_mostly_arabic or (is_arabic_letter(first) and not text.has('?')) { :rtl } else { :ltr }
 }
 
+// A question with no words of its own, such as an odd one out, reads the way that its options do.
+pub fn question_direction(stem: Str, options: [Text]) -> Direction {
+  if stem.is_empty() { direction_of(options.join(" ")) } else { direction_of(stem) }
+}
+
 // Whether a text has no letter or digit, in any script.
 pub fn is_only_signs(text: Str) -> Bool {
   for char in text.chars {

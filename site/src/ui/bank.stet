@@ -14,6 +14,7 @@ data Row {
   question: Text,
   answer: Text,
   answer_direction: Direction,
+  task: Text,
   has_passage: Bool,
   keeps_order: Bool,
   worksheet: Text,
@@ -28,6 +29,7 @@ fn Row.new(position: Int, filed: Filed) -> Row {
     question: filed.question.stem,
     answer: filed.question.answer_text(),
     answer_direction: option_direction(filed.question.answer_text(), filed.question.direction()),
+    task: filed.question.task else "",
     has_passage: filed.question.passage is not none,
     keeps_order: filed.question.keeps_order,
     worksheet: filed.worksheet,
@@ -41,6 +43,7 @@ pub view Bank() {
   live columns = [
     column("question", "Question", cell_class: "wrap"),
     column("answer", "Answer", cell_class: "wrap"),
+    column("task", "Task", cell_class: "wrap"),
     column("notes", "Notes", has_data: false),
     column("worksheet", "Worksheet", filter: true, cell_class: "wrap"),
   ]
@@ -87,6 +90,7 @@ view Cell(row: Row, field: Str) {
   match field {
     "question" => <Written text={row.question}/>
     "answer" => <Written text={row.answer} direction={row.answer_direction}/>
+    "task" => <Written text={row.task}/>
     "worksheet" => <small class="muted">
       <bdi>{row.worksheet}</bdi>", no. "<bdi>{row.number}</bdi>
     </small>

@@ -70,7 +70,7 @@ test "both downloads number an unnumbered question by its place, from #1" {
   rows = csv_file.text()
     .lines()[1..]
     .map(line => line.split(',').list().map(cell => cell.replace(`"`, "")))
-  expect rows.map(cells => "{cells[1]} {cells[3]}") == expected
+  expect rows.map(cells => "{cells[1]} {cells[4]}") == expected
   records = json.decode<List<Exported>>(json_file.text())
   expect records.map(record => "{record.number} {record.question}") == expected
 }
