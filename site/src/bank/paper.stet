@@ -43,11 +43,53 @@ pub fn Item.answer_symbol(self) -> Text {
   @symbol(@answer)
 }
 
-// A passage with its questions, or a question that stands alone.
-pub type Section { pub readonly passage: Text?, pub readonly items: List<Item> }
+// A passage with its questions, a task with those that have no passage, or a question that stands
+// alone.
+pub type Section { pub readonly passage: Text?, task: Text?, pub readonly items: List<Item> }
   claim @items.size > 0
   // Passages always travel with their questions.
   claim every item in @items { item.question.passage == @passage }
+  claim every item in @items { gathering_task(item.question) == @task }
+
+// The task that brings a question together with others. A passage comes first in that.
+fn gathering_task(question: Question) -> Text? {
+  if question.passage is none { question.task } else { none }
+}
+
+// A section's items from `start` up to, but not including, `end`, which all have this task.
+pub data Run { key start: Size, end: Size, task: Text? }
+
+// A paper prints each run's task, and then its items.
+pub fn Section.runs(self) -> List<Run> {
+  // Each item is in exactly one run.
+  claim result.size > 0 and result[0].start == 0 and result[result.size - 1].end == @items.size
+  claim every at in 1..result.size { result[at - 1].end == result[at].start }
+
+  // No question is printed without its task, or under another's.
+  claim every run in result {
+    run.start < run.end <= @items.size
+      and every at in run.start..run.end { @items[at].question.task == run.task }
+  }
+
+  // A task isn't printed again until another comes between, so never twice where there's no
+  // passage.
+  claim every at in 1..result.size { result[at - 1].task != result[at].task }
+  claim @passage is not none or result.size == 1
+
+  var runs: List<Run> = [Run { start: 0, end: 1, task: @items[0].question.task }]
+  for at in 1..@items.size {
+    invariant runs.size > 0 and runs[0].start == 0 and runs[runs.size - 1].end == at
+
+    task = @items[at].question.task
+    if task == runs[runs.size - 1].task {
+      runs[runs.size - 1].end = at + 1
+    } else {
+      runs.push(Run { start: at, end: at + 1, task })
+    }
+  }
+
+  runs
+}
 
 spec fn times_asked(sections: [Section], question: Question) -> Int {
   sections.sum(section => section.items.count(item => item.question == question))
@@ -55,6 +97,10 @@ spec fn times_asked(sections: [Section], question: Question) -> Int {
 
 spec fn times_printed(sections: [Section], passage: Text) -> Int {
   sections.count(section => section.passage == some(passage))
+}
+
+spec fn times_set(sections: [Section], task: Text) -> Int {
+  sections.count(section => section.task == some(task))
 }
 
 spec fn question_count(sections: [Section]) -> Int { sections.sum(section => section.items.size) }
@@ -78,6 +124,7 @@ pub fn shuffle(questions: [Question], edit rng: Rng) -> List<Section> {
   }
 
   claim every passage: Text { times_printed(result, passage) <= 1 }
+  claim every task: Text { times_set(result, task) <= 1 }
   claim question_count(result) == questions.size
   claim keeps_passages_in_order(result, questions)
 
@@ -90,8 +137,8 @@ pub fn shuffle(questions: [Question], edit rng: Rng) -> List<Section> {
   sections
 }
 
-// Puts the item last under its passage, or else in a new section at a random place. A passage's
-// questions keep the tutor's order, since one often builds on the last.
+// Puts the item last under its passage, anywhere under its task, or else in a new section at a
+// random place. A passage's questions keep the tutor's order, since one often builds on the last.
 fn deal(edit sections: List<Section>, take item: Item, edit rng: Rng) {
   claim every question: Question {
     times_asked(sections, question)
@@ -100,6 +147,10 @@ fn deal(edit sections: List<Section>, take item: Item, edit rng: Rng) {
 
   claim every text: Text {
     times_printed(sections, text) <= max(1, times_printed(old sections, text))
+  }
+
+  claim every text: Text {
+    times_set(sections, text) <= max(1, times_set(old sections, text))
   }
 
   claim question_count(sections) == question_count(old sections) + 1
@@ -112,14 +163,18 @@ fn deal(edit sections: List<Section>, take item: Item, edit rng: Rng) {
       }
   }
 
-  passage = copy item.question.passage
+  (passage, task) = (copy item.question.passage, gathering_task(item.question))
   if passage is not none
       and sections.find_where(section => section.passage == passage) is some(at) {
     var items = copy sections[at].items
     items.push(item)
-    sections[at] = Section { passage, items }
+    sections[at] = Section { passage, task, items }
+  } else if task is not none and sections.find_where(section => section.task == task) is some(at) {
+    var items = copy sections[at].items
+    items.insert(rng.below(items.size + 1), item)
+    sections[at] = Section { passage, task, items }
   } else {
-    sections.insert(rng.below(sections.size + 1), Section { passage, items: [item] })
+    sections.insert(rng.below(sections.size + 1), Section { passage, task, items: [item] })
   }
 }
 
@@ -184,6 +239,11 @@ pub fn make_papers(bank: [Question], length: Size, count: PaperCount, seed: Int)
 
   claim every paper in result {
     keeps_passages_in_order(paper.sections, pick(bank.size, length, seed).map(at => bank[at]))
+  }
+
+  // Questions that have the same task and no passage are in one section.
+  claim every paper in result {
+    every task: Text { times_set(paper.sections, task) <= 1 }
   }
 
   positions = pick(bank.size, length, seed)

@@ -1,4 +1,4 @@
-import ./fixtures { small_bank }
+import ./fixtures { asked, small_bank }
 
 test "each paper's key names the right answers" (seed: Int) {
   for paper in make_papers(small_bank(), 4, 3, seed) {
@@ -51,3 +51,16 @@ test "asking for another paper leaves the others as they were" (seed: Int) {
 }
 
 expect make_papers([], 5, 1, 0)[0].sections.is_empty()
+
+test "a task's questions come together in any order, unless they have a passage" {
+  bank: List<Question> = [
+    asked("a", ["x", "y"], 0, task: "Round:"),
+    asked("b", ["x", "y"], 0),
+    asked("c", ["x", "y"], 0, task: "Round:"),
+    asked("d", ["x", "y"], 0, passage: "Rain.", task: "Round:"),
+    asked("e", ["x", "y"], 0, passage: "Rain.", task: "Add:"),
+  ]
+  sections = make_papers(bank, 5, 26, 1).flat_map(paper => paper.sections)
+  orders = Set.of(sections.map(section => section.items.map(it => copy it.question.stem).join("")))
+  expect orders == Set.of([Text("ac"), Text("ca"), Text("b"), Text("de")])
+}

@@ -1,11 +1,14 @@
 // The words that a paper and its key print, and each as plain text to send back to a tutor.
 import crc
 import ../text/script { Direction, direction_of, write_number }
-import ./paper { Item, Paper, Section }
+import ./paper { Item, Paper, Run, Section }
 
 // A paper and its key both print this, so that a key from another shuffle isn't used by mistake.
 pub fn code(paper: Paper) -> Text {
-  content = paper.items().map(item => "{item.question.stem}{item.options.join("|")}{item.answer}")
+  content = paper.items().map(item => {
+    "{item.question.task else ""}{item.question.stem}{item.options.join("|")}{item.answer}"
+  })
+
   Int(crc.crc32(0, content.join("\n")) % 10_000).zero_pad(4)
 }
 
@@ -22,6 +25,20 @@ pub fn passage_heading(section: Section, first_number: Int, direction: Direction
   }
 }
 
+// The numbers that go in front of a run's task. `first_number` is that of the run's section.
+pub fn task_numbers(run: Run, first_number: Int, direction: Direction) -> Text {
+  from = write_number(first_number + run.start, direction)
+  to = write_number(first_number + run.end - 1, direction)
+  match (direction, run.end - run.start) {
+    (:ltr, 1) => "For question {from}:"
+    (:ltr, 2) => "For questions {from} and {to}:"
+    (:ltr, _) => "For questions {from} to {to}:"
+    (:rtl, 1) => "للسؤال {from}:"
+    (:rtl, 2) => "للسؤالين {from} و{to}:"
+    (:rtl, _) => "للأسئلة من {from} إلى {to}:"
+  }
+}
+
 // The number in front of an item, in the digits of its own language.
 pub fn numeral(item: Item, number: Int) -> Text { write_number(number, item.question.direction()) }
 
@@ -33,7 +50,15 @@ pub fn write_paper(paper: Paper, title: Str) -> Text {
       text.add("\n{passage_heading(section, first, direction_of(passage))}\n{passage}\n")
     }
 
-    for offset, item in section.items { text.add("\n{write_item(item, first + offset)}") }
+    for run in section.runs() {
+      if run.task is some(task) {
+        text.add("\n{task_numbers(run, first, direction_of(task))} {task}\n")
+      }
+
+      for offset in run.start..run.end {
+        text.add("\n{write_item(section.items[offset], first + offset)}")
+      }
+    }
   }
 
   text

@@ -88,3 +88,18 @@ test "two passages in a row are printed once above their questions, and import a
   expect printed.count("Mona walks.") == 1
   expect essentials(Review(Worksheet("{printed}\n{write_key(made)}")).ready()) == essentials(bank)
 }
+
+test "under a passage, each run of questions has its task above it, with their numbers" {
+  (meaning, opposite) = (Text("Choose the meaning:"), Text("اختر المضاد:"))
+  tasks: List<Text?> = [meaning, meaning, none, opposite, opposite, opposite, meaning]
+  bank = List.filled_by(tasks.size, at => {
+    asked("w{at + 1}", ["x", "y"], 0, passage: "Rain.", task: tasks[at])
+  })
+
+  lines = write_paper(make_papers(bank, 7, 1, 0)[0], "Quiz").lines().map(line => Text(line))
+  expect lines[5..].filter(line => not line.is_empty() and line.cut(')').0 is not "a" | "b") == [
+    "For questions 1 and 2: {meaning}", "1) w1", "2) w2", "3) w3",
+    "للأسئلة من ٤ إلى ٦: {opposite}", "4) w4", "5) w5", "6) w6",
+    "For question 7: {meaning}", "7) w7",
+  ]
+}

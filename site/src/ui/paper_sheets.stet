@@ -1,6 +1,6 @@
 // A paper and its key, as they're shown and printed.
 import ../bank/paper { Item, Paper }
-import ../bank/paper_text { code, numeral, passage_heading }
+import ../bank/paper_text { code, numeral, passage_heading, task_numbers }
 import ../text/script { direction_of }
 import ./writing { Lettered, Prose, Written }
 
@@ -21,8 +21,18 @@ pub view PaperSheet(paper: Paper, title: Str) {
             <Prose text={passage}/>
           </div>
         }
-        for offset, item in section.items key offset {
-          <Asked item={item} number={first + offset}/>
+        for run in section.runs() {
+          <div class.tasked={run.task is not none}>
+            if run.task is some(task) {
+              direction = direction_of(task)
+              <h3 class="task" dir={direction.name}>
+                <span>{task_numbers(run, first, direction)}</span> " " <Written text={task}/>
+              </h3>
+            }
+            for offset in run.start..run.end {
+              <Asked item={section.items[offset]} number={first + offset}/>
+            }
+          </div>
         }
       </div>
     }
