@@ -103,9 +103,9 @@ pub fn without_explanation(answer: Str) -> Str {
   if is_explanation("{last}:") { before } else { answer }
 }
 
-fn is_number(term: Str) -> Bool { read_number(term) is not none }
+pub fn is_number(term: Str) -> Bool { read_number(term) is not none }
 
-fn is_option_letter(term: Str) -> Bool { cut_letter(term) is not none }
+pub fn is_option_letter(term: Str) -> Bool { cut_letter(term) is not none }
 
 // "1-b 2-c", which is a key even without a heading.
 pub fn is_key_row(line: Str) -> Bool {
@@ -229,7 +229,7 @@ pub fn mentions_passage(stem: Str) -> Bool {
   passage_mentions.any(mention => spaced.contains(" {mention} "))
 }
 
-const section_words = terms(
+pub const section_words = terms(
   "section part unit exercise grammar vocabulary أولا ثانيا ثالثا رابعا خامسا القسم الجزء النحو"
 )
 
@@ -356,7 +356,7 @@ pub fn is_section_name(line: Str) -> Bool {
   is_section_heading(line) and terms(line).all(term => is_preamble(term) or is_ordinal(term))
 }
 
-const numerals = terms("ii iii iv vi vii viii ix")
+pub const numerals = terms("ii iii iv vi vii viii ix")
 const subjects = terms("grammar vocabulary النحو")
 
 // A name with no other word at all, however short. "Part of me" may be a poem's last line, and
@@ -367,7 +367,7 @@ pub fn is_bare_name(line: Str) -> Bool {
   })
 }
 
-fn is_numeral(term: Str) -> Bool {
+pub fn is_numeral(term: Str) -> Bool {
   term.char_count() == 1 or is_number(term) or is_ordinal(term) or numerals.has(term)
 }
 

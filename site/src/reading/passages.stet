@@ -451,13 +451,13 @@ fn end_after(mark: u8, line: Str) -> Size? {
 }
 
 const question_words = terms("question questions q س الأسئلة للأسئلة السؤال السؤالين للسؤالين")
-const range_words = terms("from to till until through and q no س من إلى حتى و رقم")
+pub const range_words = terms("from to till until through and q no س من إلى حتى و رقم")
 
 // Labels have at most three digits.
 const max_number = 999
 
 // The numbers in "answer questions 4–6 and 8" or "أجب عن السؤالين ٤ و٦".
-fn named_numbers(heading: Str) -> List<Int> {
+pub fn named_numbers(heading: Str) -> List<Int> {
   var said = without_remarks(heading)
   for joiner in ["&", ",", "،"] { said = said.replace(joiner, " and ") }
   all = terms(said)
