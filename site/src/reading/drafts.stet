@@ -1,6 +1,6 @@
 // Gathers each question's pieces, and takes the labels and ticks off them.
 import ../text/labels { Lettering, cut_letter, read_label, without_label }
-import ../text/script { is_only_signs, last_char, terms }
+import ../text/script { Direction, is_only_signs, last_char, question_direction, terms }
 import ../text/words { Word }
 import ./cues { section_name }
 import ./find_options { is_separator }
@@ -18,6 +18,8 @@ pub data Draft {
   label: Text,
   // The name of the last section that began above it.
   section: Text?,
+  // Which task it has is up to the editor, so only a review fills this in.
+  task: Text? = none,
   stem: Text,
   options: List<Text>,
   // The letter that the tutor gave each option, or else the one for its position.
@@ -36,11 +38,13 @@ pub data Draft {
 
 pub fn Draft.number(self) -> Int? { script.read_number(@label) }
 
+pub fn Draft.direction(self) -> Direction { question_direction(@stem, @options) }
+
 pub fn gather(words: [Word], pieces: [Piece]) -> List<Draft> {
   var drafts = List<Draft>(), section: Text? = none
   sums = find_sums(words, pieces)
   for at, piece in pieces {
-    if piece.kind is :note | :passage | :key {
+    if piece.is_between_questions() or piece.kind == :key {
       section = piece.text(words).lines().filter_map(line => section_name(line)).last() else section
     }
 
@@ -153,7 +157,8 @@ fn is_sound(options: [Option], lettering: Lettering) -> Bool {
 fn lettering_of(options: [Option], stem: Str) -> Lettering {
   symbols = options.filter_map(option => option.symbol)
   if not symbols.is_empty() { return Lettering.of(symbols) }
-  if script.direction_of(stem) == :rtl { :abjad } else { :lower }
+  texts = options.map(option => copy option.text)
+  if question_direction(stem, texts) == :rtl { :abjad } else { :lower }
 }
 
 // Whether the options share one pair of brackets, as in "(go - goes)".

@@ -1,11 +1,12 @@
-// Guesses where each question, option, passage and key begins. The editor corrects the guesses.
+// Guesses where each question, option, passage, task and key begins. The editor corrects them.
 import ../text/labels { Label, cut_letter, read_label, without_label }
-import ../text/script { first_char, is_digit, is_sign, read_number, terms }
+import ../text/script { first_char, is_digit, is_sign, last_char, read_number, terms }
 import ../text/words { Word, join, lines_of }
 import ./cues
 import ./drafts
 import ./find_answers { find_bracketed_answer, find_inline_answer, with_answers_joined }
 import ./find_options { find_lettered, find_options }
+import ./instructions { Instruction, ends_in_colon, read_instruction }
 import ./key { read_key }
 import ./passages { is_only_heading }
 import ./pieces { Kind }
@@ -15,7 +16,16 @@ import ./true_false { after_cross }
 // What a line looks like, before it's known what surrounds it.
 type Look = key | answer | passage_heading | heading | numbered | option | plain
 
-data Line { start: Size, end: Size, text: Text, label: Label?, look: Look, is_after_blank: Bool }
+data Line {
+  start: Size,
+  end: Size,
+  text: Text,
+  label: Label?,
+  look: Look,
+  is_after_blank: Bool,
+  // What it says, if it begins with a command and has questions under it.
+  instruction: Instruction? = none,
+}
 
 // A question's own words may quote "النص الأول:" and "النص الثاني:".
 fn Line.may_be_quoted(self) -> Bool { @look == :passage_heading and cues.has_ordinal_name(@text) }
@@ -29,6 +39,9 @@ const full_line = 8
 // Looking no further than this for a question's options keeps a long essay quick to read.
 const max_question_lines = 40
 
+// An example, or other tasks, may come between a task and its first question.
+const max_lines_under_task = 6
+
 // Returns the kind of piece that begins at each word, if one does.
 pub fn find_boundaries(words: [Word]) -> List<Kind?> {
   claim result.size == words.size
@@ -41,7 +54,11 @@ pub fn find_boundaries(words: [Word]) -> List<Kind?> {
     marks[line.start] = kind
     is_under_passage =
       (block.kind == :passage and cues.begins_section(line.text)) or block.is_under_passage
-    block = Block { kind, first_line: at, is_under_passage: kind == :note and is_under_passage }
+    block = Block {
+      kind,
+      first_line: at,
+      is_under_passage: kind is :note | :task and is_under_passage,
+    }
   }
 
   for piece in pieces.cut(marks) {
@@ -67,7 +84,7 @@ pub fn find_parts(words: [Word]) -> List<(Size, Kind)> {
   parts
 }
 
-// The lines that are being gathered into one question, passage, key or note.
+// The lines that are being gathered into one question, passage, task, key or note.
 data Block {
   kind: Kind,
   first_line: Size,
@@ -89,6 +106,7 @@ fn Outline.new(words: [Word]) -> Outline {
 
   for at in 0..outline.lines.size { outline.spot_sign_question(at) }
   for at in reverse 0..outline.lines.size { outline.spot_subheading(at) }
+  for at in reverse 0..outline.lines.size { outline.spot_instruction(at) }
   for at in 0..outline.lines.size { outline.spot_numbered_list(at) }
   for at in 0..outline.lines.size { outline.spot_lettered_key(at) }
   for at in 0..outline.lines.size { outline.spot_answer(at) }
@@ -164,6 +182,71 @@ fn Outline.spot_subheading(edit self, at: Size) {
   if is_above_questions or cues.is_instruction(task) { @lines[at].look = :heading }
 }
 
+// Whether it stands apart from the lines above it is decided when those have been read.
+fn Outline.spot_instruction(edit self, at: Size) {
+  line = @lines[at]
+  if line.look is :key | :answer { return }
+  said = read_instruction(line.text) else return
+  first = @question_under(at) else return
+  if @has_options_of_its_own(at) { return }
+  is_instruction = match line.look {
+    :numbered => cues.is_exam_heading(line.text) or @is_numbered_apart(at, first)
+
+    // "b) Find a doctor" is an option.
+    :option => ends_in_colon(line.text) or at == 0 or @lines[at - 1].look == :heading
+
+    // "Questions 1-2: Find each word in the passage" heads none.
+    :passage_heading => first == at + 1 and not cues.is_passage_heading(said.text)
+    else => true
+  }
+
+  if not is_instruction { return }
+  if line.look != :plain and not cues.is_exam_heading(line.text) { @lines[at].look = :heading }
+  @lines[at].instruction = said
+}
+
+// The first line of the first question, if only headings and a few short lines come before it.
+fn Outline.question_under(self, instruction: Size) -> Size? {
+  if @lines.get(instruction + 1)?.look == :option { return none }
+  for at in instruction + 1..min(@lines.size, instruction + 1 + max_lines_under_task) {
+    line = @lines[at]
+    if line.instruction is not none or line.look == :heading { continue }
+    if line.look == :numbered { return at }
+    if line.look != :plain { break }
+    if @is_unnumbered_question(at) { return at }
+    if @is_prose(at) { break }
+  }
+
+  none
+}
+
+// No option ends in a colon, so "Choose (> ، < ، =):" only names them.
+fn Outline.has_options_of_its_own(self, at: Size) -> Bool {
+  text = @lines[at].text
+  names_letters = cues.is_instruction(text) and cues.ends_by_naming_letters(without_label(text))
+  not ends_in_colon(text) and not names_letters and @has_own_options(at)
+}
+
+// "2- Choose the opposite:" over "1. hot" is no question, as "2. Find x:" over "3. Why?" is.
+fn Outline.is_numbered_apart(self, at: Size, first: Size) -> Bool {
+  (own, next) = (@lines[at].label?.number() else 0, @lines[first].label?.number())
+  first == at + 1
+    and ends_in_colon(@lines[at].text)
+    and next is some(number)
+    and number != own + 1
+    and (number == 1 or @lines[at].label?.shape != @lines[first].label?.shape)
+    and @has_any_options(first)
+}
+
+// Its options may be numbered lines under it.
+fn Outline.has_any_options(self, at: Size) -> Bool {
+  has_list = @lines.get(at + 1) is some(next)
+    and next.look == :numbered
+    and next.label?.number() == 1
+    and next.label?.shape != @lines[at].label?.shape
+  has_list or @has_options(at)
+}
+
 // Lines numbered "(1)", "(2)" under a question numbered "7." are its options. If lettered options
 // come after the last of them, they're statements in the question instead.
 fn Outline.spot_numbered_list(edit self, question: Size) {
@@ -206,6 +289,48 @@ fn Outline.heads_numbered_questions(self, heading: Size) -> Bool {
 
 // The kind of block that begins at this line, or none if the line belongs to the one before.
 fn Outline.begins(self, at: Size, block: Block) -> Kind? {
+  kind = @begins_by_look(at, block)
+  said = @lines[at].instruction else return kind
+  stands_apart = match kind {
+    some(:note) => true
+
+    // Text with no heading may be a passage that begins with a command.
+    some(:passage) => @lines[at].look == :plain and ends_in_colon(@lines[at].text)
+    none => @parts_from_block(at, said, block)
+    else => false
+  }
+
+  if not stands_apart { kind } else if said.is_task() { :task } else { :note }
+}
+
+// Whether an instruction is one, though it could be more of the lines above it.
+fn Outline.parts_from_block(self, at: Size, said: Instruction, block: Block) -> Bool {
+  line = @lines[at]
+  first = @question_under(at) else return false
+  is_unmistakable = ends_in_colon(line.text) or not said.numbers.is_empty()
+  is_likely = cues.sets_task(said.text) and first_char(line.text) is not some('a'..='z')
+  match block.kind {
+    :key => @is_question_after_key(first)
+    :passage => (is_unmistakable or (is_likely and line.is_after_blank))
+      and @lines[at + 1..first].all(it => it.look != :plain or it.instruction is not none)
+      and (@lines[first].look == :plain or @begins_numbered(first, block) == :question)
+    :question if @has_options_before(at, block) => is_unmistakable or is_likely
+    :question => is_unmistakable and @lines[first].look == :numbered and not @has_options(at)
+    else => is_unmistakable or not cues.is_explanation(@lines[block.first_line].text)
+  }
+}
+
+fn Outline.has_options_before(self, at: Size, block: Block) -> Bool {
+  find_options(@words[@lines[block.first_line].start..@lines[at].start]) is not none
+}
+
+// A key may repeat the tasks above its entries. "2. a) red b) dog" is a question with no words.
+fn Outline.is_question_after_key(self, at: Size) -> Bool {
+  not @continues_key(at)
+    or (read_key(@lines[at].text).size < 2 and find_lettered(@words_from(at)) is not none)
+}
+
+fn Outline.begins_by_look(self, at: Size, block: Block) -> Kind? {
   line = @lines[at]
   if block.kind == :key and @continues_key(at) { return none }
   if @is_table(at) { return :key }
@@ -284,7 +409,16 @@ fn Outline.begins_plain(self, at: Size, block: Block) -> Kind? {
   if block.kind == :passage { return none }
   if block.is_under_passage and cues.is_about_task(@lines[at].text) { return none }
   if @is_prose(at) { return :passage }
+  if block.kind == :task and @continues_task(at) { return none }
   if block.kind == :note and at > 0 { none } else { :note }
+}
+
+// A long task may have been wrapped.
+fn Outline.continues_task(self, at: Size) -> Bool {
+  (above, line) = (@lines[at - 1], @lines[at])
+  is_finished = ends_in_colon(above.text) or last_char(above.text) is some('.' | ')' | '*')
+  is_wrapped = not @is_short(at - 1) or first_char(line.text) is some('a'..='z')
+  is_wrapped and not is_finished and not line.is_after_blank
 }
 
 fn Outline.continues_question(self, at: Size, block: Block) -> Bool {

@@ -22,7 +22,13 @@ pub fn read_instruction(line: Str) -> Instruction? {
   first = fold(cut_word(unnamed).0)
   if not (is_command(first) or openers.has(first) or question_nouns.has(first)) { return none }
   said = without_numbers(unnamed)
-  if begins_with_command(unnamed) or begins_with_command(said.text) { said } else { none }
+  verb = fold(cut_word(said.text).0)
+  is_meant = not said.numbers.is_empty() and is_one_of(doubtful_commands, verb)
+  if is_meant or begins_with_command(unnamed) or begins_with_command(said.text) {
+    said
+  } else {
+    none
+  }
 }
 
 // What it's worth may come after the colon.

@@ -33,16 +33,16 @@ fn names_questions(piece: Piece, words: [Word]) -> Bool {
 }
 
 // A heading such as "Answer:" with nothing under it is for the student, and ends no passage.
-fn is_blank_key(piece: Piece, words: [Word]) -> Bool {
+pub fn is_blank_key(piece: Piece, words: [Word]) -> Bool {
   piece.kind == :key and cues.names_answers(piece.text(words))
 }
 
-// A subheading, even one that asks for the passage to be read, a blank key, or anything that's left
-// out.
+// A subheading, even one that asks for the passage to be read, a blank key, a task, or anything
+// that's left out.
 spec fn is_passed_over(piece: Piece, words: [Word]) -> Bool {
   lines = piece.text(words).lines()
   is_subheading = any line in lines { cues.begins_section(line) }
-  (piece.kind == :note
+  (piece.kind is :note | :task
       or is_blank_key(piece, words)
       or (piece.kind == :passage and is_subheading and text_of(piece, words) == ""))
     and every line in lines { not cues.is_exam_heading(line) }
@@ -99,7 +99,7 @@ pub fn gather(
 
   var passages = List<Passage>(), follows_question = false, rows = Rows {}
   first_exam_section =
-    pieces.find_where(piece => piece.kind is :note | :passage and piece.has_exam_heading(words))
+    pieces.find_where(piece => piece.is_between_questions() and piece.has_exam_heading(words))
   for at, piece in pieces {
     invariant every passage in 0..at {
       every question in 0..pieces.size {
@@ -306,10 +306,10 @@ fn questions_after(
   sections
 }
 
-type Heading = exam_heading | subheading
+pub type Heading = exam_heading | subheading
 
 // The heading with which the first of these pieces begins a section, if it does.
-fn heading_at(
+pub fn heading_at(
   words: [Word],
   pieces: [Piece],
   is_in_exam: Bool,
@@ -317,7 +317,7 @@ fn heading_at(
 ) -> Heading? {
   piece = pieces[0]
   match piece.kind {
-    :note | :passage => {
+    :note | :passage | :task => {
       text = piece.text(words)
       if has_exam_heading(text) { return :exam_heading }
       if text.lines().any(line => cues.begins_section(line)) { :subheading } else { none }
@@ -335,7 +335,7 @@ fn has_exam_heading(text: Str) -> Bool { text.lines().any(line => cues.is_exam_h
 
 // Where numbers start again in each section, a number means the question under the passage, or
 // else the nearest.
-fn find_named(numbers: [Int], drafts: [Draft], following: [Size], passage: Size) -> List<Size> {
+pub fn find_named(numbers: [Int], drafts: [Draft], following: [Size], passage: Size) -> List<Size> {
   numbers.filter_map(number => {
     starts = drafts.filter(draft => draft.number() == number).map(draft => draft.start)
     starts.min_by(start => (not following.has(start), (Int(start) - passage).abs()))

@@ -11,6 +11,7 @@ pub table Kind | title: Str {
   passage      | "Passage"
   key          | "Answer key"
   note         | "Left out"
+  task         | "Task"
 }
 
 pub Kind is Json
@@ -18,6 +19,9 @@ pub Kind is Json
 pub data Piece { kind: Kind, key start: Size, end: Size }
 
 pub fn Piece.text(self, words: [Word]) -> Text { join(words[@start..@end]) }
+
+// Such a piece may have a section's heading.
+pub fn Piece.is_between_questions(self) -> Bool { @kind is :note | :passage | :task }
 
 pub fn Piece.has_exam_heading(self, words: [Word]) -> Bool {
   cues.is_exam_heading(@text(words).cut('\n').0)

@@ -33,11 +33,10 @@ pub data Line { key start: Size, direction: Direction, is_after_blank: Bool, run
 pub fn preview_lines(layout: Layout, signs: Map<Size, Direction>) -> List<Line> {
   var lines = List<Line>(), question_direction = Direction.ltr
   sums = find_sums(layout.words, layout.pieces)
-  for piece in layout.pieces {
+  for at, piece in layout.pieces {
     is_sum = sums.has(piece.start)
     if piece.kind == :question {
-      text = piece.text(layout.words)
-      question_direction = direction_of(if is_sum { text } else { without_label(text) })
+      question_direction = asking_direction(layout.pieces[at..], layout.words, is_sum)
     }
 
     for column in columns_of(piece, layout.words) {
@@ -64,6 +63,15 @@ pub fn preview_lines(layout: Layout, signs: Map<Size, Direction>) -> List<Line> 
   }
 
   lines
+}
+
+// The direction of the question that these pieces begin with.
+fn asking_direction(pieces: [Piece], words: [Word], is_sum: Bool) -> Direction {
+  text = pieces[0].text(words)
+  end = pieces[1..].find_where(piece => piece.kind != :option) else pieces.size - 1
+  stem = if is_sum { text } else { without_label(text) }
+  if not stem.is_empty() { return direction_of(stem) }
+  script.question_direction(stem, pieces[1..=end].map(option => without_label(option.text(words))))
 }
 
 fn is_part_of_question(kind: Kind) -> Bool { kind is :question | :option | :rest | :answer }

@@ -1,4 +1,5 @@
-// Puts a worksheet's questions, passages and key together, and gives each question its verdict.
+// Puts a worksheet's questions, passages, tasks and key together, and gives each question a
+// verdict.
 import ../bank/question { Candidate, Clue, Hold, Question, admit, is_well_formed }
 import ../bank/references { refers_to_others }
 import ./answers { tutor_agrees, tutor_answers, tutors_clues }
@@ -10,6 +11,7 @@ import ./passage_rows { attached_at, joined, row_for }
 import ./passages { Passage }
 import ./saved_rulings { ruling_on }
 import ./shelf { Instance }
+import ./tasks { Task, task_for, under_task }
 import ./worksheet { Choice, Layout, Ruling, Worksheet }
 
 pub type Verdict = ready(Question) | held(Hold)
@@ -22,6 +24,8 @@ pub data Finding {
   ruling: Ruling,
   // Where each of its passages begins.
   passages: List<Size>,
+  // Where its task begins.
+  task: Size?,
   // What the tutor says of the answer, which is still shown after the editor has chosen.
   clues: List<Clue>,
   // The copies of it that have another answer, once the worksheets have been compared.
@@ -40,6 +44,7 @@ pub fn Finding.question(self) -> Question? {
 pub data Review {
   layout: Layout,
   passages: List<Passage>,
+  tasks: List<Task>,
   findings: List<Finding>,
   // Entries of the key whose number no question has.
   strays: List<Entry>,
@@ -84,7 +89,8 @@ spec fn due_text(draft: Draft, ruling: Ruling, all: [Passage]) -> Text? {
 
 spec fn lacks_passage(draft: Draft, ruling: Ruling, all: [Passage]) -> Bool {
   if due_text(draft, ruling, all) is some(text) { return text == "" }
-  ruling.passage is :to(_) or (ruling.passage is :automatic and cues.mentions_passage(draft.stem))
+  is_mentioned = cues.mentions_passage(draft.stem) or cues.mentions_passage(draft.task else "")
+  ruling.passage is :to(_) or (ruling.passage is :automatic and is_mentioned)
 }
 
 // A question is ready if it's sound and has any passage that it needs, and then it's as was
@@ -125,10 +131,17 @@ spec fn stays_with(
 pub fn Review.new(sheet: Worksheet) -> Review {
   // Each question has one finding, with the editor's ruling on that question.
   claim result.layout == sheet.layout()
-  claim result.findings.map(finding => finding.draft) == result.layout.drafts()
-  claim every finding in result.findings {
-    finding.start == finding.draft.start
-      and finding.ruling == ruling_on(finding.draft, sheet, result.layout)
+  claim result.findings.size == result.layout.drafts().size
+  claim every at, written in result.layout.drafts() {
+    result.findings[at].start == written.start
+      and result.findings[at].ruling == ruling_on(written, sheet, result.layout)
+  }
+
+  // It's read under its own task, and no other.
+  claim result.tasks
+    == tasks.gather(result.layout.words, result.layout.pieces, result.layout.drafts())
+  claim every at, written in result.layout.drafts() {
+    result.findings[at].draft == under_task(written, task_for(result.tasks, written.start)?.text)
   }
 
   // Its verdict follows from that ruling, its own entries of the key and the worksheet's passages.
@@ -141,7 +154,7 @@ pub fn Review.new(sheet: Worksheet) -> Review {
   claim every at, finding in result.findings {
     is_judged(
       finding,
-      match_entries(result.layout.drafts(), key_entries(result.layout))[at],
+      match_entries(result.findings.map(it => it.draft), key_entries(result.layout))[at],
       result.passages,
     )
   }
@@ -159,19 +172,23 @@ pub fn Review.new(sheet: Worksheet) -> Review {
   all_drafts = layout.drafts()
   all_passages =
     passages.gather(layout.words, layout.pieces, all_drafts, corrected: sheet.corrections.keys())
+  all_tasks = tasks.gather(layout.words, layout.pieces, all_drafts)
+  rulings = all_drafts.map(draft => ruling_on(draft, sheet, layout))
+  given = all_drafts.map(draft => task_for(all_tasks, draft.start))
+  asked = List.filled_by(all_drafts.size, at => under_task(all_drafts[at], given[at]?.text))
   entries = key_entries(layout)
-  matched = match_entries(all_drafts, entries)
+  matched = match_entries(asked, entries)
 
   var findings = List<Finding>()
-  for at, draft in all_drafts {
+  for at, draft in asked {
     invariant findings.size == at
     invariant every done, finding in findings {
-      finding.draft == all_drafts[done]
+      finding.draft == asked[done]
         and finding.start == finding.draft.start
-        and finding.ruling == ruling_on(finding.draft, sheet, layout)
+        and finding.ruling == rulings[done]
     }
 
-    findings.push(Finding(draft, at, ruling_on(draft, sheet, layout), matched[at], all_passages))
+    findings.push(Finding(draft, at, rulings[at], given[at]?.start, matched[at], all_passages))
   }
 
   prove every at, finding in findings {
@@ -186,13 +203,14 @@ pub fn Review.new(sheet: Worksheet) -> Review {
 
   numbers = Set.of(all_drafts.map(draft => draft.number()))
   strays = entries.filter(entry => not numbers.has(entry.number()))
-  Review { layout, passages: all_passages, findings, strays }
+  Review { layout, passages: all_passages, tasks: all_tasks, findings, strays }
 }
 
 fn Finding.new(
   draft: Draft,
   place: Size,
   ruling: Ruling,
+  task: Size?,
   entries: List<Entry>?,
   all: [Passage],
 ) -> Finding {
@@ -207,6 +225,7 @@ fn Finding.new(
     draft,
     ruling,
     passages: row.map(member => member.start),
+    task,
     clues: tutors_clues(draft, entries else []),
     verdict: Verdict.ready(judge(draft, ruling, passage, entries)) catch hold { :held(hold) },
   }
@@ -237,8 +256,8 @@ spec fn is_the_answer(option: Size, draft: Draft, ruling: Ruling, entries: List<
   }
 }
 
-// The question has the draft's words, which point at no other, its answer, and a lock if the editor
-// or an option asks for one.
+// The question has the draft's words and task, which point at no other, its answer, and a lock if
+// the editor or an option asks for one.
 spec fn is_as_decided(
   ready: Question,
   draft: Draft,
@@ -248,6 +267,7 @@ spec fn is_as_decided(
   refers = any option in draft.options { refers_to_others(option, draft.lettering) }
   not draft.points_at_another
     and ready.stem == draft.stem
+    and ready.task == draft.task
     and ready.options == draft.options
     and ready.lettering == draft.lettering
     and is_the_answer(ready.answer, draft, ruling, entries)
@@ -256,7 +276,7 @@ spec fn is_as_decided(
 }
 
 spec fn is_sound(draft: Draft, ruling: Ruling, entries: List<Entry>?) -> Bool {
-  is_well_formed(draft.stem, none, draft.options)
+  is_well_formed(draft.stem, draft.task, draft.options)
     and not draft.points_at_another
     and draft.is_lettering_sound
     and any option in 0..draft.options.size { is_the_answer(option, draft, ruling, entries) }
@@ -287,6 +307,7 @@ fn judge(draft: Draft, ruling: Ruling, passage: Text?, entries: List<Entry>?) ->
     },
     lettering: draft.lettering,
     passage,
+    task: draft.task,
     is_pinned: ruling.is_pinned,
   }
 
@@ -311,7 +332,7 @@ fn judge(draft: Draft, ruling: Ruling, passage: Text?, entries: List<Entry>?) ->
 
 fn needs_passage(draft: Draft, ruling: Ruling) -> Bool {
   match ruling.passage {
-    :automatic => cues.mentions_passage(draft.stem)
+    :automatic => cues.mentions_passage(draft.stem) or cues.mentions_passage(draft.task else "")
     :to(_) => true
     :detached => false
   }

@@ -1,6 +1,6 @@
 // Finds the words of a worksheet that are drawn in a question's direction, and not their own: an
 // option that's only a sign, and that sign again on an answer line or in the key.
-import ../text/script { Direction, direction_of, is_only_signs, read_number, terms }
+import ../text/script { Direction, is_only_signs, read_number, terms }
 import ./drafts { Draft }
 import ./review { Review }
 
@@ -9,7 +9,7 @@ data Asked { number: Int?, direction: Direction, signs: List<Text> }
 
 fn Asked.new(draft: Draft) -> Asked {
   signs = draft.options.filter(option => not option.is_empty() and is_only_signs(option))
-  Asked { number: draft.number(), direction: direction_of(draft.stem), signs }
+  Asked { number: draft.number(), direction: draft.direction(), signs }
 }
 
 fn Asked.is_quoted_by(self, word: Str) -> Bool { @signs.any(sign => word.contains(sign)) }

@@ -7,6 +7,7 @@ import ./cues
 import ./drafts { Draft }
 import ./edits { Change }
 import ./find_boundaries { find_boundaries, find_parts }
+import ./instructions { read_instruction }
 import ./passages
 import ./pieces { Kind, Piece }
 import ./saved_rulings { in_force, up_to_date }
@@ -169,8 +170,10 @@ fn Worksheet.correct(edit self, layout: Layout, word: Size, correction: Correcti
 fn reconsider(piece: Piece, next: Kind, all: [Word]) -> Kind {
   if not piece.has_exam_heading(all) { return piece.kind }
   match (piece.kind, next) {
-    (:note, :option) => :question
-    (:question, :question) if not cues.has_question_mark(piece.text(all)) => :note
+    (:note | :task, :option) => :question
+    (:question, :question) if not cues.has_question_mark(piece.text(all)) => {
+      if read_instruction(piece.text(all))?.is_task() == true { :task } else { :note }
+    }
     (:passage, :passage) if passages.is_only_heading(piece.text(all)) => :note
     else => piece.kind
   }
@@ -226,7 +229,7 @@ pub fn Worksheet.begin(edit self, word: Size, kind: Kind) {
   }
 
   // A question that's taken out takes its parts along, or they'd join the question before.
-  if kind is :note | :passage | :key and piece.kind == :question and piece.start == word {
+  if kind is :note | :passage | :key | :task and piece.kind == :question and piece.start == word {
     var is_adjoining = true
     for part in later {
       if part.kind == :question { break }

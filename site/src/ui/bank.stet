@@ -113,6 +113,7 @@ view HeldBack() {
             hold = finding.hold() else continue
             <li>
               <div>
+                if finding.draft.task is some(task) { <small><Written text={task}/></small> }
                 <Written text={finding.draft.stem}/>
                 <small><bdi>{shelved.name}</bdi>", no. "<bdi>{finding.name}</bdi></small>
                 <holds.Rivals finding={finding}/>

@@ -27,3 +27,5 @@ article.held { border-color: color-mix(in oklab, var(--warning) 60%, transparent
 
 .options { display: flex; flex-wrap: wrap; gap: .4rem 1.2rem; list-style: none; margin: 0; padding: 0 }
 .options li { align-items: baseline; display: flex; gap: .4rem; margin: 0 }
+
+.task { color: var(--ink); font-size: .85rem }

@@ -1,11 +1,10 @@
 // One question, as it has been read so far.
 import ../reading/drafts { Draft }
 import ../reading/review { Finding }
-import ../text/script { direction_of }
 import ./holds { HoldNotice }
 import ./preview
 import ./steps { Step }
-import ./writing { Lettered, Written }
+import ./writing { Lettered, Prose, Written }
 
 // Brings a question into view on both sides.
 pub fn go_to(start: Size) {
@@ -25,7 +24,8 @@ pub view Card(finding: Finding, step: Step, children: view()) {
     aria-label="Question {finding.name}"
     class.held={@hold is not none}
   >
-    <div class="asking" dir={direction_of(finding.draft.stem).name}>
+    if finding.draft.task is some(task) { <div class="task" data-piece="task"><Prose text={task}/></div> }
+    <div class="asking" dir={finding.draft.direction().name}>
       <button
         class="plain name"
         data-piece="question"
@@ -42,7 +42,7 @@ pub view Card(finding: Finding, step: Step, children: view()) {
 }
 
 pub view Options(draft: Draft) {
-  direction = direction_of(draft.stem)
+  direction = draft.direction()
 
   <ol class="options" dir={direction.name}>
     for position, option in draft.options key position {

@@ -98,7 +98,7 @@ pub view AnswerRuling(id: Str, finding: Finding) {
   fn choose(choice: Choice?) { rule(id, finding, ruling => ruling.choice = choice) }
 
   draft = finding.draft
-  direction = direction_of(draft.stem)
+  direction = draft.direction()
 
   <div class="answers" dir={direction.name}>
     for position, option in draft.options key position {
@@ -138,7 +138,7 @@ view ClueChip(clue: Clue, draft: Draft) {
   // The sign in "a) <" faces the same way as the option's.
   has_sign =
     is_only_signs(clue.quote) or (clue.option is some(at) and is_only_signs(draft.options[at]))
-  direction = direction_of(if has_sign { draft.stem } else { clue.quote })
+  direction = if has_sign { draft.direction() } else { direction_of(clue.quote) }
 
   <span class="clue" data-piece="key">
     "{speaker(clue.source)} "

@@ -15,7 +15,7 @@ pub fn Step.next(self) -> Step? { Step.all.get(Int(self) + 1) }
 pub table is_lit(step: Step, kind: Kind) -> Bool {
   :questions | :question or :rest => true
   :options   | :option            => true
-  :passages  | :passage           => true
+  :passages  | :passage or :task => true
   :key       | :key or :answer    => true
   _          | _                  => false
 }
@@ -24,6 +24,6 @@ pub table hint(step: Step) -> Str {
   :text      => "Fix a typo, or paste a key that came later. Your boundaries stay with their words."
   :questions => "Drag a bar to move a boundary, or select it and press ← or →. Click a word to add one."
   :options   => "If two options have run together, click the word where the second begins."
-  :passages  => "A passage is printed with its questions on every paper. Check which those are."
+  :passages  => "A passage or a task is printed with its questions on every paper. Check which those are."
   :key       => "To settle or overrule an answer, click the right option."
 }

@@ -1,0 +1,125 @@
+// Reads the tasks, and works out which questions each belongs to.
+import ../text/labels { read_label }
+import ../text/words { Word }
+import ./cues
+import ./drafts { Draft }
+import ./find_options { find_options }
+import ./instructions { Instruction, ends_in_colon, read_instruction }
+import ./passages { find_named, heading_at, is_blank_key }
+import ./pieces { Piece }
+import ./pointers { points_at_another }
+
+// An instruction that several questions share, such as "Choose the opposite of each word:".
+pub data Task {
+  key start: Size,
+  text: Text,
+  // The questions that it names, or else those that follow it.
+  questions: List<Size>,
+  is_named: Bool,
+}
+
+pub fn gather(words: [Word], pieces: [Piece], drafts: [Draft]) -> List<Task> {
+  var tasks = List<Task>()
+  for at, piece in pieces {
+    if piece.kind != :task { continue }
+    said = Instruction(piece.text(words))
+    following = questions_under(at, pieces, words)
+    nearest = following + questions_after_tasks(at, pieces, words)
+    named = find_named(said.numbers, drafts, nearest, piece.start)
+    is_named = not named.is_empty()
+    questions = if is_named { named } else { following }
+    tasks.push(Task { start: piece.start, text: said.text, questions, is_named })
+  }
+
+  tasks
+}
+
+fn questions_under(task: Size, pieces: [Piece], words: [Word]) -> List<Size> {
+  // A task has each question that follows it until something ends it, and no other.
+  claim every start: Size {
+    result.has(start) == any at in task + 1..pieces.size {
+      pieces[at].kind == :question
+        and pieces[at].start == start
+        and every between in task + 1..=at { not ends_task(task, between, pieces, words) }
+    }
+  }
+
+  var questions = List<Size>()
+  for at in task + 1..pieces.size {
+    if ends_task(task, at, pieces, words) { break }
+    if pieces[at].kind == :question { questions.push(pieces[at].start) }
+  }
+
+  questions
+}
+
+// Tasks that name their questions may all stand above the first of those.
+fn questions_after_tasks(task: Size, pieces: [Piece], words: [Word]) -> List<Size> {
+  more = pieces[task + 1..].find_where(piece => piece.kind != :task) else 0
+  if more == 0 { [] } else { questions_under(task + more, pieces, words) }
+}
+
+// Whether the piece at `at` is an instruction, a section's heading, a passage or a key.
+fn ends_task(task: Size, at: Size, pieces: [Piece], words: [Word]) -> Bool {
+  claim if pieces[at].kind is :task | :passage { result }
+
+  piece = pieces[at]
+  match piece.kind {
+    :task | :passage => true
+    :key => not is_blank_key(piece, words)
+    :note => {
+      follows_question = pieces[task..at].any(other => other.kind == :question)
+      heading_at(words, pieces[at..], false, false) is not none
+        or gives_instruction(piece, words, follows_question)
+    }
+    :question => begins_section(task, at, pieces, words)
+    else => false
+  }
+}
+
+// A line such as "Synonyms:" has no command, but the questions under it aren't the last task's.
+fn gives_instruction(note: Piece, words: [Word], follows_question: Bool) -> Bool {
+  text = note.text(words)
+  lines = text.lines()
+  if cues.is_explanation(lines[0]) { return false }
+  if lines.any(line => read_instruction(line)?.is_task() == false) { return true }
+
+  // The editor may have left out a question, whose own words begin with a command.
+  if find_options(words[note.start..note.end]) is not none { return false }
+  is_numbered = read_label(text)?.number() is not none
+  (not is_numbered and lines.any(line => read_instruction(line) is not none))
+    or (follows_question and lines.last() is some(last) and ends_in_colon(last))
+}
+
+// An exam's next heading ends a section even if it's a question.
+fn begins_section(task: Size, at: Size, pieces: [Piece], words: [Word]) -> Bool {
+  if not pieces[at].has_exam_heading(words) { return false }
+  is_in_exam = pieces[..at].any(it => it.is_between_questions() and it.has_exam_heading(words))
+  has_other_questions =
+    pieces[task..at].any(it => it.kind == :question and not it.has_exam_heading(words))
+  heading_at(words, pieces[at..], is_in_exam, has_other_questions) is not none
+}
+
+// A task that names a question outranks one that only comes before it, and then the nearer wins.
+pub fn task_for(tasks: [Task], question: Size) -> Task? {
+  claim (result is none) == every task in tasks { not task.questions.has(question) }
+  claim if result is some(chosen) {
+    tasks.has(chosen) and chosen.questions.has(question) and every other in tasks {
+      if other.questions.has(question) and other.is_named { chosen.is_named }
+    }
+  }
+
+  claiming = tasks.filter(task => task.questions.has(question))
+  claiming.max_by(task => (task.is_named, task.start < question, task.start))
+}
+
+// A question as it reads under this task.
+pub fn under_task(draft: Draft, task: Text?) -> Draft {
+  claim result.start == draft.start and result.task == task
+
+  Draft {
+    ..draft,
+    task,
+    points_at_another: draft.points_at_another or points_at_another(task else "", none, true),
+  }
+}

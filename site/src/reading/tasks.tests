@@ -1,0 +1,126 @@
+import ./review { Review }
+import ./worksheet { Worksheet }
+
+// Each question's task, or "-". A line that's just a number stands for a whole question.
+fn given(lines: [Str]) -> List<Text> { review_of(lines).findings.map(it => it.draft.task else "-") }
+
+fn review_of(lines: [Str]) -> Review {
+  text =
+    lines.map(line => if line.to_int() is none { Text(line) } else { "{line}. hot a) x ✓ b) y" })
+  Review(Worksheet(text.join("\n")))
+}
+
+const opposite = "Choose the opposite:"
+const synonym = "Choose the synonym:"
+
+test "a task has the questions that follow, until an instruction, a heading, a passage or a key" {
+  end = each(
+    "Choose the correct answer:",
+    "Circle the right option",
+    "Synonyms:",
+    "Section B",
+    "السؤال الثاني:",
+    "Read the text:\nRain.",
+    "Answers: 1-a",
+  )
+  expect given(["1", opposite, "2", "3", end, "4"]) == ["-", opposite, opposite, "-"]
+}
+
+test "an example, a footer, an explanation or a space for the student doesn't end a task" {
+  between = each("Page 1 of 2", "Answer:", "Explanation: it is so.\nAdd one to each side.")
+  expect given([opposite, "Example:", "big → small", "1", between, "2"]) == [opposite, opposite]
+}
+
+test "a task is found wherever it stands, and whatever name it has" {
+  above = each("Quiz", "9", "9. Why?\na) x\nb) y", "9. Why?", "9\nAnswer: a", "9\nAnswers: 9-a")
+  name = each("", "Part A: ", "Question Two: ", "Question Two:\n", "A) ", "4- ", "II. ")
+  question = each("1. hot a) x b) y", "1. a) x b) y", "1. hot\n(1) x\n(2) y", "1) hot (x - y)")
+  text = "{above}\n{name}{opposite}\n{question}".replace("9\n", "9. Why? a) x b) y\n")
+  found = Review(Worksheet(text)).findings
+  expect found.last()?.draft.task == opposite
+  expect found.last()?.draft.options == some(["x", "y"])
+  expect found.size == if above == "Quiz" { 1 } else { 2 }
+}
+
+test "a task may stand over questions that have no numbers, and may be wrapped" {
+  task = each(opposite, "Choose the word that is closest in meaning to the\nfirst one:")
+  expect given([task, "hot\na) x b) y", "big\na) x b) y"]) == [task, task]
+}
+
+test "a question's own words are no task" {
+  question = each(
+    "1. Choose the opposite of hot: a) x b) y",
+    "1. Ali has 3 apples.\nFind the total:\na) x b) y",
+    "1. Ali has 3 apples.\nFind the total:\n3 + 4 =\na) x b) y",
+    "1. Ali has 3 apples.\nFind the total.",
+    "1. Find the total:",
+    "Choose the opposite of hot:\na) x b) y",
+    "Question One: Choose the opposite:\nhot\na) x b) y",
+    "Question 1: Choose the larger:\n1) 5\n2) 7",
+    "1. What now?\na) Go home\nb) Find a doctor",
+    "1. Why? a) x b) He went to the market on Friday in order to\nfind the word",
+  )
+  expect given([question, "2"]) == ["-", "-"]
+}
+
+test "a task that names its questions has just those, even if it's above another" {
+  named = "For questions 1 and 3, round."
+  expect given([named, "1", "2", "3", "4"]) == ["round.", "-", "round.", "-"]
+  expect given([named, opposite, "1", "2", "3"]) == ["round.", opposite, "round."]
+  expect given(["1", "2", "For question 2, add.", "For question 1, divide.", "1", "2"])
+    == ["-", "-", "divide.", "add."]
+}
+
+test "an exam's next heading ends a task even if it's a question" {
+  expect given(["Question One: {opposite}", "1", "Question Two: Why? a) x b) y"]) == [opposite, "-"]
+  expect given([opposite, "Question One: hot a) x b) y", "Question Two: big a) x b) y"])
+    == [opposite, opposite]
+}
+
+test "a key may repeat the tasks" {
+  key = each("1. x\n{synonym}\n2. y", "1- a) x\n{synonym}\n2- b) y", "1-a\n{synonym}\n2-b")
+  sheet = "{opposite}\n1. hot a) x b) y\n{synonym}\n2. hot a) x b) y\nAnswers\n{opposite}\n{key}"
+  expect review_of([sheet]).findings.map(it => it.question()?.answer) == [0, 1]
+}
+
+test "an instruction under a passage is none of its text, and doesn't end it" {
+  passage = each("Read the passage:\nRain.", "Question One: Read the passage:\nRain.")
+  (first, task) = each(
+    (opposite, opposite),
+    ("A) {opposite}", opposite),
+    ("\nChoose the meaning of each word.", "Choose the meaning of each word."),
+    ("Circle the correct option:", "-"),
+  )
+  lines = [passage, first, "1", synonym, "2", "Answer the questions:", "3"]
+  expect given(lines) == [task, synonym, "-"]
+  expect review_of(lines).ready().map(it => copy it.passage) == ["Rain.", "Rain.", "Rain."]
+}
+
+test "a passage keeps its own commands" {
+  text = each(
+    "Rain.\nChoose your friends well.",
+    "Rain.\n\nFind a quiet place.",
+    "Rain.\nWrite this down:\nit is wet.",
+    "Add these:\n(1) tea\n(2) sugar",
+  )
+  expect review_of(["Read the passage:", text, "3"])
+      .ready()
+      .map(it => (copy it.passage, copy it.task))
+    == [(some(text.replace("\n\n", "\n")), none)]
+}
+
+test "a task that mentions the passage needs one, and one that points at a question is held back" {
+  task = "{each("", "Questions 1-2: ")}Find each word in the passage:"
+  expect review_of([task, "1"]).findings[0].hold() == :missing_passage
+  expect review_of(["Passage: Rain.\nWind.", task, "1"]).ready()[0].passage == "Rain.\nWind."
+  expect review_of(["1", "Use the answer to question 1 to add:", "2"]).findings[1].hold()
+    == :points_at_another
+}
+
+test "leaving out a question doesn't end its task, but leaving out a task does" {
+  question = each("1. Find the word: a) x b) y", "1. Find the word.")
+  var sheet = Worksheet("{opposite}\n{question}\n2. hot a) x b) y\n{synonym}\n3. hot a) x b) y")
+  review = Review(sheet)
+  for start in [review.findings[0].start, review.tasks[1].start] { sheet.begin(start, :note) }
+  expect Review(sheet).findings.map(it => copy it.draft.task) == [opposite, none]
+}

@@ -1,0 +1,175 @@
+// Worksheets that have tasks, from pasting them to the bank's files and the papers.
+import json
+import test_tabs { BrowserTab, css }
+import ./helpers { lit, open_pasted, step, tally, word }
+
+with test_tabs
+
+data Exported {
+  passage: Text?,
+  task: Text?,
+  question: Text,
+  options: List<Text>,
+  answer_index: Size,
+}
+
+Exported is json.Json
+
+// Each ready question as the JSON has it.
+fn banked(tab: BrowserTab) -> List<Text> {
+  tab.click("Bank")
+  tab.click("Download JSON")
+  file = tab.downloads()[tab.downloads().size - 1]
+  tab.back()
+  json.decode<List<Exported>>(file.text()).map(it => {
+    passage = if it.passage is some(text) { "<{text}> " } else { "" }
+    task = if it.task is some(text) { "[{text}] " } else { "" }
+    "{passage}{task}{it.question} = {it.options[it.answer_index]}"
+  })
+}
+
+fn holds(tab: BrowserTab) -> List<Text> {
+  tab.click(step("Key"))
+  tab.texts(css(".hold strong"))
+}
+
+const opposite = "Choose the opposite of each word:"
+const synonym = "Choose the synonym of each word:"
+
+const vocabulary = """
+  Vocabulary quiz
+  {opposite}
+  1. hot a) cold b) warm c) wet
+  2. big a) large b) small c) red
+  {synonym}
+  3. hot a) cold b) warm c) wet
+  Choose the correct answer from a, b, c or d:
+  4. The capital of Egypt is a) Cairo b) Giza
+  Answers: 1-a 2-b 3-b 4-a
+  """
+
+test "the preview, the bank and its files have each question's task" {
+  tab = open_pasted(vocabulary)
+  tab.click(step("Passages"))
+  expect lit(tab) == [opposite, synonym] and tally(tab) == ["4 ready"]
+  expect banked(tab) == [
+    "[{opposite}] hot = cold",
+    "[{opposite}] big = small",
+    "[{synonym}] hot = warm",
+    "The capital of Egypt is = Cairo",
+  ]
+  tab.click("Bank")
+  expect tab.texts(css("td:nth-child(3)")) == [opposite, opposite, synonym, ""]
+  tab.click("Download CSV")
+  rows = tab.downloads()[1].text().replace(`"`, "").lines().map(row => Text(row))
+  expect rows.map(row => Text(row.split(',').list()[3]))
+    == ["Task", opposite, opposite, synonym, ""]
+}
+
+test "a whole paper has a task once, over its questions in either order, with their numbers" {
+  set_time_limit(120s)
+  tab = open_pasted(vocabulary)
+  tab.click("Papers")
+  tab.type("Number of papers", "8")
+  var orders = Set<Text>()
+  for name in "ABCDEFGH".chars {
+    tab.click(step("Paper {name}"))
+    stems = tab.texts(css(".page .stem"))
+    headings = tab.texts(css(".page .task", showing: "opposite"))
+    first = [1, 2, 3].first_where(at => headings == ["For questions {at} and {at + 1}: {opposite}"])
+      else panic("no heading has two numbers in a row: {headings.join("|")}")
+    orders.add(stems[first - 1..=first].join(" "))
+    expect tab.texts(css(".page .tasked", showing: "opposite"))[0].count("cold") == 1
+    tab.click("Paper as text")
+    expect tab.downloads().last()?.text().count("\n{headings[0]}\n\n{first}) ") == 1
+  }
+
+  expect orders == Set.of([Text("hot big"), Text("big hot")])
+}
+
+test "a paper of one question has that question's task, and no other" {
+  set_time_limit(120s)
+  tab = open_pasted(vocabulary)
+  tab.click("Papers")
+  tab.type("Questions on each", "1")
+  for _ in 0..8 {
+    expected: List<Text> = match tab.texts(css(".key .written"))[0] {
+      "cold" | "small" => ["For question 1: {opposite}"]
+      "warm" => ["For question 1: {synonym}"]
+      else => []
+    }
+
+    expect tab.texts(css(".page .task")) == expected
+    tab.click("Shuffle again")
+  }
+}
+
+const odd_ones = """
+  Circle the odd one out:
+  1. a) apple b) banana c) car
+  2. a) red b) dog c) blue
+  Choose the correct answer:
+  3. a) go b) went
+  Answers: 1-c 2-b 3-a
+  """
+
+test "a question needs no words under a task" {
+  tab = open_pasted(odd_ones)
+  expect holds(tab) == ["No question text."]
+  expect banked(tab) == ["[Circle the odd one out:]  = car", "[Circle the odd one out:]  = dog"]
+}
+
+test "a question with no words reads the way that its options do" {
+  tab = open_pasted("استخرج الكلمة المختلفة:\n1. (تفاح - موز - قطار ✓)")
+  expect tab.attribute(css(".preview p", showing: "موز"), "dir") == "rtl"
+  tab.click("Papers")
+  expect tab.attribute(css(".page .item"), "dir") == "rtl"
+  expect tab.texts(css(".page .symbol")) == ["أ", "ب", "ج"]
+}
+
+test "a task may name its questions, or need a passage" {
+  tab = open_pasted("""
+    For questions 1-2, choose the word closest in meaning.
+    1. rapid a) fast b) slow
+    2. huge a) big b) tiny
+    3. The capital of Egypt is a) Cairo b) Giza
+    Find the meaning of each word in the passage:
+    4. bank a) shore b) money
+    Answers: 1-a 2-a 3-a 4-a
+    """)
+  expect holds(tab) == ["Passage missing."]
+  expect banked(tab) == [
+    "[choose the word closest in meaning.] rapid = fast",
+    "[choose the word closest in meaning.] huge = big",
+    "The capital of Egypt is = Cairo",
+  ]
+}
+
+test "“Question 1:” with its own options is a question, and sets no task" {
+  tab = open_pasted("""
+    Question 1: Choose the opposite of "hot":
+    a) cold b) warm
+    س٢: أين يقع السد العالي؟
+    أ) أسوان ب) قنا
+    Question 3: Where is Cairo?
+    a) Sudan b) Egypt
+    Answers: 1-a 2-أ 3-b
+    """)
+  expect tally(tab) == ["3 ready"]
+  expect banked(tab) == [
+    `Choose the opposite of "hot": = cold`,
+    "أين يقع السد العالي؟ = أسوان",
+    "Where is Cairo? = Egypt",
+  ]
+}
+
+test "a task's boundary is added, moved and removed like any other" {
+  tab = open_pasted("Quiz on opposites\n1. hot a) cold ✓ b) warm")
+  tab.click(word("on"))
+  tab.click("Task")
+  expect tab.texts(css(".results .task")) == ["on opposites"]
+  tab.press("right")
+  expect tab.texts(css(".results .task")) == ["opposites"]
+  tab.press("delete")
+  expect tab.count(css(".results .task")) == 0 and tally(tab) == ["1 ready"]
+}
