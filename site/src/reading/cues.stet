@@ -152,6 +152,9 @@ pub fn is_passage_heading(line: Str) -> Bool { passage_heading(line) is not none
 pub fn passage_heading(line: Str) -> Text? {
   said = without_label(line)
   if introduces_passage(said) { return said }
+  if after_numbered_name(line) is some(asked) and asked != said and introduces_passage(asked) {
+    return asked
+  }
 
   // "أ) النص الأول" is an option.
   if has_ordinal_name(said) and (said == line or said.ends_with(":")) { return said }
@@ -246,8 +249,23 @@ pub fn is_section_heading(line: Str) -> Bool {
 // "Question One:" or "السؤال الأول:". It may head a section, or a single question.
 pub fn is_exam_heading(line: Str) -> Bool { after_exam_heading(line) is not none }
 
+fn without_bullet(line: Str) -> Str {
+  cut_while(line.trim(), char => char is '*' | '_' | '#' | '-' | '•' | '(' | '[' | ' ').1
+}
+
+// What follows "Question 2:" or "س٢ (٥ درجات):", which may label a question or head a section.
+pub fn after_numbered_name(line: Str) -> Text? {
+  bare = without_bullet(line)
+  if not labels.question_words.has(fold(cut_word(bare).0)) { return none }
+  label = try read_label(bare)
+  if not bare[..bare.size - label.rest.size].char_list().any(is_digit) { return none }
+  (remark, some(after)) = label.rest.cut(')') else return label.rest
+  if not remark.starts_with("(") or not is_trailer(remark) { return label.rest }
+  cut_while(after, char => is_closer(char) or char == ' ').1
+}
+
 pub fn after_exam_heading(line: Str) -> Text? {
-  bare = cut_while(line.trim(), char => char is '*' | '_' | '#' | '-' | '•' | '(' | '[' | ' ').1
+  bare = without_bullet(line)
   label = try read_label(bare)
   name = bare[..bare.size - label.rest.size].char_list()
   if label.shape is not "question" | "السؤال" or name.any(is_digit) { return none }

@@ -5,6 +5,7 @@ import ../text/words { Word }
 import ./cues { section_name }
 import ./find_options { is_separator }
 import ./miscuts
+import ./numbered_headings { exam_name }
 import ./pieces { Piece }
 import ./pointers { points_at_another }
 import ./sums { find_sums }
@@ -45,7 +46,9 @@ pub fn gather(words: [Word], pieces: [Piece]) -> List<Draft> {
   sums = find_sums(words, pieces)
   for at, piece in pieces {
     if piece.is_between_questions() or piece.kind == :key {
-      section = piece.text(words).lines().filter_map(line => section_name(line)).last() else section
+      section = piece.text(words).lines().filter_map(line => section_name(line)).last()
+        else exam_name(piece, words)
+        else section
     }
 
     if piece.kind != :question { continue }

@@ -8,13 +8,14 @@ import ./find_answers { find_bracketed_answer, find_inline_answer, with_answers_
 import ./find_options { find_lettered, find_options }
 import ./instructions { Instruction, ends_in_colon, read_instruction }
 import ./key { read_key }
+import ./numbered_headings { is_plain_number, may_head_section }
 import ./passages { is_only_heading }
 import ./pieces { Kind }
 import ./ticks { after_tick }
 import ./true_false { after_cross }
 
 // What a line looks like, before it's known what surrounds it.
-type Look = key | answer | passage_heading | heading | numbered | option | plain
+type Look = key | answer | passage_heading | heading | numbered_heading | numbered | option | plain
 
 data Line {
   start: Size,
@@ -106,7 +107,11 @@ fn Outline.new(words: [Word]) -> Outline {
 
   for at in 0..outline.lines.size { outline.spot_sign_question(at) }
   for at in reverse 0..outline.lines.size { outline.spot_subheading(at) }
-  for at in reverse 0..outline.lines.size { outline.spot_instruction(at) }
+  for at in reverse 0..outline.lines.size {
+    outline.spot_numbered_heading(at)
+    outline.spot_instruction(at)
+  }
+
   for at in 0..outline.lines.size { outline.spot_numbered_list(at) }
   for at in 0..outline.lines.size { outline.spot_lettered_key(at) }
   for at in 0..outline.lines.size { outline.spot_answer(at) }
@@ -182,6 +187,35 @@ fn Outline.spot_subheading(edit self, at: Size) {
   if is_above_questions or cues.is_instruction(task) { @lines[at].look = :heading }
 }
 
+// "Question 2: Choose the opposite:" heads a section if the numbered lines under it are questions,
+// and not its own options.
+fn Outline.spot_numbered_heading(edit self, at: Size) {
+  if @lines[at].look is :key | :answer { return }
+  if not may_head_section(@lines[at].text, @lines.get(at + 1)?.text else "") { return }
+  first = @numbered_under(at) else return
+  if not is_plain_number(@lines[first].label) or @has_options_of_its_own(at) { return }
+  is_question = @has_any_options(first)
+    or (cues.is_asking(@lines[first].text)
+      and first + 1 < @lines.size
+      and @has_own_options(first + 1))
+  has_passage = @lines[at..first - 1].any(line => cues.is_passage_heading(line.text))
+  if is_question or has_passage { @lines[at].look = :numbered_heading }
+}
+
+// The next numbered line, unless options or answers come first.
+fn Outline.numbered_under(self, heading: Size) -> Size? {
+  for at in heading + 1..@lines.size {
+    match @lines[at].look {
+      :numbered => return at
+      :option | :answer | :key | :numbered_heading => break
+      :plain if @is_unnumbered_question(at) => break
+      else => {}
+    }
+  }
+
+  none
+}
+
 // Whether it stands apart from the lines above it is decided when those have been read.
 fn Outline.spot_instruction(edit self, at: Size) {
   line = @lines[at]
@@ -191,6 +225,7 @@ fn Outline.spot_instruction(edit self, at: Size) {
   if @has_options_of_its_own(at) { return }
   is_instruction = match line.look {
     :numbered => cues.is_exam_heading(line.text) or @is_numbered_apart(at, first)
+    :numbered_heading => not cues.is_passage_heading(line.text)
 
     // "b) Find a doctor" is an option.
     :option => ends_in_colon(line.text) or at == 0 or @lines[at - 1].look == :heading
@@ -201,7 +236,10 @@ fn Outline.spot_instruction(edit self, at: Size) {
   }
 
   if not is_instruction { return }
-  if line.look != :plain and not cues.is_exam_heading(line.text) { @lines[at].look = :heading }
+  if line.look is not :plain | :numbered_heading and not cues.is_exam_heading(line.text) {
+    @lines[at].look = :heading
+  }
+
   @lines[at].instruction = said
 }
 
@@ -210,7 +248,7 @@ fn Outline.question_under(self, instruction: Size) -> Size? {
   if @lines.get(instruction + 1)?.look == :option { return none }
   for at in instruction + 1..min(@lines.size, instruction + 1 + max_lines_under_task) {
     line = @lines[at]
-    if line.instruction is not none or line.look == :heading { continue }
+    if line.instruction is not none or line.look is :heading | :numbered_heading { continue }
     if line.look == :numbered { return at }
     if line.look != :plain { break }
     if @is_unnumbered_question(at) { return at }
@@ -253,7 +291,7 @@ fn Outline.spot_numbered_list(edit self, question: Size) {
   head = copy @lines[question]
   if head.look != :numbered or cues.is_instruction(head.text) { return }
   if cues.is_passage_heading(head.text) or @has_own_options(question) { return }
-  if @heads_numbered_questions(question) { return }
+  if @heads_numbered_questions(question) or @is_heading_in_key(question) { return }
   for at in question + 1..@lines.size {
     label = copy (@lines[at].label else return)
     is_next = label.number() == at - question and label.shape != head.label?.shape
@@ -269,6 +307,18 @@ fn Outline.spot_numbered_list(edit self, question: Size) {
 
     @lines[at].look = :option
   }
+}
+
+// A key may repeat "Question 2:" above that section's entries.
+fn Outline.is_heading_in_key(self, at: Size) -> Bool {
+  line = @lines[at]
+  if @lines.get(at + 1)?.label?.number() != 1 or cues.has_question_mark(line.text) { return false }
+  if cues.after_numbered_name(line.text) is none { return false }
+  key = @lines[..at].find_last_where(above => above.look == :key) else return false
+  @lines[..key].any(above => {
+    above.label?.number() == line.label?.number()
+      and (above.look == :numbered_heading or cues.is_exam_heading(above.text))
+  })
 }
 
 // Whether this is an exam's heading whose numbered lines are questions, and not its own options.
@@ -339,6 +389,7 @@ fn Outline.begins_by_look(self, at: Size, block: Block) -> Kind? {
     :key => :key
     :answer => :answer
     :numbered => @begins_numbered(at, block)
+    :numbered_heading => if @heads_passage(at) { :passage } else { :note }
     :option => if block.kind is :key | :answer { :note } else { none }
     _ if block.kind == :question and @continues_question(at, block) => none
     :passage_heading => if @continues_passage_heading(at, block) { none } else { :passage }
@@ -362,13 +413,10 @@ fn Outline.begins_numbered(self, at: Size, block: Block) -> Kind? {
 fn Outline.begins_exam_heading(self, at: Size, asked: Str) -> Kind {
   line = @lines[at]
   block = @words_from(at)
-  below = if @lines.get(at + 1)?.look == :heading { at + 2 } else { at + 1 }
-  is_above_question = @lines.get(below)?.look == :numbered and @has_options(below)
-  if is_above_question and cues.is_read_and_choose(asked) and not @has_own_options(at) {
-    return :note
-  }
-
+  if @is_read_and_choose(at, asked) and not @has_own_options(at) { return :note }
   is_passage = cues.is_passage_heading(line.text)
+  is_above_numbered = @lines.get(at + 1)?.look == :numbered
+  if line.instruction is not none and is_above_numbered and not is_passage { return :note }
   if cues.ends_by_naming_letters(asked) {
     if is_passage { return :passage }
     if cues.is_instruction(asked) { return :note }
@@ -389,6 +437,17 @@ fn Outline.begins_exam_heading(self, at: Size, asked: Str) -> Kind {
   } else {
     :note
   }
+}
+
+// Whether a heading asks for only the questions under it to be read.
+fn Outline.is_read_and_choose(self, at: Size, asked: Str) -> Bool {
+  below = if @lines.get(at + 1)?.look == :heading { at + 2 } else { at + 1 }
+  @lines.get(below)?.look == :numbered and @has_options(below) and cues.is_read_and_choose(asked)
+}
+
+fn Outline.heads_passage(self, numbered_heading: Size) -> Bool {
+  asked = cues.passage_heading(@lines[numbered_heading].text) else return false
+  not @is_read_and_choose(numbered_heading, asked)
 }
 
 // Whether an exam's heading is only the first line of one question's words.
@@ -450,6 +509,11 @@ fn Outline.continues_key(self, at: Size) -> Bool {
   match line.look {
     :key | :answer | :option => true
     :passage_heading => @lines.get(at + 1)?.look == :key or @names_part_of_key(at)
+    :numbered_heading => @numbered_under(at) is some(first)
+      and @lines[at + 1..first].all(
+        between => between.look != :plain or between.instruction is not none
+      )
+      and not @is_question_after_key(first)
     :numbered => {
       is_row = read_key(line.text).size >= 2 and not cues.is_asking(line.text)
       if cues.is_exam_heading(line.text) and cues.is_passage_heading(line.text) {

@@ -2,6 +2,7 @@
 import ../text/labels
 import ../text/script { cut_while, first_char, is_digit, is_letter, last_char, read_number, terms }
 import ./cues
+import ./numbered_headings { is_plain_number, name_meant }
 
 // `label` is the number in the tutor's digits, and `answer` is a letter, some words or both.
 pub data Entry {
@@ -21,13 +22,16 @@ pub fn Entry.number(self) -> Int? { read_number(@label) }
 
 pub fn Entry.quote(self) -> Text { "{@label}) {@answer}" }
 
-pub fn read_key(text: Str, key_start: Size = 0) -> List<Entry> {
+// `exam_names` are those of the worksheet's sections, such as "question 2".
+pub fn read_key(text: Str, key_start: Size = 0, exam_names: [Text] = []) -> List<Entry> {
   var entries = List<Entry>(), section: Text? = none, heading: Text? = none
   lines = text.lines()
   for at, line in lines {
-    section = cues.section_name(line) else section
+    below = lines.get(at + 1) else ""
+    named = cut_exam_name(line, below, exam_names)
+    section = named?.0 else cues.section_name(line) else section
     heading = section else heading
-    row = read_line(line, lines.get(at + 1) else "")
+    row = read_line(named?.1 else Text(line), below)
     for place, entry in row {
       counts_down = place > 0 and row[place - 1].number() == entry.number().map(it => it + 1)
       entries.push(Entry { ..entry, key_start, section: section.take(), heading, counts_down })
@@ -35,6 +39,24 @@ pub fn read_key(text: Str, key_start: Size = 0) -> List<Entry> {
   }
 
   entries
+}
+
+// The section that a line such as "س٢: ١- ب" names, and the rest of that line. "Q2: b" is an entry.
+fn cut_exam_name(line: Str, below: Str, names: [Text]) -> (Text, Text)? {
+  if names.is_empty() { return none }
+  named = (cues.after_key_heading(line) else line).trim()
+  rest = try cues.after_numbered_name(named)
+  name = try name_meant(named, names)
+  if begins_with_entry(rest) { return (name, rest) }
+  is_above_entries = begins_with_entry(below) or cues.is_number_row(below)
+  is_title = cues.is_trailer(rest)
+    or (is_above_entries and not cues.is_lone_letter(rest) and read_row(named).size <= 1)
+  if is_title { (name, "") } else { none }
+}
+
+fn begins_with_entry(text: Str) -> Bool {
+  label = labels.read_label(text)
+  (is_plain_number(label) and label?.rest != "") or (cues.is_key_row(text) and terms(text).size > 2)
 }
 
 fn read_line(line: Str, below: Str) -> List<Entry> {

@@ -45,6 +45,7 @@ spec fn is_passed_over(piece: Piece, words: [Word]) -> Bool {
   (piece.kind is :note | :task
       or is_blank_key(piece, words)
       or (piece.kind == :passage and is_subheading and text_of(piece, words) == ""))
+    and not piece.has_exam_heading(words)
     and every line in lines { not cues.is_exam_heading(line) }
 }
 
@@ -110,7 +111,7 @@ pub fn gather(
     }
 
     follows_question =
-      piece.kind == :question or (follows_question and not has_exam_heading(piece.text(words)))
+      piece.kind == :question or (follows_question and not has_exam_heading(piece, words))
     if rows != Rows {} and ends_row(piece, words) { rows = Rows {} }
     if piece.kind != :passage { continue }
     Parts { heading, name, text } = read_passage(piece.text(words))
@@ -198,7 +199,7 @@ fn ends_row(piece: Piece, words: [Word]) -> Bool {
   match piece.kind {
     :question => true
     :key => not is_blank_key(piece, words)
-    else => has_exam_heading(piece.text(words))
+    else => has_exam_heading(piece, words)
   }
 }
 
@@ -319,7 +320,7 @@ pub fn heading_at(
   match piece.kind {
     :note | :passage | :task => {
       text = piece.text(words)
-      if has_exam_heading(text) { return :exam_heading }
+      if has_exam_heading(piece, words) { return :exam_heading }
       if text.lines().any(line => cues.begins_section(line)) { :subheading } else { none }
     }
     :question if piece.has_exam_heading(words) => {
@@ -331,7 +332,11 @@ pub fn heading_at(
   }
 }
 
-fn has_exam_heading(text: Str) -> Bool { text.lines().any(line => cues.is_exam_heading(line)) }
+// It may be on any of the piece's lines.
+fn has_exam_heading(piece: Piece, words: [Word]) -> Bool {
+  piece.text(words).lines().any(line => cues.is_exam_heading(line))
+    or (piece.is_between_questions() and piece.has_exam_heading(words))
+}
 
 // Where numbers start again in each section, a number means the question under the passage, or
 // else the nearest.
@@ -394,7 +399,8 @@ fn cut_heading(passage: Str) -> (Text, Text) {
 
     var length = heading_length(said) else break
     goes_on = said[..length].ends_with(".") and cues.sets_task(said[length..])
-    heads_section = heads_section or cues.begins_section(line)
+    heads_section =
+      heads_section or cues.begins_section(line) or cues.after_numbered_name(line) is not none
     if heads_section and (goes_on or cues.is_trailer(said[length..])) { length = said.size }
 
     // The star that ends a bold heading isn't the passage's text.

@@ -2,6 +2,7 @@
 import json { Json }
 import ../text/words { Word, join }
 import ./cues
+import ./numbered_headings { is_numbered_heading }
 
 pub table Kind | title: Str {
   question     | "Question"
@@ -24,7 +25,11 @@ pub fn Piece.text(self, words: [Word]) -> Text { join(words[@start..@end]) }
 pub fn Piece.is_between_questions(self) -> Bool { @kind is :note | :passage | :task }
 
 pub fn Piece.has_exam_heading(self, words: [Word]) -> Bool {
-  cues.is_exam_heading(@text(words).cut('\n').0)
+  line = @text(words).cut('\n').0
+  cues.is_exam_heading(line)
+    or (@is_between_questions()
+      and cues.after_numbered_name(line) is not none
+      and is_numbered_heading(self, words))
 }
 
 // No piece is empty, and each comes after those before it.

@@ -7,6 +7,7 @@ import ./cues
 import ./drafts { Draft }
 import ./key { Entry, read_key }
 import ./matching { match_entries }
+import ./numbered_headings { exam_name }
 import ./passage_rows { attached_at, joined, row_for }
 import ./passages { Passage }
 import ./saved_rulings { ruling_on }
@@ -233,7 +234,10 @@ fn Finding.new(
 
 fn key_entries(layout: Layout) -> List<Entry> {
   keys = layout.pieces.filter(piece => piece.kind == :key)
-  keys.flat_map(piece => read_key(piece.text(layout.words), key_start: piece.start))
+  names = layout.pieces.filter_map(piece => exam_name(piece, layout.words))
+  keys.flat_map(
+    piece => read_key(piece.text(layout.words), key_start: piece.start, exam_names: names)
+  )
 }
 
 fn attach(draft: Draft, ruling: Ruling, all: [Passage]) -> List<Passage> {

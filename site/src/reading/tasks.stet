@@ -93,11 +93,20 @@ fn gives_instruction(note: Piece, words: [Word], follows_question: Bool) -> Bool
 
 // An exam's next heading ends a section even if it's a question.
 fn begins_section(task: Size, at: Size, pieces: [Piece], words: [Word]) -> Bool {
+  if has_numbered_name(pieces[at], words) {
+    return pieces[task..at].any(it => it.kind == :question and not has_numbered_name(it, words))
+      and pieces[..=task].any(it => it.has_exam_heading(words) and has_numbered_name(it, words))
+  }
+
   if not pieces[at].has_exam_heading(words) { return false }
   is_in_exam = pieces[..at].any(it => it.is_between_questions() and it.has_exam_heading(words))
   has_other_questions =
     pieces[task..at].any(it => it.kind == :question and not it.has_exam_heading(words))
   heading_at(words, pieces[at..], is_in_exam, has_other_questions) is not none
+}
+
+fn has_numbered_name(piece: Piece, words: [Word]) -> Bool {
+  cues.after_numbered_name(piece.text(words)) is not none
 }
 
 // A task that names a question outranks one that only comes before it, and then the nearer wins.

@@ -47,7 +47,7 @@ pub data Label { symbol: Text, shape: Text, rest: Text }
 
 pub fn Label.number(self) -> Int? { read_number(@symbol) }
 
-const question_words = ["q", "question", "س", "سؤال", "السؤال"]
+pub const question_words = ["q", "question", "س", "سؤال", "السؤال"]
 
 const ordinals = [
   "الاول", "الثاني", "الثالث", "الرابع", "الخامس", "السادس", "السابع", "الثامن", "التاسع", "العاشر",

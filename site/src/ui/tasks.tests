@@ -145,6 +145,53 @@ test "a task may name its questions, or need a passage" {
   ]
 }
 
+test "“س٢:” heads a section, sets its task and is named by the key" {
+  tab = open_pasted("""
+    س١: اختر الإجابة الصحيحة مما بين القوسين:
+    ١- عاصمة مصر ...... (القاهرة – الجيزة – طنطا)
+    س٢: قرب الأعداد الآتية لأقرب عشرة:
+    ١) ٤٧
+    أ) ٤٠ ب) ٥٠
+    ٢) ١٢٣
+    أ) ١٢٠ ب) ١٣٠
+    الإجابات
+    س١: ١- القاهرة
+    س٢: ١- ب ٢- أ
+    """)
+  task = "قرب الأعداد الآتية لأقرب عشرة:"
+  expect tally(tab) == ["3 ready"]
+  expect banked(tab) == ["عاصمة مصر ...... = القاهرة", "[{task}] ٤٧ = ٥٠", "[{task}] ١٢٣ = ١٢٠"]
+  tab.click("Papers")
+  expect tab.attribute(css(".page .task"), "dir") == "rtl"
+  expect tab.texts(css(".page .task"))[0].trim_suffix(task) is "للسؤالين ١ و٢: " | "للسؤالين ٢ و٣: "
+}
+
+test "a question may have both a passage and a task" {
+  passage = "Mona lives in Aswan. She walks to school every day."
+  meaning = "Choose the meaning of each word:"
+  tab = open_pasted("""
+    Question 1: Read the passage and answer:
+    {passage}
+    {meaning}
+    1. walks a) goes on foot b) runs
+    Answer the questions:
+    2. Where does Mona live? a) Aswan b) Tanta
+    Question 2: {opposite}
+    3. big a) large b) small
+    Answers: 1-a 2-a 3-b
+    """)
+  expect tally(tab) == ["3 ready"]
+  expect banked(tab) == [
+    "<{passage}> [{meaning}] walks = goes on foot",
+    "<{passage}> Where does Mona live? = Aswan",
+    "[{opposite}] big = small",
+  ]
+  tab.click("Papers")
+  number = tab.texts(css(".page .boxed .numeral"))[0]
+  expect tab.texts(css(".page .boxed :is(.passage p, .task, .stem)"))
+    == [passage, "For question {number}: {meaning}", "walks", "Where does Mona live?"]
+}
+
 test "“Question 1:” with its own options is a question, and sets no task" {
   tab = open_pasted("""
     Question 1: Choose the opposite of "hot":
