@@ -16,7 +16,7 @@ pub data Candidate {
   lettering: Lettering = :lower,
   passage: Text? = none,
   task: Text? = none,
-  // The editor has asked for the options to keep their order.
+  // The options are to keep their order, whatever they say.
   is_pinned: Bool = false,
 }
 
@@ -26,6 +26,7 @@ pub table Hold       | title: Str {
   blank_option       | "An option is blank"
   twin_options       | "Two options are the same"
   points_at_another  | "Points at another question"
+  shows_answer       | "Shows its answer"
   broken_lettering   | "Options may be misread"
   shifted_references | "Options refer to lost letters"
   missing_passage    | "Passage missing"

@@ -35,6 +35,8 @@ pub data Draft {
   sign_starts: List<Size>,
   // Its words say "the previous question" or the like.
   points_at_another: Bool = false,
+  // Its options are true and false, which its task gave it.
+  is_statement: Bool = false,
 }
 
 pub fn Draft.number(self) -> Int? { script.read_number(@label) }

@@ -11,6 +11,7 @@ import ./key { read_key }
 import ./numbered_headings { is_plain_number, may_head_section }
 import ./passages { is_only_heading }
 import ./pieces { Kind }
+import ./statements { asks_true_or_false }
 import ./ticks { after_tick }
 import ./true_false { after_cross }
 
@@ -55,9 +56,17 @@ pub fn find_boundaries(words: [Word]) -> List<Kind?> {
     marks[line.start] = kind
     is_under_passage =
       (block.kind == :passage and cues.begins_section(line.text)) or block.is_under_passage
+    is_true_or_false = if line.instruction is some(said) {
+      kind == :task and asks_true_or_false(said.text)
+    } else {
+      block.is_true_or_false
+        and (kind is :question | :answer or (kind == :note and line.look == :plain))
+    }
+
     block = Block {
       kind,
       first_line: at,
+      is_true_or_false,
       is_under_passage: kind is :note | :task and is_under_passage,
     }
   }
@@ -91,6 +100,8 @@ data Block {
   first_line: Size,
   // Whether it's among the headings between a passage and its first question.
   is_under_passage: Bool = false,
+  // Whether it's under a task that asks for true or false.
+  is_true_or_false: Bool = false,
 }
 
 type Outline { words: [Word], lines: List<Line> }
@@ -195,6 +206,7 @@ fn Outline.spot_numbered_heading(edit self, at: Size) {
   first = @numbered_under(at) else return
   if not is_plain_number(@lines[first].label) or @has_options_of_its_own(at) { return }
   is_question = @has_any_options(first)
+    or @heads_statements(at, first)
     or (cues.is_asking(@lines[first].text)
       and first + 1 < @lines.size
       and @has_own_options(first + 1))
@@ -208,7 +220,7 @@ fn Outline.numbered_under(self, heading: Size) -> Size? {
     match @lines[at].look {
       :numbered => return at
       :option | :answer | :key | :numbered_heading => break
-      :plain if @is_unnumbered_question(at) => break
+      :plain if @lines[at].instruction is none and @is_unnumbered_question(at) => break
       else => {}
     }
   }
@@ -225,13 +237,13 @@ fn Outline.spot_instruction(edit self, at: Size) {
   if @has_options_of_its_own(at) { return }
   is_instruction = match line.look {
     :numbered => cues.is_exam_heading(line.text) or @is_numbered_apart(at, first)
-    :numbered_heading => not cues.is_passage_heading(line.text)
+    :numbered_heading => not @asks_for_reading(at, line.text)
 
     // "b) Find a doctor" is an option.
     :option => ends_in_colon(line.text) or at == 0 or @lines[at - 1].look == :heading
 
     // "Questions 1-2: Find each word in the passage" heads none.
-    :passage_heading => first == at + 1 and not cues.is_passage_heading(said.text)
+    :passage_heading => first == at + 1 and not @asks_for_reading(at, said.text)
     else => true
   }
 
@@ -241,6 +253,22 @@ fn Outline.spot_instruction(edit self, at: Size) {
   }
 
   @lines[at].instruction = said
+}
+
+// "Read the following and mark true or false:" asks for only the statements under it to be read.
+fn Outline.asks_for_reading(self, at: Size, heading: Str) -> Bool {
+  cues.is_passage_heading(heading)
+    and (cues.mentions_passage(heading) or not @heads_statements(at, at + 1))
+}
+
+// Whether these lines ask for true or false, and the one at `first` is a statement, and no answer.
+fn Outline.heads_statements(self, at: Size, first: Size) -> Bool {
+  line = @lines.get(first) else return false
+  said = line.label?.rest else return false
+  line.look == :numbered
+    and @lines[at..first].any(above => asks_true_or_false(above.text))
+    and not cues.is_exam_heading(line.text)
+    and not statements.begins_with_answer(said)
 }
 
 // The first line of the first question, if only headings and a few short lines come before it.
@@ -262,7 +290,9 @@ fn Outline.question_under(self, instruction: Size) -> Size? {
 fn Outline.has_options_of_its_own(self, at: Size) -> Bool {
   text = @lines[at].text
   names_letters = cues.is_instruction(text) and cues.ends_by_naming_letters(without_label(text))
-  not ends_in_colon(text) and not names_letters and @has_own_options(at)
+  names_signs = (ends_in_colon(text) and @lines.get(at + 1)?.look != :plain)
+    or (@heads_statements(at, at + 1) and find_lettered(@words_from(at)) is none)
+  not names_letters and not names_signs and @has_own_options(at)
 }
 
 // "2- Choose the opposite:" over "1. hot" is no question, as "2. Find x:" over "3. Why?" is.
@@ -273,7 +303,7 @@ fn Outline.is_numbered_apart(self, at: Size, first: Size) -> Bool {
     and next is some(number)
     and number != own + 1
     and (number == 1 or @lines[at].label?.shape != @lines[first].label?.shape)
-    and @has_any_options(first)
+    and (@has_any_options(first) or @heads_statements(at, first))
 }
 
 // Its options may be numbered lines under it.
@@ -290,6 +320,7 @@ fn Outline.has_any_options(self, at: Size) -> Bool {
 fn Outline.spot_numbered_list(edit self, question: Size) {
   head = copy @lines[question]
   if head.look != :numbered or cues.is_instruction(head.text) { return }
+  if head.instruction is not none and @heads_statements(question, question + 1) { return }
   if cues.is_passage_heading(head.text) or @has_own_options(question) { return }
   if @heads_numbered_questions(question) or @is_heading_in_key(question) { return }
   for at in question + 1..@lines.size {
@@ -346,6 +377,7 @@ fn Outline.begins(self, at: Size, block: Block) -> Kind? {
 
     // Text with no heading may be a passage that begins with a command.
     some(:passage) => @lines[at].look == :plain and ends_in_colon(@lines[at].text)
+    some(:question) => @lines[at].look == :plain
     none => @parts_from_block(at, said, block)
     else => false
   }
@@ -357,13 +389,16 @@ fn Outline.begins(self, at: Size, block: Block) -> Kind? {
 fn Outline.parts_from_block(self, at: Size, said: Instruction, block: Block) -> Bool {
   line = @lines[at]
   first = @question_under(at) else return false
-  is_unmistakable = ends_in_colon(line.text) or not said.numbers.is_empty()
+  is_above_statements = @heads_statements(at, first)
+  is_unmistakable = ends_in_colon(line.text) or not said.numbers.is_empty() or is_above_statements
   is_likely = cues.sets_task(said.text) and first_char(line.text) is not some('a'..='z')
   match block.kind {
-    :key => @is_question_after_key(first)
+    :key => is_above_statements or @is_question_after_key(first)
     :passage => (is_unmistakable or (is_likely and line.is_after_blank))
       and @lines[at + 1..first].all(it => it.look != :plain or it.instruction is not none)
-      and (@lines[first].look == :plain or @begins_numbered(first, block) == :question)
+      and (is_above_statements
+        or @lines[first].look == :plain
+        or @begins_numbered(first, block) == :question)
     :question if @has_options_before(at, block) => is_unmistakable or is_likely
     :question => is_unmistakable and @lines[first].look == :numbered and not @has_options(at)
     else => is_unmistakable or not cues.is_explanation(@lines[block.first_line].text)
@@ -414,7 +449,7 @@ fn Outline.begins_exam_heading(self, at: Size, asked: Str) -> Kind {
   line = @lines[at]
   block = @words_from(at)
   if @is_read_and_choose(at, asked) and not @has_own_options(at) { return :note }
-  is_passage = cues.is_passage_heading(line.text)
+  is_passage = @asks_for_reading(at, line.text)
   is_above_numbered = @lines.get(at + 1)?.look == :numbered
   if line.instruction is not none and is_above_numbered and not is_passage { return :note }
   if cues.ends_by_naming_letters(asked) {
@@ -447,7 +482,7 @@ fn Outline.is_read_and_choose(self, at: Size, asked: Str) -> Bool {
 
 fn Outline.heads_passage(self, numbered_heading: Size) -> Bool {
   asked = cues.passage_heading(@lines[numbered_heading].text) else return false
-  not @is_read_and_choose(numbered_heading, asked)
+  @asks_for_reading(numbered_heading, asked) and not @is_read_and_choose(numbered_heading, asked)
 }
 
 // Whether an exam's heading is only the first line of one question's words.
@@ -486,7 +521,9 @@ fn Outline.continues_question(self, at: Size, block: Block) -> Bool {
   so_far = @words[@lines[block.first_line].start..line.start]
   last_option = find_options(so_far)?.starts.last()
   if last_option is none and @lines[block.first_line..at].all(it => it.look != :option) {
-    return @has_options(at) or (line.look == :plain and not line.is_after_blank)
+    is_next_line = line.look == :plain and not line.is_after_blank
+    if block.is_true_or_false { return @continues_statement(at, join(so_far), is_next_line) }
+    return @has_options(at) or is_next_line
   }
 
   if line.look != :plain or @is_unnumbered_question(at) { return false }
@@ -494,6 +531,19 @@ fn Outline.continues_question(self, at: Size, block: Block) -> Bool {
   is_wrapped =
     so_far.size - (last_option else 0) >= full_line or first_char(line.text) is some('a'..='z')
   is_wrapped and not line.is_after_blank and not @is_prose(at)
+}
+
+// A statement has no options to end it, so "Good luck" or the next task would run on from it.
+fn Outline.continues_statement(self, at: Size, so_far: Str, is_next_line: Bool) -> Bool {
+  text = @lines[at].text
+  (words, _) = statements.cut_marks(text)
+  if words.is_empty() or statements.is_answer(text) { return true }
+  if statements.cut_marks(so_far).0 != so_far { return false }
+  if @has_options(at) { return true }
+  is_wrapped =
+    not so_far.ends_with(".") and (not @is_short(at - 1) or first_char(text) is some('a'..='z'))
+  is_sentence = text.ends_with(".") and @lines[at].instruction is none
+  is_next_line and (words != text or is_wrapped or is_sentence)
 }
 
 // A heading may have two lines, such as "Passage 2" and "Read the text:".
@@ -513,7 +563,7 @@ fn Outline.continues_key(self, at: Size) -> Bool {
       and @lines[at + 1..first].all(
         between => between.look != :plain or between.instruction is not none
       )
-      and not @is_question_after_key(first)
+      and not (@heads_statements(at, first) or @is_question_after_key(first))
     :numbered => {
       is_row = read_key(line.text).size >= 2 and not cues.is_asking(line.text)
       if cues.is_exam_heading(line.text) and cues.is_passage_heading(line.text) {

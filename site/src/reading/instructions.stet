@@ -5,6 +5,7 @@ import ../text/script {
 }
 import ./cues
 import ./passages { named_numbers }
+import ./statements { asks_true_or_false }
 import ./ticks { has_mark }
 
 // `text` has no heading's name, and none of the `numbers` of the questions that it names.
@@ -87,6 +88,7 @@ fn begins_with_command(text: Str) -> Bool {
   is_numbered_title = all is [_, second] and cues.is_numeral(second)
   object_openers.has(all.get(1) else "")
     or has_mark(text)
+    or asks_true_or_false(text)
     or (ends_in_colon(text) and not is_numbered_title)
 }
 
@@ -121,7 +123,7 @@ pub fn Instruction.is_task(self) -> Bool {
   })
 
   has_sign = @text.char_list().any(char => char is '<' | '>' | '=' | '+' | '÷' | '∈')
-  says_more or has_sign or not is_about_answers
+  says_more or has_sign or not is_about_answers or asks_true_or_false(@text)
 }
 
 // WhatsApp and Markdown put stars around a bold line.

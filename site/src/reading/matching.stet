@@ -4,6 +4,7 @@ import ../text/labels { cut_letter, read_label }
 import ../text/script { cut_while, fold, is_arabic_letter, read_number, terms, with_western_digits }
 import ./drafts { Draft }
 import ./key { Entry }
+import ./statements
 import ./ticks { without_ticks }
 import ./true_false
 
@@ -203,6 +204,7 @@ fn is_key_of(entries: [Entry], drafts: [Draft], names: Set<Text>) -> Bool {
   entries.size == drafts.size and drafts.all(draft => {
     entry = entries.first_where(it => it.number() == draft.number()) else return false
     if entry.section is some(name) and names.has(name) and draft.section != name { return false }
+    if draft.is_statement { return true }
     (letter, _) = cut_letter(entry.answer.trim_prefix("(")) else return true
     letter.char_list().any(is_arabic_letter) == draft.lettering.is_arabic
   })
@@ -217,6 +219,7 @@ pub fn meanings(answer: Str, draft: Draft) -> List<Size?> {
   // An answer that can't be understood isn't passed over.
   claim result.size > 0
 
+  if draft.is_statement { return statements.meanings(answer) }
   worded = find_wording(answer, draft.options)
   symbols = symbols_in(answer, draft)
   if worded is not none and symbols.size != 1 { return [worded] }
@@ -251,6 +254,7 @@ const dotted_lines = ["..", "…", "__", "--", "ــ"]
 // has no letter or digit either, and may be the answer.
 pub fn is_left_blank(answer: Str, draft: Draft) -> Bool {
   if not terms(answer).is_empty() { return false }
+  if draft.is_statement and statements.is_answer(answer) { return false }
   if dotted_lines.any(line => answer.contains(line)) { return true }
   find_wording(answer, draft.options) is none and not true_false.has_tick_or_cross(answer)
 }

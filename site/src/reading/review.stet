@@ -12,6 +12,7 @@ import ./passage_rows { attached_at, joined, row_for }
 import ./passages { Passage }
 import ./saved_rulings { ruling_on }
 import ./shelf { Instance }
+import ./statements { shows_answer }
 import ./tasks { Task, task_for, under_task }
 import ./worksheet { Choice, Layout, Ruling, Worksheet }
 
@@ -260,8 +261,8 @@ spec fn is_the_answer(option: Size, draft: Draft, ruling: Ruling, entries: List<
   }
 }
 
-// The question has the draft's words and task, which point at no other, its answer, and a lock if
-// the editor or an option asks for one.
+// The question has the draft's words and task, which point at no other and show no answer. It has
+// its answer, and a lock if the editor or an option asks for one or it's true or false.
 spec fn is_as_decided(
   ready: Question,
   draft: Draft,
@@ -270,18 +271,20 @@ spec fn is_as_decided(
 ) -> Bool {
   refers = any option in draft.options { refers_to_others(option, draft.lettering) }
   not draft.points_at_another
+    and not (draft.is_statement and shows_answer(ready.stem))
     and ready.stem == draft.stem
     and ready.task == draft.task
     and ready.options == draft.options
     and ready.lettering == draft.lettering
     and is_the_answer(ready.answer, draft, ruling, entries)
     and (draft.is_lettering_sound or (ruling.choice is not none and not refers))
-    and ready.keeps_order == (ruling.is_pinned or refers)
+    and ready.keeps_order == (ruling.is_pinned or refers or draft.is_statement)
 }
 
 spec fn is_sound(draft: Draft, ruling: Ruling, entries: List<Entry>?) -> Bool {
   is_well_formed(draft.stem, draft.task, draft.options)
     and not draft.points_at_another
+    and not (draft.is_statement and shows_answer(draft.stem))
     and draft.is_lettering_sound
     and any option in 0..draft.options.size { is_the_answer(option, draft, ruling, entries) }
 }
@@ -312,11 +315,12 @@ fn judge(draft: Draft, ruling: Ruling, passage: Text?, entries: List<Entry>?) ->
     lettering: draft.lettering,
     passage,
     task: draft.task,
-    is_pinned: ruling.is_pinned,
+    is_pinned: ruling.is_pinned or draft.is_statement,
   }
 
   question.check_wording(candidate)
   if draft.points_at_another { fail Hold.points_at_another }
+  if draft.is_statement and shows_answer(draft.stem) { fail Hold.shows_answer }
   is_chosen = ruling.choice is not none
 
   if not draft.is_lettering_sound {

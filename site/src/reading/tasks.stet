@@ -8,6 +8,7 @@ import ./instructions { Instruction, ends_in_colon, read_instruction }
 import ./passages { find_named, heading_at, is_blank_key }
 import ./pieces { Piece }
 import ./pointers { points_at_another }
+import ./statements
 
 // An instruction that several questions share, such as "Choose the opposite of each word:".
 pub data Task {
@@ -125,10 +126,17 @@ pub fn task_for(tasks: [Task], question: Size) -> Task? {
 // A question as it reads under this task.
 pub fn under_task(draft: Draft, task: Text?) -> Draft {
   claim result.start == draft.start and result.task == task
+  claim result.points_at_another or not draft.points_at_another
 
-  Draft {
+  // A task changes nothing else of a question that has its own options.
+  claim draft.options.is_empty()
+    or result == Draft { ..draft, task, points_at_another: result.points_at_another }
+
+  asked = Draft {
     ..draft,
     task,
     points_at_another: draft.points_at_another or points_at_another(task else "", none, true),
   }
+
+  if statements.is_statement(asked) { statements.with_options(asked) } else { asked }
 }

@@ -43,6 +43,7 @@ test "a task is found wherever it stands, and whatever name it has" {
 }
 
 test "a task may stand over questions that have no numbers, and may be wrapped" {
+  expect given(["Put (> ، < ، =):", "1"]) == ["Put (> ، < ، =):"]
   task = each(opposite, "Choose the word that is closest in meaning to the\nfirst one:")
   expect given([task, "hot\na) x b) y", "big\na) x b) y"]) == [task, task]
 }

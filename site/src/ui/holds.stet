@@ -7,7 +7,7 @@ import ./writing { Written }
 
 // The step at which a hold can be put right.
 pub table step_for(hold: Hold) -> Step {
-  :points_at_another => :text
+  :points_at_another or :shows_answer => :text
   :no_stem           => :questions
   :too_few_options or :blank_option or :twin_options or :broken_lettering => :options
   :missing_passage   => :passages
@@ -24,6 +24,7 @@ pub table advice(hold: Hold) -> Str {
   :blank_option       => "Remove its boundary, or fill it in at the Text step."
   :twin_options       => "Either one could be marked right. Change one at the Text step."
   :points_at_another  => "A paper would shuffle the two apart. Reword it at the Text step, so that it stands alone."
+  :shows_answer       => "A paper would print that mark. At the Text step, move it to brackets at the end, or take it out."
   :broken_lettering   => "Their letters skip or repeat, or a boundary is out of place. If the options look right, choose the answer at the Key step."
   :shifted_references => "An option refers to others, which may be misread. Mend their boundaries, or their letters at the Text step."
   :missing_passage    => "It seems to need a passage. Attach one, or choose “No passage”."

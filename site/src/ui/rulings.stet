@@ -25,7 +25,9 @@ fn rule(id: Str, finding: Finding, change: fn(edit Ruling)) {
 pub view OrderRuling(id: Str, finding: Finding) {
   draft = finding.draft
 
-  if draft.options.first_where(option => refers_to_others(option, draft.lettering))
+  if draft.is_statement {
+    <p class="remark locked"><Icon name={icons.lock}/>"True and false keep their order."</p>
+  } else if draft.options.first_where(option => refers_to_others(option, draft.lettering))
       is some(option) {
     <p class="remark locked">
       <Icon name={icons.lock}/>

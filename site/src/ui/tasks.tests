@@ -127,6 +127,39 @@ test "a question with no words reads the way that its options do" {
   expect tab.texts(css(".page .symbol")) == ["أ", "ب", "ج"]
 }
 
+test "statements are true or false, by their own marks, the key or the editor" {
+  (arabic, english) = ("ضع علامة (✓) أو (✗):", "Mark each sentence true or false:")
+  tab = open_pasted("""
+    {arabic}
+    ١- الشمس نجم. (✓)
+    ٢- القمر كوكب. ( )
+    ٣- الأرض ثابتة. (✓)
+    {english}
+    4. The Nile is in Asia. ( )
+    5. Cairo is in Egypt.
+    Answers:
+    ٢- ✗
+    ٣- خطأ
+    4- F
+    """)
+  expect holds(tab) == ["Conflicting answers.", "No answer."]
+  expect tab.texts(css(".results .task")) == [arabic, arabic, arabic, english, english]
+  tab.click(css("[aria-label='Question 5'] button", showing: "True"))
+  expect banked(tab) == [
+    "[{arabic}] الشمس نجم. = صح",
+    "[{arabic}] القمر كوكب. = خطأ",
+    "[{english}] The Nile is in Asia. = False",
+    "[{english}] Cairo is in Egypt. = True",
+  ]
+  tab.click("Papers")
+  for name in ["Paper A", "Paper B", "Paper C"] {
+    tab.click(step(name))
+    expect tab.texts(css(".page .item li:first-child .written")).sorted()
+      == ["True", "True", "صح", "صح"]
+    expect tab.texts(css(".page .item")).all(text => not text.contains("✓") and not text.has('('))
+  }
+}
+
 test "a task may name its questions, or need a passage" {
   tab = open_pasted("""
     For questions 1-2, choose the word closest in meaning.
