@@ -1,6 +1,6 @@
 // Guesses where each question, option, passage, task and key begins. The editor corrects them.
 import ../text/labels { Label, cut_letter, read_label, without_label }
-import ../text/script { first_char, is_digit, is_sign, last_char, read_number, terms }
+import ../text/script { cut_while, first_char, is_digit, is_sign, last_char, read_number, terms }
 import ../text/words { Word, join, lines_of }
 import ./cues
 import ./drafts
@@ -123,6 +123,7 @@ fn Outline.new(words: [Word]) -> Outline {
     outline.spot_instruction(at)
   }
 
+  outline.spot_true_or_false_keys()
   for at in 0..outline.lines.size { outline.spot_numbered_list(at) }
   for at in 0..outline.lines.size { outline.spot_lettered_key(at) }
   for at in 0..outline.lines.size { outline.spot_answer(at) }
@@ -148,7 +149,11 @@ fn look_of(text: Str, label: Label?, is_after_blank: Bool) -> Look {
 // "1. ½ ☐ ¼ a) <" and "1. a × 2b =" have the terms of a key's row, but options are under them.
 fn Outline.spot_sign_question(edit self, at: Size) {
   if @lines[at].look != :key or not cues.is_key_row(@lines[at].text) { return }
-  if @asks_for_sign(at) or @is_formula_above_options(at) {
+
+  // So has the statement "2. a = 3 (F)".
+  words = statements.cut_marks(@lines[at].text).0
+  is_statement = words != @lines[at].text and statements.has_formula(words)
+  if @asks_for_sign(at) or @is_formula_above_options(at) or is_statement {
     @lines[at].look = if @lines[at].label is none { :plain } else { :numbered }
   }
 }
@@ -313,6 +318,35 @@ fn Outline.has_any_options(self, at: Size) -> Bool {
     and next.label?.number() == 1
     and next.label?.shape != @lines[at].label?.shape
   has_list or @has_options(at)
+}
+
+// Below a task that asks for true or false, "1-T 2-F" is a key even without a heading.
+fn Outline.spot_true_or_false_keys(edit self) {
+  task = @lines.find_where(line => line.instruction is some(it) and asks_true_or_false(it.text))
+  for at in (task else return) + 1..@lines.size {
+    text = copy @lines[at].text
+    if statements.table_row(text, @lines.get(at + 1)?.text else "") is not none {
+      for row in at..=at + 1 { @lines[row].look = :key }
+    }
+
+    (opening, row) = cut_while(text, char => not is_digit(char))
+    is_headed = terms(opening).is_empty() or cues.names_answers(opening)
+    if is_headed and statements.is_key_row(row) and not @is_choice(at) { @lines[at].look = :key }
+  }
+}
+
+// "1) True" and "2) False" directly under a question are its options.
+fn Outline.is_choice(self, at: Size) -> Bool {
+  first = if @lines[at].label?.number() == 2 { at - 1 } else { at }
+  list = @lines[first..].first_items(2).map(line => copy line.text)
+  said =
+    terms(if @lines[first].label?.rest.words().list().size == 1 { list.join(" ") } else { list[0] })
+  @lines.get(Int(first) - 1)?.look == :numbered
+    and said is ["1", one, "2", other]
+    and [one, other].map(word => statements.option_for(word)) == [0, 1]
+    and one.char_count() > 1
+    and (@lines.get(first + 2)?.label?.number() != 3
+      or @lines[first + 2].label?.shape != @lines[first].label?.shape)
 }
 
 // Lines numbered "(1)", "(2)" under a question numbered "7." are its options. If lettered options

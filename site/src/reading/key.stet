@@ -3,6 +3,7 @@ import ../text/labels
 import ../text/script { cut_while, first_char, is_digit, is_letter, last_char, read_number, terms }
 import ./cues
 import ./numbered_headings { is_plain_number, name_meant }
+import ./statements
 
 // `label` is the number in the tutor's digits, and `answer` is a letter, some words or both.
 pub data Entry {
@@ -61,7 +62,12 @@ fn begins_with_entry(text: Str) -> Bool {
 
 fn read_line(line: Str, below: Str) -> List<Entry> {
   if cues.is_number_row(line) and cues.is_letter_row(below) { return read_table(line, below) }
-  if is_backward(line) { return [] }
+  if statements.table_row(line, below) is some(answers) {
+    numbers = terms(line).filter(term => read_number(term) is not none)
+    return List.filled_by(numbers.size, at => Entry { label: numbers[at], answer: answers[at] })
+  }
+
+  if is_backward(line) or has_backward_marks(line) { return [] }
   read_row(cues.after_key_heading(line) else after_section_name(line) else line)
 }
 
@@ -78,6 +84,13 @@ fn is_backward(line: Str) -> Bool {
   all = terms(line)
   after_heading = all.find_where(term => term.char_count() == 1 or read_number(term) is not none)
   cues.is_key_row(all[(after_heading else return false)..].reversed().join(" "))
+}
+
+// The same may happen to true and false.
+fn has_backward_marks(line: Str) -> Bool {
+  all = statements.spelled_out(line)
+  first = all.find_where(term => statements.is_cell(term) or cues.is_number(term)) else return false
+  statements.are_entries(all[first..].reversed())
 }
 
 fn read_table(top: Str, bottom: Str) -> List<Entry> {
@@ -122,7 +135,7 @@ fn read_row(line: Str) -> List<Entry> {
 // The offsets at which entries begin. An answer may be a number too, as in "1- 4 - 2- 12", so an
 // entry doesn't end until it has one.
 pub fn find_entries(line: Str) -> List<Size> {
-  is_compact = cues.is_key_row(line)
+  is_compact = cues.is_key_row(line) or is_bare_row(line)
   var starts = List<Size>(), offset: Size = 0
   for char in line.chars {
     (before, from_here) = (line[..offset], line[offset..])
@@ -137,6 +150,11 @@ pub fn find_entries(line: Str) -> List<Size> {
   }
 
   starts
+}
+
+// "1 T 2 F". Its numbers need no punctuation.
+fn is_bare_row(line: Str) -> Bool {
+  statements.is_key_row(line) and statements.spelled_out(line).size > 2
 }
 
 fn is_entry_number(before: Str, from_here: Str) -> Bool {

@@ -1,6 +1,7 @@
 // Statements that a task asks to be marked true or false, and the answers that tutors give them.
+import unicode
 import ../text/labels
-import ../text/script { cut_while, direction_of, is_digit, is_letter, last_char, terms }
+import ../text/script { cut_while, direction_of, is_digit, is_letter, is_sign, last_char, terms }
 import ./cues
 import ./drafts { Draft }
 import ./ticks { cut_full_stop, has_mark }
@@ -53,13 +54,47 @@ pub fn meanings(answer: Str) -> List<Size?> {
   if meant.is_empty() { [none] } else { meant }
 }
 
-pub fn is_answer(text: Str) -> Bool { meanings(text).all(option => option is not none) }
+pub fn is_answer(text: Str) -> Bool {
+  meanings(text).all(option => option is not none) and not has_formula(text)
+}
 
 // "T 2- F" and "False, it's cold" are a key's, but "True friends help" is a statement.
 pub fn begins_with_answer(text: Str) -> Bool {
   opening =
     cut_while(text, char => not is_digit(char) and char is not '-' | ',' | '،' | '.' | ':').0
-  is_answer(opening) and not opening.has('=')
+  is_answer(opening)
+}
+
+// "1-T 2-✗ 3-a". "2. x = 3 (✓)" has such terms too, but is a statement.
+pub fn is_key_row(line: Str) -> Bool { are_entries(spelled_out(line)) and not has_formula(line) }
+
+pub fn has_formula(text: Str) -> Bool {
+  text.char_list().any(char => {
+    unicode.category(char) == :other_number
+      or (is_sign(char) and not is_tick(char) and not is_cross(char))
+  })
+}
+
+// Numbers and their answers by turns, some of which are true or false.
+pub fn are_entries(all: [Text]) -> Bool {
+  all.any(term => option_for(term) is not none) and all.chunks(2).all(pair => {
+    pair.size == 2 and cues.is_number(pair[0]) and is_cell(pair[1])
+  })
+}
+
+pub fn is_cell(term: Str) -> Bool { option_for(term) is not none or cues.is_option_letter(term) }
+
+// The answers in a table's row such as "Answer ✓ ✗ ✓", if there's one for each number above them.
+pub fn table_row(top: Str, bottom: Str) -> List<Text>? {
+  if not cues.is_number_row(top) or top.char_list().any(is_sign) { return none }
+  all = bottom.split_in(ascii_set(" \t|,()[]-/")).filter(cell => not spelled_out(cell).is_empty())
+  cells = all.last_items(terms(top).count(term => cues.is_number(term)))
+  title = all[..all.size - cells.size].map(word => Text(word)).join(" ")
+  is_row = cells.size == terms(top).count(term => cues.is_number(term))
+    and (title.is_empty() or cues.names_answers(title))
+    and cells.all(cell => spelled_out(cell) is [term] and is_cell(term))
+    and cells.any(cell => is_answer(cell))
+  if is_row and not cues.is_letter_row(bottom) { cells.map(cell => Text(cell)) } else { none }
 }
 
 // Whether this is a numbered statement with no options, under a task that asks for true or false.
@@ -135,7 +170,8 @@ fn cut_brackets(text: Str) -> (Str, Str)? {
     none
   }
 
-  is_formula = inside.size == 1 and name is some(it) and (it.size == 1 or functions.has(it))
+  is_formula = inside.starts_with("-")
+    or (inside.size == 1 and name is some(it) and (it.size == 1 or functions.has(it)))
   if is_blank(inside) or (is_answer(inside) and not is_formula) { (before, inside) } else { none }
 }
 
@@ -156,7 +192,11 @@ pub fn shows_answer(stem: Str) -> Bool {
   }
 
   // A letter elsewhere may be an initial, and the one in "5 - x" is a number.
-  parts = stem.replace("–", "-").split_in(ascii_set(".:-\n")).map(part => Text(part.trim()))
+  parts = stem
+    .replace("– ", ".")
+    .replace("- ", ".")
+    .split_in(ascii_set(".:\n"))
+    .map(part => Text(part.trim()))
   said = parts.filter(part => not part.is_empty())
   ends_in_letter = said.last() is some(last)
     and spelled_out(last).size == 1

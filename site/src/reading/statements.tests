@@ -93,18 +93,65 @@ test "a statement keeps its own brackets, letters and signs" {
   statement = each(
     "The slope of F(x) is f(x)",
     "√4 × 2 = 5 - x",
+    "x = 3",
+    "Its area is (x²)",
+    "Its inverse is (-x)",
+    "a > 2",
+    "½ < ¼",
     "J. F. Kennedy (a president) was Greek.",
     "Ice is hot.\nSo is snow.",
   )
   expect outcomes("{task}\n1. {statement} (F)") == ["{statement} = False"]
 }
 
-test "a question with its own options, no number or no words gets no true and false" {
-  expect outcomes("{task}\n1. Why? a) x ✓ b) y\n2. (✓)\n3. ( )")
-    == ["Why? = x", "too_few_options", "too_few_options"]
+test "a question with its own options, or no words, gets no true and false" {
+  expect outcomes("{task}\n1. Why? a) x ✓ b) y\n2. ( )") == ["Why? = x", "too_few_options"]
 }
 
 test "statements under a passage aren't part of it" {
   text = "Read the passage:\nRain.\n{task.trim_suffix(each("", ":"))}\n1. It rains. (T)\n2. It snows. (F)"
   expect Review(Worksheet(text)).ready().map(it => copy it.passage) == ["Rain.", "Rain."]
+}
+
+const three = "{task}\n1. Ice is cold.\n2. Ice is hot.\n3. Why? a) x b) y"
+
+test "a key of true and false may be a list, a row or a table, and needs no heading" {
+  (yes, no) = each(("T", "F"), ("True", "False"), ("✓", "✗"), ("صح", "خطأ"), ("√", "x"))
+  key = each(
+    "1-Y 2-N 3-b",
+    "1 Y 2 N 3 b",
+    "(1) Y, (2) N, (3) b",
+    "1) Y\n2) N\n3) b",
+    "1\t2\t3\nY\tN\tb",
+    "| Question | 1 | 2 | 3 |\n| Answer | Y | N | b |",
+  )
+  heading = each("", "Answers\n", "Answers\n{task}\n")
+  expect outcomes("{three}\n{heading}{key.replace("Y", yes).replace("N", no)}")
+    == ["Ice is cold. = True", "Ice is hot. = False", "Why? = y"]
+}
+
+test "a key that's backward, or has a cell missing, gives no statement its neighbor's answer" {
+  key = each("✓ 1- ✗ 2- b 3-", "صح 1- خطأ 2- صح 3-", "1 2 3\n✗ b", "Q 1 2 3\nA F b")
+  expect outcomes("{three}\nAnswers\n{key}").all(outcome => not outcome.has('='))
+}
+
+test "statements are paired with their section of the key, in either script" {
+  text = """
+    س١: ضع علامة (✓) أو (✗):
+    ١- الشمس كوكب.
+    ٢- القمر تابع.
+    س٢: اختر الإجابة الصحيحة:
+    ١- لم؟ أ) س ب) ص
+    {each("الإجابات", "الإجابات:")}
+    س١:{each(" ", "\n", " ضع علامة (✓) أو (✗):\n")}١- F{each(" ", "\n")}٢- T
+    س٢: ١- ب
+    """
+  expect outcomes(text) == ["الشمس كوكب. = خطأ", "القمر تابع. = صح", "لم؟ = ص"]
+}
+
+test "true and false that the tutor numbered as options aren't a key" {
+  expect outcomes("{task}\n7. Ice is hot.\n1) True{each(" ", "\n")}2) False ✓\n8. So is snow. (F)")
+    == ["Ice is hot. = False", "So is snow. = False"]
+  expect outcomes("{task}\n7. Ice is hot.\n1) True{each(" ", "\n")}2) False\nKey: 7-b")
+    == ["Ice is hot. = False"]
 }
