@@ -30,6 +30,7 @@ pub table Hold       | title: Str {
   broken_lettering   | "Options may be misread"
   shifted_references | "Options refer to lost letters"
   missing_passage    | "Passage missing"
+  missing_task       | "Task missing"
   missing_answer     | "No answer"
   conflicting        | "Conflicting answers"
   unknown_answer     | "Answer fits no option"

@@ -1,25 +1,30 @@
 // Carries the editor's rulings over to a text that she has edited.
+import ../text/labels { read_label }
+import ../text/words { Word }
 import ./drafts { Draft }
 import ./edits { Change, Landmark, Trail, are_apart, are_the_same }
+import ./instructions { Instruction }
+import ./pieces { Piece }
 import ./saved_rulings { in_force, up_to_date }
 import ./worksheet { Attachment, Layout, Ruling, Worksheet }
 
-// Both are none, or they have the same choice and lock, and `leads` ties one's passage to the
-// other's.
+// Both are none, or they have the same choice and lock, and `leads` ties one's passage and task
+// to the other's.
 spec fn is_carried(was: Ruling?, now: Ruling?, leads: fn(Size, Size) -> Bool) -> Bool {
   (some(before), some(after)) = (was, now) else return was is none and now is none
   after.choice == before.choice
     and after.is_pinned == before.is_pinned
-    and if before.passage is :to(from) {
-      after.passage is :to(to) and leads(from, to)
-    } else {
-      after.passage == before.passage
-    }
+    and is_attached_alike(before.passage, after.passage, (from, to) => leads(from, to))
+    and is_attached_alike(before.task, after.task, (from, to) => leads(from, to))
 }
 
-// If the passage at `from` can be known in the new layout, it's at `to`.
-spec fn is_same_passage(from: Size, to: Size, before: Layout, after: Layout) -> Bool {
-  (here, there) = (passages_in(before), passages_in(after))
+spec fn is_attached_alike(was: Attachment, now: Attachment, leads: fn(Size, Size) -> Bool) -> Bool {
+  if was is :to(from) { now is :to(to) and leads(from, to) } else { now == was }
+}
+
+// If the passage or task at `from` can be known in the new layout, it's at `to`.
+spec fn is_same_shared(from: Size, to: Size, before: Layout, after: Layout) -> Bool {
+  (here, there) = (shared_in(before), shared_in(after))
   every was in here {
     every now in there {
       if was.start == from and are_the_same(was, now, here, there) { now.start == to }
@@ -36,7 +41,7 @@ pub spec fn questions_keep(rulings: Map<Size, Ruling>, sheet: Worksheet, after: 
         is_carried(
           in_force(was, sheet, before),
           rulings.get(now.start),
-          (from, to) => is_same_passage(from, to, before, after),
+          (from, to) => is_same_shared(from, to, before, after),
         )
       }
     }
@@ -87,16 +92,16 @@ fn carry_by_questions(sheet: Worksheet, after: Layout, change: Change) -> Map<Si
 
   before = sheet.layout()
   origins = Trail(change.undone(), questions_in(after), questions_in(before))
-  passages = Trail(change, passages_in(before), passages_in(after))
+  shared = Trail(change, shared_in(before), shared_in(after))
   rulings = up_to_date(sheet, before)
   size = after.words.size
-  carried = carry(rulings, origins, passages, size)
+  carried = carry(rulings, origins, shared, size)
   prove every from: Size {
-    is_same_passage(from, passages.follow(from) else size, before, after)
+    is_same_shared(from, shared.follow(from) else size, before, after)
   }
 
   prove every now in after.drafts() {
-    takes_ruling(now.start, carried, rulings, origins, passages, size)
+    takes_ruling(now.start, carried, rulings, origins, shared, size)
   }
 
   prove every was in before.drafts() {
@@ -114,6 +119,7 @@ pub fn is_clear_of_rulings(change: Change, sheet: Worksheet) -> Bool {
   sheet.rulings.all((word, ruling) => {
     change.is_keystroke_clear_of(word)
       and change.is_keystroke_clear_of(if ruling.passage is :to(start) { start } else { word })
+      and change.is_keystroke_clear_of(if ruling.task is :to(start) { start } else { word })
   })
 }
 
@@ -129,11 +135,23 @@ fn questions_in(layout: Layout) -> List<Landmark> {
   layout.drafts().map(draft => landmark(draft))
 }
 
-fn passages_in(layout: Layout) -> List<Landmark> {
+// The passages and the tasks, which questions share.
+fn shared_in(layout: Layout) -> List<Landmark> {
   claim are_apart(result)
 
-  passages = layout.pieces.filter(piece => piece.kind == :passage)
-  passages.map(piece => Landmark { start: piece.start, text: piece.text(layout.words) })
+  shared = layout.pieces.filter(piece => piece.kind is :passage | :task)
+  shared.map(piece => shared_landmark(piece, layout.words))
+}
+
+// A task is known without its heading's name, which may be renumbered, and is never taken for a
+// passage.
+fn shared_landmark(piece: Piece, words: [Word]) -> Landmark {
+  claim result.start == piece.start
+
+  text = piece.text(words)
+  if piece.kind == :passage { return Landmark { start: piece.start, text } }
+  label = "{piece.kind.name} {read_label(text)?.symbol else ""}"
+  Landmark { start: piece.start, text: Instruction(text).text, label, options: [piece.kind.name] }
 }
 
 spec fn takes_ruling(
@@ -141,35 +159,36 @@ spec fn takes_ruling(
   carried: Map<Size, Ruling>,
   rulings: Map<Size, Ruling>,
   origins: Trail,
-  passages: Trail,
+  shared: Trail,
   size: Size,
 ) -> Bool {
   was = if origins.follow(word) is some(origin) { rulings.get(origin) } else { none }
-  is_carried(was, carried.get(word), (from, to) => to == (passages.follow(from) else size))
+  is_carried(was, carried.get(word), (from, to) => to == (shared.follow(from) else size))
 }
 
 // Each word of the new text takes the ruling from where `origins` says it was, so no two collide.
 fn carry(
   rulings: Map<Size, Ruling>,
   origins: Trail,
-  passages: Trail,
+  shared: Trail,
   size: Size,
 ) -> Map<Size, Ruling> {
-  claim every word in 0..size { takes_ruling(word, result, rulings, origins, passages, size) }
+  claim every word in 0..size { takes_ruling(word, result, rulings, origins, shared, size) }
 
   var carried = Map<Size, Ruling>()
   if rulings.is_empty() { return carried }
   for word in 0..size {
     invariant every done in 0..word {
-      takes_ruling(done, carried, rulings, origins, passages, size)
+      takes_ruling(done, carried, rulings, origins, shared, size)
     }
 
     invariant every later in word..size { not carried.has(later) }
 
     var ruling = copy (rulings.get(origins.follow(word) else continue) else continue)
 
-    // No passage begins past the last word, so a question whose passage is gone is held back.
-    if ruling.passage is :to(start) { ruling.passage = :to(passages.follow(start) else size) }
+    // Nothing begins past the last word, so a question whose passage or task is gone is held back.
+    if ruling.passage is :to(start) { ruling.passage = :to(shared.follow(start) else size) }
+    if ruling.task is :to(start) { ruling.task = :to(shared.follow(start) else size) }
     carried[word] = ruling
   }
 

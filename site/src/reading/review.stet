@@ -89,6 +89,18 @@ spec fn due_text(draft: Draft, ruling: Ruling, all: [Passage]) -> Text? {
   if due.is_empty() { none } else { joined(due) }
 }
 
+// A question's task: the one that the editor says, or else the one that was found.
+spec fn due_task(question: Size, ruling: Ruling, all: [Task]) -> Task? {
+  match ruling.task {
+    :detached => none
+    :to(chosen) => all.first_where(it => it.start == chosen)
+    :automatic => task_for(all, question)
+  }
+}
+
+// The task that the editor gave it has been deleted.
+fn lacks_task(draft: Draft, ruling: Ruling) -> Bool { ruling.task is :to(_) and draft.task is none }
+
 spec fn lacks_passage(draft: Draft, ruling: Ruling, all: [Passage]) -> Bool {
   if due_text(draft, ruling, all) is some(text) { return text == "" }
   is_mentioned = cues.mentions_passage(draft.stem) or cues.mentions_passage(draft.task else "")
@@ -143,7 +155,7 @@ pub fn Review.new(sheet: Worksheet) -> Review {
   claim result.tasks
     == tasks.gather(result.layout.words, result.layout.pieces, result.layout.drafts())
   claim every at, written in result.layout.drafts() {
-    result.findings[at].draft == under_task(written, task_for(result.tasks, written.start)?.text)
+    result.findings[at].draft == under_task(written, due_task(written.start, result.findings[at].ruling, result.tasks)?.text)
   }
 
   // Its verdict follows from that ruling, its own entries of the key and the worksheet's passages.
@@ -176,7 +188,7 @@ pub fn Review.new(sheet: Worksheet) -> Review {
     passages.gather(layout.words, layout.pieces, all_drafts, corrected: sheet.corrections.keys())
   all_tasks = tasks.gather(layout.words, layout.pieces, all_drafts)
   rulings = all_drafts.map(draft => ruling_on(draft, sheet, layout))
-  given = all_drafts.map(draft => task_for(all_tasks, draft.start))
+  given = List.filled_by(all_drafts.size, at => give_task(all_drafts[at].start, rulings[at], all_tasks))
   asked = List.filled_by(all_drafts.size, at => under_task(all_drafts[at], given[at]?.text))
   entries = key_entries(layout)
   matched = match_entries(asked, entries)
@@ -251,6 +263,16 @@ fn attach(draft: Draft, ruling: Ruling, all: [Passage]) -> List<Passage> {
   }
 }
 
+fn give_task(question: Size, ruling: Ruling, all: [Task]) -> Task? {
+  claim result == due_task(question, ruling, all)
+
+  match ruling.task {
+    :detached => none
+    :to(chosen) => all.first_where(task => task.start == chosen)
+    :automatic => task_for(all, question)
+  }
+}
+
 // The editor chose this option, or else the tutor gave it and no other. `entries` is none if the
 // key's can't be told from another question's.
 spec fn is_the_answer(option: Size, draft: Draft, ruling: Ruling, entries: List<Entry>?) -> Bool {
@@ -274,6 +296,7 @@ spec fn is_as_decided(
     and not (draft.is_statement and shows_answer(ready.stem))
     and ready.stem == draft.stem
     and ready.task == draft.task
+    and not lacks_task(draft, ruling)
     and ready.options == draft.options
     and ready.lettering == draft.lettering
     and is_the_answer(ready.answer, draft, ruling, entries)
@@ -285,6 +308,7 @@ spec fn is_sound(draft: Draft, ruling: Ruling, entries: List<Entry>?) -> Bool {
   is_well_formed(draft.stem, draft.task, draft.options)
     and not draft.points_at_another
     and not (draft.is_statement and shows_answer(draft.stem))
+    and not lacks_task(draft, ruling)
     and draft.is_lettering_sound
     and any option in 0..draft.options.size { is_the_answer(option, draft, ruling, entries) }
 }
@@ -304,6 +328,7 @@ fn judge(draft: Draft, ruling: Ruling, passage: Text?, entries: List<Entry>?) ->
   claim if succeeds { result.passage == passage and passage != "" }
   claim if succeeds and needs_passage(draft, ruling) { result.passage is not none }
 
+  if lacks_task(draft, ruling) { fail Hold.missing_task }
   candidate = Candidate {
     stem: draft.stem,
     options: draft.options,

@@ -42,7 +42,7 @@ spec fn is_same_option(saved: Text, option: Text, draft: Draft, layout: Layout) 
 pub fn ruling_on(draft: Draft, sheet: Worksheet, layout: Layout) -> Ruling {
   spec place = saved_at(draft, sheet, layout)
   spec saved = if place is some(word) { sheet.rulings.get(word) else Ruling {} } else { Ruling {} }
-  claim result.is_pinned == saved.is_pinned
+  claim result.is_pinned == saved.is_pinned and result.task == saved.task
 
   // A choice is never dropped or made up, and only ever means the question and option that she saw.
   claim (result.choice is none) == (saved.choice is none)

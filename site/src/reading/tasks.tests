@@ -125,3 +125,54 @@ test "leaving out a question doesn't end its task, but leaving out a task does" 
   for start in [review.findings[0].start, review.tasks[1].start] { sheet.begin(start, :note) }
   expect Review(sheet).findings.map(it => copy it.draft.task) == [opposite, none]
 }
+
+const two_tasks = "Quiz\n{opposite}\n1. hot a) x ✓ b) y\n{synonym}\n2. big a) x ✓ b) y\nSection B\n3. wet a) x ✓ b) y"
+
+// The last question has been given the task at this position.
+fn with_task_given(position: Size) -> Worksheet {
+  var sheet = Worksheet(two_tasks)
+  review = Review(sheet)
+  sheet.rule(review.findings[2].start, it => it.task = :to(review.tasks[position].start))
+  sheet
+}
+
+fn last_task(sheet: Worksheet) -> Text {
+  found = Review(sheet).findings
+  match found[found.size - 1].verdict {
+    :ready(it) => it.task else "-"
+    :held(hold) => hold.name
+  }
+}
+
+test "a task that the editor gave follows its boundary, and stays through edits" {
+  var sheet = with_task_given(1)
+  (text, task) = each(
+    ("My first\n{two_tasks}", synonym),
+    (two_tasks.replace("Quiz", "A quiz").replace("Choose", "Part A: Choose") + "\nEnd", synonym),
+    (two_tasks.replace("Choose the synonym", "Pick a near word"), "Pick a near word:"),
+    (two_tasks.replace(opposite, "#").replace(synonym, opposite).replace("#", synonym), synonym),
+    (two_tasks.replace("{opposite}\n", ""), synonym),
+  )
+  sheet.rewrite(text)
+  expect last_task(sheet) == task
+  start = Review(sheet).findings[2].task else panic("it has a task")
+  sheet.move_boundary(start, start + 1)
+  expect Review(sheet).findings[2].task == start + 1
+}
+
+test "a question doesn't get another task when the one that the editor gave it is gone" {
+  (position, task) = each((0, opposite), (1, synonym))
+  var deleted = with_task_given(position), rubbed_out = copy deleted, left_out = copy deleted
+  deleted.rewrite(two_tasks.replace("{task}\n", ""))
+  for size in reverse 0..task.size { rubbed_out.rewrite(two_tasks.replace(task, task[..size])) }
+  left_out.begin(Review(left_out).tasks[position].start, :note)
+  expect [deleted, rubbed_out, left_out].all(sheet => last_task(sheet) == "missing_task")
+}
+
+test "a statement has true and false only while it has a task that asks for them" {
+  var sheet = Worksheet("1. Ice is hot. (F)\nMark true or false:\n2. Ice is cold. (T)")
+  review = Review(sheet)
+  sheet.rule(review.findings[0].start, it => it.task = :to(review.tasks[0].start))
+  sheet.rule(review.findings[1].start, it => it.task = :detached)
+  expect Review(sheet).findings.map(it => it.question()?.answer) == [1, none]
+}

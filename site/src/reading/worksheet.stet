@@ -23,6 +23,7 @@ pub data Ruling {
   choice: Choice? = none,
   passage: Attachment = :automatic,
   is_pinned: Bool = false,
+  task: Attachment = :automatic,
 }
 
 pub type Correction = begins(Kind) | joins_previous
@@ -250,10 +251,11 @@ pub fn Worksheet.remove_boundary(edit self, word: Size) {
 }
 
 spec fn after_move(ruling: Ruling?, from: Size, to: Size) -> Ruling? {
-  if ruling is some(it) and it.passage == :to(from) {
-    Ruling { ..it, passage: :to(to) }
-  } else {
-    ruling
+  it = try ruling
+  Ruling {
+    ..it,
+    passage: if it.passage == :to(from) { :to(to) } else { it.passage },
+    task: if it.task == :to(from) { :to(to) } else { it.task },
   }
 }
 
@@ -263,7 +265,8 @@ pub fn Worksheet.move_boundary(edit self, from: Size, to: Size) {
   spec moves = to != from and before.reach(from) is some(span) and span.has(to)
   claim if not moves { identical(self, old self) }
 
-  // Each question has the ruling that it had, or still has none. An attachment follows its passage.
+  // Each question has the ruling that it had, or still has none. An attachment follows its passage
+  // or task.
   claim if moves {
     every draft in before.drafts() {
       @rulings.get(if draft.start == from { to } else { draft.start })
@@ -307,7 +310,8 @@ fn move_rulings(rulings: Map<Size, Ruling>, from: Size, to: Size) -> Map<Size, R
 
     if word == to { continue }
     passage = if ruling.passage == :to(from) { Attachment.to(to) } else { ruling.passage }
-    kept[if word == from { to } else { word }] = Ruling { ..ruling, passage }
+    task = if ruling.task == :to(from) { Attachment.to(to) } else { ruling.task }
+    kept[if word == from { to } else { word }] = Ruling { ..ruling, passage, task }
   }
 
   kept

@@ -10,7 +10,7 @@ pub table step_for(hold: Hold) -> Step {
   :points_at_another or :shows_answer => :text
   :no_stem           => :questions
   :too_few_options or :blank_option or :twin_options or :broken_lettering => :options
-  :missing_passage   => :passages
+  :missing_passage or :missing_task => :passages
   else               => :key
 }
 
@@ -28,6 +28,7 @@ pub table advice(hold: Hold) -> Str {
   :broken_lettering   => "Their letters skip or repeat, or a boundary is out of place. If the options look right, choose the answer at the Key step."
   :shifted_references => "An option refers to others, which may be misread. Mend their boundaries, or their letters at the Text step."
   :missing_passage    => "It seems to need a passage. Attach one, or choose “No passage”."
+  :missing_task       => "The task that you gave it is gone. Give it another, or choose “No task”."
   :missing_answer     => "The key doesn’t mention this question. Click the right option."
   :conflicting        => "The tutor has said different things. Click the right option."
   :unknown_answer     => "The tutor’s answer isn’t among the options. Click the right one."

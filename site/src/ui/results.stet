@@ -6,7 +6,7 @@ import ../reading/tutor_note { tutor_note }
 import ./cards { Card }
 import ./holds
 import ./library
-import ./rulings { AnswerRuling, OrderRuling, PassageList, PassageRuling }
+import ./rulings { AnswerRuling, OrderRuling, PassageList, PassageRuling, TaskList, TaskRuling }
 import ./steps { Step }
 
 action copy_note(id: Text, doubtful: List<Finding>) {
@@ -23,6 +23,7 @@ action copy_note(id: Text, doubtful: List<Finding>) {
 pub view Results(id: Str, review: Review, step: Step) {
   live held = holds.held_at(review, step)
   live passage_starts = review.passages.map(passage => passage.start)
+  live task_starts = review.tasks.map(task => task.start)
 
   <div class="results">
     <header class="row">
@@ -51,7 +52,10 @@ pub view Results(id: Str, review: Review, step: Step) {
       </p>
     }
     for warning in warnings(review, step) { <p class="alert warning">{warning}</p> }
-    if step == :passages { <PassageList review={review}/> }
+    if step == :passages {
+      <PassageList review={review}/>
+      <TaskList review={review}/>
+    }
     for finding in review.findings {
       <Card finding={finding} step={step}>
         match step {
@@ -61,7 +65,10 @@ pub view Results(id: Str, review: Review, step: Step) {
             <cards.Options draft={finding.draft}/>
             <OrderRuling id={id} finding={finding}/>
           }
-          :passages => <PassageRuling id={id} finding={finding} starts={@passage_starts}/>
+          :passages => {
+            <PassageRuling id={id} finding={finding} starts={@passage_starts}/>
+            <TaskRuling id={id} finding={finding} starts={@task_starts}/>
+          }
           :key => <AnswerRuling id={id} finding={finding}/>
         }
       </Card>
@@ -77,7 +84,10 @@ fn summary(review: Review, step: Step) -> Text {
       count = review.findings.sum(finding => finding.draft.options.size)
       "{count.with_noun("option", "options")} in {questions}"
     }
-    :passages => "{review.passages.size.with_noun("passage", "passages")} found"
+    :passages => {
+      tasks = if review.tasks.is_empty() { "" } else { " and {review.tasks.size.with_noun("task", "tasks")}" }
+      "{review.passages.size.with_noun("passage", "passages")}{tasks} found"
+    }
     :key => "{review.ready().size} of {questions} ready"
   }
 }

@@ -11,9 +11,9 @@
 
 .remark.locked { color: var(--primary-text); flex-wrap: nowrap }
 
-.passage { background: var(--tint); border-radius: 8px; display: grid; gap: .3rem; padding: .7rem .9rem }
-.passage strong { color: var(--ink) }
-.passage .badge { background: var(--card) }
+.passage, .shared-task { background: var(--tint); border-radius: 8px; display: grid; gap: .3rem; padding: .7rem .9rem }
+aside strong { color: var(--ink) }
+aside .badge { background: var(--card) }
 
 .segmented { flex-wrap: wrap; justify-self: start }
 

@@ -1,4 +1,4 @@
-// What the editor can decide about a question: its options' order, its passage and its answer.
+// What the editor can decide about a question: its options' order, passage, task and answer.
 import icons { Icon }
 import ../bank/question { Clue, Source }
 import ../bank/references { refers_to_others }
@@ -92,6 +92,47 @@ pub view PassageRuling(id: Str, finding: Finding, starts: [Size]) {
     <div class="remark">
       <span>"You chose this."</span>
       <button class="link" on.click={attach(:automatic)}>"Take it back"</button>
+    </div>
+  }
+}
+
+pub view TaskList(review: Review) {
+  for at, task in review.tasks {
+    given = review.findings.filter(finding => finding.task == task.start)
+    <aside class="shared-task" data-piece="task">
+      <p class="row">
+        <strong>"Task {at + 1}"</strong>
+        <span class="muted">
+          if given.is_empty() { "has no questions, so it won’t be printed" } else { "travels with" }
+        </span>
+        for finding in given { <bdi class="badge">{finding.name}</bdi> }
+      </p>
+      <Prose text={task.text}/>
+    </aside>
+  }
+}
+
+pub view TaskRuling(id: Str, finding: Finding, starts: [Size]) {
+  fn give(task: Attachment) { rule(id, finding, ruling => ruling.task = task) }
+
+  if starts.is_empty() and finding.ruling.task == :automatic { return }
+  <div class="segmented" role="group" aria-label="Task of question {finding.name}">
+    <button
+      aria-pressed={finding.task is none and finding.hold() != :missing_task}
+      on.click={give(:detached)}
+    >
+      "No task"
+    </button>
+    for at, start in starts key start {
+      <button aria-pressed={finding.task == start} on.click={give(:to(start))}>
+        "Task {at + 1}"
+      </button>
+    }
+  </div>
+  if finding.ruling.task != :automatic {
+    <div class="remark">
+      <span>"You chose this."</span>
+      <button class="link" on.click={give(:automatic)}>"Take it back"</button>
     </div>
   }
 }

@@ -119,6 +119,38 @@ test "a question needs no words under a task" {
   expect banked(tab) == ["[Circle the odd one out:]  = car", "[Circle the odd one out:]  = dog"]
 }
 
+fn click_in(tab: BrowserTab, question: Str, button: Str) {
+  tab.click(css("[aria-label='Question {question}'] button", showing: button))
+}
+
+fn paste_over(tab: BrowserTab, text: Str) {
+  tab.click(step("Text"))
+  tab.press_in("Worksheet text", "ctrl+a")
+  tab.paste("Worksheet text", text)
+}
+
+test "the editor gives a question a task, or none" {
+  tab = open_pasted(odd_ones)
+  tab.click(step("Passages"))
+  expect tab.is_visible("0 passages and 1 task found")
+  click_in(tab, "3", "Task 1")
+  expect tally(tab) == ["3 ready"] and tab.texts(css(".shared-task .badge")) == ["1", "2", "3"]
+  click_in(tab, "1", "No task")
+  expect holds(tab) == ["No question text."]
+  expect banked(tab) == ["[Circle the odd one out:]  = dog", "[Circle the odd one out:]  = go"]
+}
+
+test "a question is held back if the task that she gave it is deleted, until she says otherwise" {
+  tab = open_pasted("{opposite}\n1. hot a) x ✓ b) y")
+  tab.click(step("Passages"))
+  click_in(tab, "1", "Task 1")
+  paste_over(tab, "1. hot a) x ✓ b) y")
+  tab.click(step("Passages"))
+  expect tab.texts(css(".hold strong")) == ["Task missing."]
+  tab.click("No task")
+  expect tally(tab) == ["1 ready"]
+}
+
 test "a question with no words reads the way that its options do" {
   tab = open_pasted("استخرج الكلمة المختلفة:\n1. (تفاح - موز - قطار ✓)")
   expect tab.attribute(css(".preview p", showing: "موز"), "dir") == "rtl"
