@@ -277,7 +277,7 @@ fn give_task(question: Size, ruling: Ruling, all: [Task]) -> Task? {
 // key's can't be told from another question's.
 spec fn is_the_answer(option: Size, draft: Draft, ruling: Ruling, entries: List<Entry>?) -> Bool {
   if ruling.choice is some(choice) {
-    choice.stem == draft.stem and draft.options.get(option) == some(choice.answer)
+    choice.is_for(draft) and draft.options.get(option) == some(choice.answer)
   } else {
     entries is some(own) and tutor_answers(draft, own) and tutor_agrees(draft, own, option)
   }
@@ -373,7 +373,7 @@ fn needs_passage(draft: Draft, ruling: Ruling) -> Bool {
 
 fn editors_clue(draft: Draft, choice: Choice) -> Clue fails Hold {
   option = draft.options.find(choice.answer) else fail Hold.stale_choice
-  if choice.stem != draft.stem { fail Hold.stale_choice }
+  if not choice.is_for(draft) { fail Hold.stale_choice }
   Clue { source: :editor, quote: choice.answer, option }
 }
 

@@ -5,6 +5,7 @@ import ../text/words { join }
 import ./cues
 import ./drafts { Draft }
 import ./passages { has_ordinal_name }
+import ./review { Review }
 import ./ticks { without_ticks }
 import ./true_false
 import ./worksheet { Choice, Layout, Ruling, Worksheet }
@@ -48,6 +49,7 @@ pub fn ruling_on(draft: Draft, sheet: Worksheet, layout: Layout) -> Ruling {
   claim (result.choice is none) == (saved.choice is none)
   claim if result.choice is some(now) and saved.choice is some(was) {
     is_same_option(was.answer, now.answer, draft, layout)
+      and now.task == was.task
       and (now.stem == draft.stem) == is_same_stem(was.stem, draft.stem, place != some(draft.start))
   }
 
@@ -62,6 +64,7 @@ pub fn ruling_on(draft: Draft, sheet: Worksheet, layout: Layout) -> Ruling {
   start = saved_at(draft, sheet, layout) else return Ruling {}
   var ruling = copy sheet.rulings[start]
   ruling.choice = ruling.choice.map(choice => Choice {
+    ..choice,
     stem: reread_stem(choice.stem, draft, has_moved: start != draft.start),
     answer: reread_answer(choice.answer, draft, layout),
   })
@@ -99,6 +102,20 @@ pub fn up_to_date(sheet: Worksheet, layout: Layout) -> Map<Size, Ruling> {
   }
 
   rulings
+}
+
+// An older choice stands when its question gains a task. Saving that task with it holds the
+// question back if the task changes later.
+pub fn record_tasks(edit sheet: Worksheet) {
+  if not sheet.rulings.any((_, ruling) => ruling.choice?.task == :unrecorded) { return }
+  for finding in Review(sheet).findings {
+    (some(choice), some(task)) = (finding.ruling.choice, finding.draft.task) else continue
+    if choice.task != :unrecorded { continue }
+    sheet.rulings[finding.start] = Ruling {
+      ..finding.ruling,
+      choice: Choice { ..choice, task: :task(task) },
+    }
+  }
 }
 
 // The word at which a question's ruling is saved, if it has one. An earlier page may have read the

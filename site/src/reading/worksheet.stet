@@ -14,7 +14,28 @@ import ./saved_rulings { in_force, up_to_date }
 
 // An answer that the editor chose. It's kept by its words, since moving a boundary may put another
 // option in its position.
-pub data Choice { stem: Text, answer: Text }
+pub data Choice { stem: Text, answer: Text, task: TaskSeen = :unrecorded }
+
+// The task that a question had when she chose. An earlier page didn't save that.
+pub type TaskSeen = unrecorded | no_task | task(Text)
+
+pub fn Choice.new(draft: Draft, answer: Str) -> Choice {
+  // It stands for this question's words and task, and for no others.
+  claim result.answer == answer
+  claim every other: Draft {
+    result.is_for(other) == (other.stem == draft.stem and other.task == draft.task)
+  }
+
+  Choice { stem: draft.stem, answer, task: if draft.task is some(text) { :task(text) } else { :no_task } }
+}
+
+pub fn Choice.is_for(self, draft: Draft) -> Bool {
+  @stem == draft.stem and match @task {
+    :unrecorded => true
+    :no_task => draft.task is none
+    :task(text) => draft.task == text
+  }
+}
 
 pub type Attachment = automatic | detached | to(Size)
 

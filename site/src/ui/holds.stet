@@ -33,7 +33,7 @@ pub table advice(hold: Hold) -> Str {
   :conflicting        => "The tutor has said different things. Click the right option."
   :unknown_answer     => "The tutor’s answer isn’t among the options. Click the right one."
   :shared_number      => "The key could mean another question with this number, even one that’s missing from another section. Click the right option."
-  :stale_choice       => "The question or your answer has been reworded. Click the right option again."
+  :stale_choice       => "The question, its task or your answer has been reworded. Click the right option again."
 }
 
 pub view HoldNotice(hold: Hold) {

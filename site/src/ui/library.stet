@@ -5,6 +5,7 @@ import extra/undo { History }
 import widgets/toasts
 import ../bank/bank_files { Filed }
 import ../reading/review { Review }
+import ../reading/saved_rulings
 import ../reading/shelf { Shelved, compare_copies }
 import ../reading/worksheet { Worksheet }
 
@@ -86,17 +87,27 @@ pub action remove(id: Text) {
 
 // Changes a worksheet and saves it. `field` names the field that was typed in, if one was.
 pub fn change(id: Str, make_change: fn(edit Worksheet), field: Str? = none) {
+  burst = field.map(name => "{id}/{name}")
+  is_new_step = burst is none or burst != @typing_in
+  if is_new_step { record_tasks(id) }
   before = sheet(id) else return
   var changed = copy before
   make_change(edit changed)
   if changed == before { return }
-  burst = field.map(name => "{id}/{name}")
-  if burst is none or burst != @typing_in {
+  if is_new_step {
     @histories.get_or_insert(id, History<Worksheet>.new(max_steps: max_undo_steps)).record(before)
   }
 
   @typing_in = burst
   @saved.set(id, changed)
+}
+
+// This waits for her to finish typing, so that a task isn't recorded when it's half written.
+pub fn record_tasks(id: Str) {
+  before = sheet(id) else return
+  var recorded = copy before
+  saved_rulings.record_tasks(edit recorded)
+  if recorded != before { @saved.set(id, recorded) }
 }
 
 pub fn can_undo(id: Str) -> Bool { @histories.get(id)?.can_undo() else false }

@@ -149,9 +149,9 @@ pub view AnswerRuling(id: Str, finding: Finding) {
         class="plain"
         aria-pressed={
           finding.question()?.answer == position
-            or finding.ruling.choice == Choice { stem: draft.stem, answer: option }
+            or (finding.ruling.choice is some(it) and it.is_for(draft) and it.answer == option)
         }
-        on.click={choose(Choice { stem: draft.stem, answer: option })}
+        on.click={choose(Choice(draft, option))}
       >
         <Lettered symbol={draft.symbols[position]} text={option} asked={direction}/>
       </button>

@@ -1,6 +1,6 @@
 // Worksheets that have tasks, from pasting them to the bank's files and the papers.
 import json
-import test_tabs { BrowserTab, css }
+import test_tabs { BrowserTab, css, open_tab }
 import ./helpers { lit, open_pasted, step, tally, word }
 
 with test_tabs
@@ -284,4 +284,55 @@ test "a task's boundary is added, moved and removed like any other" {
   expect tab.texts(css(".results .task")) == ["opposites"]
   tab.press("delete")
   expect tab.count(css(".results .task")) == 0 and tally(tab) == ["1 ready"]
+}
+
+// A worksheet as the page saved it before there were tasks, with "wet" chosen for "hot".
+fn open_older(text: Str, question_start: Int) -> BrowserTab {
+  record = `{"title":"Old quiz","text":`
+    + json.encode(Text(text))
+    + `,"corrections":[],"rulings":[[`
+    + "{question_start}"
+    + `,{"choice":{"stem":"hot","answer":"wet"},`
+    + `"passage":"automatic","is_pinned":false}]]}`
+  tab = open_tab("/")
+  tab.store_file("worksheets/old", record.bytes)
+  tab.visit("/?sheet=old&step=key")
+  tab
+}
+
+test "an older choice stands when its question gains a task, but not when that task changes" {
+  tab = open_older(vocabulary, 8)
+  expect tally(tab) == ["4 ready"] and banked(tab)[0] == "[{opposite}] hot = wet"
+  paste_over(tab, vocabulary.replace("opposite", "rhyme"))
+  expect holds(tab) == ["Changed since you chose."]
+  tab.click("Undo")
+  expect tally(tab) == ["4 ready"]
+}
+
+test "an older choice stands while its first task is typed in" {
+  question = "1. hot a) cold ✓ b) wet"
+  tab = open_older(question, 0)
+  tab.click(step("Text"))
+  for typed in ["Find the", "Find the fe", "Find the feel:"] {
+    tab.press_in("Worksheet text", "ctrl+a")
+    tab.paste("Worksheet text", "{typed}\n{question}")
+  }
+
+  expect holds(tab).is_empty()
+    and tab.texts(css(".answers [aria-pressed=true] .written")) == ["wet"]
+  paste_over(tab, "Find the look:\n{question}")
+  expect holds(tab) == ["Changed since you chose."]
+}
+
+test "a new choice is held back if its question gains, loses or changes its task" {
+  tab = open_pasted(vocabulary)
+  (question, answer, task) =
+    each(("4", "Giza", "Task 1"), ("1", "wet", "No task"), ("1", "wet", "Task 2"))
+  tab.click(step("Key"))
+  click_in(tab, question, answer)
+  tab.click(step("Passages"))
+  click_in(tab, question, task)
+  expect holds(tab) == ["Changed since you chose."]
+  click_in(tab, question, answer)
+  expect tab.count(css("[aria-label='Question {question}'] .hold")) == 0
 }

@@ -132,6 +132,7 @@ view Source(id: Str, text: Str, review: Review, step: Step) {
       spellcheck="false"
       value={text}
       on.input={library.change(id, sheet => sheet.rewrite(value), field: "text")}
+      on.change={library.record_tasks(id)}
     ></textarea>
   } else {
     <div class="source"><Preview id={id} review={review} step={step}/></div>
