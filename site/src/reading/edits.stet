@@ -35,6 +35,12 @@ pub fn Change.follow(self, word: Size) -> Size? {
   if word < @start or is_respelled { word } else { none }
 }
 
+// Whether `after` is `before` with something put in at one place.
+pub fn only_adds<T: Equal>(before: [T], after: [T]) -> Bool {
+  same = before.common_prefix(after).size
+  after[same..].ends_with(before[same..])
+}
+
 // A keystroke may split a word or join two.
 const keystroke_words = 2
 

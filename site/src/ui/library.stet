@@ -4,6 +4,7 @@ import storage
 import extra/undo { History }
 import widgets/toasts
 import ../bank/bank_files { Filed }
+import ../reading/edits { only_adds }
 import ../reading/review { Review }
 import ../reading/saved_rulings
 import ../reading/shelf { Shelved, compare_copies }
@@ -16,6 +17,9 @@ var histories = Map<Text, History<Worksheet>>()
 
 // The field that the last change was typed in, since a burst of typing is one step to undo.
 var typing_in: Text? = none
+
+// The worksheet as it was before she began typing at the place where she is.
+var before_typing: Worksheet? = none
 
 const max_undo_steps = 200
 
@@ -100,6 +104,28 @@ pub fn change(id: Str, make_change: fn(edit Worksheet), field: Str? = none) {
 
   @typing_in = burst
   @saved.set(id, changed)
+}
+
+// A line that's typed above another is part of that one until she presses Enter, and takes its
+// boundary. So the worksheet is then changed as if the whole line had been pasted.
+pub fn retype(id: Str, text: Str) {
+  is_typing = @typing_in == "{id}/text"
+  if not is_typing { record_tasks(id) }
+  current = sheet(id) else return
+  if not (is_typing and @before_typing is some(it) and only_adds(it.text.bytes, text.bytes)) {
+    @before_typing = current
+  }
+
+  origin = copy (@before_typing else current)
+  ends_line = text.count("\n") > current.text.count("\n") and only_adds(origin.text.lines(), text.lines())
+  change(
+    id,
+    sheet => {
+      if ends_line { sheet = copy origin }
+      sheet.rewrite(text)
+    },
+    field: "text",
+  )
 }
 
 // This waits for her to finish typing, so that a task isn't recorded when it's half written.

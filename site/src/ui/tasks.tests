@@ -336,3 +336,43 @@ test "a new choice is held back if its question gains, loses or changes its task
   click_in(tab, question, answer)
   expect tab.count(css("[aria-label='Question {question}'] .hold")) == 0
 }
+
+const unmarked = """
+  Words and their opposites
+  1. hot a) cold b) warm
+  2. big a) large b) small
+  3. The capital of Egypt is a) Cairo b) Giza
+  Answers: 1-a 3-a
+  """
+
+test "a task that the editor marked, and her rulings, outlast a reload and her typing" {
+  set_time_limit(120s)
+  task = "Words and their opposites"
+  tab = open_pasted(unmarked)
+  expect tab.count(css(".results .task")) == 0
+  tab.click(word("Words"))
+  tab.click("Task")
+  expect tab.texts(css(".results .task")) == [task, task, task]
+  tab.click(step("Passages"))
+  click_in(tab, "3", "No task")
+  tab.click(step("Key"))
+  click_in(tab, "2", "small")
+  tab.reload()
+  expected: List<Text> = [
+    "[{task}] hot = cold",
+    "[{task}] big = small",
+    "The capital of Egypt is = Cairo",
+  ]
+  expect banked(tab) == expected
+
+  // She types the line first and Enter last, or the other way around, or pastes it.
+  (first, ending) = each((1, ""), (0, "\n"), (6, "\n"))
+  for size in first..=6 { paste_over(tab, "{"Week 2"[..size]}{ending}{unmarked}") }
+  if ending.is_empty() { paste_over(tab, "Week 2\n{unmarked}") }
+  expect banked(tab) == expected
+  paste_over(tab, "Week 2\n{unmarked.replace("opposites", "synonyms")}")
+  expect holds(tab) == ["Changed since you chose."]
+  expect banked(tab) == ["[Words and their synonyms] hot = cold", expected[2]]
+  tab.click("Undo")
+  expect banked(tab) == expected
+}

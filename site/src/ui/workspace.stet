@@ -131,7 +131,7 @@ view Source(id: Str, text: Str, review: Review, step: Step) {
       aria-label="Worksheet text"
       spellcheck="false"
       value={text}
-      on.input={library.change(id, sheet => sheet.rewrite(value), field: "text")}
+      on.input={library.retype(id, value)}
       on.change={library.record_tasks(id)}
     ></textarea>
   } else {
