@@ -155,7 +155,10 @@ pub fn Review.new(sheet: Worksheet) -> Review {
   claim result.tasks
     == tasks.gather(result.layout.words, result.layout.pieces, result.layout.drafts())
   claim every at, written in result.layout.drafts() {
-    result.findings[at].draft == under_task(written, due_task(written.start, result.findings[at].ruling, result.tasks)?.text)
+    result.findings[at].draft == under_task(
+      written,
+      due_task(written.start, result.findings[at].ruling, result.tasks)?.text,
+    )
   }
 
   // Its verdict follows from that ruling, its own entries of the key and the worksheet's passages.
@@ -188,7 +191,8 @@ pub fn Review.new(sheet: Worksheet) -> Review {
     passages.gather(layout.words, layout.pieces, all_drafts, corrected: sheet.corrections.keys())
   all_tasks = tasks.gather(layout.words, layout.pieces, all_drafts)
   rulings = all_drafts.map(draft => ruling_on(draft, sheet, layout))
-  given = List.filled_by(all_drafts.size, at => give_task(all_drafts[at].start, rulings[at], all_tasks))
+  given =
+    List.filled_by(all_drafts.size, at => give_task(all_drafts[at].start, rulings[at], all_tasks))
   asked = List.filled_by(all_drafts.size, at => under_task(all_drafts[at], given[at]?.text))
   entries = key_entries(layout)
   matched = match_entries(asked, entries)

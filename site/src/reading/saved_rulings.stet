@@ -11,10 +11,10 @@ import ./true_false
 import ./worksheet { Choice, Layout, Ruling, Worksheet }
 
 // The question that a word belongs to: the one whose first piece has it, or else the one that
-// directly follows its piece, or a bare subheading under it. So no word belongs to two.
+// directly follows its piece, or a bare subheading or task under it. So no word belongs to two.
 spec fn owner_of(word: Size, layout: Layout) -> Size? {
   at = try layout.pieces.find_where(piece => piece.start <= word < piece.end)
-  below = if is_name_under_passage(at + 1, layout) { at + 2 } else { at + 1 }
+  below = if was_part_of_above(at + 1, layout) { at + 2 } else { at + 1 }
   owner = try layout.pieces.get(if layout.pieces[at].kind == :question { at } else { below })
   if owner.kind == :question { owner.start } else { none }
 }
@@ -132,7 +132,7 @@ fn saved_at(draft: Draft, sheet: Worksheet, layout: Layout) -> Size? {
   if sheet.rulings.has(draft.start) { return draft.start }
   if sheet.rulings.is_empty() { return none }
   at = try layout.piece_at(draft.start)
-  above = if is_name_under_passage(Int(at) - 1, layout) { Int(at) - 2 } else { Int(at) - 1 }
+  above = if was_part_of_above(Int(at) - 1, layout) { Int(at) - 2 } else { Int(at) - 1 }
   heading = try layout.pieces.get(if draft.label.is_empty() { above } else { at })
   if not heading.has_exam_heading(layout.words) { return none }
   if heading.kind == :question and heading.start != draft.start { return none }
@@ -143,9 +143,14 @@ fn saved_at(draft: Draft, sheet: Worksheet, layout: Layout) -> Size? {
   none
 }
 
-// Whether this piece is a bare "Part A", which an earlier page read as the passage's last line.
-fn is_name_under_passage(at: Int, layout: Layout) -> Bool {
+// Whether this piece is a bare "Part A", which an earlier page read as the passage's last line, or
+// a task that it read as more of the heading above.
+fn was_part_of_above(at: Int, layout: Layout) -> Bool {
   (some(above), some(piece)) = (layout.pieces.get(at - 1), layout.pieces.get(at)) else return false
+  if piece.kind == :task {
+    return above.kind == :note and not piece.has_exam_heading(layout.words)
+  }
+
   above.kind == :passage and piece.kind == :note and cues.is_bare_name(piece.text(layout.words))
 }
 

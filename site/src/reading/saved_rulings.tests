@@ -166,3 +166,43 @@ test "two Arabic texts that the editor saw as one passage still go together" {
   expect Review(sheet).ready().map(it => it.passage?.ends_with("مطر\nالنص الثاني:\nشمس."))
     == [true, true]
 }
+
+test "a question that the editor marked keeps a line that looks like a task" {
+  var sheet = Worksheet("Ali has 3 apples.\nFind the total:\n5 7*\n2. Why? a) x* b) y")
+  sheet.corrections[0] = :begins(:question)
+  for word in [7, 8] { sheet.corrections[word] = :begins(:option) }
+  expect Review(sheet).ready().map(it => (copy it.stem, copy it.task))
+    == [("Ali has 3 apples.\nFind the total:", none), ("Why?", none)]
+}
+
+test "a passage that the editor marked stays whole, but for an instruction that ends in a colon" {
+  (text, passage, task) = each(
+    ("Ali is lost.\nFind him.", "Ali is lost.\nFind him.", ""),
+    ("Find the opposite:\nExample: up, down", "Find the opposite:\nExample: up, down", ""),
+    ("Ali is lost.\nFind the opposite:", "Ali is lost.", "Find the opposite:"),
+  )
+  var sheet = Worksheet("{text}\n1. Why? a) x* b) y")
+  sheet.corrections[0] = :begins(:passage)
+  ready = Review(sheet).ready()[0]
+  expect ready.passage == passage and (ready.task else "") == task
+}
+
+test "an instruction that the editor left out is still no task" {
+  var sheet = Worksheet("Find the opposite:\n1. hot a) x* b) y")
+  sheet.corrections[0] = :begins(:note)
+  expect Review(sheet).ready()[0].task is none
+}
+
+test "a ruling that was saved at an exam's heading is found past the task under it" {
+  var sheet = Worksheet("Question One:\nRound each:\n47?\na) 40 b) 50\n12?\na) 10 b) 20")
+  sheet.rule(0, ruling => ruling.is_pinned = true)
+  expect Review(sheet).findings.map(it => (it.ruling.is_pinned, it.task is not none))
+    == [(true, true), (false, true)]
+}
+
+test "a “Question 2:” that she left out with its numbered lines gives the question above no options" {
+  var sheet = Worksheet("Question 1: Why? a) x* b) y\nQuestion 2: Complete:\n1. He (is - are)")
+  sheet.corrections[7] = :begins(:note)
+  sheet.corrections[10] = :joins_previous
+  expect Review(sheet).findings.map(it => it.draft.options.join("|")) == ["x|y"]
+}

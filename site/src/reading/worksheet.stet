@@ -1,5 +1,6 @@
 // What's saved of a worksheet: the tutor's text, and the editor's corrections to how it's read.
 import json { Json }
+import ../text/labels { read_label }
 import ../text/words { Span, Word, split_words }
 import ./carried_corrections { carry_corrections }
 import ./carried_rulings { carry_rulings, is_clear_of_rulings, questions_keep, words_keep }
@@ -7,7 +8,7 @@ import ./cues
 import ./drafts { Draft }
 import ./edits { Change }
 import ./find_boundaries { find_boundaries, find_parts }
-import ./instructions { read_instruction }
+import ./instructions { ends_in_colon, read_instruction }
 import ./passages
 import ./pieces { Kind, Piece }
 import ./saved_rulings { in_force, up_to_date }
@@ -26,7 +27,11 @@ pub fn Choice.new(draft: Draft, answer: Str) -> Choice {
     result.is_for(other) == (other.stem == draft.stem and other.task == draft.task)
   }
 
-  Choice { stem: draft.stem, answer, task: if draft.task is some(text) { :task(text) } else { :no_task } }
+  Choice {
+    stem: draft.stem,
+    answer,
+    task: if draft.task is some(text) { :task(text) } else { :no_task },
+  }
 }
 
 pub fn Choice.is_for(self, draft: Draft) -> Bool {
@@ -99,6 +104,7 @@ fn Layout.new(text: Str, corrections: Map<Size, Correction>) -> Layout {
   var marks = find_boundaries(all)
   restore_stars(all, corrections, edit marks)
   keep_left_out(all, corrections, edit marks)
+  keep_whole(all, corrections, edit marks)
   for word, correction in corrections {
     invariant every done, earlier in corrections {
       if done < marks.size and not _rest.has(done) { marks[done] == earlier.mark() }
@@ -137,21 +143,54 @@ fn restore_stars(all: [Word], corrections: Map<Size, Correction>, edit marks: Li
 }
 
 // The page once took "2 ...... 3" and its options for a key's table. If the editor left that out,
-// she saved nothing about the options, which mustn't now join the question before.
+// she saved nothing about the options, which mustn't now join the question before. Nor did she if
+// she left out "Question 2:" when the numbered lines under it were taken for its options.
 fn keep_left_out(all: [Word], corrections: Map<Size, Correction>, edit marks: List<Kind?>) {
-  var kind = Kind.note, was_table = false
+  var kind = Kind.note, was_misread = false, was_list = false
   for word in 0..all.size {
-    if marks[word] == :question {
-      was_table = corrections.has(word) and cues.is_number_row(first_line(all[word..]))
+    if marks[word] is some(:note | :task | :passage | :key) {
+      was_list =
+        corrections.has(word) and cues.after_numbered_name(first_line(all[word..])) is not none
     }
 
-    if was_table and kind == :note and marks[word] is some(:option | :rest | :answer) {
+    if marks[word] == :question {
+      was_misread =
+        corrections.has(word) and (was_list or cues.is_number_row(first_line(all[word..])))
+    }
+
+    if was_misread and kind == :note and marks[word] is some(:option | :rest | :answer) {
       marks[word] = none
     }
 
     mark = if corrections.get(word) is some(correction) { correction.mark() } else { marks[word] }
     kind = mark else kind
   }
+}
+
+// The page once left out a task and the lines around it as one piece. If the editor made a question
+// or a passage of that, it isn't cut now, except at an instruction's colon under a passage.
+fn keep_whole(all: [Word], corrections: Map<Size, Correction>, edit marks: List<Kind?>) {
+  if corrections.is_empty() { return }
+  var guessed = Kind.note, kind = Kind.note
+  for word in 0..all.size {
+    if marks[word] is some(next) {
+      was_joined = (guessed, next) is (:note | :task, :task) | (:task, :note)
+      guessed = next
+      if was_joined and kind is :question | :passage and stays_in(kind, first_line(all[word..])) {
+        marks[word] = none
+      }
+    }
+
+    mark = if corrections.get(word) is some(correction) { correction.mark() } else { marks[word] }
+    kind = mark else kind
+  }
+}
+
+fn stays_in(kind: Kind, line: Str) -> Bool {
+  is_heading =
+    cues.begins_section(line) or cues.is_instruction(line) or read_label(line) is not none
+  ends_passage = kind == :passage and read_instruction(line) is not none and ends_in_colon(line)
+  not is_heading and not ends_passage
 }
 
 fn first_line(all: [Word]) -> Text {
