@@ -27,6 +27,8 @@ data Line {
   is_after_blank: Bool,
   // What it says, if it begins with a command and has questions under it.
   instruction: Instruction? = none,
+  // It's an instruction with a numbered line next, so its brackets are no earlier question's.
+  closes_question: Bool = false,
 }
 
 // A question's own words may quote "النص الأول:" and "النص الثاني:".
@@ -258,6 +260,7 @@ fn Outline.spot_instruction(edit self, at: Size) {
   }
 
   @lines[at].instruction = said
+  @lines[at].closes_question = @lines[at + 1].look == :numbered
 }
 
 // "Read the following and mark true or false:" asks for only the statements under it to be read.
@@ -434,7 +437,8 @@ fn Outline.parts_from_block(self, at: Size, said: Instruction, block: Block) -> 
         or @lines[first].look == :plain
         or @begins_numbered(first, block) == :question)
     :question if @has_options_before(at, block) => is_unmistakable or is_likely
-    :question => is_unmistakable and @lines[first].look == :numbered and not @has_options(at)
+    :question => is_unmistakable and @lines[first].look == :numbered
+      and (not @has_options(at) or (line.closes_question and (block.is_true_or_false or is_above_statements)))
     else => is_unmistakable or not cues.is_explanation(@lines[block.first_line].text)
   }
 }
@@ -767,7 +771,9 @@ fn Outline.has_options(self, at: Size) -> Bool { find_options(@words_from(at)) i
 // The words that a question would have if it began at this line.
 fn Outline.words_from(self, at: Size) -> [Word] {
   ahead = @lines[at + 1..].first_items(max_question_lines - 1)
-  taken = ahead.find_where(line => line.look is not :plain | :option and not line.may_be_quoted())
+  taken = ahead.find_where(line => {
+    line.closes_question or (line.look is not :plain | :option and not line.may_be_quoted())
+  })
     else ahead.size
   @words[@lines[at].start..(@lines.get(at + 1 + taken)?.start else @words.size)]
 }

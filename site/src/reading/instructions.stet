@@ -214,7 +214,9 @@ fn cut_numbers(text: Str) -> (Str, Str)? {
     (digits, after_digits) = cut_while(rest, is_digit)
     (word, after_word) = cut_word(rest)
     if not digits.is_empty() {
-      if cues.mark_words.has(terms(after_digits).first() else "") and after_last is none { break }
+      // "Each question 2 marks" names none.
+      unit = fold(cut_word(after_digits.trim_start()).0)
+      if cues.mark_words.has(unit) and after_last is none { break }
       after_last = after_digits
       rest = after_digits
     } else if passages.range_words.has(fold(word)) {

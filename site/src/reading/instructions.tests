@@ -76,6 +76,7 @@ test "a title, a sentence or a line for the student's name is no instruction" {
 test "a task drops the numbers of the questions that it names" {
   (line, text) = each(
     ("For questions 1-3, choose the opposite.", "choose the opposite."),
+    ("For questions 1-3: Mark the verb", "Mark the verb"),
     ("Questions 1 to 3: Choose the opposite", "Choose the opposite"),
     ("Choose the opposite in questions 1, 2 and 3:", "Choose the opposite:"),
     ("Choose the opposite (questions 1–3):", "Choose the opposite:"),

@@ -86,7 +86,11 @@ pub fn is_cell(term: Str) -> Bool { option_for(term) is not none or cues.is_opti
 
 // The answers in a table's row such as "Answer ✓ ✗ ✓", if there's one for each number above them.
 pub fn table_row(top: Str, bottom: Str) -> List<Text>? {
-  if not cues.is_number_row(top) or top.char_list().any(is_sign) { return none }
+  // "1. 2 ...... 3" over "a) < ✓ b) >" is a question.
+  if not cues.is_number_row(top) or has_formula("{top}{bottom}") or cues.is_asking(top) {
+    return none
+  }
+
   all = bottom.split_in(ascii_set(" \t|,()[]-/")).filter(cell => not spelled_out(cell).is_empty())
   cells = all.last_items(terms(top).count(term => cues.is_number(term)))
   title = all[..all.size - cells.size].map(word => Text(word)).join(" ")

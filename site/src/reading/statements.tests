@@ -135,6 +135,11 @@ test "a key that's backward, or has a cell missing, gives no statement its neigh
   expect outcomes("{three}\nAnswers\n{key}").all(outcome => not outcome.has('='))
 }
 
+test "a question that compares numbers isn't a table of true and false" {
+  expect outcomes("{task}\n1. Ice is hot. (F)\n2. 3 ...... 4\na) < ✓ b) >")
+    == ["Ice is hot. = False", "3 ...... 4 = <"]
+}
+
 test "statements are paired with their section of the key, in either script" {
   text = """
     س١: ضع علامة (✓) أو (✗):
