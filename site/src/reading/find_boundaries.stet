@@ -478,6 +478,12 @@ fn Outline.begins_numbered(self, at: Size, block: Block) -> Kind? {
   if cues.is_passage_heading(text) { return :passage }
   if cues.is_instruction(text) and not @has_own_options(at) { return :note }
 
+  // A passage's heading is no task, but the marks that it asks for mustn't be printed with its text.
+  is_marked = block.kind == :passage
+    and asks_true_or_false(@lines[block.first_line].text)
+    and statements.cut_marks(text).0 != text
+  if is_marked { return :question }
+
   // Paragraphs and verses have numbers too.
   if block.kind == :passage and not cues.is_asking(text) and not @has_options(at) { return none }
   :question

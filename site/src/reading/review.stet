@@ -297,7 +297,7 @@ spec fn is_as_decided(
 ) -> Bool {
   refers = any option in draft.options { refers_to_others(option, draft.lettering) }
   not draft.points_at_another
-    and not (draft.is_statement and shows_answer(ready.stem))
+    and not shows_answer(draft)
     and ready.stem == draft.stem
     and ready.task == draft.task
     and not lacks_task(draft, ruling)
@@ -311,7 +311,7 @@ spec fn is_as_decided(
 spec fn is_sound(draft: Draft, ruling: Ruling, entries: List<Entry>?) -> Bool {
   is_well_formed(draft.stem, draft.task, draft.options)
     and not draft.points_at_another
-    and not (draft.is_statement and shows_answer(draft.stem))
+    and not shows_answer(draft)
     and not lacks_task(draft, ruling)
     and draft.is_lettering_sound
     and any option in 0..draft.options.size { is_the_answer(option, draft, ruling, entries) }
@@ -349,7 +349,7 @@ fn judge(draft: Draft, ruling: Ruling, passage: Text?, entries: List<Entry>?) ->
 
   question.check_wording(candidate)
   if draft.points_at_another { fail Hold.points_at_another }
-  if draft.is_statement and shows_answer(draft.stem) { fail Hold.shows_answer }
+  if shows_answer(draft) { fail Hold.shows_answer }
   is_chosen = ruling.choice is not none
 
   if not draft.is_lettering_sound {

@@ -2,8 +2,10 @@
 import unicode
 import ../text/labels
 import ../text/script { cut_while, direction_of, is_digit, is_letter, is_sign, last_char, terms }
+import ../text/words { join, split_words }
 import ./cues
 import ./drafts { Draft }
+import ./find_options { label_reach }
 import ./ticks { cut_full_stop, has_mark }
 
 const true_words = terms("true صح صحيح صحيحة صواب")
@@ -128,9 +130,21 @@ pub fn with_options(draft: Draft) -> Draft {
     options: if is_arabic { ["صح", "خطأ"] } else { ["True", "False"] },
     symbols: [lettering.symbol(0), lettering.symbol(1)],
     lettering,
+    is_lettering_sound: not has_next_statement(stem, draft.number()),
     answer_lines: marks + draft.answer_lines,
     is_statement: true,
   }
+}
+
+// In "1. Cats fly. 2. Dogs bark. (T)", the mark isn't the first one's.
+fn has_next_statement(stem: Str, own: Int?) -> Bool {
+  all = split_words(stem)
+  for at in 1..all.size {
+    label = labels.read_label(join(all[at..].first_items(label_reach))) else continue
+    if label.number() == own.map(number => number + 1) and not label.rest.is_empty() { return true }
+  }
+
+  false
 }
 
 // A statement without the marks and the empty brackets that end it, and those marks.
@@ -186,8 +200,15 @@ fn cut_bare_mark(text: Str) -> (Str, Str)? {
   if is_sure_mark(mark) or is_after_stop { (before, text[before.size..]) } else { none }
 }
 
-// Whether a statement seems to have its answer somewhere in its words, which a paper would print.
-pub fn shows_answer(stem: Str) -> Bool {
+// Whether this is true or false, and a paper would print its answer. The tutor may have written the
+// two options too.
+pub fn shows_answer(draft: Draft) -> Bool {
+  is_true_or_false = draft.is_statement
+    or (asks_true_or_false(draft.task else "") and draft.options.all(option => is_answer(option)))
+  is_true_or_false and has_answer_inside(draft.stem)
+}
+
+fn has_answer_inside(stem: Str) -> Bool {
   if stem.char_list().any(is_sure_mark) or last_char(stem) is some('√' | '×') { return true }
   for at, byte in stem.bytes {
     if byte is ')' | ']' and cut_brackets(stem[..=at]) is some((_, mark)) and not is_blank(mark) {

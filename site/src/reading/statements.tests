@@ -160,3 +160,14 @@ test "true and false that the tutor numbered as options aren't a key" {
   expect outcomes("{task}\n7. Ice is hot.\n1) True{each(" ", "\n")}2) False\nKey: 7-b")
     == ["Ice is hot. = False"]
 }
+
+test "a mark isn't printed on a statement that has its own two options, or in a passage" {
+  expect outcomes("{task}\n1. Ice is cold. (✓)\na) True b) False\nKey: 1-a") == ["shows_answer"]
+  text = "Read the passage, and mark true or false:\nRain.\n1. It snows. (F)\n2. Why? a) x ✓ b) y"
+  expect Review(Worksheet(text)).findings.map(it => it.question()?.passage) == [none, "Rain."]
+}
+
+test "two statements on one line are held back" {
+  expect outcomes("{task}\n1. Cats fly. 2. Dogs bark. (T)") == ["broken_lettering"]
+  expect outcomes("{task}\n1. One and one is 2. (T)") == ["One and one is 2. = True"]
+}

@@ -24,7 +24,7 @@ pub table advice(hold: Hold) -> Str {
   :blank_option       => "Remove its boundary, or fill it in at the Text step."
   :twin_options       => "Either one could be marked right. Change one at the Text step."
   :points_at_another  => "A paper would shuffle the two apart. Reword it at the Text step, so that it stands alone."
-  :shows_answer       => "A paper would print that mark. At the Text step, move it to brackets at the end, or take it out."
+  :shows_answer       => "A paper would print that mark. Take it out at the Text step, and give the answer in the key or by a click."
   :broken_lettering   => "Their letters skip or repeat, or a boundary is out of place. If the options look right, choose the answer at the Key step."
   :shifted_references => "An option refers to others, which may be misread. Mend their boundaries, or their letters at the Text step."
   :missing_passage    => "It seems to need a passage. Attach one, or choose “No passage”."
