@@ -238,16 +238,17 @@ fn Outline.numbered_under(self, heading: Size) -> Size? {
 // Whether it stands apart from the lines above it is decided when those have been read.
 fn Outline.spot_instruction(edit self, at: Size) {
   line = @lines[at]
-  if line.look is :key | :answer { return }
+  if line.look is :key | :answer or @lines.get(at + 1)?.look == :option { return }
+
+  // "b) Find a doctor" is an option.
+  is_option = line.look == :option and at > 0 and @lines[at - 1].look != :heading
+  if is_option and not ends_in_colon(line.text) { return }
   said = read_instruction(line.text) else return
   first = @question_under(at) else return
   if @has_options_of_its_own(at) { return }
   is_instruction = match line.look {
     :numbered => cues.is_exam_heading(line.text) or @is_numbered_apart(at, first)
     :numbered_heading => not @asks_for_reading(at, line.text)
-
-    // "b) Find a doctor" is an option.
-    :option => ends_in_colon(line.text) or at == 0 or @lines[at - 1].look == :heading
 
     // "Questions 1-2: Find each word in the passage" heads none.
     :passage_heading => first == at + 1 and not @asks_for_reading(at, said.text)
@@ -281,7 +282,6 @@ fn Outline.heads_statements(self, at: Size, first: Size) -> Bool {
 
 // The first line of the first question, if only headings and a few short lines come before it.
 fn Outline.question_under(self, instruction: Size) -> Size? {
-  if @lines.get(instruction + 1)?.look == :option { return none }
   for at in instruction + 1..min(@lines.size, instruction + 1 + max_lines_under_task) {
     line = @lines[at]
     if line.instruction is not none or line.look is :heading | :numbered_heading { continue }
@@ -381,10 +381,13 @@ fn Outline.spot_numbered_list(edit self, question: Size) {
 fn Outline.is_heading_in_key(self, at: Size) -> Bool {
   line = @lines[at]
   if @lines.get(at + 1)?.label?.number() != 1 or cues.has_question_mark(line.text) { return false }
-  if cues.after_numbered_name(line.text) is none { return false }
-  key = @lines[..at].find_last_where(above => above.look == :key) else return false
-  @lines[..key].any(above => {
+  said = cues.after_numbered_name(line.text) else return false
+  key = @lines[..at].find_last_where(above => above.look is :key | :option | :passage_heading)
+    else return false
+  is_title = cues.is_trailer(said) or (terms(said).size <= 2 and not cues.is_asking(said))
+  @lines[key].look == :key and @lines[..key].any(above => {
     above.label?.number() == line.label?.number()
+      and (is_title or above.text.contains(said))
       and (above.look == :numbered_heading or cues.is_exam_heading(above.text))
   })
 }
@@ -437,8 +440,10 @@ fn Outline.parts_from_block(self, at: Size, said: Instruction, block: Block) -> 
         or @lines[first].look == :plain
         or @begins_numbered(first, block) == :question)
     :question if @has_options_before(at, block) => is_unmistakable or is_likely
-    :question => is_unmistakable and @lines[first].look == :numbered
-      and (not @has_options(at) or (line.closes_question and (block.is_true_or_false or is_above_statements)))
+    :question => is_unmistakable
+      and @lines[first].look == :numbered
+      and (not @has_options(at)
+        or (line.closes_question and (block.is_true_or_false or is_above_statements)))
     else => is_unmistakable or not cues.is_explanation(@lines[block.first_line].text)
   }
 }
@@ -478,7 +483,8 @@ fn Outline.begins_numbered(self, at: Size, block: Block) -> Kind? {
   if cues.is_passage_heading(text) { return :passage }
   if cues.is_instruction(text) and not @has_own_options(at) { return :note }
 
-  // A passage's heading is no task, but the marks that it asks for mustn't be printed with its text.
+  // A passage's heading is no task, but the marks that it asks for mustn't be printed with its
+  // text.
   is_marked = block.kind == :passage
     and asks_true_or_false(@lines[block.first_line].text)
     and statements.cut_marks(text).0 != text
@@ -779,7 +785,7 @@ fn Outline.words_from(self, at: Size) -> [Word] {
   ahead = @lines[at + 1..].first_items(max_question_lines - 1)
   taken = ahead.find_where(line => {
     line.closes_question or (line.look is not :plain | :option and not line.may_be_quoted())
-  })
-    else ahead.size
+  }) else ahead.size
+
   @words[@lines[at].start..(@lines.get(at + 1 + taken)?.start else @words.size)]
 }

@@ -84,3 +84,8 @@ test "a question among others that are labeled like it heads nothing, even if it
   sheet.begin(Review(sheet).findings[1].start, :note)
   expect outcomes(sheet) == ["Rain. | - | x", "Rain. | - | x"]
 }
+
+test "a question that follows a key keeps its numbered options, whatever sections there are" {
+  sheet = "{two_sections}\nQ1: 1-a\nQ2: 1-b\nQuestion 2: Choose the larger:\n1) 5\n2) 7"
+  expect Review(Worksheet(sheet)).findings.last()?.draft.options == some(["5", "7"])
+}
