@@ -50,6 +50,7 @@ pub type Section { pub readonly passage: Text?, task: Text?, pub readonly items:
   // Passages always travel with their questions.
   claim every item in @items { item.question.passage == @passage }
   claim every item in @items { gathering_task(item.question) == @task }
+  claim @passage is none or @task is none
 
 // The task that brings a question together with others. A passage comes first in that.
 fn gathering_task(question: Question) -> Text? {

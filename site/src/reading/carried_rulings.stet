@@ -178,9 +178,7 @@ fn carry(
   var carried = Map<Size, Ruling>()
   if rulings.is_empty() { return carried }
   for word in 0..size {
-    invariant every done in 0..word {
-      takes_ruling(done, carried, rulings, origins, shared, size)
-    }
+    invariant every done in 0..word { takes_ruling(done, carried, rulings, origins, shared, size) }
 
     invariant every later in word..size { not carried.has(later) }
 

@@ -161,6 +161,14 @@ pub fn Review.new(sheet: Worksheet) -> Review {
     )
   }
 
+  // A question that has a task is never ready without it, and none is ready with another's.
+  claim every finding in result.findings {
+    if finding.verdict is :ready(ready) {
+      ready.task == due_task(finding.start, finding.ruling, result.tasks)?.text
+        and (ready.task is not none or finding.ruling.task is not :to(_))
+    }
+  }
+
   // Its verdict follows from that ruling, its own entries of the key and the worksheet's passages.
   claim result.passages == passages.gather(
     result.layout.words,

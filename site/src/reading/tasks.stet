@@ -19,9 +19,35 @@ pub data Task {
   is_named: Bool,
 }
 
+// The task has this piece's words and, unless it names questions, those that are under the piece.
+spec fn is_read_from(task: Task, at: Size, pieces: [Piece], words: [Word]) -> Bool {
+  said = Instruction(pieces[at].text(words))
+  pieces[at].kind == :task
+    and task.start == pieces[at].start
+    and task.text == said.text
+    and if task.is_named {
+      not said.numbers.is_empty()
+    } else {
+      task.questions == questions_under(at, pieces, words)
+    }
+}
+
 pub fn gather(words: [Word], pieces: [Piece], drafts: [Draft]) -> List<Task> {
+  // No task is lost, and none is made up.
+  claim every at, piece in pieces {
+    piece.kind != :task or any task in result { is_read_from(task, at, pieces, words) }
+  }
+
+  claim every task in result {
+    any at in 0..pieces.size { is_read_from(task, at, pieces, words) }
+  }
+
   var tasks = List<Task>()
   for at, piece in pieces {
+    invariant every done in 0..at {
+      pieces[done].kind != :task or any task in tasks { is_read_from(task, done, pieces, words) }
+    }
+
     if piece.kind != :task { continue }
     said = Instruction(piece.text(words))
     following = questions_under(at, pieces, words)
@@ -131,6 +157,10 @@ pub fn under_task(draft: Draft, task: Text?) -> Draft {
   // A task changes nothing else of a question that has its own options.
   claim draft.options.is_empty()
     or result == Draft { ..draft, task, points_at_another: result.points_at_another }
+
+  // Whatever it takes out of a question's words, it leaves the tutor's other answers.
+  claim result.ticked == draft.ticked
+  claim every line in draft.answer_lines { result.answer_lines.has(line) }
 
   asked = Draft {
     ..draft,

@@ -24,7 +24,9 @@ pub view Card(finding: Finding, step: Step, children: view()) {
     aria-label="Question {finding.name}"
     class.held={@hold is not none}
   >
-    if finding.draft.task is some(task) { <div class="task" data-piece="task"><Prose text={task}/></div> }
+    if finding.draft.task is some(task) {
+      <div class="task" data-piece="task"><Prose text={task}/></div>
+    }
     <div class="asking" dir={finding.draft.direction().name}>
       <button
         class="plain name"

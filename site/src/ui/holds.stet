@@ -8,10 +8,10 @@ import ./writing { Written }
 // The step at which a hold can be put right.
 pub table step_for(hold: Hold) -> Step {
   :points_at_another or :shows_answer => :text
-  :no_stem           => :questions
+  :no_stem                            => :questions
   :too_few_options or :blank_option or :twin_options or :broken_lettering => :options
-  :missing_passage or :missing_task => :passages
-  else               => :key
+  :missing_passage or :missing_task   => :passages
+  else                                => :key
 }
 
 pub fn held_at(review: Review, step: Step) -> List<Finding> {

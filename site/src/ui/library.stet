@@ -117,15 +117,12 @@ pub fn retype(id: Str, text: Str) {
   }
 
   origin = copy (@before_typing else current)
-  ends_line = text.count("\n") > current.text.count("\n") and only_adds(origin.text.lines(), text.lines())
-  change(
-    id,
-    sheet => {
-      if ends_line { sheet = copy origin }
-      sheet.rewrite(text)
-    },
-    field: "text",
-  )
+  ends_line =
+    text.count("\n") > current.text.count("\n") and only_adds(origin.text.lines(), text.lines())
+  change(id, sheet => {
+    if ends_line { sheet = copy origin }
+    sheet.rewrite(text)
+  }, field: "text")
 }
 
 // This waits for her to finish typing, so that a task isn't recorded when it's half written.

@@ -85,7 +85,12 @@ fn summary(review: Review, step: Step) -> Text {
       "{count.with_noun("option", "options")} in {questions}"
     }
     :passages => {
-      tasks = if review.tasks.is_empty() { "" } else { " and {review.tasks.size.with_noun("task", "tasks")}" }
+      tasks = if review.tasks.is_empty() {
+        ""
+      } else {
+        " and {review.tasks.size.with_noun("task", "tasks")}"
+      }
+
       "{review.passages.size.with_noun("passage", "passages")}{tasks} found"
     }
     :key => "{review.ready().size} of {questions} ready"

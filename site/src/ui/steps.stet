@@ -15,7 +15,7 @@ pub fn Step.next(self) -> Step? { Step.all.get(Int(self) + 1) }
 pub table is_lit(step: Step, kind: Kind) -> Bool {
   :questions | :question or :rest => true
   :options   | :option            => true
-  :passages  | :passage or :task => true
+  :passages  | :passage or :task  => true
   :key       | :key or :answer    => true
   _          | _                  => false
 }
