@@ -33,9 +33,8 @@ li { align-items: baseline; display: flex; gap: .45rem; margin: 0 }
   padding: .7rem .75rem 1rem;
 }
 
-/* A rule above and below a task's questions shows where they end. */
-.tasked { border-block: 1px solid var(--border); margin-top: 1.25rem; padding-block: .6rem .9rem }
-.tasked + .tasked, .section:has(> .tasked) + .section:not(.boxed) > .tasked { border-top: 0; margin-top: .3rem }
+/* A rule under a task's questions shows where they end. */
+.tasked { border-bottom: 1px solid var(--border); margin-top: 1.25rem; padding-bottom: .9rem }
 .task { break-after: avoid; font-size: .98rem; margin: 0 }
 .task > span { font-weight: 400 }
 

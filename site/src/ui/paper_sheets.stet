@@ -44,7 +44,9 @@ view Asked(item: Item, number: Int) {
 
   <div class="item" dir={direction.name}>
     <strong class="numeral">{numeral(item, number)}</strong>
-    <p class="stem"><Written text={item.question.stem}/></p>
+    if not item.question.stem.is_empty() {
+      <p class="stem"><Written text={item.question.stem}/></p>
+    }
     <ol>
       for position, option in item.options key position {
         <li><Lettered symbol={item.symbol(position)} text={option} asked={direction}/></li>
