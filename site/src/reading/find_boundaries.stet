@@ -239,16 +239,13 @@ fn Outline.numbered_under(self, heading: Size) -> Size? {
 fn Outline.spot_instruction(edit self, at: Size) {
   line = @lines[at]
   if line.look is :key | :answer or @lines.get(at + 1)?.look == :option { return }
-
-  // "b) Find a doctor" is an option.
-  is_option = line.look == :option and at > 0 and @lines[at - 1].look != :heading
-  if is_option and not ends_in_colon(line.text) { return }
   said = read_instruction(line.text) else return
   first = @question_under(at) else return
   if @has_options_of_its_own(at) { return }
   is_instruction = match line.look {
     :numbered => cues.is_exam_heading(line.text) or @is_numbered_apart(at, first)
     :numbered_heading => not @asks_for_reading(at, line.text)
+    :option => ends_in_colon(line.text) or @is_lettered_apart(at, said)
 
     // "Questions 1-2: Find each word in the passage" heads none.
     :passage_heading => first == at + 1 and not @asks_for_reading(at, said.text)
@@ -301,6 +298,21 @@ fn Outline.has_options_of_its_own(self, at: Size) -> Bool {
   names_signs = (ends_in_colon(text) and @lines.get(at + 1)?.look != :plain)
     or (@heads_statements(at, at + 1) and find_lettered(@words_from(at)) is none)
   not names_letters and not names_signs and @has_own_options(at)
+}
+
+// "B) Choose the synonym" may follow a question's options, but "b) Find a doctor" is one of them.
+fn Outline.is_lettered_apart(self, at: Size, said: Instruction) -> Bool {
+  if at == 0 or @lines[at - 1].look is :heading | :key | :answer { return true }
+  var head = at - 1
+  while head > 0 and (@lines[head].look == :option or @is_rest_of_option(head)) { head -= 1 }
+  words = @words[@lines[head].start..@lines[at].end]
+  position = labels.Lettering.lower.position_of(@lines[at].label?.symbol else "")
+  is_in_turn = find_lettered(words) is some(starts) and position == starts.size - 1
+  not is_in_turn and (cues.sets_task(said.text) or asks_true_or_false(said.text))
+}
+
+fn Outline.is_rest_of_option(self, at: Size) -> Bool {
+  @lines[at].look == :plain and @lines[at - 1].look == :option and not @is_unnumbered_question(at)
 }
 
 // "2- Choose the opposite:" over "1. hot" is no question, as "2. Find x:" over "3. Why?" is.
@@ -439,7 +451,10 @@ fn Outline.parts_from_block(self, at: Size, said: Instruction, block: Block) -> 
       and (is_above_statements
         or @lines[first].look == :plain
         or @begins_numbered(first, block) == :question)
-    :question if @has_options_before(at, block) => is_unmistakable or is_likely
+    :question if @has_options_before(at, block) => is_unmistakable
+      or is_likely
+      or first_char(line.text) is some('A'..='Z')
+      or @lines[at - 1].text.ends_with(".")
     :question => is_unmistakable
       and @lines[first].look == :numbered
       and (not @has_options(at)

@@ -121,7 +121,8 @@ fn gives_instruction(note: Piece, words: [Word], follows_question: Bool) -> Bool
 // An exam's next heading ends a section even if it's a question.
 fn begins_section(task: Size, at: Size, pieces: [Piece], words: [Word]) -> Bool {
   if has_numbered_name(pieces[at], words) {
-    return pieces[task..at].any(it => it.kind == :question and not has_numbered_name(it, words))
+    above = pieces[task..at].last_where(it => it.kind == :question) else return false
+    return not has_numbered_name(above, words)
       and pieces[..=task].any(it => it.has_exam_heading(words) and has_numbered_name(it, words))
   }
 

@@ -42,6 +42,16 @@ test "a task is found wherever it stands, and whatever name it has" {
   expect found.size == if above == "Quiz" { 1 } else { 2 }
 }
 
+test "a task with no colon isn't taken for one more option, or for more of a long one" {
+  (options, name, task) = each(
+    ("a) x b) y", "A) ", "Choose the synonym"),
+    ("\na) x\nb) y\nc) z", "B) ", "Choose the synonym"),
+    ("a) x b) He went to the market with his father on Friday", "", "Round to the nearest ten"),
+    ("أ) س ب) ذهب مع أبيه إلى السوق في صباح يوم الجمعة.", "", "قرب لأقرب عشرة"),
+  )
+  expect given([opposite, "1. hot {options}", "{name}{task}", "2"]) == [opposite, task]
+}
+
 test "a task may stand over questions that have no numbers, and may be wrapped" {
   expect given(["Put (> ، < ، =):", "1"]) == ["Put (> ، < ، =):"]
   task = each(opposite, "Choose the word that is closest in meaning to the\nfirst one:")
@@ -59,6 +69,8 @@ test "a question's own words are no task" {
     "Question One: Choose the opposite:\nhot\na) x b) y",
     "Question 1: Choose the larger:\n1) 5\n2) 7",
     "1. What now?\na) Go home\nb) Find a doctor",
+    "1. What now?\na) Go home\nb) Complete the form",
+    "1. What now?\na) Go\nhome\nb) Complete the form",
     "1. Why? a) x b) He went to the market on Friday in order to\nfind the word",
   )
   expect given([question, "2"]) == ["-", "-"]
