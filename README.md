@@ -10,9 +10,9 @@ A web page that turns tutors' mixed Arabic and English worksheets into multiple-
 ## Using it
 
 1. Paste a worksheet, open some .txt files, or try a sample.
-2. Step through **Questions**, **Options**, **Passages** and **Key**. Each bar in the preview is a boundary. Drag one, or select it and press ← or →, which go the way they point in either language. Click a word to add a boundary, or a bar to change or remove it. The **Text** step mends typos, and Ctrl+Z undoes.
+2. Step through **Questions**, **Options**, **Passages** and **Key**. The Passages step has the tasks too. Each bar in the preview is a boundary. Drag one, or select it and press ← or →, which go the way they point in either language. Click a word to add a boundary, or a bar to change or remove it. The **Text** step mends typos, and Ctrl+Z undoes.
 3. Settle a doubtful answer by clicking the right option, or copy a note that asks the tutor.
-4. **Bank** has every worksheet's ready questions, and downloads them as CSV or JSON, whose `answer_index` counts from 0.
+4. **Bank** has every worksheet's ready questions, and downloads them as CSV or JSON, whose `answer_index` counts from 0 and whose `task` is null if there's none.
 5. **Papers** makes up to 26 shuffles, to print or download as text. A paper and its key share a code. Changing the bank changes the papers, so check that the codes match before marking.
 
 It reads numbers such as `3.`, `Q3`, `٣-` and `س٣:`, and options lettered `a b c`, `أ ب ج` or `أ ب ت`, numbered, or listed in one pair of brackets. A key can be a list, a row or a table, and can give a letter in either script or the option's words. A tick or an answer line counts too. An answer line with no letter or digit is a space for the student, unless it's a tick, a cross or an option's own sign, as in `Answer: >`. A row of dots or dashes is always a space.
@@ -45,7 +45,7 @@ A question that begins with a number, a `-`, `/` or `:` with a space on each sid
 
 A browser mirrors a sign such as `<` in right-to-left text. So an option with no letter or digit is drawn in its question's direction: in the preview, at each step, in the bank, and on the papers and keys. So is that sign where an answer line or the tutor's key repeats it, unless questions of both directions share its number.
 
-- That's the limit: **any other option, such as `< 5`, has its own direction, and a question's direction comes from its words alone.** It reads right to left if it has `؟`, is mostly Arabic, begins in Arabic and has no `?`, or has no letters and has Arabic digits. So `3 ...... 5` reads left to right, even with an Arabic number and option letters.
+- That's the limit: **any other option, such as `< 5`, has its own direction, and a question's direction comes from its words alone, or from its options if it has none.** It reads right to left if it has `؟`, is mostly Arabic, begins in Arabic and has no `?`, or has no letters and has Arabic digits. So `3 ...... 5` reads left to right, even with an Arabic number and option letters.
 - The bank's files and the text downloads have the characters that the tutor typed, and the program that opens them decides which way they face. So does the browser in the Text step's box. The CSV puts `'` before a cell such as `=` or `+`, so that a spreadsheet doesn't run it.
 
 ### Ticks
@@ -62,12 +62,12 @@ Any of ✓ ✔ ✅ ☑ √ in round or square brackets, with or without spaces i
 
 `Question One:` to `Question Ten:`, and `السؤال الأول:` to `السؤال العاشر:`, each begin a section, as `Section B` and `ثانيًا:` do. If one goes on to ask for a passage to be read, it's that passage's heading as well.
 
-- `Question 2:` or `س٢:` is such a heading too, if it gives an instruction or heads a passage, and has numbered questions in place of its own options. A key may name sections that way.
+- `Question 2:` or `س٢:` is such a heading too, if it gives an instruction or heads a passage, and has numbered questions in place of its own options. The instruction may be on the next line. A key may name any exam's sections that way, as in `س٢: ١- ب`, one to a line. `س٢: ب` is still the entry for question 2.
 - One that's followed directly by its own options is a question with that number. So is one that's only the first line of a single question, unless it's an instruction such as "Choose the correct answer".
 - One that has a question mark, and neither options nor numbered questions under it, is a question that's held back.
 - Once such a heading has begun a section, the next one ends that section even if it's a question. One that stands over a single question also ends a passage whose questions are numbered another way.
 - A line such as `ثانيًا: الصناعة` directly under a passage's text is read as part of the passage. An exam's heading never is.
-- Nor is a subheading that goes on to give an instruction, such as `Part A: Choose the correct answer`, or a bare `Part A` with the instruction on the next line. An instruction is known by a verb such as "complete" or "اختر" together with a word such as "sentences" or "التكملة", so other wording needs the editor to mark the boundary.
+- Nor is a subheading that goes on to give an instruction, such as `Part A: Choose the correct answer`, or a bare `Part A` with the instruction on the next line. An instruction is known by a verb such as "complete" or "اختر" together with a word such as "sentences" or "التكملة", or by a command and a final colon, so other wording needs the editor to mark the boundary.
 - Nor is a line with only a section's name, such as `Part A` or `أولًا:`, if the next line begins a question. It's a subheading.
 
 ### How far a passage reaches
@@ -80,7 +80,7 @@ An exam heading is one such as `Question Two:`, and a subheading is any other se
 - Otherwise the first heading after its questions ends it.
 - A heading such as `Part A: Read the passage and choose:`, with no text under it or only subheadings, means the passage above if that has no questions yet. If there's no such passage, its questions are held back.
 
-A passage keeps a verse that it quotes after `قال الشاعر:`, and a line such as `Solution: a dam was built.` Text with no heading is only a passage if it has 25 words or more.
+A passage keeps a verse that it quotes after `قال الشاعر:`, and a line such as `Solution: a dam was built.` Text with no heading is only a passage if it has 25 words or more. Questions that are numbered gaps inside a passage are held back.
 
 A passage's heading that names its questions, as `questions 1-3 and 5` does, outranks these rules, and so do the editor's attachments. That's the limit, and **other layouts need the editor,** at the Passages step.
 
@@ -97,16 +97,24 @@ Passages that each have a heading, with no question, key or exam heading between
 
 A *task* is an instruction that a tutor wrote once over several questions, such as "Choose the opposite of each word:". It's a line above questions that begins with a command, without any heading's name in front. An instruction only to choose the correct answer, or to answer the questions, is no task. Nor is a passage's heading, or a question's own words.
 
-- A task has the questions that follow it, until the next instruction, section heading, passage or key. One that names its questions has just those, and drops their numbers.
-- A question may have both a passage and a task. An instruction that ends in a colon, directly under a passage, is no part of its text. Being a task doesn't make a line end a passage.
+- That's the limit: **a command is one of a list of about a hundred,** in reading/instructions.stet, such as choose, circle, round, find, mark, put, write, complete, `اختر`, `ضع`, `قرب`, `أكمل` and `أعرب`. One that may begin a title or a sentence, as in "Round 2" and "Mark is ten", also needs a final colon or a next word such as "the" or "each". "Read" needs another command after it. The editor marks any other line as a task, such as "Opposites" or "True or false?".
+- A task may be wrapped, and up to five short lines may come between it and its first question. Those are left out, even an example. A line of 25 words or more with no final colon is still a passage.
+- A task has the questions that follow it, until the next instruction, section heading, passage or key. A left-out line that ends in a colon, such as `Synonyms:`, ends it too. So does a question that's labeled like the exam's headings.
+- One that names its questions, as "For questions 1-2" and `في السؤالين ١ و٢` do, has just those, and drops their numbers. If the worksheet has none of them, it has those that follow. That's the limit: **"sentences 1-2" and a bare "(1-2)" name nothing,** and are printed as they are. A task that points at a question, as "Use your answer to question 1" does, holds its own back.
+- A question may have both a passage and a task. An instruction that ends in a colon, directly under a passage, is no part of its text. One with no colon stays in the text, unless it names its questions, asks for true or false, or has a blank line above it and a word such as "meaning" or "sentences". Being a task doesn't make a line end a passage.
 - Under a task, a question needs no words of its own. If a task mentions "the passage", its questions need one.
 - At the Passages step the editor can give a question any of its worksheet's tasks, or none. If that task is deleted, the question is held back.
-- If a question's task changes after she chose its answer, it's held back until she chooses again. A choice from before there were tasks stands when its question gains one.
-- On a paper, questions with the same task and no passage come together, shuffled among themselves. Under a passage the tutor's order holds. Either way the task is above them, with the paper's numbers for them.
+- If a question's task changes after she chose its answer, it's held back until she chooses again. Gaining or losing one is a change. But a choice from before there were tasks stands when its question gains its first.
+- An instruction that she had left out, or made a passage, stays so until she marks it as a task.
+- On a paper, questions with the same task and no passage come together, shuffled among themselves. Under a passage the tutor's order holds. Either way the task is above them, with the paper's numbers for them. Tasks are the same only if their text is, in one worksheet or two.
 
 ### True or false
 
 If a task asks for true or false, in words or by a tick and a cross, a numbered statement with no options gets `True` and `False`, or `صح` and `خطأ` if it reads right to left. They keep that order. Its answer is one of those words, T, F, a tick or a cross, in the key or in brackets that end it. Such brackets, or empty ones, are left out of its words.
+
+- An answer line counts too, and so does a bare ✓ or ✗ at the end, or a bare √ or × after the full stop. So do `صحيح`, `صواب`, `خاطئ` and `غلط`. A letter such as "a" fits neither option.
+- A statement is held back if a mark is anywhere else in its words, as in `Ice is hot. (F) It is cold.`, or if the tutor wrote both a mark and the two options. Choosing an answer doesn't free it, so the editor takes the mark out at the Text step.
+- That's the limit: **an answer that's written in another way, such as `(ص)` or `(yes)`, isn't seen,** and stays in the words. And a passage's heading is no task even if it asks for true or false, so its statements need a line of their own above them. Without one, those that end in brackets are held back, and the rest are read as the passage's text.
 
 ### Options that refer to others
 
@@ -128,13 +136,13 @@ Questions are the same if they have the same words, passage, task and options, i
 
 ### Editing the text
 
-The editor's *ruling* on a question is her choice of answer, her lock on its options and the passage that she attached. It stays with its question when a boundary moves or the text is edited, even if a corrected worksheet is pasted over the old one.
+The editor's *ruling* on a question is her choice of answer, her lock on its options, and the passage and the task that she attached. It stays with its question when a boundary moves or the text is edited, even if a corrected worksheet is pasted over the old one.
 
-- A question is known by its words and options. If those were changed, or another question has the same ones, it's known by its number, and failing that by the place of its first word. A passage is known by its text, or by being the only one that was reworded.
-- A question whose attached passage is deleted is held back.
+- A question is known by its words and options. If those were changed, or another question has the same ones, it's known by its number, and failing that by the place of its first word. A passage or a task is known by its text, or by being the only one that was reworded.
+- A question whose attached passage or task is deleted is held back.
 - Her boundaries stay too. One that's between two changes of a paste is known by the words beside it, so **it's lost if those were changed, or if they occur twice.**
-- That's the limit: **a question that's deleted loses its ruling,** even if it's typed or pasted back, and the tutor's answer then applies again. So may one that gets new words and a new number in one edit, that has a new question typed in front of it on the same line, or whose boundary is removed and added at another word in place of being moved. Undo brings the ruling back.
-- A paste, or typing that adds or removes a word at the start of a ruled question or an attached passage, reads the worksheet twice more. So it takes about three times as long as other typing.
+- That's the limit: **a question that's deleted loses its ruling,** even if it's typed or pasted back, and the tutor's answer then applies again. So may one that gets new words and a new number in one edit, that has a new question typed in front of it and left on the same line, or whose boundary is removed and added at another word in place of being moved. Undo brings the ruling back.
+- A paste, or typing that adds or removes a word at the start of a ruled question or an attached passage or task, reads the worksheet twice more. So it takes about three times as long as other typing.
 
 ## The rules, and how they're checked
 
@@ -145,40 +153,44 @@ The editor's *ruling* on a question is her choice of answer, her lock on its opt
 | A missing or conflicting answer is held back | A question is ready only if the tutor gave an answer, and each of its ticks, answer lines and entries in the key means that same option. It gets every entry with its number, except as the next row says. The editor's choice takes the place of them all | Finding ticks and answer lines, reading the key, and telling which option an answer means or that it's blank |
 | No question is ready on the strength of another section's key | Where the numbers go back to 1, or a question shares its number, it gets just its entries in the key's section that's in the same place as its own, and only if the key has as many sections as the worksheet. Otherwise, if the key has its number, only the editor's choice makes it ready | Where each section begins, comparing their numbers, scripts and names, and that sections which line up are ready |
 | A question that points at another is held back | One in which such words were recognized is never ready, even if the editor chose its answer | Recognizing them |
-| The bank never has two answers to one question, unless the editor chose both | When worksheets are compared, a ready question is held back exactly if she didn't choose its answer and a ready copy has another. Questions with the very same words, passage and options, in any order, count as copies, and disagree exactly if their answers' words differ | That no other questions count as copies, showing where each copy is, and that every screen, file and paper uses the compared worksheets |
-| A sound question isn't held back | One that has such an answer, words, distinct options with unbroken letters that don't seem to be cut wrongly, and any passage that it needs is ready, unless it seems to point at another or a copy disagrees | Reading its words and letters, telling a sum's first number from a label, noticing a wrong cut, and telling that it mentions a passage |
+| The bank never has two answers to one question, unless the editor chose both | When worksheets are compared, a ready question is held back exactly if she didn't choose its answer and a ready copy has another. Questions with the very same words, passage, task and options, in any order, count as copies, and disagree exactly if their answers' words differ | That no other questions count as copies, showing where each copy is, and that every screen, file and paper uses the compared worksheets |
+| A sound question isn't held back | One that has such an answer, words or a task, distinct options with unbroken letters that don't seem to be cut wrongly, and any passage or task that it needs is ready, unless it seems to point at another or to show its answer, or a copy disagrees | Reading its words and letters, telling a sum's first number from a label, noticing a wrong cut, and telling that it mentions a passage |
 | A question of numbers and signs is never lost, and gives no other an answer | Nothing | All of it |
 | A sign faces the way that its question reads | Nothing | All of it, on every screen and in print |
 | Passages travel with their questions | A ready question has the passage that the editor attached, none if she said so, and otherwise every text in the row that was found for it. On a paper it's under that passage or row, which appears once, with its questions in the tutor's order. Its record for the bank's files has the passage too | Finding passages, how far each reaches, which are in a row, their names and order there, which texts an older page's attachment means, and writing the files |
-| No subheading parts a passage from its first question | If only subheadings, blank keys and left-out lines come between them, that question is never ready without that passage's text. This leaves out exam headings, headings that name their questions, and the editor's attachments | Telling a subheading from a passage's text or an exam heading, telling that a key is blank, and the questions after the first |
-| A ruling stays on its question when a boundary moves | Each question's ruling is at its first word afterward, and an attachment follows its passage. Adding or removing a boundary changes no saved ruling | That the other boundaries stay as they were |
-| A ruling stays on its question when the text is edited | After a keystroke that's clear of the rulings, each is on the word that it was on. After any other edit, a question that's known by its words or its number has at its first word the ruling that it had, or still none, and its attachment follows a passage that's known by its text | Which edits count as keystrokes, questions that are known only by their place or their options, holding one back when its passage is deleted, and carrying her boundaries |
-| A saved ruling outlasts a newer reading | A question reads only a ruling that's saved in its own first piece or the one just above, or in a passage whose bare subheading is just above, and no two questions read the same one. Its lock is unchanged. A choice counts only for the question's words and the option that she saw, apart from ticks, a heading or lines above an older page's question, a comma between options and the mark on true or false | That an old ruling is found under an exam heading, and recognizing those marks and headings |
+| A question is never without its task, or under another's | A ready question has the task that the editor gave it, none if she said so, and otherwise the one that was found for it. If hers is gone, it isn't ready. A task that names no questions is found for exactly those between it and whatever ends it, and one that names a question outranks it. A paper is cut into runs whose questions all have that run's task, and those with the same task and no passage are one run. Its record for the bank's files has the task too | Telling that a line is a task or ends one, taking off its name and numbers, finding the questions that it names, and printing each run's task and numbers |
+| A true-or-false statement needs one answer, and doesn't show it | The rule on missing and conflicting answers covers it, and each mark that's cut from its words is one of its answers. It keeps its options' order. It's never ready if a mark was recognized in the words that are left | Telling that a task asks for true or false, finding and cutting the marks, and telling which option each means |
+| A choice is for one task | A new choice counts only while the question has the words and the task that it had then | That an older choice takes on its question's first task |
+| No subheading parts a passage from its first question | If only subheadings, tasks, blank keys and left-out lines come between them, that question is never ready without that passage's text. This leaves out exam headings, headings that name their questions, and the editor's attachments | Telling a subheading from a passage's text or an exam heading, telling that a key is blank, and the questions after the first |
+| A ruling stays on its question when a boundary moves | Each question's ruling is at its first word afterward, and an attachment follows its passage or task. Adding or removing a boundary changes no saved ruling | That the other boundaries stay as they were |
+| A ruling stays on its question when the text is edited | After a keystroke that's clear of the rulings, each is on the word that it was on. After any other edit, a question that's known by its words or its number has at its first word the ruling that it had, or still none, and its attachment follows a passage or task that's known by its text | Which edits count as keystrokes, questions that are known only by their place or their options, holding one back when its passage or task is deleted, and carrying her boundaries |
+| A saved ruling outlasts a newer reading | A question reads only a ruling that's saved in its own first piece or the one just above, or in a passage whose bare subheading is just above, or in a left-out piece whose task is just above, and no two questions read the same one. Its lock and its task are unchanged. A choice counts only for the question's words and the option that she saw, apart from ticks, a heading or lines above an older page's question, a comma between options and the mark on true or false | That an old ruling is found under an exam heading, and recognizing those marks and headings |
 | Nothing gets lost or made up | A paper has as many questions as were asked for, or the whole bank, and none more often than the bank has it. All the papers of a set have the same ones. Each word is in exactly one piece, and the editor's boundaries outrank the guesses | That any question may be picked for a shorter paper, and gathering the worksheets' ready questions into the bank |
 
-The proofs are about calls that return, so none rules out a crash. Whatever the page draws, prints, downloads or saves is only tested. Reading a worksheet is guesswork, which is why the editor steps through it. The tests import generated worksheets and exams whose answers and passages are known, with and without subheadings and with passages above their sections, import questions of numbers and signs among keys and tables, try each tick in each layout of options and with gaps of each width, label true and false with ticks and crosses, retype keys in each script's digits, give an answer several times over and in each wording, put slips in options' letters and separators, retype the samples in other forms of the Arabic letters, leave gaps in sections and their keys, number sums in and out of runs, stack passages under each heading, point at questions in each wording, tick and choose copies in two worksheets, paste over corrected boundaries, add, delete, swap and renumber questions that the editor has ruled on, and import the page's own papers again with their keys.
+The proofs are about calls that return, so none rules out a crash. Whatever the page draws, prints, downloads or saves is only tested. Reading a worksheet is guesswork, which is why the editor steps through it. The tests import generated worksheets and exams whose answers and passages are known, with and without subheadings and with passages above their sections, import questions of numbers and signs among keys and tables, try each tick in each layout of options and with gaps of each width, label true and false with ticks and crosses, retype keys in each script's digits, give an answer several times over and in each wording, put slips in options' letters and separators, retype the samples in other forms of the Arabic letters, leave gaps in sections and their keys, number sums in and out of runs, stack passages under each heading, point at questions in each wording, tick and choose copies in two worksheets, mix tasks and statements under each kind of heading, paste over corrected boundaries, add, delete, swap and renumber questions that the editor has ruled on, and import the page's own papers again with their keys.
 
 These hold too:
 
-- **The editor may overrule the tutor's key.** Her choice is shown beside what the tutor said. If the question or the chosen option is reworded later, it's held back until she chooses again. So is one that she chose while an answer line was still read as part of those words, or while a sum was read without its first number.
+- **The editor may overrule the tutor's key.** Her choice is shown beside what the tutor said. If the question or the chosen option is reworded later, it's held back until she chooses again. So is one that she chose while an answer line was still read as part of those words, or a task as part of that option, or while a sum was read without its first number.
 - **She can lock any question's options, but can't unlock those that seem to refer to others.** So a false alarm, such as the preposition "above", leaves one question's options unshuffled.
 - **The papers of a set have the same questions,** so that none is harder than another.
 
 A question is also held back if:
 
-- it has no words, or fewer than two options, or a blank or repeated one
+- it has no words and no task, or fewer than two options, or a blank or repeated one
 - its option letters skip or repeat, or its options seem to be cut wrongly: one has another's letter inside it, the next question is on its line, or a list in brackets is parted unevenly, as `(x - 1 ، x + 1)` and `(go -goes - went)` are
 - the key has its number, but no section that's paired with its own, and either it shares that number or the numbers go back to 1
 - the key has its number only under another section's name
-- its words point at another question
+- its words or its task point at another question
+- it's true or false, and its words show its answer
 - a copy of it has another answer
-- it mentions "the passage" or the like, and has none.
+- it or its task mentions "the passage" or the like, and it has none.
 
 Papers replace a passage's heading with one that has their own numbers. They move a passage and its questions as one, in the tutor's order.
 
 ## The code
 
-In site/src, text/ knows the two scripts, reading/ turns a worksheet into verdicts, bank/ has the questions, papers and exports, and ui/ has the state and the views. What's saved of a worksheet is its text and the editor's corrections, and the rest is worked out from those. So a change to the reading has to keep old corrections in force, as reading/saved_rulings.stet and `Layout.new` do. reading/carried_rulings.stet and reading/carried_corrections.stet take her rulings and boundaries through an edit of the text. The claims that tie a worksheet to its verdicts are on `Review.new`, which reads it alone. A screen, a file or a paper has to take its verdicts from `compare_copies` in reading/shelf.stet, which compares the worksheets. `stet prove --list-claims` lists them all.
+In site/src, text/ knows the two scripts, reading/ turns a worksheet into verdicts, bank/ has the questions, papers and exports, and ui/ has the state and the views. What's saved of a worksheet is its text and the editor's corrections, and the rest is worked out from those. So a change to the reading has to keep old corrections in force, as reading/saved_rulings.stet and `Layout.new` do. A question's task depends on her ruling, so `Layout.drafts` has none, and `Review.new` adds it, with any true and false. reading/carried_rulings.stet and reading/carried_corrections.stet take her rulings and boundaries through an edit of the text. The claims that tie a worksheet to its verdicts are on `Review.new`, which reads it alone. A screen, a file or a paper has to take its verdicts from `compare_copies` in reading/shelf.stet, which compares the worksheets. `stet prove --list-claims` lists them all.
 
 It uses Stet's look, icons, tabs, menus, toasts, tooltips, shortcuts, uploads, data table, panes and undo, and the dragging helper of extra/sortable. These might have fitted, and were left out:
 
