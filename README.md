@@ -80,7 +80,7 @@ An exam heading is one such as `Question Two:`, and a subheading is any other se
 - Otherwise the first heading after its questions ends it.
 - A heading such as `Part A: Read the passage and choose:`, with no text under it or only subheadings, means the passage above if that has no questions yet. If there's no such passage, its questions are held back.
 
-A passage keeps a verse that it quotes after `قال الشاعر:`, and a line such as `Solution: a dam was built.` Text with no heading is only a passage if it has 25 words or more. Questions that are numbered gaps inside a passage are held back.
+A passage keeps a verse that it quotes after `قال الشاعر:`, and a line such as `Solution: a dam was built.` Text with no heading is only a passage if it has 25 words or more. A question that has no words, and whose number is that of a gap such as `(1) ......` in a text above it, is held back even under a task.
 
 A passage's heading that names its questions, as `questions 1-3 and 5` does, outranks these rules, and so do the editor's attachments. That's the limit, and **other layouts need the editor,** at the Passages step.
 
@@ -154,7 +154,7 @@ The editor's *ruling* on a question is her choice of answer, her lock on its opt
 | No question is ready on the strength of another section's key | Where the numbers go back to 1, or a question shares its number, it gets just its entries in the key's section that's in the same place as its own, and only if the key has as many sections as the worksheet. Otherwise, if the key has its number, only the editor's choice makes it ready | Where each section begins, comparing their numbers, scripts and names, and that sections which line up are ready |
 | A question that points at another is held back | One in which such words were recognized is never ready, even if the editor chose its answer | Recognizing them |
 | The bank never has two answers to one question, unless the editor chose both | When worksheets are compared, a ready question is held back exactly if she didn't choose its answer and a ready copy has another. Questions with the very same words, passage, task and options, in any order, count as copies, and disagree exactly if their answers' words differ | That no other questions count as copies, showing where each copy is, and that every screen, file and paper uses the compared worksheets |
-| A sound question isn't held back | One that has such an answer, words or a task, distinct options with unbroken letters that don't seem to be cut wrongly, and any passage or task that it needs is ready, unless it seems to point at another or to show its answer, or a copy disagrees | Reading its words and letters, telling a sum's first number from a label, noticing a wrong cut, and telling that it mentions a passage |
+| A sound question isn't held back | One that has such an answer, words or a task, distinct options with unbroken letters that don't seem to be cut wrongly, and any passage or task that it needs is ready, unless it seems to point at another, to show its answer or to fill a numbered gap, or a copy disagrees | Reading its words and letters, telling a sum's first number from a label, noticing a wrong cut, and telling that it mentions a passage |
 | A question of numbers and signs is never lost, and gives no other an answer | Nothing | All of it |
 | A sign faces the way that its question reads | Nothing | All of it, on every screen and in print |
 | Passages travel with their questions | A ready question has the passage that the editor attached, none if she said so, and otherwise every text in the row that was found for it. On a paper it's under that passage or row, which appears once, with its questions in the tutor's order. Its record for the bank's files has the passage too | Finding passages, how far each reaches, which are in a row, their names and order there, which texts an older page's attachment means, and writing the files |
@@ -182,6 +182,7 @@ A question is also held back if:
 - the key has its number, but no section that's paired with its own, and either it shares that number or the numbers go back to 1
 - the key has its number only under another section's name
 - its words or its task point at another question
+- it's only the options for a numbered gap
 - it's true or false, and its words show its answer
 - a copy of it has another answer
 - it or its task mentions "the passage" or the like, and it has none.

@@ -4,6 +4,7 @@ import ../text/script { Direction, is_only_signs, last_char, question_direction,
 import ../text/words { Word }
 import ./cues { section_name }
 import ./find_options { is_separator }
+import ./gaps { find_gap_fillers }
 import ./miscuts
 import ./numbered_headings { exam_name }
 import ./pieces { Piece }
@@ -35,6 +36,8 @@ pub data Draft {
   sign_starts: List<Size>,
   // Its words say "the previous question" or the like.
   points_at_another: Bool = false,
+  // It has no words, and its number is that of a gap in a text above it.
+  fills_gap: Bool = false,
   // Its options are true and false, which its task gave it.
   is_statement: Bool = false,
 }
@@ -59,11 +62,13 @@ pub fn gather(words: [Word], pieces: [Piece]) -> List<Draft> {
     drafts.push(read_draft(words, piece, later[..end], section, sums.has(piece.start)))
   }
 
+  fillers = find_gap_fillers(words, pieces, drafts)
   numbered = drafts.map(draft => draft.number()).group_by(number => number)
   drafts.map(draft => {
     own = if numbered.get(draft.number())?.size == 1 { draft.number() } else { none }
     Draft {
       ..draft,
+      fills_gap: fillers.has(draft.start),
       points_at_another: points_at_another(draft.stem, own, not draft.label.is_empty()),
     }
   })

@@ -307,6 +307,7 @@ spec fn is_as_decided(
   not draft.points_at_another
     and not shows_answer(draft)
     and ready.stem == draft.stem
+    and not draft.fills_gap
     and ready.task == draft.task
     and not lacks_task(draft, ruling)
     and ready.options == draft.options
@@ -321,6 +322,7 @@ spec fn is_sound(draft: Draft, ruling: Ruling, entries: List<Entry>?) -> Bool {
     and not draft.points_at_another
     and not shows_answer(draft)
     and not lacks_task(draft, ruling)
+    and not draft.fills_gap
     and draft.is_lettering_sound
     and any option in 0..draft.options.size { is_the_answer(option, draft, ruling, entries) }
 }
@@ -355,6 +357,7 @@ fn judge(draft: Draft, ruling: Ruling, passage: Text?, entries: List<Entry>?) ->
     is_pinned: ruling.is_pinned or draft.is_statement,
   }
 
+  if draft.fills_gap { fail Hold.no_stem }
   question.check_wording(candidate)
   if draft.points_at_another { fail Hold.points_at_another }
   if shows_answer(draft) { fail Hold.shows_answer }

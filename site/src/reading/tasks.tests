@@ -188,3 +188,23 @@ test "a statement has true and false only while it has a task that asks for them
   sheet.rule(review.findings[1].start, it => it.task = :detached)
   expect Review(sheet).findings.map(it => it.question()?.answer) == [1, none]
 }
+
+test "numbered gaps inside a passage are held back, even under a task" {
+  gap = each("(#) ......", "...... (#)", "___#___", "[#]", "#- ......")
+  text = "Mona {gap.replace("#", "1")} in Aswan and{each(" ", "\nthen ")}{gap.replace("#", "2")} to school."
+  task = "Choose the word for each gap:"
+  above = each("{task}\n{text}", "Read the passage:\n{text}\n{task}", "{text}\n{task}")
+  found = review_of([above, "1. a) lives ✓ b) live", "2. a) walk b) walks ✓"]).findings
+  expect found.last_items(2).map(it => it.hold()) == [:no_stem, :no_stem]
+}
+
+test "an odd one out isn't taken for a gap" {
+  above = each(
+    "Unit (1) Lesson (2)\nName: ...... Mark: ...... / 2",
+    "7. 1 ...... 2\na) < ✓ b) >",
+    "Read the passage:\n(1) It rained.\n(2) We ran.",
+    "Mona (1) ...... and (2) ......\n1. a) x b) y\n2. a) x b) y",
+  )
+  found = review_of([above, "Circle the odd one out:", "1. a) x ✓ b) y", "2. a) x ✓ b) z"]).findings
+  expect found.last_items(2).map(it => it.hold()) == [none, none]
+}
