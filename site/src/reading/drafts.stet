@@ -47,9 +47,15 @@ pub fn Draft.number(self) -> Int? { script.read_number(@label) }
 pub fn Draft.direction(self) -> Direction { question_direction(@stem, @options) }
 
 pub fn gather(words: [Word], pieces: [Piece]) -> List<Draft> {
+  claim result.map(draft => draft.start)
+    == pieces.filter(piece => piece.kind == :question).map(piece => piece.start)
+
   var drafts = List<Draft>(), section: Text? = none
   sums = find_sums(words, pieces)
   for at, piece in pieces {
+    invariant drafts.map(draft => draft.start)
+      == pieces[..at].filter(it => it.kind == :question).map(it => it.start)
+
     if piece.is_between_questions() or piece.kind == :key {
       section = piece.text(words).lines().filter_map(line => section_name(line)).last()
         else exam_name(piece, words)

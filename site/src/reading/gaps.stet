@@ -1,5 +1,6 @@
-// Notices a question that's only the options for a numbered gap, such as "Mona (1) ...... in Aswan".
-// A paper would give it another number than its gap, so a task doesn't make up for its words.
+// Notices a question that's only the options for a numbered gap, such as "Mona (1) ...... in
+// Aswan". A paper would give it another number than its gap, so a task doesn't make up for its
+// words.
 import ../text/script { cut_while, first_char, is_digit, read_number }
 import ../text/words { Word, join, lines_of }
 import ./drafts { Draft }

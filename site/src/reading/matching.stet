@@ -72,6 +72,7 @@ pub fn match_entries(drafts: [Draft], entries: [Entry]) -> List<List<Entry>?> {
 
     number = draft.number()
     same = if number is none { List<Entry>() } else { by_number.get(number) else List<Entry>() }
+    prove number is none or same == entries.filter(entry => entry.number() == number)
     prove same == numbered_as(draft, entries)
     prove numbers.count(other => other == number) == drafts.count(other => other.number() == number)
     is_only_one = not starts_again and numbers.count(other => other == number) == 1
