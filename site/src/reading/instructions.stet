@@ -97,7 +97,7 @@ const choosing_verbs = terms("choose select pick answer اختر اختار تخ
 const answer_nouns = terms("""
   answer answers option options choice choices alternative alternatives response responses question
   questions الإجابة الإجابات إجابة الجواب الخيار الخيارات الاختيار الاختيارات البديل البدائل السؤال
-  الأسئلة سؤال
+  الأسئلة سؤال completion التكملة
   """)
 
 const answer_trappings = terms("""

@@ -49,6 +49,7 @@ test "an instruction only to choose the correct answer, or to answer the questio
     "Answer all the questions.",
     "Answer questions 1-3:",
     "س١: اختر الإجابة الصحيحة مما بين القوسين:",
+    "ثانيًا: اختر التكملة المناسبة:",
     "ضع دائرة حول رمز الإجابة الصحيحة",
     "ضع خطًا تحت الإجابة الصحيحة:",
     "أجيبي عن الأسئلة الآتية:",
