@@ -1,3 +1,4 @@
+import json
 import test_tabs { BrowserTab, css, open_tab }
 
 pub fn open_sample(name: Str = "Mixed revision") -> BrowserTab {
@@ -23,3 +24,41 @@ pub fn lit(tab: BrowserTab) -> List<Text> {
 }
 
 pub fn tally(tab: BrowserTab) -> List<Text> { tab.texts(css(".title-bar .badge")) }
+
+data Exported {
+  passage: Text?,
+  task: Text?,
+  question: Text,
+  options: List<Text>,
+  answer_index: Size,
+}
+
+Exported is json.Json
+
+// Each ready question as the JSON has it.
+pub fn banked(tab: BrowserTab) -> List<Text> {
+  tab.click("Bank")
+  tab.click("Download JSON")
+  file = tab.downloads()[tab.downloads().size - 1]
+  tab.back()
+  json.decode<List<Exported>>(file.text()).map(it => {
+    passage = if it.passage is some(text) { "<{text}> " } else { "" }
+    task = if it.task is some(text) { "[{text}] " } else { "" }
+    "{passage}{task}{it.question} = {it.options[it.answer_index]}"
+  })
+}
+
+pub fn holds(tab: BrowserTab) -> List<Text> {
+  tab.click(step("Key"))
+  tab.texts(css(".hold strong"))
+}
+
+pub fn click_in(tab: BrowserTab, question: Str, button: Str) {
+  tab.click(css("[aria-label='Question {question}'] button", showing: button))
+}
+
+pub fn paste_over(tab: BrowserTab, text: Str) {
+  tab.click(step("Text"))
+  tab.press_in("Worksheet text", "ctrl+a")
+  tab.paste("Worksheet text", text)
+}

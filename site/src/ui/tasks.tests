@@ -1,37 +1,9 @@
 // Worksheets that have tasks, from pasting them to the bank's files and the papers.
 import json
 import test_tabs { BrowserTab, css, open_tab }
-import ./helpers { lit, open_pasted, step, tally, word }
+import ./helpers { banked, click_in, holds, lit, open_pasted, paste_over, step, tally, word }
 
 with test_tabs
-
-data Exported {
-  passage: Text?,
-  task: Text?,
-  question: Text,
-  options: List<Text>,
-  answer_index: Size,
-}
-
-Exported is json.Json
-
-// Each ready question as the JSON has it.
-fn banked(tab: BrowserTab) -> List<Text> {
-  tab.click("Bank")
-  tab.click("Download JSON")
-  file = tab.downloads()[tab.downloads().size - 1]
-  tab.back()
-  json.decode<List<Exported>>(file.text()).map(it => {
-    passage = if it.passage is some(text) { "<{text}> " } else { "" }
-    task = if it.task is some(text) { "[{text}] " } else { "" }
-    "{passage}{task}{it.question} = {it.options[it.answer_index]}"
-  })
-}
-
-fn holds(tab: BrowserTab) -> List<Text> {
-  tab.click(step("Key"))
-  tab.texts(css(".hold strong"))
-}
 
 const opposite = "Choose the opposite of each word:"
 const synonym = "Choose the synonym of each word:"
@@ -117,16 +89,6 @@ test "a question needs no words under a task" {
   tab = open_pasted(odd_ones)
   expect holds(tab) == ["No question text."]
   expect banked(tab) == ["[Circle the odd one out:]  = car", "[Circle the odd one out:]  = dog"]
-}
-
-fn click_in(tab: BrowserTab, question: Str, button: Str) {
-  tab.click(css("[aria-label='Question {question}'] button", showing: button))
-}
-
-fn paste_over(tab: BrowserTab, text: Str) {
-  tab.click(step("Text"))
-  tab.press_in("Worksheet text", "ctrl+a")
-  tab.paste("Worksheet text", text)
 }
 
 test "the editor gives a question a task, or none" {

@@ -1,0 +1,121 @@
+// Worksheets that have a text between an instruction and its questions.
+import json
+import test_tabs { BrowserTab, css, open_tab }
+import ./helpers { banked, holds, lit, open_pasted, step, tally }
+
+with test_tabs
+
+const extract = "استخرج من الجملة الآتية:"
+const sentence = "ذهب الطالب النشيط إلى المدرسة مبكرًا."
+
+const parsing = """
+  {extract}
+  {sentence}
+  ١- الفاعل أ) الطالب ب) المدرسة
+  ٢- النعت أ) مبكرًا ب) النشيط
+  الإجابات: ١-أ ٢-ب
+  """
+
+test "a sentence under a task is in the preview, the bank and its files" {
+  tab = open_pasted(parsing)
+  tab.click(step("Passages"))
+  expect lit(tab) == [extract, sentence]
+  task = "{extract}\n{sentence}"
+  expect banked(tab) == ["[{task}] الفاعل = الطالب", "[{task}] النعت = النشيط"]
+  tab.click("Bank")
+  tab.click("Download CSV")
+  expect tab.downloads()[1].text().count(`,"` + task + `",`) == 2
+}
+
+test "every paper has that sentence once, under its task and above the questions" {
+  tab = open_pasted(parsing)
+  tab.click("Papers")
+  (length, numbers) = each((2, "للسؤالين ١ و٢:"), (1, "للسؤال ١:"))
+  tab.type("Questions on each", "{length}")
+  for name in ["Paper A", "Paper B", "Paper C"] {
+    tab.click(step(name))
+    shown = tab.texts(css(".page :is(.task, .stem) .written"))
+    expect shown.size == 2 + length and shown[..2] == [extract, sentence]
+    tab.click("Paper as text")
+    expect tab.downloads().last()?.text().count("\n{numbers} {extract}\n{sentence}\n\n١) ") == 1
+  }
+}
+
+const use_data = "Use the following data to answer:"
+
+const statistics = """
+  {use_data}
+  (4 marks)
+  3, 5, 7, 7, 9
+  1. The mode is a) 7 b) 5
+  2. The range is a) 6 b) 9
+  {use_data}
+  2, 5, 5, 7, 8
+  3. The mode is a) 7 b) 5
+  Answers: 1-a 2-a 3-b
+  """
+
+test "tasks with different data are different tasks, and their marks are left out" {
+  tab = open_pasted(statistics)
+  (first, second) = ("{use_data}\n3, 5, 7, 7, 9", "{use_data}\n2, 5, 5, 7, 8")
+  expect banked(tab)
+    == ["[{first}] The mode is = 7", "[{first}] The range is = 6", "[{second}] The mode is = 5"]
+  tab.click("Papers")
+  runs = ["3, 5, 7, 7, 9", "2, 5, 5, 7, 8"].map(row => tab.texts(css(".tasked", showing: row))[0])
+  expect runs.map(run => (run.count(use_data), run.count("mode"), run.count("range")))
+    == [(1, 1, 1), (1, 1, 0)]
+}
+
+const short_story = "Mona lives in Aswan. She walks to school every day."
+
+test "a short story is part of its task, and counts as the passage that the task mentions" {
+  english = "Read and write (T) or (F):\n{short_story}"
+  arabic = "استخرج من الفقرة الآتية:\nالعلم يرفع الأمم، والجهل يهدمها."
+  tab = open_pasted("""
+    {english}
+    1. Mona walks to school. ( )
+    2. Mona lives in Tanta. ( )
+    {arabic}
+    ٣- فعل مضارع أ) يرفع ب) الأمم
+    Answers: 1-T 2-F 3-أ
+    """)
+  expect banked(tab) == [
+    "[{english}] Mona walks to school. = True",
+    "[{english}] Mona lives in Tanta. = False",
+    "[{arabic}] فعل مضارع = يرفع",
+  ]
+}
+
+test "a question with no number keeps its own words" {
+  task = "Choose the opposite of each word:"
+  tab = open_pasted("{task}\nhot\na) cold ✓ b) warm\nbig\na) large b) small ✓")
+  expect banked(tab) == ["[{task}] hot = cold", "[{task}] big = small"]
+}
+
+// A worksheet as the page saved it when a task was only its instruction, with one choice.
+fn open_older(text: Text, question_start: Int, choice: Str) -> BrowserTab {
+  record = `{"title":"Old quiz","text":`
+    + json.encode(text)
+    + `,"corrections":[],"rulings":[[`
+    + "{question_start}"
+    + `,{"choice":`
+    + choice
+    + `,"passage":"automatic","is_pinned":false,"task":"automatic"}]]}`
+  tab = open_tab("/")
+  tab.store_file("worksheets/old", record.bytes)
+  tab.visit("/?sheet=old&step=key")
+  tab
+}
+
+test "an older choice stands when its task gains a sentence, but not when that sentence changes" {
+  tab = open_older(
+    parsing,
+    10,
+    `{"stem":"الفاعل","answer":"المدرسة","task":{"task":"استخرج من الجملة الآتية:"}}`,
+  )
+  expect tally(tab) == ["2 ready"] and banked(tab)[0] == "[{extract}\n{sentence}] الفاعل = المدرسة"
+  helpers.paste_over(tab, parsing.replace("ذهب", "عاد"))
+  expect holds(tab) == ["Changed since you chose."]
+  tab.reload()
+  expect holds(tab) == ["Changed since you chose."]
+}
