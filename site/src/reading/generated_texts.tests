@@ -1,0 +1,96 @@
+// Writes worksheets that have a text between each instruction and its questions, and looks for that
+// text in the bank and on the papers.
+import ../bank/paper { make_papers }
+import ../bank/paper_text { write_paper }
+import ./review { Review }
+import ./worksheet { Worksheet }
+
+// Each question has its own word at #.
+table Exercise | instruction: Str               | question: Str             | answer: Str {
+  meaning      | "Choose the meaning of each:"  | "hot# a) warm ✓ b) cold"  | "warm"
+  from_story   | "Find each word in the story:" | "hot# (warm ✓ - cold)"    | "warm"
+  no_colon     | "Round to the nearest ten"     | "4#\na) 40 ✓ b) 50"       | "40"
+  parsing      | "استخرج من الفقرة الآتية:"     | "الفاعل# أ) س ✓ ب) ص"     | "س"
+  statement    | "Read and write (T) or (F):"   | "Ice# is hot.\nAnswer: F" | "False"
+  marked       | "ضع علامة (✓) أو (✗):"         | "الشمس نجم#. (✓)"         | "صح"
+}
+
+// Each is too short to begin a passage, and has its section's number at #.
+table Line     | pattern: Str             | is_kept: Bool {
+  sentence     | "Mona has # cats."       | true
+  lowercase    | "and # dogs"             | true
+  arabic       | "ذهب الطالب # مرات."     | true
+  row          | "#, 5, 7, 7, 9"          | true
+  scores       | "Marks: #, 5, 7"         | true
+  caption      | "Table #:"               | true
+  example      | "Example: big → # small" | true
+  hint         | "Hint: see row #"        | true
+  marks        | "(# marks)"              | false
+  arabic_marks | "(٤ درجات)"              | false
+}
+
+table Name | pattern: Str {
+  unnamed  | ""
+  part     | "Part #: "
+  exam     | "Question #: "
+  ordinal  | "Question Two: "
+  own_line | "س#:\n"
+}
+
+type Lines = List<Line> where it.size <= 4
+
+data Section {
+  name: Name,
+  exercise: Exercise,
+  lines: Lines,
+  has_two_questions: Bool,
+  is_spaced: Bool,
+}
+
+type Sections = List<Section> where 1 <= it.size <= 3
+
+data Expected { passage: Text?, task: Text?, answer: Text }
+
+fn write(sections: [Section]) -> (Text, List<Expected>) {
+  var text = "Quiz\n", expected = List<Expected>(), number = 0
+  for at, section in sections {
+    (exercise, place) = (section.exercise, "{at + 1}")
+    gap = if section.is_spaced { "\n\n" } else { "\n" }
+    var task = Text(exercise.instruction)
+    text.add("{section.name.pattern.replace("#", place)}{task}{gap}")
+    for line in section.lines {
+      written = line.pattern.replace("#", place)
+      text.add("{written}{gap}")
+      if line.is_kept { task.add("\n{written}") }
+    }
+
+    lacks_text = exercise is :from_story | :parsing and task == exercise.instruction
+    for _ in 0..if section.has_two_questions { 2 } else { 1 } {
+      number += 1
+      text.add("{number}. {exercise.question.replace("#", "{number}")}{gap}")
+      if not lacks_text {
+        expected.push(Expected { passage: none, task, answer: exercise.answer })
+      }
+    }
+  }
+
+  (text, expected)
+}
+
+test "whatever stands between a task and its questions, but for marks, is with them" (
+  sections: Sections,
+  length: u8,
+  seed: Int,
+) {
+  (text, expected) = write(sections)
+  bank = Review(Worksheet(text)).ready()
+  expect bank.map(it => Expected { passage: it.passage, task: it.task, answer: it.answer_text() })
+    == expected
+
+  made = make_papers(bank, length % 7, 1, seed)[0]
+  printed = write_paper(made, "Quiz")
+  for item in made.items() {
+    expect printed.contains(item.question.task else "")
+    expect printed.contains(item.question.passage else "")
+  }
+}
