@@ -52,7 +52,7 @@ pub fn write_paper(paper: Paper, title: Str) -> Text {
 
     for run in section.runs() {
       if run.task is some(task) {
-        text.add("\n{task_numbers(run, first, direction_of(task))} {task}\n")
+        text.add("\n{task_numbers(run, first, direction_of(task.cut('\n').0))} {task}\n")
       }
 
       for offset in run.start..run.end {

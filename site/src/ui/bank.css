@@ -3,3 +3,4 @@
 
 .held-back { background: var(--warning-soft); border: 0; border-radius: 10px; padding: .2rem 1rem }
 summary { color: var(--warning) }
+.task { color: var(--muted-foreground); font-size: .85rem }

@@ -7,7 +7,7 @@ import ../bank/bank_files { Filed }
 import ../text/script { Direction, option_direction }
 import ./holds
 import ./library
-import ./writing { Written }
+import ./writing { Prose, Written }
 
 data Row {
   id: Text,
@@ -90,7 +90,7 @@ view Cell(row: Row, field: Str) {
   match field {
     "question" => <Written text={row.question}/>
     "answer" => <Written text={row.answer} direction={row.answer_direction}/>
-    "task" => <Written text={row.task}/>
+    "task" => <Prose text={row.task}/>
     "worksheet" => <small class="muted">
       <bdi>{row.worksheet}</bdi>", no. "<bdi>{row.number}</bdi>
     </small>
@@ -113,7 +113,7 @@ view HeldBack() {
             hold = finding.hold() else continue
             <li>
               <div>
-                if finding.draft.task is some(task) { <small><Written text={task}/></small> }
+                if finding.draft.task is some(task) { <div class="task"><Prose text={task}/></div> }
                 <Written text={finding.draft.stem}/>
                 <small><bdi>{shelved.name}</bdi>", no. "<bdi>{finding.name}</bdi></small>
                 <holds.Rivals finding={finding}/>

@@ -35,8 +35,9 @@ li { align-items: baseline; display: flex; gap: .45rem; margin: 0 }
 
 /* A rule under a task's questions shows where they end. */
 .tasked { border-bottom: 1px solid var(--border); margin-top: 1.25rem; padding-bottom: .9rem }
-.task { break-after: avoid; font-size: .98rem; margin: 0 }
-.task > span { font-weight: 400 }
+.task { break-after: avoid; break-inside: avoid; font-weight: 600 }
+.task h3 { font-size: .98rem; margin: 0 }
+.task h3 > span { font-weight: 400 }
 
 .item {
   align-items: baseline;

@@ -24,10 +24,14 @@ pub view PaperSheet(paper: Paper, title: Str) {
         for run in section.runs() {
           <div class.tasked={run.task is not none}>
             if run.task is some(task) {
-              direction = direction_of(task)
-              <h3 class="task" dir={direction.name}>
-                <span>{task_numbers(run, first, direction)}</span> " " <Written text={task}/>
-              </h3>
+              (opening, below) = task.cut('\n')
+              direction = direction_of(opening)
+              <div class="task" dir={direction.name}>
+                <h3>
+                  <span>{task_numbers(run, first, direction)}</span> " " <Written text={opening}/>
+                </h3>
+                <Prose text={below else ""}/>
+              </div>
             }
             for offset in run.start..run.end {
               <Asked item={section.items[offset]} number={first + offset}/>

@@ -338,3 +338,20 @@ test "a task that the editor marked, and her rulings, outlast a reload and her t
   tab.click("Undo")
   expect banked(tab) == expected
 }
+
+test "each line of a task is drawn in its own direction, and its numbers follow the first" {
+  (arabic, english) = ("اختر معنى الكلمة من الجملة الآتية", "she walks to the old school every day")
+  tab = open_pasted("{arabic}\n{english}\n1. walks a) x ✓ b) y\n2. old a) x b) y")
+  tab.click("Bank")
+  for place in ["td", ".held-back"] {
+    if place == ".held-back" { tab.click("1 question is held back") }
+    expect tab.texts(css("{place} p[dir=rtl]")) == [arabic]
+    expect tab.texts(css("{place} p[dir=ltr]")) == [english]
+  }
+
+  tab.click("Papers")
+  expect tab.texts(css(".page .task[dir=rtl] h3")) == ["للسؤال ١: {arabic}"]
+  expect tab.texts(css(".page .task p[dir=ltr]")) == [english]
+  tab.click("Paper as text")
+  expect tab.downloads().last()?.text().contains("\nللسؤال ١: {arabic}\n{english}\n") == true
+}
