@@ -19,7 +19,7 @@ pub fn carry_corrections(
     if change.follow(word) is not none or word >= here.size { continue }
 
     // An option goes with the question before it, wherever that has moved.
-    found = if correction is :begins(:question | :passage | :key | :note | :task) {
+    found = if correction is :begins(:question | :passage | :key | :note | :task | :rest_of_task) {
       find_by_next(word, here, there)
     } else {
       find_by_previous(word, here, there) else find_by_next(word, here, there)

@@ -1,11 +1,10 @@
 // Carries the editor's rulings over to a text that she has edited.
 import ../text/labels { read_label }
-import ../text/words { Word }
 import ./drafts { Draft }
 import ./edits { Change, Landmark, Trail, are_apart, are_the_same }
-import ./instructions { Instruction }
 import ./pieces { Piece }
 import ./saved_rulings { in_force, up_to_date }
+import ./tasks
 import ./worksheet { Attachment, Layout, Ruling, Worksheet }
 
 // Both are none, or they have the same choice and lock, and `leads` ties one's passage and task
@@ -140,18 +139,20 @@ fn shared_in(layout: Layout) -> List<Landmark> {
   claim are_apart(result)
 
   shared = layout.pieces.filter(piece => piece.kind is :passage | :task)
-  shared.map(piece => shared_landmark(piece, layout.words))
+  shared.map(piece => shared_landmark(piece, layout))
 }
 
 // A task is known without its heading's name, which may be renumbered, and is never taken for a
 // passage.
-fn shared_landmark(piece: Piece, words: [Word]) -> Landmark {
+fn shared_landmark(piece: Piece, layout: Layout) -> Landmark {
   claim result.start == piece.start
 
-  text = piece.text(words)
+  text = piece.text(layout.words)
   if piece.kind == :passage { return Landmark { start: piece.start, text } }
   label = "{piece.kind.name} {read_label(text)?.symbol else ""}"
-  Landmark { start: piece.start, text: Instruction(text).text, label, options: [piece.kind.name] }
+  at = layout.piece_at(piece.start) else panic("it's one of the pieces")
+  whole = tasks.text_of(at, layout.pieces, layout.words)
+  Landmark { start: piece.start, text: whole, label, options: [piece.kind.name] }
 }
 
 spec fn takes_ruling(

@@ -287,6 +287,24 @@ pub fn is_trailer(text: Str) -> Bool {
   all.is_empty() or (all is [_, unit] and mark_words.has(unit))
 }
 
+const mark_units = mark_words + terms("point pt pts درجتان درجتين")
+const mark_fillers = terms("""
+  total each per for question a half one two three four five six seven eight nine ten x لكل سؤال
+  واحدة نصف ونصف ثلاث أربع خمس ست سبع ثمان ثماني تسع عشر
+  """)
+
+// "(4 marks)" or "Marks: 4". Those in "Marks: 3, 5, 7" are data, and "Marks" alone may head some.
+pub fn gives_only_marks(line: Str) -> Bool {
+  all = terms(line).filter(term => not mark_fillers.has(term))
+  if all is ["marks" | "الدرجه", amount] and is_number(amount) { return true }
+  unit = all.last() else return false
+  is_bracketed = first_char(line.trim_prefix("*")) is some('(' | '[')
+  amounts = line.words().list().count(word => word.char_list().any(is_digit))
+  mark_units.has(unit)
+    and all[..all.size - 1].all(term => is_number(term))
+    and (is_bracketed or unit is "درجتان" | "درجتين" or (terms(line).size > 1 and amounts <= 1))
+}
+
 const instructions = [
   "choose the correct answer",
   "choose the best answer",

@@ -22,6 +22,8 @@ pub data Draft {
   section: Text?,
   // Which task it has is up to the editor, so only a review fills this in.
   task: Text? = none,
+  // That task without the lines that are under it.
+  instruction: Text = "",
   stem: Text,
   options: List<Text>,
   // The letter that the tutor gave each option, or else the one for its position.
@@ -43,6 +45,11 @@ pub data Draft {
 }
 
 pub fn Draft.number(self) -> Int? { script.read_number(@label) }
+
+// Whether its task has a text of its own. The editor may have marked both as one piece.
+pub fn Draft.has_text_in_task(self) -> Bool {
+  terms(@task else "").size > terms(@instruction.cut_text(":\n").0).size
+}
 
 pub fn Draft.direction(self) -> Direction { question_direction(@stem, @options) }
 

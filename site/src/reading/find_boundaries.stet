@@ -577,7 +577,7 @@ fn Outline.continues_task(self, at: Size) -> Bool {
   (above, line) = (@lines[at - 1], @lines[at])
   is_finished = ends_in_colon(above.text) or last_char(above.text) is some('.' | ')' | '*')
   is_wrapped = not @is_short(at - 1) or first_char(line.text) is some('a'..='z')
-  is_wrapped and not is_finished and not line.is_after_blank
+  is_wrapped and not (is_finished or line.is_after_blank or cues.gives_only_marks(line.text))
 }
 
 fn Outline.continues_question(self, at: Size, block: Block) -> Bool {

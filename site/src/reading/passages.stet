@@ -42,7 +42,7 @@ pub fn is_blank_key(piece: Piece, words: [Word]) -> Bool {
 spec fn is_passed_over(piece: Piece, words: [Word]) -> Bool {
   lines = piece.text(words).lines()
   is_subheading = any line in lines { cues.begins_section(line) }
-  (piece.kind is :note | :task
+  (piece.kind is :note | :task | :rest_of_task
       or is_blank_key(piece, words)
       or (piece.kind == :passage and is_subheading and text_of(piece, words) == ""))
     and not piece.has_exam_heading(words)

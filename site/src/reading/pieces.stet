@@ -13,6 +13,7 @@ pub table Kind | title: Str {
   key          | "Answer key"
   note         | "Left out"
   task         | "Task"
+  rest_of_task | "Rest of task"
 }
 
 pub Kind is Json
@@ -22,7 +23,9 @@ pub data Piece { kind: Kind, key start: Size, end: Size }
 pub fn Piece.text(self, words: [Word]) -> Text { join(words[@start..@end]) }
 
 // Such a piece may have a section's heading.
-pub fn Piece.is_between_questions(self) -> Bool { @kind is :note | :passage | :task }
+pub fn Piece.is_between_questions(self) -> Bool {
+  @kind is :note | :passage | :task | :rest_of_task
+}
 
 pub fn Piece.has_exam_heading(self, words: [Word]) -> Bool {
   line = @text(words).cut('\n').0

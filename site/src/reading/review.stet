@@ -104,7 +104,8 @@ fn lacks_task(draft: Draft, ruling: Ruling) -> Bool { ruling.task is :to(_) and 
 spec fn lacks_passage(draft: Draft, ruling: Ruling, all: [Passage]) -> Bool {
   if due_text(draft, ruling, all) is some(text) { return text == "" }
   is_mentioned = cues.mentions_passage(draft.stem) or cues.mentions_passage(draft.task else "")
-  ruling.passage is :to(_) or (ruling.passage is :automatic and is_mentioned)
+  ruling.passage is :to(_)
+    or (ruling.passage is :automatic and is_mentioned and not draft.has_text_in_task())
 }
 
 // A question is ready if it's sound and has any passage that it needs, and then it's as was
@@ -155,10 +156,8 @@ pub fn Review.new(sheet: Worksheet) -> Review {
   claim result.tasks
     == tasks.gather(result.layout.words, result.layout.pieces, result.layout.drafts())
   claim every at, written in result.layout.drafts() {
-    result.findings[at].draft == under_task(
-      written,
-      due_task(written.start, result.findings[at].ruling, result.tasks)?.text,
-    )
+    result.findings[at].draft
+      == under_task(written, due_task(written.start, result.findings[at].ruling, result.tasks))
   }
 
   // A question that has a task is never ready without it, and none is ready with another's.
@@ -201,7 +200,7 @@ pub fn Review.new(sheet: Worksheet) -> Review {
   rulings = all_drafts.map(draft => ruling_on(draft, sheet, layout))
   given =
     List.filled_by(all_drafts.size, at => give_task(all_drafts[at].start, rulings[at], all_tasks))
-  asked = List.filled_by(all_drafts.size, at => under_task(all_drafts[at], given[at]?.text))
+  asked = List.filled_by(all_drafts.size, at => under_task(all_drafts[at], given[at]))
   entries = key_entries(layout)
   matched = match_entries(asked, entries)
 
@@ -380,7 +379,8 @@ fn judge(draft: Draft, ruling: Ruling, passage: Text?, entries: List<Entry>?) ->
 
 fn needs_passage(draft: Draft, ruling: Ruling) -> Bool {
   match ruling.passage {
-    :automatic => cues.mentions_passage(draft.stem) or cues.mentions_passage(draft.task else "")
+    :automatic => (cues.mentions_passage(draft.stem) or cues.mentions_passage(draft.task else ""))
+      and not draft.has_text_in_task()
     :to(_) => true
     :detached => false
   }

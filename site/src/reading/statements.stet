@@ -107,13 +107,14 @@ pub fn table_row(top: Str, bottom: Str) -> List<Text>? {
 pub fn is_statement(draft: Draft) -> Bool {
   draft.options.is_empty()
     and not draft.label.is_empty()
-    and asks_true_or_false(draft.task else "")
+    and asks_true_or_false(draft.instruction)
     and not is_answer(draft.stem)
     and not cut_marks(draft.stem).0.is_empty()
 }
 
 pub fn with_options(draft: Draft) -> Draft {
   claim result.start == draft.start and result.task == draft.task and result.is_statement
+  claim result.instruction == draft.instruction
   claim result.points_at_another == draft.points_at_another
   claim result.options == ["True", "False"] or result.options == ["صح", "خطأ"]
 
@@ -204,7 +205,7 @@ fn cut_bare_mark(text: Str) -> (Str, Str)? {
 // two options too.
 pub fn shows_answer(draft: Draft) -> Bool {
   is_true_or_false = draft.is_statement
-    or (asks_true_or_false(draft.task else "") and draft.options.all(option => is_answer(option)))
+    or (asks_true_or_false(draft.instruction) and draft.options.all(option => is_answer(option)))
   is_true_or_false and has_answer_inside(draft.stem)
 }
 

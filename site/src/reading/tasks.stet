@@ -13,6 +13,8 @@ import ./statements
 // An instruction that several questions share, such as "Choose the opposite of each word:".
 pub data Task {
   key start: Size,
+  instruction: Text,
+  // The instruction, and the lines between it and its first question.
   text: Text,
   // The questions that it names, or else those that follow it.
   questions: List<Size>,
@@ -24,7 +26,8 @@ spec fn is_read_from(task: Task, at: Size, pieces: [Piece], words: [Word]) -> Bo
   said = Instruction(pieces[at].text(words))
   pieces[at].kind == :task
     and task.start == pieces[at].start
-    and task.text == said.text
+    and task.instruction == said.text
+    and task.text == text_of(at, pieces, words)
     and if task.is_named {
       not said.numbers.is_empty()
     } else {
@@ -55,10 +58,49 @@ pub fn gather(words: [Word], pieces: [Piece], drafts: [Draft]) -> List<Task> {
     named = find_named(said.numbers, drafts, nearest, piece.start)
     is_named = not named.is_empty()
     questions = if is_named { named } else { following }
-    tasks.push(Task { start: piece.start, text: said.text, questions, is_named })
+    text = text_of(at, pieces, words)
+    tasks.push(Task { start: piece.start, instruction: said.text, text, questions, is_named })
   }
 
   tasks
+}
+
+pub fn text_of(task: Size, pieces: [Piece], words: [Word]) -> Text {
+  spec instruction = Instruction(pieces[task].text(words)).text
+  spec under = pieces_under(task, pieces, words)
+  claim result.starts_with(instruction)
+  claim every piece in under {
+    piece.kind != :rest_of_task or result.contains(piece.text(words))
+  }
+
+  claim result == instruction or any piece in under { piece.kind == :rest_of_task }
+
+  var text = Instruction(pieces[task].text(words)).text
+  for piece in pieces_under(task, pieces, words) {
+    if piece.kind == :rest_of_task { text = "{text}\n{piece.text(words)}" }
+  }
+
+  text
+}
+
+// What stands between an instruction and the next question, or whatever ends it sooner.
+pub fn pieces_under(instruction: Size, pieces: [Piece], words: [Word]) -> [Piece] {
+  claim result == pieces[instruction + 1..][..result.size]
+  claim every at in instruction + 1..=instruction + result.size {
+    pieces[at].kind != :question and not ends_task(instruction, at, pieces, words)
+  }
+
+  claim if pieces.get(instruction + result.size + 1) is some(next) {
+    next.kind == :question or ends_task(instruction, instruction + result.size + 1, pieces, words)
+  }
+
+  for at in instruction + 1..pieces.size {
+    if pieces[at].kind == :question or ends_task(instruction, at, pieces, words) {
+      return pieces[instruction + 1..at]
+    }
+  }
+
+  pieces[instruction + 1..]
 }
 
 fn questions_under(task: Size, pieces: [Piece], words: [Word]) -> List<Size> {
@@ -82,8 +124,14 @@ fn questions_under(task: Size, pieces: [Piece], words: [Word]) -> List<Size> {
 
 // Tasks that name their questions may all stand above the first of those.
 fn questions_after_tasks(task: Size, pieces: [Piece], words: [Word]) -> List<Size> {
-  more = pieces[task + 1..].find_where(piece => piece.kind != :task) else 0
-  if more == 0 { [] } else { questions_under(task + more, pieces, words) }
+  var last = task
+  loop {
+    next = last + pieces_under(last, pieces, words).size + 1
+    if pieces.get(next)?.kind != :task { break }
+    last = next
+  }
+
+  if last == task { [] } else { questions_under(last, pieces, words) }
 }
 
 // Whether the piece at `at` is an instruction, a section's heading, a passage or a key.
@@ -151,13 +199,19 @@ pub fn task_for(tasks: [Task], question: Size) -> Task? {
 }
 
 // A question as it reads under this task.
-pub fn under_task(draft: Draft, task: Text?) -> Draft {
-  claim result.start == draft.start and result.task == task
+pub fn under_task(draft: Draft, task: Task?) -> Draft {
+  claim result.start == draft.start and result.task == task?.text
+  claim result.instruction == (task?.instruction else "")
   claim result.points_at_another or not draft.points_at_another
 
   // A task changes nothing else of a question that has its own options.
   claim draft.options.is_empty()
-    or result == Draft { ..draft, task, points_at_another: result.points_at_another }
+    or result == Draft {
+      ..draft,
+      task: result.task,
+      instruction: result.instruction,
+      points_at_another: result.points_at_another,
+    }
 
   // Whatever it takes out of a question's words, it leaves the tutor's other answers.
   claim result.ticked == draft.ticked
@@ -165,8 +219,9 @@ pub fn under_task(draft: Draft, task: Text?) -> Draft {
 
   asked = Draft {
     ..draft,
-    task,
-    points_at_another: draft.points_at_another or points_at_another(task else "", none, true),
+    task: task?.text,
+    instruction: task?.instruction else "",
+    points_at_another: draft.points_at_another or points_at_another(task?.text else "", none, true),
   }
 
   if statements.is_statement(asked) { statements.with_options(asked) } else { asked }

@@ -28,7 +28,8 @@ test "a task has the questions that follow, until an instruction, a heading, a p
 
 test "an example, a footer, an explanation or a space for the student doesn't end a task" {
   between = each("Page 1 of 2", "Answer:", "Explanation: it is so.\nAdd one to each side.")
-  expect given([opposite, "Example:", "big → small", "1", between, "2"]) == [opposite, opposite]
+  task = "{opposite}\nExample:\nbig → small"
+  expect given([task, "1", between, "2"]) == [task, task]
 }
 
 test "a task is found wherever it stands, and whatever name it has" {

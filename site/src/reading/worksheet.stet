@@ -12,6 +12,7 @@ import ./instructions { ends_in_colon, read_instruction }
 import ./passages
 import ./pieces { Kind, Piece }
 import ./saved_rulings { in_force, up_to_date }
+import ./texts_under
 
 // An answer that the editor chose. It's kept by its words, since moving a boundary may put another
 // option in its position.
@@ -64,6 +65,8 @@ pub data Worksheet {
   text: Text,
   corrections: Map<Size, Correction> = Map(),
   rulings: Map<Size, Ruling> = Map(),
+  // It was saved while the text under an instruction was left out. See older_sheets.stet.
+  is_older: Bool = true,
 }
 
 pub Worksheet is Json
@@ -72,7 +75,7 @@ const max_title_chars = 60
 
 pub fn Worksheet.new(text: Str) -> Worksheet {
   first_line = words.join(split_words(text)).cut('\n').0.first_chars(max_title_chars)
-  Worksheet { title: first_line, text }
+  Worksheet { title: first_line, text, is_older: false }
 }
 
 pub fn Worksheet.name(self) -> Text {
@@ -105,6 +108,7 @@ fn Layout.new(text: Str, corrections: Map<Size, Correction>) -> Layout {
   restore_stars(all, corrections, edit marks)
   keep_left_out(all, corrections, edit marks)
   keep_whole(all, corrections, edit marks)
+  texts_under.cut(all, edit marks)
   for word, correction in corrections {
     invariant every done, earlier in corrections {
       if done < marks.size and not _rest.has(done) { marks[done] == earlier.mark() }
@@ -127,7 +131,14 @@ fn Layout.new(text: Str, corrections: Map<Size, Correction>) -> Layout {
     }
   }
 
-  Layout { words: all, pieces: cut }
+  // This comes last, since the editor may have marked a task, or left one out.
+  in_tasks = texts_under.find_rest_of_tasks(all, cut, corrections.keys())
+  Layout {
+    words: all,
+    pieces: cut.map(piece => {
+      if in_tasks.has(piece.start) { Piece { ..piece, kind: :rest_of_task } } else { piece }
+    }),
+  }
 }
 
 // In "b) x * c) y", the page once began an option at the star. A correction to only one of "*" and
@@ -290,7 +301,9 @@ pub fn Worksheet.begin(edit self, word: Size, kind: Kind) {
   }
 
   // A question that's taken out takes its parts along, or they'd join the question before.
-  if kind is :note | :passage | :key | :task and piece.kind == :question and piece.start == word {
+  if kind is :note | :passage | :key | :task | :rest_of_task
+      and piece.kind == :question
+      and piece.start == word {
     var is_adjoining = true
     for part in later {
       if part.kind == :question { break }
@@ -391,7 +404,7 @@ pub fn Worksheet.rewrite(edit self, text: Str) {
   (before, after) = (spellings(@text), spellings(text))
   change = Change(before, after)
   corrections = carry_corrections(@corrections, change, before, after)
-  var edited = Worksheet { title: @title, text, corrections }
+  var edited = Worksheet { title: @title, text, corrections, is_older: @is_older }
   edited.rulings = carry_rulings(self, edited, change, after.size)
   self = edited
 }

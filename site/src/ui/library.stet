@@ -5,6 +5,7 @@ import extra/undo { History }
 import widgets/toasts
 import ../bank/bank_files { Filed }
 import ../reading/edits { only_adds }
+import ../reading/older_sheets { brought_forward }
 import ../reading/review { Review }
 import ../reading/saved_rulings
 import ../reading/shelf { Shelved, compare_copies }
@@ -23,7 +24,17 @@ var before_typing: Worksheet? = none
 
 const max_undo_steps = 200
 
-pub live is_loading = @saved.is_loading
+live has_older = @saved.all.any((_, it) => it.is_older)
+
+pub live is_loading = @saved.is_loading or @has_older
+
+task bring_older_forward {
+  run while @has_older
+
+  for id in @ids {
+    if sheet(id) is some(it) and it.is_older { @saved.set(id, brought_forward(it)) }
+  }
+}
 
 // Ids begin with the time, so these are in the order that they were added.
 pub live ids = @saved.all.keys().sorted()

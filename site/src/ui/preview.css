@@ -17,7 +17,7 @@ p.after-blank:not(:first-child) { margin-top: 1rem }
 .run:has(.flag) { padding-inline-start: 0 }
 .run.lit { background: var(--tint) }
 .run[data-piece="note"] { color: var(--muted-foreground) }
-.run[data-piece="task"] { color: var(--ink); font-weight: 600 }
+.run[data-piece="task"], .run[data-piece="rest_of_task"] { color: var(--ink); font-weight: 600 }
 .run.pointed-out { animation: point-out 1.8s ease-in }
 @keyframes point-out { from { box-shadow: 0 0 0 3px var(--ink) } }
 .opening { white-space: nowrap }

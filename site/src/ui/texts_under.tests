@@ -1,7 +1,7 @@
 // Worksheets that have a text between an instruction and its questions.
 import json
 import test_tabs { BrowserTab, css, open_tab }
-import ./helpers { banked, holds, lit, open_pasted, step, tally }
+import ./helpers { banked, click_in, holds, lit, open_pasted, paste_over, step, tally }
 
 with test_tabs
 
@@ -114,8 +114,18 @@ test "an older choice stands when its task gains a sentence, but not when that s
     `{"stem":"الفاعل","answer":"المدرسة","task":{"task":"استخرج من الجملة الآتية:"}}`,
   )
   expect tally(tab) == ["2 ready"] and banked(tab)[0] == "[{extract}\n{sentence}] الفاعل = المدرسة"
-  helpers.paste_over(tab, parsing.replace("ذهب", "عاد"))
+  paste_over(tab, parsing.replace("ذهب", "عاد"))
   expect holds(tab) == ["Changed since you chose."]
+  tab.reload()
+  expect holds(tab) == ["Changed since you chose."]
+}
+
+test "a new choice is held back when a line is added under its task, even after a reload" {
+  question = "1. The mode is a) 7 b) 5"
+  tab = open_pasted("{use_data}\n{question}")
+  tab.click(step("Key"))
+  click_in(tab, "1", "7")
+  paste_over(tab, "{use_data}\n5, 5, 7\n{question}")
   tab.reload()
   expect holds(tab) == ["Changed since you chose."]
 }

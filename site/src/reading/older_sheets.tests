@@ -1,0 +1,50 @@
+// The corrections and choices here are those that the earlier page saved.
+import ./texts_under { place_of, shared, sheet_of }
+
+const task = "Use the data:"
+
+test "a line that the editor left out stays out, with all that she saw in its piece" {
+  (word, expected) = each(("Example:", task), ("Ali", "{task}\nExample: 1"))
+  var sheet = sheet_of([task, "Example: 1", "Ali ran.", "(4 marks)", "3, 5", "1"])
+  sheet.corrections[place_of(word, sheet)] = :begins(:note)
+  expect shared(brought_forward(sheet)) == [expected]
+}
+
+test "so does a question that she joined to a line that was left out" {
+  var sheet = sheet_of([task, "3, 5", "0. Why?", "1"])
+  sheet.corrections[place_of("0.", sheet)] = :joins_previous
+  expect shared(brought_forward(sheet)) == ["{task}\n3, 5"]
+}
+
+test "lines that she made a passage, or joined to their task, stay whole" {
+  var sheet = sheet_of([task, "Ali ran.", "(4 marks)", "Mona sat.", "1"])
+  sheet.corrections[place_of("Ali", sheet)] = :joins_previous
+  expect shared(brought_forward(sheet)) == ["{task}\nAli ran.\n(4 marks)\nMona sat."]
+  sheet.corrections[place_of("Ali", sheet)] = :begins(:passage)
+  expect Review(brought_forward(sheet)).ready()[0].passage == "Ali ran.\n(4 marks)\nMona sat."
+}
+
+test "a word that a boundary only passed over leaves nothing out" {
+  var sheet = sheet_of([task, "(4 marks)", "3, 5", "1"])
+  for word in ["3,", "5"] { sheet.corrections[place_of(word, sheet)] = :joins_previous }
+  expect shared(brought_forward(sheet)) == ["{task}\n3, 5"]
+}
+
+// The answer of the first question, for which she chose "y" under this task.
+fn chosen_under(seen: TaskSeen, lines: [Str]) -> Text {
+  var sheet = sheet_of(lines)
+  sheet.rulings[Review(sheet).findings[0].start] = Ruling {
+    choice: Choice { stem: "hot", answer: "y", task: seen },
+  }
+
+  match Review(brought_forward(sheet)).findings[0].verdict {
+    :ready(it) => it.answer_text()
+    :held(hold) => hold.name
+  }
+}
+
+test "a choice stands when its task gains lines, but not if it had lapsed already" {
+  expect chosen_under(each(:task(task), :unrecorded), [task, "3, 5", "1"]) == "y"
+  lapsed: TaskSeen = each(:no_task, :task("Use the"), :task("Add:"), :task("{task}\n7, 9"))
+  expect chosen_under(lapsed, [task, "3, 5", "1"]) == "stale_choice"
+}

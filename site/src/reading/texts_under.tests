@@ -1,0 +1,86 @@
+import ./review { Review }
+import ./worksheet { Worksheet }
+
+// Each question's passage and task, or why it's held back.
+pub fn shared(sheet: Worksheet) -> List<Text> {
+  Review(sheet).findings.map(finding => match finding.verdict {
+    :ready(it) => "{if it.passage is some(text) { "<{text}> " } else { "" }}{it.task else "-"}"
+    :held(hold) => Text(hold.name)
+  })
+}
+
+// A line that's just a number stands for a whole question.
+pub fn sheet_of(lines: [Str]) -> Worksheet {
+  text =
+    lines.map(line => if line.to_int() is none { Text(line) } else { "{line}. hot a) x ✓ b) y" })
+  Worksheet(text.join("\n"))
+}
+
+pub fn place_of(word: Str, sheet: Worksheet) -> Size {
+  sheet.layout().words.find_where(it => it.text == word) else panic("it has that word")
+}
+
+const task = "Use the data:"
+
+test "a line that only gives marks is left out, wherever it is under a task" {
+  marks = each("(4 marks)", "[2.5 pts]", "1 mark each", "Marks: 4", "(5 × 1 = 5 marks)", "(درجتان)")
+  expect shared(sheet_of([task, marks, "3, 5", marks, "7, 9", marks, "1"]))
+    == ["{task}\n3, 5\n7, 9"]
+  long = "Round each of these numbers to the nearest ten"
+  expect shared(sheet_of([long, marks, "1"])) == [long]
+}
+
+test "data about marks, points or degrees is kept" {
+  line =
+    each("Marks", "Marks: 3, 5, 7", "Mark: 5", "Ali got 4 marks", "٣٠ درجة، ٦٠ درجة", "3 5 points")
+  expect shared(sheet_of([task, line, "1"])) == ["{task}\n{line}"]
+}
+
+test "another instruction or a heading ends a task's lines, and those after a question are out" {
+  (end, next) =
+    each(("Section B", "-"), ("Choose the correct answer:", "-"), ("Add:", "Add:\n7, 9"))
+  expect shared(sheet_of([task, "3, 5", end, "7, 9", "1", "Page 1 of 2", "2"])) == [next, next]
+}
+
+test "tasks that name their questions each keep their own lines" {
+  lines = ["1", "2", "For question 1, add:", "3, 5", "For question 2, add:", "7, 9", "1", "2"]
+  expect shared(sheet_of(lines)) == ["-", "-", "add:\n3, 5", "add:\n7, 9"]
+}
+
+test "a task's lines stand in for a passage only if they have words, and the question has them" {
+  asked = "1. Who is in the story? a) x ✓ b) y"
+  expect shared(sheet_of([task, each("------", "(4 marks)"), asked])) == ["missing_passage"]
+  var sheet = sheet_of([task, "Mona ran.", asked])
+  expect shared(sheet) == ["{task}\nMona ran."]
+  sheet.rule(place_of("1.", sheet), ruling => ruling.task = :detached)
+  expect shared(sheet) == ["missing_passage"]
+}
+
+test "a task's lines give no numbers to it, and don't ask for true or false" {
+  line = "Ali saw true and false questions"
+  expect shared(sheet_of([task, line, "1", "2. Ice is hot. (F)"]))
+    == ["{task}\n{line}", "too_few_options"]
+}
+
+test "the editor leaves out one of a task's lines, or the task with all of them" {
+  (word, expected) = each(("Example:", "{task}\n3, 5"), ("3,", "{task}\nExample: 1"), ("Use", "-"))
+  var sheet = sheet_of([task, "Example: 1", "(4 marks)", "3, 5", "1"])
+  sheet.begin(place_of(word, sheet), :note)
+  expect shared(sheet) == [expected]
+  expect sheet.layout().pieces.any(piece => piece.kind == :rest_of_task) == (word != "Use")
+}
+
+test "the explanation of a question that she left out doesn't join the task" {
+  var sheet = sheet_of([task, "3, 5", "1", "Explanation: it is so.", "2"])
+  sheet.begin(place_of("1.", sheet), :note)
+  expect shared(sheet) == ["{task}\n3, 5"]
+}
+
+test "a task that the editor gave is known by its lines too" {
+  (first, second) = ("{task}\n3, 5\n1. hot a) x ✓ b) y", "{task}\n7, 9\n2. big a) x ✓ b) y")
+  last = "Section B\n3. wet a) x ✓ b) y"
+  var sheet = sheet_of([first, second, last])
+  sheet.rule(place_of("3.", sheet), ruling => ruling.task = :to(0))
+  sheet.rewrite("{second}\n{first}\n{last}")
+  expect shared(sheet).last() == "{task}\n3, 5"
+}
