@@ -86,6 +86,43 @@ test "a short story is part of its task, and counts as the passage that the task
   ]
 }
 
+const story = "Mona lives in Aswan with her family. She walks to school every day with her brother "
+  + "Ali. She likes science and maths, and she wants to be a doctor."
+
+test "a passage or a verse under a task doesn't end it" {
+  (meaning, parse) = ("Choose the meaning of each word:", "أعرب الكلمات الآتية:")
+  verse = "العلم يرفع بيتًا لا عماد له"
+  tab = open_pasted("""
+    {meaning}
+    {story}
+    1. walks a) goes on foot b) runs
+    {parse}
+    قال الشاعر:
+    {verse}
+    ٢- العلم أ) مبتدأ ب) خبر
+    Answers: 1-a 2-أ
+    """)
+  expect banked(tab)
+    == ["<{story}> [{meaning}] walks = goes on foot", "<{verse}> [{parse}] العلم = مبتدأ"]
+  tab.click("Papers")
+  expect tab.texts(css(".page .boxed", showing: "walks"))[0].contains(meaning)
+}
+
+test "statements get true and false from a task that's above their passage" {
+  task = "Read and write T (True) or F (False):"
+  tab = open_pasted("""
+    {task}
+    {story}
+    1. Mona walks to school. ( )
+    2. Mona hates science. ( )
+    Answers: 1-T 2-F
+    """)
+  expect banked(tab) == [
+    "<{story}> [{task}] Mona walks to school. = True",
+    "<{story}> [{task}] Mona hates science. = False",
+  ]
+}
+
 test "a question with no number keeps its own words" {
   task = "Choose the opposite of each word:"
   tab = open_pasted("{task}\nhot\na) cold ✓ b) warm\nbig\na) large b) small ✓")
@@ -128,4 +165,10 @@ test "a new choice is held back when a line is added under its task, even after 
   paste_over(tab, "{use_data}\n5, 5, 7\n{question}")
   tab.reload()
   expect holds(tab) == ["Changed since you chose."]
+}
+
+test "an older choice stands when its question gains the task above its passage" {
+  text = "Choose the meaning:\n{story}\n1. walks a) goes ✓ b) runs"
+  tab = open_older(text, 32, `{"stem":"walks","answer":"runs","task":"no_task"}`)
+  expect banked(tab) == ["<{story}> [Choose the meaning:] walks = runs"]
 }
