@@ -144,6 +144,8 @@ const passage_words = terms(
 const reading_words = terms("read study اقرأ اقرئي ادرس")
 const onward_words = terms("following below answer التالي التالية الآتي الآتية يلي أجب")
 
+pub fn says_to_read(line: Str) -> Bool { terms(line).any(term => reading_words.has(term)) }
+
 // "Read the text, then answer questions 4–6", or just "Passage 2".
 pub fn is_passage_heading(line: Str) -> Bool { passage_heading(line) is not none }
 

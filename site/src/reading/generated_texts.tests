@@ -6,13 +6,15 @@ import ./review { Review }
 import ./worksheet { Worksheet }
 
 // Each question has its own word at #.
-table Exercise | instruction: Str               | question: Str             | answer: Str {
-  meaning      | "Choose the meaning of each:"  | "hot# a) warm ✓ b) cold"  | "warm"
-  from_story   | "Find each word in the story:" | "hot# (warm ✓ - cold)"    | "warm"
-  no_colon     | "Round to the nearest ten"     | "4#\na) 40 ✓ b) 50"       | "40"
-  parsing      | "استخرج من الفقرة الآتية:"     | "الفاعل# أ) س ✓ ب) ص"     | "س"
-  statement    | "Read and write (T) or (F):"   | "Ice# is hot.\nAnswer: F" | "False"
-  marked       | "ضع علامة (✓) أو (✗):"         | "الشمس نجم#. (✓)"         | "صح"
+table Exercise | instruction: Str                                     | question: Str                 | answer: Str {
+  meaning      | "Choose the meaning of each:"                        | "hot# a) warm ✓ b) cold"      | "warm"
+  from_story   | "Find each word in the story:"                       | "hot# (warm ✓ - cold)"        | "warm"
+  no_colon     | "Round to the nearest ten"                           | "4#\na) 40 ✓ b) 50"           | "40"
+  parsing      | "استخرج من الفقرة الآتية:"                           | "الفاعل# أ) س ✓ ب) ص"         | "س"
+  statement    | "Read and write (T) or (F):"                         | "Ice# is hot.\nAnswer: F"     | "False"
+  marked       | "ضع علامة (✓) أو (✗):"                               | "الشمس نجم#. (✓)"             | "صح"
+  long         | "Choose the meaning of each of the following words." | "hot# a) warm ✓ b) cold"      | "warm"
+  wrapped      | "Choose the word that is closest in meaning to\nthe first one:" | "hot# a) x ✓ b) y" | "x"
 }
 
 // Each is too short to begin a passage, and has its section's number at #.
@@ -37,12 +39,24 @@ table Name | pattern: Str {
   own_line | "س#:\n"
 }
 
-type Lines = List<Line> where it.size <= 4
+const story =
+  "Mona # lives in Aswan with her family. She walks to school every day with her brother "
+    + "Ali. She likes science and maths, and she wants to be a doctor."
+
+table Reading | heading: Str    | pattern: Str {
+  unheaded    | ""              | story
+  titled      | ""              | "Choose Your Friends\n{story}"
+  named       | "Passage:\n"    | "It rained # times."
+  verse       | "قال الشاعر:\n" | "العلم يرفع # بيوت"
+}
+
+type Lines = List<Line> where it.size <= 9
 
 data Section {
   name: Name,
   exercise: Exercise,
   lines: Lines,
+  reading: Reading?,
   has_two_questions: Bool,
   is_spaced: Bool,
 }
@@ -52,7 +66,7 @@ type Sections = List<Section> where 1 <= it.size <= 3
 data Expected { passage: Text?, task: Text?, answer: Text }
 
 fn write(sections: [Section]) -> (Text, List<Expected>) {
-  var text = "Quiz\n", expected = List<Expected>(), number = 0
+  var text = "Quiz\n", expected = List<Expected>(), number = 0, passage: Text? = none
   for at, section in sections {
     (exercise, place) = (section.exercise, "{at + 1}")
     gap = if section.is_spaced { "\n\n" } else { "\n" }
@@ -64,12 +78,19 @@ fn write(sections: [Section]) -> (Text, List<Expected>) {
       if line.is_kept { task.add("\n{written}") }
     }
 
-    lacks_text = exercise is :from_story | :parsing and task == exercise.instruction
+    if section.name != :unnamed { passage = none }
+    if section.reading is some(reading) {
+      passage = reading.pattern.replace("#", place)
+      text.add("{reading.heading}{passage else ""}{gap}")
+    }
+
+    lacks_text =
+      exercise is :from_story | :parsing and task == exercise.instruction and passage is none
     for _ in 0..if section.has_two_questions { 2 } else { 1 } {
       number += 1
       text.add("{number}. {exercise.question.replace("#", "{number}")}{gap}")
       if not lacks_text {
-        expected.push(Expected { passage: none, task, answer: exercise.answer })
+        expected.push(Expected { passage, task, answer: exercise.answer })
       }
     }
   }
@@ -77,7 +98,7 @@ fn write(sections: [Section]) -> (Text, List<Expected>) {
   (text, expected)
 }
 
-test "whatever stands between a task and its questions, but for marks, is with them" (
+test "whatever stands between a task and its questions, but for marks, is with them, and so is the task" (
   sections: Sections,
   length: u8,
   seed: Int,

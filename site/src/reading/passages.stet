@@ -351,6 +351,9 @@ pub fn is_only_heading(passage: Str) -> Bool {
   cues.after_exam_heading(passage) == "" or cut_heading(passage).1.is_empty()
 }
 
+// What comes before a passage's text, with any label that it has.
+pub fn written_heading(passage: Str) -> Str { passage.trim_suffix(cut_heading(passage).1) }
+
 fn lacks_text(passage: Str) -> Bool {
   is_only_heading(passage) or read_passage(passage).text.is_empty()
 }

@@ -5,7 +5,7 @@ import ./cues
 import ./drafts { Draft }
 import ./find_options { find_options }
 import ./instructions { Instruction, ends_in_colon, read_instruction }
-import ./passages { find_named, heading_at, is_blank_key }
+import ./passages { find_named, heading_at, is_blank_key, written_heading }
 import ./pieces { Piece }
 import ./pointers { points_at_another }
 import ./statements
@@ -103,6 +103,20 @@ pub fn pieces_under(instruction: Size, pieces: [Piece], words: [Word]) -> [Piece
   pieces[instruction + 1..]
 }
 
+spec fn is_only_text(piece: Piece, words: [Word]) -> Bool {
+  piece.kind == :rest_of_task or (piece.kind == :passage and not begins_anew(piece.text(words)))
+}
+
+// Whether a passage's heading is another instruction or begins a section, as "Poem:" doesn't.
+pub fn begins_anew(passage: Str) -> Bool {
+  cues.begins_section(passage.cut('\n').0) or written_heading(passage).lines().any(line => {
+    cues.says_to_read(line)
+      or cues.begins_section(line)
+      or cues.after_numbered_name(line) is not none
+      or read_instruction(line) is not none
+  })
+}
+
 fn questions_under(task: Size, pieces: [Piece], words: [Word]) -> List<Size> {
   // A task has each question that follows it until something ends it, and no other.
   claim every start: Size {
@@ -110,6 +124,15 @@ fn questions_under(task: Size, pieces: [Piece], words: [Word]) -> List<Size> {
       pieces[at].kind == :question
         and pieces[at].start == start
         and every between in task + 1..=at { not ends_task(task, between, pieces, words) }
+    }
+  }
+
+  // No text parts a task from its first question, unless that has an exam's heading.
+  claim every first in task + 1..pieces.size {
+    if pieces[first].kind == :question
+        and not pieces[first].has_exam_heading(words)
+        and every between in task + 1..first { is_only_text(pieces[between], words) } {
+      result.has(pieces[first].start)
     }
   }
 
