@@ -98,10 +98,11 @@ Passages that each have a heading, with no question, key or exam heading between
 A *task* is an instruction that a tutor wrote once over several questions, such as "Choose the opposite of each word:". It's a line above questions that begins with a command, without any heading's name in front. An instruction only to choose the correct answer, or to answer the questions, is no task. Nor is a passage's heading, or a question's own words.
 
 - That's the limit: **a command is one of a list of about a hundred,** in reading/instructions.stet, such as choose, circle, round, find, mark, put, write, complete, `اختر`, `ضع`, `قرب`, `أكمل` and `أعرب`. One that may begin a title or a sentence, as in "Round 2" and "Mark is ten", also needs a final colon or a next word such as "the" or "each". "Read" needs another command after it. The editor marks any other line as a task, such as "Opposites" or "True or false?".
-- A task may be wrapped. A line of 25 words or more with no final colon is still a passage.
-- Lines between a task and the next question that aren't a passage are part of that task, and the preview calls them "Rest of task". They keep their line breaks, and each is drawn in its own direction. If they have a word or a number, they count as the passage that the task or its questions mention.
+- A task may be wrapped. A line of 25 words or more with no final colon is still a passage. So is a full line with no colon at the top of a passage, if it runs on to the next line or has several sentences, and has no word such as "meaning" or "sentences".
+- Lines between a task and the next question that aren't a passage are part of that task, however many they are, and the preview calls them "Rest of task". They keep their line breaks, and each is drawn in its own direction. If they have a word or a number, they count as the passage that the task or its questions mention.
 - That's the limit: **only a line that just gives marks, such as `(4 marks)` or `(٤ درجات)`, is left out. Any other is kept, even an example,** until the editor leaves it out.
-- A task has the questions that follow it, until the next instruction, section heading, passage or key. A left-out line that ends in a colon, such as `Synonyms:`, ends it too. So does a question that's labeled like the exam's headings.
+- A passage between a task and the next question doesn't end the task, unless its heading is another instruction, as "Read the passage:" is and `قال الشاعر:` isn't. The questions have both.
+- A task has the questions that follow it, until the next instruction, section heading or key, or a passage that comes after them. A left-out line that ends in a colon, such as `Synonyms:`, ends it too. So does a question that's labeled like the exam's headings.
 - One that names its questions, as "For questions 1-2" and `في السؤالين ١ و٢` do, has just those, and drops their numbers. If the worksheet has none of them, it has those that follow. That's the limit: **"sentences 1-2" and a bare "(1-2)" name nothing,** and are printed as they are. A task that points at a question, as "Use your answer to question 1" does, holds its own back.
 - A question may have both a passage and a task. An instruction that ends in a colon, directly under a passage, is no part of its text. One with no colon stays in the text, unless it names its questions, asks for true or false, or has a blank line above it and a word such as "meaning" or "sentences". Being a task doesn't make a line end a passage.
 - Under a task, a question needs no words of its own. If a task mentions "the passage", its questions need one.

@@ -12,6 +12,7 @@ import ./numbered_headings { is_plain_number, may_head_section }
 import ./passages { is_only_heading }
 import ./pieces { Kind }
 import ./statements { asks_true_or_false }
+import ./tasks { begins_anew }
 import ./ticks { after_tick }
 import ./true_false { after_cross }
 
@@ -27,24 +28,32 @@ data Line {
   is_after_blank: Bool,
   // What it says, if it begins with a command and has questions under it.
   instruction: Instruction? = none,
-  // It's an instruction with a numbered line next, so its brackets are no earlier question's.
+  // It's an instruction with a numbered line next, or after its text, so its brackets are no
+  // earlier question's.
   closes_question: Bool = false,
+  // It's a plain line that reads as a question. Each instruction above it may ask that.
+  is_plain_question: Bool = false,
 }
 
 // A question's own words may quote "النص الأول:" and "النص الثاني:".
 fn Line.may_be_quoted(self) -> Bool { @look == :passage_heading and cues.has_ordinal_name(@text) }
 
+// Whether it would be more of a task that's above it.
+fn Line.is_text(self) -> Bool {
+  @instruction is none and (@look == :plain or cues.is_explanation(@text))
+}
+
 // Unlabeled text is taken for a passage once it has this many words.
-const passage_length = 25
+pub const passage_length = 25
 
 // A line of this many words may have been wrapped.
-const full_line = 8
+pub const full_line = 8
 
 // Looking no further than this for a question's options keeps a long essay quick to read.
 const max_question_lines = 40
 
-// An example, or other tasks, may come between a task and its first question.
-const max_lines_under_task = 6
+// An instruction that has no text of its own is at most this many lines above its first question.
+pub const max_lines_under_instruction = 6
 
 // Returns the kind of piece that begins at each word, if one does.
 pub fn find_boundaries(words: [Word]) -> List<Kind?> {
@@ -56,21 +65,7 @@ pub fn find_boundaries(words: [Word]) -> List<Kind?> {
   for at, line in outline.lines {
     kind = outline.begins(at, block) else continue
     marks[line.start] = kind
-    is_under_passage =
-      (block.kind == :passage and cues.begins_section(line.text)) or block.is_under_passage
-    is_true_or_false = if line.instruction is some(said) {
-      kind == :task and asks_true_or_false(said.text)
-    } else {
-      block.is_true_or_false
-        and (kind is :question | :answer or (kind == :note and line.look == :plain))
-    }
-
-    block = Block {
-      kind,
-      first_line: at,
-      is_true_or_false,
-      is_under_passage: kind is :note | :task and is_under_passage,
-    }
+    block = block.followed_by(kind, at, line)
   }
 
   for piece in pieces.cut(marks) {
@@ -104,6 +99,33 @@ data Block {
   is_under_passage: Bool = false,
   // Whether it's under a task that asks for true or false.
   is_true_or_false: Bool = false,
+  // Whether it's a task, or a text between a task and its first question.
+  is_in_task: Bool = false,
+}
+
+fn Block.followed_by(self, kind: Kind, at: Size, line: Line) -> Block {
+  is_under_passage = (@kind == :passage and cues.begins_section(line.text)) or @is_under_passage
+  is_text = @is_in_task and match kind {
+    :note => line.is_text()
+    :passage => not begins_anew(line.text)
+    else => false
+  }
+
+  is_true_or_false = if is_text {
+    @is_true_or_false
+  } else if line.instruction is some(said) {
+    kind == :task and asks_true_or_false(said.text)
+  } else {
+    @is_true_or_false and (kind is :question | :answer or (kind == :note and line.look == :plain))
+  }
+
+  Block {
+    kind,
+    first_line: at,
+    is_true_or_false,
+    is_under_passage: kind is :note | :task and is_under_passage,
+    is_in_task: kind == :task or is_text,
+  }
 }
 
 type Outline { words: [Word], lines: List<Line> }
@@ -123,6 +145,8 @@ fn Outline.new(words: [Word]) -> Outline {
   for at in reverse 0..outline.lines.size {
     outline.spot_numbered_heading(at)
     outline.spot_instruction(at)
+    outline.lines[at].is_plain_question =
+      outline.lines[at].look == :plain and outline.is_unnumbered_question(at)
   }
 
   outline.spot_true_or_false_keys()
@@ -241,7 +265,7 @@ fn Outline.spot_instruction(edit self, at: Size) {
   if line.look is :key | :answer or @lines.get(at + 1)?.look == :option { return }
   said = read_instruction(line.text) else return
   first = @question_under(at) else return
-  if @has_options_of_its_own(at) { return }
+  if not (said.is_task() or @is_near(at, first)) or @has_options_of_its_own(at) { return }
   is_instruction = match line.look {
     :numbered => cues.is_exam_heading(line.text) or @is_numbered_apart(at, first)
     :numbered_heading => not @asks_for_reading(at, line.text)
@@ -258,7 +282,22 @@ fn Outline.spot_instruction(edit self, at: Size) {
   }
 
   @lines[at].instruction = said
-  @lines[at].closes_question = @lines[at + 1].look == :numbered
+  below = @past_text(at, first)
+  @lines[at].closes_question = @lines[below].look == :numbered
+    and (asks_true_or_false(said.text)
+      or find_options(@words[@lines[at].end..@lines[below].start]) is none)
+}
+
+// The line under an instruction, or its first question if that's numbered and only text comes
+// first.
+fn Outline.past_text(self, at: Size, first: Size) -> Size {
+  for below in at + 1..first {
+    line = @lines[below]
+    is_title = line.instruction is some(said) and @is_title(below, said)
+    if not (line.is_text() or line.look == :passage_heading or is_title) { return at + 1 }
+  }
+
+  if is_plain_number(@lines[first].label) { first } else { at + 1 }
 }
 
 // "Read the following and mark true or false:" asks for only the statements under it to be read.
@@ -277,18 +316,32 @@ fn Outline.heads_statements(self, at: Size, first: Size) -> Bool {
     and not statements.begins_with_answer(said)
 }
 
-// The first line of the first question, if only headings and a few short lines come before it.
+// The first line of the first question, if only headings and text come before it.
 fn Outline.question_under(self, instruction: Size) -> Size? {
-  for at in instruction + 1..min(@lines.size, instruction + 1 + max_lines_under_task) {
+  for at in instruction + 1..@lines.size {
     line = @lines[at]
-    if line.instruction is not none or line.look is :heading | :numbered_heading { continue }
-    if line.look == :numbered { return at }
-    if line.look != :plain { break }
-    if @is_unnumbered_question(at) { return at }
-    if @is_prose(at) { break }
+    if line.instruction is not none { continue }
+    match line.look {
+      :numbered => return at
+      :plain if line.is_plain_question => return at
+      :plain | :heading | :numbered_heading | :passage_heading => {}
+      else => break
+    }
   }
 
   none
+}
+
+// Whether only headings and a few short lines come between an instruction and its first question.
+fn Outline.is_near(self, instruction: Size, first: Size) -> Bool {
+  if first - instruction > max_lines_under_instruction { return false }
+  for at in instruction + 1..first {
+    line = @lines[at]
+    if line.instruction is not none or line.look is :heading | :numbered_heading { continue }
+    if line.look != :plain or @is_prose(at) { return false }
+  }
+
+  true
 }
 
 // No option ends in a colon, so "Choose (> ، < ، =):" only names them.
@@ -372,6 +425,7 @@ fn Outline.spot_numbered_list(edit self, question: Size) {
   if head.instruction is not none and @heads_statements(question, question + 1) { return }
   if cues.is_passage_heading(head.text) or @has_own_options(question) { return }
   if @heads_numbered_questions(question) or @is_heading_in_key(question) { return }
+  if @is_paragraph_over_statements(question) { return }
   for at in question + 1..@lines.size {
     label = copy (@lines[at].label else return)
     is_next = label.number() == at - question and label.shape != head.label?.shape
@@ -387,6 +441,12 @@ fn Outline.spot_numbered_list(edit self, question: Size) {
 
     @lines[at].look = :option
   }
+}
+
+fn Outline.is_paragraph_over_statements(self, at: Size) -> Bool {
+  terms(@lines[at].text).size >= passage_length
+    and @lines[..at].find_last_where(line => line.instruction is not none) is some(task)
+    and @heads_statements(task, at + 1)
 }
 
 // A key may repeat "Question 2:" above that section's entries.
@@ -424,11 +484,10 @@ fn Outline.heads_numbered_questions(self, heading: Size) -> Bool {
 fn Outline.begins(self, at: Size, block: Block) -> Kind? {
   kind = @begins_by_look(at, block)
   said = @lines[at].instruction else return kind
+  if block.is_in_task and block.kind != :passage and @is_title(at, said) { return :passage }
   stands_apart = match kind {
     some(:note) => true
-
-    // Text with no heading may be a passage that begins with a command.
-    some(:passage) => @lines[at].look == :plain and ends_in_colon(@lines[at].text)
+    some(:passage) => @lines[at].look == :plain and @stands_over_text(at, said)
     some(:question) => @lines[at].look == :plain
     none => @parts_from_block(at, said, block)
     else => false
@@ -437,29 +496,58 @@ fn Outline.begins(self, at: Size, block: Block) -> Kind? {
   if not stands_apart { kind } else if said.is_task() { :task } else { :note }
 }
 
+// A task's passage may have a title such as "Choose Your Friends".
+fn Outline.is_title(self, at: Size, said: Instruction) -> Bool {
+  @lines[at].look == :plain
+    and said.is_task()
+    and (@is_prose(at) or @is_prose(at + 1))
+    and not (@is_unmistakable(at, said) or cues.sets_task(said.text))
+}
+
+// A passage has no such line, though it may have commands of its own.
+fn Outline.is_unmistakable(self, at: Size, said: Instruction) -> Bool {
+  ends_in_colon(@lines[at].text)
+    or not said.numbers.is_empty()
+    or (@question_under(at) is some(first) and @heads_statements(at, first))
+}
+
+// Text with no heading may be a passage that begins with a command.
+fn Outline.stands_over_text(self, at: Size, said: Instruction) -> Bool {
+  (line, next) = (@lines[at].text, @lines[at + 1].text)
+  if ends_in_colon(line) { return true }
+  if not said.is_task() or terms(line).size >= passage_length { return false }
+  is_wrapped = @continues_task(at + 1)
+  if is_wrapped and ends_in_colon(next) { return true }
+  is_likely =
+    cues.sets_task(said.text) or asks_true_or_false(said.text) or not said.numbers.is_empty()
+  if is_wrapped {
+    is_likely and first_char(next) is not some('a'..='z')
+  } else {
+    is_likely or not said.text.contains(". ")
+  }
+}
+
 // Whether an instruction is one, though it could be more of the lines above it.
 fn Outline.parts_from_block(self, at: Size, said: Instruction, block: Block) -> Bool {
   line = @lines[at]
   first = @question_under(at) else return false
-  is_above_statements = @heads_statements(at, first)
-  is_unmistakable = ends_in_colon(line.text) or not said.numbers.is_empty() or is_above_statements
   is_likely = cues.sets_task(said.text) and first_char(line.text) is not some('a'..='z')
   match block.kind {
-    :key => is_above_statements or @is_question_after_key(first)
-    :passage => (is_unmistakable or (is_likely and line.is_after_blank))
-      and @lines[at + 1..first].all(it => it.look != :plain or it.instruction is not none)
-      and (is_above_statements
+    :key => @heads_statements(at, first) or @is_question_after_key(first)
+    :passage => @lines[at + 1..first].all(it => it.look != :plain or it.instruction is not none)
+      and (@is_unmistakable(at, said) or (is_likely and line.is_after_blank))
+      and (@heads_statements(at, first)
         or @lines[first].look == :plain
         or @begins_numbered(first, block) == :question)
-    :question if @has_options_before(at, block) => is_unmistakable
+    :question if @has_options_before(at, block) => @is_unmistakable(at, said)
       or is_likely
       or first_char(line.text) is some('A'..='Z')
       or @lines[at - 1].text.ends_with(".")
-    :question => is_unmistakable
+    :question => @is_unmistakable(at, said)
       and @lines[first].look == :numbered
       and (not @has_options(at)
-        or (line.closes_question and (block.is_true_or_false or is_above_statements)))
-    else => is_unmistakable or not cues.is_explanation(@lines[block.first_line].text)
+        or (line.closes_question and (block.is_true_or_false or @heads_statements(at, first))))
+    else => not cues.is_explanation(@lines[block.first_line].text) or @is_unmistakable(at, said)
   }
 }
 
@@ -501,9 +589,11 @@ fn Outline.begins_numbered(self, at: Size, block: Block) -> Kind? {
   // A passage's heading is no task, but the marks that it asks for mustn't be printed with its
   // text.
   is_marked = block.kind == :passage
-    and asks_true_or_false(@lines[block.first_line].text)
+    and (block.is_true_or_false or asks_true_or_false(@lines[block.first_line].text))
     and statements.cut_marks(text).0 != text
-  if is_marked { return :question }
+  if is_marked or (block.is_true_or_false and terms(text).size < passage_length) {
+    return :question
+  }
 
   // Paragraphs and verses have numbers too.
   if block.kind == :passage and not cues.is_asking(text) and not @has_options(at) { return none }
@@ -567,8 +657,9 @@ fn Outline.begins_plain(self, at: Size, block: Block) -> Kind? {
   if @is_unnumbered_question(at) { return :question }
   if block.kind == :passage { return none }
   if block.is_under_passage and cues.is_about_task(@lines[at].text) { return none }
-  if @is_prose(at) { return :passage }
-  if block.kind == :task and @continues_task(at) { return none }
+  is_wrapped = block.kind == :task and @continues_task(at)
+  if @is_prose(at) and not (is_wrapped and ends_in_colon(@lines[at].text)) { return :passage }
+  if is_wrapped { return none }
   if block.kind == :note and at > 0 { none } else { :note }
 }
 

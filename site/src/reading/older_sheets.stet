@@ -1,26 +1,32 @@
 // An earlier page left out the text under an instruction. A worksheet that it saved is brought
 // forward once, so that what the editor had decided still means what it did.
-import ../text/words { split_words }
+import ../text/labels { read_label }
+import ../text/script { terms }
+import ../text/words { Word, join, split_words }
 import ./cues
-import ./find_boundaries { find_boundaries }
+import ./find_boundaries { find_boundaries, full_line, max_lines_under_instruction, passage_length }
+import ./instructions { ends_in_colon, read_instruction }
+import ./pieces { Kind, Piece }
 import ./review { Review }
+import ./tasks { pieces_under }
 import ./texts_under
-import ./worksheet { Choice, Ruling, TaskSeen, Worksheet }
+import ./worksheet { Choice, Ruling, Worksheet }
 
 pub fn brought_forward(older: Worksheet) -> Worksheet {
   claim result.title == older.title and result.text == older.text and not result.is_older
 
   var sheet = Worksheet { ..older, is_older: false }
-  if not sheet.corrections.is_empty() { keep_her_pieces(edit sheet) }
-  if not sheet.rulings.is_empty() { keep_her_rulings(edit sheet) }
+  if sheet.corrections.is_empty() and sheet.rulings.is_empty() { return sheet }
+  words = split_words(sheet.text)
+  seen = seen_then(words)
+  keep_her_pieces(edit sheet, words, seen)
+  keep_her_rulings(edit sheet, seen)
   sheet
 }
 
 // A piece that she marked isn't cut at a boundary that she never saw.
-fn keep_her_pieces(edit sheet: Worksheet) {
-  words = split_words(sheet.text)
-  seen = find_boundaries(words)
-  var now = copy seen, is_hers = false
+fn keep_her_pieces(edit sheet: Worksheet, words: [Word], seen: [Kind?]) {
+  var now = find_boundaries(words), is_hers = false
   texts_under.cut(words, edit now)
   for word in 0..words.size {
     correction = sheet.corrections.get(word)
@@ -45,10 +51,32 @@ fn keep_her_pieces(edit sheet: Worksheet) {
   }
 }
 
-fn keep_her_rulings(edit sheet: Worksheet) {
+fn keep_her_rulings(edit sheet: Worksheet, seen: [Kind?]) {
+  layout = sheet.layout()
+  for _, edit ruling in sheet.rulings {
+    :to(word) = ruling.passage else continue
+    if seen.get(word) != some(some(:passage)) or sheet.corrections.has(word) { continue }
+    at = layout.piece_at(word) else continue
+    own = [layout.pieces[at]] + pieces_under(at, layout.pieces, layout.words)
+    if own.first_where(piece => piece.kind == :passage) is some(passage) {
+      ruling.passage = :to(passage.start)
+    } else if own[0].kind == :task and ruling.task == :automatic {
+      // Without its instruction, the text is too short for a passage.
+      (ruling.passage, ruling.task) = (:detached, :to(word))
+    }
+  }
+
   for finding in Review(sheet).findings {
     (some(choice), some(task)) = (finding.ruling.choice, finding.draft.task) else continue
-    if not has_grown(choice.task, task) { continue }
+    stands = match choice.task {
+      :task(text) => lines_of(task).starts_with(lines_of(text))
+      :no_task => finding.task is some(start)
+        and layout.piece_at(start) is some(at)
+        and was_missed(at, layout.pieces, layout.words)
+      :unrecorded => false
+    }
+
+    if not stands { continue }
     sheet.rulings[finding.start] = Ruling {
       ..finding.ruling,
       choice: Choice { ..choice, task: :task(task) },
@@ -56,12 +84,48 @@ fn keep_her_rulings(edit sheet: Worksheet) {
   }
 }
 
-// Whether this is the task that she saw, with more lines or without its marks.
-fn has_grown(seen: TaskSeen, task: Str) -> Bool {
-  :task(text) = seen else return false
-  lines_of(task).starts_with(lines_of(text))
+// The boundaries as that page guessed them. It began a passage at a long instruction over a text.
+fn seen_then(words: [Word]) -> List<Kind?> {
+  var seen = find_boundaries(words)
+  guessed = pieces.cut(seen)
+  for at, piece in guessed {
+    if piece.kind is not :task | :note or not began_passage(at, guessed, words) { continue }
+    if not was_missed(at, guessed, words) { continue }
+    seen[piece.start] = :passage
+    for under in pieces_under(at, guessed, words) {
+      if cues.is_passage_heading(first_line(under, words)) { break }
+      seen[under.start] = none
+    }
+  }
+
+  seen
 }
 
+// Whether an instruction is a full line, and with the text under it as long as a passage.
+fn began_passage(at: Size, all: [Piece], words: [Word]) -> Bool {
+  line = first_line(all[at], words)
+  is_plain =
+    read_label(line) is none and not cues.begins_section(line) and not cues.is_instruction(line)
+  if not is_plain or terms(line).size < full_line or read_instruction(line) is none { return false }
+  under = pieces_under(at, all, words)
+  headless = under[
+    ..(under.find_where(it => cues.is_passage_heading(first_line(it, words))) else under.size)
+  ]
+  terms(join(words[all[at].start..(headless.last()?.end else all[at].end)])).size >= passage_length
+}
+
+// Whether that page lost this task, because of the text between it and the next question.
+fn was_missed(task: Size, all: [Piece], words: [Word]) -> Bool {
+  between = all[task..][..(all[task..].find_where(it => it.kind == :question) else all.size - task)]
+  lines = between.flat_map(piece => piece.text(words).lines().map(line => Text(line)))
+  between.any(piece => piece.kind == :passage)
+    or lines.size > max_lines_under_instruction
+    or (not ends_in_colon(lines[0]) and began_passage(task, all, words))
+}
+
+fn first_line(piece: Piece, words: [Word]) -> Text { piece.text(words).cut('\n').0 }
+
+// A task's lines, apart from any marks.
 fn lines_of(task: Str) -> List<Text> {
   task.lines().filter(line => not cues.gives_only_marks(line)).map(line => Text(line))
 }

@@ -1,5 +1,6 @@
 // The corrections and choices here are those that the earlier page saved.
-import ./texts_under { place_of, shared, sheet_of }
+import ./texts_under { place_of, shared, sheet_of, story }
+import ./worksheet { TaskSeen }
 
 const task = "Use the data:"
 
@@ -47,4 +48,23 @@ test "a choice stands when its task gains lines, but not if it had lapsed alread
   expect chosen_under(each(:task(task), :unrecorded), [task, "3, 5", "1"]) == "y"
   lapsed: TaskSeen = each(:no_task, :task("Use the"), :task("Add:"), :task("{task}\n7, 9"))
   expect chosen_under(lapsed, [task, "3, 5", "1"]) == "stale_choice"
+}
+
+const long_task = "Choose the meaning of each of the following words:"
+const many_lines = "Ali ran home.\n".repeat(6).trim()
+
+test "a choice stands when its question gains a task that a text had hidden" {
+  above = each(task, long_task)
+  expect chosen_under(:no_task, [above, each(story, many_lines, "Poem:\nRain."), "1"]) == "y"
+  expect chosen_under(:task("Add:"), [above, story, "1"]) == "stale_choice"
+}
+
+test "a passage that began at a long task is still out if she left it out, or attached if she did that" {
+  (text, expected) = each((story, "<{story}> -"), (many_lines, "{long_task}\n{many_lines}"))
+  var sheet = sheet_of([long_task, text, "1", "Section B", "2"])
+  var attached = copy sheet
+  attached.rule(place_of("2.", sheet), ruling => ruling.passage = :to(0))
+  expect shared(brought_forward(attached))[1] == expected
+  sheet.corrections[0] = :begins(:note)
+  expect shared(brought_forward(sheet)) == ["-", "-"]
 }

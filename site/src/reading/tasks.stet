@@ -157,23 +157,29 @@ fn questions_after_tasks(task: Size, pieces: [Piece], words: [Word]) -> List<Siz
   if last == task { [] } else { questions_under(last, pieces, words) }
 }
 
-// Whether the piece at `at` is an instruction, a section's heading, a passage or a key.
+// Whether the piece at `at` is an instruction, a section's heading, a key, or a passage that isn't
+// the task's own.
 fn ends_task(task: Size, at: Size, pieces: [Piece], words: [Word]) -> Bool {
-  claim if pieces[at].kind is :task | :passage { result }
+  claim if pieces[at].kind == :task { result }
+
+  // A passage that comes after a task's questions ends it.
+  claim if pieces[at].kind == :passage and any it in pieces[task..at] { it.kind == :question } {
+    result
+  }
 
   piece = pieces[at]
   match piece.kind {
-    :task | :passage => true
+    :task => true
+    :passage => has_question(pieces[task..at]) or begins_anew(piece.text(words))
     :key => not is_blank_key(piece, words)
-    :note => {
-      follows_question = pieces[task..at].any(other => other.kind == :question)
-      heading_at(words, pieces[at..], false, false) is not none
-        or gives_instruction(piece, words, follows_question)
-    }
+    :note => heading_at(words, pieces[at..], false, false) is not none
+      or gives_instruction(piece, words, has_question(pieces[task..at]))
     :question => begins_section(task, at, pieces, words)
     else => false
   }
 }
+
+fn has_question(pieces: [Piece]) -> Bool { pieces.any(piece => piece.kind == :question) }
 
 // A line such as "Synonyms:" has no command, but the questions under it aren't the last task's.
 fn gives_instruction(note: Piece, words: [Word], follows_question: Bool) -> Bool {

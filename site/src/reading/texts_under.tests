@@ -84,3 +84,34 @@ test "a task that the editor gave is known by its lines too" {
   sheet.rewrite("{second}\n{first}\n{last}")
   expect shared(sheet).last() == "{task}\n3, 5"
 }
+
+pub const story =
+  "Mona lives in Aswan with her family. She walks to school every day with her brother "
+    + "Ali. She likes science and maths, and she wants to be a doctor."
+
+test "a passage ends a task if its heading is an instruction, or it follows the task's questions" {
+  heading =
+    each("Read the passage:", "Passage 2\nRead the text:", "اقرأ ثم أجب:", "Part B\nPassage:")
+  expect shared(sheet_of([task, heading, "Rain.", "1"])) == ["<Rain.> -"]
+  expect shared(sheet_of([task, "1", story, "2"])) == [task, "<{story}> -"]
+}
+
+test "a task keeps its lines, and its passage's row, and a named one has just its questions" {
+  lines = ["For question 2, add:", "3, 5", "Passage 1:", "Rain.", "Passage 2:", "Sun.", "1", "2"]
+  row = "<Passage 1:\nRain.\nPassage 2:\nSun.>"
+  expect shared(sheet_of(lines)) == ["{row} -", "{row} add:\n3, 5"]
+}
+
+test "a passage with no heading may still begin with a command" {
+  opening = each(
+    "Find a quiet place in your house where you can sit\nand think.",
+    "Find a quiet place in your house. Then open a book.",
+    "Pick the best of the options for each question.",
+  )
+  expect shared(sheet_of([opening, story, "1"])) == ["<{opening}\n{story}> -"]
+}
+
+test "a numbered paragraph under a task that asks for true or false is no statement" {
+  lines = ["Mark true or false:", "Passage:", "(1) {story}", "1. Mona walks.", "Key: 1-T"]
+  expect shared(sheet_of(lines)) == ["<(1) {story}> Mark true or false:"]
+}
