@@ -15,20 +15,27 @@ table Exercise | instruction: Str                                     | question
   marked       | "ضع علامة (✓) أو (✗):"                               | "الشمس نجم#. (✓)"             | "صح"
   long         | "Choose the meaning of each of the following words." | "hot# a) warm ✓ b) cold"      | "warm"
   wrapped      | "Choose the word that is closest in meaning to\nthe first one:" | "hot# a) x ✓ b) y" | "x"
+  signs        | "Put (> ، < ، =):"                                   | "0 ...... #\na) < ✓ b) >"     | "<"
+  listed       | "Put (✓ / ✗)"                                        | "Ice# is hot. (✗)"            | "False"
+  no_stop      | "Find the meaning of each word in the story"         | "hot# a) x ✓ b) y"            | "x"
 }
 
 // Each is too short to begin a passage, and has its section's number at #.
-table Line     | pattern: Str             | is_kept: Bool {
-  sentence     | "Mona has # cats."       | true
-  lowercase    | "and # dogs"             | true
-  arabic       | "ذهب الطالب # مرات."     | true
-  row          | "#, 5, 7, 7, 9"          | true
-  scores       | "Marks: #, 5, 7"         | true
-  caption      | "Table #:"               | true
-  example      | "Example: big → # small" | true
-  hint         | "Hint: see row #"        | true
-  marks        | "(# marks)"              | false
-  arabic_marks | "(٤ درجات)"              | false
+table Line     | pattern: Str                                 | is_kept: Bool {
+  sentence     | "Mona has # cats."                           | true
+  lowercase    | "and # dogs"                                 | true
+  arabic       | "ذهب الطالب # مرات."                         | true
+  row          | "#, 5, 7, 7, 9"                              | true
+  scores       | "Marks: #, 5, 7"                             | true
+  caption      | "Table #:"                                   | true
+  example      | "Example: big → # small"                     | true
+  hint         | "Hint: see row #"                            | true
+  worked       | "Example: # + 1\nAnswer: two"                | true
+  solved       | "Floods came.\nSolution: # dams were built." | true
+  dashes       | "1# - 15 - 17"                               | true
+  bracketed    | "(# - 5 - 7)"                                | true
+  marks        | "(# marks)"                                  | false
+  arabic_marks | "(٤ درجات)"                                  | false
 }
 
 table Name | pattern: Str {
@@ -84,8 +91,9 @@ fn write(sections: [Section]) -> (Text, List<Expected>) {
       text.add("{reading.heading}{passage else ""}{gap}")
     }
 
-    lacks_text =
-      exercise is :from_story | :parsing and task == exercise.instruction and passage is none
+    lacks_text = exercise is :from_story | :parsing | :no_stop
+      and task == exercise.instruction
+      and passage is none
     for _ in 0..if section.has_two_questions { 2 } else { 1 } {
       number += 1
       text.add("{number}. {exercise.question.replace("#", "{number}")}{gap}")

@@ -115,3 +115,43 @@ test "a numbered paragraph under a task that asks for true or false is no statem
   lines = ["Mark true or false:", "Passage:", "(1) {story}", "1. Mona walks.", "Key: 1-T"]
   expect shared(sheet_of(lines)) == ["<(1) {story}> Mark true or false:"]
 }
+
+test "a task keeps lines that look like a question, its options or its answer" {
+  text = each(
+    "٣ - ٥ - ٧ - ٩",
+    "د. أحمد طبيب ماهر.",
+    "A: How are you?\nB: Fine.",
+    "A: Hello.\nB: Hi.\nA: Bye.",
+    "مثال: ٤٧\nالإجابة: ٥٠",
+  )
+  name = each("", "Question Two: ", "Question 2: ")
+  expect shared(sheet_of(["9", "{name}{task}", text, "1"])) == ["-", "{task}\n{text}"]
+}
+
+test "a question under a command keeps its own options and answer" {
+  question = each(
+    "Choose the larger:\nA: 5\nB: 7\nAnswer: B",
+    "Choose the larger:\nA: 5\nB: 7 ✓",
+    "1. Ali has 3.\nFind the total: a. 3\nb. 4 ✓",
+    "1. Why? a) x b) y\nExplain your choice.\n(1 mark)\nAnswer: a",
+    "Question One: Choose the prime:\n(4 - 6 - 7 ✓)",
+    "5. Complete:\nHe (go - goes ✓) home.",
+  )
+  expect shared(sheet_of([question, "2"])) == ["-", "-"]
+}
+
+test "a task that's numbered apart from its questions keeps its text" {
+  (text, expected) = each(("3, 5", "{task}\n3, 5"), (story, "<{story}> {task}"))
+  expect shared(sheet_of(["2- {task}", text, "1"])) == [expected]
+}
+
+test "a task that has lines of its own is no part of the passage above it" {
+  lines = [
+    "Read the passage:",
+    "Rain.",
+    "Mark true or false:",
+    "It rained all day.",
+    "1. It snows. (F)",
+  ]
+  expect shared(sheet_of(lines)) == ["<Rain.> Mark true or false:\nIt rained all day."]
+}
