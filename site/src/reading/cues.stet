@@ -356,6 +356,19 @@ pub fn sets_task(text: Str) -> Bool {
     or object.first_items(2).any(term => task_words.has(term) or passage_words.has(term))
 }
 
+// Whether it has a word such as "sentence" or "following".
+pub fn speaks_of_exercise(text: Str) -> Bool { terms(text).any(term => task_words.has(term)) }
+
+// Whether a line ends as "in the story" or "فيما يلي" does.
+pub fn announces_text(line: Str) -> Bool {
+  terms(line).last() is some(last) and (passage_words.has(last) or onward_words.has(last))
+}
+
+pub fn is_example(line: Str) -> Bool { terms(line) is ["example" | "مثال", ..] | ["e", "g", ..] }
+
+// "Solution: a dam was built."
+pub fn tells_of_solution(line: Str) -> Bool { terms(line) is ["solution" | "الحل", _, _, ..] }
+
 const direction_words = terms(
   "question questions option options choices answer answers السؤال الأسئلة سؤال الإجابة إجابة البدائل"
 )

@@ -141,6 +141,7 @@ fn Outline.new(words: [Word]) -> Outline {
   }
 
   for at in 0..outline.lines.size { outline.spot_sign_question(at) }
+  for at in 0..outline.lines.size { outline.spot_text(at) }
   for at in reverse 0..outline.lines.size { outline.spot_subheading(at) }
   for at in reverse 0..outline.lines.size {
     outline.spot_numbered_heading(at)
@@ -182,6 +183,86 @@ fn Outline.spot_sign_question(edit self, at: Size) {
   if @asks_for_sign(at) or @is_formula_above_options(at) or is_statement {
     @lines[at].look = if @lines[at].label is none { :plain } else { :numbered }
   }
+}
+
+// The text under a task may have lines that look like a question, an option or an answer.
+fn Outline.spot_text(edit self, at: Size) {
+  line = @lines[at]
+  if line.look == :option and @dialogue_end(at) is some(end) and @task_over(at) is not none {
+    for edit speech in @lines[at..end] { speech.look = :plain }
+    return
+  }
+
+  may_be_text = match line.look {
+    :numbered => @is_data_row(at)
+    :option => begins_with_initial(line)
+    :answer => true
+    else => false
+  }
+
+  task = (if may_be_text { @task_over(at) } else { none }) else return
+  above = @lines[task + 1..at]
+  is_text = line.look != :answer
+    or above.any(it => cues.is_example(it.text))
+    or (not above.is_empty() and cues.tells_of_solution(line.text))
+  may_be_question = line.look != :numbered
+    and (find_lettered(@words_from(task)) is not none
+      or (@has_own_options(task)
+        and not ends_in_colon(@lines[task].text)
+        and not asks_true_or_false(@lines[task].text)))
+  if is_text and not may_be_question { @lines[at].look = :plain }
+}
+
+// The task that's above a line, with only text between them.
+fn Outline.task_over(self, at: Size) -> Size? {
+  for above in reverse 0..at {
+    line = @lines[above]
+    if line.look == :numbered and is_plain_number(line.label) { break }
+    if read_instruction(line.text) is some(said) {
+      return if said.is_task() { above } else { none }
+    }
+
+    if not line.is_text() and line.look != :passage_heading { break }
+  }
+
+  none
+}
+
+// "3 - 5 - 7 - 9" isn't question 3, unless it has options or question 4 is next.
+fn Outline.is_data_row(self, at: Size) -> Bool {
+  line = @lines[at]
+  (some(label), some(own)) = (line.label, line.label?.number()) else return false
+  label.rest.contains(label.shape)
+    and terms(line.text).all(term => cues.is_number(term))
+    and not (cues.is_asking(line.text) or statements.has_formula(line.text) or @has_options(at))
+    and @lines.get(at + 1) is some(next)
+    and not (next.label?.number() == own + 1 and next.label?.shape == label.shape)
+    and next.look != :answer
+}
+
+// "د. أحمد" or "E. coli". A first letter may be all that's left of a question's options.
+fn begins_with_initial(line: Line) -> Bool {
+  line.label is some(label)
+    and label.shape is "." | "/"
+    and labels.Lettering.lower.position_of(label.symbol) != 0
+}
+
+// Where a talk between "A:" and "B:" ends, above a numbered question. Options don't take turns, or
+// ask.
+fn Outline.dialogue_end(self, at: Size) -> Size? {
+  if not is_speech(@lines[at]) { return none }
+  end = at + try @lines[at..].find_where(line => not is_speech(line))
+  turns = @lines[at..end]
+  is_talk = turns.size > 2 or turns.any(line => cues.has_question_mark(line.text))
+  next = end + try @lines[end..].find_where(line => line.look != :plain)
+  if is_talk and is_plain_number(@lines[next].label) { end } else { none }
+}
+
+fn is_speech(line: Line) -> Bool {
+  line.look == :option
+    and line.label is some(label)
+    and label.shape == ":"
+    and labels.Lettering.lower.position_of(label.symbol) is some(0 | 1)
 }
 
 // "الإجابة (أ)" heads the key of paper أ if a first entry is under it.
@@ -235,7 +316,7 @@ fn Outline.spot_numbered_heading(edit self, at: Size) {
   if @lines[at].look is :key | :answer { return }
   if not may_head_section(@lines[at].text, @lines.get(at + 1)?.text else "") { return }
   first = @numbered_under(at) else return
-  if not is_plain_number(@lines[first].label) or @has_options_of_its_own(at) { return }
+  if not is_plain_number(@lines[first].label) or @has_options_of_its_own(at, first) { return }
   is_question = @has_any_options(first)
     or @heads_statements(at, first)
     or (cues.is_asking(@lines[first].text)
@@ -265,7 +346,7 @@ fn Outline.spot_instruction(edit self, at: Size) {
   if line.look is :key | :answer or @lines.get(at + 1)?.look == :option { return }
   said = read_instruction(line.text) else return
   first = @question_under(at) else return
-  if not (said.is_task() or @is_near(at, first)) or @has_options_of_its_own(at) { return }
+  if not (said.is_task() or @is_near(at, first)) or @has_options_of_its_own(at, first) { return }
   is_instruction = match line.look {
     :numbered => cues.is_exam_heading(line.text) or @is_numbered_apart(at, first)
     :numbered_heading => not @asks_for_reading(at, line.text)
@@ -345,12 +426,13 @@ fn Outline.is_near(self, instruction: Size, first: Size) -> Bool {
 }
 
 // No option ends in a colon, so "Choose (> ، < ، =):" only names them.
-fn Outline.has_options_of_its_own(self, at: Size) -> Bool {
-  text = @lines[at].text
+fn Outline.has_options_of_its_own(self, at: Size, first: Size) -> Bool {
+  if not @has_own_options(at) { return false }
+  (text, below) = (@lines[at].text, @past_text(at, first))
   names_letters = cues.is_instruction(text) and cues.ends_by_naming_letters(without_label(text))
-  names_signs = (ends_in_colon(text) and @lines.get(at + 1)?.look != :plain)
-    or (@heads_statements(at, at + 1) and find_lettered(@words_from(at)) is none)
-  not names_letters and not names_signs and @has_own_options(at)
+  names_signs = (ends_in_colon(text) and @lines[below].look != :plain)
+    or (@heads_statements(at, below) and find_lettered(@words_from(at)) is none)
+  not names_letters and not names_signs
 }
 
 // "B) Choose the synonym" may follow a question's options, but "b) Find a doctor" is one of them.
@@ -371,7 +453,7 @@ fn Outline.is_rest_of_option(self, at: Size) -> Bool {
 // "2- Choose the opposite:" over "1. hot" is no question, as "2. Find x:" over "3. Why?" is.
 fn Outline.is_numbered_apart(self, at: Size, first: Size) -> Bool {
   (own, next) = (@lines[at].label?.number() else 0, @lines[first].label?.number())
-  first == at + 1
+  (first == at + 1 or (first == @past_text(at, first) and not @has_options(at)))
     and ends_in_colon(@lines[at].text)
     and next is some(number)
     and number != own + 1
@@ -534,7 +616,8 @@ fn Outline.parts_from_block(self, at: Size, said: Instruction, block: Block) -> 
   is_likely = cues.sets_task(said.text) and first_char(line.text) is not some('a'..='z')
   match block.kind {
     :key => @heads_statements(at, first) or @is_question_after_key(first)
-    :passage => @lines[at + 1..first].all(it => it.look != :plain or it.instruction is not none)
+    :passage => (@lines[at + 1..first].all(it => it.look != :plain or it.instruction is not none)
+        or @has_lines_of_its_own(at, said, first, block))
       and (@is_unmistakable(at, said) or (is_likely and line.is_after_blank))
       and (@heads_statements(at, first)
         or @lines[first].look == :plain
@@ -549,6 +632,29 @@ fn Outline.parts_from_block(self, at: Size, said: Instruction, block: Block) -> 
         or (line.closes_question and (block.is_true_or_false or @heads_statements(at, first))))
     else => not cues.is_explanation(@lines[block.first_line].text) or @is_unmistakable(at, said)
   }
+}
+
+// "Write this down:" may be a passage's own words. So is a task above a second passage, which would
+// otherwise take the questions from the first.
+fn Outline.has_lines_of_its_own(
+  self,
+  at: Size,
+  said: Instruction,
+  first: Size,
+  passage: Block,
+) -> Bool {
+  if not (cues.speaks_of_exercise(said.text)
+      or asks_true_or_false(said.text)
+      or not said.numbers.is_empty()) {
+    return false
+  }
+
+  for below in at + 1..first {
+    if not @lines[below].is_text() or @is_prose(below) { return false }
+  }
+
+  said.is_task()
+    and not is_only_heading(join(@words[@lines[passage.first_line].start..@lines[at].start]))
 }
 
 fn Outline.has_options_before(self, at: Size, block: Block) -> Bool {
@@ -605,8 +711,7 @@ fn Outline.begins_exam_heading(self, at: Size, asked: Str) -> Kind {
   block = @words_from(at)
   if @is_read_and_choose(at, asked) and not @has_own_options(at) { return :note }
   is_passage = @asks_for_reading(at, line.text)
-  is_above_numbered = @lines.get(at + 1)?.look == :numbered
-  if line.instruction is not none and is_above_numbered and not is_passage { return :note }
+  if line.instruction is not none and @is_above_numbered(at) and not is_passage { return :note }
   if cues.ends_by_naming_letters(asked) {
     if is_passage { return :passage }
     if cues.is_instruction(asked) { return :note }
@@ -627,6 +732,17 @@ fn Outline.begins_exam_heading(self, at: Size, asked: Str) -> Kind {
   } else {
     :note
   }
+}
+
+// The text between them may have brackets. Those are the heading's own options if it's question 1
+// and the numbered line is the only question 2.
+fn Outline.is_above_numbered(self, heading: Size) -> Bool {
+  below = @past_text(heading, @question_under(heading) else heading + 1)
+  if @lines[below].look != :numbered { return false }
+  own = @lines[heading].label?.number()
+  below == heading + 1
+    or @lines[below].label?.number() != own.map(number => number + 1)
+    or @lines[..heading].any(line => is_plain_number(line.label) and line.label?.number() == own)
 }
 
 // Whether a heading asks for only the questions under it to be read.
@@ -667,7 +783,9 @@ fn Outline.begins_plain(self, at: Size, block: Block) -> Kind? {
 fn Outline.continues_task(self, at: Size) -> Bool {
   (above, line) = (@lines[at - 1], @lines[at])
   is_finished = ends_in_colon(above.text) or last_char(above.text) is some('.' | ')' | '*')
-  is_wrapped = not @is_short(at - 1) or first_char(line.text) is some('a'..='z')
+  may_go_on =
+    not cues.announces_text(above.text) or ends_in_colon(line.text) or asks_true_or_false(line.text)
+  is_wrapped = (not @is_short(at - 1) and may_go_on) or first_char(line.text) is some('a'..='z')
   is_wrapped and not (is_finished or line.is_after_blank or cues.gives_only_marks(line.text))
 }
 

@@ -79,7 +79,12 @@ fn write(sections: [Section]) -> (Text, List<Expected>) {
     gap = if section.is_spaced { "\n\n" } else { "\n" }
     var task = Text(exercise.instruction)
     text.add("{section.name.pattern.replace("#", place)}{task}{gap}")
-    for line in section.lines {
+    for above, line in section.lines {
+      // "11 - 15 - 17" over a list in brackets is a sum with its options.
+      if line == :bracketed and section.lines[..above].has(:dashes) { continue }
+
+      // These would be the end of a wrapped instruction, and no story.
+      if exercise == :no_stop and line is :lowercase | :caption { continue }
       written = line.pattern.replace("#", place)
       text.add("{written}{gap}")
       if line.is_kept { task.add("\n{written}") }

@@ -5,7 +5,9 @@ import ../text/script { terms }
 import ../text/words { Word, join, split_words }
 import ./cues
 import ./find_boundaries { find_boundaries, full_line, max_lines_under_instruction, passage_length }
+import ./find_options { find_options }
 import ./instructions { ends_in_colon, read_instruction }
+import ./numbered_headings { is_plain_number }
 import ./pieces { Kind, Piece }
 import ./review { Review }
 import ./tasks { pieces_under }
@@ -84,14 +86,21 @@ fn keep_her_rulings(edit sheet: Worksheet, seen: [Kind?]) {
   }
 }
 
-// The boundaries as that page guessed them. It began a passage at a long instruction over a text.
+// The boundaries as that page guessed them. It read some instructions, with the text under them,
+// as the start or the end of a passage.
 fn seen_then(words: [Word]) -> List<Kind?> {
   var seen = find_boundaries(words)
   guessed = pieces.cut(seen)
   for at, piece in guessed {
-    if piece.kind is not :task | :note or not began_passage(at, guessed, words) { continue }
-    if not was_missed(at, guessed, words) { continue }
-    seen[piece.start] = :passage
+    if piece.kind is not :task | :note { continue }
+    if ended_passage(at, guessed, words) {
+      seen[piece.start] = none
+    } else if began_passage(at, guessed, words) and was_missed(at, guessed, words) {
+      seen[piece.start] = :passage
+    } else {
+      continue
+    }
+
     for under in pieces_under(at, guessed, words) {
       if cues.is_passage_heading(first_line(under, words)) { break }
       seen[under.start] = none
@@ -104,14 +113,26 @@ fn seen_then(words: [Word]) -> List<Kind?> {
 // Whether an instruction is a full line, and with the text under it as long as a passage.
 fn began_passage(at: Size, all: [Piece], words: [Word]) -> Bool {
   line = first_line(all[at], words)
-  is_plain =
-    read_label(line) is none and not cues.begins_section(line) and not cues.is_instruction(line)
-  if not is_plain or terms(line).size < full_line or read_instruction(line) is none { return false }
+  if not is_plain_instruction(line) or terms(line).size < full_line { return false }
   under = pieces_under(at, all, words)
   headless = under[
     ..(under.find_where(it => cues.is_passage_heading(first_line(it, words))) else under.size)
   ]
   terms(join(words[all[at].start..(headless.last()?.end else all[at].end)])).size >= passage_length
+}
+
+// Whether a task that has lines of its own is directly under a passage.
+fn ended_passage(at: Size, all: [Piece], words: [Word]) -> Bool {
+  all[at].kind == :task
+    and all.get(Int(at) - 1)?.kind == :passage
+    and is_plain_instruction(first_line(all[at], words))
+    and not pieces_under(at, all, words).is_empty()
+}
+
+fn is_plain_instruction(line: Str) -> Bool {
+  read_instruction(line) is not none
+    and read_label(line) is none
+    and not (cues.begins_section(line) or cues.is_instruction(line))
 }
 
 // Whether that page lost this task, because of the text between it and the next question.
@@ -121,6 +142,16 @@ fn was_missed(task: Size, all: [Piece], words: [Word]) -> Bool {
   between.any(piece => piece.kind == :passage)
     or lines.size > max_lines_under_instruction
     or (not ends_in_colon(lines[0]) and began_passage(task, all, words))
+    or ended_passage(task, all, words)
+    or (between.size > 1 and looks_like_question(lines))
+}
+
+// Whether a task and its lines have a question's number, options or answer.
+fn looks_like_question(lines: [Text]) -> Bool {
+  is_plain_number(read_label(lines[0]))
+    or find_options(split_words(lines.join("\n"))) is not none
+    or find_options(split_words(lines[0])) is not none
+    or lines[1..].any(line => read_label(line) is not none or cues.is_answer_line(line))
 }
 
 fn first_line(piece: Piece, words: [Word]) -> Text { piece.text(words).cut('\n').0 }

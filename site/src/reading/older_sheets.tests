@@ -68,3 +68,13 @@ test "a passage that began at a long task is still out if she left it out, or at
   sheet.corrections[0] = :begins(:note)
   expect shared(brought_forward(sheet)) == ["-", "-"]
 }
+
+test "a choice stands when its question gains a task that was read as a question or a passage" {
+  above = each(
+    "Put (> ، < ، =):\n3, 5",
+    "2- {task}\n3, 5",
+    "{task}\nExample: 1\nAnswer: 2",
+    "Passage:\nRain.\nUse the following data:\n3, 5",
+  )
+  expect chosen_under(:no_task, [above, "1"]) == "y"
+}
