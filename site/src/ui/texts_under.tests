@@ -123,6 +123,19 @@ test "statements get true and false from a task that's above their passage" {
   ]
 }
 
+test "a short text under “Read and choose:” is a passage, and without one the questions are ready" {
+  read = each("Read and choose:", "اقرأ ثم اختر:")
+  tab = open_pasted("""
+    Question One: {read}
+    {short_story}
+    1. Mona lives in a) Aswan b) Tanta
+    Question Two: {read}
+    2. A cat is a) an animal b) a plant
+    Answers: 1-a 2-a
+    """)
+  expect banked(tab) == ["<{short_story}> Mona lives in = Aswan", "A cat is = an animal"]
+}
+
 test "a question with no number keeps its own words" {
   task = "Choose the opposite of each word:"
   tab = open_pasted("{task}\nhot\na) cold ✓ b) warm\nbig\na) large b) small ✓")
