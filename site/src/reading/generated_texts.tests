@@ -128,3 +128,30 @@ test "whatever stands between a task and its questions, but for marks, is with t
     expect printed.contains(item.question.passage else "")
   }
 }
+
+table Request   | instruction: Str {
+  and_choose    | "Read and choose:"
+  bare          | "Read, then choose"
+  careful       | "Read carefully and circle the correct option:"
+  arabic        | "اقرأ ثم اختر:"
+  arabic_answer | "اقرأ جيدا ثم تخير الإجابة الصحيحة:"
+}
+
+test "whatever stands under an instruction to read is the questions' passage, however short" (
+  name: Name,
+  request: Request,
+  lines: Lines,
+  is_long: Bool,
+) {
+  // Dashes could be a sum, with its options in the brackets under it.
+  var kept = lines
+    .filter(line => line.is_kept and line != :dashes)
+    .map(line => line.pattern.replace("#", "1"))
+  if is_long { kept.push(story) }
+  if kept.is_empty() { return }
+  text = kept.join("\n")
+  heading = "{name.pattern.replace("#", "1")}{request.instruction}"
+  sheet = Worksheet("Quiz\n{heading}\n{text}\n1. Why? a) x ✓ b) y\n2. How? a) x ✓ b) y")
+  expect Review(sheet).ready().map(it => (copy it.passage, copy it.task))
+    == [(some(text), none), (some(text), none)]
+}
