@@ -82,6 +82,8 @@ An exam heading is one such as `Question Two:`, and a subheading is any other se
 
 A passage keeps a verse that it quotes after `قال الشاعر:`, and a line such as `Solution: a dam was built.` Text with no heading is only a passage if it has 25 words or more. A question that has no words, and whose number is that of a gap such as `(1) ......` in a text above it, is held back even under a task.
 
+The text under `Read and choose:`, `اقرأ ثم اختر:` or another instruction that's no task and asks to read is the questions' passage, however short, and that instruction counts as its heading. With no text under it, or only marks, its questions need none. That's the limit: **short lines under an instruction that's no task and doesn't ask to read, such as "Choose the correct answer", are left out.** So are those under one that asks for only the questions to be read.
+
 A passage's heading that names its questions, as `questions 1-3 and 5` does, outranks these rules, and so do the editor's attachments. That's the limit, and **other layouts need the editor,** at the Passages step.
 
 ### Passages in a row

@@ -99,13 +99,13 @@ data Block {
   is_under_passage: Bool = false,
   // Whether it's under a task that asks for true or false.
   is_true_or_false: Bool = false,
-  // Whether it's a task, or a text between a task and its first question.
-  is_in_task: Bool = false,
+  // Whether it's a task or an instruction to read, or a text between that and its first question.
+  awaits_question: Bool = false,
 }
 
 fn Block.followed_by(self, kind: Kind, at: Size, line: Line) -> Block {
   is_under_passage = (@kind == :passage and cues.begins_section(line.text)) or @is_under_passage
-  is_text = @is_in_task and match kind {
+  is_text = @awaits_question and match kind {
     :note => line.is_text()
     :passage => not begins_anew(line.text)
     else => false
@@ -124,7 +124,9 @@ fn Block.followed_by(self, kind: Kind, at: Size, line: Line) -> Block {
     first_line: at,
     is_true_or_false,
     is_under_passage: kind is :note | :task and is_under_passage,
-    is_in_task: kind == :task or is_text,
+    awaits_question: kind == :task
+      or is_text
+      or (kind == :note and line.instruction?.asks_to_read() == true),
   }
 }
 
@@ -188,7 +190,7 @@ fn Outline.spot_sign_question(edit self, at: Size) {
 // The text under a task may have lines that look like a question, an option or an answer.
 fn Outline.spot_text(edit self, at: Size) {
   line = @lines[at]
-  if line.look == :option and @dialogue_end(at) is some(end) and @task_over(at) is not none {
+  if line.look == :option and @dialogue_end(at) is some(end) and @instruction_over(at) is not none {
     for edit speech in @lines[at..end] { speech.look = :plain }
     return
   }
@@ -200,7 +202,7 @@ fn Outline.spot_text(edit self, at: Size) {
     else => false
   }
 
-  task = (if may_be_text { @task_over(at) } else { none }) else return
+  task = (if may_be_text { @instruction_over(at) } else { none }) else return
   above = @lines[task + 1..at]
   is_text = line.look != :answer
     or above.any(it => cues.is_example(it.text))
@@ -213,13 +215,13 @@ fn Outline.spot_text(edit self, at: Size) {
   if is_text and not may_be_question { @lines[at].look = :plain }
 }
 
-// The task that's above a line, with only text between them.
-fn Outline.task_over(self, at: Size) -> Size? {
+// The task or the instruction to read that's above a line, with only text between them.
+fn Outline.instruction_over(self, at: Size) -> Size? {
   for above in reverse 0..at {
     line = @lines[above]
     if line.look == :numbered and is_plain_number(line.label) { break }
     if read_instruction(line.text) is some(said) {
-      return if said.is_task() { above } else { none }
+      return if said.keeps_text() { above } else { none }
     }
 
     if not line.is_text() and line.look != :passage_heading { break }
@@ -346,7 +348,7 @@ fn Outline.spot_instruction(edit self, at: Size) {
   if line.look is :key | :answer or @lines.get(at + 1)?.look == :option { return }
   said = read_instruction(line.text) else return
   first = @question_under(at) else return
-  if not (said.is_task() or @is_near(at, first)) or @has_options_of_its_own(at, first) { return }
+  if not (said.keeps_text() or @is_near(at, first)) or @has_options_of_its_own(at, first) { return }
   is_instruction = match line.look {
     :numbered => cues.is_exam_heading(line.text) or @is_numbered_apart(at, first)
     :numbered_heading => not @asks_for_reading(at, line.text)
@@ -566,7 +568,7 @@ fn Outline.heads_numbered_questions(self, heading: Size) -> Bool {
 fn Outline.begins(self, at: Size, block: Block) -> Kind? {
   kind = @begins_by_look(at, block)
   said = @lines[at].instruction else return kind
-  if block.is_in_task and block.kind != :passage and @is_title(at, said) { return :passage }
+  if block.awaits_question and block.kind != :passage and @is_title(at, said) { return :passage }
   stands_apart = match kind {
     some(:note) => true
     some(:passage) => @lines[at].look == :plain and @stands_over_text(at, said)

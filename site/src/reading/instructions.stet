@@ -126,6 +126,18 @@ pub fn Instruction.is_task(self) -> Bool {
   says_more or has_sign or not is_about_answers or asks_true_or_false(@text)
 }
 
+// "Read and choose:" is no task, and is about the text under it. "Read each question" isn't.
+pub fn Instruction.asks_to_read(self) -> Bool {
+  all = terms(@text)
+  reading = all[..(all.find_where(term => is_one_of(choosing_verbs, term)) else all.size)]
+  cues.says_to_read(@text)
+    and not @is_task()
+    and not reading.any(term => question_nouns.has(term) or term == fold("سؤال"))
+}
+
+// Whether the text under it goes with its questions.
+pub fn Instruction.keeps_text(self) -> Bool { @is_task() or @asks_to_read() }
+
 // WhatsApp and Markdown put stars around a bold line.
 fn without_emphasis(text: Str) -> Str {
   (marks, rest) = cut_while(text, char => char is '*' | '_' | '#' | '-' | '•' | ' ')

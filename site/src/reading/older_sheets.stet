@@ -44,11 +44,12 @@ fn keep_her_pieces(edit sheet: Worksheet, words: [Word], seen: [Kind?]) {
 
   // She could leave something out by joining it to lines that were left out then.
   for piece in sheet.layout().pieces {
-    if piece.kind != :rest_of_task or sheet.corrections.has(piece.start) { continue }
+    if piece.kind is not :rest_of_task | :passage or sheet.corrections.has(piece.start) { continue }
+    if seen[..=piece.start].last_where(mark => mark is not none) != some(some(:note)) { continue }
     for word in piece.start..piece.end {
-      if seen[word] is none or not sheet.corrections.has(word) { continue }
-      sheet.corrections[word] = :begins(:note)
-      break
+      if seen[word] is none { continue }
+      if sheet.corrections.has(word) { sheet.corrections[word] = :begins(:note) }
+      if sheet.corrections.has(word) or seen[word] != :note { break }
     }
   }
 }

@@ -78,3 +78,26 @@ test "a choice stands when its question gains a task that was read as a question
   )
   expect chosen_under(:no_task, [above, "1"]) == "y"
 }
+
+test "a text under “Read and choose:” is as the editor left it, and her choice stands" {
+  lines = ["Read and choose:", "Rain.", "1"]
+  (word, kind, expected) = each(
+    ("Read", pieces.Kind.note, "-"),
+    ("Rain.", pieces.Kind.note, "-"),
+    ("Read", pieces.Kind.passage, "<Read and choose:\nRain.> -"),
+  )
+  var sheet = sheet_of(lines)
+  sheet.corrections[place_of(word, sheet)] = :begins(kind)
+  expect shared(brought_forward(sheet)) == [expected]
+  expect chosen_under(:no_task, lines) == "y"
+}
+
+test "a passage that gains its first lines is still attached, or still out" {
+  var sheet = sheet_of(["Read and choose:", "Rain.", story, "1", "Section B", "2"])
+  var attached = copy sheet
+  start = place_of("Mona", sheet)
+  attached.rule(place_of("2.", sheet), ruling => ruling.passage = :to(start))
+  expect shared(brought_forward(attached))[1] == "<Rain.\n{story}> -"
+  sheet.corrections[start] = :joins_previous
+  expect shared(brought_forward(sheet)) == ["<Rain.> -", "-"]
+}

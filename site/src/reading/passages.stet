@@ -5,6 +5,7 @@ import ../text/words { Word }
 import ./cues
 import ./drafts { Draft, without_bold }
 import ./pieces { Piece, are_in_order }
+import ./texts_under { asks_to_read }
 
 pub data Passage {
   key start: Size,
@@ -203,15 +204,17 @@ fn ends_row(piece: Piece, words: [Word]) -> Bool {
   }
 }
 
-fn has_heading(piece: Piece, words: [Word]) -> Bool {
+pub fn has_heading(piece: Piece, words: [Word]) -> Bool {
   cues.is_passage_heading(piece.text(words).cut('\n').0)
 }
 
-// The editor may have begun a passage just under its heading.
+// The editor may have begun a passage just under its heading. One always begins under "Read and
+// choose:".
 fn ends_in_heading(piece: Piece, words: [Word]) -> Bool {
-  piece.text(words).lines().last() is some(line)
-    and cues.is_passage_heading(line)
-    and is_only_heading(line)
+  asks_to_read(piece, words)
+    or (piece.text(words).lines().last() is some(line)
+      and cues.is_passage_heading(line)
+      and is_only_heading(line))
 }
 
 // A heading that names a question outranks a passage that only comes before it. Of two that are

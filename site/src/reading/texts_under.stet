@@ -1,7 +1,10 @@
 // Keeps the text that stands between an instruction and its questions, which is first guessed to be
 // left out.
+import ../text/script { is_sign, terms }
 import ../text/words { Word, lines_of }
 import ./cues
+import ./instructions { Instruction, ends_in_colon, read_instruction }
+import ./passages { has_heading }
 import ./pieces { Kind, Piece }
 import ./tasks { pieces_under }
 
@@ -11,15 +14,61 @@ pub fn cut(words: [Word], edit marks: List<Kind?>) {
 
   guessed = pieces.cut(marks)
   for at, piece in guessed {
-    if piece.kind != :task { continue }
-    for note in pieces_under(at, guessed, words).filter(it => it.kind == :note) {
-      for line in lines_in(note, words) {
-        if not cues.gives_only_marks(line.text(words)) { continue }
-        marks[line.start] = :note
-        if line.end < note.end { marks[line.end] = :note }
-      }
+    if piece.kind == :task { cut_out_marks(at, guessed, words, edit marks) }
+    if asks_to_read(piece, words) { begin_passage(at, guessed, words, edit marks) }
+  }
+}
+
+fn cut_out_marks(task: Size, all: [Piece], words: [Word], edit marks: List<Kind?>) {
+  claim marks.size == old marks.size
+
+  for note in pieces_under(task, all, words).filter(it => it.kind == :note) {
+    for line in lines_in(note, words) {
+      if not cues.gives_only_marks(line.text(words)) { continue }
+      marks[line.start] = :note
+      if line.end < note.end { marks[line.end] = :note }
     }
   }
+}
+
+// Whether a piece that's left out begins as "Read and choose:" does.
+pub fn asks_to_read(piece: Piece, words: [Word]) -> Bool {
+  piece.kind == :note and read_instruction(piece.text(words).cut('\n').0)?.asks_to_read() == true
+}
+
+// The lines under such an instruction are a passage, or the start of one that has no heading.
+fn begin_passage(request: Size, all: [Piece], words: [Word], edit marks: List<Kind?>) {
+  claim marks.size == old marks.size
+
+  under = pieces_under(request, all, words)
+  notes = all[request..=request + (under.find_where(it => it.kind != :note) else under.size)]
+  lines = notes.flat_map(note => lines_in(note, words))
+  texts = lines.map(line => line.text(words))
+  is_wrapped = not ends_in_colon(texts[0])
+    and texts.get(1) is some(next)
+    and ends_in_colon(next)
+    and is_about_options(next)
+  is_under_passage = all[..request].last_where(it => it.kind != :note)?.kind == :passage
+  skipped = if is_wrapped { 2 } else { 1 }
+  first =
+    skipped + (texts[skipped..].find_where(text => is_to_read(text, is_under_passage)) else return)
+  for line in lines[first..] { marks[line.start] = none }
+  marks[lines[first].start] = :passage
+  if under.get(notes.size - 1) is some(next) and next.kind == :passage {
+    if not has_heading(next, words) { marks[next.start] = none }
+  } else if cues.gives_only_marks(texts[texts.size - 1]) {
+    marks[lines[lines.size - 1].start] = :note
+  }
+}
+
+// The end of "Read carefully and then choose the correct option from a, b, c or d:".
+fn is_about_options(line: Str) -> Bool { not Instruction("Choose {line}").is_task() }
+
+// Directions mustn't take the place of a passage that's just above them.
+fn is_to_read(line: Str, is_under_passage: Bool) -> Bool {
+  (not terms(line).is_empty() or line.char_list().any(is_sign))
+    and not cues.gives_only_marks(line)
+    and not (is_under_passage and cues.is_about_task(line))
 }
 
 fn lines_in(piece: Piece, words: [Word]) -> List<Piece> {

@@ -155,3 +155,28 @@ test "a task that has lines of its own is no part of the passage above it" {
   ]
   expect shared(sheet_of(lines)) == ["<Rain.> Mark true or false:\nIt rained all day."]
 }
+
+const read = "Read and choose:"
+
+test "marks, a rule or the end of the instruction are no text to read" {
+  above = each("{read}\n(4 marks)", "{read}\n------", "Read and choose the one from\na, b, c or d:")
+  expect shared(sheet_of([above, "1"])) == ["-"]
+  expect shared(sheet_of([above, "3 - 5 - 7", "(٤ درجات)", "1"])) == ["<3 - 5 - 7> -"]
+}
+
+test "short lines under an instruction that's no task and asks for no text to be read are left out" {
+  above =
+    each("Choose the correct answer", "Read each question carefully and choose:", "أجب عن الأسئلة:")
+  expect shared(sheet_of([above, "Mona ran.", "1"])) == ["-"]
+}
+
+test "a text to read travels with the passage above it, and directions don't displace that" {
+  above = "Passage:\nRain.\n\nPart A: {read}"
+  expect shared(sheet_of([above, "Sun.", "1"])) == ["<Passage:\nRain.\nSun.> -"]
+  expect shared(sheet_of([above, "Each question has two options.", "1"])) == ["<Rain.> -"]
+}
+
+test "a text to read keeps a question that has no options out of it, and may have a task" {
+  expect shared(sheet_of([read, "Rain.", "1. It is wet", task, "2"]))
+    == ["too_few_options", "<Rain.> {task}"]
+}
