@@ -368,19 +368,27 @@ fn Outline.spot_instruction(edit self, at: Size) {
   below = @past_text(at, first)
   @lines[at].closes_question = @lines[below].look == :numbered
     and (asks_true_or_false(said.text)
-      or find_options(@words[@lines[at].end..@lines[below].start]) is none)
+      or find_options(@words[@lines[at].end - 1..@lines[below].start]) is none)
 }
 
 // The line under an instruction, or its first question if that's numbered and only text comes
 // first.
 fn Outline.past_text(self, at: Size, first: Size) -> Size {
-  for below in at + 1..first {
-    line = @lines[below]
-    is_title = line.instruction is some(said) and @is_title(below, said)
-    if not (line.is_text() or line.look == :passage_heading or is_title) { return at + 1 }
+  is_past = first > at + 1
+    and is_plain_number(@lines[first].label)
+    and read_instruction(@lines[at].text)?.keeps_text() == true
+    and @has_only_text_between(at, first)
+  if is_past { first } else { at + 1 }
+}
+
+fn Outline.has_only_text_between(self, instruction: Size, first: Size) -> Bool {
+  for at in instruction + 1..first {
+    line = @lines[at]
+    is_title = line.instruction is some(said) and @is_title(at, said)
+    if not (line.is_text() or line.look == :passage_heading or is_title) { return false }
   }
 
-  if is_plain_number(@lines[first].label) { first } else { at + 1 }
+  true
 }
 
 // "Read the following and mark true or false:" asks for only the statements under it to be read.
@@ -598,6 +606,11 @@ fn Outline.is_unmistakable(self, at: Size, said: Instruction) -> Bool {
 // Text with no heading may be a passage that begins with a command.
 fn Outline.stands_over_text(self, at: Size, said: Instruction) -> Bool {
   (line, next) = (@lines[at].text, @lines[at + 1].text)
+  first = @question_under(at) else return false
+  if ends_in_colon(line) and @is_near(at, first) { return true }
+
+  // Another instruction would end the task, and part its text from the questions.
+  if not @has_only_text_between(at, first) { return false }
   if ends_in_colon(line) { return true }
   if not said.is_task() or terms(line).size >= passage_length { return false }
   is_wrapped = @continues_task(at + 1)
@@ -631,7 +644,10 @@ fn Outline.parts_from_block(self, at: Size, said: Instruction, block: Block) -> 
     :question => @is_unmistakable(at, said)
       and @lines[first].look == :numbered
       and (not @has_options(at)
-        or (line.closes_question and (block.is_true_or_false or @heads_statements(at, first))))
+        or (line.closes_question and (block.is_true_or_false or @heads_statements(at, first)))
+        or (block.is_true_or_false
+          and find_lettered(@words_from(at)) is none
+          and @past_text(at, first) == first))
     else => not cues.is_explanation(@lines[block.first_line].text) or @is_unmistakable(at, said)
   }
 }

@@ -180,3 +180,19 @@ test "a text to read keeps a question that has no options out of it, and may hav
   expect shared(sheet_of([read, "Rain.", "1. It is wet", task, "2"]))
     == ["too_few_options", "<Rain.> {task}"]
 }
+
+test "a statement doesn't take the next task's list in brackets for its options" {
+  lines = ["Mark true or false:", "1. Ice is hot.", task, "(2 - 4 - 6)", "2", "Key: 1-F"]
+  expect shared(sheet_of(lines)) == ["Mark true or false:", "{task}\n(2 - 4 - 6)"]
+}
+
+test "a list in brackets under a command is still the options of the question above it" {
+  command = each("Find the total:", "Circle the right option")
+  lines = ["Passage:", "Rain.", "1. Ali has 3.", command, "(2 - 4 ✓ - 6)", "2"]
+  expect shared(sheet_of(lines)) == ["<Rain.> -", "<Rain.> -"]
+}
+
+test "a long instruction stays at the top of its passage if another would part them from the questions" {
+  text = "Use the following data to answer the questions below.\n{"1, 2, 3, 4\n".repeat(5)}".trim()
+  expect shared(sheet_of([text, "Choose the correct answer:", "1"])) == ["<{text}> -"]
+}
