@@ -111,7 +111,8 @@ A *task* is an instruction that a tutor wrote once over several questions, such 
 - Under a task, a question needs no words of its own. If a task mentions "the passage", its questions need one.
 - At the Passages step the editor can give a question any of its worksheet's tasks, or none. If that task is deleted, the question is held back.
 - If a question's task changes after she chose its answer, it's held back until she chooses again. Gaining or losing one is a change. But a choice from before there were tasks stands when its question gains its first.
-- An instruction that she had left out, or made a passage, stays so until she marks it as a task.
+- An instruction that she had left out, or made a passage, stays so until she marks it as a task. A line under a task that she left out stays out.
+- A worksheet that was saved while the text under an instruction was left out is brought up to date once, as the page opens. Her choice stands where that gives its question a task, a passage or more lines of task. That's the limit: **a question may be held back if she had attached it to a passage that's now another task's lines, or if its task had been read as part of the question above.**
 - On a paper, questions with the same task and no passage come together, shuffled among themselves. Under a passage the tutor's order holds. Either way the task is above them, with the paper's numbers for them. Tasks are the same only if their text is, in one worksheet or two.
 
 ### True or false

@@ -592,7 +592,7 @@ fn Outline.begins(self, at: Size, block: Block) -> Kind? {
 fn Outline.is_title(self, at: Size, said: Instruction) -> Bool {
   @lines[at].look == :plain
     and said.is_task()
-    and (@is_prose(at) or @is_prose(at + 1))
+    and (@is_prose(at) or (@is_prose(at + 1) and not @lines[at + 1].is_plain_question))
     and not (@is_unmistakable(at, said) or cues.sets_task(said.text))
 }
 

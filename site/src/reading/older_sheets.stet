@@ -8,6 +8,7 @@ import ./find_boundaries { find_boundaries, full_line, max_lines_under_instructi
 import ./find_options { find_options }
 import ./instructions { ends_in_colon, read_instruction }
 import ./numbered_headings { is_plain_number }
+import ./passages { has_heading }
 import ./pieces { Kind, Piece }
 import ./review { Review }
 import ./tasks { pieces_under }
@@ -21,8 +22,16 @@ pub fn brought_forward(older: Worksheet) -> Worksheet {
   if sheet.corrections.is_empty() and sheet.rulings.is_empty() { return sheet }
   words = split_words(sheet.text)
   seen = seen_then(words)
-  keep_her_pieces(edit sheet, words, seen)
-  keep_her_rulings(edit sheet, seen)
+  if not sheet.corrections.is_empty() {
+    keep_her_pieces(edit sheet, words, seen)
+    keep_left_out(edit sheet, seen)
+  }
+
+  if sheet.rulings.any((_, ruling) => ruling.passage is :to(_)) {
+    keep_attachments(edit sheet, seen)
+  }
+
+  if sheet.rulings.any((_, ruling) => ruling.choice is not none) { keep_choices(edit sheet) }
   sheet
 }
 
@@ -41,10 +50,26 @@ fn keep_her_pieces(edit sheet: Worksheet, words: [Word], seen: [Kind?]) {
       _ = sheet.corrections.swap_remove(word)
     }
   }
+}
 
-  // She could leave something out by joining it to lines that were left out then.
-  for piece in sheet.layout().pieces {
-    if piece.kind is not :rest_of_task | :passage or sheet.corrections.has(piece.start) { continue }
+fn keep_left_out(edit sheet: Worksheet, seen: [Kind?]) {
+  layout = sheet.layout()
+  var is_out = false
+  for at, piece in layout.pieces {
+    if sheet.corrections.has(piece.start) {
+      is_out = piece.kind == :note and seen[piece.start] == :passage
+      continue
+    }
+
+    // Statements were read as more of their passage, and so left out with it.
+    is_out = is_out
+      and piece.kind == :question
+      and layout.pieces.get(at + 1)?.kind != :option
+      and not cues.is_asking(piece.text(layout.words))
+    if is_out { sheet.corrections[piece.start] = :joins_previous }
+
+    // She could also leave something out by joining it to lines that were left out then.
+    if piece.kind is not :rest_of_task | :passage { continue }
     if seen[..=piece.start].last_where(mark => mark is not none) != some(some(:note)) { continue }
     for word in piece.start..piece.end {
       if seen[word] is none { continue }
@@ -54,28 +79,38 @@ fn keep_her_pieces(edit sheet: Worksheet, words: [Word], seen: [Kind?]) {
   }
 }
 
-fn keep_her_rulings(edit sheet: Worksheet, seen: [Kind?]) {
-  layout = sheet.layout()
-  for _, edit ruling in sheet.rulings {
+// A passage may have gained lines above it, or lost the instruction that it began with.
+fn keep_attachments(edit sheet: Worksheet, seen: [Kind?]) {
+  review = Review(sheet)
+  (all, words) = (review.layout.pieces, review.layout.words)
+  for finding in review.findings {
+    ruling = finding.ruling
     :to(word) = ruling.passage else continue
     if seen.get(word) != some(some(:passage)) or sheet.corrections.has(word) { continue }
-    at = layout.piece_at(word) else continue
-    own = [layout.pieces[at]] + pieces_under(at, layout.pieces, layout.words)
+    at = review.layout.piece_at(word) else continue
+    own = [all[at]] + pieces_under(at, all, words)
     if own.first_where(piece => piece.kind == :passage) is some(passage) {
-      ruling.passage = :to(passage.start)
-    } else if own[0].kind == :task and ruling.task == :automatic {
+      sheet.rulings[finding.start] = Ruling { ..ruling, passage: :to(passage.start) }
+    } else if all[at].kind == :task and (finding.task else word) == word {
       // Without its instruction, the text is too short for a passage.
-      (ruling.passage, ruling.task) = (:detached, :to(word))
+      sheet.rulings[finding.start] = Ruling { ..ruling, passage: :detached, task: :to(word) }
     }
   }
+}
 
-  for finding in Review(sheet).findings {
-    (some(choice), some(task)) = (finding.ruling.choice, finding.draft.task) else continue
+// A choice that had lapsed already, as she changed its task, stays so.
+fn keep_choices(edit sheet: Worksheet) {
+  review = Review(sheet)
+  layout = review.layout
+  for finding in review.findings {
+    (some(choice), some(start)) = (finding.ruling.choice, finding.task) else continue
+    (some(task), some(at)) = (finding.draft.task, layout.piece_at(start)) else continue
+    is_new = was_missed(at, layout.pieces, layout.words)
     stands = match choice.task {
-      :task(text) => lines_of(task).starts_with(lines_of(text))
-      :no_task => finding.task is some(start)
-        and layout.piece_at(start) is some(at)
-        and was_missed(at, layout.pieces, layout.words)
+      :task(seen) => has_grown(seen, task)
+        or (is_new
+          and review.tasks.any(other => other.start < start and has_grown(seen, other.text)))
+      :no_task => is_new
       :unrecorded => false
     }
 
@@ -87,23 +122,38 @@ fn keep_her_rulings(edit sheet: Worksheet, seen: [Kind?]) {
   }
 }
 
-// The boundaries as that page guessed them. It read some instructions, with the text under them,
-// as the start or the end of a passage.
+// Whether this is the task that she saw, with more lines or without its marks.
+fn has_grown(seen: Str, task: Str) -> Bool { without_marks(task).starts_with(without_marks(seen)) }
+
+fn without_marks(task: Str) -> List<Text> {
+  task.lines().filter(line => not cues.gives_only_marks(line)).map(line => Text(line))
+}
+
+// The boundaries as that page guessed them. It read an instruction over a text as the start of a
+// passage, or as more of the piece above.
 fn seen_then(words: [Word]) -> List<Kind?> {
   var seen = find_boundaries(words)
   guessed = pieces.cut(seen)
   for at, piece in guessed {
-    if piece.kind is not :task | :note { continue }
-    if ended_passage(at, guessed, words) {
-      seen[piece.start] = none
-    } else if began_passage(at, guessed, words) and was_missed(at, guessed, words) {
-      seen[piece.start] = :passage
+    line = first_line(piece, words)
+    is_heading = cues.begins_section(line)
+      or cues.is_instruction(line)
+      or read_label(line)?.number() is not none
+    if piece.kind is not :task | :note or is_heading or read_instruction(line) is none { continue }
+    if not was_out_of_reach(at, guessed, words) { continue }
+    above = guessed.get(Int(at) - 1)?.kind
+    seen[piece.start] = if above != :passage and is_long_over_text(at, guessed, words) {
+      :passage
+    } else if above is some(:note | :passage) {
+      none
     } else {
-      continue
+      :note
     }
 
     for under in pieces_under(at, guessed, words) {
-      if cues.is_passage_heading(first_line(under, words)) { break }
+      is_own =
+        under.kind == :note or (seen[piece.start] == :passage and not has_heading(under, words))
+      if not is_own { break }
       seen[under.start] = none
     }
   }
@@ -112,39 +162,35 @@ fn seen_then(words: [Word]) -> List<Kind?> {
 }
 
 // Whether an instruction is a full line, and with the text under it as long as a passage.
-fn began_passage(at: Size, all: [Piece], words: [Word]) -> Bool {
+fn is_long_over_text(at: Size, all: [Piece], words: [Word]) -> Bool {
   line = first_line(all[at], words)
-  if not is_plain_instruction(line) or terms(line).size < full_line { return false }
+  if read_label(line) is not none or terms(line).size < full_line { return false }
   under = pieces_under(at, all, words)
-  headless = under[
-    ..(under.find_where(it => cues.is_passage_heading(first_line(it, words))) else under.size)
-  ]
-  terms(join(words[all[at].start..(headless.last()?.end else all[at].end)])).size >= passage_length
-}
-
-// Whether a task that has lines of its own is directly under a passage.
-fn ended_passage(at: Size, all: [Piece], words: [Word]) -> Bool {
-  all[at].kind == :task
-    and all.get(Int(at) - 1)?.kind == :passage
-    and is_plain_instruction(first_line(all[at], words))
-    and not pieces_under(at, all, words).is_empty()
-}
-
-fn is_plain_instruction(line: Str) -> Bool {
-  read_instruction(line) is not none
-    and read_label(line) is none
-    and not (cues.begins_section(line) or cues.is_instruction(line))
+  size = under.find_where(piece => has_heading(piece, words)) else under.size
+  terms(join(words[all[at].start..all[at + size].end])).size >= passage_length
 }
 
 // Whether that page lost this task, because of the text between it and the next question.
 fn was_missed(task: Size, all: [Piece], words: [Word]) -> Bool {
-  between = all[task..][..(all[task..].find_where(it => it.kind == :question) else all.size - task)]
-  lines = between.flat_map(piece => piece.text(words).lines().map(line => Text(line)))
-  between.any(piece => piece.kind == :passage)
+  was_out_of_reach(task, all, words)
+    or (not pieces_under(task, all, words).is_empty()
+      and looks_like_question(lines_to_question(task, all, words)))
+}
+
+// It looked past only a few short lines for a question, and past none under a passage.
+fn was_out_of_reach(instruction: Size, all: [Piece], words: [Word]) -> Bool {
+  lines = lines_to_question(instruction, all, words)
+  next = all[instruction..].first_where(piece => piece.kind is :passage | :question)
+  next?.kind == :passage
     or lines.size > max_lines_under_instruction
-    or (not ends_in_colon(lines[0]) and began_passage(task, all, words))
-    or ended_passage(task, all, words)
-    or (between.size > 1 and looks_like_question(lines))
+    or (not ends_in_colon(lines[0]) and is_long_over_text(instruction, all, words))
+    or (all.get(Int(instruction) - 1)?.kind == :passage
+      and not pieces_under(instruction, all, words).is_empty())
+}
+
+fn lines_to_question(from: Size, all: [Piece], words: [Word]) -> List<Text> {
+  end = all[from..].first_where(piece => piece.kind == :question)?.start else words.size
+  join(words[all[from].start..end]).lines().map(line => Text(line))
 }
 
 // Whether a task and its lines have a question's number, options or answer.
@@ -156,8 +202,3 @@ fn looks_like_question(lines: [Text]) -> Bool {
 }
 
 fn first_line(piece: Piece, words: [Word]) -> Text { piece.text(words).cut('\n').0 }
-
-// A task's lines, apart from any marks.
-fn lines_of(task: Str) -> List<Text> {
-  task.lines().filter(line => not cues.gives_only_marks(line)).map(line => Text(line))
-}

@@ -75,6 +75,7 @@ test "a choice stands when its question gains a task that was read as a question
     "2- {task}\n3, 5",
     "{task}\nExample: 1\nAnswer: 2",
     "Passage:\nRain.\nUse the following data:\n3, 5",
+    "Passage:\nRain.\nB) Choose the synonym:\n3, 5",
   )
   expect chosen_under(:no_task, [above, "1"]) == "y"
 }
@@ -100,4 +101,30 @@ test "a passage that gains its first lines is still attached, or still out" {
   expect shared(brought_forward(attached))[1] == "<Rain.\n{story}> -"
   sheet.corrections[start] = :joins_previous
   expect shared(brought_forward(sheet)) == ["<Rain.> -", "-"]
+}
+
+test "a choice stands when its question gains its own task, in place of the one above" {
+  var sheet = sheet_of([task, "1", "4- Find the mean:", "3, 5", "2"])
+  choice = Choice { stem: "hot", answer: "y", task: :task(task) }
+  sheet.rulings[place_of("2.", sheet)] = Ruling { choice }
+  expect shared(brought_forward(sheet)) == [task, "Find the mean:\n3, 5"]
+}
+
+test "an instruction over a text stays out if it was in a piece that she left out" {
+  var sheet = sheet_of(["Quiz", each(task, "Read and choose:"), many_lines, "1"])
+  sheet.corrections[0] = :begins(:note)
+  expect shared(brought_forward(sheet)) == ["-"]
+}
+
+test "a question isn't given an attached text in place of its own task" {
+  var sheet = sheet_of([long_task, many_lines, "1", task, "2"])
+  sheet.rule(place_of("2.", sheet), ruling => ruling.passage = :to(0))
+  expect shared(brought_forward(sheet))[1] == "missing_passage"
+}
+
+test "statements stay out with the passage that they were read as part of" {
+  var sheet =
+    sheet_of(["Mark true or false:", story, "1. Mona walks. (T)", "2. Ali runs. (F)", "3"])
+  sheet.corrections[place_of("Mona", sheet)] = :begins(:note)
+  expect shared(brought_forward(sheet)) == ["Mark true or false:"]
 }
