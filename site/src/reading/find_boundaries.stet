@@ -31,8 +31,11 @@ data Line {
   // It's an instruction with a numbered line next, or after its text, so its brackets are no
   // earlier question's.
   closes_question: Bool = false,
-  // It's a plain line that reads as a question. Each instruction above it may ask that.
+  // These two are kept, since each command in a long essay would otherwise work them out again.
+  // It's a plain line that reads as a question.
   is_plain_question: Bool = false,
+  // It's an instruction with nothing but text between it and its first question.
+  is_over_text: Bool = false,
 }
 
 // A question's own words may quote "النص الأول:" and "النص الثاني:".
@@ -365,6 +368,7 @@ fn Outline.spot_instruction(edit self, at: Size) {
   }
 
   @lines[at].instruction = said
+  @lines[at].is_over_text = @has_only_text_between(at, first)
   below = @past_text(at, first)
   @lines[at].closes_question = @lines[below].look == :numbered
     and (asks_true_or_false(said.text)
@@ -384,8 +388,8 @@ fn Outline.past_text(self, at: Size, first: Size) -> Size {
 fn Outline.has_only_text_between(self, instruction: Size, first: Size) -> Bool {
   for at in instruction + 1..first {
     line = @lines[at]
-    is_title = line.instruction is some(said) and @is_title(at, said)
-    if not (line.is_text() or line.look == :passage_heading or is_title) { return false }
+    if line.instruction is some(said) { return line.is_over_text and @is_title(at, said) }
+    if not line.is_text() and line.look != :passage_heading { return false }
   }
 
   true
@@ -593,7 +597,7 @@ fn Outline.is_title(self, at: Size, said: Instruction) -> Bool {
   @lines[at].look == :plain
     and said.is_task()
     and (@is_prose(at) or (@is_prose(at + 1) and not @lines[at + 1].is_plain_question))
-    and not (@is_unmistakable(at, said) or cues.sets_task(said.text))
+    and not (ends_in_colon(@lines[at].text) or said.is_worded_as_task())
 }
 
 // A passage has no such line, though it may have commands of its own.
@@ -610,13 +614,12 @@ fn Outline.stands_over_text(self, at: Size, said: Instruction) -> Bool {
   if ends_in_colon(line) and @is_near(at, first) { return true }
 
   // Another instruction would end the task, and part its text from the questions.
-  if not @has_only_text_between(at, first) { return false }
+  if not @lines[at].is_over_text { return false }
   if ends_in_colon(line) { return true }
   if not said.is_task() or terms(line).size >= passage_length { return false }
   is_wrapped = @continues_task(at + 1)
   if is_wrapped and ends_in_colon(next) { return true }
-  is_likely =
-    cues.sets_task(said.text) or asks_true_or_false(said.text) or not said.numbers.is_empty()
+  is_likely = said.is_worded_as_task()
   if is_wrapped {
     is_likely and first_char(next) is not some('a'..='z')
   } else {
@@ -661,12 +664,7 @@ fn Outline.has_lines_of_its_own(
   first: Size,
   passage: Block,
 ) -> Bool {
-  if not (cues.speaks_of_exercise(said.text)
-      or asks_true_or_false(said.text)
-      or not said.numbers.is_empty()) {
-    return false
-  }
-
+  if not said.is_worded_as_task() and not cues.speaks_of_exercise(said.text) { return false }
   for below in at + 1..first {
     if not @lines[below].is_text() or @is_prose(below) { return false }
   }

@@ -126,6 +126,11 @@ pub fn Instruction.is_task(self) -> Bool {
   says_more or has_sign or not is_about_answers or asks_true_or_false(@text)
 }
 
+// A passage's own commands aren't, as "Choose your friends well" shows.
+pub fn Instruction.is_worded_as_task(self) -> Bool {
+  cues.sets_task(@text) or asks_true_or_false(@text) or not @numbers.is_empty()
+}
+
 // "Read and choose:" is no task, and is about the text under it. "Read each question" isn't.
 pub fn Instruction.asks_to_read(self) -> Bool {
   all = terms(@text)

@@ -196,3 +196,9 @@ test "a long instruction stays at the top of its passage if another would part t
   text = "Use the following data to answer the questions below.\n{"1, 2, 3, 4\n".repeat(5)}".trim()
   expect shared(sheet_of([text, "Choose the correct answer:", "1"])) == ["<{text}> -"]
 }
+
+test "a long essay with many commands in it is still one passage, and quick to read" {
+  paragraph = "Mona walks to school every day with her brother Ali.\nFind a quiet place to sit.\n"
+  essay = paragraph.repeat(400).trim()
+  expect shared(sheet_of([task, essay, "1"])) == ["<{essay}> {task}"]
+}
