@@ -104,7 +104,7 @@ A *task* is an instruction that a tutor wrote once over several questions, such 
 - Lines between a task and the next question that aren't a passage are part of that task, however many they are, and the preview calls them "Rest of task". They keep their line breaks, and each is drawn in its own direction. If they have a word or a number, they count as the passage that the task or its questions mention.
 - That's the limit: **only a line that just gives marks, such as `(4 marks)` or `(٤ درجات)`, is left out. Any other is kept, even an example,** until the editor leaves it out.
 - A row such as `3 - 5 - 7`, a dialogue between `A:` and `B:`, a line such as `د. أحمد طبيب` and an example's answer are such lines too. That's the limit: **any other line that reads as a question, a key, a heading or an instruction is one,** even a story's "Find him a doctor." The editor can mark it as the rest of the task. Only the instruction names questions or asks for true or false.
-- A passage between a task and the next question doesn't end the task, unless its heading is another instruction, as "Read the passage:" is and `قال الشاعر:` isn't. The questions have both.
+- A passage between a task and the next question doesn't end the task, unless its heading is another instruction, as "Read the passage:" is and `قال الشاعر:` isn't. The questions have both. A command at the top of that passage, such as the title "Choose Your Friends", is part of it unless it ends in a colon or has a word such as "meaning".
 - A task has the questions that follow it, until the next instruction, section heading or key, or a passage that comes after them. A left-out line that ends in a colon, such as `Synonyms:`, ends it too. So does a question that's labeled like the exam's headings.
 - One that names its questions, as "For questions 1-2" and `في السؤالين ١ و٢` do, has just those, and drops their numbers. If the worksheet has none of them, it has those that follow. That's the limit: **"sentences 1-2" and a bare "(1-2)" name nothing,** and are printed as they are. A task that points at a question, as "Use your answer to question 1" does, holds its own back.
 - A question may have both a passage and a task. An instruction that ends in a colon, directly under a passage, is no part of its text. One with no colon stays in the text, unless it names its questions, asks for true or false, or has a blank line above it and a word such as "meaning" or "sentences". So does one with lines of its own under it, unless it's a task that has such a word, names its questions or asks for true or false. That's the limit: **one between two passages stays in the first, and they travel as one text.** Being a task doesn't make a line end a passage.

@@ -31,8 +31,8 @@ data Line {
   // It's an instruction with a numbered line next, or after its text, so its brackets are no
   // earlier question's.
   closes_question: Bool = false,
-  // These two are kept, since each command in a long essay would otherwise work them out again.
-  // It's a plain line that reads as a question.
+  // It's a plain line that reads as a question. This and the next are kept here, or each command in
+  // a long essay would work them out again.
   is_plain_question: Bool = false,
   // It's an instruction with nothing but text between it and its first question.
   is_over_text: Bool = false,
@@ -190,7 +190,7 @@ fn Outline.spot_sign_question(edit self, at: Size) {
   }
 }
 
-// The text under a task may have lines that look like a question, an option or an answer.
+// The text under a task may have lines that look like a question, an option, an answer or a key.
 fn Outline.spot_text(edit self, at: Size) {
   line = @lines[at]
   if line.look == :option and @dialogue_end(at) is some(end) and @instruction_over(at) is not none {
@@ -202,6 +202,7 @@ fn Outline.spot_text(edit self, at: Size) {
     :numbered => @is_data_row(at)
     :option => begins_with_initial(line)
     :answer => true
+    :key => @is_aside(at, Block { kind: :passage, first_line: at })
     else => false
   }
 
@@ -210,6 +211,8 @@ fn Outline.spot_text(edit self, at: Size) {
   is_text = line.look != :answer
     or above.any(it => cues.is_example(it.text))
     or (not above.is_empty() and cues.tells_of_solution(line.text))
+    or (@is_aside(at, Block { kind: :passage, first_line: task })
+      and (above.any(it => it.look == :passage_heading) or @is_prose(task + 1)))
   may_be_question = line.look != :numbered
     and (find_lettered(@words_from(task)) is not none
       or (@has_own_options(task)

@@ -202,3 +202,8 @@ test "a long essay with many commands in it is still one passage, and quick to r
   essay = paragraph.repeat(400).trim()
   expect shared(sheet_of([task, essay, "1"])) == ["<{essay}> {task}"]
 }
+
+test "a passage that speaks of a solution or an answer doesn't hide the task above it" {
+  text = "{story}\n{each("Solution:\nA dam was built.", "Answer: a dam was built.")}"
+  expect shared(sheet_of([task, text, "1"])) == ["<{text}> {task}"]
+}
