@@ -44,8 +44,8 @@ pub fn joined(row: [Passage]) -> Text {
   whole
 }
 
-fn with_line(text: Str, line: Str) -> Text {
-  claim result.contains(line)
+pub fn with_line(text: Str, line: Str) -> Text {
+  claim result.starts_with(text) and result.contains(line)
   claim every part: Text {
     if text.contains(part) { result.contains(part) }
   }

@@ -5,6 +5,7 @@ import ./cues
 import ./drafts { Draft }
 import ./find_options { find_options }
 import ./instructions { Instruction, ends_in_colon, read_instruction }
+import ./passage_rows { with_line }
 import ./passages { find_named, heading_at, is_blank_key, written_heading }
 import ./pieces { Piece }
 import ./pointers { points_at_another }
@@ -76,8 +77,12 @@ pub fn text_of(task: Size, pieces: [Piece], words: [Word]) -> Text {
   claim result == instruction or any piece in under { piece.kind == :rest_of_task }
 
   var text = Instruction(pieces[task].text(words)).text
-  for piece in pieces_under(task, pieces, words) {
-    if piece.kind == :rest_of_task { text = "{text}\n{piece.text(words)}" }
+  for at, piece in pieces_under(task, pieces, words) {
+    invariant every done in 0..at {
+      under[done].kind != :rest_of_task or text.contains(under[done].text(words))
+    }
+
+    if piece.kind == :rest_of_task { text = with_line(text, piece.text(words)) }
   }
 
   text
@@ -129,7 +134,8 @@ fn questions_under(task: Size, pieces: [Piece], words: [Word]) -> List<Size> {
 
   // No text parts a task from its first question, unless that has an exam's heading.
   claim every first in task + 1..pieces.size {
-    if pieces[first].kind == :question
+    if pieces[task].kind == :task
+        and pieces[first].kind == :question
         and not pieces[first].has_exam_heading(words)
         and every between in task + 1..first { is_only_text(pieces[between], words) } {
       result.has(pieces[first].start)
@@ -138,6 +144,13 @@ fn questions_under(task: Size, pieces: [Piece], words: [Word]) -> List<Size> {
 
   var questions = List<Size>()
   for at in task + 1..pieces.size {
+    invariant every between in task + 1..at { not ends_task(task, between, pieces, words) }
+    invariant every start: Size {
+      questions.has(start) == any done in task + 1..at {
+        pieces[done].kind == :question and pieces[done].start == start
+      }
+    }
+
     if ends_task(task, at, pieces, words) { break }
     if pieces[at].kind == :question { questions.push(pieces[at].start) }
   }
@@ -165,6 +178,14 @@ fn ends_task(task: Size, at: Size, pieces: [Piece], words: [Word]) -> Bool {
   // A passage that comes after a task's questions ends it.
   claim if pieces[at].kind == :passage and any it in pieces[task..at] { it.kind == :question } {
     result
+  }
+
+  // Before those, neither a text ends it, nor a question that has no exam's heading.
+  claim if task < at and every above in task..at { pieces[above].kind != :question } {
+    if is_only_text(pieces[at], words)
+        or (pieces[at].kind == :question and not pieces[at].has_exam_heading(words)) {
+      not result
+    }
   }
 
   piece = pieces[at]
