@@ -80,7 +80,7 @@ An exam heading is one such as `Question Two:`, and a subheading is any other se
 - Otherwise the first heading after its questions ends it.
 - A heading such as `Part A: Read the passage and choose:`, with no text under it or only subheadings, means the passage above if that has no questions yet. If there's no such passage, its questions are held back.
 
-A passage keeps a verse that it quotes after `قال الشاعر:`, and a line such as `Solution: a dam was built.` Text with no heading is only a passage if it has 25 words or more. A question that has no words, and whose number is that of a gap such as `(1) ......` in a text above it, is held back even under a task.
+A passage keeps a verse that it quotes after `قال الشاعر:`, and a line such as `Solution: a dam was built.` Text with no heading is only a passage if it has 25 words or more, or is under an instruction to read. A question that has no words, and whose number is that of a gap such as `(1) ......` in a text above it, is held back even under a task.
 
 The text under `Read and choose:`, `اقرأ ثم اختر:` or another instruction that's no task and asks to read is the questions' passage, however short, and that instruction counts as its heading. With no text under it, or only marks, its questions need none. That's the limit: **short lines under an instruction that's no task and doesn't ask to read, such as "Choose the correct answer", are left out.** So are those under one that asks for only the questions to be read.
 
@@ -108,12 +108,12 @@ A *task* is an instruction that a tutor wrote once over several questions, such 
 - A task has the questions that follow it, until the next instruction, section heading or key, or a passage that comes after them. A left-out line that ends in a colon, such as `Synonyms:`, ends it too. So does a question that's labeled like the exam's headings.
 - One that names its questions, as "For questions 1-2" and `في السؤالين ١ و٢` do, has just those, and drops their numbers. If the worksheet has none of them, it has those that follow. That's the limit: **"sentences 1-2" and a bare "(1-2)" name nothing,** and are printed as they are. A task that points at a question, as "Use your answer to question 1" does, holds its own back.
 - A question may have both a passage and a task. An instruction that ends in a colon, directly under a passage, is no part of its text. One with no colon stays in the text, unless it names its questions, asks for true or false, or has a blank line above it and a word such as "meaning" or "sentences". So does one with lines of its own under it, unless it's a task that has such a word, names its questions or asks for true or false. That's the limit: **one between two passages stays in the first, and they travel as one text.** Being a task doesn't make a line end a passage.
-- Under a task, a question needs no words of its own. If a task mentions "the passage", its questions need one.
+- Under a task, a question needs no words of its own. If a task mentions "the passage", its questions need one, or lines under the task.
 - At the Passages step the editor can give a question any of its worksheet's tasks, or none. If that task is deleted, the question is held back.
 - If a question's task changes after she chose its answer, it's held back until she chooses again. Gaining or losing one is a change. But a choice from before there were tasks stands when its question gains its first.
 - An instruction that she had left out, or made a passage, stays so until she marks it as a task. A line under a task that she left out stays out.
 - A worksheet that was saved while the text under an instruction was left out is brought up to date once, as the page opens. Her choice stands where that gives its question a task, a passage or more lines of task. That's the limit: **a question may be held back if she had attached it to a passage that's now another task's lines, or if its task had been read as part of the question above.**
-- On a paper, questions with the same task and no passage come together, shuffled among themselves. Under a passage the tutor's order holds. Either way the task is above them, with the paper's numbers for them. Tasks are the same only if their text is, in one worksheet or two.
+- On a paper, questions with the same task and no passage come together, shuffled among themselves. Under a passage the tutor's order holds. Either way the task is above them, with the paper's numbers for them. Tasks are the same only if their text is, with the lines under them, in one worksheet or two.
 
 ### True or false
 
@@ -161,20 +161,21 @@ The editor's *ruling* on a question is her choice of answer, her lock on its opt
 | No question is ready on the strength of another section's key | Where the numbers go back to 1, or a question shares its number, it gets just its entries in the key's section that's in the same place as its own, and only if the key has as many sections as the worksheet. Otherwise, if the key has its number, only the editor's choice makes it ready | Where each section begins, comparing their numbers, scripts and names, and that sections which line up are ready |
 | A question that points at another is held back | One in which such words were recognized is never ready, even if the editor chose its answer | Recognizing them |
 | The bank never has two answers to one question, unless the editor chose both | When worksheets are compared, a ready question is held back exactly if she didn't choose its answer and a ready copy has another. Questions with the very same words, passage, task and options, in any order, count as copies, and disagree exactly if their answers' words differ | That no other questions count as copies, showing where each copy is, and that every screen, file and paper uses the compared worksheets |
-| A sound question isn't held back | One that has such an answer, words or a task, distinct options with unbroken letters that don't seem to be cut wrongly, and any passage or task that it needs is ready, unless it seems to point at another, to show its answer or to fill a numbered gap, or a copy disagrees | Reading its words and letters, telling a sum's first number from a label, noticing a wrong cut, and telling that it mentions a passage |
+| A sound question isn't held back | One that has such an answer, words or a task, distinct options with unbroken letters that don't seem to be cut wrongly, and any passage or task that it needs is ready, where a task's own lines count as a passage, unless it seems to point at another, to show its answer or to fill a numbered gap, or a copy disagrees | Reading its words and letters, telling a sum's first number from a label, noticing a wrong cut, and telling that it mentions a passage |
 | A question of numbers and signs is never lost, and gives no other an answer | Nothing | All of it |
 | A sign faces the way that its question reads | Nothing | All of it, on every screen and in print |
 | Passages travel with their questions | A ready question has the passage that the editor attached, none if she said so, and otherwise every text in the row that was found for it. On a paper it's under that passage or row, which appears once, with its questions in the tutor's order. Its record for the bank's files has the passage too | Finding passages, how far each reaches, which are in a row, their names and order there, which texts an older page's attachment means, and writing the files |
 | A question is never without its task, or under another's | A ready question has the task that the editor gave it, none if she said so, and otherwise the one that was found for it. If hers is gone, it isn't ready. A task that names no questions is found for exactly those between it and whatever ends it, and one that names a question outranks it. A paper is cut into runs whose questions all have that run's task, and those with the same task and no passage are one run. Its record for the bank's files has the task too | Telling that a line is a task or ends one, taking off its name and numbers, finding the questions that it names, and printing each run's task and numbers |
+| The text under an instruction reaches the paper, and doesn't lose its task | A task's text begins with its instruction, and has each piece that's read as the rest of it, up to its first question or whatever ends it. If only such pieces, and passages whose headings are no instruction, come between a task that names no questions and the next question, that task is found for it. This leaves out a question with an exam's heading. A piece whose boundary the editor set keeps the kind that she gave it | Finding a task over a text, telling which lines are the rest of it or only marks, their order and line breaks, telling that a heading is an instruction, tasks with a line of marks under them, and all of the text under "Read and choose:" |
 | A true-or-false statement needs one answer, and doesn't show it | The rule on missing and conflicting answers covers it, and each mark that's cut from its words is one of its answers. It keeps its options' order. It's never ready if a mark was recognized in the words that are left | Telling that a task asks for true or false, finding and cutting the marks, and telling which option each means |
-| A choice is for one task | A new choice counts only while the question has the words and the task that it had then | That an older choice takes on its question's first task |
+| A choice is for one task | A new choice counts only while the question has the words and the task that it had then | That an older choice takes on its question's first task, or the task and lines that an older page lost |
 | No subheading parts a passage from its first question | If only subheadings, tasks, blank keys and left-out lines come between them, that question is never ready without that passage's text. This leaves out exam headings, headings that name their questions, and the editor's attachments | Telling a subheading from a passage's text or an exam heading, telling that a key is blank, and the questions after the first |
 | A ruling stays on its question when a boundary moves | Each question's ruling is at its first word afterward, and an attachment follows its passage or task. Adding or removing a boundary changes no saved ruling | That the other boundaries stay as they were |
 | A ruling stays on its question when the text is edited | After a keystroke that's clear of the rulings, each is on the word that it was on. After any other edit, a question that's known by its words or its number has at its first word the ruling that it had, or still none, and its attachment follows a passage or task that's known by its text | Which edits count as keystrokes, questions that are known only by their place or their options, holding one back when its passage or task is deleted, and carrying her boundaries |
 | A saved ruling outlasts a newer reading | A question reads only a ruling that's saved in its own first piece or the one just above, or in a passage whose bare subheading is just above, or in a left-out piece whose task is just above, and no two questions read the same one. Its lock and its task are unchanged. A choice counts only for the question's words and the option that she saw, apart from ticks, a heading or lines above an older page's question, a comma between options and the mark on true or false | That an old ruling is found under an exam heading, and recognizing those marks and headings |
 | Nothing gets lost or made up | A paper has as many questions as were asked for, or the whole bank, and none more often than the bank has it. All the papers of a set have the same ones. Each word is in exactly one piece, and the editor's boundaries outrank the guesses | That any question may be picked for a shorter paper, and gathering the worksheets' ready questions into the bank |
 
-The proofs are about calls that return, so none rules out a crash. Whatever the page draws, prints, downloads or saves is only tested. Reading a worksheet is guesswork, which is why the editor steps through it. The tests import generated worksheets and exams whose answers and passages are known, with and without subheadings and with passages above their sections, import questions of numbers and signs among keys and tables, try each tick in each layout of options and with gaps of each width, label true and false with ticks and crosses, retype keys in each script's digits, give an answer several times over and in each wording, put slips in options' letters and separators, retype the samples in other forms of the Arabic letters, leave gaps in sections and their keys, number sums in and out of runs, stack passages under each heading, point at questions in each wording, tick and choose copies in two worksheets, mix tasks and statements under each kind of heading, paste over corrected boundaries, add, delete, swap and renumber questions that the editor has ruled on, and import the page's own papers again with their keys.
+The proofs are about calls that return, so none rules out a crash. Whatever the page draws, prints, downloads or saves is only tested. Reading a worksheet is guesswork, which is why the editor steps through it. The tests import generated worksheets and exams whose answers and passages are known, with and without subheadings and with passages above their sections, import questions of numbers and signs among keys and tables, try each tick in each layout of options and with gaps of each width, label true and false with ticks and crosses, retype keys in each script's digits, give an answer several times over and in each wording, put slips in options' letters and separators, retype the samples in other forms of the Arabic letters, leave gaps in sections and their keys, number sums in and out of runs, stack passages under each heading, point at questions in each wording, tick and choose copies in two worksheets, mix tasks and statements under each kind of heading, put lines and passages of each look under tasks and instructions to read, paste over corrected boundaries, add, delete, swap and renumber questions that the editor has ruled on, and import the page's own papers again with their keys.
 
 These hold too:
 
@@ -192,13 +193,13 @@ A question is also held back if:
 - it's only the options for a numbered gap
 - it's true or false, and its words show its answer
 - a copy of it has another answer
-- it or its task mentions "the passage" or the like, and it has none.
+- it or its task mentions "the passage" or the like, and it has none, and no lines under its task.
 
 Papers replace a passage's heading with one that has their own numbers. They move a passage and its questions as one, in the tutor's order.
 
 ## The code
 
-In site/src, text/ knows the two scripts, reading/ turns a worksheet into verdicts, bank/ has the questions, papers and exports, and ui/ has the state and the views. What's saved of a worksheet is its text and the editor's corrections, and the rest is worked out from those. So a change to the reading has to keep old corrections in force, as reading/saved_rulings.stet and `Layout.new` do. A question's task depends on her ruling, so `Layout.drafts` has none, and `Review.new` adds it, with any true and false. reading/carried_rulings.stet and reading/carried_corrections.stet take her rulings and boundaries through an edit of the text. The claims that tie a worksheet to its verdicts are on `Review.new`, which reads it alone. A screen, a file or a paper has to take its verdicts from `compare_copies` in reading/shelf.stet, which compares the worksheets. `stet prove --list-claims` lists them all.
+In site/src, text/ knows the two scripts, reading/ turns a worksheet into verdicts, bank/ has the questions, papers and exports, and ui/ has the state and the views. What's saved of a worksheet is its text and the editor's corrections, and the rest is worked out from those. So a change to the reading has to keep old corrections in force, as reading/saved_rulings.stet and `Layout.new` do. reading/older_sheets.stet rewrites them once instead, where an old correction couldn't be told from a new one. reading/texts_under.stet decides what becomes of the lines under an instruction. A question's task depends on her ruling, so `Layout.drafts` has none, and `Review.new` adds it, with any true and false. reading/carried_rulings.stet and reading/carried_corrections.stet take her rulings and boundaries through an edit of the text. The claims that tie a worksheet to its verdicts are on `Review.new`, which reads it alone. A screen, a file or a paper has to take its verdicts from `compare_copies` in reading/shelf.stet, which compares the worksheets. `stet prove --list-claims` lists them all.
 
 It uses Stet's look, icons, tabs, menus, toasts, tooltips, shortcuts, uploads, data table, panes and undo, and the dragging helper of extra/sortable. These might have fitted, and were left out:
 
