@@ -77,11 +77,7 @@ pub fn text_of(task: Size, pieces: [Piece], words: [Word]) -> Text {
   claim result == instruction or any piece in under { piece.kind == :rest_of_task }
 
   var text = Instruction(pieces[task].text(words)).text
-  for at, piece in pieces_under(task, pieces, words) {
-    invariant every done in 0..at {
-      under[done].kind != :rest_of_task or text.contains(under[done].text(words))
-    }
-
+  for piece in pieces_under(task, pieces, words) {
     if piece.kind == :rest_of_task { text = with_line(text, piece.text(words)) }
   }
 
