@@ -1,0 +1,86 @@
+// Writes worksheets whose passages have no heading, and expects each to be whole in the bank and on
+// a paper, with none of its lines anywhere else.
+import ../bank/paper { make_papers }
+import ../bank/paper_text { write_paper }
+import ./review { Review }
+import ./worksheet { Worksheet }
+
+// What stands over a passage, and the task that it sets, if any.
+table Top      | lines: Str                                        | task: Str {
+  plain_task   | "Complete the following:"                         | "Complete the following:"
+  exam_task    | "السؤال الأول: أعرب الكلمات الآتية:"              | "أعرب الكلمات الآتية:"
+  wrapped_task | "Choose the word that is closest in meaning to\nthis:" | "Choose the word that is closest in meaning to\nthis:"
+  section_task | "Section C\nTime: 1 hour\nFind each word:"        | "Find each word:"
+  choose       | "Choose the correct answer:"                      | ""
+  select       | "Select the best option."                         | ""
+  answer       | "أجب عن الأسئلة:"                                 | ""
+  to_read      | "Read and choose:"                                | ""
+  section      | "Section B: Reading"                              | ""
+  arabic_part  | "ثانيًا: القراءة"                                  | ""
+  exam         | "Question Two:"                                   | ""
+  numbered     | "Q2: Choose the correct answer"                   | ""
+  two_headings | "Part A\nTime: 1 hour\nChoose the correct answer" | ""
+}
+
+// Each is too short to begin a passage, and has a number of its own at #.
+table Line     | pattern: Str                   | is_kept: Bool {
+  greeting     | "Dear Ali #,"                  | true
+  asking       | "How are you # today?"         | true
+  title        | "Day # at the Zoo"             | true
+  speech       | "Ali: Hello #, Mona."          | true
+  arabic       | "تعيش منى # في أسوان."         | true
+  caption      | "Table # shows:"               | true
+  example      | "Example: big → # small"       | true
+  hint         | "Hint: see row # here"         | true
+  direction    | "Each question has # options." | true
+  marks        | "(# marks)"                    | false
+  arabic_marks | "(٤ درجات)"                    | false
+}
+
+const body =
+  "Mona # lives in Aswan with her family. She walks to school every day with her brother "
+    + "Ali. She likes science and maths, and she wants to be a doctor."
+
+type Lines = List<Line> where it.size <= 8
+
+pub data Section { top: Top, opening: Lines, is_spaced: Bool }
+
+pub type Sections = List<Section> where 1 <= it.size <= 3
+
+// Returns the worksheet's text, and the passage and the task of each question.
+pub fn write(sections: [Section]) -> (Text, List<(Text?, Text?)>) {
+  var text = "Unit 3 Quiz\nName: ......\n", expected = List<(Text?, Text?)>()
+  for at, section in sections {
+    gap = if section.is_spaced { "\n\n" } else { "\n" }
+    var passage = List<Text>()
+    text.add("{section.top.lines}{gap}")
+    for place, line in section.opening {
+      written = line.pattern.replace("#", "{10 * (at + 1) + place}")
+      text.add("{written}{gap}")
+      if line.is_kept { passage.push(written) }
+    }
+
+    passage.push(body.replace("#", "{at + 1}"))
+    text.add("{passage[passage.size - 1]}{gap}{at + 1}. Why? a) x{at} ✓ b) y{gap}")
+    task: Text? = if section.top.task.is_empty() { none } else { section.top.task }
+    expected.push((passage.join("\n"), task))
+  }
+
+  (text, expected)
+}
+
+test "a passage under an instruction or a heading is whole and in order, and printed once" (
+  sections: Sections,
+  seed: Int,
+) {
+  (text, expected) = write(sections)
+  bank = Review(Worksheet(text)).ready()
+  expect bank.map(it => (copy it.passage, copy it.task)) == expected
+
+  printed = write_paper(make_papers(bank, bank.size, 1, seed)[0], "Test")
+  for (passage, _) in expected {
+    whole = passage else panic("each question has one")
+    expect printed.contains(":\n{whole}\n\n")
+    for line in whole.lines() { expect printed.count(line) == 1 }
+  }
+}
