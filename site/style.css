@@ -22,7 +22,7 @@
 [data-piece] { --tint: color-mix(in oklab, var(--ink) 14%, transparent) }
 [data-piece="question"], [data-piece="rest"] { --ink: light-dark(#2456b8, #8fb4ff) }
 [data-piece="option"] { --ink: light-dark(#17743f, #6fd39a) }
-[data-piece="passage"] { --ink: light-dark(#9c5a00, #f0b75a) }
+[data-piece="passage"], [data-piece="opening"] { --ink: light-dark(#9c5a00, #f0b75a) }
 [data-piece="task"], [data-piece="rest_of_task"] { --ink: light-dark(#b3264e, #ff9db8) }
 [data-piece="key"], [data-piece="answer"] { --ink: light-dark(#8a35a8, #dba0f2) }
 [data-piece="note"] { --ink: light-dark(#6b665e, #aaa49a) }

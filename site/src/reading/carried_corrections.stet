@@ -19,10 +19,10 @@ pub fn carry_corrections(
     if change.follow(word) is not none or word >= here.size { continue }
 
     // An option goes with the question before it, wherever that has moved.
-    found = if correction is :begins(:question | :passage | :key | :note | :task | :rest_of_task) {
-      find_by_next(word, here, there)
-    } else {
+    found = if correction is :begins(:option | :rest | :answer) | :joins_previous {
       find_by_previous(word, here, there) else find_by_next(word, here, there)
+    } else {
+      find_by_next(word, here, there)
     }
 
     _ = carried.get_or_insert(found else continue, correction)

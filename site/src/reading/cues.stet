@@ -248,6 +248,24 @@ pub fn is_section_heading(line: Str) -> Bool {
   section_words.has(first) and all.size <= max_heading_terms and not line.ends_with(".")
 }
 
+const title_openers = terms("unit exercise grammar vocabulary النحو")
+const worksheet_words = terms("""
+  quiz test exam worksheet sheet revision review homework اختبار امتحان مراجعة واجب تدريبات
+  """)
+
+// "Unit 3" may head a section or the whole worksheet. "Section B" and "ثانيًا:" never head that.
+pub fn may_be_title(line: Str) -> Bool { title_openers.has(terms(line).first() else "") }
+
+pub fn names_worksheet(line: Str) -> Bool { terms(line).any(term => worksheet_words.has(term)) }
+
+// "Name: ......", with nothing filled in.
+pub fn asks_for_name(line: Str) -> Bool {
+  field = terms(line.cut(':').0)
+  field is ["name" | "اسم" | "الاسم", ..] | [.., "name"]
+    and is_asking(line)
+    and not has_question_mark(line)
+}
+
 // "Question One:" or "السؤال الأول:". It may head a section, or a single question.
 pub fn is_exam_heading(line: Str) -> Bool { after_exam_heading(line) is not none }
 

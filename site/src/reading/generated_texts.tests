@@ -77,7 +77,7 @@ fn write(sections: [Section]) -> (Text, List<Expected>) {
   for at, section in sections {
     (exercise, place) = (section.exercise, "{at + 1}")
     gap = if section.is_spaced { "\n\n" } else { "\n" }
-    var task = Text(exercise.instruction)
+    var task = Text(exercise.instruction), opening = ""
     text.add("{section.name.pattern.replace("#", place)}{task}{gap}")
     for above, line in section.lines {
       // "11 - 15 - 17" over a list in brackets is a sum with its options.
@@ -87,13 +87,19 @@ fn write(sections: [Section]) -> (Text, List<Expected>) {
       if exercise == :no_stop and line is :lowercase | :caption { continue }
       written = line.pattern.replace("#", place)
       text.add("{written}{gap}")
-      if line.is_kept { task.add("\n{written}") }
+      if not line.is_kept { continue }
+      if section.reading?.heading == "" {
+        opening.add("{written}\n")
+      } else {
+        task.add("\n{written}")
+      }
     }
 
     if section.name != :unnamed { passage = none }
     if section.reading is some(reading) {
-      passage = reading.pattern.replace("#", place)
-      text.add("{reading.heading}{passage else ""}{gap}")
+      written = reading.pattern.replace("#", place)
+      text.add("{reading.heading}{written}{gap}")
+      passage = "{opening}{written}"
     }
 
     lacks_text = exercise is :from_story | :parsing | :no_stop

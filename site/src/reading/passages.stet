@@ -4,6 +4,7 @@ import ../text/script { first_char, is_digit, read_number, terms }
 import ../text/words { Word }
 import ./cues
 import ./drafts { Draft, without_bold }
+import ./passage_rows { with_line }
 import ./pieces { Piece, are_in_order }
 import ./texts_under { asks_to_read }
 
@@ -43,7 +44,7 @@ pub fn is_blank_key(piece: Piece, words: [Word]) -> Bool {
 spec fn is_passed_over(piece: Piece, words: [Word]) -> Bool {
   lines = piece.text(words).lines()
   is_subheading = any line in lines { cues.begins_section(line) }
-  (piece.kind is :note | :task | :rest_of_task
+  (piece.kind is :note | :task | :rest_of_task | :opening
       or is_blank_key(piece, words)
       or (piece.kind == :passage and is_subheading and text_of(piece, words) == ""))
     and not piece.has_exam_heading(words)
@@ -69,10 +70,10 @@ pub spec fn leads_to(passage: Int, question: Int, words: [Word], pieces: [Piece]
 }
 
 pub spec fn is_read_from(passage: Passage, words: [Word], pieces: [Piece]) -> Bool {
-  any piece in pieces {
+  any at, piece in pieces {
     piece.kind == :passage
       and piece.start == passage.start
-      and text_of(piece, words) == passage.text
+      and with_opening(text_of(piece, words), opening_of(at, pieces), words) == passage.text
       and (names_questions(piece, words) or not passage.is_named)
   }
 }
@@ -117,7 +118,9 @@ pub fn gather(
     if piece.kind != :passage { continue }
     Parts { heading, name, text } = read_passage(piece.text(words))
     numbers = named_numbers(heading)
-    is_headed = has_heading(piece, words) or (at > 0 and ends_in_heading(pieces[at - 1], words))
+    opening = opening_of(at, pieces)
+    above_text = pieces[..at].last_where(it => it.start < (opening.first() else piece).start)
+    is_headed = has_heading(piece, words) or (above_text is some(it) and ends_in_heading(it, words))
     is_in_exam = first_exam_section is some(first) and first <= at
     sections = questions_after(
       words,
@@ -157,7 +160,7 @@ pub fn gather(
 
     passages.push(Passage {
       start: piece.start,
-      text,
+      text: with_opening(text, opening, words),
       questions,
       is_named,
       name,
@@ -167,6 +170,21 @@ pub fn gather(
   }
 
   passages
+}
+
+// The pieces that open the passage at `at`, and are parted from it by what's left out.
+pub fn opening_of(at: Size, pieces: [Piece]) -> List<Piece> {
+  above = pieces[..at].find_last_where(piece => piece.ends_opening())
+  pieces[(above.map(it => it + 1) else 0)..at].filter(piece => piece.kind == :opening)
+}
+
+// An opening doesn't make up for a text that's missing.
+fn with_opening(text: Str, opening: [Piece], words: [Word]) -> Text {
+  if text.is_empty() { return "" }
+  var lines = ""
+  for piece in opening { lines = with_line(lines, piece.text(words)) }
+
+  with_line(lines, text)
 }
 
 // An earlier page read "النص الثاني:" as a line of the passage above it.
@@ -520,7 +538,7 @@ pub proof fn nearer_has_no_text(
   require are_in_order(pieces) and is_read_from(found, words, pieces)
   require leads_to(passage, question, words, pieces)
   claim if pieces[passage].start <= found.start < pieces[question].start {
-    found.text == text_of(pieces[passage], words) or found.text == ""
+    found.text.contains(text_of(pieces[passage], words)) or found.text == ""
   }
 
   prove every at in passage + 1..question {

@@ -1,6 +1,6 @@
 // Boundaries cut a worksheet into pieces. Everything else is worked out from those.
 import json { Json }
-import ../text/words { Word, join }
+import ../text/words { Word, join, lines_of }
 import ./cues
 import ./numbered_headings { is_numbered_heading }
 
@@ -14,6 +14,7 @@ pub table Kind | title: Str {
   note         | "Left out"
   task         | "Task"
   rest_of_task | "Rest of task"
+  opening      | "Opening of passage"
 }
 
 pub Kind is Json
@@ -22,9 +23,17 @@ pub data Piece { kind: Kind, key start: Size, end: Size }
 
 pub fn Piece.text(self, words: [Word]) -> Text { join(words[@start..@end]) }
 
+pub fn Piece.lines(self, words: [Word]) -> List<Piece> {
+  lines_of(words[@start..@end])
+    .map(line => Piece { ..self, start: @start + line.start, end: @start + line.end })
+}
+
+// An opening belongs to the next such piece, if that's a passage.
+pub fn Piece.ends_opening(self) -> Bool { @kind is :question | :passage | :key }
+
 // Such a piece may have a section's heading.
 pub fn Piece.is_between_questions(self) -> Bool {
-  @kind is :note | :passage | :task | :rest_of_task
+  @kind is :note | :passage | :task | :rest_of_task | :opening
 }
 
 pub fn Piece.has_exam_heading(self, words: [Word]) -> Bool {

@@ -415,7 +415,7 @@ proof fn nearest_passage_wins(
   if passages.leads_to(passage, question, words, pieces) {
     prove every found in all {
       if pieces[passage].start <= found.start < pieces[question].start {
-        found.text == passages.text_of(pieces[passage], words) or found.text == ""
+        found.text.contains(passages.text_of(pieces[passage], words)) or found.text == ""
       }
     } by {
       passages.nearer_has_no_text(found, passage, question, words, pieces)

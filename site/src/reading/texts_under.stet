@@ -1,7 +1,7 @@
 // Keeps the text that stands between an instruction and its questions, which is first guessed to be
 // left out.
 import ../text/script { is_sign, terms }
-import ../text/words { Word, lines_of }
+import ../text/words { Word }
 import ./cues
 import ./instructions { Instruction, ends_in_colon, read_instruction }
 import ./passages { has_heading }
@@ -23,7 +23,7 @@ fn cut_out_marks(task: Size, all: [Piece], words: [Word], edit marks: List<Kind?
   claim marks.size == old marks.size
 
   for note in pieces_under(task, all, words).filter(it => it.kind == :note) {
-    for line in lines_in(note, words) {
+    for line in note.lines(words) {
       if not cues.gives_only_marks(line.text(words)) { continue }
       marks[line.start] = :note
       if line.end < note.end { marks[line.end] = :note }
@@ -42,7 +42,7 @@ fn begin_passage(request: Size, all: [Piece], words: [Word], edit marks: List<Ki
 
   under = pieces_under(request, all, words)
   notes = all[request..=request + (under.find_where(it => it.kind != :note) else under.size)]
-  lines = notes.flat_map(note => lines_in(note, words))
+  lines = notes.flat_map(note => note.lines(words))
   texts = lines.map(line => line.text(words))
   is_wrapped = not ends_in_colon(texts[0])
     and texts.get(1) is some(next)
@@ -54,7 +54,9 @@ fn begin_passage(request: Size, all: [Piece], words: [Word], edit marks: List<Ki
     skipped + (texts[skipped..].find_where(text => is_to_read(text, is_under_passage)) else return)
   for line in lines[first..] { marks[line.start] = none }
   marks[lines[first].start] = :passage
-  if under.get(notes.size - 1) is some(next) and next.kind == :passage {
+  if under.get(notes.size - 1)?.kind == :opening {
+    marks[lines[first].start] = :opening
+  } else if under.get(notes.size - 1) is some(next) and next.kind == :passage {
     if not has_heading(next, words) { marks[next.start] = none }
   } else if cues.gives_only_marks(texts[texts.size - 1]) {
     marks[lines[lines.size - 1].start] = :note
@@ -62,18 +64,13 @@ fn begin_passage(request: Size, all: [Piece], words: [Word], edit marks: List<Ki
 }
 
 // The end of "Read carefully and then choose the correct option from a, b, c or d:".
-fn is_about_options(line: Str) -> Bool { not Instruction("Choose {line}").is_task() }
+pub fn is_about_options(line: Str) -> Bool { not Instruction("Choose {line}").is_task() }
 
 // Directions mustn't take the place of a passage that's just above them.
 fn is_to_read(line: Str, is_under_passage: Bool) -> Bool {
   (not terms(line).is_empty() or line.char_list().any(is_sign))
     and not cues.gives_only_marks(line)
     and not (is_under_passage and cues.is_about_task(line))
-}
-
-fn lines_in(piece: Piece, words: [Word]) -> List<Piece> {
-  lines_of(words[piece.start..piece.end])
-    .map(line => Piece { ..piece, start: piece.start + line.start, end: piece.start + line.end })
 }
 
 // The first word of each piece that isn't left out after all, since it's under a task. `corrected`

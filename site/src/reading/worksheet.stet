@@ -9,6 +9,7 @@ import ./drafts { Draft }
 import ./edits { Change }
 import ./find_boundaries { find_boundaries, find_parts }
 import ./instructions { ends_in_colon, read_instruction }
+import ./openings
 import ./passages
 import ./pieces { Kind, Piece }
 import ./saved_rulings { in_force, up_to_date }
@@ -67,6 +68,9 @@ pub data Worksheet {
   rulings: Map<Size, Ruling> = Map(),
   // It was saved while the text under an instruction was left out. See older_sheets.stet.
   is_older: Bool = true,
+  // It was saved while a passage began at its first long line, and is read that way until it's been
+  // brought forward.
+  parts_openings: Bool = true,
 }
 
 pub Worksheet is Json
@@ -75,7 +79,7 @@ const max_title_chars = 60
 
 pub fn Worksheet.new(text: Str) -> Worksheet {
   first_line = words.join(split_words(text)).cut('\n').0.first_chars(max_title_chars)
-  Worksheet { title: first_line, text, is_older: false }
+  Worksheet { title: first_line, text, is_older: false, parts_openings: false }
 }
 
 pub fn Worksheet.name(self) -> Text {
@@ -88,9 +92,9 @@ pub type Layout { pub readonly words: List<Word>, pub readonly pieces: List<Piec
   claim (@pieces.first()?.start else 0) == 0 and (@pieces.last()?.end else 0) == @words.size
   claim every at in 1..@pieces.size { @pieces[at - 1].end == @pieces[at].start }
 
-pub fn Worksheet.layout(self) -> Layout { Layout(@text, @corrections) }
+pub fn Worksheet.layout(self) -> Layout { Layout(@text, @corrections, @parts_openings) }
 
-fn Layout.new(text: Str, corrections: Map<Size, Correction>) -> Layout {
+fn Layout.new(text: Str, corrections: Map<Size, Correction>, parts_openings: Bool) -> Layout {
   claim result.words == split_words(text)
 
   // The editor's boundaries outrank the guesses. The first word always begins a piece.
@@ -105,6 +109,7 @@ fn Layout.new(text: Str, corrections: Map<Size, Correction>) -> Layout {
 
   all = split_words(text)
   var marks = find_boundaries(all)
+  if not parts_openings { openings.begin_passages(all, edit marks) }
   restore_stars(all, corrections, edit marks)
   keep_left_out(all, corrections, edit marks)
   keep_whole(all, corrections, edit marks)
@@ -131,8 +136,10 @@ fn Layout.new(text: Str, corrections: Map<Size, Correction>) -> Layout {
     }
   }
 
-  // This comes last, since the editor may have marked a task, or left one out.
-  in_tasks = texts_under.find_rest_of_tasks(all, cut, corrections.keys())
+  // These come last, since the editor may have marked a task, or left out one or a passage.
+  corrected = corrections.keys()
+  cut = List.filled_by(cut.size, at => openings.unless_stranded(at, cut, corrected))
+  in_tasks = texts_under.find_rest_of_tasks(all, cut, corrected)
   Layout {
     words: all,
     pieces: cut.map(piece => {
@@ -301,7 +308,7 @@ pub fn Worksheet.begin(edit self, word: Size, kind: Kind) {
   }
 
   // A question that's taken out takes its parts along, or they'd join the question before.
-  if kind is :note | :passage | :key | :task | :rest_of_task
+  if kind is :note | :passage | :key | :task | :rest_of_task | :opening
       and piece.kind == :question
       and piece.start == word {
     var is_adjoining = true
@@ -404,7 +411,14 @@ pub fn Worksheet.rewrite(edit self, text: Str) {
   (before, after) = (spellings(@text), spellings(text))
   change = Change(before, after)
   corrections = carry_corrections(@corrections, change, before, after)
-  var edited = Worksheet { title: @title, text, corrections, is_older: @is_older }
+  var edited = Worksheet {
+    title: @title,
+    text,
+    corrections,
+    is_older: @is_older,
+    parts_openings: @parts_openings,
+  }
+
   edited.rulings = carry_rulings(self, edited, change, after.size)
   self = edited
 }

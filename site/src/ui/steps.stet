@@ -13,11 +13,11 @@ pub fn Step.next(self) -> Step? { Step.all.get(Int(self) + 1) }
 
 // The kinds of piece that a step is about, which the preview colors in.
 pub table is_lit(step: Step, kind: Kind) -> Bool {
-  :questions | :question or :rest                 => true
-  :options   | :option                            => true
-  :passages  | :passage or :task or :rest_of_task => true
-  :key       | :key or :answer                    => true
-  _          | _                                  => false
+  :questions | :question or :rest => true
+  :options   | :option            => true
+  :passages  | :passage or :opening or :task or :rest_of_task => true
+  :key       | :key or :answer    => true
+  _          | _                  => false
 }
 
 pub table hint(step: Step) -> Str {
