@@ -8,6 +8,7 @@ import ./find_boundaries { find_boundaries, full_line, max_lines_under_instructi
 import ./find_options { find_options }
 import ./instructions { ends_in_colon, read_instruction }
 import ./numbered_headings { is_plain_number }
+import ./older_openings { with_openings }
 import ./passages { has_heading }
 import ./pieces { Kind, Piece }
 import ./review { Review }
@@ -16,10 +17,11 @@ import ./texts_under
 import ./worksheet { Choice, Ruling, Worksheet }
 
 pub fn brought_forward(older: Worksheet) -> Worksheet {
-  claim result.title == older.title and result.text == older.text and not result.is_older
+  claim result.title == older.title and result.text == older.text
+  claim not result.is_older and not result.parts_openings
 
-  var sheet = Worksheet { ..older, is_older: false }
-  if sheet.corrections.is_empty() and sheet.rulings.is_empty() { return sheet }
+  var sheet = Worksheet { ..older, is_older: false, parts_openings: true }
+  if sheet.corrections.is_empty() and sheet.rulings.is_empty() { return with_openings(sheet) }
   words = split_words(sheet.text)
   seen = seen_then(words)
   if not sheet.corrections.is_empty() {
@@ -32,7 +34,7 @@ pub fn brought_forward(older: Worksheet) -> Worksheet {
   }
 
   if sheet.rulings.any((_, ruling) => ruling.choice is not none) { keep_choices(edit sheet) }
-  sheet
+  with_openings(sheet)
 }
 
 // A piece that she marked isn't cut at a boundary that she never saw.

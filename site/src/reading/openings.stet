@@ -4,7 +4,7 @@ import ../text/script { first_char, terms }
 import ../text/words { Word }
 import ./cues
 import ./instructions { ends_in_colon, read_instruction }
-import ./passages { has_heading }
+import ./passages { has_heading, opened_by }
 import ./pieces { Kind, Piece }
 import ./texts_under { is_about_options }
 
@@ -86,8 +86,7 @@ pub fn unless_stranded(at: Size, all: [Piece], corrected: [Size]) -> Piece {
   claim result == all[at] or not corrected.has(all[at].start)
 
   piece = all[at]
-  is_stranded = piece.kind == :opening
-    and not corrected.has(piece.start)
-    and all[at..].first_where(it => it.ends_opening())?.kind != :passage
+  is_stranded =
+    piece.kind == :opening and opened_by(at, all) is none and not corrected.has(piece.start)
   if is_stranded { Piece { ..piece, kind: :note } } else { piece }
 }

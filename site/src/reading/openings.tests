@@ -96,3 +96,11 @@ test "an opening doesn't stand in for a passage that has only its heading" {
   sheet.begin(0, :opening)
   expect shared(sheet) == ["missing_passage"]
 }
+
+test "an attached passage stays so when a mended instruction gives it its opening" {
+  lines = ["Chose the correct answer:", "Hi.", each("", "(4 marks)"), story, "1", "Section B", "2"]
+  var sheet = sheet_of(lines)
+  sheet.attach(place_of("2.", sheet), :to(place_of("Mona", sheet)))
+  sheet.rewrite(sheet.text.replace("Chose", "Choose"))
+  expect shared(sheet)[1] == "<Hi.\n{story}> -"
+}

@@ -178,6 +178,13 @@ pub fn opening_of(at: Size, pieces: [Piece]) -> List<Piece> {
   pieces[(above.map(it => it + 1) else 0)..at].filter(piece => piece.kind == :opening)
 }
 
+// Where the passage begins that the piece at `at` opens, if it opens one.
+pub fn opened_by(at: Size, pieces: [Piece]) -> Size? {
+  if pieces[at].kind != :opening { return none }
+  next = try pieces[at..].first_where(piece => piece.ends_opening())
+  if next.kind == :passage { next.start } else { none }
+}
+
 // An opening doesn't make up for a text that's missing.
 fn with_opening(text: Str, opening: [Piece], words: [Word]) -> Text {
   if text.is_empty() { return "" }

@@ -4,7 +4,7 @@ import ../text/labels { without_label }
 import ../text/words { join }
 import ./cues
 import ./drafts { Draft }
-import ./passages { has_ordinal_name }
+import ./passages { has_heading, has_ordinal_name, opened_by }
 import ./review { Review }
 import ./ticks { without_ticks }
 import ./true_false
@@ -53,12 +53,13 @@ pub fn ruling_on(draft: Draft, sheet: Worksheet, layout: Layout) -> Ruling {
       and (now.stem == draft.stem) == is_same_stem(was.stem, draft.stem, place != some(draft.start))
   }
 
-  // An attachment only ever moves to the start of the passage that has its word.
+  // An attachment only ever moves to the start of the passage that has its word, or whose opening
+  // has.
   claim result.passage == saved.passage
-    or (saved.passage is :to(word) and any piece in layout.pieces {
-      piece.kind == :passage
-        and piece.start <= word < piece.end
-        and result.passage == :to(piece.start)
+    or (saved.passage is :to(word) and any at, piece in layout.pieces {
+      piece.start <= word < piece.end
+        and ((piece.kind == :passage and result.passage == :to(piece.start))
+          or (opened_by(at, layout.pieces) is some(start) and result.passage == :to(start)))
     })
 
   start = saved_at(draft, sheet, layout) else return Ruling {}
@@ -69,7 +70,10 @@ pub fn ruling_on(draft: Draft, sheet: Worksheet, layout: Layout) -> Ruling {
     answer: reread_answer(choice.answer, draft, layout),
   })
 
-  if ruling.passage is :to(word) { ruling.passage = :to(passage_start(word, layout) else word) }
+  if ruling.passage is :to(word) {
+    ruling.passage = :to(passage_start(word, sheet, layout) else word)
+  }
+
   ruling
 }
 
@@ -194,12 +198,15 @@ fn is_still_written(answer: Str, draft: Draft, layout: Layout) -> Bool {
   false
 }
 
-// A passage may have been saved as beginning under its exam heading or its name, or at a verse that
-// it quotes.
-fn passage_start(word: Size, layout: Layout) -> Size? {
-  piece = layout.pieces[try layout.piece_at(word)]
-  if piece.kind != :passage { return none }
+// A passage may have been saved as beginning under its exam heading, its name or its opening, at a
+// verse that it quotes, or above a line of marks.
+fn passage_start(word: Size, sheet: Worksheet, layout: Layout) -> Size? {
+  at = try layout.piece_at(word)
+  piece = layout.pieces[at]
+  if piece.kind != :passage { return opened_by(at, layout.pieces) }
+  is_under_opening = layout.words[word].starts_line()
+    and not (sheet.corrections.has(word) or has_heading(piece, layout.words))
   is_at_verse = cues.introduces_verse(join(layout.words[word..piece.end]))
   is_under_heading = piece.has_exam_heading(layout.words) or has_ordinal_name(piece, layout.words)
-  if is_at_verse or is_under_heading { piece.start } else { none }
+  if is_at_verse or is_under_heading or is_under_opening { piece.start } else { none }
 }

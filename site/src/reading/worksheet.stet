@@ -69,7 +69,7 @@ pub data Worksheet {
   // It was saved while the text under an instruction was left out. See older_sheets.stet.
   is_older: Bool = true,
   // It was saved while a passage began at its first long line, and is read that way until it's been
-  // brought forward.
+  // brought forward. See older_openings.stet.
   parts_openings: Bool = true,
 }
 

@@ -5,6 +5,7 @@ import extra/undo { History }
 import widgets/toasts
 import ../bank/bank_files { Filed }
 import ../reading/edits { only_adds }
+import ../reading/older_openings { with_openings }
 import ../reading/older_sheets { brought_forward }
 import ../reading/review { Review }
 import ../reading/saved_rulings
@@ -24,7 +25,7 @@ var before_typing: Worksheet? = none
 
 const max_undo_steps = 200
 
-live has_older = @saved.all.any((_, it) => it.is_older)
+live has_older = @saved.all.any((_, it) => it.is_older or it.parts_openings)
 
 pub live is_loading = @saved.is_loading or @has_older
 
@@ -32,7 +33,12 @@ task bring_older_forward {
   run while @has_older
 
   for id in @ids {
-    if sheet(id) is some(it) and it.is_older { @saved.set(id, brought_forward(it)) }
+    it = sheet(id) else continue
+    if it.is_older {
+      @saved.set(id, brought_forward(it))
+    } else if it.parts_openings {
+      @saved.set(id, with_openings(it))
+    }
   }
 }
 

@@ -1,0 +1,114 @@
+// An earlier page began a passage at its first long line. A worksheet that it saved is brought
+// forward once, so that the passage gains only the lines that the editor had left alone.
+import ./cues
+import ./find_boundaries { find_boundaries }
+import ./openings
+import ./pieces { Piece }
+import ./review { Review }
+import ./worksheet { Choice, Correction, Layout, Ruling, Worksheet }
+
+pub fn with_openings(older: Worksheet) -> Worksheet {
+  claim result.title == older.title and result.text == older.text
+  claim result.is_older == older.is_older and not result.parts_openings
+
+  // Each boundary that she set or removed is as it was.
+  claim every word, correction in older.corrections { result.corrections.get(word) == correction }
+
+  seen = Worksheet { ..older, parts_openings: true }
+  var corrections = copy older.corrections
+  if not corrections.is_empty() {
+    for (word, correction) in boundaries_to_keep(seen) {
+      _ = corrections.get_or_insert(word, correction)
+    }
+  }
+
+  sheet = Worksheet { ..older, corrections, parts_openings: false }
+  Worksheet { ..sheet, rulings: with_choices_kept(seen, sheet) }
+}
+
+// The boundaries of each opening that she had a hand in.
+fn boundaries_to_keep(seen: Worksheet) -> List<(Size, Correction)> {
+  (layout, unaided) = (seen.layout(), Worksheet { ..seen, corrections: Map() }.layout())
+  var kept = List<(Size, Correction)>()
+  for opening in openings.find(layout.words, pieces.cut(find_boundaries(layout.words))) {
+    if not is_touched(opening, seen, layout, unaided) { continue }
+    from = first_free_word(opening, seen, layout)
+    var is_in_opening = false
+    for line in opening.lines(layout.words) {
+      piece = piece_with(line.start, layout)
+      is_hers = line.start < from
+        or seen.corrections.has(piece.start)
+        or has_correction(max(piece.start, opening.start), line.start, seen)
+        or (piece.kind == :note and piece_with(line.start, unaided).kind != :note)
+      is_marks = cues.gives_only_marks(line.text(layout.words))
+      correction = if is_hers or (is_marks and piece.start == line.start) {
+        boundary_at(line.start, layout)
+      } else if is_marks {
+        Correction.begins(:note)
+      } else if is_in_opening {
+        Correction.joins_previous
+      } else {
+        Correction.begins(:opening)
+      }
+
+      kept.push((line.start, correction))
+      is_in_opening = not is_hers and not is_marks
+    }
+
+    kept.push((opening.end, boundary_at(opening.end, layout)))
+  }
+
+  kept
+}
+
+// She may also have left out a task, which takes its lines along.
+fn is_touched(opening: Piece, seen: Worksheet, layout: Layout, unaided: Layout) -> Bool {
+  has_correction(piece_with(opening.start, layout).start, opening.end, seen)
+    or opening.lines(layout.words)
+      .any(line => piece_with(line.start, layout).kind != piece_with(line.start, unaided).kind)
+}
+
+// No line above a task that she marked opens the passage. None at all does if she set its boundary,
+// or marked a question, a key or another passage above it.
+fn first_free_word(opening: Piece, seen: Worksheet, layout: Layout) -> Size {
+  if seen.corrections.has(opening.end) or piece_with(opening.end, layout).start != opening.end {
+    return opening.end
+  }
+
+  above = layout.pieces.last_where(
+    it => it.start < opening.end and it.kind is not :note | :rest_of_task
+  ) else return opening.start
+  if above.kind == :task or above.end <= opening.start { above.start } else { opening.end }
+}
+
+fn has_correction(first: Size, last: Size, sheet: Worksheet) -> Bool {
+  sheet.corrections.any((word, _) => first <= word <= last)
+}
+
+fn piece_with(word: Size, layout: Layout) -> Piece {
+  layout.pieces[layout.piece_at(word) else panic("each word is in a piece")]
+}
+
+fn boundary_at(word: Size, layout: Layout) -> Correction {
+  piece = piece_with(word, layout)
+  if piece.start == word { :begins(piece.kind) } else { :joins_previous }
+}
+
+// A choice that was in force takes on its question's task as that reads without the opening.
+fn with_choices_kept(seen: Worksheet, sheet: Worksheet) -> Map<Size, Ruling> {
+  var rulings = copy sheet.rulings
+  if not rulings.any((_, ruling) => ruling.choice?.task is some(:task(_))) { return rulings }
+  tasks = Map.of(Review(sheet).findings, finding => (finding.start, copy finding.draft.task))
+  for finding in Review(seen).findings {
+    choice = finding.ruling.choice else continue
+    some(some(task)) = tasks.get(finding.start) else continue
+    if choice.task is :task(was) and was == finding.draft.task and was != task {
+      rulings[finding.start] = Ruling {
+        ..finding.ruling,
+        choice: Choice { ..choice, task: :task(task) },
+      }
+    }
+  }
+
+  rulings
+}
