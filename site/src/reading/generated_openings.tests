@@ -11,6 +11,9 @@ table Top      | lines: Str                                        | task: Str {
   exam_task    | "السؤال الأول: أعرب الكلمات الآتية:"              | "أعرب الكلمات الآتية:"
   wrapped_task | "Choose the word that is closest in meaning to\nthis:" | "Choose the word that is closest in meaning to\nthis:"
   section_task | "Section C\nTime: 1 hour\nFind each word:"        | "Find each word:"
+  long_task    | "Find the meaning of each of the following words" | "Find the meaning of each of the following words"
+  after_key    | "Answers: 99-a\nPart 2"                           | ""
+  only_read    | "Read the letter:"                                | ""
   choose       | "Choose the correct answer:"                      | ""
   select       | "Select the best option."                         | ""
   answer       | "أجب عن الأسئلة:"                                 | ""
@@ -23,18 +26,19 @@ table Top      | lines: Str                                        | task: Str {
 }
 
 // Each is too short to begin a passage, and has a number of its own at #.
-table Line     | pattern: Str                   | is_kept: Bool {
-  greeting     | "Dear Ali #,"                  | true
-  asking       | "How are you # today?"         | true
-  title        | "Day # at the Zoo"             | true
-  speech       | "Ali: Hello #, Mona."          | true
-  arabic       | "تعيش منى # في أسوان."         | true
-  caption      | "Table # shows:"               | true
-  example      | "Example: big → # small"       | true
-  hint         | "Hint: see row # here"         | true
-  direction    | "Each question has # options." | true
-  marks        | "(# marks)"                    | false
-  arabic_marks | "(٤ درجات)"                    | false
+table Line     | pattern: Str                      | is_kept: Bool {
+  greeting     | "Dear Ali #,"                     | true
+  asking       | "How are you # today?"            | true
+  title        | "Day # at the Zoo"                | true
+  speech       | "Ali: Hello #, Mona."             | true
+  arabic       | "تعيش منى # في أسوان."            | true
+  caption      | "Table # shows:"                  | true
+  example      | "Example: big → # small"          | true
+  worked       | "Example: # + 1\nAnswer: about #" | true
+  hint         | "Hint: see row # here"            | true
+  direction    | "Each question has # options."    | true
+  marks        | "(# marks)"                       | false
+  arabic_marks | "(٤ درجات)"                       | false
 }
 
 const body =
@@ -55,6 +59,8 @@ pub fn write(sections: [Section]) -> (Text, List<(Text?, Text?)>) {
     var passage = List<Text>()
     text.add("{section.top.lines}{gap}")
     for place, line in section.opening {
+      // This would be the end of a wrapped instruction.
+      if section.top == :long_task and line == :caption and passage.is_empty() { continue }
       written = line.pattern.replace("#", "{10 * (at + 1) + place}")
       text.add("{written}{gap}")
       if line.is_kept { passage.push(written) }

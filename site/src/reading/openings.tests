@@ -104,3 +104,51 @@ test "an attached passage stays so when a mended instruction gives it its openin
   sheet.rewrite(sheet.text.replace("Chose", "Choose"))
   expect shared(sheet)[1] == "<Hi.\n{story}> -"
 }
+
+test "a long task with no colon doesn't take the first line of the passage for its own end" {
+  (above, opening) = each(
+    ("Choose the meaning of each of the following words", "Dear Ali,\nHow are you?"),
+    ("Choose the meaning of each of the following\nwords", "A Letter to Ali"),
+    ("Read each of these sentences with care and write True or\nFalse", "Dear Ali,"),
+    ("ضع علامة صح أمام العبارة الصحيحة وعلامة خطأ أمام العبارة الخاطئة", "رحلة إلى أسوان"),
+    ("اختر من بين القوسين المعنى الصحيح لكل كلمة من\nالكلمات الآتية", "رحلة إلى أسوان"),
+  )
+  expect shared(sheet_of([above, opening, story, "1"])) == ["<{opening}\n{story}> {above}"]
+}
+
+test "a line that only says to read is the instruction, unless there's another above it" {
+  line = each("Read the letter:", "Read this email carefully.", "اقرأ الرسالة:")
+  expect shared(sheet_of(["Unit 3 Quiz", line, "Hi.", story, "1"])) == ["<Hi.\n{story}> -"]
+  expect shared(sheet_of([choose, line, "Hi.", story, "1"])) == ["<{line}\nHi.\n{story}> -"]
+  expect shared(sheet_of(["Read and Learn", "Prep 1", story, "1"])) == ["<{story}> -"]
+}
+
+test "a heading that's read as the end of a key still has its passage's opening under it" {
+  (above, opening) = each(("Part 2: Reading", "Omar is ten."), ("Section B", "Omar is 10."))
+  expect shared(sheet_of(["1. Why? a) x b) y", "Answers: 1-a", above, opening, story, "2"]))
+    == ["-", "<{opening}\n{story}> -"]
+}
+
+test "no row of a key opens a passage, even one that can't be read" {
+  rows = each("1-a 2-b", "1- Cairo", "1 2 3\na b c", "a 1 b 2", "True 1 False 2")
+  expect shared(sheet_of(["Answers:", "Part 2", rows, story, "9"])) == ["<{story}> -"]
+}
+
+test "an example's answer is part of an opening, and a question's own is not" {
+  opening = each("Example: 1 + 1\nAnswer: two\nHi.", "Floods came.\nSolution: dams were built.")
+  expect shared(sheet_of(["1", each(choose, "Section B"), opening, story, "2"]))
+    == ["-", "<{opening}\n{story}> -"]
+  expect shared(sheet_of(["1. Why? a) x b) y", "Choose one.", "(1 mark)", "Answer: a", story, "2"]))
+    == ["-", "<{story}> -"]
+}
+
+test "a passage that begins with a long instruction takes no lines from above that" {
+  text = "Select the best option for each of the questions below:\n{story}"
+  expect shared(sheet_of(["Section B", "Time: 1 hour", text, "1"])) == ["<{text}> -"]
+}
+
+test "lines that she moves out of a passage don't bring the marks above them into the task" {
+  var sheet = sheet_of([task, "(4 marks)", "Example: 1", "Hi.", story, "1"])
+  sheet.move_boundary(place_of("Example:", sheet), place_of("Hi.", sheet))
+  expect shared(sheet) == ["<Hi.\n{story}> {task}"]
+}
