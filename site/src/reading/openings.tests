@@ -108,7 +108,7 @@ test "an attached passage stays so when a mended instruction gives it its openin
 test "a long task with no colon doesn't take the first line of the passage for its own end" {
   (above, opening) = each(
     ("Choose the meaning of each of the following words", "Dear Ali,\nHow are you?"),
-    ("Choose the meaning of each of the following\nwords", "A Letter to Ali"),
+    ("Choose the meaning of each of the following words", "A Letter to Ali"),
     ("Read each of these sentences with care and write True or\nFalse", "Dear Ali,"),
     ("ضع علامة صح أمام العبارة الصحيحة وعلامة خطأ أمام العبارة الخاطئة", "رحلة إلى أسوان"),
     ("اختر من بين القوسين المعنى الصحيح لكل كلمة من\nالكلمات الآتية", "رحلة إلى أسوان"),

@@ -367,8 +367,18 @@ pub fn Worksheet.move_boundary(edit self, from: Size, to: Size) {
   reach = layout.reach(from) else return
   if to == from or not reach.has(to) { return }
   @rulings = move_rulings(up_to_date(self, layout), from, to)
+  at = layout.piece_at(from) else return
+
+  // Marks are still left out when they gain the first words of the passage under them.
+  if layout.pieces[at].kind == :passage
+      and layout.pieces.get(Int(at) - 1) is some(above)
+      and above.kind == :note
+      and cues.gives_only_marks(above.text(layout.words)) {
+    @correct(layout, above.start, :begins(:note))
+  }
+
   @correct(layout, from, :joins_previous)
-  @correct(layout, to, :begins(layout.pieces[layout.piece_at(from) else return].kind))
+  @correct(layout, to, :begins(layout.pieces[at].kind))
 }
 
 // A ruling that's at `to` already is on no question, and mustn't become this one's.
