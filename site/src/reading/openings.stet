@@ -45,9 +45,10 @@ pub fn find(words: [Word], guessed: [Piece]) -> List<Piece> {
   found
 }
 
-// The lines that come after the last question, passage or entry of a key among these pieces.
+// The lines that come after the last question, passage or entry of a key among these pieces. They
+// begin at a task, if there's one after that.
 fn last_lines(all: [Piece], words: [Word]) -> List<Piece> {
-  last = all.find_last_where(piece => piece.kind is not :note | :task | :answer)
+  last = all.find_last_where(piece => piece.kind is not :note | :answer)
   var lines = List<Piece>()
   for piece in all[(last else 0)..] {
     if piece.kind is not :note | :task | :answer | :key { continue }
@@ -75,10 +76,7 @@ fn gives_answers(line: Piece, above: [Piece], words: [Word]) -> Bool {
 fn first_line(lines: [Piece], words: [Word], is_at_top: Bool) -> Size? {
   texts = lines.map(line => line.text(words))
   nearest = lines.find_last_where(line => line.kind == :task or stands_over(line.text(words)))
-  if nearest is some(at) and lines[at].kind == :task {
-    start = lines[..at].find_last_where(line => line.kind != :task).map(it => it + 1) else 0
-    return start + instruction_size(texts[start..=at])
-  }
+  if nearest is some(at) and lines[at].kind == :task { return instruction_size(texts[..=at]) }
 
   if nearest is some(at) and not is_title(texts[at..], is_at_top) {
     return if is_wrapped(texts[at..]) { at + 2 } else { at + 1 }

@@ -152,3 +152,8 @@ test "lines that she moves out of a passage don't bring the marks above them int
   sheet.move_boundary(place_of("Example:", sheet), place_of("Hi.", sheet))
   expect shared(sheet) == ["<Hi.\n{story}> {task}"]
 }
+
+test "a task that's directly under another is the nearer, and no opening" {
+  second = "Choose the meaning of each word"
+  expect shared(sheet_of([task, second, "Hi.", story, "1"])) == ["<Hi.\n{story}> {second}"]
+}
