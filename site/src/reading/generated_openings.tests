@@ -2,8 +2,10 @@
 // a paper, with none of its lines anywhere else.
 import ../bank/paper { make_papers }
 import ../bank/paper_text { write_paper }
+import ../text/words { join, lines_of }
+import ./older_openings { with_openings }
 import ./review { Review }
-import ./worksheet { Worksheet }
+import ./worksheet { Choice, Ruling, Worksheet }
 
 // What stands over a passage, and the task that it sets, if any.
 table Top      | lines: Str                                        | task: Str {
@@ -47,12 +49,12 @@ const body =
 
 type Lines = List<Line> where it.size <= 8
 
-pub data Section { top: Top, opening: Lines, is_spaced: Bool }
+data Section { top: Top, opening: Lines, is_spaced: Bool }
 
-pub type Sections = List<Section> where 1 <= it.size <= 3
+type Sections = List<Section> where 1 <= it.size <= 3
 
 // Returns the worksheet's text, and the passage and the task of each question.
-pub fn write(sections: [Section]) -> (Text, List<(Text?, Text?)>) {
+fn write(sections: [Section]) -> (Text, List<(Text?, Text?)>) {
   var text = "Unit 3 Quiz\nName: ......\n", expected = List<(Text?, Text?)>()
   for at, section in sections {
     gap = if section.is_spaced { "\n\n" } else { "\n" }
@@ -88,5 +90,55 @@ test "a passage under an instruction or a heading is whole and in order, and pri
     whole = passage else panic("each question has one")
     expect printed.contains(":\n{whole}\n\n")
     for line in whole.lines() { expect printed.count(line) == 1 }
+  }
+}
+
+test "a saved worksheet keeps her choices and attachments, and only the lines that she left out are missing" (
+  sections: Sections,
+  place: u8,
+) {
+  (text, expected) = write(sections)
+  var sheet = Worksheet { ..Worksheet(text), parts_openings: true }
+  words = sheet.layout().words
+  opening_lines = lines_of(words).filter(line => {
+    written = join(words[line.start..line.end])
+    expected.any(((passage, _)) => passage?.contains("{written}\n") == true)
+  })
+
+  var left_out = List<Text>()
+  if opening_lines.get(place % 16) is some(line) {
+    before = sheet.layout().pieces
+    sheet.begin(line.start, :note)
+
+    // Under a task, the hints below it went too.
+    gone = sheet.layout().pieces.filter(piece => {
+      piece.start == line.start or (piece.start > line.start and not before.has(piece))
+    })
+
+    left_out = gone.flat_map(piece => piece.lines(words)).map(it => it.text(words))
+  }
+
+  for finding in Review(sheet).findings {
+    sheet.rulings[finding.start] = Ruling {
+      choice: Choice(finding.draft, "y"),
+      passage: if finding.passages is [start] { :to(start) } else { :automatic },
+      task: if finding.task is some(start) { :to(start) } else { :automatic },
+    }
+  }
+
+  (seen, bank) = (Review(sheet).ready(), Review(with_openings(sheet)).ready())
+  expect bank.size == expected.size and bank.all(it => it.answer_text() == "y")
+  for at, question in bank {
+    expect question.task == expected[at].1
+    whole = (expected[at].0 else "").lines()
+
+    // A text to read had its opening already, so one that she cut is just as she saw it. If she
+    // left out all of it, the passage above may reach this far.
+    if sections[at].top == :to_read and whole.any(line => left_out.has(line)) {
+      is_shared = at > 0 and seen[at].passage == seen[at - 1].passage
+      expect question.passage == if is_shared { bank[at - 1].passage } else { seen[at].passage }
+    } else {
+      expect (question.passage else "").lines() == whole.filter(line => not left_out.has(line))
+    }
   }
 }

@@ -88,7 +88,12 @@ fn write(sections: [Section]) -> (Text, List<Expected>) {
       written = line.pattern.replace("#", place)
       text.add("{written}{gap}")
       if not line.is_kept { continue }
-      if section.reading?.heading == "" {
+
+      // An instruction with no colon runs on over lines that begin with a small letter.
+      runs_on = exercise == :no_colon
+        and not section.is_spaced
+        and section.lines[..=above].all(it => it == :lowercase)
+      if section.reading?.heading == "" and not runs_on {
         opening.add("{written}\n")
       } else {
         task.add("\n{written}")

@@ -76,9 +76,15 @@ fn first_free_word(opening: Piece, seen: Worksheet, layout: Layout) -> Size {
   }
 
   above = layout.pieces.last_where(
-    it => it.start < opening.end and it.kind is not :note | :rest_of_task
+    it => it.start < opening.end and it.kind is not :note | :rest_of_task | :answer
   ) else return opening.start
-  if above.kind == :task or above.end <= opening.start { above.start } else { opening.end }
+  is_between = match above.kind {
+    :task => false
+    :key => above.start >= opening.start
+    else => above.end > opening.start
+  }
+
+  if is_between { opening.end } else { above.start }
 }
 
 fn has_correction(first: Size, last: Size, sheet: Worksheet) -> Bool {
