@@ -207,3 +207,17 @@ test "a passage that speaks of a solution or an answer doesn't hide the task abo
   text = "{story}\n{each("Solution:\nA dam was built.", "Answer: a dam was built.")}"
   expect shared(sheet_of([task, text, "1"])) == ["<{text}> {task}"]
 }
+
+test "a list under the next task's hint doesn't hide a question's own, or the task above it" {
+  wrapped = "Choose the word that is closest in meaning to\nthe first one:"
+  text = "Hint: see row 2\n(2 - 5 - 7)"
+  lines = [
+    "Question 1: {task}",
+    "1. hot (warm ✓ - cold)",
+    "Part 2: {wrapped}",
+    "(4 marks)",
+    text,
+    "2",
+  ]
+  expect shared(sheet_of(lines)) == [task, "{wrapped}\n{text}"]
+}
