@@ -373,9 +373,11 @@ fn Outline.spot_instruction(edit self, at: Size) {
   @lines[at].instruction = said
   @lines[at].is_over_text = @has_only_text_between(at, first)
   below = @past_text(at, first)
+
+  // No question above could reach a list that's under a hint or a heading.
+  end = min(@lines[below].start, @lines[at].start + @words_from(at).size)
   @lines[at].closes_question = @lines[below].look == :numbered
-    and (asks_true_or_false(said.text)
-      or find_options(@words[@lines[at].end - 1..@lines[below].start]) is none)
+    and (asks_true_or_false(said.text) or find_options(@words[@lines[at].end - 1..end]) is none)
 }
 
 // The line under an instruction, or its first question if that's numbered and only text comes
