@@ -137,14 +137,19 @@ fn instruction_size(lines: [Text]) -> Size {
   lines.size
 }
 
-// The piece at `at`, which is left out if it was guessed to open a passage that the editor has
-// since taken away.
-pub fn unless_stranded(at: Size, all: [Piece], corrected: [Size]) -> Piece {
-  claim result.start == all[at].start and result.end == all[at].end
-  claim result == all[at] or not corrected.has(all[at].start)
+// Leaves out each piece that was guessed to open a passage that the editor has since taken away.
+pub fn without_stranded(all: [Piece], corrected: [Size]) -> List<Piece> {
+  claim result.size == all.size
+  claim every at, piece in all {
+    result[at].start == piece.start
+      and result[at].end == piece.end
+      and (result[at].kind == piece.kind or not corrected.has(piece.start))
+  }
 
-  piece = all[at]
-  is_stranded =
-    piece.kind == :opening and opened_by(at, all) is none and not corrected.has(piece.start)
-  if is_stranded { Piece { ..piece, kind: :note } } else { piece }
+  List.filled_by(all.size, at => {
+    piece = all[at]
+    is_stranded =
+      piece.kind == :opening and opened_by(at, all) is none and not corrected.has(piece.start)
+    if is_stranded { Piece { ..piece, kind: :note } } else { piece }
+  })
 }

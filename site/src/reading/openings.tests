@@ -1,4 +1,3 @@
-import ./review { Review }
 import ./texts_under { place_of, shared, sheet_of, story }
 
 const task = "Use the data:"

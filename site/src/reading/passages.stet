@@ -173,7 +173,17 @@ pub fn gather(
 }
 
 // The pieces that open the passage at `at`, and are parted from it by what's left out.
-pub fn opening_of(at: Size, pieces: [Piece]) -> List<Piece> {
+fn opening_of(at: Size, pieces: [Piece]) -> List<Piece> {
+  // It has each such piece since the last question, key or other passage, and nothing else.
+  claim every above in 0..at {
+    if pieces[above].kind == :opening
+        and every between in above..at { not pieces[between].ends_opening() } {
+      result.has(pieces[above])
+    }
+  }
+
+  claim every piece in result { piece.kind == :opening }
+
   above = pieces[..at].find_last_where(piece => piece.ends_opening())
   pieces[(above.map(it => it + 1) else 0)..at].filter(piece => piece.kind == :opening)
 }
@@ -187,6 +197,10 @@ pub fn opened_by(at: Size, pieces: [Piece]) -> Size? {
 
 // An opening doesn't make up for a text that's missing.
 fn with_opening(text: Str, opening: [Piece], words: [Word]) -> Text {
+  claim result.contains(text) and (result == "") == (text == "")
+  claim if opening.is_empty() { result == text }
+  claim text == "" or every piece in opening { result.contains(piece.text(words)) }
+
   if text.is_empty() { return "" }
   var lines = ""
   for piece in opening { lines = with_line(lines, piece.text(words)) }

@@ -138,7 +138,12 @@ fn Layout.new(text: Str, corrections: Map<Size, Correction>, parts_openings: Boo
 
   // These come last, since the editor may have marked a task, or left out one or a passage.
   corrected = corrections.keys()
-  cut = List.filled_by(cut.size, at => openings.unless_stranded(at, cut, corrected))
+  cut = openings.without_stranded(cut, corrected)
+  prove every place, piece in guessed {
+    cut[place].start == piece.start
+      and (cut[place].kind == piece.kind or not corrections.has(piece.start))
+  }
+
   in_tasks = texts_under.find_rest_of_tasks(all, cut, corrected)
   Layout {
     words: all,
