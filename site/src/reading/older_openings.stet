@@ -26,7 +26,8 @@ pub fn with_openings(older: Worksheet) -> Worksheet {
   Worksheet { ..sheet, rulings: with_choices_kept(seen, sheet) }
 }
 
-// The boundaries of each opening that she had a hand in.
+// The boundaries of each opening that she had a hand in. Her lines stay in the pieces that she saw,
+// and the others open the passage.
 fn boundaries_to_keep(seen: Worksheet) -> List<(Size, Correction)> {
   (layout, unaided) = (seen.layout(), Worksheet { ..seen, corrections: Map() }.layout())
   var kept = List<(Size, Correction)>()

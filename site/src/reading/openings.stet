@@ -78,7 +78,7 @@ fn first_line(lines: [Piece], words: [Word], is_at_top: Bool) -> Size? {
   nearest = lines.find_last_where(line => line.kind == :task or stands_over(line.text(words)))
   if nearest is some(at) and lines[at].kind == :task { return instruction_size(texts[..=at]) }
 
-  if nearest is some(at) and not is_title(texts[at..], is_at_top) {
+  if nearest is some(at) and not is_title(at, texts, is_at_top) {
     return if is_wrapped(texts[at..]) { at + 2 } else { at + 1 }
   }
 
@@ -100,12 +100,11 @@ fn only_says_to_read(line: Str) -> Bool {
   cues.says_to_read(terms(line).first() else "") and (ends_in_colon(line) or line.ends_with("."))
 }
 
-// Whether the first of these lines is the worksheet's title, though it begins as a section's
-// heading does.
-fn is_title(lines: [Text], is_at_top: Bool) -> Bool {
-  cues.may_be_title(lines[0])
-    and ((is_at_top and cues.names_worksheet(lines[0]))
-      or lines[1..].any(line => cues.asks_for_name(line)))
+// Whether the line at `at` is the worksheet's title, though it begins as a section's heading does.
+fn is_title(at: Size, lines: [Text], is_at_top: Bool) -> Bool {
+  lines[..=at].all(line => cues.may_be_title(line) or not stands_over(line))
+    and ((is_at_top and cues.names_worksheet(lines[at]))
+      or lines[at + 1..].any(line => cues.asks_for_name(line)))
 }
 
 // Whether the second of these lines is the end of an instruction, as "a, b, c or d:" is.

@@ -40,6 +40,7 @@ test "a worksheet's title is no section's heading, though it may begin like one"
 test "a section's heading may be a worksheet's first line, or speak of a test" {
   (above, opening) = each(
     ("Section A: Reading Test", "Omar is ten."),
+    ("Section A\nGrammar Review", "Omar is ten."),
     ("Unit 3: Reading", "My name is ......"),
     ("Unit 3 Quiz\nName: ......\nPart 1", "Name: ......"),
     ("1. Why? a) x ✓ b) y\nVocabulary Test", "Omar is ten."),

@@ -119,8 +119,8 @@ pub fn gather(
     Parts { heading, name, text } = read_passage(piece.text(words))
     numbers = named_numbers(heading)
     opening = opening_of(at, pieces)
-    above_text = pieces[..at].last_where(it => it.start < (opening.first() else piece).start)
-    is_headed = has_heading(piece, words) or (above_text is some(it) and ends_in_heading(it, words))
+    before = pieces[..at].last_where(it => it.start < (opening.first() else piece).start)
+    is_headed = has_heading(piece, words) or (before is some(it) and ends_in_heading(it, words))
     is_in_exam = first_exam_section is some(first) and first <= at
     sections = questions_after(
       words,
