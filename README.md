@@ -82,9 +82,22 @@ An exam heading is one such as `Question Two:`, and a subheading is any other se
 
 A passage keeps a verse that it quotes after `قال الشاعر:`, and a line such as `Solution: a dam was built.` Text with no heading is only a passage if it has 25 words or more, or is under an instruction to read. A question that has no words, and whose number is that of a gap such as `(1) ......` in a text above it, is held back even under a task.
 
-The text under `Read and choose:`, `اقرأ ثم اختر:` or another instruction that's no task and asks to read is the questions' passage, however short, and that instruction counts as its heading. With no text under it, or only marks, its questions need none. That's the limit: **short lines under an instruction that's no task and doesn't ask to read, such as "Choose the correct answer", are left out.** So are those under one that asks for only the questions to be read.
+The text under `Read and choose:`, `اقرأ ثم اختر:` or another instruction that's no task and asks to read is the questions' passage, however short, and that instruction counts as its heading. With no text under it, or only marks, its questions need none. That's the limit: **short lines under an instruction that's no task and doesn't ask to read, such as "Choose the correct answer", are left out,** unless they open a passage. So are those under one that asks for only the questions to be read.
 
 A passage's heading that names its questions, as `questions 1-3 and 5` does, outranks these rules, and so do the editor's attachments. That's the limit, and **other layouts need the editor,** at the Passages step.
+
+### A passage's opening
+
+A passage with no heading of its own begins just under the nearest instruction or section's heading above it, if no question, key or other passage comes between them. The lines in between, such as `Dear Ali,` or a story's title, are its *opening*, with or without blank lines among them. They're no part of a task. Lines above a passage's own heading, such as `Passage 1:` or `قال الشاعر:`, are no opening.
+
+- That's the limit: **only a line that just gives marks is left out of an opening. Any other goes with the passage, even an example or a direction,** until the editor moves the boundary. Lines that she moves it past join the piece above.
+- The preview calls the lines above such marks "Opening of passage". The editor can mark any lines that way, and they go at the top of the next passage, unless a question or a key comes first.
+- That's the limit: **short lines above a passage with no instruction or section's heading over them are left out,** since they may be the worksheet's title or a space for a name. A line that the editor marks as a task gives no opening either, so she moves the passage's boundary too.
+- A line such as `Unit 3` or `Grammar` is the worksheet's title, and no such heading, if a space for a name is under it, or if it's above the first question and has a word such as "quiz" or "revision". It isn't if another heading or an instruction stands over it.
+- `Read the letter:` counts as the instruction if there's no other. A task with no colon keeps a next line that reads as its own end, as one that begins with a small letter does.
+- That's the limit: **a short line that reads as a heading, an instruction or a question is one,** even the title "Exercise and Health", so the opening begins under it.
+- A worksheet that was saved while passages began at their first long line is brought up to date once, as the page opens. Her choices and attachments stand. A line that she left out stays out, even if it only went with its task, and a piece that she marked or joined is as she saw it. A passage whose boundary she set gains no lines.
+- That's the limit: **if typing takes the instruction away, a question to which she attached the passage is held back** until she mends it or attaches the passage again.
 
 ### Passages in a row
 
@@ -101,7 +114,7 @@ A *task* is an instruction that a tutor wrote once over several questions, such 
 
 - That's the limit: **a command is one of a list of about a hundred,** in reading/instructions.stet, such as choose, circle, round, find, mark, put, write, complete, `اختر`, `ضع`, `قرب`, `أكمل` and `أعرب`. One that may begin a title or a sentence, as in "Round 2" and "Mark is ten", also needs a final colon or a next word such as "the" or "each". "Read" needs another command after it. The editor marks any other line as a task, such as "Opposites" or "True or false?".
 - A task may be wrapped. A line of 25 words or more with no final colon is still a passage. So is a full line with no colon at the top of a passage, if it runs on to the next line or has several sentences, and has no word such as "meaning" or "sentences".
-- Lines between a task and the next question that aren't a passage are part of that task, however many they are, and the preview calls them "Rest of task". They keep their line breaks, and each is drawn in its own direction. If they have a word or a number, they count as the passage that the task or its questions mention.
+- Lines between a task and the next question that aren't a passage or its opening are part of that task, however many they are, and the preview calls them "Rest of task". They keep their line breaks, and each is drawn in its own direction. If they have a word or a number, they count as the passage that the task or its questions mention.
 - That's the limit: **only a line that just gives marks, such as `(4 marks)` or `(٤ درجات)`, is left out. Any other is kept, even an example,** until the editor leaves it out.
 - A row such as `3 - 5 - 7`, a dialogue between `A:` and `B:`, a line such as `د. أحمد طبيب` and an example's answer are such lines too. That's the limit: **any other line that reads as a question, a key, a heading or an instruction is one,** even a story's "Find him a doctor." The editor can mark it as the rest of the task. Only the instruction names questions or asks for true or false.
 - A passage between a task and the next question doesn't end the task, unless its heading is another instruction, as "Read the passage:" is and `قال الشاعر:` isn't. The questions have both. A command at the top of that passage, such as the title "Choose Your Friends", is part of it unless it ends in a colon or has a word such as "meaning".
@@ -165,6 +178,7 @@ The editor's *ruling* on a question is her choice of answer, her lock on its opt
 | A question of numbers and signs is never lost, and gives no other an answer | Nothing | All of it |
 | A sign faces the way that its question reads | Nothing | All of it, on every screen and in print |
 | Passages travel with their questions | A ready question has the passage that the editor attached, none if she said so, and otherwise every text in the row that was found for it. On a paper it's under that passage or row, which appears once, with its questions in the tutor's order. Its record for the bank's files has the passage too | Finding passages, how far each reaches, which are in a row, their names and order there, which texts an older page's attachment means, and writing the files |
+| A passage under an instruction or a section's heading is whole | A passage's text has its own piece's text and each "Opening of passage" since the last question, key or other passage, unless it has no text of its own. Bringing a saved worksheet up to date changes none of the editor's saved corrections | Finding the instruction or heading, telling it from a title, telling which lines are the opening or only marks, their order, that none is in the task too, and that an older worksheet's choices, attachments and left-out lines stand |
 | A question is never without its task, or under another's | A ready question has the task that the editor gave it, none if she said so, and otherwise the one that was found for it. If hers is gone, it isn't ready. A task that names no questions is found for exactly those between it and whatever ends it, and one that names a question outranks it. A paper is cut into runs whose questions all have that run's task, and those with the same task and no passage are one run. Its record for the bank's files has the task too | Telling that a line is a task or ends one, taking off its name and numbers, finding the questions that it names, and printing each run's task and numbers |
 | The text under an instruction reaches the paper, and doesn't lose its task | A task's text begins with its instruction, and has each piece that's read as the rest of it, up to its first question or whatever ends it. If only such pieces, and passages whose headings are no instruction, come between a task that names no questions and the next question, that task is found for it. This leaves out a question with an exam's heading. A piece whose boundary the editor set keeps the kind that she gave it | Finding a task over a text, telling which lines are the rest of it or only marks, their order and line breaks, telling that a heading is an instruction, tasks with a line of marks under them, and all of the text under "Read and choose:" |
 | A true-or-false statement needs one answer, and doesn't show it | The rule on missing and conflicting answers covers it, and each mark that's cut from its words is one of its answers. It keeps its options' order. It's never ready if a mark was recognized in the words that are left | Telling that a task asks for true or false, finding and cutting the marks, and telling which option each means |
@@ -175,7 +189,7 @@ The editor's *ruling* on a question is her choice of answer, her lock on its opt
 | A saved ruling outlasts a newer reading | A question reads only a ruling that's saved in its own first piece or the one just above, or in a passage whose bare subheading is just above, or in a left-out piece whose task is just above, and no two questions read the same one. Its lock and its task are unchanged. A choice counts only for the question's words and the option that she saw, apart from ticks, a heading or lines above an older page's question, a comma between options and the mark on true or false | That an old ruling is found under an exam heading, and recognizing those marks and headings |
 | Nothing gets lost or made up | A paper has as many questions as were asked for, or the whole bank, and none more often than the bank has it. All the papers of a set have the same ones. Each word is in exactly one piece, and the editor's boundaries outrank the guesses | That any question may be picked for a shorter paper, and gathering the worksheets' ready questions into the bank |
 
-The proofs are about calls that return, so none rules out a crash. Whatever the page draws, prints, downloads or saves is only tested. Reading a worksheet is guesswork, which is why the editor steps through it. The tests import generated worksheets and exams whose answers and passages are known, with and without subheadings and with passages above their sections, import questions of numbers and signs among keys and tables, try each tick in each layout of options and with gaps of each width, label true and false with ticks and crosses, retype keys in each script's digits, give an answer several times over and in each wording, put slips in options' letters and separators, retype the samples in other forms of the Arabic letters, leave gaps in sections and their keys, number sums in and out of runs, stack passages under each heading, point at questions in each wording, tick and choose copies in two worksheets, mix tasks and statements under each kind of heading, put lines and passages of each look under tasks and instructions to read, paste over corrected boundaries, add, delete, swap and renumber questions that the editor has ruled on, and import the page's own papers again with their keys.
+The proofs are about calls that return, so none rules out a crash. Whatever the page draws, prints, downloads or saves is only tested. Reading a worksheet is guesswork, which is why the editor steps through it. The tests import generated worksheets and exams whose answers and passages are known, with and without subheadings and with passages above their sections, import questions of numbers and signs among keys and tables, try each tick in each layout of options and with gaps of each width, label true and false with ticks and crosses, retype keys in each script's digits, give an answer several times over and in each wording, put slips in options' letters and separators, retype the samples in other forms of the Arabic letters, leave gaps in sections and their keys, number sums in and out of runs, stack passages under each heading, point at questions in each wording, tick and choose copies in two worksheets, mix tasks and statements under each kind of heading, put lines and passages of each look under tasks and instructions to read, open passages with lines of each look under each instruction and heading, paste over corrected boundaries, add, delete, swap and renumber questions that the editor has ruled on, and import the page's own papers again with their keys.
 
 These hold too:
 
@@ -199,7 +213,7 @@ Papers replace a passage's heading with one that has their own numbers. They mov
 
 ## The code
 
-In site/src, text/ knows the two scripts, reading/ turns a worksheet into verdicts, bank/ has the questions, papers and exports, and ui/ has the state and the views. What's saved of a worksheet is its text and the editor's corrections, and the rest is worked out from those. So a change to the reading has to keep old corrections in force, as reading/saved_rulings.stet and `Layout.new` do. reading/older_sheets.stet rewrites them once instead, where an old correction couldn't be told from a new one. reading/texts_under.stet decides what becomes of the lines under an instruction. A question's task depends on her ruling, so `Layout.drafts` has none, and `Review.new` adds it, with any true and false. reading/carried_rulings.stet and reading/carried_corrections.stet take her rulings and boundaries through an edit of the text. The claims that tie a worksheet to its verdicts are on `Review.new`, which reads it alone. A screen, a file or a paper has to take its verdicts from `compare_copies` in reading/shelf.stet, which compares the worksheets. `stet prove --list-claims` lists them all.
+In site/src, text/ knows the two scripts, reading/ turns a worksheet into verdicts, bank/ has the questions, papers and exports, and ui/ has the state and the views. What's saved of a worksheet is its text and the editor's corrections, and the rest is worked out from those. So a change to the reading has to keep old corrections in force, as reading/saved_rulings.stet and `Layout.new` do. reading/older_sheets.stet and then reading/older_openings.stet rewrite them once instead, where an old correction couldn't be told from a new one. reading/texts_under.stet decides what becomes of the lines under an instruction, once reading/openings.stet has given a passage its own. A question's task depends on her ruling, so `Layout.drafts` has none, and `Review.new` adds it, with any true and false. reading/carried_rulings.stet and reading/carried_corrections.stet take her rulings and boundaries through an edit of the text. The claims that tie a worksheet to its verdicts are on `Review.new`, which reads it alone. A screen, a file or a paper has to take its verdicts from `compare_copies` in reading/shelf.stet, which compares the worksheets. `stet prove --list-claims` lists them all.
 
 It uses Stet's look, icons, tabs, menus, toasts, tooltips, shortcuts, uploads, data table, panes and undo, and the dragging helper of extra/sortable. These might have fitted, and were left out:
 
