@@ -13,7 +13,7 @@ A web page that turns tutors' mixed Arabic and English worksheets into multiple-
 2. Step through **Questions**, **Options**, **Passages** and **Key**. The Passages step has the tasks too. Each bar in the preview is a boundary. Drag one, or select it and press ← or →, which go the way they point in either language. Click a word to add a boundary, or a bar to change or remove it. The **Text** step mends typos, and Ctrl+Z undoes.
 3. Settle a doubtful answer by clicking the right option, or copy a note that asks the tutor.
 4. **Bank** has every worksheet's ready questions, and downloads them as CSV or JSON, whose `answer_index` counts from 0 and whose `task` is null if there's none.
-5. **Papers** makes up to 26 shuffles, to print or download as text. A paper and its key share a code. Changing the bank changes the papers, so check that the codes match before marking.
+5. **Papers** makes up to 26 shuffles, to print or download as text, and can spread their right answers evenly over the letters. A paper and its key share a code. Changing the bank or that setting changes the papers, so check that the codes match before marking.
 
 It reads numbers such as `3.`, `Q3`, `٣-` and `س٣:`, and options lettered `a b c`, `أ ب ج` or `أ ب ت`, numbered, or listed in one pair of brackets. A key can be a list, a row or a table, and can give a letter in either script or the option's words. A tick or an answer line counts too. An answer line with no letter or digit is a space for the student, unless it's a tick, a cross or an option's own sign, as in `Answer: >`. A row of dots or dashes is always a space.
 
@@ -163,6 +163,16 @@ The editor's *ruling* on a question is her choice of answer, her lock on its opt
 - Her boundaries stay too. One that's between two changes of a paste is known by the words beside it, so **it's lost if those were changed, or if they occur twice.**
 - That's the limit: **a question that's deleted loses its ruling,** even if it's typed or pasted back, and the tutor's answer then applies again. So may one that gets new words and a new number in one edit, that has a new question typed in front of it and left on the same line, or whose boundary is removed and added at another word in place of being moved. Undo brings the ruling back.
 - A paste, or typing that adds or removes a word at the start of a ruled question or an attached passage or task, reads the worksheet twice more. So it takes about three times as long as other typing.
+
+### Spreading the answers
+
+With **Spread the answers evenly** ticked at the Papers screen, each paper's right answers are spread over the letters as evenly as they can be, on the screen, in print and in the downloads. Twenty questions with four options have each letter five times, and ten have each two or three times. The box is clear at first, and is saved with the other settings for papers. Clearing it brings back the papers, keys and codes that there were before.
+
+- A letter means a place, so `a`, `A`, `أ` and `1` are all the first. Questions with the same number of options are counted together, over the whole paper, and only those that are on it.
+- That's the limit: **a question that keeps its options' order keeps its letter,** as true or false, "All of the above" and one that the editor locked do. It's counted, and the others take the letters that are right least often. So if three of six questions have to stay at d, the rest get a, b and c, and a paper of only true or false is as lopsided as the tutor made it.
+- The rest is chance: which question gets which letter, which letters get one more, and the order of the wrong options. So a short key may fall into a pattern, but only by luck.
+- The box changes neither a paper's questions nor their order, nor the bank and its files. Asking for more papers leaves the earlier ones as they were.
+- A paper that changes gets its own code. That's the limit: **a code is four digits that are worked out from the paper,** so one change in 10,000 leaves it the same, as with "Shuffle again".
 
 ## The rules, and how they're checked
 
