@@ -1,3 +1,4 @@
+import crc
 import ../reading/review { Review }
 import ../reading/worksheet { Worksheet }
 import ../samples/samples
@@ -23,6 +24,22 @@ test "a paper and its key import as the questions that they were made from" {
     read_back = Review(Worksheet("{write_paper(made, "Practice")}\n{write_key(made)}"))
     expect essentials(read_back.ready()) == essentials(bank)
   }
+}
+
+// These figures are from before answers could be spread. If they change, papers that are already
+// printed can't be marked.
+test "papers, keys and codes that were printed come out the same again" {
+  sheets = [samples.revision, samples.grammar, samples.science]
+  bank = sheets.flat_map(text => Review(Worksheet(text)).ready())
+  (length, seed, codes, checksum) = each(
+    (16, 1, "9690 5793 2131", 1238830663),
+    (9, 1, "7021 2174 3420", 89134334),
+    (16, 2027, "8165 3501 4967", 1042042369),
+  )
+  papers = make_papers(bank, length, 26, seed)
+  printed = papers.map(made => "{write_paper(made, "Quiz")}{write_key(made)}").join("")
+  expect papers[..3].map(made => code(made)).join(" ") == codes
+  expect Int(crc.crc32(0, printed)) == checksum
 }
 
 test "a paper and its key, in full" {
