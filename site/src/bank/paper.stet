@@ -2,6 +2,7 @@
 import random { Rng }
 import ../text/labels
 import ./question { Question }
+import ./spread { spread_answers }
 
 // A question as one paper prints it. `answer` is a position in this item's own `options`.
 pub type Item {
@@ -23,6 +24,15 @@ fn Item.new(question: Question, edit rng: Rng) -> Item {
   if not question.keeps_order { rng.shuffle(edit options) }
   answer = options.find(question.options[question.answer]) else panic("a shuffle loses nothing")
   Item { question, options, answer }
+}
+
+// The right option trades places with the one at `place`.
+pub fn Item.with_answer_at(self, place: Size) -> Item {
+  proved require place < @options.size and not @question.keeps_order
+
+  var options = copy @options
+  options.swap(@answer, place)
+  Item { question: @question, options, answer: place }
 }
 
 // What a paper prints before the option at this position, such as "b" or "ج".
@@ -179,6 +189,19 @@ fn deal(edit sections: List<Section>, take item: Item, edit rng: Rng) {
   }
 }
 
+// The answers are counted over the whole paper, and each item then goes back where it was.
+fn spread_sections(sections: [Section], edit rng: Rng) -> List<Section> {
+  items = spread_answers(sections.flat_map(section => section.items), edit rng)
+  var spread = List<Section>(), start = 0
+  for section in sections {
+    end = start + section.items.size
+    spread.push(Section { ..section, items: items[start..end] })
+    start = end
+  }
+
+  spread
+}
+
 pub data Paper { key name: Text, sections: List<Section> }
 
 pub fn Paper.items(self) -> List<Item> { @sections.flat_map(section => section.items) }
@@ -215,7 +238,7 @@ fn pick(bank_size: Size, length: Size, seed: Int) -> List<Size> {
 
 // Every paper of a set has the same questions, so that none is harder than another. Asking for
 // more papers leaves the earlier ones as they were.
-pub fn make_papers(bank: [Question], length: Size, count: PaperCount, seed: Int) -> List<Paper> {
+pub fn make_papers(bank: [Question], length: Size, count: PaperCount, seed: Int, spreads_answers: Bool = false) -> List<Paper> {
   claim result.size == count
   claim every paper in result {
     every question: Question {
@@ -264,7 +287,10 @@ pub fn make_papers(bank: [Question], length: Size, count: PaperCount, seed: Int)
     }
 
     var rng = random.stream(seed, index + 1)
-    papers.push(Paper { name: "{Char(u32('A' + index))}", sections: shuffle(picked, edit rng) })
+    var sections = shuffle(picked, edit rng)
+    // This draws after the shuffle, which is then the same either way.
+    if spreads_answers { sections = spread_sections(sections, edit rng) }
+    papers.push(Paper { name: "{Char(u32('A' + index))}", sections })
   }
 
   papers
