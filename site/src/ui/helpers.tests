@@ -25,6 +25,19 @@ pub fn lit(tab: BrowserTab) -> List<Text> {
 
 pub fn tally(tab: BrowserTab) -> List<Text> { tab.texts(css(".title-bar .badge")) }
 
+// Marks the paper as a teacher would, by looking up each of the key's letters on the paper.
+pub fn keyed_answers(tab: BrowserTab) -> List<Text> {
+  letters = tab.texts(css(".key .symbol"))
+  options = tab.texts(css(".item li .written"))
+  var answers = List<Text>(), question = -1
+  for at, symbol in tab.texts(css(".item .symbol")) {
+    if symbol is "a" | "A" | "أ" { question += 1 }
+    if symbol == letters[question] { answers.push(options[at]) }
+  }
+
+  answers
+}
+
 data Exported {
   passage: Text?,
   task: Text?,

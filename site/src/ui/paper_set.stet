@@ -12,6 +12,7 @@ pub data Setup {
   length: Size? = none,
   seed: Int = 1,
   left_out: List<Text> = [],
+  spreads_answers: Bool = false,
 }
 
 Setup is Json
@@ -22,7 +23,7 @@ live chosen = library.shelf.filter(shelved => not @setup.left_out.has(shelved.id
 pub live bank = @chosen.flat_map(shelved => shelved.review.ready())
 pub live held_count = @chosen.sum(shelved => shelved.review.held().size)
 pub live length = min(@setup.length else @bank.size, @bank.size)
-pub live papers = make_papers(@bank, @length, @setup.count, @setup.seed)
+pub live papers = make_papers(@bank, @length, @setup.count, @setup.seed, spreads_answers: @setup.spreads_answers)
 
 pub fn set_title(title: Text) { @saved.change(it => it.title = copy title) }
 
@@ -33,6 +34,8 @@ pub fn set_length(wanted: Size) {
   limit: Size? = if wanted < @bank.size { wanted } else { none }
   @saved.change(it => it.length = limit)
 }
+
+pub fn set_spreading(is_on: Bool) { @saved.change(it => it.spreads_answers = is_on) }
 
 pub fn include(id: Text, is_included: Bool) {
   @saved.change(it => {

@@ -97,6 +97,14 @@ view SetupForm() {
         />
       </label>
     }
+    <label>
+      <input
+        type="checkbox"
+        checked={setup.spreads_answers}
+        on.change={paper_set.set_spreading(checked)}
+      />
+      "Spread the answers evenly"
+    </label>
     if not library.shelf.is_empty() { <Sources left_out={setup.left_out}/> }
     <button disabled={available == 0} on.click={paper_set.reshuffle()}>
       <Icon name={icons.shuffle}/>"Shuffle again"

@@ -1,5 +1,5 @@
 import test_tabs { BrowserTab, css, open_tab }
-import ./helpers { open_pasted, open_sample, step }
+import ./helpers { keyed_answers, open_pasted, open_sample, step }
 
 with test_tabs
 
@@ -7,19 +7,6 @@ fn open_papers() -> BrowserTab {
   tab = open_sample()
   tab.click("Papers")
   tab
-}
-
-// Marks the paper as a teacher would, by looking up each of the key's letters on the paper.
-fn keyed_answers(tab: BrowserTab) -> List<Text> {
-  letters = tab.texts(css(".key .symbol"))
-  options = tab.texts(css(".item li .written"))
-  var answers = List<Text>(), question = -1
-  for at, symbol in tab.texts(css(".item .symbol")) {
-    if symbol is "a" | "أ" { question += 1 }
-    if symbol == letters[question] { answers.push(options[at]) }
-  }
-
-  answers
 }
 
 test "each paper's key points to the right answers on that paper" {
@@ -91,7 +78,7 @@ test "keys are printed apart from the papers, and only when they're asked for" {
 
 test "with no worksheet ticked, there's nothing to print" {
   tab = open_papers()
-  tab.click(css("input[type=checkbox]"))
+  tab.click(css("fieldset input[type=checkbox]"))
   expect tab.has_text(css(".empty"), "nothing to shuffle") and tab.is_disabled("Print papers")
   expect open_tab("/?screen=papers", browser: "new").is_disabled("Print keys")
 }
