@@ -2,7 +2,7 @@
 import random { Rng }
 import ../text/labels
 import ./question { Question }
-import ./spread { spread_answers }
+import ./spread { is_evenly_spread, spread_answers }
 
 // A question as one paper prints it. `answer` is a position in this item's own `options`.
 pub type Item {
@@ -29,6 +29,9 @@ fn Item.new(question: Question, edit rng: Rng) -> Item {
 // The right option trades places with the one at `place`.
 pub fn Item.with_answer_at(self, place: Size) -> Item {
   proved require place < @options.size and not @question.keeps_order
+  claim result.question == @question
+    and result.answer == place
+    and result.options.size == @options.size
 
   var options = copy @options
   options.swap(@answer, place)
@@ -189,16 +192,50 @@ fn deal(edit sections: List<Section>, take item: Item, edit rng: Rng) {
   }
 }
 
-// The answers are counted over the whole paper, and each item then goes back where it was.
+// Both have the same questions, in the same sections and the same order.
+spec fn asks_alike(one: [Section], other: [Section]) -> Bool {
+  one.size == other.size and every at in 0..one.size {
+    one[at].passage == other[at].passage
+      and one[at].task == other[at].task
+      and one[at].items.map(item => item.question) == other[at].items.map(item => item.question)
+  }
+}
+
+// Spreads the answers of all the sections together, and puts each item back where it was.
 fn spread_sections(sections: [Section], edit rng: Rng) -> List<Section> {
+  claim asks_alike(result, sections)
+  claim is_evenly_spread(result.flat_map(section => section.items))
+
+  // So whatever was true of the shuffle's questions, passages and tasks still is.
+  claim every passage: Text {
+    asked_under(result, passage) == asked_under(sections, passage)
+  }
+
+  claim every passage: Text {
+    times_printed(result, passage) == times_printed(sections, passage)
+  }
+
+  claim every task: Text { times_set(result, task) == times_set(sections, task) }
+  claim every question: Question {
+    times_asked(result, question) == times_asked(sections, question)
+  }
+
+  claim question_count(result) == question_count(sections)
+
   items = spread_answers(sections.flat_map(section => section.items), edit rng)
   var spread = List<Section>(), start = 0
-  for section in sections {
+  for at, section in sections {
+    invariant start == question_count(sections[..at]) and asks_alike(spread, sections[..at])
+    invariant identical(spread.flat_map(section => section.items), items[..start])
+
+    proof items_line_up(sections, at)
     end = start + section.items.size
     spread.push(Section { ..section, items: items[start..end] })
     start = end
   }
 
+  proof items_line_up(sections, 0)
+  prove identical(spread.flat_map(section => section.items), items)
   spread
 }
 
@@ -236,9 +273,20 @@ fn pick(bank_size: Size, length: Size, seed: Int) -> List<Size> {
   picker.sample(List.filled_by(bank_size, at => Size(at)), length).sorted()
 }
 
+spec fn plain_shuffle(questions: [Question], seed: Int, index: Int) -> [Section] {
+  var rng = random.stream(seed, index + 1)
+  shuffle(questions, edit rng)
+}
+
 // Every paper of a set has the same questions, so that none is harder than another. Asking for
 // more papers leaves the earlier ones as they were.
-pub fn make_papers(bank: [Question], length: Size, count: PaperCount, seed: Int, spreads_answers: Bool = false) -> List<Paper> {
+pub fn make_papers(
+  bank: [Question],
+  length: Size,
+  count: PaperCount,
+  seed: Int,
+  spreads_answers: Bool = false,
+) -> List<Paper> {
   claim result.size == count
   claim every paper in result {
     every question: Question {
@@ -270,6 +318,17 @@ pub fn make_papers(bank: [Question], length: Size, count: PaperCount, seed: Int,
     every task: Text { times_set(paper.sections, task) <= 1 }
   }
 
+  // The answers are counted over the whole paper, and only over what's on it.
+  claim if spreads_answers {
+    every paper in result { is_evenly_spread(paper.sections.flat_map(section => section.items)) }
+  }
+
+  // Spreading changes neither the questions nor their order, and without it a paper is its shuffle.
+  claim every index, paper in result {
+    shuffled = plain_shuffle(pick(bank.size, length, seed).map(at => bank[at]), seed, index)
+    if spreads_answers { asks_alike(paper.sections, shuffled) } else { paper.sections == shuffled }
+  }
+
   positions = pick(bank.size, length, seed)
   picked = positions.map(at => bank[at])
   prove every question: Question {
@@ -286,8 +345,18 @@ pub fn make_papers(bank: [Question], length: Size, count: PaperCount, seed: Int,
       }
     }
 
+    invariant every earlier, paper in papers {
+      shuffled = plain_shuffle(picked, seed, earlier)
+      if spreads_answers {
+        asks_alike(paper.sections, shuffled)
+      } else {
+        paper.sections == shuffled
+      }
+    }
+
     var rng = random.stream(seed, index + 1)
     var sections = shuffle(picked, edit rng)
+
     // This draws after the shuffle, which is then the same either way.
     if spreads_answers { sections = spread_sections(sections, edit rng) }
     papers.push(Paper { name: "{Char(u32('A' + index))}", sections })

@@ -23,7 +23,9 @@ live chosen = library.shelf.filter(shelved => not @setup.left_out.has(shelved.id
 pub live bank = @chosen.flat_map(shelved => shelved.review.ready())
 pub live held_count = @chosen.sum(shelved => shelved.review.held().size)
 pub live length = min(@setup.length else @bank.size, @bank.size)
-pub live papers = make_papers(@bank, @length, @setup.count, @setup.seed, spreads_answers: @setup.spreads_answers)
+
+pub live papers =
+  make_papers(@bank, @length, @setup.count, @setup.seed, spreads_answers: @setup.spreads_answers)
 
 pub fn set_title(title: Text) { @saved.change(it => it.title = copy title) }
 
