@@ -278,6 +278,20 @@ spec fn plain_shuffle(questions: [Question], seed: Int, index: Int) -> [Section]
   shuffle(questions, edit rng)
 }
 
+// The sections of the paper at `index` in its set.
+fn arrange(questions: [Question], seed: Int, index: Size, spreads_answers: Bool) -> List<Section> {
+  // Spreading changes neither the questions nor their order, and without it a paper is its shuffle.
+  claim if spreads_answers {
+    asks_alike(result, plain_shuffle(questions, seed, index))
+  } else {
+    result == plain_shuffle(questions, seed, index)
+  }
+
+  var rng = random.stream(seed, index + 1)
+  sections = shuffle(questions, edit rng)
+  if spreads_answers { spread_sections(sections, edit rng) } else { sections }
+}
+
 // Every paper of a set has the same questions, so that none is harder than another. Asking for
 // more papers leaves the earlier ones as they were.
 pub fn make_papers(
@@ -320,13 +334,15 @@ pub fn make_papers(
 
   // The answers are counted over the whole paper, and only over what's on it.
   claim if spreads_answers {
-    every paper in result { is_evenly_spread(paper.sections.flat_map(section => section.items)) }
+    every paper in result {
+      is_evenly_spread(paper.sections.flat_map(section => section.items))
+    }
   }
 
-  // Spreading changes neither the questions nor their order, and without it a paper is its shuffle.
+  // A paper doesn't depend on how many were asked for.
   claim every index, paper in result {
-    shuffled = plain_shuffle(pick(bank.size, length, seed).map(at => bank[at]), seed, index)
-    if spreads_answers { asks_alike(paper.sections, shuffled) } else { paper.sections == shuffled }
+    paper.sections
+      == arrange(pick(bank.size, length, seed).map(at => bank[at]), seed, index, spreads_answers)
   }
 
   positions = pick(bank.size, length, seed)
@@ -346,19 +362,10 @@ pub fn make_papers(
     }
 
     invariant every earlier, paper in papers {
-      shuffled = plain_shuffle(picked, seed, earlier)
-      if spreads_answers {
-        asks_alike(paper.sections, shuffled)
-      } else {
-        paper.sections == shuffled
-      }
+      paper.sections == arrange(picked, seed, earlier, spreads_answers)
     }
 
-    var rng = random.stream(seed, index + 1)
-    var sections = shuffle(picked, edit rng)
-
-    // This draws after the shuffle, which is then the same either way.
-    if spreads_answers { sections = spread_sections(sections, edit rng) }
+    sections = arrange(picked, seed, index, spreads_answers)
     papers.push(Paper { name: "{Char(u32('A' + index))}", sections })
   }
 
