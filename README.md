@@ -179,6 +179,8 @@ With **Spread the answers evenly** ticked at the Papers screen, each paper's rig
 | Rule | Proved | Only tested |
 |-|-|-|
 | Shuffling never changes which answer is correct | A shuffled question has the same options, and its answer has the same words, which no other option has. The key's letter is that of this option and no other, and a question has the same number on the paper and the key | Writing those letters and numbers on the page and in the downloads |
+| With the box ticked, the answers are spread as evenly as they can be | On each paper, among questions with as many options, the letter of an answer that's free to move is right at most once more than any other letter. So ticking one letter throughout gets no more than its share of those questions, rounded up, unless all of that letter's answers are in questions that keep their order. The rules on shuffling, order, passages and tasks hold with the box ticked or clear | That no other choice of letters is more even, by trying them all on papers of up to 24 questions, that the rest is fair chance, that a changed paper has another code, and saving the box |
+| The box changes only the order of options | A paper has the plain shuffle's questions, in the same order and under the same passages and tasks. With the box clear, it's that shuffle exactly. It doesn't depend on how many papers were asked for | That the plain shuffle, its keys and its codes are what they were before there was a box, that older settings open with it clear, and that the bank's files don't change |
 | Options that refer to others keep their order | A question keeps its order if such an option was recognized in it, or the editor locked it | Recognizing them, from lists of words and patterns |
 | A missing or conflicting answer is held back | A question is ready only if the tutor gave an answer, and each of its ticks, answer lines and entries in the key means that same option. It gets every entry with its number, except as the next row says. The editor's choice takes the place of them all | Finding ticks and answer lines, reading the key, and telling which option an answer means or that it's blank |
 | No question is ready on the strength of another section's key | Where the numbers go back to 1, or a question shares its number, it gets just its entries in the key's section that's in the same place as its own, and only if the key has as many sections as the worksheet. Otherwise, if the key has its number, only the editor's choice makes it ready | Where each section begins, comparing their numbers, scripts and names, and that sections which line up are ready |
@@ -223,7 +225,7 @@ Papers replace a passage's heading with one that has their own numbers. They mov
 
 ## The code
 
-In site/src, text/ knows the two scripts, reading/ turns a worksheet into verdicts, bank/ has the questions, papers and exports, and ui/ has the state and the views. What's saved of a worksheet is its text and the editor's corrections, and the rest is worked out from those. So a change to the reading has to keep old corrections in force, as reading/saved_rulings.stet and `Layout.new` do. reading/older_sheets.stet and then reading/older_openings.stet rewrite them once instead, where an old correction couldn't be told from a new one. reading/texts_under.stet decides what becomes of the lines under an instruction, once reading/openings.stet has given a passage its own. A question's task depends on her ruling, so `Layout.drafts` has none, and `Review.new` adds it, with any true and false. reading/carried_rulings.stet and reading/carried_corrections.stet take her rulings and boundaries through an edit of the text. The claims that tie a worksheet to its verdicts are on `Review.new`, which reads it alone. A screen, a file or a paper has to take its verdicts from `compare_copies` in reading/shelf.stet, which compares the worksheets. `stet prove --list-claims` lists them all.
+In site/src, text/ knows the two scripts, reading/ turns a worksheet into verdicts, bank/ has the questions, papers, spreading of answers and exports, and ui/ has the state and the views. What's saved of a worksheet is its text and the editor's corrections, and the rest is worked out from those. So a change to the reading has to keep old corrections in force, as reading/saved_rulings.stet and `Layout.new` do. reading/older_sheets.stet and then reading/older_openings.stet rewrite them once instead, where an old correction couldn't be told from a new one. reading/texts_under.stet decides what becomes of the lines under an instruction, once reading/openings.stet has given a passage its own. A question's task depends on her ruling, so `Layout.drafts` has none, and `Review.new` adds it, with any true and false. reading/carried_rulings.stet and reading/carried_corrections.stet take her rulings and boundaries through an edit of the text. The claims that tie a worksheet to its verdicts are on `Review.new`, which reads it alone. A screen, a file or a paper has to take its verdicts from `compare_copies` in reading/shelf.stet, which compares the worksheets. `stet prove --list-claims` lists them all.
 
 It uses Stet's look, icons, tabs, menus, toasts, tooltips, shortcuts, uploads, data table, panes and undo, and the dragging helper of extra/sortable. These might have fitted, and were left out:
 
