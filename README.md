@@ -176,32 +176,58 @@ With **Spread the answers evenly** ticked at the Papers screen, each paper's rig
 
 ## The rules, and how they're checked
 
+**The proofs begin after a worksheet has been read.** Reading it is guesswork, and is only tested. That includes finding where each question, option, passage, task, section and key begins and ends, what's left out, and which option an answer means. So a misread question can be ready with the wrong answer, or without some or all of its passage, which is why the editor steps through it. REVIEWS.md has cases.
+
+Whatever the page draws, prints, downloads or saves is only tested too, and no proof rules out a crash. The last column below has what else is only tested.
+
+### Papers
+
 | Rule | Proved | Only tested |
 |-|-|-|
-| Shuffling never changes which answer is correct | A shuffled question has the same options, and its answer has the same words, which no other option has. The key's letter is that of this option and no other, and a question has the same number on the paper and the key | Writing those letters and numbers on the page and in the downloads |
-| With the box ticked, the answers are spread as evenly as they can be | On each paper, among questions with as many options, the letter of an answer that's free to move is right at most once more than any other letter. So ticking one letter throughout gets no more than its share of those questions, rounded up, unless all of that letter's answers are in questions that keep their order. The rules on shuffling, order, passages and tasks hold with the box ticked or clear | That no other choice of letters is more even, by trying them all on papers of up to 24 questions, that the rest is fair chance, that a changed paper has another code, and saving the box |
-| The box changes only the order of options | A paper has the plain shuffle's questions, in the same order and under the same passages and tasks. With the box clear, it's that shuffle exactly. It doesn't depend on how many papers were asked for | That the plain shuffle, its keys and its codes are what they were before there was a box, that older settings open with it clear, and that the bank's files don't change |
+| Shuffling never changes which answer is correct | A shuffled question has the same options and the same answer as in the bank. The key gives that option's letter and no other's, under the question's number on the paper | |
 | Options that refer to others keep their order | A question keeps its order if such an option was recognized in it, or the editor locked it | Recognizing them, from lists of words and patterns |
-| A missing or conflicting answer is held back | A question is ready only if the tutor gave an answer, and each of its ticks, answer lines and entries in the key means that same option. It gets every entry with its number, except as the next row says. The editor's choice takes the place of them all | Finding ticks and answer lines, reading the key, and telling which option an answer means or that it's blank |
-| No question is ready on the strength of another section's key | Where the numbers go back to 1, or a question shares its number, it gets just its entries in the key's section that's in the same place as its own, and only if the key has as many sections as the worksheet. Otherwise, if the key has its number, only the editor's choice makes it ready | Where each section begins, comparing their numbers, scripts and names, and that sections which line up are ready |
-| A question that points at another is held back | One in which such words were recognized is never ready, even if the editor chose its answer | Recognizing them |
-| The bank never has two answers to one question, unless the editor chose both | When worksheets are compared, a ready question is held back exactly if she didn't choose its answer and a ready copy has another. Questions with the very same words, passage, task and options, in any order, count as copies, and disagree exactly if their answers' words differ | That no other questions count as copies, showing where each copy is, and that every screen, file and paper uses the compared worksheets |
-| A sound question isn't held back | One that has such an answer, words or a task, distinct options with unbroken letters that don't seem to be cut wrongly, and any passage or task that it needs is ready, where a task's own lines count as a passage, unless it seems to point at another, to show its answer or to fill a numbered gap, or a copy disagrees | Reading its words and letters, telling a sum's first number from a label, noticing a wrong cut, and telling that it mentions a passage |
-| A question of numbers and signs is never lost, and gives no other an answer | Nothing | All of it |
-| A sign faces the way that its question reads | Nothing | All of it, on every screen and in print |
-| Passages travel with their questions | A ready question has the passage that the editor attached, none if she said so, and otherwise every text in the row that was found for it. On a paper it's under that passage or row, which appears once, with its questions in the tutor's order. Its record for the bank's files has the passage too | Finding passages, how far each reaches, which are in a row, their names and order there, which texts an older page's attachment means, and writing the files |
-| A passage under an instruction or a section's heading is whole | A passage's text has its own piece's text and each "Opening of passage" since the last question, key or other passage, unless it has no text of its own. Bringing a saved worksheet up to date changes none of the editor's saved corrections | Finding the instruction or heading, telling it from a title, telling which lines are the opening or only marks, their order, that none is in the task too, and that an older worksheet's choices, attachments and left-out lines stand |
-| A question is never without its task, or under another's | A ready question has the task that the editor gave it, none if she said so, and otherwise the one that was found for it. If hers is gone, it isn't ready. A task that names no questions is found for exactly those between it and whatever ends it, and one that names a question outranks it. A paper is cut into runs whose questions all have that run's task, and those with the same task and no passage are one run. Its record for the bank's files has the task too | Telling that a line is a task or ends one, taking off its name and numbers, finding the questions that it names, and printing each run's task and numbers |
-| The text under an instruction reaches the paper, and doesn't lose its task | A task's text begins with its instruction, and has each piece that's read as the rest of it, up to its first question or whatever ends it. If only such pieces, and passages whose headings are no instruction, come between a task that names no questions and the next question, that task is found for it. This leaves out a question with an exam's heading. A piece whose boundary the editor set keeps the kind that she gave it | Finding a task over a text, telling which lines are the rest of it or only marks, their order and line breaks, telling that a heading is an instruction, tasks with a line of marks under them, and all of the text under "Read and choose:" |
-| A true-or-false statement needs one answer, and doesn't show it | The rule on missing and conflicting answers covers it, and each mark that's cut from its words is one of its answers. It keeps its options' order. It's never ready if a mark was recognized in the words that are left | Telling that a task asks for true or false, finding and cutting the marks, and telling which option each means |
-| A choice is for one task | A new choice counts only while the question has the words and the task that it had then | That an older choice takes on its question's first task, or the task and lines that an older page lost |
-| No subheading parts a passage from its first question | If only subheadings, tasks, blank keys and left-out lines come between them, that question is never ready without that passage's text. This leaves out exam headings, headings that name their questions, and the editor's attachments | Telling a subheading from a passage's text or an exam heading, telling that a key is blank, and the questions after the first |
-| A ruling stays on its question when a boundary moves | Each question's ruling is at its first word afterward, and an attachment follows its passage or task. Adding or removing a boundary changes no saved ruling | That the other boundaries stay as they were |
-| A ruling stays on its question when the text is edited | After a keystroke that's clear of the rulings, each is on the word that it was on. After any other edit, a question that's known by its words or its number has at its first word the ruling that it had, or still none, and its attachment follows a passage or task that's known by its text | Which edits count as keystrokes, questions that are known only by their place or their options, holding one back when its passage or task is deleted, and carrying her boundaries |
-| A saved ruling outlasts a newer reading | A question reads only a ruling that's saved in its own first piece or the one just above, or in a passage whose bare subheading is just above, or in a left-out piece whose task is just above, and no two questions read the same one. Its lock and its task are unchanged. A choice counts only for the question's words and the option that she saw, apart from ticks, a heading or lines above an older page's question, a comma between options and the mark on true or false | That an old ruling is found under an exam heading, and recognizing those marks and headings |
-| Nothing gets lost or made up | A paper has as many questions as were asked for, or the whole bank, and none more often than the bank has it. All the papers of a set have the same ones. Each word is in exactly one piece, and the editor's boundaries outrank the guesses | That any question may be picked for a shorter paper, and gathering the worksheets' ready questions into the bank |
+| A paper has the questions that were asked for | It has as many as were asked for, or the whole bank, and none more often than the bank has it. All the papers of a set have the same ones | That any question may be picked for a shorter paper, and gathering the worksheets' ready questions into the bank |
+| "Spread the answers evenly" does so as far as it can | Among a paper's questions with the same number of options, an answer that's free to move has a letter that's right at most once more than any other. So a student who ticks one letter throughout gets no more than its share of them, rounded up, unless all of that letter's answers are in questions that keep their order. The other rules on papers hold with the box ticked or clear | That no other choice of letters is more even, on papers of up to 24 questions, that the rest is fair chance, and that a changed paper has another code |
+| That box changes only the order of options | Ticked or clear, a paper has the same questions in the same order, under the same passages and tasks. It doesn't depend on how many papers were asked for | That with it clear the papers, keys and codes are those from before there was a box, that older settings open with it clear, and that the bank's files don't change |
 
-The proofs are about calls that return, so none rules out a crash. Whatever the page draws, prints, downloads or saves is only tested. Reading a worksheet is guesswork, which is why the editor steps through it. The tests import generated worksheets and exams whose answers and passages are known, with and without subheadings and with passages above their sections, import questions of numbers and signs among keys and tables, try each tick in each layout of options and with gaps of each width, label true and false with ticks and crosses, retype keys in each script's digits, give an answer several times over and in each wording, put slips in options' letters and separators, retype the samples in other forms of the Arabic letters, leave gaps in sections and their keys, number sums in and out of runs, stack passages under each heading, point at questions in each wording, tick and choose copies in two worksheets, mix tasks and statements under each kind of heading, put lines and passages of each look under tasks and instructions to read, open passages with lines of each look under each instruction and heading, paste over corrected boundaries, add, delete, swap and renumber questions that the editor has ruled on, and import the page's own papers again with their keys.
+### Which questions are ready
+
+| Rule | Proved | Only tested |
+|-|-|-|
+| A missing or conflicting answer is held back | A question is ready only if the editor chose its answer, or if the tutor's ticks, answer lines and entries in the key were all read as one option, and there's at least one of them. Every entry with its number counts, except as the next row says | |
+| No question is ready on the strength of another section's key | If the numbers go back to 1, or two questions share one, a question takes entries only from the matching section of the key, first with first and so on. The key has to have as many sections as the worksheet. If its entry can't be told that way, only the editor's choice makes it ready | Comparing the sections' numbers, scripts and names, and that those which line up are ready |
+| A question that points at another is held back | One in which such words were recognized is never ready, even if the editor chose its answer | Recognizing them |
+| A true-or-false statement needs one answer, and doesn't show it | Each mark that's cut from its words counts as one of the tutor's answers. It's never ready if a mark was recognized in the words that are left. True and false keep their order | Telling that a task asks for true or false, and recognizing the marks |
+| The bank never has two answers to one question, unless the editor chose both | If two copies that would be ready have different answers, each is held back unless she chose its answer. Comparing them holds back nothing else. Questions with the very same words, passage, task and options, in any order, count as copies | Which other questions count as copies, and that every screen, file and paper uses the compared worksheets |
+| A sound question isn't held back | A question is held back only by a rule above, for a reason that's listed under "The tests, and other rules", because its passage or task is missing, or because it has changed since the editor chose its answer | Noticing that options are cut wrongly, and that a question mentions a passage |
+| A question of numbers and signs is never lost, and gives no other an answer | Nothing | All of it |
+| A sign faces the way that its question reads | Nothing | All of it |
+
+### Passages and tasks
+
+| Rule | Proved | Only tested |
+|-|-|-|
+| Passages travel with their questions | A ready question has the passage that the editor attached, none if she said so, and otherwise the passage or row of passages that was found for it. It has that in its record for the bank's files. A paper has it once, over its questions in the tutor's order | Which questions a passage reaches, which passages are in a row, their names and order there, and which texts an older page's attachment means |
+| A passage keeps its opening | Each "Opening of passage" since the last question, key or other passage is in its text, unless it has no text of its own. Nothing is proved of where a passage ends, so it may not be whole | Which lines are the opening, their order, and that none is in the task too |
+| No subheading parts a passage from its first question | If only subheadings, tasks, blank keys and left-out lines come between them, that question is never ready without the passage. This leaves out exam headings, headings that name their questions, and the editor's attachments | The questions after the first |
+| A question is never without its task, or under another's | A ready question has the task that the editor gave it, none if she said so, and otherwise the one that was found for it. It has that on the paper and in its record for the bank's files. A task that names no questions is found for just those under it, until something ends it. One that names a question outranks it. On a paper, questions with the same task and no passage come together | What ends a task, taking off its name and numbers, and finding the questions that it names |
+| The text under an instruction reaches the paper, and doesn't lose its task | A task has its instruction, and each "Rest of task" up to its first question or whatever ends it. If only those and a passage come between them, the task is still found for that question. This leaves out a passage whose heading is an instruction, a task that names its questions, and a question with an exam's heading | The order and line breaks of those lines, tasks with a line of marks under them, and all text under an instruction that's no task, such as "Read and choose:" |
+
+### The editor's work
+
+Her *ruling* on a question is her choice of answer, her lock on its options, and the passage and the task that she attached.
+
+| Rule | Proved | Only tested |
+|-|-|-|
+| Her boundaries outrank the guesses | Each boundary that she set is there, with the kind that she gave it, and each that she removed is gone. Every word is in exactly one piece, though that piece may be "Left out" | Carrying her boundaries through an edit of the text |
+| A choice is for one question under one task | A new choice counts only while the question has the words and the task that it had then, and the option that she chose. It still counts if the passage, the other options or the tutor's key change | That an older choice takes on its question's first task, or the task and lines that an older page lost |
+| A ruling stays on its question when a boundary moves | Each question keeps its ruling, and an attachment follows its passage or task. Adding or removing a boundary changes no saved ruling, though a question that then begins at another word may lose its own | That the other boundaries stay as they were |
+| A ruling stays on its question when the text is edited | After a keystroke away from the start of a ruled question or an attached passage or task, each ruling is on the word that it was on. After any other edit, a question keeps its ruling if it alone has the same words and the same options in the same order, or else if its number singles it out. An attachment follows a passage or task that's known by its text | Which edits count as keystrokes, questions that are known only by their place or their options, and holding one back when its passage or task is deleted |
+| A saved ruling outlasts a newer version of the page | No question takes another's ruling. One that's found keeps its lock and its task. Its choice counts only for the words and the option that she saw, apart from ticks, commas between options, marks on true or false, and a heading or lines above the question. Giving an older worksheet's passages their openings changes none of her boundaries | That an older ruling is found at all, and that her choices, attachments and left-out lines stand when a worksheet is brought up to date. Giving an older one the text under its instructions may rewrite her boundaries, and that's only tested too |
+
+### The tests, and other rules
+
+The tests import generated worksheets and exams whose answers and passages are known, with and without subheadings and with passages above their sections, import questions of numbers and signs among keys and tables, try each tick in each layout of options and with gaps of each width, label true and false with ticks and crosses, retype keys in each script's digits, give an answer several times over and in each wording, put slips in options' letters and separators, retype the samples in other forms of the Arabic letters, leave gaps in sections and their keys, number sums in and out of runs, stack passages under each heading, point at questions in each wording, tick and choose copies in two worksheets, mix tasks and statements under each kind of heading, put lines and passages of each look under tasks and instructions to read, open passages with lines of each look under each instruction and heading, paste over corrected boundaries, add, delete, swap and renumber questions that the editor has ruled on, and import the page's own papers again with their keys.
 
 These hold too:
 
