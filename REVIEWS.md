@@ -132,3 +132,158 @@ README.md names or allows each of these, and each can hurt. The page gave no war
 - **Copies.** Two that agree are both printed on one paper. With `Ice is` answered "cold" and `Ice is.` answered "hot", one key has both answers.
 - **Other wording isn't recognized.** `The two before` was shuffled to the first place.
 - **A line that isn't found as a question is left out.** Under question 1, `2 Fire is a) hot b) cold` is neither ready nor held back. If it's the last question and the key doesn't have its number, there's no warning.
+
+## 2027-01-08, at a7b586b
+
+**What I tried.** I looked where the review above didn't, all on the built page in Chromium: dragging, leaving questions out and then editing the text, printing, opening files, the CSV, mixed directions on the paper, and worksheets that older pages saved. I also pasted about 120 more worksheets. The code hasn't changed, so bugs 1 to 6 are still open.
+
+These held up:
+
+- **Older worksheets.** I made choices, locks and attachments, and left questions out, on 64 worksheets in the pages of 30182a4, 9268162, 62a69a0 and 2353dfd. In today's page the same questions were ready, with the same answers and locks. Their passages changed only as README.md says.
+- **Printing** to PDF. Each paper begins a page, and is dark on white in dark mode too. After "Print keys", the browser's own Print gives the papers.
+- **Dragging** in both directions, and undoing it, also with Ctrl+Z on an Arabic keyboard after a move by the arrow keys.
+- **Files.** Those in UTF-16 or Windows-1256, and an empty one, were refused, and the good ones among them were read. Two that were cut short had their question held back.
+- **Size.** Twenty files of 100 questions opened in under a second, and 26 papers of all 2,000 took about four.
+
+I didn't try a touch screen, a real printer or a spreadsheet.
+
+### Bugs
+
+In each of these the question is **ready**, and nothing marks it.
+
+**7. After a question is left out, an edit of the text gives its options or its answer to the question above.** Paste this, click `2.` in the preview, and choose "Left out":
+
+```
+1. Ice is (cold - hot - warm)
+2. Fire is (hot - cold - wet)
+3. Grass is (green - blue - red)
+Answers: 1-a 2-a 3-a
+```
+
+The tutor drops that question too. Paste her new sheet over the old one at the Text step:
+
+```
+1. Ice is (cold - hot - warm)
+2. Grass is (green - blue - red)
+Answers: 1-a 2-a
+```
+
+Both questions should be ready as they're written, since the editor never touched either. "Grass is" is now left out, and "Ice is" goes to the bank and the papers with six options: `cold -`, `hot -`, `warm)`, `(green -`, `blue -` and `red`. The only warning is that no question has the key's 2. These go wrong too:
+
+- Leave out question 2 of `1. Ice is a) cold b) hot` and `2. Fire is a) cold b) hot`. Paste the same with `Answer: b` under question 2. Question 1, which has no answer, is ready with **"hot"**, and there's no warning.
+- Leave out question 2 of `1. Ice is`, `a) cold`, `b) hot`, `2. Grass is`, `a) green`, `b) blue` and `Answers: 1-a 2-a`. Type `c) red` under `b) blue`. "Ice is" gains the option "red".
+- If the tutor's new sheet has a new question 2 in front of the one that was left out, the new one is left out, and question 1 takes its options.
+
+**8. A question with no answer takes the answer line of something else, even in another section.**
+
+```
+1. Ice is a) cold b) hot
+Section B
+Complete: Fire is ......
+Answer: hot
+```
+
+Question 1 should be held back, as SPEC.md says of a missing answer. It's ready with **"hot"**, and there's no warning. So it is over an example for the next questions: `Choose the correct answer:`, `Example: Fire is (cold - hot)`, `Answer: b` and `2. Milk is a) white b) black`.
+
+**9. A passage goes with only the first of the questions that its heading names.**
+
+```
+Read the passage, then answer from question 1 to question 3:
+Mona lives in Aswan. She walks to school.
+1. Mona lives in a) Aswan b) Tanta
+2. She goes to school a) on foot b) by bus
+3. She is a a) pupil b) baby
+Answers: 1-a 2-a 3-a
+```
+
+All three should have the passage. Questions 2 and 3 are ready without it, and there's no warning. The later questions lose it under `answer question 1 and question 2:`, `answer questions 1 up to 3:` and `اقرأ القطعة ثم أجب عن السؤال ١ والسؤال ٢:` too. Under the task `Choose the opposite in question 1 and question 2:`, `2. hot a) cold b) warm` is ready with no task.
+
+**10. A key's number is cut at its comma, so the key is wrong.**
+
+```
+١- ٥ ÷ ٢ = أ) ٢ ب) ٢,٥ ج) ٣
+٢- ٢ + ٢ = أ) ٤ ب) ٥
+الإجابات: ١- ٢,٥ - ٢- ٤
+```
+
+The answers are ٢,٥ and ٤, or at worst both are held back. Question ١ is ready with **٢**. Question ٢ has "No answer", and the only warning is that no question has the key's 5. `Answers: 1- 1,500 - 2- 4` likewise gives 1 for `1. 1,000 + 500 = a) 1 b) 1,500 c) 15`.
+
+**11. A question's line in the other language is printed with its blank at the wrong end.**
+
+```
+١- اختر الكلمة المناسبة لإكمال الجملة:
+...... is your name?
+أ) What ب) Who
+الإجابات: ١- أ
+```
+
+The paper should have `...... is your name?`, as the preview does. From left to right it has `?is your name ......`, so the students get another question. `She went to ......` becomes `...... She went to`. Under `5. Choose the word that completes the sentence:`, the blank that begins `...... الولد إلى المدرسة` comes last.
+
+With `٤- اختر العلامة المناسبة:` over `3 ...... 5` and `أ) < ب) >`, it's the preview that's wrong. It draws the numbers left to right and mirrors the signs, so the right answer reads as `3 > 5`.
+
+**12. An option loses a comma or a minus sign of its own.**
+
+```
+1. Which line is punctuated correctly?
+a) Dear Ali,
+b) Dear Ali.
+Answer: a
+```
+
+The answer is `Dear Ali,` with its comma, which is what the question is about. The bank has the options `Dear Ali` and `Dear Ali.`, so neither is right. These go wrong too:
+
+- `١- ٢ - ٩ = ......` over the lines `أ) ٧ -`, `ب) ١١ -`, `ج) ٥` and `الإجابات: ١- أ` has the answer ٧.
+- `1. The universal donor is (O-, A+, B-, AB+)` over `Answer: a` has the three options `O`, `, A+, B` and `, AB+`.
+
+**13. Questions for numbered gaps are printed under other gaps' numbers.**
+
+```
+Read the passage:
+Mona (1) ...... in Aswan.
+She (2) ...... to school.
+1. ...... a) lives b) live
+2. ...... a) walk b) walks
+Section B
+3. Ice is a) cold b) hot
+Answers: 1-a 2-b 3-a
+```
+
+README.md holds back a question that has no words and a gap's number, and the page does if the dots after `1.` and `2.` are taken out. With them, both are ready. On a new page, paper B still has the gaps (1) and (2), but its question 2 is "live" or "lives", and its question 3 is for gap (2).
+
+**14. A table's empty cells and a program's indents are lost, so the question can't be answered.**
+
+```
+Use the table to answer:
+Name<tab>Cats<tab>Dogs
+Ali<tab><tab>3
+Mona<tab>2<tab>
+1. How many cats has Ali? a) 0 b) 3
+Answers: 1-a
+```
+
+Ali's 3 should be under "Dogs", or the question should be held back. The paper has `Name Cats Dogs`, `Ali 3` and `Mona 2`, and the key says 0. In the same way, a question with `for i in range(3):` over an indented `x = i` and `print(x)` loses its indents, so nothing shows what's in the loop.
+
+**15. Leaving a question out and marking it as a question again changes it.**
+
+```
+1. Ice is
+a) cold
+b) hot
+Explanation: it melts.
+Answer: a
+Answers: 1-b
+```
+
+This is rightly held back as conflicting. Click `1.` and choose "Left out", and then click it and choose "Question". It should be held back again. Its answer line stays left out, and it's ready with **"hot"**. With `Model answer: a` and `Answers: 1-a` in place of the last three lines, the same clicks make an option of `hot Model`.
+
+### Gaps for the owner to decide
+
+README.md names or allows each of these, and each can hurt. The page gave no warning in any of them.
+
+- **"Shuffle again" can't be undone.** After one stray click, nothing on the page brings back the keys to papers that are already printed.
+- **A heading's numbers are trusted over the layout.** If a second passage's heading says `questions 1-2` by a slip, over questions 3 and 4, neither gets that passage. With `questions 1-3` on the first passage, question 3 gets the wrong one. `answer the questions (3)`, which may give the marks, gives the passage to question 3 alone.
+- **Leaving out a line in a passage cuts the passage.** Leave out `Page 1 of 2` in its middle, and the questions get only the top. Mark the rest as "Passage", and they get only the bottom, until the top is marked "Opening of passage".
+- **A passage that the editor marked doesn't gain a new first sentence.** If a pasted correction puts one in front, it's left out, and the questions stay ready.
+- **A statement's own last brackets are its answer.** Under `Put (✓) or (✗):`, `1. The symbol of fluorine is (F).` has no answer, but is ready as "The symbol of fluorine is.", with False.
+- **Any row of numbers and letters is a key,** even a student's, as `1-a` under `Ahmed's answers:` is.
+- **Other wording isn't recognized.** Among lettered options, `(1) and (2)` and `Both animals` don't keep their question's order.
