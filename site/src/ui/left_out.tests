@@ -1,0 +1,64 @@
+// The editor leaves a question out, and then edits the text.
+import test_tabs { BrowserTab, css }
+import ./helpers { holds, open_pasted, paste_over, word }
+
+with test_tabs
+
+const ice = "Ice is (cold - hot - warm)"
+const fire = "Fire is (hot - cold - wet)"
+const grass = "Grass is (green - blue - red)"
+const milk = "Milk is (white - black - blue)"
+
+fn numbered(questions: [Str]) -> Text {
+  lines = List.filled_by(questions.size, at => "{at + 1}. {questions[at]}")
+  key = List.filled_by(questions.size, at => "{at + 1}-a")
+  "{lines.join("\n")}\nAnswers: {key.join(" ")}"
+}
+
+fn without_second(text: Str) -> BrowserTab {
+  tab = open_pasted(text)
+  tab.click(word("2."))
+  tab.click("Left out")
+  tab
+}
+
+// Each question's words, its number of options and its answer. None may be held back.
+fn ready(tab: BrowserTab) -> List<Text> {
+  expect holds(tab).is_empty()
+  answers = tab.texts(css(".answers [aria-pressed=true] .written"))
+  stems = tab.texts(css(".stem"))
+  List.filled_by(stems.size, at => {
+    options = tab.count(css("article:nth-of-type({at + 1}) .answers button"))
+    "{stems[at]} {options} {answers[at]}"
+  })
+}
+
+const pastes: List<(List<Str>, List<Str>)> = [
+  ([ice, grass], ["Ice is 3 cold", "Grass is 3 green"]),
+  ([ice, milk, fire, grass], ["Ice is 3 cold", "Milk is 3 white", "Grass is 3 green"]),
+  ([ice, grass, fire], ["Ice is 3 cold", "Grass is 3 green"]),
+]
+
+test "a paste that deletes or moves a left-out question leaves the others as they're written" {
+  (pasted, expected) = pastes[each(0..pastes.size)]
+  tab = without_second(numbered([ice, fire, grass]))
+  paste_over(tab, numbered(pasted))
+  expect ready(tab) == expected.map(it => Text(it))
+}
+
+test "an answer line that a left-out question gains isn't the answer of the one above" {
+  text = "1. Ice is a) cold b) hot\n2. Fire is a) cold b) hot"
+  tab = without_second(text)
+  paste_over(tab, "{text}\nAnswer: b")
+  expect holds(tab) == ["No answer."]
+}
+
+test "nor is an option that's typed under it" {
+  (top, key) = ("1. Ice is\na) cold\nb) hot\n2. Grass is\na) green\nb) blue", "Answers: 1-a 2-a")
+  tab = without_second("{top}\n{key}")
+  for count in 0..=6 {
+    paste_over(tab, "{top}\n{"c) red".first_chars(count)}\n{key}")
+  }
+
+  expect ready(tab) == ["Ice is 2 cold"]
+}
