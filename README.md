@@ -162,7 +162,12 @@ The editor's *ruling* on a question is her choice of answer, her lock on its opt
 - A question whose attached passage or task is deleted is held back.
 - Her boundaries stay too. One that's between two changes of a paste is known by the words beside it, so **it's lost if those were changed, or if they occur twice.**
 - That's the limit: **a question that's deleted loses its ruling,** even if it's typed or pasted back, and the tutor's answer then applies again. So may one that gets new words and a new number in one edit, that has a new question typed in front of it and left on the same line, or whose boundary is removed and added at another word in place of being moved. Undo brings the ruling back.
-- A paste, or typing that adds or removes a word at the start of a ruled question or an attached passage or task, reads the worksheet twice more. So it takes about three times as long as other typing.
+- A paste, or typing that adds or removes a word at the start of a ruled question or an attached passage or task, reads the worksheet twice more. So it takes about three times as long as other typing. Following a left-out question takes two more readings in the same way.
+
+A question that the editor leaves out stays out whole, wherever it moves and whatever it gains. No option or answer line between it and the next question goes to another unless she marks it, and no line there joins a task. It keeps its ruling, for when she marks it as a question again.
+
+- It's known as one with a ruling is, and also by its words alone or its first line, if nothing else has them. If it's deleted, no other goes out in its place.
+- That's the limit: **a new question that's pasted in its place, with its number and one of its options or a word of three letters or more, is taken for a rewording,** and stays out. One that has none of those is another question. And of two copies that are both renumbered, neither may stay out.
 
 ### Spreading the answers
 

@@ -1,15 +1,18 @@
 // Carries the editor's boundaries over to a text that she has edited.
 import ../text/labels { read_label }
+import ../text/words { Word }
 import ./edits { Change }
 import ./worksheet { Correction }
 
 // A paste may mend a word here and there, so a boundary between two such words is carried too.
+// Questions that are left out are carried by left_out.stet.
 pub fn carry_corrections(
-  corrections: Map<Size, Correction>,
+  take corrections: Map<Size, Correction>,
   change: Change,
   before: [Text],
   after: [Text],
 ) -> Map<Size, Correction> {
+  corrections.retain((_, correction) => correction != :leaves_out)
   var carried = Map<Size, Correction>()
   for word, correction in corrections { carried[change.follow(word) else continue] = correction }
   if carried.size == corrections.size { return carried }
@@ -29,6 +32,12 @@ pub fn carry_corrections(
   }
 
   carried
+}
+
+// Where a piece that began at this word begins now, if its first words are still there.
+pub fn find_again(word: Size, before: [Word], after: [Word]) -> Size? {
+  (here, there) = (before.map(it => copy it.text), after.map(it => copy it.text))
+  find_by_next(word, without_numbers(here), without_numbers(there))
 }
 
 const any_number = "#"

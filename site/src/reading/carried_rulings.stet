@@ -126,7 +126,7 @@ fn landmark(draft: Draft) -> Landmark {
   Landmark { start: draft.start, text: draft.stem, label: draft.label, options: draft.options }
 }
 
-fn questions_in(layout: Layout) -> List<Landmark> {
+pub fn questions_in(layout: Layout) -> List<Landmark> {
   claim result == layout.drafts().map(draft => landmark(draft))
   claim are_apart(result)
   claim every draft in layout.drafts() { result.has(landmark(draft)) }

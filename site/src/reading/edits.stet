@@ -58,7 +58,7 @@ pub fn Change.is_keystroke_clear_of(self, word: Size) -> Bool {
 // A question or a passage, with what it can be known by wherever it is.
 pub data Landmark { start: Size, text: Text, label: Text = "", options: List<Text> = [] }
 
-fn Landmark.reads_as(self, other: Landmark) -> Bool {
+pub fn Landmark.reads_as(self, other: Landmark) -> Bool {
   @text == other.text and @options == other.options
 }
 

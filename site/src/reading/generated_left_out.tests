@@ -87,11 +87,23 @@ test "whatever is edited, the other questions read as they would without those t
     apply(edit all, change, 4 + step)
 
     // A question that gets new words and a new number at one stroke is a new question.
-    if renumbers and change is not :reword(_) | :add_option(_) {
+    if renumbers and change is not :reword(_) {
       for at in 0..all.size { all[at].number = at + 1 }
     }
 
     sheet.rewrite(write(top, all))
     expect read(sheet) == read(Worksheet(write(top, all.filter(it => not it.is_left_out))))
+  }
+}
+
+test "a question stays out as its number is spoiled, taken away and typed again" {
+  form = Form.all[each(0..Form.all.size)]
+  first = Asked { id: 0, form, number: 1 }.text()
+  second = Asked { id: 1, form, number: 2, gains: [:answer] }.text().trim_prefix("2. ")
+  var sheet = Worksheet("{first}\n2. {second}")
+  sheet.begin(Review(sheet).findings[1].start, :note)
+  for label in each("2 | ||3|3.|3. ", "|3. ", ". | |").split('|') {
+    sheet.rewrite("{first}\n{label}{second}")
+    expect read(sheet) == read(Worksheet(first))
   }
 }

@@ -19,6 +19,9 @@ pub table Kind | title: Str {
 
 pub Kind is Json
 
+// Whether a piece of this kind belongs to the last question above it.
+pub fn is_part(kind: Kind?) -> Bool { kind is some(:option | :rest | :answer) }
+
 pub data Piece { kind: Kind, key start: Size, end: Size }
 
 pub fn Piece.text(self, words: [Word]) -> Text { join(words[@start..@end]) }

@@ -74,8 +74,14 @@ fn is_to_read(line: Str, is_under_passage: Bool) -> Bool {
 }
 
 // The first word of each piece that isn't left out after all, since it's under a task. `corrected`
-// has the words at which the editor has corrected a boundary.
-pub fn find_rest_of_tasks(words: [Word], all: [Piece], corrected: [Size]) -> Set<Size> {
+// has the words at which the editor has corrected a boundary, and `left_out` those at which she has
+// left out a question.
+pub fn find_rest_of_tasks(
+  words: [Word],
+  all: [Piece],
+  corrected: [Size],
+  left_out: [Size],
+) -> Set<Size> {
   claim every word in corrected { not result.has(word) }
 
   var starts = Set<Size>()
@@ -83,6 +89,7 @@ pub fn find_rest_of_tasks(words: [Word], all: [Piece], corrected: [Size]) -> Set
     if task.kind != :task { continue }
     var may_follow_question = false
     for piece in pieces_under(at, all, words) {
+      if left_out.has(piece.start) { break }
       if piece.kind != :note { continue }
       if corrected.has(piece.start) {
         may_follow_question = true

@@ -9,9 +9,10 @@ import ./drafts { Draft }
 import ./edits { Change }
 import ./find_boundaries { find_boundaries, find_parts }
 import ./instructions { ends_in_colon, read_instruction }
+import ./left_out { whole }
 import ./openings
 import ./passages
-import ./pieces { Kind, Piece }
+import ./pieces { Kind, Piece, is_part }
 import ./saved_rulings { in_force, up_to_date }
 import ./texts_under
 
@@ -54,10 +55,15 @@ pub data Ruling {
   task: Attachment = :automatic,
 }
 
-pub type Correction = begins(Kind) | joins_previous
+// `leaves_out` is at the first word of a question. See left_out.stet.
+pub type Correction = begins(Kind) | joins_previous | leaves_out
 
-fn Correction.mark(self) -> Kind? {
-  if self is :begins(kind) { kind } else { none }
+pub fn Correction.mark(self) -> Kind? {
+  match self {
+    :begins(kind) => kind
+    :joins_previous => none
+    :leaves_out => :note
+  }
 }
 
 // Both maps are keyed by a word's position in the text.
@@ -103,6 +109,7 @@ fn Layout.new(text: Str, corrections: Map<Size, Correction>, parts_openings: Boo
       match correction {
         :begins(kind) => any piece in result.pieces { piece.start == word and piece.kind == kind }
         :joins_previous => word == 0 or every piece in result.pieces { piece.start != word }
+        :leaves_out => any piece in result.pieces { piece.start == word and piece.kind == :note }
       }
     }
   }
@@ -114,6 +121,7 @@ fn Layout.new(text: Str, corrections: Map<Size, Correction>, parts_openings: Boo
   keep_left_out(all, corrections, edit marks)
   keep_whole(all, corrections, edit marks)
   texts_under.cut(all, edit marks)
+  left_out.take_parts_along(corrections, edit marks)
   for word, correction in corrections {
     invariant every done, earlier in corrections {
       if done < marks.size and not _rest.has(done) { marks[done] == earlier.mark() }
@@ -144,7 +152,7 @@ fn Layout.new(text: Str, corrections: Map<Size, Correction>, parts_openings: Boo
       and (cut[place].kind == piece.kind or not corrections.has(piece.start))
   }
 
-  in_tasks = texts_under.find_rest_of_tasks(all, cut, corrected)
+  in_tasks = texts_under.find_rest_of_tasks(all, cut, corrected, left_out.starts_in(corrections))
   Layout {
     words: all,
     pieces: cut.map(piece => {
@@ -299,31 +307,47 @@ pub fn Layout.reach(self, start: Size) -> Span? {
 pub fn Worksheet.begin(edit self, word: Size, kind: Kind) {
   claim @text == old @text and identical(@rulings, old @rulings)
 
+  if @corrections.get(word) == :leaves_out { @corrections[word] = :begins(:question) }
   layout = @layout()
   at = layout.piece_at(word) else return
   piece = layout.pieces[at]
-  later = layout.pieces[at + 1..]
+  is_question = piece.kind == :question and piece.start == word
+  if is_question and kind == :note { return @leave_out(layout, word) }
   @correct(layout, word, :begins(kind))
 
   // A question that was missed probably had its options missed too.
-  if kind == :question and later.first()?.kind != :option {
+  if kind == :question and layout.pieces.get(at + 1)?.kind != :option {
     for (offset, part) in find_parts(layout.words[word..piece.end]) {
       @correct(layout, word + offset, :begins(part))
     }
   }
 
-  // A question that's taken out takes its parts along, or they'd join the question before.
-  if kind is :note | :passage | :key | :task | :rest_of_task | :opening
-      and piece.kind == :question
-      and piece.start == word {
-    var is_adjoining = true
-    for part in later {
-      if part.kind == :question { break }
-      if part.kind is :option | :rest | :answer {
-        @correct(layout, part.start, if is_adjoining { :joins_previous } else { :begins(:note) })
-      } else {
-        is_adjoining = false
-      }
+  if is_question and kind != :question and not is_part(kind) { @join_parts(layout, at) }
+}
+
+// Her corrections to its parts are forgotten, so that an edit can't carry them to another question.
+fn Worksheet.leave_out(edit self, layout: Layout, question: Size) {
+  claim @text == old @text and identical(@rulings, old @rulings)
+
+  (own, guessed) = (left_out.span_of(question, layout), find_boundaries(layout.words))
+  @corrections.retain((word, it) => {
+    not (own.has(word) and is_part(it.mark() else guessed[word] else :option))
+  })
+
+  @correct(layout, question, :leaves_out)
+}
+
+// A question that becomes something else takes its parts along, or they'd join the question before.
+fn Worksheet.join_parts(edit self, layout: Layout, question: Size) {
+  claim @text == old @text and identical(@rulings, old @rulings)
+
+  var is_adjoining = true
+  for part in layout.pieces[question + 1..] {
+    if part.kind == :question { break }
+    if is_part(part.kind) {
+      @correct(layout, part.start, if is_adjoining { :joins_previous } else { :begins(:note) })
+    } else {
+      is_adjoining = false
     }
   }
 }
@@ -331,6 +355,11 @@ pub fn Worksheet.begin(edit self, word: Size, kind: Kind) {
 pub fn Worksheet.remove_boundary(edit self, word: Size) {
   claim @corrections.get(word) == :joins_previous
   claim @text == old @text and identical(@rulings, old @rulings)
+
+  if @corrections.get(word) == :leaves_out {
+    with_parts = whole(self).layout()
+    if with_parts.piece_at(word) is some(at) { @join_parts(with_parts, at) }
+  }
 
   @correct(@layout(), word, :joins_previous)
 }
@@ -362,7 +391,14 @@ pub fn Worksheet.move_boundary(edit self, from: Size, to: Size) {
   // The same kind of piece is to begin at the new place, and the text is as it was.
   claim if moves {
     every piece in before.pieces {
-      if piece.start == from { @corrections.get(to) == :begins(piece.kind) }
+      if piece.start == from {
+        @corrections.get(to)
+          == if (old @corrections).get(from) == :leaves_out {
+            :leaves_out
+          } else {
+            :begins(piece.kind)
+          }
+      }
     }
       and @corrections.get(from) == :joins_previous
       and @text == old @text
@@ -373,6 +409,7 @@ pub fn Worksheet.move_boundary(edit self, from: Size, to: Size) {
   if to == from or not reach.has(to) { return }
   @rulings = move_rulings(up_to_date(self, layout), from, to)
   at = layout.piece_at(from) else return
+  is_left_out = @corrections.get(from) == :leaves_out
 
   // Marks are still left out when they gain the first words of the passage under them.
   if layout.pieces[at].kind == :passage
@@ -383,7 +420,7 @@ pub fn Worksheet.move_boundary(edit self, from: Size, to: Size) {
   }
 
   @correct(layout, from, :joins_previous)
-  @correct(layout, to, :begins(layout.pieces[at].kind))
+  @correct(layout, to, if is_left_out { :leaves_out } else { :begins(layout.pieces[at].kind) })
 }
 
 // A ruling that's at `to` already is on no question, and mustn't become this one's.
@@ -413,14 +450,14 @@ fn move_rulings(rulings: Map<Size, Ruling>, from: Size, to: Size) -> Map<Size, R
 }
 
 // Corrections stay with their words, unless those were deleted or reworded. Rulings stay with
-// their questions.
+// their questions, even those that are left out.
 pub fn Worksheet.rewrite(edit self, text: Str) {
   spec edit_made = Change(spellings(old @text), spellings(text))
   claim @text == text and @title == old @title
   claim if is_clear_of_rulings(edit_made, old self) {
     words_keep(@rulings, old self, edit_made, spellings(text).size)
   } else {
-    questions_keep(@rulings, old self, @layout())
+    questions_keep(@rulings, whole(old self), whole(self).layout())
   }
 
   (before, after) = (spellings(@text), spellings(text))
@@ -434,7 +471,8 @@ pub fn Worksheet.rewrite(edit self, text: Str) {
     parts_openings: @parts_openings,
   }
 
-  edited.rulings = carry_rulings(self, edited, change, after.size)
+  edited.corrections = left_out.carry(self, edited, change)
+  edited.rulings = carry_rulings(whole(self), whole(edited), change, after.size)
   self = edited
 }
 

@@ -124,3 +124,72 @@ test "corrections outlast a paste that mends a word on each side of them" {
   sheet.rewrite("Quiz\n{city}\nGood luck")
   expect shown(sheet) == "note[Quiz] note[{city}] note[Good luck]"
 }
+
+const pair = "1. Why? a) x b) y\n2. How? a) x b) y"
+
+test "a question that was missed, marked and then left out keeps what it gains" {
+  text = "{city}\n2 Fire is a) hot b) cold"
+  var sheet = Worksheet(text)
+  for kind in [Kind.question, Kind.note] { sheet.begin(8, kind) }
+  sheet.rewrite("{each("", "Quiz\n")}{text}\nAnswer: b")
+  expect shown(sheet).ends_with("option[b) Suez] note[2 Fire is a) hot b) cold\nAnswer: b]")
+}
+
+test "a left-out question is known by its number only if it keeps an option or a word" {
+  (pasted, is_in) = each(
+    ("Flames are (hot - icy - damp)", false),
+    ("Fire feels (warm - icy - damp)", false),
+    ("Milk is (white - black - blue)", true),
+  )
+  var sheet = Worksheet("{city}\n2. Fire is (hot - cold - wet)")
+  sheet.begin(8, :note)
+  sheet.rewrite("{city}\n2. {pasted}")
+  expect sheet.layout().drafts().map(it => it.options.size) == if is_in { [2, 3] } else { [2] }
+}
+
+test "a left-out question has its ruling and its parts when it's brought back after a paste" {
+  var sheet = Worksheet("{pair}\nModel answer: a")
+  sheet.rule(6, ruling => ruling.is_pinned = true)
+  sheet.begin(6, :note)
+  sheet.rewrite("1. How? a) x b) y\nModel answer: a\n2. Why? a) x b) y")
+  sheet.begin(0, :question)
+  expect shown(sheet) == shown(Worksheet(sheet.text)) and sheet.rulings.keys() == [0]
+}
+
+test "a left-out question's parts stay with it when its boundary is moved, changed or removed" {
+  var sheet = Worksheet(pair)
+  sheet.begin(6, :note)
+  match each(0..4) {
+    0 => sheet.move_boundary(6, 7)
+    1 => sheet.begin(6, :note)
+    2 => sheet.begin(6, :passage)
+    else => sheet.remove_boundary(6)
+  }
+
+  expect sheet.layout().drafts().map(draft => draft.options.size) == [2]
+}
+
+test "the editor can give a left-out question's options to the one above" {
+  var sheet = Worksheet("1. Why?\n2. junk\na) x\nb) y")
+  for (word, kind) in [(2, Kind.note), (4, Kind.option), (6, Kind.option)] {
+    sheet.begin(word, kind)
+  }
+
+  sheet.rewrite("Quiz\n{sheet.text}\nGood luck")
+  expect sheet.layout().drafts().map(draft => draft.options.join("|")) == ["x|y"]
+}
+
+test "options that she marked aren't followed to a left-out question that has the same ones" {
+  var sheet = Worksheet(pair)
+  for (word, kind) in [(0, Kind.note), (10, Kind.option)] { sheet.begin(word, kind) }
+  sheet.rewrite("1. How? a) x b) y\n2. Why? a) x b) y")
+  expect shown(sheet) == "question[1. How?] option[a) x] option[b) y] note[2. Why? a) x b) y]"
+}
+
+test "a passage that begins as a deleted question did isn't left out in its place" {
+  story = "The Nile {"runs to the sea ".repeat(8)}\n{city}"
+  var sheet = Worksheet("The sun is?\na) hot\nb) cold\n\n{story}")
+  sheet.begin(0, :note)
+  sheet.rewrite(story)
+  expect sheet.corrections.is_empty()
+}
