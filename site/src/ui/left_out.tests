@@ -62,3 +62,18 @@ test "nor is an option that's typed under it" {
 
   expect ready(tab) == ["Ice is 2 cold"]
 }
+
+test "a left-out question that's rubbed out from either end takes no other with it" {
+  set_time_limit(120s)
+  (top, line, bottom) = ("1. {ice}\n", "2. Fire (a - b)\n", "3. {grass}\nAnswers: 1-a 3-a")
+  is_backward = each(true, false)
+  tab = without_second("{top}{line}{bottom}")
+  for size in reverse 0..line.size {
+    paste_over(
+      tab,
+      "{top}{if is_backward { line[..size] } else { line[line.size - size..] }}{bottom}",
+    )
+  }
+
+  expect ready(tab) == ["Ice is 3 cold", "Grass is 3 green"]
+}
