@@ -124,20 +124,25 @@ pub fn change(id: Str, make_change: fn(edit Worksheet), field: Str? = none) {
 }
 
 // A line that's typed above another is part of that one until she presses Enter, and takes its
-// boundary. So the worksheet is then changed as if the whole line had been pasted.
+// boundary. So the worksheet is then changed as if the whole line had been pasted. In the same
+// way, one that's rubbed out from the start of the next is taken as cut out whole.
 pub fn retype(id: Str, text: Str) {
   is_typing = @typing_in == "{id}/text"
   if not is_typing { record_tasks(id) }
   current = sheet(id) else return
-  if not (is_typing and @before_typing is some(it) and only_adds(it.text.bytes, text.bytes)) {
-    @before_typing = current
-  }
+  goes_on = is_typing
+    and @before_typing is some(it)
+    and (only_adds(it.text.bytes, text.bytes)
+      or (text.size < current.text.size and only_adds(text.bytes, it.text.bytes)))
+  if not goes_on { @before_typing = current }
 
   origin = copy (@before_typing else current)
   ends_line =
     text.count("\n") > current.text.count("\n") and only_adds(origin.text.lines(), text.lines())
+  cuts_line =
+    text.count("\n") < origin.text.count("\n") and only_adds(text.lines(), origin.text.lines())
   change(id, sheet => {
-    if ends_line { sheet = copy origin }
+    if ends_line or cuts_line { sheet = copy origin }
     sheet.rewrite(text)
   }, field: "text")
 }
