@@ -77,6 +77,8 @@ pub data Worksheet {
   // It was saved while a passage began at its first long line, and is read that way until it's been
   // brought forward. See older_openings.stet.
   parts_openings: Bool = true,
+  // The same, for the changes to the reading that older_guesses.stet lists.
+  guesses_as_before: Bool = true,
 }
 
 pub Worksheet is Json
@@ -85,7 +87,7 @@ const max_title_chars = 60
 
 pub fn Worksheet.new(text: Str) -> Worksheet {
   first_line = words.join(split_words(text)).cut('\n').0.first_chars(max_title_chars)
-  Worksheet { title: first_line, text, is_older: false, parts_openings: false }
+  Worksheet { title: first_line, text, is_older: false, parts_openings: false, guesses_as_before: false }
 }
 
 pub fn Worksheet.name(self) -> Text {
@@ -469,6 +471,7 @@ pub fn Worksheet.rewrite(edit self, text: Str) {
     corrections,
     is_older: @is_older,
     parts_openings: @parts_openings,
+    guesses_as_before: @guesses_as_before,
   }
 
   edited.corrections = left_out.carry(self, edited, change)

@@ -75,3 +75,15 @@ pub fn paste_over(tab: BrowserTab, text: Str) {
   tab.press_in("Worksheet text", "ctrl+a")
   tab.paste("Worksheet text", text)
 }
+
+// Opens a worksheet as the page saved it before it followed left-out questions. The corrections and
+// the rulings are in JSON.
+pub fn open_older(text: Text, corrections: Str = "[]", rulings: Str = "[]") -> BrowserTab {
+  record = `{"title":"Old quiz","is_older":false,"parts_openings":false,"text":`
+    + json.encode(text)
+    + ",\"corrections\":{corrections},\"rulings\":{rulings}\}"
+  tab = open_tab("/")
+  tab.store_file("worksheets/old", record.bytes)
+  tab.visit("/?sheet=old&step=key")
+  tab
+}

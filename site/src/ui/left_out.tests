@@ -1,6 +1,6 @@
 // The editor leaves a question out, and then edits the text.
 import test_tabs { BrowserTab, css }
-import ./helpers { holds, open_pasted, paste_over, word }
+import ./helpers { holds, open_older, open_pasted, paste_over, word }
 
 with test_tabs
 
@@ -76,4 +76,17 @@ test "a left-out question that's rubbed out from either end takes no other with 
   }
 
   expect ready(tab) == ["Ice is 3 cold", "Grass is 3 green"]
+}
+
+test "a question that an earlier page left out is still out, and is followed in the same way" {
+  (pasted, expected) = pastes[each(0..pastes.size)]
+  joined = `[11,"joins_previous"],[13,"joins_previous"],[15,"joins_previous"]`
+  tab = open_older(
+    numbered([ice, fire, grass]),
+    corrections: `[[8,{"begins":"note"}],` + "{joined}]",
+  )
+  expect ready(tab) == ["Ice is 3 cold", "Grass is 3 green"]
+  tab.reload()
+  paste_over(tab, numbered(pasted))
+  expect ready(tab) == expected.map(it => Text(it))
 }

@@ -5,6 +5,7 @@ import extra/undo { History }
 import widgets/toasts
 import ../bank/bank_files { Filed }
 import ../reading/edits { only_adds }
+import ../reading/older_guesses { with_new_guesses }
 import ../reading/older_openings { with_openings }
 import ../reading/older_sheets { brought_forward }
 import ../reading/review { Review }
@@ -25,7 +26,7 @@ var before_typing: Worksheet? = none
 
 const max_undo_steps = 200
 
-live has_older = @saved.all.any((_, it) => it.is_older or it.parts_openings)
+live has_older = @saved.all.any((_, it) => it.is_older or it.parts_openings or it.guesses_as_before)
 
 pub live is_loading = @saved.is_loading or @has_older
 
@@ -33,12 +34,12 @@ task bring_older_forward {
   run while @has_older
 
   for id in @ids {
-    it = sheet(id) else continue
-    if it.is_older {
-      @saved.set(id, brought_forward(it))
-    } else if it.parts_openings {
-      @saved.set(id, with_openings(it))
-    }
+    older = sheet(id) else continue
+    var it = copy older
+    if it.is_older { it = brought_forward(it) }
+    if it.parts_openings { it = with_openings(it) }
+    if it.guesses_as_before { it = with_new_guesses(it) }
+    if it != older { @saved.set(id, it) }
   }
 }
 
