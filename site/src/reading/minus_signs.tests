@@ -38,3 +38,51 @@ test "so is one in Arabic, and one after a tab in a key" {
     """)
     == "conflicting conflicting"
 }
+
+// The answer goes at #, and the question's options come first.
+table Wording | pattern: Str {
+  sentence    | "\nThe answer is #"
+  bare        | "\nAnswer #"
+  tabbed      | "\nAns\t#"
+  inline      | " Answer #"
+  bracketed   | " (Answer #)"
+  arabic      | "\nالإجابة الصحيحة هي #"
+  row         | "\nAnswers: 1 #"
+  longer_row  | "\nAnswers: 1 #, 2 -9"
+  column      | "\nAnswers:\n1\t#"
+  named       | "\nالإجابات\nس١ #"
+}
+
+table Dash | text: Str {
+  hyphen   | "-"
+  en_dash  | "–"
+  minus    | "−"
+}
+
+table Amount | text: Str {
+  whole      | "4"
+  arabic     | "٧"
+  decimal    | "2.5"
+  fraction   | "3/4"
+  measured   | "12 cm"
+}
+
+test "a number with a dash is ready as the one option that it may be, and never as one of two" (
+  wording: Wording,
+  amount: Amount,
+  in_option: Dash,
+  is_long_dash: Bool,
+  has_positive: Bool,
+  has_negative: Bool,
+) {
+  (positive, negative) = (Text(amount.text), "{in_option.text}{amount.text}")
+  options = "a) {if has_positive { positive } else { "8" }} b) 0"
+    + " c) {if has_negative { negative } else { "9" }}"
+  answer = wording.pattern.replace("#", "{if is_long_dash { "–" } else { "-" }}{amount.text}")
+  expect verdicts("1. Solve it {options}{answer}") == match (has_positive, has_negative) {
+    (true, true) => "conflicting"
+    (true, false) => positive
+    (false, true) => negative
+    (false, false) => "unknown_answer"
+  }
+}
