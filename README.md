@@ -25,6 +25,8 @@ An answer line may be under its question, after its last option, or in brackets 
 
 - That's the limit: **an answer that's worded in another way isn't seen,** so it can't conflict with the key. Nor is one on a second row of a table's letters, or the part of an entry that runs on to the next line.
 - `Answer: 2a` is the answer of the question above it. `Answer: 2-a` is the key's entry for question 2, unless it repeats an option just above it.
+- After a space or a tab, a dash that's joined to a digit may be a minus or a separator, as in `The answer is -4` and the key's `1 -4`. If the two readings give different options, the question is conflicting. If only one fits an option, that's the answer.
+- That's the limit: **a dash that follows a colon or another separator is always a minus,** as in `Answer: -4` and `1- -4`, and one that's spaced on both sides or on neither, as in `Answer - 4` and `1-4`, never is. Nor is a negative option found that has its sign last, or a space after it.
 - Where numbers start again, the key's sections are paired with the worksheet's in order. They aren't if their numbers, scripts or names differ, or if only some of them are above their questions.
 - Where the questions' numbers go back to 1, a question takes entries only from the key's section that's paired with its own. If none is, and the key has its number, it's held back, even if no other question has that number. Any other number that's doubled holds back only its two questions.
 - That's the limit: **a doubled 1, as in 1, 1, 3, counts as going back to 1,** so a key of 1, 2, 3 answers none of the three.

@@ -4,21 +4,25 @@ import ../bank/question { Clue, Source }
 import ./cues
 import ./drafts { Draft }
 import ./key { Entry }
-import ./matching { is_left_blank, meanings }
+import ./matching { is_left_blank, signed_meanings }
 
-spec fn means_only(answer: Str, draft: Draft, option: Size?) -> Bool {
-  every meant in meanings(answer, draft) { meant == option }
+spec fn means_only(answer: Str, may_be_negative: Bool, draft: Draft, option: Size?) -> Bool {
+  every meant in signed_meanings(answer, may_be_negative, draft) { meant == option }
 }
 
 spec fn is_filled_in(line: Str, draft: Draft) -> Bool { not is_left_blank(answer_on(line), draft) }
 
 spec fn key_agrees(draft: Draft, entries: [Entry], option: Size?) -> Bool {
-  every entry in entries { means_only(entry.answer, draft, option) }
+  every entry in entries {
+    means_only(entry.answer, entry.may_be_negative, draft, option)
+  }
 }
 
 spec fn lines_agree(draft: Draft, lines: [Text], option: Size?) -> Bool {
   every line in lines {
-    if is_filled_in(line, draft) { means_only(answer_on(line), draft, option) }
+    if is_filled_in(line, draft) {
+      means_only(answer_on(line), may_have_minus(line), draft, option)
+    }
   }
 }
 
@@ -53,7 +57,7 @@ pub fn tutors_clues(draft: Draft, entries: [Entry]) -> List<Clue> {
       all_name(clues, option) == key_agrees(draft, entries[..at], option)
     }
 
-    add_clues(edit clues, :key, entry.answer, draft)
+    add_clues(edit clues, :key, entry.answer, entry.may_be_negative, draft)
   }
 
   spec from_key = clues
@@ -66,26 +70,36 @@ pub fn tutors_clues(draft: Draft, entries: [Entry]) -> List<Clue> {
     }
 
     answer = answer_on(line)
-    if not is_left_blank(answer, draft) { add_clues(edit clues, :answer_line, answer, draft) }
+    if not is_left_blank(answer, draft) {
+      add_clues(edit clues, :answer_line, answer, may_have_minus(line), draft)
+    }
   }
 
   clues + draft.ticked.map(option => Clue { source: :tick, quote: draft.symbols[option], option })
 }
 
-fn add_clues(edit clues: List<Clue>, source: Source, answer: Str, draft: Draft) {
+fn add_clues(
+  edit clues: List<Clue>,
+  source: Source,
+  answer: Str,
+  may_be_negative: Bool,
+  draft: Draft,
+) {
   claim clues.size > 0
   claim every option: Size? {
-    all_name(clues, option) == (all_name(old clues, option) and means_only(answer, draft, option))
+    all_name(clues, option)
+      == (all_name(old clues, option) and means_only(answer, may_be_negative, draft, option))
   }
 
-  meant = meanings(answer, draft)
+  meant = signed_meanings(answer, may_be_negative, draft)
+  quote = if may_be_negative { "-{answer}" } else { Text(answer) }
   for at, option in meant {
     invariant every named: Size? {
       all_name(clues, named)
         == (all_name(old clues, named) and every it in meant[..at] { it == named })
     }
 
-    clues.push_unique(Clue { source, quote: answer, option })
+    clues.push_unique(Clue { source, quote, option })
   }
 }
 
@@ -93,4 +107,8 @@ fn add_clues(edit clues: List<Clue>, source: Source, answer: Str, draft: Draft) 
 fn answer_on(line: Str) -> Str {
   said = cues.after_answer_heading(line) else (line.cut(':').1 else line).trim()
   cues.without_explanation(if line.starts_with("[") { said.trim_suffix("]") } else { said })
+}
+
+fn may_have_minus(line: Str) -> Bool {
+  cues.after_answer_heading(line) is some(said) and cues.may_be_minus(line.trim_suffix(said), said)
 }

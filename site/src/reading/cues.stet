@@ -80,6 +80,13 @@ fn after_heading_alone(line: Str) -> Str? {
   if parting.char_count() == 1 or is_lone_letter(answer) { answer } else { none }
 }
 
+// Whether a dash ends `before` that's after a space and joined to a digit, as in "Answer -4". It
+// may be that number's sign, or may only set it off.
+pub fn may_be_minus(before: Str, after: Str) -> Bool {
+  ["-", "–", "—", "\u{640}"].any(dash => before.ends_with(" {dash}"))
+    and is_digit(first_char(after) else ' ')
+}
+
 // Whether an answer line that follows an option might begin with this word.
 pub fn may_begin_answer(word: Str) -> Bool {
   term = fold(cut_word(cut_while(word, char => char is '*' | '(' | '[').1).0)

@@ -9,6 +9,8 @@ import ./statements
 pub data Entry {
   label: Text,
   answer: Text,
+  // A dash was taken off the answer that may be its sign.
+  may_be_negative: Bool = false,
   // The first word of the key that it's in.
   key_start: Size = 0,
   // The name of the section that it's the first entry of, if the key gives one.
@@ -170,10 +172,11 @@ fn read_entry(text: Str) -> Entry {
   (label, after) = cut_while(text, is_digit)
   var answer = after.trim_start()
   if is_closer(first_char(answer) else ' ') { _ = answer.next_char() }
+  may_be_negative = cues.may_be_minus(after[..after.size - answer.size], answer)
   while last_char(answer) is some(end) and is_between_entries(end) { _ = answer.next_back() }
   answer = answer.trim()
   for dash in [" -", " –", " /"] { answer = answer.trim_suffix(dash) }
-  Entry { label, answer }
+  Entry { label, answer, may_be_negative }
 }
 
 fn is_closer(char: Char) -> Bool { labels.is_closer(char) or char is '=' | '→' | '←' }

@@ -241,6 +241,21 @@ pub fn meanings(answer: Str, draft: Draft) -> List<Size?> {
   meant
 }
 
+// Tutors type any of these for a minus, and not always the same one.
+const minus_signs = ["-", "−", "–", "—", "\u{640}"]
+
+// The same, for an answer that may have lost its minus. A reading that fits no option counts only
+// if neither does.
+pub fn signed_meanings(answer: Str, may_be_negative: Bool, draft: Draft) -> List<Size?> {
+  claim result.size > 0
+
+  unsigned = meanings(answer, draft)
+  if not may_be_negative { return unsigned }
+  negative = minus_signs.map(sign => find_wording("{sign}{answer}", draft.options))
+  if negative.all(option => option is none) { return unsigned }
+  (unsigned + negative).filter(option => option is not none)
+}
+
 // "A+" and "b²" are more than letters. An arrow, a tick or a cross only sets a letter off.
 fn has_own_sign(answer: Str) -> Bool {
   without_ticks(answer).char_list().any(char => {

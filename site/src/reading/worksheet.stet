@@ -87,7 +87,13 @@ const max_title_chars = 60
 
 pub fn Worksheet.new(text: Str) -> Worksheet {
   first_line = words.join(split_words(text)).cut('\n').0.first_chars(max_title_chars)
-  Worksheet { title: first_line, text, is_older: false, parts_openings: false, guesses_as_before: false }
+  Worksheet {
+    title: first_line,
+    text,
+    is_older: false,
+    parts_openings: false,
+    guesses_as_before: false,
+  }
 }
 
 pub fn Worksheet.name(self) -> Text {
