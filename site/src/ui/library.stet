@@ -34,12 +34,14 @@ task bring_older_forward {
   run while @has_older
 
   for id in @ids {
-    older = sheet(id) else continue
-    var it = copy older
-    if it.is_older { it = brought_forward(it) }
-    if it.parts_openings { it = with_openings(it) }
-    if it.guesses_as_before { it = with_new_guesses(it) }
-    if it != older { @saved.set(id, it) }
+    it = sheet(id) else continue
+    if it.is_older {
+      @saved.set(id, with_new_guesses(brought_forward(it)))
+    } else if it.parts_openings {
+      @saved.set(id, with_new_guesses(with_openings(it)))
+    } else if it.guesses_as_before {
+      @saved.set(id, with_new_guesses(it))
+    }
   }
 }
 
