@@ -19,6 +19,15 @@ It reads numbers such as `3.`, `Q3`, `٣-` and `س٣:`, and options lettered `a 
 
 The script of a key's digits makes no difference, unless two of a question's options differ in nothing else. A number that may mean one option's place or another's value is conflicting. So is a letter with a sign of its own, such as `A+`, unless that's the very option that has the letter. Arabic is read in the same way whether it has the usual letters, a PDF's shapes of them or the Persian ی and ک, and the bank keeps the tutor's characters.
 
+### Letters in a question's words
+
+If what seem to be lettered options have a blank among them, and a list in brackets ends the last or stands alone under it, that list is the options. All that comes before it is the question's words, as in `Vitamin (A) and vitamin (B) are found in ...... (milk - salt - water)`, or a dialogue between `A:` and `B:`. A blank is a row of dots, dashes or strokes, a box or empty brackets.
+
+A numbered question is held back if an unnumbered one follows its options directly with another kind of letters, since those options may be statements that the second asks about. Letters differ by their script, their capitals or their punctuation, as `a)` does from `A.` and from `a.`. The editor removes the boundaries between the two, or chooses the answer.
+
+- That's the limit: **with no blank between the first such letter and the list, the letters are still the options.** And real options that have a blank, and end in a list, are taken for words.
+- That's the limit: **statements that are lettered just as the options under them aren't noticed,** and the unnumbered question isn't held back if it has a tick or an answer line of its own.
+
 ### Answer lines and keys
 
 An answer line may be under its question, after its last option, or in brackets before its first. It's written as `Answer: Cairo`, `Answer - Cairo` or `الإجابة/ القاهرة`. One that gives just a letter may also be `Answer (b)`, `Ans. b`, `The correct answer is b` or `Key: b`, or have that letter under `Answer:`.
@@ -245,7 +254,7 @@ These hold too:
 A question is also held back if:
 
 - it has no words and no task, or fewer than two options, or a blank or repeated one
-- its option letters skip or repeat, or its options seem to be cut wrongly: one has another's letter inside it, the next question is on its line, or a list in brackets is parted unevenly, as `(x - 1 ، x + 1)` and `(go -goes - went)` are
+- its option letters skip or repeat, or its options seem to be cut wrongly: one has another's letter inside it, the next question is on its line, an unnumbered one follows with another kind of letters, or a list in brackets is parted unevenly, as `(x - 1 ، x + 1)` and `(go -goes - went)` are
 - the key has its number, but no section that's paired with its own, and either it shares that number or the numbers go back to 1
 - the key has its number only under another section's name
 - its words or its task point at another question

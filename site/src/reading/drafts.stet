@@ -29,6 +29,8 @@ pub data Draft {
   // The letter that the tutor gave each option, or else the one for its position.
   symbols: List<Text>,
   lettering: Lettering,
+  // The kind of letters that the tutor gave its options, such as "A." or "a)", if any.
+  letter_style: Text? = none,
   // False if letters skip or repeat, or the options seem to be cut in the wrong places. A letter in
   // the key can't be trusted then.
   is_lettering_sound: Bool,
@@ -76,11 +78,13 @@ pub fn gather(words: [Word], pieces: [Piece]) -> List<Draft> {
   }
 
   fillers = find_gap_fillers(words, pieces, drafts)
+  cut_short = miscuts.find_cut_short(pieces, drafts)
   numbered = drafts.map(draft => draft.number()).group_by(number => number)
   drafts.map(draft => {
     own = if numbered.get(draft.number())?.size == 1 { draft.number() } else { none }
     Draft {
       ..draft,
+      is_lettering_sound: draft.is_lettering_sound and not cut_short.has(draft.start),
       fills_gap: fillers.has(draft.start),
       points_at_another: points_at_another(draft.stem, own, not draft.label.is_empty()),
     }
@@ -124,6 +128,14 @@ fn read_draft(
       or miscuts.has_next_question(words[question.start..question.end])
   }
 
+  labels = if is_bracketed(option_texts) {
+    []
+  } else {
+    option_texts.filter_map(it => read_label(it))
+  }
+
+  letter_style = labels.first().map(it => "{lettering.symbol(0)}{it.shape}")
+
   // Options in two columns are read across, as a, c, b, d.
   in_order = options.sorted_by(option => option.position(lettering) else 0)
   if options.all(option => option.symbol is not none) and is_sound(in_order, lettering) {
@@ -143,6 +155,7 @@ fn read_draft(
     options: options.map(option => option.text),
     symbols: List.filled_by(options.size, at => options[at].symbol else lettering.symbol(at)),
     lettering,
+    letter_style,
     is_lettering_sound: is_sound(options, lettering) and not is_miscut,
     ticked,
     answer_lines,

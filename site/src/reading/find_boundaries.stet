@@ -1,11 +1,13 @@
 // Guesses where each question, option, passage, task and key begins. The editor corrects them.
 import ../text/labels { Label, cut_letter, read_label, without_label }
-import ../text/script { cut_while, first_char, is_digit, is_sign, last_char, read_number, terms }
+import ../text/script {
+  cut_while, first_char, has_blank, is_digit, is_sign, last_char, read_number, terms,
+}
 import ../text/words { Word, join, lines_of }
 import ./cues
 import ./drafts
 import ./find_answers { find_bracketed_answer, find_inline_answer, with_answers_joined }
-import ./find_options { find_lettered, find_options }
+import ./find_options { find_lettered, find_list_after_blank, find_options }
 import ./instructions { Instruction, ends_in_colon, read_instruction }
 import ./key { read_key }
 import ./numbered_headings { is_plain_number, may_head_section }
@@ -822,10 +824,20 @@ fn Outline.continues_question(self, at: Size, block: Block) -> Bool {
   }
 
   if line.look != :plain or @is_unnumbered_question(at) { return false }
-  if @lines.get(at + 1)?.look == :option { return true }
+  if @lines.get(at + 1)?.look == :option or @is_list_under_blank(at, block) { return true }
   is_wrapped =
     so_far.size - (last_option else 0) >= full_line or first_char(line.text) is some('a'..='z')
   is_wrapped and not line.is_after_blank and not @is_prose(at)
+}
+
+// Whether a line is a question's options in brackets, under a dialogue between "A:" and "B:".
+fn Outline.is_list_under_blank(self, at: Size, question: Block) -> Bool {
+  (start, line) = (@lines[question.first_line].start, @lines[at])
+  if not line.text.starts_with("(") { return false }
+  all = @words[start..line.end]
+  words = all[..(find_inline_answer(all) else all.size)]
+  seeming = find_lettered(words) else return false
+  find_list_after_blank(words, seeming)?.starts.first() == line.start - start
 }
 
 // A statement has no options to end it, so "Good luck" or the next task would run on from it.
@@ -860,7 +872,8 @@ fn Outline.continues_key(self, at: Size) -> Bool {
       )
       and not (@heads_statements(at, first) or @is_question_after_key(first))
     :numbered => {
-      is_row = read_key(line.text).size >= 2 and not cues.is_asking(line.text)
+      is_row =
+        read_key(line.text).size >= 2 and not (cues.is_asking(line.text) or has_blank(line.text))
       if cues.is_exam_heading(line.text) and cues.is_passage_heading(line.text) {
         return is_row or @lines.get(at + 1)?.look is some(:key | :numbered)
       }

@@ -1,6 +1,6 @@
 // Guesses where the options begin among one question's words.
 import ../text/labels { Label, Lettering, read_label }
-import ../text/script { is_digit, is_letter, last_char }
+import ../text/script { has_blank, is_digit, is_letter, last_char, terms }
 import ../text/words { Gap, Word, join }
 import ./ticks { after_tick, before_tick }
 import ./true_false { after_cross }
@@ -13,7 +13,19 @@ pub fn find_options(words: [Word]) -> Options? {
     return find_bracketed(words) else Options { starts: try find_labeled(words, is_numeric: true) }
   }
 
-  Options { starts }
+  find_list_after_blank(words, starts) else Options { starts }
+}
+
+// In "Vitamin (A) and vitamin (B) are in ...... (milk - salt)", the letters at `seeming` are only
+// the question's words.
+pub fn find_list_after_blank(words: [Word], seeming: [Size]) -> Options? {
+  list = try find_bracketed(words)
+  (open, end) = (list.starts[0], list.rest else words.size)
+  ends_line = end == words.size
+    or words[end].starts_line()
+    or terms(join(words[end..]).cut('\n').0).is_empty()
+  is_last = ends_line and seeming[0] < open and seeming[seeming.size - 1] < end
+  if is_last and has_blank(join(words[seeming[0]..open])) { list } else { none }
 }
 
 pub fn find_lettered(words: [Word]) -> List<Size>? { find_labeled(words) }

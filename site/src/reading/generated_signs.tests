@@ -1,4 +1,5 @@
 // Writes worksheets whose questions have only numbers and signs, and imports them.
+import ../bank/question { Hold }
 import ../text/labels { Lettering }
 import ../text/script { Direction, write_number }
 import ./review { Review }
@@ -83,7 +84,7 @@ fn Plan.question_text(self, number: Int) -> Text {
 }
 
 fn check_worksheet(plans: [Plan]) {
-  var text = "", key = "", answers = List<Size?>()
+  var text = "", key = "", answers = List<Size?>(), holds = List<Hold?>()
   for at, plan in plans {
     (number, letter) = (at + 1, plan.letter(plan.position()))
     keying = if plan.is_numbered or plan.keying == :answer_line { plan.keying } else { :omitted }
@@ -96,14 +97,28 @@ fn check_worksheet(plans: [Plan]) {
       :by_sign => key.add("\n{number}) {plan.options()[plan.position()]}\n")
     }
 
-    answers.push(if keying == :omitted { none } else { plan.position() })
+    is_above_other_letters = plan.is_numbered
+      and keying is not :answer_line | :own_key
+      and plans.get(at + 1) is some(next)
+      and not next.is_numbered
+      and (next.script, next.style) != (plan.script, plan.style)
+    hold: Hold? = if is_above_other_letters {
+      :broken_lettering
+    } else if keying == :omitted {
+      :missing_answer
+    } else {
+      none
+    }
+
+    holds.push(hold)
+    answers.push(if hold is none { plan.position() } else { none })
   }
 
   review = Review(Worksheet("{text}Answers\n{key}"))
   expect review.findings.map(found => (copy found.draft.stem, copy found.draft.options))
     == plans.map(plan => (plan.stem_text(), plan.options()))
   expect review.findings.map(found => found.question()?.answer) == answers
-  expect review.held().all(found => found.hold() == :missing_answer) and review.strays.is_empty()
+  expect review.findings.map(found => found.hold()) == holds and review.strays.is_empty()
 }
 
 test "each question of numbers and signs is found, with just the answer that the tutor gave it" (

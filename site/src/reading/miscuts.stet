@@ -4,6 +4,7 @@ import ../bank/references { refers_to_others }
 import ../text/labels { Label, Lettering, read_label, without_label }
 import ../text/script { is_digit, is_letter, last_char }
 import ../text/words { Word, join }
+import ./drafts { Draft }
 import ./find_options { find_lettered, is_separator, label_reach }
 import ./pieces { Piece }
 import ./ticks { without_ticks }
@@ -24,6 +25,22 @@ pub fn has_next_question(stem: [Word]) -> Bool {
   }
 
   false
+}
+
+// The first word of each numbered question that an unnumbered one follows directly, with another
+// kind of letters. Its "A." and "B." may be statements that the second asks about.
+pub fn find_cut_short(pieces: [Piece], drafts: [Draft]) -> Set<Size> {
+  var starts = Set<Size>()
+  for at in 1..drafts.size {
+    (above, below) = (drafts[at - 1], drafts[at])
+    (some(one), some(other)) = (above.letter_style, below.letter_style) else continue
+    if above.label.is_empty() or not below.label.is_empty() or one == other { continue }
+    if pieces.all(it => it.kind == :option or not above.start < it.start < below.start) {
+      starts.add(above.start)
+    }
+  }
+
+  starts
 }
 
 // Whether one of these lettered options has another inside it, as "c) z c) w" does.

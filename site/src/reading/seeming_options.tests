@@ -131,3 +131,9 @@ test "a numbered question is held back just where an unnumbered one has other le
   sheet.rule(0, ruling => ruling.choice = Choice { stem: "Read these:", answer: "y" })
   expect Review(sheet).held().is_empty()
 }
+
+test "a ratio with strokes for its blank is no more of the key above it" {
+  ratio = "إذا كان أ : ب = ٢ : ٣ ، ب : ج = ٣ : ٥ فإن أ : ج = ـــــ"
+  expect in_full(Worksheet("1. Why? a) x b) y\nAnswers: 1-b\n2. {ratio} (p - q)\nAnswer: q"))[1]
+    == "{ratio} [p|q] = q"
+}

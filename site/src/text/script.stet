@@ -165,6 +165,14 @@ pub fn question_direction(stem: Str, options: [Text]) -> Direction {
   if stem.is_empty() { direction_of(options.join(" ")) } else { direction_of(stem) }
 }
 
+const blanks = ["..", "…", "__", "--", "( )", "()", "[ ]", "[]", "☐", "□", "◻", "⬜", "○", "◯"]
+
+// Whether a text has a space to fill in. Stretching strokes are one unless they're in a word.
+pub fn has_blank(text: Str) -> Bool {
+  blanks.any(blank => text.contains(blank))
+    or text.words().list().any(word => word.contains("ــ") and terms(word).is_empty())
+}
+
 // Whether a text has no letter or digit, in any script.
 pub fn is_only_signs(text: Str) -> Bool {
   for char in text.chars {
