@@ -1,7 +1,7 @@
 // A browser mirrors a sign such as "<" in right-to-left text, so its direction is its meaning.
 import test_tabs { BrowserTab, css }
 import ../text/script { Direction }
-import ./helpers { open_pasted, step, word }
+import ./helpers { banked, open_pasted, step, word }
 
 with test_tabs
 
@@ -125,4 +125,46 @@ test "an option with a letter or a digit of any script keeps its own direction" 
   expect tab.attribute(css(".run[data-piece=option] > bdi", showing: "✓"), "dir") == direction.name
   tab.click("Papers")
   expect_drawn(tab, option, direction, 2)
+}
+
+const mixed = """
+  ١- اختر الكلمة المناسبة لإكمال الجملة:
+  ...... is your name?
+  أ) What ب) Who
+  ٢- اختر العلامة المناسبة:
+  3 ...... 5
+  أ) < ب) >
+  ٣- اختر العلامة المناسبة:
+  3 cm ...... 5 cm
+  أ) < ب) >
+  4. Choose the word that completes the sentence:
+  ...... الولد إلى المدرسة
+  a) ذهب b) ذهبت
+  الإجابات: ١- أ ٢- أ ٣- أ ٤- أ
+  """
+
+// The direction of a line, in each place where it's drawn as one run.
+fn expect_line(tab: BrowserTab, line: Str, direction: Direction, times: Size) {
+  expect drawn(tab, "bdi:not(:has(bdi))", line)
+    == if direction == :ltr { (times, 0) } else { (0, times) }
+}
+
+test "a question's line in the other language, and its signs, read the same way everywhere" {
+  tab = open_pasted(mixed)
+  for (place, times) in [(step("Key"), 2), ("Bank", 1), ("Papers", 1)] {
+    tab.click(place)
+    expect_line(tab, "...... is your name?", :ltr, times)
+    expect_line(tab, "3 ...... 5", :rtl, times)
+    expect_line(tab, "3 cm ...... 5 cm", :ltr, times)
+    expect_line(tab, "...... الولد إلى المدرسة", :rtl, times)
+    signs = if place == "Bank" { 1 } else { 2 }
+    expect drawn(tab, ":not(:has(*))", "<") == (signs, signs)
+  }
+
+  expect banked(tab) == [
+    "اختر الكلمة المناسبة لإكمال الجملة:\n...... is your name? = What",
+    "اختر العلامة المناسبة:\n3 ...... 5 = <",
+    "اختر العلامة المناسبة:\n3 cm ...... 5 cm = <",
+    "Choose the word that completes the sentence:\n...... الولد إلى المدرسة = ذهب",
+  ]
 }
