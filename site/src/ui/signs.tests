@@ -168,3 +168,37 @@ test "a question's line in the other language, and its signs, read the same way 
     "Choose the word that completes the sentence:\n...... الولد إلى المدرسة = ذهب",
   ]
 }
+
+table Lead | text: Str                                      | direction: Direction {
+  arabic   | "اختر العلامة المناسبة لإكمال الجملة الآتية:"  | :rtl
+  english  | "Choose the sign that completes the sentence:" | :ltr
+}
+
+// A line with no letters has no direction of its own. `has_blank` says whether the signs follow it.
+table Below | text: Str            | direction: Direction? | has_blank: Bool {
+  numbers   | "3 ...... 5"         | none                  | true
+  indic     | "٣ ☐ ٥"              | none                  | true
+  sum       | "8 - 3 ...... 5"     | none                  | true
+  measures  | "3 cm ...... 5 cm"   | :ltr                  | true
+  lengths   | "٣ سم ____ ٥ سم"     | :rtl                  | true
+  greek     | "π ☐ 5"              | :ltr                  | true
+  remark    | "x is 3, and y is 5" | :ltr                  | false
+}
+
+test "each line of a question and each sign has one direction, wherever the page draws it" {
+  set_time_limit(120s)
+  (lead, below) = (Lead.all[each(0..Lead.all.size)], Below.all[each(0..Below.all.size)])
+  own = below.direction else lead.direction
+  of_sign = if below.has_blank { own } else { lead.direction }
+  asked = "{lead.text}\n{below.text}\na) < b) ⊥"
+
+  // The second is held back, so the bank lists it apart.
+  tab = open_pasted("1. {asked}\nAnswer: <\n2. {asked} c) ∥")
+  for (place, lines, signs) in [(step("Key"), 4, 6), ("Bank", 2, 1), ("Papers", 1, 2)] {
+    tab.click(place)
+    if place == "Bank" { tab.click(css("summary")) }
+    expect_line(tab, lead.text, lead.direction, lines)
+    expect_line(tab, below.text, own, lines)
+    expect_drawn(tab, "<", of_sign, signs)
+  }
+}
