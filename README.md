@@ -54,9 +54,11 @@ A question that begins with a number, a `-`, `/` or `:` with a space on each sid
 
 - That's the limit: **in a run of two or more questions that are numbered one by one with the same sign, the numbers are labels if the run starts at 1, or if one question's words begin with a letter.** So `1 - 1 = ......` over `2 - 1 = ......` are questions 1 and 2, and `11 - 3 + 4` over `12 - 9 - 4` are sums. The editor settles either by typing a number such as `11.` in front. `5- 3` and `5 - x` are always question 5.
 
-A browser mirrors a sign such as `<` in right-to-left text. So an option with no letter or digit is drawn in its question's direction: in the preview, at each step, in the bank, and on the papers and keys. So is that sign where an answer line or the tutor's key repeats it, unless questions of both directions share its number.
+Wherever a question is drawn, each line of its words has its own direction. One with no letters has its question's, in the preview too.
 
-- That's the limit: **any other option, such as `< 5`, has its own direction, and a question's direction comes from its words alone, or from its options if it has none.** It reads right to left if it has `؟`, is mostly Arabic, begins in Arabic and has no `?`, or has no letters and has Arabic digits. So `3 ...... 5` reads left to right, even with an Arabic number and option letters.
+A browser mirrors a sign such as `<` in right-to-left text. So an option with no letter or digit is drawn as its question's line with the blank is, or the last such line, or else as the whole question is: in the preview, at each step, in the bank, and on the papers and keys. So is that sign where an answer line or the tutor's key repeats it, unless questions of both directions share its number.
+
+- That's the limit: **any other option, such as `< 5`, has its own direction, and a question's direction comes from its words alone, or from its options if it has none.** It reads right to left if it has `؟`, is mostly Arabic, begins in Arabic and has no `?`, or has no letters and has Arabic digits. So `3 ...... 5` alone reads left to right, even with an Arabic number and option letters. A line that has letters is judged in the same way.
 - The bank's files and the text downloads have the characters that the tutor typed, and the program that opens them decides which way they face. So does the browser in the Text step's box. The CSV puts `'` before a cell such as `=` or `+`, so that a spreadsheet doesn't run it.
 
 ### Ticks
@@ -217,7 +219,7 @@ Whatever the page draws, prints, downloads or saves is only tested too, and no p
 | The bank never has two answers to one question, unless the editor chose both | If two copies that would be ready have different answers, each is held back unless she chose its answer. Comparing them holds back nothing else. Questions with the very same words, passage, task and options, in any order, count as copies | Which other questions count as copies, and that every screen, file and paper uses the compared worksheets |
 | A sound question isn't held back | A question is held back only by a rule above, for a reason that's listed under "The tests, and other rules", because its passage or task is missing, or because it has changed since the editor chose its answer | Noticing that options are cut wrongly, and that a question mentions a passage |
 | A question of numbers and signs is never lost, and gives no other an answer | Nothing | All of it |
-| A sign faces the way that its question reads | Nothing | All of it |
+| A question's lines and signs read the same way in the preview, the bank and the papers | Nothing | All of it |
 
 ### Passages and tasks
 

@@ -145,6 +145,8 @@ pub fn Question.answer_text(self) -> Str { @options[@answer] }
 
 pub fn Question.direction(self) -> Direction { question_direction(@stem, @options) }
 
+pub fn Question.sign_direction(self) -> Direction { script.sign_direction(@stem, @options) }
+
 // Whether a copy of this question has another answer. "3" and "٣" are the same one, unless both are
 // options.
 pub fn Question.disagrees_with(self, other: Question) -> Bool {

@@ -55,6 +55,8 @@ pub fn Draft.has_text_in_task(self) -> Bool {
 
 pub fn Draft.direction(self) -> Direction { question_direction(@stem, @options) }
 
+pub fn Draft.sign_direction(self) -> Direction { script.sign_direction(@stem, @options) }
+
 pub fn gather(words: [Word], pieces: [Piece]) -> List<Draft> {
   claim result.map(draft => draft.start)
     == pieces.filter(piece => piece.kind == :question).map(piece => piece.start)

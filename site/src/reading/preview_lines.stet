@@ -1,12 +1,15 @@
 // Lays a worksheet out for the preview, line by line as the tutor typed it. Each piece gets its own
 // direction, so that an English option can't swap places with its neighbor on an Arabic line.
-import ../text/labels { read_label, without_label }
-import ../text/script { Direction, cut_while, direction_of, is_letter, last_char }
+import ../text/labels { read_label }
+import ../text/script {
+  Direction, cut_while, direction_of, is_letter, last_char, line_direction, terms,
+}
 import ../text/words { Span, Word, join, lines_of }
 import ./key { find_entries }
 import ./pieces { Kind, Piece }
+import ./review { Review }
 import ./sums { find_sums }
-import ./worksheet { Layout }
+import ./worksheet
 
 // A word has a `direction` of its own only if it's a sign.
 pub data PlacedWord { key at: Size, text: Text, is_spaced: Bool, direction: Direction? }
@@ -30,19 +33,30 @@ pub fn Run.opening(self) -> Text {
 pub data Line { key start: Size, direction: Direction, is_after_blank: Bool, runs: List<Run> = [] }
 
 // `signs` has the direction of each word that's drawn as its question is.
-pub fn preview_lines(layout: Layout, signs: Map<Size, Direction>) -> List<Line> {
+pub fn preview_lines(review: Review, signs: Map<Size, Direction>) -> List<Line> {
+  layout = review.layout
   var lines = List<Line>(), question_direction = Direction.ltr
   sums = find_sums(layout.words, layout.pieces)
-  for at, piece in layout.pieces {
-    is_sum = sums.has(piece.start)
-    if piece.kind == :question {
-      question_direction = asking_direction(layout.pieces[at..], layout.words, is_sum)
-    }
-
+  questions = Map.of(review.findings, finding => (finding.start, finding.draft.direction()))
+  stems = stem_directions(review)
+  for piece in layout.pieces {
+    question_direction = questions.get(piece.start) else question_direction
     for column in columns_of(piece, layout.words) {
-      run = make_run(piece, layout.words, column, signs, is_sum)
+      // Past a question's own label, "A:" and "5 -" are only more of its words.
+      has_label =
+        not stems.has(column.start) or (questions.has(column.start) and not sums.has(column.start))
+      var run = make_run(piece, layout.words, column, signs, has_label)
+      run.direction = stems.get(run.start) else run.direction
       first = layout.words[run.start]
-      direction = if is_part_of_question(piece.kind) { question_direction } else { run.direction }
+
+      // The words on each side of a list are one sentence, so their line runs that sentence's way.
+      is_in_sentence = piece.kind == :rest and stems.has(run.start)
+      direction = if is_part_of_question(piece.kind) and not is_in_sentence {
+        question_direction
+      } else {
+        run.direction
+      }
+
       if first.starts_line() {
         lines.push(Line { start: run.start, direction, is_after_blank: first.gap == :paragraph })
       }
@@ -50,14 +64,17 @@ pub fn preview_lines(layout: Layout, signs: Map<Size, Direction>) -> List<Line> 
       // A piece that begins on the line outranks one that spills onto it. Otherwise the line would
       // turn around under the editor as she moved a boundary along it.
       edit line = lines[lines.size - 1]
-      if run.start == piece.start { line.direction = direction }
+      if run.start == piece.start and (piece.kind != :answer or first.starts_line()) {
+        line.direction = direction
+      }
+
       if piece.kind != :key {
         line.runs.push(run)
         continue
       }
 
       for entry in entries_of(column, layout.words) {
-        line.runs.push(with_entries_parted(make_run(piece, layout.words, entry, signs, is_sum)))
+        line.runs.push(with_entries_parted(make_run(piece, layout.words, entry, signs, true)))
       }
     }
   }
@@ -65,13 +82,29 @@ pub fn preview_lines(layout: Layout, signs: Map<Size, Direction>) -> List<Line> 
   lines
 }
 
-// The direction of the question that these pieces begin with.
-fn asking_direction(pieces: [Piece], words: [Word], is_sum: Bool) -> Direction {
-  text = pieces[0].text(words)
-  end = pieces[1..].find_where(piece => piece.kind != :option) else pieces.size - 1
-  stem = if is_sum { text } else { without_label(text) }
-  if not stem.is_empty() { return direction_of(stem) }
-  script.question_direction(stem, pieces[1..=end].map(option => without_label(option.text(words))))
+// The direction that a paper gives each line of a question's words, by the first word of each run.
+fn stem_directions(review: Review) -> Map<Size, Direction> {
+  words = review.layout.words
+  drafts = Map.of(review.findings, finding => (finding.start, finding.draft))
+  var directions = Map<Size, Direction>(), of_lines = List<Direction>(), line = 0
+  for piece in review.layout.pieces {
+    if drafts.get(piece.start) is some(draft) {
+      whole = draft.direction()
+      of_lines = draft.stem.lines().map(text => line_direction(text, whole)) + [whole]
+      has_line_to_label = read_label(piece.text(words).cut('\n').0)?.rest == ""
+      if has_line_to_label { of_lines.insert(0, whole) }
+      line = 0
+    } else if piece.kind != :rest or terms(piece.text(words)).is_empty() {
+      continue
+    }
+
+    for at, run in piece.lines(words) {
+      if at > 0 { line += 1 }
+      directions[run.start] = of_lines.get(line) else continue
+    }
+  }
+
+  directions
 }
 
 fn is_part_of_question(kind: Kind) -> Bool { kind is :question | :option | :rest | :answer }
@@ -137,7 +170,7 @@ fn make_run(
   words: [Word],
   span: Span,
   signs: Map<Size, Direction>,
-  is_sum: Bool,
+  has_label: Bool,
 ) -> Run {
   Span { start, end } = span
   placed = List.filled_by(end - start, offset => {
@@ -146,7 +179,7 @@ fn make_run(
     PlacedWord { at, text: words[at].text, is_spaced, direction: signs.get(at) }
   })
 
-  size = if is_sum { 0 } else { label_size(words[start..end]) }
+  size = if has_label { label_size(words[start..end]) } else { 0 }
   (label, body) = (placed[..size], placed[size..])
   of_sign = if piece.kind == :option {
     body.filter_map(word => word.direction).first()
@@ -172,7 +205,7 @@ fn label_size(words: [Word]) -> Size {
 
 test "English options stay in order under an Arabic question" {
   sheet = worksheet.Worksheet("Q1. DNA يوجد في\n(a) the cell (b) -5")
-  [asked, options] = preview_lines(sheet.layout(), Map()) else panic("there are two lines")
+  [asked, options] = preview_lines(Review(sheet), Map()) else panic("there are two lines")
   expect asked.direction == :rtl and options.direction == :rtl
   expect options.runs.map(run => run.direction) == [:ltr, :ltr]
   expect options.runs.map(run => (run.label.size, run.body.size)) == [(1, 2), (1, 2)]
@@ -180,18 +213,33 @@ test "English options stay in order under an Arabic question" {
 
 test "a sum's first number isn't drawn as a label" {
   sheet = worksheet.Worksheet("٩ - 4 = ......\na) 5 b) 3")
-  asked = preview_lines(sheet.layout(), Map())[0]
+  asked = preview_lines(Review(sheet), Map())[0]
   expect asked.runs[0].label.is_empty() and asked.direction == :rtl
 }
 
 test "each entry of a key is a run, with its number for a label" {
   key = each("1-a 2-أ 3-b", "(1) a (2) أ (3) b", "( 1 ) a ( 2 ) أ ( 3 ) b", "Q1: a Q2: أ Q3: b")
-  line = preview_lines(worksheet.Worksheet("Answers: {key}").layout(), Map())[0]
+  line = preview_lines(Review(worksheet.Worksheet("Answers: {key}")), Map())[0]
   expect line.runs.map(run => run.body.map(word => copy word.text).join(" "))
     == ["Answers:", "a", "أ", "b"]
 }
 
 test "an entry that begins inside a word is set off from the answer before it" {
-  line = preview_lines(worksheet.Worksheet("Answers: 1-a,2-أ,3-b").layout(), Map())[0]
+  line = preview_lines(Review(worksheet.Worksheet("Answers: 1-a,2-أ,3-b")), Map())[0]
   expect line.runs[1].body.map(word => copy word.text) == ["a,\u{200e}2-", "أ,\u{200e}3-", "b"]
+}
+
+test "a sentence around its options runs its own way, under a line in the other language" {
+  lead = "اختر الكلمة المناسبة لإكمال الجملة الآتية:"
+  sheet = worksheet.Worksheet(
+    "١-{each(" ", "\n")}{lead}\nHe (go - goes) to school.{each("", " Answer: b")}"
+  )
+  line = preview_lines(Review(sheet), Map()).last() else panic("it has lines")
+  expect line.direction == :ltr and line.runs.all(run => run.direction == :ltr)
+}
+
+test "a number that begins a later line of a question is one of that line's words" {
+  sheet = worksheet.Worksheet("١- اختر العبارة الصحيحة مما يأتي:\n1) ice\n2) fire\nأ) 1 ب) 2")
+  runs = preview_lines(Review(sheet), Map())[1].runs
+  expect runs.map(run => (run.label.size, run.body.size, run.direction)) == [(0, 2, :ltr)]
 }

@@ -1,4 +1,4 @@
-// Finds the words of a worksheet that are drawn in a question's direction, and not their own: an
+// Finds the words of a worksheet that are drawn as a question's blank is, and not their own way: an
 // option that's only a sign, and that sign again on an answer line or in the key.
 import ../text/script { Direction, is_only_signs, read_number, terms }
 import ./drafts { Draft }
@@ -9,7 +9,7 @@ data Asked { number: Int?, direction: Direction, signs: List<Text> }
 
 fn Asked.new(draft: Draft) -> Asked {
   signs = draft.options.filter(option => not option.is_empty() and is_only_signs(option))
-  Asked { number: draft.number(), direction: draft.direction(), signs }
+  Asked { number: draft.number(), direction: draft.sign_direction(), signs }
 }
 
 fn Asked.is_quoted_by(self, word: Str) -> Bool { @signs.any(sign => word.contains(sign)) }

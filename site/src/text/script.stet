@@ -165,6 +165,18 @@ pub fn question_direction(stem: Str, options: [Text]) -> Direction {
   if stem.is_empty() { direction_of(options.join(" ")) } else { direction_of(stem) }
 }
 
+// One line of a question's words. If it has no letters, in any script, it reads as the question does.
+pub fn line_direction(line: Str, question: Direction) -> Direction {
+  has_letters = line.char_list().any(char => unicode.is_letter(char) and not is_ornament(char))
+  if has_letters { direction_of(line) } else { question }
+}
+
+// An option that's only a sign goes in the question's blank, so it's drawn as that line is.
+pub fn sign_direction(stem: Str, options: [Text]) -> Direction {
+  question = question_direction(stem, options)
+  line_direction(stem.lines().last_where(line => has_blank(line)) else "", question)
+}
+
 const blanks = ["..", "…", "__", "--", "( )", "()", "[ ]", "[]", "☐", "□", "◻", "⬜", "○", "◯"]
 
 // Whether a text has a space to fill in. Stretching strokes are one unless they're in a word.
@@ -184,7 +196,7 @@ pub fn is_only_signs(text: Str) -> Bool {
 }
 
 // A browser mirrors "<" in right-to-left text, so a sign by itself only means what the tutor meant
-// if it's drawn in its question's direction.
-pub fn option_direction(option: Str, question: Direction) -> Direction {
-  if is_only_signs(option) { question } else { direction_of(option) }
+// if it's drawn in the direction that its question gives to signs.
+pub fn option_direction(option: Str, of_signs: Direction) -> Direction {
+  if is_only_signs(option) { of_signs } else { direction_of(option) }
 }

@@ -7,7 +7,7 @@ import ../bank/bank_files { Filed }
 import ../text/script { Direction, option_direction }
 import ./holds
 import ./library
-import ./writing { Prose, Written }
+import ./writing { Prose, Stem, Written }
 
 data Row {
   id: Text,
@@ -28,7 +28,7 @@ fn Row.new(position: Int, filed: Filed) -> Row {
     id: "{position}",
     question: filed.question.stem,
     answer: filed.question.answer_text(),
-    answer_direction: option_direction(filed.question.answer_text(), filed.question.direction()),
+    answer_direction: option_direction(filed.question.answer_text(), filed.question.sign_direction()),
     task: filed.question.task else "",
     has_passage: filed.question.passage is not none,
     keeps_order: filed.question.keeps_order,
@@ -88,7 +88,7 @@ pub view Bank() {
 
 view Cell(row: Row, field: Str) {
   match field {
-    "question" => <Written text={row.question}/>
+    "question" => <Stem text={row.question}/>
     "answer" => <Written text={row.answer} direction={row.answer_direction}/>
     "task" => <Prose text={row.task}/>
     "worksheet" => <small class="muted">
@@ -114,7 +114,7 @@ view HeldBack() {
             <li>
               <div>
                 if finding.draft.task is some(task) { <div class="task"><Prose text={task}/></div> }
-                <Written text={finding.draft.stem}/>
+                <Stem text={finding.draft.stem}/>
                 <small><bdi>{shelved.name}</bdi>", no. "<bdi>{finding.name}</bdi></small>
                 <holds.Rivals finding={finding}/>
               </div>

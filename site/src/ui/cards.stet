@@ -4,7 +4,7 @@ import ../reading/review { Finding }
 import ./holds { HoldNotice }
 import ./preview
 import ./steps { Step }
-import ./writing { Lettered, Prose, Written }
+import ./writing { Lettered, Prose, Stem }
 
 // Brings a question into view on both sides.
 pub fn go_to(start: Size) {
@@ -36,7 +36,7 @@ pub view Card(finding: Finding, step: Step, children: view()) {
       >
         {finding.name}
       </button>
-      <p class="stem"><Written text={finding.draft.stem}/></p>
+      <p class="stem"><Stem text={finding.draft.stem}/></p>
     </div>
     children()
     if @hold is some(hold) { <HoldNotice hold={hold}/> }
@@ -44,11 +44,11 @@ pub view Card(finding: Finding, step: Step, children: view()) {
 }
 
 pub view Options(draft: Draft) {
-  direction = draft.direction()
+  signs = draft.sign_direction()
 
-  <ol class="options" dir={direction.name}>
+  <ol class="options" dir={draft.direction().name}>
     for position, option in draft.options key position {
-      <li><Lettered symbol={draft.symbols[position]} text={option} asked={direction}/></li>
+      <li><Lettered symbol={draft.symbols[position]} text={option} signs={signs}/></li>
     }
   </ol>
 }

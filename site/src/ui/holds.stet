@@ -54,7 +54,7 @@ pub view Rivals(finding: Finding) {
       </a>
       " has the answer "
       <b>
-        <Written text={answer} direction={option_direction(answer, rival.question.direction())}/>
+        <Written text={answer} direction={option_direction(answer, rival.question.sign_direction())}/>
       </b>
     </small>
   }

@@ -2,7 +2,7 @@
 import ../bank/paper { Item, Paper }
 import ../bank/paper_text { code, numeral, passage_heading, task_numbers }
 import ../text/script { direction_of }
-import ./writing { Lettered, Prose, Written }
+import ./writing { Lettered, Prose, Stem, Written }
 
 pub view PaperSheet(paper: Paper, title: Str) {
   <article class="paper">
@@ -44,16 +44,16 @@ pub view PaperSheet(paper: Paper, title: Str) {
 }
 
 view Asked(item: Item, number: Int) {
-  direction = item.question.direction()
+  signs = item.question.sign_direction()
 
-  <div class="item" dir={direction.name}>
+  <div class="item" dir={item.question.direction().name}>
     <strong class="numeral">{numeral(item, number)}</strong>
     if not item.question.stem.is_empty() {
-      <p class="stem"><Written text={item.question.stem}/></p>
+      <p class="stem"><Stem text={item.question.stem}/></p>
     }
     <ol>
       for position, option in item.options key position {
-        <li><Lettered symbol={item.symbol(position)} text={option} asked={direction}/></li>
+        <li><Lettered symbol={item.symbol(position)} text={option} signs={signs}/></li>
       }
     </ol>
   </div>
@@ -69,7 +69,7 @@ pub view KeySheet(paper: Paper) {
           <Lettered
             symbol={item.answer_symbol()}
             text={item.options[item.answer]}
-            asked={item.question.direction()}
+            signs={item.question.sign_direction()}
           />
         </li>
       }

@@ -24,7 +24,7 @@ pub fn point_out(start: Size) {
 
 pub view Preview(id: Str, review: Review, step: Step) {
   live signs = sign_directions(review)
-  live lines = preview_lines(review.layout, @signs)
+  live lines = preview_lines(review, @signs)
   live drag = dragging.drag<Size>(
     on.lift: aim(value),
     on.follow: if @held?.from is some(from) { aim(from) },

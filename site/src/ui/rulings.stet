@@ -141,9 +141,9 @@ pub view AnswerRuling(id: Str, finding: Finding) {
   fn choose(choice: Choice?) { rule(id, finding, ruling => ruling.choice = choice) }
 
   draft = finding.draft
-  direction = draft.direction()
+  signs = draft.sign_direction()
 
-  <div class="answers" dir={direction.name}>
+  <div class="answers" dir={draft.direction().name}>
     for position, option in draft.options key position {
       <button
         class="plain"
@@ -153,7 +153,7 @@ pub view AnswerRuling(id: Str, finding: Finding) {
         }
         on.click={choose(Choice(draft, option))}
       >
-        <Lettered symbol={draft.symbols[position]} text={option} asked={direction}/>
+        <Lettered symbol={draft.symbols[position]} text={option} signs={signs}/>
       </button>
     }
   </div>
@@ -181,7 +181,7 @@ view ClueChip(clue: Clue, draft: Draft) {
   // The sign in "a) <" faces the same way as the option's.
   has_sign =
     is_only_signs(clue.quote) or (clue.option is some(at) and is_only_signs(draft.options[at]))
-  direction = if has_sign { draft.direction() } else { direction_of(clue.quote) }
+  direction = if has_sign { draft.sign_direction() } else { direction_of(clue.quote) }
 
   <span class="clue" data-piece="key">
     "{speaker(clue.source)} "

@@ -178,7 +178,7 @@ table Lead | text: Str                                      | direction: Directi
 table Below | text: Str            | direction: Direction? | has_blank: Bool {
   numbers   | "3 ...... 5"         | none                  | true
   indic     | "٣ ☐ ٥"              | none                  | true
-  sum       | "8 - 3 ...... 5"     | none                  | true
+  sum       | "8 + 3 ...... 5"     | none                  | true
   measures  | "3 cm ...... 5 cm"   | :ltr                  | true
   lengths   | "٣ سم ____ ٥ سم"     | :rtl                  | true
   greek     | "π ☐ 5"              | :ltr                  | true

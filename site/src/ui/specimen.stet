@@ -2,7 +2,7 @@
 import icons { Icon }
 import ../reading/review { Review }
 import ../reading/worksheet { Worksheet }
-import ./writing { Lettered, Written }
+import ./writing { Lettered, Stem }
 
 const typed = "س3: ما معنى river؟\n(أ)بحر ب- نهر c) جبل\nالإجابات: ٣-b"
 
@@ -13,14 +13,14 @@ pub view Specimen() {
     <p class="written typed" dir="rtl">{typed}</p>
     <Icon name={icons.arrow_right}/>
     <div class="sheet read" dir="rtl">
-      <Written text={@question.stem}/>
+      <Stem text={@question.stem}/>
       <ol>
         for at, option in @question.options key at {
           <li class.right={at == @question.answer}>
             <Lettered
               symbol={@question.lettering.symbol(at)}
               text={option}
-              asked={@question.direction()}
+              signs={@question.sign_direction()}
             />
           </li>
         }
