@@ -97,6 +97,12 @@ A passage keeps a verse that it quotes after `قال الشاعر:`, and a line 
 
 The text under `Read and choose:`, `اقرأ ثم اختر:` or another instruction that's no task and asks to read is the questions' passage, however short, and that instruction counts as its heading. With no text under it, or only marks, its questions need none. That's the limit: **short lines under an instruction that's no task and doesn't ask to read, such as "Choose the correct answer", are left out,** unless they open a passage. So are those under one that asks for only the questions to be read.
 
+A line that begins with "Read" or `اقرأ`, ends in a colon and is no task or question keeps its text in the same way, as `Read the letter:` does. It may have a section's name in front. Under a task, a passage's heading or another such line it's only one more line of that text. `Questions 1 and 2 refer to the following:` heads a passage too.
+
+- A line that asks for only the questions or the instructions to be read keeps no text, even `Read the following instructions:`. That's the limit: **it's known by a short list of words,** so `Read the instructions on the box:` keeps its text.
+- That's the limit: **other wording keeps no short text,** such as `Study the table:`, `Question 3 refers to the following:` or `Read the letter.` with no colon.
+- Between a passage's heading and its questions, a line such as `The Key` or `Solutions:` is text unless a key's entries follow. That's the limit: **it needs text directly under it, and a short numbered line there counts as an entry.**
+
 A passage's heading that names its questions, as `questions 1-3 and 5` does, outranks these rules, and so do the editor's attachments. That's the limit, and **other layouts need the editor,** at the Passages step.
 
 ### A passage's opening
@@ -107,7 +113,7 @@ A passage with no heading of its own begins just under the nearest instruction o
 - The preview calls the lines above such marks "Opening of passage". The editor can mark any lines that way, and they go at the top of the next passage, unless a question or a key comes first.
 - That's the limit: **short lines above a passage with no instruction or section's heading over them are left out,** since they may be the worksheet's title or a space for a name. A line that the editor marks as a task gives no opening either, so she moves the passage's boundary too.
 - A line such as `Unit 3` or `Grammar` is the worksheet's title, and no such heading, if a space for a name is under it, or if it's above the first question and has a word such as "quiz" or "revision". It isn't if another heading or an instruction stands over it.
-- `Read the letter:` counts as the instruction if there's no other. A task with no colon keeps a next line that reads as its own end, as one that begins with a small letter does.
+- `Read the letter:` or `Read the letter.` counts as the instruction if there's no other. A task with no colon keeps a next line that reads as its own end, as one that begins with a small letter does.
 - That's the limit: **a short line that reads as a heading, an instruction or a question is one,** even the title "Exercise and Health", so the opening begins under it.
 - A worksheet that was saved while passages began at their first long line is brought up to date once, as the page opens. Her choices and attachments stand. A line that she left out stays out, even if it only went with its task, and a piece that she marked or joined is as she saw it. A passage whose boundary she set gains no lines.
 - That's the limit: **if typing takes the instruction away, a question to which she attached the passage is held back** until she mends it or attaches the passage again.

@@ -199,6 +199,16 @@ fn introduces_passage(said: Str) -> Bool {
     or introduces_verse(said)
     or is_request
     or (all.first() == "questions" and all.any(term => passage_words.has(term)))
+    or (all.has("refer") and only_refers_to_text(said))
+}
+
+// "Questions 1 and 2 refer to the following:", with no word such as "passage".
+pub fn only_refers_to_text(line: Str) -> Bool {
+  all = terms(line)
+  all.first() == "questions"
+    and all.has("refer")
+    and all.any(term => term is "following" | "below")
+    and not all.any(term => passage_words.has(term))
 }
 
 // "النص الثاني:". Other words aren't enough, since "القطعة الثانية:" may be a length of cloth.

@@ -8,9 +8,12 @@ import ./cues
 import ./drafts
 import ./find_answers { find_bracketed_answer, find_inline_answer, with_answers_joined }
 import ./find_options { find_lettered, find_list_after_blank, find_options }
-import ./instructions { Instruction, ends_in_colon, read_instruction }
+import ./instructions {
+  Instruction, ends_in_colon, only_reads_directions, read_instruction, read_request,
+}
 import ./key { read_key }
 import ./numbered_headings { is_plain_number, may_head_section }
+import ./older_guesses { find_options_as_before }
 import ./passages { is_only_heading }
 import ./pieces { Kind }
 import ./statements { asks_true_or_false }
@@ -28,7 +31,9 @@ data Line {
   label: Label?,
   look: Look,
   is_after_blank: Bool,
-  // What it says, if it begins with a command and has questions under it.
+  // What it says, if it begins with a command.
+  command: Instruction?,
+  // The same, if it has questions under it too.
   instruction: Instruction? = none,
   // It's an instruction with a numbered line next, or after its text, so its brackets are no
   // earlier question's.
@@ -60,11 +65,12 @@ const max_question_lines = 40
 // An instruction that has no text of its own is at most this many lines above its first question.
 pub const max_lines_under_instruction = 6
 
-// Returns the kind of piece that begins at each word, if one does.
-pub fn find_boundaries(words: [Word]) -> List<Kind?> {
+// Returns the kind of piece that begins at each word, if one does. `as_before` leaves out the
+// guesses that older_guesses.stet lists.
+pub fn find_boundaries(words: [Word], as_before: Bool = false) -> List<Kind?> {
   claim result.size == words.size
 
-  outline = Outline(words)
+  outline = Outline(words, as_before)
   var marks = List<Kind?>.filled(words.size, none)
   var block = Block { kind: :note, first_line: 0 }
   for at, line in outline.lines {
@@ -75,7 +81,7 @@ pub fn find_boundaries(words: [Word]) -> List<Kind?> {
 
   for piece in pieces.cut(marks) {
     if piece.kind != :question { continue }
-    for (offset, kind) in find_parts(words[piece.start..piece.end]) {
+    for (offset, kind) in find_parts(words[piece.start..piece.end], as_before: as_before) {
       marks[piece.start + offset] = kind
     }
   }
@@ -84,9 +90,11 @@ pub fn find_boundaries(words: [Word]) -> List<Kind?> {
 }
 
 // The boundaries inside one question's words.
-pub fn find_parts(words: [Word]) -> List<(Size, Kind)> {
+pub fn find_parts(words: [Word], as_before: Bool = false) -> List<(Size, Kind)> {
   answer = find_inline_answer(words)
-  options = find_options(words[..(answer else words.size)]) else return []
+  asked = words[..(answer else words.size)]
+  options =
+    (if as_before { find_options_as_before(asked) } else { find_options(asked) }) else return []
   var parts = options.starts.map(start => (start, Kind.option))
   if options.rest is some(rest) { parts.push((rest, :rest)) }
   for start in [find_bracketed_answer(words[..options.starts[0]]), answer].filter_map(it => it) {
@@ -135,20 +143,34 @@ fn Block.followed_by(self, kind: Kind, at: Size, line: Line) -> Block {
   }
 }
 
-type Outline { words: [Word], lines: List<Line> }
+type Outline { words: [Word], lines: List<Line>, as_before: Bool }
 
-fn Outline.new(words: [Word]) -> Outline {
-  var outline = Outline { words, lines: [] }
+fn Outline.new(words: [Word], as_before: Bool) -> Outline {
+  var outline = Outline { words, lines: [], as_before }
   for span in with_answers_joined(lines_of(words), words) {
     text = join(words[span.start..span.end])
     is_after_blank = words[span.start].gap == :paragraph
     label = read_label(after_tick(text) else after_cross(text) else text)
-    look = look_of(text, label, is_after_blank)
-    outline.lines.push(Line { start: span.start, end: span.end, text, label, look, is_after_blank })
+    was_plain = as_before and cues.only_refers_to_text(text)
+    look = if was_plain { Look.plain } else { look_of(text, label, is_after_blank) }
+    command = read_instruction(text)
+    outline.lines.push(Line {
+      start: span.start,
+      end: span.end,
+      text,
+      label,
+      look,
+      is_after_blank,
+      command,
+    })
   }
 
   for at in 0..outline.lines.size { outline.spot_sign_question(at) }
-  for at in 0..outline.lines.size { outline.spot_text(at) }
+  for at in 0..outline.lines.size {
+    outline.spot_text(at)
+    if not as_before { outline.spot_request(at) }
+  }
+
   for at in reverse 0..outline.lines.size { outline.spot_subheading(at) }
   for at in reverse 0..outline.lines.size {
     outline.spot_numbered_heading(at)
@@ -223,12 +245,22 @@ fn Outline.spot_text(edit self, at: Size) {
   if is_text and not may_be_question { @lines[at].look = :plain }
 }
 
+// "Read the letter:" is an instruction, unless it's in another one's text.
+fn Outline.spot_request(edit self, at: Size) {
+  text = @lines[at].text
+  if read_request(text) is some(said) and @instruction_over(at) is none {
+    @lines[at].command = said
+  } else if @lines[at].look == :passage_heading and only_reads_directions(text) {
+    @lines[at].look = :heading
+  }
+}
+
 // The task or the instruction to read that's above a line, with only text between them.
 fn Outline.instruction_over(self, at: Size) -> Size? {
   for above in reverse 0..at {
     line = @lines[above]
     if line.look == :numbered and is_plain_number(line.label) { break }
-    if read_instruction(line.text) is some(said) {
+    if line.command is some(said) {
       return if said.keeps_text() { above } else { none }
     }
 
@@ -354,7 +386,7 @@ fn Outline.numbered_under(self, heading: Size) -> Size? {
 fn Outline.spot_instruction(edit self, at: Size) {
   line = @lines[at]
   if line.look is :key | :answer or @lines.get(at + 1)?.look == :option { return }
-  said = read_instruction(line.text) else return
+  said = line.command else return
   first = @question_under(at) else return
   if not (said.keeps_text() or @is_near(at, first)) or @has_options_of_its_own(at, first) { return }
   is_instruction = match line.look {
@@ -387,7 +419,7 @@ fn Outline.spot_instruction(edit self, at: Size) {
 fn Outline.past_text(self, at: Size, first: Size) -> Size {
   is_past = first > at + 1
     and is_plain_number(@lines[first].label)
-    and read_instruction(@lines[at].text)?.keeps_text() == true
+    and @lines[at].command?.keeps_text() == true
     and @has_only_text_between(at, first)
   if is_past { first } else { at + 1 }
 }
@@ -833,7 +865,7 @@ fn Outline.continues_question(self, at: Size, block: Block) -> Bool {
 // Whether a line is a question's options in brackets, under a dialogue between "A:" and "B:".
 fn Outline.is_list_under_blank(self, at: Size, question: Block) -> Bool {
   (start, line) = (@lines[question.first_line].start, @lines[at])
-  if not line.text.starts_with("(") { return false }
+  if @as_before or not line.text.starts_with("(") { return false }
   all = @words[start..line.end]
   words = all[..(find_inline_answer(all) else all.size)]
   seeming = find_lettered(words) else return false
@@ -865,7 +897,7 @@ fn Outline.continues_key(self, at: Size) -> Bool {
   line = @lines[at]
   match line.look {
     :key | :answer | :option => true
-    :passage_heading => @lines.get(at + 1)?.look == :key or @names_part_of_key(at)
+    :passage_heading => (@lines.get(at + 1)?.look == :key and not @is_title_of_text(at + 1)) or @names_part_of_key(at)
     :numbered_heading => @numbered_under(at) is some(first)
       and @lines[at + 1..first].all(
         between => between.look != :plain or between.instruction is not none
@@ -921,6 +953,7 @@ fn Outline.is_aside(self, at: Size, passage: Block) -> Bool {
     :passage_heading => cues.introduces_verse(line.text)
       and (@lines[passage.first_line].look != :plain or not line.is_after_blank)
     :answer => terms(cues.after_answer_heading(line.text) else "").size > 1
+    :key if @lines[passage.first_line].look != :plain and @is_title_of_text(at) => true
     :key => terms(line.text) is ["solution" | "solutions" | "الحل" | "الحلول"]
       and @lines.get(at + 1) is some(next)
       and next.look == :plain
@@ -930,6 +963,40 @@ fn Outline.is_aside(self, at: Size, passage: Block) -> Bool {
       and not (@is_table(at + 1) or @is_unnumbered_question(at + 1))
     else => false
   }
+}
+
+// Whether a line such as "The Key" stands over text, and no entries come before the next question.
+// "Answer:" with no text under it is a space for the student.
+fn Outline.is_title_of_text(self, at: Size) -> Bool {
+  next = @lines.get(at + 1) else return false
+  if @as_before or next.look is not :plain | :option | :numbered or terms(next.text).is_empty() {
+    return false
+  }
+
+  for below in at..@lines.size {
+    line = @lines[below]
+    if @is_table(below) { return false }
+    if @is_question_or_statement(at, below) { return below > at + 1 }
+    may_be_entry = match line.look {
+      :plain => is_digit(first_char(line.text) else ' ')
+      :numbered => @is_short(below) or read_key(line.text).size > 1
+      else => true
+    }
+
+    if may_be_entry and not read_key(line.text).is_empty() { return false }
+  }
+
+  false
+}
+
+// The lines from `above` on may ask for true or false.
+fn Outline.is_question_or_statement(self, above: Size, at: Size) -> Bool {
+  line = @lines[at]
+  if line.look != :numbered { return line.look == :plain and @is_unnumbered_question(at) }
+  not @continues_key(at)
+    or cues.is_asking(line.text)
+    or has_blank(line.text)
+    or @heads_statements(above, at)
 }
 
 // A passage may have a line that looks like a heading, such as "أولًا: الزراعة".

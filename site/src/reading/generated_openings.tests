@@ -98,7 +98,7 @@ test "a saved worksheet keeps her choices and attachments, and only the lines th
   place: u8,
 ) {
   (text, expected) = write(sections)
-  var sheet = Worksheet { ..Worksheet(text), parts_openings: true }
+  var sheet = Worksheet { ..Worksheet(text), parts_openings: true, guesses_as_before: true }
   words = sheet.layout().words
   opening_lines = lines_of(words).filter(line => {
     written = join(words[line.start..line.end])

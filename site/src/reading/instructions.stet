@@ -9,7 +9,12 @@ import ./statements { asks_true_or_false }
 import ./ticks { has_mark }
 
 // `text` has no heading's name, and none of the `numbers` of the questions that it names.
-pub data Instruction { text: Text, numbers: List<Int> }
+pub data Instruction {
+  text: Text,
+  numbers: List<Int>,
+  // It has no other command than to read, so it's no task.
+  only_reads: Bool = false,
+}
 
 // The editor may call any words a task, so these needn't begin with a command.
 pub fn Instruction.new(written: Str) -> Instruction {
@@ -30,6 +35,41 @@ pub fn read_instruction(line: Str) -> Instruction? {
   } else {
     none
   }
+}
+
+// "Read the letter:", which keeps its text as "Read and choose:" does.
+pub fn read_request(line: Str) -> Instruction? {
+  text = try bare_request(line)
+  if only_reads_directions(line) or cues.is_passage_heading(line) { return none }
+  Instruction { text, numbers: [], only_reads: true }
+}
+
+// A line without its name, if it says only to read something and ends in a colon.
+fn bare_request(line: Str) -> Str? {
+  if not ends_in_colon(line) { return none }
+  unnamed = after_names(without_emphasis(line))
+  is_request = fold(cut_word(unnamed).0) is "read" | "اقرا" and read_instruction(line) is none
+  if is_request { unnamed } else { none }
+}
+
+const direction_nouns = terms("""
+  question questions instruction instructions directions سؤال السؤال أسئلة الأسئلة تعليمات التعليمات
+  الإرشادات
+  """)
+
+const direction_trappings = terms("""
+  the each every all these this your following below next and of through first very carefully well
+  slowly twice general exam test quiz كل جميع هذه و أولا التالية الآتية جيدا بعناية بدقة بتمعن بتركيز
+  الامتحان الاختبار
+  """)
+
+// "Read each question carefully:" or "Read the instructions before you begin:".
+pub fn only_reads_directions(line: Str) -> Bool {
+  all = terms((bare_request(line) else return false).cut(':').0)[1..]
+  named = all[..(all.find_where(term => term is "before" | "قبل") else all.size)].filter(
+    term => not direction_trappings.has(term) and not cues.is_number(term)
+  )
+  not named.is_empty() and named.all(term => direction_nouns.has(term.trim_prefix("و")))
 }
 
 // What it's worth may come after the colon.
@@ -112,6 +152,7 @@ const answer_trappings = terms("""
 
 // False if it says only to choose the correct answer, or to answer the questions.
 pub fn Instruction.is_task(self) -> Bool {
+  if @only_reads { return false }
   all = terms(@text)
   is_about_answers = all.any(term => is_one_of(choosing_verbs, term) or answer_nouns.has(term))
   says_more = all.any(term => {
@@ -133,6 +174,7 @@ pub fn Instruction.is_worded_as_task(self) -> Bool {
 
 // "Read and choose:" is no task, and is about the text under it. "Read each question" isn't.
 pub fn Instruction.asks_to_read(self) -> Bool {
+  if @only_reads { return true }
   all = terms(@text)
   reading = all[..(all.find_where(term => is_one_of(choosing_verbs, term)) else all.size)]
   cues.says_to_read(@text)

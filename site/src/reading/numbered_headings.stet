@@ -5,7 +5,7 @@ import ../text/script { first_char, is_arabic_letter, read_number, terms }
 import ../text/words { Word, join }
 import ./cues
 import ./find_options { find_options }
-import ./instructions { ends_in_colon, read_instruction }
+import ./instructions { ends_in_colon, read_instruction, read_request }
 import ./pieces { Piece }
 
 // Whether a line says what such a heading does, or leaves that to the line `below`.
@@ -15,7 +15,9 @@ pub fn may_head_section(line: Str, below: Str) -> Bool {
 }
 
 fn directs(line: Str) -> Bool {
-  read_instruction(line) is not none or cues.is_instruction(line) or cues.is_passage_heading(line)
+  (read_instruction(line) else read_request(line)) is not none
+    or cues.is_instruction(line)
+    or cues.is_passage_heading(line)
 }
 
 // "3." or "(٣)", and not "Question 3".

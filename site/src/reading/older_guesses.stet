@@ -1,7 +1,11 @@
-// An earlier page saved a left-out question as a correction to each of its boundaries. A worksheet
-// that it saved is brought forward once.
+// An earlier page saved a left-out question as a correction to each of its boundaries. Nor did it
+// guess any of these, so a worksheet that it saved is read without them and brought forward once:
+// - a list that follows letters and a blank
+// - the text under "Read the letter:", "Questions 1 and 2 refer to the following:" or "The Key"
 import ../text/labels { Lettering, read_label }
+import ../text/words { Word }
 import ./find_boundaries { find_boundaries, find_parts }
+import ./find_options { Options, find_lettered, find_options }
 import ./pieces { Kind, Piece, is_part }
 import ./worksheet { Layout, Worksheet }
 
@@ -12,9 +16,13 @@ pub fn with_new_guesses(older: Worksheet) -> Worksheet {
   sheet
 }
 
+pub fn find_options_as_before(words: [Word]) -> Options? {
+  Options { starts: find_lettered(words) else return find_options(words) }
+}
+
 fn mark_left_out(edit sheet: Worksheet) {
   seen = sheet.layout()
-  guessed = find_boundaries(seen.words)
+  guessed = find_boundaries(seen.words, as_before: true)
   for at, piece in seen.pieces {
     if not is_left_out_question(at, seen, guessed, sheet) { continue }
     sheet.corrections[piece.start] = :leaves_out
@@ -41,7 +49,7 @@ fn mark_left_out(edit sheet: Worksheet) {
 fn is_left_out_question(at: Size, seen: Layout, guessed: [Kind?], sheet: Worksheet) -> Bool {
   piece = seen.pieces[at]
   if sheet.corrections.get(piece.start) != :begins(:note) { return false }
-  took_options = find_parts(seen.words[piece.start..piece.end])
+  took_options = find_parts(seen.words[piece.start..piece.end], as_before: true)
     .any(((offset, _)) => sheet.corrections.get(piece.start + offset) == :joins_previous)
   took_options or (guessed[piece.start] == :question and not interrupts_question(at, seen, sheet))
 }

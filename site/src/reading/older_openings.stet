@@ -31,7 +31,10 @@ pub fn with_openings(older: Worksheet) -> Worksheet {
 fn boundaries_to_keep(seen: Worksheet) -> List<(Size, Correction)> {
   (layout, unaided) = (seen.layout(), Worksheet { ..seen, corrections: Map() }.layout())
   var kept = List<(Size, Correction)>()
-  for opening in openings.find(layout.words, pieces.cut(find_boundaries(layout.words))) {
+  for opening in openings.find(
+    layout.words,
+    pieces.cut(find_boundaries(layout.words, as_before: true)),
+  ) {
     if not is_touched(opening, seen, layout, unaided) { continue }
     from = first_free_word(opening, seen, layout)
     var is_in_opening = false

@@ -39,8 +39,8 @@ pub fn brought_forward(older: Worksheet) -> Worksheet {
 
 // A piece that she marked isn't cut at a boundary that she never saw.
 fn keep_her_pieces(edit sheet: Worksheet, words: [Word], seen: [Kind?]) {
-  var now = find_boundaries(words), is_hers = false
-  texts_under.cut(words, edit now)
+  var now = find_boundaries(words, as_before: true), is_hers = false
+  texts_under.cut(words, edit now, true)
   for word in 0..words.size {
     correction = sheet.corrections.get(word)
     if seen[word] is not none or correction is some(:begins(_)) {
@@ -134,7 +134,7 @@ fn without_marks(task: Str) -> List<Text> {
 // The boundaries as that page guessed them. It read an instruction over a text as the start of a
 // passage, or as more of the piece above.
 fn seen_then(words: [Word]) -> List<Kind?> {
-  var seen = find_boundaries(words)
+  var seen = find_boundaries(words, as_before: true)
   guessed = pieces.cut(seen)
   for at, piece in guessed {
     line = first_line(piece, words)

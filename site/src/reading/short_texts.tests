@@ -69,7 +69,7 @@ table Short | text: Str {
   verse     | "العلم يرفع بيتًا لا عماد له\nوالجهل يهدم بيت العز والكرم"
   data      | "Marks\n3 - 5 - 7"
   key       | "The Key\nMona was 10. She lost it."
-  answer    | "The Answer: a story\nShe knew it"
+  answer    | "The Answer\nShe knew it"
   solutions | "The air is dirty.\nSolutions:\nUse bikes"
   arabic    | "الحل\nبنى الناس سدًا"
 }
@@ -88,8 +88,8 @@ type Texts = List<(Request, Short)> where 1 <= it.size <= 3
 test "each question has the whole text that it was told to read" (above: Above, texts: Texts) {
   var written = Text(above.text)
   for at, (request, short) in texts {
-    written.add("{request.pattern.replace("#", "{at + 1}")}\n{short.text}\n")
-    written.add("{at + 1}. Who? a) Ali ✓ b) Mona\n")
+    written.add("{request.pattern.replace("#", "{at + 51}")}\n{short.text}\n")
+    written.add("{at + 51}. Who? a) Ali ✓ b) Mona\n")
   }
 
   found = shared(Worksheet(written))

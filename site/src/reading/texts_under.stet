@@ -3,19 +3,27 @@
 import ../text/script { is_sign, terms }
 import ../text/words { Word }
 import ./cues
-import ./instructions { Instruction, ends_in_colon, read_instruction }
+import ./instructions { Instruction, ends_in_colon, read_instruction, read_request }
 import ./passages { has_heading }
 import ./pieces { Kind, Piece }
 import ./tasks { pieces_under }
 
 // Adds the boundaries that part such a text from what's still left out.
-pub fn cut(words: [Word], edit marks: List<Kind?>) {
+pub fn cut(words: [Word], edit marks: List<Kind?>, as_before: Bool) {
   claim marks.size == old marks.size
 
   guessed = pieces.cut(marks)
+  var last_of_task = -1
   for at, piece in guessed {
-    if piece.kind == :task { cut_out_marks(at, guessed, words, edit marks) }
-    if asks_to_read(piece, words) { begin_passage(at, guessed, words, edit marks) }
+    if piece.kind == :task {
+      cut_out_marks(at, guessed, words, edit marks)
+      last_of_task = at + pieces_under(at, guessed, words).size
+    }
+
+    // Under a task, "Read the letter:" is one of that task's lines.
+    if at > last_of_task and asks_to_read(piece, words, as_before: as_before) {
+      begin_passage(at, guessed, words, edit marks)
+    }
   }
 }
 
@@ -31,9 +39,11 @@ fn cut_out_marks(task: Size, all: [Piece], words: [Word], edit marks: List<Kind?
   }
 }
 
-// Whether a piece that's left out begins as "Read and choose:" does.
-pub fn asks_to_read(piece: Piece, words: [Word]) -> Bool {
-  piece.kind == :note and read_instruction(piece.text(words).cut('\n').0)?.asks_to_read() == true
+// Whether a piece that's left out begins as "Read and choose:" or "Read the letter:" does.
+pub fn asks_to_read(piece: Piece, words: [Word], as_before: Bool = false) -> Bool {
+  if piece.kind != :note { return false }
+  line = piece.text(words).cut('\n').0
+  read_instruction(line)?.asks_to_read() else (not as_before and read_request(line) is not none)
 }
 
 // The lines under such an instruction are a passage, or the start of one that has no heading.

@@ -106,9 +106,16 @@ pub type Layout { pub readonly words: List<Word>, pub readonly pieces: List<Piec
   claim (@pieces.first()?.start else 0) == 0 and (@pieces.last()?.end else 0) == @words.size
   claim every at in 1..@pieces.size { @pieces[at - 1].end == @pieces[at].start }
 
-pub fn Worksheet.layout(self) -> Layout { Layout(@text, @corrections, @parts_openings) }
+pub fn Worksheet.layout(self) -> Layout {
+  Layout(@text, @corrections, @parts_openings, @guesses_as_before)
+}
 
-fn Layout.new(text: Str, corrections: Map<Size, Correction>, parts_openings: Bool) -> Layout {
+fn Layout.new(
+  text: Str,
+  corrections: Map<Size, Correction>,
+  parts_openings: Bool,
+  as_before: Bool,
+) -> Layout {
   claim result.words == split_words(text)
 
   // The editor's boundaries outrank the guesses. The first word always begins a piece.
@@ -123,12 +130,12 @@ fn Layout.new(text: Str, corrections: Map<Size, Correction>, parts_openings: Boo
   }
 
   all = split_words(text)
-  var marks = find_boundaries(all)
+  var marks = find_boundaries(all, as_before: as_before)
   if not parts_openings { openings.begin_passages(all, edit marks) }
   restore_stars(all, corrections, edit marks)
   keep_left_out(all, corrections, edit marks)
   keep_whole(all, corrections, edit marks)
-  texts_under.cut(all, edit marks)
+  texts_under.cut(all, edit marks, as_before)
   left_out.take_parts_along(corrections, edit marks)
   for word, correction in corrections {
     invariant every done, earlier in corrections {
