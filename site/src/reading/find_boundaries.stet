@@ -897,7 +897,8 @@ fn Outline.continues_key(self, at: Size) -> Bool {
   line = @lines[at]
   match line.look {
     :key | :answer | :option => true
-    :passage_heading => (@lines.get(at + 1)?.look == :key and not @is_title_of_text(at + 1)) or @names_part_of_key(at)
+    :passage_heading =>
+      (@lines.get(at + 1)?.look == :key and not @is_title_of_text(at + 1)) or @names_part_of_key(at)
     :numbered_heading => @numbered_under(at) is some(first)
       and @lines[at + 1..first].all(
         between => between.look != :plain or between.instruction is not none

@@ -72,7 +72,7 @@ fn sight(words: [Word], at: Size, is_numeric: Bool) -> Sighting? {
   word = words[at]
   if not word.starts_line() and continues(words[at - 1], word) { return none }
   label = try label_at(words[at..])
-  if follows_leading_mark(words, at) { return none }
+  if follows_leading_mark(words, at) or follows_joined_tick(words, at, is_numeric) { return none }
   if (label.number() is not none) != is_numeric { return none }
   if label.rest.is_empty() and not word.starts_line() { return none }
   position = try Lettering.lower.position_of(label.symbol)
@@ -89,10 +89,24 @@ fn label_at(words: [Word]) -> Label? {
   read_label(if owns_tick { after_tick(line) else line } else { line })
 }
 
-// "*c)" is one word, but "*(c)" is two.
+// "✓c)" is one word, but "✓(c)" is two.
 fn begins_with_joined_tick(words: [Word]) -> Bool {
-  if words[0].text == "*" { return words.get(1)?.gap == :glued }
-  after_tick(words[0].text) is some(rest) and not rest.is_empty()
+  rest = after_tick(words[0].text) else return false
+  not rest.is_empty() or is_tick_on_bracket(words)
+}
+
+// One that's in brackets itself, or is joined to the word before as well, ends that word's option.
+pub fn is_tick_on_bracket(words: [Word]) -> Bool {
+  tick = words[0]
+  words.get(1)?.gap == :glued
+    and after_tick(tick.text) == ""
+    and last_char(tick.text) is not some(')' | ']')
+    and (tick.gap != :glued or tick.text == "*")
+}
+
+// The label in "✓(a)" has been sighted already, at its tick.
+fn follows_joined_tick(words: [Word], at: Size, is_numeric: Bool) -> Bool {
+  at > 1 and is_tick_on_bracket(words[at - 1..]) and sight(words, at - 1, is_numeric) is not none
 }
 
 // The label in a line such as "✓ b) Cairo" or "✗ b) False" has been sighted already, at its mark.

@@ -2,10 +2,11 @@
 // guess any of these, so a worksheet that it saved is read without them and brought forward once:
 // - a list that follows letters and a blank
 // - the text under "Read the letter:", "Questions 1 and 2 refer to the following:" or "The Key"
+// - an option that begins at the tick in "✓(c)"
 import ../text/labels { Lettering, read_label }
 import ../text/words { Word }
 import ./find_boundaries { find_boundaries, find_parts }
-import ./find_options { Options, find_lettered, find_options }
+import ./find_options { Options, find_lettered, find_options, is_tick_on_bracket }
 import ./pieces { Kind, Piece, is_part }
 import ./worksheet { Layout, Worksheet }
 
@@ -17,7 +18,14 @@ pub fn with_new_guesses(older: Worksheet) -> Worksheet {
 }
 
 pub fn find_options_as_before(words: [Word]) -> Options? {
-  Options { starts: find_lettered(words) else return find_options(words) }
+  var starts = find_lettered(words) else return find_options(words)
+  for position in 0..starts.size {
+    first = words[starts[position]]
+    was_apart = not first.starts_line() and (first.text != "*" or position == 0)
+    if was_apart and is_tick_on_bracket(words[starts[position]..]) { starts[position] += 1 }
+  }
+
+  Options { starts }
 }
 
 fn mark_left_out(edit sheet: Worksheet) {

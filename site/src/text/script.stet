@@ -165,7 +165,8 @@ pub fn question_direction(stem: Str, options: [Text]) -> Direction {
   if stem.is_empty() { direction_of(options.join(" ")) } else { direction_of(stem) }
 }
 
-// One line of a question's words. If it has no letters, in any script, it reads as the question does.
+// One line of a question's words. If it has no letters, in any script, it reads as the question
+// does.
 pub fn line_direction(line: Str, question: Direction) -> Direction {
   has_letters = line.char_list().any(char => unicode.is_letter(char) and not is_ornament(char))
   if has_letters { direction_of(line) } else { question }
