@@ -68,7 +68,7 @@ Any of ✓ ✔ ✅ ☑ √ in round or square brackets, with or without spaces i
 - Whatever is a tick at an option's end is also one just before its final full stop, as in `Giza (✓).` The full stop stays.
 - A bare √ is a tick only when it comes last in its option, after a space. Any other √ is a square root, and stays.
 - A mark that's the whole option, as in true or false, is just that option's text. One in the middle of an option is text too.
-- Where a question has just two options, one being True, صح or صواب with a tick, and the other False or خطأ with a cross, both marks are only text. They stay as written and give no answer, and a key may give just the word. A cross is × ✗ ✘ ❌ x or X. Either mark may be bare or in brackets, at either end or before the letter, and capitals don't matter. That's the limit: **with other words, a third option or no such cross, a tick is an answer.** So is one more tick besides those two marks. A list with brackets inside its brackets, as in `(صح (√) - خطأ (×))`, is held back until the editor marks its options.
+- Where a question has just two options, one being True, صح, صحيح, صحيحة or صواب with a tick, and the other False, خطأ, خاطئ, خاطئة or غلط with a cross, both marks are only text. They stay as written and give no answer, and a key may give just the word. A cross is × ✗ ✘ ❌ x or X. Either mark may be bare or in brackets, at either end or before the letter, and capitals don't matter. That's the limit: **with other words, a third option or no such cross, a tick is an answer.** So is one more tick besides those two marks. A list with brackets inside its brackets, as in `(صح (√) - خطأ (×))`, is held back until the editor marks its options.
 - A tick that begins a line is on the option that follows. One that stands apart between two options on a line is on the first, however wide the gaps. A bare tick or a star that's joined to the next letter or its bracket, as in `*c) Cairo` and `✓(c) Cairo`, is on that option.
 
 ### Sections

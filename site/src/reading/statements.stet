@@ -8,8 +8,8 @@ import ./drafts { Draft }
 import ./find_options { label_reach }
 import ./ticks { cut_full_stop, has_mark }
 
-const true_words = terms("true صح صحيح صحيحة صواب")
-const false_words = terms("false خطأ خاطئ خاطئة غلط")
+pub const true_words = terms("true صح صحيح صحيحة صواب")
+pub const false_words = terms("false خطأ خاطئ خاطئة غلط")
 
 fn is_tick(char: Char) -> Bool { has_mark("{char}") }
 

@@ -1,10 +1,8 @@
 // Tutors label the choices of true or false "صح (√)" and "خطأ (×)". Those marks give no answer.
 import ../text/labels { read_label }
 import ../text/script { cut_while, cut_word, fold, is_letter, terms }
+import ./statements { false_words, true_words }
 import ./ticks { after_tick, before_tick, cut_full_stop, has_mark, without_ticks }
-
-const true_words = terms("true صح صواب")
-const false_words = terms("false خطأ")
 
 // The options, each with its own mark, if they're such a pair.
 pub fn labeled_pair(options: [Text]) -> List<Text>? {
