@@ -15,7 +15,7 @@ A web page that turns tutors' mixed Arabic and English worksheets into multiple-
 4. **Bank** has every worksheet's ready questions, and downloads them as CSV or JSON, whose `answer_index` counts from 0 and whose `task` is null if there's none.
 5. **Papers** makes up to 26 shuffles, to print or download as text, and can spread their right answers evenly over the letters. A paper and its key share a code. Changing the bank or that setting changes the papers, so check that the codes match before marking.
 
-It reads numbers such as `3.`, `Q3`, `٣-` and `س٣:`, and options lettered `a b c`, `أ ب ج` or `أ ب ت`, numbered, or listed in one pair of brackets. A key can be a list, a row or a table, and can give a letter in either script or the option's words. A tick or an answer line counts too. An answer line with no letter or digit is a space for the student, unless it's a tick, a cross or an option's own sign, as in `Answer: >`. A row of dots or dashes is always a space.
+It reads numbers such as `3.`, `Q3`, `٣-` and `س٣:`, and options lettered `a b c`, `أ ب ج` or `أ ب ت`, numbered, or listed in one pair of brackets. A key can be a list, a row or a table, and can give a letter in either script or the option's words. A tick or an answer line counts too. `ء` after `ج` is the fourth letter, and a paper prints it as `د`. An answer line with no letter or digit is a space for the student, unless it's a tick, a cross or an option's own sign, as in `Answer: >`. A row of dots or dashes is always a space.
 
 The script of a key's digits makes no difference, unless two of a question's options differ in nothing else. A number that may mean one option's place or another's value is conflicting. So is a letter with a sign of its own, such as `A+`, unless that's the very option that has the letter. Arabic is read in the same way whether it has the usual letters, a PDF's shapes of them or the Persian ی and ک, and the bank keeps the tutor's characters.
 

@@ -1,6 +1,6 @@
 // Finds the options that only make sense where they are, such as "all of the above" and "أ و ب".
 // It leans toward yes, since a needless yes only leaves one question's options unshuffled.
-import ../text/labels { Lettering }
+import ../text/labels { Lettering, hamza }
 import ../text/script { fold, read_number, terms }
 
 // These point at other options wherever they appear.
@@ -33,7 +33,9 @@ const joiners = terms("""
   """)
 
 pub fn refers_to_others(option: Str, lettering: Lettering) -> Bool {
-  words = terms(with_ordinals_spelled(option)).flat_map(term => split_at_and(term))
+  // A hamza only stands for "د" after "and", since an option may be about one.
+  spelled = with_ordinals_spelled(option).replace("و {hamza}", "و د").replace("و{hamza}", "ود")
+  words = terms(spelled).flat_map(term => split_at_and(term))
   if has_pointer(words) { return true }
 
   // "ما" and "مما" are often typed with no space after them, as in "جميع ماذكر".
@@ -74,7 +76,9 @@ fn split_at_and(term: Str) -> List<Text> {
 }
 
 fn is_symbol(term: Str, lettering: Lettering) -> Bool {
-  lettering.position_of(term) is not none and (lettering.is_numeric() or read_number(term) is none)
+  term != hamza
+    and lettering.position_of(term) is not none
+    and (lettering.is_numeric() or read_number(term) is none)
 }
 
 // Finds "a and c" inside a longer sentence.

@@ -1,5 +1,5 @@
 // Guesses where the options begin among one question's words.
-import ../text/labels { Label, Lettering, read_label }
+import ../text/labels { Label, Lettering, hamza, read_label }
 import ../text/script { has_blank, is_digit, is_letter, last_char, terms }
 import ../text/words { Gap, Word, join }
 import ./ticks { after_tick, before_tick }
@@ -42,6 +42,10 @@ fn find_labeled(words: [Word], is_numeric: Bool = false) -> List<Size>? {
     if sight(words, at, is_numeric) is some(sighting) { sightings.push(sighting) }
   }
 
+  if sightings.any(it => it.symbol == hamza) {
+    sightings = sightings.filter(it => it.symbol != hamza or is_fourth_letter(it, sightings))
+  }
+
   // After "ث", the letters go on in the alphabet's order, so "ج" is the fifth.
   if sightings.find_where(sighting => sighting.symbol == "ث") is some(fourth) {
     for edit sighting in sightings[fourth..] {
@@ -62,6 +66,14 @@ fn find_labeled(words: [Word], is_numeric: Bool = false) -> List<Size>? {
   best.map(sighting => sighting.word)
 }
 
+// A question may be about the hamza. In the middle of a line it's a letter only after the third,
+// and in place of the fourth.
+fn is_fourth_letter(sighting: Sighting, all: [Sighting]) -> Bool {
+  sighting.starts_line()
+    or (all.any(it => it.word < sighting.word and it.position == 2 and it.shape == sighting.shape)
+      and not all.any(it => it.word > sighting.word and it.position == 3))
+}
+
 // A label has at most this many words, as in "( a )", and one more shows that text follows it.
 pub const label_reach = 4
 
@@ -75,6 +87,7 @@ fn sight(words: [Word], at: Size, is_numeric: Bool) -> Sighting? {
   if follows_leading_mark(words, at) or follows_joined_tick(words, at, is_numeric) { return none }
   if (label.number() is not none) != is_numeric { return none }
   if label.rest.is_empty() and not word.starts_line() { return none }
+  if label.symbol == hamza and (label.rest == "." or after_tick(label.rest) == "") { return none }
   position = try Lettering.lower.position_of(label.symbol)
   Sighting { word: at, symbol: label.symbol, position, shape: label.shape, gap: word.gap }
 }

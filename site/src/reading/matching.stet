@@ -1,6 +1,6 @@
 // Reunites the key's entries with their questions, and their answers with options.
 import unicode
-import ../text/labels { cut_letter, read_label }
+import ../text/labels { cut_letter, hamza, read_label }
 import ../text/script { cut_while, fold, is_arabic_letter, read_number, terms, with_western_digits }
 import ./drafts { Draft }
 import ./key { Entry }
@@ -223,7 +223,8 @@ pub fn meanings(answer: Str, draft: Draft) -> List<Size?> {
   if draft.is_statement { return statements.meanings(answer) }
   worded = find_wording(answer, draft.options)
   symbols = symbols_in(answer, draft)
-  if worded is not none and symbols.size != 1 { return [worded] }
+  may_be_letter = symbols is [symbol] and (symbol != hamza or draft.symbols.has(hamza))
+  if worded is not none and not may_be_letter { return [worded] }
   if symbols.is_empty() { return letter_with_words(answer, draft) }
   var meant = symbols.map(symbol => position(symbol, draft))
 

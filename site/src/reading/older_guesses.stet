@@ -2,11 +2,11 @@
 // guess any of these, so a worksheet that it saved is read without them and brought forward once:
 // - a list that follows letters and a blank
 // - the text under "Read the letter:", "Questions 1 and 2 refer to the following:" or "The Key"
-// - an option that begins at the tick in "✓(c)"
-import ../text/labels { Lettering, read_label }
-import ../text/words { Word }
+// - an option that begins at the tick in "✓(c)", or at "(ء)"
+import ../text/labels { Lettering, hamza, read_label }
+import ../text/words { Word, join }
 import ./find_boundaries { find_boundaries, find_parts }
-import ./find_options { Options, find_lettered, find_options, is_tick_on_bracket }
+import ./find_options { Options, find_lettered, find_options, is_tick_on_bracket, label_reach }
 import ./pieces { Kind, Piece, is_part }
 import ./worksheet { Layout, Worksheet }
 
@@ -25,6 +25,7 @@ pub fn find_options_as_before(words: [Word]) -> Options? {
     if was_apart and is_tick_on_bracket(words[starts[position]..]) { starts[position] += 1 }
   }
 
+  starts.retain(start => read_label(join(words[start..].first_items(label_reach)))?.symbol != hamza)
   Options { starts }
 }
 

@@ -26,9 +26,13 @@ pub proof fn symbols_differ(lettering: Lettering, one: Size, other: Size) {
   claim (lettering.symbol(one) == lettering.symbol(other)) == (one == other)
 }
 
+// Tutors type this for "د", which it looks like in handwriting.
+pub const hamza = "ء"
+
 // The position that a symbol stands for. One from another lettering counts too, so "c" and "ج"
 // are both the third.
 pub fn Lettering.position_of(self, symbol: Str) -> Size? {
+  if symbol == hamza { return Lettering.abjad.find("د") }
   folded = fold(symbol)
   @find(folded) else Lettering.all.filter_map(other => other.find(folded)).first()
 }
