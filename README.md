@@ -132,6 +132,7 @@ Passages that each have a heading, with no question, key or exam heading between
 A *task* is an instruction that a tutor wrote once over several questions, such as "Choose the opposite of each word:". It's a line above questions that begins with a command, without any heading's name in front. An instruction only to choose the correct answer, or to answer the questions, is no task. Nor is a passage's heading, or a question's own words.
 
 - That's the limit: **a command is one of a list of about a hundred,** in reading/instructions.stet, such as choose, circle, round, find, mark, put, write, complete, `اختر`, `ضع`, `قرب`, `أكمل` and `أعرب`. One that may begin a title or a sentence, as in "Round 2" and "Mark is ten", also needs a final colon or a next word such as "the" or "each". "Read" needs another command after it. The editor marks any other line as a task, such as "Opposites" or "True or false?".
+- A numbered instruction with no options is a task if the question just above has its number, as `2- Choose the synonym of each word:` is after question 2. That's the limit: **it needs a final colon or a word such as "synonym", and a numbered question under it.** With any other number, one that stands over the next number is a question that's held back.
 - A task may be wrapped. A line of 25 words or more with no final colon is still a passage. So is a full line with no colon at the top of a passage, if it runs on to the next line or has several sentences, and has no word such as "meaning" or "sentences".
 - Lines between a task and the next question that aren't a passage or its opening are part of that task, however many they are, and the preview calls them "Rest of task". They keep their line breaks, and each is drawn in its own direction. If they have a word or a number, they count as the passage that the task or its questions mention.
 - That's the limit: **only a line that just gives marks, such as `(4 marks)` or `(٤ درجات)`, is left out. Any other is kept, even an example,** until the editor leaves it out.

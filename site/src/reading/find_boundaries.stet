@@ -181,6 +181,7 @@ fn Outline.new(words: [Word], as_before: Bool) -> Outline {
 
   outline.spot_true_or_false_keys()
   for at in 0..outline.lines.size { outline.spot_numbered_list(at) }
+  for at in 0..outline.lines.size { outline.spot_repeated_number(at) }
   for at in 0..outline.lines.size { outline.spot_lettered_key(at) }
   for at in 0..outline.lines.size { outline.spot_answer(at) }
   outline
@@ -383,14 +384,14 @@ fn Outline.numbered_under(self, heading: Size) -> Size? {
 }
 
 // Whether it stands apart from the lines above it is decided when those have been read.
-fn Outline.spot_instruction(edit self, at: Size) {
+fn Outline.spot_instruction(edit self, at: Size, repeats_number: Bool = false) {
   line = @lines[at]
   if line.look is :key | :answer or @lines.get(at + 1)?.look == :option { return }
   said = line.command else return
   first = @question_under(at) else return
   if not (said.keeps_text() or @is_near(at, first)) or @has_options_of_its_own(at, first) { return }
   is_instruction = match line.look {
-    :numbered => cues.is_exam_heading(line.text) or @is_numbered_apart(at, first)
+    :numbered => cues.is_exam_heading(line.text) or @is_numbered_apart(at, first, repeats_number)
     :numbered_heading => not @asks_for_reading(at, line.text)
     :option => ends_in_colon(line.text) or @is_lettered_apart(at, said)
 
@@ -504,14 +505,31 @@ fn Outline.is_rest_of_option(self, at: Size) -> Bool {
 }
 
 // "2- Choose the opposite:" over "1. hot" is no question, as "2. Find x:" over "3. Why?" is.
-fn Outline.is_numbered_apart(self, at: Size, first: Size) -> Bool {
+fn Outline.is_numbered_apart(self, at: Size, first: Size, repeats_number: Bool) -> Bool {
   (own, next) = (@lines[at].label?.number() else 0, @lines[first].label?.number())
   (first == at + 1 or (first == @past_text(at, first) and not @has_options(at)))
-    and ends_in_colon(@lines[at].text)
     and next is some(number)
-    and number != own + 1
-    and (number == 1 or @lines[at].label?.shape != @lines[first].label?.shape)
+    and (repeats_number
+      or (ends_in_colon(@lines[at].text)
+        and number != own + 1
+        and (number == 1 or @lines[at].label?.shape != @lines[first].label?.shape)))
     and (@has_any_options(first) or @heads_statements(at, first))
+}
+
+// Nor is it one under question 2. This waits until numbered options have been told from questions.
+fn Outline.spot_repeated_number(edit self, at: Size) {
+  if @lines[at].look != :numbered or @lines[at].command is none { return }
+  above = @lines[..at].find_last_where(line => line.look == :numbered) else return
+  if @repeats_number(at, above) { @spot_instruction(at, repeats_number: true) }
+}
+
+// Whether a line reads as an instruction, and has the number of the question at `above`.
+fn Outline.repeats_number(self, at: Size, above: Size) -> Bool {
+  line = @lines[at]
+  not @as_before
+    and line.label?.number() == @lines[above].label?.number()
+    and line.command is some(said)
+    and (ends_in_colon(line.text) or (said.is_worded_as_task() and not cues.is_asking(line.text)))
 }
 
 // Its options may be numbered lines under it.
@@ -568,6 +586,7 @@ fn Outline.spot_numbered_list(edit self, question: Size) {
       return
     }
 
+    if label.shape != @lines[question + 1].label?.shape and @repeats_number(at, question) { return }
     if find_lettered(@words_from(at)) is not none {
       if at == question + 1 { return }
       for statement in question + 1..=at { @lines[statement].look = :plain }

@@ -3,6 +3,7 @@
 // - a list that follows letters and a blank
 // - the text under "Read the letter:", "Questions 1 and 2 refer to the following:" or "The Key"
 // - an option that begins at the tick in "✓(c)", or at "(ء)"
+// - a task that has the number of the question above it
 import ../text/labels { Lettering, hamza, read_label }
 import ../text/words { Word, join }
 import ./find_boundaries { find_boundaries, find_parts }
