@@ -3,6 +3,7 @@
 import ../bank/paper { make_papers }
 import ../bank/paper_text { write_paper }
 import ../text/words { join, lines_of }
+import ./older_guesses { with_new_guesses }
 import ./older_openings { with_openings }
 import ./review { Review }
 import ./worksheet { Choice, Ruling, Worksheet }
@@ -126,7 +127,7 @@ test "a saved worksheet keeps her choices and attachments, and only the lines th
     }
   }
 
-  (seen, bank) = (Review(sheet).ready(), Review(with_openings(sheet)).ready())
+  (seen, bank) = (Review(sheet).ready(), Review(with_new_guesses(with_openings(sheet))).ready())
   expect bank.size == expected.size and bank.all(it => it.answer_text() == "y")
   for at, question in bank {
     expect question.task == expected[at].1

@@ -5,17 +5,104 @@
 // - an option that begins at the tick in "✓(c)", or at "(ء)"
 // - a task that has the number of the question above it
 import ../text/labels { Lettering, hamza, read_label }
-import ../text/words { Word, join }
+import ../text/words { Span, Word, join }
 import ./find_boundaries { find_boundaries, find_parts }
 import ./find_options { Options, find_lettered, find_options, is_tick_on_bracket, label_reach }
-import ./pieces { Kind, Piece, is_part }
-import ./worksheet { Layout, Worksheet }
+import ./passages { is_only_heading }
+import ./pieces { Kind, is_part }
+import ./review { Review }
+import ./worksheet { Choice, Layout, Ruling, Worksheet }
 
 pub fn with_new_guesses(older: Worksheet) -> Worksheet {
   var sheet = copy older
   if not sheet.corrections.is_empty() { mark_left_out(edit sheet) }
-  sheet.guesses_as_before = false
-  sheet
+  var forward = Worksheet { ..sheet, guesses_as_before: false }
+  if sheet.corrections.is_empty() and sheet.rulings.is_empty() { return forward }
+  seen = Review(sheet)
+  keep_her_pieces(edit forward, seen)
+  keep_choices(edit forward, seen)
+  forward
+}
+
+// Between two boundaries that both readings have, the new guesses count only if she had left those
+// words alone.
+fn keep_her_pieces(edit sheet: Worksheet, seen: Review) {
+  layout = sheet.layout()
+  (then, now) = (marks_of(seen.layout), marks_of(layout))
+  var start: Size = 0
+  for end in 1..=now.size {
+    is_in_both = end == now.size
+      or (then[end] is not none
+        and now[end] is not none
+        and (then[end] == now[end] or not is_part(now[end])))
+    if not is_in_both { continue }
+    if then[start..end] != now[start..end] and is_hers(Span { start, end }, sheet, layout, seen) {
+      for word in start..end {
+        if then[word] == now[word] { continue }
+        sheet.corrections[word] = if then[word] is some(kind) {
+          :begins(kind)
+        } else {
+          :joins_previous
+        }
+      }
+    }
+
+    start = end
+  }
+}
+
+fn marks_of(layout: Layout) -> List<Kind?> {
+  var marks = List<Kind?>.filled(layout.words.size, none)
+  for piece in layout.pieces { marks[piece.start] = piece.kind }
+  marks
+}
+
+fn is_hers(span: Span, sheet: Worksheet, layout: Layout, seen: Review) -> Bool {
+  now = layout.pieces.filter(piece => span.has(piece.start))
+
+  // Saying where a question begins says nothing of its options.
+  is_one_question = now[0].kind == :question and now[1..].all(piece => is_part(piece.kind))
+  is_corrected = sheet.corrections.any(
+    (word, _) => span.has(word) and (word > span.start or not is_one_question)
+  )
+  is_attached = seen.findings.any(finding => {
+    finding.ruling.passage is :to(word)
+      and span.has(word)
+      and not now.any(piece => piece.start == word and piece.kind == :passage)
+  })
+
+  // She may have marked the option or the text that the new guess would begin a little earlier.
+  last = now[now.size - 1]
+  is_continued = sheet.corrections.get(span.end) is some(next)
+    and (next == :begins(:option)
+      or (last.kind == :passage
+        and (next == :begins(:passage) or is_only_heading(last.text(layout.words)))))
+  is_corrected or is_attached or is_continued
+}
+
+// A choice stands where its option loses the letter "(ء)", or its task loses lines to a passage.
+fn keep_choices(edit sheet: Worksheet, seen: Review) {
+  if not seen.findings.any(finding => finding.ruling.choice is not none) { return }
+  by_start = Map.of(Review(sheet).findings, finding => (finding.start, finding))
+  for was in seen.findings {
+    choice = was.ruling.choice else continue
+    now = by_start.get(was.start) else continue
+    if not choice.is_for(was.draft) or now.draft.stem != was.draft.stem { continue }
+    var kept = copy choice
+    if read_label(choice.answer) is some(label)
+        and label.symbol == hamza
+        and not now.draft.options.has(choice.answer) {
+      kept.answer = copy label.rest
+    }
+
+    if now.task == was.task and not choice.is_for(now.draft) {
+      kept = Choice(now.draft, kept.answer)
+    }
+
+    if kept != choice {
+      sheet.rulings[was.start] = Ruling { ..was.ruling, choice: kept }
+    }
+  }
 }
 
 pub fn find_options_as_before(words: [Word]) -> Options? {
