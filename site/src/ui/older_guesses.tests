@@ -1,0 +1,23 @@
+// Worksheets that were saved before the page made its latest guesses.
+import test_tabs { css }
+import ../reading/seeming_options { lettered }
+import ../reading/short_texts { letter, omar }
+import ./helpers { banked, open_older, step }
+
+with test_tabs
+
+test "a question gains its letter, and keeps the answer that the editor chose" {
+  choice = `{"stem":"Omar comes on","answer":"Monday","task":"no_task"}`
+  ruling = `{"choice":` + choice + `,"passage":"automatic","is_pinned":false,"task":"automatic"}`
+  tab = open_older("Read the letter:\n{letter}\n{omar}", rulings: "[[12,{ruling}]]")
+  expect banked(tab) == ["<{letter}> Omar comes on = Monday"]
+}
+
+test "a worksheet that they don't touch has the codes that the earlier page printed" {
+  tab = open_older(lettered)
+  tab.click("Papers")
+  for (name, code) in [("Paper A", "3950"), ("Paper B", "8054"), ("Paper C", "8054")] {
+    tab.click(step(name))
+    expect tab.texts(css(".stamp small")) == ["Code {code}", "Code {code}"]
+  }
+}
