@@ -124,6 +124,13 @@ pub fn is_key_row(line: Str) -> Bool {
       .all(pair => pair.size == 2 and is_number(pair[0]) and is_option_letter(pair[1]))
 }
 
+// Options' letters, with or without numbers, in any order.
+pub fn is_only_answers(line: Str) -> Bool {
+  all = terms(line)
+  all.any(term => is_option_letter(term))
+    and all.all(term => is_option_letter(term) or is_number(term))
+}
+
 // The two rows of a key that was a table, each of which may have a title.
 pub fn is_number_row(line: Str) -> Bool { is_row_of(line, term => is_number(term)) }
 

@@ -228,6 +228,7 @@ fn Outline.spot_text(edit self, at: Size) {
     :option => begins_with_initial(line)
     :answer => true
     :key => @is_aside(at, Block { kind: :passage, first_line: at })
+      or (@is_to_be_read(at) and @is_title_of_text(at))
     else => false
   }
 
@@ -244,6 +245,14 @@ fn Outline.spot_text(edit self, at: Size) {
         and not ends_in_colon(@lines[task].text)
         and not asks_true_or_false(@lines[task].text)))
   if is_text and not may_be_question { @lines[at].look = :plain }
+}
+
+// Whether a line is under an instruction to read, or in a task's passage that has a heading.
+fn Outline.is_to_be_read(self, at: Size) -> Bool {
+  above = @instruction_over(at) else return false
+  @lines[above..at].any(
+    line => line.command?.asks_to_read() == true or line.look == :passage_heading
+  )
 }
 
 // "Read the letter:" is an instruction, unless it's in another one's text.
@@ -529,7 +538,8 @@ fn Outline.repeats_number(self, at: Size, above: Size) -> Bool {
   not @as_before
     and line.label?.number() == @lines[above].label?.number()
     and line.command is some(said)
-    and (ends_in_colon(line.text) or (said.is_worded_as_task() and not cues.is_asking(line.text)))
+    and (ends_in_colon(line.text)
+      or (said.is_worded_as_task() and terms(said.text).size > 2 and not cues.is_asking(line.text)))
 }
 
 // Its options may be numbered lines under it.
@@ -973,7 +983,7 @@ fn Outline.is_aside(self, at: Size, passage: Block) -> Bool {
     :passage_heading => cues.introduces_verse(line.text)
       and (@lines[passage.first_line].look != :plain or not line.is_after_blank)
     :answer => terms(cues.after_answer_heading(line.text) else "").size > 1
-    :key if @lines[passage.first_line].look != :plain and @is_title_of_text(at) => true
+    :key if @lines[passage.first_line].look is not :plain | :key and @is_title_of_text(at) => true
     :key => terms(line.text) is ["solution" | "solutions" | "الحل" | "الحلول"]
       and @lines.get(at + 1) is some(next)
       and next.look == :plain
@@ -995,7 +1005,7 @@ fn Outline.is_title_of_text(self, at: Size) -> Bool {
 
   for below in at..@lines.size {
     line = @lines[below]
-    if @is_table(below) { return false }
+    if @is_table(below) or cues.is_only_answers(line.text) { return false }
     if @is_question_or_statement(at, below) { return below > at + 1 }
     may_be_entry = match line.look {
       :plain => is_digit(first_char(line.text) else ' ')

@@ -120,3 +120,9 @@ test "a request to read is one of the lines under a task, and a question's own w
       .map(it => (copy it.stem, copy it.passage))
     == [(asked, none), ("Why?", none)]
 }
+
+test "a key that can't be read isn't printed as a passage's text, or a task's" {
+  key = "Answers\n{each("a 1- b 2-", "b\na")}"
+  expect not shared(sheet_of(["Read the passage:", "It rained.", key, "1"]))[0].contains("Answers")
+  expect shared(sheet_of(["Use the data:", "Answers\nSee the book", "1"])) == ["-"]
+}

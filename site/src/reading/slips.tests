@@ -113,7 +113,8 @@ test "each question has its own numbered task, however many are under each" (cou
 }
 
 test "a question that repeats a number is still one if it has options, or sets no task" {
-  second = each("{synonym} a) x b) y", "{synonym}\na) x\nb) y", "Find the value of 3 + 4")
+  second =
+    each("{synonym} a) x b) y", "{synonym}\na) x\nb) y", "Find the value of 3 + 4", "Explain.")
   sheet = Worksheet("2. hot a) x ✓ b) y\n2- {second}\n3. old a) x ✓ b) y")
   expect Review(sheet).findings.map(it => copy it.draft.task) == [none, none, none]
 }
