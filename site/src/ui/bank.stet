@@ -28,7 +28,10 @@ fn Row.new(position: Int, filed: Filed) -> Row {
     id: "{position}",
     question: filed.question.stem,
     answer: filed.question.answer_text(),
-    answer_direction: option_direction(filed.question.answer_text(), filed.question.sign_direction()),
+    answer_direction: option_direction(
+      filed.question.answer_text(),
+      filed.question.sign_direction(),
+    ),
     task: filed.question.task else "",
     has_passage: filed.question.passage is not none,
     keeps_order: filed.question.keeps_order,

@@ -76,8 +76,8 @@ pub fn paste_over(tab: BrowserTab, text: Str) {
   tab.paste("Worksheet text", text)
 }
 
-// Opens a worksheet as the page saved it before the guesses in older_guesses.stet. The corrections and
-// the rulings are in JSON.
+// Opens a worksheet as the page saved it before the guesses in older_guesses.stet. The corrections
+// and the rulings are in JSON.
 pub fn open_older(text: Text, corrections: Str = "[]", rulings: Str = "[]") -> BrowserTab {
   record = `{"title":"Old quiz","is_older":false,"parts_openings":false,"text":`
     + json.encode(text)

@@ -54,7 +54,10 @@ pub view Rivals(finding: Finding) {
       </a>
       " has the answer "
       <b>
-        <Written text={answer} direction={option_direction(answer, rival.question.sign_direction())}/>
+        <Written
+          text={answer}
+          direction={option_direction(answer, rival.question.sign_direction())}
+        />
       </b>
     </small>
   }
