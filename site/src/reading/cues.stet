@@ -83,7 +83,10 @@ fn after_heading_alone(line: Str) -> Str? {
 // Whether a dash ends `before` that's after a space and joined to a digit, as in "Answer -4". It
 // may be that number's sign, or may only set it off.
 pub fn may_be_minus(before: Str, after: Str) -> Bool {
-  ["-", "–", "—", "\u{640}"].any(dash => before.ends_with(" {dash}"))
+  var rest = before
+  dash = rest.next_back()
+  dash is some('-' | '–' | '—' | '\u{640}')
+    and rest.ends_with(" ")
     and is_digit(first_char(after) else ' ')
 }
 
