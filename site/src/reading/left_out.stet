@@ -7,15 +7,38 @@ import ./carried_corrections { find_again }
 import ./carried_rulings { questions_in }
 import ./cues { is_number }
 import ./edits { Change, Landmark, Trail }
-import ./pieces { Kind, is_part }
+import ./pieces { Kind, Piece, are_in_order, is_part }
 import ./worksheet { Correction, Layout, Worksheet }
+
+part proofs/left_out
+
+// Each option, answer line or rest of a question that's below a left-out question has a question of
+// its own in between, unless the editor marked it.
+pub spec fn gives_nothing(corrections: Map<Size, Correction>, pieces: [Piece]) -> Bool {
+  opaque
+
+  every part in pieces {
+    if is_part(part.kind) and not corrections.has(part.start) {
+      every start in 0..part.start {
+        corrections.get(start) != :leaves_out
+          or any piece in pieces { piece.kind == :question and start < piece.start < part.start }
+      }
+    }
+  }
+}
 
 // Takes away the boundaries of the parts that were guessed for each such question.
 pub fn take_parts_along(corrections: Map<Size, Correction>, edit marks: List<Kind?>) {
   claim marks.size == old marks.size
+  claim are_kept_apart(corrections, marks, marks.size)
 
   var is_out = false, is_adjoining = false
   for word in 0..marks.size {
+    invariant are_kept_apart(corrections, marks, word)
+    invariant is_out or every start in 0..word {
+      corrections.get(start) != :leaves_out or has_question(corrections, marks, start, word)
+    }
+
     correction = corrections.get(word)
     if is_out and correction is none and is_part(marks[word]) {
       marks[word] = if is_adjoining { none } else { :note }

@@ -142,7 +142,8 @@ pub fn without_stranded(all: [Piece], corrected: [Size]) -> List<Piece> {
   claim every at, piece in all {
     result[at].start == piece.start
       and result[at].end == piece.end
-      and (result[at].kind == piece.kind or not corrected.has(piece.start))
+      and (result[at].kind == piece.kind
+        or (piece.kind == :opening and result[at].kind == :note and not corrected.has(piece.start)))
   }
 
   List.filled_by(all.size, at => {

@@ -9,7 +9,7 @@ import ./drafts { Draft }
 import ./edits { Change }
 import ./find_boundaries { find_boundaries, find_parts }
 import ./instructions { ends_in_colon, read_instruction }
-import ./left_out { whole }
+import ./left_out { gives_nothing, whole }
 import ./openings
 import ./passages
 import ./pieces { Kind, Piece, is_part }
@@ -129,6 +129,9 @@ fn Layout.new(
     }
   }
 
+  // A left-out question gives nothing to another.
+  claim gives_nothing(corrections, result.pieces)
+
   all = split_words(text)
   var marks = find_boundaries(all, as_before: as_before)
   if not parts_openings { openings.begin_passages(all, edit marks) }
@@ -137,7 +140,9 @@ fn Layout.new(
   keep_whole(all, corrections, edit marks)
   texts_under.cut(all, edit marks, as_before)
   left_out.take_parts_along(corrections, edit marks)
+  spec uncorrected = marks
   for word, correction in corrections {
+    invariant every other, mark in uncorrected { corrections.has(other) or marks[other] == mark }
     invariant every done, earlier in corrections {
       if done < marks.size and not _rest.has(done) { marks[done] == earlier.mark() }
     }
@@ -147,7 +152,9 @@ fn Layout.new(
 
   var cut = pieces.cut(marks)
   spec guessed = cut
+  proof left_out.pieces_give_nothing(corrections, uncorrected, marks, guessed)
   for at in 1..cut.size {
+    invariant left_out.keeps_questions(corrections, guessed, cut)
     invariant every place, piece in guessed {
       cut[place].start == piece.start
         and cut[place].end == piece.end
@@ -168,12 +175,13 @@ fn Layout.new(
   }
 
   in_tasks = texts_under.find_rest_of_tasks(all, cut, corrected, left_out.starts_in(corrections))
-  Layout {
-    words: all,
-    pieces: cut.map(piece => {
-      if in_tasks.has(piece.start) { Piece { ..piece, kind: :rest_of_task } } else { piece }
-    }),
-  }
+  settled = cut.map(piece => {
+    is_in_task = piece.kind == :note and in_tasks.has(piece.start)
+    if is_in_task { Piece { ..piece, kind: :rest_of_task } } else { piece }
+  })
+
+  proof left_out.still_gives_nothing(corrections, guessed, settled)
+  Layout { words: all, pieces: settled }
 }
 
 // In "b) x * c) y", the page once began an option at the star. A correction to only one of "*" and
