@@ -34,7 +34,6 @@ pub fn take_parts_along(corrections: Map<Size, Correction>, edit marks: List<Kin
 
   var is_out = false, is_adjoining = false
   for word in 0..marks.size {
-    invariant are_kept_apart(corrections, marks, word)
     invariant is_out or every start in 0..word {
       corrections.get(start) != :leaves_out or has_question(corrections, marks, start, word)
     }

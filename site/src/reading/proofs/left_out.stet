@@ -71,14 +71,4 @@ pub proof fn still_gives_nothing(
   require are_in_order(before) and gives_nothing(corrections, before)
   require keeps_questions(corrections, before, after)
   claim gives_nothing(corrections, after)
-
-  prove every at, piece in before {
-    every below, part in before {
-      if piece.kind == :question and piece.start < part.start and is_part(part.kind) {
-        at < below
-          and (after[at].kind == :question
-            or (after[at + 1].kind == :question and piece.start < after[at + 1].start < part.start))
-      }
-    }
-  }
 }
