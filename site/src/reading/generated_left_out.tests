@@ -107,3 +107,12 @@ test "a question stays out as its number is spoiled, taken away and typed again"
     expect read(sheet) == read(Worksheet(first))
   }
 }
+
+test "a question that's left out and marked as one again is as it was" {
+  last = each("Explanation: it melts.\nAnswer: a\nAnswers: 1-b", "Model answer: a\nAnswers: 1-a")
+  fresh = Worksheet("1. Ice is\na) cold\nb) hot\n{last}")
+  var sheet = copy fresh
+  sheet.begin(0, :note)
+  sheet.begin(0, :question)
+  expect sheet.layout() == fresh.layout()
+}
