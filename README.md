@@ -189,6 +189,12 @@ A question that the editor leaves out stays out whole, wherever it moves and wha
 - It's known as one with a ruling is, and also by its words alone or its first line, if nothing else has them. If it's deleted, no other goes out in its place.
 - That's the limit: **a new question that's pasted in its place, with its number and one of its options or a word of three letters or more, is taken for a rewording,** and stays out. One that has none of those is another question. And of two copies that are both renumbered, neither may stay out.
 
+### Worksheets that were saved earlier
+
+One that was saved before left-out questions were followed is brought up to date once, as the page opens. Its left-out questions stay out whole, and give back whatever the question above had gained from them. It gains the rules on letters in a question's words, short texts, `✓(c)`, `ء` and numbered tasks, except where the editor had marked a boundary or attached a passage. Those pieces stay as she saw them.
+
+- Her choice stands if its question gains a passage or its first task. That's the limit: **it's held back until she chooses again if she made it for a misread question, such as "Vitamin", or under the wrong task.**
+
 ### Spreading the answers
 
 With **Spread the answers evenly** ticked at the Papers screen, each paper's right answers are spread over the letters as evenly as they can be, on the screen, in print and in the downloads. Twenty questions with four options have each letter five times, and ten have each two or three times. The box is clear at first, and is saved with the other settings for papers. Clearing it brings back the papers, keys and codes that there were before.
@@ -219,7 +225,7 @@ Whatever the page draws, prints, downloads or saves is only tested too, and no p
 
 | Rule | Proved | Only tested |
 |-|-|-|
-| A missing or conflicting answer is held back | A question is ready only if the editor chose its answer, or if the tutor's ticks, answer lines and entries in the key were all read as one option, and there's at least one of them. Every entry with its number counts, except as the next row says | |
+| A missing or conflicting answer is held back | A question is ready only if the editor chose its answer, or if the tutor's ticks, answer lines and entries in the key were all read as one option, and there's at least one of them. Every entry with its number counts, except as the next row says | Which options an answer may mean, such as both 4 and -4 |
 | No question is ready on the strength of another section's key | If the numbers go back to 1, or two questions share one, a question takes entries only from the matching section of the key, first with first and so on. The key has to have as many sections as the worksheet. If its entry can't be told that way, only the editor's choice makes it ready | Comparing the sections' numbers, scripts and names, and that those which line up are ready |
 | A question that points at another is held back | One in which such words were recognized is never ready, even if the editor chose its answer | Recognizing them |
 | A true-or-false statement needs one answer, and doesn't show it | Each mark that's cut from its words counts as one of the tutor's answers. It's never ready if a mark was recognized in the words that are left. True and false keep their order | Telling that a task asks for true or false, and recognizing the marks |
@@ -245,14 +251,15 @@ Her *ruling* on a question is her choice of answer, her lock on its options, and
 | Rule | Proved | Only tested |
 |-|-|-|
 | Her boundaries outrank the guesses | Each boundary that she set is there, with the kind that she gave it, and each that she removed is gone. Every word is in exactly one piece, though that piece may be "Left out" | Carrying her boundaries through an edit of the text |
+| A question that's left out gives nothing to another | Whatever the text is, no option, answer line or rest of a question between a left-out question's first word and the next question goes to another, unless she marked that piece herself | That the same question is left out after an edit of the text, and no other, that none of its lines joins a task, and telling which questions an older page had left out |
 | A choice is for one question under one task | A new choice counts only while the question has the words and the task that it had then, and the option that she chose. It still counts if the passage, the other options or the tutor's key change | That an older choice takes on its question's first task, or the task and lines that an older page lost |
 | A ruling stays on its question when a boundary moves | Each question keeps its ruling, and an attachment follows its passage or task. Adding or removing a boundary changes no saved ruling, though a question that then begins at another word may lose its own | That the other boundaries stay as they were |
-| A ruling stays on its question when the text is edited | After a keystroke away from the start of a ruled question or an attached passage or task, each ruling is on the word that it was on. After any other edit, a question keeps its ruling if it alone has the same words and the same options in the same order, or else if its number singles it out. An attachment follows a passage or task that's known by its text | Which edits count as keystrokes, questions that are known only by their place or their options, and holding one back when its passage or task is deleted |
-| A saved ruling outlasts a newer version of the page | No question takes another's ruling. One that's found keeps its lock and its task. Its choice counts only for the words and the option that she saw, apart from ticks, commas between options, marks on true or false, and a heading or lines above the question. Giving an older worksheet's passages their openings changes none of her boundaries | That an older ruling is found at all, and that her choices, attachments and left-out lines stand when a worksheet is brought up to date. Giving an older one the text under its instructions may rewrite her boundaries, and that's only tested too |
+| A ruling stays on its question when the text is edited | After a keystroke away from the start of a ruled question or an attached passage or task, each ruling is on the word that it was on. After any other edit, a question keeps its ruling if it alone has the same words and the same options in the same order, or else if its number singles it out, counting those that are left out. An attachment follows a passage or task that's known by its text | Which edits count as keystrokes, questions that are known only by their place or their options, and holding one back when its passage or task is deleted |
+| A saved ruling outlasts a newer version of the page | No question takes another's ruling. One that's found keeps its lock and its task. Its choice counts only for the words and the option that she saw, apart from ticks, commas between options, marks on true or false, and a heading or lines above the question. Giving an older worksheet's passages their openings changes none of her boundaries | That an older ruling is found at all, and that her choices, attachments and left-out lines stand when a worksheet is brought up to date. Giving an older one the text under its instructions, or any later rule, may rewrite her boundaries, and that's only tested too |
 
 ### The tests, and other rules
 
-The tests import generated worksheets and exams whose answers and passages are known, with and without subheadings and with passages above their sections, import questions of numbers and signs among keys and tables, try each tick in each layout of options and with gaps of each width, label true and false with ticks and crosses, retype keys in each script's digits, give an answer several times over and in each wording, put slips in options' letters and separators, retype the samples in other forms of the Arabic letters, leave gaps in sections and their keys, number sums in and out of runs, stack passages under each heading, point at questions in each wording, tick and choose copies in two worksheets, mix tasks and statements under each kind of heading, put lines and passages of each look under tasks and instructions to read, open passages with lines of each look under each instruction and heading, paste over corrected boundaries, add, delete, swap and renumber questions that the editor has ruled on, and import the page's own papers again with their keys.
+The tests import generated worksheets and exams whose answers and passages are known, with and without subheadings and with passages above their sections, import questions of numbers and signs among keys and tables, try each tick in each layout of options and with gaps of each width, label true and false with ticks and crosses, retype keys in each script's digits, give an answer several times over and in each wording, put slips in options' letters and separators, retype the samples in other forms of the Arabic letters, leave gaps in sections and their keys, number sums in and out of runs, stack passages under each heading, point at questions in each wording, tick and choose copies in two worksheets, mix tasks and statements under each kind of heading, put lines and passages of each look under tasks and instructions to read, open passages with lines of each look under each instruction and heading, paste over corrected boundaries, add, delete, swap and renumber questions that the editor has ruled on or left out, give negative answers in each wording, put letters in questions' words, draw lines of each script under each other, and import the page's own papers again with their keys.
 
 These hold too:
 
@@ -276,7 +283,7 @@ Papers replace a passage's heading with one that has their own numbers. They mov
 
 ## The code
 
-In site/src, text/ knows the two scripts, reading/ turns a worksheet into verdicts, bank/ has the questions, papers, spreading of answers and exports, and ui/ has the state and the views. What's saved of a worksheet is its text and the editor's corrections, and the rest is worked out from those. So a change to the reading has to keep old corrections in force, as reading/saved_rulings.stet and `Layout.new` do. reading/older_sheets.stet and then reading/older_openings.stet rewrite them once instead, where an old correction couldn't be told from a new one. reading/texts_under.stet decides what becomes of the lines under an instruction, once reading/openings.stet has given a passage its own. A question's task depends on her ruling, so `Layout.drafts` has none, and `Review.new` adds it, with any true and false. reading/carried_rulings.stet and reading/carried_corrections.stet take her rulings and boundaries through an edit of the text. The claims that tie a worksheet to its verdicts are on `Review.new`, which reads it alone. A screen, a file or a paper has to take its verdicts from `compare_copies` in reading/shelf.stet, which compares the worksheets. `stet prove --list-claims` lists them all.
+In site/src, text/ knows the two scripts, reading/ turns a worksheet into verdicts, bank/ has the questions, papers, spreading of answers and exports, and ui/ has the state and the views. What's saved of a worksheet is its text and the editor's corrections, and the rest is worked out from those. So a change to the reading has to keep old corrections in force, as reading/saved_rulings.stet and `Layout.new` do. reading/older_sheets.stet, reading/older_openings.stet and then reading/older_guesses.stet rewrite them once instead, where an old correction couldn't be told from a new one. Each compares the new reading with the old, which a flag such as `guesses_as_before` keeps. reading/texts_under.stet decides what becomes of the lines under an instruction, once reading/openings.stet has given a passage its own. A question's task depends on her ruling, so `Layout.drafts` has none, and `Review.new` adds it, with any true and false. reading/carried_rulings.stet and reading/carried_corrections.stet take her rulings and boundaries through an edit of the text, and reading/left_out.stet her left-out questions. The claims that tie a worksheet to its verdicts are on `Review.new`, which reads it alone. A screen, a file or a paper has to take its verdicts from `compare_copies` in reading/shelf.stet, which compares the worksheets. `stet prove --list-claims` lists them all.
 
 It uses Stet's look, icons, tabs, menus, toasts, tooltips, shortcuts, uploads, data table, panes and undo, and the dragging helper of extra/sortable. These might have fitted, and were left out:
 

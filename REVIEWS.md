@@ -1,5 +1,7 @@
 # Reviews
 
+Bugs 1, 3, 5, 7 and 11 have since been fixed, within the limits that README.md gives. Those fixes also mended bug 15, and the "Solutions:" case of bug 4. The rest are open.
+
 ## 2027-01-08, at e2f923d
 
 **What I tried.** I read over a hundred handwritten worksheets with a native build of the reader, and pasted each one that's quoted below into the page in Chromium, reading its JSON and its paper. On the page I also pasted over, undid, deleted and brought back a worksheet, reloaded, used two tabs and filled the storage.
