@@ -420,5 +420,13 @@ proof fn nearest_passage_wins(
     } by {
       passages.nearer_has_no_text(found, passage, question, words, pieces)
     }
+
+    start = finding.draft.start
+    if pieces[question].start == start
+        and not any other in all { other.is_named and other.questions.has(start) } {
+      prove any found in row_for(all, start) { pieces[passage].start <= found.start < start }
+      prove joined(row_for(all, start)) == ""
+        or joined(row_for(all, start)).contains(passages.text_of(pieces[passage], words))
+    }
   }
 }
