@@ -21,11 +21,21 @@ The script of a key's digits makes no difference, unless two of a question's opt
 
 ### Letters in a question's words
 
-If what seem to be lettered options have a blank among them, and a list in brackets ends the last or stands alone under it, that list is the options. All that comes before it is the question's words, as in `Vitamin (A) and vitamin (B) are found in ...... (milk - salt - water)`, or a dialogue between `A:` and `B:`. A blank is a row of dots, dashes or strokes, a box or empty brackets.
+If what seem to be lettered options have a blank among them, and a list in brackets then ends the last or stands alone under it, that list is the options only if one of these is true:
+
+- A blank stands between the last letter and the list, as in `Vitamin (A) and vitamin (B) are found in ...... (milk - salt - water)`.
+- The list has a line to itself.
+- The letters all end in colons, as a dialogue's `A:` and `B:` do.
+
+All that comes before it is then the question's words. A blank is a row of dots, dashes or strokes, a box or empty brackets. Dots inside that list don't count.
+
+Otherwise the letters are the options, and each keeps its brackets and dots, as `ب) (٣ ، ٥ ، ٧ ، ...)` and `b) (b - c - d - ...)` do. With three or more, the question is judged like any other. With two, it's held back as "Options may be misread" until the editor chooses the answer or mends the boundaries.
+
+- That's the limit: **real options that meet one of the three are taken for words,** as sequences lettered `أ:` and `ب:` are, or a last option such as `c) either ... or (x - y)`. Nothing marks that.
+- That's the limit: **letters in a question's words that meet none are taken for its options.** Nothing marks that either if there are three or more, or if there's no blank between the first and the list.
 
 A numbered question is held back if an unnumbered one follows its options directly with another kind of letters, since those options may be statements that the second asks about. Letters differ by their script, their capitals or their punctuation, as `a)` does from `A.` and from `a.`. The editor removes the boundaries between the two, or chooses the answer.
 
-- That's the limit: **with no blank between the first such letter and the list, the letters are still the options.** And real options that have a blank, and end in a list, are taken for words.
 - That's the limit: **statements that are lettered just as the options under them aren't noticed,** and the unnumbered question isn't held back if it has a tick or an answer line of its own.
 
 ### Answer lines and keys
@@ -271,6 +281,7 @@ A question is also held back if:
 
 - it has no words and no task, or fewer than two options, or a blank or repeated one
 - its option letters skip or repeat, or its options seem to be cut wrongly: one has another's letter inside it, the next question is on its line, an unnumbered one follows with another kind of letters, or a list in brackets is parted unevenly, as `(x - 1 ، x + 1)` and `(go -goes - went)` are
+- it has just two lettered options, and the list that ends them may be its real ones
 - the key has its number, but no section that's paired with its own, and either it shares that number or the numbers go back to 1
 - the key has its number only under another section's name
 - its words or its task point at another question

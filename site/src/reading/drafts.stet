@@ -34,6 +34,8 @@ pub data Draft {
   // False if letters skip or repeat, or the options seem to be cut in the wrong places. A letter in
   // the key can't be trusted then.
   is_lettering_sound: Bool,
+  // The text can't settle whether its options are its two letters, or the list that ends them.
+  has_rival_list: Bool = false,
   ticked: List<Size>,
   answer_lines: List<Text>,
   // The first word of each option that has no letter or digit.
@@ -159,6 +161,7 @@ fn read_draft(
     lettering,
     letter_style,
     is_lettering_sound: is_sound(options, lettering) and not is_miscut,
+    has_rival_list: miscuts.has_rival_list(words, option_pieces),
     ticked,
     answer_lines,
     sign_starts,

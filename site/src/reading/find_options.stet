@@ -13,11 +13,12 @@ pub fn find_options(words: [Word]) -> Options? {
     return find_bracketed(words) else Options { starts: try find_labeled(words, is_numeric: true) }
   }
 
-  find_list_after_blank(words, starts) else Options { starts }
+  list = find_list_after_blank(words, starts) else return Options { starts }
+  if outranks_letters(list, words, starts) { list } else { Options { starts } }
 }
 
-// In "Vitamin (A) and vitamin (B) are in ...... (milk - salt)", the letters at `seeming` are only
-// the question's words.
+// A list that ends the seeming options, which have a blank before it. It may be the real options,
+// as in "Vitamin (A) and vitamin (B) are in ...... (milk - salt)", or only the end of the last.
 pub fn find_list_after_blank(words: [Word], seeming: [Size]) -> Options? {
   list = try find_bracketed(words)
   (open, end) = (list.starts[0], list.rest else words.size)
@@ -26,6 +27,15 @@ pub fn find_list_after_blank(words: [Word], seeming: [Size]) -> Options? {
     or terms(join(words[end..]).cut('\n').0).is_empty()
   is_last = ends_line and seeming[0] < open and seeming[seeming.size - 1] < end
   if is_last and has_blank(join(words[seeming[0]..open])) { list } else { none }
+}
+
+// Whether such a list is the options, and the letters at `seeming` only the question's words.
+pub fn outranks_letters(list: Options, words: [Word], seeming: [Size]) -> Bool {
+  open = list.starts[0]
+  letters = seeming.filter(start => start < open)
+  has_blank(join(words[letters[letters.size - 1]..open]))
+    or words[open].starts_line()
+    or letters.all(start => label_at(words[start..])?.shape == ":")
 }
 
 pub fn find_lettered(words: [Word]) -> List<Size>? { find_labeled(words) }
@@ -39,7 +49,10 @@ fn Sighting.starts_line(self) -> Bool { @gap is :line | :paragraph }
 fn find_labeled(words: [Word], is_numeric: Bool = false) -> List<Size>? {
   var sightings = List<Sighting>()
   for at in 1..words.size {
-    if sight(words, at, is_numeric) is some(sighting) { sightings.push(sighting) }
+    sighting = sight(words, at, is_numeric) else continue
+    is_listed =
+      not is_numeric and sightings.first() is some(first) and is_list_item(sighting, first, words)
+    if not is_listed { sightings.push(sighting) }
   }
 
   if sightings.any(it => it.symbol == hamza) {
@@ -64,6 +77,15 @@ fn find_labeled(words: [Word], is_numeric: Bool = false) -> List<Size>? {
   })
 
   best.map(sighting => sighting.word)
+}
+
+// Where the options have a blank, the "c -" in "b) (b - c - d - ...)" is only an item of that list.
+fn is_list_item(sighting: Sighting, first: Sighting, words: [Word]) -> Bool {
+  at = sighting.word
+  if sighting.starts_line() or not words[at - 1].text.ends_with(sighting.shape) { return false }
+  open = words[..at].find_last_where(word => word.text.starts_with("(")) else return false
+  close = open + (words[open..].find_where(word => word.text.ends_with(")")) else return false)
+  first.word < open and at < close and has_blank(join(words[first.word..=close]))
 }
 
 // A question may be about the hamza. In the middle of a line it's a letter only after the third,

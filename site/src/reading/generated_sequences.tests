@@ -1,6 +1,6 @@
 // Draws lettered options that have dots and bracketed lists, and expects each as it was written.
 import ./seeming_options { in_full }
-import ./worksheet { Worksheet }
+import ./worksheet { Choice, Worksheet }
 
 // The dots go at ~. A number goes at #, so that no two options are the same.
 table Written | pattern: Str {
@@ -78,4 +78,15 @@ test "three or more options are each whole, whatever dots and lists they have" (
   })
 
   expect in_full(Worksheet(questions.map(it => it.0).join(""))) == questions.map(it => it.1)
+}
+
+test "two are whole too, but wait for a choice if a list follows their dots" (plan: Planned) {
+  (text, whole) = write(1, [plan.first, plan.last], plan.style)
+  var sheet = Worksheet(text)
+  is_unsettled = plan.first.pattern.has('~') and plan.last.pattern.has('(')
+  expect in_full(sheet) == [if is_unsettled { "broken_lettering" } else { whole }]
+
+  draft = sheet.layout().drafts()[0]
+  sheet.rule(0, it => it.choice = Choice(draft, draft.options[plan.style.answer % 2]))
+  expect in_full(sheet) == [whole]
 }

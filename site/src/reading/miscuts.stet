@@ -5,7 +5,7 @@ import ../text/labels { Label, Lettering, read_label, without_label }
 import ../text/script { is_digit, is_letter, last_char }
 import ../text/words { Word, join }
 import ./drafts { Draft }
-import ./find_options { find_lettered, is_separator, label_reach }
+import ./find_options { find_lettered, find_list_after_blank, is_separator, label_reach, outranks_letters }
 import ./pieces { Piece }
 import ./ticks { without_ticks }
 
@@ -41,6 +41,15 @@ pub fn find_cut_short(pieces: [Piece], drafts: [Draft]) -> Set<Size> {
   }
 
   starts
+}
+
+// Whether two lettered options may be only the question's words, and the list that ends them its
+// real options, as in "Vitamin (A) is in ...... and vitamin (B) is in bread (milk - salt)".
+pub fn has_rival_list(words: [Word], options: [Piece]) -> Bool {
+  [first, second] = options else return false
+  both = words[first.start..second.end]
+  letters: List<Size> = [0, second.start - first.start]
+  find_list_after_blank(both, letters) is some(list) and not outranks_letters(list, both, letters)
 }
 
 // Whether one of these lettered options has another inside it, as "c) z c) w" does.

@@ -313,6 +313,7 @@ spec fn is_as_decided(
     and ready.lettering == draft.lettering
     and is_the_answer(ready.answer, draft, ruling, entries)
     and (draft.is_lettering_sound or (ruling.choice is not none and not refers))
+    and (not draft.has_rival_list or ruling.choice is not none)
     and ready.keeps_order == (ruling.is_pinned or refers or draft.is_statement)
 }
 
@@ -323,6 +324,7 @@ spec fn is_sound(draft: Draft, ruling: Ruling, entries: List<Entry>?) -> Bool {
     and not lacks_task(draft, ruling)
     and not draft.fills_gap
     and draft.is_lettering_sound
+    and (not draft.has_rival_list or ruling.choice is not none)
     and any option in 0..draft.options.size { is_the_answer(option, draft, ruling, entries) }
 }
 
@@ -362,6 +364,7 @@ fn judge(draft: Draft, ruling: Ruling, passage: Text?, entries: List<Entry>?) ->
   if shows_answer(draft) { fail Hold.shows_answer }
   is_chosen = ruling.choice is not none
 
+  if draft.has_rival_list and not is_chosen { fail Hold.broken_lettering }
   if not draft.is_lettering_sound {
     if not is_chosen { fail Hold.broken_lettering }
 

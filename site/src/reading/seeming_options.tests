@@ -112,7 +112,11 @@ test "a question with a blank and a list has all the rest as its words" (plans: 
     stem = plan.words.pattern.replace("#", plan.blank.text)
     text.add("{at + 1}. {stem}{plan.parting.text}{plan.listed.text}")
     text.add("{plan.keying.pattern.replace("#", "{at + 1}")}\n")
-    expected.push("{stem} [{plan.listed.options}] = {plan.listed.options.split('|').list()[1]}")
+    whole = "{stem} [{plan.listed.options}] = {plan.listed.options.split('|').list()[1]}"
+
+    // Its blank is before its last letter, so only a line of the list's own can settle it.
+    is_unsettled = plan.words == :towns and plan.parting == :space
+    expected.push(if is_unsettled { "broken_lettering" } else { whole })
   }
 
   expect in_full(Worksheet(text)) == expected

@@ -1,7 +1,8 @@
 // Lettered options may have dots, and end in a bracketed list of their own.
 import ./review { Review }
 import ./seeming_options { in_full }
-import ./worksheet { Worksheet }
+import ./texts_under { place_of }
+import ./worksheet { Choice, Worksheet }
 
 pub const arithmetic = """
   ١- أي المتتابعات الآتية حسابية؟
@@ -31,6 +32,12 @@ test "so it is where they share the question's line" {
     == [
       "أي المتتابعات الآتية هندسية؟ [(٣ ، ٥ ، ٧ ، …)|(٢ ، ٤ ، ٨ ، …)|(١ ، ٤ ، ٩ ، …)] = (٢ ، ٤ ، ٨ ، …)",
     ]
+}
+
+test "a sequence's own letters begin no option" {
+  text = "1. Which? أ- ٣ ، ٦ ، … ب- (b - c - d - e - …) ج- Fuel (coal / oil / …).\nAnswer: a"
+  expect in_full(Worksheet(text))
+    == ["Which? [٣ ، ٦ ، …|(b - c - d - e - …)|Fuel (coal / oil / …).] = ٣ ، ٦ ، …"]
 }
 
 test "a last option may list the others, which then keep their order" {
@@ -70,4 +77,36 @@ test "a list is the options after the last letter's blank, after colons or on it
     "Complete the dialogue:\nA- ...... are you?\nB- Fine, thanks. [How|Where|Who] = How",
     "Water is found as [a solid only|three states (solid - liquid - gas)] = three states (solid - liquid - gas)",
   ]
+}
+
+pub const clean = "الطاقة النظيفة (الشمس ، الرياح ، ...)"
+const fossil = "الوقود الحفري (الفحم ، البترول ، ...)"
+
+pub const unsettled = """
+  ١- من مصادر الطاقة المتجددة
+  أ) {clean}
+  ب) {fossil}
+  2. Vitamin (A) is in ...... and vitamin (B) is in bread (milk - salt - water)
+  Answers: 1-a 2-a
+  """
+
+test "with only two letters, it's held back until the editor chooses or mends it" {
+  var sheet = Worksheet(unsettled)
+  drafts = sheet.layout().drafts()
+  expect in_full(sheet) == ["broken_lettering", "broken_lettering"]
+  expect drafts.map(it => it.options.join("|"))
+    == ["{clean}|{fossil}", "is in ...... and vitamin|is in bread (milk - salt - water)"]
+
+  sheet.rule(0, it => it.choice = Choice(drafts[0], clean))
+  for word in ["(A)", "(B)"] { sheet.remove_boundary(place_of(word, sheet)) }
+  for word in ["(milk", "salt", "water)"] { sheet.begin(place_of(word, sheet), :option) }
+  expect in_full(sheet) == [
+    "من مصادر الطاقة المتجددة [{clean}|{fossil}] = {clean}",
+    "Vitamin (A) is in ...... and vitamin (B) is in bread [milk|salt|water] = milk",
+  ]
+}
+
+test "dots that are only in the last list raise no doubt" {
+  expect in_full(Worksheet("1. Which?\na) wind ✓\nb) fuel (coal - oil - ...)"))
+    == ["Which? [wind|fuel (coal - oil - ...)] = wind"]
 }
