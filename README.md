@@ -29,7 +29,7 @@ If what seem to be lettered options have a blank among them, and a list in brack
 
 All that comes before it is then the question's words. A blank is a row of dots, dashes or strokes, a box or empty brackets. Dots inside that list don't count.
 
-Otherwise the letters are the options, and each keeps its brackets and dots, as `ب) (٣ ، ٥ ، ٧ ، ...)` and `b) (b - c - d - ...)` do. With three or more, the question is judged like any other. With two, it's held back as "Options may be misread" until the editor chooses the answer or mends the boundaries.
+Otherwise the letters are the options, and each keeps its brackets and dots, as `ب) (٣ ، ٥ ، ٧ ، ...)` and `b) (b - c - d - ...)` do. With three or more, the question is judged like any other. With two, it's held back as "Options may be misread" until the editor chooses the answer or mends the boundaries. Marking both letters as options herself counts as mending them.
 
 - That's the limit: **real options that meet one of the three are taken for words,** as sequences lettered `أ:` and `ب:` are, or a last option such as `c) either ... or (x - y)`. Nothing marks that.
 - That's the limit: **letters in a question's words that meet none are taken for its options.** Nothing marks that either if there are three or more, or if there's no blank between the first and the list.

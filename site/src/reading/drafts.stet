@@ -34,7 +34,8 @@ pub data Draft {
   // False if letters skip or repeat, or the options seem to be cut in the wrong places. A letter in
   // the key can't be trusted then.
   is_lettering_sound: Bool,
-  // The text can't settle whether its options are its two letters, or the list that ends them.
+  // The text can't settle whether its options are its two letters, or the list that ends them, and
+  // the editor hasn't marked both.
   has_rival_list: Bool = false,
   ticked: List<Size>,
   answer_lines: List<Text>,
@@ -59,7 +60,7 @@ pub fn Draft.direction(self) -> Direction { question_direction(@stem, @options) 
 
 pub fn Draft.sign_direction(self) -> Direction { script.sign_direction(@stem, @options) }
 
-pub fn gather(words: [Word], pieces: [Piece]) -> List<Draft> {
+pub fn gather(words: [Word], pieces: [Piece], marked_options: [Size] = []) -> List<Draft> {
   claim result.map(draft => draft.start)
     == pieces.filter(piece => piece.kind == :question).map(piece => piece.start)
 
@@ -78,7 +79,9 @@ pub fn gather(words: [Word], pieces: [Piece]) -> List<Draft> {
     if piece.kind != :question { continue }
     later = pieces[at + 1..]
     end = later.find_where(other => other.kind == :question) else later.size
-    drafts.push(read_draft(words, piece, later[..end], section, sums.has(piece.start)))
+    drafts.push(
+      read_draft(words, piece, later[..end], section, sums.has(piece.start), marked_options)
+    )
   }
 
   fillers = find_gap_fillers(words, pieces, drafts)
@@ -101,6 +104,7 @@ fn read_draft(
   parts: [Piece],
   section: Text?,
   is_sum: Bool,
+  marked_options: [Size],
 ) -> Draft {
   written = without_bold(question.text(words))
   label = if is_sum { none } else { read_label(written) }
@@ -161,7 +165,8 @@ fn read_draft(
     lettering,
     letter_style,
     is_lettering_sound: is_sound(options, lettering) and not is_miscut,
-    has_rival_list: miscuts.has_rival_list(words, option_pieces),
+    has_rival_list: miscuts.has_rival_list(words, option_pieces)
+      and not option_pieces.all(option => marked_options.has(option.start)),
     ticked,
     answer_lines,
     sign_starts,

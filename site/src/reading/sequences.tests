@@ -110,3 +110,12 @@ test "dots that are only in the last list raise no doubt" {
   expect in_full(Worksheet("1. Which?\na) wind ✓\nb) fuel (coal - oil - ...)"))
     == ["Which? [wind|fuel (coal - oil - ...)] = wind"]
 }
+
+test "she settles it too by marking both letters as options" {
+  var sheet = Worksheet(unsettled)
+  sheet.begin(place_of("أ)", sheet), :option)
+  expect in_full(sheet) == ["broken_lettering", "broken_lettering"]
+  sheet.begin(place_of("ب)", sheet), :option)
+  expect in_full(sheet)
+    == ["من مصادر الطاقة المتجددة [{clean}|{fossil}] = {clean}", "broken_lettering"]
+}

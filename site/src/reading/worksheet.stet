@@ -100,7 +100,12 @@ pub fn Worksheet.name(self) -> Text {
   if @title.is_blank() { "Untitled worksheet" } else { @title }
 }
 
-pub type Layout { pub readonly words: List<Word>, pub readonly pieces: List<Piece> }
+pub type Layout {
+  pub readonly words: List<Word>,
+  pub readonly pieces: List<Piece>,
+  // The first word of each option that the editor marked herself.
+  marked_options: List<Size>,
+}
   // Whatever the editor has corrected, each word is in exactly one piece.
   claim pieces.are_in_order(@pieces)
   claim (@pieces.first()?.start else 0) == 0 and (@pieces.last()?.end else 0) == @words.size
@@ -181,7 +186,8 @@ fn Layout.new(
   })
 
   proof left_out.still_gives_nothing(corrections, guessed, settled)
-  Layout { words: all, pieces: settled }
+  marked_options = corrected.filter(word => corrections.get(word) == :begins(:option))
+  Layout { words: all, pieces: settled, marked_options }
 }
 
 // In "b) x * c) y", the page once began an option at the star. A correction to only one of "*" and
@@ -307,7 +313,7 @@ pub fn Layout.drafts(self) -> List<Draft> {
     every earlier in 0..later { result[earlier].start < result[later].start }
   }
 
-  drafts.gather(@words, @pieces)
+  drafts.gather(@words, @pieces, marked_options: @marked_options)
 }
 
 // The position in `pieces` of the one that has this word.
