@@ -55,7 +55,7 @@ test "a saved question that was torn is whole" {
 }
 
 test "a choice for the torn question is held back until she chooses again" {
-  torn = Text(arithmetic.trim_suffix(" {sequences[3]}"))
+  torn = Text(arithmetic.trim_prefix("١- ").trim_suffix(" {sequences[3]}"))
   choice = `{"stem":` + json.encode(torn) + `,"answer":"٩","task":"no_task"}`
   ruling = `{"choice":` + choice + `,"passage":"automatic","is_pinned":false,"task":"automatic"}`
   tab = open_saved(keyed, rulings: "[[0,{ruling}]]")
