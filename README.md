@@ -33,6 +33,7 @@ Otherwise the letters are the options, and each keeps its brackets and dots, as 
 
 - That's the limit: **real options that meet one of the three are taken for words,** as sequences lettered `أ:` and `ب:` are, or a last option such as `c) either ... or (x - y)`. Nothing marks that.
 - That's the limit: **letters in a question's words that meet none are taken for its options.** Nothing marks that either if there are three or more, or if there's no blank between the first and the list.
+- That's the limit: **the rule is only about letters.** A list always outranks numbered options, so sequences that are numbered `(1)` and `(2)` are torn apart, unmarked, until the editor mends them.
 
 A numbered question is held back if an unnumbered one follows its options directly with another kind of letters, since those options may be statements that the second asks about. Letters differ by their script, their capitals or their punctuation, as `a)` does from `A.` and from `a.`. The editor removes the boundaries between the two, or chooses the answer.
 
@@ -205,6 +206,8 @@ One that was saved before left-out questions were followed is brought up to date
 
 - Her choice stands if its question gains a passage or its first task. That's the limit: **it's held back until she chooses again if she made it for a misread question, such as "Vitamin", or under the wrong task.**
 
+One that was saved while a last option's list was taken for the options is just read by today's rule, and her boundaries stay. A choice that she made for such a question is held back until she chooses again.
+
 ### Spreading the answers
 
 With **Spread the answers evenly** ticked at the Papers screen, each paper's right answers are spread over the letters as evenly as they can be, on the screen, in print and in the downloads. Twenty questions with four options have each letter five times, and ten have each two or three times. The box is clear at first, and is saved with the other settings for papers. Clearing it brings back the papers, keys and codes that there were before.
@@ -237,6 +240,7 @@ Whatever the page draws, prints, downloads or saves is only tested too, and no p
 |-|-|-|
 | A missing or conflicting answer is held back | A question is ready only if the editor chose its answer, or if the tutor's ticks, answer lines and entries in the key were all read as one option, and there's at least one of them. Every entry with its number counts, except as the next row says | Which options an answer may mean, such as both 4 and -4 |
 | No question is ready on the strength of another section's key | If the numbers go back to 1, or two questions share one, a question takes entries only from the matching section of the key, first with first and so on. The key has to have as many sections as the worksheet. If its entry can't be told that way, only the editor's choice makes it ready | Comparing the sections' numbers, scripts and names, and that those which line up are ready |
+| Two lettered options whose list may be the real ones are held back | A question in which that was recognized is ready only if the editor chose its answer | Recognizing it, that mending its boundaries ends the doubt, and that options keep their dots and lists |
 | A question that points at another is held back | One in which such words were recognized is never ready, even if the editor chose its answer | Recognizing them |
 | A true-or-false statement needs one answer, and doesn't show it | Each mark that's cut from its words counts as one of the tutor's answers. It's never ready if a mark was recognized in the words that are left. True and false keep their order | Telling that a task asks for true or false, and recognizing the marks |
 | The bank never has two answers to one question, unless the editor chose both | If two copies that would be ready have different answers, each is held back unless she chose its answer. Comparing them holds back nothing else. Questions with the very same words, passage, task and options, in any order, count as copies | Which other questions count as copies, and that every screen, file and paper uses the compared worksheets |
@@ -269,7 +273,7 @@ Her *ruling* on a question is her choice of answer, her lock on its options, and
 
 ### The tests, and other rules
 
-The tests import generated worksheets and exams whose answers and passages are known, with and without subheadings and with passages above their sections, import questions of numbers and signs among keys and tables, try each tick in each layout of options and with gaps of each width, label true and false with ticks and crosses, retype keys in each script's digits, give an answer several times over and in each wording, put slips in options' letters and separators, retype the samples in other forms of the Arabic letters, leave gaps in sections and their keys, number sums in and out of runs, stack passages under each heading, point at questions in each wording, tick and choose copies in two worksheets, mix tasks and statements under each kind of heading, put lines and passages of each look under tasks and instructions to read, open passages with lines of each look under each instruction and heading, paste over corrected boundaries, add, delete, swap and renumber questions that the editor has ruled on or left out, give negative answers in each wording, put letters in questions' words, draw lines of each script under each other, and import the page's own papers again with their keys.
+The tests import generated worksheets and exams whose answers and passages are known, with and without subheadings and with passages above their sections, import questions of numbers and signs among keys and tables, try each tick in each layout of options and with gaps of each width, label true and false with ticks and crosses, retype keys in each script's digits, give an answer several times over and in each wording, put slips in options' letters and separators, retype the samples in other forms of the Arabic letters, leave gaps in sections and their keys, number sums in and out of runs, stack passages under each heading, point at questions in each wording, tick and choose copies in two worksheets, mix tasks and statements under each kind of heading, put lines and passages of each look under tasks and instructions to read, open passages with lines of each look under each instruction and heading, paste over corrected boundaries, add, delete, swap and renumber questions that the editor has ruled on or left out, give negative answers in each wording, put letters in questions' words, end options in dots and lists, draw lines of each script under each other, and import the page's own papers again with their keys.
 
 These hold too:
 
