@@ -5,7 +5,9 @@ import ../text/labels { Label, Lettering, read_label, without_label }
 import ../text/script { is_digit, is_letter, last_char }
 import ../text/words { Word, join }
 import ./drafts { Draft }
-import ./find_options { find_lettered, find_list_after_blank, is_separator, label_reach, outranks_letters }
+import ./find_options {
+  find_lettered, find_list_after_blank, is_separator, label_reach, outranks_letters,
+}
 import ./pieces { Piece }
 import ./ticks { without_ticks }
 
