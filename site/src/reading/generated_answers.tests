@@ -1,4 +1,5 @@
 // Writes worksheets that give each answer several times over, which may or may not agree.
+import ./helpers { outcomes }
 import ./review { Review }
 import ./worksheet { Worksheet }
 
@@ -143,8 +144,7 @@ test "nothing in a question or its answer line gives another question an answer"
   line = each("\nAnswer: ", "\nExplanation: it is so\nالإجابة: ", " Answer: ")
   above = "1. Why? a) red b) green{each(" ✓", "\nKey: 1-b")}"
   below = "2. Why? a) red b) green c) blue\n3. Why? a) red b) green c) blue"
-  found = Review(Worksheet("{above}\n4. {stem}{options}{line}{value}\n{below}")).findings
-  expect found.map(it => Text(it.question()?.answer_text() else it.hold()?.name else ""))
+  expect outcomes(Worksheet("{above}\n4. {stem}{options}{line}{value}\n{below}"))
     == ["green", Text(value), "missing_answer", "missing_answer"]
 }
 

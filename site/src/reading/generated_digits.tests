@@ -1,5 +1,5 @@
 // Retypes a key in each script's digits, and compares the verdicts.
-import ./review { Review, Verdict }
+import ./helpers { verdicts }
 import ./worksheet { Worksheet }
 
 table Digits | written: Str {
@@ -47,10 +47,10 @@ table KeyStyle | pattern: Str {
 
 data Typed { value: Value, digits: Digits }
 
-fn verdicts(labels: Labels, options: [Text], key: Str) -> List<Verdict> {
+fn keyed(labels: Labels, options: [Text], key: Str) -> Worksheet {
   var text = "س٧: ما الناتج؟\n"
   for at, symbol in labels.symbols.words().list() { text.add("{symbol} {options[at]}\n") }
-  Review(Worksheet(text + key)).findings.map(found => found.verdict)
+  Worksheet(text + key)
 }
 
 test "retyping a key's digits changes no verdict and no answer" (
@@ -68,7 +68,8 @@ test "retyping a key's digits changes no verdict and no answer" (
     for answer in Value.all {
       key = style.pattern.replace("#", answer.text)
       for digits in [Digits.arabic, :persian] {
-        expect verdicts(labels, options, digits.retype(key)) == verdicts(labels, options, key)
+        expect verdicts(keyed(labels, options, digits.retype(key)))
+          == verdicts(keyed(labels, options, key))
       }
     }
   }
@@ -80,7 +81,7 @@ test "a number is an answer only if the option in that place is the one with tha
   key_digits = Digits.all[each(0..3)]
   options = values.map(value => option_digits.retype("{value}"))
   for place, value in values {
-    found = verdicts(:arabic_numbers, options, key_digits.retype("الإجابات\n7- {place + 1}"))
+    found = verdicts(keyed(:arabic_numbers, options, key_digits.retype("الإجابات\n7- {place + 1}")))
     if value == place + 1 {
       expect found is [:ready(question)] and question.answer == place
     } else {

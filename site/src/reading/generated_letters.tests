@@ -1,7 +1,7 @@
 // Retypes the sample worksheets with the other characters that draw the same Arabic letters.
 import unicode
 import ../samples/samples
-import ./review { Review }
+import ./helpers { describe }
 import ./worksheet { Worksheet }
 
 // Each letter's shapes at the start, middle and end of a word and alone, as a PDF stores them.
@@ -23,8 +23,7 @@ fn in_shapes(text: Str, choice: Size) -> Text {
 
 // All that's decided of each question, apart from its words.
 fn decided(text: Str) -> List<Text> {
-  Review(Worksheet(text)).findings.map(found => {
-    ready = found.question() else return Text(found.hold()?.name else "")
+  describe(Worksheet(text), ready => {
     "{ready.answer} of {ready.options.size} {ready.lettering.name} {ready.direction().name}"
       + " {ready.keeps_order} {ready.passage is none}"
   })

@@ -1,4 +1,5 @@
 // Writes worksheets that have several passages in a row, and imports them.
+import ./helpers { describe }
 import ./review { Review }
 import ./worksheet { Worksheet }
 
@@ -32,10 +33,7 @@ fn filled(pattern: Str, at: Size) -> Text {
   pattern.replace("#", "{at + 1}").replace("%", ordinals[at])
 }
 
-fn passages_of(sheet: Worksheet) -> List<Text> {
-  Review(sheet).findings
-    .map(found => Text(found.question()?.passage else found.hold()?.name else "-"))
-}
+fn passages_of(sheet: Worksheet) -> List<Text> { describe(sheet, it => Text(it.passage else "-")) }
 
 fn check_blocks(blocks: [Block]) {
   var text = "", row = List<Size>(), expected = List<Text>()

@@ -1,4 +1,5 @@
 // Writes questions that point at another in each way that README.md gives, and some that don't.
+import ./helpers { outcomes }
 import ./review { Review }
 import ./worksheet { Choice, Worksheet }
 
@@ -13,19 +14,15 @@ const pointers = [
 // The pointer goes at #.
 const stems = ["In #, why?", "Why is it so (see #)?", "Look at #.\nWhy?", "في #، ما السبب؟"]
 
-fn holds(sheet: Worksheet) -> List<Text> {
-  Review(sheet).findings.map(found => Text(found.hold()?.name else "ready"))
-}
-
 test "a question that points at another is held back, whoever gave its answer" {
   pointer = pointers[each(0..pointers.size)]
   stem = stems[each(0..stems.size)].replace("#", pointer)
   for label in ["2. ", "Question 2: ", "س٢: "] {
     for options in ["a) x ✓ b) y", "a) x b) y\nKey: 2-a", "a) x b) y"] {
       var sheet = Worksheet("1. How? a) x ✓ b) y\n{label}{stem}\n{options}")
-      expect holds(sheet) == ["ready", "points_at_another"]
+      expect outcomes(sheet) == ["x", "points_at_another"]
       sheet.rule(Review(sheet).findings[1].start, it => it.choice = Choice { stem, answer: "y" })
-      expect holds(sheet) == ["ready", "points_at_another"]
+      expect outcomes(sheet) == ["x", "points_at_another"]
     }
   }
 }
@@ -41,12 +38,12 @@ test "a question's own label points at no other" {
     "2. Question 2: ",
     "2. For question 2: ",
   )
-  expect holds(Worksheet("1. How? a) x ✓ b) y\n{opening}Why?\na) x ✓ b) y")) == ["ready", "ready"]
+  expect outcomes(Worksheet("1. How? a) x ✓ b) y\n{opening}Why?\na) x ✓ b) y")) == ["x", "x"]
 }
 
 test "a question's own number points at another that has it too" {
   text = "Part A\n1. How? a) x ✓ b) y\nPart B\n1. In question 1 of Part A, why? a) x ✓ b) y"
-  expect holds(Worksheet(text)) == ["ready", "points_at_another"]
+  expect outcomes(Worksheet(text)) == ["x", "points_at_another"]
 }
 
 test "a question may speak of questions without pointing at one" {
@@ -61,5 +58,5 @@ test "a question may speak of questions without pointing at one" {
     "عدد الأسئلة ٢٠ فما نصفها؟",
     "ما السؤال الأول الذي طرحه المعلم؟",
   )
-  expect holds(Worksheet("7. {stem}\na) x ✓ b) y")) == ["ready"]
+  expect outcomes(Worksheet("7. {stem}\na) x ✓ b) y")) == ["x"]
 }

@@ -1,5 +1,5 @@
 // Draws lettered options that have dots and bracketed lists, and expects each as it was written.
-import ./seeming_options { in_full }
+import ./helpers { in_full }
 import ./worksheet { Choice, Worksheet }
 
 // The dots go at ~. A number goes at #, so that no two options are the same.

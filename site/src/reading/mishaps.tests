@@ -1,15 +1,7 @@
 // Worksheets that were once misread, from the text to the bank.
-import ../bank/question { Hold }
+import ./helpers { holds, imported, ready_answers }
 import ./review { Review }
 import ./worksheet { Worksheet }
-
-// Each ready question in full, with its answer after "=".
-fn imported(text: Str) -> List<Text> {
-  Review(Worksheet(text)).ready().map(question => {
-    passage = if question.passage is some(it) { "<{it}> " } else { "" }
-    "{passage}{question.stem} {question.options.join("|")} = {question.answer_text()}"
-  })
-}
 
 test "nothing that gives the answer away is left on an option" {
   ending = each(" Answer: b", " (الإجابة الصحيحة: ب)", " (correct)", "\n1-b", "\nAnswers 1-b")
@@ -53,12 +45,6 @@ test "a passage is whole, and has none of its heading" {
 test "a row of the key isn't a question with numbered options" {
   expect imported("1. Why? a) x b) y\n2. How? a) x b) y\nKey\n(1) a (1) b (2) y")
     == ["How? x|y = y"]
-}
-
-fn holds(text: Str) -> List<Hold?> { Review(Worksheet(text)).findings.map(found => found.hold()) }
-
-fn answers(text: Str) -> List<Text> {
-  Review(Worksheet(text)).ready().map(question => Text(question.answer_text()))
 }
 
 const ticked_capitals = """
@@ -344,7 +330,7 @@ test "a question that compares numbers is found among the others" {
 
     Answers: 1-a 2-b 3-a 4-a 5-b
     """
-  expect answers(text) == ["8", ">", "42", "<", "100"]
+  expect ready_answers(text) == ["8", ">", "42", "<", "100"]
 }
 
 test "a question that compares numbers gives no answers to the others" {
@@ -357,7 +343,7 @@ test "a question that compares numbers gives no answers to the others" {
     a) 8 b) 7 c) 6
     """
   expect holds(text) == [:missing_answer, :missing_answer, :missing_answer]
-  expect answers("{text}\nKey: 1-a 2-a 3-a") == ["<", "42", "8"]
+  expect ready_answers("{text}\nKey: 1-a 2-a 3-a") == ["<", "42", "8"]
 }
 
 test "a question's options may be operations, or the signs of sets" {
@@ -372,7 +358,7 @@ test "a question's options may be operations, or the signs of sets" {
 
     Key: 1-c 3-a
     """
-  expect answers(text) == ["×", ">", "∈"]
+  expect ready_answers(text) == ["×", ">", "∈"]
 }
 
 test "a key's table is told from a question that compares numbers" {
@@ -385,7 +371,7 @@ test "a key's table is told from a question that compares numbers" {
     a) 8 b) 7 c) 6
     """
   rows = each("| 1 | 2 | 3 |\n| a | b | c |", "1 - 2 - 3\na - b - c", "(1) (2) (3)\n(a) (b) (c)")
-  expect answers("{questions}\n\n{rows}") == ["<", "42", "6"]
+  expect ready_answers("{questions}\n\n{rows}") == ["<", "42", "6"]
 }
 
 test "a sum that follows a key isn't more of that key" {
@@ -396,7 +382,8 @@ test "a sum that follows a key isn't more of that key" {
     ("10 - 4 ☐ 8 - 2\na) < b) > c) = ✓", "="),
     ("10 - 4 ☐ 8 - 2 a) < b) > c) = ✓", "="),
   )
-  expect answers("1. Why? a) x b) y\nKey: 1-b\n2. {sum}\n8. How? a) 1 ✓ b) 2") == ["y", answer, "1"]
+  expect ready_answers("1. Why? a) x b) y\nKey: 1-b\n2. {sum}\n8. How? a) 1 ✓ b) 2")
+    == ["y", answer, "1"]
 }
 
 test "an answer whose letter and sign disagree is held back" {
@@ -498,7 +485,7 @@ test "an answer such as “2a” isn't the key's entry for question 2" {
     ("١- ما الثمن؟\nأ) ٢ ج ب) ٥ ج\nالإجابة: ٢ ج", "٢ ج"),
   )
   text = "{question}\n2. Capital? a) Giza b) Cairo c) Qena"
-  expect answers(text) == [answer] and holds(text) == [none, :missing_answer]
+  expect ready_answers(text) == [answer] and holds(text) == [none, :missing_answer]
 }
 
 test "a question of algebra isn't a row of a key" {
@@ -519,7 +506,7 @@ test "a question with no number and no blank keeps its own answer line" {
 test "a key gives no question its neighbor's answer" {
   questions = [1, 2, 3].map(number => "{number}. Why? a) x b) y c) z").join("\n")
   key = each("الإجابات: أ 1- ب 2- ج 3-", "Q\t1\t2\t3\nA\tb\t\tc")
-  expect answers("{questions}\n{key}").is_empty()
+  expect ready_answers("{questions}\n{key}").is_empty()
 }
 
 test "options that have run together, or been cut in two, are held back" {
@@ -572,12 +559,12 @@ test "a question's own words may look like an answer line, or like another optio
     "Points (a) and (b) are near. Choose the correct answer:\na) x\nb) y",
     "Which?\n(a) x\n(b) the point (b) only",
   )
-  expect answers("1. {question}\nKey: 1-a") == ["x"]
+  expect ready_answers("1. {question}\nKey: 1-a") == ["x"]
 }
 
 test "a key's heading may name its paper, and its entries may be exercises" {
   key = each("الإجابة (أ)\n١- x\n٢- y", "Key\nExercise 1: x\nExercise 2: y")
-  expect answers("1. Why? a) x b) y\n2. How? a) x b) y\n{key}") == ["x", "y"]
+  expect ready_answers("1. Why? a) x b) y\n2. How? a) x b) y\n{key}") == ["x", "y"]
 }
 
 test "a section that says to read and choose needs no passage above its subheading either" {
@@ -606,7 +593,7 @@ test "a number that only one question has isn't answered by another section's ke
     Answers:
     """
   expect holds("{text}\nSection A: 1-a 2-b") == [:shared_number, :shared_number, :shared_number]
-  expect answers("{text}\nSection A: 1-a\nSection B: 1-b 2-a") == ["Cairo", "4", "6"]
+  expect ready_answers("{text}\nSection A: 1-a\nSection B: 1-b 2-a") == ["Cairo", "4", "6"]
 }
 
 test "a sum with no number in front keeps its own first number" {
@@ -699,17 +686,17 @@ test "a question that points at another is held back until it's reworded" {
     a) Where b) When
     Answers: 1-a 2-b 3-b 4-أ 5-a
     """
-  expect answers(text) == ["50 km/h", "Where"]
+  expect ready_answers(text) == ["50 km/h", "Where"]
   expect holds(text).filter_map(hold => hold?.name) == List.filled(3, "points_at_another")
   reworded = text.replace(
     "In the previous question, how far does it go in 3 hours?",
     "How far does a car go in 3 hours at 50 km/h?",
   )
-  expect answers(reworded) == ["50 km/h", "150 km", "Where"]
+  expect ready_answers(reworded) == ["50 km/h", "150 km", "Where"]
 }
 
 test "a key that names one section doesn't answer another whose first question is missing" {
   text = "Section A\n1. Why? a) x b) y\nSection B\n2. How? a) x b) y\nAnswers:\nSection A: 1-a"
   expect holds("{text} 2-b") == [none, :shared_number]
-  expect answers("{text}\nSection B: 2-b") == ["x", "y"]
+  expect ready_answers("{text}\nSection B: 2-b") == ["x", "y"]
 }

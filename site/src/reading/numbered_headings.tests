@@ -1,12 +1,9 @@
+import ./helpers { describe }
 import ./review { Review }
 import ./worksheet { Worksheet }
 
-// Each question's passage and task, and its answer or why it's held back.
-fn outcomes(sheet: Worksheet) -> List<Text> {
-  Review(sheet).findings.map(finding => match finding.verdict {
-    :ready(it) => "{it.passage else "-"} | {it.task else "-"} | {it.answer_text()}"
-    :held(hold) => Text(hold.name)
-  })
+fn in_context(sheet: Worksheet) -> List<Text> {
+  describe(sheet, it => "{it.passage else "-"} | {it.task else "-"} | {it.answer_text()}")
 }
 
 test "an exam reads the same whether its headings have words or digits" {
@@ -33,10 +30,10 @@ test "an exam reads the same whether its headings have words or digits" {
   exam =
     "ONE{first}\n1. Why?{options}\n2. How?{options}\n{between}TWO{second}\n1. hot{options}\n{key}"
   (one, two) = each(("Question 1:", "Question 2:"), ("س١:", "س٢:"), ("Q1 (5 marks):", "Q.2 -"))
-  found = outcomes(Worksheet(exam.replace("ONE", one).replace("TWO", two)))
+  found = in_context(Worksheet(exam.replace("ONE", one).replace("TWO", two)))
   expect found.map(it => Text(it.last_bytes(1))) == ["x", "y", "y"]
   expect found
-    == outcomes(Worksheet(exam.replace("ONE", "Question One:").replace("TWO", "Question Two:")))
+    == in_context(Worksheet(exam.replace("ONE", "Question One:").replace("TWO", "Question Two:")))
 }
 
 const two_sections = """
@@ -55,21 +52,22 @@ test "a key's “Q2” means that section, in any of its spellings" {
   }
 
   (one, two) = each(("Question 1:", "Question 2:"), ("Q1)", "Q2)"), ("س١:", "س٢:"))
-  expect outcomes(Worksheet("{sheet}\n{one} 1-a\n{two} 1-b"))
+  expect in_context(Worksheet("{sheet}\n{one} 1-a\n{two} 1-b"))
     == ["- | Choose the opposite: | x", "- | Choose the synonym: | y"]
-  expect outcomes(Worksheet("{sheet}\n{two} 1-b\n{one} 1-a")) == ["shared_number", "shared_number"]
+  expect in_context(Worksheet("{sheet}\n{two} 1-b\n{one} 1-a"))
+    == ["shared_number", "shared_number"]
 }
 
 test "a key's “Q2: b” is still the entry for question 2" {
   sheet = two_sections.replace("synonym:\n1.", "synonym:\n2.")
   key = each("Q1: a\nQ2: b", "Q1: x Q2: y", "Question 1: x\nQuestion 2: y", "Q1: a\n2. b")
-  expect outcomes(Worksheet("{sheet}\n{key}"))
+  expect in_context(Worksheet("{sheet}\n{key}"))
     == ["- | Choose the opposite: | x", "- | Choose the synonym: | y"]
 }
 
 test "a question that's labeled like the headings is outside the section above" {
   sheet = "س١: قرب الأعداد:\n١) ٤٧ أ) ٤٠ ب) ٥٠ ✓\nس٢: أين السد؟ أ) أسوان ✓ ب) قنا"
-  expect outcomes(Worksheet(sheet)) == ["- | قرب الأعداد: | ٥٠", "- | - | أسوان"]
+  expect in_context(Worksheet(sheet)) == ["- | قرب الأعداد: | ٥٠", "- | - | أسوان"]
 }
 
 test "a question among others that are labeled like it heads nothing, even if it's left out" {
@@ -80,9 +78,9 @@ test "a question among others that are labeled like it heads nothing, even if it
     Question 2: Find the area.{each("", "\na) x b) y", "\n1) x\n2) y")}
     Question 3: How? a) x ✓ b) y
     """)
-  expect outcomes(sheet).size == 3 and outcomes(sheet)[2] == "Rain. | - | x"
+  expect in_context(sheet).size == 3 and in_context(sheet)[2] == "Rain. | - | x"
   sheet.begin(Review(sheet).findings[1].start, :note)
-  expect outcomes(sheet) == ["Rain. | - | x", "Rain. | - | x"]
+  expect in_context(sheet) == ["Rain. | - | x", "Rain. | - | x"]
 }
 
 test "a question that follows a key keeps its numbered options, whatever sections there are" {

@@ -1,9 +1,7 @@
 // Each worksheet has the corrections that the earlier page saved for what the editor did.
+import ./fixtures { car, letter, omar, opposite, speed, story, synonym, two_tasks }
+import ./helpers { in_full, place_of, shared }
 import ./review { Review }
-import ./seeming_options { in_full }
-import ./short_texts { car, letter, omar, speed }
-import ./slips { opposite, synonym, two_tasks }
-import ./texts_under { place_of, shared, story }
 import ./worksheet { Choice, Correction, Worksheet }
 
 const out = Correction.begins(:note)
@@ -13,7 +11,10 @@ const option = Correction.begins(:option)
 // Each correction is at the first word that's spelled so.
 fn older(text: Str, corrections: [(Str, Correction)]) -> Worksheet {
   var sheet = Worksheet { ..Worksheet(text), guesses_as_before: true }
-  for (word, correction) in corrections { sheet.corrections[place_of(word, sheet)] = correction }
+  for (word, correction) in corrections {
+    sheet.corrections[place_of(word, sheet.text)] = correction
+  }
+
   sheet
 }
 
@@ -114,7 +115,7 @@ test "so do the options that she marked, and a question that she left out" {
 test "a passage that she attached is still attached" {
   var saved = older(reread[each(5, 6)], [])
   question = Review(saved).findings.last()?.start else panic("it has questions")
-  saved.attach(question, :to(place_of("Mona", saved)))
+  saved.attach(question, :to(place_of("Mona", saved.text)))
   expect shared(with_new_guesses(saved)).last() == "<{story}> -"
 }
 

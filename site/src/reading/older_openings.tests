@@ -1,7 +1,8 @@
 // The editor works on each worksheet as the earlier page read it.
+import ./fixtures { story }
+import ./helpers { place_of, shared, sheet_of }
 import ./older_sheets { brought_forward }
 import ./pieces { Kind }
-import ./texts_under { place_of, shared, sheet_of, story }
 
 const task = "Use the data:"
 const choose = "Choose the correct answer:"
@@ -19,7 +20,7 @@ test "a correction elsewhere leaves a passage to gain its opening" {
 test "a line that she left out stays out, and the others open the passage" {
   (above, shown) = each((task, task), (choose, "-"))
   var sheet = older([above, "Hi.", "Example: 1", "(4 marks)", "Bye.", story, "1"])
-  sheet.begin(place_of("Example:", sheet), :note)
+  sheet.begin(place_of("Example:", sheet.text), :note)
   opening = if above == task { "Hi.\nBye." } else { "Hi." }
   expect shared(with_openings(sheet)) == ["<{opening}\n{story}> {shown}"]
 }
@@ -27,7 +28,7 @@ test "a line that she left out stays out, and the others open the passage" {
 test "lines stay out with the task or the passage that she left out" {
   (word, expected) = each(("Use", "<{story}> -"), ("Mona", "{task}\nHi."))
   var sheet = older([task, "Hi.", story, "1"])
-  sheet.begin(place_of(word, sheet), :note)
+  sheet.begin(place_of(word, sheet.text), :note)
   expect shared(with_openings(sheet)) == [expected]
 }
 
@@ -38,19 +39,19 @@ test "a passage still begins where she began it" {
   )
   var sheet = older([task, "Example: 1", "Hi.", "(4 marks)", "Bye.", story, "1"])
   if word == "Hi." {
-    for joined in ["(4", "Bye."] { sheet.remove_boundary(place_of(joined, sheet)) }
+    for joined in ["(4", "Bye."] { sheet.remove_boundary(place_of(joined, sheet.text)) }
   }
 
-  sheet.move_boundary(place_of("Mona", sheet), place_of(word, sheet))
+  sheet.move_boundary(place_of("Mona", sheet.text), place_of(word, sheet.text))
   expect shared(with_openings(sheet)) == [expected]
 }
 
 test "lines that she marked, or joined to their task, are as she left them" {
   var sheet = older([task, "Hi.", "Bye.", story, "1"])
   if each(none, some(Kind.rest_of_task), some(Kind.passage), some(Kind.task)) is some(kind) {
-    sheet.begin(place_of("Hi.", sheet), kind)
+    sheet.begin(place_of("Hi.", sheet.text), kind)
   } else {
-    sheet.remove_boundary(place_of("Hi.", sheet))
+    sheet.remove_boundary(place_of("Hi.", sheet.text))
   }
 
   expect with_openings(sheet).layout() == sheet.layout()
@@ -58,21 +59,21 @@ test "lines that she marked, or joined to their task, are as she left them" {
 
 test "a passage and a task that she gave to another section's question are still attached" {
   var sheet = older([task, "Hi.", each("", "(4 marks)"), story, "1", "Section B", "2"])
-  sheet.attach(place_of("2.", sheet), :to(place_of("Mona", sheet)))
-  sheet.rule(place_of("2.", sheet), ruling => ruling.task = :to(0))
+  sheet.attach(place_of("2.", sheet.text), :to(place_of("Mona", sheet.text)))
+  sheet.rule(place_of("2.", sheet.text), ruling => ruling.task = :to(0))
   expect shared(with_openings(sheet))[1] == "<Hi.\n{story}> {task}"
 }
 
 test "so is a text to read that began above a line of marks" {
   var sheet = older(["Read and choose:", "Hi.", "(4 marks)", story, "1", "Section B", "2"])
-  sheet.attach(place_of("2.", sheet), :to(place_of("Hi.", sheet)))
+  sheet.attach(place_of("2.", sheet.text), :to(place_of("Hi.", sheet.text)))
   expect shared(with_openings(sheet))[1] == "<Hi.\n{story}> -"
 }
 
 fn chosen_under(seen: Text) -> Worksheet {
   var sheet = older([task, "Hi.", story, "1"])
   choice = Choice { stem: "hot", answer: "y", task: :task(seen) }
-  sheet.rule(place_of("1.", sheet), ruling => ruling.choice = copy choice)
+  sheet.rule(place_of("1.", sheet.text), ruling => ruling.choice = copy choice)
   sheet
 }
 

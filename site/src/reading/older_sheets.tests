@@ -1,5 +1,6 @@
 // The corrections and choices here are those that the earlier page saved.
-import ./texts_under { place_of, shared, sheet_of, story }
+import ./fixtures { story }
+import ./helpers { place_of, shared, sheet_of }
 import ./worksheet { TaskSeen }
 
 const task = "Use the data:"
@@ -7,27 +8,30 @@ const task = "Use the data:"
 test "a line that the editor left out stays out, with all that she saw in its piece" {
   (word, expected) = each(("Example:", task), ("Ali", "{task}\nExample: 1"))
   var sheet = sheet_of([task, "Example: 1", "Ali ran.", "(4 marks)", "3, 5", "1"])
-  sheet.corrections[place_of(word, sheet)] = :begins(:note)
+  sheet.corrections[place_of(word, sheet.text)] = :begins(:note)
   expect shared(brought_forward(sheet)) == [expected]
 }
 
 test "so does a question that she joined to a line that was left out" {
   var sheet = sheet_of([task, "3, 5", "0. Why?", "1"])
-  sheet.corrections[place_of("0.", sheet)] = :joins_previous
+  sheet.corrections[place_of("0.", sheet.text)] = :joins_previous
   expect shared(brought_forward(sheet)) == ["{task}\n3, 5"]
 }
 
 test "lines that she made a passage, or joined to their task, stay whole" {
   var sheet = sheet_of([task, "Ali ran.", "(4 marks)", "Mona sat.", "1"])
-  sheet.corrections[place_of("Ali", sheet)] = :joins_previous
+  sheet.corrections[place_of("Ali", sheet.text)] = :joins_previous
   expect shared(brought_forward(sheet)) == ["{task}\nAli ran.\n(4 marks)\nMona sat."]
-  sheet.corrections[place_of("Ali", sheet)] = :begins(:passage)
+  sheet.corrections[place_of("Ali", sheet.text)] = :begins(:passage)
   expect Review(brought_forward(sheet)).ready()[0].passage == "Ali ran.\n(4 marks)\nMona sat."
 }
 
 test "a word that a boundary only passed over leaves nothing out" {
   var sheet = sheet_of([task, "(4 marks)", "3, 5", "1"])
-  for word in ["3,", "5"] { sheet.corrections[place_of(word, sheet)] = :joins_previous }
+  for word in ["3,", "5"] {
+    sheet.corrections[place_of(word, sheet.text)] = :joins_previous
+  }
+
   expect shared(brought_forward(sheet)) == ["{task}\n3, 5"]
 }
 
@@ -63,7 +67,7 @@ test "a passage that began at a long task is still out if she left it out, or at
   (text, expected) = each((story, "<{story}> -"), (many_lines, "{long_task}\n{many_lines}"))
   var sheet = sheet_of([long_task, text, "1", "Section B", "2"])
   var attached = copy sheet
-  attached.rule(place_of("2.", sheet), ruling => ruling.passage = :to(0))
+  attached.rule(place_of("2.", sheet.text), ruling => ruling.passage = :to(0))
   expect shared(brought_forward(attached))[1] == expected
   sheet.corrections[0] = :begins(:note)
   expect shared(brought_forward(sheet)) == ["-", "-"]
@@ -88,7 +92,7 @@ test "a text under “Read and choose:” is as the editor left it, and her choi
     ("Read", pieces.Kind.passage, "<Read and choose:\nRain.> -"),
   )
   var sheet = sheet_of(lines)
-  sheet.corrections[place_of(word, sheet)] = :begins(kind)
+  sheet.corrections[place_of(word, sheet.text)] = :begins(kind)
   expect shared(brought_forward(sheet)) == [expected]
   expect chosen_under(:no_task, lines) == "y"
 }
@@ -96,8 +100,8 @@ test "a text under “Read and choose:” is as the editor left it, and her choi
 test "a passage that gains its first lines is still attached, or still out" {
   var sheet = sheet_of(["Read and choose:", "Rain.", story, "1", "Section B", "2"])
   var attached = copy sheet
-  start = place_of("Mona", sheet)
-  attached.rule(place_of("2.", sheet), ruling => ruling.passage = :to(start))
+  start = place_of("Mona", sheet.text)
+  attached.rule(place_of("2.", sheet.text), ruling => ruling.passage = :to(start))
   expect shared(brought_forward(attached))[1] == "<Rain.\n{story}> -"
   sheet.corrections[start] = :joins_previous
   expect shared(brought_forward(sheet)) == ["<Rain.> -", "-"]
@@ -106,7 +110,7 @@ test "a passage that gains its first lines is still attached, or still out" {
 test "a choice stands when its question gains its own task, in place of the one above" {
   var sheet = sheet_of([task, "1", "4- Find the mean:", "3, 5", "2"])
   choice = Choice { stem: "hot", answer: "y", task: :task(task) }
-  sheet.rulings[place_of("2.", sheet)] = Ruling { choice }
+  sheet.rulings[place_of("2.", sheet.text)] = Ruling { choice }
   expect shared(brought_forward(sheet)) == [task, "Find the mean:\n3, 5"]
 }
 
@@ -118,13 +122,13 @@ test "an instruction over a text stays out if it was in a piece that she left ou
 
 test "a question isn't given an attached text in place of its own task" {
   var sheet = sheet_of([long_task, many_lines, "1", task, "2"])
-  sheet.rule(place_of("2.", sheet), ruling => ruling.passage = :to(0))
+  sheet.rule(place_of("2.", sheet.text), ruling => ruling.passage = :to(0))
   expect shared(brought_forward(sheet))[1] == "missing_passage"
 }
 
 test "statements stay out with the passage that they were read as part of" {
   var sheet =
     sheet_of(["Mark true or false:", story, "1. Mona walks. (T)", "2. Ali runs. (F)", "3"])
-  sheet.corrections[place_of("Mona", sheet)] = :begins(:note)
+  sheet.corrections[place_of("Mona", sheet.text)] = :begins(:note)
   expect shared(brought_forward(sheet)) == ["Mark true or false:"]
 }

@@ -1,4 +1,5 @@
-import ./texts_under { place_of, shared, sheet_of, story }
+import ./fixtures { story }
+import ./helpers { place_of, shared, sheet_of }
 
 const task = "Use the data:"
 const choose = "Choose the correct answer:"
@@ -68,14 +69,14 @@ test "a text to read keeps a second instruction among its first lines" {
 test "the editor moves a passage's boundary past an example" {
   (above, expected) = each((choose, "-"), (task, "{task}\nExample: 1"))
   var sheet = sheet_of([above, "Example: 1", "Hi.", story, "1"])
-  sheet.move_boundary(place_of("Example:", sheet), place_of("Hi.", sheet))
+  sheet.move_boundary(place_of("Example:", sheet.text), place_of("Hi.", sheet.text))
   expect shared(sheet) == ["<Hi.\n{story}> {expected}"]
 }
 
 test "she leaves out a line in the middle of an opening, or makes one of lines that are out" {
   var sheet = sheet_of(["Hi.", "Example: 1", story, "1"])
   sheet.begin(0, :opening)
-  sheet.begin(place_of("Example:", sheet), :note)
+  sheet.begin(place_of("Example:", sheet.text), :note)
   expect shared(sheet) == ["<Hi.\n{story}> -"]
 }
 
@@ -86,7 +87,7 @@ test "an opening whose passage she takes away is read as if there had been none"
     (task, Kind.rest_of_task, "{task}\nHi.\n{story}"),
   )
   var sheet = sheet_of([above, "Hi.", "(4 marks)", story, "1"])
-  sheet.begin(place_of("Mona", sheet), kind)
+  sheet.begin(place_of("Mona", sheet.text), kind)
   expect shared(sheet) == [expected]
   expect sheet.layout().pieces.all(piece => piece.kind != :opening)
 }
@@ -100,7 +101,7 @@ test "an opening doesn't stand in for a passage that has only its heading" {
 test "an attached passage stays so when a mended instruction gives it its opening" {
   lines = ["Chose the correct answer:", "Hi.", each("", "(4 marks)"), story, "1", "Section B", "2"]
   var sheet = sheet_of(lines)
-  sheet.attach(place_of("2.", sheet), :to(place_of("Mona", sheet)))
+  sheet.attach(place_of("2.", sheet.text), :to(place_of("Mona", sheet.text)))
   sheet.rewrite(sheet.text.replace("Chose", "Choose"))
   expect shared(sheet)[1] == "<Hi.\n{story}> -"
 }
@@ -149,7 +150,7 @@ test "a passage that begins with a long instruction takes no lines from above th
 
 test "lines that she moves out of a passage don't bring the marks above them into the task" {
   var sheet = sheet_of([task, "(4 marks)", "Example: 1", "Hi.", story, "1"])
-  sheet.move_boundary(place_of("Example:", sheet), place_of("Hi.", sheet))
+  sheet.move_boundary(place_of("Example:", sheet.text), place_of("Hi.", sheet.text))
   expect shared(sheet) == ["<Hi.\n{story}> {task}"]
 }
 

@@ -1,18 +1,11 @@
 import ../samples/samples
+import ./helpers { outcomes }
 import ./pieces
-
-// Each question's answer, or why it's held back.
-fn outcomes(sheet: Worksheet) -> List<Text> {
-  Review(sheet).findings.map(finding => match finding.verdict {
-    :ready(ready) => Text(ready.answer_text())
-    :held(hold) => "held: {hold.name}"
-  })
-}
 
 test "the mixed sample" {
   expect outcomes(Worksheet(samples.revision)) == [
-    "أسوان", "البحر المتوسط", "أ و ب معًا", "الجمالية", "١٩٨٨", "held: broken_lettering",
-    "held: conflicting", "at sunset", "held: missing_answer", "Both a and b",
+    "أسوان", "البحر المتوسط", "أ و ب معًا", "الجمالية", "١٩٨٨", "broken_lettering",
+    "conflicting", "at sunset", "missing_answer", "Both a and b",
   ]
   ready = Review(Worksheet(samples.revision)).ready()
   expect ready.map(it => it.keeps_order) == [false, false, true, false, false, false, true]
@@ -22,7 +15,7 @@ test "the mixed sample" {
 
 test "the sample with ticks and answer lines" {
   expect outcomes(Worksheet(samples.grammar))
-    == ["will stay", "since", "modern", "was built", "held: conflicting", "held: missing_passage"]
+    == ["will stay", "since", "modern", "was built", "conflicting", "missing_passage"]
 }
 
 test "the sample whose key is a table" {
@@ -33,25 +26,25 @@ test "an answer line that's only a sign is one of the tutor's answers" {
   (right, wrong) = each((">", "<"), ("-", "+"), ("∈", "⊂"), ("✓", "✗"))
   text = "1. Which?\na) {right}\nb) {wrong}\nAnswer: {each(right, "({right})")}"
   expect outcomes(Worksheet("{text}{each("", "\nKey: 1-a")}")) == [right]
-  expect outcomes(Worksheet("{text}\nKey: 1-b")) == ["held: conflicting"]
+  expect outcomes(Worksheet("{text}\nKey: 1-b")) == ["conflicting"]
 }
 
 test "a tick or a cross on an answer line isn't overruled by the key" {
   (mark, letter) = each(("(✓)", "b"), ("×", "a"))
   expect outcomes(Worksheet("1. Hot?\na) True\nb) False\nAnswer: {mark}\nKey: 1-{letter}"))
-    == ["held: conflicting"]
+    == ["conflicting"]
 }
 
 test "a space for the student is no answer, even if an option looks like it" {
   blank = each("......", "…", "____", "---", "ــــ", "(   )", "[ ]", "☐", "؟")
   text = "1. I like ... tea.\na) the\nb) ......\nc) ---\nAnswer: {blank}"
-  expect outcomes(Worksheet(text)) == ["held: missing_answer"]
+  expect outcomes(Worksheet(text)) == ["missing_answer"]
   expect outcomes(Worksheet("{text}\nKey: 1-a")) == ["the"]
 }
 
 test "a mistyped number holds back both questions, and leaves a stray in the key" {
   sheet = Worksheet("1. Q? a) w b) x\n1. R? a) y b) z\nKey: 1-a 2-b")
-  expect outcomes(sheet) == ["held: shared_number", "held: shared_number"]
+  expect outcomes(sheet) == ["shared_number", "shared_number"]
   expect Review(sheet).strays.map(entry => entry.quote()) == ["2) b"]
 }
 
@@ -71,7 +64,7 @@ test "the editor's choice outranks the key, and stays with its words" {
 test "a choice lapses if its question or option is reworded" {
   var sheet = chosen("1. Which? a) Giza b) Suez\nKey: 1-a", "Suez")
   sheet.rewrite(sheet.text.replace(each("Which", "Suez"), "Other"))
-  expect outcomes(sheet) == ["held: stale_choice"]
+  expect outcomes(sheet) == ["stale_choice"]
 }
 
 test "a choice outlasts the retyping of its question's number" {
@@ -88,7 +81,7 @@ test "a choice stays with its question when a corrected worksheet is pasted over
   sheet.rewrite("Quiz\n{sheet.text}\n2. Why? a) x ✓ b) y")
   expect outcomes(sheet) == ["Suez", "x"]
   sheet.rewrite("Test\n1) What? a) Giza ✓ b) Suez\n2) Why? a) x ✓ b) z")
-  expect outcomes(sheet) == ["held: stale_choice", "x"]
+  expect outcomes(sheet) == ["stale_choice", "x"]
 }
 
 test "a deleted question's choice doesn't go to its twin" {
@@ -108,9 +101,9 @@ test "an attachment stays with its passage, and holds its question back if that'
   sheet.rewrite(sheet.text.replace(rain, "Passage: Rain!\n"))
   expect Review(sheet).ready()[1].passage == "Rain!"
   sheet.rewrite("{sun}{last}")
-  expect outcomes(sheet) == ["held: missing_passage"]
+  expect outcomes(sheet) == ["missing_passage"]
   sheet.rewrite("{sheet.text}{rain}")
-  expect outcomes(sheet) == ["held: missing_passage"]
+  expect outcomes(sheet) == ["missing_passage"]
 }
 
 test "an attachment outlasts a keystroke at its passage's first word" {
@@ -147,17 +140,17 @@ test "a choice isn't handed to another option when its comma is changed" {
   var sheet = chosen("1. Which?\na) Yes\nb) Yes,\nc) Yes, sir\nKey: 1-c", "Yes,")
   expect outcomes(sheet) == ["Yes,"]
   sheet.rewrite(sheet.text.replace("b) Yes,", "b) Yes!"))
-  expect outcomes(sheet) == ["held: stale_choice"]
+  expect outcomes(sheet) == ["stale_choice"]
 }
 
 test "a choice settles skipped letters, unless an option refers to them" {
   expect outcomes(chosen("1. Which?\na) x\nc) y\nd) z", "z")) == ["z"]
-  expect outcomes(chosen("1. Which?\na) x\nc) y\nd) a and c", "x")) == ["held: shifted_references"]
+  expect outcomes(chosen("1. Which?\na) x\nc) y\nd) a and c", "x")) == ["shifted_references"]
 }
 
 test "a question is held back if its passage was left out of the text" {
   var sheet = Worksheet("Read the passage:\n1. Why? a) x ✓ b) y")
-  expect outcomes(sheet) == ["held: missing_passage"]
+  expect outcomes(sheet) == ["missing_passage"]
   sheet.rule(3, ruling => ruling.passage = :detached)
   expect outcomes(sheet) == ["x"]
 }
@@ -183,5 +176,5 @@ test "a key that may mean a place or a value is held back, in either script's di
     الإجابات
     """
   expect outcomes(Worksheet("{sums}\n{each("١- ٣\n٢- ٢\n٣- ٢", "1- 3\n2- 2\n3- 2")}"))
-    == ["held: conflicting", "٢", "٨"]
+    == ["conflicting", "٢", "٨"]
 }

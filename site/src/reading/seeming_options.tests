@@ -1,14 +1,8 @@
 // A question's own words may have letters that look like its options'.
+import ./fixtures { lettered }
+import ./helpers { in_full }
 import ./review { Review }
 import ./worksheet { Choice, Worksheet }
-
-// Each question in full with its answer, or why it's held back.
-pub fn in_full(sheet: Worksheet) -> List<Text> {
-  Review(sheet).findings.map(finding => match finding.verdict {
-    :ready(it) => "{it.stem} [{it.options.join("|")}] = {it.answer_text()}"
-    :held(hold) => Text(hold.name)
-  })
-}
 
 test "a list after a blank is the options, whatever letters come before it" {
   ratio = "إذا كان أ : ب = ٢ : ٣ ، ب : ج = ٣ : ٥ فإن أ : ج = ......"
@@ -27,17 +21,6 @@ test "a list after a blank is the options, whatever letters come before it" {
       "Complete the dialogue:\nA: How are you?\nB: ...... [Fine, thanks|Good night|At home] = Fine, thanks",
     ]
 }
-
-pub const lettered = """
-  1. Water is found as
-  a) a solid only
-  b) three states (solid - liquid - gas)
-  2. A factor of x² - 2x is a) (x + 2) b) (x - 2)
-  3. He is ...... tall ...... short.
-  a) either ... nor
-  b) neither ... nor
-  Answers: 1-b 2-b 3-b
-  """
 
 test "lettered options may have a list or a blank of their own" {
   expect in_full(Worksheet(lettered)) == [

@@ -1,23 +1,8 @@
 // Lettered options may have dots, and end in a bracketed list of their own.
+import ./fixtures { clean, fossil, keyed, sequences, settled, ticked, unsettled }
+import ./helpers { in_full, place_of }
 import ./review { Review }
-import ./seeming_options { in_full }
-import ./texts_under { place_of }
 import ./worksheet { Choice, Worksheet }
-
-pub const arithmetic = """
-  ١- أي المتتابعات الآتية حسابية؟
-  أ) (٢ ، ٤ ، ٨ ، ...)
-  ب) (٣ ، ٥ ، ٧ ، ...)
-  ج) (١ ، ٤ ، ٩ ، ...)
-  د) (١ ، ٣ ، ٩ ، ...)
-  """
-
-pub const sequences = [
-  "(٢ ، ٤ ، ٨ ، ...)", "(٣ ، ٥ ، ٧ ، ...)", "(١ ، ٤ ، ٩ ، ...)", "(١ ، ٣ ، ٩ ، ...)",
-]
-
-pub const keyed = "{arithmetic}\nالإجابات: ١- ب"
-pub const ticked = arithmetic.replace(sequences[1], "{sequences[1]} ✓")
 
 test "each sequence is one option, with its brackets and dots" {
   expect in_full(Worksheet(each(keyed, ticked)))
@@ -55,21 +40,6 @@ test "a last option may list the others, which then keep their order" {
   expect Review(sheet).ready()[0].keeps_order
 }
 
-pub const settled = """
-  1. Vitamins (A), (B) and (C) are found in ...... (milk - salt - water)
-  2. Complete the dialogue:
-  A: ...... is it?
-  B: It's five. (What time - Where - Who)
-  3. Complete the dialogue:
-  A- ...... are you?
-  B- Fine, thanks.
-  (How - Where - Who)
-  4. Water is found as
-  a) a solid only
-  b) three states (solid - liquid - gas)
-  Answers: 1-a 2-a 3-a 4-b
-  """
-
 test "a list is the options after the last letter's blank, after colons or on its own line" {
   expect in_full(Worksheet(settled)) == [
     "Vitamins (A), (B) and (C) are found in ...... [milk|salt|water] = milk",
@@ -79,17 +49,6 @@ test "a list is the options after the last letter's blank, after colons or on it
   ]
 }
 
-pub const clean = "الطاقة النظيفة (الشمس ، الرياح ، ...)"
-const fossil = "الوقود الحفري (الفحم ، البترول ، ...)"
-
-pub const unsettled = """
-  ١- من مصادر الطاقة المتجددة
-  أ) {clean}
-  ب) {fossil}
-  2. Vitamin (A) is in ...... and vitamin (B) is in bread (milk - salt - water)
-  Answers: 1-a 2-a
-  """
-
 test "with only two letters, it's held back until the editor chooses or mends it" {
   var sheet = Worksheet(unsettled)
   drafts = sheet.layout().drafts()
@@ -98,8 +57,8 @@ test "with only two letters, it's held back until the editor chooses or mends it
     == ["{clean}|{fossil}", "is in ...... and vitamin|is in bread (milk - salt - water)"]
 
   sheet.rule(0, it => it.choice = Choice(drafts[0], clean))
-  for word in ["(A)", "(B)"] { sheet.remove_boundary(place_of(word, sheet)) }
-  for word in ["(milk", "salt", "water)"] { sheet.begin(place_of(word, sheet), :option) }
+  for word in ["(A)", "(B)"] { sheet.remove_boundary(place_of(word, sheet.text)) }
+  for word in ["(milk", "salt", "water)"] { sheet.begin(place_of(word, sheet.text), :option) }
   expect in_full(sheet) == [
     "من مصادر الطاقة المتجددة [{clean}|{fossil}] = {clean}",
     "Vitamin (A) is in ...... and vitamin (B) is in bread [milk|salt|water] = milk",
@@ -113,9 +72,9 @@ test "dots that are only in the last list raise no doubt" {
 
 test "she settles it too by marking both letters as options" {
   var sheet = Worksheet(unsettled)
-  sheet.begin(place_of("أ)", sheet), :option)
+  sheet.begin(place_of("أ)", sheet.text), :option)
   expect in_full(sheet) == ["broken_lettering", "broken_lettering"]
-  sheet.begin(place_of("ب)", sheet), :option)
+  sheet.begin(place_of("ب)", sheet.text), :option)
   expect in_full(sheet)
     == ["من مصادر الطاقة المتجددة [{clean}|{fossil}] = {clean}", "broken_lettering"]
 }

@@ -1,13 +1,6 @@
+import ./helpers { stems_and_answers }
 import ./review { Review }
 import ./worksheet { Worksheet }
-
-// Each question's words and answer, or why it's held back.
-fn outcomes(text: Str) -> List<Text> {
-  Review(Worksheet(text)).findings.map(finding => match finding.verdict {
-    :ready(it) => "{it.stem} = {it.answer_text()}"
-    :held(hold) => Text(hold.name)
-  })
-}
 
 const task = "Mark true or false:"
 
@@ -24,13 +17,14 @@ test "a task asks for true or false in words, or by a tick and a cross" {
   )
   name = each("", "Part A: ", "Question Two: ", "Question 2: ", "Question 2:\n")
   above = each("", "9. Why? a) x ✓ b) y\n", "9. Why? a) x b) y\nKey: 9-a\n")
-  expect outcomes("{above}{name}{asked}\n1) Ice is hot. (F)\n2) Ice is cold. (T)").last_items(2)
+  expect stems_and_answers("{above}{name}{asked}\n1) Ice is hot. (F)\n2) Ice is cold. (T)")
+      .last_items(2)
     == ["Ice is hot. = False", "Ice is cold. = True"]
 }
 
 test "no other task does" {
   asked = each("Simplify √x:", "Find x and t:", "ضع خطًا تحت الكلمة الصحيحة:", "Tick (✓) each verb:")
-  expect outcomes("{asked}\n1. Ice is hot. (F)") == ["too_few_options"]
+  expect stems_and_answers("{asked}\n1. Ice is hot. (F)") == ["too_few_options"]
 }
 
 test "a statement's answer is a word, a letter or a mark, wherever it's given" {
@@ -61,7 +55,8 @@ test "a statement's answer is a word, a letter or a mark, wherever it's given" {
     ". (T/F)\nKey\n1) (#)",
     ". (#)\nGood luck",
   )
-  expect outcomes("{task}\n1. Ice is so{ending.replace("#", said)}") == ["Ice is so. = {answer}"]
+  expect stems_and_answers("{task}\n1. Ice is so{ending.replace("#", said)}")
+    == ["Ice is so. = {answer}"]
 }
 
 test "a statement with a missing, conflicting or unknown answer is held back" {
@@ -74,7 +69,7 @@ test "a statement with a missing, conflicting or unknown answer is held back" {
     ("\nKey: 1- not true", "conflicting"),
     ("\nKey: 1-a", "unknown_answer"),
   )
-  expect outcomes("{task}\n1. Ice is hot.{ending}") == [hold]
+  expect stems_and_answers("{task}\n1. Ice is hot.{ending}") == [hold]
 }
 
 test "a mark that's anywhere else holds its statement back, whatever the key says" {
@@ -86,7 +81,7 @@ test "a mark that's anywhere else holds its statement back, whatever the key say
     "Ice is hot - false. It is cold.",
     "Ice is hot. Answer: False",
   )
-  expect outcomes("{task}\n1. {statement}\nKey: 1-F") == ["shows_answer"]
+  expect stems_and_answers("{task}\n1. {statement}\nKey: 1-F") == ["shows_answer"]
 }
 
 test "a statement keeps its own brackets, letters and signs" {
@@ -101,11 +96,11 @@ test "a statement keeps its own brackets, letters and signs" {
     "J. F. Kennedy (a president) was Greek.",
     "Ice is hot.\nSo is snow.",
   )
-  expect outcomes("{task}\n1. {statement} (F)") == ["{statement} = False"]
+  expect stems_and_answers("{task}\n1. {statement} (F)") == ["{statement} = False"]
 }
 
 test "a question with its own options, or no words, gets no true and false" {
-  expect outcomes("{task}\n1. Why? a) x ✓ b) y\n2. ( )") == ["Why? = x", "too_few_options"]
+  expect stems_and_answers("{task}\n1. Why? a) x ✓ b) y\n2. ( )") == ["Why? = x", "too_few_options"]
 }
 
 test "statements under a passage aren't part of it" {
@@ -126,17 +121,17 @@ test "a key of true and false may be a list, a row or a table, and needs no head
     "| Question | 1 | 2 | 3 |\n| Answer | Y | N | b |",
   )
   heading = each("", "Answers\n", "Answers\n{task}\n")
-  expect outcomes("{three}\n{heading}{key.replace("Y", yes).replace("N", no)}")
+  expect stems_and_answers("{three}\n{heading}{key.replace("Y", yes).replace("N", no)}")
     == ["Ice is cold. = True", "Ice is hot. = False", "Why? = y"]
 }
 
 test "a key that's backward, or has a cell missing, gives no statement its neighbor's answer" {
   key = each("✓ 1- ✗ 2- b 3-", "صح 1- خطأ 2- صح 3-", "1 2 3\n✗ b", "Q 1 2 3\nA F b")
-  expect outcomes("{three}\nAnswers\n{key}").all(outcome => not outcome.has('='))
+  expect stems_and_answers("{three}\nAnswers\n{key}").all(outcome => not outcome.has('='))
 }
 
 test "a question that compares numbers isn't a table of true and false" {
-  expect outcomes("{task}\n1. Ice is hot. (F)\n2. 3 ...... 4\na) < ✓ b) >")
+  expect stems_and_answers("{task}\n1. Ice is hot. (F)\n2. 3 ...... 4\na) < ✓ b) >")
     == ["Ice is hot. = False", "3 ...... 4 = <"]
 }
 
@@ -151,23 +146,25 @@ test "statements are paired with their section of the key, in either script" {
     س١:{each(" ", "\n", " ضع علامة (✓) أو (✗):\n")}١- F{each(" ", "\n")}٢- T
     س٢: ١- ب
     """
-  expect outcomes(text) == ["الشمس كوكب. = خطأ", "القمر تابع. = صح", "لم؟ = ص"]
+  expect stems_and_answers(text) == ["الشمس كوكب. = خطأ", "القمر تابع. = صح", "لم؟ = ص"]
 }
 
 test "true and false that the tutor numbered as options aren't a key" {
-  expect outcomes("{task}\n7. Ice is hot.\n1) True{each(" ", "\n")}2) False ✓\n8. So is snow. (F)")
-    == ["Ice is hot. = False", "So is snow. = False"]
-  expect outcomes("{task}\n7. Ice is hot.\n1) True{each(" ", "\n")}2) False\nKey: 7-b")
+  expect stems_and_answers(
+    "{task}\n7. Ice is hot.\n1) True{each(" ", "\n")}2) False ✓\n8. So is snow. (F)"
+  ) == ["Ice is hot. = False", "So is snow. = False"]
+  expect stems_and_answers("{task}\n7. Ice is hot.\n1) True{each(" ", "\n")}2) False\nKey: 7-b")
     == ["Ice is hot. = False"]
 }
 
 test "a mark isn't printed on a statement that has its own two options, or in a passage" {
-  expect outcomes("{task}\n1. Ice is cold. (✓)\na) True b) False\nKey: 1-a") == ["shows_answer"]
+  expect stems_and_answers("{task}\n1. Ice is cold. (✓)\na) True b) False\nKey: 1-a")
+    == ["shows_answer"]
   text = "Read the passage, and mark true or false:\nRain.\n1. It snows. (F)\n2. Why? a) x ✓ b) y"
   expect Review(Worksheet(text)).findings.map(it => it.question()?.passage) == [none, "Rain."]
 }
 
 test "two statements on one line are held back" {
-  expect outcomes("{task}\n1. Cats fly. 2. Dogs bark. (T)") == ["broken_lettering"]
-  expect outcomes("{task}\n1. One and one is 2. (T)") == ["One and one is 2. = True"]
+  expect stems_and_answers("{task}\n1. Cats fly. 2. Dogs bark. (T)") == ["broken_lettering"]
+  expect stems_and_answers("{task}\n1. One and one is 2. (T)") == ["One and one is 2. = True"]
 }

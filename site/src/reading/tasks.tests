@@ -1,14 +1,11 @@
+import ./helpers { sheet_of }
 import ./review { Review }
 import ./worksheet { Worksheet }
 
 // Each question's task, or "-". A line that's just a number stands for a whole question.
 fn given(lines: [Str]) -> List<Text> { review_of(lines).findings.map(it => it.draft.task else "-") }
 
-fn review_of(lines: [Str]) -> Review {
-  text =
-    lines.map(line => if line.to_int() is none { Text(line) } else { "{line}. hot a) x ✓ b) y" })
-  Review(Worksheet(text.join("\n")))
-}
+fn review_of(lines: [Str]) -> Review { Review(sheet_of(lines)) }
 
 const opposite = "Choose the opposite:"
 const synonym = "Choose the synonym:"

@@ -1,24 +1,5 @@
-import ./review { Review }
-import ./worksheet { Worksheet }
-
-// Each question's passage and task, or why it's held back.
-pub fn shared(sheet: Worksheet) -> List<Text> {
-  Review(sheet).findings.map(finding => match finding.verdict {
-    :ready(it) => "{if it.passage is some(text) { "<{text}> " } else { "" }}{it.task else "-"}"
-    :held(hold) => Text(hold.name)
-  })
-}
-
-// A line that's just a number stands for a whole question.
-pub fn sheet_of(lines: [Str]) -> Worksheet {
-  text =
-    lines.map(line => if line.to_int() is none { Text(line) } else { "{line}. hot a) x ✓ b) y" })
-  Worksheet(text.join("\n"))
-}
-
-pub fn place_of(word: Str, sheet: Worksheet) -> Size {
-  sheet.layout().words.find_where(it => it.text == word) else panic("it has that word")
-}
+import ./fixtures { story }
+import ./helpers { place_of, shared, sheet_of }
 
 const task = "Use the data:"
 
@@ -52,7 +33,7 @@ test "a task's lines stand in for a passage only if they have words, and the que
   expect shared(sheet_of([task, each("------", "(4 marks)"), asked])) == ["missing_passage"]
   var sheet = sheet_of([task, "Mona ran.", asked])
   expect shared(sheet) == ["{task}\nMona ran."]
-  sheet.rule(place_of("1.", sheet), ruling => ruling.task = :detached)
+  sheet.rule(place_of("1.", sheet.text), ruling => ruling.task = :detached)
   expect shared(sheet) == ["missing_passage"]
 }
 
@@ -65,14 +46,14 @@ test "a task's lines give no numbers to it, and don't ask for true or false" {
 test "the editor leaves out one of a task's lines, or the task with all of them" {
   (word, expected) = each(("Example:", "{task}\n3, 5"), ("3,", "{task}\nExample: 1"), ("Use", "-"))
   var sheet = sheet_of([task, "Example: 1", "(4 marks)", "3, 5", "1"])
-  sheet.begin(place_of(word, sheet), :note)
+  sheet.begin(place_of(word, sheet.text), :note)
   expect shared(sheet) == [expected]
   expect sheet.layout().pieces.any(piece => piece.kind == :rest_of_task) == (word != "Use")
 }
 
 test "the explanation of a question that she left out doesn't join the task" {
   var sheet = sheet_of([task, "3, 5", "1", "Explanation: it is so.", "2"])
-  sheet.begin(place_of("1.", sheet), :note)
+  sheet.begin(place_of("1.", sheet.text), :note)
   expect shared(sheet) == ["{task}\n3, 5"]
 }
 
@@ -80,14 +61,10 @@ test "a task that the editor gave is known by its lines too" {
   (first, second) = ("{task}\n3, 5\n1. hot a) x ✓ b) y", "{task}\n7, 9\n2. big a) x ✓ b) y")
   last = "Section B\n3. wet a) x ✓ b) y"
   var sheet = sheet_of([first, second, last])
-  sheet.rule(place_of("3.", sheet), ruling => ruling.task = :to(0))
+  sheet.rule(place_of("3.", sheet.text), ruling => ruling.task = :to(0))
   sheet.rewrite("{second}\n{first}\n{last}")
   expect shared(sheet).last() == "{task}\n3, 5"
 }
-
-pub const story =
-  "Mona lives in Aswan with her family. She walks to school every day with her brother "
-    + "Ali. She likes science and maths, and she wants to be a doctor."
 
 test "a passage ends a task if its heading is an instruction, or it follows the task's questions" {
   heading =

@@ -1,7 +1,6 @@
 // Worksheets that were saved before the page made its latest guesses.
 import test_tabs { css }
-import ../reading/seeming_options { lettered }
-import ../reading/short_texts { letter, omar }
+import ../reading/fixtures { letter, lettered, omar }
 import ./helpers { banked, open_older, step }
 
 with test_tabs

@@ -1,7 +1,7 @@
 // Options that end in dots or in a bracketed list, from the paste to the papers.
 import json
 import test_tabs { BrowserTab, css, open_tab }
-import ../reading/sequences { arithmetic, clean, keyed, sequences, settled, ticked, unsettled }
+import ../reading/fixtures { arithmetic, clean, keyed, sequences, settled, ticked, unsettled }
 import ./helpers { banked, click_in, holds, keyed_answers, open_pasted, step, word }
 
 with test_tabs
