@@ -27,7 +27,8 @@ fn open_both() -> BrowserTab {
   tab
 }
 
-fn banked(tab: BrowserTab) -> List<Text> {
+// The answers that the Bank screen lists.
+fn answers_in_table(tab: BrowserTab) -> List<Text> {
   tab.click("Bank")
   tab.texts(css("td:nth-child(2) .written"))
 }
@@ -35,7 +36,7 @@ fn banked(tab: BrowserTab) -> List<Text> {
 test "two worksheets that give one question different answers have it held back in both" {
   tab = open_both()
   expect tally(tab) == ["1 ready", "1 held back"]
-  expect banked(tab) == ["Cairo", "Cairo"]
+  expect answers_in_table(tab) == ["Cairo", "Cairo"]
   tab.click("Papers")
   expect tab.texts(css(".key .written")) == ["Cairo", "Cairo"]
   tab.click("Worksheets")
@@ -52,14 +53,15 @@ test "her choice frees its own copy, and the other if they then agree" {
   tab.click(title)
   tab.click(step("Key"))
   tab.click(css(".answers button", showing: "the Nile"))
-  expect tally(tab) == ["2 ready"] and banked(tab).join("|") == answers
+  expect tally(tab) == ["2 ready"] and answers_in_table(tab).join("|") == answers
 }
 
 test "deleting a worksheet frees the copy in the other" {
   tab = open_both()
   tab.click("Worksheets")
   tab.click("Delete Rivers, revision")
-  expect tab.texts(css(".list .badge")) == ["2 ready"] and banked(tab) == ["the Nile", "Cairo"]
+  expect tab.texts(css(".list .badge")) == ["2 ready"]
+    and answers_in_table(tab) == ["the Nile", "Cairo"]
 }
 
 test "the same words under different passages are different questions" {
@@ -73,7 +75,7 @@ test "the same words under different passages are different questions" {
     2. Where does she live? a) Aswan b) Tanta
     Answers: 1-a 2-b
     """)
-  expect banked(tab) == ["Aswan", "Tanta"]
+  expect answers_in_table(tab) == ["Aswan", "Tanta"]
   tab.click("Papers")
   expect tab.texts(css(".page .passage .written")).sorted() == [
     "Hoda lives in Tanta. She takes the bus to school.",
@@ -131,7 +133,7 @@ fn check_bank(all: [Drawn]) {
     if is_disputed and drawn.chosen is none { none } else { Text(answer.name) }
   })
 
-  expect banked(tab) == expected
+  expect answers_in_table(tab) == expected
 }
 
 type FewDrawn = List<Drawn> where it.size <= 5
@@ -179,7 +181,7 @@ test "mending a key frees both copies, and undoing that holds them back again" {
   tab.click("Undo")
   expect tally(tab) == ["1 ready", "1 held back"]
   tab.click("Redo")
-  expect banked(tab) == ["the Nile", "Cairo", "the Nile", "Cairo"]
+  expect answers_in_table(tab) == ["the Nile", "Cairo", "the Nile", "Cairo"]
 }
 
 test "a choice in another tab frees the copy in this one" {

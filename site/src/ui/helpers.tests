@@ -76,14 +76,38 @@ pub fn paste_over(tab: BrowserTab, text: Str) {
   tab.paste("Worksheet text", text)
 }
 
-// Opens a worksheet as the page saved it before the guesses in older_guesses.stet. The corrections
-// and the rulings are in JSON.
-pub fn open_older(text: Text, corrections: Str = "[]", rulings: Str = "[]") -> BrowserTab {
-  record = `{"title":"Old quiz","is_older":false,"parts_openings":false,"text":`
+// The flags that a saved record has, from the oldest pages to the latest.
+pub table SavedWith | flags: Str {
+  no_flags          | ""
+  one_flag          | `,"is_older":false`
+  two_flags         | `,"is_older":false,"parts_openings":false`
+  three_flags       | `,"is_older":false,"parts_openings":false,"guesses_as_before":false`
+}
+
+// Opens the Key step of a worksheet that's in storage already. Its record is written out by hand,
+// so that it stays as an earlier page wrote it. The corrections and the rulings are in JSON.
+pub fn open_saved(
+  saved_with: SavedWith,
+  text: Text,
+  corrections: Str = "[]",
+  rulings: Str = "[]",
+) -> BrowserTab {
+  record = `{"title":"Old quiz","text":`
     + json.encode(text)
-    + ",\"corrections\":{corrections},\"rulings\":{rulings}\}"
+    + ",\"corrections\":{corrections},\"rulings\":{rulings}{saved_with.flags}\}"
   tab = open_tab("/")
   tab.store_file("worksheets/old", record.bytes)
   tab.visit("/?sheet=old&step=key")
   tab
+}
+
+// The rulings of such a record, if it has just one, on the question at the word `question`.
+pub fn one_ruling(
+  question: Size,
+  choice: Str,
+  passage: Str = `"automatic"`,
+  is_pinned: Bool = false,
+) -> Text {
+  "[[{question},\{\"choice\":{choice},\"passage\":{passage},\"is_pinned\":{is_pinned},"
+    + `"task":"automatic"}]]`
 }

@@ -1,6 +1,6 @@
 // The editor leaves a question out, and then edits the text.
 import test_tabs { BrowserTab, css }
-import ./helpers { holds, open_older, open_pasted, paste_over, word }
+import ./helpers { holds, open_pasted, open_saved, paste_over, word }
 
 with test_tabs
 
@@ -81,7 +81,8 @@ test "a left-out question that's rubbed out from either end takes no other with 
 test "a question that an earlier page left out is still out, and is followed in the same way" {
   (pasted, expected) = pastes[each(0..pastes.size)]
   joined = `[11,"joins_previous"],[13,"joins_previous"],[15,"joins_previous"]`
-  tab = open_older(
+  tab = open_saved(
+    :two_flags,
     numbered([ice, fire, grass]),
     corrections: `[[8,{"begins":"note"}],` + "{joined}]",
   )

@@ -1,8 +1,8 @@
 // Worksheets whose passages have no heading, and begin with short lines.
 import json
-import test_tabs { BrowserTab, css, open_tab }
-import ../text/words { split_words }
-import ./helpers { banked, lit, open_pasted, step, tally }
+import test_tabs { css }
+import ../reading/helpers as reading { place_of }
+import ./helpers { banked, lit, one_ruling, open_pasted, open_saved, step, tally }
 
 with test_tabs
 
@@ -154,31 +154,10 @@ test "a worksheet's title and a space for a name are no part of the passage unde
   expect banked(tab) == ["<{zoo}> Mona liked the = monkeys"]
 }
 
-fn place_of(word: Str, text: Str) -> Size {
-  split_words(text).find_where(it => it.text == word) else panic("it has that word")
-}
-
-// A worksheet as the page saved it while it parted openings, with a ruling on question 1.
-fn open_saved(text: Text, choice: Str, passage: Str) -> BrowserTab {
-  record = `{"title":"Old quiz","text":`
-    + json.encode(text)
-    + `,"corrections":[],"rulings":[[`
-    + "{place_of("1.", text)}"
-    + `,{"choice":`
-    + choice
-    + `,"passage":`
-    + passage
-    + `,"is_pinned":false,"task":"automatic"}]],"is_older":false}`
-  tab = open_tab("/")
-  tab.store_file("worksheets/old", record.bytes)
-  tab.visit("/?sheet=old&step=key")
-  tab
-}
-
 test "a saved choice stands when its task's lines move into its passage" {
   seen = json.encode(Text("{mark}\nDear Ali,\nHow are you?"))
   choice = `{"stem":"Mona went to Luxor.","answer":"False","task":{"task":` + seen + `}}`
-  tab = open_saved(holiday, choice, `"automatic"`)
+  tab = open_saved(:one_flag, holiday, rulings: one_ruling(place_of("1.", holiday), choice))
   expect tally(tab) == ["2 ready"]
   tab.reload()
   expect banked(tab) == [
@@ -188,6 +167,8 @@ test "a saved choice stands when its task's lines move into its passage" {
 }
 
 test "a saved attachment stands when its passage gains its opening" {
-  tab = open_saved(writer, "null", `{"to":` + "{place_of("We", writer)}" + `}`)
+  attached = `{"to":` + "{place_of("We", writer)}" + `}`
+  rulings = one_ruling(place_of("1.", writer), "null", passage: attached)
+  tab = open_saved(:one_flag, writer, rulings: rulings)
   expect banked(tab) == ["<{note}> The writer went to = Luxor"]
 }

@@ -1,5 +1,5 @@
-import test_tabs { BrowserTab, css, open_tab }
-import ./helpers { open_pasted, open_sample, step, tally }
+import test_tabs { BrowserTab, css }
+import ./helpers { open_pasted, open_sample, open_saved, step, tally }
 
 with test_tabs
 
@@ -74,15 +74,11 @@ test "a question about a passage that isn't there is held until the editor says 
   expect tally(tab) == ["5 ready", "1 held back"]
 }
 
-// As the page saved it when it left this heading out, and took this tick for text.
-const old_record = `{"title":"Old quiz","text":"Question One:\nWhy?\na) x b) y (✓)\nKey: 1-a",`
-  + `"corrections":[],"rulings":[[2,{"choice":{"stem":"Why?","answer":"y (✓)"},`
-  + `"passage":"automatic","is_pinned":false}]]}`
-
 test "a worksheet that an earlier page saved keeps its choice, even as more is decided" {
-  tab = open_tab("/")
-  tab.store_file("worksheets/old", old_record.bytes)
-  tab.visit("/?sheet=old&step=key")
+  // As the page saved it when it left this heading out, and took this tick for text.
+  rulings =
+    `[[2,{"choice":{"stem":"Why?","answer":"y (✓)"},"passage":"automatic","is_pinned":false}]]`
+  tab = open_saved(:no_flags, "Question One:\nWhy?\na) x b) y (✓)\nKey: 1-a", rulings: rulings)
   expect tally(tab) == ["1 ready"] and answers(tab) == ["y"]
   tab.click(step("Options"))
   tab.click("Keep this order in question 1")

@@ -1,8 +1,10 @@
 // Options that end in dots or in a bracketed list, from the paste to the papers.
 import json
-import test_tabs { BrowserTab, css, open_tab }
+import test_tabs { css }
 import ../reading/fixtures { arithmetic, clean, keyed, sequences, settled, ticked, unsettled }
-import ./helpers { banked, click_in, holds, keyed_answers, open_pasted, step, word }
+import ./helpers {
+  banked, click_in, holds, keyed_answers, one_ruling, open_pasted, open_saved, step, word,
+}
 
 with test_tabs
 
@@ -40,25 +42,15 @@ test "two lettered options wait until the editor chooses the answer or mends the
   ]
 }
 
-// Opens a worksheet as the page saved it while it tore sequences apart. The rulings are in JSON.
-fn open_saved(text: Text, rulings: Str = "[]") -> BrowserTab {
-  record = `{"title":"Saved","is_older":false,"parts_openings":false,"guesses_as_before":false,`
-    + "\"text\":{json.encode(text)},\"corrections\":[],\"rulings\":{rulings}\}"
-  tab = open_tab("/")
-  tab.store_file("worksheets/saved", record.bytes)
-  tab.visit("/?sheet=saved&step=key")
-  tab
-}
-
+// These were saved while the page tore sequences apart.
 test "a saved question that was torn is whole" {
-  expect banked(open_saved(keyed)) == ["{asked} = {sequences[1]}"]
+  expect banked(open_saved(:three_flags, keyed)) == ["{asked} = {sequences[1]}"]
 }
 
 test "a choice for the torn question is held back until she chooses again" {
   torn = Text(arithmetic.trim_prefix("١- ").trim_suffix(" {sequences[3]}"))
   choice = `{"stem":` + json.encode(torn) + `,"answer":"٩","task":"no_task"}`
-  ruling = `{"choice":` + choice + `,"passage":"automatic","is_pinned":false,"task":"automatic"}`
-  tab = open_saved(keyed, rulings: "[[0,{ruling}]]")
+  tab = open_saved(:three_flags, keyed, rulings: one_ruling(0, choice))
   expect holds(tab) == ["Changed since you chose."]
   expect tab.texts(css(".answers .written")) == sequences.map(it => Text(it))
   click_in(tab, "١", sequences[2])
@@ -66,7 +58,7 @@ test "a choice for the torn question is held back until she chooses again" {
 }
 
 test "a worksheet that wasn't torn has the codes that the earlier page printed" {
-  tab = open_saved(settled)
+  tab = open_saved(:three_flags, settled)
   tab.click("Papers")
   for (name, code) in [("Paper A", "2012"), ("Paper B", "1887"), ("Paper C", "0497")] {
     tab.click(step(name))

@@ -1,7 +1,8 @@
 // Worksheets that have tasks, from pasting them to the bank's files and the papers.
-import json
-import test_tabs { BrowserTab, css, open_tab }
-import ./helpers { banked, click_in, holds, lit, open_pasted, paste_over, step, tally, word }
+import test_tabs { css }
+import ./helpers {
+  banked, click_in, holds, lit, open_pasted, open_saved, paste_over, step, tally, word,
+}
 
 with test_tabs
 
@@ -248,22 +249,14 @@ test "a task's boundary is added, moved and removed like any other" {
   expect tab.count(css(".results .task")) == 0 and tally(tab) == ["1 ready"]
 }
 
-// A worksheet as the page saved it before there were tasks, with "wet" chosen for "hot".
-fn open_older(text: Str, question_start: Int) -> BrowserTab {
-  record = `{"title":"Old quiz","text":`
-    + json.encode(Text(text))
-    + `,"corrections":[],"rulings":[[`
-    + "{question_start}"
-    + `,{"choice":{"stem":"hot","answer":"wet"},`
-    + `"passage":"automatic","is_pinned":false}]]}`
-  tab = open_tab("/")
-  tab.store_file("worksheets/old", record.bytes)
-  tab.visit("/?sheet=old&step=key")
-  tab
+// The rulings as the page saved them before there were tasks, with "wet" chosen for "hot".
+fn wet_chosen(question: Size) -> Text {
+  "[[{question},"
+    + `{"choice":{"stem":"hot","answer":"wet"},"passage":"automatic","is_pinned":false}]]`
 }
 
 test "an older choice stands when its question gains a task, but not when that task changes" {
-  tab = open_older(vocabulary, 8)
+  tab = open_saved(:no_flags, vocabulary, rulings: wet_chosen(8))
   expect tally(tab) == ["4 ready"] and banked(tab)[0] == "[{opposite}] hot = wet"
   paste_over(tab, vocabulary.replace("opposite", "rhyme"))
   expect holds(tab) == ["Changed since you chose."]
@@ -273,7 +266,7 @@ test "an older choice stands when its question gains a task, but not when that t
 
 test "an older choice stands while its first task is typed in" {
   question = "1. hot a) cold ✓ b) wet"
-  tab = open_older(question, 0)
+  tab = open_saved(:no_flags, question, rulings: wet_chosen(0))
   tab.click(step("Text"))
   for typed in ["Find the", "Find the fe", "Find the feel:"] {
     tab.press_in("Worksheet text", "ctrl+a")

@@ -1,7 +1,8 @@
 // Worksheets that have a text between an instruction and its questions.
-import json
-import test_tabs { BrowserTab, css, open_tab }
-import ./helpers { banked, click_in, holds, lit, open_pasted, paste_over, step, tally }
+import test_tabs { css }
+import ./helpers {
+  banked, click_in, holds, lit, one_ruling, open_pasted, open_saved, paste_over, step, tally,
+}
 
 with test_tabs
 
@@ -142,27 +143,9 @@ test "a question with no number keeps its own words" {
   expect banked(tab) == ["[{task}] hot = cold", "[{task}] big = small"]
 }
 
-// A worksheet as the page saved it when a task was only its instruction, with one choice.
-fn open_older(text: Text, question_start: Int, choice: Str) -> BrowserTab {
-  record = `{"title":"Old quiz","text":`
-    + json.encode(text)
-    + `,"corrections":[],"rulings":[[`
-    + "{question_start}"
-    + `,{"choice":`
-    + choice
-    + `,"passage":"automatic","is_pinned":false,"task":"automatic"}]]}`
-  tab = open_tab("/")
-  tab.store_file("worksheets/old", record.bytes)
-  tab.visit("/?sheet=old&step=key")
-  tab
-}
-
 test "an older choice stands when its task gains a sentence, but not when that sentence changes" {
-  tab = open_older(
-    parsing,
-    10,
-    `{"stem":"الفاعل","answer":"المدرسة","task":{"task":"استخرج من الجملة الآتية:"}}`,
-  )
+  choice = `{"stem":"الفاعل","answer":"المدرسة","task":{"task":"استخرج من الجملة الآتية:"}}`
+  tab = open_saved(:no_flags, parsing, rulings: one_ruling(10, choice))
   expect tally(tab) == ["2 ready"] and banked(tab)[0] == "[{extract}\n{sentence}] الفاعل = المدرسة"
   paste_over(tab, parsing.replace("ذهب", "عاد"))
   expect holds(tab) == ["Changed since you chose."]
@@ -182,6 +165,7 @@ test "a new choice is held back when a line is added under its task, even after 
 
 test "an older choice stands when its question gains the task above its passage" {
   text = "Choose the meaning:\n{story}\n1. walks a) goes ✓ b) runs"
-  tab = open_older(text, 32, `{"stem":"walks","answer":"runs","task":"no_task"}`)
+  choice = `{"stem":"walks","answer":"runs","task":"no_task"}`
+  tab = open_saved(:no_flags, text, rulings: one_ruling(32, choice))
   expect banked(tab) == ["<{story}> [Choose the meaning:] walks = runs"]
 }
