@@ -84,3 +84,11 @@ pub const unsettled = """
   2. Vitamin (A) is in ...... and vitamin (B) is in bread (milk - salt - water)
   Answers: 1-a 2-a
   """
+
+pub const science = """
+  Science
+  1. Ice is a) cold b) hot
+  2. Fire is a) cold b) hot
+  3. Milk is a) white b) black
+  Answers: 1-a 2-b 3-a
+  """

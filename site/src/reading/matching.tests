@@ -1,5 +1,6 @@
 import ../text/words { split_words }
 import ./find_boundaries { find_boundaries }
+import ./helpers { holds, ready_answers }
 import ./pieces
 
 fn drafted(text: Str) -> List<Draft> {
@@ -67,4 +68,9 @@ test "a letter with a sign of its own is never taken for just that letter" {
 test "a letter is still one among marks that only set it off" {
   expect meant(each("b ✓", "b √", "*b*", "→ b", "=> b", "> b", "b (×)", "[b].", "b 👍", "| b |"))
     == [1]
+}
+
+test "a box in an answer line is no blank, but the option that's a box" {
+  text = "1. Which is a square? a) □ b) ○\nAnswer: □"
+  expect ready_answers(text) == ["□"] and holds("{text}\nAnswers: 1-b") == [:conflicting]
 }

@@ -124,3 +124,9 @@ test "a ratio with strokes for its blank is no more of the key above it" {
   expect in_full(Worksheet("1. Why? a) x b) y\nAnswers: 1-b\n2. {ratio} (p - q)\nAnswer: q"))[1]
     == "{ratio} [p|q] = q"
 }
+
+test "a box is a blank before a list" {
+  stem = "Vitamin (A) and vitamin (B) are found in □"
+  expect in_full(Worksheet("1. {stem} (milk - salt - water)\nAnswers: 1-a"))
+    == ["{stem} [milk|salt|water] = milk"]
+}

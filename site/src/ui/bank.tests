@@ -1,6 +1,7 @@
 import json
 import test_tabs { css, open_tab }
-import ./helpers { open_pasted, open_sample }
+import ../reading/fixtures { science }
+import ./helpers { download, open_pasted, open_sample }
 
 with test_tabs
 
@@ -73,4 +74,33 @@ test "both downloads number an unnumbered question by its place, from #1" {
   expect rows.map(cells => "{cells[1]} {cells[4]}") == expected
   records = json.decode<List<Exported>>(json_file.text())
   expect records.map(record => "{record.number} {record.question}") == expected
+}
+
+test "the CSV is safe to open in a spreadsheet, whatever is in its cells" {
+  tab = open_pasted("""
+    Signs
+    1. 6 ...... 2 = 8 a) + b) = c) 3/4
+    2. He said "no", then
+    left. Who left? a) he b) she
+    Answers: 1-a 2-a
+    """)
+  tab.click("Bank")
+  (_, file) = download(tab, "Download CSV")
+  expect file.starts_with("\u{feff}Worksheet,")
+  expect file.split_text("\r\n")[1..] == [
+    `"Signs","1","","","6 ...... 2 = 8","a","'+","no","'+","'=","'3/4"`,
+    `"Signs","2","","","He said ""no"", then`
+      + "\n"
+      + `left. Who left?","a","he","no","he","she",""`,
+    "",
+  ]
+}
+
+test "each row of the CSV has its worksheet's title, or says that it has none" {
+  (title, name) = each(("Week 3", "Week 3"), (" ", "Untitled worksheet"))
+  tab = open_pasted(science)
+  tab.type("Worksheet title", title)
+  tab.click("Bank")
+  rows = download(tab, "Download CSV").1.lines()[1..].map(row => row.cut(',').0.replace(`"`, ""))
+  expect rows == List.filled(3, Text(name))
 }

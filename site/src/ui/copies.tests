@@ -1,7 +1,7 @@
 import json
 import test_tabs { BrowserTab, becomes_true, css, open_tab }
 import ../reading/worksheet { Choice, Worksheet }
-import ./helpers { open_pasted, step, tally }
+import ./helpers { add_pasted, open_pasted, step, tally }
 
 with test_tabs
 
@@ -21,9 +21,7 @@ const second = """
 
 fn open_both() -> BrowserTab {
   tab = open_pasted(first)
-  tab.click("Worksheets")
-  tab.paste("Worksheet text", second)
-  tab.click("Find the questions")
+  add_pasted(tab, second)
   tab
 }
 

@@ -14,6 +14,20 @@ pub fn open_pasted(text: Str) -> BrowserTab {
   tab
 }
 
+// Adds one more worksheet, from any screen.
+pub fn add_pasted(tab: BrowserTab, text: Str) {
+  tab.click("Worksheets")
+  tab.paste("Worksheet text", text)
+  tab.click("Find the questions")
+}
+
+// The name and the text of the file that this button downloads.
+pub fn download(tab: BrowserTab, button: Str) -> (Text, Text) {
+  tab.click(button)
+  file = tab.downloads()[tab.downloads().size - 1]
+  (file.name, file.text())
+}
+
 pub fn word(text: Str) -> Text { css(".word", text: text) }
 
 pub fn step(title: Str) -> Text { css("[role=tab]", showing: title) }
@@ -51,10 +65,9 @@ Exported is json.Json
 // Each ready question as the JSON has it.
 pub fn banked(tab: BrowserTab) -> List<Text> {
   tab.click("Bank")
-  tab.click("Download JSON")
-  file = tab.downloads()[tab.downloads().size - 1]
+  (_, file) = download(tab, "Download JSON")
   tab.back()
-  json.decode<List<Exported>>(file.text()).map(it => {
+  json.decode<List<Exported>>(file).map(it => {
     passage = if it.passage is some(text) { "<{text}> " } else { "" }
     task = if it.task is some(text) { "[{text}] " } else { "" }
     "{passage}{task}{it.question} = {it.options[it.answer_index]}"

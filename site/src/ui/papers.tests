@@ -1,5 +1,6 @@
 import test_tabs { BrowserTab, css, open_tab }
-import ./helpers { keyed_answers, open_pasted, open_sample, step }
+import ../reading/fixtures { science }
+import ./helpers { add_pasted, download, keyed_answers, open_pasted, open_sample, step }
 
 with test_tabs
 
@@ -193,4 +194,51 @@ test "true or false waits for an answer and keeps its marks, and a star is left 
       == ["Cairo", "Juba", "Khartoum", "خطأ (×)", "صح (√)"]
     expect keyed_answers(tab).sorted() == ["Khartoum", "خطأ (×)"]
   }
+}
+
+const science_key = "Answer key (Paper A, code 4817)\n1- b) hot\n2- b) cold\n3- a) white\n"
+
+const maths = """
+  Maths
+  1. Two and two make a) four b) five
+  2. Half of six is a) two b) three
+  Answers: 1-a 2-b
+  """
+
+test "a paper's files are named by its code, which no title changes" {
+  tab = open_pasted(science)
+  tab.click("Papers")
+  (name, paper) = download(tab, "Paper as text")
+  expect name == "paper-A-4817.txt" and paper.starts_with("Practice paper\n")
+  expect download(tab, "Key as text") == ("paper-A-4817-key.txt", science_key)
+  tab.back()
+  tab.type("Worksheet title", "Week 3")
+  tab.click("Papers")
+  tab.type("Title", "March")
+  expect download(tab, "Paper as text") == (name, paper.replace("Practice paper", "March"))
+  expect download(tab, "Key as text") == ("paper-A-4817-key.txt", science_key)
+}
+
+test "a paper grows with the bank only if it had every question" {
+  (lengths, shown) = each(("2", "2 of 5 questions"), ("2 3", "5 of 5 questions"))
+  tab = open_pasted(science)
+  tab.click("Papers")
+  for length in lengths.words() { tab.type("Questions on each", length) }
+  add_pasted(tab, maths)
+  tab.click("Papers")
+  expect tab.is_visible(shown)
+}
+
+test "an unticked worksheet stays off the papers after a reload, and stays in the bank" {
+  tab = open_pasted(science)
+  tab.click("Papers")
+  paper = download(tab, "Paper as text")
+  add_pasted(tab, maths)
+  tab.click("Papers")
+  tab.click("Maths")
+  tab.reload()
+  expect download(tab, "Paper as text") == paper and paper.0 == "paper-A-4817.txt"
+  expect download(tab, "Key as text").1 == science_key
+  tab.click("Bank")
+  expect download(tab, "Download CSV").1.lines().size == 1 + 5
 }
