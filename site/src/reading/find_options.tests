@@ -1,4 +1,8 @@
 import ../text/words { split_words }
+import ./fixtures { label_shapes }
+import ./helpers { imported, in_full, with_labels }
+import ./review { Review }
+import ./worksheet { Worksheet }
 
 // The text with a bar at each boundary that's found.
 fn barred(text: Str) -> Text {
@@ -38,4 +42,44 @@ test "options in two columns are all found" {
 test "brackets alone aren't options" {
   text = each("1. Nasser (1918 - 1970) was", "1. Explain (briefly).", "1. Name part (a) here", "")
   expect barred(text) == "no options"
+}
+
+test "a farewell isn't part of the last option" {
+  expect imported("1. Which of these two is it? a) x* b) y\nGood luck")[0].ends_with("x|y = x")
+}
+
+test "a fifth option is found in the alphabet's order too" {
+  expect imported("١- أين؟ أ- قنا ب- طنطا ت- بنها ث- دمياط ج- أسوان\n١-ث")
+    == ["أين؟ قنا|طنطا|بنها|دمياط|أسوان = دمياط"]
+}
+
+test "ء is the fourth letter" {
+  expect in_full(Worksheet("٣- عاصمة مصر (أ) طنطا (ب) قنا (ج) القاهرة (ء) أسوان\nالإجابات: ٣- ج"))
+    == ["عاصمة مصر [طنطا|قنا|القاهرة|أسوان] = القاهرة"]
+}
+
+test "a question reads the same with ء as with د, in its options and in its answer" {
+  (shape, gap) = (label_shapes[each(0..label_shapes.size)], each(" ", "\t", "\n"))
+  answer = each("الإجابات: ١- #", "الإجابة: (#)", "١-#", "الإجابات\n١) #) item3")
+    .replace("#", each("ء", "د"))
+  sheet = Worksheet("١- أيها؟{with_labels("أ ب ج ء", shape, gap)}\n{answer}")
+  expect in_full(sheet) == ["أيها؟ [item0|item1|item2|item3] = item3"]
+  expect Review(sheet).ready().map(it => it.lettering.symbol(it.answer)) == ["د"]
+}
+
+test "a hamza that a question is about is no letter" {
+  (options, answer, expected) = each(
+    ("(أ) ؤ (ب) ئ (ج) ء", "ء", "[ؤ|ئ|ء] = ء"),
+    ("(ؤ - ء - ئ)", "ء", "[ؤ|ء|ئ] = ء"),
+    ("(أ) ياء (ب) واو (ج) سطر (ء).", "ج", "[ياء|واو|سطر (ء).] = سطر (ء)."),
+    ("(أ) ياء (ب) سطر (ء) فقط", "أ", "[ياء|سطر (ء) فقط] = ياء"),
+    ("(أ) ياء (ب) واو (ج) سطر (ء) فقط (د) ألف", "د", "[ياء|واو|سطر (ء) فقط|ألف] = ألف"),
+  )
+  sheet = Worksheet("١- كيف تكتب؟ {options}\nالإجابات: ١- {answer}")
+  expect in_full(sheet) == ["كيف تكتب؟ {expected}"] and not Review(sheet).ready()[0].keeps_order
+}
+
+test "an option that names ء keeps its question's order" {
+  sheet = Worksheet("١- أيها؟ أ) س ب) ص ج) {each("أ و ء", "أ وء")} ء) ع ✓")
+  expect Review(sheet).ready()[0].keeps_order
 }

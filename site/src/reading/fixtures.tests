@@ -92,3 +92,6 @@ pub const science = """
   3. Milk is a) white b) black
   Answers: 1-a 2-b 3-a
   """
+
+// An option's letter goes at #.
+pub const label_shapes = ["#) ", "(#) ", "[#] ", "( # ) ", "#- "]

@@ -1,7 +1,8 @@
 // Retypes the sample worksheets with the other characters that draw the same Arabic letters.
 import unicode
 import ../samples/samples
-import ./helpers { describe }
+import ./helpers { describe, holds }
+import ./review { Review }
 import ./worksheet { Worksheet }
 
 // Each letter's shapes at the start, middle and end of a word and alone, as a PDF stores them.
@@ -38,4 +39,10 @@ test "a worksheet is read in the same way whichever characters its letters are t
 
   expect retyped != text or text == samples.grammar
   expect decided(retyped) == decided(text)
+}
+
+test "Arabic from a PDF or another keyboard is read as any other is" {
+  expect holds("١- العاصمة؟\nأ) قنا\nب) القاهرة\nا\u{fef9}جابة: ب\nالإجابات: ١-أ") == [:conflicting]
+  option = each("ﺟﻤﻴﻊ ﻣﺎ ﺳﺒﻖ", "کل ما ذکر")
+  expect Review(Worksheet("1. أي؟ a) قنا b) طنطا c) {option} ✓")).ready()[0].keeps_order
 }

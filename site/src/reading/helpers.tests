@@ -11,6 +11,16 @@ pub fn sheet_of(lines: [Str]) -> Worksheet {
   Worksheet(text.join("\n"))
 }
 
+// The options "item0", "item1" and so on, with these letters.
+pub fn with_labels(letters: Str, shape: Str, gap: Str, ticked: Int = -1, tick: Str = "") -> Text {
+  all = letters.words().list()
+  options = List.filled_by(all.size, at => {
+    "{gap}{if at == ticked { tick } else { "" }}{shape.replace("#", all[at])}item{at}"
+  })
+
+  options.join("")
+}
+
 // The position of the first word that's spelled so.
 pub fn place_of(word: Str, text: Str) -> Size {
   split_words(text).find_where(it => it.text == word) else panic("it has that word")

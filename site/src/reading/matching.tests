@@ -74,3 +74,44 @@ test "a box in an answer line is no blank, but the option that's a box" {
   text = "1. Which is a square? a) □ b) ○\nAnswer: □"
   expect ready_answers(text) == ["□"] and holds("{text}\nAnswers: 1-b") == [:conflicting]
 }
+
+test "an answer whose letter and sign disagree is held back" {
+  answer = each("Key: 1- a) >", "Answer: (a) >", "الإجابة: أ >")
+  expect holds("1. 5 ...... 3\na) < b) > c) =\n{answer}") == [:conflicting]
+}
+
+test "an answer such as “c++” isn't taken for the third option" {
+  text = each(
+    "1. Which? a) C++ b) Java c) Go\nAnswer: c++",
+    "1. Which group? a) O+ b) A + c) B\nAnswer: A+",
+  )
+  expect holds(text) == [:conflicting]
+}
+
+test "a section doesn't get another's key because their numbers are the same" {
+  two = "1. Why? a) x b) y\n2. How? a) x b) y"
+  text = each(
+    "Section A\n{two}\nSection B\n{two}\nAnswers\nSection B: 1-a 2-a\nSection A: 1-b 2-b",
+    "Section A\n{two}\nAnswers: 1-a 2-a\nCorrection: 1-b 2-b\nSection B\n{two}",
+  )
+  expect holds(text).all(hold => hold == :shared_number)
+}
+
+test "a number that only one question has isn't answered by another section's key" {
+  text = """
+    Section A
+    1. The capital of Egypt is a) Cairo b) Giza
+    Section B
+    1. 2 + 2 = ...... a) 3 b) 4
+    2. 3 + 3 = ...... a) 6 b) 7
+    Answers:
+    """
+  expect holds("{text}\nSection A: 1-a 2-b") == [:shared_number, :shared_number, :shared_number]
+  expect ready_answers("{text}\nSection A: 1-a\nSection B: 1-b 2-a") == ["Cairo", "4", "6"]
+}
+
+test "a key that names one section doesn't answer another whose first question is missing" {
+  text = "Section A\n1. Why? a) x b) y\nSection B\n2. How? a) x b) y\nAnswers:\nSection A: 1-a"
+  expect holds("{text} 2-b") == [none, :shared_number]
+  expect ready_answers("{text}\nSection B: 2-b") == ["x", "y"]
+}

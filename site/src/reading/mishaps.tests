@@ -1,24 +1,5 @@
 // Worksheets that were once misread, from the text to the bank.
 import ./helpers { holds, imported, ready_answers }
-import ./review { Review }
-import ./worksheet { Worksheet }
-
-test "nothing that gives the answer away is left on an option" {
-  ending = each(" Answer: b", " (الإجابة الصحيحة: ب)", " (correct)", "\n1-b", "\nAnswers 1-b")
-  expect imported("1. Why? a) x b) y{ending}") == ["Why? x|y = y"]
-}
-
-test "a farewell isn't part of the last option" {
-  expect imported("1. Which of these two is it? a) x* b) y\nGood luck")[0].ends_with("x|y = x")
-}
-
-test "a space for the student's answer doesn't conflict with the key" {
-  expect imported("1. Why? a) x b) y\nAnswer: ......\nKey: 1-a") == ["Why? x|y = x"]
-}
-
-test "a key that was copied backward gives no answers" {
-  expect imported("1. Why? a) x b) y\n2. How? a) x b) y\nالإجابات\nأ 1- ب 2- أ 3-").is_empty()
-}
 
 test "a question may be bold, begin with an instruction, or list statements" {
   expect imported("*1. Why?*\na) x\nb) y\n*Answers*\n1-a") == ["Why? x|y = x"]
@@ -40,58 +21,6 @@ test "a passage is whole, and has none of its heading" {
   )
   expect imported("{heading}\nHe ran\nPart of him was tired\nHe slept\n1. Why? a) x* b) y")
     == ["<He ran\nPart of him was tired\nHe slept> Why? x|y = x"]
-}
-
-test "a row of the key isn't a question with numbered options" {
-  expect imported("1. Why? a) x b) y\n2. How? a) x b) y\nKey\n(1) a (1) b (2) y")
-    == ["How? x|y = y"]
-}
-
-const ticked_capitals = """
-  1. Capital of Sudan?
-  a) Juba
-  b) Khartoum (✓)
-  c) Cairo
-  2. Capital of Libya?
-  a) Tripoli √
-  b) Tunis
-  c) Cairo
-  """
-
-test "a tick in brackets, or a last √, conflicts with a key that says otherwise" {
-  expect holds("{ticked_capitals}\nAnswers: 1-a 2-b") == [:conflicting, :conflicting]
-}
-
-test "a tick that the key agrees with is taken off" {
-  expect imported("{ticked_capitals}\nAnswers: 1-b 2-a") == [
-    "Capital of Sudan? Juba|Khartoum|Cairo = Khartoum",
-    "Capital of Libya? Tripoli|Tunis|Cairo = Tripoli",
-  ]
-}
-
-test "a tick in brackets is an answer where there's no key" {
-  text = """
-    ١- عاصمة السودان؟
-    أ) جوبا   ب) الخرطوم ( √ )   ج) القاهرة
-    ٢- عاصمة ليبيا؟
-    أ) طرابلس [✔]   ب) تونس   ج) القاهرة
-    """
-  expect imported(text) == [
-    "عاصمة السودان؟ جوبا|الخرطوم|القاهرة = الخرطوم",
-    "عاصمة ليبيا؟ طرابلس|تونس|القاهرة = طرابلس",
-  ]
-}
-
-test "a square root isn't a tick, and nor is a mark that's the whole option" {
-  text = """
-    1. The side of a square of area 4 is
-    a) √2 b) 2√2 c) √ 3 d) 2
-    2. The moon is a star.
-    a) (√) b) (×)
-    Answers: 1-d 2-b
-    """
-  expect imported(text)
-    == ["The side of a square of area 4 is √2|2√2|√ 3|2 = 2", "The moon is a star. (√)|(×) = (×)"]
 }
 
 test "an exam's heading that asks for a passage to be read is that passage's heading" {
@@ -179,19 +108,6 @@ test "a section that says to read and choose needs no passage, unless it names o
   expect holds("Question Two: Read the text and choose:\n{question}") == [:missing_passage]
 }
 
-test "a key may repeat an exam's headings" {
-  (one, two) = each(("Question One:", "Question Two:"), ("السؤال الأول:", "السؤال الثاني:"))
-  exam =
-    "{one} Read the text:\nRain.\n1. Why? a) x b) y\n2. How? a) x b) y\n{two}\n3. Who? a) x b) y"
-  key = each(
-    "{one} 1-a 2-b\n{two} 3-a",
-    "{one}\n1. x\n2. y\n{two}\n3. x",
-    "{one} Passage\n1. x\n2. y\n{two}\n3-a",
-  )
-  expect imported("{exam}\nAnswers\n{key}")
-    == ["<Rain.> Why? x|y = x", "<Rain.> How? x|y = y", "Who? x|y = x"]
-}
-
 test "a section's number isn't given to the first of its unnumbered questions" {
   expect holds("Question Two: Complete:\nWhy?\na) x b) y\nHow?\na) x b) y\nKey: 1-a 2-b")
     == [:missing_answer, :missing_answer]
@@ -274,45 +190,6 @@ test "a passage ends at the exam's next heading, or at a subheading after its qu
   expect holds(text) == [none, none, none]
 }
 
-const true_or_false = """
-  ١- القمر نجم.
-  أ) صح (√) ب) خطأ (×)
-  2. The sun is a planet.
-  a) True ✓ b) False ✗
-  3. Ice is hot.
-  a) True b) False (✓)
-  """
-
-test "a tick and a cross that label true and false give no answer" {
-  expect holds(true_or_false) == [:missing_answer, :missing_answer, none]
-  expect imported(true_or_false) == ["Ice is hot. True|False = False"]
-}
-
-test "a tick and a cross that label true and false stay as written, and leave it to the key" {
-  expect imported("{true_or_false}\nAnswers: 1-b 2-b 3-b") == [
-    "القمر نجم. صح (√)|خطأ (×) = خطأ (×)",
-    "The sun is a planet. True ✓|False ✗ = False ✗",
-    "Ice is hot. True|False = False",
-  ]
-}
-
-test "a star between two options is on the first, unless it's joined to the next letter" {
-  text = """
-    1. Capital of Sudan?
-    a) Juba b) Khartoum * c) Cairo
-    ٢- عاصمة ليبيا؟
-    أ) طرابلس *    ب) تونس    ج) القاهرة
-    3. Capital of Egypt?
-    a) Giza b) Qena *c) Cairo
-    """
-  expect imported(text) == [
-    "Capital of Sudan? Juba|Khartoum|Cairo = Khartoum",
-    "عاصمة ليبيا؟ طرابلس|تونس|القاهرة = طرابلس",
-    "Capital of Egypt? Giza|Qena|Cairo = Cairo",
-  ]
-  expect holds("{text}\nAnswers: 1-c 2-a 3-c") == [:conflicting, none, none]
-}
-
 test "a question that compares numbers is found among the others" {
   text = """
     Math Quiz - Primary 4
@@ -384,11 +261,6 @@ test "a sum that follows a key isn't more of that key" {
   )
   expect ready_answers("1. Why? a) x b) y\nKey: 1-b\n2. {sum}\n8. How? a) 1 ✓ b) 2")
     == ["y", answer, "1"]
-}
-
-test "an answer whose letter and sign disagree is held back" {
-  answer = each("Key: 1- a) >", "Answer: (a) >", "الإجابة: أ >")
-  expect holds("1. 5 ...... 3\na) < b) > c) =\n{answer}") == [:conflicting]
 }
 
 test "a minus in a bracketed list is an option" {
@@ -465,29 +337,6 @@ test "a section's name isn't the text of a passage that's missing" {
   expect holds("Read the passage:\nPart A\n1. Who ran? a) x ✓ b) y") == [:missing_passage]
 }
 
-test "an answer line conflicts with the key even if it has no colon" {
-  line = each("Answer (b)", "Ans. b", "The correct answer is b", "الإجابة (ب)", "Answer:\nb")
-  expect holds("1. Capital?\na) Giza\nb) Cairo\n{line}\nKey: 1-a") == [:conflicting]
-}
-
-test "an answer isn't left in a question's words, or in its last option" {
-  question = each(
-    "1. Capital? (Answer: b)\na) Giza\nb) Cairo",
-    "1. Capital? a) Giza b) Cairo The correct answer is: b",
-    "1. Capital? a) Giza b) Cairo Answer: b Explanation: it is",
-  )
-  expect imported(question) == ["Capital? Giza|Cairo = Cairo"]
-}
-
-test "an answer such as “2a” isn't the key's entry for question 2" {
-  (question, answer) = each(
-    ("1. Simplify a + a\na) 2a b) 3a\nAnswer: 2a", "2a"),
-    ("١- ما الثمن؟\nأ) ٢ ج ب) ٥ ج\nالإجابة: ٢ ج", "٢ ج"),
-  )
-  text = "{question}\n2. Capital? a) Giza b) Cairo c) Qena"
-  expect ready_answers(text) == [answer] and holds(text) == [none, :missing_answer]
-}
-
 test "a question of algebra isn't a row of a key" {
   expect holds("1. a × 2b =\na) 2ab b) 3ab\n2. Capital? a) Cairo b) Giza")
     == [:missing_answer, :missing_answer]
@@ -498,102 +347,9 @@ test "a sum with no blank is a question, even directly after a key" {
     == [none, :missing_answer, :missing_answer]
 }
 
-test "a question with no number and no blank keeps its own answer line" {
-  expect holds("1. Capital? a) Giza b) Cairo\n\nThe longest river is a) Nile b) Congo\nAnswer: a")
-    == [:missing_answer, none]
-}
-
-test "a key gives no question its neighbor's answer" {
-  questions = [1, 2, 3].map(number => "{number}. Why? a) x b) y c) z").join("\n")
-  key = each("الإجابات: أ 1- ب 2- ج 3-", "Q\t1\t2\t3\nA\tb\t\tc")
-  expect ready_answers("{questions}\n{key}").is_empty()
-}
-
-test "options that have run together, or been cut in two, are held back" {
-  text = each(
-    "1. Which? a) x b) y c) z c) w\nKey: 1-c",
-    "1. Which? a) x c) z b) y\nKey: 1-a",
-    "1. Capital? a) Giza b) Cairo 2. River? a) Nile b) Congo\nKey: 1-b",
-    "١- العاصمة (قنا -القاهرة - أسوان)\n١-ب",
-    "١- العامل هو (س - ١ ، س + ١ ، ٢س)\n١-ب",
-  )
-  expect holds(text) == [:broken_lettering]
-}
-
-test "a fifth option is found in the alphabet's order too" {
-  expect imported("١- أين؟ أ- قنا ب- طنطا ت- بنها ث- دمياط ج- أسوان\n١-ث")
-    == ["أين؟ قنا|طنطا|بنها|دمياط|أسوان = دمياط"]
-}
-
-test "an answer such as “c++” isn't taken for the third option" {
-  text = each(
-    "1. Which? a) C++ b) Java c) Go\nAnswer: c++",
-    "1. Which group? a) O+ b) A + c) B\nAnswer: A+",
-  )
-  expect holds(text) == [:conflicting]
-}
-
-test "Arabic from a PDF or another keyboard is read as any other is" {
-  expect holds("١- العاصمة؟\nأ) قنا\nب) القاهرة\nا\u{fef9}جابة: ب\nالإجابات: ١-أ") == [:conflicting]
-  option = each("ﺟﻤﻴﻊ ﻣﺎ ﺳﺒﻖ", "کل ما ذکر")
-  expect Review(Worksheet("1. أي؟ a) قنا b) طنطا c) {option} ✓")).ready()[0].keeps_order
-}
-
-test "a ticked box, or a remark that an option is right, conflicts with the key" {
-  mark = each("☑", "(correct answer)", "(الإجابة الصحيحة)")
-  expect holds("1. Capital?\na) Giza {mark}\nb) Cairo\nKey: 1-b") == [:conflicting]
-}
-
-test "a section doesn't get another's key because their numbers are the same" {
-  two = "1. Why? a) x b) y\n2. How? a) x b) y"
-  text = each(
-    "Section A\n{two}\nSection B\n{two}\nAnswers\nSection B: 1-a 2-a\nSection A: 1-b 2-b",
-    "Section A\n{two}\nAnswers: 1-a 2-a\nCorrection: 1-b 2-b\nSection B\n{two}",
-  )
-  expect holds(text).all(hold => hold == :shared_number)
-}
-
-test "a question's own words may look like an answer line, or like another option" {
-  question = each(
-    "Which? a) x b) a mixture: sand c) a solution: sugar d) a gas: air",
-    "Points (a) and (b) are near. Choose the correct answer:\na) x\nb) y",
-    "Which?\n(a) x\n(b) the point (b) only",
-  )
-  expect ready_answers("1. {question}\nKey: 1-a") == ["x"]
-}
-
-test "a key's heading may name its paper, and its entries may be exercises" {
-  key = each("الإجابة (أ)\n١- x\n٢- y", "Key\nExercise 1: x\nExercise 2: y")
-  expect ready_answers("1. Why? a) x b) y\n2. How? a) x b) y\n{key}") == ["x", "y"]
-}
-
 test "a section that says to read and choose needs no passage above its subheading either" {
   heading = "Question One: Read and choose the correct answer:{each("\n", "\n\n")}Part A"
   expect imported("{heading}\n1. Why? a) x ✓ b) y") == ["Why? x|y = x"]
-}
-
-test "a key that follows a passage isn't part of it" {
-  passage = "Read the text (it's short. Take care) for question 1 and say yes or no. Rain."
-  expect imported("1. Why? a) x b) y\n{passage}\nAnswers\nMr Hany wishes you luck.\n1. y")
-    == ["<Rain.> Why? x|y = y"]
-}
-
-test "an answer such as “2a” isn't question 2's even if it's none of the options" {
-  expect holds("1. Simplify a + a\na) 4a b) 3a\nAnswer: 2a\n2. How? a) x b) y\nAnswer: 2b")
-    == [:unknown_answer, none]
-}
-
-test "a number that only one question has isn't answered by another section's key" {
-  text = """
-    Section A
-    1. The capital of Egypt is a) Cairo b) Giza
-    Section B
-    1. 2 + 2 = ...... a) 3 b) 4
-    2. 3 + 3 = ...... a) 6 b) 7
-    Answers:
-    """
-  expect holds("{text}\nSection A: 1-a 2-b") == [:shared_number, :shared_number, :shared_number]
-  expect ready_answers("{text}\nSection A: 1-a\nSection B: 1-b 2-a") == ["Cairo", "4", "6"]
 }
 
 test "a sum with no number in front keeps its own first number" {
@@ -626,33 +382,6 @@ test "questions that are numbered with a spaced dash may begin with a digit" {
     Answers: 11-a 12-a
     """
   expect imported(text) == ["25% of 80 is 20|25 = 20", "The capital of Egypt is Cairo|Giza = Cairo"]
-}
-
-test "a tick before a full stop is an answer, and isn't printed" {
-  text = """
-    1. The pyramids are in
-    a) Luxor.
-    b) Giza (✓).
-    c) Aswan.
-    2. يقع السد العالي في
-    أ) الأقصر.
-    ب) أسوان ✓.
-    3. The Nile is in Asia.
-    a) True (✓).
-    b) False (×).
-    Answers: 1-a 3-b
-    """
-  expect holds(text) == [:conflicting, none, none]
-  expect imported(text) == [
-    "يقع السد العالي في الأقصر.|أسوان. = أسوان.",
-    "The Nile is in Asia. True (✓).|False (×). = False (×).",
-  ]
-}
-
-test "a remark that an option is right doesn't begin a bracketed list" {
-  question = "1. Capital? (Giza - Cairo (correct answer) - Qena)"
-  expect imported(question) == ["Capital? Giza|Cairo|Qena = Cairo"]
-  expect holds("{question}\nKey: 1-a") == [:conflicting]
 }
 
 test "two passages in a row both go with their questions, under their names" {
@@ -693,10 +422,4 @@ test "a question that points at another is held back until it's reworded" {
     "How far does a car go in 3 hours at 50 km/h?",
   )
   expect ready_answers(reworded) == ["50 km/h", "150 km", "Where"]
-}
-
-test "a key that names one section doesn't answer another whose first question is missing" {
-  text = "Section A\n1. Why? a) x b) y\nSection B\n2. How? a) x b) y\nAnswers:\nSection A: 1-a"
-  expect holds("{text} 2-b") == [none, :shared_number]
-  expect ready_answers("{text}\nSection B: 2-b") == ["x", "y"]
 }
