@@ -1,4 +1,5 @@
 import ../text/words { split_words }
+import ./helpers { imported }
 
 // Each piece's kind, by its initial.
 fn kinds(text: Str) -> Text {
@@ -73,4 +74,11 @@ test "a sign, a tick or a cross after a letter rules out a table, even if it's t
   sign = each("<", "=", "≥", "+", "×", "∈", "⊥", "✓", "√", "✗", "❌", "x")
   rows = each("1 2 3\na {sign} b c", "| 1 | 2 |\n| أ | ب {sign} |")
   expect not kinds(rows).has('K') and read_key(rows).is_empty()
+}
+
+test "a question may be bold, begin with an instruction, or list statements" {
+  expect imported("*1. Why?*\na) x\nb) y\n*Answers*\n1-a") == ["Why? x|y = x"]
+  expect imported("1. Choose the correct answer: He (go - goes)\n1-b").size == 1
+  expect imported("1. Which?\n1) ice\n2) fire\na) 1 only\nb) 2 only\n1-a")
+    == ["Which?\n1) ice\n2) fire 1 only|2 only = 1 only"]
 }

@@ -1,4 +1,4 @@
-// Small things in a worksheet that each made a wrong question ready.
+// Tasks that have a number of their own, as "2- Choose the synonym of each word:" does.
 import ./fixtures { opposite, synonym, two_tasks }
 import ./helpers { shared }
 import ./review { Review }
@@ -9,6 +9,7 @@ test "a numbered task may have the number of the question above it" {
 }
 
 type Count = Int where 1 <= it <= 3
+
 type Counts = List<Count> where 2 <= it.size <= 4
 
 test "each question has its own numbered task, however many are under each" (counts: Counts) {
