@@ -1,5 +1,7 @@
 // Texts that several files of tests use.
 
+pub const mona = "Mona is twelve. She lives in Aswan with her family."
+
 pub const story =
   "Mona lives in Aswan with her family. She walks to school every day with her brother "
     + "Ali. She likes science and maths, and she wants to be a doctor."

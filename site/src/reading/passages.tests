@@ -1,5 +1,6 @@
 import ../text/words { split_words }
 import ./find_boundaries { find_boundaries }
+import ./helpers { holds, imported }
 
 // Each question's passage, or "-". A line that's just a number stands for a whole question.
 fn attached(lines: [Str]) -> List<Text> {
@@ -255,4 +256,39 @@ test "a passage's paragraphs may each begin with a section's name" {
 test "a request to read that has only a section's name under it means the passage above" {
   expect attached(["Read the text:\nRain.", "Part One: Read the text again:\nPart A", "1"])
     == ["Rain."]
+}
+
+test "a passage is whole, and has none of its heading" {
+  heading = each(
+    "Read the text about Mr. Ali and answer question 1:",
+    "Read the text.\nAnswer questions 1 and 2.",
+    "قال الشاعر:",
+  )
+  expect imported("{heading}\nHe ran\nPart of him was tired\nHe slept\n1. Why? a) x* b) y")
+    == ["<He ran\nPart of him was tired\nHe slept> Why? x|y = x"]
+}
+
+test "a passage keeps a verse that it quotes, a line about a solution, and a time of day" {
+  (heading, passage) = each(
+    ("اقرأ القطعة ثم أجب:\n", "العلم نور.\nقال الشاعر:\nالعلم يرفع بيتا لا عماد له"),
+    ("Read the passage:\n", "The Nile floods.\nSolution: a dam was built.\nIt opened in 1970."),
+    ("Read the passage. ", "Ali woke at 7:30 and ran."),
+  )
+  expect imported("{heading}{passage}\n1. Why? a) x ✓ b) y") == ["<{passage}> Why? x|y = x"]
+}
+
+test "an explanation isn't the next question's passage" {
+  text = "1. Why? a) x* b) y\nExplanation: {"it is so ".repeat(12)}\n2. How? a) x* b) y"
+  expect imported(text)[1] == "How? x|y = x"
+}
+
+test "a heading's marks aren't questions' numbers, and a range has all of its questions" {
+  named = each("the questions (2.5 marks)", "the questions (3 pts)", "questions 1-3 and 4")
+  questions = [1, 2, 3, 4].map(number => "{number}. Why? a) x ✓ b) y").join("\n")
+  expect imported("Read the passage and answer {named}:\nRain.\n{questions}")
+    == List.filled(4, Text("<Rain.> Why? x|y = x"))
+}
+
+test "a section's name isn't the text of a passage that's missing" {
+  expect holds("Read the passage:\nPart A\n1. Who ran? a) x ✓ b) y") == [:missing_passage]
 }
