@@ -265,14 +265,14 @@ pub const section_words = terms(
   "section part unit exercise grammar vocabulary أولا ثانيا ثالثا رابعا خامسا القسم الجزء النحو"
 )
 
-const max_heading_terms = 10
+const max_section_heading_terms = 10
 
 // "Section B", or "ثانيًا: النحو". A sentence that only begins that way isn't one.
 pub fn is_section_heading(line: Str) -> Bool {
   if is_exam_heading(line) { return true }
   all = terms(without_label(line))
   first = all.first() else return false
-  section_words.has(first) and all.size <= max_heading_terms and not line.ends_with(".")
+  section_words.has(first) and all.size <= max_section_heading_terms and not line.ends_with(".")
 }
 
 const title_openers = terms("unit exercise grammar vocabulary النحو")
@@ -303,7 +303,7 @@ fn without_bullet(line: Str) -> Str {
 // What follows "Question 2:" or "س٢ (٥ درجات):", which may label a question or head a section.
 pub fn after_numbered_name(line: Str) -> Text? {
   bare = without_bullet(line)
-  if not labels.question_words.has(fold(cut_word(bare).0)) { return none }
+  if not labels.question_labels.has(fold(cut_word(bare).0)) { return none }
   label = try read_label(bare)
   if not bare[..bare.size - label.rest.size].char_list().any(is_digit) { return none }
   (remark, some(after)) = label.rest.cut(')') else return label.rest
@@ -321,7 +321,7 @@ pub fn after_exam_heading(line: Str) -> Text? {
   is_sentence = not name.any(is_closer)
     and first_char(label.rest) is some(next)
     and (is_letter(next) or next is ',' | '،')
-    and (line.ends_with(".") or terms(line).size > max_heading_terms)
+    and (line.ends_with(".") or terms(line).size > max_section_heading_terms)
     and not (line.ends_with(":") or is_instruction(bare) or introduces_passage(label.rest))
   if is_sentence { none } else { label.rest }
 }
@@ -428,7 +428,7 @@ pub fn subheading_task(line: Str) -> Text? {
   said = without_label(line)
   var rest = cut_while(said, char => not is_letter(char)).1
   if not section_words.has(fold(cut_word(rest).0)) { return none }
-  for count in 1..=max_heading_terms {
+  for count in 1..=max_section_heading_terms {
     (word, after) = cut_word(rest)
     (gap, next) = cut_while(after, char => not is_letter(char))
 

@@ -72,7 +72,7 @@ pub fn find_boundaries(words: [Word], as_before: Bool = false) -> List<Kind?> {
 
   outline = Outline(words, as_before)
   var marks = List<Kind?>.filled(words.size, none)
-  var block = Block { kind: :note, first_line: 0 }
+  var block = Block { kind: :note, top: 0 }
   for at, line in outline.lines {
     kind = outline.begins(at, block) else continue
     marks[line.start] = kind
@@ -107,7 +107,7 @@ pub fn find_parts(words: [Word], as_before: Bool = false) -> List<(Size, Kind)> 
 // The lines that are being gathered into one question, passage, task, key or note.
 data Block {
   kind: Kind,
-  first_line: Size,
+  top: Size,
   // Whether it's among the headings between a passage and its first question.
   is_under_passage: Bool = false,
   // Whether it's under a task that asks for true or false.
@@ -134,7 +134,7 @@ fn Block.followed_by(self, kind: Kind, at: Size, line: Line) -> Block {
 
   Block {
     kind,
-    first_line: at,
+    top: at,
     is_true_or_false,
     is_under_passage: kind is :note | :task and is_under_passage,
     awaits_question: kind == :task
@@ -227,7 +227,7 @@ fn Outline.spot_text(edit self, at: Size) {
     :numbered => @is_data_row(at)
     :option => begins_with_initial(line)
     :answer => true
-    :key => @is_aside(at, Block { kind: :passage, first_line: at })
+    :key => @is_aside(at, Block { kind: :passage, top: at })
       or (@is_to_be_read(at) and @is_title_of_text(at))
     else => false
   }
@@ -237,7 +237,7 @@ fn Outline.spot_text(edit self, at: Size) {
   is_text = line.look != :answer
     or above.any(it => cues.is_example(it.text))
     or (not above.is_empty() and cues.tells_of_solution(line.text))
-    or (@is_aside(at, Block { kind: :passage, first_line: task })
+    or (@is_aside(at, Block { kind: :passage, top: task })
       and (above.any(it => it.look == :passage_heading) or @is_prose(task + 1)))
   may_be_question = line.look != :numbered
     and (find_lettered(@words_from(task)) is not none
@@ -719,7 +719,7 @@ fn Outline.parts_from_block(self, at: Size, said: Instruction, block: Block) -> 
         or (block.is_true_or_false
           and find_lettered(@words_from(at)) is none
           and @past_text(at, first) == first))
-    else => not cues.is_explanation(@lines[block.first_line].text) or @is_unmistakable(at, said)
+    else => not cues.is_explanation(@lines[block.top].text) or @is_unmistakable(at, said)
   }
 }
 
@@ -737,12 +737,11 @@ fn Outline.has_lines_of_its_own(
     if not @lines[below].is_text() or @is_prose(below) { return false }
   }
 
-  said.is_task()
-    and not is_only_heading(join(@words[@lines[passage.first_line].start..@lines[at].start]))
+  said.is_task() and not is_only_heading(join(@words[@lines[passage.top].start..@lines[at].start]))
 }
 
 fn Outline.has_options_before(self, at: Size, block: Block) -> Bool {
-  find_options(@words[@lines[block.first_line].start..@lines[at].start]) is not none
+  find_options(@words[@lines[block.top].start..@lines[at].start]) is not none
 }
 
 // A key may repeat the tasks above its entries. "2. a) red b) dog" is a question with no words.
@@ -779,7 +778,7 @@ fn Outline.begins_numbered(self, at: Size, block: Block) -> Kind? {
   // A passage's heading is no task, but the marks that it asks for mustn't be printed with its
   // text.
   is_marked = block.kind == :passage
-    and (block.is_true_or_false or asks_true_or_false(@lines[block.first_line].text))
+    and (block.is_true_or_false or asks_true_or_false(@lines[block.top].text))
     and statements.cut_marks(text).0 != text
   if is_marked or (block.is_true_or_false and terms(text).size < passage_length) {
     return :question
@@ -874,11 +873,11 @@ fn Outline.continues_task(self, at: Size) -> Bool {
 }
 
 fn Outline.continues_question(self, at: Size, block: Block) -> Bool {
-  if at - block.first_line >= max_question_lines { return false }
+  if at - block.top >= max_question_lines { return false }
   line = @lines[at]
-  so_far = @words[@lines[block.first_line].start..line.start]
+  so_far = @words[@lines[block.top].start..line.start]
   last_option = find_options(so_far)?.starts.last()
-  if last_option is none and @lines[block.first_line..at].all(it => it.look != :option) {
+  if last_option is none and @lines[block.top..at].all(it => it.look != :option) {
     is_next_line = line.look == :plain and not line.is_after_blank
     if block.is_true_or_false { return @continues_statement(at, join(so_far), is_next_line) }
     return @has_options(at) or is_next_line
@@ -893,7 +892,7 @@ fn Outline.continues_question(self, at: Size, block: Block) -> Bool {
 
 // Whether a line is a question's options in brackets, under a dialogue between "A:" and "B:".
 fn Outline.is_list_under_blank(self, at: Size, question: Block) -> Bool {
-  (start, line) = (@lines[question.first_line].start, @lines[at])
+  (start, line) = (@lines[question.top].start, @lines[at])
   if @as_before or not line.text.starts_with("(") { return false }
   all = @words[start..line.end]
   words = all[..(find_inline_answer(all) else all.size)]
@@ -916,7 +915,7 @@ fn Outline.continues_statement(self, at: Size, so_far: Str, is_next_line: Bool) 
 
 // A heading may have two lines, such as "Passage 2" and "Read the text:".
 fn Outline.continues_passage_heading(self, at: Size, block: Block) -> Bool {
-  if block.kind != :passage or block.first_line != at - 1 { return false }
+  if block.kind != :passage or block.top != at - 1 { return false }
   (above, line) = (@lines[at - 1].text, @lines[at].text)
   if cues.has_ordinal_name(line) { return is_only_heading(above) }
   @is_short(at - 1) and (cues.subheading_task(line) is none or is_only_heading(above))
@@ -981,9 +980,9 @@ fn Outline.is_aside(self, at: Size, passage: Block) -> Bool {
   line = @lines.get(at) else return false
   match line.look {
     :passage_heading => cues.introduces_verse(line.text)
-      and (@lines[passage.first_line].look != :plain or not line.is_after_blank)
+      and (@lines[passage.top].look != :plain or not line.is_after_blank)
     :answer => terms(cues.after_answer_heading(line.text) else "").size > 1
-    :key if @lines[passage.first_line].look is not :plain | :key and @is_title_of_text(at) => true
+    :key if @lines[passage.top].look is not :plain | :key and @is_title_of_text(at) => true
     :key => terms(line.text) is ["solution" | "solutions" | "الحل" | "الحلول"]
       and @lines.get(at + 1) is some(next)
       and next.look == :plain
@@ -1050,9 +1049,7 @@ fn Outline.is_mid_passage(self, at: Size, block: Block) -> Bool {
 fn Outline.is_bare_subheading(self, at: Size, passage: Block) -> Bool {
   next = @lines.get(at + 1) else return false
   if not cues.is_bare_name(@lines[at].text) or @is_table(at + 1) { return false }
-  if is_only_heading(join(@words[@lines[passage.first_line].start..@lines[at].start])) {
-    return false
-  }
+  if is_only_heading(join(@words[@lines[passage.top].start..@lines[at].start])) { return false }
 
   match next.look {
     :numbered => @begins_numbered(at + 1, passage) == :question

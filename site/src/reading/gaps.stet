@@ -1,7 +1,7 @@
 // Notices a question that's only the options for a numbered gap, such as "Mona (1) ...... in
 // Aswan". A paper would give it another number than its gap, so a task doesn't make up for its
 // words.
-import ../text/script { cut_while, first_char, is_digit, read_number }
+import ../text/script { cut_while, dotted_lines, first_char, is_digit, read_number }
 import ../text/words { Word, join, lines_of }
 import ./drafts { Draft }
 import ./pieces { Piece }
@@ -32,8 +32,6 @@ pub fn find_gap_fillers(words: [Word], pieces: [Piece], drafts: [Draft]) -> Set<
   fillers
 }
 
-const blanks = ["..", "…", "__", "--", "ــ"]
-
 fn gaps_on(line: Str, is_prose: Bool = false) -> List<Int> {
   var gaps = List<Int>(), rest = line
   while not rest.is_empty() {
@@ -53,6 +51,6 @@ fn is_gap(before: Str, after: Str, is_prose: Bool) -> Bool {
   right = after.trim_start_chars(ascii_set(" )]"))
   is_bracketed = first_char(after.trim_start()) is some(')' | ']')
   is_in_sentence = is_prose or first_char(right) is some('a'..='z')
-  blanks.any(blank => left.ends_with(blank) or right.trim_prefix("- ").starts_with(blank))
+  dotted_lines.any(dots => left.ends_with(dots) or right.trim_prefix("- ").starts_with(dots))
     or (is_bracketed and is_in_sentence and not left.is_empty())
 }

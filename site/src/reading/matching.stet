@@ -1,7 +1,9 @@
 // Reunites the key's entries with their questions, and their answers with options.
 import unicode
 import ../text/labels { cut_letter, hamza, read_label }
-import ../text/script { cut_while, fold, is_arabic_letter, read_number, terms, with_western_digits }
+import ../text/script {
+  cut_while, dotted_lines, fold, is_arabic_letter, read_number, terms, with_western_digits,
+}
 import ./drafts { Draft }
 import ./key { Entry }
 import ./statements
@@ -264,8 +266,6 @@ fn has_own_sign(answer: Str) -> Bool {
     char == '°' or (not is_pointer and unicode.category(char) is :math_symbol | :other_number)
   })
 }
-
-const dotted_lines = ["..", "…", "__", "--", "ــ"]
 
 // Whether what follows "Answer:" is a space for the student, such as "......". A sign such as ">"
 // has no letter or digit either, and may be the answer.

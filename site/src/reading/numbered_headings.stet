@@ -59,7 +59,7 @@ fn is_left_out_question(piece: Piece, words: [Word]) -> Bool {
 
 // What a piece calls the exam's section that it begins, such as "question 2" or "question two".
 pub fn exam_name(piece: Piece, words: [Word]) -> Text? {
-  if not piece.is_between_questions() or not piece.has_exam_heading(words) { return none }
+  if not piece.is_between_questions() or not piece.opens_with_exam_heading(words) { return none }
   terms(join(line_at(piece.start, words))).first_items(2).join(" ")
 }
 

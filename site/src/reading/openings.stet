@@ -36,7 +36,7 @@ pub fn find(words: [Word], guessed: [Piece]) -> List<Piece> {
   for at, piece in guessed {
     if piece.kind != :passage or stands_over(piece.text(words).cut('\n').0) { continue }
     lines = last_lines(guessed[..at], words)
-    first = first_line(lines, words, at < first_question) else continue
+    first = where_opening_begins(lines, words, at < first_question) else continue
     if lines.get(first) is some(line) {
       found.push(Piece { kind: :opening, start: line.start, end: piece.start })
     }
@@ -73,7 +73,7 @@ fn gives_answers(line: Piece, above: [Piece], words: [Word]) -> Bool {
 }
 
 // Which of the lines above a passage is just under the nearest instruction or section's heading.
-fn first_line(lines: [Piece], words: [Word], is_at_top: Bool) -> Size? {
+fn where_opening_begins(lines: [Piece], words: [Word], is_at_top: Bool) -> Size? {
   texts = lines.map(line => line.text(words))
   nearest = lines.find_last_where(line => line.kind == :task or stands_over(line.text(words)))
   if nearest is some(at) and lines[at].kind == :task { return instruction_size(texts[..=at]) }

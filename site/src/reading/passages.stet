@@ -47,7 +47,7 @@ spec fn is_passed_over(piece: Piece, words: [Word]) -> Bool {
   (piece.kind is :note | :task | :rest_of_task | :opening
       or is_blank_key(piece, words)
       or (piece.kind == :passage and is_subheading and text_of(piece, words) == ""))
-    and not piece.has_exam_heading(words)
+    and not piece.opens_with_exam_heading(words)
     and every line in lines { not cues.is_exam_heading(line) }
 }
 
@@ -55,7 +55,7 @@ spec fn is_passed_over(piece: Piece, words: [Word]) -> Bool {
 spec fn is_first_question(pieces: [Piece], question: Int, words: [Word]) -> Bool {
   0 <= question < pieces.size
     and pieces[question].kind == :question
-    and not pieces[question].has_exam_heading(words)
+    and not pieces[question].opens_with_exam_heading(words)
     and every at in 0..question { is_passed_over(pieces[at], words) }
 }
 
@@ -101,8 +101,9 @@ pub fn gather(
   }
 
   var passages = List<Passage>(), follows_question = false, rows = Rows {}
-  first_exam_section =
-    pieces.find_where(piece => piece.is_between_questions() and piece.has_exam_heading(words))
+  first_exam_section = pieces.find_where(
+    piece => piece.is_between_questions() and piece.opens_with_exam_heading(words)
+  )
   for at, piece in pieces {
     invariant every passage in 0..at {
       every question in 0..pieces.size {
@@ -113,7 +114,7 @@ pub fn gather(
     }
 
     follows_question =
-      piece.kind == :question or (follows_question and not has_exam_heading(piece, words))
+      piece.kind == :question or (follows_question and not has_exam_heading_anywhere(piece, words))
     if rows != Rows {} and ends_row(piece, words) { rows = Rows {} }
     if piece.kind != :passage { continue }
     Parts { heading, name, text } = read_passage(piece.text(words))
@@ -239,7 +240,7 @@ fn ends_row(piece: Piece, words: [Word]) -> Bool {
   match piece.kind {
     :question => true
     :key => not is_blank_key(piece, words)
-    else => has_exam_heading(piece, words)
+    else => has_exam_heading_anywhere(piece, words)
   }
 }
 
@@ -342,7 +343,7 @@ fn questions_after(
 
     if piece.kind == :question {
       sections[sections.size - 1].push(piece.start)
-      has_other_questions = has_other_questions or not piece.has_exam_heading(words)
+      has_other_questions = has_other_questions or not piece.opens_with_exam_heading(words)
     }
   }
 
@@ -362,10 +363,10 @@ pub fn heading_at(
   match piece.kind {
     :note | :passage | :task => {
       text = piece.text(words)
-      if has_exam_heading(piece, words) { return :exam_heading }
+      if has_exam_heading_anywhere(piece, words) { return :exam_heading }
       if text.lines().any(line => cues.begins_section(line)) { :subheading } else { none }
     }
-    :question if piece.has_exam_heading(words) => {
+    :question if piece.opens_with_exam_heading(words) => {
       // Once "Question One" has headed a section, "Question Two" is outside it, options or not.
       is_heading = has_other_questions and piece.text(words).has('\n')
       if is_in_exam or is_heading or pieces.get(1)?.kind != :option { :exam_heading } else { none }
@@ -374,10 +375,10 @@ pub fn heading_at(
   }
 }
 
-// It may be on any of the piece's lines.
-fn has_exam_heading(piece: Piece, words: [Word]) -> Bool {
+// Whether any of the piece's lines is one, and not just the first.
+fn has_exam_heading_anywhere(piece: Piece, words: [Word]) -> Bool {
   piece.text(words).lines().any(line => cues.is_exam_heading(line))
-    or (piece.is_between_questions() and piece.has_exam_heading(words))
+    or (piece.is_between_questions() and piece.opens_with_exam_heading(words))
 }
 
 // Where numbers start again in each section, a number means the question under the passage, or
@@ -431,7 +432,7 @@ fn is_name(line: Str) -> Bool {
   cues.names_passage(without_remarks(line)) and named_numbers(line).is_empty()
 }
 
-const max_heading_terms = 20
+const max_passage_heading_terms = 20
 
 fn cut_heading(passage: Str) -> (Text, Text) {
   var heading = "", text = passage, heads_section = false
@@ -477,9 +478,9 @@ fn heading_length(line: Str) -> Size? {
     and colon is some(to)
     and from < to
     and not cues.sets_task(line[from..to])
-    and not terms(line[from..to]).any(term => question_words.has(term))
+    and not terms(line[from..to]).any(term => question_mentions.has(term))
   ends = [if is_in_passage { none } else { colon }, stop].filter_map(end => end) + [line.size]
-  ends.first_where(end => terms(line[..end]).size <= max_heading_terms)
+  ends.first_where(end => terms(line[..end]).size <= max_passage_heading_terms)
 }
 
 const titles = terms("mr mrs ms dr prof st د")
@@ -501,7 +502,8 @@ fn end_after(mark: u8, line: Str) -> Size? {
   none
 }
 
-const question_words = terms("question questions q س الأسئلة للأسئلة السؤال السؤالين للسؤالين")
+// How a heading speaks of the questions under it, as in "answer questions 4–6".
+const question_mentions = terms("question questions q س الأسئلة للأسئلة السؤال السؤالين للسؤالين")
 pub const range_words = terms("from to till until through and q no س من إلى حتى و رقم")
 
 // Labels have at most three digits.
@@ -512,7 +514,7 @@ pub fn named_numbers(heading: Str) -> List<Int> {
   var said = without_remarks(heading)
   for joiner in ["&", ",", "،"] { said = said.replace(joiner, " and ") }
   all = terms(said)
-  from = all.find_where(term => question_words.has(term)) else return []
+  from = all.find_where(term => question_mentions.has(term)) else return []
   var numbers = List<Int>(), previous: Int? = none
   for at in from + 1..all.size {
     term = all[at]
@@ -542,7 +544,7 @@ fn without_remarks(heading: Str) -> Text {
     all = terms(inside)
     are_numbers = all.all(term => read_number(term) is not none or range_words.has(term))
     is_naming =
-      all.any(term => question_words.has(term)) or (are_numbers and not inside.contains("×"))
+      all.any(term => question_mentions.has(term)) or (are_numbers and not inside.contains("×"))
     kept.add(" {if is_naming { inside } else { "" }} {after else ""}")
   }
 

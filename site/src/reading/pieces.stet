@@ -39,7 +39,7 @@ pub fn Piece.is_between_questions(self) -> Bool {
   @kind is :note | :passage | :task | :rest_of_task | :opening
 }
 
-pub fn Piece.has_exam_heading(self, words: [Word]) -> Bool {
+pub fn Piece.opens_with_exam_heading(self, words: [Word]) -> Bool {
   line = @text(words).cut('\n').0
   cues.is_exam_heading(line)
     or (@is_between_questions()

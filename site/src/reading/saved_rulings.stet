@@ -138,7 +138,7 @@ fn saved_at(draft: Draft, sheet: Worksheet, layout: Layout) -> Size? {
   at = try layout.piece_at(draft.start)
   above = if was_part_of_above(Int(at) - 1, layout) { Int(at) - 2 } else { Int(at) - 1 }
   heading = try layout.pieces.get(if draft.label.is_empty() { above } else { at })
-  if not heading.has_exam_heading(layout.words) { return none }
+  if not heading.opens_with_exam_heading(layout.words) { return none }
   if heading.kind == :question and heading.start != draft.start { return none }
   for word in heading.start..heading.end {
     if sheet.rulings.has(word) and not sheet.corrections.has(word) { return word }
@@ -152,7 +152,7 @@ fn saved_at(draft: Draft, sheet: Worksheet, layout: Layout) -> Size? {
 fn was_part_of_above(at: Int, layout: Layout) -> Bool {
   (some(above), some(piece)) = (layout.pieces.get(at - 1), layout.pieces.get(at)) else return false
   if piece.kind == :task {
-    return above.kind == :note and not piece.has_exam_heading(layout.words)
+    return above.kind == :note and not piece.opens_with_exam_heading(layout.words)
   }
 
   above.kind == :passage and piece.kind == :note and cues.is_bare_name(piece.text(layout.words))
@@ -207,6 +207,7 @@ fn passage_start(word: Size, sheet: Worksheet, layout: Layout) -> Size? {
   is_under_opening = layout.words[word].starts_line()
     and not (sheet.corrections.has(word) or has_heading(piece, layout.words))
   is_at_verse = cues.introduces_verse(join(layout.words[word..piece.end]))
-  is_under_heading = piece.has_exam_heading(layout.words) or has_ordinal_name(piece, layout.words)
+  is_under_heading =
+    piece.opens_with_exam_heading(layout.words) or has_ordinal_name(piece, layout.words)
   if is_at_verse or is_under_heading or is_under_opening { piece.start } else { none }
 }

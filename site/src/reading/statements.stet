@@ -13,10 +13,13 @@ pub const false_words = terms("false خطأ خاطئ خاطئة غلط")
 
 fn is_tick(char: Char) -> Bool { has_mark("{char}") }
 
-fn is_cross(char: Char) -> Bool { char is '×' | '✗' | '✘' | '❌' | '✕' | '✖' | '☒' | '❎' }
+// No letter counts, since a statement may be about x.
+fn is_any_cross_sign(char: Char) -> Bool { char is '×' | '✗' | '✘' | '❌' | '✕' | '✖' | '☒' | '❎' }
 
 // "√" and "×" are signs of arithmetic too.
-fn is_sure_mark(char: Char) -> Bool { char is not '√' | '×' and (is_tick(char) or is_cross(char)) }
+fn is_sure_mark(char: Char) -> Bool {
+  char is not '√' | '×' and (is_tick(char) or is_any_cross_sign(char))
+}
 
 pub fn asks_true_or_false(task: Str) -> Bool {
   // Arabic joins "with" and "and" to the front of a word.
@@ -28,14 +31,16 @@ pub fn asks_true_or_false(task: Str) -> Bool {
 
   has_words
     or (all.has("t") and all.has("f"))
-    or (has_tick and (all.has("x") or task.char_list().any(is_cross)))
+    or (has_tick and (all.has("x") or task.char_list().any(is_any_cross_sign)))
 }
 
 // A text's terms, with "t" for each tick and "f" for each cross.
 pub fn spelled_out(text: Str) -> List<Text> {
   var spelled = ""
   for char in text.chars {
-    spelled.add(if is_tick(char) { " t " } else if is_cross(char) { " f " } else { "{char}" })
+    spelled.add(
+      if is_tick(char) { " t " } else if is_any_cross_sign(char) { " f " } else { "{char}" }
+    )
   }
 
   terms(spelled)
@@ -73,7 +78,7 @@ pub fn is_key_row(line: Str) -> Bool { are_entries(spelled_out(line)) and not ha
 pub fn has_formula(text: Str) -> Bool {
   text.char_list().any(char => {
     unicode.category(char) == :other_number
-      or (is_sign(char) and not is_tick(char) and not is_cross(char))
+      or (is_sign(char) and not is_tick(char) and not is_any_cross_sign(char))
   })
 }
 
@@ -197,7 +202,7 @@ fn cut_brackets(text: Str) -> (Str, Str)? {
 fn cut_bare_mark(text: Str) -> (Str, Str)? {
   var before = text.trim_suffix("\u{fe0f}")
   mark = try before.next_back()
-  is_after_stop = before.trim_end().ends_with(".") and (is_tick(mark) or is_cross(mark))
+  is_after_stop = before.trim_end().ends_with(".") and (is_tick(mark) or is_any_cross_sign(mark))
   if is_sure_mark(mark) or is_after_stop { (before, text[before.size..]) } else { none }
 }
 

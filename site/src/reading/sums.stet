@@ -9,19 +9,20 @@ import ./pieces { Piece }
 // Word makes a longer dash of a spaced one, and the stretching stroke is often typed for one.
 const signs = ["-", "–", "—", "\u{640}", "/", ":"]
 
-data Opening { start: Size, label: Label?, may_be_sum: Bool }
+// What a question begins with, which may be its number or the start of a sum.
+data Lead { start: Size, label: Label?, may_be_sum: Bool }
 
 // The first word of each question whose leading number is one of its own words.
 pub fn find_sums(words: [Word], pieces: [Piece]) -> Set<Size> {
-  openings = pieces.filter_map(piece => read_opening(piece, words))
+  leads = pieces.filter_map(piece => read_lead(piece, words))
   var sums = Set<Size>(), first = 0
-  for end in 1..=openings.size {
-    if openings.get(end) is some(next) and follows(next, openings[end - 1]) { continue }
-    run = openings[first..end]
+  for end in 1..=leads.size {
+    if leads.get(end) is some(next) and follows(next, leads[end - 1]) { continue }
+    run = leads[first..end]
     first = end
     if is_numbering(run) { continue }
-    for opening in run {
-      if opening.may_be_sum { sums.add(opening.start) }
+    for lead in run {
+      if lead.may_be_sum { sums.add(lead.start) }
     }
   }
 
@@ -29,7 +30,7 @@ pub fn find_sums(words: [Word], pieces: [Piece]) -> Set<Size> {
 }
 
 // A numbered question still counts in its run after the editor has left it out.
-fn read_opening(piece: Piece, words: [Word]) -> Opening? {
+fn read_lead(piece: Piece, words: [Word]) -> Lead? {
   if piece.kind is not :question | :note { return none }
   text = without_bold(piece.text(words))
   label = read_label(text)
@@ -37,7 +38,7 @@ fn read_opening(piece: Piece, words: [Word]) -> Opening? {
     return none
   }
 
-  Opening { start: piece.start, label, may_be_sum: begins_as_sum(text) }
+  Lead { start: piece.start, label, may_be_sum: begins_as_sum(text) }
 }
 
 fn begins_as_sum(text: Str) -> Bool {
@@ -48,14 +49,14 @@ fn begins_as_sum(text: Str) -> Bool {
 }
 
 // A 1 always begins a run.
-fn follows(next: Opening, previous: Opening) -> Bool {
+fn follows(next: Lead, previous: Lead) -> Bool {
   number = next.label?.number() else return false
   number > 1
     and previous.label?.number() == number - 1
     and previous.label?.shape == next.label?.shape
 }
 
-fn is_numbering(run: [Opening]) -> Bool {
-  has_words = run.any(opening => is_letter(first_char(opening.label?.rest else "") else ' '))
+fn is_numbering(run: [Lead]) -> Bool {
+  has_words = run.any(lead => is_letter(first_char(lead.label?.rest else "") else ' '))
   run.size >= 2 and (run[0].label?.number() == 1 or has_words)
 }

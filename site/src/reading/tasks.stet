@@ -132,7 +132,7 @@ fn questions_under(task: Size, pieces: [Piece], words: [Word]) -> List<Size> {
   claim every first in task + 1..pieces.size {
     if pieces[task].kind == :task
         and pieces[first].kind == :question
-        and not pieces[first].has_exam_heading(words)
+        and not pieces[first].opens_with_exam_heading(words)
         and every between in task + 1..first { is_only_text(pieces[between], words) } {
       result.has(pieces[first].start)
     }
@@ -179,7 +179,7 @@ fn ends_task(task: Size, at: Size, pieces: [Piece], words: [Word]) -> Bool {
   // Before those, neither a text ends it, nor a question that has no exam's heading.
   claim if task < at and every above in task..at { pieces[above].kind != :question } {
     if is_only_text(pieces[at], words)
-        or (pieces[at].kind == :question and not pieces[at].has_exam_heading(words)) {
+        or (pieces[at].kind == :question and not pieces[at].opens_with_exam_heading(words)) {
       not result
     }
   }
@@ -191,7 +191,7 @@ fn ends_task(task: Size, at: Size, pieces: [Piece], words: [Word]) -> Bool {
     :key => not is_blank_key(piece, words)
     :note => heading_at(words, pieces[at..], false, false) is not none
       or gives_instruction(piece, words, has_question(pieces[task..at]))
-    :question => begins_section(task, at, pieces, words)
+    :question => is_question_outside_section(task, at, pieces, words)
     else => false
   }
 }
@@ -213,17 +213,20 @@ fn gives_instruction(note: Piece, words: [Word], follows_question: Bool) -> Bool
 }
 
 // An exam's next heading ends a section even if it's a question.
-fn begins_section(task: Size, at: Size, pieces: [Piece], words: [Word]) -> Bool {
+fn is_question_outside_section(task: Size, at: Size, pieces: [Piece], words: [Word]) -> Bool {
   if has_numbered_name(pieces[at], words) {
     above = pieces[task..at].last_where(it => it.kind == :question) else return false
     return not has_numbered_name(above, words)
-      and pieces[..=task].any(it => it.has_exam_heading(words) and has_numbered_name(it, words))
+      and pieces[..=task].any(
+        it => it.opens_with_exam_heading(words) and has_numbered_name(it, words)
+      )
   }
 
-  if not pieces[at].has_exam_heading(words) { return false }
-  is_in_exam = pieces[..at].any(it => it.is_between_questions() and it.has_exam_heading(words))
+  if not pieces[at].opens_with_exam_heading(words) { return false }
+  is_in_exam =
+    pieces[..at].any(it => it.is_between_questions() and it.opens_with_exam_heading(words))
   has_other_questions =
-    pieces[task..at].any(it => it.kind == :question and not it.has_exam_heading(words))
+    pieces[task..at].any(it => it.kind == :question and not it.opens_with_exam_heading(words))
   heading_at(words, pieces[at..], is_in_exam, has_other_questions) is not none
 }
 

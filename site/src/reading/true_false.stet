@@ -10,7 +10,7 @@ pub fn labeled_pair(options: [Text]) -> List<Text>? {
   if are_labeled(options) { return [first, second] }
 
   // In "✓ a) True ✗ b) False", the second's mark comes before its letter.
-  mark = cut_word(cut_while(first, char => is_cross(char) or not is_letter(char)).1).1
+  mark = cut_word(cut_while(first, char => is_usual_cross_or_x(char) or not is_letter(char)).1).1
   shifted: List<Text> = [first.trim_suffix(mark), "{mark.trim()} {second}"]
   if are_labeled(shifted) { shifted } else { none }
 }
@@ -32,9 +32,10 @@ fn is_crossed_false(option: Str) -> Bool { has_cross(option) and is_false(option
 
 fn is_false(option: Str) -> Bool { word_of(option) is some(word) and false_words.has(word) }
 
-fn is_cross(char: Char) -> Bool { char is '×' | '✗' | '✘' | '❌' | 'x' | 'X' }
+// Beside "False", a typed x is a cross too.
+fn is_usual_cross_or_x(char: Char) -> Bool { char is '×' | '✗' | '✘' | '❌' | 'x' | 'X' }
 
-fn has_cross(text: Str) -> Bool { text.char_list().any(is_cross) }
+fn has_cross(text: Str) -> Bool { text.char_list().any(is_usual_cross_or_x) }
 
 pub fn has_tick_or_cross(text: Str) -> Bool { has_mark(text) or has_cross(text) }
 
@@ -82,7 +83,7 @@ pub fn find_word(answer: Str, options: [Text]) -> Size? {
 // What follows the cross in a line such as "✗ b) False".
 pub fn after_cross(line: Str) -> Str? {
   var after = cut_while(line, char => char is '(' | '[' | ' ').1
-  if not is_cross(try after.next_char()) { return none }
+  if not is_usual_cross_or_x(try after.next_char()) { return none }
   labeled = cut_while(after, char => char is ')' | ']' | ' ' | '\u{fe0f}').1
   word = try terms((try read_label(labeled)).rest).first()
   if false_words.has(word) { labeled } else { none }

@@ -210,12 +210,12 @@ fn keep_left_out(all: [Word], corrections: Map<Size, Correction>, edit marks: Li
   for word in 0..all.size {
     if marks[word] is some(:note | :task | :passage | :key) {
       was_list =
-        corrections.has(word) and cues.after_numbered_name(first_line(all[word..])) is not none
+        corrections.has(word) and cues.after_numbered_name(rest_of_line(all[word..])) is not none
     }
 
     if marks[word] == :question {
       was_misread =
-        corrections.has(word) and (was_list or cues.is_number_row(first_line(all[word..])))
+        corrections.has(word) and (was_list or cues.is_number_row(rest_of_line(all[word..])))
     }
 
     if was_misread and kind == :note and marks[word] is some(:option | :rest | :answer) {
@@ -236,7 +236,7 @@ fn keep_whole(all: [Word], corrections: Map<Size, Correction>, edit marks: List<
     if marks[word] is some(next) {
       was_joined = (guessed, next) is (:note | :task, :task) | (:task, :note)
       guessed = next
-      if was_joined and kind is :question | :passage and stays_in(kind, first_line(all[word..])) {
+      if was_joined and kind is :question | :passage and stays_in(kind, rest_of_line(all[word..])) {
         marks[word] = none
       }
     }
@@ -253,7 +253,7 @@ fn stays_in(kind: Kind, line: Str) -> Bool {
   not is_heading and not ends_passage
 }
 
-fn first_line(all: [Word]) -> Text {
+fn rest_of_line(all: [Word]) -> Text {
   words.join(all[..(all[1..].find_where(word => word.starts_line()) else all.size - 1) + 1])
 }
 
@@ -289,7 +289,7 @@ fn Worksheet.correct(edit self, layout: Layout, word: Size, correction: Correcti
 
 // What an exam's heading is depends on what follows it, so the editor's boundary there decides.
 fn reconsider(piece: Piece, next: Kind, all: [Word]) -> Kind {
-  if not piece.has_exam_heading(all) { return piece.kind }
+  if not piece.opens_with_exam_heading(all) { return piece.kind }
   match (piece.kind, next) {
     (:note | :task, :option) => :question
     (:question, :question) if not cues.has_question_mark(piece.text(all)) => {

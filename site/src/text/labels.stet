@@ -51,7 +51,8 @@ pub data Label { symbol: Text, shape: Text, rest: Text }
 
 pub fn Label.number(self) -> Int? { read_number(@symbol) }
 
-pub const question_words = ["q", "question", "س", "سؤال", "السؤال"]
+// What may stand in front of a question's own number, as in "Q3".
+pub const question_labels = ["q", "question", "س", "سؤال", "السؤال"]
 
 const ordinals = [
   "الاول", "الثاني", "الثالث", "الرابع", "الخامس", "السادس", "السابع", "الثامن", "التاسع", "العاشر",
@@ -79,7 +80,7 @@ pub fn without_label(text: Str) -> Text { read_label(text)?.rest else text }
 fn read_named_label(text: Str) -> Label? {
   (word, after_word) = cut_word(text)
   name = fold(word)
-  if not question_words.has(name) { return none }
+  if not question_labels.has(name) { return none }
   (_, from_number) = cut_while(after_word, char => char is ' ' | '.' | '(')
   (symbol, after_number) = try (cut_number(from_number) else cut_ordinal(from_number))
   (_, rest) = cut_while(after_number.trim_start(), is_closer)

@@ -178,11 +178,14 @@ pub fn sign_direction(stem: Str, options: [Text]) -> Direction {
   line_direction(stem.lines().last_where(line => has_blank(line)) else "", question)
 }
 
-const blanks = ["..", "…", "__", "--", "( )", "()", "[ ]", "[]", "☐", "□", "◻", "⬜", "○", "◯"]
+// A line to write on. A box isn't one, since it may be an option, or the answer that names it.
+pub const dotted_lines = ["..", "…", "__", "--", "ــ"]
+
+const dots_and_boxes = ["..", "…", "__", "--", "( )", "()", "[ ]", "[]", "☐", "□", "◻", "⬜", "○", "◯"]
 
 // Whether a text has a space to fill in. Stretching strokes are one unless they're in a word.
 pub fn has_blank(text: Str) -> Bool {
-  blanks.any(blank => text.contains(blank))
+  dots_and_boxes.any(blank => text.contains(blank))
     or text.words().list().any(word => word.contains("ــ") and terms(word).is_empty())
 }
 
