@@ -1,6 +1,6 @@
 // The words that a paper and its key print, and each as plain text to send back to a tutor.
 import crc
-import ../text/script { Direction, direction_of, write_number }
+import ../text/script { Direction, direction_of, first_line, write_number }
 import ./paper { Item, Paper, Run, Section }
 
 // A paper and its key both print this, so that a key from another shuffle isn't used by mistake.
@@ -52,7 +52,7 @@ pub fn write_paper(paper: Paper, title: Str) -> Text {
 
     for run in section.runs() {
       if run.task is some(task) {
-        text.add("\n{task_numbers(run, first, direction_of(task.cut('\n').0))} {task}\n")
+        text.add("\n{task_numbers(run, first, direction_of(first_line(task)))} {task}\n")
       }
 
       for offset in run.start..run.end {

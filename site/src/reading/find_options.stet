@@ -1,6 +1,6 @@
 // Guesses where the options begin among one question's words.
 import ../text/labels { Label, Lettering, hamza, read_label }
-import ../text/script { has_blank, is_digit, is_letter, last_char, terms }
+import ../text/script { first_line, has_blank, is_digit, is_letter, last_char, terms }
 import ../text/words { Gap, Word, join }
 import ./ticks { after_tick, before_tick }
 import ./true_false { after_cross }
@@ -24,7 +24,7 @@ pub fn find_list_after_blank(words: [Word], seeming: [Size]) -> Options? {
   (open, end) = (list.starts[0], list.rest else words.size)
   ends_line = end == words.size
     or words[end].starts_line()
-    or terms(join(words[end..]).cut('\n').0).is_empty()
+    or terms(first_line(join(words[end..]))).is_empty()
   is_last = ends_line and seeming[0] < open and seeming[seeming.size - 1] < end
   if is_last and has_blank(join(words[seeming[0]..open])) { list } else { none }
 }
@@ -119,7 +119,7 @@ fn label_at(words: [Word]) -> Label? {
   first = words[0]
   owns_tick = first.starts_line() or begins_with_joined_tick(words)
   nearby = join(words.first_items(if owns_tick { tick_reach + label_reach } else { label_reach }))
-  line = nearby.cut('\n').0
+  line = first_line(nearby)
   if first.starts_line() and after_cross(line) is some(labeled) { return read_label(labeled) }
   read_label(if owns_tick { after_tick(line) else line } else { line })
 }
@@ -150,7 +150,7 @@ fn follows_leading_mark(words: [Word], at: Size) -> Bool {
   before = words[..at].last_items(tick_reach)
   start = before.find_last_where(word => word.starts_line()) else return false
   lead = join(before[start..])
-  labeled = join(words[at..].first_items(label_reach)).cut('\n').0
+  labeled = first_line(join(words[at..].first_items(label_reach)))
   after_tick(lead) == "" or after_cross("{lead} {labeled}") == labeled
 }
 

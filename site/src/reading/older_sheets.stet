@@ -1,7 +1,7 @@
 // An earlier page left out the text under an instruction. A worksheet that it saved is brought
 // forward once, so that what the editor had decided still means what it did.
 import ../text/labels { read_label }
-import ../text/script { terms }
+import ../text/script { first_line, terms }
 import ../text/words { Word, join, split_words }
 import ./cues
 import ./find_boundaries { find_boundaries, full_line, max_lines_under_instruction, passage_length }
@@ -137,7 +137,7 @@ fn seen_then(words: [Word]) -> List<Kind?> {
   var seen = find_boundaries(words, as_before: true)
   guessed = pieces.cut(seen)
   for at, piece in guessed {
-    line = first_line(piece, words)
+    line = first_line(piece.text(words))
     is_heading = cues.begins_section(line)
       or cues.is_instruction(line)
       or read_label(line)?.number() is not none
@@ -165,7 +165,7 @@ fn seen_then(words: [Word]) -> List<Kind?> {
 
 // Whether an instruction is a full line, and with the text under it as long as a passage.
 fn is_long_over_text(at: Size, all: [Piece], words: [Word]) -> Bool {
-  line = first_line(all[at], words)
+  line = first_line(all[at].text(words))
   if read_label(line) is not none or terms(line).size < full_line { return false }
   under = pieces_under(at, all, words)
   size = under.find_where(piece => has_heading(piece, words)) else under.size
@@ -202,5 +202,3 @@ fn looks_like_question(lines: [Text]) -> Bool {
     or find_options(split_words(lines[0])) is not none
     or lines[1..].any(line => read_label(line) is not none or cues.is_answer_line(line))
 }
-
-fn first_line(piece: Piece, words: [Word]) -> Text { piece.text(words).cut('\n').0 }

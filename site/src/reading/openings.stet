@@ -1,6 +1,8 @@
 // A passage with no heading is first guessed to begin at a long line. The short lines between that
 // and the nearest instruction or section's heading above are its opening.
-import ../text/script { cut_while, first_char, is_arabic_letter, is_digit, is_letter, terms }
+import ../text/script {
+  cut_while, first_char, first_line, is_arabic_letter, is_digit, is_letter, terms,
+}
 import ../text/words { Word }
 import ./cues
 import ./instructions { ends_in_colon, read_instruction }
@@ -34,7 +36,7 @@ pub fn find(words: [Word], guessed: [Piece]) -> List<Piece> {
   var found = List<Piece>()
   first_question = guessed.find_where(piece => piece.kind == :question) else guessed.size
   for at, piece in guessed {
-    if piece.kind != :passage or stands_over(piece.text(words).cut('\n').0) { continue }
+    if piece.kind != :passage or stands_over(first_line(piece.text(words))) { continue }
     lines = last_lines(guessed[..at], words)
     first = where_opening_begins(lines, words, at < first_question) else continue
     if lines.get(first) is some(line) {

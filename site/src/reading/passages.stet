@@ -1,6 +1,6 @@
 // Reads the passages, and works out which questions each belongs to.
 import ../text/labels { without_label }
-import ../text/script { first_char, is_digit, read_number, terms }
+import ../text/script { first_char, first_line, is_digit, read_number, terms }
 import ../text/words { Word }
 import ./cues
 import ./drafts { Draft, without_bold }
@@ -216,7 +216,7 @@ pub fn may_have_been_inside(pieces: [Piece], at: Int, words: [Word]) -> Bool {
 }
 
 pub fn has_ordinal_name(piece: Piece, words: [Word]) -> Bool {
-  cues.has_ordinal_name(without_label(piece.text(words).cut('\n').0))
+  cues.has_ordinal_name(without_label(first_line(piece.text(words))))
 }
 
 // Where the rows begin that the next passage may join. `requested` is that of a heading such as
@@ -245,7 +245,7 @@ fn ends_row(piece: Piece, words: [Word]) -> Bool {
 }
 
 pub fn has_heading(piece: Piece, words: [Word]) -> Bool {
-  cues.is_passage_heading(piece.text(words).cut('\n').0)
+  cues.is_passage_heading(first_line(piece.text(words)))
 }
 
 // The editor may have begun a passage just under its heading. One always begins under "Read and
@@ -437,7 +437,7 @@ const max_passage_heading_terms = 20
 fn cut_heading(passage: Str) -> (Text, Text) {
   var heading = "", text = passage, heads_section = false
   loop {
-    line = text.cut('\n').0
+    line = first_line(text)
     said = cues.passage_heading(line) else cues.subheading_task(line) else {
       if not cues.is_instruction(line) { break }
       without_label(line)

@@ -1,5 +1,6 @@
 // Boundaries cut a worksheet into pieces. Everything else is worked out from those.
 import json { Json }
+import ../text/script { first_line }
 import ../text/words { Word, join, lines_of }
 import ./cues
 import ./numbered_headings { is_numbered_heading }
@@ -40,7 +41,7 @@ pub fn Piece.is_between_questions(self) -> Bool {
 }
 
 pub fn Piece.opens_with_exam_heading(self, words: [Word]) -> Bool {
-  line = @text(words).cut('\n').0
+  line = first_line(@text(words))
   cues.is_exam_heading(line)
     or (@is_between_questions()
       and cues.after_numbered_name(line) is not none

@@ -2,7 +2,7 @@
 // direction, so that an English option can't swap places with its neighbor on an Arabic line.
 import ../text/labels { read_label }
 import ../text/script {
-  Direction, cut_while, direction_of, is_letter, last_char, line_direction, terms,
+  Direction, cut_while, direction_of, first_line, is_letter, last_char, line_direction, terms,
 }
 import ../text/words { Span, Word, join, lines_of }
 import ./key { find_entries }
@@ -91,7 +91,7 @@ fn stem_directions(review: Review) -> Map<Size, Direction> {
     if drafts.get(piece.start) is some(draft) {
       whole = draft.direction()
       of_lines = draft.stem.lines().map(text => line_direction(text, whole)) + [whole]
-      has_line_to_label = read_label(piece.text(words).cut('\n').0)?.rest == ""
+      has_line_to_label = read_label(first_line(piece.text(words)))?.rest == ""
       if has_line_to_label { of_lines.insert(0, whole) }
       line = 0
     } else if piece.kind != :rest or terms(piece.text(words)).is_empty() {

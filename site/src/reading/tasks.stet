@@ -1,5 +1,6 @@
 // Reads the tasks, and works out which questions each belongs to.
 import ../text/labels { read_label }
+import ../text/script { first_line }
 import ../text/words { Word }
 import ./cues
 import ./drafts { Draft }
@@ -110,7 +111,7 @@ spec fn is_only_text(piece: Piece, words: [Word]) -> Bool {
 
 // Whether a passage's heading is another instruction or begins a section, as "Poem:" doesn't.
 pub fn begins_anew(passage: Str) -> Bool {
-  cues.begins_section(passage.cut('\n').0) or written_heading(passage).lines().any(line => {
+  cues.begins_section(first_line(passage)) or written_heading(passage).lines().any(line => {
     cues.says_to_read(line)
       or cues.begins_section(line)
       or cues.after_numbered_name(line) is not none

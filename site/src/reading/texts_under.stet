@@ -1,6 +1,6 @@
 // Keeps the text that stands between an instruction and its questions, which is first guessed to be
 // left out.
-import ../text/script { is_sign, terms }
+import ../text/script { first_line, is_sign, terms }
 import ../text/words { Word }
 import ./cues
 import ./instructions { Instruction, ends_in_colon, read_instruction, read_request }
@@ -42,7 +42,7 @@ fn cut_out_marks(task: Size, all: [Piece], words: [Word], edit marks: List<Kind?
 // Whether a piece that's left out begins as "Read and choose:" or "Read the letter:" does.
 pub fn asks_to_read(piece: Piece, words: [Word], as_before: Bool = false) -> Bool {
   if piece.kind != :note { return false }
-  line = piece.text(words).cut('\n').0
+  line = first_line(piece.text(words))
   read_instruction(line)?.asks_to_read() else (not as_before and read_request(line) is not none)
 }
 

@@ -1,6 +1,7 @@
 // What's saved of a worksheet: the tutor's text, and the editor's corrections to how it's read.
 import json { Json }
 import ../text/labels { read_label }
+import ../text/script { first_line }
 import ../text/words { Span, Word, split_words }
 import ./carried_corrections { carry_corrections }
 import ./carried_rulings { carry_rulings, is_clear_of_rulings, questions_keep, words_keep }
@@ -86,14 +87,8 @@ pub Worksheet is Json
 const max_title_chars = 60
 
 pub fn Worksheet.new(text: Str) -> Worksheet {
-  first_line = words.join(split_words(text)).cut('\n').0.first_chars(max_title_chars)
-  Worksheet {
-    title: first_line,
-    text,
-    is_older: false,
-    parts_openings: false,
-    guesses_as_before: false,
-  }
+  title = first_line(words.join(split_words(text))).first_chars(max_title_chars)
+  Worksheet { title, text, is_older: false, parts_openings: false, guesses_as_before: false }
 }
 
 pub fn Worksheet.name(self) -> Text {

@@ -67,6 +67,8 @@ pub fn last_char(text: Str) -> Char? {
   rest.next_back()
 }
 
+pub fn first_line(text: Str) -> Str { text.cut('\n').0 }
+
 // Cuts the text where `belongs` first fails.
 pub fn cut_while(text: Str, belongs: fn(Char) -> Bool) -> (Str, Str) {
   var size = 0
