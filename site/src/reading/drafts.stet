@@ -13,6 +13,16 @@ import ./sums { find_sums }
 import ./ticks { after_tick, before_tick, without_ticks }
 import ./true_false
 
+// Why a question's options may have been misread. If several reasons apply, it has the first.
+pub type Doubt =
+  // They seem to be cut in the wrong places.
+  | miscut
+  // Their letters skip or repeat.
+  | out_of_turn
+  // The text can't settle whether they're its two letters, or the list that ends them, and the
+  // editor hasn't marked both.
+  | rival_list
+
 // A question as the tutor wrote it. It's known by `start`, the position of its first word.
 pub data Draft {
   key start: Size,
@@ -31,12 +41,7 @@ pub data Draft {
   lettering: Lettering,
   // The kind of letters that the tutor gave its options, such as "A." or "a)", if any.
   letter_style: Text? = none,
-  // False if letters skip or repeat, or the options seem to be cut in the wrong places. A letter in
-  // the key can't be trusted then.
-  is_lettering_sound: Bool,
-  // The text can't settle whether its options are its two letters, or the list that ends them, and
-  // the editor hasn't marked both.
-  has_rival_list: Bool = false,
+  doubt: Doubt?,
   ticked: List<Size>,
   answer_lines: List<Text>,
   // The first word of each option that has no letter or digit.
@@ -50,6 +55,9 @@ pub data Draft {
 }
 
 pub fn Draft.number(self) -> Int? { script.read_number(@label) }
+
+// Whether a letter in the key, or in an option such as "a and d", means the option that has it.
+pub fn Draft.can_trust_letters(self) -> Bool { @doubt is not some(:miscut | :out_of_turn) }
 
 // Whether its task has a text of its own. The editor may have marked both as one piece.
 pub fn Draft.has_text_in_task(self) -> Bool {
@@ -91,7 +99,7 @@ pub fn gather(words: [Word], pieces: [Piece], marked_options: [Size] = []) -> Li
     own = if numbered.get(draft.number())?.size == 1 { draft.number() } else { none }
     Draft {
       ..draft,
-      is_lettering_sound: draft.is_lettering_sound and not cut_short.has(draft.start),
+      doubt: if cut_short.has(draft.start) { Doubt.miscut } else { draft.doubt },
       fills_gap: fillers.has(draft.start),
       points_at_another: points_at_another(draft.stem, own, not draft.label.is_empty()),
     }
@@ -146,13 +154,24 @@ fn read_draft(
 
   // Options in two columns are read across, as a, c, b, d.
   in_order = options.sorted_by(option => option.position(lettering) else 0)
-  if options.all(option => option.symbol is not none) and is_sound(in_order, lettering) {
+  if options.all(option => option.symbol is not none) and are_in_turn(in_order, lettering) {
     options = in_order
   }
 
   var ticked = List<Size>()
   for position, option in options {
     if option.is_ticked { ticked.push(position) }
+  }
+
+  doubt: Doubt? = if is_miscut {
+    :miscut
+  } else if not are_in_turn(options, lettering) {
+    :out_of_turn
+  } else if miscuts.has_rival_list(words, option_pieces)
+      and not option_pieces.all(option => marked_options.has(option.start)) {
+    :rival_list
+  } else {
+    none
   }
 
   Draft {
@@ -164,9 +183,7 @@ fn read_draft(
     symbols: List.filled_by(options.size, at => options[at].symbol else lettering.symbol(at)),
     lettering,
     letter_style,
-    is_lettering_sound: is_sound(options, lettering) and not is_miscut,
-    has_rival_list: miscuts.has_rival_list(words, option_pieces)
-      and not option_pieces.all(option => marked_options.has(option.start)),
+    doubt,
     ticked,
     answer_lines,
     sign_starts,
@@ -192,7 +209,7 @@ fn keep_true_false_labels(take options: List<Option>) -> List<Option> {
 
 fn Option.position(self, lettering: Lettering) -> Size? { lettering.position_of(try @symbol) }
 
-fn is_sound(options: [Option], lettering: Lettering) -> Bool {
+fn are_in_turn(options: [Option], lettering: Lettering) -> Bool {
   for position, option in options {
     if option.symbol is not none and option.position(lettering) != position { return false }
   }

@@ -14,13 +14,12 @@ test "labels come off, and the tutor's lettering is remembered" {
 
 test "options in two columns are put in order" {
   draft = drafted("1. Why?\na) w\tc) y*\nb) x\td) z")
-  expect draft.options == ["w", "x", "y", "z"] and draft.ticked == [2] and draft.is_lettering_sound
+  expect draft.options == ["w", "x", "y", "z"] and draft.ticked == [2] and draft.doubt is none
 }
 
 test "letters that skip or repeat aren't sound" {
-  expect not drafted(
-    each("1. Why?\na) x\nb) y\nd) z", "1. Why?\na) x\nb) y\nb) z")
-  ).is_lettering_sound
+  draft = drafted(each("1. Why?\na) x\nb) y\nd) z", "1. Why?\na) x\nb) y\nb) z"))
+  expect draft.doubt == :out_of_turn and not draft.can_trust_letters()
 }
 
 test "options in the middle of a sentence leave a blank" {

@@ -312,8 +312,11 @@ spec fn is_as_decided(
     and ready.options == draft.options
     and ready.lettering == draft.lettering
     and is_the_answer(ready.answer, draft, ruling, entries)
-    and (draft.is_lettering_sound or (ruling.choice is not none and not refers))
-    and (not draft.has_rival_list or ruling.choice is not none)
+    and match draft.doubt {
+      none => true
+      some(:rival_list) => ruling.choice is not none
+      some(:miscut | :out_of_turn) => ruling.choice is not none and not refers
+    }
     and ready.keeps_order == (ruling.is_pinned or refers or draft.is_statement)
 }
 
@@ -323,8 +326,7 @@ spec fn is_sound(draft: Draft, ruling: Ruling, entries: List<Entry>?) -> Bool {
     and not shows_answer(draft)
     and not lacks_task(draft, ruling)
     and not draft.fills_gap
-    and draft.is_lettering_sound
-    and (not draft.has_rival_list or ruling.choice is not none)
+    and (draft.doubt is none or (draft.doubt == :rival_list and ruling.choice is not none))
     and any option in 0..draft.options.size { is_the_answer(option, draft, ruling, entries) }
 }
 
@@ -364,13 +366,10 @@ fn judge(draft: Draft, ruling: Ruling, passage: Text?, entries: List<Entry>?) ->
   if shows_answer(draft) { fail Hold.shows_answer }
   is_chosen = ruling.choice is not none
 
-  if draft.has_rival_list and not is_chosen { fail Hold.broken_lettering }
-  if not draft.is_lettering_sound {
-    if not is_chosen { fail Hold.broken_lettering }
+  if draft.doubt is not none and not is_chosen { fail Hold.broken_lettering }
 
-    // Papers letter the options afresh, which would change the meaning of "a and d".
-    if candidate.has_references() { fail Hold.shifted_references }
-  }
+  // Papers letter the options afresh, which would change the meaning of "a and d".
+  if not draft.can_trust_letters() and candidate.has_references() { fail Hold.shifted_references }
 
   if passage == "" or (passage is none and needs_passage(draft, ruling)) {
     fail Hold.missing_passage

@@ -136,7 +136,7 @@ pub fn with_options(draft: Draft) -> Draft {
     options: if is_arabic { ["صح", "خطأ"] } else { ["True", "False"] },
     symbols: [lettering.symbol(0), lettering.symbol(1)],
     lettering,
-    is_lettering_sound: not has_next_statement(stem, draft.number()),
+    doubt: if has_next_statement(stem, draft.number()) { :miscut } else { none },
     answer_lines: marks + draft.answer_lines,
     is_statement: true,
   }

@@ -183,7 +183,9 @@ pub fn sign_direction(stem: Str, options: [Text]) -> Direction {
 // A line to write on. A box isn't one, since it may be an option, or the answer that names it.
 pub const dotted_lines = ["..", "…", "__", "--", "ــ"]
 
-const dots_and_boxes = ["..", "…", "__", "--", "( )", "()", "[ ]", "[]", "☐", "□", "◻", "⬜", "○", "◯"]
+const dots_and_boxes = [
+  "..", "…", "__", "--", "( )", "()", "[ ]", "[]", "☐", "□", "◻", "⬜", "○", "◯",
+]
 
 // Whether a text has a space to fill in. Stretching strokes are one unless they're in a word.
 pub fn has_blank(text: Str) -> Bool {

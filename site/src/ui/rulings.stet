@@ -186,7 +186,7 @@ view ClueChip(clue: Clue, draft: Draft) {
   <span class="clue" data-piece="key">
     "{speaker(clue.source)} "
     <strong><Written text={clue.quote} direction={direction}/></strong>
-    if draft.is_lettering_sound
+    if draft.can_trust_letters()
         and clue.option is some(option)
         and draft.symbols[option] != clue.quote {
       ", so "
