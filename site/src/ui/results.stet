@@ -6,7 +6,7 @@ import ../reading/tutor_note { tutor_note }
 import ./cards { Card }
 import ./holds
 import ./library
-import ./rulings { AnswerRuling, OrderRuling, PassageList, PassageRuling, TaskList, TaskRuling }
+import ./rulings { AnswerRuling, OrderRuling, SharedList, SharedRuling }
 import ./steps { Step }
 
 action copy_note(id: Text, doubtful: List<Finding>) {
@@ -52,10 +52,7 @@ pub view Results(id: Str, review: Review, step: Step) {
       </p>
     }
     for warning in warnings(review, step) { <p class="alert warning">{warning}</p> }
-    if step == :passages {
-      <PassageList review={review}/>
-      <TaskList review={review}/>
-    }
+    if step == :passages { <SharedList review={review}/> }
     for finding in review.findings {
       <Card finding={finding} step={step}>
         match step {
@@ -66,8 +63,8 @@ pub view Results(id: Str, review: Review, step: Step) {
             <OrderRuling id={id} finding={finding}/>
           }
           :passages => {
-            <PassageRuling id={id} finding={finding} starts={@passage_starts}/>
-            <TaskRuling id={id} finding={finding} starts={@task_starts}/>
+            <SharedRuling kind={:passage} id={id} finding={finding} starts={@passage_starts}/>
+            <SharedRuling kind={:task} id={id} finding={finding} starts={@task_starts}/>
           }
           :key => <AnswerRuling id={id} finding={finding}/>
         }

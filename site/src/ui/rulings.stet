@@ -1,6 +1,6 @@
 // What the editor can decide about a question: its options' order, passage, task and answer.
 import icons { Icon }
-import ../bank/question { Clue, Source }
+import ../bank/question { Clue, Hold, Source }
 import ../bank/references { refers_to_others }
 import ../reading/drafts { Draft }
 import ../reading/review { Finding, Review }
@@ -48,91 +48,80 @@ pub view OrderRuling(id: Str, finding: Finding) {
   }
 }
 
-pub view PassageList(review: Review) {
-  for at, passage in review.passages {
-    attached = review.findings.filter(finding => finding.passages.has(passage.start))
-    <aside class="passage" data-piece="passage">
-      <p class="row">
-        <strong>"Passage {at + 1}"</strong>
-        <span class="muted">
-          if attached.is_empty() {
-            "has no questions, so it won’t be printed"
-          } else {
-            "travels with"
-          }
-        </span>
-        for finding in attached { <bdi class="badge">{finding.name}</bdi> }
-      </p>
-      <Prose text={passage.text}/>
-    </aside>
+// A text that several questions may share.
+pub table Shared | title: Str | style: Literal | missing: Hold {
+  passage        | "Passage"  | "passage"      | :missing_passage
+  task           | "Task"     | "shared-task"  | :missing_task
+}
+
+// Whether a question has the passage or the task that begins at this word.
+fn Shared.goes_with(self, finding: Finding, start: Size) -> Bool {
+  match self {
+    :passage => finding.passages.has(start)
+    :task => finding.task == start
   }
 }
 
-pub view PassageRuling(id: Str, finding: Finding, starts: [Size]) {
-  fn attach(passage: Attachment) {
-    decide(id, finding, sheet => sheet.attach(finding.start, passage))
+fn Shared.names_of_questions(self, review: Review, start: Size) -> List<Text> {
+  review.findings.filter_map(it => if @goes_with(it, start) { copy it.name } else { none })
+}
+
+pub view SharedList(review: Review) {
+  for at, it in review.passages {
+    given = Shared.passage.names_of_questions(review, it.start)
+    <SharedText kind={:passage} number={at + 1} text={it.text} given={given}/>
+  }
+  for at, it in review.tasks {
+    given = Shared.task.names_of_questions(review, it.start)
+    <SharedText kind={:task} number={at + 1} text={it.text} given={given}/>
+  }
+}
+
+view SharedText(kind: Shared, number: Int, text: Str, given: [Text]) {
+  <aside class={kind.style} data-piece={kind.name}>
+    <p class="row">
+      <strong>"{kind.title} {number}"</strong>
+      <span class="muted">
+        if given.is_empty() { "has no questions, so it won’t be printed" } else { "travels with" }
+      </span>
+      for at, name in given key at { <bdi class="badge">{name}</bdi> }
+    </p>
+    <Prose text={text}/>
+  </aside>
+}
+
+// `starts` has the first word of each of the worksheet's passages, or of each of its tasks.
+pub view SharedRuling(kind: Shared, id: Str, finding: Finding, starts: [Size]) {
+  fn attach(attachment: Attachment) {
+    match kind {
+      :passage => decide(id, finding, sheet => sheet.attach(finding.start, attachment))
+      :task => rule(id, finding, ruling => ruling.task = attachment)
+    }
   }
 
-  <div class="segmented" role="group" aria-label="Passage of question {finding.name}">
-    <button
-      aria-pressed={finding.passages.is_empty() and finding.hold() != :missing_passage}
-      on.click={attach(:detached)}
-    >
-      "No passage"
+  (ruled, has_none) = match kind {
+    :passage => (finding.ruling.passage, finding.passages.is_empty())
+    :task => (finding.ruling.task, finding.task is none)
+  }
+
+  // A question that mentions a missing passage is freed by "No passage", so that's always offered.
+  if kind == :task and starts.is_empty() and ruled == :automatic { return }
+  <div class="segmented" role="group" aria-label="{kind.title} of question {finding.name}">
+    <button aria-pressed={has_none and finding.hold() != kind.missing} on.click={attach(:detached)}>
+      "No {kind.name}"
     </button>
     for at, start in starts key start {
-      <button aria-pressed={finding.passages.has(start)} on.click={attach(:to(start))}>
-        "Passage {at + 1}"
+      <button aria-pressed={kind.goes_with(finding, start)} on.click={attach(:to(start))}>
+        "{kind.title} {at + 1}"
       </button>
     }
   </div>
 
   // No one button gives a question both of two passages again.
-  if finding.ruling.passage != :automatic {
+  if ruled != :automatic {
     <div class="remark">
       <span>"You chose this."</span>
       <button class="link" on.click={attach(:automatic)}>"Take it back"</button>
-    </div>
-  }
-}
-
-pub view TaskList(review: Review) {
-  for at, task in review.tasks {
-    given = review.findings.filter(finding => finding.task == task.start)
-    <aside class="shared-task" data-piece="task">
-      <p class="row">
-        <strong>"Task {at + 1}"</strong>
-        <span class="muted">
-          if given.is_empty() { "has no questions, so it won’t be printed" } else { "travels with" }
-        </span>
-        for finding in given { <bdi class="badge">{finding.name}</bdi> }
-      </p>
-      <Prose text={task.text}/>
-    </aside>
-  }
-}
-
-pub view TaskRuling(id: Str, finding: Finding, starts: [Size]) {
-  fn give(task: Attachment) { rule(id, finding, ruling => ruling.task = task) }
-
-  if starts.is_empty() and finding.ruling.task == :automatic { return }
-  <div class="segmented" role="group" aria-label="Task of question {finding.name}">
-    <button
-      aria-pressed={finding.task is none and finding.hold() != :missing_task}
-      on.click={give(:detached)}
-    >
-      "No task"
-    </button>
-    for at, start in starts key start {
-      <button aria-pressed={finding.task == start} on.click={give(:to(start))}>
-        "Task {at + 1}"
-      </button>
-    }
-  </div>
-  if finding.ruling.task != :automatic {
-    <div class="remark">
-      <span>"You chose this."</span>
-      <button class="link" on.click={give(:automatic)}>"Take it back"</button>
     </div>
   }
 }
