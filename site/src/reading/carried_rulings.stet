@@ -1,9 +1,9 @@
 // Carries the editor's rulings over to a text that she has edited.
+import ../older/saved_rulings { in_force, up_to_date }
 import ../text/labels { read_label }
 import ./drafts { Draft }
 import ./edits { Change, Landmark, Trail, are_apart, are_the_same }
 import ./pieces { Piece }
-import ./saved_rulings { in_force, up_to_date }
 import ./tasks
 import ./worksheet { Attachment, Layout, Ruling, Worksheet }
 

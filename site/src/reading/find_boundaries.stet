@@ -1,4 +1,5 @@
 // Guesses where each question, option, passage, task and key begins. The editor corrects them.
+import ../older/fewer_guesses { find_options_as_before }
 import ../text/labels { Label, cut_letter, read_label, without_label }
 import ../text/script {
   cut_while, first_char, has_blank, is_digit, is_sign, last_char, read_number, terms,
@@ -13,7 +14,6 @@ import ./instructions {
 }
 import ./key { read_key }
 import ./numbered_headings { is_plain_number, may_head_section }
-import ./older_guesses { find_options_as_before }
 import ./passages { is_only_heading }
 import ./pieces { Kind }
 import ./statements { asks_true_or_false }

@@ -2,9 +2,9 @@
 // a paper, with none of its lines anywhere else.
 import ../bank/paper { make_papers }
 import ../bank/paper_text { write_paper }
+import ../older/fewer_guesses { with_new_guesses }
+import ../older/parted_openings { with_openings }
 import ../text/words { join, lines_of }
-import ./older_guesses { with_new_guesses }
-import ./older_openings { with_openings }
 import ./review { Review }
 import ./worksheet { Choice, Ruling, Worksheet }
 

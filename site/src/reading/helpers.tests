@@ -26,6 +26,12 @@ pub fn place_of(word: Str, text: Str) -> Size {
   split_words(text).find_where(it => it.text == word) else panic("it has that word")
 }
 
+// Each piece, with its kind.
+pub fn shown(sheet: Worksheet) -> Text {
+  layout = sheet.layout()
+  layout.pieces.map(piece => "{piece.kind.name}[{piece.text(layout.words)}]").join(" ")
+}
+
 pub fn verdicts(sheet: Worksheet) -> List<Verdict> { Review(sheet).findings.map(it => it.verdict) }
 
 // Each ready question as `show` writes it, and for each other why it's held back.

@@ -1,4 +1,5 @@
 // Reads the passages, and works out which questions each belongs to.
+import ../older/saved_corrections { may_have_been_inside }
 import ../text/labels { without_label }
 import ../text/script { first_char, first_line, is_digit, read_number, terms }
 import ../text/words { Word }
@@ -207,12 +208,6 @@ fn with_opening(text: Str, opening: [Piece], words: [Word]) -> Text {
   for piece in opening { lines = with_line(lines, piece.text(words)) }
 
   with_line(lines, text)
-}
-
-// An earlier page read "النص الثاني:" as a line of the passage above it.
-pub fn may_have_been_inside(pieces: [Piece], at: Int, words: [Word]) -> Bool {
-  (some(above), some(piece)) = (pieces.get(at - 1), pieces.get(at)) else return false
-  above.kind == :passage and piece.kind == :passage and has_ordinal_name(piece, words)
 }
 
 pub fn has_ordinal_name(piece: Piece, words: [Word]) -> Bool {

@@ -4,7 +4,7 @@ import ../text/labels { read_label }
 import ../text/script {
   Direction, cut_while, direction_of, first_line, is_letter, last_char, line_direction, terms,
 }
-import ../text/words { Span, Word, join, lines_of }
+import ../text/words { Span, Word, join }
 import ./key { find_entries }
 import ./pieces { Kind, Piece }
 import ./review { Review }

@@ -2,6 +2,7 @@
 // verdict.
 import ../bank/question { Candidate, Clue, Hold, Question, admit, is_well_formed }
 import ../bank/references { refers_to_others }
+import ../older/saved_rulings { ruling_on }
 import ./answers { tutor_agrees, tutor_answers, tutors_clues }
 import ./cues
 import ./drafts { Draft }
@@ -10,7 +11,6 @@ import ./matching { match_entries }
 import ./numbered_headings { exam_name }
 import ./passage_rows { attached_at, joined, row_for }
 import ./passages { Passage }
-import ./saved_rulings { ruling_on }
 import ./shelf { Instance }
 import ./statements { shows_answer }
 import ./tasks { Task, task_for, under_task }

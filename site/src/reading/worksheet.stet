@@ -1,6 +1,7 @@
 // What's saved of a worksheet: the tutor's text, and the editor's corrections to how it's read.
 import json { Json }
-import ../text/labels { read_label }
+import ../older/saved_corrections
+import ../older/saved_rulings { in_force, up_to_date }
 import ../text/script { first_line }
 import ../text/words { Span, Word, split_words }
 import ./carried_corrections { carry_corrections }
@@ -9,12 +10,11 @@ import ./cues
 import ./drafts { Draft }
 import ./edits { Change }
 import ./find_boundaries { find_boundaries, find_parts }
-import ./instructions { ends_in_colon, read_instruction }
+import ./instructions { read_instruction }
 import ./left_out { gives_nothing, whole }
 import ./openings
 import ./passages
 import ./pieces { Kind, Piece, is_part }
-import ./saved_rulings { in_force, up_to_date }
 import ./texts_under
 
 // An answer that the editor chose. It's kept by its words, since moving a boundary may put another
@@ -135,9 +135,7 @@ fn Layout.new(
   all = split_words(text)
   var marks = find_boundaries(all, as_before: as_before)
   if not parts_openings { openings.begin_passages(all, edit marks) }
-  restore_stars(all, corrections, edit marks)
-  keep_left_out(all, corrections, edit marks)
-  keep_whole(all, corrections, edit marks)
+  saved_corrections.fit_guesses(all, corrections, edit marks)
   texts_under.cut(all, edit marks, as_before)
   left_out.take_parts_along(corrections, edit marks)
   spec uncorrected = marks
@@ -185,81 +183,6 @@ fn Layout.new(
   Layout { words: all, pieces: settled, marked_options }
 }
 
-// In "b) x * c) y", the page once began an option at the star. A correction to only one of "*" and
-// "c)" was saved then, so the other is read as she saw it.
-fn restore_stars(all: [Word], corrections: Map<Size, Correction>, edit marks: List<Kind?>) {
-  for star in 0..all.size {
-    label = star + 1
-    if not is_lone_star(all, star) or marks[label] != :option { continue }
-    if marks[..star].last_where(mark => mark is not none) is not some(some(:option)) { continue }
-    if corrections.get(label) == :joins_previous { marks[star] = :option }
-    if corrections.has(star) and all[label].gap == :space { marks[label] = none }
-  }
-}
-
-// The page once took "2 ...... 3" and its options for a key's table. If the editor left that out,
-// she saved nothing about the options, which mustn't now join the question before. Nor did she if
-// she left out "Question 2:" when the numbered lines under it were taken for its options.
-fn keep_left_out(all: [Word], corrections: Map<Size, Correction>, edit marks: List<Kind?>) {
-  var kind = Kind.note, was_misread = false, was_list = false
-  for word in 0..all.size {
-    if marks[word] is some(:note | :task | :passage | :key) {
-      was_list =
-        corrections.has(word) and cues.after_numbered_name(rest_of_line(all[word..])) is not none
-    }
-
-    if marks[word] == :question {
-      was_misread =
-        corrections.has(word) and (was_list or cues.is_number_row(rest_of_line(all[word..])))
-    }
-
-    if was_misread and kind == :note and marks[word] is some(:option | :rest | :answer) {
-      marks[word] = none
-    }
-
-    mark = if corrections.get(word) is some(correction) { correction.mark() } else { marks[word] }
-    kind = mark else kind
-  }
-}
-
-// The page once left out a task and the lines around it as one piece. If the editor made a question
-// or a passage of that, it isn't cut now, except at an instruction's colon under a passage.
-fn keep_whole(all: [Word], corrections: Map<Size, Correction>, edit marks: List<Kind?>) {
-  if corrections.is_empty() { return }
-  var guessed = Kind.note, kind = Kind.note
-  for word in 0..all.size {
-    if marks[word] is some(next) {
-      was_joined = (guessed, next) is (:note | :task, :task) | (:task, :note)
-      guessed = next
-      if was_joined and kind is :question | :passage and stays_in(kind, rest_of_line(all[word..])) {
-        marks[word] = none
-      }
-    }
-
-    mark = if corrections.get(word) is some(correction) { correction.mark() } else { marks[word] }
-    kind = mark else kind
-  }
-}
-
-fn stays_in(kind: Kind, line: Str) -> Bool {
-  is_heading =
-    cues.begins_section(line) or cues.is_instruction(line) or read_label(line) is not none
-  ends_passage = kind == :passage and read_instruction(line) is not none and ends_in_colon(line)
-  not is_heading and not ends_passage
-}
-
-fn rest_of_line(all: [Word]) -> Text {
-  words.join(all[..(all[1..].find_where(word => word.starts_line()) else all.size - 1) + 1])
-}
-
-fn is_lone_star(all: [Word], word: Int) -> Bool {
-  all.get(word) is some(star)
-    and star.text == "*"
-    and not star.starts_line()
-    and all.get(word + 1)?.gap is some(:space | :wide)
-}
-
-// A star and the word after it are saved together, to tell this correction from those older ones.
 fn Worksheet.correct(edit self, layout: Layout, word: Size, correction: Correction) {
   claim @corrections.get(word) == correction
   claim every other, earlier in old @corrections {
@@ -268,15 +191,12 @@ fn Worksheet.correct(edit self, layout: Layout, word: Size, correction: Correcti
 
   claim @text == old @text and identical(@rulings, old @rulings)
 
-  for star in max(word, 1) - 1..=word {
-    if not is_lone_star(layout.words, star) { continue }
-    for kept in star..=star + 1 {
-      piece = layout.pieces.first_where(it => it.start == kept)
-      _ = @corrections.get_or_insert(
-        kept,
-        if piece is some(it) { :begins(it.kind) } else { :joins_previous },
-      )
-    }
+  for kept in saved_corrections.to_save_along(word, layout.words) {
+    piece = layout.pieces.first_where(it => it.start == kept)
+    _ = @corrections.get_or_insert(
+      kept,
+      if piece is some(it) { :begins(it.kind) } else { :joins_previous },
+    )
   }
 
   @corrections[word] = correction
@@ -514,7 +434,7 @@ pub fn Worksheet.attach(edit self, question: Size, passage: Attachment) {
   :to(start) = passage else return
   layout = @layout()
   next = (layout.piece_at(start) else return) + 1
-  if passages.may_have_been_inside(layout.pieces, next, layout.words) {
+  if saved_corrections.may_have_been_inside(layout.pieces, next, layout.words) {
     @correct(layout, layout.pieces[next].start, :begins(:passage))
   }
 }

@@ -4,12 +4,12 @@ import storage
 import extra/undo { History }
 import widgets/toasts
 import ../bank/bank_files { Filed }
+import ../older/fewer_guesses { with_new_guesses }
+import ../older/lost_texts { brought_forward }
+import ../older/parted_openings { with_openings }
+import ../older/saved_rulings
 import ../reading/edits { only_adds }
-import ../reading/older_guesses { with_new_guesses }
-import ../reading/older_openings { with_openings }
-import ../reading/older_sheets { brought_forward }
 import ../reading/review { Review }
-import ../reading/saved_rulings
 import ../reading/shelf { Shelved, compare_copies }
 import ../reading/worksheet { Worksheet }
 

@@ -1,8 +1,8 @@
 // Each worksheet has the corrections that the earlier page saved for what the editor did.
-import ./fixtures { car, letter, omar, opposite, speed, story, synonym, two_tasks }
-import ./helpers { in_full, place_of, shared }
-import ./review { Review }
-import ./worksheet { Choice, Correction, Worksheet }
+import ../reading/fixtures { car, letter, omar, opposite, speed, story, synonym, two_tasks }
+import ../reading/helpers { in_full, place_of, shared }
+import ../reading/review { Review }
+import ../reading/worksheet { Choice, Correction, Worksheet }
 
 const out = Correction.begins(:note)
 const joins = Correction.joins_previous

@@ -1,20 +1,22 @@
 // An earlier page left out the text under an instruction. A worksheet that it saved is brought
 // forward once, so that what the editor had decided still means what it did.
+import ../reading/cues
+import ../reading/find_boundaries {
+  find_boundaries, full_line, max_lines_under_instruction, passage_length,
+}
+import ../reading/find_options { find_options }
+import ../reading/instructions { ends_in_colon, read_instruction }
+import ../reading/numbered_headings { is_plain_number }
+import ../reading/passages { has_heading }
+import ../reading/pieces { Kind, Piece }
+import ../reading/review { Review }
+import ../reading/tasks { pieces_under }
+import ../reading/texts_under
+import ../reading/worksheet { Choice, Ruling, Worksheet }
 import ../text/labels { read_label }
 import ../text/script { first_line, terms }
 import ../text/words { Word, join, split_words }
-import ./cues
-import ./find_boundaries { find_boundaries, full_line, max_lines_under_instruction, passage_length }
-import ./find_options { find_options }
-import ./instructions { ends_in_colon, read_instruction }
-import ./numbered_headings { is_plain_number }
-import ./older_openings { with_openings }
-import ./passages { has_heading }
-import ./pieces { Kind, Piece }
-import ./review { Review }
-import ./tasks { pieces_under }
-import ./texts_under
-import ./worksheet { Choice, Ruling, Worksheet }
+import ./parted_openings { with_openings }
 
 pub fn brought_forward(older: Worksheet) -> Worksheet {
   claim result.title == older.title and result.text == older.text
@@ -26,7 +28,7 @@ pub fn brought_forward(older: Worksheet) -> Worksheet {
   seen = seen_then(words)
   if not sheet.corrections.is_empty() {
     keep_her_pieces(edit sheet, words, seen)
-    keep_left_out(edit sheet, seen)
+    keep_her_lines_out(edit sheet, seen)
   }
 
   if sheet.rulings.any((_, ruling) => ruling.passage is :to(_)) {
@@ -54,7 +56,7 @@ fn keep_her_pieces(edit sheet: Worksheet, words: [Word], seen: [Kind?]) {
   }
 }
 
-fn keep_left_out(edit sheet: Worksheet, seen: [Kind?]) {
+fn keep_her_lines_out(edit sheet: Worksheet, seen: [Kind?]) {
   layout = sheet.layout()
   var is_out = false
   for at, piece in layout.pieces {

@@ -1,11 +1,11 @@
 // An earlier page began a passage at its first long line. A worksheet that it saved is brought
 // forward once, so that the passage gains only the lines that the editor had left alone.
-import ./cues
-import ./find_boundaries { find_boundaries }
-import ./openings
-import ./pieces { Piece }
-import ./review { Review }
-import ./worksheet { Choice, Correction, Layout, Ruling, Worksheet }
+import ../reading/cues
+import ../reading/find_boundaries { find_boundaries }
+import ../reading/openings
+import ../reading/pieces { Piece }
+import ../reading/review { Review }
+import ../reading/worksheet { Choice, Correction, Layout, Ruling, Worksheet }
 
 pub fn with_openings(older: Worksheet) -> Worksheet {
   claim result.title == older.title and result.text == older.text

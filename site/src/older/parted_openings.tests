@@ -1,8 +1,8 @@
 // The editor works on each worksheet as the earlier page read it.
-import ./fixtures { story }
-import ./helpers { place_of, shared, sheet_of }
-import ./older_sheets { brought_forward }
-import ./pieces { Kind }
+import ../reading/fixtures { story }
+import ../reading/helpers { place_of, shared, sheet_of }
+import ../reading/pieces { Kind }
+import ./lost_texts { brought_forward }
 
 const task = "Use the data:"
 const choose = "Choose the correct answer:"

@@ -1,14 +1,14 @@
 // A ruling is saved by its question's place and words, as some version of the page read them. It
 // has to outlast a better reading of the same text.
+import ../reading/cues
+import ../reading/drafts { Draft }
+import ../reading/passages { has_heading, has_ordinal_name, opened_by }
+import ../reading/review { Review }
+import ../reading/ticks { without_ticks }
+import ../reading/true_false
+import ../reading/worksheet { Choice, Layout, Ruling, Worksheet }
 import ../text/labels { without_label }
 import ../text/words { join }
-import ./cues
-import ./drafts { Draft }
-import ./passages { has_heading, has_ordinal_name, opened_by }
-import ./review { Review }
-import ./ticks { without_ticks }
-import ./true_false
-import ./worksheet { Choice, Layout, Ruling, Worksheet }
 
 // The question that a word belongs to: the one whose first piece has it, or else the one that
 // directly follows its piece, or a bare subheading or task under it. So no word belongs to two.

@@ -1,5 +1,5 @@
 // The places and words here are those that earlier versions of the page saved.
-import ./review { Review }
+import ../reading/review { Review }
 
 const exam = """
   Question One: Read the passage for question 1:

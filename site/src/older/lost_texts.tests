@@ -1,7 +1,7 @@
 // The corrections and choices here are those that the earlier page saved.
-import ./fixtures { story }
-import ./helpers { place_of, shared, sheet_of }
-import ./worksheet { TaskSeen }
+import ../reading/fixtures { story }
+import ../reading/helpers { place_of, shared, sheet_of }
+import ../reading/worksheet { TaskSeen }
 
 const task = "Use the data:"
 

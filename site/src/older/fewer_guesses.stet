@@ -4,14 +4,16 @@
 // - the text under "Read the letter:", "Questions 1 and 2 refer to the following:" or "The Key"
 // - an option that begins at the tick in "✓(c)", or at "(ء)"
 // - a task that has the number of the question above it
+import ../reading/find_boundaries { find_boundaries, find_parts }
+import ../reading/find_options {
+  Options, find_lettered, find_options, is_tick_on_bracket, label_reach,
+}
+import ../reading/passages { is_only_heading }
+import ../reading/pieces { Kind, is_part }
+import ../reading/review { Review }
+import ../reading/worksheet { Choice, Layout, Ruling, Worksheet }
 import ../text/labels { Lettering, hamza, read_label }
 import ../text/words { Span, Word, join }
-import ./find_boundaries { find_boundaries, find_parts }
-import ./find_options { Options, find_lettered, find_options, is_tick_on_bracket, label_reach }
-import ./passages { is_only_heading }
-import ./pieces { Kind, is_part }
-import ./review { Review }
-import ./worksheet { Choice, Layout, Ruling, Worksheet }
 
 pub fn with_new_guesses(older: Worksheet) -> Worksheet {
   var sheet = copy older
