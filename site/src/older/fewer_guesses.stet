@@ -16,9 +16,12 @@ import ../text/labels { Lettering, hamza, read_label }
 import ../text/words { Span, Word, join }
 
 pub fn with_new_guesses(older: Worksheet) -> Worksheet {
+  claim result.title == older.title and result.text == older.text
+  claim result.edition == :current
+
   var sheet = copy older
   if not sheet.corrections.is_empty() { mark_left_out(edit sheet) }
-  var forward = Worksheet { ..sheet, guesses_as_before: false }
+  var forward = Worksheet { ..sheet, edition: :current }
   if sheet.corrections.is_empty() and sheet.rulings.is_empty() { return forward }
   seen = Review(sheet)
   keep_her_pieces(edit forward, seen)

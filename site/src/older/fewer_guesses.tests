@@ -10,7 +10,7 @@ const option = Correction.begins(:option)
 
 // Each correction is at the first word that's spelled so.
 fn older(text: Str, corrections: [(Str, Correction)]) -> Worksheet {
-  var sheet = Worksheet { ..Worksheet(text), guesses_as_before: true }
+  var sheet = Worksheet { ..Worksheet(text), edition: :fewer_guesses }
   for (word, correction) in corrections {
     sheet.corrections[place_of(word, sheet.text)] = correction
   }

@@ -16,14 +16,13 @@ import ../reading/worksheet { Choice, Ruling, Worksheet }
 import ../text/labels { read_label }
 import ../text/script { first_line, terms }
 import ../text/words { Word, join, split_words }
-import ./parted_openings { with_openings }
 
-pub fn brought_forward(older: Worksheet) -> Worksheet {
+pub fn with_texts(older: Worksheet) -> Worksheet {
   claim result.title == older.title and result.text == older.text
-  claim not result.is_older and not result.parts_openings
+  claim result.edition == :parted_openings
 
-  var sheet = Worksheet { ..older, is_older: false, parts_openings: true }
-  if sheet.corrections.is_empty() and sheet.rulings.is_empty() { return with_openings(sheet) }
+  var sheet = Worksheet { ..copy older, edition: :parted_openings }
+  if sheet.corrections.is_empty() and sheet.rulings.is_empty() { return sheet }
   words = split_words(sheet.text)
   seen = seen_then(words)
   if not sheet.corrections.is_empty() {
@@ -36,7 +35,7 @@ pub fn brought_forward(older: Worksheet) -> Worksheet {
   }
 
   if sheet.rulings.any((_, ruling) => ruling.choice is not none) { keep_choices(edit sheet) }
-  with_openings(sheet)
+  sheet
 }
 
 // A piece that she marked isn't cut at a boundary that she never saw.

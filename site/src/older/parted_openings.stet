@@ -9,12 +9,12 @@ import ../reading/worksheet { Choice, Correction, Layout, Ruling, Worksheet }
 
 pub fn with_openings(older: Worksheet) -> Worksheet {
   claim result.title == older.title and result.text == older.text
-  claim result.is_older == older.is_older and not result.parts_openings
+  claim result.edition == :fewer_guesses
 
   // Each boundary that she set or removed is as it was.
   claim every word, correction in older.corrections { result.corrections.get(word) == correction }
 
-  seen = Worksheet { ..older, parts_openings: true }
+  seen = Worksheet { ..copy older, edition: :parted_openings }
   var corrections = copy older.corrections
   if not corrections.is_empty() {
     for (word, correction) in boundaries_to_keep(seen) {
@@ -22,7 +22,7 @@ pub fn with_openings(older: Worksheet) -> Worksheet {
     }
   }
 
-  sheet = Worksheet { ..older, corrections, parts_openings: false }
+  sheet = Worksheet { ..copy older, corrections, edition: :fewer_guesses }
   Worksheet { ..sheet, rulings: with_choices_kept(seen, sheet) }
 }
 

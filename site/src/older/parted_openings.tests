@@ -2,12 +2,12 @@
 import ../reading/fixtures { story }
 import ../reading/helpers { place_of, shared, sheet_of }
 import ../reading/pieces { Kind }
-import ./lost_texts { brought_forward }
+import ./editions { brought_forward }
 
 const task = "Use the data:"
 const choose = "Choose the correct answer:"
 
-fn older(lines: [Str]) -> Worksheet { Worksheet { ..sheet_of(lines), parts_openings: true } }
+fn older(lines: [Str]) -> Worksheet { Worksheet { ..sheet_of(lines), edition: :parted_openings } }
 
 test "a correction elsewhere leaves a passage to gain its opening" {
   var sheet = older(["Quiz", each(task, choose), "Hi.", "(4 marks)", "Bye.", story, "1"])
@@ -83,6 +83,6 @@ test "a choice stands when its task loses the opening, but not one that was made
 }
 
 test "a choice from before a task had lines stands through both changes" {
-  ready = Review(brought_forward(chosen_under(task))).ready()
+  ready = Review(brought_forward(Worksheet { ..chosen_under(task), edition: :lost_texts })).ready()
   expect ready.map(it => (copy it.passage, it.answer_text())) == [(some("Hi.\n{story}"), "y")]
 }

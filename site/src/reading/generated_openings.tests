@@ -2,8 +2,7 @@
 // a paper, with none of its lines anywhere else.
 import ../bank/paper { make_papers }
 import ../bank/paper_text { write_paper }
-import ../older/fewer_guesses { with_new_guesses }
-import ../older/parted_openings { with_openings }
+import ../older/editions { brought_forward }
 import ../text/words { join, lines_of }
 import ./review { Review }
 import ./worksheet { Choice, Ruling, Worksheet }
@@ -99,7 +98,7 @@ test "a saved worksheet keeps her choices and attachments, and only the lines th
   place: u8,
 ) {
   (text, expected) = write(sections)
-  var sheet = Worksheet { ..Worksheet(text), parts_openings: true, guesses_as_before: true }
+  var sheet = Worksheet { ..Worksheet(text), edition: :parted_openings }
   words = sheet.layout().words
   opening_lines = lines_of(words).filter(line => {
     written = join(words[line.start..line.end])
@@ -127,7 +126,7 @@ test "a saved worksheet keeps her choices and attachments, and only the lines th
     }
   }
 
-  (seen, bank) = (Review(sheet).ready(), Review(with_new_guesses(with_openings(sheet))).ready())
+  (seen, bank) = (Review(sheet).ready(), Review(brought_forward(sheet)).ready())
   expect bank.size == expected.size and bank.all(it => it.answer_text() == "y")
   for at, question in bank {
     expect question.task == expected[at].1

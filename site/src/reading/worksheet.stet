@@ -1,5 +1,5 @@
 // What's saved of a worksheet: the tutor's text, and the editor's corrections to how it's read.
-import json { Json }
+import ../older/editions { Edition, Stored }
 import ../older/saved_corrections
 import ../older/saved_rulings { in_force, up_to_date }
 import ../text/script { first_line }
@@ -73,22 +73,20 @@ pub data Worksheet {
   text: Text,
   corrections: Map<Size, Correction> = Map(),
   rulings: Map<Size, Ruling> = Map(),
-  // It was saved while the text under an instruction was left out. See older_sheets.stet.
-  is_older: Bool = true,
-  // It was saved while a passage began at its first long line, and is read that way until it's been
-  // brought forward. See older_openings.stet.
-  parts_openings: Bool = true,
-  // The same, for the changes to the reading that older_guesses.stet lists.
-  guesses_as_before: Bool = true,
+  // An earlier edition's worksheet is read as it was then, until it's been brought forward.
+  edition: Edition = :current,
 }
 
-pub Worksheet is Json
+pub Worksheet is StandIn {
+  fn stand_in(self) -> Stored { Stored(self) }
+  fn from_stand_in(take value: Stored) -> Worksheet? { value.opened() }
+}
 
 const max_title_chars = 60
 
 pub fn Worksheet.new(text: Str) -> Worksheet {
   title = first_line(words.join(split_words(text))).first_chars(max_title_chars)
-  Worksheet { title, text, is_older: false, parts_openings: false, guesses_as_before: false }
+  Worksheet { title, text }
 }
 
 pub fn Worksheet.name(self) -> Text {
@@ -107,7 +105,7 @@ pub type Layout {
   claim every at in 1..@pieces.size { @pieces[at - 1].end == @pieces[at].start }
 
 pub fn Worksheet.layout(self) -> Layout {
-  Layout(@text, @corrections, @parts_openings, @guesses_as_before)
+  Layout(@text, @corrections, @edition is :lost_texts | :parted_openings, @edition != :current)
 }
 
 fn Layout.new(
@@ -407,15 +405,7 @@ pub fn Worksheet.rewrite(edit self, text: Str) {
   (before, after) = (spellings(@text), spellings(text))
   change = Change(before, after)
   corrections = carry_corrections(@corrections, change, before, after)
-  var edited = Worksheet {
-    title: @title,
-    text,
-    corrections,
-    is_older: @is_older,
-    parts_openings: @parts_openings,
-    guesses_as_before: @guesses_as_before,
-  }
-
+  var edited = Worksheet { title: @title, text, corrections, edition: @edition }
   edited.corrections = left_out.carry(self, edited, change)
   edited.rulings = carry_rulings(whole(self), whole(edited), change, after.size)
   self = edited

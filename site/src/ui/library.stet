@@ -4,9 +4,7 @@ import storage
 import extra/undo { History }
 import widgets/toasts
 import ../bank/bank_files { Filed }
-import ../older/fewer_guesses { with_new_guesses }
-import ../older/lost_texts { brought_forward }
-import ../older/parted_openings { with_openings }
+import ../older/editions { brought_forward }
 import ../older/saved_rulings
 import ../reading/edits { only_adds }
 import ../reading/review { Review }
@@ -26,7 +24,7 @@ var before_typing: Worksheet? = none
 
 const max_undo_steps = 200
 
-live has_older = @saved.all.any((_, it) => it.is_older or it.parts_openings or it.guesses_as_before)
+live has_older = @saved.all.any((_, it) => it.edition != :current)
 
 pub live is_loading = @saved.is_loading or @has_older
 
@@ -35,13 +33,7 @@ task bring_older_forward {
 
   for id in @ids {
     it = sheet(id) else continue
-    if it.is_older {
-      @saved.set(id, with_new_guesses(brought_forward(it)))
-    } else if it.parts_openings {
-      @saved.set(id, with_new_guesses(with_openings(it)))
-    } else if it.guesses_as_before {
-      @saved.set(id, with_new_guesses(it))
-    }
+    if it.edition != :current { @saved.set(id, brought_forward(it)) }
   }
 }
 
