@@ -6,8 +6,9 @@
 // began a new edition of the page, and an earlier edition's worksheet is rewritten once, as the
 // page opens, by comparing what the editor saw then with what the next edition reads.
 import json { Json }
+import ../reading/guesses { Guesses }
 import ../reading/worksheet { Correction, Ruling, Worksheet }
-import ./fewer_guesses { with_new_guesses }
+import ./fewer_guesses { with_new_guesses, without_new_guesses }
 import ./lost_texts { with_texts }
 import ./parted_openings { with_openings }
 
@@ -20,6 +21,16 @@ pub type Edition =
   // It lacked several smaller guesses, and didn't follow a left-out question through an edit.
   | fewer_guesses
   | current
+
+// How an edition read a worksheet. The first's own reading is gone, so lost_texts.stet works it out
+// from the second's.
+pub fn Edition.guesses(self) -> Guesses {
+  match self {
+    :lost_texts | :parted_openings => Guesses { ..without_new_guesses(), openings: false }
+    :fewer_guesses => without_new_guesses()
+    :current => Guesses {}
+  }
+}
 
 pub fn brought_forward(older: Worksheet) -> Worksheet {
   claim result.title == older.title and result.text == older.text

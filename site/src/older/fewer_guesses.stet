@@ -1,19 +1,41 @@
-// An earlier page saved a left-out question as a correction to each of its boundaries. Nor did it
-// guess any of these, so a worksheet that it saved is read without them and brought forward once:
-// - a list that follows letters and a blank
-// - the text under "Read the letter:", "Questions 1 and 2 refer to the following:" or "The Key"
-// - an option that begins at the tick in "✓(c)", or at "(ء)"
-// - a task that has the number of the question above it
+// The third edition lacked the guesses that are turned off below, and saved a left-out question as
+// a correction to each of its boundaries. Its worksheets gain the new guesses only where the editor
+// had left the words alone.
 import ../reading/find_boundaries { find_boundaries, find_parts }
 import ../reading/find_options {
   Options, find_lettered, find_options, is_tick_on_bracket, label_reach,
 }
+import ../reading/guesses { Guesses }
 import ../reading/passages { is_only_heading }
 import ../reading/pieces { Kind, is_part }
 import ../reading/review { Review }
 import ../reading/worksheet { Choice, Layout, Ruling, Worksheet }
 import ../text/labels { Lettering, hamza, read_label }
 import ../text/words { Span, Word, join }
+
+pub fn without_new_guesses() -> Guesses {
+  Guesses {
+    requests_to_read: false,
+    referring_headings: false,
+    titles_like_keys: false,
+    lists_under_dialogues: false,
+    repeated_numbers: false,
+    cut_options: cut_at_letters,
+  }
+}
+
+// Letters always outranked a list, and no option began at the tick in "✓(c)", or at "(ء)".
+fn cut_at_letters(words: [Word]) -> Options? {
+  var starts = find_lettered(words) else return find_options(words)
+  for position in 0..starts.size {
+    first = words[starts[position]]
+    was_apart = not first.starts_line() and (first.text != "*" or position == 0)
+    if was_apart and is_tick_on_bracket(words[starts[position]..]) { starts[position] += 1 }
+  }
+
+  starts.retain(start => read_label(join(words[start..].first_items(label_reach)))?.symbol != hamza)
+  Options { starts }
+}
 
 pub fn with_new_guesses(older: Worksheet) -> Worksheet {
   claim result.title == older.title and result.text == older.text
@@ -24,14 +46,14 @@ pub fn with_new_guesses(older: Worksheet) -> Worksheet {
   var forward = Worksheet { ..sheet, edition: :current }
   if sheet.corrections.is_empty() and sheet.rulings.is_empty() { return forward }
   seen = Review(sheet)
-  keep_her_pieces(edit forward, seen)
+  keep_her_stretches(edit forward, seen)
   keep_choices(edit forward, seen)
   forward
 }
 
 // Between two boundaries that both readings have, the new guesses count only if she had left those
 // words alone.
-fn keep_her_pieces(edit sheet: Worksheet, seen: Review) {
+fn keep_her_stretches(edit sheet: Worksheet, seen: Review) {
   layout = sheet.layout()
   (then, now) = (marks_of(seen.layout), marks_of(layout))
   var start: Size = 0
@@ -110,21 +132,9 @@ fn keep_choices(edit sheet: Worksheet, seen: Review) {
   }
 }
 
-pub fn find_options_as_before(words: [Word]) -> Options? {
-  var starts = find_lettered(words) else return find_options(words)
-  for position in 0..starts.size {
-    first = words[starts[position]]
-    was_apart = not first.starts_line() and (first.text != "*" or position == 0)
-    if was_apart and is_tick_on_bracket(words[starts[position]..]) { starts[position] += 1 }
-  }
-
-  starts.retain(start => read_label(join(words[start..].first_items(label_reach)))?.symbol != hamza)
-  Options { starts }
-}
-
 fn mark_left_out(edit sheet: Worksheet) {
   seen = sheet.layout()
-  guessed = find_boundaries(seen.words, as_before: true)
+  guessed = find_boundaries(seen.words, guesses: without_new_guesses())
   for at, piece in seen.pieces {
     if not is_left_out_question(at, seen, guessed, sheet) { continue }
     sheet.corrections[piece.start] = :leaves_out
@@ -151,7 +161,7 @@ fn mark_left_out(edit sheet: Worksheet) {
 fn is_left_out_question(at: Size, seen: Layout, guessed: [Kind?], sheet: Worksheet) -> Bool {
   piece = seen.pieces[at]
   if sheet.corrections.get(piece.start) != :begins(:note) { return false }
-  took_options = find_parts(seen.words[piece.start..piece.end], as_before: true)
+  took_options = find_parts(seen.words[piece.start..piece.end], guesses: without_new_guesses())
     .any(((offset, _)) => sheet.corrections.get(piece.start + offset) == :joins_previous)
   took_options or (guessed[piece.start] == :question and not interrupts_question(at, seen, sheet))
 }

@@ -1,5 +1,5 @@
-// An earlier page left out the text under an instruction. A worksheet that it saved is brought
-// forward once, so that what the editor had decided still means what it did.
+// The first edition left out the text under an instruction. Its worksheets gain those texts, in
+// such a way that what the editor had decided still means what it did.
 import ../reading/cues
 import ../reading/find_boundaries {
   find_boundaries, full_line, max_lines_under_instruction, passage_length,
@@ -16,6 +16,7 @@ import ../reading/worksheet { Choice, Ruling, Worksheet }
 import ../text/labels { read_label }
 import ../text/script { first_line, terms }
 import ../text/words { Word, join, split_words }
+import ./editions { Edition }
 
 pub fn with_texts(older: Worksheet) -> Worksheet {
   claim result.title == older.title and result.text == older.text
@@ -40,8 +41,8 @@ pub fn with_texts(older: Worksheet) -> Worksheet {
 
 // A piece that she marked isn't cut at a boundary that she never saw.
 fn keep_her_pieces(edit sheet: Worksheet, words: [Word], seen: [Kind?]) {
-  var now = find_boundaries(words, as_before: true), is_hers = false
-  texts_under.cut(words, edit now, true)
+  var now = find_boundaries(words, guesses: Edition.parted_openings.guesses()), is_hers = false
+  texts_under.cut(words, edit now, Edition.parted_openings.guesses())
   for word in 0..words.size {
     correction = sheet.corrections.get(word)
     if seen[word] is not none or correction is some(:begins(_)) {
@@ -135,7 +136,7 @@ fn without_marks(task: Str) -> List<Text> {
 // The boundaries as that page guessed them. It read an instruction over a text as the start of a
 // passage, or as more of the piece above.
 fn seen_then(words: [Word]) -> List<Kind?> {
-  var seen = find_boundaries(words, as_before: true)
+  var seen = find_boundaries(words, guesses: Edition.parted_openings.guesses())
   guessed = pieces.cut(seen)
   for at, piece in guessed {
     line = first_line(piece.text(words))

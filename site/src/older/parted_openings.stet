@@ -1,5 +1,5 @@
-// An earlier page began a passage at its first long line. A worksheet that it saved is brought
-// forward once, so that the passage gains only the lines that the editor had left alone.
+// The second edition began a passage at its first long line. In its worksheets, a passage gains
+// only the lines of its opening that the editor had left alone.
 import ../reading/cues
 import ../reading/find_boundaries { find_boundaries }
 import ../reading/openings
@@ -33,7 +33,7 @@ fn boundaries_to_keep(seen: Worksheet) -> List<(Size, Correction)> {
   var kept = List<(Size, Correction)>()
   for opening in openings.find(
     layout.words,
-    pieces.cut(find_boundaries(layout.words, as_before: true)),
+    pieces.cut(find_boundaries(layout.words, guesses: seen.edition.guesses())),
   ) {
     if not is_touched(opening, seen, layout, unaided) { continue }
     from = first_free_word(opening, seen, layout)

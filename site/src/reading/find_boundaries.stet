@@ -1,5 +1,4 @@
 // Guesses where each question, option, passage, task and key begins. The editor corrects them.
-import ../older/fewer_guesses { find_options_as_before }
 import ../text/labels { Label, cut_letter, read_label, without_label }
 import ../text/script {
   cut_while, first_char, has_blank, is_digit, is_sign, last_char, read_number, terms,
@@ -9,6 +8,7 @@ import ./cues
 import ./drafts
 import ./find_answers { find_bracketed_answer, find_inline_answer, with_answers_joined }
 import ./find_options { find_lettered, find_list_after_blank, find_options }
+import ./guesses { Guesses }
 import ./instructions {
   Instruction, ends_in_colon, only_reads_directions, read_instruction, read_request,
 }
@@ -65,12 +65,11 @@ const max_question_lines = 40
 // An instruction that has no text of its own is at most this many lines above its first question.
 pub const max_lines_under_instruction = 6
 
-// Returns the kind of piece that begins at each word, if one does. `as_before` leaves out the
-// guesses that older_guesses.stet lists.
-pub fn find_boundaries(words: [Word], as_before: Bool = false) -> List<Kind?> {
+// Returns the kind of piece that begins at each word, if one does.
+pub fn find_boundaries(words: [Word], guesses: Guesses = Guesses {}) -> List<Kind?> {
   claim result.size == words.size
 
-  outline = Outline(words, as_before)
+  outline = Outline(words, guesses)
   var marks = List<Kind?>.filled(words.size, none)
   var block = Block { kind: :note, top: 0 }
   for at, line in outline.lines {
@@ -81,7 +80,7 @@ pub fn find_boundaries(words: [Word], as_before: Bool = false) -> List<Kind?> {
 
   for piece in pieces.cut(marks) {
     if piece.kind != :question { continue }
-    for (offset, kind) in find_parts(words[piece.start..piece.end], as_before: as_before) {
+    for (offset, kind) in find_parts(words[piece.start..piece.end], guesses: guesses) {
       marks[piece.start + offset] = kind
     }
   }
@@ -90,11 +89,9 @@ pub fn find_boundaries(words: [Word], as_before: Bool = false) -> List<Kind?> {
 }
 
 // The boundaries inside one question's words.
-pub fn find_parts(words: [Word], as_before: Bool = false) -> List<(Size, Kind)> {
+pub fn find_parts(words: [Word], guesses: Guesses = Guesses {}) -> List<(Size, Kind)> {
   answer = find_inline_answer(words)
-  asked = words[..(answer else words.size)]
-  options =
-    (if as_before { find_options_as_before(asked) } else { find_options(asked) }) else return []
+  options = guesses.cut_options(words[..(answer else words.size)]) else return []
   var parts = options.starts.map(start => (start, Kind.option))
   if options.rest is some(rest) { parts.push((rest, :rest)) }
   for start in [find_bracketed_answer(words[..options.starts[0]]), answer].filter_map(it => it) {
@@ -143,16 +140,16 @@ fn Block.followed_by(self, kind: Kind, at: Size, line: Line) -> Block {
   }
 }
 
-type Outline { words: [Word], lines: List<Line>, as_before: Bool }
+type Outline { words: [Word], lines: List<Line>, guesses: Guesses }
 
-fn Outline.new(words: [Word], as_before: Bool) -> Outline {
-  var outline = Outline { words, lines: [], as_before }
+fn Outline.new(words: [Word], guesses: Guesses) -> Outline {
+  var outline = Outline { words, lines: [], guesses }
   for span in with_answers_joined(lines_of(words), words) {
     text = join(words[span.start..span.end])
     is_after_blank = words[span.start].gap == :paragraph
     label = read_label(after_tick(text) else after_cross(text) else text)
-    was_plain = as_before and cues.only_refers_to_text(text)
-    look = if was_plain { Look.plain } else { look_of(text, label, is_after_blank) }
+    is_plain = not guesses.referring_headings and cues.only_refers_to_text(text)
+    look = if is_plain { Look.plain } else { look_of(text, label, is_after_blank) }
     command = read_instruction(text)
     outline.lines.push(Line {
       start: span.start,
@@ -168,7 +165,7 @@ fn Outline.new(words: [Word], as_before: Bool) -> Outline {
   for at in 0..outline.lines.size { outline.spot_sign_question(at) }
   for at in 0..outline.lines.size {
     outline.spot_text(at)
-    if not as_before { outline.spot_request(at) }
+    if guesses.requests_to_read { outline.spot_request(at) }
   }
 
   for at in reverse 0..outline.lines.size { outline.spot_subheading(at) }
@@ -535,7 +532,7 @@ fn Outline.spot_repeated_number(edit self, at: Size) {
 // Whether a line reads as an instruction, and has the number of the question at `above`.
 fn Outline.repeats_number(self, at: Size, above: Size) -> Bool {
   line = @lines[at]
-  not @as_before
+  @guesses.repeated_numbers
     and line.label?.number() == @lines[above].label?.number()
     and line.command is some(said)
     and (ends_in_colon(line.text)
@@ -893,7 +890,7 @@ fn Outline.continues_question(self, at: Size, block: Block) -> Bool {
 // Whether a line is a question's options in brackets, under a dialogue between "A:" and "B:".
 fn Outline.is_list_under_blank(self, at: Size, question: Block) -> Bool {
   (start, line) = (@lines[question.top].start, @lines[at])
-  if @as_before or not line.text.starts_with("(") { return false }
+  if not @guesses.lists_under_dialogues or not line.text.starts_with("(") { return false }
   all = @words[start..line.end]
   words = all[..(find_inline_answer(all) else all.size)]
   seeming = find_lettered(words) else return false
@@ -997,10 +994,9 @@ fn Outline.is_aside(self, at: Size, passage: Block) -> Bool {
 // Whether a line such as "The Key" stands over text, and no entries come before the next question.
 // "Answer:" with no text under it is a space for the student.
 fn Outline.is_title_of_text(self, at: Size) -> Bool {
+  if not @guesses.titles_like_keys { return false }
   next = @lines.get(at + 1) else return false
-  if @as_before or next.look is not :plain | :option | :numbered or terms(next.text).is_empty() {
-    return false
-  }
+  if next.look is not :plain | :option | :numbered or terms(next.text).is_empty() { return false }
 
   for below in at..@lines.size {
     line = @lines[below]

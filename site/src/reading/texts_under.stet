@@ -3,13 +3,14 @@
 import ../text/script { first_line, is_sign, terms }
 import ../text/words { Word }
 import ./cues
+import ./guesses { Guesses }
 import ./instructions { Instruction, ends_in_colon, read_instruction, read_request }
 import ./passages { has_heading }
 import ./pieces { Kind, Piece }
 import ./tasks { pieces_under }
 
 // Adds the boundaries that part such a text from what's still left out.
-pub fn cut(words: [Word], edit marks: List<Kind?>, as_before: Bool) {
+pub fn cut(words: [Word], edit marks: List<Kind?>, guesses: Guesses) {
   claim marks.size == old marks.size
 
   guessed = pieces.cut(marks)
@@ -21,7 +22,7 @@ pub fn cut(words: [Word], edit marks: List<Kind?>, as_before: Bool) {
     }
 
     // Under a task, "Read the letter:" is one of that task's lines.
-    if at > last_of_task and asks_to_read(piece, words, as_before: as_before) {
+    if at > last_of_task and asks_to_read(piece, words, guesses: guesses) {
       begin_passage(at, guessed, words, edit marks)
     }
   }
@@ -40,10 +41,11 @@ fn cut_out_marks(task: Size, all: [Piece], words: [Word], edit marks: List<Kind?
 }
 
 // Whether a piece that's left out begins as "Read and choose:" or "Read the letter:" does.
-pub fn asks_to_read(piece: Piece, words: [Word], as_before: Bool = false) -> Bool {
+pub fn asks_to_read(piece: Piece, words: [Word], guesses: Guesses = Guesses {}) -> Bool {
   if piece.kind != :note { return false }
   line = first_line(piece.text(words))
-  read_instruction(line)?.asks_to_read() else (not as_before and read_request(line) is not none)
+  read_instruction(line)?.asks_to_read()
+    else (guesses.requests_to_read and read_request(line) is not none)
 }
 
 // The lines under such an instruction are a passage, or the start of one that has no heading.

@@ -10,6 +10,7 @@ import ./cues
 import ./drafts { Draft }
 import ./edits { Change }
 import ./find_boundaries { find_boundaries, find_parts }
+import ./guesses { Guesses }
 import ./instructions { read_instruction }
 import ./left_out { gives_nothing, whole }
 import ./openings
@@ -104,16 +105,9 @@ pub type Layout {
   claim (@pieces.first()?.start else 0) == 0 and (@pieces.last()?.end else 0) == @words.size
   claim every at in 1..@pieces.size { @pieces[at - 1].end == @pieces[at].start }
 
-pub fn Worksheet.layout(self) -> Layout {
-  Layout(@text, @corrections, @edition is :lost_texts | :parted_openings, @edition != :current)
-}
+pub fn Worksheet.layout(self) -> Layout { Layout(@text, @corrections, @edition.guesses()) }
 
-fn Layout.new(
-  text: Str,
-  corrections: Map<Size, Correction>,
-  parts_openings: Bool,
-  as_before: Bool,
-) -> Layout {
+fn Layout.new(text: Str, corrections: Map<Size, Correction>, guesses: Guesses) -> Layout {
   claim result.words == split_words(text)
 
   // The editor's boundaries outrank the guesses. The first word always begins a piece.
@@ -131,10 +125,10 @@ fn Layout.new(
   claim gives_nothing(corrections, result.pieces)
 
   all = split_words(text)
-  var marks = find_boundaries(all, as_before: as_before)
-  if not parts_openings { openings.begin_passages(all, edit marks) }
+  var marks = find_boundaries(all, guesses: guesses)
+  if guesses.openings { openings.begin_passages(all, edit marks) }
   saved_corrections.fit_guesses(all, corrections, edit marks)
-  texts_under.cut(all, edit marks, as_before)
+  texts_under.cut(all, edit marks, guesses)
   left_out.take_parts_along(corrections, edit marks)
   spec uncorrected = marks
   for word, correction in corrections {
