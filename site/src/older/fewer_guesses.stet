@@ -8,10 +8,11 @@ import ../reading/find_options {
 import ../reading/guesses { Guesses }
 import ../reading/passages { is_only_heading }
 import ../reading/pieces { Kind, is_part }
-import ../reading/review { Review }
-import ../reading/worksheet { Choice, Layout, Ruling, Worksheet }
+import ../reading/review { Finding, Review }
+import ../reading/worksheet { Choice, Layout, Worksheet }
 import ../text/labels { Lettering, hamza, read_label }
 import ../text/words { Span, Word, join }
+import ./choices { revise_choices }
 
 pub fn without_new_guesses() -> Guesses {
   Guesses {
@@ -47,7 +48,13 @@ pub fn with_new_guesses(older: Worksheet) -> Worksheet {
   if sheet.corrections.is_empty() and sheet.rulings.is_empty() { return forward }
   seen = Review(sheet)
   keep_her_stretches(edit forward, seen)
-  keep_choices(edit forward, seen)
+  if seen.findings.any(finding => finding.ruling.choice is not none) {
+    by_start = Map.of(Review(forward).findings, finding => (finding.start, finding))
+    revise_choices(edit forward.rulings, seen.findings, (choice, was) => {
+      in_new_words(choice, was, try by_start.get(was.start))
+    })
+  }
+
   forward
 }
 
@@ -108,28 +115,17 @@ fn is_hers(span: Span, sheet: Worksheet, layout: Layout, seen: Review) -> Bool {
 }
 
 // A choice stands where its option loses the letter "(ء)", or its task loses lines to a passage.
-fn keep_choices(edit sheet: Worksheet, seen: Review) {
-  if not seen.findings.any(finding => finding.ruling.choice is not none) { return }
-  by_start = Map.of(Review(sheet).findings, finding => (finding.start, finding))
-  for was in seen.findings {
-    choice = was.ruling.choice else continue
-    now = by_start.get(was.start) else continue
-    if not choice.is_for(was.draft) or now.draft.stem != was.draft.stem { continue }
-    var kept = copy choice
-    if read_label(choice.answer) is some(label)
-        and label.symbol == hamza
-        and not now.draft.options.has(choice.answer) {
-      kept.answer = copy label.rest
-    }
-
-    if now.task == was.task and not choice.is_for(now.draft) {
-      kept = Choice(now.draft, kept.answer)
-    }
-
-    if kept != choice {
-      sheet.rulings[was.start] = Ruling { ..was.ruling, choice: kept }
-    }
+fn in_new_words(choice: Choice, was: Finding, now: Finding) -> Choice? {
+  if not choice.is_for(was.draft) or now.draft.stem != was.draft.stem { return none }
+  var kept = copy choice
+  if read_label(choice.answer) is some(label)
+      and label.symbol == hamza
+      and not now.draft.options.has(choice.answer) {
+    kept.answer = copy label.rest
   }
+
+  if now.task == was.task and not choice.is_for(now.draft) { kept = Choice(now.draft, kept.answer) }
+  if kept == choice { none } else { kept }
 }
 
 fn mark_left_out(edit sheet: Worksheet) {

@@ -9,13 +9,14 @@ import ../reading/instructions { ends_in_colon, read_instruction }
 import ../reading/numbered_headings { is_plain_number }
 import ../reading/passages { has_heading }
 import ../reading/pieces { Kind, Piece }
-import ../reading/review { Review }
+import ../reading/review { Finding, Review }
 import ../reading/tasks { pieces_under }
 import ../reading/texts_under
 import ../reading/worksheet { Choice, Ruling, Worksheet }
 import ../text/labels { read_label }
 import ../text/script { first_line, terms }
 import ../text/words { Word, join, split_words }
+import ./choices { revise_choices }
 import ./editions { Edition }
 
 pub fn with_texts(older: Worksheet) -> Worksheet {
@@ -35,7 +36,15 @@ pub fn with_texts(older: Worksheet) -> Worksheet {
     keep_attachments(edit sheet, seen)
   }
 
-  if sheet.rulings.any((_, ruling) => ruling.choice is not none) { keep_choices(edit sheet) }
+  if sheet.rulings.any((_, ruling) => ruling.choice is not none) {
+    review = Review(sheet)
+    revise_choices(
+      edit sheet.rulings,
+      review.findings,
+      (it, now) => under_new_task(it, now, review),
+    )
+  }
+
   sheet
 }
 
@@ -102,28 +111,20 @@ fn keep_attachments(edit sheet: Worksheet, seen: [Kind?]) {
   }
 }
 
-// A choice that had lapsed already, as she changed its task, stays so.
-fn keep_choices(edit sheet: Worksheet) {
-  review = Review(sheet)
+// A choice stands if its task has only gained lines, or had been missed. One that had lapsed
+// already, as she changed its task, stays so.
+fn under_new_task(choice: Choice, finding: Finding, review: Review) -> Choice? {
+  (some(start), some(task)) = (finding.task, finding.draft.task) else return none
   layout = review.layout
-  for finding in review.findings {
-    (some(choice), some(start)) = (finding.ruling.choice, finding.task) else continue
-    (some(task), some(at)) = (finding.draft.task, layout.piece_at(start)) else continue
-    is_new = was_missed(at, layout.pieces, layout.words)
-    stands = match choice.task {
-      :task(seen) => has_grown(seen, task)
-        or (is_new
-          and review.tasks.any(other => other.start < start and has_grown(seen, other.text)))
-      :no_task => is_new
-      :unrecorded => false
-    }
-
-    if not stands { continue }
-    sheet.rulings[finding.start] = Ruling {
-      ..finding.ruling,
-      choice: Choice { ..choice, task: :task(task) },
-    }
+  is_new = was_missed(try layout.piece_at(start), layout.pieces, layout.words)
+  stands = match choice.task {
+    :task(seen) => has_grown(seen, task)
+      or (is_new and review.tasks.any(other => other.start < start and has_grown(seen, other.text)))
+    :no_task => is_new
+    :unrecorded => false
   }
+
+  if stands { Choice { ..choice, task: :task(task) } } else { none }
 }
 
 // Whether this is the task that she saw, with more lines or without its marks.

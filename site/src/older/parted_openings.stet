@@ -4,8 +4,9 @@ import ../reading/cues
 import ../reading/find_boundaries { find_boundaries }
 import ../reading/openings
 import ../reading/pieces { Piece }
-import ../reading/review { Review }
-import ../reading/worksheet { Choice, Correction, Layout, Ruling, Worksheet }
+import ../reading/review { Finding, Review }
+import ../reading/worksheet { Choice, Correction, Layout, Worksheet }
+import ./choices { revise_choices }
 
 pub fn with_openings(older: Worksheet) -> Worksheet {
   claim result.title == older.title and result.text == older.text
@@ -22,8 +23,17 @@ pub fn with_openings(older: Worksheet) -> Worksheet {
     }
   }
 
-  sheet = Worksheet { ..copy older, corrections, edition: :fewer_guesses }
-  Worksheet { ..sheet, rulings: with_choices_kept(seen, sheet) }
+  var sheet = Worksheet { ..copy older, corrections, edition: :fewer_guesses }
+  if sheet.rulings.any((_, ruling) => ruling.choice?.task is some(:task(_))) {
+    tasks = Map.of(Review(sheet).findings, finding => (finding.start, copy finding.draft.task))
+    revise_choices(
+      edit sheet.rulings,
+      Review(seen).findings,
+      (it, was) => without_opening(it, was, tasks),
+    )
+  }
+
+  sheet
 }
 
 // The boundaries of each opening that she had a hand in. Her lines stay in the pieces that she saw,
@@ -105,20 +115,9 @@ fn boundary_at(word: Size, layout: Layout) -> Correction {
 }
 
 // A choice that was in force takes on its question's task as that reads without the opening.
-fn with_choices_kept(seen: Worksheet, sheet: Worksheet) -> Map<Size, Ruling> {
-  var rulings = copy sheet.rulings
-  if not rulings.any((_, ruling) => ruling.choice?.task is some(:task(_))) { return rulings }
-  tasks = Map.of(Review(sheet).findings, finding => (finding.start, copy finding.draft.task))
-  for finding in Review(seen).findings {
-    choice = finding.ruling.choice else continue
-    some(some(task)) = tasks.get(finding.start) else continue
-    if choice.task is :task(was) and was == finding.draft.task and was != task {
-      rulings[finding.start] = Ruling {
-        ..finding.ruling,
-        choice: Choice { ..choice, task: :task(task) },
-      }
-    }
-  }
-
-  rulings
+// `tasks` has each question's new one.
+fn without_opening(choice: Choice, was: Finding, tasks: Map<Size, Text?>) -> Choice? {
+  some(some(task)) = tasks.get(was.start) else return none
+  has_changed = choice.task is :task(seen) and seen == was.draft.task and seen != task
+  if has_changed { Choice { ..choice, task: :task(task) } } else { none }
 }

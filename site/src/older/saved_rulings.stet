@@ -3,7 +3,6 @@
 import ../reading/cues
 import ../reading/drafts { Draft }
 import ../reading/passages { has_heading, has_ordinal_name, opened_by }
-import ../reading/review { Review }
 import ../reading/ticks { without_ticks }
 import ../reading/true_false
 import ../reading/worksheet { Choice, Layout, Ruling, Worksheet }
@@ -106,20 +105,6 @@ pub fn up_to_date(sheet: Worksheet, layout: Layout) -> Map<Size, Ruling> {
   }
 
   rulings
-}
-
-// An older choice stands when its question gains a task. Saving that task with it holds the
-// question back if the task changes later.
-pub fn record_tasks(edit sheet: Worksheet) {
-  if not sheet.rulings.any((_, ruling) => ruling.choice?.task == :unrecorded) { return }
-  for finding in Review(sheet).findings {
-    (some(choice), some(task)) = (finding.ruling.choice, finding.draft.task) else continue
-    if choice.task != :unrecorded { continue }
-    sheet.rulings[finding.start] = Ruling {
-      ..finding.ruling,
-      choice: Choice { ..choice, task: :task(task) },
-    }
-  }
 }
 
 // The word at which a question's ruling is saved, if it has one. An earlier page may have read the

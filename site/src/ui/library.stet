@@ -4,8 +4,8 @@ import storage
 import extra/undo { History }
 import widgets/toasts
 import ../bank/bank_files { Filed }
+import ../older/choices
 import ../older/editions { brought_forward }
-import ../older/saved_rulings
 import ../reading/edits { only_adds }
 import ../reading/review { Review }
 import ../reading/shelf { Shelved, compare_copies }
@@ -146,7 +146,7 @@ pub fn retype(id: Str, text: Str) {
 pub fn record_tasks(id: Str) {
   before = sheet(id) else return
   var recorded = copy before
-  saved_rulings.record_tasks(edit recorded)
+  choices.record_first_tasks(edit recorded)
   if recorded != before { @saved.set(id, recorded) }
 }
 
