@@ -21,6 +21,11 @@ import ./tasks { begins_anew }
 import ./ticks { after_tick }
 import ./true_false { after_cross }
 
+part boundaries/questions
+part boundaries/signs
+part boundaries/statements
+part boundaries/keys
+
 // What a line looks like, before it's known what surrounds it.
 type Look = key | answer | passage_heading | heading | numbered_heading | numbered | option | plain
 
@@ -58,9 +63,6 @@ pub const passage_length = 25
 
 // A line of this many words may have been wrapped.
 pub const full_line = 8
-
-// Looking no further than this for a question's options keeps a long essay quick to read.
-const max_question_lines = 40
 
 // An instruction that has no text of its own is at most this many lines above its first question.
 pub const max_lines_under_instruction = 6
@@ -200,18 +202,6 @@ fn look_of(text: Str, label: Label?, is_after_blank: Bool) -> Look {
   if label is none { :plain } else { :option }
 }
 
-// "1. ½ ☐ ¼ a) <" and "1. a × 2b =" have the terms of a key's row, but options are under them.
-fn Outline.spot_sign_question(edit self, at: Size) {
-  if @lines[at].look != :key or not cues.is_key_row(@lines[at].text) { return }
-
-  // So has the statement "2. a = 3 (F)".
-  words = statements.cut_marks(@lines[at].text).0
-  is_statement = words != @lines[at].text and statements.has_formula(words)
-  if @asks_for_sign(at) or @is_formula_above_options(at) or is_statement {
-    @lines[at].look = if @lines[at].label is none { :plain } else { :numbered }
-  }
-}
-
 // The text under a task may have lines that look like a question, an option, an answer or a key.
 fn Outline.spot_text(edit self, at: Size) {
   line = @lines[at]
@@ -314,41 +304,6 @@ fn is_speech(line: Line) -> Bool {
     and labels.Lettering.lower.position_of(label.symbol) is some(0 | 1)
 }
 
-// "الإجابة (أ)" heads the key of paper أ if a first entry is under it.
-fn Outline.spot_lettered_key(edit self, at: Size) {
-  if @lines[at].look != :answer or @lines[at].text.has(':') { return }
-  is_above_entry = @lines.get(at + 1) is some(next)
-    and next.look == :numbered
-    and next.label?.number() == 1
-    and not @has_options(at + 1)
-  if is_above_entry { @lines[at].look = :key }
-}
-
-// "Answer: 2a" is no entry of a key if "2a" is an option of the question above it, or if that isn't
-// question 2. An entry for another question has punctuation, as "2-a" does.
-fn Outline.spot_answer(edit self, at: Size) {
-  if @lines[at].look != :key { return }
-  said = cues.after_answer_heading(@lines[at].text) else return
-  answer = terms(said)
-  for above in reverse max(Int(at) - max_question_lines, 0)..at {
-    if @lines[above].look is not :numbered | :plain { continue }
-    words = @words_from(above)
-    options = find_options(words) else continue
-    texts = texts_from(options.starts, words[..(options.rest else words.size)])
-    is_option = texts.any(text => terms(without_label(text)) == answer)
-    is_stray = answer is [number, _]
-      and read_label(said) is none
-      and read_number(number) != @lines[above].label?.number()
-    if is_option or is_stray { @lines[at].look = :answer }
-    return
-  }
-}
-
-// The text from each of these words up to the next.
-fn texts_from(starts: [Size], words: [Word]) -> List<Text> {
-  List.filled_by(starts.size, at => join(words[starts[at]..(starts.get(at + 1) else words.size)]))
-}
-
 // "أولًا: أكمل ما يأتي." is a subheading if questions follow it, though it looks like a sentence.
 fn Outline.spot_subheading(edit self, at: Size) {
   if @lines[at].look is not :plain | :option { return }
@@ -447,16 +402,6 @@ fn Outline.asks_for_reading(self, at: Size, heading: Str) -> Bool {
     and (cues.mentions_passage(heading) or not @heads_statements(at, at + 1))
 }
 
-// Whether these lines ask for true or false, and the one at `first` is a statement, and no answer.
-fn Outline.heads_statements(self, at: Size, first: Size) -> Bool {
-  line = @lines.get(first) else return false
-  said = line.label?.rest else return false
-  line.look == :numbered
-    and @lines[at..first].any(above => asks_true_or_false(above.text))
-    and not cues.is_exam_heading(line.text)
-    and not statements.begins_with_answer(said)
-}
-
 // The first line of the first question, if only headings and text come before it.
 fn Outline.question_under(self, instruction: Size) -> Size? {
   for at in instruction + 1..@lines.size {
@@ -537,92 +482,6 @@ fn Outline.repeats_number(self, at: Size, above: Size) -> Bool {
     and line.command is some(said)
     and (ends_in_colon(line.text)
       or (said.is_worded_as_task() and terms(said.text).size > 2 and not cues.is_asking(line.text)))
-}
-
-// Its options may be numbered lines under it.
-fn Outline.has_any_options(self, at: Size) -> Bool {
-  has_list = @lines.get(at + 1) is some(next)
-    and next.look == :numbered
-    and next.label?.number() == 1
-    and next.label?.shape != @lines[at].label?.shape
-  has_list or @has_options(at)
-}
-
-// Below a task that asks for true or false, "1-T 2-F" is a key even without a heading.
-fn Outline.spot_true_or_false_keys(edit self) {
-  task = @lines.find_where(line => line.instruction is some(it) and asks_true_or_false(it.text))
-  for at in (task else return) + 1..@lines.size {
-    text = copy @lines[at].text
-    if statements.table_row(text, @lines.get(at + 1)?.text else "") is not none {
-      for row in at..=at + 1 { @lines[row].look = :key }
-    }
-
-    (opening, row) = cut_while(text, char => not is_digit(char))
-    is_headed = terms(opening).is_empty() or cues.names_answers(opening)
-    if is_headed and statements.is_key_row(row) and not @is_choice(at) { @lines[at].look = :key }
-  }
-}
-
-// "1) True" and "2) False" directly under a question are its options.
-fn Outline.is_choice(self, at: Size) -> Bool {
-  first = if @lines[at].label?.number() == 2 { at - 1 } else { at }
-  list = @lines[first..].first_items(2).map(line => copy line.text)
-  said =
-    terms(if @lines[first].label?.rest.words().list().size == 1 { list.join(" ") } else { list[0] })
-  @lines.get(Int(first) - 1)?.look == :numbered
-    and said is ["1", one, "2", other]
-    and [one, other].map(word => statements.option_for(word)) == [0, 1]
-    and one.char_count() > 1
-    and (@lines.get(first + 2)?.label?.number() != 3
-      or @lines[first + 2].label?.shape != @lines[first].label?.shape)
-}
-
-// Lines numbered "(1)", "(2)" under a question numbered "7." are its options. If lettered options
-// come after the last of them, they're statements in the question instead.
-fn Outline.spot_numbered_list(edit self, question: Size) {
-  head = copy @lines[question]
-  if head.look != :numbered or cues.is_instruction(head.text) { return }
-  if head.instruction is not none and @heads_statements(question, question + 1) { return }
-  if cues.is_passage_heading(head.text) or @has_own_options(question) { return }
-  if @heads_numbered_questions(question) or @is_heading_in_key(question) { return }
-  if @is_paragraph_over_statements(question) { return }
-  for at in question + 1..@lines.size {
-    label = copy (@lines[at].label else return)
-    is_next = label.number() == at - question and label.shape != head.label?.shape
-    if @lines[at].look != :numbered or not is_next or cues.is_exam_heading(@lines[at].text) {
-      return
-    }
-
-    if label.shape != @lines[question + 1].label?.shape and @repeats_number(at, question) { return }
-    if find_lettered(@words_from(at)) is not none {
-      if at == question + 1 { return }
-      for statement in question + 1..=at { @lines[statement].look = :plain }
-      return
-    }
-
-    @lines[at].look = :option
-  }
-}
-
-fn Outline.is_paragraph_over_statements(self, at: Size) -> Bool {
-  terms(@lines[at].text).size >= passage_length
-    and @lines[..at].find_last_where(line => line.instruction is not none) is some(task)
-    and @heads_statements(task, at + 1)
-}
-
-// A key may repeat "Question 2:" above that section's entries.
-fn Outline.is_heading_in_key(self, at: Size) -> Bool {
-  line = @lines[at]
-  if @lines.get(at + 1)?.label?.number() != 1 or cues.has_question_mark(line.text) { return false }
-  said = cues.after_numbered_name(line.text) else return false
-  key = @lines[..at].find_last_where(above => above.look is :key | :option | :passage_heading)
-    else return false
-  is_title = cues.is_trailer(said) or (terms(said).size <= 2 and not cues.is_asking(said))
-  @lines[key].look == :key and @lines[..key].any(above => {
-    above.label?.number() == line.label?.number()
-      and (is_title or above.text.contains(said))
-      and (above.look == :numbered_heading or cues.is_exam_heading(above.text))
-  })
 }
 
 // Whether this is an exam's heading whose numbered lines are questions, and not its own options.
@@ -735,16 +594,6 @@ fn Outline.has_lines_of_its_own(
   }
 
   said.is_task() and not is_only_heading(join(@words[@lines[passage.top].start..@lines[at].start]))
-}
-
-fn Outline.has_options_before(self, at: Size, block: Block) -> Bool {
-  find_options(@words[@lines[block.top].start..@lines[at].start]) is not none
-}
-
-// A key may repeat the tasks above its entries. "2. a) red b) dog" is a question with no words.
-fn Outline.is_question_after_key(self, at: Size) -> Bool {
-  not @continues_key(at)
-    or (read_key(@lines[at].text).size < 2 and find_lettered(@words_from(at)) is not none)
 }
 
 fn Outline.begins_by_look(self, at: Size, block: Block) -> Kind? {
@@ -869,107 +718,12 @@ fn Outline.continues_task(self, at: Size) -> Bool {
   is_wrapped and not (is_finished or line.is_after_blank or cues.gives_only_marks(line.text))
 }
 
-fn Outline.continues_question(self, at: Size, block: Block) -> Bool {
-  if at - block.top >= max_question_lines { return false }
-  line = @lines[at]
-  so_far = @words[@lines[block.top].start..line.start]
-  last_option = find_options(so_far)?.starts.last()
-  if last_option is none and @lines[block.top..at].all(it => it.look != :option) {
-    is_next_line = line.look == :plain and not line.is_after_blank
-    if block.is_true_or_false { return @continues_statement(at, join(so_far), is_next_line) }
-    return @has_options(at) or is_next_line
-  }
-
-  if line.look != :plain or @is_unnumbered_question(at) { return false }
-  if @lines.get(at + 1)?.look == :option or @is_list_under_blank(at, block) { return true }
-  is_wrapped =
-    so_far.size - (last_option else 0) >= full_line or first_char(line.text) is some('a'..='z')
-  is_wrapped and not line.is_after_blank and not @is_prose(at)
-}
-
-// Whether a line is a question's options in brackets, under a dialogue between "A:" and "B:".
-fn Outline.is_list_under_blank(self, at: Size, question: Block) -> Bool {
-  (start, line) = (@lines[question.top].start, @lines[at])
-  if not @guesses.lists_under_dialogues or not line.text.starts_with("(") { return false }
-  all = @words[start..line.end]
-  words = all[..(find_inline_answer(all) else all.size)]
-  seeming = find_lettered(words) else return false
-  find_list_after_blank(words, seeming)?.starts.first() == line.start - start
-}
-
-// A statement has no options to end it, so "Good luck" or the next task would run on from it.
-fn Outline.continues_statement(self, at: Size, so_far: Str, is_next_line: Bool) -> Bool {
-  text = @lines[at].text
-  (words, _) = statements.cut_marks(text)
-  if words.is_empty() or statements.is_answer(text) { return true }
-  if statements.cut_marks(so_far).0 != so_far { return false }
-  if @has_options(at) { return true }
-  is_wrapped =
-    not so_far.ends_with(".") and (not @is_short(at - 1) or first_char(text) is some('a'..='z'))
-  is_sentence = text.ends_with(".") and @lines[at].instruction is none
-  is_next_line and (words != text or is_wrapped or is_sentence)
-}
-
 // A heading may have two lines, such as "Passage 2" and "Read the text:".
 fn Outline.continues_passage_heading(self, at: Size, block: Block) -> Bool {
   if block.kind != :passage or block.top != at - 1 { return false }
   (above, line) = (@lines[at - 1].text, @lines[at].text)
   if cues.has_ordinal_name(line) { return is_only_heading(above) }
   @is_short(at - 1) and (cues.subheading_task(line) is none or is_only_heading(above))
-}
-
-fn Outline.continues_key(self, at: Size) -> Bool {
-  line = @lines[at]
-  match line.look {
-    :key | :answer | :option => true
-    :passage_heading =>
-      (@lines.get(at + 1)?.look == :key and not @is_title_of_text(at + 1)) or @names_part_of_key(at)
-    :numbered_heading => @numbered_under(at) is some(first)
-      and @lines[at + 1..first].all(
-        between => between.look != :plain or between.instruction is not none
-      )
-      and not (@heads_statements(at, first) or @is_question_after_key(first))
-    :numbered => {
-      is_row =
-        read_key(line.text).size >= 2 and not (cues.is_asking(line.text) or has_blank(line.text))
-      if cues.is_exam_heading(line.text) and cues.is_passage_heading(line.text) {
-        return is_row or @lines.get(at + 1)?.look is some(:key | :numbered)
-      }
-
-      if @is_sum(at) { return false }
-      is_row or read_label(line.label?.rest else "") is not none or not @has_options(at)
-    }
-    :heading | :plain => {
-      if @is_prose(at) or @is_unnumbered_question(at) { return false }
-      cues.is_letter_row(line.text)
-        or @lines[at..].first_items(2).any(near => near.text.char_list().any(is_digit))
-    }
-  }
-}
-
-// "النص الأول:" may head that passage's entries, on its own line or the next.
-fn Outline.names_part_of_key(self, at: Size) -> Bool {
-  line = @lines[at]
-  if not cues.has_ordinal_name(line.text) or @is_prose(at) { return false }
-  if not read_key(line.text).is_empty() or (at + 1 < @lines.size and @is_table(at + 1)) {
-    return true
-  }
-
-  @lines.get(at + 1)?.look == :numbered and @continues_key(at + 1)
-}
-
-// A question such as "2. 5 - 3 = ......" reads as entries of a key too, so its options decide.
-fn Outline.is_sum(self, at: Size) -> Bool {
-  if @asks_for_sign(at) or @is_formula_above_options(at) or @has_stem_and_options(at) {
-    return true
-  }
-
-  line = @lines[at]
-  begins_with_letter = cut_letter(line.label?.rest.trim_prefix("(") else "") is not none
-  if begins_with_letter or not @is_unnumbered_question(at) or @is_table(at) { return false }
-
-  // Numbered lines under a key's row may be its next section.
-  find_lettered(@words_from(at)) is not none or (cues.is_asking(line.text) and @has_options(at))
 }
 
 // Whether a line under a passage is more of it, though it quotes a verse or speaks of a solution.
@@ -1069,71 +823,10 @@ fn Outline.leads_to_questions(self, at: Size) -> Bool {
   }
 }
 
-fn Outline.has_own_options(self, at: Size) -> Bool {
-  find_options(@words[@lines[at].start..@lines[at].end]) is not none
-}
-
-fn Outline.is_table(self, at: Size) -> Bool {
-  cues.is_number_row(@lines[at].text)
-    and cues.is_letter_row(@lines.get(at + 1)?.text else "")
-    and not @asks_for_sign(at)
-}
-
-// Whether a question begins here whose options are only signs, and begin on this line or the next.
-// Its blank may be a box, and its options may be dashes and slashes, such as a table has.
-fn Outline.asks_for_sign(self, at: Size) -> Bool {
-  line = @lines[at]
-  if not cues.is_asking(line.text) and not line.text.char_list().any(is_sign) { return false }
-  end = @lines[at + 1..].first_where(below => below.look != :option)?.start else @words.size
-  block = @words[line.start..end]
-  words = block[..(find_inline_answer(block) else block.size)]
-  starts = find_lettered(words) else return false
-  not without_label(join(words[..starts[0]])).is_empty()
-    and drafts.are_signs(texts_from(starts, words))
-}
-
-fn Outline.is_formula_above_options(self, at: Size) -> Bool {
-  line = @lines[at]
-  line.text.char_list().any(is_sign)
-    and find_lettered(@words_from(at))?.first() == line.end - line.start
-}
-
-// A key's row may have "a) 8" and "b) 7" too, but with an entry's number between them.
-fn Outline.has_stem_and_options(self, at: Size) -> Bool {
-  words = @words[@lines[at].start..@lines[at].end]
-  starts = find_lettered(words) else return false
-  not without_label(join(words[..starts[0]])).is_empty()
-    and read_key(join(words[starts[0]..=starts[starts.size - 1]])).is_empty()
-}
-
-// Whether the line reads as a question, with no number to say so.
-fn Outline.is_unnumbered_question(self, at: Size) -> Bool {
-  if @asks_for_sign(at) { return true }
-  line = @lines[at]
-  if @lines.get(at + 1) is some(next) and next.look == :option {
-    return labels.Lettering.lower.position_of(next.label?.symbol else "") == 0
-  }
-
-  if cues.is_asking(line.text) { return @has_own_options(at) }
-  @lines.get(at + 1)?.look == :answer and @has_stem_and_options(at)
-}
-
 fn Outline.is_short(self, at: Size) -> Bool { terms(@lines[at].text).size < full_line }
 
 fn Outline.is_prose(self, at: Size) -> Bool {
   end = @lines[at + 1..].first_where(line => line.look != :plain)?.start else @words.size
   text = join(@words[@lines[at].start..end].first_items(4 * passage_length))
   not @is_short(at) and terms(text).size >= passage_length
-}
-
-fn Outline.has_options(self, at: Size) -> Bool { find_options(@words_from(at)) is not none }
-
-// The words that a question would have if it began at this line.
-fn Outline.words_from(self, at: Size) -> [Word] {
-  ahead = @lines[at + 1..].first_items(max_question_lines - 1)
-  taken = ahead.find_where(line => {
-    line.closes_question or (line.look is not :plain | :option and not line.may_be_quoted())
-  }) else ahead.size
-
-  @words[@lines[at].start..(@lines.get(at + 1 + taken)?.start else @words.size)]
 }
