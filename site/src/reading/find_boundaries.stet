@@ -24,6 +24,9 @@ import ./true_false { after_cross }
 part boundaries/questions
 part boundaries/signs
 part boundaries/statements
+part boundaries/instructions
+part boundaries/tasks
+part boundaries/texts
 part boundaries/keys
 
 // What a line looks like, before it's known what surrounds it.
@@ -63,9 +66,6 @@ pub const passage_length = 25
 
 // A line of this many words may have been wrapped.
 pub const full_line = 8
-
-// An instruction that has no text of its own is at most this many lines above its first question.
-pub const max_lines_under_instruction = 6
 
 // Returns the kind of piece that begins at each word, if one does.
 pub fn find_boundaries(words: [Word], guesses: Guesses = Guesses {}) -> List<Kind?> {
@@ -202,108 +202,6 @@ fn look_of(text: Str, label: Label?, is_after_blank: Bool) -> Look {
   if label is none { :plain } else { :option }
 }
 
-// The text under a task may have lines that look like a question, an option, an answer or a key.
-fn Outline.spot_text(edit self, at: Size) {
-  line = @lines[at]
-  if line.look == :option and @dialogue_end(at) is some(end) and @instruction_over(at) is not none {
-    for edit speech in @lines[at..end] { speech.look = :plain }
-    return
-  }
-
-  may_be_text = match line.look {
-    :numbered => @is_data_row(at)
-    :option => begins_with_initial(line)
-    :answer => true
-    :key => @is_aside(at, Block { kind: :passage, top: at })
-      or (@is_to_be_read(at) and @is_title_of_text(at))
-    else => false
-  }
-
-  task = (if may_be_text { @instruction_over(at) } else { none }) else return
-  above = @lines[task + 1..at]
-  is_text = line.look != :answer
-    or above.any(it => cues.is_example(it.text))
-    or (not above.is_empty() and cues.tells_of_solution(line.text))
-    or (@is_aside(at, Block { kind: :passage, top: task })
-      and (above.any(it => it.look == :passage_heading) or @is_prose(task + 1)))
-  may_be_question = line.look != :numbered
-    and (find_lettered(@words_from(task)) is not none
-      or (@has_own_options(task)
-        and not ends_in_colon(@lines[task].text)
-        and not asks_true_or_false(@lines[task].text)))
-  if is_text and not may_be_question { @lines[at].look = :plain }
-}
-
-// Whether a line is under an instruction to read, or in a task's passage that has a heading.
-fn Outline.is_to_be_read(self, at: Size) -> Bool {
-  above = @instruction_over(at) else return false
-  @lines[above..at].any(
-    line => line.command?.asks_to_read() == true or line.look == :passage_heading
-  )
-}
-
-// "Read the letter:" is an instruction, unless it's in another one's text.
-fn Outline.spot_request(edit self, at: Size) {
-  text = @lines[at].text
-  if read_request(text) is some(said) and @instruction_over(at) is none {
-    @lines[at].command = said
-  } else if @lines[at].look == :passage_heading and only_reads_directions(text) {
-    @lines[at].look = :heading
-  }
-}
-
-// The task or the instruction to read that's above a line, with only text between them.
-fn Outline.instruction_over(self, at: Size) -> Size? {
-  for above in reverse 0..at {
-    line = @lines[above]
-    if line.look == :numbered and is_plain_number(line.label) { break }
-    if line.command is some(said) {
-      return if said.keeps_text() { above } else { none }
-    }
-
-    if not line.is_text() and line.look != :passage_heading { break }
-  }
-
-  none
-}
-
-// "3 - 5 - 7 - 9" isn't question 3, unless it has options or question 4 is next.
-fn Outline.is_data_row(self, at: Size) -> Bool {
-  line = @lines[at]
-  (some(label), some(own)) = (line.label, line.label?.number()) else return false
-  label.rest.contains(label.shape)
-    and terms(line.text).all(term => cues.is_number(term))
-    and not (cues.is_asking(line.text) or statements.has_formula(line.text) or @has_options(at))
-    and @lines.get(at + 1) is some(next)
-    and not (next.label?.number() == own + 1 and next.label?.shape == label.shape)
-    and next.look != :answer
-}
-
-// "د. أحمد" or "E. coli". A first letter may be all that's left of a question's options.
-fn begins_with_initial(line: Line) -> Bool {
-  line.label is some(label)
-    and label.shape is "." | "/"
-    and labels.Lettering.lower.position_of(label.symbol) != 0
-}
-
-// Where a talk between "A:" and "B:" ends, above a numbered question. Options don't take turns, or
-// ask.
-fn Outline.dialogue_end(self, at: Size) -> Size? {
-  if not is_speech(@lines[at]) { return none }
-  end = at + try @lines[at..].find_where(line => not is_speech(line))
-  turns = @lines[at..end]
-  is_talk = turns.size > 2 or turns.any(line => cues.has_question_mark(line.text))
-  next = end + try @lines[end..].find_where(line => line.look != :plain)
-  if is_talk and is_plain_number(@lines[next].label) { end } else { none }
-}
-
-fn is_speech(line: Line) -> Bool {
-  line.look == :option
-    and line.label is some(label)
-    and label.shape == ":"
-    and labels.Lettering.lower.position_of(label.symbol) is some(0 | 1)
-}
-
 // "أولًا: أكمل ما يأتي." is a subheading if questions follow it, though it looks like a sentence.
 fn Outline.spot_subheading(edit self, at: Size) {
   if @lines[at].look is not :plain | :option { return }
@@ -344,144 +242,10 @@ fn Outline.numbered_under(self, heading: Size) -> Size? {
   none
 }
 
-// Whether it stands apart from the lines above it is decided when those have been read.
-fn Outline.spot_instruction(edit self, at: Size, repeats_number: Bool = false) {
-  line = @lines[at]
-  if line.look is :key | :answer or @lines.get(at + 1)?.look == :option { return }
-  said = line.command else return
-  first = @question_under(at) else return
-  if not (said.keeps_text() or @is_near(at, first)) or @has_options_of_its_own(at, first) { return }
-  is_instruction = match line.look {
-    :numbered => cues.is_exam_heading(line.text) or @is_numbered_apart(at, first, repeats_number)
-    :numbered_heading => not @asks_for_reading(at, line.text)
-    :option => ends_in_colon(line.text) or @is_lettered_apart(at, said)
-
-    // "Questions 1-2: Find each word in the passage" heads none.
-    :passage_heading => first == at + 1 and not @asks_for_reading(at, said.text)
-    else => true
-  }
-
-  if not is_instruction { return }
-  if line.look is not :plain | :numbered_heading and not cues.is_exam_heading(line.text) {
-    @lines[at].look = :heading
-  }
-
-  @lines[at].instruction = said
-  @lines[at].is_over_text = @has_only_text_between(at, first)
-  below = @past_text(at, first)
-
-  // No question above could reach a list that's under a hint or a heading.
-  end = min(@lines[below].start, @lines[at].start + @words_from(at).size)
-  @lines[at].closes_question = @lines[below].look == :numbered
-    and (asks_true_or_false(said.text) or find_options(@words[@lines[at].end - 1..end]) is none)
-}
-
-// The line under an instruction, or its first question if that's numbered and only text comes
-// first.
-fn Outline.past_text(self, at: Size, first: Size) -> Size {
-  is_past = first > at + 1
-    and is_plain_number(@lines[first].label)
-    and @lines[at].command?.keeps_text() == true
-    and @has_only_text_between(at, first)
-  if is_past { first } else { at + 1 }
-}
-
-fn Outline.has_only_text_between(self, instruction: Size, first: Size) -> Bool {
-  for at in instruction + 1..first {
-    line = @lines[at]
-    if line.instruction is some(said) { return line.is_over_text and @is_title(at, said) }
-    if not line.is_text() and line.look != :passage_heading { return false }
-  }
-
-  true
-}
-
 // "Read the following and mark true or false:" asks for only the statements under it to be read.
 fn Outline.asks_for_reading(self, at: Size, heading: Str) -> Bool {
   cues.is_passage_heading(heading)
     and (cues.mentions_passage(heading) or not @heads_statements(at, at + 1))
-}
-
-// The first line of the first question, if only headings and text come before it.
-fn Outline.question_under(self, instruction: Size) -> Size? {
-  for at in instruction + 1..@lines.size {
-    line = @lines[at]
-    if line.instruction is not none { continue }
-    match line.look {
-      :numbered => return at
-      :plain if line.is_plain_question => return at
-      :plain | :heading | :numbered_heading | :passage_heading => {}
-      else => break
-    }
-  }
-
-  none
-}
-
-// Whether only headings and a few short lines come between an instruction and its first question.
-fn Outline.is_near(self, instruction: Size, first: Size) -> Bool {
-  if first - instruction > max_lines_under_instruction { return false }
-  for at in instruction + 1..first {
-    line = @lines[at]
-    if line.instruction is not none or line.look is :heading | :numbered_heading { continue }
-    if line.look != :plain or @is_prose(at) { return false }
-  }
-
-  true
-}
-
-// No option ends in a colon, so "Choose (> ، < ، =):" only names them.
-fn Outline.has_options_of_its_own(self, at: Size, first: Size) -> Bool {
-  if not @has_own_options(at) { return false }
-  (text, below) = (@lines[at].text, @past_text(at, first))
-  names_letters = cues.is_instruction(text) and cues.ends_by_naming_letters(without_label(text))
-  names_signs = (ends_in_colon(text) and @lines[below].look != :plain)
-    or (@heads_statements(at, below) and find_lettered(@words_from(at)) is none)
-  not names_letters and not names_signs
-}
-
-// "B) Choose the synonym" may follow a question's options, but "b) Find a doctor" is one of them.
-fn Outline.is_lettered_apart(self, at: Size, said: Instruction) -> Bool {
-  if at == 0 or @lines[at - 1].look is :heading | :key | :answer { return true }
-  var head = at - 1
-  while head > 0 and (@lines[head].look == :option or @is_rest_of_option(head)) { head -= 1 }
-  words = @words[@lines[head].start..@lines[at].end]
-  position = labels.Lettering.lower.position_of(@lines[at].label?.symbol else "")
-  is_in_turn = find_lettered(words) is some(starts) and position == starts.size - 1
-  not is_in_turn and (cues.sets_task(said.text) or asks_true_or_false(said.text))
-}
-
-fn Outline.is_rest_of_option(self, at: Size) -> Bool {
-  @lines[at].look == :plain and @lines[at - 1].look == :option and not @is_unnumbered_question(at)
-}
-
-// "2- Choose the opposite:" over "1. hot" is no question, as "2. Find x:" over "3. Why?" is.
-fn Outline.is_numbered_apart(self, at: Size, first: Size, repeats_number: Bool) -> Bool {
-  (own, next) = (@lines[at].label?.number() else 0, @lines[first].label?.number())
-  (first == at + 1 or (first == @past_text(at, first) and not @has_options(at)))
-    and next is some(number)
-    and (repeats_number
-      or (ends_in_colon(@lines[at].text)
-        and number != own + 1
-        and (number == 1 or @lines[at].label?.shape != @lines[first].label?.shape)))
-    and (@has_any_options(first) or @heads_statements(at, first))
-}
-
-// Nor is it one under question 2. This waits until numbered options have been told from questions.
-fn Outline.spot_repeated_number(edit self, at: Size) {
-  if @lines[at].look != :numbered or @lines[at].command is none { return }
-  above = @lines[..at].find_last_where(line => line.look == :numbered) else return
-  if @repeats_number(at, above) { @spot_instruction(at, repeats_number: true) }
-}
-
-// Whether a line reads as an instruction, and has the number of the question at `above`.
-fn Outline.repeats_number(self, at: Size, above: Size) -> Bool {
-  line = @lines[at]
-  @guesses.repeated_numbers
-    and line.label?.number() == @lines[above].label?.number()
-    and line.command is some(said)
-    and (ends_in_colon(line.text)
-      or (said.is_worded_as_task() and terms(said.text).size > 2 and not cues.is_asking(line.text)))
 }
 
 // Whether this is an exam's heading whose numbered lines are questions, and not its own options.
@@ -514,86 +278,6 @@ fn Outline.begins(self, at: Size, block: Block) -> Kind? {
   }
 
   if not stands_apart { kind } else if said.is_task() { :task } else { :note }
-}
-
-// A task's passage may have a title such as "Choose Your Friends".
-fn Outline.is_title(self, at: Size, said: Instruction) -> Bool {
-  @lines[at].look == :plain
-    and said.is_task()
-    and (@is_prose(at) or (@is_prose(at + 1) and not @lines[at + 1].is_plain_question))
-    and not (ends_in_colon(@lines[at].text) or said.is_worded_as_task())
-}
-
-// A passage has no such line, though it may have commands of its own.
-fn Outline.is_unmistakable(self, at: Size, said: Instruction) -> Bool {
-  ends_in_colon(@lines[at].text)
-    or not said.numbers.is_empty()
-    or (@question_under(at) is some(first) and @heads_statements(at, first))
-}
-
-// Text with no heading may be a passage that begins with a command.
-fn Outline.stands_over_text(self, at: Size, said: Instruction) -> Bool {
-  (line, next) = (@lines[at].text, @lines[at + 1].text)
-  first = @question_under(at) else return false
-  if ends_in_colon(line) and @is_near(at, first) { return true }
-
-  // Another instruction would end the task, and part its text from the questions.
-  if not @lines[at].is_over_text { return false }
-  if ends_in_colon(line) { return true }
-  if not said.is_task() or terms(line).size >= passage_length { return false }
-  is_wrapped = @continues_task(at + 1)
-  if is_wrapped and ends_in_colon(next) { return true }
-  is_likely = said.is_worded_as_task()
-  if is_wrapped {
-    is_likely and first_char(next) is not some('a'..='z')
-  } else {
-    is_likely or not said.text.contains(". ")
-  }
-}
-
-// Whether an instruction is one, though it could be more of the lines above it.
-fn Outline.parts_from_block(self, at: Size, said: Instruction, block: Block) -> Bool {
-  line = @lines[at]
-  first = @question_under(at) else return false
-  is_likely = cues.sets_task(said.text) and first_char(line.text) is not some('a'..='z')
-  match block.kind {
-    :key => @heads_statements(at, first) or @is_question_after_key(first)
-    :passage => (@lines[at + 1..first].all(it => it.look != :plain or it.instruction is not none)
-        or @has_lines_of_its_own(at, said, first, block))
-      and (@is_unmistakable(at, said) or (is_likely and line.is_after_blank))
-      and (@heads_statements(at, first)
-        or @lines[first].look == :plain
-        or @begins_numbered(first, block) == :question)
-    :question if @has_options_before(at, block) => @is_unmistakable(at, said)
-      or is_likely
-      or first_char(line.text) is some('A'..='Z')
-      or @lines[at - 1].text.ends_with(".")
-    :question => @is_unmistakable(at, said)
-      and @lines[first].look == :numbered
-      and (not @has_options(at)
-        or (line.closes_question and (block.is_true_or_false or @heads_statements(at, first)))
-        or (block.is_true_or_false
-          and find_lettered(@words_from(at)) is none
-          and @past_text(at, first) == first))
-    else => not cues.is_explanation(@lines[block.top].text) or @is_unmistakable(at, said)
-  }
-}
-
-// "Write this down:" may be a passage's own words. So is a task above a second passage, which would
-// otherwise take the questions from the first.
-fn Outline.has_lines_of_its_own(
-  self,
-  at: Size,
-  said: Instruction,
-  first: Size,
-  passage: Block,
-) -> Bool {
-  if not said.is_worded_as_task() and not cues.speaks_of_exercise(said.text) { return false }
-  for below in at + 1..first {
-    if not @lines[below].is_text() or @is_prose(below) { return false }
-  }
-
-  said.is_task() and not is_only_heading(join(@words[@lines[passage.top].start..@lines[at].start]))
 }
 
 fn Outline.begins_by_look(self, at: Size, block: Block) -> Kind? {
@@ -706,16 +390,6 @@ fn Outline.begins_plain(self, at: Size, block: Block) -> Kind? {
   if @is_prose(at) and not (is_wrapped and ends_in_colon(@lines[at].text)) { return :passage }
   if is_wrapped { return none }
   if block.kind == :note and at > 0 { none } else { :note }
-}
-
-// A long task may have been wrapped.
-fn Outline.continues_task(self, at: Size) -> Bool {
-  (above, line) = (@lines[at - 1], @lines[at])
-  is_finished = ends_in_colon(above.text) or last_char(above.text) is some('.' | ')' | '*')
-  may_go_on =
-    not cues.announces_text(above.text) or ends_in_colon(line.text) or asks_true_or_false(line.text)
-  is_wrapped = (not @is_short(at - 1) and may_go_on) or first_char(line.text) is some('a'..='z')
-  is_wrapped and not (is_finished or line.is_after_blank or cues.gives_only_marks(line.text))
 }
 
 // A heading may have two lines, such as "Passage 2" and "Read the text:".
