@@ -1,9 +1,14 @@
 // Guesses where each question, option, passage, task and key begins. The editor corrects them.
+//
+// It goes in three stages. An Outline settles what each line looks like among its neighbors. The
+// lines are then gathered into blocks from the top down, by the functions in this file, and last
+// each question is cut into its options. The parts have what both of the first two stages know of
+// each subject. Only a function whose name begins with "spot" changes the outline.
 import ../text/labels { Label, cut_letter, read_label, without_label }
 import ../text/script {
   cut_while, first_char, has_blank, is_digit, is_sign, last_char, read_number, terms,
 }
-import ../text/words { Word, join, lines_of }
+import ../text/words { Span, Word, join, lines_of }
 import ./cues
 import ./drafts
 import ./find_answers { find_bracketed_answer, find_inline_answer, with_answers_joined }
@@ -127,7 +132,7 @@ fn Outline.begins_by_look(self, at: Size, block: Block) -> Kind? {
   line = @lines[at]
   if block.kind == :key and @continues_key(at) { return none }
   if @is_table(at) { return :key }
-  if block.kind == :passage and @is_aside(at, block) { return none }
+  if block.kind == :passage and @is_aside(at, block.top) { return none }
   match line.look {
     :key => :key
     :answer => :answer

@@ -86,8 +86,9 @@ fn Outline.heads_numbered_questions(self, heading: Size) -> Bool {
   false
 }
 
-// The text between them may have brackets. Those are the heading's own options if it's question 1
-// and the numbered line is the only question 2.
+// Whether an exam's heading stands over a numbered question. The text between the two may have
+// brackets, which are the heading's own options if it's question 1 and the numbered line is the
+// only question 2.
 fn Outline.is_above_numbered(self, heading: Size) -> Bool {
   below = @past_text(heading, @question_under(heading) else heading + 1)
   if @lines[below].look != :numbered { return false }

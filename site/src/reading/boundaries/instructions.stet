@@ -14,7 +14,8 @@ fn Outline.spot_request(edit self, at: Size) {
   }
 }
 
-// Whether it stands apart from the lines above it is decided when those have been read.
+// Marks a command that has questions under it. Whether it also begins a piece is left to
+// `Outline.begins`, which knows the block that it's in.
 fn Outline.spot_instruction(edit self, at: Size, repeats_number: Bool = false) {
   line = @lines[at]
   if line.look is :key | :answer or @lines.get(at + 1)?.look == :option { return }
@@ -94,7 +95,8 @@ fn Outline.is_near(self, instruction: Size, first: Size) -> Bool {
   true
 }
 
-// No option ends in a colon, so "Choose (> ، < ، =):" only names them.
+// Whether a command is a question, since its own line has options. No option ends in a colon, so
+// "Choose (> ، < ، =):" only names them.
 fn Outline.has_options_of_its_own(self, at: Size, first: Size) -> Bool {
   if not @has_own_options(at) { return false }
   (text, below) = (@lines[at].text, @past_text(at, first))
@@ -131,7 +133,7 @@ fn Outline.is_numbered_apart(self, at: Size, first: Size, repeats_number: Bool) 
     and (@has_any_options(first) or @heads_statements(at, first))
 }
 
-// Nor is it one under question 2. This waits until numbered options have been told from questions.
+// "2- Choose the synonym:" is an instruction if the question just above it is question 2.
 fn Outline.spot_repeated_number(edit self, at: Size) {
   if @lines[at].look != :numbered or @lines[at].command is none { return }
   above = @lines[..at].find_last_where(line => line.look == :numbered) else return

@@ -14,13 +14,15 @@ fn Outline.words_from(self, at: Size) -> [Word] {
   @words[@lines[at].start..(@lines.get(at + 1 + taken)?.start else @words.size)]
 }
 
+// Whether a question that began at this line would have options.
 fn Outline.has_options(self, at: Size) -> Bool { find_options(@words_from(at)) is not none }
 
+// Whether options are on this very line.
 fn Outline.has_own_options(self, at: Size) -> Bool {
   find_options(@words[@lines[at].start..@lines[at].end]) is not none
 }
 
-// Its options may be numbered lines under it.
+// Whether it has options, counting numbered lines under it that may turn out to be some.
 fn Outline.has_any_options(self, at: Size) -> Bool {
   has_list = @lines.get(at + 1) is some(next)
     and next.look == :numbered
@@ -29,6 +31,7 @@ fn Outline.has_any_options(self, at: Size) -> Bool {
   has_list or @has_options(at)
 }
 
+// Whether a block has options in its lines above `at`.
 fn Outline.has_options_before(self, at: Size, block: Block) -> Bool {
   find_options(@words[@lines[block.top].start..@lines[at].start]) is not none
 }
@@ -56,6 +59,10 @@ fn Outline.is_unnumbered_question(self, at: Size) -> Bool {
 
   if cues.is_asking(line.text) { return @has_own_options(at) }
   @lines.get(at + 1)?.look == :answer and @has_stem_and_options(at)
+}
+
+fn Outline.spot_plain_question(edit self, at: Size) {
+  @lines[at].is_plain_question = @lines[at].look == :plain and @is_unnumbered_question(at)
 }
 
 // Lines numbered "(1)", "(2)" under a question numbered "7." are its options. If lettered options

@@ -5,7 +5,7 @@ part of find_boundaries
 fn Outline.spot_sign_question(edit self, at: Size) {
   if @lines[at].look != :key or not cues.is_key_row(@lines[at].text) { return }
 
-  // So has the statement "2. a = 3 (F)".
+  // The statement "2. a = 3 (F)" has the terms of a key's row too.
   words = statements.cut_marks(@lines[at].text).0
   is_statement = words != @lines[at].text and statements.has_formula(words)
   if @asks_for_sign(at) or @is_formula_above_options(at) or is_statement {

@@ -24,8 +24,8 @@ fn Outline.continues_statement(self, at: Size, so_far: Str, is_next_line: Bool) 
   if words.is_empty() or statements.is_answer(text) { return true }
   if statements.cut_marks(so_far).0 != so_far { return false }
   if @has_options(at) { return true }
-  is_wrapped =
-    not so_far.ends_with(".") and (not @is_short(at - 1) or first_char(text) is some('a'..='z'))
+  is_wrapped = not so_far.ends_with(".")
+    and (not @lines[at - 1].is_short() or first_char(text) is some('a'..='z'))
   is_sentence = text.ends_with(".") and @lines[at].instruction is none
   is_next_line and (words != text or is_wrapped or is_sentence)
 }

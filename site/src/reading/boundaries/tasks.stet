@@ -9,14 +9,16 @@ fn Outline.is_title(self, at: Size, said: Instruction) -> Bool {
     and not (ends_in_colon(@lines[at].text) or said.is_worded_as_task())
 }
 
-// A passage has no such line, though it may have commands of its own.
+// Whether an instruction ends in a colon, names its questions or heads statements. A passage has no
+// such line, though it may have commands of its own.
 fn Outline.is_unmistakable(self, at: Size, said: Instruction) -> Bool {
   ends_in_colon(@lines[at].text)
     or not said.numbers.is_empty()
     or (@question_under(at) is some(first) and @heads_statements(at, first))
 }
 
-// Text with no heading may be a passage that begins with a command.
+// Whether an instruction stands over a text with no heading, and isn't just that passage's first
+// line, which may begin with a command too.
 fn Outline.stands_over_text(self, at: Size, said: Instruction) -> Bool {
   (line, next) = (@lines[at].text, @lines[at + 1].text)
   first = @question_under(at) else return false
@@ -64,7 +66,8 @@ fn Outline.parts_from_block(self, at: Size, said: Instruction, block: Block) -> 
   }
 }
 
-// "Write this down:" may be a passage's own words. So is a task above a second passage, which would
+// Whether a task under a passage has a short text of its own. "Write this down:" may be the
+// passage's own words. A task above a second passage is taken for those too, since it would
 // otherwise take the questions from the first.
 fn Outline.has_lines_of_its_own(
   self,
@@ -87,6 +90,7 @@ fn Outline.continues_task(self, at: Size) -> Bool {
   is_finished = ends_in_colon(above.text) or last_char(above.text) is some('.' | ')' | '*')
   may_go_on =
     not cues.announces_text(above.text) or ends_in_colon(line.text) or asks_true_or_false(line.text)
-  is_wrapped = (not @is_short(at - 1) and may_go_on) or first_char(line.text) is some('a'..='z')
+  is_wrapped =
+    (not @lines[at - 1].is_short() and may_go_on) or first_char(line.text) is some('a'..='z')
   is_wrapped and not (is_finished or line.is_after_blank or cues.gives_only_marks(line.text))
 }

@@ -13,8 +13,7 @@ fn Outline.spot_text(edit self, at: Size) {
     :numbered => @is_data_row(at)
     :option => begins_with_initial(line)
     :answer => true
-    :key => @is_aside(at, Block { kind: :passage, top: at })
-      or (@is_to_be_read(at) and @is_title_of_text(at))
+    :key => @is_aside(at, at) or (@is_to_be_read(at) and @is_title_of_text(at))
     else => false
   }
 
@@ -23,7 +22,7 @@ fn Outline.spot_text(edit self, at: Size) {
   is_text = line.look != :answer
     or above.any(it => cues.is_example(it.text))
     or (not above.is_empty() and cues.tells_of_solution(line.text))
-    or (@is_aside(at, Block { kind: :passage, top: task })
+    or (@is_aside(at, task)
       and (above.any(it => it.look == :passage_heading) or @is_prose(task + 1)))
   may_be_question = line.look != :numbered
     and (find_lettered(@words_from(task)) is not none
