@@ -1,5 +1,5 @@
 import test_tabs { css, open_tab }
-import ./ui/helpers { open_pasted, open_sample, step, tally }
+import ./ui/helpers { click_in, download, open_pasted, open_sample, step, tally }
 
 with test_tabs
 
@@ -34,4 +34,52 @@ test "a worksheet of two hundred questions can be worked on" {
   expect tally(tab) == ["200 ready"]
   tab.press_in(css("#flag-0"), "left")
   expect tally(tab) == ["199 ready", "1 held back"]
+}
+
+test "the worksheet in README.md gives the paper and the key that are shown there" {
+  tab = open_pasted("""
+    Science quiz
+    Read the passage:
+    Mona lives in Aswan, beside the Nile.
+    1. Mona lives in a) Cairo b) Aswan c) Tanta
+    Section B
+    2. Ice is a) cold b) hot
+    ٣- عاصمة مصر أ) الجيزة ب) القاهرة
+    4. Milk is a) white b) black
+    Answers: 1-b 2-a 3-b
+    """)
+  expect tally(tab) == ["3 ready", "1 held back"]
+  tab.click("Papers")
+  paper = """
+    Practice paper
+    Paper A, code 2091
+
+    ١) عاصمة مصر
+    أ) الجيزة
+    ب) القاهرة
+
+    Read the passage, then answer question 2:
+    Mona lives in Aswan, beside the Nile.
+
+    2) Mona lives in
+    a) Tanta
+    b) Aswan
+    c) Cairo
+
+    3) Ice is
+    a) hot
+    b) cold
+    """
+  key = """
+    Answer key (Paper A, code 2091)
+    ١- ب) القاهرة
+    2- b) Aswan
+    3- b) cold
+    """
+  expect download(tab, "Paper as text").1 == "{paper}\n"
+  expect download(tab, "Key as text").1 == "{key}\n"
+  tab.back()
+  tab.click(step("Key"))
+  click_in(tab, "4", "white")
+  expect tally(tab) == ["4 ready"]
 }
