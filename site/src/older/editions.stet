@@ -5,6 +5,7 @@
 // saved_corrections.stet and saved_rulings.stet. Three times it couldn't. Each of those changes
 // began a new edition of the page, and an earlier edition's worksheet is rewritten once, as the
 // page opens, by comparing what the editor saw then with what the next edition reads.
+// choices.stet has the one way in which all three save a choice again.
 import json { Json }
 import ../reading/guesses { Guesses }
 import ../reading/worksheet { Correction, Ruling, Worksheet }

@@ -47,7 +47,7 @@ pub fn with_new_guesses(older: Worksheet) -> Worksheet {
   var forward = Worksheet { ..sheet, edition: :current }
   if sheet.corrections.is_empty() and sheet.rulings.is_empty() { return forward }
   seen = Review(sheet)
-  keep_her_stretches(edit forward, seen)
+  keep_what_she_touched(edit forward, seen)
   if seen.findings.any(finding => finding.ruling.choice is not none) {
     by_start = Map.of(Review(forward).findings, finding => (finding.start, finding))
     revise_choices(edit forward.rulings, seen.findings, (choice, was) => {
@@ -60,7 +60,7 @@ pub fn with_new_guesses(older: Worksheet) -> Worksheet {
 
 // Between two boundaries that both readings have, the new guesses count only if she had left those
 // words alone.
-fn keep_her_stretches(edit sheet: Worksheet, seen: Review) {
+fn keep_what_she_touched(edit sheet: Worksheet, seen: Review) {
   layout = sheet.layout()
   (then, now) = (marks_of(seen.layout), marks_of(layout))
   var start: Size = 0

@@ -1,4 +1,4 @@
-// Worksheets that were saved before the page made its latest guesses.
+// Worksheets that earlier editions of the page saved, opened in this one.
 import test_tabs { css }
 import ../reading/fixtures { letter, lettered, omar }
 import ../reading/helpers as reading { place_of }
